@@ -1,0 +1,181 @@
+// Where every measured ingredient is, and what has happened to it. The rest of the kitchen can only
+// alter food through this module, which has no way to lose any or to undo a change.
+import ./pantry { Amount, Ingredient }
+
+// The number of one of the cook's instructions. The first is 1.
+pub type Step = Int
+
+// A position in `Ledger.portions`. Portions are never removed, so it stays valid.
+pub type Id = Size
+
+pub table Ware | is_heatproof: Bool {
+  board        | false
+  bowl         | false
+  pan          | true
+  pot          | true
+  tin          | true
+}
+
+// The second bowl to be used is `Vessel { ware: :bowl, number: 2 }`.
+pub data Vessel { ware: Ware, number: Int }
+
+pub type Place = vessel(Vessel) | plate | bin
+
+pub type Change =
+  | cracked
+  | chopped
+  | grated
+  | mashed
+  | flipped
+  | mixed
+  | beaten
+  | whipped
+  | emulsified
+  | kneaded
+  | risen
+  | bound  // It's part of a dough, a batter or beaten eggs, which cooks as one thing.
+  | melted
+  | thickened
+  | reduced
+  | dried
+  | set
+  | cooked
+  | fried
+  | boiled
+  | baked
+  | scrambled
+  | browned
+  | overcooked
+  | burnt
+  | curdled
+  | lumpy
+  | gritty
+
+// How far food has gone toward its next changes. Each counts millionths of the way to the first.
+pub data Progress { cooking: Size = 0, browning: Size = 0, drying: Size = 0, rising: Size = 0 }
+
+// Some of one ingredient that has stayed together since it was measured.
+pub data Portion {
+  ingredient: Ingredient,
+  amount: Amount,
+  place: Place,
+  came_from: Place? = none,  // It's none if the portion came straight from the pantry.
+  measured_by: Step,
+  placed_by: Step,
+  marks: Map<Change, Step> = Map(),  // Each change that it has been through, and its cause.
+  progress: Progress = Progress {},
+}
+
+pub fn Portion.has(self, change: Change) -> Bool { @marks.has(change) }
+
+pub data Measure { ingredient: Ingredient, amount: Amount }
+
+pub type Ledger {
+  pub readonly measured: List<Measure> = [],
+  pub readonly portions: List<Portion> = [],
+}
+  // Every milligram that was measured out is in some place, and nothing else is.
+  claim every ingredient: Ingredient {
+    weight_of(@portions, ingredient)
+      == @measured.sum(each => if each.ingredient == ingredient { each.amount } else { 0 })
+  }
+  // No portion disappears, loses a change or gets less cooked.
+  claim every method { only_advances((old self).portions, @portions) }
+
+spec fn weight_of(portions: [Portion], ingredient: Ingredient) -> Int {
+  portions.sum(each => if each.ingredient == ingredient { each.amount } else { 0 })
+}
+
+pub spec fn only_advances(before: [Portion], after: [Portion]) -> Bool {
+  before.size <= after.size and every id in 0..before.size { follows(before[id], after[id]) }
+}
+
+// `later` is the same food as `earlier`, with all of its history and perhaps more.
+pub spec fn follows(earlier: Portion, later: Portion) -> Bool {
+  later.ingredient == earlier.ingredient
+    and later.measured_by == earlier.measured_by
+    and (every change, cause in earlier.marks { later.marks.get(change) == cause })
+    and later.progress.cooking >= earlier.progress.cooking
+    and later.progress.browning >= earlier.progress.browning
+    and later.progress.drying >= earlier.progress.drying
+    and later.progress.rising >= earlier.progress.rising
+}
+
+pub fn Ledger.new() -> Ledger { Ledger {} }
+
+// Takes an ingredient from the pantry.
+pub fn Ledger.measure_out(edit self, measure: Measure, place: Place, step: Step) -> Id {
+  claim @measured == old @measured + [measure]
+  claim result < @portions.size and @portions[result].place == place
+
+  Measure { ingredient, amount } = measure
+  @measured.push(measure)
+  @portions.push(Portion { ingredient, amount, place, measured_by: step, placed_by: step })
+  @portions.size - 1
+}
+
+// Moves some or all of a portion, and returns the part that moved.
+pub fn Ledger.move(edit self, id: Id, amount: Amount, to: Place, step: Step) -> Id {
+  require id < @portions.size and amount <= @portions[id].amount
+  claim @measured == old @measured
+  claim result < @portions.size
+  claim @portions[result].place == to and @portions[result].amount == amount
+
+  // Dividing burnt food doesn't give a fresh half.
+  claim follows(old @portions[id], @portions[result])
+
+  from = @portions[id].place
+  moved = Portion { ..@portions[id], amount, place: to, came_from: from, placed_by: step }
+  if amount == @portions[id].amount {
+    @portions[id] = moved
+    return id
+  }
+
+  @portions[id].amount -= amount
+  @portions.push(moved)
+  @portions.size - 1
+}
+
+// Records a change, and returns whether it's new. A repeat keeps the first cause.
+pub fn Ledger.mark(edit self, id: Id, change: Change, cause: Step) -> Bool {
+  require id < @portions.size
+  claim @measured == old @measured
+  claim result == not (old @portions[id]).has(change)
+  claim if result { @portions[id].marks.get(change) == cause }
+
+  if @portions[id].has(change) { return false }
+  @portions[id].marks[change] = cause
+  true
+}
+
+pub fn Ledger.advance(edit self, id: Id, gain: Progress) {
+  require id < @portions.size
+  claim @measured == old @measured
+
+  edit progress = @portions[id].progress
+  progress.cooking += gain.cooking
+  progress.browning += gain.browning
+  progress.drying += gain.drying
+  progress.rising += gain.rising
+}
+
+pub fn Ledger.ids_at(self, place: Place) -> List<Id> {
+  var ids = List<Id>()
+  for id, portion in @portions {
+    if portion.place == place { ids.push(id) }
+  }
+
+  ids
+}
+
+pub fn Ledger.get(self, ids: [Id]) -> List<Portion> { ids.map(id => @portions[id]) }
+
+pub fn Ledger.at(self, place: Place) -> List<Portion> {
+  @portions.filter(portion => portion.place == place)
+}
+
+pub fn weight(portions: [Portion]) -> Int { portions.sum(portion => portion.amount) }
+
+pub fn weight_where(portions: [Portion], test: fn(Portion) -> Bool) -> Int {
+  portions.sum(portion => if test(portion) { portion.amount } else { 0 })
+}

@@ -1,0 +1,20 @@
+const pan = Place.vessel(Vessel { ware: :pan, number: 1 })
+
+test "both halves of burnt butter are burnt, and they add up" {
+  var ledger = Ledger.new()
+  butter = ledger.measure_out(Measure { ingredient: :butter, amount: 30_001 }, pan, 1)
+  expect ledger.mark(butter, :burnt, 2)
+
+  half = ledger.move(butter, 15_000, :bin, 3)
+  expect weight(ledger.at(pan)) == 15_001 and weight(ledger.at(:bin)) == 15_000
+  expect ledger.portions[half].has(:burnt) and ledger.portions[butter].has(:burnt)
+  expect ledger.portions[half].came_from == pan and ledger.portions[half].placed_by == 3
+}
+
+test "a change keeps its first cause" {
+  var ledger = Ledger.new()
+  milk = ledger.measure_out(Measure { ingredient: :milk, amount: 1000 }, pan, 1)
+  expect ledger.mark(milk, :curdled, 2)
+  expect not ledger.mark(milk, :curdled, 5)
+  expect ledger.portions[milk].marks.get(:curdled) == 2
+}

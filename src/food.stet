@@ -1,0 +1,69 @@
+// Questions about portions of food that the kitchen, the chef and the recipe all ask.
+import ./ledger { Change, Portion, weight_where }
+import ./pantry { Group, Ingredient }
+import ./prose
+
+pub fn is_cut(portion: Portion) -> Bool {
+  portion.has(:chopped) or portion.has(:grated) or portion.has(:mashed)
+}
+
+pub fn is_in_shell(portion: Portion) -> Bool {
+  portion.ingredient == :egg and not portion.has(:cracked)
+}
+
+// It's still a lump of its own, which could be lifted out of whatever it's in.
+pub fn is_loose(portion: Portion) -> Bool {
+  if portion.ingredient.group == :egg { return is_in_shell(portion) or is_whole_egg(portion) }
+  portion.ingredient.group.is_piece and not portion.has(:bound) and not portion.has(:melted)
+}
+
+fn is_whole_egg(portion: Portion) -> Bool { portion.has(:cooked) and not portion.has(:beaten) }
+
+// It's liquid that can boil. Cut tomatoes count, since they collapse into their own juice.
+pub fn is_runny(portion: Portion) -> Bool {
+  is_juicy = portion.ingredient == :tomato and is_cut(portion)
+  (portion.ingredient.group.is_liquid or is_juicy)
+    and not portion.has(:bound)
+    and not portion.has(:dried)
+}
+
+pub fn weight_of(portions: [Portion], group: Group) -> Int {
+  weight_where(portions, portion => portion.ingredient.group == group)
+}
+
+pub fn has_group(portions: [Portion], group: Group) -> Bool {
+  portions.any(portion => portion.ingredient.group == group)
+}
+
+pub fn has_ingredient(portions: [Portion], ingredient: Ingredient) -> Bool {
+  portions.any(portion => portion.ingredient == ingredient)
+}
+
+pub fn has_change(portions: [Portion], change: Change) -> Bool {
+  portions.any(portion => portion.has(change))
+}
+
+// The weight of each ingredient, in the order that they first appear.
+pub fn totals(portions: [Portion]) -> Map<Ingredient, Int> {
+  var by_ingredient = Map<Ingredient, Int>()
+  for portion in portions {
+    by_ingredient.get_or_insert(portion.ingredient, 0) += portion.amount
+  }
+
+  by_ingredient
+}
+
+// Names the food as in "flour, eggs and milk".
+pub fn names(portions: [Portion]) -> Text {
+  prose.listed(totals(portions).map((ingredient, amount) => "{ingredient.noun(amount)}"))
+}
+
+// Lists the food as in "100 g flour and 2 eggs".
+pub fn measures(portions: [Portion]) -> Text {
+  prose.listed(totals(portions).map((ingredient, amount) => ingredient.measure(amount)))
+}
+
+pub fn is_plural(portions: [Portion]) -> Bool {
+  all = totals(portions)
+  all.size > 1 or all.any((ingredient, amount) => ingredient.is_plural(amount))
+}

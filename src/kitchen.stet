@@ -1,0 +1,172 @@
+// The vessels, and what happens to food as it's moved, cut, mixed and heated.
+import ./food { has_group, is_cut, is_in_shell, is_loose, is_runny, weight_of }
+import ./ledger {
+  Change, Id, Ledger, Measure, Place, Portion, Step, Vessel, Ware, weight, weight_where,
+}
+import ./pantry { Amount, gram }
+
+const room_degrees = 20
+
+// An empty vessel holds as much heat as this much food.
+const vessel_weight = 300 * gram
+
+pub data Station { degrees: Int = room_degrees }
+
+// One change that came over some food during the current instruction.
+pub data Event { place: Place, change: Change, cause: Step, ids: List<Id> }
+
+// Some or all of a portion.
+pub data Scoop { id: Id, amount: Amount }
+
+pub type Kitchen {
+  pub readonly ledger: Ledger = Ledger.new(),
+  pub readonly stations: Map<Vessel, Station> = Map(),
+  pub readonly step: Step = 0,
+  pub readonly events: List<Event> = [],
+}
+
+pub fn Kitchen.new() -> Kitchen { Kitchen {} }
+
+// Starts the next instruction.
+pub fn Kitchen.begin(edit self) {
+  @step += 1
+  @events.clear()
+}
+
+pub fn Kitchen.count(self, ware: Ware) -> Int {
+  @stations.count((vessel, _) => vessel.ware == ware)
+}
+
+pub fn Kitchen.fetch(edit self, ware: Ware) -> Place {
+  vessel = Vessel { ware, number: @count(ware) + 1 }
+  @stations[vessel] = Station {}
+  :vessel(vessel)
+}
+
+// The plate and the bin are always at room temperature.
+pub fn Kitchen.station(self, place: Place) -> Station {
+  :vessel(vessel) = place else return Station {}
+  @stations.get(vessel) else panic("a vessel comes from fetch")
+}
+
+// Names a place as in "the pan", or "pan 2" once there are several.
+pub fn Kitchen.name(self, place: Place) -> Text {
+  match place {
+    :vessel(vessel) if @count(vessel.ware) > 1 => "{vessel.ware.name} {vessel.number}"
+    :vessel(vessel) => "the {vessel.ware.name}"
+    :plate => "the plate"
+    :bin => "the bin"
+  }
+}
+
+// Names a place as in "in the pan" or "on the plate".
+pub fn Kitchen.within(self, place: Place) -> Text {
+  is_flat = place is :plate | :vessel(Vessel { ware: :board, .. })
+  "{if is_flat { "on" } else { "in" }} {@name(place)}"
+}
+
+pub fn Kitchen.add(edit self, measure: Measure, to: Place) -> Id {
+  @share_heat(to, measure.amount, room_degrees)
+  id = @ledger.measure_out(measure, to, @step)
+  @react(to)
+  id
+}
+
+// Returns the portion that is now at `to`.
+pub fn Kitchen.move(edit self, scoop: Scoop, to: Place) -> Id {
+  from = @ledger.portions[scoop.id].place
+  if from == to { return scoop.id }
+
+  @share_heat(to, scoop.amount, @station(from).degrees)
+  id = @ledger.move(scoop.id, scoop.amount, to, @step)
+  @react(to)
+  id
+}
+
+pub fn Kitchen.all_of(self, ids: [Id]) -> List<Scoop> {
+  ids.map(id => Scoop { id, amount: @ledger.portions[id].amount })
+}
+
+// Chops or grates whatever is solid enough.
+pub fn Kitchen.cut(edit self, ids: [Id], how: Change) {
+  for id in ids {
+    portion = @ledger.portions[id]
+    is_herb = portion.ingredient is :parsley | :basil | :thyme | :chilli
+    if is_in_shell(portion) and not portion.has(:cooked) {
+      @smash(id)
+    } else if is_loose(portion) or is_herb or portion.ingredient == :butter {
+      if portion.has(:melted) or portion.has(:bound) { continue }
+      if is_in_shell(portion) { @mark(id, :cracked, @step) }
+      @mark(id, how, @step)
+    }
+  }
+}
+
+pub fn Kitchen.crack(edit self, ids: [Id]) {
+  for id in ids {
+    if is_in_shell(@ledger.portions[id]) { @mark(id, :cracked, @step) }
+  }
+}
+
+// Breaks an egg with its shell still on. That's the fault of whoever left it uncracked.
+fn Kitchen.smash(edit self, id: Id) {
+  @mark(id, :cracked, @step)
+  @mark(id, :gritty, @ledger.portions[id].measured_by)
+}
+
+// Pours any liquid into the bin, with what has dissolved in it. Returns what was poured away.
+pub fn Kitchen.drain(edit self, place: Place) -> List<Id> {
+  ids = @ledger.ids_at(place)
+  has_liquid = @ledger.get(ids).any(portion => drains(portion))
+  if not has_liquid { return [] }
+
+  var poured = List<Id>()
+  for scoop in @all_of(ids) {
+    portion = @ledger.portions[scoop.id]
+    is_dissolved = portion.ingredient is :salt | :sugar and not portion.has(:bound)
+    if drains(portion) or is_dissolved { poured.push(@move(scoop, :bin)) }
+  }
+
+  poured
+}
+
+fn drains(portion: Portion) -> Bool { is_runny(portion) and portion.ingredient.group.is_liquid }
+
+// Brings a vessel to the average temperature of what it holds and what is arriving.
+fn Kitchen.share_heat(edit self, place: Place, amount: Int, degrees: Int) {
+  :vessel(vessel) = place else return
+  held = vessel_weight + weight(@ledger.at(place))
+  edit station = @stations.get(vessel) else panic("a vessel comes from fetch")
+  station.degrees = (station.degrees * held + degrees * amount) / (held + amount)
+}
+
+// Acid curdles milk on contact, unless flour protects it.
+fn Kitchen.react(edit self, place: Place) {
+  if place == :bin { return }
+
+  ids = @ledger.ids_at(place)
+  contents = @ledger.get(ids)
+  milk = weight_where(contents, portion => portion.ingredient == :milk and is_runny(portion))
+  acid = weight_where(contents, portion => portion.ingredient.group == :acid and is_runny(portion))
+  if acid * 50 < milk or has_group(contents, :flour) { return }
+
+  for id in ids {
+    portion = @ledger.portions[id]
+    if portion.ingredient == :milk and is_runny(portion) { @mark(id, :curdled, @step) }
+  }
+}
+
+// Every change goes through here, so that none is left out of the story.
+fn Kitchen.mark(edit self, id: Id, change: Change, cause: Step) {
+  if not @ledger.mark(id, change, cause) { return }
+
+  place = @ledger.portions[id].place
+  for edit event in @events {
+    if event.place == place and event.change == change and event.cause == cause {
+      event.ids.push(id)
+      return
+    }
+  }
+
+  @events.push(Event { place, change, cause, ids: [id] })
+}

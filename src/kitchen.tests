@@ -1,0 +1,52 @@
+import ./pantry { Ingredient }
+
+// Adds food as an instruction of its own.
+fn Kitchen.put(edit self, grams: Int, ingredient: Ingredient, to: Place) -> Id {
+  @begin()
+  @add(Measure { ingredient, amount: grams * gram }, to)
+}
+
+fn Kitchen.cause(self, id: Id, change: Change) -> Step? { @ledger.portions[id].marks.get(change) }
+
+test "vessels are numbered once there are two of a kind" {
+  var kitchen = Kitchen.new()
+  first = kitchen.fetch(:bowl)
+  expect kitchen.within(first) == "in the bowl"
+  second = kitchen.fetch(:bowl)
+  expect kitchen.name(first) == "bowl 1" and kitchen.name(second) == "bowl 2"
+  expect kitchen.within(:plate) == "on the plate"
+}
+
+test "acid curdles milk, and whichever came second is the cause" {
+  var kitchen = Kitchen.new()
+  bowl = kitchen.fetch(:bowl)
+  (first, second) = each((Ingredient.milk, Ingredient.lemon), (Ingredient.lemon, Ingredient.milk))
+  _ = kitchen.put(100, first, bowl)
+  expect kitchen.events.is_empty()
+  _ = kitchen.put(100, second, bowl)
+  expect kitchen.events.map(event => (event.change, event.cause)) == [(:curdled, 2)]
+}
+
+test "draining bins the salted water and keeps the pasta" {
+  var kitchen = Kitchen.new()
+  pot = kitchen.fetch(:pot)
+  _ = kitchen.put(1000, :water, pot)
+  _ = kitchen.put(10, :salt, pot)
+  _ = kitchen.put(200, :pasta, pot)
+  _ = kitchen.drain(pot)
+  expect food.measures(kitchen.ledger.at(pot)) == "200 g pasta"
+  expect food.measures(kitchen.ledger.at(:bin)) == "1000 ml water and 10 g salt"
+  expect kitchen.drain(pot).is_empty()
+}
+
+test "a knife chops an onion, does nothing to milk and smashes a raw egg" {
+  var kitchen = Kitchen.new()
+  board = kitchen.fetch(:board)
+  onion = kitchen.put(150, :onion, board)
+  milk = kitchen.put(100, :milk, board)
+  egg = kitchen.put(50, :egg, board)
+  kitchen.begin()
+  kitchen.cut([onion, milk, egg], :chopped)
+  expect kitchen.cause(onion, :chopped) == 4 and kitchen.cause(milk, :chopped) is none
+  expect kitchen.cause(egg, :gritty) == 3
+}

@@ -1,5 +1,9 @@
 // The vessels, and what happens to food as it's moved, cut, mixed and heated.
-import ./food { has_group, is_cut, is_in_shell, is_loose, is_runny, weight_of }
+part mixing
+
+import ./food {
+  has_change, has_group, has_ingredient, is_cut, is_in_shell, is_loose, is_runny, weight_of,
+}
 import ./ledger {
   Change, Id, Ledger, Measure, Place, Portion, Step, Vessel, Ware, weight, weight_where,
 }
@@ -10,7 +14,16 @@ const room_degrees = 20
 // An empty vessel holds as much heat as this much food.
 const vessel_weight = 300 * gram
 
-pub data Station { degrees: Int = room_degrees }
+pub type Flame = low | medium | high
+pub type Heat = off | fridge | hob(Flame) | oven
+
+pub data Station {
+  degrees: Int = room_degrees,
+  heat: Heat = :off,
+  heated_by: Step = 0,  // The instruction that last set the heat.
+}
+
+pub fn Station.is_heated(self) -> Bool { @heat is :hob(_) | :oven }
 
 // One change that came over some food during the current instruction.
 pub data Event { place: Place, change: Change, cause: Step, ids: List<Id> }

@@ -50,3 +50,53 @@ test "a knife chops an onion, does nothing to milk and smashes a raw egg" {
   expect kitchen.cause(onion, :chopped) == 4 and kitchen.cause(milk, :chopped) is none
   expect kitchen.cause(egg, :gritty) == 3
 }
+
+// A kitchen with one vessel. Each ingredient went in by an instruction of its own, eggs cracked.
+fn holding(ware: Ware, items: [(Int, Ingredient)]) -> (Kitchen, Place) {
+  var kitchen = Kitchen.new()
+  place = kitchen.fetch(ware)
+  for (grams, ingredient) in items {
+    id = kitchen.put(grams, ingredient, place)
+    kitchen.crack([id])
+  }
+
+  kitchen.begin()
+  (kitchen, place)
+}
+
+fn after_mixing(stroke: Stroke, items: [(Int, Ingredient)]) -> List<Portion> {
+  var (kitchen, bowl) = holding(:bowl, items)
+  kitchen.mix(bowl, stroke)
+  kitchen.ledger.at(bowl)
+}
+
+test "flour binds a batter, but not a pint of milk or nothing at all" {
+  expect after_mixing(:stir, [(100, :flour), (100, :egg), (300, :milk)]).all(p => p.has(:bound))
+  expect not has_change(after_mixing(:stir, [(30, :flour), (500, :milk)]), :bound)
+  expect not has_change(after_mixing(:stir, [(100, :flour), (50, :sugar)]), :bound)
+}
+
+test "only a whisk makes an emulsion" {
+  expect has_change(after_mixing(:whisk, [(20, :yolk), (150, :oil)]), :emulsified)
+  expect not has_change(after_mixing(:stir, [(20, :yolk), (150, :oil)]), :emulsified)
+  expect not has_change(after_mixing(:whisk, [(150, :egg), (15, :oil)]), :emulsified)
+}
+
+test "whisking an uncracked egg is blamed on the instruction that added it" {
+  var kitchen = Kitchen.new()
+  bowl = kitchen.fetch(:bowl)
+  egg = kitchen.put(50, :egg, bowl)
+  _ = kitchen.put(100, :milk, bowl)
+  kitchen.begin()
+  kitchen.mix(bowl, :whisk)
+  expect kitchen.cause(egg, :gritty) == 1
+}
+
+test "cream whips once, and splits the second time" {
+  var (kitchen, bowl) = holding(:bowl, [(200, :cream)])
+  kitchen.mix(bowl, :whisk)
+  expect kitchen.cause(0, :whipped) == 2 and kitchen.cause(0, :curdled) is none
+  kitchen.begin()
+  kitchen.mix(bowl, :whisk)
+  expect kitchen.cause(0, :curdled) == 3
+}

@@ -1,11 +1,11 @@
 // The vessels, and what happens to food as it's moved, cut, mixed and heated.
-part mixing
+part mixing, heat
 
 import ./food {
   has_change, has_group, has_ingredient, is_cut, is_in_shell, is_loose, is_runny, weight_of,
 }
 import ./ledger {
-  Change, Id, Ledger, Measure, Place, Portion, Step, Vessel, Ware, weight, weight_where,
+  Change, Id, Ledger, Measure, Place, Portion, Progress, Step, Vessel, Ware, weight, weight_where,
 }
 import ./pantry { Amount, gram }
 
@@ -14,13 +14,22 @@ const room_degrees = 20
 // An empty vessel holds as much heat as this much food.
 const vessel_weight = 300 * gram
 
-pub type Flame = low | medium | high
+// `dry` and `wet` are the degrees that a vessel reaches without and with liquid in it. `power` is
+// the degrees that a litre gains in 15 seconds, and `steam` the grams that boil away in a minute.
+pub table Flame | dry: Int | wet: Int | power: Int | steam: Int {
+  low           | 115      | 88       | 4          | 4
+  medium        | 170      | 100      | 6          | 12
+  high          | 230      | 100      | 9          | 25
+}
+
+pub type OvenDegrees = Int where 50 <= it <= 300
 pub type Heat = off | fridge | hob(Flame) | oven
 
 pub data Station {
   degrees: Int = room_degrees,
   heat: Heat = :off,
-  heated_by: Step = 0,  // The instruction that last set the heat.
+  // The instruction that last put it on this heat, or chose to leave it there.
+  heated_by: Step = 0,
 }
 
 pub fn Station.is_heated(self) -> Bool { @heat is :hob(_) | :oven }
@@ -34,6 +43,8 @@ pub data Scoop { id: Id, amount: Amount }
 pub type Kitchen {
   pub readonly ledger: Ledger = Ledger.new(),
   pub readonly stations: Map<Vessel, Station> = Map(),
+  pub readonly oven: OvenDegrees = 180,
+  pub readonly seconds: Int = 0,
   pub readonly step: Step = 0,
   pub readonly events: List<Event> = [],
 }

@@ -100,3 +100,71 @@ test "cream whips once, and splits the second time" {
   kitchen.mix(bowl, :whisk)
   expect kitchen.cause(0, :curdled) == 3
 }
+
+fn Kitchen.changes(self) -> List<Change> { @events.map(event => event.change) }
+
+test "butter melts, browns and burns, in that order" {
+  var (kitchen, pan) = holding(:pan, [(30, :butter)])
+  kitchen.set_heat(pan, :hob(:medium))
+  kitchen.pass(600)
+  expect kitchen.changes() == [:melted, :browned, :burnt]
+}
+
+test "low heat never burns, even in a week" {
+  var (kitchen, pan) = holding(:pan, [(30, :butter)])
+  kitchen.set_heat(pan, :hob(:low))
+  kitchen.pass(week)
+  expect kitchen.changes() == [:melted] and kitchen.seconds == week
+}
+
+test "a burn is blamed on whatever last left the food on the heat" {
+  var (kitchen, pan) = holding(:pan, [(30, :butter)])
+  kitchen.set_heat(pan, :hob(:high))
+  onion = kitchen.put(150, :onion, pan)
+  kitchen.begin()
+  is_deliberate = each(false, true)
+  if is_deliberate { kitchen.leave_on_heat(pan) }
+  kitchen.pass(3600)
+  expect kitchen.cause(0, :burnt) == if is_deliberate { 4 } else { 2 }
+  expect kitchen.cause(onion, :burnt) == if is_deliberate { 4 } else { 3 }
+}
+
+test "nothing browns until its water has boiled away" {
+  var (kitchen, pot) = holding(:pot, [(500, :water), (200, :potato)])
+  kitchen.set_heat(pot, :hob(:high))
+  kitchen.pass(15 * 60)
+  expect not kitchen.changes().has(:browned)
+  kitchen.pass(3600)
+  expect kitchen.cause(0, :dried) == 3 and kitchen.cause(1, :burnt) == 3
+}
+
+test "custard thickens over low heat, and curdles at the boil" {
+  var (kitchen, pot) = holding(:pot, [(60, :yolk), (300, :milk), (40, :sugar)])
+  flame = each(Flame.all)
+  kitchen.mix(pot, :whisk)
+  kitchen.set_heat(pot, :hob(flame))
+  kitchen.pass(600)
+  expect kitchen.changes().has(:curdled) == (flame != :low)
+  if flame == :low { expect kitchen.changes().has(:thickened) }
+}
+
+test "flour thickens milk, with lumps unless it was stirred in" {
+  var (kitchen, pot) = holding(:pot, [(500, :milk), (30, :flour)])
+  is_stirred = each(false, true)
+  kitchen.set_heat(pot, :hob(:medium))
+  expect kitchen.pass_until(pot, :thickened, is_stirred).1
+  expect kitchen.cause(1, :lumpy) == if is_stirred { none } else { 2 }
+}
+
+test "he stops waiting for what will never happen" {
+  var (kitchen, pan) = holding(:pan, [(30, :butter)])
+  kitchen.set_heat(pan, :hob(:low))
+  (seconds, has_reached) = kitchen.pass_until(pan, :browned, false)
+  expect seconds < 120 and not has_reached
+}
+
+test "a yeast dough rises in half an hour" {
+  var (kitchen, bowl) = holding(:bowl, [(500, :flour), (300, :water), (7, :yeast)])
+  kitchen.mix(bowl, :knead)
+  expect kitchen.pass_until(bowl, :risen, false) == (1800, true)
+}

@@ -1,0 +1,347 @@
+// What time and heat do to food. Each vessel is simulated by itself, a few seconds at a time.
+part of kitchen
+
+const tick_seconds = 10
+
+// Progress at which food is cooked, browned, boiled dry or risen.
+const done = 1_000_000
+
+// No spell is longer than a week, which keeps the simulation quick.
+pub const week = 7 * 24 * 3600
+pub type Seconds = Int where 0 <= it <= week
+
+pub type Goal = hot | melted | cooked | browned | thickened | reduced | burnt | risen | set
+
+// What all the food in one vessel is exposed to during one tick.
+data Climate {
+  station: Station,
+  seconds: Int,
+  is_stirred: Bool,
+  is_wet: Bool,
+  runny: Int,  // The weight of the liquid, as it was measured.
+  flour: Int,
+  dairy: Int,
+  bound: Int,
+  browning_seconds: Int,  // Food that shares a vessel browns at one pace.
+}
+
+pub fn Kitchen.set_heat(edit self, place: Place, heat: Heat) {
+  :vessel(vessel) = place else return
+  edit station = @stations.get(vessel) else panic("a vessel comes from fetch")
+  station.heat = heat
+  station.heated_by = @step
+}
+
+// Makes this instruction answer for whatever the heat does next to the food at `place`.
+pub fn Kitchen.leave_on_heat(edit self, place: Place) { @set_heat(place, @station(place).heat) }
+
+pub fn Kitchen.set_oven(edit self, degrees: OvenDegrees) {
+  @oven = degrees
+  for vessel in @stations.keys() {
+    if @station(:vessel(vessel)).heat == :oven { @leave_on_heat(:vessel(vessel)) }
+  }
+}
+
+// Lets time pass everywhere.
+pub fn Kitchen.pass(edit self, seconds: Seconds, stirred: Place? = none) {
+  @pass_except(none, seconds, stirred)
+}
+
+// Lets time pass until the food at `place` reaches the goal, or plainly never will. Returns how
+// long that took, and whether it got there.
+pub fn Kitchen.pass_until(
+  edit self,
+  place: Place,
+  goal: Goal,
+  is_stirred: Bool,
+) -> (Seconds, Bool) {
+  ids = @ledger.ids_at(place)
+  var seconds = 0
+  while seconds < week and not @has_reached(place, ids, goal) {
+    earlier_events = @events.size
+    if not @tick(place, ids, tick_seconds, is_stirred) { break }
+    seconds += tick_seconds
+    if @events[earlier_events..].any(event => spoils(event.change, goal)) { break }
+  }
+
+  @pass_except(place, seconds, none)
+  (seconds, @has_reached(place, ids, goal))
+}
+
+table spoils(change: Change, goal: Goal) -> Bool {
+  _        | :burnt     => false
+  :burnt   | _          => true
+  :curdled | :thickened => true
+  :dried   | :thickened => true
+  _        | _          => false
+}
+
+fn Kitchen.pass_except(edit self, skipped: Place?, seconds: Seconds, stirred: Place?) {
+  var ids_at = Map<Place, List<Id>>()
+  for id, portion in @ledger.portions { ids_at.get_or_insert(portion.place, []).push(id) }
+
+  for vessel in @stations.keys() {
+    place = Place.vessel(vessel)
+    if place == skipped { continue }
+
+    ids = ids_at.get_or_insert(place, [])
+    var left: Int = seconds
+    while left > 0 and @tick(place, ids, min(left, tick_seconds), place == stirred) {
+      left -= tick_seconds
+    }
+  }
+
+  @seconds += seconds
+}
+
+pub fn Kitchen.is_at(self, place: Place, goal: Goal) -> Bool {
+  @has_reached(place, @ledger.ids_at(place), goal)
+}
+
+fn Kitchen.has_reached(self, place: Place, ids: [Id], goal: Goal) -> Bool {
+  contents = @ledger.get(ids)
+  station = @station(place)
+  is_hot = station.degrees >= @target_degrees(station.heat, is_wet(contents))
+  match goal {
+    :hot => is_hot
+    :cooked if contents.any(can_cook) =>
+      contents.all(each => each.has(:cooked) or not can_cook(each))
+    :cooked => is_hot
+    :melted =>
+      has_change(contents, :melted) and contents.all(each => each.has(:melted) or not melts(each))
+    :browned =>
+      contents.filter(can_brown).max_by(each => each.amount) is some(most) and most.has(:browned)
+    :thickened => has_change(contents, :thickened)
+    :reduced => has_change(contents, :reduced)
+    :burnt =>
+      contents.filter(can_brown).max_by(each => each.amount) is some(most) and most.has(:burnt)
+    :risen => has_change(contents, :risen)
+    :set => has_change(contents, :set)
+  }
+}
+
+// Returns false once the vessel has settled, so that no more time would change anything.
+fn Kitchen.tick(edit self, place: Place, ids: [Id], seconds: Int, is_stirred: Bool) -> Bool {
+  :vessel(vessel) = place else return false
+  if is_stirred { @mix(place, :stir) }
+
+  contents = @ledger.get(ids)
+  before = @station(place)
+  station = Station { ..before, degrees: @next_degrees(before, contents, seconds) }
+  @stations[vessel] = station
+
+  climate = climate_of(contents, station, seconds, is_stirred)
+  var is_changing = station.degrees != before.degrees
+  for id in ids {
+    gain = gain_in(@ledger.portions[id], climate)
+    @ledger.advance(id, gain)
+    portion = @ledger.portions[id]
+    changes = changes_due(portion, climate).filter(change => not portion.has(change))
+    causes = changes.map(change => cause_of(change, portion, station))
+    for at, change in changes { @mark(id, change, causes[at]) }
+    if gain != Progress {} or not changes.is_empty() { is_changing = true }
+  }
+
+  is_changing
+}
+
+// Lumps come from tipping flour in. Anything else is down to whichever came later: the instruction
+// that put the food in the vessel, or the one that left the vessel on its heat.
+fn cause_of(change: Change, portion: Portion, station: Station) -> Step {
+  claim result == portion.placed_by or result == station.heated_by
+
+  // Nobody is blamed for what they did before the food was there.
+  claim result >= portion.placed_by
+
+  if change == :lumpy { portion.placed_by } else { max(portion.placed_by, station.heated_by) }
+}
+
+fn is_wet(contents: [Portion]) -> Bool {
+  left = contents.sum(each => {
+    if is_runny(each) { each.amount * (done - each.progress.drying) / done } else { 0 }
+  })
+
+  left > 0 and left * 4 >= weight_where(contents, each => not is_runny(each))
+}
+
+fn Kitchen.target_degrees(self, heat: Heat, is_wet: Bool) -> Int {
+  match heat {
+    :off => room_degrees
+    :fridge => 4
+    :hob(flame) => if is_wet { flame.wet } else { flame.dry }
+    :oven => if is_wet { min(@oven, 90) } else { @oven }
+  }
+}
+
+fn Kitchen.next_degrees(self, station: Station, contents: [Portion], seconds: Int) -> Int {
+  has_liquid = is_wet(contents)
+  target = @target_degrees(station.heat, has_liquid)
+  degrees = if has_liquid { min(station.degrees, 100) } else { station.degrees }
+  if degrees >= target { return max(target, degrees - seconds.ceil_div(4)) }
+  if not has_liquid { return min(target, degrees + 3 * seconds) }
+
+  power = if station.heat is :hob(flame) { flame.power } else { Flame.low.power }
+  min(target, degrees + (power * seconds * 100 * gram).ceil_div(500 * gram + weight(contents)))
+}
+
+fn climate_of(contents: [Portion], station: Station, seconds: Int, is_stirred: Bool) -> Climate {
+  bound = weight_where(contents, each => each.has(:bound))
+  browning = contents.filter(can_brown)
+  total_seconds = browning.sum(each => each.amount * seconds_to_brown(each, station.heat, bound))
+  Climate {
+    station,
+    seconds,
+    is_stirred,
+    is_wet: is_wet(contents),
+    runny: runny_weight(contents),
+    flour: weight_of(contents, :flour),
+    dairy: weight_of(contents, :dairy),
+    bound,
+    browning_seconds: if browning.is_empty() { 0 } else { total_seconds / weight(browning) },
+  }
+}
+
+fn can_cook(portion: Portion) -> Bool { portion.has(:bound) or portion.ingredient.cooks > 0 }
+
+fn can_brown(portion: Portion) -> Bool {
+  portion.has(:bound) or (portion.ingredient.browns > 0 and not is_runny(portion))
+}
+
+fn melts(portion: Portion) -> Bool {
+  portion.ingredient is :butter | :chocolate | :cheese and not portion.has(:bound)
+}
+
+// A batter cooks as one thing, so its time depends on the weight of all of it.
+fn seconds_to_cook(portion: Portion, heat: Heat, bound: Int) -> Int {
+  grams = min(bound / gram, 3000)  // Beyond this it only spreads wider.
+  if portion.has(:bound) {
+    return if heat == :oven { 300 + grams * 3 / 4 } else { 60 + grams / 5 }
+  }
+
+  if is_in_shell(portion) { return 420 }
+
+  whole = portion.ingredient.cooks * if heat == :oven { 3 } else { 1 }
+  if is_cut(portion) { whole * 2 / 3 } else { whole }
+}
+
+fn seconds_to_brown(portion: Portion, heat: Heat, bound: Int) -> Int {
+  if portion.has(:bound) { return seconds_to_cook(portion, heat, bound) * 3 / 2 }
+  portion.ingredient.browns * if heat == :oven { 4 } else { 1 }
+}
+
+fn burning_point(portion: Portion) -> Int {
+  if portion.has(:flipped) { 4 * done } else { 3 * done }
+}
+
+// Each kind of progress stops at its last change, so that every vessel settles in the end.
+fn gain_in(portion: Portion, climate: Climate) -> Progress {
+  Climate { station, seconds, .. } = climate
+  so_far = portion.progress
+  var gain = Progress {}
+  if station.is_heated()
+      and station.degrees >= 70
+      and can_cook(portion)
+      and so_far.cooking < 3 * done {
+    is_parched =
+      portion.ingredient.group == :grain and climate.runny == 0 and not portion.has(:bound)
+    needed = seconds_to_cook(portion, station.heat, climate.bound)
+    if not is_parched { gain.cooking = (seconds * done).ceil_div(needed) }
+  }
+
+  // Browning starts at 120 degrees, and takes its usual time at 170.
+  if station.is_heated()
+      and station.degrees > 120
+      and can_brown(portion)
+      and not portion.has(:burnt) {
+    needed = climate.browning_seconds * 50 * if climate.is_stirred { 2 } else { 1 }
+    gain.browning = (seconds * done * (station.degrees - 120)).ceil_div(needed)
+  }
+
+  if station.is_heated() and station.degrees >= 85 and is_runny(portion) {
+    steam = if station.heat is :hob(flame) { flame.steam } else { Flame.low.steam }
+    lost = (seconds * steam * gram * done / 60).ceil_div(climate.runny)
+    gain.drying = min(lost, done - so_far.drying)
+  }
+
+  is_proving = portion.ingredient == :yeast and portion.has(:bound) and not portion.has(:cooked)
+  if is_proving and 15 <= station.degrees <= 50 and so_far.rising < done {
+    gain.rising = (seconds * done).ceil_div(30 * 60)
+  }
+
+  gain
+}
+
+// The changes that the portion has earned by now, in the order that a cook would see them.
+fn changes_due(portion: Portion, climate: Climate) -> List<Change> {
+  Portion { ingredient, progress, .. } = portion
+  Station { degrees, heat, .. } = climate.station
+  var changes = List<Change>()
+  is_dry_sugar = ingredient == :sugar and not portion.has(:bound)
+  if (melts(portion) and degrees >= 50) or (is_dry_sugar and degrees >= 150) {
+    changes.push(:melted)
+  }
+
+  if progress.rising >= done { changes.push(:risen) }
+  changes.append(sauce_changes(portion, climate))
+
+  if progress.cooking >= done and not portion.has(:cooked) {
+    changes.push(:cooked)
+    changes.push(if climate.is_wet { :boiled } else if heat == :oven { :baked } else { :fried })
+    if ingredient == :baking_powder { changes.push(:risen) }
+  }
+
+  if progress.cooking >= 3 * done and overcooks(portion, climate) { changes.push(:overcooked) }
+  if progress.drying >= done / 4 { changes.push(:reduced) }
+  if progress.drying >= done { changes.push(:dried) }
+  if progress.browning >= done { changes.push(:browned) }
+  if progress.browning >= burning_point(portion) { changes.push(:burnt) }
+
+  can_set = portion.has(:melted) or portion.has(:thickened)
+  if can_set and heat == :fridge and degrees <= 4 { changes.push(:set) }
+  changes
+}
+
+fn sauce_changes(portion: Portion, climate: Climate) -> List<Change> {
+  degrees = climate.station.degrees
+  if degrees < 80 or portion.has(:curdled) { return [] }
+
+  ingredient = portion.ingredient
+  if portion.has(:emulsified) and ingredient.group == :egg {
+    return if degrees >= 120 { [:curdled] } else { [] }
+  }
+
+  if not climate.is_wet { return [] }
+
+  if ingredient.group == :flour and not portion.has(:baked) {
+    var changes = List<Change>()
+    if not portion.has(:mixed) { changes.push(:lumpy) }
+    if portion.has(:cooked) and climate.flour * 40 >= climate.runny { changes.push(:thickened) }
+    return changes
+  }
+
+  // Egg thickens milk just below the boil, and curdles at it unless there's flour too.
+  is_set_already = portion.has(:fried) or portion.has(:baked)
+  if ingredient.group == :egg
+      and portion.has(:beaten)
+      and climate.dairy * 2 >= climate.runny
+      and not is_set_already {
+    if degrees >= 95 and climate.flour == 0 { return [:curdled] }
+    return if portion.progress.cooking >= done { [:thickened] } else { [] }
+  }
+
+  if ingredient is :cream | :passata | :tomato and portion.has(:reduced) {
+    [:thickened]
+  } else {
+    []
+  }
+}
+
+fn overcooks(portion: Portion, climate: Climate) -> Bool {
+  match portion.ingredient.group {
+    :egg => climate.flour == 0 and not climate.is_wet and not portion.has(:whipped)
+    :grain => portion.ingredient != :oats and climate.station.heat != :oven
+    :fish => true
+    :meat => not climate.is_wet and portion.ingredient != :bacon and climate.station.heat != :oven
+    else => false
+  }
+}

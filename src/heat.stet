@@ -10,7 +10,7 @@ const done = 1_000_000
 pub const week = 7 * 24 * 3600
 pub type Seconds = Int where 0 <= it <= week
 
-pub type Goal = hot | melted | cooked | browned | thickened | reduced | burnt | risen | set
+pub type Goal = hot | cold | melted | cooked | browned | thickened | reduced | burnt | risen | set
 
 // What all the food in one vessel is exposed to during one tick.
 data Climate {
@@ -101,9 +101,11 @@ pub fn Kitchen.is_at(self, place: Place, goal: Goal) -> Bool {
 fn Kitchen.has_reached(self, place: Place, ids: [Id], goal: Goal) -> Bool {
   contents = @ledger.get(ids)
   station = @station(place)
-  is_hot = station.degrees >= @target_degrees(station.heat, is_wet(contents))
+  target = @target_degrees(station.heat, is_wet(contents))
+  is_hot = station.degrees >= target
   match goal {
     :hot => is_hot
+    :cold => station.degrees <= target
     :cooked if contents.any(can_cook) =>
       contents.all(each => each.has(:cooked) or not can_cook(each))
     :cooked => is_hot

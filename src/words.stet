@@ -44,7 +44,7 @@ fn starts_with_thousands(chars: [Char]) -> Bool {
 }
 
 // Maps phrases of up to four words to their meanings.
-pub type Lexicon<T: Copy> { meanings: Map<Text, T> = Map() }
+pub data Lexicon<T: Copy> { meanings: Map<Text, T> = Map() }
 
 // `phrases` are separated by commas.
 pub fn Lexicon.define(edit self, phrases: Str, meaning: T) {

@@ -17,7 +17,7 @@ pub table Verb | phrases: Str {
   mash         | "mash, crush, blend, blitz, puree"
   flip         | "flip"
   heat         | "heat, warm, reheat"
-  preheat | "preheat"
+  preheat      | "preheat"
   melt         | "melt"
   cook         | "cook"
   fry          | "fry, saute, soften, sweat, stir fry"

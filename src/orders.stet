@@ -1,0 +1,335 @@
+// Reads a line of dictation into orders. What its nouns refer to is settled later, in plans.stet.
+import ./kitchen { Goal, Heat, OvenDegrees, Seconds }
+import ./ledger { Change }
+import ./pantry { Ingredient }
+import ./vocabulary {
+  Article, Noun, Preposition, Term, Unit, Verb, goals, terms, times, units, verbs,
+}
+import ./words { BadNumber, Number, one }
+
+// The chef's reason for doing nothing.
+pub data Refusal { reason: Text }
+
+pub fn refusal(reason: Str) -> Refusal { Refusal { reason } }
+
+// A noun, with the words that describe it.
+pub data Thing {
+  noun: Noun = :it,
+  article: Article = :bare,
+  number: Number? = none,
+  unit: Unit? = none,
+  prepared: Change? = none,
+  ordinal: Int? = none,  // As in "the second bowl" or "bowl 2".
+  words: Text = "it",
+}
+
+pub type Appliance = hob | oven | fridge
+
+pub data Order {
+  said: Text = "",
+  verb: Verb = :add,
+  things: List<Thing> = [],
+  target: Thing? = none,
+  source: Thing? = none,
+  appliance: Appliance? = none,
+  heat: Heat? = none,
+  degrees: OvenDegrees? = none,
+  seconds: Seconds? = none,
+  goal: Goal? = none,
+  is_stirring: Bool = false,
+  is_adding: Bool = false,  // As in "stir in the flour".
+}
+
+// The state of one clause, partway through its words.
+type Clause {
+  order: Order = Order {},
+  verb: Verb? = none,
+  preposition: Preposition? = none,  // The one that governs the next noun.
+  heard: Set<Preposition> = Set(),
+  thing: Thing = Thing {},  // The description so far of the next noun.
+  is_oven_the_object: Bool = false,
+}
+
+// Returns the line's orders, of which there may be several, as in "add the flour and stir".
+pub fn parse(line: Str) -> List<Order> {
+  all = words.split(line)
+  var orders = List<Order>(), clause = Clause {}, start = 0, at = 0
+  while at <= all.size {
+    if at < all.size and not clause.ends_before(all[at..]) {
+      at += clause.read(all[at..]) catch BadNumber(_) {
+        fail refusal("That is not a number that I can cook with.")
+      }
+
+      continue
+    }
+
+    said = all[start..at].join(" ").replace(" ,", ",").trim_chars(commas).trim_suffix(", and")
+    if clause.finish(said) is some(order) { orders.push(order) }
+    clause = Clause {}
+    at += 1
+    start = at
+  }
+
+  orders
+}
+
+const commas = ascii_set(", ")
+
+fn Clause.ends_before(self, rest: [Text]) -> Bool {
+  if rest[0] is "." | "then" { return true }
+  if rest[0] is not "and" | "," or @verb is none { return false }
+
+  next = rest[1..]
+  if @preposition == :until and goals.find(next) is not none { return false }
+  match terms.find(next) {
+    some((:filler | :flame(_), size)) if next[0] != "warm" => verb_at(next[size..]) is not none
+    else => verb_at(next) is not none
+  }
+}
+
+// Words such as "cream" and "toast" are food, unless an object follows them.
+fn verb_at(rest: [Text]) -> (Verb, Size)? {
+  is_food = terms.find(rest) is some((:noun(:ingredient(_)), _))
+  if is_food and not has_object(rest) { return none }
+  verbs.find(rest)
+}
+
+fn has_object(rest: [Text]) -> Bool {
+  next = rest.get(1) else return false
+  next is "it" | "them" | "the" | "a" | "some"
+    or (words.read_number(rest[1..]) catch _ { none }) is not none
+}
+
+// Reads the next phrase, and returns how many words it took.
+fn Clause.read(edit self, rest: [Text]) -> Size {
+  if rest[0] is "and" | "," { return 1 }
+  if @read_verb(rest) is some(size) { return size }
+  if @preposition == :until and goals.find(rest) is some((goal, size)) {
+    @order.goal = goal else @order.goal
+    return size
+  }
+
+  if @read_ordinal(rest) { return 1 }
+  is_article = terms.find(rest) is some((:article(_), _))
+  if not is_article and words.read_number(rest) is some((number, size)) {
+    return size + @read_quantity(number, rest[..size], rest[size..])
+  }
+
+  if terms.find(rest) is some((term, size)) {
+    return size + @read_term(term, rest[..size], rest[size..])
+  }
+
+  // As in "another minute" or "a generous pinch".
+  if times.find(rest) is not none or units.find(rest) is not none {
+    size = @read_quantity(@thing.number else one, [], rest)
+    if size > 0 { return size }
+  }
+
+  fail refusal(complaint_about(rest[0]))
+}
+
+fn complaint_about(word: Str) -> Text {
+  match word {
+    "dont" | "not" | "no" | "never" | "without" => "Tell me what to do, not what to leave undone."
+    "make" | "prepare" => "I take steps, not wishes. Tell me what goes where."
+    else => "I don't know what you mean by \"{word}\". Say \"help\" or \"pantry\"."
+  }
+}
+
+fn Clause.read_verb(edit self, rest: [Text]) -> Size? {
+  // "Let it simmer" and "bring it to a simmer" end with the verb that matters.
+  if @verb is some(current) {
+    (verb, size) = try verbs.find(rest)
+    if @preposition == :until { return none }
+    if current == :boil and verb is :boil | :simmer {
+      @order.goal = :hot
+      @thing = Thing {}
+    } else if current != :wait or verb is :add | :lift | :plate | :bin {
+      return none
+    } else if terms.find(rest) is some((:noun(:ingredient(_)), _)) {
+      return none
+    }
+
+    @verb = verb
+    return size
+  }
+
+  // After "the" or a number, "plate" and "slice" are nouns.
+  if @thing != Thing {} { return none }
+
+  if rest[0] is "salt" | "pepper" | "butter" | "oil" | "grease" and has_object(rest) {
+    ingredient = Ingredient.from_name(rest[0]) else :butter
+    @order.things.push(Thing { noun: :ingredient(ingredient), article: :more })
+    @verb = :season
+    @preposition = :onto
+    return 1
+  }
+
+  (verb, size) = try verb_at(rest)
+  @verb = verb
+  @preposition = none
+  size
+}
+
+fn Clause.read_ordinal(edit self, rest: [Text]) -> Bool {
+  position = ["first", "second", "third", "fourth", "fifth"].find(rest[0]) else return false
+  if terms.find(rest[1..]) is not some((:noun(:ware(_)), _)) { return false }
+  @thing.ordinal = position + 1
+  true
+}
+
+// Reads what a number counts, and returns how many words of `rest` that took.
+fn Clause.read_quantity(edit self, number: Number, spoken: [Text], rest: [Text]) -> Size {
+  is_ordinal = rest.get(0) == "second" and terms.find(rest[1..]) is some((:noun(:ware(_)), _))
+  if not is_ordinal and times.find(rest) is some((seconds, size)) {
+    total = (@order.seconds else 0) + (number * seconds).ceil_div(one)
+    @order.seconds = Seconds.of(total) else fail refusal("I am not standing here for over a week.")
+    @thing = Thing {}
+    return size
+  }
+
+  scale = rest.find_where(word => word is not "degrees" | "c" | "celsius" | "f" | "fahrenheit")
+    else rest.size
+  counts_nothing = rest.is_empty() or rest[0] is "." | "," | "for" | "and" | "then" | "until"
+  if scale > 0 or (@preposition == :onto and counts_nothing) {
+    @order.degrees = oven_degrees(number / one, rest[..scale])
+    return scale
+  }
+
+  if @thing.number is not none and not spoken.is_empty() and @thing.number != one {
+    fail refusal("One amount at a time. How much of what?")
+  }
+
+  @thing.number = number
+  (unit, size) = units.find(rest) else return 0
+  @thing.unit = unit
+  size
+}
+
+// No oven reaches 301 Celsius, so a bare number above that has to be Fahrenheit.
+fn oven_degrees(degrees: Int, scale: [Text]) -> OvenDegrees {
+  is_celsius = scale.any(word => word is "c" | "celsius")
+  is_fahrenheit =
+    scale.any(word => word is "f" | "fahrenheit") or (degrees > 300 and not is_celsius)
+  celsius = if is_fahrenheit { (degrees - 32) * 5 / 9 } else { degrees }
+  OvenDegrees.of(celsius) else fail refusal("My oven goes from 50 to 300 degrees Celsius.")
+}
+
+// Returns how many words of `rest` it took as well.
+fn Clause.read_term(edit self, term: Term, spoken: [Text], rest: [Text]) -> Size {
+  match term {
+    :noun(noun) => return @read_noun(noun, spoken, rest)
+    :article(article) => if @thing.article != :the or article != :more { @thing.article = article }
+    :preposition(preposition) => @read_preposition(preposition)
+    :prepared(change) => @thing.prepared = change
+    :flame(flame) => {
+      @order.heat = :hob(flame)
+      @thing = Thing {}
+      if terms.find(rest) is some((:hob, size)) { return size }
+    }
+    :hob => @read_appliance(:hob)
+    :oven => @read_appliance(:oven)
+    :fridge => @read_appliance(:fridge)
+    :stirring => @order.is_stirring = true
+    :overnight => @order.seconds = 8 * 3600
+    :filler => {}
+  }
+
+  0
+}
+
+fn Clause.read_preposition(edit self, preposition: Preposition) {
+  // In "top it with cheese", the object is where the cheese goes.
+  if preposition == :alongside and @verb is some(:add | :season) and @order.target is none {
+    @order.target = @order.things.pop() else Thing {}
+  }
+
+  // In "stir in the flour", the flour is still the object.
+  is_particle = preposition == :into
+    and @order.things.is_empty()
+    and @verb is some(:add | :stir | :whisk | :knead | :crack | :grate | :mash)
+  if preposition == :into { @order.is_adding = true }
+  @preposition = if is_particle { none } else { preposition }
+  if is_particle { @heard.add(:into) } else if preposition != :into { @heard.add(preposition) }
+}
+
+fn Clause.read_appliance(edit self, appliance: Appliance) {
+  @order.appliance = appliance
+  @is_oven_the_object = appliance == :oven and @preposition != :into
+  if @preposition is some(:from | :off) { @order.heat = :off }
+  @thing = Thing {}
+}
+
+fn Clause.read_noun(edit self, noun: Noun, spoken: [Text], rest: [Text]) -> Size {
+  var thing = Thing { ..replace(edit @thing, Thing {}), noun, words: spoken.join(" ") }
+  var size = 0
+  if noun is :ware(_) and thing.article == :bare and thing.number is none {
+    thing.ordinal = thing.ordinal else rest.first()?.to_int()
+    if rest.first()?.to_int() is not none { size = 1 }
+  }
+
+  is_container = noun is :ware(_) | :plate | :bin
+  if is_container and @preposition is none and @heard.has(:into) { @preposition = :into }
+  match @preposition {
+    // "Fry it in butter and oil" has two targets, which have to end up together anyway.
+    some(:into | :onto) if @order.target is none => @order.target = thing
+    some(:into | :onto) if is_container => {
+      if @order.target is some(earlier) and earlier.noun is :ware(_) | :plate | :bin {
+        fail refusal("One place at a time. Where does it go?")
+      }
+
+      if replace(edit @order.target, thing) is some(earlier) { @order.things.push(earlier) }
+    }
+    some(:from | :off) if is_container or not @order.things.is_empty() and @order.source is none =>
+      @order.source = thing
+    some(:until) => if @order.things.is_empty() and @verb == :wait { @order.things.push(thing) }
+    else => @order.things.push(thing)
+  }
+
+  size
+}
+
+// Returns none if the clause has nothing in it but politeness.
+fn Clause.finish(self, said: Str) -> Order? {
+  if @thing.number is not none { fail refusal("That much of what?") }
+  if @verb is none and @order.things.is_empty() {
+    if @order == Order {} { return none }
+    fail refusal("And do what? I need a verb.")
+  }
+
+  var order = Order { ..@order, said, verb: @verb else :add }
+  if order.degrees is not none { order.appliance = :oven }
+  if order.verb is :turn | :lift and @heard.has(:off) and order.source is none { order.heat = :off }
+  order.verb = @meaning(order)
+  if order.verb == :stop { order.heat = :off }
+  order.heat = order.heat else match order.appliance {
+    some(:oven) => :oven
+    some(:fridge) => :fridge
+    some(:hob) if order.verb is :add | :turn => :hob(:medium)
+    else => none
+  }
+
+  order
+}
+
+// Some verbs only mean something with the words around them.
+fn Clause.meaning(self, order: Order) -> Verb {
+  is_setting = order.heat is not none or order.appliance is not none
+  has_no_food = order.things.is_empty() and order.target is none
+  is_about_oven =
+    order.appliance == :oven and has_no_food and (@is_oven_the_object or order.verb != :heat)
+  match order.verb {
+    :turn | :lift if order.heat == :off => :stop
+    :turn | :lift | :heat | :preheat | :lower | :raise if is_about_oven => :preheat
+    :preheat => if has_no_food { :preheat } else { :heat }
+    :reduce if order.appliance == :hob and has_no_food => :lower
+    :turn if @heard.has(:down) => :lower
+    :turn if @heard.has(:up) => :raise
+    :turn if order.target is not none => :add
+    :turn | :lift if is_setting => if order.things.is_empty() { :turn } else { :add }
+    :turn => :flip
+    :bin if order.is_adding or order.target is not none => :add
+    :lift if order.target is not none => :add
+    else => order.verb
+  }
+}

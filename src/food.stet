@@ -67,3 +67,14 @@ pub fn is_plural(portions: [Portion]) -> Bool {
   all = totals(portions)
   all.size > 1 or all.any((ingredient, amount) => ingredient.is_plural(amount))
 }
+
+// It needs cooking, and hasn't had it. Egg is served raw in an emulsion or a mousse.
+pub fn is_raw(portion: Portion) -> Bool {
+  needs_cooking = match portion.ingredient.group {
+    :flour | :meat | :fish | :grain => true
+    :egg => not portion.has(:emulsified) and not portion.has(:whipped)
+    else => portion.ingredient == :potato
+  }
+
+  needs_cooking and not portion.has(:cooked) and not portion.has(:burnt)
+}

@@ -1,0 +1,56 @@
+fn made(grams: Int, ingredient: Ingredient, changes: [Change]) -> Portion {
+  marks = Map.of(changes, change => (change, 1))
+  Portion {
+    ingredient,
+    amount: grams * pantry.gram,
+    place: :plate,
+    measured_by: 1,
+    placed_by: 1,
+    marks,
+  }
+}
+
+// All of these ingredients have been through the same changes.
+fn together(items: [(Int, Ingredient)], changes: [Change]) -> List<Portion> {
+  items.map(((grams, ingredient)) => made(grams, ingredient, changes))
+}
+
+test "one batter is a different dish for each way of cooking it" {
+  batter: List<(Int, Ingredient)> = [(100, :flour), (100, :egg), (300, :milk)]
+  expect name_of(together(batter, [:bound])) == "batter"
+  expect name_of(together(batter, [:bound, :cooked, :fried])) == "pancake"
+  expect name_of(together(batter, [:bound, :cooked, :baked])) == "Yorkshire pudding"
+  expect name_of(together(batter, [:bound, :cooked, :fried, :burnt])) == "burnt pancake"
+}
+
+test "proportions tell a cake from biscuits" {
+  (eggs, name) = each((200, "banana cake"), (50, "banana biscuits"))
+  items: List<(Int, Ingredient)> = [
+    (200, :flour),
+    (150, :sugar),
+    (150, :butter),
+    (eggs, :egg),
+    (120, :banana),
+  ]
+  expect name_of(together(items, [:bound, :cooked, :baked])) == name
+}
+
+test "a lump is the end of a béchamel" {
+  rest = together([(30, :butter), (400, :milk)], [:mixed])
+  expect sauce_in(rest + [made(30, :flour, [:cooked, :thickened])]) == :bechamel
+  expect sauce_in(rest + [made(30, :flour, [:cooked, :thickened, :lumpy])]) is none
+  expect sauce_in(rest + [made(30, :flour, [])]) is none
+}
+
+test "food that's no dish is named by its parts" {
+  expect name_of([made(200, :chicken, []), made(2, :salt, [])]) == "raw chicken"
+  expect name_of([made(100, :egg, [:cracked, :cooked, :boiled])]) == "poached eggs"
+  expect name_of([made(100, :egg, [:cooked, :boiled, :cracked])]) == "boiled eggs"
+  steak = [made(250, :beef, [:cooked, :fried, :browned]), made(100, :wine, [:reduced])]
+  expect name_of(steak) == "fried beef with pan sauce"
+}
+
+test "anything on a plate has a name" (items: List<(u8, Ingredient, List<Change>)>) {
+  portions = items.map(((grams, ingredient, changes)) => made(Int(grams) + 1, ingredient, changes))
+  if not portions.is_empty() { expect not name_of(portions).is_blank() }
+}

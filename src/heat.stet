@@ -77,9 +77,7 @@ table spoils(change: Change, goal: Goal) -> Bool {
 }
 
 fn Kitchen.pass_except(edit self, skipped: Place?, seconds: Seconds, stirred: Place?) {
-  var ids_at = Map<Place, List<Id>>()
-  for id, portion in @ledger.portions { ids_at.get_or_insert(portion.place, []).push(id) }
-
+  var ids_at = @ledger.ids_by_place()
   for vessel in @stations.keys() {
     place = Place.vessel(vessel)
     if place == skipped { continue }

@@ -168,6 +168,13 @@ pub fn Ledger.ids_at(self, place: Place) -> List<Id> {
   ids
 }
 
+// Places that hold nothing are left out.
+pub fn Ledger.ids_by_place(self) -> Map<Place, List<Id>> {
+  var ids_at = Map<Place, List<Id>>()
+  for id, portion in @portions { ids_at.get_or_insert(portion.place, []).push(id) }
+  ids_at
+}
+
 pub fn Ledger.get(self, ids: [Id]) -> List<Portion> { ids.map(id => @portions[id]) }
 
 pub fn Ledger.at(self, place: Place) -> List<Portion> {

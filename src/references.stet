@@ -1,0 +1,174 @@
+// Works out what words like "it", "the mixture" and "the other bowl" refer to. In general it's the
+// food that fits the words and was handled most recently. Nothing in the bin can be referred to.
+import ./dishes { form_of, sauce_in }
+import ./food { has_change, has_group, is_loose, is_runny }
+import ./kitchen { Kitchen }
+import ./ledger { Id, Place, Portion, Vessel, Ware, weight, weight_where }
+import ./orders { Thing, refusal }
+import ./vocabulary { Look, Noun }
+import ./words { one }
+
+pub type Memory {
+  pub readonly places: List<Place> = [],  // The one that was handled last comes first.
+  last_food: List<Id> = [],
+}
+
+pub fn Memory.new() -> Memory { Memory {} }
+
+pub fn Memory.touch(edit self, place: Place) {
+  if place == :bin { return }
+  @places.retain(each => each != place)
+  @places.insert(0, place)
+}
+
+pub fn Memory.mention(edit self, ids: [Id]) { @last_food = ids }
+
+// How much comes along with food that's named:
+// - `together`: whatever it has been mixed with, as when "the eggs" are poured into a pan.
+// - `picked`: only its seasoning, as when "the chicken" is lifted out of a stew.
+// - `exact`: nothing, as when it's chopped.
+pub type Grip = together | picked | exact
+
+// Returns the food at the first of `places` that fits, which is empty if there's none.
+pub fn Memory.find(self, kitchen: Kitchen, noun: Noun, places: [Place], grip: Grip) -> List<Id> {
+  if noun == :everything {
+    return places.filter(place => place != :plate).flat_map(place => kitchen.ledger.ids_at(place))
+  }
+
+  ids_at = kitchen.ledger.ids_by_place()
+  for is_strict in [true, false] {
+    for place in places {
+      ids = ids_at.get(place) else continue
+      if fits(noun, kitchen.ledger.get(ids), place, is_strict) {
+        return @narrow(kitchen, noun, ids, grip)
+      }
+    }
+  }
+
+  []
+}
+
+// A strict fit anywhere is better than a loose one close at hand.
+fn fits(noun: Noun, contents: [Portion], place: Place, is_strict: Bool) -> Bool {
+  is_several = food.totals(contents).size > 1
+  match noun {
+    :it | :rest | :everything | :ware(_) | :plate | :bin => true
+    :them => not is_strict or food.is_plural(contents)
+    :ingredient(:bread) if form_of(contents) is :bread | :flatbread => true
+    :ingredient(_) | :group(_) => contents.any(each => is_named(noun, each))
+    :mixture(some(ingredient)) =>
+      food.has_ingredient(contents, ingredient) and (is_several or not is_strict)
+    :mixture(none) =>
+      is_several and (not is_strict or has_change(contents, :mixed) and not is_board(place))
+    :look(look) => looks_like(contents, look, is_strict)
+    :dry => contents.all(is_powder)
+    :wet => not has_group(contents, :flour)
+      and contents.any(each => not is_powder(each) and not is_loose(each))
+  }
+}
+
+pub fn is_board(place: Place) -> Bool { place is :vessel(Vessel { ware: :board, .. }) }
+
+fn is_named(noun: Noun, portion: Portion) -> Bool {
+  noun == :ingredient(portion.ingredient) or noun == :group(portion.ingredient.group)
+}
+
+fn is_powder(portion: Portion) -> Bool {
+  portion.ingredient.group is :flour | :sugar | :leaven | :seasoning or portion.ingredient == :oats
+}
+
+// The cook may call something a sauce or an omelette before it deserves the name.
+fn looks_like(contents: [Portion], look: Look, is_strict: Bool) -> Bool {
+  form = form_of(contents)
+  has_flour = has_group(contents, :flour)
+  is_liquid = weight_where(contents, is_runny) * 3 >= weight(contents)
+  (strict, loose) = match look {
+    :batter => (form == :batter, has_flour)
+    :dough => (form == :dough, has_flour)
+    :roux => (form == :roux, has_flour)
+    :pancake => (form == :pancake, form == :batter)
+    :cake => (form is :cake | :brownies | :biscuits, form is :batter | :dough | :pudding)
+    :omelette => (form == :omelette, form is :beaten_eggs | :scrambled_eggs)
+    :salad => (form == :salad, form == :heap and has_group(contents, :vegetable))
+    :soup => (form is :soup | :stew | :curry, is_liquid)
+    :sauce => (sauce_in(contents) is not none, is_liquid and food.totals(contents).size > 1)
+  }
+
+  if is_strict { strict } else { loose }
+}
+
+// Chooses among `ids`, which are all the food in one place.
+fn Memory.narrow(self, kitchen: Kitchen, noun: Noun, ids: [Id], grip: Grip) -> List<Id> {
+  portions = kitchen.ledger.portions
+  on_board = is_board(portions[ids[0]].place)
+  named = match noun {
+    :ingredient(_) | :group(_) => ids.filter(id => is_named(noun, portions[id]))
+    :it if on_board or grip != :together =>
+      ids.filter(id => @last_food.has(id) and is_loose(portions[id]))
+    :them if not on_board =>
+      ids.filter(id => is_loose(portions[id]) and not portions[id].has(:mixed))
+    else => []
+  }
+
+  if named.is_empty() or named.size == ids.size { return ids }
+  if grip == :exact { return named }
+
+  is_separate = named.all(id => {
+    is_loose(portions[id]) and (grip == :picked or not portions[id].has(:mixed))
+  })
+
+  if not is_separate and not on_board {
+    if grip == :picked
+        and noun is :ingredient(_)
+        and not is_bulk(kitchen.ledger.get(named), kitchen.ledger.get(ids)) {
+      fail refusal("I can't get the {food.names(kitchen.ledger.get(named))} back out. Nobody can.")
+    }
+
+    return ids
+  }
+
+  // Seasoning clings to the food, unless there's other food or liquid for it to stay with.
+  others = ids.filter(id => not named.has(id))
+  if others.any(id => is_loose(portions[id]) or is_runny(portions[id])) { return named }
+  ids.filter(id => named.has(id) or portions[id].ingredient.group == :seasoning)
+}
+
+// It makes up so much of its vessel's contents that the cook would call the lot by its name.
+pub fn is_bulk(part: [Portion], whole: [Portion]) -> Bool { weight(part) * 2 > weight(whole) }
+
+// Returns the vessel that the words name, or none if they call for a clean one.
+pub fn Memory.find_vessel(self, kitchen: Kitchen, thing: Thing, ware: Ware) -> Place? {
+  if thing.ordinal is some(number) {
+    vessel = Vessel { ware, number }
+    if kitchen.stations.has(vessel) { return Place.vessel(vessel) }
+    if number == kitchen.count(ware) + 1 { return none }
+    fail refusal("There is no {ware.name} {number}.")
+  }
+
+  if thing.number is some(count) and (count != one or thing.unit is not none) {
+    fail refusal("One {ware.name} at a time.")
+  }
+
+  candidates = @of_ware(ware)
+  match thing.article {
+    :another | :more => none
+    :other => candidates.get(1) else fail refusal("What other {ware.name}?")
+    // "A pan" is a clean one, unless one stands empty or has only fat or water waiting in it.
+    :bare if thing.number is not none => candidates.first_where(place => is_ready(kitchen, place))
+    else => candidates.first()
+  }
+}
+
+fn is_ready(kitchen: Kitchen, place: Place) -> Bool {
+  contents = kitchen.ledger.at(place)
+  contents.is_empty() or (kitchen.station(place).is_heated() and is_only_medium(contents))
+}
+
+// It's just something to cook other food in.
+pub fn is_only_medium(contents: [Portion]) -> Bool {
+  contents.all(each => each.ingredient.group is :fat | :seasoning or each.ingredient == :water)
+}
+
+pub fn Memory.of_ware(self, ware: Ware) -> List<Place> {
+  @places.filter(place => place is :vessel(vessel) and vessel.ware == ware)
+}

@@ -96,7 +96,7 @@ fn verb_at(rest: [Text]) -> (Verb, Size)? {
 
 fn has_object(rest: [Text]) -> Bool {
   next = rest.get(1) else return false
-  next is "it" | "them" | "the" | "a" | "some"
+  next is "it" | "them" | "the" | "a" | "some" | "butter"
     or (words.read_number(rest[1..]) catch _ { none }) is not none
 }
 
@@ -242,6 +242,11 @@ fn Clause.read_preposition(edit self, preposition: Preposition) {
   // In "top it with cheese", the object is where the cheese goes.
   if preposition == :alongside and @verb is some(:add | :season) and @order.target is none {
     @order.target = @order.things.pop() else Thing {}
+  }
+
+  // "Serve with parsley" leaves out an "it".
+  if preposition == :alongside and @order.things.is_empty() and @order.target is none {
+    @order.things.push(Thing {})
   }
 
   // In "stir in the flour", the flour is still the object.

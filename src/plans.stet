@@ -1,0 +1,457 @@
+// Turns an order into exact food and an exact place, or refuses it. This changes nothing, so a
+// refused order leaves the kitchen as it was.
+import ./food { is_runny }
+import ./kitchen { Kitchen, Scoop }
+import ./ledger { Change, Id, Measure, Place, Ware, weight, weight_where }
+import ./orders { Order, Thing, refusal }
+import ./pantry { Amount, Ingredient, gram }
+import ./references { Grip, Memory, is_board, is_bulk, is_only_medium }
+import ./vocabulary { Verb }
+import ./words { one }
+
+pub type Site = at(Place) | clean(Ware)
+
+// Food from the pantry, and what's done to it on the way.
+pub data Fresh { measure: Measure, prepared: Change? }
+
+// Every order gathers some food at one site, and then does its work there. There's no site if the
+// order isn't about any food in particular.
+pub data Plan { fresh: List<Fresh> = [], scoops: List<Scoop> = [], site: Site? = none }
+
+pub type Kind =
+  | adding
+  | lifting
+  | cutting
+  | mixing
+  | cooking
+  | tending
+  | plating
+  | binning
+  | general
+
+pub fn kind_of(verb: Verb) -> Kind {
+  match verb {
+    :add | :season => :adding
+    :lift => :lifting
+    :crack | :chop | :grate => :cutting
+    :stir | :whisk | :knead | :mash => :mixing
+    :heat | :melt | :cook | :fry | :brown | :burn | :scramble => :cooking
+    :boil | :simmer | :reduce | :thicken | :bake => :cooking
+    :flip | :turn | :lower | :raise | :stop | :wait | :prove | :cool | :chill | :drain | :taste =>
+      :tending
+    :plate | :serve => :plating
+    :bin => :binning
+    :preheat | :undo => :general
+  }
+}
+
+type Planner { kitchen: read Kitchen, memory: read Memory, order: Order, plan: Plan = Plan {} }
+
+pub fn plan(kitchen: Kitchen, memory: Memory, order: Order) -> Plan {
+  var planner = Planner { kitchen, memory, order }
+  if planner.needs_no_site() { return Plan {} }
+
+  planner.rearrange()
+  planner.gather()
+  planner.settle_site()
+  planner.plan
+}
+
+fn Planner.kind(self) -> Kind { kind_of(@order.verb) }
+
+fn Planner.needs_no_site(self) -> Bool {
+  is_bare = @order.things.is_empty() and @order.target is none and @order.source is none
+  match @order.verb {
+    :preheat | :undo => true
+    :wait => is_bare and @order.goal is none and @order.heat is none
+    :stop =>
+      (is_bare and @order.appliance == :oven) or @order.things.any(each => each.noun == :everything)
+    :serve => is_bare and not @memory.places.any(place => place != :plate and @holds_food(place))
+      or is_bare and @holds_food(:plate)
+    else => false
+  }
+}
+
+fn Planner.holds_food(self, place: Place) -> Bool { not @kitchen.ledger.ids_at(place).is_empty() }
+
+fn is_container(thing: Thing) -> Bool { thing.noun is :ware(_) | :plate | :bin }
+
+// Fills in what a speaker leaves out, and puts each noun in the role that it really has.
+fn Planner.rearrange(edit self) {
+  kind = @kind()
+  if @order.things.is_empty() and @order.source is some(source) { @order.things.push(source) }
+
+  // "Heat a pan" and "stir the pot" say where to work.
+  if @order.target is none and kind is not :plating | :binning {
+    if @order.things.find_where(is_container) is some(at) {
+      @order.target = @order.things.remove(at)
+      return
+    }
+  }
+
+  if @order.verb == :season
+      and @order.things.all(each => not is_seasoning(each))
+      and @order.target is none {
+    @order.target = @order.things.pop() else Thing {}
+    for ingredient in [Ingredient.salt, :pepper] {
+      @order.things.push(Thing { noun: :ingredient(ingredient), article: :more })
+    }
+  }
+
+  // "Pour into the pan" and "fry in butter" leave out an "it".
+  is_about_vessel = @order.target is some(target)
+    and is_container(target)
+    and kind is not :adding | :plating | :binning
+  if @order.things.is_empty() and not is_about_vessel and not @is_about_empty_vessel() {
+    @order.things.push(Thing {})
+  }
+}
+
+fn is_seasoning(thing: Thing) -> Bool {
+  thing.noun is :ingredient(ingredient) and ingredient.group is :seasoning | :acid
+}
+
+// As in "take a pan", and then "heat it".
+fn Planner.is_about_empty_vessel(self) -> Bool {
+  latest = @memory.places.first() else return false
+  is_about_heat = @order.verb is :heat | :turn | :lower | :raise | :stop
+    or (@order.verb == :add and @order.heat is not none)
+  is_about_heat and @order.target is none and not @holds_food(latest) and is_heatproof(:at(latest))
+}
+
+fn Planner.gather(edit self) {
+  if @is_about_empty_vessel() and @order.things.all(each => each.noun == :it) {
+    @plan.site = :at(@memory.places[0])
+    return
+  }
+
+  // In "pour the sauce over it", "it" is whatever the sauce isn't.
+  target = copy @order.target
+  is_vague = target is some(thing) and thing.noun is :it | :them
+  if target is some(thing) and not is_vague { @find_target(thing) }
+  for thing in copy @order.things { @gather_thing(thing) }
+  if target is some(thing) and is_vague {
+    @plan.site =
+      :at(@other_places().first() else @memory.places.first() else fail nothing_like(thing))
+  }
+}
+
+fn Planner.find_target(edit self, target: Thing) {
+  match target.noun {
+    :plate => @plan.site = :at(:plate)
+    :bin => @plan.site = :at(:bin)
+    :ware(ware) => {
+      found = @memory.find_vessel(@kitchen, target, ware)
+      @plan.site = if found is some(place) { :at(place) } else { :clean(ware) }
+    }
+    else => {
+      ids = if asks_for_fresh(target) {
+        List<Id>()
+      } else {
+        @memory.find(@kitchen, target.noun, @memory.places, :exact)
+      }
+
+      if ids.is_empty() or @kind() == :plating {
+        @order.things.push(target)
+      } else {
+        @plan.site = :at(@kitchen.ledger.portions[ids[0]].place)
+      }
+    }
+  }
+}
+
+fn asks_for_fresh(thing: Thing) -> Bool {
+  thing.noun is :ingredient(_)
+    and (thing.article is :more | :another or (thing.article == :bare and thing.number is not none))
+}
+
+fn nothing_like(thing: Thing) -> orders.Refusal {
+  if thing.noun is :it | :them | :everything | :rest {
+    return refusal("With what? I see no food for that.")
+  }
+
+  refusal("What {thing.words}? I see no {thing.words}.")
+}
+
+fn Planner.gather_thing(edit self, thing: Thing) {
+  ids = if asks_for_fresh(thing) { List<Id>() } else { @look_for(thing) }
+  if not ids.is_empty() {
+    for scoop in @share_of(thing, ids) {
+      if not @plan.scoops.any(each => each.id == scoop.id) { @plan.scoops.push(scoop) }
+    }
+
+    return
+  }
+
+  :ingredient(ingredient) = thing.noun else fail nothing_like(thing)
+  if @kind() is :tending | :binning and not asks_for_fresh(thing) or @order.source is not none {
+    fail nothing_like(thing)
+  }
+
+  // He only cracks an egg if he's told to, or if the verb could mean nothing else.
+  needs_cracking = ingredient == :egg and @kind() is :mixing | :cooking and @order.verb != :boil
+  prepared = if needs_cracking { Change.cracked } else { thing.prepared }
+  @plan.fresh.push(Fresh {
+    measure: Measure { ingredient, amount: amount_of(thing, ingredient) },
+    prepared,
+  })
+}
+
+fn Planner.look_for(self, thing: Thing) -> List<Id> {
+  if is_container(thing) { return @kitchen.ledger.ids_at(@container(thing)) }
+
+  grip: Grip = match @kind() {
+    :cutting => :exact
+    :lifting | :binning => :picked
+    else => :together
+  }
+
+  var places = if @order.source is some(source) and is_container(source) {
+    [@container(source)]
+  } else {
+    copy @memory.places
+  }
+
+  // Nobody adds food to where it already is, and "fry it" doesn't mean the oil.
+  is_pronoun = thing.noun is :it | :them
+  if @kind() == :adding
+      and @plan.site is some(:at(site))
+      and (is_pronoun or thing.noun is not :ingredient(_)) {
+    places = places.filter(place => place != site) + places.filter(place => place == site)
+  } else if is_pronoun and @order.verb is :fry | :boil | :scramble {
+    places.sort_by(place => is_only_medium(@kitchen.ledger.at(place)))
+  } else if thing.noun == :rest and places.size > 1 {
+    _ = places.remove(0)
+  } else if thing.noun is :ingredient(_)
+      and @kind() is :adding | :mixing | :cooking
+      and @order.source is none {
+    places.retain(place => @is_waiting(thing, place))
+  }
+
+  @memory.find(@kitchen, thing.noun, places, grip)
+}
+
+// "Add the salt" asks for more salt, if the only salt that's out has vanished into something else.
+fn Planner.is_waiting(self, thing: Thing, place: Place) -> Bool {
+  :ingredient(ingredient) = thing.noun else return true
+  contents = @kitchen.ledger.at(place)
+  named = contents.filter(each => each.ingredient == ingredient)
+  if is_board(place) { return true }
+
+  is_adding = @kind() == :adding or @order.is_adding and @order.target is none
+  if not is_adding {
+    return thing.article == :the
+      or ingredient.group.is_piece
+      or ingredient.group == :egg
+      or is_bulk(named, contents)
+  }
+
+  if thing.article == :bare {
+    return named.size == contents.size
+      and place != @memory.places[0]
+      and @plan.site != Site.at(place)
+  }
+
+  ingredient.group.is_piece or ingredient.group == :egg or weight(named) * 3 >= weight(contents)
+}
+
+fn Planner.container(self, thing: Thing) -> Place {
+  match thing.noun {
+    :ware(ware) => @memory.find_vessel(@kitchen, thing, ware) else fail nothing_like(thing)
+    :plate => :plate
+    else => fail refusal("What goes in the bin stays in the bin.")
+  }
+}
+
+fn amount_of(thing: Thing, ingredient: Ingredient) -> Amount {
+  number = thing.number else return ingredient.usual()
+  if ingredient.piece == 0 and thing.unit?.dimension is none | some(:count) {
+    fail refusal("I can't count {thing.words}. Give me grams, spoons or cups.")
+  }
+
+  milligrams = milligrams_in(thing, number, ingredient.density, ingredient.piece)
+  if milligrams == 0 { fail refusal("That is no {thing.words} at all.") }
+  Amount.of(milligrams) else fail refusal("Over 100 kilos? This is a kitchen, not a quarry.")
+}
+
+fn milligrams_in(thing: Thing, number: words.Number, density: Int, piece: Int) -> Int {
+  each_weighs = match thing.unit {
+    some(unit) if unit.dimension == :weight => unit.size
+    some(unit) if unit.dimension == :volume => unit.size * density / 100
+    else => piece * gram
+  }
+
+  number * each_weighs / one
+}
+
+// Takes the same share of each portion, for "half of it" or "100 ml of the batter".
+fn Planner.share_of(self, thing: Thing, ids: [Id]) -> List<Scoop> {
+  number = thing.number else return @kitchen.all_of(ids)
+  portions = @kitchen.ledger.get(ids)
+  (part, whole) = match thing.noun {
+    _ if thing.unit is none and number < one => (number, one)
+    :ingredient(ingredient) if food.has_ingredient(portions, ingredient) =>
+      (amount_of(thing, ingredient), weight_where(portions, each => each.ingredient == ingredient))
+    _ if thing.unit is some(unit) and unit.dimension != :count =>
+      (milligrams_in(thing, number, 100, 0), weight(portions))
+    _ if thing.unit is none and number == one => (one, one)
+    else => fail refusal("I can't count that. Give me a weight, or a half or a quarter of it.")
+  }
+
+  if part > whole {
+    fail refusal("There isn't that much. I have {food.measures(portions)}.")
+  }
+
+  scoops = ids.filter_map(id => {
+    amount = Int(i128(@kitchen.ledger.portions[id].amount) * part / whole)
+    Scoop { id, amount: try Amount.of(amount) }
+  })
+
+  if scoops.is_empty() { fail refusal("That is none of it at all.") }
+  scoops
+}
+
+fn Planner.sources(self) -> List<Place> {
+  @plan.scoops.map(scoop => @kitchen.ledger.portions[scoop.id].place)
+}
+
+// The places that the food could go to, with the latest first.
+fn Planner.other_places(self) -> List<Place> {
+  sources = @sources()
+  @memory.places.filter(place => not sources.has(place))
+}
+
+fn Planner.settle_site(edit self) {
+  var site = @plan.site else @usual_site()
+  needs_heat =
+    @kind() == :cooking or @order.heat is some(:hob(_) | :oven) or @order.verb is :raise | :lower
+  if site == :at(:bin) and (needs_heat or @kind() is not :adding | :binning) {
+    fail refusal("I don't cook in the bin.")
+  }
+
+  // A bowl can't go on the stove, so all that's in it moves to something that can.
+  if needs_heat and not is_heatproof(site) {
+    if site is :at(place) and not is_board(place) {
+      ids = @kitchen.ledger.ids_at(place).filter(id => not @plan.scoops.any(each => each.id == id))
+      if not @sources().has(place) { @plan.scoops.append(@kitchen.all_of(ids)) }
+    }
+
+    site = @cookware()
+  }
+
+  @plan.site = site
+  if @order.verb is :boil | :simmer | :reduce and not @has_liquid(site) {
+    fail refusal("In what? There's no liquid. Give me water, stock, milk, anything.")
+  }
+
+  if @kind() is :cutting | :mixing | :cooking
+      and @order.verb != :heat
+      and @plan.fresh.is_empty()
+      and @plan.scoops.is_empty() {
+    if site is not :at(place) or not @holds_food(place) { fail refusal("There's nothing in it.") }
+  }
+
+  is_for_fridge = @order.verb == :chill or @order.heat == :fridge
+  if is_for_fridge and site == :at(:plate) { @plan.site = :clean(:bowl) }
+}
+
+fn is_heatproof(site: Site) -> Bool {
+  match site {
+    :at(:vessel(vessel)) => vessel.ware.is_heatproof
+    :clean(ware) => ware.is_heatproof
+    :at(_) => false
+  }
+}
+
+fn Planner.has_liquid(self, site: Site) -> Bool {
+  @plan.fresh.any(each => each.measure.ingredient.group.is_liquid)
+    or @plan.scoops.any(each => is_runny(@kitchen.ledger.portions[each.id]))
+    or (site is :at(place) and @kitchen.ledger.at(place).any(is_runny))
+}
+
+// Where the work is done when the cook doesn't say.
+fn Planner.usual_site(self) -> Site {
+  sources = @sources()
+  home = sources.first_where(place => not is_board(place))
+  stays = (home else sources.first()).map(place => Site.at(place))
+  current = @other_places().first_where(place => not is_board(place)).map(place => Site.at(place))
+  if @kind() == :cooking or (@kind() == :adding and @order.heat is some(:hob(_) | :oven)) {
+    heated = sources.first_where(place => is_heatproof(:at(place)))
+    return if heated is some(place) { :at(place) } else { @cookware() }
+  }
+
+  match @kind() {
+    :adding if @order.heat is not none => stays else current else @spare(:bowl)
+    :adding =>
+      current else stays else @memory.places.first().map(place => Site.at(place)) else :clean(:bowl)
+    :mixing | :cutting
+      if @order.is_adding and current is not none and (@kind() == :mixing or sources.is_empty()) =>
+        current else @spare(:bowl)
+    :mixing => if home is some(place) { :at(place) } else { @spare(:bowl) }
+    :cutting if @order.verb == :crack => stays else current else @spare(:bowl)
+    :cutting => stays else @board()
+    :lifting if sources.is_empty() => if @plan.fresh.all(
+      each => each.measure.ingredient.group.is_piece
+    ) {
+      @board()
+    } else {
+      @spare(:bowl)
+    }
+    :lifting => if home is some(place) and @must_leave(place) {
+      @spare(:bowl)
+    } else {
+      stays else @board()
+    }
+    :plating => :at(:plate)
+    :binning => :at(:bin)
+    :cooking | :tending | :general => stays else @spare(:bowl)
+  }
+}
+
+// Food that's set aside leaves its vessel if that's on the hob, or holds other food.
+fn Planner.must_leave(self, place: Place) -> Bool {
+  @kitchen.station(place).heat is :hob(_) or @kitchen.ledger.ids_at(place).size > @plan.scoops.size
+}
+
+fn Planner.board(self) -> Site {
+  if @memory.of_ware(:board).first() is some(board) { :at(board) } else { :clean(:board) }
+}
+
+fn Planner.spare(self, ware: Ware) -> Site {
+  empty = @memory.of_ware(ware).first_where(place => not @holds_food(place))
+  if empty is some(place) { :at(place) } else { :clean(ware) }
+}
+
+fn Planner.cookware(self) -> Site {
+  if @order.verb == :bake or @order.heat == :oven {
+    greased = @memory.of_ware(:tin).first_where(place => is_only_medium(@kitchen.ledger.at(place)))
+    return if greased is some(place) { :at(place) } else { :clean(:tin) }
+  }
+
+  is_mostly_liquid = @plan.fresh.any(each => each.measure.ingredient.group.is_liquid)
+    or @plan.scoops.any(each => is_runny(@kitchen.ledger.portions[each.id]))
+  is_frying = @order.verb is :fry | :brown | :burn | :scramble
+  ware: Ware = if @order.verb is :boil | :simmer or (is_mostly_liquid and not is_frying) {
+    :pot
+  } else {
+    :pan
+  }
+
+  // Frying goes on in the pan that's in use, and boiling in whatever has liquid in it. Anything
+  // else only joins the vessel that he's standing over if that holds nothing but fat or water.
+  in_use = @memory.places.first_where(place => {
+    contents = @kitchen.ledger.at(place)
+    is_heatproof(:at(place))
+      and place is :vessel(vessel)
+      and vessel.ware != :tin
+      and match @order.verb {
+        _ if is_frying => not contents.any(is_runny)
+          and (vessel.ware == :pan or @kitchen.station(place).is_heated())
+        :boil | :simmer | :reduce if not is_mostly_liquid => contents.any(is_runny)
+        :cook => is_only_medium(contents)
+        else => contents.is_empty() and vessel.ware == ware
+      }
+  })
+
+  if in_use is some(place) { :at(place) } else { :clean(ware) }
+}

@@ -1,0 +1,61 @@
+import ./ledger { Vessel }
+import ./orders { Refusal }
+
+const bowl = Place.vessel(Vessel { ware: :bowl, number: 1 })
+const pan = Place.vessel(Vessel { ware: :pan, number: 1 })
+
+// There's butter in the pan, and after that flour and salt went in the bowl.
+fn planned(line: Str) -> Plan {
+  var kitchen = Kitchen.new(), memory = Memory.new()
+  memory.touch(kitchen.fetch(:pan))
+  _ = kitchen.add(Measure { ingredient: :butter, amount: 30 * gram }, pan)
+  memory.touch(kitchen.fetch(:bowl))
+  _ = kitchen.add(Measure { ingredient: :flour, amount: 100 * gram }, bowl)
+  _ = kitchen.add(Measure { ingredient: :salt, amount: 2 * gram }, bowl)
+  plan(kitchen, memory, orders.parse(line)[0])
+}
+
+fn measured(line: Str) -> List<Text> {
+  planned(line).fresh.map(each => each.measure.ingredient.measure(each.measure.amount))
+}
+
+fn scooped(line: Str) -> List<Int> { planned(line).scoops.map(each => each.amount) }
+
+expect measured("add 1 1/2 cups of flour and 2 tsp salt") == ["180 g flour", "12 g salt"]
+expect measured("add half an onion and a dozen eggs") == ["75 g onion", "12 eggs"]
+expect measured("add the salt") == ["2 g salt"] and measured("add the butter").is_empty()
+expect measured("season it") == ["2 g salt", "1 g pepper"]
+expect scooped("put half of it in the pan") == [50_000, 1000]
+expect scooped("put 10 g of the butter in the bowl") == [10_000]
+
+test "each verb has a usual place" {
+  (line, site) = each(
+    ("add milk", Site.at(bowl)),
+    ("add the butter", Site.at(bowl)),
+    ("chop an onion", Site.clean(:board)),
+    ("fry an onion", Site.at(pan)),
+    ("melt the butter", Site.at(pan)),
+    ("beat 2 eggs", Site.clean(:bowl)),
+    ("beat in 2 eggs", Site.at(bowl)),
+    ("boil a litre of water", Site.clean(:pot)),
+    ("bake it", Site.clean(:tin)),
+    ("serve", Site.at(:plate)),
+  )
+  expect planned(line).site == site
+}
+
+test "he refuses what isn't there, or can't be measured" {
+  line = each(
+    "stir the soup",
+    "add 3 flour",
+    "add 0 g salt",
+    "add 101 kg sugar",
+    "add 1000000 litres of honey",
+    "boil 200 g pasta",
+    "bin the salt",
+    "put 40 g of the butter in the bowl",
+    "take it out of the bin",
+    "stir the pot",
+  )
+  expect planned(line) fails Refusal { .. }
+}

@@ -11,15 +11,16 @@ pub fn Kitchen.mix(edit self, place: Place, stroke: Stroke) {
   if food.totals(@ledger.get(ids)).size > 1 { @mark_where(ids, :mixed, _ => true) }
 
   contents = @ledger.get(ids)
-  station = @station(place)
-  is_cooking = station.is_heated() and station.degrees >= 60
+  is_cooking = @station(place).is_heated()
   if stroke == :whisk and can_emulsify(contents) {
     @mark_where(ids, :emulsified, portion => not is_loose(portion))
   } else if stroke == :whisk and can_whip(contents) and not is_cooking {
     @whip(ids, has_new_food: @events.size > earlier_events)
   } else if is_cooking {
     is_dry = runny_weight(contents) < weight_of(contents, :egg)
-    if is_dry and not has_group(contents, :flour) { @mark_where(ids, :scrambled, is_raw_egg) }
+    if is_dry and not has_group(contents, :flour) and not has_change(contents, :emulsified) {
+      @mark_where(ids, :scrambled, is_raw_egg)
+    }
   } else if makes_dough(contents) or makes_beaten_eggs(contents) {
     @mark_where(ids, :bound, _ => true)
   }

@@ -265,8 +265,7 @@ fn piece_form(portions: [Portion]) -> Form {
     return :mash
   }
 
-  greens =
-    pieces.filter(each => each.ingredient.group is :vegetable | :fruit and not each.has(:cooked))
+  greens = pieces.filter(is_salad_stuff)
   is_dressed = has_group(portions, :acid) or has_group(portions, :fat)
   if (is_several or is_dressed) and greens.any(is_cut) and weight(greens) * 2 >= weight(portions) {
     return :salad
@@ -279,6 +278,11 @@ fn piece_form(portions: [Portion]) -> Form {
   }
 
   if has_change(pieces, :cooked) { :cooked } else { :heap }
+}
+
+fn is_salad_stuff(portion: Portion) -> Bool {
+  is_leafy = portion.ingredient is :lettuce | :spinach | :cucumber | :tomato | :red_pepper
+  (is_leafy or portion.ingredient.group == :fruit) and portion.progress.cooking == 0
 }
 
 // The ingredients that a menu would mention, the heaviest first.

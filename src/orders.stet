@@ -307,6 +307,11 @@ fn Clause.finish(self, said: Str) -> Order? {
   if order.verb is :turn | :lift and @heard.has(:off) and order.source is none { order.heat = :off }
   order.verb = @meaning(order)
   if order.verb == :stop { order.heat = :off }
+  is_nudge = @verb is some(:lower | :raise) or @heard.has(:up) or @heard.has(:down)
+  if order.verb == :preheat and is_nudge and order.degrees is none {
+    fail refusal("To what? An oven has numbers on it.")
+  }
+
   order.heat = order.heat else match order.appliance {
     some(:oven) => :oven
     some(:fridge) => :fridge

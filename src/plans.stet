@@ -202,7 +202,8 @@ fn Planner.look_for(self, thing: Thing) -> List<Id> {
 
   grip: Grip = match @kind() {
     :cutting => :exact
-    :lifting | :binning => :picked
+    :lifting => :picked
+    :binning if thing.noun != :it => :picked
     else => :together
   }
 

@@ -1,0 +1,297 @@
+// Carries out a plan, and says exactly what was done. Nothing here can be refused.
+import ./food { has_change, is_in_shell, is_runny }
+import ./kitchen { Goal, Heat, Kitchen, Seconds }
+import ./ledger { Id, Place }
+import ./narration { heat_phrase, subject }
+import ./orders { Order }
+import ./pantry
+import ./plans { Plan, kind_of }
+import ./prose
+import ./references { Memory }
+import ./vocabulary { Verb }
+
+// Why an instruction achieved nothing.
+pub type Futility = no_effect | never_happens | cannot_undo
+
+pub data Deed {
+  text: Text = "",  // It reads both after "I" and as a step of a recipe.
+  site: Place? = none,
+  asides: List<Text> = [],
+  futility: Futility? = none,
+  binned: List<Id> = [],
+}
+
+// One instruction, while it's being carried out at its site.
+type Job {
+  order: Order,
+  site: Place,
+  ids: List<Id> = [],  // The food that was named, all now at the site.
+  what: Text = "",
+  has_gathered: Bool = false,  // Some food came to the site.
+  deed: Deed,
+}
+
+pub fn perform(edit kitchen: Kitchen, edit memory: Memory, order: Order, plan: Plan) -> Deed {
+  kitchen.begin()
+  site = match plan.site {
+    none => return perform_general(edit kitchen, order)
+    some(:at(place)) => place
+    some(:clean(ware)) => kitchen.fetch(ware)
+  }
+
+  for scoop in plan.scoops { memory.touch(kitchen.ledger.portions[scoop.id].place) }
+  memory.touch(site)
+
+  var job = Job { order, site, deed: Deed { site } }
+  job.gather(edit kitchen, plan)
+  if not plan.fresh.is_empty() or job.ids.size < kitchen.ledger.ids_at(site).size {
+    memory.mention(job.ids)
+  }
+
+  job.work(edit kitchen)
+  job.deed
+}
+
+fn perform_general(edit kitchen: Kitchen, order: Order) -> Deed {
+  match order.verb {
+    :preheat => {
+      kitchen.set_oven(order.degrees else kitchen.oven)
+      Deed { text: "set the oven to {kitchen.oven}°C" }
+    }
+    :wait => {
+      seconds = order.seconds else 60
+      for place in places(kitchen) { kitchen.leave_on_heat(place) }
+      kitchen.pass(seconds)
+      Deed { text: "wait for {prose.duration(seconds)}" }
+    }
+    :stop => {
+      is_oven = order.appliance == :oven
+      for place in places(kitchen) {
+        station = kitchen.station(place)
+        if station.is_heated() and (station.heat == :oven or not is_oven) {
+          kitchen.set_heat(place, :off)
+        }
+      }
+
+      Deed { text: if is_oven { "turn off the oven" } else { "turn everything off" } }
+    }
+    :serve => Deed { text: "serve what is on the plate" }
+    else => Deed { text: "stare at the food, which stays as it is", futility: :cannot_undo }
+  }
+}
+
+fn places(kitchen: Kitchen) -> List<Place> {
+  kitchen.stations.keys().map(vessel => Place.vessel(vessel))
+}
+
+fn Job.gather(edit self, edit kitchen: Kitchen, plan: Plan) {
+  var parts = List<Text>()
+  for source, scoops in plan.scoops.group_by(scoop => kitchen.ledger.portions[scoop.id].place) {
+    portions = kitchen.ledger.get(scoops.map(scoop => scoop.id))
+    name = subject(portions).text
+    if source == @site {
+      @ids.extend(scoops.map(scoop => scoop.id))
+      parts.push(name)
+      continue
+    }
+
+    moved = scoops.sum(scoop => scoop.amount)
+    share = if moved < ledger.weight(portions) { "{moved.ceil_div(pantry.gram)} g of " } else { "" }
+    parts.push("{share}{name} from {kitchen.name(source)}")
+    for scoop in scoops { @ids.push(kitchen.move(scoop, @site)) }
+    @has_gathered = true
+  }
+
+  for fresh in plan.fresh {
+    id = kitchen.add(fresh.measure, @site)
+    var part = fresh.measure.ingredient.measure(fresh.measure.amount)
+    if fresh.prepared is some(change) {
+      if change == :cracked { kitchen.crack([id]) } else { kitchen.cut([id], change) }
+      if kitchen.ledger.portions[id].has(change) and change != :cracked {
+        part += " ({change.name})"
+      }
+    }
+
+    if is_in_shell(kitchen.ledger.portions[id])
+        and @order.verb == :add
+        and not kitchen.ledger.at(@site).any(each => each.ingredient == :water) {
+      @deed.asides.push("In the shell. You didn't say crack.")
+    }
+
+    parts.push(part)
+    @ids.push(id)
+    @has_gathered = true
+  }
+
+  if @ids.is_empty() {
+    @ids = kitchen.ledger.ids_at(@site)
+    if not @ids.is_empty() { parts.push(subject(kitchen.ledger.get(@ids)).text) }
+  }
+
+  @what = prose.listed(parts)
+  if @site == :bin { @deed.binned = @ids }
+}
+
+// Says what is being worked on, as in "the onion in the pan" or "the empty pan".
+fn Job.object(self, kitchen: Kitchen) -> Text {
+  if @what.is_empty() { kitchen.name(@site) } else { "{@what} {kitchen.within(@site)}" }
+}
+
+fn Job.work(edit self, edit kitchen: Kitchen) {
+  before = kitchen.station(@site).heat
+  if @order.degrees is some(degrees) { kitchen.set_oven(degrees) }
+  heat = heat_for(@order, before, kitchen.ledger.at(@site))
+  if heat is some(chosen) { kitchen.set_heat(@site, chosen) }
+
+  earlier_events = kitchen.events.size
+  @deed.text = @use_hands(edit kitchen)
+  has_worked =
+    kitchen.events.size > earlier_events or @has_gathered or kitchen.station(@site).heat != before
+  if heat is some(chosen) and @order.verb != :stop {
+    @deed.text += " {heat_phrase(kitchen, chosen)}"
+  }
+
+  seconds = @spend_time(edit kitchen)
+  is_tending_heat = @order.verb is :stir | :whisk | :flip and kitchen.station(@site).is_heated()
+  is_harmless =
+    @order.verb is :taste | :serve | :lift | :cool or @what.is_empty() and @order.verb == :add
+  if not (has_worked or seconds > 0 or is_tending_heat or is_harmless) and @deed.futility is none {
+    @deed.futility = :no_effect
+  }
+}
+
+// Does the part of the job that takes no heat or time, and returns the start of the deed.
+fn Job.use_hands(edit self, edit kitchen: Kitchen) -> Text {
+  verb = @order.verb
+  object = @object(kitchen)
+  match verb {
+    :crack => kitchen.crack(@ids)
+    :chop => kitchen.cut(@ids, :chopped)
+    :grate => kitchen.cut(@ids, :grated)
+    :stir => kitchen.mix(@site, :stir)
+    :whisk => kitchen.mix(@site, :whisk)
+    :knead => kitchen.mix(@site, :knead)
+    :mash => kitchen.mix(@site, :mash)
+    :flip => kitchen.flip(@ids)
+    :drain => {
+      @deed.binned = kitchen.drain(@site)
+      if @deed.binned.is_empty() { return "drain {object}" }
+      @has_gathered = true
+      return "drain the {food.names(kitchen.ledger.get(@deed.binned))} from {kitchen.name(@site)} into the bin"
+    }
+    else => {}
+  }
+
+  match verb {
+    :add | :season | :lift if @what.is_empty() => "set out {object}"
+    :add | :season | :lift | :plate | :bin if @has_gathered => "put {object}"
+    :serve => "serve {object}"
+    :stop => "take {kitchen.name(@site)} off the heat"
+    :turn | :lower | :raise => "put {kitchen.name(@site)}"
+    :add | :season | :lift | :plate | :bin | :wait | :prove | :cool | :chill => "leave {object}"
+    :crack | :stir | :whisk
+      if @has_gathered
+        and (@order.is_adding or verb == :crack)
+        and @what.size > 0
+        and not references.is_board(@site)
+        and @site != :plate => "{verb.name} {@what} into {kitchen.name(@site)}"
+    else => "{verb.name} {object}"
+  }
+}
+
+// How a way of cooking goes when the cook gives no details.
+data Method { heat: Heat, goal: Goal, is_stirred: Bool = false }
+
+table method_of(verb: Verb) -> Method? {
+  :heat         => Method { heat: :hob(:medium), goal: :hot }
+  :melt         => Method { heat: :hob(:low), goal: :melted }
+  :cook or :fry => Method { heat: :hob(:medium), goal: :cooked }
+  :brown        => Method { heat: :hob(:medium), goal: :browned }
+  :burn         => Method { heat: :hob(:high), goal: :burnt }
+  :scramble     => Method { heat: :hob(:low), goal: :cooked, is_stirred: true }
+  :boil         => Method { heat: :hob(:high), goal: :cooked }
+  :simmer       => Method { heat: :hob(:low), goal: :cooked }
+  :reduce       => Method { heat: :hob(:medium), goal: :reduced }
+  :thicken      => Method { heat: :hob(:low), goal: :thickened, is_stirred: true }
+  :bake         => Method { heat: :oven, goal: :cooked }
+  :prove        => Method { heat: :off, goal: :risen }
+  :cool         => Method { heat: :off, goal: :cold }
+  :chill        => Method { heat: :fridge, goal: :cold }
+  _             => none
+}
+
+// Returns none to leave the heat alone.
+fn heat_for(order: Order, current: Heat, contents: [ledger.Portion]) -> Heat? {
+  if order.heat is not none { return order.heat }
+
+  needs_browning = order.goal is some(:browned | :burnt)
+  match order.verb {
+    :lower => if current == :hob(:high) { :hob(:medium) } else { :hob(:low) }
+    :raise => if current is :hob(:medium | :high) { :hob(:high) } else { :hob(:medium) }
+    :cook | :heat
+      if current is :oven | :hob(:medium | :high)
+        or (current == :hob(:low) and not needs_browning) => current
+    :fry | :brown if current == :hob(:high) => current
+    :melt
+      if contents.any(each => each.ingredient == :sugar)
+        and not contents.any(each => each.ingredient is :butter | :chocolate) => :hob(:medium)
+    else => method_of(order.verb)?.heat
+  }
+}
+
+// Lets the kitchen's clock run. Returns the seconds that were spent on purpose, as against the few
+// that any job takes.
+fn Job.spend_time(edit self, edit kitchen: Kitchen) -> Int {
+  is_stirred = @order.is_stirring
+    or kind_of(@order.verb) == :mixing
+    or method_of(@order.verb)?.is_stirred == true
+  goal = @goal(kitchen)
+  fixed: Seconds? = @order.seconds else if goal is none { usual_seconds(@order.verb) } else { none }
+  if fixed is none and goal is none {
+    kitchen.pass(handling_seconds(@order.verb))
+    return 0
+  }
+
+  kitchen.leave_on_heat(@site)
+  var seconds = fixed else 0
+  if fixed is some(length) {
+    kitchen.pass(length, if is_stirred { @site } else { none })
+  } else if goal is some(wanted) {
+    (taken, has_reached) = kitchen.pass_until(@site, wanted, is_stirred)
+    seconds = taken
+    if not has_reached { @deed.futility = :never_happens }
+  }
+
+  if seconds > 0 { @deed.text += " for {prose.duration(seconds)}" }
+  if @order.is_stirring { @deed.text += ", stirring" }
+  seconds
+}
+
+// Food that has cooked through already is fried or baked until it browns, or simmered for a while.
+fn Job.goal(self, kitchen: Kitchen) -> Goal? {
+  if @order.goal == :set and kitchen.station(@site).is_heated() { return :cooked }
+  if @order.goal is not none { return @order.goal }
+
+  usual = try method_of(@order.verb)?.goal
+  contents = kitchen.ledger.at(@site)
+  is_all_cooked =
+    contents.all(each => each.has(:cooked) or (each.ingredient.cooks == 0 and not each.has(:bound)))
+  if usual != :cooked or not is_all_cooked { return usual }
+  if @order.verb == :boil { return :hot }
+  if contents.any(is_runny) or has_change(contents, :browned) { none } else { :browned }
+}
+
+fn usual_seconds(verb: Verb) -> Seconds? {
+  match verb {
+    :simmer | :bake | :knead | :wait => 5 * 60
+    :cook | :fry | :scramble => 60
+    else => none
+  }
+}
+
+table handling_seconds(verb: Verb) -> Seconds {
+  :chop or :grate or :mash => 30
+  :stir or :whisk          => 20
+  :serve                   => 0
+  _                        => 5
+}

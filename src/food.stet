@@ -78,3 +78,12 @@ pub fn is_raw(portion: Portion) -> Bool {
 
   needs_cooking and not portion.has(:cooked) and not portion.has(:burnt)
 }
+
+pub fn is_ruined(portion: Portion) -> Bool {
+  [Change.burnt, :curdled, :lumpy, :gritty, :overcooked].any(change => portion.has(change))
+}
+
+// It's just something to cook other food in: water, fat or seasoning.
+pub fn is_only_medium(portions: [Portion]) -> Bool {
+  portions.all(each => each.ingredient.group is :fat | :seasoning or each.ingredient == :water)
+}

@@ -329,7 +329,7 @@ fn sauce_changes(portion: Portion, climate: Climate) -> List<Change> {
     return if portion.progress.cooking >= done { [:thickened] } else { [] }
   }
 
-  if ingredient is :cream | :passata | :tomato and portion.has(:reduced) {
+  if ingredient is :cream | :passata | :tomato and portion.progress.drying >= done / 4 {
     [:thickened]
   } else {
     []

@@ -44,7 +44,7 @@ pub fn tell(kitchen: Kitchen, site: Place?) -> List<Text> {
   for event in kitchen.events {
     portions = affected(kitchen, event)
     phrase = phrase_for(event.change, portions) else continue
-    who = if event.change == :bound { Subject { text: "it" } } else { subject(portions) }
+    who = if event.change is :bound | :kneaded { Subject { text: "it" } } else { subject(portions) }
     stories.get_or_insert((event.place, who.text), [])
       .push_unique(conjugated(phrase, who.is_plural))
   }

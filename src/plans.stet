@@ -1,11 +1,11 @@
 // Turns an order into exact food and an exact place, or refuses it. This changes nothing, so a
 // refused order leaves the kitchen as it was.
-import ./food { is_runny }
+import ./food { is_only_medium, is_runny }
 import ./kitchen { Kitchen, Scoop }
 import ./ledger { Change, Id, Measure, Place, Ware, weight, weight_where }
 import ./orders { Order, Thing, refusal }
 import ./pantry { Amount, Ingredient, gram }
-import ./references { Grip, Memory, is_board, is_bulk, is_only_medium }
+import ./references { Grip, Memory, is_board, is_bulk }
 import ./vocabulary { Verb }
 import ./words { one }
 

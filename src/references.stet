@@ -1,7 +1,7 @@
 // Works out what words like "it", "the mixture" and "the other bowl" refer to. In general it's the
 // food that fits the words and was handled most recently. Nothing in the bin can be referred to.
 import ./dishes { form_of, sauce_in }
-import ./food { has_change, has_group, is_loose, is_runny }
+import ./food { has_change, has_group, is_loose, is_only_medium, is_runny }
 import ./kitchen { Kitchen }
 import ./ledger { Id, Place, Portion, Vessel, Ware, weight, weight_where }
 import ./orders { Thing, refusal }
@@ -162,11 +162,6 @@ pub fn Memory.find_vessel(self, kitchen: Kitchen, thing: Thing, ware: Ware) -> P
 fn is_ready(kitchen: Kitchen, place: Place) -> Bool {
   contents = kitchen.ledger.at(place)
   contents.is_empty() or (kitchen.station(place).is_heated() and is_only_medium(contents))
-}
-
-// It's just something to cook other food in.
-pub fn is_only_medium(contents: [Portion]) -> Bool {
-  contents.all(each => each.ingredient.group is :fat | :seasoning or each.ingredient == :water)
 }
 
 pub fn Memory.of_ware(self, ware: Ware) -> List<Place> {

@@ -41,6 +41,8 @@ pub fn perform(edit kitchen: Kitchen, edit memory: Memory, order: Order, plan: P
 
   for scoop in plan.scoops { memory.touch(kitchen.ledger.portions[scoop.id].place) }
   memory.touch(site)
+  divided = plan.scoops.filter(scoop => scoop.amount < kitchen.ledger.portions[scoop.id].amount)
+  if not divided.is_empty() { memory.leave_behind(divided.map(scoop => scoop.id)) }
 
   var job = Job { order, site, deed: Deed { site } }
   job.gather(edit kitchen, plan)
@@ -144,24 +146,25 @@ fn Job.work(edit self, edit kitchen: Kitchen) {
   if heat is some(chosen) { kitchen.set_heat(@site, chosen) }
 
   earlier_events = kitchen.events.size
-  @deed.text = @use_hands(edit kitchen)
+  @deed.text = @use_hands(edit kitchen, before)
   has_worked =
     kitchen.events.size > earlier_events or @has_gathered or kitchen.station(@site).heat != before
-  if heat is some(chosen) and @order.verb != :stop {
+  if heat is some(chosen) and @order.verb != :stop and (chosen != :off or before != :off) {
     @deed.text += " {heat_phrase(kitchen, chosen)}"
   }
 
   seconds = @spend_time(edit kitchen)
   is_tending_heat = @order.verb is :stir | :whisk | :flip and kitchen.station(@site).is_heated()
-  is_harmless =
-    @order.verb is :taste | :serve | :lift | :cool or @what.is_empty() and @order.verb == :add
+  is_harmless = @order.verb is :taste | :serve | :lift | :cool
+    or @order.goal is not none
+    or @what.is_empty() and @order.verb == :add
   if not (has_worked or seconds > 0 or is_tending_heat or is_harmless) and @deed.futility is none {
     @deed.futility = :no_effect
   }
 }
 
 // Does the part of the job that takes no heat or time, and returns the start of the deed.
-fn Job.use_hands(edit self, edit kitchen: Kitchen) -> Text {
+fn Job.use_hands(edit self, edit kitchen: Kitchen, before: Heat) -> Text {
   verb = @order.verb
   object = @object(kitchen)
   match verb {
@@ -186,7 +189,7 @@ fn Job.use_hands(edit self, edit kitchen: Kitchen) -> Text {
     :add | :season | :lift if @what.is_empty() => "set out {object}"
     :add | :season | :lift | :plate | :bin if @has_gathered => "put {object}"
     :serve => "serve {object}"
-    :stop => "take {kitchen.name(@site)} off the heat"
+    :stop => "take {kitchen.name(@site)} {away_from(before)}"
     :turn | :lower | :raise => "put {kitchen.name(@site)}"
     :add | :season | :lift | :plate | :bin | :wait | :prove | :cool | :chill => "leave {object}"
     :crack | :stir | :whisk
@@ -197,6 +200,12 @@ fn Job.use_hands(edit self, edit kitchen: Kitchen) -> Text {
         and @site != :plate => "{verb.name} {@what} into {kitchen.name(@site)}"
     else => "{verb.name} {object}"
   }
+}
+
+table away_from(heat: Heat) -> Str {
+  :oven   => "out of the oven"
+  :fridge => "out of the fridge"
+  _       => "off the heat"
 }
 
 // How a way of cooking goes when the cook gives no details.

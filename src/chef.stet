@@ -1,25 +1,34 @@
 // The chef's temper, and the complaints and sauces that move it.
 import ./dishes { Sauce }
-import ./ledger { Step }
+import ./ledger { Change, Step }
 
-// `cost` is what the first such mistake adds to his temper.
-pub table Trouble | cost: Int {
-  burnt           | 3
-  curdled         | 3
-  lumpy           | 2
-  shell           | 2
-  overcooked      | 2
-  wasted          | 2
-  pointless       | 1
-  impossible      | 1
-  undo            | 1
-  raw             | 3
-  salty           | 3
-  fiery           | 2
-  bland           | 1
-  watery          | 2
-  unserved        | 1
-  empty_plate     | 3
+// `cost` is what the first such mistake adds to his temper, and `charge` is its name in the recipe.
+pub table Trouble | cost: Int | charge: Str {
+  burnt           | 3         | "the burning"
+  curdled         | 3         | "the curdling"
+  lumpy           | 2         | "the lumps"
+  shell           | 2         | "the eggshell"
+  overcooked      | 2         | "the overcooking"
+  wasted          | 2         | "wasted food"
+  pointless       | 1         | "wasted effort"
+  impossible      | 1         | "wasted time"
+  undo            | 1         | "wishful thinking"
+  raw             | 3         | "raw food"
+  salty           | 3         | "the salt"
+  fiery           | 2         | "the fire"
+  bland           | 1         | "the blandness"
+  watery          | 2         | "the bathwater"
+  unserved        | 1         | "food that was never served"
+  empty_plate     | 3         | "the empty plate"
+}
+
+pub table trouble_from(change: Change) -> Trouble? {
+  :burnt      => :burnt
+  :curdled    => :curdled
+  :lumpy      => :lumpy
+  :gritty     => :shell
+  :overcooked => :overcooked
+  _           => none
 }
 
 pub data Complaint {

@@ -32,7 +32,12 @@ pub fn sauce_in(portions: [Portion]) -> Sauce? {
     return none
   }
 
-  emulsion_in(portions) else thickened_sauce_in(portions) else melted_sauce_in(portions)
+  // A cake's own flour and eggs are no part of the sauce that's poured over it.
+  free = portions.filter(each => {
+    not (each.has(:bound) and (each.has(:baked) or each.has(:fried))) or each.has(:thickened)
+  })
+
+  emulsion_in(free) else thickened_sauce_in(free) else melted_sauce_in(free)
 }
 
 fn emulsion_in(portions: [Portion]) -> Sauce? {
@@ -96,6 +101,7 @@ pub table Form   | merit: Int | label: Str = name {
   batter         | 0
   dough          | 0
   roux           | 0
+  foam           | 0
   beaten_eggs    | 0          | "beaten eggs"
   pancake        | 3
   flatbread      | 2
@@ -211,7 +217,7 @@ fn foam_form(portions: [Portion]) -> Form? {
   if not has_change(portions, :whipped) { return none }
   if has_changed(portions, :egg, :baked) { return :meringue }
   if has_changed(portions, :chocolate, :melted) { return :mousse }
-  if has_changed(portions, :dairy, :whipped) { :whipped_cream } else { none }
+  if has_changed(portions, :dairy, :whipped) { :whipped_cream } else { :foam }
 }
 
 fn bread_form(portions: [Portion]) -> Form? {
@@ -230,8 +236,11 @@ fn wet_form(portions: [Portion]) -> Form? {
     each => each.ingredient.group is :meat | :fish | :vegetable | :fruit and not is_runny(each)
   )
   has_sauce = sauce_in(portions) is not none
+  if liquid > 0 and has_change(solids, :cooked) and has_ingredient(portions, :curry_powder) {
+    return :curry
+  }
+
   if liquid * 2 >= weight(solids) and liquid > 0 and has_change(solids, :cooked) {
-    if has_ingredient(portions, :curry_powder) { return :curry }
     if not has_sauce and has_change(solids, :boiled)
         or has_change(solids, :mashed) and liquid >= weight(solids) {
       return if has_group(solids, :meat) and liquid < 3 * weight(solids) { :stew } else { :soup }
@@ -282,13 +291,16 @@ fn piece_form(portions: [Portion]) -> Form {
 
 fn is_salad_stuff(portion: Portion) -> Bool {
   is_leafy = portion.ingredient is :lettuce | :spinach | :cucumber | :tomato | :red_pepper
-  (is_leafy or portion.ingredient.group == :fruit) and portion.progress.cooking == 0
+  (is_leafy or portion.ingredient.group == :fruit)
+    and not portion.has(:mashed)
+    and portion.progress.cooking == 0
 }
 
 // The ingredients that a menu would mention, the heaviest first.
 fn flavours(portions: [Portion]) -> List<Ingredient> {
   notable = portions.filter(each => {
     each.ingredient.group is :meat | :fish | :vegetable | :fruit | :cheese | :chocolate
+      or (each.ingredient == :egg and food.is_loose(each))
       or each.ingredient is :cocoa | :cinnamon | :vanilla | :honey
   })
 
@@ -301,13 +313,23 @@ pub fn name_of(portions: [Portion]) -> Text {
   sauce = sauce_in(portions)
   if form == :sauce and sauce is some(only) { return only.label }
 
-  extras = flavours(portions).filter(each => not is_implied(form, sauce, each))
+  var extras = List<Text>()
+  for flavour in flavours(portions) {
+    if not is_implied(form, sauce, flavour) {
+      extras.push_unique(if flavour == :cocoa { "chocolate" } else { flavour.label })
+    }
+  }
+
+  if form == :soup and has_ingredient(portions, :pasta) {
+    extras.insert(min(extras.size, 1), "noodle")
+  }
+
   base = if form.label.is_empty() {
     plain_name(portions, sauce)
   } else if extras.is_empty() {
     "{form.label}"
   } else {
-    "{prose.listed(extras.first_items(2).map(each => "{each.label}"))} {form.label}"
+    "{prose.listed(extras.first_items(2))} {form.label}"
   }
 
   is_burnt = weight_where(portions, each => each.has(:burnt)) * 3

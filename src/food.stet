@@ -13,15 +13,17 @@ pub fn is_in_shell(portion: Portion) -> Bool {
 
 // It's still a lump of its own, which could be lifted out of whatever it's in.
 pub fn is_loose(portion: Portion) -> Bool {
+  if portion.has(:bound) or portion.has(:melted) { return false }
   if portion.ingredient.group == :egg { return is_in_shell(portion) or is_whole_egg(portion) }
-  portion.ingredient.group.is_piece and not portion.has(:bound) and not portion.has(:melted)
+  portion.ingredient.group.is_piece
 }
 
 fn is_whole_egg(portion: Portion) -> Bool { portion.has(:cooked) and not portion.has(:beaten) }
 
-// It's liquid that can boil. Cut tomatoes count, since they collapse into their own juice.
+// It's liquid that can boil. Cut or cooked tomatoes count, since they collapse into their own
+// juice.
 pub fn is_runny(portion: Portion) -> Bool {
-  is_juicy = portion.ingredient == :tomato and is_cut(portion)
+  is_juicy = portion.ingredient == :tomato and (is_cut(portion) or portion.has(:cooked))
   (portion.ingredient.group.is_liquid or is_juicy)
     and not portion.has(:bound)
     and not portion.has(:dried)

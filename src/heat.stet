@@ -18,6 +18,7 @@ data Climate {
   seconds: Int,
   is_stirred: Bool,
   is_wet: Bool,
+  has_salt: Bool,
   runny: Int,  // The weight of the liquid, as it was measured.
   flour: Int,
   dairy: Int,
@@ -193,6 +194,7 @@ fn climate_of(contents: [Portion], station: Station, seconds: Int, is_stirred: B
     seconds,
     is_stirred,
     is_wet: is_wet(contents),
+    has_salt: has_ingredient(contents, :salt),
     runny: runny_weight(contents),
     flour: weight_of(contents, :flour),
     dairy: weight_of(contents, :dairy),
@@ -287,10 +289,14 @@ fn changes_due(portion: Portion, climate: Climate) -> List<Change> {
   if progress.cooking >= done and not portion.has(:cooked) {
     changes.push(:cooked)
     changes.push(if climate.is_wet { :boiled } else if heat == :oven { :baked } else { :fried })
+    if climate.is_wet and climate.has_salt { changes.push(:salted) }
     if ingredient == :baking_powder { changes.push(:risen) }
   }
 
-  if progress.cooking >= 3 * done and overcooks(portion, climate) { changes.push(:overcooked) }
+  if progress.cooking >= 3 * done and overcooks(portion, climate) and not portion.has(:burnt) {
+    changes.push(:overcooked)
+  }
+
   if progress.drying >= done / 4 { changes.push(:reduced) }
   if progress.drying >= done { changes.push(:dried) }
   if progress.browning >= done { changes.push(:browned) }

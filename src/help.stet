@@ -30,18 +30,23 @@ pub fn pantry() -> List<Text> {
 }
 
 pub fn look(kitchen: Kitchen, chef: Chef) -> List<Text> {
+  listing = places(kitchen)
+  (if listing.is_empty() { ["Nothing is out yet."] } else { listing })
+    + ["(The chef is {chef.mood().description}.)"]
+}
+
+// Lists the food in every vessel, on the plate and in the bin.
+pub fn places(kitchen: Kitchen) -> List<Text> {
   var lines = List<Text>()
   for place in kitchen.stations.keys().map(vessel => Place.vessel(vessel)) + [:plate, :bin] {
     contents = kitchen.ledger.at(place)
     station = kitchen.station(place)
-    if contents.is_empty() and station.heat == :off { continue }
+    if contents.is_empty() and not (station.heat is :hob(_)) { continue }
 
     heat = if station.heat == :off { "" } else { ", {heat_phrase(kitchen, station.heat)}" }
     listing = if contents.is_empty() { "nothing" } else { inventory(contents) }
     lines.push("- {prose.capitalized(kitchen.within(place))}{heat}: {listing}.")
   }
 
-  if lines.is_empty() { lines.push("Nothing is out yet.") }
-  lines.push("(The chef is {chef.mood().description}.)")
   lines
 }

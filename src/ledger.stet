@@ -45,6 +45,7 @@ pub type Change =
   | baked
   | scrambled
   | browned
+  | salted  // It was boiled in salted water.
   | overcooked
   | burnt
   | curdled

@@ -34,7 +34,7 @@ fn converse() {
   var session = Session.new(), input = io.stdin()
   say([help.greeting])
   while not session.is_over {
-    bytes = input.read_line() else break
+    bytes = input.read_line() else return say(session.hear_silence())
     line = bytes.utf8_lossy()
     if is_echoing and not line.is_blank() {
       Console.print("> {printf.replace_control_chars(line)}")

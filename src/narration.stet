@@ -3,16 +3,14 @@ import ./dishes { form_of, sauce_in }
 import ./food { has_group, is_runny }
 import ./kitchen { Event, Heat, Kitchen }
 import ./ledger { Change, Place, Portion }
-import ./pantry
 import ./prose
 
 // A short name for some food, and whether it takes a plural verb.
 pub data Subject { text: Text, is_plural: Bool = false }
 
 pub fn subject(portions: [Portion]) -> Subject {
-  totals = food.totals(portions)
   form = form_of(portions)
-  if totals.size > 1 {
+  if food.totals(portions).size > 1 {
     if form == :sauce and sauce_in(portions) is some(sauce) {
       return Subject { text: "the {sauce.label}" }
     }
@@ -22,11 +20,17 @@ pub fn subject(portions: [Portion]) -> Subject {
     }
   }
 
-  if totals.size > 3 and totals.entry_list().max_by(entry => entry.value) is some(main) {
+  // A seasoned steak is still just the beef.
+  unseasoned = portions.filter(each => each.ingredient.group != :seasoning)
+  named = if unseasoned.is_empty() { copy portions } else { unseasoned }
+  totals = food.totals(named)
+  if totals.size > 3
+      and totals.entry_list().max_by(entry => (not entry.key.group.is_liquid, entry.value))
+        is some(main) {
     return Subject { text: "the {main.key.label} mixture" }
   }
 
-  Subject { text: "the {food.names(portions)}", is_plural: food.is_plural(portions) }
+  Subject { text: "the {food.names(named)}", is_plural: food.is_plural(named) }
 }
 
 pub fn heat_phrase(kitchen: Kitchen, heat: Heat) -> Text {
@@ -49,23 +53,33 @@ pub fn tell(kitchen: Kitchen, site: Place?) -> List<Text> {
       .push_unique(conjugated(phrase, who.is_plural))
   }
 
-  stories.map(((place, who), phrases) => {
+  var sentences = List<Text>(), last_place = site
+  for (place, who), phrases in stories {
     story = "{who} {prose.listed(phrases)}."
-    if place == site {
-      prose.capitalized(story)
-    } else {
-      "Meanwhile, {kitchen.within(place)}, {story}"
-    }
-  })
+    lead = if site is none or place == site { "" } else { "meanwhile, " }
+    sentences.push(
+      prose.capitalized(
+        if place == last_place { story } else { "{lead}{kitchen.within(place)}, {story}" }
+      )
+    )
+    last_place = place
+  }
+
+  sentences
 }
 
-// It's flour or egg that does the thickening, but the liquid that's seen to thicken.
+// What's seen to change isn't always what does. Flour thickens the milk, and yeast raises the
+// dough.
 fn affected(kitchen: Kitchen, event: Event) -> List<Portion> {
-  liquid = kitchen.ledger.at(event.place).filter(is_runny)
-  if event.change == :thickened and not liquid.is_empty() {
-    liquid
+  portions = kitchen.ledger.get(event.ids)
+  contents = kitchen.ledger.at(event.place)
+  if event.change == :thickened and contents.any(is_runny) { return contents.filter(is_runny) }
+
+  is_in_body = portions.any(each => each.has(:bound)) and event.change != :gritty
+  if is_in_body and not contents.any(is_runny) {
+    contents.filter(each => each.has(:bound))
   } else {
-    kitchen.ledger.get(event.ids)
+    portions
   }
 }
 
@@ -80,7 +94,8 @@ fn conjugated(phrase: Str, is_plural: Bool) -> Text {
 fn phrase_for(change: Change, portions: [Portion]) -> Text? {
   is_body = portions.all(each => each.has(:bound))
   match change {
-    :cracked | :chopped | :grated | :mashed | :flipped | :mixed | :beaten | :cooked => none
+    :cracked | :chopped | :grated | :mashed | :flipped | :mixed | :beaten | :cooked | :salted =>
+      none
     :bound if not has_group(portions, :flour) => "go+es smooth and yellow"
     :bound => if form_of(portions) == :batter {
       "turn+s into a batter"
@@ -117,37 +132,46 @@ fn phrase_for(change: Change, portions: [Portion]) -> Text? {
   }
 }
 
-// Lists a place's food with its state, as in "30 g butter (melted, browned)".
+// Lists a place's food with its state, as in "30 g butter (melted, browned)". The parts of a batter
+// or a cake have one state, so they're listed together.
 pub fn inventory(portions: [Portion]) -> Text {
-  var amounts = Map<(pantry.Ingredient, Text), Int>()
-  for portion in portions {
-    amounts.get_or_insert((portion.ingredient, state_of(portion)), 0) += portion.amount
-  }
+  groups = portions.group_by(each => {
+    is_spoiled = each.has(:gritty) or each.has(:lumpy) or each.has(:curdled)
+    if each.has(:bound) and not is_spoiled {
+      ("", word_for(each, doneness))
+    } else {
+      (each.ingredient.label, state_of(each))
+    }
+  })
 
-  amounts
-    .map(((ingredient, state), amount) => {
-      "{ingredient.measure(amount)}{if state.is_empty() { "" } else { " ({state})" }}"
+  groups
+    .map(((_, state), group) => {
+      suffix = if state.is_empty() { "" } else { " ({state})" }
+      if food.totals(group).size == 1 { return "{food.measures(group)}{suffix}" }
+      "{subject(group).text}{suffix}, made of {food.measures(group)}"
     })
+    .join("; ")
+}
+
+const doneness: List<Change> = [:burnt, :overcooked, :dried, :browned, :cooked, :reduced]
+
+fn state_of(portion: Portion) -> Text {
+  [
+    word_for(portion, [:mashed, :grated, :chopped]),
+    word_for(portion, [:gritty, :lumpy, :curdled, :set, :whipped, :melted]),
+    word_for(portion, doneness),
+    if food.is_in_shell(portion) { "in the shell" } else { "" },
+  ]
+    .filter(word => not word.is_empty())
     .join(", ")
 }
 
-// Each word is the last that matters of its kind, so burnt food isn't also called browned.
-fn state_of(portion: Portion) -> Text {
-  kinds: List<List<Change>> = [
-    [:mashed, :grated, :chopped],
-    [:gritty, :lumpy, :curdled, :set, :whipped, :melted],
-    [:burnt, :overcooked, :dried, :browned, :cooked, :reduced],
-  ]
-  var words =
-    kinds.filter_map(kind => kind.first_where(change => portion.has(change)).map(word_for))
-  if food.is_in_shell(portion) { words.push("in the shell") }
-  words.join(", ")
-}
-
-fn word_for(change: Change) -> Text {
-  match change {
-    :dried => "boiled dry"
-    :gritty => "with bits of shell"
-    else => change.name
+// `changes` are in order of importance, so that burnt food isn't also called browned.
+fn word_for(portion: Portion, changes: [Change]) -> Text {
+  match changes.first_where(change => portion.has(change)) {
+    none => ""
+    some(:dried) => "boiled dry"
+    some(:gritty) => "with bits of shell"
+    some(change) => change.name
   }
 }

@@ -10,7 +10,8 @@ test "one sentence tells all that befell one food, and where" {
   kitchen.set_heat(pan, :hob(:high))
   kitchen.pass(600)
   expect tell(kitchen, pan) == ["The butter melts, browns and burns black."]
-  expect tell(kitchen, none) == ["Meanwhile, in the pan, the butter melts, browns and burns black."]
+  expect tell(kitchen, :plate)
+    == ["Meanwhile, in the pan, the butter melts, browns and burns black."]
   expect inventory(kitchen.ledger.at(pan)) == "30 g butter (melted, burnt)"
 }
 
@@ -22,5 +23,5 @@ test "a batter is spoken of as one thing" {
   expect subject(kitchen.ledger.at(bowl)) == Subject { text: "the flour and milk", is_plural: true }
   kitchen.mix(bowl, :stir)
   expect tell(kitchen, bowl) == ["It turns into a batter."]
-  expect subject(kitchen.ledger.at(bowl)).text == "the batter"
+  expect inventory(kitchen.ledger.at(bowl)) == "the batter, made of 100 g flour and 200 ml milk"
 }

@@ -48,6 +48,7 @@ type Clause {
   heard: Set<Preposition> = Set(),
   thing: Thing = Thing {},  // The description so far of the next noun.
   is_oven_the_object: Bool = false,
+  is_salted: Bool = false,  // As in "boil it in salted water".
 }
 
 // Returns the line's orders, of which there may be several, as in "add the flour and stir".
@@ -230,6 +231,7 @@ fn Clause.read_term(edit self, term: Term, spoken: [Text], rest: [Text]) -> Size
     :hob => @read_appliance(:hob)
     :oven => @read_appliance(:oven)
     :fridge => @read_appliance(:fridge)
+    :salted => @is_salted = true
     :stirring => @order.is_stirring = true
     :overnight => @order.seconds = 8 * 3600
     :filler => {}
@@ -253,7 +255,7 @@ fn Clause.read_preposition(edit self, preposition: Preposition) {
   is_particle = preposition == :into
     and @order.things.is_empty()
     and @verb is some(:add | :stir | :whisk | :knead | :crack | :grate | :mash)
-  if preposition == :into { @order.is_adding = true }
+  if preposition == :into and @verb is not none { @order.is_adding = true }
   @preposition = if is_particle { none } else { preposition }
   if is_particle { @heard.add(:into) } else if preposition != :into { @heard.add(preposition) }
 }
@@ -267,6 +269,8 @@ fn Clause.read_appliance(edit self, appliance: Appliance) {
 
 fn Clause.read_noun(edit self, noun: Noun, spoken: [Text], rest: [Text]) -> Size {
   var thing = Thing { ..replace(edit @thing, Thing {}), noun, words: spoken.join(" ") }
+  if noun == :ingredient(:tomato) and thing.unit == :can { thing.noun = :ingredient(:passata) }
+
   var size = 0
   if noun is :ware(_) and thing.article == :bare and thing.number is none {
     thing.ordinal = thing.ordinal else rest.first()?.to_int()
@@ -296,13 +300,19 @@ fn Clause.read_noun(edit self, noun: Noun, spoken: [Text], rest: [Text]) -> Size
 
 // Returns none if the clause has nothing in it but politeness.
 fn Clause.finish(self, said: Str) -> Order? {
-  if @thing.number is not none { fail refusal("That much of what?") }
+  is_in_half = @verb == :chop and @thing.number == one / 2
+  if @thing.number is not none and not is_in_half { fail refusal("That much of what?") }
   if @verb is none and @order.things.is_empty() {
     if @order == Order {} { return none }
     fail refusal("And do what? I need a verb.")
   }
 
   var order = Order { ..@order, said, verb: @verb else :add }
+  if @is_salted {
+    if order.things.is_empty() { order.things.push(Thing {}) }
+    order.things.push(Thing { noun: :ingredient(:salt), article: :more })
+  }
+
   if order.degrees is not none { order.appliance = :oven }
   if order.verb is :turn | :lift and @heard.has(:off) and order.source is none { order.heat = :off }
   order.verb = @meaning(order)

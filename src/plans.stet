@@ -188,6 +188,10 @@ fn Planner.gather_thing(edit self, thing: Thing) {
     fail nothing_like(thing)
   }
 
+  if thing.prepared is some(change) and change is not :chopped | :grated | :cracked {
+    fail refusal("I have no {change.name} {thing.words}. That takes an instruction of its own.")
+  }
+
   // He only cracks an egg if he's told to, or if the verb could mean nothing else.
   needs_cracking = ingredient == :egg and @kind() is :mixing | :cooking and @order.verb != :boil
   prepared = if needs_cracking { Change.cracked } else { thing.prepared }
@@ -199,6 +203,9 @@ fn Planner.gather_thing(edit self, thing: Thing) {
 
 fn Planner.look_for(self, thing: Thing) -> List<Id> {
   if is_container(thing) { return @kitchen.ledger.ids_at(@container(thing)) }
+  if thing.noun == :rest {
+    return @memory.remainder.filter(id => @kitchen.ledger.portions[id].place != :bin)
+  }
 
   grip: Grip = match @kind() {
     :cutting => :exact
@@ -221,8 +228,6 @@ fn Planner.look_for(self, thing: Thing) -> List<Id> {
     places = places.filter(place => place != site) + places.filter(place => place == site)
   } else if is_pronoun and @order.verb is :fry | :boil | :scramble {
     places.sort_by(place => is_only_medium(@kitchen.ledger.at(place)))
-  } else if thing.noun == :rest and places.size > 1 {
-    _ = places.remove(0)
   } else if thing.noun is :ingredient(_)
       and @kind() is :adding | :mixing | :cooking
       and @order.source is none {

@@ -10,6 +10,7 @@ import ./words { one }
 
 pub type Memory {
   pub readonly places: List<Place> = [],  // The one that was handled last comes first.
+  pub readonly remainder: List<Id> = [],  // What stayed behind when food was last divided.
   last_food: List<Id> = [],
 }
 
@@ -22,6 +23,8 @@ pub fn Memory.touch(edit self, place: Place) {
 }
 
 pub fn Memory.mention(edit self, ids: [Id]) { @last_food = ids }
+
+pub fn Memory.leave_behind(edit self, ids: [Id]) { @remainder = ids }
 
 // How much comes along with food that's named:
 // - `together`: whatever it has been mixed with, as when "the eggs" are poured into a pan.
@@ -60,6 +63,7 @@ fn fits(noun: Noun, contents: [Portion], place: Place, is_strict: Bool) -> Bool 
       food.has_ingredient(contents, ingredient) and (is_several or not is_strict)
     :mixture(none) =>
       is_several and (not is_strict or has_change(contents, :mixed) and not is_board(place))
+    :dish(form) => form_of(contents) == form
     :look(look) => looks_like(contents, look, is_strict)
     :dry => contents.all(is_powder)
     :wet => not has_group(contents, :flour)
@@ -90,6 +94,7 @@ fn looks_like(contents: [Portion], look: Look, is_strict: Bool) -> Bool {
     :cake => (form is :cake | :brownies | :biscuits, form is :batter | :dough | :pudding)
     :omelette => (form == :omelette, form is :beaten_eggs | :scrambled_eggs)
     :salad => (form == :salad, form == :heap and has_group(contents, :vegetable))
+
     :soup => (form is :soup | :stew | :curry, is_liquid)
     :sauce => (sauce_in(contents) is not none, is_liquid and food.totals(contents).size > 1)
   }

@@ -1,20 +1,19 @@
 // One conversation with the chef. It takes a line, and returns the lines of his answer.
 import ./actions { Deed }
-import ./chef { Chef, Trouble }
+import ./chef { Chef, Trouble, trouble_from }
 import ./dishes
 import ./food
 import ./help
 import ./kitchen { Kitchen }
-import ./ledger { Change, Step, weight }
+import ./ledger { Step, weight }
 import ./narration { subject }
 import ./orders { Order }
 import ./plans
+import ./recipe { Entry }
+import ./review
 import ./references { Memory }
 import ./voice
 import ./words
-
-// One instruction: what the cook said, what the chef did, and what came of it.
-pub data Entry { said: Text, deed: Text, story: List<Text> }
 
 pub type Session {
   pub readonly kitchen: Kitchen = Kitchen.new(),
@@ -62,11 +61,21 @@ fn Session.follow(edit self, order: Order) -> List<Text> {
   var answer: List<Text> = [
     (["[{@kitchen.step}] {mutter}I {deed.text}."] + deed.asides + story).join(" "),
   ]
+  if order.verb == :taste and deed.site is some(site) {
+    faults = review.faults_in(@kitchen.ledger.at(site), @kitchen.step)
+      + review.scars(@kitchen.ledger.at(site))
+    answer.push(voice.taste(faults.map(fault => fault.trouble)))
+  }
+
   answer.append(@notice_damage())
   answer.append(@notice_waste(deed))
   answer.append(@notice_sauces())
   if @chef.mood() != mood { answer.push(voice.gesture(@chef.mood())) }
-  if order.verb == :serve { @is_over = true }
+  if order.verb == :serve {
+    @is_over = true
+    answer.append(@judge())
+  }
+
   answer
 }
 
@@ -74,15 +83,6 @@ fn Session.follow(edit self, order: Order) -> List<Text> {
 fn Session.complain(edit self, trouble: Trouble, about: Str, cause: Step) -> List<Text> {
   made = @chef.complain(trouble, about, cause, @entries.size) else return []
   [voice.complaint(made, @entries[cause - 1].said)]
-}
-
-table trouble_from(change: Change) -> Trouble? {
-  :burnt      => :burnt
-  :curdled    => :curdled
-  :lumpy      => :lumpy
-  :gritty     => :shell
-  :overcooked => :overcooked
-  _           => none
 }
 
 // One ruined pan is one complaint, which goes to the instruction that ruined the most of it.
@@ -119,8 +119,36 @@ fn Session.notice_sauces(edit self) -> List<Text> {
   for place, ids in @kitchen.ledger.ids_by_place() {
     if place is not :vessel(_) { continue }
     sauce = dishes.sauce_in(@kitchen.ledger.get(ids)) else continue
-    if @chef.admire(sauce) { said.push(voice.admiration(sauce)) }
+    if @chef.admire(sauce) {
+      said.push(voice.admiration(sauce, is_first: @chef.sauces.size == 1))
+    }
   }
 
   said
+}
+
+// The cook has gone quiet for good, which he takes as an order to serve.
+pub fn Session.hear_silence(edit self) -> List<Text> {
+  if @is_over { return [] }
+  if @entries.is_empty() { return ["Nothing? Good. My best service in years."] }
+  @follow(Order { said: "(silence)", verb: :serve }) catch e {
+    panic("there's always a way to serve: {e.reason}")
+  }
+}
+
+fn Session.judge(edit self) -> List<Text> {
+  now = @kitchen.step
+  plate = @kitchen.ledger.at(:plate)
+  title = review.title(plate)
+  var said: List<Text> = ["", voice.naming(title, plate)]
+  for scar in review.scars(plate) {
+    said.push(voice.reminder(scar.trouble, scar.cause, @entries[scar.cause - 1].said))
+  }
+
+  for fault in review.final_faults(@kitchen.ledger, now) {
+    said.append(@complain(fault.trouble, fault.about, fault.cause))
+  }
+
+  said.push(voice.verdict(review.stars(plate, @chef.mood(), now), @chef))
+  said + [""] + recipe.write(title, @kitchen, @entries, @chef.complaints)
 }

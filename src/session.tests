@@ -76,3 +76,77 @@ test "a line stops at the first order that he can't follow" {
   expect session.hear("look")
     == ["- On the board: 1 onion (chopped).", "(The chef is calm, for him.)"]
 }
+
+// All that he says once the lines have been followed and the cook goes quiet.
+fn ending(lines: Str) -> Text {
+  var session = cooked(lines)
+  session.hear_silence().join("\n")
+}
+
+test "the ending names the dish and reviews it" {
+  expect ending("beat 3 eggs with salt; melt butter; pour in the eggs; fry for 20 minutes")
+      .lines()[..5]
+    == [
+      "[5] I serve the omelette from the pan on the plate.",
+      "",
+      "Whatever you meant to make, this is: BURNT OMELETTE.",
+      "I can still taste the burning from instruction 4, \"fry for 20 minutes\".",
+      "★☆☆☆☆ (1 of 5) It is, in a legal sense, food. (After 1 complaint, the chef is irritable.)",
+    ]
+}
+
+test "the recipe tells what really happened" {
+  lines = ending(
+    "burn an onion; bin it; fry a steak on medium for 5 minutes; turn off the heat; salt it"
+  ).lines()
+  expect lines[(lines.find("Ingredients") else panic("no ingredients"))..][..8] == [
+    "Ingredients",
+    "- 1 onion",
+    "- 250 g beef",
+    "- 2 g salt",
+    "",
+    "Method",
+    "1. Burn 1 onion in the pan over high heat for 10 minutes 20 seconds. The onion browns, softens and burns black. [To blame for the burning.]",
+    "2. Put the onion from the pan in the bin.",
+  ]
+  expect lines.last_items(2)
+    == ["- On the plate: 250 g beef (browned); 2 g salt.", "- In the bin: 1 onion (burnt)."]
+}
+
+test "each fault on the plate points to its cause" {
+  expect blame("fry a steak; add 30 g salt; add a pinch of salt; serve") == [(:salty, 2)]
+  expect blame("fry a steak with salt; add 50 g chilli; serve") == [(:fiery, 2)]
+  expect blame("fry chicken with salt for 1 minute; plate it; serve") == [(:raw, 2)]
+  expect blame("fry a steak; serve") == [(:bland, 2)]
+  expect blame("chop an apple; fry a steak with salt; serve") == [(:unserved, 1)]
+  expect blame("boil 2 eggs in water; plate everything; serve") == [(:watery, 2)]
+  expect blame("burn an onion; bin it; wait; serve") == [(:burnt, 1), (:empty_plate, 2)]
+}
+
+test "tasting gives advice, and no complaint" {
+  var session = cooked("fry chicken for 1 minute")
+  expect session.hear("taste it")[1] == "It is still raw and in need of salt."
+  expect session.chef.complaints.is_empty()
+}
+
+fn last_deed(lines: Str) -> Text {
+  cooked(lines).entries.last()?.deed else panic("no instructions")
+}
+
+test "half the batter, and then the rest" {
+  start = "mix 100 g flour and 200 ml milk; heat a pan; pour in half the batter"
+  expect last_deed(start) == "put 150 g of the batter from the bowl in the pan"
+  expect last_deed("{start}; cook it; plate it; pour the rest into the pan")
+    == "put the batter from the bowl in the pan"
+}
+
+test "he heeds the words that describe an ingredient" {
+  expect last_deed("add a can of tomatoes") == "put 400 ml passata in the bowl"
+  expect last_deed("boil pasta in salted water")
+    .starts_with("boil 200 g pasta, 2 g salt and 500 ml water")
+  expect last_deed("cut an apple in half") == "chop 1 apple on the board"
+
+  var session = Session.new()
+  expect session.hear("add 50 g melted butter")
+    == ["I have no melted butter. That takes an instruction of its own."]
+}

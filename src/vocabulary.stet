@@ -1,4 +1,5 @@
 // The words that the chef knows.
+import ./dishes { Form, Sauce }
 import ./kitchen { Flame, Goal }
 import ./ledger { Change, Ware }
 import ./pantry { Group, Ingredient, gram }
@@ -52,6 +53,7 @@ pub type Noun =
   | ingredient(Ingredient)
   | group(Group)
   | look(Look)
+  | dish(Form)
   | mixture(Ingredient?)  // "The egg mixture" names one of its ingredients.
   | it
   | them
@@ -104,6 +106,7 @@ pub type Term =
   | hob
   | oven
   | fridge
+  | salted
   | stirring
   | overnight
   | filler
@@ -189,7 +192,18 @@ table Synonym | phrases: Str                                   | means: Ingredie
   peppers     | "peppers, bell pepper, bell peppers"           | :red_pepper
 }
 
+// A later definition replaces an earlier one, so "rice" is the ingredient and not the dish.
 fn define_nouns(edit lexicon: Lexicon<Term>) {
+  for form in Form.all {
+    if not form.label.is_empty() {
+      lexicon.define(words.split(form.label).join(" "), :noun(:dish(form)))
+    }
+  }
+
+  for sauce in Sauce.all {
+    lexicon.define(words.split(sauce.label).join(" "), :noun(:look(:sauce)))
+  }
+
   for ingredient in Ingredient.all {
     for name in [ingredient.label, ingredient.plural] {
       if name.is_empty() { continue }
@@ -207,11 +221,17 @@ fn define_nouns(edit lexicon: Lexicon<Term>) {
   lexicon.define("vegetables, veg, veggies", :noun(:group(:vegetable)))
   lexicon.define("meat", :noun(:group(:meat)))
   lexicon.define("fruit", :noun(:group(:fruit)))
-  lexicon.define("custard, gravy, dressing, caramel, ganache, mayonnaise", :noun(:look(:sauce)))
+  lexicon.define("dressing, caramel, mayo, white sauce, cheese sauce", :noun(:look(:sauce)))
   lexicon.define("pancakes, crepe, crepes", :noun(:look(:pancake)))
   lexicon.define("omelet", :noun(:look(:omelette)))
   lexicon.define("biscuits, cookies", :noun(:look(:cake)))
-  lexicon.define("stew", :noun(:look(:soup)))
+  lexicon.define("stew, curry", :noun(:look(:soup)))
+
+  // These name a state and not a dish, and "add beaten eggs" has to reach the pantry.
+  for phrase in ["beaten eggs", "whipped cream", "scrambled eggs"] {
+    _ = lexicon.meanings.swap_remove(phrase)
+  }
+
   lexicon.define("mixture, mix, mess", :noun(:mixture(none)))
   lexicon.define("it, that, this", :noun(:it))
   lexicon.define("them, those, these, they", :noun(:them))
@@ -246,6 +266,14 @@ fn define_terms() -> Lexicon<Term> {
   lexicon.define("aside", :preposition(:aside))
   lexicon.define("until, till", :preposition(:until))
   lexicon.define("chopped, diced, sliced, minced, crushed", :prepared(:chopped))
+  lexicon.define("melted", :prepared(:melted))
+  lexicon.define("whipped", :prepared(:whipped))
+  lexicon.define("mashed", :prepared(:mashed))
+  lexicon.define(
+    "cooked, fried, boiled, baked, roasted, browned, toasted, scrambled, burnt",
+    :prepared(:cooked),
+  )
+  lexicon.define("salted", :salted)
   lexicon.define("grated", :prepared(:grated))
   lexicon.define("cracked, beaten", :prepared(:cracked))
   lexicon.define("low, gentle, gently, medium low", :flame(:low))
@@ -261,8 +289,8 @@ fn define_terms() -> Lexicon<Term> {
       + " about, together, well, back, away, is, are, its, theyre, while, very, slowly, quickly,"
       + " gradually, carefully, thoroughly, finely, roughly, thinly, lightly, briefly, constantly,"
       + " continuously, occasionally, vigorously, large, small, big, medium sized, whole, fresh,"
-      + " plain, ripe, raw, ground, unsalted, cold, hot, warm, melted, cooked, fried, boiled,"
-      + " burnt, whipped, drained, sit, stand, to taste, in half, into pieces, into cubes,"
+      + " plain, ripe, raw, ground, unsalted, cold, hot, warm, boiling,"
+      + " drained, sit, stand, to taste, into pieces, into cubes,"
       + " into slices, into chunks, with a whisk, with a fork, with a spoon, with a knife",
     :filler,
   )

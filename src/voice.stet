@@ -1,6 +1,9 @@
 // What the chef says when he's annoyed or pleased.
-import ./chef { Complaint, Mood, Trouble }
+import ./chef { Chef, Complaint, Mood, Trouble }
 import ./dishes { Sauce }
+import ./food
+import ./ledger { Portion, Step }
+import ./review { Stars }
 import ./prose
 
 // `said` is the instruction that the complaint points to.
@@ -26,7 +29,7 @@ fn grievance(trouble: Trouble, about: Str) -> Text {
     :pointless => "That did nothing. Nothing! I have one life."
     :impossible => "I stood and watched, and it was never going to happen like that."
     :undo => "There is no undo. This is a kitchen."
-    :raw => "You never cooked {about} through. Do you want to kill someone?"
+    :raw => "You served {about} RAW. Do you want to kill someone?"
     :salty => "Too much {about}. I have tasted milder seas."
     :fiery => "Too much {about}. I can't feel my teeth."
     :bland => "No salt worth the name. It tastes of the plate."
@@ -36,7 +39,9 @@ fn grievance(trouble: Trouble, about: Str) -> Text {
   }
 }
 
-pub fn admiration(sauce: Sauce) -> Text {
+pub fn admiration(sauce: Sauce, is_first: Bool) -> Text {
+  if not is_first { return "And now {sauce.label}! {sauce.praise} Who ARE you?" }
+
   "Wait. Don't touch it. That is {sauce.label}. {sauce.praise} You had no idea, did you? I don't care. It's beautiful."
 }
 
@@ -67,6 +72,55 @@ pub fn mutter(mood: Mood, step: Int) -> Str? {
 
   if step % 3 != 0 { return none }
   lines[step / 3 % lines.size]
+}
+
+// Tasting is advice, and costs the cook nothing.
+pub fn taste(troubles: [Trouble]) -> Text {
+  notes = troubles.map(trouble => match trouble {
+    :raw => "still raw"
+    :salty => "too salty"
+    :fiery => "too hot"
+    :bland => "in need of salt"
+    :shell => "crunchy"
+    else => "{trouble.name}"
+  })
+
+  if notes.is_empty() {
+    "I find nothing wrong with it. Yet."
+  } else {
+    "It is {prose.listed(notes)}."
+  }
+}
+
+pub fn naming(title: Str, plate: [Portion]) -> Text {
+  if plate.is_empty() { return "I look at the plate. The plate looks at me." }
+
+  virtues = [
+    (food.has_change(plate, :risen), "it rose"),
+    (food.has_change(plate, :browned) and not food.has_change(plate, :burnt), "it has colour"),
+    (food.has_change(plate, :whipped) and not food.has_change(plate, :curdled), "it is light"),
+    (dishes.sauce_in(plate) is not none, "there is that sauce"),
+  ].filter_map(((is_true, virtue)) => if is_true { "{virtue}" } else { none })
+  praise = if virtues.is_empty() { "" } else { " I grant you that {prose.listed(virtues)}." }
+  "Whatever you meant to make, this is: {title.upper_ascii().replace("é", "É")}.{praise}"
+}
+
+// Brings up old trouble that has reached the plate.
+pub fn reminder(trouble: Trouble, cause: Step, said: Str) -> Text {
+  "I can still taste {trouble.charge} from instruction {cause}, \"{said}\"."
+}
+
+pub fn verdict(stars: Stars, chef: Chef) -> Text {
+  judgement = [
+    "I would not serve it to the bin.",
+    "It is, in a legal sense, food.",
+    "I have eaten worse, in prison.",
+    "Edible. Don't let it go to your head.",
+    "It is... good. Tell no one.",
+    "I am not crying. It's the onions. Come back tomorrow, you're hired.",
+  ][stars]
+  count = chef.complaints.size.with_noun("complaint", "complaints")
+  "{"★".repeat(stars)}{"☆".repeat(5 - stars)} ({stars} of 5) {judgement} (After {count}, the chef is {chef.mood().description}.)"
 }
 
 expect complaint(

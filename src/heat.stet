@@ -15,6 +15,7 @@ pub type Goal = hot | cold | melted | cooked | browned | thickened | reduced | b
 // What all the food in one vessel is exposed to during one tick.
 data Climate {
   station: Station,
+  oven: OvenDegrees,
   seconds: Int,
   is_stirred: Bool,
   is_wet: Bool,
@@ -110,6 +111,8 @@ fn Kitchen.has_reached(self, place: Place, ids: [Id], goal: Goal) -> Bool {
     :cooked => is_hot
     :melted =>
       has_change(contents, :melted) and contents.all(each => each.has(:melted) or not melts(each))
+    :browned if is_wet(contents) and has_ingredient(contents, :cheese) =>
+      contents.any(each => each.ingredient == :cheese and each.has(:browned))
     :browned =>
       contents.filter(can_brown).max_by(each => each.amount) is some(most) and most.has(:browned)
     :thickened => has_change(contents, :thickened)
@@ -131,7 +134,7 @@ fn Kitchen.tick(edit self, place: Place, ids: [Id], seconds: Int, is_stirred: Bo
   station = Station { ..before, degrees: @next_degrees(before, contents, seconds) }
   @stations[vessel] = station
 
-  climate = climate_of(contents, station, seconds, is_stirred)
+  climate = @climate_of(contents, station, seconds, is_stirred)
   var is_changing = station.degrees != before.degrees
   for id in ids {
     gain = gain_in(@ledger.portions[id], climate)
@@ -185,12 +188,19 @@ fn Kitchen.next_degrees(self, station: Station, contents: [Portion], seconds: In
   min(target, degrees + (power * seconds * 100 * gram).ceil_div(500 * gram + weight(contents)))
 }
 
-fn climate_of(contents: [Portion], station: Station, seconds: Int, is_stirred: Bool) -> Climate {
+fn Kitchen.climate_of(
+  self,
+  contents: [Portion],
+  station: Station,
+  seconds: Int,
+  is_stirred: Bool,
+) -> Climate {
   bound = weight_where(contents, each => each.has(:bound))
   browning = contents.filter(can_brown)
   total_seconds = browning.sum(each => each.amount * seconds_to_brown(each, station.heat, bound))
   Climate {
     station,
+    oven: @oven,
     seconds,
     is_stirred,
     is_wet: is_wet(contents),
@@ -235,6 +245,14 @@ fn burning_point(portion: Portion) -> Int {
   if portion.has(:flipped) { 4 * done } else { 3 * done }
 }
 
+// Returns the degrees at the food's surface, and the seconds that it takes to brown. Cheese on top
+// of a wet dish catches some of the oven's heat, and goes at its own pace.
+fn surface_of(portion: Portion, climate: Climate) -> (Int, Int) {
+  is_gratin = portion.ingredient == :cheese and climate.station.heat == :oven and climate.is_wet
+  if not is_gratin { return (climate.station.degrees, climate.browning_seconds) }
+  (120 + (climate.oven - 120) / 3, seconds_to_brown(portion, :oven, climate.bound))
+}
+
 // Each kind of progress stops at its last change, so that every vessel settles in the end.
 fn gain_in(portion: Portion, climate: Climate) -> Progress {
   Climate { station, seconds, .. } = climate
@@ -251,12 +269,10 @@ fn gain_in(portion: Portion, climate: Climate) -> Progress {
   }
 
   // Browning starts at 120 degrees, and takes its usual time at 170.
-  if station.is_heated()
-      and station.degrees > 120
-      and can_brown(portion)
-      and not portion.has(:burnt) {
-    needed = climate.browning_seconds * 50 * if climate.is_stirred { 2 } else { 1 }
-    gain.browning = (seconds * done * (station.degrees - 120)).ceil_div(needed)
+  (surface, pace) = surface_of(portion, climate)
+  if station.is_heated() and surface > 120 and can_brown(portion) and not portion.has(:burnt) {
+    needed = pace * 50 * if climate.is_stirred { 2 } else { 1 }
+    gain.browning = (seconds * done * (surface - 120)).ceil_div(needed)
   }
 
   if station.is_heated() and station.degrees >= 85 and is_runny(portion) {

@@ -168,3 +168,10 @@ test "a yeast dough rises in half an hour" {
   kitchen.mix(bowl, :knead)
   expect kitchen.pass_until(bowl, :risen, false) == (1800, true)
 }
+
+test "cheese browns on a wet dish in the oven" {
+  var (kitchen, tin) = holding(:tin, [(400, :potato), (400, :cream), (100, :cheese)])
+  kitchen.set_heat(tin, :oven)
+  (seconds, has_reached) = kitchen.pass_until(tin, :browned, false)
+  expect has_reached and kitchen.cause(1, :dried) is none and seconds <= 30 * 60
+}

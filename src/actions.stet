@@ -39,7 +39,10 @@ pub fn perform(edit kitchen: Kitchen, edit memory: Memory, order: Order, plan: P
     some(:clean(ware)) => kitchen.fetch(ware)
   }
 
-  for scoop in plan.scoops { memory.touch(kitchen.ledger.portions[scoop.id].place) }
+  for source in Set.of(plan.scoops.map(scoop => kitchen.ledger.portions[scoop.id].place)) {
+    memory.touch(source)
+  }
+
   memory.touch(site)
   divided = plan.scoops.filter(scoop => scoop.amount < kitchen.ledger.portions[scoop.id].amount)
   if not divided.is_empty() { memory.leave_behind(divided.map(scoop => scoop.id)) }
@@ -100,7 +103,7 @@ fn Job.gather(edit self, edit kitchen: Kitchen, plan: Plan) {
     moved = scoops.sum(scoop => scoop.amount)
     share = if moved < ledger.weight(portions) { "{moved.ceil_div(pantry.gram)} g of " } else { "" }
     parts.push("{share}{name} from {kitchen.name(source)}")
-    for scoop in scoops { @ids.push(kitchen.move(scoop, @site)) }
+    @ids.append(kitchen.move(scoops, @site))
     @has_gathered = true
   }
 

@@ -96,15 +96,16 @@ pub fn Kitchen.add(edit self, measure: Measure, to: Place) -> Id {
   id
 }
 
-// Returns the portion that is now at `to`.
-pub fn Kitchen.move(edit self, scoop: Scoop, to: Place) -> Id {
-  from = @ledger.portions[scoop.id].place
-  if from == to { return scoop.id }
+// Moves food that's all in one other place, and returns the portions that now hold it.
+pub fn Kitchen.move(edit self, scoops: [Scoop], to: Place) -> List<Id> {
+  first = scoops.first() else return []
+  degrees = @station(@ledger.portions[first.id].place).degrees
+  @share_heat(to, scoops.sum(scoop => scoop.amount), degrees)
 
-  @share_heat(to, scoop.amount, @station(from).degrees)
-  id = @ledger.move(scoop.id, scoop.amount, to, @step)
+  var ids = Set<Id>()
+  for scoop in scoops { ids.add(@ledger.move(scoop.id, scoop.amount, to, @step)) }
   @react(to)
-  id
+  ids.keys()
 }
 
 pub fn Kitchen.all_of(self, ids: [Id]) -> List<Scoop> {
@@ -144,14 +145,12 @@ pub fn Kitchen.drain(edit self, place: Place) -> List<Id> {
   has_liquid = @ledger.get(ids).any(portion => drains(portion))
   if not has_liquid { return [] }
 
-  var poured = List<Id>()
-  for scoop in @all_of(ids) {
-    portion = @ledger.portions[scoop.id]
-    is_dissolved = portion.ingredient is :salt | :sugar and not portion.has(:bound)
-    if drains(portion) or is_dissolved { poured.push(@move(scoop, :bin)) }
-  }
+  poured = ids.filter(id => {
+    portion = @ledger.portions[id]
+    drains(portion) or (portion.ingredient is :salt | :sugar and not portion.has(:bound))
+  })
 
-  poured
+  @move(@all_of(poured), :bin)
 }
 
 fn drains(portion: Portion) -> Bool { is_runny(portion) and portion.ingredient.group.is_liquid }

@@ -115,12 +115,12 @@ pub fn Ledger.measure_out(edit self, measure: Measure, place: Place, step: Step)
   @portions.size - 1
 }
 
-// Moves some or all of a portion, and returns the part that moved.
+// Moves some or all of a portion, and returns the portion that now holds what moved.
 pub fn Ledger.move(edit self, id: Id, amount: Amount, to: Place, step: Step) -> Id {
-  require id < @portions.size and amount <= @portions[id].amount
+  require id < @portions.size and amount <= @portions[id].amount and to != @portions[id].place
   claim @measured == old @measured
   claim result < @portions.size
-  claim @portions[result].place == to and @portions[result].amount == amount
+  claim @portions[result].place == to and @portions[result].amount >= amount
 
   // Dividing burnt food doesn't give a fresh half.
   claim follows(old @portions[id], @portions[result])
@@ -132,9 +132,38 @@ pub fn Ledger.move(edit self, id: Id, amount: Amount, to: Place, step: Step) -> 
     return id
   }
 
+  // Without this, passing half of a mixture back and forth would double its portions each time.
+  twin = @portions.find_where(each => can_rejoin(moved, each))
   @portions[id].amount -= amount
+  if twin is some(other) {
+    @portions[other] = rejoined(moved, @portions[other])
+    return other
+  }
+
   @portions.push(moved)
   @portions.size - 1
+}
+
+// They were measured out together, and have been through the same changes. Helpings on the plate
+// are kept apart.
+fn can_rejoin(moved: Portion, other: Portion) -> Bool {
+  other.measured_by == moved.measured_by
+    and other.ingredient == moved.ingredient
+    and other.place == moved.place
+    and moved.place != :plate
+    and other.marks == moved.marks
+    and Amount.of(moved.amount + other.amount) is not none
+}
+
+fn rejoined(moved: Portion, other: Portion) -> Portion {
+  progress = Progress {
+    cooking: max(moved.progress.cooking, other.progress.cooking),
+    browning: max(moved.progress.browning, other.progress.browning),
+    drying: max(moved.progress.drying, other.progress.drying),
+    rising: max(moved.progress.rising, other.progress.rising),
+  }
+
+  Portion { ..moved, amount: moved.amount + other.amount, progress }
 }
 
 // Records a change, and returns whether it's new. A repeat keeps the first cause.

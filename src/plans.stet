@@ -176,9 +176,8 @@ fn nothing_like(thing: Thing) -> orders.Refusal {
 fn Planner.gather_thing(edit self, thing: Thing) {
   ids = if asks_for_fresh(thing) { List<Id>() } else { @look_for(thing) }
   if not ids.is_empty() {
-    for scoop in @share_of(thing, ids) {
-      if not @plan.scoops.any(each => each.id == scoop.id) { @plan.scoops.push(scoop) }
-    }
+    taken = Set.of(@plan.scoops.map(scoop => scoop.id))
+    @plan.scoops.append(@share_of(thing, ids).filter(scoop => not taken.has(scoop.id)))
 
     return
   }
@@ -318,7 +317,7 @@ fn Planner.share_of(self, thing: Thing, ids: [Id]) -> List<Scoop> {
 }
 
 fn Planner.sources(self) -> List<Place> {
-  @plan.scoops.map(scoop => @kitchen.ledger.portions[scoop.id].place)
+  Set.of(@plan.scoops.map(scoop => @kitchen.ledger.portions[scoop.id].place)).keys()
 }
 
 // The places that the food could go to, with the latest first.
@@ -338,7 +337,7 @@ fn Planner.settle_site(edit self) {
   // A bowl can't go on the stove, so all that's in it moves to something that can.
   if needs_heat and not is_heatproof(site) {
     if site is :at(place) and not is_board(place) {
-      ids = @kitchen.ledger.ids_at(place).filter(id => not @plan.scoops.any(each => each.id == id))
+      ids = @kitchen.ledger.ids_at(place)
       if not @sources().has(place) { @plan.scoops.append(@kitchen.all_of(ids)) }
     }
 

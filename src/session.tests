@@ -150,3 +150,9 @@ test "he heeds the words that describe an ingredient" {
   expect session.hear("add 50 g melted butter")
     == ["I have no melted butter. That takes an instruction of its own."]
 }
+
+test "passing half of the food back and forth doesn't multiply its portions" {
+  swaps = "put half of it in the pan; put half of it in the bowl;".repeat(40)
+  session = cooked("mix 1 kg flour and 1 kg sugar;{swaps}")
+  expect session.kitchen.ledger.portions.size == 4
+}

@@ -149,7 +149,13 @@ fn Job.work(edit self, edit kitchen: Kitchen) {
   if heat is some(chosen) { kitchen.set_heat(@site, chosen) }
 
   earlier_events = kitchen.events.size
-  @deed.text = @use_hands(edit kitchen, before)
+
+  // These deeds speak only of the vessel, so any food that was brought to it needs its own words.
+  if @has_gathered and @order.verb is :stop | :turn | :lower | :raise | :drain {
+    @deed.text = "put {@object(kitchen)}, then "
+  }
+
+  @deed.text += @use_hands(edit kitchen, before)
   has_worked =
     kitchen.events.size > earlier_events or @has_gathered or kitchen.station(@site).heat != before
   if heat is some(chosen) and @order.verb != :stop and (chosen != :off or before != :off) {

@@ -31,7 +31,9 @@ pub fn Kitchen.set_heat(edit self, place: Place, heat: Heat) {
   :vessel(vessel) = place else return
   edit station = @stations.get(vessel) else panic("a vessel comes from fetch")
   station.heat = heat
-  station.heated_by = @step
+
+  // Taking food off the heat is never to blame for what the heat has done.
+  if station.is_heated() { station.heated_by = @step }
 }
 
 // Makes this instruction answer for whatever the heat does next to the food at `place`.
@@ -359,6 +361,8 @@ fn sauce_changes(portion: Portion, climate: Climate) -> List<Change> {
 }
 
 fn overcooks(portion: Portion, climate: Climate) -> Bool {
+  if not climate.station.is_heated() { return false }
+
   match portion.ingredient.group {
     :egg => climate.flour == 0 and not climate.is_wet and not portion.has(:whipped)
     :grain => portion.ingredient != :oats and climate.station.heat != :oven

@@ -345,6 +345,13 @@ fn Planner.settle_site(edit self) {
   }
 
   @plan.site = site
+  for scoop in @plan.scoops {
+    portion = @kitchen.ledger.portions[scoop.id]
+    if scoop.amount < portion.amount and site == :at(portion.place) {
+      fail refusal("To only part of it? Then tell me where to put that part first.")
+    }
+  }
+
   if @order.verb is :boil | :simmer | :reduce and not @has_liquid(site) {
     fail refusal("In what? There's no liquid. Give me water, stock, milk, anything.")
   }

@@ -56,6 +56,7 @@ test "he refuses what isn't there, or can't be measured" {
     "put 40 g of the butter in the bowl",
     "take it out of the bin",
     "stir the pot",
+    "stir half of it",
   )
   expect planned(line) fails Refusal { .. }
 }

@@ -156,3 +156,13 @@ test "passing half of the food back and forth doesn't multiply its portions" {
   session = cooked("mix 1 kg flour and 1 kg sugar;{swaps}")
   expect session.kitchen.ledger.portions.size == 4
 }
+
+test "turning the heat off is never blamed for overcooking" {
+  expect blame("bake 200 g pasta in 2 litres of water for 2 hours; turn off the oven; wait")
+    .is_empty()
+}
+
+test "a step that's about the heat still says what food it brought" {
+  expect last_deed("drain 200 g pasta and a litre of water")
+    .starts_with("put 200 g pasta and 1000 ml water in")
+}

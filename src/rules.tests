@@ -1,0 +1,229 @@
+// Tries the rules in NOTES.md on whole generated conversations.
+import ./chef { Complaint }
+import ./ledger { Change }
+import ./pantry { Ingredient }
+import ./session { Session }
+import ./vocabulary { Verb }
+
+table Food   | words: Str {
+  it         | "it"
+  them       | "them"
+  mixture    | "the mixture"
+  half       | "half of it"
+  third      | "a third of the mixture"
+  rest       | "the rest"
+  everything | "everything"
+  the_eggs   | "the eggs"
+  the_onion  | "the onion"
+  eggs       | "2 eggs"
+  onion      | "an onion"
+  butter     | "33.3 g butter"
+  flour      | "100 g flour"
+  milk       | "a cup of milk"
+  lemon      | "a lemon"
+  salt       | "2 tbsp salt"
+  pasta      | "200 g pasta and a litre of water"
+  chicken    | "chicken"
+  batter     | "50 g flour, an egg and 100 ml milk"
+  nothing    | ""
+}
+
+table Ending | words: Str {
+  nothing    | ""
+  pan        | "in the pan"
+  bowl       | "in a bowl"
+  other      | "into the other bowl"
+  pot        | "from the pot"
+  plate      | "on the plate"
+  oven       | "in the oven"
+  high       | "on high"
+  off        | "off the heat"
+  minute     | "for a minute"
+  hour       | "for an hour"
+  golden     | "until golden"
+}
+
+// Every conversation starts with one of these, so that there's food for its words to refer to.
+table Opening | line: Str {
+  cold        | "mix 100 g flour, 2 eggs and 300 ml milk"
+  hot         | "chop an onion, then heat butter over high heat"
+  wet         | "simmer 500 ml milk"
+}
+
+data Line { verb: Verb, food: Food, ending: Ending }
+
+// Every check copies the session at each line. test/long.sh tries a long conversation.
+type Lines = List<Line> where it.size <= 25
+
+// Serving would end the conversation, so it's left for the end.
+fn spoken(line: Line) -> Text {
+  verb = if line.verb == :serve { "add" } else { line.verb.phrases.cut(',').0 }
+  "{verb} {line.food.words} {line.ending.words}"
+}
+
+// Calls `check` with the session before and after each line, and with the answer.
+fn converse(opening: Opening, lines: [Line], check: fn(Session, Session, [Text])) {
+  var session = Session.new()
+  for line in ["{opening.line}"] + lines.map(spoken) + ["serve"] {
+    before = copy session
+    answer = session.hear(line)
+    check(before, session, answer)
+  }
+
+  expect session.is_over
+}
+
+fn section(answer: [Text], heading: Str) -> List<Text> {
+  start = answer.find_where(line => line == heading) else panic("a section is missing")
+  rest = answer[start + 1..]
+  rest[..rest.find_where(line => line.is_empty()) else rest.size]
+}
+
+// Adds up the amounts that are printed in some lines, such as "2 eggs" and "33.3 g butter".
+fn printed_weights(lines: [Text]) -> Map<Ingredient, Int> {
+  var weights = Map<Ingredient, Int>()
+  for line in lines {
+    listing = line.cut(':').1 else line
+    parts = listing.replace(",", " ").replace(";", " ").trim_suffix(".").words().list()
+    for at, part in parts {
+      number = part.to_float() else continue
+      is_weighed = parts[at + 1] is "g" | "ml"
+      name = parts[at + if is_weighed { 2 } else { 1 }]
+      ingredient = Ingredient.all.first_where(
+        each => name == each.label.cut(' ').0 or name == each.plural
+      ) else panic("not an ingredient")
+      grams = if is_weighed { number } else { number * F64(ingredient.piece) }
+      weights.get_or_insert(ingredient, 0) += (grams * 1000.0).round().to_int()
+        else panic("not a weight")
+    }
+  }
+
+  weights
+}
+
+test "the printed recipe has every step, and accounts for every ingredient" (
+  opening: Opening,
+  lines: Lines,
+) {
+  converse(opening, lines, (_, after, answer) => {
+    if not after.is_over { return }
+
+    measured = printed_weights(section(answer, "Ingredients"))
+    expect not measured.is_empty()
+      and printed_weights(section(answer, "Where it all went")) == measured
+
+    method = section(answer, "Method")
+    expect method.size == after.kitchen.step
+    for at, step in method { expect step.starts_with("{at + 1}. ") }
+  })
+}
+
+test "each step of the method names all that it measured out" (opening: Opening, lines: Lines) {
+  converse(opening, lines, (before, after, _) => {
+    deeds = after.entries[before.entries.size..].map(entry => entry.deed)
+    for measure in after.kitchen.ledger.measured[before.kitchen.ledger.measured.size..] {
+      expect deeds.any(deed => deed.contains(measure.ingredient.measure(measure.amount)))
+    }
+  })
+}
+
+fn weights_changed(session: Session) -> Map<(Ingredient, Change), Int> {
+  var weights = Map<(Ingredient, Change), Int>()
+  for portion in session.kitchen.ledger.portions {
+    for change, _ in portion.marks {
+      weights.get_or_insert((portion.ingredient, change), 0) += portion.amount
+    }
+  }
+
+  weights
+}
+
+test "there's never less burnt, melted or binned food than before" (
+  opening: Opening,
+  lines: Lines,
+) {
+  converse(opening, lines, (before, after, _) => {
+    now = weights_changed(after)
+    for key, weight in weights_changed(before) {
+      expect now.get(key) is some(later) and later >= weight
+    }
+
+    expect ledger.weight(after.kitchen.ledger.at(:bin))
+      >= ledger.weight(before.kitchen.ledger.at(:bin))
+  })
+}
+
+// Judges from the words of the blamed step alone whether it could have caused the trouble.
+fn could_cause(deed: Str, made: Complaint) -> Bool {
+  mentions = (["pan", "pot", "tin"].any(ware => deed.contains(ware)), deed.contains("bin"))
+  match made.trouble {
+    :burnt | :overcooked =>
+      mentions.0 or deed.starts_with("wait") or deed.starts_with("set the oven")
+    :shell => deed.contains("egg")
+    :salty => deed.contains(" g salt")
+    :fiery => deed.contains(" g pepper")
+    :wasted | :empty_plate => mentions.1
+    :raw | :watery | :bland => deed.contains("plate")
+    :unserved => deed.bytes.any(byte => byte.is_digit())
+    :pointless | :impossible | :undo => made.cause == made.noticed
+    :curdled | :lumpy => not deed.starts_with("stare") and not deed.contains("in the bin")
+  }
+}
+
+test "each complaint quotes an instruction that could have caused it" (
+  opening: Opening,
+  lines: Lines,
+) {
+  converse(opening, lines, (before, after, answer) => {
+    for made in after.chef.complaints[before.chef.complaints.size..] {
+      blamed = after.entries[made.cause - 1]
+      expect could_cause(blamed.deed, made)
+      expect answer.any(line => line.contains("instruction {made.cause}, \"{blamed.said}\""))
+    }
+  })
+}
+
+test "he answers every line, and a refusal changes nothing" (opening: Opening, lines: Lines) {
+  converse(opening, lines, (before, after, answer) => {
+    if not answer[0].starts_with("[") {
+      expect after.kitchen.step == before.kitchen.step
+        and after.kitchen.ledger.portions == before.kitchen.ledger.portions
+    }
+  })
+}
+
+const known_words = known()
+
+fn known() -> List<Text> {
+  vocabulary.verbs.meanings.keys()
+    + vocabulary.terms.meanings.keys()
+    + vocabulary.units.meanings.keys()
+    + vocabulary.times.meanings.keys()
+    + vocabulary.goals.meanings.keys()
+}
+
+test "no jumble of words that he knows makes him panic" (
+  opening: Opening,
+  lines: List<(Verb, List<u16>)>,
+) {
+  common = [
+    "it", "the", "a", "2", "half", "and", "in", "to", "with", "from", "of", "pan", "eggs", "bowl",
+  ]
+  var session = Session.new()
+  _ = session.hear(opening.line)
+  for (verb, picks) in lines {
+    words = picks.first_items(5).map(pick => {
+      if pick % 2 == 0 {
+        "{common[Int(pick) / 2 % common.size]}"
+      } else {
+        known_words[Int(pick) * 31 % known_words.size]
+      }
+    })
+
+    if not session.is_over {
+      _ = session.hear("{verb.phrases.cut(',').0} {words.join(" ")}")
+    }
+  }
+
+  _ = session.hear_silence()
+}

@@ -139,12 +139,19 @@ fn Kitchen.tick(edit self, place: Place, ids: [Id], seconds: Int, is_stirred: Bo
   climate = @climate_of(contents, station, seconds, is_stirred)
   var is_changing = station.degrees != before.degrees
   for id in ids {
+    invariant ledger.only_advances((old self).ledger.portions, @ledger.portions)
+
     gain = gain_in(@ledger.portions[id], climate)
     @ledger.advance(id, gain)
     portion = @ledger.portions[id]
     changes = changes_due(portion, climate).filter(change => not portion.has(change))
     causes = changes.map(change => cause_of(change, portion, station))
-    for at, change in changes { @mark(id, change, causes[at]) }
+    for at, change in changes {
+      invariant ledger.only_advances((old self).ledger.portions, @ledger.portions)
+
+      @mark(id, change, causes[at])
+    }
+
     if gain != Progress {} or not changes.is_empty() { is_changing = true }
   }
 

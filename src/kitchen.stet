@@ -48,6 +48,10 @@ pub type Kitchen {
   pub readonly step: Step = 0,
   pub readonly events: List<Event> = [],
 }
+  // No work in the kitchen undoes a change, as swapping in an older ledger would.
+  claim every method {
+    ledger.only_advances((old self).ledger.portions, @ledger.portions)
+  }
 
 pub fn Kitchen.new() -> Kitchen { Kitchen {} }
 
@@ -103,7 +107,12 @@ pub fn Kitchen.move(edit self, scoops: [Scoop], to: Place) -> List<Id> {
   @share_heat(to, scoops.sum(scoop => scoop.amount), degrees)
 
   var ids = Set<Id>()
-  for scoop in scoops { ids.add(@ledger.move(scoop.id, scoop.amount, to, @step)) }
+  for scoop in scoops {
+    invariant ledger.only_advances((old self).ledger.portions, @ledger.portions)
+
+    ids.add(@ledger.move(scoop.id, scoop.amount, to, @step))
+  }
+
   @react(to)
   ids.keys()
 }

@@ -10,12 +10,29 @@ pub fn Kitchen.mix(edit self, place: Place, stroke: Stroke) {
   if stroke == :mash { @mark_where(ids, :mashed, is_loose) }
   if food.totals(@ledger.get(ids)).size > 1 { @mark_where(ids, :mixed, _ => true) }
 
+  @change_texture(
+    ids,
+    stroke,
+    @station(place).is_heated(),
+    has_new_food: @events.size > earlier_events,
+  )
+  if stroke == :knead {
+    @mark_where(ids, :kneaded, portion => portion.has(:bound) and is_raw_flour(portion))
+  }
+}
+
+fn Kitchen.change_texture(
+  edit self,
+  ids: [Id],
+  stroke: Stroke,
+  is_cooking: Bool,
+  has_new_food: Bool,
+) {
   contents = @ledger.get(ids)
-  is_cooking = @station(place).is_heated()
   if stroke == :whisk and can_emulsify(contents) {
     @mark_where(ids, :emulsified, portion => not is_loose(portion))
   } else if stroke == :whisk and can_whip(contents) and not is_cooking {
-    @whip(ids, has_new_food: @events.size > earlier_events)
+    @whip(ids, has_new_food)
   } else if is_cooking {
     is_dry = runny_weight(contents) < weight_of(contents, :egg)
     if is_dry and not has_group(contents, :flour) and not has_change(contents, :emulsified) {
@@ -23,10 +40,6 @@ pub fn Kitchen.mix(edit self, place: Place, stroke: Stroke) {
     }
   } else if makes_dough(contents) or makes_beaten_eggs(contents) {
     @mark_where(ids, :bound, _ => true)
-  }
-
-  if stroke == :knead {
-    @mark_where(ids, :kneaded, portion => portion.has(:bound) and is_raw_flour(portion))
   }
 }
 
@@ -42,6 +55,8 @@ fn Kitchen.break_eggs(edit self, ids: [Id], stroke: Stroke) {
     stroke == :stir and has_ingredient(contents, :water) and not has_group(contents, :flour)
   if not is_afloat {
     for id in ids {
+      invariant ledger.only_advances((old self).ledger.portions, @ledger.portions)
+
       if is_in_shell(@ledger.portions[id]) { @smash(id) }
     }
   }

@@ -22,6 +22,8 @@ pub type Session {
   pub readonly is_over: Bool = false,
   memory: Memory = Memory.new(),
 }
+  // Every complaint points to an instruction that the cook really gave.
+  claim every complaint in @chef.complaints { 1 <= complaint.cause <= @entries.size }
 
 pub fn Session.new() -> Session { Session {} }
 

@@ -96,10 +96,6 @@ fn Kitchen.pass_except(edit self, skipped: Place?, seconds: Seconds, stirred: Pl
   @seconds += seconds
 }
 
-pub fn Kitchen.is_at(self, place: Place, goal: Goal) -> Bool {
-  @has_reached(place, @ledger.ids_at(place), goal)
-}
-
 fn Kitchen.has_reached(self, place: Place, ids: [Id], goal: Goal) -> Bool {
   contents = @ledger.get(ids)
   station = @station(place)

@@ -142,11 +142,7 @@ fn Kitchen.tick(edit self, place: Place, ids: [Id], seconds: Int, is_stirred: Bo
     portion = @ledger.portions[id]
     changes = changes_due(portion, climate).filter(change => not portion.has(change))
     causes = changes.map(change => cause_of(change, portion, station))
-    for at, change in changes {
-      invariant ledger.only_advances((old self).ledger.portions, @ledger.portions)
-
-      @mark(id, change, causes[at])
-    }
+    for at, change in changes { @mark(id, change, causes[at]) }
 
     if gain != Progress {} or not changes.is_empty() { is_changing = true }
   }

@@ -30,17 +30,21 @@ data Climate {
 pub fn Kitchen.set_heat(edit self, place: Place, heat: Heat) {
   :vessel(vessel) = place else return
   edit station = @stations.get(vessel) else panic("a vessel comes from fetch")
-  station.heat = heat
 
-  // Taking food off the heat is never to blame for what the heat has done.
-  if station.is_heated() { station.heated_by = @step }
+  // Turning the heat down or off is never to blame for what the heat has done.
+  is_lower = station.heat is :hob(before) and heat is :hob(after) and after.dry < before.dry
+  station.heat = heat
+  if station.is_heated() and not is_lower { station.heated_by = @step }
 }
 
 // Makes this instruction answer for whatever the heat does next to the food at `place`.
 pub fn Kitchen.leave_on_heat(edit self, place: Place) { @set_heat(place, @station(place).heat) }
 
 pub fn Kitchen.set_oven(edit self, degrees: OvenDegrees) {
+  is_lower = degrees < @oven
   @oven = degrees
+  if is_lower { return }
+
   for vessel in @stations.keys() {
     if @station(:vessel(vessel)).heat == :oven { @leave_on_heat(:vessel(vessel)) }
   }

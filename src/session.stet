@@ -110,6 +110,9 @@ fn Session.notice_waste(edit self, deed: Deed) -> List<Text> {
 
   match deed.futility {
     some(:no_effect) => @complain(:pointless, "", now)
+    // If he gave up because the food was ruined, he has said so already.
+    some(:never_happens)
+      if @kitchen.events.any(event => trouble_from(event.change) is not none) => []
     some(:never_happens) => @complain(:impossible, "", now)
     some(:cannot_undo) => @complain(:undo, "", now)
     none => []

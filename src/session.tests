@@ -166,3 +166,12 @@ test "a step that's about the heat still says what food it brought" {
   expect last_deed("drain 200 g pasta and a litre of water")
     .starts_with("put 200 g pasta and 1000 ml water in")
 }
+
+test "turning the heat down too late isn't what did the damage" {
+  lines = "heat butter over high heat; wait 80 seconds; turn it down; mix flour and water; knead"
+  expect blame(lines) == [(:burnt, 2)]
+}
+
+test "food that burns before its goal is one complaint, not two" {
+  expect blame("fry butter until thick") == [(:burnt, 1)]
+}

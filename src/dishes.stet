@@ -185,7 +185,8 @@ fn flour_form(portions: [Portion]) -> Form? {
   }
 
   eggs = weight_of(body, :egg)
-  is_batter = eggs + weight_where(body, each => each.ingredient.group.is_liquid) >= flour
+  liquid = weight_where(body, each => each.ingredient.group.is_liquid)
+  is_batter = eggs + liquid + weight_of(body, :fat) / 2 > flour
   if has_changed(body, :flour, :boiled) { return :dumplings }
   if has_changed(body, :flour, :fried) {
     return if is_batter { :pancake } else { :flatbread }
@@ -259,6 +260,7 @@ fn wet_form(portions: [Portion]) -> Form? {
 fn egg_form(portions: [Portion]) -> Form? {
   eggs = portions.filter(each => each.ingredient.group == :egg and each.has(:beaten))
   if eggs.is_empty() or weight(eggs) * 4 < weight(portions) { return none }
+  if weight_of(portions, :flour) * 4 > weight(eggs) { return none }
   if not has_change(eggs, :cooked) { return :beaten_eggs }
   if has_change(eggs, :scrambled) or has_change(eggs, :curdled) {
     :scrambled_eggs
@@ -320,8 +322,11 @@ pub fn name_of(portions: [Portion]) -> Text {
     }
   }
 
-  if form == :soup and has_ingredient(portions, :pasta) {
-    extras.insert(min(extras.size, 1), "noodle")
+  if form == :soup and has_group(portions, :grain) {
+    extras.insert(
+      min(extras.size, 1),
+      if has_ingredient(portions, :pasta) { "noodle" } else { "rice" },
+    )
   }
 
   base = if form.label.is_empty() {

@@ -20,7 +20,8 @@ data Climate {
   is_stirred: Bool,
   is_wet: Bool,
   has_salt: Bool,
-  runny: Int,  // The weight of the liquid, as it was measured.
+  has_dough: Bool,  // Its flour is bound with egg or liquid, and not just with fat.
+  runny: Int,       // The weight of the liquid, as it was measured.
   flour: Int,
   dairy: Int,
   bound: Int,
@@ -210,6 +211,10 @@ fn Kitchen.climate_of(
     is_stirred,
     is_wet: is_wet(contents),
     has_salt: has_ingredient(contents, :salt),
+    has_dough: contents.any(
+      each => each.has(:bound)
+        and (each.ingredient.group == :egg or each.ingredient.group.is_liquid)
+    ),
     runny: runny_weight(contents),
     flour: weight_of(contents, :flour),
     dairy: weight_of(contents, :dairy),
@@ -339,7 +344,8 @@ fn sauce_changes(portion: Portion, climate: Climate) -> List<Change> {
 
   if not climate.is_wet { return [] }
 
-  if ingredient.group == :flour and not portion.has(:baked) {
+  is_dumpling = ingredient == :flour and portion.has(:bound) and climate.has_dough
+  if ingredient.group == :flour and not portion.has(:baked) and not is_dumpling {
     var changes = List<Change>()
     if not portion.has(:mixed) { changes.push(:lumpy) }
     if portion.has(:cooked) and climate.flour * 40 >= climate.runny { changes.push(:thickened) }

@@ -175,3 +175,40 @@ test "turning the heat down too late isn't what did the damage" {
 test "food that burns before its goal is one complaint, not two" {
   expect blame("fry butter until thick") == [(:burnt, 1)]
 }
+
+test "everyday recipes come out as the dishes they're meant to be" {
+  (lines, name) = each(
+    (
+      "whisk 100 g flour, 2 eggs and 300 ml milk; melt butter; pour in the batter; cook until golden",
+      "pancake",
+    ),
+    (
+      "knead 500 g flour, yeast, salt and 320 ml water; let it rise; bake at 220 for 30 minutes",
+      "bread",
+    ),
+    (
+      "cream 200 g butter and 200 g sugar; beat in 4 eggs; fold in 200 g flour and cocoa; bake for 35 minutes",
+      "chocolate cake",
+    ),
+    ("mix 200 g flour, 100 g butter and 80 g sugar; bake for 15 minutes", "biscuits"),
+    (
+      "knead 100 g flour and 2 eggs; boil water; add the dough; cook for 3 minutes; drain",
+      "dumplings",
+    ),
+    ("whisk 3 egg whites; whisk in 150 g sugar; bake at 120 for an hour", "meringue"),
+    ("scramble 3 eggs in butter; season", "scrambled eggs"),
+    ("chop 2 carrots; simmer them in stock; blend it", "carrot soup"),
+    ("fry an onion; stir in rice and stock; simmer for 20 minutes, stirring", "onion risotto"),
+    (
+      "boil 3 potatoes in 2 litres of salted water; drain them; mash them with butter",
+      "potato mash",
+    ),
+    (
+      "fry a can of tomatoes in oil until thick; turn it off; boil pasta in 2 litres of salted water; drain it; toss it with the sauce",
+      "pasta with tomato sauce",
+    ),
+  )
+  session = cooked("{lines}; serve")
+  expect review.title(session.kitchen.ledger.at(:plate)) == name
+  expect session.chef.complaints.all(each => each.trouble == :bland)
+}

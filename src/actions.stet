@@ -158,7 +158,9 @@ fn Job.work(edit self, edit kitchen: Kitchen) {
   @deed.text += @use_hands(edit kitchen, before)
   has_worked =
     kitchen.events.size > earlier_events or @has_gathered or kitchen.station(@site).heat != before
-  if heat is some(chosen) and @order.verb != :stop and (chosen != :off or before != :off) {
+  if heat is some(chosen)
+      and @order.verb is not :stop | :lift
+      and (chosen != :off or before != :off) {
     @deed.text += " {heat_phrase(kitchen, chosen)}"
   }
 
@@ -185,6 +187,8 @@ fn Job.use_hands(edit self, edit kitchen: Kitchen, before: Heat) -> Text {
     :knead => kitchen.mix(@site, :knead)
     :mash => kitchen.mix(@site, :mash)
     :flip => kitchen.flip(@ids)
+    :peel => kitchen.peel(@ids)
+    :shape => kitchen.shape(@ids)
     :drain => {
       @deed.binned = kitchen.drain(@site)
       if @deed.binned.is_empty() { return "drain {object}" }
@@ -195,9 +199,11 @@ fn Job.use_hands(edit self, edit kitchen: Kitchen, before: Heat) -> Text {
   }
 
   match verb {
-    :add | :season | :lift if @what.is_empty() => "set out {object}"
+    :add | :season | :lift if @what.is_empty() and before == :off => "set out {object}"
     :add | :season | :lift | :plate | :bin if @has_gathered => "put {object}"
     :serve => "serve {object}"
+    :lift if before is :oven | :fridge and not @has_gathered =>
+      "take {kitchen.name(@site)} {away_from(before)}"
     :stop => "take {kitchen.name(@site)} {away_from(before)}"
     :turn | :lower | :raise => "put {kitchen.name(@site)}"
     :add | :season | :lift | :plate | :bin | :wait | :prove | :cool | :chill => "leave {object}"
@@ -244,6 +250,8 @@ fn heat_for(order: Order, current: Heat, contents: [ledger.Portion]) -> Heat? {
 
   needs_browning = order.goal is some(:browned | :burnt)
   match order.verb {
+    :rest => :off
+    :lift if current is :oven | :fridge => :off
     :lower => if current == :hob(:high) { :hob(:medium) } else { :hob(:low) }
     :raise => if current is :hob(:medium | :high) { :hob(:high) } else { :hob(:medium) }
     :cook | :heat
@@ -301,7 +309,7 @@ fn Job.goal(self, kitchen: Kitchen) -> Goal? {
 
 fn usual_seconds(verb: Verb) -> Seconds? {
   match verb {
-    :simmer | :bake | :knead | :wait => 5 * 60
+    :simmer | :bake | :knead | :wait | :rest => 5 * 60
     :cook | :fry | :scramble => 60
     else => none
   }

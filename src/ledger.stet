@@ -23,6 +23,8 @@ pub type Place = vessel(Vessel) | plate | bin
 
 pub type Change =
   | cracked
+  | peeled
+  | shaped
   | chopped
   | grated
   | mashed

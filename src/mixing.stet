@@ -49,6 +49,19 @@ pub fn Kitchen.flip(edit self, ids: [Id]) {
   })
 }
 
+pub fn Kitchen.peel(edit self, ids: [Id]) {
+  @crack(ids)
+  @mark_where(
+    ids,
+    :peeled,
+    portion => is_loose(portion) and portion.ingredient.group is :vegetable | :fruit,
+  )
+}
+
+pub fn Kitchen.shape(edit self, ids: [Id]) {
+  @mark_where(ids, :shaped, portion => portion.has(:bound) and is_raw_flour(portion))
+}
+
 fn Kitchen.break_eggs(edit self, ids: [Id], stroke: Stroke) {
   contents = @ledger.get(ids)
   is_afloat =

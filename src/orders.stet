@@ -48,6 +48,7 @@ type Clause {
   heard: Set<Preposition> = Set(),
   thing: Thing = Thing {},  // The description so far of the next noun.
   is_oven_the_object: Bool = false,
+  has_two_sides: Bool = false,
   is_salted: Bool = false,  // As in "boil it in salted water".
 }
 
@@ -65,13 +66,35 @@ pub fn parse(line: Str) -> List<Order> {
     }
 
     said = all[start..at].join(" ").replace(" ,", ",").trim_chars(commas).trim_suffix(", and")
-    if clause.finish(said) is some(order) { orders.push(order) }
+    if clause.finish(said) is some(order) {
+      push_sharing_object(edit orders, order)
+      if clause.has_two_sides {
+        orders.push(Order { said, verb: :flip })
+        orders.push(Order { ..order, things: [], target: none, source: none })
+      }
+    }
+
     clause = Clause {}
     at += 1
     start = at
   }
 
   orders
+}
+
+// In "peel and chop 2 potatoes", the potatoes belong to both verbs.
+fn push_sharing_object(edit orders: List<Order>, take order: Order) {
+  is_preparation = order.verb is :chop | :grate | :mash | :whisk | :boil | :fry | :bake
+  if is_preparation
+      and edit orders.last() is some(first)
+      and first.verb is :peel | :crack | :chop
+      and first.said == first.verb.name {
+    first.things = order.things
+    order.things =
+      order.things.map(thing => Thing { noun: thing.noun, article: :the, words: thing.words })
+  }
+
+  orders.push(order)
 }
 
 const commas = ascii_set(", ")
@@ -232,6 +255,7 @@ fn Clause.read_term(edit self, term: Term, spoken: [Text], rest: [Text]) -> Size
     :oven => @read_appliance(:oven)
     :fridge => @read_appliance(:fridge)
     :salted => @is_salted = true
+    :each_side => @has_two_sides = true
     :stirring => @order.is_stirring = true
     :overnight => @order.seconds = 8 * 3600
     :filler => {}

@@ -28,7 +28,7 @@ test "heat, time and goals" {
 }
 
 test "a line can hold several orders" {
-  expect verbs_in("add flour and stir, then let it rest. Serve!") == [:add, :stir, :wait, :serve]
+  expect verbs_in("add flour and stir, then let it rest. Serve!") == [:add, :stir, :rest, :serve]
   expect parse("add flour, and gently stir").map(each => each.said) == ["add flour", "gently stir"]
   expect nouns("add sugar and cream") == [:ingredient(:sugar), :ingredient(:cream)]
   expect verbs_in("add sugar and cream it") == [:add, :whisk]

@@ -33,12 +33,12 @@ pub fn kind_of(verb: Verb) -> Kind {
   match verb {
     :add | :season => :adding
     :lift => :lifting
-    :crack | :chop | :grate => :cutting
+    :crack | :peel | :chop | :grate => :cutting
     :stir | :whisk | :knead | :mash => :mixing
     :heat | :melt | :cook | :fry | :brown | :burn | :scramble => :cooking
     :boil | :simmer | :reduce | :thicken | :bake => :cooking
-    :flip | :turn | :lower | :raise | :stop | :wait | :prove | :cool | :chill | :drain | :taste =>
-      :tending
+    :flip | :shape | :rest | :turn | :lower | :raise | :stop | :wait | :prove | :cool | :chill
+      | :drain | :taste => :tending
     :plate | :serve => :plating
     :bin => :binning
     :preheat | :undo => :general

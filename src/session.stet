@@ -37,6 +37,8 @@ pub fn Session.hear(edit self, line: Str) -> List<Text> {
 
   var answer = List<Text>()
   all = orders.parse(line) catch e { return [e.reason] }
+  if all.is_empty() and not line.is_blank() { return ["Yes, yes. An instruction, please."] }
+
   for order in all {
     answer.append(@follow(order) catch e {
       answer.push(if all.size == 1 { e.reason } else { "I stop at \"{order.said}\". {e.reason}" })

@@ -212,3 +212,19 @@ test "everyday recipes come out as the dishes they're meant to be" {
   expect review.title(session.kitchen.ledger.at(:plate)) == name
   expect session.chef.complaints.all(each => each.trouble == :bland)
 }
+
+fn deeds(lines: Str) -> List<Text> { cooked(lines).entries.map(entry => entry.deed) }
+
+test "he follows a cook's turns of phrase" {
+  expect deeds("peel and chop 2 potatoes")
+    == ["peel 2 potatoes on the board", "chop the potatoes on the board"]
+  expect deeds("fry a steak for 2 minutes on each side; let it rest") == [
+    "fry 250 g beef in the pan over medium heat for 2 minutes",
+    "flip the beef in the pan",
+    "fry the beef in the pan over medium heat for 2 minutes",
+    "rest the beef in the pan off the heat for 5 minutes",
+  ]
+  expect last_deed("roast a carrot; take it out") == "take the tin out of the oven"
+  expect last_deed("Okay, um, let's start with 2 cups of flour.") == "put 240 g flour in the bowl"
+  expect blame("mix 200 g flour and 100 g butter; roll it out").is_empty()
+}

@@ -9,7 +9,8 @@ pub table Verb | phrases: Str {
   add          | "add, put, pour, place, tip, drop, transfer, move, return, spoon, sprinkle, scatter, drizzle, spread, top, cover, coat, garnish, dress, sift, squeeze, measure, weigh, fill, lay, dip"
   season       | "season"
   lift         | "take, get, fetch, grab, remove, lift, pull, set, reserve, fish out"
-  crack        | "crack, break, shell, peel"
+  crack        | "crack, break, shell"
+  peel         | "peel"
   chop         | "chop, dice, slice, mince, cut, cube, shred, tear, halve"
   grate        | "grate"
   stir         | "stir, mix, combine, fold, toss, rub"
@@ -17,6 +18,7 @@ pub table Verb | phrases: Str {
   knead        | "knead"
   mash         | "mash, crush, blend, blitz, puree"
   flip         | "flip"
+  shape        | "shape, roll, flatten"
   heat         | "heat, warm, reheat"
   preheat      | "preheat"
   melt         | "melt"
@@ -34,14 +36,15 @@ pub table Verb | phrases: Str {
   lower        | "lower"
   raise        | "raise, increase"
   stop         | "stop, stop cooking"
-  wait         | "wait, let, leave, rest, marinate"
+  wait         | "wait, let, leave, marinate"
+  rest         | "rest"
   prove        | "rise, prove, proof"
   cool         | "cool"
   chill        | "chill, refrigerate"
   drain        | "drain, strain"
   taste        | "taste, try"
   undo         | "undo, unburn, unmix, unmelt, uncook, uncurdle, unchop, take that back"
-  bin          | "bin, discard, dump, scrap, chuck, throw"
+  bin          | "bin, discard, dump, scrap, chuck, throw, empty"
   plate        | "plate, dish up"
   serve        | "serve, done, finish, finished, im done, were done, thats it, thats all, quit, exit"
 }
@@ -108,6 +111,7 @@ pub type Term =
   | fridge
   | salted
   | stirring
+  | each_side
   | overnight
   | filler
 
@@ -283,7 +287,16 @@ fn define_terms() -> Lexicon<Term> {
   lexicon.define("oven", :oven)
   lexicon.define("fridge, refrigerator", :fridge)
   lexicon.define("stirring, whisking", :stirring)
+  lexicon.define("each side, on each side, per side, on both sides", :each_side)
   lexicon.define("overnight", :overnight)
+  lexicon.define(
+    "hello, hi, um, uh, er, so, right, thanks, thank you, sorry, lets, start, begin",
+    :filler,
+  )
+  lexicon.define(
+    "start with, begin with, start by, can you, could you, into balls, into a ball",
+    :filler,
+  )
   lexicon.define(
     "please, chef, now, next, first, finally, ok, okay, just, also, again, too, of, for, all,"
       + " about, together, well, back, away, is, are, its, theyre, while, very, slowly, quickly,"

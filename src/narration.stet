@@ -112,6 +112,7 @@ fn phrase_for(change: Change, portions: [Portion]) -> Text? {
     :dried => "boil+s dry"
     :set => "set+s"
     :fried | :boiled | :baked => match portions[0].ingredient.group {
+      _ if portions.all(each => each.has(:burnt)) => none
       _ if is_body => "cook+s through"
       :vegetable | :fruit => "soften+s"
       :grain => "turn+s tender"

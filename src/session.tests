@@ -106,7 +106,7 @@ test "the recipe tells what really happened" {
     "- 2 g salt",
     "",
     "Method",
-    "1. Burn 1 onion in the pan over high heat for 10 minutes 20 seconds. The onion browns, softens and burns black. [To blame for the burning.]",
+    "1. Burn 1 onion in the pan over high heat for 10 minutes 20 seconds. The onion browns and burns black. [To blame for the burning.]",
     "2. Put the onion from the pan in the bin.",
   ]
   expect lines.last_items(2)

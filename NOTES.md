@@ -2,10 +2,12 @@
 
 ## Open questions
 - **Where does steam go?** SPEC.md allows only a vessel, the plate or the bin. So liquid that boils
-  away stays on the books of its vessel, at its measured weight, and is described as boiled dry.
+  away stays on the books with the rest of its food, at its measured weight, as "boiled dry".
 - **Which instruction causes a burn,** when one lights the hob and another lets time pass? An
-  instruction to cook that food, or to wait, takes the blame. If the cook was busy elsewhere, it's
-  the instruction that last left the food on that heat.
+  instruction to cook that food, or just to wait, takes the blame. If the cook was busy elsewhere, it's
+  the one that last put or left the food on that heat. Merely turning the heat down or off is never blamed.
+- **Which one causes raw or bland food?** It could have been put right until the end, so raw food is
+  blamed on the instruction that plated it, and blandness on the one that served it.
 - **When is a sauce accidental?** Always. The chef takes steps and not the names of dishes, so
   nobody can order one.
 
@@ -16,3 +18,21 @@
 4. The same mistake angers the chef more each time, and only a new sauce calms him.
 5. If he can't follow an instruction, he says so, and nothing in the kitchen changes.
 6. The recipe at the end tells what really happened, with every step and every ingredient.
+
+## Other rules
+- A line may hold several instructions, and each gets a number. An unknown word refuses the whole
+  line. If one instruction can't be done, those before it stand and the rest are dropped.
+- Refusals, `look`, `help` and `pantry` get no number, take no time and don't anger him.
+- "Done", "quit" and the end of the input all mean "serve". If the plate is empty, he serves the food
+  that was handled last.
+- With no amount, he takes a usual one and says what it was. With no time, he cooks until it's done.
+- "It", "the mixture" and the like mean the latest food that fits. Naming an ingredient that has been
+  mixed in moves the whole mixture. Only solid pieces can be picked out, and nothing leaves the bin.
+- There's no end of vessels. Food in a bowl moves to a pan, pot or tin when it has to be heated.
+- Every instruction takes some time, during which every vessel goes on cooking. Low heat never burns.
+- Throwing out good food is waste, and so is never serving something. Leftovers, cooking water, spare
+  fat and ruined food aren't.
+- He blames one instruction only once for one kind of trouble, and he never walks out.
+- He refuses over 100 kg of an ingredient at once, a time of over a week, and an oven outside 50 to
+  300°C. A bare oven temperature above 300 is Fahrenheit.
+- Output is wrapped at 78 columns. If the input isn't a terminal, each line is echoed after "> ".

@@ -228,3 +228,16 @@ test "he follows a cook's turns of phrase" {
   expect last_deed("Okay, um, let's start with 2 cups of flour.") == "put 240 g flour in the bowl"
   expect blame("mix 200 g flour and 100 g butter; roll it out").is_empty()
 }
+
+test "draining food on the heat counts as leaving it there" {
+  drained = "boil 200 g pasta in 2 litres of water for 10 minutes; drain it"
+  var session = cooked(drained)
+  expect session.hear("fry an onion in oil in a pan for 10 minutes")[1]
+    == "You have burnt the pasta. I blame instruction 2, \"drain it\"."
+
+  end = session.hear("serve the pasta")
+  expect end.has("I can still taste the burning from instruction 2, \"drain it\".")
+  expect end.filter(line => line.contains("To blame for the burning"))
+    == ["2. Drain the water from the pot into the bin. [To blame for the burning.]"]
+  expect blame("{drained}; {each("wait 10 minutes", "cook it for 10 minutes")}") == [(:burnt, 3)]
+}

@@ -1,6 +1,6 @@
 // Tries the rules in NOTES.md on whole generated conversations.
 import ./chef { Complaint }
-import ./ledger { Change }
+import ./ledger { Change, Place, Vessel }
 import ./pantry { Ingredient }
 import ./session { Session }
 import ./vocabulary { Verb }
@@ -226,4 +226,37 @@ test "no jumble of words that he knows makes him panic" (
   }
 
   _ = session.hear_silence()
+}
+
+const first_pot = Place.vessel(Vessel { ware: :pot, number: 1 })
+
+table Boiling | line: Str {
+  pasta       | "boil 200 g pasta in 2 litres of water for 10 minutes"
+  parboiled   | "boil 2 potatoes in a litre of water for 5 minutes"
+  dry         | "boil 2 carrots in 50 ml water for 3 minutes"
+  stock       | "cook fish in 300 ml stock"
+  oven        | "bake 2 potatoes in a pot with a litre of milk for 10 minutes"
+}
+
+type FewLines = List<Line> where it.size <= 4
+
+test "a burn after draining is never blamed on an instruction before it" (
+  boiling: Boiling,
+  earlier: FewLines,
+  later: FewLines,
+) {
+  var session = Session.new()
+  for line in ["{boiling.line}"] + earlier.map(spoken) { _ = session.hear(line) }
+  unburnt = session.kitchen.ledger.ids_at(first_pot)
+    .filter(id => not session.kitchen.ledger.portions[id].has(:burnt))
+  expect session.hear("drain pot 1")[0].starts_with("[")
+
+  draining = session.kitchen.step
+  for line in later.map(spoken) + ["knead 100 g flour in another bowl for 3 hours"] {
+    _ = session.hear(line)
+  }
+
+  for portion in session.kitchen.ledger.get(unburnt) {
+    if portion.marks.get(:burnt) is some(cause) { expect cause >= draining }
+  }
 }

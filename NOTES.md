@@ -1,16 +1,5 @@
 # Notes
 
-## Open questions
-- **Where does steam go?** SPEC.md allows only a vessel, the plate or the bin. So liquid that boils
-  away stays on the books with the rest of its food, at its measured weight, as "boiled dry".
-- **Which instruction causes a burn,** when one lights the hob and another lets time pass? An
-  instruction to cook that food, or just to wait, takes the blame. If the cook was busy elsewhere, it's
-  the one that last put or left the food on that heat. Merely turning the heat down or off is never blamed.
-- **Which one causes raw or bland food?** It could have been put right until the end, so raw food is
-  blamed on the instruction that plated it, and blandness on the one that served it.
-- **When is a sauce accidental?** Always. The chef takes steps and not the names of dishes, so
-  nobody can order one.
-
 ## Rules that must always hold
 1. Everything I measured out is in a vessel, on the plate or in the bin, to the milligram.
 2. What has happened to food stays happened: nothing unburns, unmelts or uncurdles.
@@ -18,8 +7,16 @@
 4. The same mistake angers the chef more each time, and only a new sauce calms him.
 5. If he can't follow an instruction, he says so, and nothing in the kitchen changes.
 6. The recipe at the end tells what really happened, with every step and every ingredient.
+7. If drained food burns, he never blames an instruction from before the draining.
 
 ## Other rules
+- Liquid that boils away stays on the books with the rest of its food, at its measured weight, as
+  "boiled dry".
+- A burn is blamed on an instruction to cook that food, or just to wait. If the cook was busy elsewhere,
+  it's the one that last put or left the food on that heat, and draining food on the heat counts as
+  leaving it there. Merely turning the heat down or off is never blamed.
+- Raw food is blamed on the instruction that plated it, and blandness on the one that served it.
+- Every sauce is accidental. He takes steps and not the names of dishes, so nobody can order one.
 - A line may hold several instructions, and each gets a number. An unknown word refuses the whole
   line. If one instruction can't be done, those before it stand and the rest are dropped.
 - Refusals, `look`, `help` and `pantry` get no number, take no time and don't anger him.

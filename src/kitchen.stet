@@ -148,8 +148,10 @@ fn Kitchen.smash(edit self, id: Id) {
   @mark(id, :gritty, @ledger.portions[id].measured_by)
 }
 
-// Pours any liquid into the bin, with what has dissolved in it. Returns what was poured away.
+// Pours any liquid into the bin, with what has dissolved in it, and leaves the rest on its heat.
+// Returns what was poured away.
 pub fn Kitchen.drain(edit self, place: Place) -> List<Id> {
+  @leave_on_heat(place)
   ids = @ledger.ids_at(place)
   has_liquid = @ledger.get(ids).any(portion => drains(portion))
   if not has_liquid { return [] }

@@ -241,3 +241,24 @@ test "draining food on the heat counts as leaving it there" {
     == ["2. Drain the water from the pot into the bin. [To blame for the burning.]"]
   expect blame("{drained}; {each("wait 10 minutes", "cook it for 10 minutes")}") == [(:burnt, 3)]
 }
+
+// The lines of "look", without the one about his mood.
+fn look(lines: Str) -> List<Text> { help.places(cooked(lines).kitchen) }
+
+const drained_rice = "boil 200 g rice in 1 litre of water; drain it"
+
+test "he doesn't fry a steak in the drained rice" {
+  expect look("{drained_rice}; fry a steak for 1 minute")[..2] == [
+    "- In the pot, over high heat: 200 g rice (cooked).",
+    "- In the pan, over medium heat: 250 g beef.",
+  ]
+}
+
+test "he fries in a pot that was named, or that he's frying in already" {
+  site = each("in the pot", "with the rice", "in the rice", "in it")
+  expect look("{drained_rice}; fry a steak {site} for 1 minute")[0]
+    == "- In the pot, over high heat: 200 g rice (cooked); 250 g beef."
+  expect look("melt butter in a pot; fry an onion; fry 2 cloves of garlic").size == 1
+  expect last_deed("{drained_rice}; fry it in a pan for 1 minute; fry an egg")
+    .starts_with("fry 1 egg in the pan")
+}

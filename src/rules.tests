@@ -260,3 +260,16 @@ test "a burn after draining is never blamed on an instruction before it" (
     if portion.marks.get(:burnt) is some(cause) { expect cause >= draining }
   }
 }
+
+test "frying something else leaves boiled, drained food to itself" {
+  boiling = each(Boiling.all.map(each => "{each.line}") + ["boil rice and water in a pan"])
+  between = each("look", "stir in oil", "turn it down", "put it in a bowl, then return it to a pot")
+  frying = each("fry a steak", "sear an onion in oil", "scramble 2 eggs", "toast bread")
+  var session = Session.new()
+  for line in ["{boiling}", "drain it", "{between}"] { _ = session.hear(line) }
+
+  expect session.hear(frying)[0].starts_with("[")
+  portions = session.kitchen.ledger.portions
+  fried = portions.filter(each => each.measured_by == session.kitchen.step)
+  expect not fried.is_empty() and fried.all(each => each.place != portions[0].place)
+}

@@ -26,6 +26,9 @@
 - "It", "the mixture" and the like mean the latest food that fits. Naming an ingredient that has been
   mixed in moves the whole mixture. Only solid pieces can be picked out, and nothing leaves the bin.
 - There's no end of vessels. Food in a bowl moves to a pan, pot or tin when it has to be heated.
+- Frying goes on in the pan or hot pot that's in use, but never with boiled, drained food unless I name
+  that food or its vessel. Plain "oil" or "butter" names neither. Once that food has been moved to a
+  pan, it's the pan in use.
 - Every instruction takes some time, during which every vessel goes on cooking. Low heat never burns.
 - Throwing out good food is waste, and so is never serving something. Leftovers, cooking water, spare
   fat and ruined food aren't.

@@ -161,6 +161,7 @@ pub fn Kitchen.drain(edit self, place: Place) -> List<Id> {
     drains(portion) or (portion.ingredient is :salt | :sugar and not portion.has(:bound))
   })
 
+  @mark_where(ids.filter(id => not poured.has(id)), :drained, _ => true)
   @move(@all_of(poured), :bin)
 }
 

@@ -40,6 +40,7 @@ pub type Change =
   | thickened
   | reduced
   | dried
+  | drained  // Its liquid was poured away.
   | set
   | cooked
   | fried

@@ -120,7 +120,7 @@ fn verb_at(rest: [Text]) -> (Verb, Size)? {
 
 fn has_object(rest: [Text]) -> Bool {
   next = rest.get(1) else return false
-  next is "it" | "them" | "the" | "a" | "some" | "butter"
+  next is "it" | "them" | "the" | "a" | "some" | "butter" | "bread"
     or (words.read_number(rest[1..]) catch _ { none }) is not none
 }
 

@@ -48,6 +48,7 @@ test "a verb depends on the words around it" {
     ("throw it away", Verb.bin),
     ("throw in an onion", Verb.add),
     ("let it simmer", Verb.simmer),
+    ("toast bread", Verb.brown),
     ("a pinch of salt", Verb.add),
   )
   expect order(line).verb == verb

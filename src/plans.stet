@@ -148,7 +148,7 @@ fn Planner.find_target(edit self, target: Thing) {
       ids = if asks_for_fresh(target) {
         List<Id>()
       } else {
-        @memory.find(@kitchen, target.noun, @memory.places, :exact)
+        @memory.find(@kitchen, target.noun, @places_for(target), :exact)
       }
 
       if ids.is_empty() or @kind() == :plating {
@@ -158,6 +158,37 @@ fn Planner.find_target(edit self, target: Thing) {
       }
     }
   }
+}
+
+// The places where the cook could mean him to find some food, with the latest first.
+fn Planner.places_for(self, thing: Thing) -> List<Place> {
+  // "Fry it in oil" doesn't mean the oil that's on the pasta.
+  is_any_fat =
+    thing.article == :bare and thing.noun is :ingredient(ingredient) and ingredient.group == :fat
+  if is_any_fat and @is_frying() {
+    return @memory.places.filter(place => not @holds_boiled_food(place))
+  }
+
+  @memory.places
+}
+
+fn Planner.is_frying(self) -> Bool { @order.verb is :fry | :brown | :burn | :scramble }
+
+// Food that was moved to a pan after its draining doesn't count, since it's there to be fried.
+fn Planner.holds_boiled_food(self, place: Place) -> Bool {
+  :vessel(vessel) = place else return false
+  if not vessel.ware.is_heatproof { return false }
+
+  contents = @kitchen.ledger.at(place)
+  has_boiled_dry = contents.any(each => each.ingredient == :water and each.has(:dried))
+  contents.any(each => {
+    not is_only_medium([each])
+      and if vessel.ware == :pot {
+        each.has(:drained) or each.has(:boiled) or has_boiled_dry
+      } else {
+        each.marks.get(:drained) is some(draining) and each.placed_by <= draining
+      }
+  })
 }
 
 fn asks_for_fresh(thing: Thing) -> Bool {
@@ -216,7 +247,7 @@ fn Planner.look_for(self, thing: Thing) -> List<Id> {
   var places = if @order.source is some(source) and is_container(source) {
     [@container(source)]
   } else {
-    copy @memory.places
+    @places_for(thing)
   }
 
   // Nobody adds food to where it already is, and "fry it" doesn't mean the oil.
@@ -442,7 +473,7 @@ fn Planner.cookware(self) -> Site {
 
   is_mostly_liquid = @plan.fresh.any(each => each.measure.ingredient.group.is_liquid)
     or @plan.scoops.any(each => is_runny(@kitchen.ledger.portions[each.id]))
-  is_frying = @order.verb is :fry | :brown | :burn | :scramble
+  is_frying = @is_frying()
   ware: Ware = if @order.verb is :boil | :simmer or (is_mostly_liquid and not is_frying) {
     :pot
   } else {
@@ -459,6 +490,7 @@ fn Planner.cookware(self) -> Site {
       and match @order.verb {
         _ if is_frying => not contents.any(is_runny)
           and (vessel.ware == :pan or @kitchen.station(place).is_heated())
+          and not @holds_boiled_food(place)
         :boil | :simmer | :reduce if not is_mostly_liquid => contents.any(is_runny)
         :cook => is_only_medium(contents)
         else => contents.is_empty() and vessel.ware == ware

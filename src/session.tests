@@ -262,3 +262,17 @@ test "he fries in a pot that was named, or that he's frying in already" {
   expect last_deed("{drained_rice}; fry it in a pan for 1 minute; fry an egg")
     .starts_with("fry 1 egg in the pan")
 }
+
+test "he refuses to separate or to clean" {
+  var session = cooked("crack 3 eggs into a pan")
+  for line in ["separate the eggs", "separate 3 eggs", "clean the pan", "wash the pan"] {
+    expect session.hear(line)
+      == ["I don't know what you mean by \"{line.cut(' ').0}\". Say \"help\" or \"pantry\"."]
+  }
+
+  expect session.hear("put 100 g flour in a separate bowl")
+    == ["[2] I put 100 g flour in the bowl."]
+  expect session.hear("look")
+    == ["- In the pan: 3 eggs.", "- In the bowl: 100 g flour.", "(The chef is calm, for him.)"]
+  expect last_deed("100 g flour") == "put 100 g flour in the bowl"
+}

@@ -80,3 +80,33 @@ test "he refuses what he can't follow, and doesn't guess" {
 test "any text is read or refused" (line: Text) {
   _ = parse(line) catch _ { [] }
 }
+
+test "a job that he can't do is refused, wherever it comes and whatever its object" {
+  lead = each(
+    "",
+    "now carefully",
+    "crack 2 eggs and",
+    "take a bowl,",
+    "stir some more and",
+    "stir, then",
+    "in a bowl",
+    "let it",
+  )
+  object = each("", "it", "the eggs", "3 eggs", "an egg", "eggs", "pan 1", "a pan", "into bowl 2")
+  expect parse("{lead} {each("clean", "separate")} {object}") fails Refusal { .. }
+}
+
+test "the same words can describe a vessel" {
+  word = each("clean", "separate")
+  line = each(
+    "a {word} pan",
+    "take a large, {word} pan",
+    "put it in a {word}, large pan",
+    "put it in {word} pan",
+    "heat {word} pan",
+    "in a {word} pan, melt butter",
+    "take 2 eggs and a {word} frying pan",
+  )
+  parsed = order(line)
+  expect (parsed.target else parsed.things.last())?.article == :another
+}

@@ -19,6 +19,7 @@
 - Every sauce is accidental. He takes steps and not the names of dishes, so nobody can order one.
 - A line may hold several instructions, and each gets a number. An unknown word refuses the whole
   line. If one instruction can't be done, those before it stand and the rest are dropped.
+- "Clean" and "separate" only describe things, as in "a clean pan". As verbs they're unknown words.
 - Refusals, `look`, `help` and `pantry` get no number, take no time and don't anger him.
 - "Done", "quit" and the end of the input all mean "serve". If the plate is empty, he serves the food
   that was handled last.

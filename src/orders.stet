@@ -40,6 +40,9 @@ pub data Order {
   is_adding: Bool = false,  // As in "stir in the flour".
 }
 
+// The part that a phrase plays. A `lead_in`, such as a verb or a preposition, calls for a noun.
+type Role = lead_in | other
+
 // The state of one clause, partway through its words.
 type Clause {
   order: Order = Order {},
@@ -47,6 +50,7 @@ type Clause {
   preposition: Preposition? = none,  // The one that governs the next noun.
   heard: Set<Preposition> = Set(),
   thing: Thing = Thing {},  // The description so far of the next noun.
+  previous: Role = :other,  // That of the last phrase, not counting filler.
   is_oven_the_object: Bool = false,
   has_two_sides: Bool = false,
   is_salted: Bool = false,  // As in "boil it in salted water".
@@ -126,8 +130,13 @@ fn has_object(rest: [Text]) -> Bool {
 
 // Reads the next phrase, and returns how many words it took.
 fn Clause.read(edit self, rest: [Text]) -> Size {
+  previous = replace(edit @previous, :other)
   if rest[0] is "and" | "," { return 1 }
-  if @read_verb(rest) is some(size) { return size }
+  if @read_verb(rest) is some(size) {
+    @previous = :lead_in
+    return size
+  }
+
   if @preposition == :until and goals.find(rest) is some((goal, size)) {
     @order.goal = goal else @order.goal
     return size
@@ -140,7 +149,7 @@ fn Clause.read(edit self, rest: [Text]) -> Size {
   }
 
   if terms.find(rest) is some((term, size)) {
-    return size + @read_term(term, rest[..size], rest[size..])
+    return size + @read_term(term, previous, rest[..size], rest[size..])
   }
 
   // As in "another minute" or "a generous pinch".
@@ -240,10 +249,20 @@ fn oven_degrees(degrees: Int, scale: [Text]) -> OvenDegrees {
 }
 
 // Returns how many words of `rest` it took as well.
-fn Clause.read_term(edit self, term: Term, spoken: [Text], rest: [Text]) -> Size {
+fn Clause.read_term(edit self, term: Term, previous: Role, spoken: [Text], rest: [Text]) -> Size {
+  @previous = match term {
+    :article(_) | :unused | :preposition(_) => :lead_in
+    :filler => if spoken.last() is some("of" | "with") { :lead_in } else { previous }
+    else => :other
+  }
+
   match term {
     :noun(noun) => return @read_noun(noun, spoken, rest)
     :article(article) => if @thing.article != :the or article != :more { @thing.article = article }
+    :unused => {
+      if not @is_before_noun(previous, rest) { fail refusal(complaint_about(spoken[0])) }
+      @thing.article = :another
+    }
     :preposition(preposition) => @read_preposition(preposition)
     :prepared(change) => @thing.prepared = change
     :flame(flame) => {
@@ -262,6 +281,28 @@ fn Clause.read_term(edit self, term: Term, spoken: [Text], rest: [Text]) -> Size
   }
 
   0
+}
+
+// Tells an adjective, as in "take a clean pan", from a verb, as in "clean the pan".
+fn Clause.is_before_noun(self, previous: Role, rest: [Text]) -> Bool {
+  if @thing.number is not none or @thing.article is :the | :another | :other { return true }
+  previous == :lead_in and noun_ahead(rest) is some(noun) and not is_pronoun(noun)
+}
+
+pub fn is_pronoun(noun: Noun) -> Bool { noun is :it | :them | :everything | :rest }
+
+// Returns the noun that comes next, if only words that describe it come first.
+fn noun_ahead(rest: [Text]) -> Noun? {
+  var at = 0
+  loop {
+    match terms.find(rest[at..]) {
+      some((:noun(noun), _)) => return noun
+      some((:filler | :prepared(_) | :salted | :unused | :flame(_) | :article(:another), size)) =>
+        at += size
+      some(_) => return none
+      none => at += (try units.find(rest[at..])).1
+    }
+  }
 }
 
 fn Clause.read_preposition(edit self, preposition: Preposition) {

@@ -197,9 +197,7 @@ fn asks_for_fresh(thing: Thing) -> Bool {
 }
 
 fn nothing_like(thing: Thing) -> orders.Refusal {
-  if thing.noun is :it | :them | :everything | :rest {
-    return refusal("With what? I see no food for that.")
-  }
+  if orders.is_pronoun(thing.noun) { return refusal("With what? I see no food for that.") }
 
   refusal("What {thing.words}? I see no {thing.words}.")
 }

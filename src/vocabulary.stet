@@ -103,6 +103,7 @@ pub type Article = bare | the | more | another | other
 pub type Term =
   | noun(Noun)
   | article(Article)
+  | unused  // As in "a clean pan". These words are also verbs, for jobs that he can't do.
   | preposition(Preposition)
   | prepared(Change)
   | flame(Flame)
@@ -258,7 +259,8 @@ fn define_terms() -> Lexicon<Term> {
   define_nouns(edit lexicon)
   lexicon.define("the, my, your, the same, remaining, the rest of", :article(:the))
   lexicon.define("some, more, extra, a little, a bit of", :article(:more))
-  lexicon.define("another, new, clean, separate", :article(:another))
+  lexicon.define("another, new", :article(:another))
+  lexicon.define("clean, separate", :unused)
   lexicon.define("other", :article(:other))
   lexicon.define("in, into, in to, through", :preposition(:into))
   lexicon.define("to, on, onto, over, on top, on top of, at", :preposition(:onto))

@@ -276,3 +276,12 @@ test "he refuses to separate or to clean" {
     == ["- In the pan: 3 eggs.", "- In the bowl: 100 g flour.", "(The chef is calm, for him.)"]
   expect last_deed("100 g flour") == "put 100 g flour in the bowl"
 }
+
+test "a preparation can follow its food" {
+  var session = cooked("add 2 eggs, beaten; add 1 onion, chopped, and 2 carrots")
+  expect session.hear("add 50 g butter, melted")
+    == ["I have no melted butter. That takes an instruction of its own."]
+  expect help.places(session.kitchen) == ["- In the bowl: 2 eggs; 1 onion (chopped); 2 carrots."]
+  expect look("add 1 onion, chopped carrots and 50 g cheese, grated")
+    == ["- In the bowl: 1 onion; 1 carrot (chopped); 50 g cheese (grated)."]
+}

@@ -1,6 +1,6 @@
 // Tries the rules in NOTES.md on whole generated conversations.
 import ./chef { Complaint }
-import ./ledger { Change, Place, Vessel }
+import ./ledger { Change, Place, Portion, Vessel }
 import ./pantry { Ingredient }
 import ./session { Session }
 import ./vocabulary { Verb }
@@ -272,4 +272,67 @@ test "frying something else leaves boiled, drained food to itself" {
   portions = session.kitchen.ledger.portions
   fried = portions.filter(each => each.measured_by == session.kitchen.step)
   expect not fried.is_empty() and fried.all(each => each.place != portions[0].place)
+}
+
+table Preparation | leaves: Change {
+  chopped         | :chopped
+  grated          | :grated
+  beaten          | :cracked
+  melted          | :melted
+  whipped         | :whipped
+  mashed          | :mashed
+  boiled          | :cooked
+}
+
+// Returns all the food once he has heard the lines, or none if he refuses the last.
+fn food_after(lines: [Text]) -> List<Portion>? {
+  var session = Session.new(), is_followed = false
+  for line in lines { is_followed = session.hear(line)[0].starts_with("[") }
+  if is_followed { session.kitchen.ledger.portions } else { none }
+}
+
+table needs_no_mark(preparation: Preparation, ingredient: Ingredient) -> Bool {
+  :chopped or :grated or :beaten | :salt or :pepper or :cinnamon or :nutmeg => true
+  :chopped                       | :passata                                 => true
+  :beaten                        | :yolk or :white                          => true
+  :chopped or :grated            | :egg                                     => true  // It shatters.
+  _                              | _                                        => false
+}
+
+test "a preparation is applied to its own food or refused, whichever side it's on" {
+  preparation = each(Preparation.all)
+  ingredient = each(Ingredient.all)
+  (word, name) = (preparation.name, ingredient.label)
+  in_front = food_after(["add an apple, 100 g {word} {name} and 2 carrots"])
+  for phrase in ["{name}, {word},", "{name} {word}", "{name} (very finely {word})"] {
+    expect food_after(["add an apple, 100 g {phrase} and 2 carrots"]) == in_front
+  }
+
+  if in_front is some(portions) {
+    expect portions[1].has(preparation.leaves) or needs_no_mark(preparation, ingredient)
+    expect portions[0].marks.is_empty() and portions[2].marks.is_empty()
+  }
+}
+
+test "no wording makes him drop a preparation, or give it to other food" {
+  preparation = each(Preparation.all)
+  start = each("look", "put an onion in a bowl", "take an onion and a carrot")
+  line = each(
+    "fry the * onion and a carrot",
+    "fry the onion, *, and a carrot",
+    "add a carrot to the onion, *",
+    "fry a carrot in * onion",
+    "add a carrot and an onion to a pan, *",
+    "fry an onion for 1 second, *, and a carrot",
+    "heat an onion until hot, *",
+    "add an onion, sliced and *, and a carrot",
+    "add a carrot and *, sliced onion",
+    "add a carrot and a * medium onion",
+    "add a carrot, * pieces of onion",
+    "add 2 onions, one *, and carrots",
+  )
+  if food_after(["{start}", line.replace("*", preparation.name)]) is some(portions) {
+    changed = portions.filter(each => each.has(preparation.leaves))
+    expect changed.map(each => each.ingredient) == [:onion]
+  }
 }

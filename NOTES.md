@@ -8,6 +8,7 @@
 5. If he can't follow an instruction, he says so, and nothing in the kitchen changes.
 6. The recipe at the end tells what really happened, with every step and every ingredient.
 7. If drained food burns, he never blames an instruction from before the draining.
+8. A preparation such as "chopped" is applied to the food that I said it of, or he refuses.
 
 ## Other rules
 - Liquid that boils away stays on the books with the rest of its food, at its measured weight, as
@@ -19,6 +20,10 @@
 - Every sauce is accidental. He takes steps and not the names of dishes, so nobody can order one.
 - A line may hold several instructions, and each gets a number. An unknown word refuses the whole
   line. If one instruction can't be done, those before it stand and the rest are dropped.
+- A preparation describes the food directly after it, or else the food before it ("all chopped": every
+  food before it). He chops, grates or cracks food from the pantry if it can be, and "beaten" only means
+  cracked. Food that's out must be in that state already. Salt, pepper, cinnamon and nutmeg come ground,
+  and tinned tomatoes chopped.
 - "Clean" and "separate" only describe things, as in "a clean pan". As verbs they're unknown words.
 - Refusals, `look`, `help` and `pantry` get no number, take no time and don't anger him.
 - "Done", "quit" and the end of the input all mean "serve". If the plate is empty, he serves the food

@@ -110,7 +110,7 @@ fn Job.gather(edit self, edit kitchen: Kitchen, plan: Plan) {
   for fresh in plan.fresh {
     id = kitchen.add(fresh.measure, @site)
     var part = fresh.measure.ingredient.measure(fresh.measure.amount)
-    if fresh.prepared is some(change) {
+    for change in fresh.prepared {
       if change == :cracked { kitchen.crack([id]) } else { kitchen.cut([id], change) }
       if kitchen.ledger.portions[id].has(change) and change != :cracked {
         part += " ({change.name})"

@@ -7,6 +7,33 @@ pub fn is_cut(portion: Portion) -> Bool {
   portion.has(:chopped) or portion.has(:grated) or portion.has(:mashed)
 }
 
+// It's solid enough to chop or grate.
+pub fn can_cut(portion: Portion) -> Bool {
+  is_soft = portion.ingredient is :parsley | :basil | :thyme | :chilli | :butter
+  is_loose(portion) or (is_soft and not portion.has(:melted) and not portion.has(:bound))
+}
+
+// A cook could call it "chopped", "melted" or the like. Some food comes that way from the pantry.
+pub fn is_prepared(portion: Portion, change: Change) -> Bool {
+  Portion { ingredient, progress, .. } = portion
+  is_ground = ingredient is :salt | :pepper | :cinnamon | :nutmeg
+  portion.has(change) or match change {
+    :chopped => is_cut(portion) or is_ground or ingredient == :passata
+    :grated => is_ground
+    // This is also what "beaten" means.
+    :cracked if ingredient.group == :egg => not is_in_shell(portion)
+    :cracked => is_ground or is_whisked(portion)
+    :whipped => is_whisked(portion)
+    // This stands for every way of cooking, so toasted bread and boiled water count.
+    :cooked => progress.cooking > 0 or progress.browning > 0 or progress.drying > 0
+    else => false
+  }
+}
+
+fn is_whisked(portion: Portion) -> Bool {
+  [Change.beaten, :whipped, :mixed].any(change => portion.has(change)) and not is_loose(portion)
+}
+
 pub fn is_in_shell(portion: Portion) -> Bool {
   portion.ingredient == :egg and not portion.has(:cracked)
 }

@@ -125,11 +125,9 @@ pub fn Kitchen.all_of(self, ids: [Id]) -> List<Scoop> {
 pub fn Kitchen.cut(edit self, ids: [Id], how: Change) {
   for id in ids {
     portion = @ledger.portions[id]
-    is_herb = portion.ingredient is :parsley | :basil | :thyme | :chilli
     if is_in_shell(portion) and not portion.has(:cooked) {
       @smash(id)
-    } else if is_loose(portion) or is_herb or portion.ingredient == :butter {
-      if portion.has(:melted) or portion.has(:bound) { continue }
+    } else if food.can_cut(portion) {
       if is_in_shell(portion) { @mark(id, :cracked, @step) }
       @mark(id, how, @step)
     }

@@ -18,7 +18,7 @@ pub data Thing {
   article: Article = :bare,
   number: Number? = none,
   unit: Unit? = none,
-  prepared: Change? = none,
+  prepared: List<Change> = [],
   ordinal: Int? = none,  // As in "the second bowl" or "bowl 2".
   words: Text = "it",
 }
@@ -41,7 +41,7 @@ pub data Order {
 }
 
 // The part that a phrase plays. A `lead_in`, such as a verb or a preposition, calls for a noun.
-type Role = lead_in | other
+type Role = lead_in | conjunction | comma | preparation | other
 
 // The state of one clause, partway through its words.
 type Clause {
@@ -50,9 +50,11 @@ type Clause {
   preposition: Preposition? = none,  // The one that governs the next noun.
   heard: Set<Preposition> = Set(),
   thing: Thing = Thing {},  // The description so far of the next noun.
+  last_food: Thing? = none,
   previous: Role = :other,  // That of the last phrase, not counting filler.
   is_oven_the_object: Bool = false,
   has_two_sides: Bool = false,
+  is_of_all: Bool = false,  // As in "an onion and a carrot, all chopped".
   is_salted: Bool = false,  // As in "boil it in salted water".
 }
 
@@ -131,7 +133,11 @@ fn has_object(rest: [Text]) -> Bool {
 // Reads the next phrase, and returns how many words it took.
 fn Clause.read(edit self, rest: [Text]) -> Size {
   previous = replace(edit @previous, :other)
-  if rest[0] is "and" | "," { return 1 }
+  if rest[0] is "and" | "," {
+    @read_joiner(rest[0], previous, rest[1..])
+    return 1
+  }
+
   if @read_verb(rest) is some(size) {
     @previous = :lead_in
     return size
@@ -161,6 +167,31 @@ fn Clause.read(edit self, rest: [Text]) -> Size {
   fail refusal(complaint_about(rest[0]))
 }
 
+fn Clause.read_joiner(edit self, word: Str, previous: Role, rest: [Text]) {
+  // Only a list of adjectives, as in "2 chopped, ripe tomatoes", carries on to its noun.
+  if terms.find(rest) is not some((:prepared(_) | :filler | :salted, _)) {
+    @refuse_stray_preparation()
+  }
+
+  @previous = match (word, previous) {
+    (",", _) => :comma
+    (_, :preparation) => :preparation  // As in "an onion, sliced and fried".
+    else => :conjunction
+  }
+}
+
+fn Clause.refuse_stray_preparation(self) {
+  if @thing.prepared.first() is some(change) {
+    fail refusal("What is {change.name}? Say it next to the food.")
+  }
+}
+
+// The words so far turned out not to describe any food.
+fn Clause.drop_description(edit self) {
+  @refuse_stray_preparation()
+  @thing = Thing {}
+}
+
 fn complaint_about(word: Str) -> Text {
   match word {
     "dont" | "not" | "no" | "never" | "without" => "Tell me what to do, not what to leave undone."
@@ -176,7 +207,7 @@ fn Clause.read_verb(edit self, rest: [Text]) -> Size? {
     if @preposition == :until { return none }
     if current == :boil and verb is :boil | :simmer {
       @order.goal = :hot
-      @thing = Thing {}
+      @drop_description()
     } else if current != :wait or verb is :add | :lift | :plate | :bin {
       return none
     } else if terms.find(rest) is some((:noun(:ingredient(_)), _)) {
@@ -217,7 +248,7 @@ fn Clause.read_quantity(edit self, number: Number, spoken: [Text], rest: [Text])
   if not is_ordinal and times.find(rest) is some((seconds, size)) {
     total = (@order.seconds else 0) + (number * seconds).ceil_div(one)
     @order.seconds = Seconds.of(total) else fail refusal("I am not standing here for over a week.")
-    @thing = Thing {}
+    @drop_description()
     return size
   }
 
@@ -252,6 +283,7 @@ fn oven_degrees(degrees: Int, scale: [Text]) -> OvenDegrees {
 fn Clause.read_term(edit self, term: Term, previous: Role, spoken: [Text], rest: [Text]) -> Size {
   @previous = match term {
     :article(_) | :unused | :preposition(_) => :lead_in
+    :prepared(_) => :preparation
     :filler => if spoken.last() is some("of" | "with") { :lead_in } else { previous }
     else => :other
   }
@@ -264,10 +296,10 @@ fn Clause.read_term(edit self, term: Term, previous: Role, spoken: [Text], rest:
       @thing.article = :another
     }
     :preposition(preposition) => @read_preposition(preposition)
-    :prepared(change) => @thing.prepared = change
+    :prepared(change) => @read_preparation(change, previous, rest)
     :flame(flame) => {
       @order.heat = :hob(flame)
-      @thing = Thing {}
+      @drop_description()
       if terms.find(rest) is some((:hob, size)) { return size }
     }
     :hob => @read_appliance(:hob)
@@ -277,10 +309,47 @@ fn Clause.read_term(edit self, term: Term, previous: Role, spoken: [Text], rest:
     :each_side => @has_two_sides = true
     :stirring => @order.is_stirring = true
     :overnight => @order.seconds = 8 * 3600
-    :filler => {}
+    :filler => if spoken[0] == "all" { @is_of_all = true }
   }
 
   0
+}
+
+// A preparation describes the food directly after it, or failing that the food that it follows.
+fn Clause.read_preparation(edit self, change: Change, previous: Role, rest: [Text]) {
+  // "Until whipped" is met by the action itself.
+  if @preposition == :until and previous != :comma { return }
+
+  if @is_after_food(previous, rest) {
+    @amend_last_food(food => food.prepared.push_unique(change))
+    if @is_of_all {
+      for edit food in @order.things { food.prepared.push_unique(change) }
+    }
+  } else {
+    @thing.prepared.push_unique(change)
+  }
+}
+
+fn Clause.is_after_food(self, previous: Role, rest: [Text]) -> Bool {
+  @last_food is not none
+    and @thing == Thing {}
+    and previous is not :lead_in | :conjunction
+    and noun_ahead(rest) is none
+}
+
+// The food may have become the target since it was heard, or stopped being it.
+fn Clause.amend_last_food(edit self, amend: fn(edit Thing)) {
+  heard = @last_food else return
+  var food = copy heard
+  amend(edit food)
+  if @order.target == heard {
+    @order.target = food
+  } else {
+    at = @order.things.find_last_where(each => each == heard) else panic("no food leaves an order")
+    @order.things[at] = food
+  }
+
+  @last_food = food
 }
 
 // Tells an adjective, as in "take a clean pan", from a verb, as in "clean the pan".
@@ -329,7 +398,7 @@ fn Clause.read_appliance(edit self, appliance: Appliance) {
   @order.appliance = appliance
   @is_oven_the_object = appliance == :oven and @preposition != :into
   if @preposition is some(:from | :off) { @order.heat = :off }
-  @thing = Thing {}
+  @drop_description()
 }
 
 fn Clause.read_noun(edit self, noun: Noun, spoken: [Text], rest: [Text]) -> Size {
@@ -343,6 +412,10 @@ fn Clause.read_noun(edit self, noun: Noun, spoken: [Text], rest: [Text]) -> Size
   }
 
   is_container = noun is :ware(_) | :plate | :bin
+  if is_container and thing.prepared.first() is some(change) {
+    fail refusal("I have no {change.name} {thing.words}.")
+  }
+
   if is_container and @preposition is none and @heard.has(:into) { @preposition = :into }
   match @preposition {
     // "Fry it in butter and oil" has two targets, which have to end up together anyway.
@@ -360,11 +433,17 @@ fn Clause.read_noun(edit self, noun: Noun, spoken: [Text], rest: [Text]) -> Size
     else => @order.things.push(thing)
   }
 
+  if not is_container and (@order.target == thing or @order.things.last() == thing) {
+    @last_food = thing
+    @is_of_all = false
+  }
+
   size
 }
 
 // Returns none if the clause has nothing in it but politeness.
 fn Clause.finish(self, said: Str) -> Order? {
+  @refuse_stray_preparation()
   is_in_half = @verb == :chop and @thing.number == one / 2
   if @thing.number is not none and not is_in_half { fail refusal("That much of what?") }
   if @verb is none and @order.things.is_empty() {

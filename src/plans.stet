@@ -2,17 +2,24 @@
 // refused order leaves the kitchen as it was.
 import ./food { is_only_medium, is_runny }
 import ./kitchen { Kitchen, Scoop }
-import ./ledger { Change, Id, Measure, Place, Ware, weight, weight_where }
+import ./ledger { Change, Id, Measure, Place, Portion, Ware, weight, weight_where }
 import ./orders { Order, Thing, refusal }
 import ./pantry { Amount, Ingredient, gram }
-import ./references { Grip, Memory, is_board, is_bulk }
+import ./references { Grip, Memory, is_board, is_bulk, unprepared }
 import ./vocabulary { Verb }
 import ./words { one }
 
 pub type Site = at(Place) | clean(Ware)
 
 // Food from the pantry, and what's done to it on the way.
-pub data Fresh { measure: Measure, prepared: Change? }
+pub data Fresh { measure: Measure, prepared: List<Change> }
+
+// The food as it will be. It has no real place or history yet.
+fn Fresh.portion(self) -> Portion {
+  Measure { ingredient, amount } = @measure
+  marks = Map.of(@prepared, change => (change, 0))
+  Portion { ingredient, amount, marks, place: :plate, measured_by: 0, placed_by: 0 }
+}
 
 // Every order gathers some food at one site, and then does its work there. There's no site if the
 // order isn't about any food in particular.
@@ -131,8 +138,9 @@ fn Planner.gather(edit self) {
   if target is some(thing) and not is_vague { @find_target(thing) }
   for thing in copy @order.things { @gather_thing(thing) }
   if target is some(thing) and is_vague {
-    @plan.site =
-      :at(@other_places().first() else @memory.places.first() else fail nothing_like(thing))
+    place = @other_places().first() else @memory.places.first() else fail nothing_like(thing)
+    _ = @memory.find_as_described(@kitchen, thing, [place], :exact)  // This may refuse.
+    @plan.site = :at(place)
   }
 }
 
@@ -148,7 +156,7 @@ fn Planner.find_target(edit self, target: Thing) {
       ids = if asks_for_fresh(target) {
         List<Id>()
       } else {
-        @memory.find(@kitchen, target.noun, @places_for(target), :exact)
+        @memory.find_as_described(@kitchen, target, @places_for(target), :exact)
       }
 
       if ids.is_empty() or @kind() == :plating {
@@ -216,23 +224,35 @@ fn Planner.gather_thing(edit self, thing: Thing) {
     fail nothing_like(thing)
   }
 
-  if thing.prepared is some(change) and change is not :chopped | :grated | :cracked {
-    fail refusal("I have no {change.name} {thing.words}. That takes an instruction of its own.")
-  }
-
   // He only cracks an egg if he's told to, or if the verb could mean nothing else.
   needs_cracking = ingredient == :egg and @kind() is :mixing | :cooking and @order.verb != :boil
-  prepared = if needs_cracking { Change.cracked } else { thing.prepared }
-  @plan.fresh.push(Fresh {
+  var fresh = Fresh {
     measure: Measure { ingredient, amount: amount_of(thing, ingredient) },
-    prepared,
-  })
+    prepared: if needs_cracking { [:cracked] } else { [] },
+  }
+
+  for change in thing.prepared {
+    if not can_prepare(fresh.portion(), change) { fail unprepared(thing) }
+    fresh.prepared.push_unique(change)
+  }
+
+  @plan.fresh.push(fresh)
+}
+
+// He can cut or crack food on its way from the pantry, but do nothing that needs a vessel.
+fn can_prepare(portion: Portion, change: Change) -> Bool {
+  food.is_prepared(portion, change) or match change {
+    :chopped | :grated => food.can_cut(portion)
+    :cracked => food.is_in_shell(portion)
+    else => false
+  }
 }
 
 fn Planner.look_for(self, thing: Thing) -> List<Id> {
   if is_container(thing) { return @kitchen.ledger.ids_at(@container(thing)) }
   if thing.noun == :rest {
-    return @memory.remainder.filter(id => @kitchen.ledger.portions[id].place != :bin)
+    left = @memory.remainder.filter(id => @kitchen.ledger.portions[id].place != :bin)
+    return references.all_as_described(@kitchen, thing, left)
   }
 
   grip: Grip = match @kind() {
@@ -262,7 +282,7 @@ fn Planner.look_for(self, thing: Thing) -> List<Id> {
     places.retain(place => @is_waiting(thing, place))
   }
 
-  @memory.find(@kitchen, thing.noun, places, grip)
+  @memory.find_as_described(@kitchen, thing, places, grip)
 }
 
 // "Add the salt" asks for more salt, if the only salt that's out has vanished into something else.

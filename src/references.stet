@@ -4,7 +4,7 @@ import ./dishes { form_of, sauce_in }
 import ./food { has_change, has_group, is_loose, is_only_medium, is_runny }
 import ./kitchen { Kitchen }
 import ./ledger { Id, Place, Portion, Vessel, Ware, weight, weight_where }
-import ./orders { Thing, refusal }
+import ./orders { Refusal, Thing, is_pronoun, refusal }
 import ./vocabulary { Look, Noun }
 import ./words { one }
 
@@ -49,6 +49,52 @@ pub fn Memory.find(self, kitchen: Kitchen, noun: Noun, places: [Place], grip: Gr
   }
 
   []
+}
+
+// Like `find`, but "the chopped onion" has to be chopped. Refuses if the food is out, and isn't.
+pub fn Memory.find_as_described(
+  self,
+  kitchen: Kitchen,
+  thing: Thing,
+  places: [Place],
+  grip: Grip,
+) -> List<Id> {
+  latest = @find(kitchen, thing.noun, places, grip)
+  if latest.is_empty() or thing.prepared.is_empty() { return latest }
+  if is_pronoun(thing.noun) { return all_as_described(kitchen, thing, latest) }
+
+  apt = places.filter(place => {
+    contents = kitchen.ledger.at(place)
+    named = contents.filter(each => is_named(thing.noun, each))
+    (if named.is_empty() { contents } else { named }).any(each => is_as_described(thing, each))
+  })
+
+  // A whole onion stays on the board when the chopped one is called for.
+  ids = @find(kitchen, thing.noun, apt, grip).filter(id => {
+    portion = kitchen.ledger.portions[id]
+    is_apart = is_named(thing.noun, portion) and is_loose(portion) and not portion.has(:mixed)
+    is_as_described(thing, portion) or not is_apart
+  })
+
+  if ids.is_empty() { fail unprepared(thing) }
+  ids
+}
+
+// Returns `ids`, or refuses if "them, chopped" isn't true of every piece among them.
+pub fn all_as_described(kitchen: Kitchen, thing: Thing, ids: [Id]) -> List<Id> {
+  others = kitchen.ledger.get(ids).filter(each => not is_as_described(thing, each))
+  if others.any(is_loose) or 0 < others.size and others.size == ids.size { fail unprepared(thing) }
+  ids
+}
+
+fn is_as_described(thing: Thing, portion: Portion) -> Bool {
+  thing.prepared.all(change => food.is_prepared(portion, change))
+}
+
+pub fn unprepared(thing: Thing) -> Refusal {
+  state = thing.prepared.map(change => "{change.name}").join(", ")
+  name = if is_pronoun(thing.noun) { "food there" } else { thing.words }
+  refusal("I have no {state} {name}. That takes an instruction of its own.")
 }
 
 // A strict fit anywhere is better than a loose one close at hand.

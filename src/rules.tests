@@ -324,7 +324,7 @@ test "no wording makes him drop a preparation, or give it to other food" {
     "fry a carrot in * onion",
     "add a carrot and an onion to a pan, *",
     "fry an onion for 1 second, *, and a carrot",
-    "heat an onion until hot, *",
+    "heat an onion until hot in a pan, *",
     "add an onion, sliced and *, and a carrot",
     "add a carrot and *, sliced onion",
     "add a carrot and a * medium onion",

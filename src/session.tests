@@ -285,3 +285,38 @@ test "a preparation can follow its food" {
   expect look("add 1 onion, chopped carrots and 50 g cheese, grated")
     == ["- In the bowl: 1 onion; 1 carrot (chopped); 50 g cheese (grated)."]
 }
+
+test "a preparation picks out food that has had it" {
+  expect last_deed("chop an onion; take an onion; put the chopped onion in a pan; bin the board")
+    == "put the onion from the board in the bin"
+  expect last_deed("melt butter; put 50 g butter in a bowl; plate the melted butter")
+    == "put the butter from the pan on the plate"
+  _ = cooked(
+    each(
+      "toast bread; plate the toasted bread",
+      "burn butter; bin the burnt butter",
+      "beat 2 eggs; fry the beaten eggs",
+      "crush garlic; fry the crushed garlic",
+      "whisk cream until whipped; plate the whipped cream",
+      "add a can of chopped tomatoes, cracked pepper, grated nutmeg and 2 yolks, beaten",
+    )
+  )
+}
+
+expect look("add an onion and a carrot, all finely chopped")
+  == ["- In the bowl: 1 onion (chopped); 1 carrot (chopped)."]
+
+expect last_deed("fry an onion until soft, chopped").starts_with("fry 1 onion (chopped)")
+
+test "he refuses a preparation that he hasn't done and can't do" {
+  var session = cooked("chop a carrot; take an onion; bin half of it")
+  line = each(
+    "fry them, chopped",
+    "add salt to it, grated",
+    "fry the rest, diced",
+    "fry 2 chopped eggs",
+    "chopped",
+  )
+  _ = session.hear(line)
+  expect session.entries.size == 3
+}

@@ -320,3 +320,10 @@ test "he refuses a preparation that he hasn't done and can't do" {
   _ = session.hear(line)
   expect session.entries.size == 3
 }
+
+test "pasta cooks in boiling water" {
+  session = cooked("cook 200 g pasta in 2 litres of boiling water for 10 minutes; drain it; serve")
+  expect help.places(session.kitchen).last_items(2)
+    == ["- On the plate: 200 g pasta (cooked).", "- In the bin: 2000 ml water."]
+  expect session.chef.complaints.all(each => each.trouble == :bland)
+}

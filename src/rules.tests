@@ -336,3 +336,27 @@ test "no wording makes him drop a preparation, or give it to other food" {
     expect changed.map(each => each.ingredient) == [:onion]
   }
 }
+
+test "food in boiling liquid starts to cook at once, whatever else is out" {
+  start = each(
+    "look",
+    "put a litre of water in a pot",
+    "put a litre of water in a bowl",
+    "boil a litre of water",
+    "boil a litre of water, then let it cool",
+  )
+  liquid = each(
+    "boiling water",
+    "500 ml boiling water",
+    "50 litres of boiling salted water",
+    "salted, boiling water",
+    "2 litres of water, boiling,",
+    "a new pot of boiling water",
+    "another boiling pot of water",
+    "a litre of boiling stock",
+  )
+
+  // Pasta needs all of these 8 minutes.
+  portions = food_after(["{start}", "cook 200 g pasta in {liquid} for 8 minutes"]) else []
+  expect portions.any(each => each.ingredient == :pasta and each.has(:boiled))
+}

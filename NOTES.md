@@ -24,6 +24,8 @@
   food before it). He chops, grates or cracks food from the pantry if it can be, and "beaten" only means
   cracked. Food that's out must be in that state already. Salt, pepper, cinnamon and nutmeg come ground,
   and tinned tomatoes chopped.
+- Water, or any liquid, that I ask for as "boiling" arrives boiling. He refuses "the boiling water" if
+  the water that's out isn't. "Hot" and "warm" change nothing.
 - "Clean" and "separate" only describe things, as in "a clean pan". As verbs they're unknown words.
 - Refusals, `look`, `help` and `pantry` get no number, take no time and don't anger him.
 - "Done", "quit" and the end of the input all mean "serve". If the plate is empty, he serves the food

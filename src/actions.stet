@@ -108,8 +108,9 @@ fn Job.gather(edit self, edit kitchen: Kitchen, plan: Plan) {
   }
 
   for fresh in plan.fresh {
-    id = kitchen.add(fresh.measure, @site)
+    id = kitchen.add(fresh.measure, @site, fresh.is_boiling)
     var part = fresh.measure.ingredient.measure(fresh.measure.amount)
+    if fresh.is_boiling { part += " (boiling)" }
     for change in fresh.prepared {
       if change == :cracked { kitchen.crack([id]) } else { kitchen.cut([id], change) }
       if kitchen.ledger.portions[id].has(change) and change != :cracked {

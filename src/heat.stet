@@ -6,6 +6,8 @@ const tick_seconds = 10
 // Progress at which food is cooked, browned, boiled dry or risen.
 const done = 1_000_000
 
+const cooking_degrees = 70
+
 // No spell is longer than a week, which keeps the simulation quick.
 pub const week = 7 * 24 * 3600
 pub type Seconds = Int where 0 <= it <= week
@@ -49,6 +51,14 @@ pub fn Kitchen.set_oven(edit self, degrees: OvenDegrees) {
   for vessel in @stations.keys() {
     if @station(:vessel(vessel)).heat == :oven { @leave_on_heat(:vessel(vessel)) }
   }
+}
+
+// A cook would call its liquid boiling: it's hot enough to cook in, or is coming back to the boil.
+pub fn Kitchen.is_boiling(self, place: Place) -> Bool {
+  station = @station(place)
+  station.degrees >= cooking_degrees
+    or station.is_heated()
+      and @ledger.at(place).any(each => is_runny(each) and each.progress.drying > 0)
 }
 
 // Lets time pass everywhere.
@@ -269,7 +279,7 @@ fn gain_in(portion: Portion, climate: Climate) -> Progress {
   so_far = portion.progress
   var gain = Progress {}
   if station.is_heated()
-      and station.degrees >= 70
+      and station.degrees >= cooking_degrees
       and can_cook(portion)
       and so_far.cooking < 3 * done {
     is_parched =

@@ -93,8 +93,15 @@ pub fn Kitchen.within(self, place: Place) -> Text {
   "{if is_flat { "on" } else { "in" }} {@name(place)}"
 }
 
-pub fn Kitchen.add(edit self, measure: Measure, to: Place) -> Id {
-  @share_heat(to, measure.amount, room_degrees)
+// Boiling liquid warms up to its own weight of the vessel for free, so a potful arrives at the
+// boil.
+pub fn Kitchen.add(edit self, measure: Measure, to: Place, is_boiling: Bool = false) -> Id {
+  if is_boiling {
+    @share_heat(to, measure.amount, 100, warmed: min(measure.amount, vessel_weight))
+  } else {
+    @share_heat(to, measure.amount, room_degrees)
+  }
+
   id = @ledger.measure_out(measure, to, @step)
   @react(to)
   id
@@ -165,12 +172,14 @@ pub fn Kitchen.drain(edit self, place: Place) -> List<Id> {
 
 fn drains(portion: Portion) -> Bool { is_runny(portion) and portion.ingredient.group.is_liquid }
 
-// Brings a vessel to the average temperature of what it holds and what is arriving.
-fn Kitchen.share_heat(edit self, place: Place, amount: Int, degrees: Int) {
+// Brings a vessel to the average temperature of what it holds and what is arriving. `warmed` is how
+// much of the vessel's own weight counts as being at `degrees` already.
+fn Kitchen.share_heat(edit self, place: Place, amount: Int, degrees: Int, warmed: Int = 0) {
   :vessel(vessel) = place else return
   held = vessel_weight + weight(@ledger.at(place))
   edit station = @stations.get(vessel) else panic("a vessel comes from fetch")
-  station.degrees = (station.degrees * held + degrees * amount) / (held + amount)
+  station.degrees =
+    (station.degrees * (held - warmed) + degrees * (amount + warmed)) / (held + amount)
 }
 
 // Acid curdles milk on contact, unless flour protects it.

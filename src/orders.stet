@@ -19,6 +19,7 @@ pub data Thing {
   number: Number? = none,
   unit: Unit? = none,
   prepared: List<Change> = [],
+  is_boiling: Bool = false,
   ordinal: Int? = none,  // As in "the second bowl" or "bowl 2".
   words: Text = "it",
 }
@@ -112,7 +113,8 @@ fn Clause.ends_before(self, rest: [Text]) -> Bool {
   next = rest[1..]
   if @preposition == :until and goals.find(next) is not none { return false }
   match terms.find(next) {
-    some((:filler | :flame(_), size)) if next[0] != "warm" => verb_at(next[size..]) is not none
+    some((:filler | :boiling | :flame(_), size)) if next[0] != "warm" =>
+      verb_at(next[size..]) is not none
     else => verb_at(next) is not none
   }
 }
@@ -169,7 +171,7 @@ fn Clause.read(edit self, rest: [Text]) -> Size {
 
 fn Clause.read_joiner(edit self, word: Str, previous: Role, rest: [Text]) {
   // Only a list of adjectives, as in "2 chopped, ripe tomatoes", carries on to its noun.
-  if terms.find(rest) is not some((:prepared(_) | :filler | :salted, _)) {
+  if terms.find(rest) is not some((:prepared(_) | :filler | :salted | :boiling, _)) {
     @refuse_stray_preparation()
   }
 
@@ -284,6 +286,7 @@ fn Clause.read_term(edit self, term: Term, previous: Role, spoken: [Text], rest:
   @previous = match term {
     :article(_) | :unused | :preposition(_) => :lead_in
     :prepared(_) => :preparation
+    :salted | :boiling => previous
     :filler => if spoken.last() is some("of" | "with") { :lead_in } else { previous }
     else => :other
   }
@@ -306,6 +309,7 @@ fn Clause.read_term(edit self, term: Term, previous: Role, spoken: [Text], rest:
     :oven => @read_appliance(:oven)
     :fridge => @read_appliance(:fridge)
     :salted => @is_salted = true
+    :boiling => @read_boiling(previous, rest)
     :each_side => @has_two_sides = true
     :stirring => @order.is_stirring = true
     :overnight => @order.seconds = 8 * 3600
@@ -327,6 +331,16 @@ fn Clause.read_preparation(edit self, change: Change, previous: Role, rest: [Tex
     }
   } else {
     @thing.prepared.push_unique(change)
+  }
+}
+
+// The word asks for nothing in "stop boiling" or "get the water boiling".
+fn Clause.read_boiling(edit self, previous: Role, rest: [Text]) {
+  if noun_ahead(if rest.first() == "," { rest[1..] } else { rest }) == :ingredient(:water)
+      or noun_ahead(rest) is not none {
+    @thing.is_boiling = true
+  } else if @is_after_food(previous, rest) and @last_food?.article != :the {
+    @amend_last_food(food => { food.is_boiling = true })
   }
 }
 
@@ -366,8 +380,8 @@ fn noun_ahead(rest: [Text]) -> Noun? {
   loop {
     match terms.find(rest[at..]) {
       some((:noun(noun), _)) => return noun
-      some((:filler | :prepared(_) | :salted | :unused | :flame(_) | :article(:another), size)) =>
-        at += size
+      some((:prepared(_) | :salted | :boiling | :unused | :article(:another), size))
+        | some((:filler | :flame(_), size)) => at += size
       some(_) => return none
       none => at += (try units.find(rest[at..])).1
     }
@@ -416,6 +430,8 @@ fn Clause.read_noun(edit self, noun: Noun, spoken: [Text], rest: [Text]) -> Size
     fail refusal("I have no {change.name} {thing.words}.")
   }
 
+  // In "a boiling pot of water", it's the water that's boiling.
+  if is_container and rest.first() == "of" { @thing.is_boiling = thing.is_boiling }
   if is_container and @preposition is none and @heard.has(:into) { @preposition = :into }
   match @preposition {
     // "Fry it in butter and oil" has two targets, which have to end up together anyway.

@@ -12,7 +12,7 @@ import ./words { one }
 pub type Site = at(Place) | clean(Ware)
 
 // Food from the pantry, and what's done to it on the way.
-pub data Fresh { measure: Measure, prepared: List<Change> }
+pub data Fresh { measure: Measure, prepared: List<Change>, is_boiling: Bool }
 
 // The food as it will be. It has no real place or history yet.
 fn Fresh.portion(self) -> Portion {
@@ -170,6 +170,10 @@ fn Planner.find_target(edit self, target: Thing) {
 
 // The places where the cook could mean him to find some food, with the latest first.
 fn Planner.places_for(self, thing: Thing) -> List<Place> {
+  if is_boiling_liquid(thing) {
+    return @memory.places.filter(place => @kitchen.is_boiling(place))
+  }
+
   // "Fry it in oil" doesn't mean the oil that's on the pasta.
   is_any_fat =
     thing.article == :bare and thing.noun is :ingredient(ingredient) and ingredient.group == :fat
@@ -178,6 +182,10 @@ fn Planner.places_for(self, thing: Thing) -> List<Place> {
   }
 
   @memory.places
+}
+
+fn is_boiling_liquid(thing: Thing) -> Bool {
+  thing.is_boiling and thing.noun is :ingredient(ingredient) and ingredient.group.is_liquid
 }
 
 fn Planner.is_frying(self) -> Bool { @order.verb is :fry | :brown | :burn | :scramble }
@@ -224,11 +232,18 @@ fn Planner.gather_thing(edit self, thing: Thing) {
     fail nothing_like(thing)
   }
 
+  if is_boiling_liquid(thing)
+      and thing.article == :the
+      and not @look_for(Thing { ..thing, is_boiling: false }).is_empty() {
+    fail refusal("The {thing.words} isn't boiling. That takes an instruction of its own.")
+  }
+
   // He only cracks an egg if he's told to, or if the verb could mean nothing else.
   needs_cracking = ingredient == :egg and @kind() is :mixing | :cooking and @order.verb != :boil
   var fresh = Fresh {
     measure: Measure { ingredient, amount: amount_of(thing, ingredient) },
     prepared: if needs_cracking { [:cracked] } else { [] },
+    is_boiling: is_boiling_liquid(thing),
   }
 
   for change in thing.prepared {
@@ -510,6 +525,9 @@ fn Planner.cookware(self) -> Site {
           and (vessel.ware == :pan or @kitchen.station(place).is_heated())
           and not @holds_boiled_food(place)
         :boil | :simmer | :reduce if not is_mostly_liquid => contents.any(is_runny)
+        // Cold water would take boiling water off the boil.
+        :cook if @plan.fresh.any(each => each.is_boiling) and contents.any(is_runny) =>
+          is_only_medium(contents) and @kitchen.is_boiling(place)
         :cook => is_only_medium(contents)
         else => contents.is_empty() and vessel.ware == ware
       }

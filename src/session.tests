@@ -327,3 +327,14 @@ test "pasta cooks in boiling water" {
     == ["- On the plate: 200 g pasta (cooked).", "- In the bin: 2000 ml water."]
   expect session.chef.complaints.all(each => each.trouble == :bland)
 }
+
+test "the boiling water is the water that's out, and it has to be boiling" {
+  expect last_deed("boil a litre of water; add 1 kg potatoes; add salt to the boiling water")
+    == "put 2 g salt in the pot"
+
+  var session = cooked("put a litre of water in a pot")
+  expect session.hear("cook pasta in the boiling water")
+    == ["The water isn't boiling. That takes an instruction of its own."]
+  expect session.hear("bring the water to boiling")[0]
+    .starts_with("[2] I boil the water in the pot")
+}

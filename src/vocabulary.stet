@@ -111,6 +111,7 @@ pub type Term =
   | oven
   | fridge
   | salted
+  | boiling
   | stirring
   | each_side
   | overnight
@@ -280,6 +281,7 @@ fn define_terms() -> Lexicon<Term> {
     :prepared(:cooked),
   )
   lexicon.define("salted", :salted)
+  lexicon.define("boiling", :boiling)
   lexicon.define("grated", :prepared(:grated))
   lexicon.define("cracked, beaten", :prepared(:cracked))
   lexicon.define("low, gentle, gently, medium low", :flame(:low))
@@ -304,7 +306,7 @@ fn define_terms() -> Lexicon<Term> {
       + " about, together, well, back, away, is, are, its, theyre, while, very, slowly, quickly,"
       + " gradually, carefully, thoroughly, finely, roughly, thinly, lightly, briefly, constantly,"
       + " continuously, occasionally, vigorously, large, small, big, medium sized, whole, fresh,"
-      + " plain, ripe, raw, ground, unsalted, cold, hot, warm, boiling,"
+      + " plain, ripe, raw, ground, unsalted, cold, hot, warm,"
       + " drained, sit, stand, to taste, into pieces, into cubes,"
       + " into slices, into chunks, with a whisk, with a fork, with a spoon, with a knife",
     :filler,

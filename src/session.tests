@@ -338,3 +338,23 @@ test "the boiling water is the water that's out, and it has to be boiling" {
   expect session.hear("bring the water to boiling")[0]
     .starts_with("[2] I boil the water in the pot")
 }
+
+test "boiled potatoes come out boiled" {
+  line = each("boil 1 kg potatoes in water", "boil 2 kg potatoes in water until tender")
+  var session = cooked("{line}; drain them")
+  water = food.measures(session.kitchen.ledger.at(:bin))
+  end = session.hear("serve")
+  expect end.has("Whatever you meant to make, this is: BOILED POTATOES.")
+  expect end.has("- {water}") and end.any(each => each.starts_with("- In the bin: {water}"))
+  expect end.any(each => each.starts_with("1. ") and each.contains(" and {water} in the pot"))
+}
+
+test "my amount of water stands, and a pot that's left boils dry" {
+  session = cooked("boil 2 kg potatoes in 100 ml water for 30 minutes")
+  expect food.measures(session.kitchen.ledger.portions) == "10 potatoes and 100 ml water"
+  expect session.chef.complaints.map(each => (each.trouble, each.cause)) == [(:burnt, 1)]
+  expect blame("put 100 ml water in a pot; boil 2 kg potatoes in water") == [(:burnt, 2)]
+  expect blame("boil water; bin half the water; boil 2 kg potatoes") == [(:burnt, 3)]
+  expect blame("boil 2 kg potatoes in water for 3 hours") == [(:burnt, 1)]
+  expect blame("boil 2 kg potatoes in water; {each("wait", "boil")} for 3 hours") == [(:burnt, 2)]
+}

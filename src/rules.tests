@@ -360,3 +360,48 @@ test "food in boiling liquid starts to cook at once, whatever else is out" {
   portions = food_after(["{start}", "cook 200 g pasta in {liquid} for 8 minutes"]) else []
   expect portions.any(each => each.ingredient == :pasta and each.has(:boiled))
 }
+
+// In each, # is the verb, * is the food and % is the rest of the instruction.
+table Watering | lines: Str {
+  plain        | "# * in water %"
+  salted       | "# * in a pan of boiling salted water %"
+  with_stock   | "# * with 100 ml stock and some water %"
+  food_first   | "put * in a bowl; # everything in water %"
+  covered      | "put * in a pot; cover with water; # the pot %"
+  water_first  | "boil water; # * in the water %"
+  hot_pot      | "heat a pot on high; # * in water in the pot %"
+  boiled_dry   | "boil water for an hour; # * in water %"
+  shared       | "simmer 200 g rice in 400 ml water; # * in water %"
+}
+
+table Finish | words: Str {
+  usual      | ""
+  high       | "on high"
+  stirred    | "stirring"
+  tender     | "until tender"
+  hot        | "until hot"
+  reduced    | "until reduced"
+  thick      | "until thick"
+  cold       | "until cold"
+}
+
+type Grams = Int where 1 <= it <= 10_000
+type Helping = (Ingredient, Grams) where it.0 != :water
+type Helpings = List<Helping> where 1 <= it.size <= 3
+
+test "if he chooses the water and the time, boiled food cooks through and never browns" (
+  helpings: Helpings,
+  finish: Finish,
+  is_simmered: Bool,
+) {
+  listing = helpings.map(((ingredient, grams)) => "{grams} g {ingredient.label}").join(" and ")
+  verb = if is_simmered { "simmer" } else { "boil" }
+  for watering in Watering.all {
+    lines = watering.lines.replace("#", verb).replace("*", listing).replace("%", finish.words)
+    portions = food_after(lines.split(';').map(line => "{line}")) else panic("he refused")
+    expect portions.all(each => each.progress.browning == 0)
+    if finish is :usual | :high | :stirred | :tender {
+      expect portions.all(each => each.has(:boiled) or each.ingredient.cooks == 0)
+    }
+  }
+}

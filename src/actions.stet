@@ -9,6 +9,7 @@ import ./plans { Plan, kind_of }
 import ./prose
 import ./references { Memory }
 import ./vocabulary { Verb }
+import ./methods
 
 // Why an instruction achieved nothing.
 pub type Futility = no_effect | never_happens | cannot_undo
@@ -146,7 +147,7 @@ fn Job.object(self, kitchen: Kitchen) -> Text {
 fn Job.work(edit self, edit kitchen: Kitchen) {
   before = kitchen.station(@site).heat
   if @order.degrees is some(degrees) { kitchen.set_oven(degrees) }
-  heat = heat_for(@order, before, kitchen.ledger.at(@site))
+  heat = methods.heat_for(@order, before, kitchen.ledger.at(@site))
   if heat is some(chosen) { kitchen.set_heat(@site, chosen) }
 
   earlier_events = kitchen.events.size
@@ -224,56 +225,15 @@ table away_from(heat: Heat) -> Str {
   _       => "off the heat"
 }
 
-// How a way of cooking goes when the cook gives no details.
-data Method { heat: Heat, goal: Goal, is_stirred: Bool = false }
-
-table method_of(verb: Verb) -> Method? {
-  :heat         => Method { heat: :hob(:medium), goal: :hot }
-  :melt         => Method { heat: :hob(:low), goal: :melted }
-  :cook or :fry => Method { heat: :hob(:medium), goal: :cooked }
-  :brown        => Method { heat: :hob(:medium), goal: :browned }
-  :burn         => Method { heat: :hob(:high), goal: :burnt }
-  :scramble     => Method { heat: :hob(:low), goal: :cooked, is_stirred: true }
-  :boil         => Method { heat: :hob(:high), goal: :cooked }
-  :simmer       => Method { heat: :hob(:low), goal: :cooked }
-  :reduce       => Method { heat: :hob(:medium), goal: :reduced }
-  :thicken      => Method { heat: :hob(:low), goal: :thickened, is_stirred: true }
-  :bake         => Method { heat: :oven, goal: :cooked }
-  :prove        => Method { heat: :off, goal: :risen }
-  :cool         => Method { heat: :off, goal: :cold }
-  :chill        => Method { heat: :fridge, goal: :cold }
-  _             => none
-}
-
-// Returns none to leave the heat alone.
-fn heat_for(order: Order, current: Heat, contents: [ledger.Portion]) -> Heat? {
-  if order.heat is not none { return order.heat }
-
-  needs_browning = order.goal is some(:browned | :burnt)
-  match order.verb {
-    :rest => :off
-    :lift if current is :oven | :fridge => :off
-    :lower => if current == :hob(:high) { :hob(:medium) } else { :hob(:low) }
-    :raise => if current is :hob(:medium | :high) { :hob(:high) } else { :hob(:medium) }
-    :cook | :heat
-      if current is :oven | :hob(:medium | :high)
-        or (current == :hob(:low) and not needs_browning) => current
-    :fry | :brown if current == :hob(:high) => current
-    :melt
-      if contents.any(each => each.ingredient == :sugar)
-        and not contents.any(each => each.ingredient is :butter | :chocolate) => :hob(:medium)
-    else => method_of(order.verb)?.heat
-  }
-}
-
 // Lets the kitchen's clock run. Returns the seconds that were spent on purpose, as against the few
 // that any job takes.
 fn Job.spend_time(edit self, edit kitchen: Kitchen) -> Int {
   is_stirred = @order.is_stirring
     or kind_of(@order.verb) == :mixing
-    or method_of(@order.verb)?.is_stirred == true
+    or methods.method_of(@order.verb)?.is_stirred == true
   goal = @goal(kitchen)
-  fixed: Seconds? = @order.seconds else if goal is none { usual_seconds(@order.verb) } else { none }
+  fixed: Seconds? = @order.seconds
+    else if goal is none { methods.usual_seconds(@order.verb) } else { none }
   if fixed is none and goal is none {
     kitchen.pass(handling_seconds(@order.verb))
     return 0
@@ -299,21 +259,13 @@ fn Job.goal(self, kitchen: Kitchen) -> Goal? {
   if @order.goal == :set and kitchen.station(@site).is_heated() { return :cooked }
   if @order.goal is not none { return @order.goal }
 
-  usual = try method_of(@order.verb)?.goal
+  usual = try methods.method_of(@order.verb)?.goal
   contents = kitchen.ledger.at(@site)
   is_all_cooked =
     contents.all(each => each.has(:cooked) or (each.ingredient.cooks == 0 and not each.has(:bound)))
   if usual != :cooked or not is_all_cooked { return usual }
   if @order.verb == :boil { return :hot }
   if contents.any(is_runny) or has_change(contents, :browned) { none } else { :browned }
-}
-
-fn usual_seconds(verb: Verb) -> Seconds? {
-  match verb {
-    :simmer | :bake | :knead | :wait | :rest => 5 * 60
-    :cook | :fry | :scramble => 60
-    else => none
-  }
 }
 
 table handling_seconds(verb: Verb) -> Seconds {

@@ -1,5 +1,10 @@
 # Notes
 
+## Open questions
+- **Does rule 9 cover "boil it in water until golden" or "until burnt"?** I read those as the cook
+  choosing the end, so he takes the usual 500 ml and does as he's told. Cheese on top of a dish that's
+  simmered in the oven still browns too, since no amount of water would stop it.
+
 ## Rules that must always hold
 1. Everything I measured out is in a vessel, on the plate or in the bin, to the milligram.
 2. What has happened to food stays happened: nothing unburns, unmelts or uncurdles.
@@ -9,6 +14,8 @@
 6. The recipe at the end tells what really happened, with every step and every ingredient.
 7. If drained food burns, he never blames an instruction from before the draining.
 8. A preparation such as "chopped" is applied to the food that I said it of, or he refuses.
+9. When he chooses both the water and the time, food that I boil or simmer never browns or burns during
+   that instruction.
 
 ## Other rules
 - Liquid that boils away stays on the books with the rest of its food, at its measured weight, as
@@ -31,6 +38,12 @@
 - "Done", "quit" and the end of the input all mean "serve". If the plate is empty, he serves the food
   that was handled last.
 - With no amount, he takes a usual one and says what it was. With no time, he cooks until it's done.
+- If I boil, simmer, cook, heat or bake food in water and give no amount, he takes 500 ml if that lasts
+  until the food has cooked through, and otherwise enough with some to spare. A time that I give adds
+  none. If that comes to over 100 litres, he refuses.
+- Except when baking, he also tops up water that he chose earlier, and says by how much. He only adds to
+  water that I measured or divided if it has food in it, and I have him cook other food "in water".
+- If he boils or simmers food in his own water for a goal that never comes, he gives up while it's wet.
 - "It", "the mixture" and the like mean the latest food that fits. Naming an ingredient that has been
   mixed in moves the whole mixture. Only solid pieces can be picked out, and nothing leaves the bin.
 - There's no end of vessels. Food in a bowl moves to a pan, pot or tin when it has to be heated.

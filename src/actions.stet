@@ -29,6 +29,7 @@ type Job {
   ids: List<Id> = [],  // The food that was named, all now at the site.
   what: Text = "",
   has_gathered: Bool = false,  // Some food came to the site.
+  keeps_wet: Bool,
   deed: Deed,
 }
 
@@ -48,8 +49,8 @@ pub fn perform(edit kitchen: Kitchen, edit memory: Memory, order: Order, plan: P
   divided = plan.scoops.filter(scoop => scoop.amount < kitchen.ledger.portions[scoop.id].amount)
   if not divided.is_empty() { memory.leave_behind(divided.map(scoop => scoop.id)) }
 
-  var job = Job { order, site, deed: Deed { site } }
-  job.gather(edit kitchen, plan)
+  var job = Job { order, site, keeps_wet: plan.keeps_wet, deed: Deed { site } }
+  job.gather(edit kitchen, edit memory, plan)
   if not plan.fresh.is_empty() or job.ids.size < kitchen.ledger.ids_at(site).size {
     memory.mention(job.ids)
   }
@@ -90,7 +91,7 @@ fn places(kitchen: Kitchen) -> List<Place> {
   kitchen.stations.keys().map(vessel => Place.vessel(vessel))
 }
 
-fn Job.gather(edit self, edit kitchen: Kitchen, plan: Plan) {
+fn Job.gather(edit self, edit kitchen: Kitchen, edit memory: Memory, plan: Plan) {
   var parts = List<Text>()
   for source, scoops in plan.scoops.group_by(scoop => kitchen.ledger.portions[scoop.id].place) {
     portions = kitchen.ledger.get(scoops.map(scoop => scoop.id))
@@ -110,7 +111,10 @@ fn Job.gather(edit self, edit kitchen: Kitchen, plan: Plan) {
 
   for fresh in plan.fresh {
     id = kitchen.add(fresh.measure, @site, fresh.is_boiling)
+    if fresh.is_own_water() { memory.note_own_water(id) }
+
     var part = fresh.measure.ingredient.measure(fresh.measure.amount)
+    if fresh.choice == :top_up { part = "another {part}" }
     if fresh.is_boiling { part += " (boiling)" }
     for change in fresh.prepared {
       if change == :cracked { kitchen.crack([id]) } else { kitchen.cut([id], change) }
@@ -244,7 +248,7 @@ fn Job.spend_time(edit self, edit kitchen: Kitchen) -> Int {
   if fixed is some(length) {
     kitchen.pass(length, if is_stirred { @site } else { none })
   } else if goal is some(wanted) {
-    (taken, has_reached) = kitchen.pass_until(@site, wanted, is_stirred)
+    (taken, has_reached) = kitchen.pass_until(@site, wanted, is_stirred, @keeps_wet)
     seconds = taken
     if not has_reached { @deed.futility = :never_happens }
   }

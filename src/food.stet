@@ -56,6 +56,10 @@ pub fn is_runny(portion: Portion) -> Bool {
     and not portion.has(:dried)
 }
 
+pub fn is_runny_water(portion: Portion) -> Bool {
+  portion.ingredient == :water and is_runny(portion)
+}
+
 pub fn weight_of(portions: [Portion], group: Group) -> Int {
   weight_where(portions, portion => portion.ingredient.group == group)
 }

@@ -67,16 +67,19 @@ pub fn Kitchen.pass(edit self, seconds: Seconds, stirred: Place? = none) {
 }
 
 // Lets time pass until the food at `place` reaches the goal, or plainly never will. Returns how
-// long that took, and whether it got there.
+// long that took, and whether it got there. With `keeps_wet`, he gives up before it can brown.
 pub fn Kitchen.pass_until(
   edit self,
   place: Place,
   goal: Goal,
   is_stirred: Bool,
+  keeps_wet: Bool = false,
 ) -> (Seconds, Bool) {
   ids = @ledger.ids_at(place)
   var seconds = 0
   while seconds < week and not @has_reached(place, ids, goal) {
+    if keeps_wet and not is_wet(@ledger.get(ids)) { break }
+
     earlier_events = @events.size
     if not @tick(place, ids, tick_seconds, is_stirred) { break }
     seconds += tick_seconds
@@ -177,12 +180,38 @@ fn cause_of(change: Change, portion: Portion, station: Station) -> Step {
 }
 
 fn is_wet(contents: [Portion]) -> Bool {
-  left = contents.sum(each => {
-    if is_runny(each) { each.amount * (done - each.progress.drying) / done } else { 0 }
-  })
-
+  left = contents.sum(liquid_left)
   left > 0 and left * 4 >= weight_where(contents, each => not is_runny(each))
 }
+
+fn liquid_left(portion: Portion) -> Int {
+  if is_runny(portion) { portion.amount * (done - portion.progress.drying) / done } else { 0 }
+}
+
+fn steam_per_minute(heat: Heat) -> Int {
+  gram * if heat is :hob(flame) { flame.steam } else { Flame.low.steam }
+}
+
+// The weight of water to add so that the food stays wet until it has cooked through, or for
+// `usual_seconds` if it has already. That's 0 if the liquid will last, and otherwise plenty.
+pub fn water_lacking(contents: [Portion], heat: Heat, goal: Goal?, usual_seconds: Seconds) -> Int {
+  bound = weight_where(contents, each => each.has(:bound))
+  seconds = contents.filter(is_uncooked)
+      .map(each => seconds_to_cook(each, heat, bound) * (done - each.progress.cooking) / done)
+      .max()
+    else usual_seconds
+  rate = steam_per_minute(heat)
+  reduction = if goal is some(:reduced | :thickened) { runny_weight(contents) / 4 } else { 0 }
+  steam = max(rate * seconds / 60, reduction) + rate * tick_seconds / 60
+
+  // A liquid that boils dry counts as a solid from then on.
+  solids = weight_where(contents, each => liquid_left(each) <= steam)
+  left = contents.sum(liquid_left)
+  if (left - steam) * 4 >= solids { return 0 }
+  (solids / 3 + 2 * steam - left).round_up(100 * gram)
+}
+
+pub fn is_uncooked(portion: Portion) -> Bool { can_cook(portion) and not portion.has(:cooked) }
 
 fn Kitchen.target_degrees(self, heat: Heat, is_wet: Bool) -> Int {
   match heat {
@@ -296,8 +325,7 @@ fn gain_in(portion: Portion, climate: Climate) -> Progress {
   }
 
   if station.is_heated() and station.degrees >= 85 and is_runny(portion) {
-    steam = if station.heat is :hob(flame) { flame.steam } else { Flame.low.steam }
-    lost = (seconds * steam * gram * done / 60).ceil_div(climate.runny)
+    lost = (seconds * steam_per_minute(station.heat) * done / 60).ceil_div(climate.runny)
     gain.drying = min(lost, done - so_far.drying)
   }
 

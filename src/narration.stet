@@ -47,6 +47,10 @@ pub fn tell(kitchen: Kitchen, site: Place?) -> List<Text> {
   var stories = Map<(Place, Text), List<Text>>()
   for event in kitchen.events {
     portions = affected(kitchen, event)
+    if event.change == :dried and was_topped_up(portions, kitchen.ledger.at(event.place)) {
+      continue
+    }
+
     phrase = phrase_for(event.change, portions) else continue
     who = if event.change is :bound | :kneaded { Subject { text: "it" } } else { subject(portions) }
     stories.get_or_insert((event.place, who.text), [])
@@ -66,6 +70,11 @@ pub fn tell(kitchen: Kitchen, site: Place?) -> List<Text> {
   }
 
   sentences
+}
+
+// The first of the water has boiled away, but there's more.
+fn was_topped_up(dried: [Portion], contents: [Portion]) -> Bool {
+  dried.all(each => each.ingredient == :water) and contents.any(food.is_runny_water)
 }
 
 // What's seen to change isn't always what does. Flour thickens the milk, and yeast raises the

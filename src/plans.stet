@@ -1,8 +1,9 @@
 // Turns an order into exact food and an exact place, or refuses it. This changes nothing, so a
 // refused order leaves the kitchen as it was.
-import ./food { is_only_medium, is_runny }
-import ./kitchen { Kitchen, Scoop }
+import ./food { is_only_medium, is_runny, is_runny_water }
+import ./kitchen { Kitchen, Scoop, is_uncooked, water_lacking }
 import ./ledger { Change, Id, Measure, Place, Portion, Ware, weight, weight_where }
+import ./methods
 import ./orders { Order, Thing, refusal }
 import ./pantry { Amount, Ingredient, gram }
 import ./references { Grip, Memory, is_board, is_bulk, unprepared }
@@ -11,8 +12,13 @@ import ./words { one }
 
 pub type Site = at(Place) | clean(Ware)
 
+// Who chose an amount: the cook, or else the chef, who may be adding to water that's in the pot.
+pub type Choice = given | own | top_up
+
 // Food from the pantry, and what's done to it on the way.
-pub data Fresh { measure: Measure, prepared: List<Change>, is_boiling: Bool }
+pub data Fresh { measure: Measure, choice: Choice, prepared: List<Change>, is_boiling: Bool }
+
+pub fn Fresh.is_own_water(self) -> Bool { @measure.ingredient == :water and @choice != :given }
 
 // The food as it will be. It has no real place or history yet.
 fn Fresh.portion(self) -> Portion {
@@ -23,7 +29,12 @@ fn Fresh.portion(self) -> Portion {
 
 // Every order gathers some food at one site, and then does its work there. There's no site if the
 // order isn't about any food in particular.
-pub data Plan { fresh: List<Fresh> = [], scoops: List<Scoop> = [], site: Site? = none }
+pub data Plan {
+  fresh: List<Fresh> = [],
+  scoops: List<Scoop> = [],
+  site: Site? = none,
+  keeps_wet: Bool = false,  // The water is his choice, so he won't wait until it runs out.
+}
 
 pub type Kind =
   | adding
@@ -61,6 +72,7 @@ pub fn plan(kitchen: Kitchen, memory: Memory, order: Order) -> Plan {
   planner.rearrange()
   planner.gather()
   planner.settle_site()
+  planner.take_enough_water()
   planner.plan
 }
 
@@ -170,18 +182,30 @@ fn Planner.find_target(edit self, target: Thing) {
 
 // The places where the cook could mean him to find some food, with the latest first.
 fn Planner.places_for(self, thing: Thing) -> List<Place> {
-  if is_boiling_liquid(thing) {
-    return @memory.places.filter(place => @kitchen.is_boiling(place))
+  var places = copy @memory.places
+  if is_boiling_liquid(thing) { places.retain(place => @kitchen.is_boiling(place)) }
+
+  // Nothing cooks in water that has boiled away, or gone into a dough.
+  if is_plain_water(thing) and @can_cook_in_water() {
+    water = @kitchen.ledger.portions.filter(is_runny_water)
+    wet = Set.of(water.map(each => each.place))
+    places.retain(place => wet.has(place))
   }
 
   // "Fry it in oil" doesn't mean the oil that's on the pasta.
   is_any_fat =
     thing.article == :bare and thing.noun is :ingredient(ingredient) and ingredient.group == :fat
-  if is_any_fat and @is_frying() {
-    return @memory.places.filter(place => not @holds_boiled_food(place))
-  }
+  if is_any_fat and @is_frying() { places.retain(place => not @holds_boiled_food(place)) }
 
-  @memory.places
+  places
+}
+
+fn is_plain_water(thing: Thing) -> Bool {
+  thing.noun == :ingredient(:water) and thing.article == :bare and thing.number is none
+}
+
+fn Planner.can_cook_in_water(self) -> Bool {
+  @order.verb is :boil | :simmer | :cook | :heat | :bake
 }
 
 fn is_boiling_liquid(thing: Thing) -> Bool {
@@ -242,6 +266,7 @@ fn Planner.gather_thing(edit self, thing: Thing) {
   needs_cracking = ingredient == :egg and @kind() is :mixing | :cooking and @order.verb != :boil
   var fresh = Fresh {
     measure: Measure { ingredient, amount: amount_of(thing, ingredient) },
+    choice: if thing.number is none { :own } else { :given },
     prepared: if needs_cracking { [:cracked] } else { [] },
     is_boiling: is_boiling_liquid(thing),
   }
@@ -340,6 +365,10 @@ fn amount_of(thing: Thing, ingredient: Ingredient) -> Amount {
 
   milligrams = milligrams_in(thing, number, ingredient.density, ingredient.piece)
   if milligrams == 0 { fail refusal("That is no {thing.words} at all.") }
+  within_limit(milligrams)
+}
+
+fn within_limit(milligrams: Int) -> Amount {
   Amount.of(milligrams) else fail refusal("Over 100 kilos? This is a kitchen, not a quarry.")
 }
 
@@ -429,6 +458,65 @@ fn Planner.settle_site(edit self) {
 
   is_for_fridge = @order.verb == :chill or @order.heat == :fridge
   if is_for_fridge and site == :at(:plate) { @plan.site = :clean(:bowl) }
+}
+
+// If the amount of water is up to him, he makes sure that it's enough for the food.
+fn Planner.take_enough_water(edit self) {
+  if not @can_cook_in_water() or @order.goal is some(:browned | :burnt) { return }
+
+  place: Place? = if @plan.site is some(:at(at)) { at } else { none }
+  present = place.map(at => @kitchen.ledger.ids_at(at)) else List<Id>()
+  contents = @kitchen.ledger.get(present)
+    + @plan.scoops
+      .filter(scoop => @kitchen.ledger.portions[scoop.id].place != place)
+      .map(scoop => Portion { ..@kitchen.ledger.portions[scoop.id], amount: scoop.amount })
+    + @plan.fresh.map(fresh => fresh.portion())
+  if contents.all(each => each.ingredient == :water) { return }
+
+  own = @plan.fresh.find_where(fresh => fresh.is_own_water())
+  if own is none and not @may_top_up(present, contents) { return }
+
+  @plan.keeps_wet = @order.verb is :boil | :simmer
+  before = place.map(at => @kitchen.station(at).heat) else :off
+  heat = methods.heat_for(@order, before, contents) else before
+  lacking = water_lacking(contents, heat, @order.goal, methods.usual_seconds(@order.verb) else 60)
+  if lacking == 0 { return }
+
+  if own is some(at) {
+    edit measure = @plan.fresh[at].measure
+    measure.amount = within_limit(measure.amount + lacking)
+  } else {
+    @plan.fresh.push(Fresh {
+      measure: Measure { ingredient: :water, amount: within_limit(lacking) },
+      choice: :top_up,
+      prepared: [],
+      is_boiling: @waters().any(thing => thing.is_boiling),
+    })
+  }
+}
+
+// Each mention of water in the order.
+fn Planner.waters(self) -> List<Thing> {
+  var things = copy @order.things
+  if @order.target is some(target) { things.push(target) }
+  things.filter(thing => thing.noun == :ingredient(:water))
+}
+
+// `present` is what's at the site now, and `contents` is all that will be.
+fn Planner.may_top_up(self, present: [Id], contents: [Portion]) -> Bool {
+  chooses_time = @order.verb is :boil | :simmer and @order.seconds is none
+  if @order.verb == :bake or not (chooses_time or contents.any(is_uncooked)) { return false }
+  if @waters().any(thing => thing.number is not none) { return false }
+
+  // The cook's amount was for the food that's in it already, and not for the food that joins it.
+  is_joining = not is_only_medium(@kitchen.ledger.get(present))
+    and not @plan.scoops.any(scoop => present.has(scoop.id))
+  if is_joining and @waters().any(is_plain_water) { return true }
+
+  water = (present + @plan.scoops.map(scoop => scoop.id)).filter(
+    id => is_runny_water(@kitchen.ledger.portions[id])
+  )
+  not water.is_empty() and water.all(id => @memory.own_water.has(id))
 }
 
 fn is_heatproof(site: Site) -> Bool {

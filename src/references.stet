@@ -9,8 +9,9 @@ import ./vocabulary { Look, Noun }
 import ./words { one }
 
 pub type Memory {
-  pub readonly places: List<Place> = [],  // The one that was handled last comes first.
-  pub readonly remainder: List<Id> = [],  // What stayed behind when food was last divided.
+  pub readonly places: List<Place> = [],    // The one that was handled last comes first.
+  pub readonly remainder: List<Id> = [],    // What stayed behind when food was last divided.
+  pub readonly own_water: Set<Id> = Set(),  // The water whose amount was left to the chef.
   last_food: List<Id> = [],
 }
 
@@ -24,7 +25,13 @@ pub fn Memory.touch(edit self, place: Place) {
 
 pub fn Memory.mention(edit self, ids: [Id]) { @last_food = ids }
 
-pub fn Memory.leave_behind(edit self, ids: [Id]) { @remainder = ids }
+// A cook who divides the water has chosen how much there is.
+pub fn Memory.leave_behind(edit self, ids: [Id]) {
+  @remainder = ids
+  @own_water.retain(id => not ids.has(id))
+}
+
+pub fn Memory.note_own_water(edit self, id: Id) { @own_water.add(id) }
 
 // How much comes along with food that's named:
 // - `together`: whatever it has been mixed with, as when "the eggs" are poured into a pan.

@@ -358,3 +358,19 @@ test "my amount of water stands, and a pot that's left boils dry" {
   expect blame("boil 2 kg potatoes in water for 3 hours") == [(:burnt, 1)]
   expect blame("boil 2 kg potatoes in water; {each("wait", "boil")} for 3 hours") == [(:burnt, 2)]
 }
+
+test "he tops up water that he chose, and says so" {
+  expect last_deed("boil water; add 2 kg potatoes; boil them")
+    .starts_with("boil the potatoes and another 1000 ml water in the pot")
+  expect last_deed("boil water; boil 2 potatoes").starts_with("boil 2 potatoes in the pot")
+  expect cooked("boil rice in water; boil 2 kg potatoes").entries[1].story
+    .all(each => not each.contains("dry"))
+}
+
+expect cooked("boil water; boil 5 kg butter").kitchen.ledger.portions
+  .all(each => each.progress.browning == 0)
+
+test "he doesn't boil his own water away for a goal that never comes, unless it's browning" {
+  expect blame("boil potatoes in water until thick") == [(:impossible, 1)]
+  expect blame("boil potatoes in water until burnt") == [(:burnt, 1)]
+}

@@ -41,8 +41,9 @@
 - If I boil, simmer, cook, heat or bake food in water and give no amount, he takes 500 ml if that lasts
   until the food has cooked through, and otherwise enough with some to spare. A time that I give adds
   none. If that comes to over 100 litres, he refuses.
-- Except when baking, he also tops up water that he chose earlier, and says by how much. He only adds to
-  water that I measured or divided if it has food in it, and I have him cook other food "in water".
+- Except when baking, he also tops up water that he chose earlier, and says by how much. So he does if I
+  wait or stir "until tender". He only adds to water that I measured or divided if it has food in it,
+  and I have him cook other food "in water".
 - If he boils or simmers food in his own water for a goal that never comes, he gives up while it's wet.
 - "It", "the mixture" and the like mean the latest food that fits. Naming an ingredient that has been
   mixed in moves the whole mixture. Only solid pieces can be picked out, and nothing leaves the bin.

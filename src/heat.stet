@@ -197,12 +197,13 @@ fn steam_per_minute(heat: Heat) -> Int {
 pub fn water_lacking(contents: [Portion], heat: Heat, goal: Goal?, usual_seconds: Seconds) -> Int {
   bound = weight_where(contents, each => each.has(:bound))
   seconds = contents.filter(is_uncooked)
-      .map(each => seconds_to_cook(each, heat, bound) * (done - each.progress.cooking) / done)
+      .map(
+        each => (seconds_to_cook(each, heat, bound) * (done - each.progress.cooking)).ceil_div(done)
+      )
       .max()
     else usual_seconds
-  rate = steam_per_minute(heat)
   reduction = if goal is some(:reduced | :thickened) { runny_weight(contents) / 4 } else { 0 }
-  steam = max(rate * seconds / 60, reduction) + rate * tick_seconds / 60
+  steam = max(steam_per_minute(heat) * seconds.round_up(tick_seconds) / 60, reduction)
 
   // A liquid that boils dry counts as a solid from then on.
   solids = weight_where(contents, each => liquid_left(each) <= steam)

@@ -206,6 +206,7 @@ fn is_plain_water(thing: Thing) -> Bool {
 
 fn Planner.can_cook_in_water(self) -> Bool {
   @order.verb is :boil | :simmer | :cook | :heat | :bake
+    or (@order.verb is :wait | :stir and @order.goal == :cooked)
 }
 
 fn is_boiling_liquid(thing: Thing) -> Bool {
@@ -479,6 +480,8 @@ fn Planner.take_enough_water(edit self) {
   @plan.keeps_wet = @order.verb is :boil | :simmer
   before = place.map(at => @kitchen.station(at).heat) else :off
   heat = methods.heat_for(@order, before, contents) else before
+  if heat is :off | :fridge { return }
+
   lacking = water_lacking(contents, heat, @order.goal, methods.usual_seconds(@order.verb) else 60)
   if lacking == 0 { return }
 

@@ -349,6 +349,8 @@ test "boiled potatoes come out boiled" {
   expect end.any(each => each.starts_with("1. ") and each.contains(" and {water} in the pot"))
 }
 
+expect last_deed("boil 500 g potatoes in water").contains(" 500 ml water")
+
 test "my amount of water stands, and a pot that's left boils dry" {
   session = cooked("boil 2 kg potatoes in 100 ml water for 30 minutes")
   expect food.measures(session.kitchen.ledger.portions) == "10 potatoes and 100 ml water"
@@ -362,6 +364,7 @@ test "my amount of water stands, and a pot that's left boils dry" {
 test "he tops up water that he chose, and says so" {
   expect last_deed("boil water; add 2 kg potatoes; boil them")
     .starts_with("boil the potatoes and another 1000 ml water in the pot")
+  expect blame("boil water; add 2 kg potatoes; wait until tender").is_empty()
   expect last_deed("boil water; boil 2 potatoes").starts_with("boil 2 potatoes in the pot")
   expect cooked("boil rice in water; boil 2 kg potatoes").entries[1].story
     .all(each => not each.contains("dry"))

@@ -336,8 +336,9 @@ fn Clause.read_preparation(edit self, change: Change, previous: Role, rest: [Tex
 
 // The word asks for nothing in "stop boiling" or "get the water boiling".
 fn Clause.read_boiling(edit self, previous: Role, rest: [Text]) {
-  if noun_ahead(if rest.first() == "," { rest[1..] } else { rest }) == :ingredient(:water)
-      or noun_ahead(rest) is not none {
+  // As in "boiling, salted water".
+  is_before_water = rest.first() == "," and noun_ahead(rest[1..]) == :ingredient(:water)
+  if is_before_water or noun_ahead(rest) is not none {
     @thing.is_boiling = true
   } else if @is_after_food(previous, rest) and @last_food?.article != :the {
     @amend_last_food(food => { food.is_boiling = true })
@@ -381,7 +382,7 @@ fn noun_ahead(rest: [Text]) -> Noun? {
     match terms.find(rest[at..]) {
       some((:noun(noun), _)) => return noun
       some((:prepared(_) | :salted | :boiling | :unused | :article(:another), size))
-        | some((:filler | :flame(_), size)) => at += size
+        | some((:filler | :flame(_) | :preposition(:up), size)) => at += size
       some(_) => return none
       none => at += (try units.find(rest[at..])).1
     }

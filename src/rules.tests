@@ -329,6 +329,7 @@ test "no wording makes him drop a preparation, or give it to other food" {
     "add a carrot and *, sliced onion",
     "add a carrot and a * medium onion",
     "add a carrot, * pieces of onion",
+    "add a carrot, * up onion",
     "add 2 onions, one *, and carrots",
   )
   if food_after(["{start}", line.replace("*", preparation.name)]) is some(portions) {

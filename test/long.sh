@@ -21,5 +21,8 @@ grep -q '^- 200 onions$' out
 printf 'boil 100 kg of pasta in 100 litres of water for a week\nserve\n' | "$PROGRAM" > out
 grep -q 'Time: 168 hours' out
 
+printf 'boil 100 kg of potatoes in water\ndrain them\nserve\n' | "$PROGRAM" > out
+grep -q 'BOILED POTATOES' out
+
 head -c 1000000 /dev/zero | tr '\0' 'x' | "$PROGRAM" > out
 grep -q "I don't know what you mean" out

@@ -377,3 +377,16 @@ test "he doesn't boil his own water away for a goal that never comes, unless it'
   expect blame("boil potatoes in water until thick") == [(:impossible, 1)]
   expect blame("boil potatoes in water until burnt") == [(:burnt, 1)]
 }
+
+test "medium food and vessels light no hob" {
+  lines = "chop 2 medium onions; crack 3 medium eggs into a medium bowl"
+  expect look("{lines}; put 500 ml milk in a medium saucepan") == [
+    "- On the board: 2 onions (chopped).",
+    "- In the bowl: 3 eggs.",
+    "- In the pot: 500 ml milk.",
+  ]
+  expect look("whisk 2 eggs in a medium bowl") == ["- In the bowl: 2 eggs."]
+  expect deeds(
+    "fry 3 medium onions in a medium pan over low heat for 5 minutes; turn it up to medium"
+  ) == ["fry 3 onions in the pan over low heat for 5 minutes", "put the pan over medium heat"]
+}

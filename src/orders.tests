@@ -110,3 +110,61 @@ test "the same words can describe a vessel" {
   parsed = order(line)
   expect (parsed.target else parsed.things.last())?.article == :another
 }
+
+// What a line asks for, whatever its words were. It's none if he refuses it.
+fn sense(line: Str) -> List<Order>? {
+  all = parse(line) catch _ { return none }
+  all.map(each => Order { ..each, said: "" })
+}
+
+test "said of food or a vessel, medium means no more than large does" {
+  verb = each(Verb.all).phrases.cut(',').0
+  for phrase in [
+    "2 * onions",
+    "* onions",
+    "half a * onion and the * carrot",
+    "2 *, ripe tomatoes",
+    "2 * and ripe tomatoes",
+    "2 chopped, * onions",
+    "2 * finely chopped onions",
+    "3 * cloves of garlic",
+    "2 * and 3 small onions",
+    "2 onions (*)",
+    "2 onions, chopped, *, and a carrot",
+    "a * pan",
+    "2 eggs in a * mixing bowl",
+    "2 eggs in a bowl, *",
+    "it to * bowl",
+    "it to a *, clean pan",
+    "it on a * plate",
+    "it from the * pot",
+    "cheese over * potatoes",
+  ] {
+    for ending in ["", "over low heat", "on medium", "in the oven"] {
+      line = "{verb} {phrase} {ending}"
+      expect sense(line.replace("*", "medium")) == sense(line.replace("*", "large"))
+    }
+  }
+}
+
+test "anywhere else, medium is a flame" {
+  line = each(
+    "boil 2 onions over medium heat",
+    "boil 2 onions (medium heat)",
+    "boil 2 onions over a medium flame",
+    "boil 2 onions on a medium for a minute",
+    "boil 2 onions on medium with a carrot",
+    "boil 2 onions on medium, finely chopped",
+    "boil 2 onions for a minute, medium",
+    "boil on medium 2 onions",
+    "boil on medium milk and sugar",
+    "on medium, slowly mix the eggs",
+    "on medium toast bread",
+    "turn it down to medium",
+    "turn the pan to medium",
+    "turn the pan medium",
+    "turn the heat medium",
+    "boil it, medium",
+  )
+  expect order(line).heat == :hob(:medium)
+}

@@ -1,9 +1,7 @@
 # Notes
 
 ## Open questions
-- **Does rule 9 cover "boil it in water until golden" or "until burnt"?** I read those as the cook
-  choosing the end, so he takes the usual 500 ml and does as he's told. Cheese on top of a dish that's
-  simmered in the oven still browns too, since no amount of water would stop it.
+None.
 
 ## Rules that must always hold
 1. Everything I measured out is in a vessel, on the plate or in the bin, to the milligram.
@@ -15,7 +13,9 @@
 7. If drained food burns, he never blames an instruction from before the draining.
 8. A preparation such as "chopped" is applied to the food that I said it of, or he refuses.
 9. When he chooses both the water and the time, food that I boil or simmer never browns or burns during
-   that instruction.
+   that instruction. "Until golden" or "until burnt" is my choice of time, so he takes the usual 500 ml
+   and does as he's told. Cheese on top of a dish that's simmered in the oven browns too.
+10. "Medium", said of food or a vessel, never changes an amount, a vessel or the heat.
 
 ## Other rules
 - Liquid that boils away stays on the books with the rest of its food, at its measured weight, as
@@ -33,6 +33,8 @@
   and tinned tomatoes chopped.
 - Water, or any liquid, that I ask for as "boiling" arrives boiling. He refuses "the boiling water" if
   the water that's out isn't. "Hot" and "warm" change nothing.
+- "Medium" is a size, like "large", in front of food or a vessel or straight after it ("2 onions,
+  medium"). Anywhere else it's a heat.
 - "Clean" and "separate" only describe things, as in "a clean pan". As verbs they're unknown words.
 - Refusals, `look`, `help` and `pantry` get no number, take no time and don't anger him.
 - "Done", "quit" and the end of the input all mean "serve". If the plate is empty, he serves the food

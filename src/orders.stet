@@ -1,6 +1,7 @@
 // Reads a line of dictation into orders. What its nouns refer to is settled later, in plans.stet.
-import ./kitchen { Goal, Heat, OvenDegrees, Seconds }
+import ./kitchen { Flame, Goal, Heat, OvenDegrees, Seconds }
 import ./ledger { Change }
+import ./methods
 import ./pantry { Ingredient }
 import ./vocabulary {
   Article, Noun, Preposition, Term, Unit, Verb, goals, terms, times, units, verbs,
@@ -52,7 +53,8 @@ type Clause {
   heard: Set<Preposition> = Set(),
   thing: Thing = Thing {},  // The description so far of the next noun.
   last_food: Thing? = none,
-  previous: Role = :other,  // That of the last phrase, not counting filler.
+  previous: Role = :other,      // That of the last phrase, not counting filler.
+  is_after_noun: Bool = false,  // Only words that could describe the last noun have followed it.
   is_oven_the_object: Bool = false,
   has_two_sides: Bool = false,
   is_of_all: Bool = false,  // As in "an onion and a carrot, all chopped".
@@ -113,7 +115,7 @@ fn Clause.ends_before(self, rest: [Text]) -> Bool {
   next = rest[1..]
   if @preposition == :until and goals.find(next) is not none { return false }
   match terms.find(next) {
-    some((:filler | :boiling | :flame(_), size)) if next[0] != "warm" =>
+    some((:filler | :boiling | :flame(_) | :medium, size)) if next[0] != "warm" =>
       verb_at(next[size..]) is not none
     else => verb_at(next) is not none
   }
@@ -140,6 +142,7 @@ fn Clause.read(edit self, rest: [Text]) -> Size {
     return 1
   }
 
+  is_after_noun = replace(edit @is_after_noun, false)
   if @read_verb(rest) is some(size) {
     @previous = :lead_in
     return size
@@ -156,7 +159,15 @@ fn Clause.read(edit self, rest: [Text]) -> Size {
     return size + @read_quantity(number, rest[..size], rest[size..])
   }
 
-  if terms.find(rest) is some((term, size)) {
+  if terms.find(rest) is some((found, size)) {
+    is_size = found == :medium and @is_size(previous, is_after_noun, rest[size..])
+    term: Term = if is_size { :filler } else { found }
+    @is_after_noun = if term is :noun(noun) {
+      not is_pronoun(noun)
+    } else {
+      is_after_noun and is_adjective(term)
+    }
+
     return size + @read_term(term, previous, rest[..size], rest[size..])
   }
 
@@ -169,9 +180,47 @@ fn Clause.read(edit self, rest: [Text]) -> Size {
   fail refusal(complaint_about(rest[0]))
 }
 
+// Tells the "medium" of "2 medium onions" or "2 onions, medium" from that of "fry it on medium".
+fn Clause.is_size(self, previous: Role, is_after_noun: Bool, rest: [Text]) -> Bool {
+  next = after_filler(rest)
+  if terms.find(next) is some((:hob | :oven, _)) { return false }
+
+  turns_heat = @verb is some(:turn | :lower | :raise)
+  if @preposition == :onto and previous == :lead_in and @thing == Thing {} {
+    noun = noun_ahead(rest) else return false
+    verb = @verb else return verb_at(next) is none
+
+    // In "fry on medium onions and garlic", the verb is still waiting for its food.
+    lacks_food = @order.things.is_empty() and (turns_heat or methods.method_of(verb) is not none)
+    return noun is :ware(_) | :plate or not (is_pronoun(noun) or lacks_food)
+  }
+
+  is_counted = @thing.number is some(number) and (number != one or @preposition != :onto)
+  is_setting = turns_heat and @order.things.last()?.article == :the  // "Turn the pan medium".
+  is_counted or (is_after_noun and not is_setting) or leads_to_noun(next)
+}
+
+fn after_filler(rest: [Text]) -> [Text] {
+  var at = 0
+  while terms.find(rest[at..]) is some((:filler, size)) { at += size }
+  rest[at..]
+}
+
+// A list of adjectives may come first, as in "a medium, clean pan".
+fn leads_to_noun(rest: [Text]) -> Bool {
+  is_list = rest.first() is some("," | "and")
+    and terms.find(rest[1..]) is some((term, _))
+    and (is_adjective(term) or term == :unused)
+  noun_ahead(if is_list { rest[1..] } else { rest }) is some(noun) and not is_pronoun(noun)
+}
+
+fn is_adjective(term: Term) -> Bool {
+  term is :prepared(_) | :filler | :medium | :salted | :boiling
+}
+
 fn Clause.read_joiner(edit self, word: Str, previous: Role, rest: [Text]) {
   // Only a list of adjectives, as in "2 chopped, ripe tomatoes", carries on to its noun.
-  if terms.find(rest) is not some((:prepared(_) | :filler | :salted | :boiling, _)) {
+  if not (terms.find(rest) is some((term, _)) and is_adjective(term)) {
     @refuse_stray_preparation()
   }
 
@@ -300,11 +349,8 @@ fn Clause.read_term(edit self, term: Term, previous: Role, spoken: [Text], rest:
     }
     :preposition(preposition) => @read_preposition(preposition)
     :prepared(change) => @read_preparation(change, previous, rest)
-    :flame(flame) => {
-      @order.heat = :hob(flame)
-      @drop_description()
-      if terms.find(rest) is some((:hob, size)) { return size }
-    }
+    :flame(flame) => return @read_flame(flame, rest)
+    :medium => return @read_flame(:medium, rest)
     :hob => @read_appliance(:hob)
     :oven => @read_appliance(:oven)
     :fridge => @read_appliance(:fridge)
@@ -317,6 +363,12 @@ fn Clause.read_term(edit self, term: Term, previous: Role, spoken: [Text], rest:
   }
 
   0
+}
+
+fn Clause.read_flame(edit self, flame: Flame, rest: [Text]) -> Size {
+  @order.heat = :hob(flame)
+  @drop_description()
+  if terms.find(rest) is some((:hob, size)) { size } else { 0 }
 }
 
 // A preparation describes the food directly after it, or failing that the food that it follows.
@@ -382,7 +434,7 @@ fn noun_ahead(rest: [Text]) -> Noun? {
     match terms.find(rest[at..]) {
       some((:noun(noun), _)) => return noun
       some((:prepared(_) | :salted | :boiling | :unused | :article(:another), size))
-        | some((:filler | :flame(_) | :preposition(:up), size)) => at += size
+        | some((:filler | :flame(_) | :medium | :preposition(:up), size)) => at += size
       some(_) => return none
       none => at += (try units.find(rest[at..])).1
     }

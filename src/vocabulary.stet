@@ -107,6 +107,7 @@ pub type Term =
   | preposition(Preposition)
   | prepared(Change)
   | flame(Flame)
+  | medium  // This is a size or a flame, going by the words around it.
   | hob
   | oven
   | fridge
@@ -285,7 +286,8 @@ fn define_terms() -> Lexicon<Term> {
   lexicon.define("grated", :prepared(:grated))
   lexicon.define("cracked, beaten", :prepared(:cracked))
   lexicon.define("low, gentle, gently, medium low", :flame(:low))
-  lexicon.define("medium, moderate, medium high", :flame(:medium))
+  lexicon.define("medium", :medium)
+  lexicon.define("moderate, medium high", :flame(:medium))
   lexicon.define("high, full, max, maximum", :flame(:high))
   lexicon.define("heat, hob, stove, flame, gas, burner", :hob)
   lexicon.define("oven", :oven)

@@ -390,3 +390,12 @@ test "medium food and vessels light no hob" {
     "fry 3 medium onions in a medium pan over low heat for 5 minutes; turn it up to medium"
   ) == ["fry 3 onions in the pan over low heat for 5 minutes", "put the pan over medium heat"]
 }
+
+test "a medium oven is the oven, and not the hob" {
+  expect look("bake a potato in a medium oven for 10 minutes")
+    == ["- In the tin, in the oven at 180°C: 1 potato."]
+  expect look("put a potato in the oven on low")
+    == ["- In the tin, in the oven at 150°C: 1 potato."]
+  expect deeds("preheat the oven to high") == ["set the oven to 220°C"]
+  expect look("preheat the oven to high").is_empty()
+}

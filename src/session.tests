@@ -399,3 +399,38 @@ test "a medium oven is the oven, and not the hob" {
   expect deeds("preheat the oven to high") == ["set the oven to 220°C"]
   expect look("preheat the oven to high").is_empty()
 }
+
+test "low, medium and high do in the oven just what their degrees do" {
+  (level, degrees) = each(("low", "150"), ("medium", "180"), ("high", "220"))
+  start = "preheat the oven to 100; {each("chop a potato", "fry a potato for a minute")}"
+  (line, plain) = each(
+    ("bake it in a * oven", "bake it at *"),
+    ("in a * oven, roast it until golden", "roast it at * until golden"),
+    ("bake it on *", "bake it at *"),
+    ("bake it at * heat", "bake it at *"),
+    ("cook it in the oven over * heat", "cook it in the oven at *"),
+    ("put it in the oven on *", "put it in the oven at *"),
+    ("put it on * in the oven", "put it in the oven at *"),
+    ("move it from the pan to a * hot oven", "move it from the pan to the oven at *"),
+    ("preheat the oven to *", "preheat the oven to *"),
+    ("preheat to *", "preheat the oven to *"),
+    ("turn the oven up to *", "preheat the oven to *"),
+    ("bake it in a * oven at 200", "bake it at 200"),
+    ("bake it at 200 in a * oven", "bake it at 200"),
+    ("put it in the oven at 200 on *", "put it in the oven at 200"),
+  )
+  var session = cooked(start), model = cooked(start)
+  expect session.hear(line.replace("*", level)) == model.hear(plain.replace("*", degrees))
+  expect session.hear("look") == model.hear("look")
+}
+
+test "a flame is still the hob when the oven isn't where the food goes" {
+  line = each(
+    "move it from the oven to low heat",
+    "heat it to 120 degrees on low",
+    "roast it over a low flame",
+    "preheat a pan on low",
+    "turn it down to low",
+  )
+  expect last_deed("bake a potato for a minute; {line}").contains("over low heat")
+}

@@ -1,7 +1,8 @@
 # Notes
 
 ## Open questions
-None.
+- **Should "turn it down to low" set the oven, if that's where the food is?** It was to work as before,
+  so it moves the food to the hob. "Turn the oven down to low" sets the oven.
 
 ## Rules that must always hold
 1. Everything I measured out is in a vessel, on the plate or in the bin, to the milligram.
@@ -35,6 +36,8 @@ None.
   the water that's out isn't. "Hot" and "warm" change nothing.
 - "Medium" is a size, like "large", in front of food or a vessel or straight after it ("2 onions,
   medium"). Anywhere else it's a heat.
+- In the oven, low, medium and high are 150, 180 and 220°C, unless I give degrees. "Bake it on low"
+  means the oven too, and "roast it over low heat" the hob.
 - "Clean" and "separate" only describe things, as in "a clean pan". As verbs they're unknown words.
 - Refusals, `look`, `help` and `pantry` get no number, take no time and don't anger him.
 - "Done", "quit" and the end of the input all mean "serve". If the plate is empty, he serves the food

@@ -56,6 +56,7 @@ type Clause {
   previous: Role = :other,      // That of the last phrase, not counting filler.
   is_after_noun: Bool = false,  // Only words that could describe the last noun have followed it.
   is_oven_the_object: Bool = false,
+  is_for_oven: Bool = false,  // The oven was named, and not as a place to leave.
   has_two_sides: Bool = false,
   is_of_all: Bool = false,  // As in "an onion and a carrot, all chopped".
   is_salted: Bool = false,  // As in "boil it in salted water".
@@ -305,7 +306,9 @@ fn Clause.read_quantity(edit self, number: Number, spoken: [Text], rest: [Text])
 
   scale = rest.find_where(word => word is not "degrees" | "c" | "celsius" | "f" | "fahrenheit")
     else rest.size
-  counts_nothing = rest.is_empty() or rest[0] is "." | "," | "for" | "and" | "then" | "until"
+  counts_nothing = rest.is_empty()
+    or rest[0] is "." | "," | "for" | "and" | "then" | "until"
+    or ((@is_for_oven or @verb == :bake) and rest[0] is "in" | "on")
   if scale > 0 or (@preposition == :onto and counts_nothing) {
     @order.degrees = oven_degrees(number / one, rest[..scale])
     return scale
@@ -464,7 +467,9 @@ fn Clause.read_preposition(edit self, preposition: Preposition) {
 fn Clause.read_appliance(edit self, appliance: Appliance) {
   @order.appliance = appliance
   @is_oven_the_object = appliance == :oven and @preposition != :into
-  if @preposition is some(:from | :off) { @order.heat = :off }
+  is_leaving = @preposition is some(:from | :off)
+  if appliance == :oven and not is_leaving { @is_for_oven = true }
+  if is_leaving { @order.heat = :off }
   @drop_description()
 }
 
@@ -526,8 +531,13 @@ fn Clause.finish(self, said: Str) -> Order? {
     order.things.push(Thing { noun: :ingredient(:salt), article: :more })
   }
 
-  if order.degrees is not none { order.appliance = :oven }
   if order.verb is :turn | :lift and @heard.has(:off) and order.source is none { order.heat = :off }
+  if order.heat is some(:hob(level)) and @sets_oven(said) {
+    order.degrees = order.degrees else degrees_at(level)
+    order.heat = none
+  }
+
+  if order.degrees is not none { order.appliance = :oven }
   order.verb = @meaning(order)
   if order.verb == :stop { order.heat = :off }
   is_nudge = @verb is some(:lower | :raise) or @heard.has(:up) or @heard.has(:down)
@@ -543,6 +553,21 @@ fn Clause.finish(self, said: Str) -> Order? {
   }
 
   order
+}
+
+// The clause's "low", "medium" or "high" is about the oven, unlike that in "roast it over a low
+// flame".
+fn Clause.sets_oven(self, said: Str) -> Bool {
+  implies_oven = @verb == :bake or (@verb == :preheat and @order.things.is_empty())
+  names_hob =
+    said.words().any(word => word is "over" | "hob" | "stove" | "flame" | "gas" | "burner")
+  @is_for_oven or (implies_oven and @order.appliance is none and not names_hob)
+}
+
+table degrees_at(level: Flame) -> OvenDegrees {
+  :low    => 150
+  :medium => 180
+  :high   => 220
 }
 
 // Some verbs only mean something with the words around them.

@@ -434,3 +434,31 @@ test "a flame is still the hob when the oven isn't where the food goes" {
   )
   expect last_deed("bake a potato for a minute; {line}").contains("over low heat")
 }
+
+test "cream cheese isn't cream and cheese" {
+  var session = Session.new()
+  for (amount, name) in [
+    ("100 g", "cream cheese"),
+    ("200 g", "egg noodles"),
+    ("1 tbsp", "white wine vinegar"),
+  ] {
+    expect session.hear("add {amount} {name}")
+      == ["I don't know what you mean by \"{name}\". A list needs commas or \"and\"."]
+  }
+
+  expect session.hear("add 500 ml chicken stock, 2 egg yolks and 30 ml lemon juice")
+    == ["[1] I put 500 ml stock, 2 egg yolks and 30 ml lemon juice in the bowl."]
+  expect session.hear("look") == [
+    "- In the bowl: 500 ml stock; 2 egg yolks; 30 ml lemon juice.",
+    "(The chef is calm, for him.)",
+  ]
+}
+
+test "an amount parts two foods, and a mixture or a verb is no second name" {
+  expect last_deed("100 g flour 2 eggs") == "put 100 g flour and 2 eggs in the bowl"
+  expect look("mix an onion and oil; put the {each("onion", "vegetable")} mixture in a pan")
+    == ["- In the pan: 1 onion; 15 ml oil."]
+  _ = cooked(
+    each("cream butter and sugar", "butter bread", "melt butter; in the butter toast bread")
+  )
+}

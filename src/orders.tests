@@ -168,3 +168,45 @@ test "anywhere else, medium is a flame" {
   )
   expect order(line).heat == :hob(:medium)
 }
+
+test "two food names in a row are one food, or are refused by name" {
+  names = terms.meanings.filter_map((name, term) => {
+    if term is :noun(:ingredient(_) | :group(_) | :look(_) | :dish(_)) { name } else { none }
+  })
+
+  for first in names {
+    for second in names {
+      name = "{first} {second}"
+      all = parse("stir, then add 100 g {name} to the bowl") catch e {
+        // He knows "milk chocolate", which leaves him with an unknown word.
+        quoted = if name == "milk chocolate chips" { "chips" } else { name }
+        expect e.reason.contains("\"{quoted}\"") and not terms.meanings.has(name)
+        continue
+      }
+
+      expect all.flat_map(each => each.things.map(thing => thing.words)) == [name]
+    }
+  }
+}
+
+test "an unknown pair of names is refused wherever it comes" {
+  name = each(
+    "cream cheese",
+    "garlic butter",
+    "pasta water",
+    "beef mince",
+    "flour eggs milk",
+    "cream cheese mixture",
+  )
+  line = each(
+    "*",
+    "100 g * 2 eggs",
+    "add salt to the *",
+    "fry it in *",
+    "top it with *",
+    "take it from the *",
+    "wait until the * melts",
+    "let the * cool",
+  )
+  expect parse(line.replace("*", name)) fails Refusal { .. }
+}

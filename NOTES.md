@@ -3,6 +3,8 @@
 ## Open questions
 - **Should "turn it down to low" set the oven, if that's where the food is?** It was to work as before,
   so it moves the food to the hob. "Turn the oven down to low" sets the oven.
+- **Are "batter", "dough", "soup" and the names of dishes food names?** I took the one simple rule to cover
+  them, so he refuses "the pancake batter" and "the bread dough", and I have to say "the batter".
 
 ## Rules that must always hold
 1. Everything I measured out is in a vessel, on the plate or in the bin, to the milligram.
@@ -17,6 +19,7 @@
    that instruction. "Until golden" or "until burnt" is my choice of time, so he takes the usual 500 ml
    and does as he's told. Cheese on top of a dish that's simmered in the oven browns too.
 10. "Medium", said of food or a vessel, never changes an amount, a vessel or the heat.
+11. Two food names with nothing between them never measure out two ingredients.
 
 ## Other rules
 - Liquid that boils away stays on the books with the rest of its food, at its measured weight, as
@@ -38,6 +41,7 @@
   medium"). Anywhere else it's a heat.
 - In the oven, low, medium and high are 150, 180 and 220°C, unless I give degrees. "Bake it on low"
   means the oven too, and "roast it over low heat" the hob.
+- A word that's the verb, as in "cream butter" or "butter bread", isn't a food name, and nor is "mixture".
 - "Clean" and "separate" only describe things, as in "a clean pan". As verbs they're unknown words.
 - Refusals, `look`, `help` and `pantry` get no number, take no time and don't anger him.
 - "Done", "quit" and the end of the input all mean "serve". If the plate is empty, he serves the food

@@ -473,7 +473,27 @@ fn Clause.read_appliance(edit self, appliance: Appliance) {
   @drop_description()
 }
 
+// A plain "mixture" isn't one, so that it can follow any name.
+fn is_food_name(noun: Noun) -> Bool {
+  noun is :ingredient(_) | :group(_) | :look(_) | :dish(_) | :mixture(some(_))
+}
+
+// Food names with nothing between them are one name, and `spoken` is the longest that he knows.
+fn Clause.refuse_longer_name(self, spoken: [Text], rest: [Text]) {
+  // In "in the butter toast the bread", the second word is the verb.
+  if @verb is none and @preposition is not none and verb_at(rest) is not none { return }
+
+  var end = 0
+  while terms.find(rest[end..]) is some((:noun(noun), size)) and is_food_name(noun) { end += size }
+  if end == 0 { return }
+
+  name = (spoken + rest[..end]).join(" ")
+  fail refusal("I don't know what you mean by \"{name}\". A list needs commas or \"and\".")
+}
+
 fn Clause.read_noun(edit self, noun: Noun, spoken: [Text], rest: [Text]) -> Size {
+  if is_food_name(noun) { @refuse_longer_name(spoken, rest) }
+
   var thing = Thing { ..replace(edit @thing, Thing {}), noun, words: spoken.join(" ") }
   if noun == :ingredient(:tomato) and thing.unit == :can { thing.noun = :ingredient(:passata) }
 

@@ -456,7 +456,7 @@ test "cream cheese isn't cream and cheese" {
 
 test "an amount parts two foods, and a mixture or a verb is no second name" {
   expect last_deed("100 g flour 2 eggs") == "put 100 g flour and 2 eggs in the bowl"
-  expect look("mix an onion and oil; put the {each("onion", "vegetable")} mixture in a pan")
+  expect look("mix an onion and oil; put the {each("onion", "veg")} mixture in a pan")
     == ["- In the pan: 1 onion; 15 ml oil."]
   _ = cooked(
     each("cream butter and sugar", "butter bread", "melt butter; in the butter toast bread")

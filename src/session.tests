@@ -462,3 +462,62 @@ test "an amount parts two foods, and a mixture or a verb is no second name" {
     each("cream butter and sugar", "butter bread", "melt butter; in the butter toast bread")
   )
 }
+
+const boiled_pasta = "boil 200 g pasta in 2 litres of water"
+const salted_pasta = "boil 200 g pasta in 2 litres of salted water"
+
+test "the water goes in the bin, and the pasta stays" {
+  line = each(
+    "discard the water",
+    "pour off the water",
+    "pour the water away",
+    "tip out the water",
+    "pour the water into the sink",
+    "pour off the salted water",
+  )
+  expect look("{salted_pasta}; {line}") == [
+    "- In the pot, over high heat: 200 g pasta (cooked).",
+    "- In the bin: 2 g salt; 2000 ml water.",
+  ]
+  expect blame("{salted_pasta}; {line}").is_empty()
+}
+
+test "binning it, draining it and serving are as they were" {
+  expect look("{salted_pasta}; bin it")[1]
+    == "- In the bin: 200 g pasta (cooked); 2 g salt; 2000 ml water."
+  expect blame("{salted_pasta}; bin it") == [(:wasted, 2)]
+  expect last_deed("{salted_pasta}; drain {each("it", "the pasta", "the water")}")
+    == "drain the salt and water from the pot into the bin"
+  expect look("simmer 2 carrots in stock; serve the stock")[1]
+    == "- On the plate: 2 carrots (cooked); 500 ml stock."
+}
+
+test "pouring off the water counts as draining" {
+  lines = "{boiled_pasta}; pour off the water; fry an onion for 10 minutes"
+  expect last_deed(lines).starts_with("fry 1 onion in the pan") and blame(lines) == [(:burnt, 2)]
+}
+
+test "strained stock goes where I say" {
+  lines = "simmer 2 carrots in 1 litre of stock; strain the stock into a bowl"
+  expect look(lines)
+    == ["- In the pot, over low heat: 2 carrots (cooked).", "- In the bowl: 1000 ml stock."]
+  expect blame(lines).is_empty()
+}
+
+test "the oil goes in the bin, and the potatoes stay" {
+  lines = "fry 2 chopped potatoes in 500 ml oil; {each("pour off", "discard", "drain")} the oil"
+  expect look(lines) == [
+    "- In the pan, over medium heat: 2 potatoes (chopped, browned).",
+    "- In the bin: 500 ml oil.",
+  ]
+  expect blame(lines).is_empty()
+}
+
+test "milk that's in a batter can't be thrown out, and moves with the batter" {
+  var session = cooked("mix 100 g flour, 2 beaten eggs and 300 ml milk")
+  expect session.hear("discard the milk") == ["I can't get the milk back out. Nobody can."]
+  expect session.hear("add the milk to the pan")
+    == ["[2] I put the batter from the bowl in the pan."]
+  expect help.places(session.kitchen)
+    == ["- In the pan: the batter, made of 100 g flour, 2 eggs and 300 ml milk."]
+}

@@ -4,6 +4,7 @@ import ./ledger { Change, Place, Portion, Vessel }
 import ./pantry { Ingredient }
 import ./session { Session }
 import ./vocabulary { Verb }
+import ./food
 
 table Food   | words: Str {
   it         | "it"
@@ -405,4 +406,125 @@ test "if he chooses the water and the time, boiled food cooks through and never 
       expect portions.all(each => each.has(:boiled) or each.ingredient.cooks == 0)
     }
   }
+}
+
+// Each leaves `pieces` sitting in `liquid`, in the first pot.
+table Bath  | liquid: Ingredient | pieces: Ingredient | line: Str {
+  pasta     | :water             | :pasta             | "boil 200 g pasta in 2 litres of salted water"
+  eggs      | :water             | :egg               | "boil 6 eggs in 400 ml water"
+  poached   | :water             | :egg               | "boil 400 ml water, then crack in 2 eggs"
+  dumplings | :stock             | :flour             | "knead 100 g flour and an egg, then simmer it in a litre of stock"
+  stew      | :stock             | :beef              | "simmer 1 kg beef and 2 tomatoes in 400 ml stock, stirring"
+  soaking   | :milk              | :bread             | "put bread, sugar and 400 ml milk in a pot, then stir"
+  marinade  | :soy_sauce         | :chicken           | "put chicken and 400 g soy sauce in a pot"
+  chips     | :oil               | :potato            | "fry 2 chopped potatoes with salt in 500 ml oil in a pot"
+  bacon     | :oil               | :bacon             | "fry bacon in 20 ml oil in a pot, stirring"
+  scrambled | :oil               | :egg               | "scramble 3 eggs in 200 ml oil in a pot"
+  buttery   | :butter            | :mushroom          | "fry mushrooms in 200 g butter in a pot on low"
+}
+
+fn session_after(lines: [Text]) -> Session {
+  var session = Session.new()
+  for line in lines { expect session.hear(line)[0].starts_with("[") }
+  session
+}
+
+// Checks that `line` moves this much of the liquid to `to`, fetches nothing and moves no pieces.
+fn check_pouring(bath: Bath, line: Str, to: Place) {
+  before = food.totals(session_after([bath.line]).kitchen.ledger.at(first_pot))
+  all = before.get(bath.liquid) else panic("the liquid is in the pot")
+  for (share, amount) in [("the", all), ("half the", all / 2), ("10 ml of the", 10_000)] {
+    said = line.replace("*", "{share} {bath.liquid.label}").replace("#", bath.pieces.label)
+    after = session_after([bath.line, said]).kitchen.ledger
+    poured = food.totals(after.at(to))
+    expect (said, poured.get(bath.liquid)) == (said, amount)
+    expect poured.all((ingredient, _) => ingredient == bath.liquid or ingredient is :salt | :sugar)
+    expect food.totals(after.at(to) + after.at(first_pot)) == before
+    expect food.totals(after.portions) == before
+  }
+}
+
+test "a liquid that's thrown out by name takes no pieces with it" {
+  line = each(
+    "discard *",
+    "throw * away",
+    "throw out * in the pot",
+    "dump * from the pot",
+    "empty * into the sink",
+    "put * in the bin",
+    "pour * down the sink",
+    "pour off *",
+    "pour * off the #",
+    "pour * out of the pot",
+    "tip * out",
+    "spoon off *",
+    "drain *",
+    "drain off * from the #",
+    "strain * into the sink",
+  )
+  check_pouring(each(Bath.all), line, :bin)
+}
+
+test "whatever came before, throwing out a liquid bins nothing solid" (
+  bath: Bath,
+  lines: FewLines,
+) {
+  var start = session_after([bath.line])
+  for line in lines { _ = start.hear(spoken(line)) }
+
+  for liquid in [bath.liquid, :water, :milk, :lemon] {
+    for line in [
+      "discard the *",
+      "pour off the *",
+      "pour the * into the sink",
+      "drain half the *",
+    ] {
+      var session = copy start
+      _ = session.hear(
+        line.replace("*", if liquid == :butter { "melted butter" } else { liquid.label })
+      )
+      binned = session.kitchen.ledger.at(:bin).filter(each => each.placed_by > start.kitchen.step)
+      expect not binned.any(each => food.is_loose(each) or each.has(:bound))
+    }
+  }
+}
+
+test "he won't throw out a liquid that's part of something, or isn't there" {
+  (start, liquid) = each(
+    ("mix 100 g flour, 2 eggs and 300 ml milk, then add an apple", "milk"),
+    ("mix 50 g flour, an egg and 300 ml milk", "milk"),
+    ("knead 500 g flour, 300 ml water and oil", "water"),
+    ("knead 500 g flour, 300 ml water and oil", "oil"),
+    ("melt butter. stir in 30 g flour. whisk in 400 ml milk. simmer until thick. add peas", "milk"),
+    ("fry mushrooms. add 300 ml cream. reduce it", "cream"),
+    ("melt chocolate. stir in cream", "cream"),
+    ("whisk a yolk and 150 ml oil", "oil"),
+    ("boil a carrot in 500 ml water for an hour", "water"),
+    ("simmer a carrot in stock and vinegar", "vinegar"),
+    ("fry bacon", "oil"),
+  )
+  var session = session_after([start])
+  line = each("discard the *", "pour off the *", "tip out half the *", "strain the * into the sink")
+  expect not session.hear(line.replace("*", liquid))[0].starts_with("[")
+}
+
+// Checks that what follows `lines` is just what follows "drain it".
+fn check_draining(lines: Str) {
+  start = "boil 200 g pasta in 2 litres of salted water"
+  var session = session_after([start, lines])
+  draining = session.kitchen.step
+  expect session.hear("fry an onion for 10 minutes")[0].contains("1 onion in the pan")
+  expect session.chef.complaints.map(each => (each.trouble, each.cause)) == [(:burnt, draining)]
+}
+
+test "every way of throwing out all the water counts as draining" {
+  check_draining(
+    each(
+      "discard the water",
+      "drain the water",
+      "tip the water into the sink",
+      "pour off 2 litres of water",
+      "pour off half the water, then discard the rest",
+    )
+  )
 }

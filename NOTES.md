@@ -20,6 +20,7 @@
    and does as he's told. Cheese on top of a dish that's simmered in the oven browns too.
 10. "Medium", said of food or a vessel, never changes an amount, a vessel or the heat.
 11. Two food names with nothing between them never measure out two ingredients.
+12. When I have him throw out a liquid by its name, no solid pieces go in the bin with it.
 
 ## Other rules
 - Liquid that boils away stays on the books with the rest of its food, at its measured weight, as
@@ -56,6 +57,18 @@
 - If he boils or simmers food in his own water for a goal that never comes, he gives up while it's wet.
 - "It", "the mixture" and the like mean the latest food that fits. Naming an ingredient that has been
   mixed in moves the whole mixture. Only solid pieces can be picked out, and nothing leaves the bin.
+- If I name a liquid and have him discard, drain, strain, pour off, pour away or tip it out, he takes only
+  the liquid and what's dissolved in it, or as much of it as I say. It goes where I say, or else in the
+  bin. "Discard the oil in the pan" says where it is.
+- A liquid is anything that he measures in ml, or soy sauce, honey or melted butter. Oil and melted butter
+  pour together, with nothing else. The others pour together with salt, sugar, vanilla, mustard, cocoa,
+  raw beaten egg, and any flour, leaven or melted food other than fat that's been stirred in. Herbs and
+  spices stay. "Drain it" takes only the watery liquids, salt and sugar.
+- He refuses to throw out or pour off a liquid that's part of a batter, dough, sauce or foam. So he does if
+  it has boiled away from the food, or is under a third of the liquid there, like the vinegar in a stew,
+  though a plain "drain the vinegar" then means "drain it".
+- Taking all the cooking liquid off food counts as draining it, in any words. Taking off fat doesn't,
+  except that "drain the oil" answers for a later burn.
 - There's no end of vessels. Food in a bowl moves to a pan, pot or tin when it has to be heated.
 - Frying goes on in the pan or hot pot that's in use, but never with boiled, drained food unless I name
   that food or its vessel. Plain "oil" or "butter" names neither. Once that food has been moved to a

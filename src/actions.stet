@@ -1,5 +1,5 @@
 // Carries out a plan, and says exactly what was done. Nothing here can be refused.
-import ./food { has_change, is_in_shell, is_runny }
+import ./food { can_drain, has_change, is_in_shell, is_runny }
 import ./kitchen { Goal, Heat, Kitchen, Seconds }
 import ./ledger { Id, Place }
 import ./narration { heat_phrase, subject }
@@ -30,6 +30,7 @@ type Job {
   what: Text = "",
   has_gathered: Bool = false,  // Some food came to the site.
   keeps_wet: Bool,
+  is_straining: Bool,  // The liquid is drained to the site, and not from it.
   deed: Deed,
 }
 
@@ -49,7 +50,8 @@ pub fn perform(edit kitchen: Kitchen, edit memory: Memory, order: Order, plan: P
   divided = plan.scoops.filter(scoop => scoop.amount < kitchen.ledger.portions[scoop.id].amount)
   if not divided.is_empty() { memory.leave_behind(divided.map(scoop => scoop.id)) }
 
-  var job = Job { order, site, keeps_wet: plan.keeps_wet, deed: Deed { site } }
+  is_straining = order.verb == :drain and plan.is_pouring
+  var job = Job { order, site, keeps_wet: plan.keeps_wet, is_straining, deed: Deed { site } }
   job.gather(edit kitchen, edit memory, plan)
   if not plan.fresh.is_empty() or job.ids.size < kitchen.ledger.ids_at(site).size {
     memory.mention(job.ids)
@@ -95,7 +97,7 @@ fn Job.gather(edit self, edit kitchen: Kitchen, edit memory: Memory, plan: Plan)
   var parts = List<Text>()
   for source, scoops in plan.scoops.group_by(scoop => kitchen.ledger.portions[scoop.id].place) {
     portions = kitchen.ledger.get(scoops.map(scoop => scoop.id))
-    name = subject(portions).text
+    name = if @is_straining { "the {food.names(portions)}" } else { subject(portions).text }
     if source == @site {
       @ids.extend(scoops.map(scoop => scoop.id))
       parts.push(name)
@@ -107,6 +109,15 @@ fn Job.gather(edit self, edit kitchen: Kitchen, edit memory: Memory, plan: Plan)
     parts.push("{share}{name} from {kitchen.name(source)}")
     @ids.append(kitchen.move(scoops, @site))
     @has_gathered = true
+
+    // Taking off all the cooking water is draining, whatever the words. A pan that has only been
+    // drained of oil is still the one to fry in.
+    left = kitchen.ledger.at(source)
+    if portions.any(can_drain) and not left.is_empty() and not left.any(can_drain) {
+      kitchen.leave_drained(source)
+    } else if @is_straining and share.is_empty() {
+      kitchen.leave_on_heat(source)
+    }
   }
 
   for fresh in plan.fresh {
@@ -157,7 +168,9 @@ fn Job.work(edit self, edit kitchen: Kitchen) {
   earlier_events = kitchen.events.size
 
   // These deeds speak only of the vessel, so any food that was brought to it needs its own words.
-  if @has_gathered and @order.verb is :stop | :turn | :lower | :raise | :drain {
+  if @has_gathered
+      and @order.verb is :stop | :turn | :lower | :raise | :drain
+      and not @is_straining {
     @deed.text = "put {@object(kitchen)}, then "
   }
 
@@ -195,6 +208,7 @@ fn Job.use_hands(edit self, edit kitchen: Kitchen, before: Heat) -> Text {
     :flip => kitchen.flip(@ids)
     :peel => kitchen.peel(@ids)
     :shape => kitchen.shape(@ids)
+    :drain if @is_straining => return "drain {@what} into {kitchen.name(@site)}"
     :drain => {
       @deed.binned = kitchen.drain(@site)
       if @deed.binned.is_empty() { return "drain {object}" }

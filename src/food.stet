@@ -56,6 +56,10 @@ pub fn is_runny(portion: Portion) -> Bool {
     and not portion.has(:dried)
 }
 
+pub fn can_drain(portion: Portion) -> Bool {
+  is_runny(portion) and portion.ingredient.group.is_liquid
+}
+
 pub fn is_runny_water(portion: Portion) -> Bool {
   portion.ingredient == :water and is_runny(portion)
 }

@@ -2,7 +2,8 @@
 part mixing, heat
 
 import ./food {
-  has_change, has_group, has_ingredient, is_cut, is_in_shell, is_loose, is_runny, weight_of,
+  can_drain, has_change, has_group, has_ingredient, is_cut, is_in_shell, is_loose, is_runny,
+  weight_of,
 }
 import ./ledger {
   Change, Id, Ledger, Measure, Place, Portion, Progress, Step, Vessel, Ware, weight, weight_where,
@@ -158,19 +159,24 @@ fn Kitchen.smash(edit self, id: Id) {
 pub fn Kitchen.drain(edit self, place: Place) -> List<Id> {
   @leave_on_heat(place)
   ids = @ledger.ids_at(place)
-  has_liquid = @ledger.get(ids).any(portion => drains(portion))
+  has_liquid = @ledger.get(ids).any(can_drain)
   if not has_liquid { return [] }
 
   poured = ids.filter(id => {
     portion = @ledger.portions[id]
-    drains(portion) or (portion.ingredient is :salt | :sugar and not portion.has(:bound))
+    can_drain(portion) or (portion.ingredient is :salt | :sugar and not portion.has(:bound))
   })
 
-  @mark_where(ids.filter(id => not poured.has(id)), :drained, _ => true)
-  @move(@all_of(poured), :bin)
+  binned = @move(@all_of(poured), :bin)
+  @leave_drained(place)
+  binned
 }
 
-fn drains(portion: Portion) -> Bool { is_runny(portion) and portion.ingredient.group.is_liquid }
+// Records that this instruction took the last of the liquid off the food at `place`.
+pub fn Kitchen.leave_drained(edit self, place: Place) {
+  @leave_on_heat(place)
+  @mark_where(@ledger.ids_at(place), :drained, _ => true)
+}
 
 // Brings a vessel to the average temperature of what it holds and what is arriving. `warmed` is how
 // much of the vessel's own weight counts as being at `degrees` already.

@@ -1,6 +1,7 @@
 // Reads a line of dictation into orders. What its nouns refer to is settled later, in plans.stet.
 import ./kitchen { Flame, Goal, Heat, OvenDegrees, Seconds }
 import ./ledger { Change }
+import ./liquids
 import ./methods
 import ./pantry { Ingredient }
 import ./vocabulary {
@@ -27,6 +28,12 @@ pub data Thing {
 
 pub type Appliance = hob | oven | fridge
 
+// What the wording asks him to do with a liquid that it names.
+pub type Pouring =
+  | plain  // Nothing more than the verb says.
+  | aside  // Take it off any pieces that are in it.
+  | away   // Get rid of it, as in "pour off the oil". It goes in the bin, unless there's a target.
+
 pub data Order {
   said: Text = "",
   verb: Verb = :add,
@@ -40,7 +47,10 @@ pub data Order {
   goal: Goal? = none,
   is_stirring: Bool = false,
   is_adding: Bool = false,  // As in "stir in the flour".
+  pouring: Pouring = :plain,
 }
+
+pub fn Order.says(self, word: Str) -> Bool { words.split(@said).any(each => each == word) }
 
 // The part that a phrase plays. A `lead_in`, such as a verb or a preposition, calls for a noun.
 type Role = lead_in | conjunction | comma | preparation | other
@@ -49,6 +59,7 @@ type Role = lead_in | conjunction | comma | preparation | other
 type Clause {
   order: Order = Order {},
   verb: Verb? = none,
+  verb_word: Text = "",
   preposition: Preposition? = none,  // The one that governs the next noun.
   heard: Set<Preposition> = Set(),
   thing: Thing = Thing {},  // The description so far of the next noun.
@@ -283,6 +294,7 @@ fn Clause.read_verb(edit self, rest: [Text]) -> Size? {
 
   (verb, size) = try verb_at(rest)
   @verb = verb
+  @verb_word = rest[0]
   @preposition = none
   size
 }
@@ -523,6 +535,11 @@ fn Clause.read_noun(edit self, noun: Noun, spoken: [Text], rest: [Text]) -> Size
     }
     some(:from | :off) if is_container or not @order.things.is_empty() and @order.source is none =>
       @order.source = thing
+    // In "pour off the water and the oil", the oil is an object too.
+    some(:from | :off) if is_liquid(thing) => {
+      @order.things.push(thing)
+      @preposition = none
+    }
     some(:until) => if @order.things.is_empty() and @verb == :wait { @order.things.push(thing) }
     else => @order.things.push(thing)
   }
@@ -546,13 +563,15 @@ fn Clause.finish(self, said: Str) -> Order? {
   }
 
   var order = Order { ..@order, said, verb: @verb else :add }
-  if @is_salted {
+  order.pouring = @pouring(order)
+  is_salted_already = order.pouring != :plain and order.things.all(each => each.article == :the)
+  if @is_salted and not is_salted_already {
     if order.things.is_empty() { order.things.push(Thing {}) }
     order.things.push(Thing { noun: :ingredient(:salt), article: :more })
   }
 
   if order.verb is :turn | :lift and @heard.has(:off) and order.source is none { order.heat = :off }
-  if order.heat is some(:hob(level)) and @sets_oven(said) {
+  if order.heat is some(:hob(level)) and @sets_oven(order) {
     order.degrees = order.degrees else degrees_at(level)
     order.heat = none
   }
@@ -575,12 +594,41 @@ fn Clause.finish(self, said: Str) -> Order? {
   order
 }
 
+fn is_liquid(thing: Thing) -> Bool {
+  thing.noun is :ingredient(ingredient) and liquids.can_pour(ingredient)
+}
+
+fn Clause.pouring(self, order: Order) -> Pouring {
+  if not order.things.any(is_liquid) or order.verb is not :add | :lift | :turn | :drain | :bin {
+    return :plain
+  }
+
+  has_target = order.target is not none
+  is_for_bin = (order.target else order.things.last())?.noun == :bin
+  if is_for_bin and order.verb != :drain { return :away }
+  if order.verb == :bin and not has_target and not order.is_adding { return :away }
+  if not order.things.all(each => is_liquid(each) or each.noun == :bin) { return :plain }
+
+  // "Tip it out into a pan" only moves it.
+  is_out = order.says("out") and (not has_target or order.says("in"))
+  match @verb_word {
+    "drain" | "strain" if has_target or order.heat is none => :away
+    "bin" | "discard" | "scrap" => :away
+    "pour" | "tip" | "spoon" | "throw" | "chuck" | "dump" | "empty" => {
+      if order.says("off") or order.says("away") { return :away }
+
+      // "Pour out 200 ml milk" may just be measuring.
+      if not is_out { :plain } else if order.things[0].article == :the { :away } else { :aside }
+    }
+    else => :plain
+  }
+}
+
 // The clause's "low", "medium" or "high" is about the oven, unlike that in "roast it over a low
 // flame".
-fn Clause.sets_oven(self, said: Str) -> Bool {
+fn Clause.sets_oven(self, order: Order) -> Bool {
   implies_oven = @verb == :bake or (@verb == :preheat and @order.things.is_empty())
-  names_hob =
-    said.words().any(word => word is "over" | "hob" | "stove" | "flame" | "gas" | "burner")
+  names_hob = ["over", "hob", "stove", "flame", "gas", "burner"].any(word => order.says(word))
   @is_for_oven or (implies_oven and @order.appliance is none and not names_hob)
 }
 

@@ -1,8 +1,11 @@
 // Turns an order into exact food and an exact place, or refuses it. This changes nothing, so a
 // refused order leaves the kitchen as it was.
+part pouring
+
 import ./food { is_only_medium, is_runny, is_runny_water }
 import ./kitchen { Kitchen, Scoop, is_uncooked, water_lacking }
 import ./ledger { Change, Id, Measure, Place, Portion, Ware, weight, weight_where }
+import ./liquids { Pool }
 import ./methods
 import ./orders { Order, Thing, refusal }
 import ./pantry { Amount, Ingredient, gram }
@@ -33,7 +36,8 @@ pub data Plan {
   fresh: List<Fresh> = [],
   scoops: List<Scoop> = [],
   site: Site? = none,
-  keeps_wet: Bool = false,  // The water is his choice, so he won't wait until it runs out.
+  keeps_wet: Bool = false,   // The water is his choice, so he won't wait until it runs out.
+  is_pouring: Bool = false,  // A liquid leaves its place without the food that's in it.
 }
 
 pub type Kind =
@@ -76,7 +80,10 @@ pub fn plan(kitchen: Kitchen, memory: Memory, order: Order) -> Plan {
   planner.plan
 }
 
-fn Planner.kind(self) -> Kind { kind_of(@order.verb) }
+fn Planner.kind(self) -> Kind {
+  is_for_sink = @order.verb == :add and @order.pouring == :away and @order.target?.noun == :bin
+  if is_for_sink { :binning } else { kind_of(@order.verb) }
+}
 
 fn Planner.needs_no_site(self) -> Bool {
   is_bare = @order.things.is_empty() and @order.target is none and @order.source is none
@@ -98,6 +105,7 @@ fn is_container(thing: Thing) -> Bool { thing.noun is :ware(_) | :plate | :bin }
 // Fills in what a speaker leaves out, and puts each noun in the role that it really has.
 fn Planner.rearrange(edit self) {
   kind = @kind()
+  if @is_target_the_source() { @order.source = @order.target.take() }
   if @order.things.is_empty() and @order.source is some(source) { @order.things.push(source) }
 
   // "Heat a pan" and "stir the pot" say where to work.
@@ -244,7 +252,9 @@ fn nothing_like(thing: Thing) -> orders.Refusal {
 }
 
 fn Planner.gather_thing(edit self, thing: Thing) {
-  ids = if asks_for_fresh(thing) { List<Id>() } else { @look_for(thing) }
+  liquid = @liquid_for(thing)
+  if liquid is not none { @plan.is_pouring = true }
+  ids = liquid else if asks_for_fresh(thing) { List<Id>() } else { @look_for(thing) }
   if not ids.is_empty() {
     taken = Set.of(@plan.scoops.map(scoop => scoop.id))
     @plan.scoops.append(@share_of(thing, ids).filter(scoop => not taken.has(scoop.id)))
@@ -424,7 +434,9 @@ fn Planner.settle_site(edit self) {
   var site = @plan.site else @usual_site()
   needs_heat =
     @kind() == :cooking or @order.heat is some(:hob(_) | :oven) or @order.verb is :raise | :lower
-  if site == :at(:bin) and (needs_heat or @kind() is not :adding | :binning) {
+  is_straining = @order.verb == :drain and @plan.is_pouring
+  if site == :at(:bin)
+      and (needs_heat or (@kind() is not :adding | :binning and not is_straining)) {
     fail refusal("I don't cook in the bin.")
   }
 
@@ -538,6 +550,10 @@ fn Planner.has_liquid(self, site: Site) -> Bool {
 
 // Where the work is done when the cook doesn't say.
 fn Planner.usual_site(self) -> Site {
+  if @plan.is_pouring {
+    return if @order.target is none { :at(:bin) } else { @spare(:bowl) }
+  }
+
   sources = @sources()
   home = sources.first_where(place => not is_board(place))
   stays = (home else sources.first()).map(place => Site.at(place))

@@ -104,6 +104,8 @@ pub fn unprepared(thing: Thing) -> Refusal {
   refusal("I have no {state} {name}. That takes an instruction of its own.")
 }
 
+pub fn inseparable(name: Str) -> Refusal { refusal("I can't get the {name} back out. Nobody can.") }
+
 // A strict fit anywhere is better than a loose one close at hand.
 fn fits(noun: Noun, contents: [Portion], place: Place, is_strict: Bool) -> Bool {
   is_several = food.totals(contents).size > 1
@@ -179,7 +181,7 @@ fn Memory.narrow(self, kitchen: Kitchen, noun: Noun, ids: [Id], grip: Grip) -> L
     if grip == :picked
         and noun is :ingredient(_)
         and not is_bulk(kitchen.ledger.get(named), kitchen.ledger.get(ids)) {
-      fail refusal("I can't get the {food.names(kitchen.ledger.get(named))} back out. Nobody can.")
+      fail inseparable(food.names(kitchen.ledger.get(named)))
     }
 
     return ids

@@ -1,0 +1,95 @@
+// Tells a liquid, and what has dissolved in it, from the food that's sitting in it.
+import ./dishes { form_of, sauce_in }
+import ./food { can_drain, has_change, is_loose, weight_of }
+import ./ledger { Id, Ledger, Place, Portion, weight, weight_where }
+import ./pantry { Ingredient }
+
+// Only a `free` liquid can be taken off the other food.
+pub type State =
+  | free
+  | combined  // It's part of a batter, a dough or a sauce.
+  | diluted   // It's a small part of other liquid, like the vinegar in a stew.
+  | dried
+
+// One liquid in one place. `ids` is all that would pour out with it.
+pub data Pool { place: Place, state: State, ids: List<Id>, has_pieces: Bool }
+
+// It's a liquid, or is once it has melted.
+pub fn can_pour(ingredient: Ingredient) -> Bool {
+  ingredient.group.is_liquid or ingredient is :oil | :butter | :honey | :soy_sauce
+}
+
+// `ids` are all the food in one place. Returns none if the liquid isn't among them.
+pub fn pool_of(ledger: Ledger, ids: [Id], liquid: Ingredient) -> Pool? {
+  contents = ledger.get(ids)
+  named =
+    contents.filter(each => each.ingredient == liquid and (liquid != :butter or each.has(:melted)))
+  place = (try named.first()).place
+  poured = poured_with(ledger.portions, ids, liquid)
+  state = state_of(named, ledger.get(poured), contents)
+  Pool { place, state, ids: poured, has_pieces: has_pieces(contents) }
+}
+
+fn poured_with(portions: [Portion], ids: [Id], liquid: Ingredient) -> List<Id> {
+  // No piece of food, whole egg, dough or batter ever pours out with a liquid.
+  claim every id in result {
+    not portions[id].has(:bound)
+      and (not portions[id].ingredient.group.is_piece or portions[id].has(:melted))
+      and (portions[id].ingredient.group != :egg or portions[id].has(:beaten))
+  }
+
+  ids.filter(id => pours_with(portions[id], liquid))
+}
+
+// Fats run together, and nothing else dissolves in them.
+fn pours_with(portion: Portion, liquid: Ingredient) -> Bool {
+  if is_held(portion) or is_loose(portion) or portion.has(:dried) { return false }
+
+  ingredient = portion.ingredient
+  if liquid.group == :fat {
+    return ingredient == :oil or (ingredient == :butter and portion.has(:melted))
+  }
+
+  match ingredient.group {
+    :fat => false
+    :seasoning => ingredient is :salt | :soy_sauce | :vanilla | :mustard | :cocoa
+    :egg => portion.has(:beaten) and not portion.has(:cooked)
+    :sugar | :dairy | :broth | :acid => true
+    else => portion.has(:mixed)
+  }
+}
+
+fn is_held(portion: Portion) -> Bool {
+  portion.has(:bound) or portion.has(:emulsified) or portion.has(:whipped)
+}
+
+fn state_of(named: [Portion], poured: [Portion], contents: [Portion]) -> State {
+  left = named.filter(each => not is_held(each) and not each.has(:dried))
+  if left.is_empty() {
+    return if named.any(is_held) { :combined } else { :dried }
+  }
+
+  // An emulsion takes in nothing more until it's whisked again.
+  unwhisked = contents.filter(each => not each.has(:emulsified))
+  is_sauce = sauce_in(unwhisked) is not none or has_change(contents, :thickened)
+
+  // A thin batter or a roux isn't bound. The flour on fried chicken makes neither.
+  is_fat = left[0].ingredient.group == :fat
+  flour = weight_of(contents.filter(each => each.has(:mixed) and not each.has(:bound)), :flour)
+  is_floury = has_change(left, :mixed)
+    and flour * 40 >= weight(left)
+    and not (is_fat and has_pieces(contents))
+  if is_sauce or is_floury { return :combined }
+
+  if weight(left) * 3 < weight_where(poured, can_drain) { :diluted } else { :free }
+}
+
+// Dumplings and poached eggs are pieces too, and mashed food isn't.
+fn has_pieces(contents: [Portion]) -> Bool {
+  form_of(contents.filter(each => each.has(:bound))) == :dough or contents.any(each => {
+    is_setting = each.progress.cooking > 0
+    if each.has(:bound) { return is_setting }
+    if is_loose(each) { return not each.has(:mashed) }
+    each.ingredient.group == :egg and (each.has(:cooked) or (is_setting and not each.has(:beaten)))
+  })
+}

@@ -521,3 +521,25 @@ test "milk that's in a batter can't be thrown out, and moves with the batter" {
   expect help.places(session.kitchen)
     == ["- In the pan: the batter, made of 100 g flour, 2 eggs and 300 ml milk."]
 }
+
+test "reserved water has no pasta in it" {
+  lines = "{boiled_pasta}; reserve 100 ml of the water"
+  expect look(lines) == [
+    "- In the pot, over high heat: 200 g pasta (cooked); 1900 ml water.",
+    "- In the bowl: 100 ml water.",
+  ]
+  expect last_deed("{salted_pasta}; reserve 100 ml of the water")
+    == "put 100 ml of the water from the pot in the bowl"
+}
+
+test "reserved water is what's added back, and not what's poured off" {
+  lines = "{boiled_pasta}; reserve 100 ml of the water"
+  expect look(
+    "{lines}; {each("discard", "drain", "pour off")} the water; add the water to the pasta"
+  )
+    == [
+      "- In the pot, over high heat: 200 g pasta (cooked); 100 ml water.",
+      "- In the bin: 1900 ml water.",
+    ]
+  expect look("{lines}; pour the rest of the water into a pan")[2] == "- In the pan: 1900 ml water."
+}

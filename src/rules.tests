@@ -528,3 +528,61 @@ test "every way of throwing out all the water counts as draining" {
     )
   )
 }
+
+test "a liquid that's moved by name takes no pieces with it" {
+  line = each(
+    "remove *",
+    "reserve *",
+    "set * aside",
+    "take * out of the pot",
+    "take * off the #",
+    "remove * in the pot",
+    "reserve * in a bowl",
+    "pour * into a bowl",
+    "pour off * into a jug",
+    "tip * out into a bowl",
+    "transfer * to a bowl",
+    "empty * into a bowl",
+    "add * from the pot to a bowl",
+    "stir * from the pot into a bowl",
+    "drain * into a bowl",
+  )
+  check_pouring(each(Bath.all), line, :vessel(Vessel { ware: :bowl, number: 1 }))
+}
+
+test "every way of moving all the water counts as draining" {
+  check_draining(
+    each(
+      "remove the water",
+      "pour the water into a bowl",
+      "add the water to another pot",
+      "strain the water into a bowl",
+      "reserve a cup of water, then pour off the water",
+    )
+  )
+}
+
+test "taking off some of the water, or all of the fat, isn't draining" {
+  some_water = session_after([Bath.pasta.line, "pour off half the water"])
+  expect not food.has_change(some_water.kitchen.ledger.portions, :drained)
+
+  line = "{each("pour off", "drain", "reserve")} the oil"
+  expect session_after(["fry bacon in oil", line, "fry an egg"]).kitchen.count(:pan) == 1
+}
+
+test "a liquid that's asked for as an ingredient still comes from the pantry" {
+  line = each(
+    "add the oil",
+    "add the oil to a bowl",
+    "pour in the oil",
+    "pour the oil into the pan",
+    "put the oil and the vinegar in a bowl",
+    "pour 100 ml water into a bowl",
+    "measure out 100 ml water",
+    "take 100 ml water",
+    "pour out 100 ml milk",
+  )
+  after = session_after([Bath.pasta.line, "fry bacon in oil", line]).kitchen.ledger
+  expect after.portions.any(each => each.measured_by == 3)
+  expect after.portions.all(each => each.came_from is none and each.place != :bin)
+}

@@ -5,6 +5,8 @@
   so it moves the food to the hob. "Turn the oven down to low" sets the oven.
 - **Are "batter", "dough", "soup" and the names of dishes food names?** I took the one simple rule to cover
   them, so he refuses "the pancake batter" and "the bread dough", and I have to say "the batter".
+- **Are "the sauce" and "the soup" names of liquids, for rule 12?** I took it to mean ingredients, so
+  "discard the sauce" still bins the whole dish, with any pieces in it.
 
 ## Rules that must always hold
 1. Everything I measured out is in a vessel, on the plate or in the bin, to the milligram.
@@ -56,10 +58,19 @@
   and I have him cook other food "in water".
 - If he boils or simmers food in his own water for a goal that never comes, he gives up while it's wet.
 - "It", "the mixture" and the like mean the latest food that fits. Naming an ingredient that has been
-  mixed in moves the whole mixture. Only solid pieces can be picked out, and nothing leaves the bin.
-- If I name a liquid and have him discard, drain, strain, pour off, pour away or tip it out, he takes only
-  the liquid and what's dissolved in it, or as much of it as I say. It goes where I say, or else in the
-  bin. "Discard the oil in the pan" says where it is.
+  mixed in moves the whole mixture. Only solid pieces, or the liquid around them, can be picked out, and
+  nothing leaves the bin.
+- If I name a liquid that solid pieces are sitting in, and have him move it or throw it out, he takes only
+  the liquid and what's dissolved in it, or as much of it as I say. Dumplings and poached eggs are pieces,
+  and mashed food isn't. Cooking, plating or serving a liquid by name brings the pieces along.
+- That liquid goes where I say. Otherwise "remove", "reserve", "take" and "set aside" put it in a bowl, and
+  "discard", "drain", "strain", "pour off", "pour away" and "tip out" bin it. "Discard the oil in the pan"
+  says where it is.
+- "Pour", "put" or "transfer the oil" to somewhere else moves the oil that food is in, however little.
+  "Add the oil" fetches fresh oil unless it's a third of what's in its vessel. "Reserve a cup of water" and
+  "pour off 100 ml water" take it from the food, and "take 100 ml water" from the pantry.
+- After I reserve some water, "it" and "add the water" mean the reserved water. Reserving more, throwing
+  the water out and "pour the rest of the water" mean what's still on the food.
 - A liquid is anything that he measures in ml, or soy sauce, honey or melted butter. Oil and melted butter
   pour together, with nothing else. The others pour together with salt, sugar, vanilla, mustard, cocoa,
   raw beaten egg, and any flour, leaven or melted food other than fat that's been stirred in. Herbs and

@@ -1,6 +1,6 @@
 // Carries out a plan, and says exactly what was done. Nothing here can be refused.
 import ./food { can_drain, has_change, is_in_shell, is_runny }
-import ./kitchen { Goal, Heat, Kitchen, Seconds }
+import ./kitchen { Goal, Heat, Kitchen, Scoop, Seconds }
 import ./ledger { Id, Place }
 import ./narration { heat_phrase, subject }
 import ./orders { Order }
@@ -104,8 +104,8 @@ fn Job.gather(edit self, edit kitchen: Kitchen, edit memory: Memory, plan: Plan)
       continue
     }
 
-    moved = scoops.sum(scoop => scoop.amount)
-    share = if moved < ledger.weight(portions) { "{moved.ceil_div(pantry.gram)} g of " } else { "" }
+    is_all = scoops.sum(scoop => scoop.amount) == ledger.weight(portions)
+    share = if is_all { "" } else { "{amount_in(kitchen, scoops, plan.is_pouring)} of " }
     parts.push("{share}{name} from {kitchen.name(source)}")
     @ids.append(kitchen.move(scoops, @site))
     @has_gathered = true
@@ -115,7 +115,7 @@ fn Job.gather(edit self, edit kitchen: Kitchen, edit memory: Memory, plan: Plan)
     left = kitchen.ledger.at(source)
     if portions.any(can_drain) and not left.is_empty() and not left.any(can_drain) {
       kitchen.leave_drained(source)
-    } else if @is_straining and share.is_empty() {
+    } else if @is_straining and is_all {
       kitchen.leave_on_heat(source)
     }
   }
@@ -152,6 +152,17 @@ fn Job.gather(edit self, edit kitchen: Kitchen, edit memory: Memory, plan: Plan)
 
   @what = prose.listed(parts)
   if @site == :bin { @deed.binned = @ids }
+}
+
+// What's dissolved in a liquid adds nothing to its millilitres.
+fn amount_in(kitchen: Kitchen, scoops: [Scoop], is_pouring: Bool) -> Text {
+  portions = kitchen.ledger.portions
+  liquid = scoops.filter(scoop => portions[scoop.id].ingredient.unit() == "ml")
+  is_liquid = is_pouring
+    and not liquid.is_empty()
+    and not scoops.any(scoop => food.is_loose(portions[scoop.id]))
+  (counted, unit) = if is_liquid { (liquid[..], "ml") } else { (scoops, "g") }
+  "{counted.sum(scoop => scoop.amount).ceil_div(pantry.gram)} {unit}"
 }
 
 // Says what is being worked on, as in "the onion in the pan" or "the empty pan".

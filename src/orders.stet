@@ -22,7 +22,8 @@ pub data Thing {
   unit: Unit? = none,
   prepared: List<Change> = [],
   is_boiling: Bool = false,
-  ordinal: Int? = none,  // As in "the second bowl" or "bowl 2".
+  is_rest: Bool = false,  // As in "the rest of the water".
+  ordinal: Int? = none,   // As in "the second bowl" or "bowl 2".
   words: Text = "it",
 }
 
@@ -31,8 +32,10 @@ pub type Appliance = hob | oven | fridge
 // What the wording asks him to do with a liquid that it names.
 pub type Pouring =
   | plain  // Nothing more than the verb says.
-  | aside  // Take it off any pieces that are in it.
-  | away   // Get rid of it, as in "pour off the oil". It goes in the bin, unless there's a target.
+  | across  // Move it to the target, however little there is, as in "pour the oil into a bowl".
+  | aside  // Take it off any pieces that are in it, and keep it.
+  | out  // Take it off any pieces, and bin it. With none, "pour out 200 ml milk" is just measuring.
+  | away  // Get rid of it, as in "pour off the oil". It goes in the bin, unless there's a target.
 
 pub data Order {
   said: Text = "",
@@ -61,6 +64,7 @@ type Clause {
   verb: Verb? = none,
   verb_word: Text = "",
   preposition: Preposition? = none,  // The one that governs the next noun.
+  preposition_words: Text = "",
   heard: Set<Preposition> = Set(),
   thing: Thing = Thing {},  // The description so far of the next noun.
   last_food: Thing? = none,
@@ -357,12 +361,18 @@ fn Clause.read_term(edit self, term: Term, previous: Role, spoken: [Text], rest:
 
   match term {
     :noun(noun) => return @read_noun(noun, spoken, rest)
-    :article(article) => if @thing.article != :the or article != :more { @thing.article = article }
+    :article(article) => {
+      if @thing.article != :the or article != :more { @thing.article = article }
+      if spoken.any(word => word is "rest" | "remaining") { @thing.is_rest = true }
+    }
     :unused => {
       if not @is_before_noun(previous, rest) { fail refusal(complaint_about(spoken[0])) }
       @thing.article = :another
     }
-    :preposition(preposition) => @read_preposition(preposition)
+    :preposition(preposition) => {
+      @preposition_words = spoken.join(" ")
+      @read_preposition(preposition)
+    }
     :prepared(change) => @read_preparation(change, previous, rest)
     :flame(flame) => return @read_flame(flame, rest)
     :medium => return @read_flame(:medium, rest)
@@ -535,11 +545,18 @@ fn Clause.read_noun(edit self, noun: Noun, spoken: [Text], rest: [Text]) -> Size
     }
     some(:from | :off) if is_container or not @order.things.is_empty() and @order.source is none =>
       @order.source = thing
+    // "Remove from the water" leaves out an "it".
+    some(:from) if is_liquid(thing) and @verb == :lift and @preposition_words != "out" => {
+      @order.things.push(Thing {})
+      @order.source = thing
+    }
     // In "pour off the water and the oil", the oil is an object too.
     some(:from | :off) if is_liquid(thing) => {
       @order.things.push(thing)
       @preposition = none
     }
+    some(:down) if noun == :bin and @order.target is none and @order.things.any(is_liquid) =>
+      @order.target = thing
     some(:until) => if @order.things.is_empty() and @verb == :wait { @order.things.push(thing) }
     else => @order.things.push(thing)
   }
@@ -578,7 +595,11 @@ fn Clause.finish(self, said: Str) -> Order? {
 
   if order.degrees is not none { order.appliance = :oven }
   order.verb = @meaning(order)
-  if order.verb == :stop { order.heat = :off }
+  if order.verb == :stop {
+    order.heat = :off
+    order.pouring = :plain
+  }
+
   is_nudge = @verb is some(:lower | :raise) or @heard.has(:up) or @heard.has(:down)
   if order.verb == :preheat and is_nudge and order.degrees is none {
     fail refusal("To what? An oven has numbers on it.")
@@ -611,14 +632,19 @@ fn Clause.pouring(self, order: Order) -> Pouring {
 
   // "Tip it out into a pan" only moves it.
   is_out = order.says("out") and (not has_target or order.says("in"))
+  moving: Pouring = if has_target and order.things.size == 1 { :across } else { :plain }
   match @verb_word {
+    "remove" | "reserve" => :aside
+    "set" | "put" if order.says("aside") => :aside
+    "transfer" | "move" | "put" | "place" | "take" | "lift" => moving
     "drain" | "strain" if has_target or order.heat is none => :away
+    _ if order.appliance is some(:oven | :fridge) => moving
     "bin" | "discard" | "scrap" => :away
     "pour" | "tip" | "spoon" | "throw" | "chuck" | "dump" | "empty" => {
-      if order.says("off") or order.says("away") { return :away }
-
-      // "Pour out 200 ml milk" may just be measuring.
-      if not is_out { :plain } else if order.things[0].article == :the { :away } else { :aside }
+      // "Pour in the cream off the heat" pours nothing off.
+      offs = words.split(order.said).count(word => word == "off")
+      if offs > (if order.heat == :off { 1 } else { 0 }) or order.says("away") { return :away }
+      if not is_out { moving } else if order.things[0].article == :the { :away } else { :out }
     }
     else => :plain
   }

@@ -104,14 +104,17 @@ pub fn Ingredient.noun(self, milligrams: Int) -> Str {
   if @is_plural(milligrams) { @plural } else { @label }
 }
 
+pub fn Ingredient.unit(self) -> Str {
+  if @group.is_liquid or self == :oil { "ml" } else { "g" }
+}
+
 // Writes an exact amount, such as "2 eggs", "300 ml milk" or "0.5 g salt".
 pub fn Ingredient.measure(self, milligrams: Int) -> Text {
   is_counted = not @plural.is_empty() and @piece > 0 and milligrams % (@piece * gram) == 0
   if is_counted { return "{milligrams / (@piece * gram)} {@noun(milligrams)}" }
 
-  unit = if @group.is_liquid or self == :oil { "ml" } else { "g" }
   number = "{milligrams / gram}.{(milligrams % gram).zero_pad(3)}".without_trailing_zeros()
-  "{number} {unit} {@noun(milligrams)}"
+  "{number} {@unit()} {@noun(milligrams)}"
 }
 
 expect Ingredient.egg.measure(50_000) == "1 egg"

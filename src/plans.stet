@@ -550,8 +550,9 @@ fn Planner.has_liquid(self, site: Site) -> Bool {
 
 // Where the work is done when the cook doesn't say.
 fn Planner.usual_site(self) -> Site {
-  if @plan.is_pouring {
-    return if @order.target is none { :at(:bin) } else { @spare(:bowl) }
+  if @plan.is_pouring and (@is_taking_off() or @kind() == :lifting) {
+    is_unwanted = @order.pouring is :out | :away and @order.target is none
+    return if is_unwanted { :at(:bin) } else { @spare(:bowl) }
   }
 
   sources = @sources()

@@ -4,11 +4,56 @@ part of plans
 // Returns none if the words are to be taken like those for any other food.
 fn Planner.liquid_for(self, thing: Thing) -> List<Id>? {
   :ingredient(liquid) = thing.noun else return none
-  if not liquids.can_pour(liquid) or @order.pouring == :plain { return none }
+  if not liquids.can_pour(liquid) { return none }
 
-  found = @find_pool(thing, liquid)
+  found = if @is_taking_off() { @find_pool(thing, liquid) } else { @pool_to_move(thing, liquid) }
   if found is some(pool) and is_bath(pool) { return pool.ids }
-  if @order.pouring == :away { @liquid_to_throw_out(thing, found) } else { none }
+  if @order.pouring == :away { return @liquid_to_throw_out(thing, found) }
+
+  // A batter or a sauce moves by the name of its liquid, but pieces don't move in a liquid's stead.
+  pool = try found
+  is_explicit = @order.pouring != :plain or @order.source is not none
+  if pool.has_pieces and pool.state != :combined and is_explicit and not asks_for_fresh(thing) {
+    fail unpourable(thing, pool)
+  }
+
+  none
+}
+
+fn Planner.is_taking_off(self) -> Bool { @order.pouring is :aside | :out | :away }
+
+// Returns none if the order doesn't move this liquid, or calls for some from the pantry.
+fn Planner.pool_to_move(self, thing: Thing, liquid: Ingredient) -> Pool? {
+  is_moving = match @kind() {
+    :adding => @order.target is not none or @order.heat is none
+    :mixing => @order.is_adding
+    :lifting => true
+    else => false
+  }
+
+  if not is_moving { return none }
+  if @order.source is not none { return @find_pool(thing, liquid) }
+  if asks_for_fresh(thing) { return none }
+
+  if @kind() == :lifting {
+    // "Take the milk out" is about its vessel, if that's in the oven or the fridge.
+    pool = try @find_pool(thing, liquid)
+    is_shut_in = @kitchen.station(pool.place).heat is :oven | :fridge
+    return if is_shut_in and thing.number is none { none } else { pool }
+  }
+
+  usual = @look_for(thing).first().map(id => @kitchen.ledger.portions[id].place)
+  is_unsettled = usual is not some(place) or @plan.site == Site.at(place) or thing.is_rest
+  if @order.pouring == :across
+      and @plan.site is not none
+      and is_unsettled
+      and @find_pool(thing, liquid) is some(pool)
+      and is_bath(pool)
+      and @plan.site != Site.at(pool.place) {
+    return pool
+  }
+
+  @pool_at(usual, liquid)
 }
 
 // Pieces are sitting in it, and it can be taken off them.
@@ -63,14 +108,14 @@ fn Planner.find_pool(self, thing: Thing, liquid: Ingredient) -> Pool? {
   }
 
   // Butter that hasn't melted can be binned, but not poured off.
-  latest = @pool_in(thing, liquid, places)
+  latest = @pool_at(@place_of(thing, places), liquid)
   if not thing.prepared.is_empty() or (latest is none and @kind() == :binning) { return latest }
 
   ids_at = @kitchen.ledger.ids_by_place()
   pools =
     places.filter_map(place => liquids.pool_of(@kitchen.ledger, try ids_at.get(place), liquid))
 
-  // After "pour some of the water into a bowl", it isn't that water that's to be poured off.
+  // After "reserve 100 ml of the water", it isn't that water that's to be poured off.
   baths = Set.of(pools.filter(is_bath).map(pool => pool.place))
   apt = pools.filter(pool => {
     is_reserved = not pool.has_pieces
@@ -82,9 +127,8 @@ fn Planner.find_pool(self, thing: Thing, liquid: Ingredient) -> Pool? {
   apt.first() else latest
 }
 
-fn Planner.pool_in(self, thing: Thing, liquid: Ingredient, places: [Place]) -> Pool? {
-  place = try @place_of(thing, places)
-  liquids.pool_of(@kitchen.ledger, @kitchen.ledger.ids_at(place), liquid)
+fn Planner.pool_at(self, place: Place?, liquid: Ingredient) -> Pool? {
+  liquids.pool_of(@kitchen.ledger, @kitchen.ledger.ids_at(try place), liquid)
 }
 
 fn Planner.place_of(self, thing: Thing, places: [Place]) -> Place? {
@@ -96,13 +140,14 @@ fn Planner.place_of(self, thing: Thing, places: [Place]) -> Place? {
 fn Planner.is_target_the_source(self) -> Bool {
   target = @order.target else return false
   :ware(ware) = target.noun else return false
-  if @order.pouring != :away
+  if not @is_taking_off()
       or not @order.says("in")
       or @order.source is not none
       or target.number is not none {
     return false
   }
 
-  place = @memory.find_vessel(@kitchen, target, ware) else return false
-  @kitchen.ledger.at(place).any(each => @order.things[0].noun == :ingredient(each.ingredient))
+  :ingredient(liquid) = @order.things[0].noun else return false
+  pool = @pool_at(@memory.find_vessel(@kitchen, target, ware), liquid) else return false
+  @order.pouring == :away or pool.has_pieces
 }

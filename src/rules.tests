@@ -453,6 +453,7 @@ test "a liquid that's thrown out by name takes no pieces with it" {
     "empty * into the sink",
     "put * in the bin",
     "pour * down the sink",
+    "throw * down the sink",
     "pour off *",
     "pour * off the #",
     "pour * out of the pot",
@@ -534,6 +535,7 @@ test "a liquid that's moved by name takes no pieces with it" {
     "remove *",
     "reserve *",
     "set * aside",
+    "put * aside",
     "take * out of the pot",
     "take * off the #",
     "remove * in the pot",

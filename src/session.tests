@@ -543,3 +543,14 @@ test "reserved water is what's added back, and not what's poured off" {
     ]
   expect look("{lines}; pour the rest of the water into a pan")[2] == "- In the pan: 1900 ml water."
 }
+
+test "a liquid stays on its food when the words are about the heat" {
+  line = each(
+    "remove the stock from the heat",
+    "take the stock off",
+    "put the stock in the oven; take the stock out",
+    "put the stock in the fridge; remove the stock from the fridge",
+  )
+  expect look("simmer 2 carrots in stock; {line}; pour in the cream off the heat")
+    == ["- In the pot: 2 carrots (cooked); 500 ml stock; 150 ml cream."]
+}

@@ -24,5 +24,9 @@ grep -q 'Time: 168 hours' out
 printf 'boil 100 kg of potatoes in water\ndrain them\nserve\n' | "$PROGRAM" > out
 grep -q 'BOILED POTATOES' out
 
+printf 'boil 100 kg of pasta in 100 litres of water\nreserve half the water\npour off the water\nlook\n' |
+  "$PROGRAM" > out
+grep -q '^- In the bin: 50000 ml water.$' out
+
 head -c 1000000 /dev/zero | tr '\0' 'x' | "$PROGRAM" > out
 grep -q "I don't know what you mean" out

@@ -43,7 +43,8 @@
 - "Medium" is a size, like "large", in front of food or a vessel or straight after it ("2 onions,
   medium"). Anywhere else it's a heat.
 - In the oven, low, medium and high are 150, 180 and 220°C, unless I give degrees. "Bake it on low"
-  means the oven too, and "roast it over low heat" the hob.
+  means the oven too, and "roast it over low heat" the hob. "Bake it gently" is low, but "gently put it
+  in the oven" leaves the oven as it is.
 - A word that's the verb, as in "cream butter" or "butter bread", isn't a food name, and nor is "mixture".
 - "Clean" and "separate" only describe things, as in "a clean pan". As verbs they're unknown words.
 - Refusals, `look`, `help` and `pantry` get no number, take no time and don't anger him.

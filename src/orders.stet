@@ -199,7 +199,11 @@ fn Clause.read(edit self, rest: [Text]) -> Size {
 // Tells the "medium" of "2 medium onions" or "2 onions, medium" from that of "fry it on medium".
 fn Clause.is_size(self, previous: Role, is_after_noun: Bool, rest: [Text]) -> Bool {
   next = after_filler(rest)
-  if terms.find(next) is some((:hob | :oven, _)) { return false }
+  match terms.find(next) {
+    some((:hob, _)) => return false
+    some((:oven, size)) => return terms.find(next[size..]) is some((:noun(:ware(_)), _))
+    else => {}
+  }
 
   turns_heat = @verb is some(:turn | :lower | :raise)
   if @preposition == :onto and previous == :lead_in and @thing == Thing {} {
@@ -589,7 +593,9 @@ fn Clause.finish(self, said: Str) -> Order? {
 
   if order.verb is :turn | :lift and @heard.has(:off) and order.source is none { order.heat = :off }
   if order.heat is some(:hob(level)) and @sets_oven(order) {
-    order.degrees = order.degrees else degrees_at(level)
+    is_only_careful =
+      order.verb == :add and level == :low and order.says("gently") and not order.says("low")
+    if not is_only_careful { order.degrees = order.degrees else degrees_at(level) }
     order.heat = none
   }
 

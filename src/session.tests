@@ -554,3 +554,9 @@ test "a liquid stays on its food when the words are about the heat" {
   expect look("simmer 2 carrots in stock; {line}; pour in the cream off the heat")
     == ["- In the pot: 2 carrots (cooked); 500 ml stock; 150 ml cream."]
 }
+
+test "a medium oven dish, or a gentle hand, leaves the oven as it is" {
+  line = each("put a potato in a medium oven dish", "gently put a potato in the oven")
+  expect look("preheat the oven to 200; {line}")
+    == ["- In the tin, in the oven at 200°C: 1 potato."]
+}

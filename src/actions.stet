@@ -31,6 +31,7 @@ type Job {
   has_gathered: Bool = false,  // Some food came to the site.
   keeps_wet: Bool,
   is_straining: Bool,  // The liquid is drained to the site, and not from it.
+  stops_source: Bool,  // As in "off the heat, pour off the oil".
   deed: Deed,
 }
 
@@ -51,7 +52,16 @@ pub fn perform(edit kitchen: Kitchen, edit memory: Memory, order: Order, plan: P
   if not divided.is_empty() { memory.leave_behind(divided.map(scoop => scoop.id)) }
 
   is_straining = order.verb == :drain and plan.is_pouring
-  var job = Job { order, site, keeps_wet: plan.keeps_wet, is_straining, deed: Deed { site } }
+  stops_source = plan.is_pouring and site == :bin and order.heat == :off
+  var job = Job {
+    order,
+    site,
+    keeps_wet: plan.keeps_wet,
+    is_straining,
+    stops_source,
+    deed: Deed { site },
+  }
+
   job.gather(edit kitchen, edit memory, plan)
   if not plan.fresh.is_empty() or job.ids.size < kitchen.ledger.ids_at(site).size {
     memory.mention(job.ids)
@@ -109,6 +119,8 @@ fn Job.gather(edit self, edit kitchen: Kitchen, edit memory: Memory, plan: Plan)
     parts.push("{share}{name} from {kitchen.name(source)}")
     @ids.append(kitchen.move(scoops, @site))
     @has_gathered = true
+
+    if @stops_source { kitchen.set_heat(source, :off) }
 
     // Taking off all the cooking water is draining, whatever the words. A pan that has only been
     // drained of oil is still the one to fry in.
@@ -190,7 +202,7 @@ fn Job.work(edit self, edit kitchen: Kitchen) {
     kitchen.events.size > earlier_events or @has_gathered or kitchen.station(@site).heat != before
   if heat is some(chosen)
       and @order.verb is not :stop | :lift
-      and (chosen != :off or before != :off) {
+      and (chosen != :off or before != :off or @stops_source) {
     @deed.text += " {heat_phrase(kitchen, chosen)}"
   }
 

@@ -560,3 +560,9 @@ test "a medium oven dish, or a gentle hand, leaves the oven as it is" {
   expect look("preheat the oven to 200; {line}")
     == ["- In the tin, in the oven at 200°C: 1 potato."]
 }
+
+test "he can pour off the oil off the heat" {
+  lines = "fry bacon in oil; off the heat, pour off the oil"
+  expect last_deed(lines) == "put the oil from the pan in the bin off the heat"
+  expect look(lines) == ["- In the pan: 60 g bacon (cooked).", "- In the bin: 15 ml oil."]
+}

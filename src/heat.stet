@@ -340,6 +340,9 @@ fn gain_in(portion: Portion, climate: Climate) -> Progress {
 
 // The changes that the portion has earned by now, in the order that a cook would see them.
 fn changes_due(portion: Portion, climate: Climate) -> List<Change> {
+  // Food only stops being raw once it has had its full time.
+  claim if result.has(:cooked) { portion.progress.cooking >= done }
+
   Portion { ingredient, progress, .. } = portion
   Station { degrees, heat, .. } = climate.station
   var changes = List<Change>()

@@ -150,9 +150,28 @@ pub fn scars(plate: [Portion]) -> List<Fault> {
 
 pub type Stars = Int where 0 <= it <= 5
 
+// This goes by name, and shares nothing with `is_raw` or the pantry's groups, so that a slip in
+// either can't change the claim below.
+spec fn is_inedible(portion: Portion) -> Bool {
+  Portion { ingredient, marks, .. } = portion
+  needs_cooking = match ingredient {
+    :chicken | :beef | :bacon | :fish | :potato => true
+    :flour | :cornflour | :pasta | :rice | :oats => true
+    :egg | :yolk | :white => not marks.has(:emulsified) and not marks.has(:whipped)
+    else => false
+  }
+
+  marks.has(:burnt) or (needs_cooking and not marks.has(:cooked))
+}
+
+// He calls nothing raw that's fit to eat, and misses nothing that isn't.
+pub proof fn knows_raw_food(portion: Portion) {
+  claim is_raw(portion) == (is_inedible(portion) and not portion.marks.has(:burnt))
+}
+
 pub fn stars(plate: [Portion], mood: Mood, now: Step) -> Stars {
   // No sauce and no mood can excuse food that's raw or burnt.
-  claim if plate.any(each => is_raw(each) or each.has(:burnt)) { result <= 1 }
+  claim if plate.any(is_inedible) { result <= 1 }
 
   all = helpings(plate)
   main = all.first() else return 0

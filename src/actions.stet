@@ -1,11 +1,11 @@
 // Carries out a plan, and says exactly what was done. Nothing here can be refused.
 import ./food { can_drain, has_change, is_in_shell, is_runny }
 import ./kitchen { Goal, Heat, Kitchen, Scoop, Seconds }
-import ./ledger { Id, Place }
+import ./ledger { Id, Place, only_advances }
 import ./narration { heat_phrase, subject }
 import ./orders { Order }
 import ./pantry
-import ./plans { Plan, kind_of }
+import ./plans { Fresh, Plan, kind_of }
 import ./prose
 import ./references { Memory }
 import ./vocabulary { Verb }
@@ -36,6 +36,9 @@ type Job {
 }
 
 pub fn perform(edit kitchen: Kitchen, edit memory: Memory, order: Order, plan: Plan) -> Deed {
+  proved require plan.spares_bin(kitchen)
+  claim only_advances((old kitchen).ledger.portions, kitchen.ledger.portions)
+
   kitchen.begin()
   site = match plan.site {
     none => return perform_general(edit kitchen, order)
@@ -104,57 +107,21 @@ fn places(kitchen: Kitchen) -> List<Place> {
 }
 
 fn Job.gather(edit self, edit kitchen: Kitchen, edit memory: Memory, plan: Plan) {
+  proved require plan.spares_bin(kitchen)
+  claim only_advances((old kitchen).ledger.portions, kitchen.ledger.portions)
+
   var parts = List<Text>()
   for source, scoops in plan.scoops.group_by(scoop => kitchen.ledger.portions[scoop.id].place) {
-    portions = kitchen.ledger.get(scoops.map(scoop => scoop.id))
-    name = if @is_straining { "the {food.names(portions)}" } else { subject(portions).text }
-    if source == @site {
-      @ids.extend(scoops.map(scoop => scoop.id))
-      parts.push(name)
-      continue
-    }
+    invariant @site == :bin or plan.spares_bin(kitchen)
+    invariant only_advances((old kitchen).ledger.portions, kitchen.ledger.portions)
 
-    is_all = scoops.sum(scoop => scoop.amount) == ledger.weight(portions)
-    share = if is_all { "" } else { "{amount_in(kitchen, scoops, plan.is_pouring)} of " }
-    parts.push("{share}{name} from {kitchen.name(source)}")
-    @ids.append(kitchen.move(scoops, @site))
-    @has_gathered = true
-
-    if @stops_source { kitchen.set_heat(source, :off) }
-
-    // Taking off all the cooking water is draining, whatever the words. A pan that has only been
-    // drained of oil is still the one to fry in.
-    left = kitchen.ledger.at(source)
-    if portions.any(can_drain) and not left.is_empty() and not left.any(can_drain) {
-      kitchen.leave_drained(source)
-    } else if @is_straining and is_all {
-      kitchen.leave_on_heat(source)
-    }
+    parts.push(@take_from(edit kitchen, source, scoops, plan.is_pouring))
   }
 
   for fresh in plan.fresh {
-    id = kitchen.add(fresh.measure, @site, fresh.is_boiling)
-    if fresh.is_own_water() { memory.note_own_water(id) }
+    invariant only_advances((old kitchen).ledger.portions, kitchen.ledger.portions)
 
-    var part = fresh.measure.ingredient.measure(fresh.measure.amount)
-    if fresh.choice == :top_up { part = "another {part}" }
-    if fresh.is_boiling { part += " (boiling)" }
-    for change in fresh.prepared {
-      if change == :cracked { kitchen.crack([id]) } else { kitchen.cut([id], change) }
-      if kitchen.ledger.portions[id].has(change) and change != :cracked {
-        part += " ({change.name})"
-      }
-    }
-
-    if is_in_shell(kitchen.ledger.portions[id])
-        and @order.verb == :add
-        and not kitchen.ledger.at(@site).any(each => each.ingredient == :water) {
-      @deed.asides.push("In the shell. You didn't say crack.")
-    }
-
-    parts.push(part)
-    @ids.push(id)
-    @has_gathered = true
+    parts.push(@fetch(edit kitchen, edit memory, fresh))
   }
 
   if @ids.is_empty() {
@@ -164,6 +131,72 @@ fn Job.gather(edit self, edit kitchen: Kitchen, edit memory: Memory, plan: Plan)
 
   @what = prose.listed(parts)
   if @site == :bin { @deed.binned = @ids }
+}
+
+// Brings food to the site, unless it's there already, and returns the words for it.
+fn Job.take_from(
+  edit self,
+  edit kitchen: Kitchen,
+  source: Place,
+  scoops: [Scoop],
+  is_pouring: Bool,
+) -> Text {
+  proved require @site == :bin or every scoop in scoops { kitchen.ledger.is_outside_bin(scoop.id) }
+  claim only_advances((old kitchen).ledger.portions, kitchen.ledger.portions)
+  claim @site == :bin or ledger.bins_nothing((old kitchen).ledger.portions, kitchen.ledger.portions)
+
+  portions = kitchen.ledger.get(scoops.map(scoop => scoop.id))
+  name = if @is_straining { "the {food.names(portions)}" } else { subject(portions).text }
+  if source == @site {
+    @ids.extend(scoops.map(scoop => scoop.id))
+    return name
+  }
+
+  is_all = scoops.sum(scoop => scoop.amount) == ledger.weight(portions)
+  share = if is_all { "" } else { "{amount_in(kitchen, scoops, is_pouring)} of " }
+  @ids.append(kitchen.move(scoops, @site))
+  @has_gathered = true
+
+  if @stops_source { kitchen.set_heat(source, :off) }
+
+  // Taking off all the cooking water is draining, whatever the words. A pan that has only been
+  // drained of oil is still the one to fry in.
+  left = kitchen.ledger.at(source)
+  if portions.any(can_drain) and not left.is_empty() and not left.any(can_drain) {
+    kitchen.leave_drained(source)
+  } else if @is_straining and is_all {
+    kitchen.leave_on_heat(source)
+  }
+
+  "{share}{name} from {kitchen.name(source)}"
+}
+
+// Brings food from the pantry to the site, and returns the words for it.
+fn Job.fetch(edit self, edit kitchen: Kitchen, edit memory: Memory, fresh: Fresh) -> Text {
+  claim only_advances((old kitchen).ledger.portions, kitchen.ledger.portions)
+
+  id = kitchen.add(fresh.measure, @site, fresh.is_boiling)
+  if fresh.is_own_water() { memory.note_own_water(id) }
+
+  var part = fresh.measure.ingredient.measure(fresh.measure.amount)
+  if fresh.choice == :top_up { part = "another {part}" }
+  if fresh.is_boiling { part += " (boiling)" }
+  for change in fresh.prepared {
+    invariant only_advances((old kitchen).ledger.portions, kitchen.ledger.portions)
+
+    if change == :cracked { kitchen.crack([id]) } else { kitchen.cut([id], change) }
+    if kitchen.ledger.portions[id].has(change) and change != :cracked { part += " ({change.name})" }
+  }
+
+  if is_in_shell(kitchen.ledger.portions[id])
+      and @order.verb == :add
+      and not kitchen.ledger.at(@site).any(each => each.ingredient == :water) {
+    @deed.asides.push("In the shell. You didn't say crack.")
+  }
+
+  @ids.push(id)
+  @has_gathered = true
+  part
 }
 
 // What's dissolved in a liquid adds nothing to its millilitres.
@@ -183,6 +216,8 @@ fn Job.object(self, kitchen: Kitchen) -> Text {
 }
 
 fn Job.work(edit self, edit kitchen: Kitchen) {
+  claim only_advances((old kitchen).ledger.portions, kitchen.ledger.portions)
+
   before = kitchen.station(@site).heat
   if @order.degrees is some(degrees) { kitchen.set_oven(degrees) }
   heat = methods.heat_for(@order, before, kitchen.ledger.at(@site))

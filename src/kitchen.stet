@@ -110,6 +110,9 @@ pub fn Kitchen.add(edit self, measure: Measure, to: Place, is_boiling: Bool = fa
 
 // Moves food that's all in one other place, and returns the portions that now hold it.
 pub fn Kitchen.move(edit self, scoops: [Scoop], to: Place) -> List<Id> {
+  proved require to == :bin or every scoop in scoops { @ledger.is_outside_bin(scoop.id) }
+  claim to == :bin or ledger.bins_nothing((old self).ledger.portions, @ledger.portions)
+
   first = scoops.first() else return []
   degrees = @station(@ledger.portions[first.id].place).degrees
   @share_heat(to, scoops.sum(scoop => scoop.amount), degrees)
@@ -117,6 +120,7 @@ pub fn Kitchen.move(edit self, scoops: [Scoop], to: Place) -> List<Id> {
   var ids = Set<Id>()
   for scoop in scoops {
     invariant ledger.only_advances((old self).ledger.portions, @ledger.portions)
+    invariant to == :bin or ledger.bins_nothing((old self).ledger.portions, @ledger.portions)
 
     ids.add(@ledger.move(scoop.id, scoop.amount, to, @step))
   }

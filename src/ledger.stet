@@ -83,7 +83,7 @@ pub type Ledger {
     weight_of(@portions, ingredient)
       == @measured.sum(each => if each.ingredient == ingredient { each.amount } else { 0 })
   }
-  // No portion disappears, loses a change or gets less cooked.
+  // No portion disappears, loses a change, gets less cooked or leaves the bin.
   claim every method { only_advances((old self).portions, @portions) }
 
 spec fn weight_of(portions: [Portion], ingredient: Ingredient) -> Int {
@@ -91,7 +91,24 @@ spec fn weight_of(portions: [Portion], ingredient: Ingredient) -> Int {
 }
 
 pub spec fn only_advances(before: [Portion], after: [Portion]) -> Bool {
-  before.size <= after.size and every id in 0..before.size { follows(before[id], after[id]) }
+  before.size <= after.size and every id in 0..before.size {
+    follows(before[id], after[id]) and stays_binned(before[id], after[id])
+  }
+}
+
+// Not a milligram of it comes back out.
+pub spec fn stays_binned(earlier: Portion, later: Portion) -> Bool {
+  earlier.place != :bin or (later.place == :bin and later.amount >= earlier.amount)
+}
+
+// What was outside the bin still is.
+pub spec fn bins_nothing(before: [Portion], after: [Portion]) -> Bool {
+  before.size <= after.size
+    and every id in 0..before.size { before[id].place == :bin or after[id].place != :bin }
+}
+
+pub spec fn Ledger.is_outside_bin(self, id: Int) -> Bool {
+  0 <= id < @portions.size and @portions[id].place != :bin
 }
 
 // `later` is the same food as `earlier`, with all of its history and perhaps more.
@@ -103,6 +120,10 @@ pub spec fn follows(earlier: Portion, later: Portion) -> Bool {
     and later.progress.browning >= earlier.progress.browning
     and later.progress.drying >= earlier.progress.drying
     and later.progress.rising >= earlier.progress.rising
+}
+
+pub spec fn Ledger.are_outside_bin(self, ids: [Id]) -> Bool {
+  every id in ids { @is_outside_bin(id) }
 }
 
 pub fn Ledger.new() -> Ledger { Ledger {} }
@@ -121,6 +142,8 @@ pub fn Ledger.measure_out(edit self, measure: Measure, place: Place, step: Step)
 // Moves some or all of a portion, and returns the portion that now holds what moved.
 pub fn Ledger.move(edit self, id: Id, amount: Amount, to: Place, step: Step) -> Id {
   require id < @portions.size and amount <= @portions[id].amount and to != @portions[id].place
+  proved require to == :bin or @is_outside_bin(id)
+  claim to == :bin or bins_nothing((old self).portions, @portions)
   claim @measured == old @measured
   claim result < @portions.size
   claim @portions[result].place == to and @portions[result].amount >= amount
@@ -193,6 +216,8 @@ pub fn Ledger.advance(edit self, id: Id, gain: Progress) {
 }
 
 pub fn Ledger.ids_at(self, place: Place) -> List<Id> {
+  claim every id in result { id < @portions.size and @portions[id].place == place }
+
   var ids = List<Id>()
   for id, portion in @portions {
     if portion.place == place { ids.push(id) }
@@ -203,6 +228,10 @@ pub fn Ledger.ids_at(self, place: Place) -> List<Id> {
 
 // Places that hold nothing are left out.
 pub fn Ledger.ids_by_place(self) -> Map<Place, List<Id>> {
+  claim every place, ids in result {
+    every id in ids { id < @portions.size and @portions[id].place == place }
+  }
+
   var ids_at = Map<Place, List<Id>>()
   for id, portion in @portions { ids_at.get_or_insert(portion.place, []).push(id) }
   ids_at

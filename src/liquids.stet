@@ -14,6 +14,10 @@ pub type State =
 // One liquid in one place. `ids` is all that would pour out with it.
 pub data Pool { place: Place, state: State, ids: List<Id>, has_pieces: Bool }
 
+pub spec fn Pool.is_outside_bin(self, ledger: Ledger) -> Bool {
+  @place != :bin and ledger.are_outside_bin(@ids)
+}
+
 // It's a liquid, or is once it has melted.
 pub fn can_pour(ingredient: Ingredient) -> Bool {
   ingredient.group.is_liquid or ingredient is :oil | :butter | :honey | :soy_sauce
@@ -21,6 +25,8 @@ pub fn can_pour(ingredient: Ingredient) -> Bool {
 
 // `ids` are all the food in one place. Returns none if the liquid isn't among them.
 pub fn pool_of(ledger: Ledger, ids: [Id], liquid: Ingredient) -> Pool? {
+  claim if ledger.are_outside_bin(ids) and result is some(pool) { pool.is_outside_bin(ledger) }
+
   contents = ledger.get(ids)
   named =
     contents.filter(each => each.ingredient == liquid and (liquid != :butter or each.has(:melted)))

@@ -40,6 +40,11 @@ pub data Plan {
   is_pouring: Bool = false,  // A liquid leaves its place without the food that's in it.
 }
 
+// It takes nothing out of the bin.
+pub spec fn Plan.spares_bin(self, kitchen: Kitchen) -> Bool {
+  every scoop in @scoops { kitchen.ledger.is_outside_bin(scoop.id) }
+}
+
 pub type Kind =
   | adding
   | lifting
@@ -68,8 +73,11 @@ pub fn kind_of(verb: Verb) -> Kind {
 }
 
 type Planner { kitchen: read Kitchen, memory: read Memory, order: Order, plan: Plan = Plan {} }
+  claim @plan.spares_bin(@kitchen)
 
 pub fn plan(kitchen: Kitchen, memory: Memory, order: Order) -> Plan {
+  claim if succeeds { result.spares_bin(kitchen) }
+
   var planner = Planner { kitchen, memory, order }
   if planner.needs_no_site() { return Plan {} }
 
@@ -190,6 +198,8 @@ fn Planner.find_target(edit self, target: Thing) {
 
 // The places where the cook could mean him to find some food, with the latest first.
 fn Planner.places_for(self, thing: Thing) -> List<Place> {
+  claim not result.has(:bin)
+
   var places = copy @memory.places
   if is_boiling_liquid(thing) { places.retain(place => @kitchen.is_boiling(place)) }
 
@@ -300,6 +310,8 @@ fn can_prepare(portion: Portion, change: Change) -> Bool {
 }
 
 fn Planner.look_for(self, thing: Thing) -> List<Id> {
+  claim if succeeds { @kitchen.ledger.are_outside_bin(result) }
+
   if is_container(thing) { return @kitchen.ledger.ids_at(@container(thing)) }
   if thing.noun == :rest {
     left = @memory.remainder.filter(id => @kitchen.ledger.portions[id].place != :bin)
@@ -395,6 +407,10 @@ fn milligrams_in(thing: Thing, number: words.Number, density: Int, piece: Int) -
 
 // Takes the same share of each portion, for "half of it" or "100 ml of the batter".
 fn Planner.share_of(self, thing: Thing, ids: [Id]) -> List<Scoop> {
+  claim if succeeds {
+    every scoop in result { ids.has(scoop.id) }
+  }
+
   number = thing.number else return @kitchen.all_of(ids)
   portions = @kitchen.ledger.get(ids)
   (part, whole) = match thing.noun {

@@ -3,6 +3,8 @@ part of plans
 
 // Returns none if the words are to be taken like those for any other food.
 fn Planner.liquid_for(self, thing: Thing) -> List<Id>? {
+  claim if succeeds and result is some(ids) { @kitchen.ledger.are_outside_bin(ids) }
+
   :ingredient(liquid) = thing.noun else return none
   if not liquids.can_pour(liquid) { return none }
 
@@ -24,6 +26,8 @@ fn Planner.is_taking_off(self) -> Bool { @order.pouring is :aside | :out | :away
 
 // Returns none if the order doesn't move this liquid, or calls for some from the pantry.
 fn Planner.pool_to_move(self, thing: Thing, liquid: Ingredient) -> Pool? {
+  claim if succeeds and result is some(pool) { pool.is_outside_bin(@kitchen.ledger) }
+
   is_moving = match @kind() {
     :adding => @order.target is not none or @order.heat is none
     :mixing => @order.is_adding
@@ -96,6 +100,8 @@ fn unpourable(thing: Thing, pool: Pool) -> orders.Refusal {
 
 // The latest liquid by that name, though one that can be poured comes before one that can't.
 fn Planner.find_pool(self, thing: Thing, liquid: Ingredient) -> Pool? {
+  claim if succeeds and result is some(pool) { pool.is_outside_bin(@kitchen.ledger) }
+
   var places = @places_for(thing)
   if @order.source is some(source) {
     places = [
@@ -107,6 +113,8 @@ fn Planner.find_pool(self, thing: Thing, liquid: Ingredient) -> Pool? {
     ]
   }
 
+  prove not places.has(:bin)
+
   // Butter that hasn't melted can be binned, but not poured off.
   latest = @pool_at(@place_of(thing, places), liquid)
   if not thing.prepared.is_empty() or (latest is none and @kind() == :binning) { return latest }
@@ -114,6 +122,7 @@ fn Planner.find_pool(self, thing: Thing, liquid: Ingredient) -> Pool? {
   ids_at = @kitchen.ledger.ids_by_place()
   pools =
     places.filter_map(place => liquids.pool_of(@kitchen.ledger, try ids_at.get(place), liquid))
+  prove every pool in pools { pool.is_outside_bin(@kitchen.ledger) }
 
   // After "reserve 100 ml of the water", it isn't that water that's to be poured off.
   baths = Set.of(pools.filter(is_bath).map(pool => pool.place))
@@ -128,10 +137,14 @@ fn Planner.find_pool(self, thing: Thing, liquid: Ingredient) -> Pool? {
 }
 
 fn Planner.pool_at(self, place: Place?, liquid: Ingredient) -> Pool? {
+  claim if place != Place.bin and result is some(pool) { pool.is_outside_bin(@kitchen.ledger) }
+
   liquids.pool_of(@kitchen.ledger, @kitchen.ledger.ids_at(try place), liquid)
 }
 
 fn Planner.place_of(self, thing: Thing, places: [Place]) -> Place? {
+  claim if succeeds and not places.has(:bin) { result != Place.bin }
+
   ids = @memory.find_as_described(@kitchen, thing, places, :exact)
   @kitchen.ledger.portions[try ids.first()].place
 }

@@ -14,6 +14,8 @@ pub type Memory {
   pub readonly own_water: Set<Id> = Set(),  // The water whose amount was left to the chef.
   last_food: List<Id> = [],
 }
+  // "It" is never in the bin.
+  claim not @places.has(:bin)
 
 pub fn Memory.new() -> Memory { Memory {} }
 
@@ -41,6 +43,8 @@ pub type Grip = together | picked | exact
 
 // Returns the food at the first of `places` that fits, which is empty if there's none.
 pub fn Memory.find(self, kitchen: Kitchen, noun: Noun, places: [Place], grip: Grip) -> List<Id> {
+  claim if succeeds and not places.has(:bin) { kitchen.ledger.are_outside_bin(result) }
+
   if noun == :everything {
     return places.filter(place => place != :plate).flat_map(place => kitchen.ledger.ids_at(place))
   }
@@ -66,6 +70,8 @@ pub fn Memory.find_as_described(
   places: [Place],
   grip: Grip,
 ) -> List<Id> {
+  claim if succeeds and not places.has(:bin) { kitchen.ledger.are_outside_bin(result) }
+
   latest = @find(kitchen, thing.noun, places, grip)
   if latest.is_empty() or thing.prepared.is_empty() { return latest }
   if is_pronoun(thing.noun) { return all_as_described(kitchen, thing, latest) }
@@ -159,6 +165,10 @@ fn looks_like(contents: [Portion], look: Look, is_strict: Bool) -> Bool {
 
 // Chooses among `ids`, which are all the food in one place.
 fn Memory.narrow(self, kitchen: Kitchen, noun: Noun, ids: [Id], grip: Grip) -> List<Id> {
+  claim if succeeds {
+    every id in result { ids.has(id) }
+  }
+
   portions = kitchen.ledger.portions
   on_board = is_board(portions[ids[0]].place)
   named = match noun {

@@ -149,9 +149,25 @@ test "there's never less burnt, melted or binned food than before" (
       expect now.get(key) is some(later) and later >= weight
     }
 
-    expect ledger.weight(after.kitchen.ledger.at(:bin))
-      >= ledger.weight(before.kitchen.ledger.at(:bin))
+    binned = food.totals(after.kitchen.ledger.at(:bin))
+    for ingredient, weight in food.totals(before.kitchen.ledger.at(:bin)) {
+      expect binned.get(ingredient) is some(later) and later >= weight
+    }
   })
+}
+
+test "no wording gets food back out of the bin" {
+  var session = session_after(["mix an onion and oil", "bin half of it", "bin the rest"])
+  binned = session.kitchen.ledger.at(:bin)
+  verb = each(Verb.all).phrases.cut(',').0
+  for thing in ["it", "the rest", "the onion", "the oil", "everything", "the bin"] {
+    for ending in ["", "from the bin", "out of the bin into a bowl"] {
+      var later = copy session
+      _ = later.hear("{verb} {thing} {ending}")
+      expect food.totals(later.kitchen.ledger.at(:bin).filter(each => each.measured_by == 1))
+        == food.totals(binned)
+    }
+  }
 }
 
 // Judges from the words of the blamed step alone whether it could have caused the trouble.

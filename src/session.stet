@@ -24,6 +24,10 @@ pub type Session {
 }
   // Every complaint points to an instruction that the cook really gave.
   claim every complaint in @chef.complaints { 1 <= complaint.cause <= @entries.size }
+  // No line undoes a change or takes food out of the bin, as swapping in an older kitchen would.
+  claim every method {
+    ledger.only_advances((old self).kitchen.ledger.portions, @kitchen.ledger.portions)
+  }
 
 pub fn Session.new() -> Session { Session {} }
 

@@ -5,6 +5,7 @@ import ./pantry { Ingredient }
 import ./session { Session }
 import ./vocabulary { Verb }
 import ./food
+import ./orders
 
 table Food   | words: Str {
   it         | "it"
@@ -203,10 +204,53 @@ test "each complaint quotes an instruction that could have caused it" (
 test "he answers every line, and a refusal changes nothing" (opening: Opening, lines: Lines) {
   converse(opening, lines, (before, after, answer) => {
     if not answer[0].starts_with("[") {
-      expect after.kitchen.step == before.kitchen.step
-        and after.kitchen.ledger.portions == before.kitchen.ledger.portions
+      expect after == before and answer.size == 1 and not answer[0].is_blank()
     }
   })
+}
+
+test "a line of several instructions ends as if I had stopped before the one that he refuses" (
+  opening: Opening,
+  lines: FewLines,
+) {
+  var together = session_after([opening.line]), apart = copy together
+  all = lines.map(spoken) + ["stir pot 99", "add salt"]
+  answer = together.hear(all.join(". "))
+
+  // If he can't even read one of them, he follows none.
+  for line in if all.all(is_readable) { all } else { all.filter(each => not is_readable(each)) } {
+    reply = apart.hear(line)
+    if not reply[0].starts_with("[") {
+      expect together == apart and answer.last() is some(last) and last.ends_with(reply[0])
+      return
+    }
+  }
+
+  panic("there is no pot 99")
+}
+
+fn is_readable(line: Str) -> Bool {
+  (orders.parse(line) catch _ { List<orders.Order>() }).size > 0
+}
+
+test "an unknown word or a question changes nothing, and doesn't move \"it\"" {
+  start = session_after(["melt butter", "chop an onion", "chop it"])
+  var session = copy start
+  _ = session.hear(
+    each(
+      "turn the pan up, wait an hour and add quinoa",
+      "put the butter in the oven at 400 celsius",
+      "put the butter in bowl 7",
+      "boil the butter on high for an hour",
+      "look",
+      "help",
+      "pantry",
+      "thanks",
+      "",
+    )
+  )
+  expect session == start
+  expect session.hear("plate it") == ["[4] I put the onion from the board on the plate."]
 }
 
 const known_words = known()

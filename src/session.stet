@@ -32,6 +32,21 @@ pub type Session {
 pub fn Session.new() -> Session { Session {} }
 
 pub fn Session.hear(edit self, line: Str) -> List<Text> {
+  // A line that gets no number changes nothing: not the heat, the clock, his temper or what "it"
+  // means. That covers a word that he doesn't know, and questions such as "look".
+  claim if @entries.size == (old self).entries.size { identical(self, old self) }
+  claim if not Session.follow returned _ { identical(self, old self) }
+
+  // Once he has refused an instruction, he drops the rest of the line. What he did before stands.
+  claim before Session.follow(_, _) { Session.follow never failed }
+  claim every Session.follow(left, _) failed _ { identical(self, left) }
+
+  // He says why.
+  claim every orders.parse(_) failed refusal { result == [refusal.reason] }
+  claim every Session.follow(_, _) failed refusal {
+    result.last() is some(last) and last.ends_with(refusal.reason)
+  }
+
   match words.split(line).filter(word => word != ".").join(" ") {
     "help" => return help.instructions()
     "pantry" => return help.pantry()
@@ -58,6 +73,7 @@ pub fn Session.hear(edit self, line: Str) -> List<Text> {
 fn Session.follow(edit self, order: Order) -> List<Text> {
   // A refused instruction changes nothing, not even his temper.
   claim if fails { identical(self, old self) }
+  claim if succeeds { @entries.size == (old self).entries.size + 1 }
 
   plan = plans.plan(@kitchen, @memory, order)
   mood = @chef.mood()

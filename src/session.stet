@@ -28,6 +28,16 @@ pub type Session {
   claim every method {
     ledger.only_advances((old self).kitchen.ledger.portions, @kitchen.ledger.portions)
   }
+  // No line calms him without a new sauce, or makes him forget a complaint.
+  claim every method {
+    @chef.temper >= (old self).chef.temper or @chef.sauces.size > (old self).chef.sauces.size
+  }
+  claim every method {
+    (old self).chef.sauces.is_prefix_of(@chef.sauces)
+      and (old self).chef.complaints.is_prefix_of(@chef.complaints)
+  }
+  // The recipe has one step for each instruction, under the number that he gave it.
+  claim @entries.size == @kitchen.step
 
 pub fn Session.new() -> Session { Session {} }
 

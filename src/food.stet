@@ -1,5 +1,5 @@
 // Questions about portions of food that the kitchen, the chef and the recipe all ask.
-import ./ledger { Change, Portion, weight_where }
+import ./ledger { Change, Id, Portion, weight_where }
 import ./pantry { Group, Ingredient }
 import ./prose
 
@@ -43,6 +43,32 @@ pub fn is_loose(portion: Portion) -> Bool {
   if portion.has(:bound) or portion.has(:melted) { return false }
   if portion.ingredient.group == :egg { return is_in_shell(portion) or is_whole_egg(portion) }
   portion.ingredient.group.is_piece
+}
+
+// What must never go in the bin with a liquid: a piece of food, a sprig, a lump of butter, an egg
+// that's whole or has set, a dough or a batter. This goes by name, and shares nothing with the
+// code, so a new ingredient is solid until it's listed.
+pub spec fn is_solid_by_name(portion: Portion) -> Bool {
+  Portion { ingredient, marks, .. } = portion
+  marks.has(:bound) or match ingredient {
+    :water | :stock | :wine | :passata | :milk | :cream | :lemon | :vinegar => false
+    :oil | :honey | :soy_sauce | :vanilla | :mustard => false
+    :flour | :cornflour | :sugar | :yeast | :baking_powder | :cocoa => false
+    :salt | :pepper | :curry_powder | :paprika | :cinnamon | :nutmeg => false
+    :egg | :yolk | :white => marks.has(:cooked) or not marks.has(:beaten)
+    else => not marks.has(:melted)
+  }
+}
+
+pub spec fn has_no_solids(portions: [Portion], ids: [Id]) -> Bool {
+  every id in ids { id < portions.size and not is_solid_by_name(portions[id]) }
+}
+
+pub fn is_solid(portion: Portion) -> Bool {
+  claim if is_solid_by_name(portion) { result }
+
+  is_runny_egg = portion.has(:beaten) and not portion.has(:cooked)
+  portion.has(:bound) or can_cut(portion) or (portion.ingredient.group == :egg and not is_runny_egg)
 }
 
 fn is_whole_egg(portion: Portion) -> Bool { portion.has(:cooked) and not portion.has(:beaten) }

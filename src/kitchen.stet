@@ -161,6 +161,11 @@ fn Kitchen.smash(edit self, id: Id) {
 // Pours any liquid into the bin, with what has dissolved in it, and leaves the rest on its heat.
 // Returns what was poured away.
 pub fn Kitchen.drain(edit self, place: Place) -> List<Id> {
+  // Draining pours nothing solid away.
+  claim before Kitchen.move(kitchen, scoops, _) {
+    every scoop in scoops { not food.is_solid_by_name(kitchen.ledger.portions[scoop.id]) }
+  }
+
   @leave_on_heat(place)
   ids = @ledger.ids_at(place)
   has_liquid = @ledger.get(ids).any(can_drain)

@@ -14,8 +14,8 @@ pub type State =
 // One liquid in one place. `ids` is all that would pour out with it.
 pub data Pool { place: Place, state: State, ids: List<Id>, has_pieces: Bool }
 
-pub spec fn Pool.is_outside_bin(self, ledger: Ledger) -> Bool {
-  @place != :bin and ledger.are_outside_bin(@ids)
+pub spec fn Pool.can_be_taken(self, ledger: Ledger) -> Bool {
+  @place != :bin and ledger.are_outside_bin(@ids) and food.has_no_solids(ledger.portions, @ids)
 }
 
 // It's a liquid, or is once it has melted.
@@ -25,7 +25,7 @@ pub fn can_pour(ingredient: Ingredient) -> Bool {
 
 // `ids` are all the food in one place. Returns none if the liquid isn't among them.
 pub fn pool_of(ledger: Ledger, ids: [Id], liquid: Ingredient) -> Pool? {
-  claim if ledger.are_outside_bin(ids) and result is some(pool) { pool.is_outside_bin(ledger) }
+  claim if ledger.are_outside_bin(ids) and result is some(pool) { pool.can_be_taken(ledger) }
 
   contents = ledger.get(ids)
   named =
@@ -38,6 +38,7 @@ pub fn pool_of(ledger: Ledger, ids: [Id], liquid: Ingredient) -> Pool? {
 
 fn poured_with(portions: [Portion], ids: [Id], liquid: Ingredient) -> List<Id> {
   // No piece of food, whole egg, dough or batter ever pours out with a liquid.
+  claim every id in result { not food.is_solid_by_name(portions[id]) }
   claim every id in result {
     not portions[id].has(:bound)
       and (not portions[id].ingredient.group.is_piece or portions[id].has(:melted))

@@ -4,8 +4,15 @@ import io
 import printf
 import unix { Terminal }
 import unicode/wrapping
+import ./actions
 import ./help
+import ./kitchen
+import ./ledger
 import ./session { Session }
+
+// Food only moves, to the bin or anywhere else, as a plan says or by draining.
+claim never uses ledger.Ledger.move except [kitchen.Kitchen.move]
+claim never uses kitchen.Kitchen.move except [actions.Job.take_from, kitchen.Kitchen.drain]
 
 const line_width = 78
 

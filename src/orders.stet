@@ -621,7 +621,7 @@ fn Clause.finish(self, said: Str) -> Order? {
   order
 }
 
-fn is_liquid(thing: Thing) -> Bool {
+pub fn is_liquid(thing: Thing) -> Bool {
   thing.noun is :ingredient(ingredient) and liquids.can_pour(ingredient)
 }
 

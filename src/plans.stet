@@ -4,7 +4,7 @@ part pouring
 
 import ./food { is_only_medium, is_runny, is_runny_water }
 import ./kitchen { Kitchen, Scoop, is_uncooked, water_lacking }
-import ./ledger { Change, Id, Measure, Place, Portion, Ware, weight, weight_where }
+import ./ledger { Change, Id, Ledger, Measure, Place, Portion, Ware, weight, weight_where }
 import ./liquids { Pool }
 import ./methods
 import ./orders { Order, Thing, refusal }
@@ -78,6 +78,13 @@ type Planner { kitchen: read Kitchen, memory: read Memory, order: Order, plan: P
 pub fn plan(kitchen: Kitchen, memory: Memory, order: Order) -> Plan {
   claim if succeeds { result.spares_bin(kitchen) }
 
+  // Whatever the verb, an order that names only liquids sends nothing solid to the bin.
+  claim if succeeds
+      and result.site == Site.at(:bin)
+      and is_only_for_liquids(order, result, kitchen.ledger.portions) {
+    every scoop in result.scoops { not food.is_solid_by_name(kitchen.ledger.portions[scoop.id]) }
+  }
+
   var planner = Planner { kitchen, memory, order }
   if planner.needs_no_site() { return Plan {} }
 
@@ -85,6 +92,7 @@ pub fn plan(kitchen: Kitchen, memory: Memory, order: Order) -> Plan {
   planner.gather()
   planner.settle_site()
   planner.take_enough_water()
+  refuse_to_bin_solids(order, planner.plan, kitchen.ledger)
   planner.plan
 }
 

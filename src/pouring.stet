@@ -5,6 +5,9 @@ part of plans
 fn Planner.liquid_for(self, thing: Thing) -> List<Id>? {
   claim if succeeds and result is some(ids) { @kitchen.ledger.are_outside_bin(ids) }
 
+  // Whatever he takes as a liquid, to keep or to throw out, has nothing solid in it.
+  claim if succeeds and result is some(ids) { food.has_no_solids(@kitchen.ledger.portions, ids) }
+
   :ingredient(liquid) = thing.noun else return none
   if not liquids.can_pour(liquid) { return none }
 
@@ -26,7 +29,7 @@ fn Planner.is_taking_off(self) -> Bool { @order.pouring is :aside | :out | :away
 
 // Returns none if the order doesn't move this liquid, or calls for some from the pantry.
 fn Planner.pool_to_move(self, thing: Thing, liquid: Ingredient) -> Pool? {
-  claim if succeeds and result is some(pool) { pool.is_outside_bin(@kitchen.ledger) }
+  claim if succeeds and result is some(pool) { pool.can_be_taken(@kitchen.ledger) }
 
   is_moving = match @kind() {
     :adding => @order.target is not none or @order.heat is none
@@ -68,7 +71,8 @@ fn Planner.liquid_to_throw_out(self, thing: Thing, found: Pool?) -> List<Id>? {
   is_binning = @kind() == :binning
   is_fresh = asks_for_fresh(thing) and (is_binning or @order.verb == :drain)
   pool = found else {
-    if is_binning or is_fresh { return none }
+    if is_fresh or (is_binning and @is_cold_butter(thing)) { return none }
+    if is_binning { fail nothing_like(thing) }
     fail refusal("What {thing.words}? I see none to pour off.")
   }
 
@@ -81,7 +85,7 @@ fn Planner.liquid_to_throw_out(self, thing: Thing, found: Pool?) -> List<Id>? {
   named = contents.filter(each => thing.noun == :ingredient(each.ingredient))
   if is_binning
       and is_only_medium(contents)
-      and not contents.any(food.can_cut)
+      and not contents.any(food.is_solid)
       and is_bulk(named, contents) {
     return ids
   }
@@ -93,6 +97,53 @@ fn Planner.liquid_to_throw_out(self, thing: Thing, found: Pool?) -> List<Id>? {
   fail unpourable(thing, pool)
 }
 
+fn Planner.is_cold_butter(self, thing: Thing) -> Bool {
+  thing.noun == :ingredient(:butter)
+    and not @kitchen.ledger.get(@look_for(thing))
+      .any(each => each.ingredient == :butter and each.has(:melted))
+}
+
+// The order names liquids and nothing else. Butter is one unless he has found it unmelted.
+spec fn is_only_for_liquids(order: Order, plan: Plan, portions: [Portion]) -> Bool {
+  has_cold_butter = any scoop in plan.scoops {
+    portions.get(scoop.id) is some(found)
+      and found.ingredient == :butter
+      and not found.marks.has(:melted)
+  }
+
+  order.things.size > 0 and every thing in order.things {
+    thing.noun is :ingredient(name) and match name {
+      :water | :stock | :wine | :passata | :milk | :cream | :lemon | :vinegar => true
+      :oil | :honey | :soy_sauce => true
+      :butter => not has_cold_butter
+      else => false
+    }
+  }
+}
+
+// Food that `liquid_for` passes over moves with all that it's mixed with, and only the finished
+// plan shows whether that's to the bin.
+fn refuse_to_bin_solids(order: Order, plan: Plan, ledger: Ledger) {
+  claim if succeeds
+      and plan.site == Site.at(:bin)
+      and is_only_for_liquids(order, plan, ledger.portions) {
+    every scoop in plan.scoops { not food.is_solid_by_name(ledger.portions[scoop.id]) }
+  }
+
+  if plan.site != Site.at(:bin)
+      or order.things.is_empty()
+      or not order.things.all(orders.is_liquid) {
+    return
+  }
+
+  solids = ledger.get(plan.scoops.map(scoop => scoop.id)).filter(food.is_solid)
+  is_cold_butter = order.things.any(thing => thing.noun == :ingredient(:butter))
+    and solids.any(each => each.ingredient == :butter and not each.has(:melted))
+  if not solids.is_empty() and not is_cold_butter {
+    fail refusal("Not without the {food.names(solids)}. If that's for the bin too, say so.")
+  }
+}
+
 fn unpourable(thing: Thing, pool: Pool) -> orders.Refusal {
   if pool.state == :dried { return refusal("The {thing.words} has boiled away.") }
   references.inseparable(thing.words)
@@ -100,7 +151,7 @@ fn unpourable(thing: Thing, pool: Pool) -> orders.Refusal {
 
 // The latest liquid by that name, though one that can be poured comes before one that can't.
 fn Planner.find_pool(self, thing: Thing, liquid: Ingredient) -> Pool? {
-  claim if succeeds and result is some(pool) { pool.is_outside_bin(@kitchen.ledger) }
+  claim if succeeds and result is some(pool) { pool.can_be_taken(@kitchen.ledger) }
 
   var places = @places_for(thing)
   if @order.source is some(source) {
@@ -122,7 +173,7 @@ fn Planner.find_pool(self, thing: Thing, liquid: Ingredient) -> Pool? {
   ids_at = @kitchen.ledger.ids_by_place()
   pools =
     places.filter_map(place => liquids.pool_of(@kitchen.ledger, try ids_at.get(place), liquid))
-  prove every pool in pools { pool.is_outside_bin(@kitchen.ledger) }
+  prove every pool in pools { pool.can_be_taken(@kitchen.ledger) }
 
   // After "reserve 100 ml of the water", it isn't that water that's to be poured off.
   baths = Set.of(pools.filter(is_bath).map(pool => pool.place))
@@ -137,7 +188,7 @@ fn Planner.find_pool(self, thing: Thing, liquid: Ingredient) -> Pool? {
 }
 
 fn Planner.pool_at(self, place: Place?, liquid: Ingredient) -> Pool? {
-  claim if place != Place.bin and result is some(pool) { pool.is_outside_bin(@kitchen.ledger) }
+  claim if place != Place.bin and result is some(pool) { pool.can_be_taken(@kitchen.ledger) }
 
   liquids.pool_of(@kitchen.ledger, @kitchen.ledger.ids_at(try place), liquid)
 }

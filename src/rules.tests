@@ -526,6 +526,27 @@ test "a liquid that's thrown out by name takes no pieces with it" {
   check_pouring(each(Bath.all), line, :bin)
 }
 
+// Of all that these tests measure out, this is what can go down the sink. It goes by name, since
+// the code's own idea of a solid is what's being tested.
+fn is_pourable(portion: Portion) -> Bool {
+  not portion.has(:bound) and match portion.ingredient {
+    :water | :stock | :milk | :cream | :lemon | :vinegar | :soy_sauce | :oil => true
+    :salt | :pepper | :sugar => true
+    :butter => portion.has(:melted)
+    :flour => portion.has(:mixed)
+    :egg => portion.has(:beaten) and not portion.has(:cooked)
+    else => false
+  }
+}
+
+// He may refuse the line, but nothing solid may reach the bin.
+fn check_nothing_solid_is_binned(start: Session, line: Str) {
+  var session = copy start
+  _ = session.hear(line)
+  binned = session.kitchen.ledger.at(:bin).filter(each => each.placed_by > start.kitchen.step)
+  expect (line, food.names(binned.filter(each => not is_pourable(each)))) == (line, "")
+}
+
 test "whatever came before, throwing out a liquid bins nothing solid" (
   bath: Bath,
   lines: FewLines,
@@ -534,18 +555,33 @@ test "whatever came before, throwing out a liquid bins nothing solid" (
   for line in lines { _ = start.hear(spoken(line)) }
 
   for liquid in [bath.liquid, :water, :milk, :lemon] {
+    name = if liquid == :butter { "melted butter" } else { liquid.label }
     for line in [
       "discard the *",
       "pour off the *",
       "pour the * into the sink",
       "drain half the *",
+      "drain the *",
+      "discard the * from it",
+      "throw out the * and the milk",
+      "pour out 10 ml * and the milk",
     ] {
-      var session = copy start
-      _ = session.hear(
-        line.replace("*", if liquid == :butter { "melted butter" } else { liquid.label })
-      )
-      binned = session.kitchen.ledger.at(:bin).filter(each => each.placed_by > start.kitchen.step)
-      expect not binned.any(each => food.is_loose(each) or each.has(:bound))
+      check_nothing_solid_is_binned(start, line.replace("*", name))
+    }
+  }
+}
+
+test "no verb sends pieces to the bin with a liquid, wherever I say that it is" {
+  bath = each(Bath.all)
+  start = session_after([bath.line, "mix 100 g flour and 200 ml cream in a bowl", "chop an apple"])
+  for verb in Verb.all.flat_map(verb => verb.phrases.split(',').map(phrase => "{phrase}")) {
+    for rest in [
+      "the * into the bin",
+      "the bin with the *",
+      "away the * from the apple",
+      "out 10 ml * and the cream",
+    ] {
+      check_nothing_solid_is_binned(start, "{verb} {rest.replace("*", bath.liquid.label)}")
     }
   }
 }

@@ -561,6 +561,23 @@ test "a medium oven dish, or a gentle hand, leaves the oven as it is" {
     == ["- In the tin, in the oven at 200°C: 1 potato."]
 }
 
+test "a liquid that isn't on the food that I name doesn't take other food to the bin" {
+  (start, liquid) = each((boiled_pasta, "water"), ("fry mushrooms in 200 g butter", "butter"))
+  var session = cooked("{start}; chop an onion")
+  expect session.hear("discard the {liquid} from the onion")
+    == ["What {liquid}? I see no {liquid}."]
+  expect session.hear("discard the {liquid} from the onion and the onion")[0].starts_with("What")
+}
+
+test "a batter doesn't go down the sink in a list of liquids" {
+  var session = cooked("mix 100 g flour and 300 ml milk; {boiled_pasta}")
+  expect session.hear("pour out 100 ml water and the milk")
+    == ["Not without the flour and milk. If that's for the bin too, say so."]
+}
+
+expect look("chop an onion and butter; discard the butter from the onion")
+  == ["- On the board: 1 onion (chopped).", "- In the bin: 30 g butter (chopped)."]
+
 test "he can pour off the oil off the heat" {
   lines = "fry bacon in oil; off the heat, pour off the oil"
   expect last_deed(lines) == "put the oil from the pan in the bin off the heat"

@@ -219,7 +219,7 @@ fn Job.work(edit self, edit kitchen: Kitchen) {
   claim only_advances((old kitchen).ledger.portions, kitchen.ledger.portions)
 
   before = kitchen.station(@site).heat
-  if @order.degrees is some(degrees) { kitchen.set_oven(degrees) }
+  if @order.heat == :oven and @order.degrees is some(degrees) { kitchen.set_oven(degrees) }
   heat = methods.heat_for(@order, before, kitchen.ledger.at(@site))
   if heat is some(chosen) { kitchen.set_heat(@site, chosen) }
 

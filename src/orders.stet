@@ -650,7 +650,8 @@ fn Clause.pouring(self, order: Order) -> Pouring {
       // "Pour in the cream off the heat" pours nothing off.
       offs = words.split(order.said).count(word => word == "off")
       if offs > (if order.heat == :off { 1 } else { 0 }) or order.says("away") { return :away }
-      if not is_out { moving } else if order.things[0].article == :the { :away } else { :out }
+      if not is_out { return moving }
+      if order.things.any(each => each.article == :the) { :away } else { :out }
     }
     else => :plain
   }

@@ -1,79 +1,12 @@
 // Tries the rules in NOTES.md on whole generated conversations.
 import ./chef { Complaint }
+import ./conversations { FewLines, Lines, Opening, converse, session_after, spoken }
 import ./ledger { Change, Place, Portion, Vessel }
 import ./pantry { Ingredient }
 import ./session { Session }
 import ./vocabulary { Verb }
 import ./food
 import ./orders
-
-table Food   | words: Str {
-  it         | "it"
-  them       | "them"
-  mixture    | "the mixture"
-  half       | "half of it"
-  third      | "a third of the mixture"
-  rest       | "the rest"
-  everything | "everything"
-  the_eggs   | "the eggs"
-  the_onion  | "the onion"
-  eggs       | "2 eggs"
-  onion      | "an onion"
-  butter     | "33.3 g butter"
-  flour      | "100 g flour"
-  milk       | "a cup of milk"
-  lemon      | "a lemon"
-  salt       | "2 tbsp salt"
-  pasta      | "200 g pasta and a litre of water"
-  chicken    | "chicken"
-  batter     | "50 g flour, an egg and 100 ml milk"
-  nothing    | ""
-}
-
-table Ending | words: Str {
-  nothing    | ""
-  pan        | "in the pan"
-  bowl       | "in a bowl"
-  other      | "into the other bowl"
-  pot        | "from the pot"
-  plate      | "on the plate"
-  oven       | "in the oven"
-  high       | "on high"
-  off        | "off the heat"
-  minute     | "for a minute"
-  hour       | "for an hour"
-  golden     | "until golden"
-}
-
-// Every conversation starts with one of these, so that there's food for its words to refer to.
-table Opening | line: Str {
-  cold        | "mix 100 g flour, 2 eggs and 300 ml milk"
-  hot         | "chop an onion, then heat butter over high heat"
-  wet         | "simmer 500 ml milk"
-}
-
-data Line { verb: Verb, food: Food, ending: Ending }
-
-// Every check copies the session at each line. test/long.sh tries a long conversation.
-type Lines = List<Line> where it.size <= 25
-
-// Serving would end the conversation, so it's left for the end.
-fn spoken(line: Line) -> Text {
-  verb = if line.verb == :serve { "add" } else { line.verb.phrases.cut(',').0 }
-  "{verb} {line.food.words} {line.ending.words}"
-}
-
-// Calls `check` with the session before and after each line, and with the answer.
-fn converse(opening: Opening, lines: [Line], check: fn(Session, Session, [Text])) {
-  var session = Session.new()
-  for line in ["{opening.line}"] + lines.map(spoken) + ["serve"] {
-    before = copy session
-    answer = session.hear(line)
-    check(before, session, answer)
-  }
-
-  expect session.is_over
-}
 
 fn section(answer: [Text], heading: Str) -> List<Text> {
   start = answer.find_where(line => line == heading) else panic("a section is missing")
@@ -179,7 +112,7 @@ fn could_cause(deed: Str, made: Complaint) -> Bool {
       mentions.0 or deed.starts_with("wait") or deed.starts_with("set the oven")
     :shell => deed.contains("egg")
     :salty => deed.contains(" g salt")
-    :fiery => deed.contains(" g pepper")
+    :fiery => deed.contains(" g pepper") or deed.contains(" g chilli")
     :wasted | :empty_plate => mentions.1
     :raw | :watery | :bland => deed.contains("plate")
     :unserved => deed.bytes.any(byte => byte.is_digit())
@@ -298,8 +231,6 @@ table Boiling | line: Str {
   stock       | "cook fish in 300 ml stock"
   oven        | "bake 2 potatoes in a pot with a litre of milk for 10 minutes"
 }
-
-type FewLines = List<Line> where it.size <= 4
 
 test "a burn after draining is never blamed on an instruction before it" (
   boiling: Boiling,
@@ -481,12 +412,6 @@ table Bath  | liquid: Ingredient | pieces: Ingredient | line: Str {
   bacon     | :oil               | :bacon             | "fry bacon in 20 ml oil in a pot, stirring"
   scrambled | :oil               | :egg               | "scramble 3 eggs in 200 ml oil in a pot"
   buttery   | :butter            | :mushroom          | "fry mushrooms in 200 g butter in a pot on low"
-}
-
-fn session_after(lines: [Text]) -> Session {
-  var session = Session.new()
-  for line in lines { expect session.hear(line)[0].starts_with("[") }
-  session
 }
 
 // Checks that `line` moves this much of the liquid to `to`, fetches nothing and moves no pieces.

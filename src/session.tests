@@ -569,9 +569,27 @@ test "a liquid that isn't on the food that I name doesn't take other food to the
   expect session.hear("discard the {liquid} from the onion and the onion")[0].starts_with("What")
 }
 
-test "a batter doesn't go down the sink in a list of liquids" {
-  var session = cooked("mix 100 g flour and 300 ml milk; {boiled_pasta}")
+test "degrees for something that isn't going in the oven leave the oven as it is" {
+  line = each("heat oil to 250 degrees on low", "stop 100 g flour at 220")
+  expect look("bake a potato for a minute; {line}")[0]
+    == "- In the tin, in the oven at 180°C: 1 potato."
+}
+
+test "dry flour stays behind when its milk is poured out in a list" {
+  lines = "put 50 g flour and 100 ml milk in a bowl; {boiled_pasta}"
+  expect look("{lines}; pour out 100 ml water and the milk")[0] == "- In the bowl: 50 g flour."
+}
+
+test "a batter or a lumpy sauce doesn't go down the sink in a list of liquids" {
+  start = each("mix 100 g flour and 300 ml milk", "heat 50 g flour and 300 ml milk until thick")
+  var session = cooked("{start}; {boiled_pasta} in another pot")
   expect session.hear("pour out 100 ml water and the milk")
+    == ["I can't get the milk back out. Nobody can."]
+}
+
+test "a batter doesn't go in the bin by its liquid's name, even with a verb for keeping it" {
+  var session = cooked("mix 100 g flour and 300 ml milk")
+  expect session.hear("season the bin with the milk")
     == ["Not without the flour and milk. If that's for the bin too, say so."]
 }
 

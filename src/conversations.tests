@@ -1,0 +1,99 @@
+// Generates conversations for the tests of the rules.
+import ./session { Session }
+import ./vocabulary { Verb }
+
+pub table Food | words: Str {
+  it           | "it"
+  them         | "them"
+  mixture      | "the mixture"
+  half         | "half of it"
+  third        | "a third of the mixture"
+  rest         | "the rest"
+  everything   | "everything"
+  the_eggs     | "the eggs"
+  the_onion    | "the onion"
+  eggs         | "2 eggs"
+  onion        | "an onion"
+  butter       | "33.3 g butter"
+  flour        | "100 g flour"
+  milk         | "a cup of milk"
+  lemon        | "a lemon"
+  salt         | "2 tbsp salt"
+  pasta        | "200 g pasta and a litre of water"
+  chicken      | "chicken"
+  batter       | "50 g flour, an egg and 100 ml milk"
+  the_pasta    | "the pasta"
+  the_water    | "the water"
+  some_water   | "100 ml of the water"
+  the_oil      | "the oil"
+  the_pan      | "the pan"
+  cream        | "cream"
+  chilli       | "20 g chilli"
+  nothing      | ""
+}
+
+pub table Ending | words: Str {
+  nothing        | ""
+  pan            | "in the pan"
+  bowl           | "in a bowl"
+  other          | "into the other bowl"
+  pot            | "from the pot"
+  plate          | "on the plate"
+  oven           | "in the oven"
+  high           | "on high"
+  off            | "off the heat"
+  minute         | "for a minute"
+  hour           | "for an hour"
+  golden         | "until golden"
+  low            | "on low"
+  down           | "down"
+  degrees        | "at 220"
+  flame          | "at 150 over medium heat"
+  fridge         | "in the fridge"
+  new_pot        | "into another pot"
+  sink           | "into the sink"
+}
+
+// Every conversation starts with one of these, so that there's food for its words to refer to.
+pub table Opening | line: Str {
+  cold            | "mix 100 g flour, 2 eggs and 300 ml milk"
+  hot             | "chop an onion, then heat butter over high heat"
+  wet             | "simmer 500 ml milk"
+  pasta           | "boil 200 g pasta in 2 litres of water"
+  fried           | "fry 2 chopped potatoes in 100 ml oil"
+  baked           | "bake chicken for 10 minutes"
+  custard         | "whisk 2 eggs and 300 ml milk in a pot"
+}
+
+pub data Line { verb: Verb, food: Food, ending: Ending }
+
+// Every check copies the session at each line. test/long.sh tries a long conversation.
+pub type Lines = List<Line> where it.size <= 25
+pub type FewLines = List<Line> where it.size <= 4
+
+// Serving would end the conversation, so it's left for the end.
+pub fn spoken(line: Line) -> Text {
+  verb = if line.verb == :serve { "add" } else { line.verb.phrases.cut(',').0 }
+  "{verb} {line.food.words} {line.ending.words}"
+}
+
+// Calls `check` with the session before and after each instruction, and with the answer.
+pub fn converse(opening: Opening, lines: [Line], check: fn(Session, Session, [Text])) {
+  var session = Session.new()
+  for line in opening.line.split_text(", then ").map(line => "{line}")
+      + lines.map(spoken)
+      + ["serve"] {
+    before = copy session
+    answer = session.hear(line)
+    check(before, session, answer)
+  }
+
+  expect session.is_over
+}
+
+// He has to follow every line.
+pub fn session_after(lines: [Text]) -> Session {
+  var session = Session.new()
+  for line in lines { expect session.hear(line)[0].starts_with("[") }
+  session
+}

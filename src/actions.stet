@@ -29,6 +29,7 @@ type Job {
   ids: List<Id> = [],  // The food that was named, all now at the site.
   what: Text = "",
   has_gathered: Bool = false,  // Some food came to the site.
+  to_drain: List<Place> = [],  // Where the named food's liquid is, now that the food has moved.
   keeps_wet: Bool,
   is_straining: Bool,  // The liquid is drained to the site, and not from it.
   stops_source: Bool,  // As in "off the heat, pour off the oil".
@@ -126,6 +127,7 @@ fn Job.gather(edit self, edit kitchen: Kitchen, edit memory: Memory, plan: Plan)
 
   if @ids.is_empty() {
     @ids = kitchen.ledger.ids_at(@site)
+    @to_drain.push(@site)
     if not @ids.is_empty() { parts.push(subject(kitchen.ledger.get(@ids)).text) }
   }
 
@@ -149,6 +151,7 @@ fn Job.take_from(
   name = if @is_straining { "the {food.names(portions)}" } else { subject(portions).text }
   if source == @site {
     @ids.extend(scoops.map(scoop => scoop.id))
+    @to_drain.push_unique(@site)
     return name
   }
 
@@ -159,9 +162,15 @@ fn Job.take_from(
 
   if @stops_source { kitchen.set_heat(source, :off) }
 
+  left = kitchen.ledger.at(source)
+  if portions.any(can_drain) {
+    @to_drain.push_unique(@site)
+  } else if is_all and left.any(can_drain) {
+    @to_drain.push_unique(source)
+  }
+
   // Taking off all the cooking water is draining, whatever the words. A pan that has only been
   // drained of oil is still the one to fry in.
-  left = kitchen.ledger.at(source)
   if portions.any(can_drain) and not left.is_empty() and not left.any(can_drain) {
     kitchen.leave_drained(source)
   } else if @is_straining and is_all {
@@ -195,6 +204,7 @@ fn Job.fetch(edit self, edit kitchen: Kitchen, edit memory: Memory, fresh: Fresh
   }
 
   @ids.push(id)
+  @to_drain.push_unique(@site)
   @has_gathered = true
   part
 }
@@ -226,9 +236,7 @@ fn Job.work(edit self, edit kitchen: Kitchen) {
   earlier_events = kitchen.events.size
 
   // These deeds speak only of the vessel, so any food that was brought to it needs its own words.
-  if @has_gathered
-      and @order.verb is :stop | :turn | :lower | :raise | :drain
-      and not @is_straining {
+  if @has_gathered and @order.verb is :stop | :turn | :lower | :raise {
     @deed.text = "put {@object(kitchen)}, then "
   }
 
@@ -253,6 +261,8 @@ fn Job.work(edit self, edit kitchen: Kitchen) {
 
 // Does the part of the job that takes no heat or time, and returns the start of the deed.
 fn Job.use_hands(edit self, edit kitchen: Kitchen, before: Heat) -> Text {
+  claim only_advances((old kitchen).ledger.portions, kitchen.ledger.portions)
+
   verb = @order.verb
   object = @object(kitchen)
   match verb {
@@ -266,13 +276,9 @@ fn Job.use_hands(edit self, edit kitchen: Kitchen, before: Heat) -> Text {
     :flip => kitchen.flip(@ids)
     :peel => kitchen.peel(@ids)
     :shape => kitchen.shape(@ids)
+    :drain if @is_straining and not @has_gathered => return "leave {object}"
     :drain if @is_straining => return "drain {@what} into {kitchen.name(@site)}"
-    :drain => {
-      @deed.binned = kitchen.drain(@site)
-      if @deed.binned.is_empty() { return "drain {object}" }
-      @has_gathered = true
-      return "drain the {food.names(kitchen.ledger.get(@deed.binned))} from {kitchen.name(@site)} into the bin"
-    }
+    :drain => return @drain(edit kitchen)
     else => {}
   }
 
@@ -295,6 +301,30 @@ fn Job.use_hands(edit self, edit kitchen: Kitchen, before: Heat) -> Text {
   }
 }
 
+// Bins the liquid that the named food was in, and returns the start of the deed.
+fn Job.drain(edit self, edit kitchen: Kitchen) -> Text {
+  claim only_advances((old kitchen).ledger.portions, kitchen.ledger.portions)
+
+  var parts = List<Text>()
+  for place in copy @to_drain {
+    invariant only_advances((old kitchen).ledger.portions, kitchen.ledger.portions)
+
+    binned = kitchen.drain(place)
+    if binned.is_empty() { continue }
+
+    parts.push("the {food.names(kitchen.ledger.get(binned))} from {kitchen.name(place)}")
+    @deed.binned.extend(binned)
+  }
+
+  object = @object(kitchen)
+  if parts.is_empty() {
+    return "{if @has_gathered { "put" } else { "try to drain" }} {object}"
+  }
+
+  draining = "drain {prose.listed(parts)} into the bin"
+  if replace(edit @has_gathered, true) { "put {object}, then {draining}" } else { draining }
+}
+
 table away_from(heat: Heat) -> Str {
   :oven   => "out of the oven"
   :fridge => "out of the fridge"
@@ -304,6 +334,8 @@ table away_from(heat: Heat) -> Str {
 // Lets the kitchen's clock run. Returns the seconds that were spent on purpose, as against the few
 // that any job takes.
 fn Job.spend_time(edit self, edit kitchen: Kitchen) -> Int {
+  claim only_advances((old kitchen).ledger.portions, kitchen.ledger.portions)
+
   is_stirred = @order.is_stirring
     or kind_of(@order.verb) == :mixing
     or methods.method_of(@order.verb)?.is_stirred == true

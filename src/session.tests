@@ -601,3 +601,31 @@ test "he can pour off the oil off the heat" {
   expect last_deed(lines) == "put the oil from the pan in the bin off the heat"
   expect look(lines) == ["- In the pan: 60 g bacon (cooked).", "- In the bin: 15 ml oil."]
 }
+
+test "pasta that's drained into a bowl leaves no water in the pot" {
+  lines = "{boiled_pasta}; drain the pasta into a bowl"
+  expect last_deed(lines)
+    == "put the pasta from the pot in the bowl, then drain the water from the pot into the bin"
+  expect look(lines) == [
+    "- In the pot, over high heat: nothing.",
+    "- In the bowl: 200 g pasta (cooked).",
+    "- In the bin: 2000 ml water.",
+  ]
+  expect blame(lines).is_empty()
+}
+
+test "draining pasta into a sauce keeps the sauce" {
+  expect look("put cream in a bowl; {boiled_pasta}; drain the pasta into the bowl")[0]
+    == "- In the bowl: 150 ml cream; 200 g pasta (cooked)."
+}
+
+test "he only says that he drained what he did" {
+  expect last_deed("{boiled_pasta}; drain half the pasta into a bowl")
+    == "put 100 g of the pasta from the pot in the bowl"
+  expect last_deed("fry an onion; drain it into a bowl") == "put the onion from the pan in the bowl"
+  expect last_deed("plate cream; drain the cream on the plate") == "leave the cream on the plate"
+  expect last_deed("fry bacon in oil; drain it") == "try to drain the bacon and oil in the pan"
+  expect last_deed(
+    "{boiled_pasta}; boil peas in stock in a pan; drain the pasta and peas into a bowl"
+  ).ends_with("then drain the water from the pot and the stock from the pan into the bin")
+}

@@ -1,0 +1,123 @@
+// Reads a step of the method as a cook would, from its words alone.
+import ./kitchen { Flame, Heat }
+import ./ledger { Place, Vessel, Ware }
+
+// Some food in a step, as in "2 eggs", "the onion" or "50 g of the batter from the bowl".
+pub data Item { words: Text, is_fresh: Bool, share: (Int, Text)? = none, source: Place? = none }
+
+// A verb, what it's done to, and the place that it ends with.
+pub data Phrase { verb: Text, items: List<Item>, place: Place? }
+
+pub data Reading {
+  phrases: List<Phrase>,
+  heat: Heat?,
+  degrees: Int?,
+  seconds: Int?,
+  is_stirred: Bool,
+}
+
+pub fn read_step(deed: Str) -> Reading {
+  (rest, duration) = deed.trim_suffix(", stirring").cut_text(" for ")
+  (actions, heat) = cut_heat(rest)
+  degrees = rest.words().last()?.strip_suffix("°C")?.to_int()
+  Reading {
+    phrases: actions.split_text(", then ").map(read_phrase),
+    heat,
+    degrees,
+    seconds: duration.map(seconds_in),
+    is_stirred: deed.ends_with(", stirring"),
+  }
+}
+
+pub fn seconds_in(duration: Str) -> Int {
+  duration.words().list().chunks(2).list().sum(pair => {
+    count = pair[0].to_int() else panic("not a time")
+    count * match pair[1].trim_suffix("s") {
+      "hour" => 3600
+      "minute" => 60
+      "second" => 1
+      else => panic("not a unit of time")
+    }
+  })
+}
+
+fn cut_heat(text: Str) -> (Text, Heat?) {
+  endings = Flame.all.map(flame => (" over {flame.name} heat", Heat.hob(flame))) + [
+    (" in the oven at ", Heat.oven),
+    (" in the fridge", Heat.fridge),
+    (" off the heat", Heat.off),
+    (" out of the oven", Heat.off),
+    (" out of the fridge", Heat.off),
+  ]
+  for (words, heat) in endings {
+    if text.cut_text(words) is (actions, some(_)) { return (actions, heat) }
+  }
+
+  (text, none)
+}
+
+fn read_phrase(text: Str) -> Phrase {
+  if text == "serve what is on the plate" { return Phrase { verb: text, items: [], place: none } }
+
+  verb =
+    ["set out", "try to drain"].first_where(each => text.starts_with(each)) else text.cut(' ').0
+  words = text.trim_prefix(verb).words().map(word => "{word}")
+  place = place_named(words.last_items(2)) else return Phrase { verb: text, items: [], place: none }
+  Phrase { verb, items: read_items(words.first_items(max(words.size - 3, 0)).join(" ")), place }
+}
+
+fn place_named(words: [Text]) -> Place? {
+  match words {
+    ["the", "plate"] => :plate
+    ["the", "bin"] => :bin
+    ["the", ware] => :vessel(Vessel { ware: try Ware.from_name(ware), number: 1 })
+    [ware, number] =>
+      :vessel(Vessel { ware: try Ware.from_name(ware), number: try number.to_int() })
+    else => none
+  }
+}
+
+// In "the flour and milk from the bowl and 2 eggs", only "the" or an amount starts a new item.
+fn read_items(text: Str) -> List<Item> {
+  var texts = List<Text>()
+  for piece in text.replace(" and ", ", ").split_text(", ").filter(piece => not piece.is_empty()) {
+    if piece.starts_with("the ") or piece.starts_with("another ") or piece[0].is_digit() {
+      texts.push(piece)
+    } else {
+      edit last = texts.last() else panic("an item has no start")
+      last.add(", {piece}")
+    }
+  }
+
+  texts.map(each => read_item(each))
+}
+
+fn read_item(text: Str) -> Item {
+  (some_food, origin) = text.cut_text(" from ")
+  (amount, some(words)) = some_food.cut_text("the ")
+    else return Item { words: text.trim_prefix("another "), is_fresh: true }
+
+  share: (Int, Text)? = match amount.words().list() {
+    [count, unit, "of"] => (count.to_int() else panic("not an amount"), unit)
+    else => none
+  }
+
+  source =
+    origin.map(name => place_named(name.words().map(word => "{word}")) else panic("not a place"))
+  Item { words, is_fresh: false, share, source }
+}
+
+test "a step reads as its words say" {
+  pot = Place.vessel(Vessel { ware: :pot, number: 2 })
+  reading = read_step(
+    "put 5 g of the flour and milk from the plate and 2 eggs in pot 2, then put pot 2 over low heat"
+      + " for 1 hour 5 seconds"
+  )
+  items: List<Item> = [
+    Item { words: "flour, milk", is_fresh: false, share: (5, "g"), source: :plate },
+    Item { words: "2 eggs", is_fresh: true },
+  ]
+  expect reading.phrases
+    == [Phrase { verb: "put", items, place: pot }, Phrase { verb: "put", items: [], place: pot }]
+  expect reading.heat == Heat.hob(:low) and reading.seconds == 3605
+}

@@ -230,25 +230,22 @@ fn Job.work(edit self, edit kitchen: Kitchen) {
 
   before = kitchen.station(@site).heat
   if @order.heat == :oven and @order.degrees is some(degrees) { kitchen.set_oven(degrees) }
-  heat = methods.heat_for(@order, before, kitchen.ledger.at(@site))
+  heat = @heat_to_set(kitchen, before)
   if heat is some(chosen) { kitchen.set_heat(@site, chosen) }
 
   earlier_events = kitchen.events.size
-
-  // These deeds speak only of the vessel, so any food that was brought to it needs its own words.
-  if @has_gathered and @order.verb is :stop | :turn | :lower | :raise {
-    @deed.text = "put {@object(kitchen)}, then "
+  is_about_vessel =
+    @order.verb is :stop | :turn | :lower | :raise or (@order.verb == :lift and heat == Heat.off)
+  if is_about_vessel {
+    @deed.text = @tell_heat(kitchen, before, heat)
+  } else {
+    @deed.text = @use_hands(edit kitchen, before)
+    if heat is some(chosen) { @deed.text += " {heat_phrase(kitchen, chosen)}" }
+    if @stops_source { @deed.text += " {heat_phrase(kitchen, :off)}" }
   }
 
-  @deed.text += @use_hands(edit kitchen, before)
   has_worked =
     kitchen.events.size > earlier_events or @has_gathered or kitchen.station(@site).heat != before
-  if heat is some(chosen)
-      and @order.verb is not :stop | :lift
-      and (chosen != :off or before != :off or @stops_source) {
-    @deed.text += " {heat_phrase(kitchen, chosen)}"
-  }
-
   seconds = @spend_time(edit kitchen)
   is_tending_heat = @order.verb is :stir | :whisk | :flip and kitchen.station(@site).is_heated()
   is_harmless = @order.verb is :taste | :serve | :lift | :cool
@@ -257,6 +254,32 @@ fn Job.work(edit self, edit kitchen: Kitchen) {
   if not (has_worked or seconds > 0 or is_tending_heat or is_harmless) and @deed.futility is none {
     @deed.futility = :no_effect
   }
+}
+
+// Returns none if there's nothing to set. Only a vessel has a heat.
+fn Job.heat_to_set(self, kitchen: Kitchen, before: Heat) -> Heat? {
+  heat = try methods.heat_for(@order, before, kitchen.ledger.at(@site))
+  if @site is not :vessel(_) or (heat == :off and before == :off) { none } else { heat }
+}
+
+// These deeds speak only of the vessel, so any food that was brought to it needs its own words.
+fn Job.tell_heat(self, kitchen: Kitchen, before: Heat, heat: Heat?) -> Text {
+  vessel = kitchen.name(@site)
+  chosen = heat else {
+    return if @has_gathered {
+      "put {@object(kitchen)}"
+    } else {
+      "leave {vessel} {heat_phrase(kitchen, before)}"
+    }
+  }
+
+  deed = if chosen == :off {
+    "take {vessel} {away_from(before)}"
+  } else {
+    "put {vessel} {heat_phrase(kitchen, chosen)}"
+  }
+
+  if @has_gathered { "put {@object(kitchen)}, then {deed}" } else { deed }
 }
 
 // Does the part of the job that takes no heat or time, and returns the start of the deed.
@@ -286,10 +309,6 @@ fn Job.use_hands(edit self, edit kitchen: Kitchen, before: Heat) -> Text {
     :add | :season | :lift if @what.is_empty() and before == :off => "set out {object}"
     :add | :season | :lift | :plate | :bin if @has_gathered => "put {object}"
     :serve => "serve {object}"
-    :lift if before is :oven | :fridge and not @has_gathered =>
-      "take {kitchen.name(@site)} {away_from(before)}"
-    :stop => "take {kitchen.name(@site)} {away_from(before)}"
-    :turn | :lower | :raise => "put {kitchen.name(@site)}"
     :add | :season | :lift | :plate | :bin | :wait | :prove | :cool | :chill => "leave {object}"
     :crack | :stir | :whisk
       if @has_gathered

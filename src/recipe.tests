@@ -1,10 +1,11 @@
 // Holds the words of each step to what really happened in the kitchen.
+import ./chef { Trouble }
 import ./conversations { Lines, Opening, converse }
 import ./dishes { Form, Sauce }
 import ./food
-import ./ledger { Place }
+import ./ledger { Change, Place }
 import ./session { Session }
-import ./steps { Item, Phrase, Reading, read_step }
+import ./steps { Item, Phrase, Reading, heat_of, read_step }
 
 // The weight of each ingredient in each place.
 type Stocks = Map<(Place, Ingredient), Int>
@@ -118,6 +119,66 @@ fn check_draining(phrase: Phrase, after: Session) {
   }
 }
 
+// The heat changes just where the words say, and ends up as they say.
+fn check_heat(reading: Reading, before: Session, after: Session) {
+  expect after.kitchen.oven == (reading.degrees else before.kitchen.oven)
+
+  heats = reading.heats(before)
+  for vessel, station in after.kitchen.stations {
+    expect station.heat == (heats.get(:vessel(vessel)) else heat_of(before, :vessel(vessel)))
+  }
+
+  // Only a vessel can be on a heat, and it can only be taken off one that it was on.
+  expect reading.heat is none or not heats.is_empty()
+  expect heats.all((place, heat) => place is :vessel(_) or heat == :off)
+  if reading.phrases.last() is some(last) and last.verb == "take" and last.place is some(place) {
+    expect heat_of(before, place) != :off
+  }
+}
+
+// A step with no time in it takes a moment.
+fn check_time(reading: Reading, before: Session, after: Session) {
+  taken = after.kitchen.seconds - before.kitchen.seconds
+  expect if reading.seconds is some(seconds) { taken == seconds } else { taken <= 30 }
+}
+
+// Each change can only come from a step that has one of `verbs`, and is told by one of `words`.
+table Telling | change: Change | verbs: Str = "" | words: Str = "" {
+  chopped     | :chopped       | "chop"
+  grated      | :grated        | "grate"
+  mashed      | :mashed        | "mash"
+  peeled      | :peeled        | "peel"
+  flipped     | :flipped       | "flip"
+  shaped      | :shaped        | "shape"
+  kneaded     | :kneaded       | "knead"         | "springy"
+  whipped     | :whipped       | "whisk"         | "peaks"
+  emulsified  | :emulsified    | "whisk"         | "glossy"
+  melted      | :melted        | _               | " melt"
+  thickened   | :thickened     | _               | " thicken"
+  browned     | :browned       | _               | " brown, golden"
+  burnt       | :burnt         | _               | " black"
+  curdled     | :curdled       | _               | " curdle"
+  lumpy       | :lumpy         | _               | " lumps"
+  gritty      | :gritty        | _               | " shatter"
+  overcooked  | :overcooked    | _               | " mush, rubber"
+}
+
+fn check_story(entry: Entry, before: Session, after: Session) {
+  story = entry.story.join(" ")
+  for telling in Telling.all {
+    has_happened = weight_with(after, telling.change) > weight_with(before, telling.change)
+    if has_happened { expect entry.deed.contains(telling.verbs) }
+    if not telling.words.is_empty() {
+      is_told = telling.words.split(',').any(word => story.contains(word))
+      expect (telling, is_told) == (telling, has_happened)
+    }
+  }
+}
+
+fn weight_with(session: Session, change: Change) -> Int {
+  ledger.weight_where(session.kitchen.ledger.portions, each => each.has(change))
+}
+
 fn check_step(before: Session, after: Session) {
   [entry] = after.entries[before.entries.size..] else {
     expect after.entries.size == before.entries.size
@@ -126,9 +187,38 @@ fn check_step(before: Session, after: Session) {
 
   reading = read_step(entry.deed)
   check_moves(reading, before, after)
+  check_heat(reading, before, after)
+  check_time(reading, before, after)
+  check_story(entry, before, after)
   for phrase in reading.phrases { check_draining(phrase, after) }
 }
 
 test "the words of each step are true" (opening: Opening, lines: Lines) {
   converse(opening, lines, (before, after, _) => check_step(before, after))
+}
+
+test "the method repeats what he said at each step, and marks just the steps that he blamed" (
+  opening: Opening,
+  lines: Lines,
+) {
+  var told = List<Text>()
+  converse(opening, lines, (before, after, answer) => {
+    if after.entries.size > before.entries.size { told.push(answer[0]) }
+    if not after.is_over { return }
+
+    expect answer.has("Time: {prose.duration(after.kitchen.seconds)}")
+    for at, said in told {
+      start = "{at + 1}. "
+      line = answer.first_where(each => each.starts_with(start)) else panic("a step is missing")
+      (step, charges) = line.trim_prefix(start).cut_text(" [To blame for ")
+      expect said.lower_ascii()
+        .replace(" in the shell. you didn't say crack.", "")
+        .ends_with("i {step.lower_ascii()}")
+      for trouble in Trouble.all {
+        is_blamed =
+          after.chef.complaints.any(each => each.cause == at + 1 and each.trouble == trouble)
+        expect (charges else "").contains(trouble.charge) == is_blamed
+      }
+    }
+  })
 }

@@ -629,3 +629,14 @@ test "he only says that he drained what he did" {
     "{boiled_pasta}; boil peas in stock in a pan; drain the pasta and peas into a bowl"
   ).ends_with("then drain the water from the pot and the stock from the pan into the bin")
 }
+
+test "he only tells of a heat that's there, and of every one that he changes" {
+  expect last_deed("fry an onion; put it in the bin in the fridge")
+    == "put the onion from the pan in the bin"
+  expect last_deed("fry an onion; take it off the heat; take it off the heat")
+    == "leave the pan off the heat"
+  expect last_deed("fry an onion; take it off the heat in a bowl")
+    == "put the onion from the pan in the bowl"
+  expect last_deed("chill 200 ml milk; plate it; take 100 g flour")
+    == "put 100 g flour in the bowl, then take the bowl out of the fridge"
+}

@@ -1,6 +1,7 @@
 // Reads a step of the method as a cook would, from its words alone.
 import ./kitchen { Flame, Heat }
 import ./ledger { Place, Vessel, Ware }
+import ./session { Session }
 
 // Some food in a step, as in "2 eggs", "the onion" or "50 g of the batter from the bowl".
 pub data Item { words: Text, is_fresh: Bool, share: (Int, Text)? = none, source: Place? = none }
@@ -29,7 +30,33 @@ pub fn read_step(deed: Str) -> Reading {
   }
 }
 
-pub fn seconds_in(duration: Str) -> Int {
+pub fn heat_of(session: Session, place: Place) -> Heat {
+  :vessel(vessel) = place else return :off
+  session.kitchen.stations.get(vessel)?.heat else :off
+}
+
+// Where the work is done. That's never the bin, so it's where binned food came from.
+pub fn Reading.sites(self) -> List<Place> {
+  first = @phrases[0]
+  site = first.place else return []
+  if site == :bin { first.items.filter_map(item => item.source) } else { [site] }
+}
+
+// The heat that the step says each place is put on.
+pub fn Reading.heats(self, before: Session) -> Map<Place, Heat> {
+  if @heat is some(heat) { return Map.of(@sites(), place => (place, heat)) }
+
+  places = before.kitchen.stations.keys().map(vessel => Place.vessel(vessel))
+  turned_off = places.filter(place => match @phrases[0].verb {
+    "turn everything off" => heat_of(before, place) != :fridge
+    "turn off the oven" => heat_of(before, place) == :oven
+    else => false
+  })
+
+  Map.of(turned_off, place => (place, Heat.off))
+}
+
+fn seconds_in(duration: Str) -> Int {
   duration.words().list().chunks(2).list().sum(pair => {
     count = pair[0].to_int() else panic("not a time")
     count * match pair[1].trim_suffix("s") {

@@ -231,7 +231,10 @@ fn Job.work(edit self, edit kitchen: Kitchen) {
   before = kitchen.station(@site).heat
   if @order.heat == :oven and @order.degrees is some(degrees) { kitchen.set_oven(degrees) }
   heat = @heat_to_set(kitchen, before)
-  if heat is some(chosen) { kitchen.set_heat(@site, chosen) }
+
+  // Turning down a flame that's that low already takes on no blame either.
+  is_low_already = @order.verb == :lower and heat == before
+  if heat is some(chosen) and not is_low_already { kitchen.set_heat(@site, chosen) }
 
   earlier_events = kitchen.events.size
   is_about_vessel =

@@ -31,6 +31,12 @@ data Climate {
 }
 
 pub fn Kitchen.set_heat(edit self, place: Place, heat: Heat) {
+  // No other vessel's blame moves, and turning the heat off takes on none.
+  claim every vessel, was in old @stations {
+    @stations.get(vessel) is some(now)
+      and (now.heated_by == was.heated_by or (place == :vessel(vessel) and heat is :hob(_) | :oven))
+  }
+
   :vessel(vessel) = place else return
   edit station = @stations.get(vessel) else panic("a vessel comes from fetch")
 
@@ -41,12 +47,26 @@ pub fn Kitchen.set_heat(edit self, place: Place, heat: Heat) {
 }
 
 // Makes this instruction answer for whatever the heat does next to the food at `place`.
-pub fn Kitchen.leave_on_heat(edit self, place: Place) { @set_heat(place, @station(place).heat) }
+pub fn Kitchen.leave_on_heat(edit self, place: Place) {
+  claim @answers_for(place)
+
+  @set_heat(place, @station(place).heat)
+}
+
+// If `place` is on a heat, it's this instruction that left it there.
+spec fn Kitchen.answers_for(self, place: Place) -> Bool {
+  place is not :vessel(vessel)
+    or @stations.get(vessel) is some(station)
+      and (station.heat is :off | :fridge or station.heated_by == @step)
+}
 
 pub fn Kitchen.set_oven(edit self, degrees: OvenDegrees) {
-  is_lower = degrees < @oven
+  // Only a hotter oven makes this instruction answer for the food that was in it already.
+  claim if degrees <= old @oven { identical(@stations, old @stations) }
+
+  is_hotter = degrees > @oven
   @oven = degrees
-  if is_lower { return }
+  if not is_hotter { return }
 
   for vessel in @stations.keys() {
     if @station(:vessel(vessel)).heat == :oven { @leave_on_heat(:vessel(vessel)) }
@@ -175,6 +195,9 @@ fn cause_of(change: Change, portion: Portion, station: Station) -> Step {
 
   // Nobody is blamed for what they did before the food was there.
   claim result >= portion.placed_by
+
+  // Nor for a burn, if a later instruction left the food on the heat.
+  claim if change == :burnt { result >= station.heated_by }
 
   if change == :lumpy { portion.placed_by } else { max(portion.placed_by, station.heated_by) }
 }

@@ -161,6 +161,8 @@ fn Kitchen.smash(edit self, id: Id) {
 // Pours any liquid into the bin, with what has dissolved in it, and leaves the rest on its heat.
 // Returns what was poured away.
 pub fn Kitchen.drain(edit self, place: Place) -> List<Id> {
+  claim @answers_for(place)
+
   // Draining pours nothing solid away.
   claim before Kitchen.move(kitchen, scoops, _) {
     every scoop in scoops { not food.is_solid_by_name(kitchen.ledger.portions[scoop.id]) }
@@ -183,6 +185,8 @@ pub fn Kitchen.drain(edit self, place: Place) -> List<Id> {
 
 // Records that this instruction took the last of the liquid off the food at `place`.
 pub fn Kitchen.leave_drained(edit self, place: Place) {
+  claim @answers_for(place)
+
   @leave_on_heat(place)
   @mark_where(@ledger.ids_at(place), :drained, _ => true)
 }

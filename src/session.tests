@@ -640,3 +640,11 @@ test "he only tells of a heat that's there, and of every one that he changes" {
   expect last_deed("chill 200 ml milk; plate it; take 100 g flour")
     == "put 100 g flour in the bowl, then take the bowl out of the fridge"
 }
+
+test "a heat that's no higher than it was isn't to blame" {
+  busy = "knead 100 g flour in a bowl for 3 hours"
+  oven = each("turn the oven down to 180", "put salt in another tin in the oven at 180")
+  expect blame("bake a potato at 180 for a minute; {oven}; {busy}").has((:burnt, 1))
+  expect blame("fry an onion; turn it down to medium; {busy}").has((:burnt, 1))
+  expect blame("bake a potato for a minute; turn the oven up to 200; {busy}").has((:burnt, 2))
+}

@@ -36,7 +36,7 @@ pub fn heat_of(session: Session, place: Place) -> Heat {
 }
 
 // Where the work is done. That's never the bin, so it's where binned food came from.
-pub fn Reading.sites(self) -> List<Place> {
+fn Reading.sites(self) -> List<Place> {
   first = @phrases[0]
   site = first.place else return []
   if site == :bin { first.items.filter_map(item => item.source) } else { [site] }

@@ -1,9 +1,9 @@
 // Works out which instruction is to blame for each trouble, by the rules in NOTES.md, and expects
-// him to name that very one. It doesn't read the kitchen's own records of who did what.
-import ./chef { Trouble }
-import ./conversations { Lines, Opening, converse }
+// him to name that very one. It doesn't read the kitchen's records of who moved or heated what.
+import ./chef { Complaint, Trouble }
+import ./conversations { Boiling, FewLines, Lines, Opening, converse, spoken }
 import ./food
-import ./ledger { Change, Place, Portion, Step }
+import ./ledger { Change, Place, Portion, Step, Vessel }
 import ./session { Session }
 import ./steps { Reading, heat_of, read_step }
 
@@ -132,12 +132,151 @@ fn is_heaviest(step: Step, weights: Map<Step, Int>) -> Bool {
   weights.get(step) is some(weight) and weights.all((_, other) => other <= weight)
 }
 
-test "damage is blamed on the very instruction that did it" (opening: Opening, lines: Lines) {
-  var witness = Witness {}
-  converse(opening, lines, (before, after, _) => {
-    if after.entries.size == before.entries.size { return }
+// Judges a complaint about anything but damage. With a tie, either instruction will do.
+fn Witness.is_fair(self, made: Complaint, before: Session, after: Session) -> Bool {
+  is_now = made.cause == after.entries.size
+  (earlier, later) = (before.kitchen.ledger, after.kitchen.ledger)
+  match made.trouble {
+    :burnt | :overcooked | :curdled | :lumpy | :shell => true
+    :wasted => is_now and ledger.weight(later.at(:bin)) > ledger.weight(earlier.at(:bin))
+    :pointless =>
+      is_now and later.portions.map(each => each.place) == earlier.portions.map(each => each.place)
+    :impossible | :undo => is_now
+    :bland => is_now and after.is_over
+    :raw => most_on_plate(after, each => if food.is_raw(each) { each.amount } else { 0 })
+      .any(id => @arrived[id] == made.cause)
+    :watery => later.ids_at(:plate)
+      .any(id => later.portions[id].ingredient == :water and @arrived[id] == made.cause)
+    :salty => most_on_plate(after, each => if each.ingredient == :salt { each.amount } else { 0 })
+      .any(id => later.portions[id].measured_by == made.cause)
+    :fiery => most_on_plate(after, each => if each.ingredient is :chilli | :pepper {
+      each.amount
+    } else {
+      0
+    }).any(id => later.portions[id].measured_by == made.cause)
+    :unserved => {
+      own = later.portions.filter(each => each.measured_by == made.cause)
+      served = food.totals(own.filter(each => each.place == :plate))
+      own.any(each => each.place is :vessel(_) and not served.has(each.ingredient))
+    }
+    :empty_plate => made.cause == @emptier(after)
+  }
+}
 
-    witness.watch(before, after)
-    for damage in Damage.all { witness.check_damage(damage, before, after) }
-  })
+fn most_on_plate(session: Session, strength: fn(Portion) -> Int) -> List<Size> {
+  portions = session.kitchen.ledger.portions
+  ids = session.kitchen.ledger.ids_at(:plate)
+  ids.filter(id => ids.all(other => strength(portions[other]) <= strength(portions[id])))
+}
+
+// If there's still food, it's the serving that missed the plate. Otherwise dinner was thrown out.
+fn Witness.emptier(self, session: Session) -> Step {
+  portions = session.kitchen.ledger.portions
+  binned = session.kitchen.ledger.ids_at(:bin)
+  if binned.size < portions.size { return session.entries.size }
+
+  dinner = binned.filter(id => not food.is_only_medium([portions[id]]))
+  (if dinner.is_empty() { binned } else { dinner }).map(id => @arrived[id]).max()
+    else session.entries.size
+}
+
+fn Witness.check(edit self, before: Session, after: Session, answer: [Text]) {
+  if after.entries.size == before.entries.size { return }
+
+  @watch(before, after)
+  for damage in Damage.all { @check_damage(damage, before, after) }
+  for made in after.chef.complaints[before.chef.complaints.size..] {
+    expect (made.trouble, @is_fair(made, before, after)) == (made.trouble, true)
+
+    quote = "I blame instruction {made.cause}, \"{after.entries[made.cause - 1].said}\"."
+    expect answer.any(line => line.contains(quote))
+  }
+}
+
+// Has him follow or refuse one instruction, and returns whether he followed it.
+fn Witness.dictate(edit self, edit session: Session, line: Str) -> Bool {
+  before = copy session
+  answer = session.hear(line)
+  @check(before, session, answer)
+  answer[0].starts_with("[")
+}
+
+test "each complaint quotes the very instruction that caused it" (opening: Opening, lines: Lines) {
+  var witness = Witness {}
+  converse(opening, lines, (before, after, answer) => witness.check(before, after, answer))
+}
+
+const long_absence = "knead 100 g flour in another bowl for 3 hours"
+
+test "a burn after draining is never blamed on an instruction before it" (
+  boiling: Boiling,
+  earlier: FewLines,
+  later: FewLines,
+) {
+  var session = Session.new(), witness = Witness {}
+  for line in ["{boiling.line}"] + earlier.map(spoken) { _ = witness.dictate(edit session, line) }
+  unburnt = session.kitchen.ledger.ids_at(:vessel(Vessel { ware: :pot, number: 1 }))
+    .filter(id => not session.kitchen.ledger.portions[id].has(:burnt))
+  expect witness.dictate(edit session, "drain pot 1")
+
+  draining = session.kitchen.step
+  for line in later.map(spoken) + [long_absence] { _ = witness.dictate(edit session, line) }
+  for portion in session.kitchen.ledger.get(unburnt) {
+    if portion.marks.get(:burnt) is some(cause) { expect cause >= draining }
+  }
+}
+
+// In each, the instruction with a star is the mistake. These cases need no witness, so they don't
+// share any slip in its rules.
+table Mistake | trouble: Trouble | lines: Str {
+  heating     | :burnt           | "put an onion in a pan; *put pan 1 on medium"
+  raising     | :burnt           | "simmer an onion in 1 ml water in a pan for 1 second; *turn pan 1 up"
+  lowering    | :burnt           | "*put a potato in a pan on high; lower pan 1"
+  moving      | :burnt           | "heat a pan; put an onion in a tin; *put the onion in pan 1"
+  waiting     | :burnt           | "fry a potato for 1 second; *wait 1 second"
+  baking      | :burnt           | "bake a potato in a pan for 1 second; *set the oven to 250"
+  draining    | :burnt           | "boil a potato in 2 litres of water in a pan; *drain pan 1"
+  pouring     | :burnt           | "boil a potato in stock in a pan; *pour the stock into a bowl"
+  boiling     | :overcooked      | "put fish and 20 litres of stock in a pan; *put pan 1 on medium"
+  scalding    | :curdled         | "whisk 2 eggs and 20 litres of milk in a pan; *put pan 1 on high"
+  souring     | :curdled         | "put milk in a pan; *add a lemon to pan 1"
+  tipping     | :lumpy           | "put 2 litres of milk in a pan; *add 10 g flour to pan 1; put pan 1 on low"
+  dropping    | :shell           | "put milk in a pan; *add an egg to pan 1; whisk pan 1"
+  oversalting | :salty           | "put an apple in a pan; *add 50 g salt to pan 1; plate pan 1; serve"
+  plating     | :raw             | "put chicken in a pan; *plate pan 1; serve"
+  forgetting  | :unserved        | "take a pan; *put a banana in a tin; plate 5 g cheese; serve"
+  binning     | :wasted          | "put a banana in a pan; *bin pan 1"
+}
+
+// These have pans, heats and salt in them, and some even touch the food, but none does harm.
+table Innocent | line: Str {
+  oil          | "put 15 ml oil in another pan on high"
+  water        | "simmer 100 ml water in another pot for 5 seconds"
+  tin          | "put 1 g salt in another tin in the oven"
+  oven         | "set the oven to 180"
+  salt         | "add 1 g salt to pan 1"
+  taste        | "taste pan 1"
+  refused      | "boil pan 99 for an hour"
+}
+
+type Innocents = List<(u8, Innocent)> where it.size <= 6
+
+test "a mistake is picked out from among harmless instructions" (innocents: Innocents) {
+  for mistake in Mistake.all {
+    lines = mistake.lines.split_text("; ").list()
+    var session = Session.new(), culprit = 0
+    for at, line in lines {
+      expect session.hear(line.trim_prefix("*"))[0].starts_with("[")
+      if line.starts_with("*") { culprit = session.entries.size }
+      for (position, innocent) in innocents {
+        if Int(position) % lines.size == at and not session.is_over {
+          _ = session.hear(innocent.line)
+        }
+      }
+    }
+
+    if not session.is_over { _ = session.hear(long_absence) }
+    blamed = session.chef.complaints.filter(each => each.trouble == mistake.trouble)
+    expect (mistake, blamed.map(each => each.cause)) == (mistake, [culprit])
+  }
 }

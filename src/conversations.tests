@@ -65,6 +65,15 @@ pub table Opening | line: Str {
   custard         | "whisk 2 eggs and 300 ml milk in a pot"
 }
 
+// Each boils food in the first pot.
+pub table Boiling | line: Str {
+  pasta           | "boil 200 g pasta in 2 litres of water for 10 minutes"
+  parboiled       | "boil 2 potatoes in a litre of water for 5 minutes"
+  dry             | "boil 2 carrots in 50 ml water for 3 minutes"
+  stock           | "cook fish in 300 ml stock"
+  oven            | "bake 2 potatoes in a pot with a litre of milk for 10 minutes"
+}
+
 pub data Line { verb: Verb, food: Food, ending: Ending }
 
 // Every check copies the session at each line. test/long.sh tries a long conversation.

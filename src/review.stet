@@ -115,8 +115,7 @@ fn bathwater(helping: [Portion]) -> Portion? {
 pub fn final_faults(ledger: Ledger, now: Step) -> List<Fault> {
   plate = ledger.at(:plate)
   if plate.is_empty() {
-    cause = ledger.at(:bin).map(each => each.placed_by).max() else now
-    return [Fault { trouble: :empty_plate, about: "", cause }]
+    return [Fault { trouble: :empty_plate, about: "", cause: emptier(ledger, now) }]
   }
 
   // Leftovers are fine. It's waste if none of what an instruction measured out was served.
@@ -136,6 +135,13 @@ pub fn final_faults(ledger: Ledger, now: Step) -> List<Fault> {
   }
 
   faults
+}
+
+// If there's food left, it's the serving that missed the plate. Otherwise it's whatever threw out
+// the last of the dinner, and not the cooking water after it.
+fn emptier(ledger: Ledger, now: Step) -> Step {
+  if ledger.portions.any(each => each.place != :bin) { return now }
+  ledger.portions.max_by(each => (not is_only_medium([each]), each.placed_by))?.placed_by else now
 }
 
 // The damage that was done along the way and has reached the plate.

@@ -1,6 +1,5 @@
 // Tries the rules in NOTES.md on whole generated conversations.
-import ./chef { Complaint }
-import ./conversations { FewLines, Lines, Opening, converse, session_after, spoken }
+import ./conversations { Boiling, FewLines, Lines, Opening, converse, session_after, spoken }
 import ./ledger { Change, Place, Portion, Vessel }
 import ./pantry { Ingredient }
 import ./session { Session }
@@ -104,36 +103,6 @@ test "no wording gets food back out of the bin" {
   }
 }
 
-// Judges from the words of the blamed step alone whether it could have caused the trouble.
-fn could_cause(deed: Str, made: Complaint) -> Bool {
-  mentions = (["pan", "pot", "tin"].any(ware => deed.contains(ware)), deed.contains("bin"))
-  match made.trouble {
-    :burnt | :overcooked =>
-      mentions.0 or deed.starts_with("wait") or deed.starts_with("set the oven")
-    :shell => deed.contains("egg")
-    :salty => deed.contains(" g salt")
-    :fiery => deed.contains(" g pepper") or deed.contains(" g chilli")
-    :wasted | :empty_plate => mentions.1
-    :raw | :watery | :bland => deed.contains("plate")
-    :unserved => deed.bytes.any(byte => byte.is_digit())
-    :pointless | :impossible | :undo => made.cause == made.noticed
-    :curdled | :lumpy => not deed.starts_with("stare") and not deed.contains("in the bin")
-  }
-}
-
-test "each complaint quotes an instruction that could have caused it" (
-  opening: Opening,
-  lines: Lines,
-) {
-  converse(opening, lines, (before, after, answer) => {
-    for made in after.chef.complaints[before.chef.complaints.size..] {
-      blamed = after.entries[made.cause - 1]
-      expect could_cause(blamed.deed, made)
-      expect answer.any(line => line.contains("instruction {made.cause}, \"{blamed.said}\""))
-    }
-  })
-}
-
 test "he answers every line, and a refusal changes nothing" (opening: Opening, lines: Lines) {
   converse(opening, lines, (before, after, answer) => {
     if not answer[0].starts_with("[") {
@@ -223,35 +192,6 @@ test "no jumble of words that he knows makes him panic" (
 }
 
 const first_pot = Place.vessel(Vessel { ware: :pot, number: 1 })
-
-table Boiling | line: Str {
-  pasta       | "boil 200 g pasta in 2 litres of water for 10 minutes"
-  parboiled   | "boil 2 potatoes in a litre of water for 5 minutes"
-  dry         | "boil 2 carrots in 50 ml water for 3 minutes"
-  stock       | "cook fish in 300 ml stock"
-  oven        | "bake 2 potatoes in a pot with a litre of milk for 10 minutes"
-}
-
-test "a burn after draining is never blamed on an instruction before it" (
-  boiling: Boiling,
-  earlier: FewLines,
-  later: FewLines,
-) {
-  var session = Session.new()
-  for line in ["{boiling.line}"] + earlier.map(spoken) { _ = session.hear(line) }
-  unburnt = session.kitchen.ledger.ids_at(first_pot)
-    .filter(id => not session.kitchen.ledger.portions[id].has(:burnt))
-  expect session.hear("drain pot 1")[0].starts_with("[")
-
-  draining = session.kitchen.step
-  for line in later.map(spoken) + ["knead 100 g flour in another bowl for 3 hours"] {
-    _ = session.hear(line)
-  }
-
-  for portion in session.kitchen.ledger.get(unburnt) {
-    if portion.marks.get(:burnt) is some(cause) { expect cause >= draining }
-  }
-}
 
 test "frying something else leaves boiled, drained food to itself" {
   boiling = each(Boiling.all.map(each => "{each.line}") + ["boil rice and water in a pan"])

@@ -648,3 +648,9 @@ test "a heat that's no higher than it was isn't to blame" {
   expect blame("fry an onion; turn it down to medium; {busy}").has((:burnt, 1))
   expect blame("bake a potato for a minute; turn the oven up to 200; {busy}").has((:burnt, 2))
 }
+
+test "an empty plate isn't blamed on throwing out the water" {
+  expect blame("{salted_pasta}; drain it; serve it in a bowl") == [(:empty_plate, 3)]
+  expect blame("burn an onion; bin it; boil water; discard the water; serve")
+    == [(:burnt, 1), (:empty_plate, 2)]
+}

@@ -191,6 +191,21 @@ fn Witness.check(edit self, before: Session, after: Session, answer: [Text]) {
     quote = "I blame instruction {made.cause}, \"{after.entries[made.cause - 1].said}\"."
     expect answer.any(line => line.contains(quote))
   }
+
+  if after.is_over { check_reminders(after, answer) }
+}
+
+// Damage that reaches the plate is brought up again, against an instruction that did it.
+fn check_reminders(session: Session, answer: [Text]) {
+  plate = session.kitchen.ledger.at(:plate)
+  for damage in Damage.all {
+    causes = plate
+      .filter(each => damage == :burnt or not each.has(:burnt))
+      .filter_map(each => each.marks.get(damage.change))
+    start = "I can still taste {damage.trouble.charge} from instruction "
+    named = answer.filter_map(line => line.strip_prefix(start)?.cut(',').0.to_int())
+    expect named.size == min(causes.size, 1) and named.all(step => causes.has(step))
+  }
 }
 
 // Has him follow or refuse one instruction, and returns whether he followed it.

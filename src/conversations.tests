@@ -106,3 +106,32 @@ pub fn session_after(lines: [Text]) -> Session {
   for line in lines { expect session.hear(line)[0].starts_with("[") }
   session
 }
+
+const known_words = known()
+
+fn known() -> List<Text> {
+  vocabulary.verbs.meanings.keys()
+    + vocabulary.terms.meanings.keys()
+    + vocabulary.units.meanings.keys()
+    + vocabulary.times.meanings.keys()
+    + vocabulary.goals.meanings.keys()
+}
+
+// A verb, and numbers that pick the words after it.
+pub type Jumble = (Verb, List<u16>)
+
+pub fn jumbled(jumble: Jumble) -> Text {
+  (verb, picks) = jumble
+  common = [
+    "it", "the", "a", "2", "half", "and", "in", "to", "with", "from", "of", "pan", "eggs", "bowl",
+  ]
+  words = picks.first_items(5).map(pick => {
+    if pick % 2 == 0 {
+      "{common[Int(pick) / 2 % common.size]}"
+    } else {
+      known_words[Int(pick) * 31 % known_words.size]
+    }
+  })
+
+  "{verb.phrases.cut(',').0} {words.join(" ")}"
+}

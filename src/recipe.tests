@@ -1,6 +1,6 @@
 // Holds the words of each step to what really happened in the kitchen.
 import ./chef { Trouble }
-import ./conversations { Lines, Opening, converse }
+import ./conversations { Jumble, Lines, Opening, converse, jumbled, session_after }
 import ./dishes { Form, Sauce }
 import ./food
 import ./ledger { Change, Place }
@@ -153,23 +153,23 @@ table Telling | change: Change | verbs: Str = "" | words: Str = "" {
   kneaded     | :kneaded       | "knead"         | "springy"
   whipped     | :whipped       | "whisk"         | "peaks"
   emulsified  | :emulsified    | "whisk"         | "glossy"
-  melted      | :melted        | _               | " melt"
-  thickened   | :thickened     | _               | " thicken"
-  browned     | :browned       | _               | " brown, golden"
-  burnt       | :burnt         | _               | " black"
-  curdled     | :curdled       | _               | " curdle"
-  lumpy       | :lumpy         | _               | " lumps"
-  gritty      | :gritty        | _               | " shatter"
-  overcooked  | :overcooked    | _               | " mush, rubber"
+  melted      | :melted        | _               | "melt melts"
+  thickened   | :thickened     | _               | "thicken thickens"
+  browned     | :browned       | _               | "brown browns golden"
+  burnt       | :burnt         | _               | "black"
+  curdled     | :curdled       | _               | "curdle curdles"
+  lumpy       | :lumpy         | _               | "lumps"
+  gritty      | :gritty        | _               | "shatter shatters"
+  overcooked  | :overcooked    | _               | "mush rubber"
 }
 
 fn check_story(entry: Entry, before: Session, after: Session) {
-  story = entry.story.join(" ")
+  story = entry.story.join(" ").replace(",", "").replace(".", "")
   for telling in Telling.all {
     has_happened = weight_with(after, telling.change) > weight_with(before, telling.change)
     if has_happened { expect entry.deed.contains(telling.verbs) }
     if not telling.words.is_empty() {
-      is_told = telling.words.split(',').any(word => story.contains(word))
+      is_told = telling.words.words().any(word => story.words().has(word))
       expect (telling, is_told) == (telling, has_happened)
     }
   }
@@ -195,6 +195,19 @@ fn check_step(before: Session, after: Session) {
 
 test "the words of each step are true" (opening: Opening, lines: Lines) {
   converse(opening, lines, (before, after, _) => check_step(before, after))
+}
+
+test "the words of a step are true, whatever jumble he followed" (
+  opening: Opening,
+  lines: List<Jumble>,
+) {
+  var session = session_after([opening.line])
+  for line in lines {
+    before = copy session
+    _ = session.hear(jumbled(line))
+    if session.entries.size == before.entries.size + 1 { check_step(before, session) }
+    if session.is_over { return }
+  }
 }
 
 test "the method repeats what he said at each step, and marks just the steps that he blamed" (

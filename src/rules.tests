@@ -1,5 +1,7 @@
 // Tries the rules in NOTES.md on whole generated conversations.
-import ./conversations { Boiling, FewLines, Lines, Opening, converse, session_after, spoken }
+import ./conversations {
+  Boiling, FewLines, Jumble, Lines, Opening, converse, jumbled, session_after, spoken,
+}
 import ./ledger { Change, Place, Portion, Vessel }
 import ./pantry { Ingredient }
 import ./session { Session }
@@ -155,37 +157,11 @@ test "an unknown word or a question changes nothing, and doesn't move \"it\"" {
   expect session.hear("plate it") == ["[4] I put the onion from the board on the plate."]
 }
 
-const known_words = known()
-
-fn known() -> List<Text> {
-  vocabulary.verbs.meanings.keys()
-    + vocabulary.terms.meanings.keys()
-    + vocabulary.units.meanings.keys()
-    + vocabulary.times.meanings.keys()
-    + vocabulary.goals.meanings.keys()
-}
-
-test "no jumble of words that he knows makes him panic" (
-  opening: Opening,
-  lines: List<(Verb, List<u16>)>,
-) {
-  common = [
-    "it", "the", "a", "2", "half", "and", "in", "to", "with", "from", "of", "pan", "eggs", "bowl",
-  ]
+test "no jumble of words that he knows makes him panic" (opening: Opening, lines: List<Jumble>) {
   var session = Session.new()
   _ = session.hear(opening.line)
-  for (verb, picks) in lines {
-    words = picks.first_items(5).map(pick => {
-      if pick % 2 == 0 {
-        "{common[Int(pick) / 2 % common.size]}"
-      } else {
-        known_words[Int(pick) * 31 % known_words.size]
-      }
-    })
-
-    if not session.is_over {
-      _ = session.hear("{verb.phrases.cut(',').0} {words.join(" ")}")
-    }
+  for line in lines {
+    if not session.is_over { _ = session.hear(jumbled(line)) }
   }
 
   _ = session.hear_silence()

@@ -7,6 +7,10 @@
   them, so he refuses "the pancake batter" and "the bread dough", and I have to say "the batter".
 - **Are "the sauce" and "the soup" names of liquids, for rule 12?** I took it to mean ingredients, so
   "discard the sauce" still bins the whole dish, with any pieces in it.
+- **Should "serve it in a bowl" count as serving?** Only the plate does, so he finds the plate empty and
+  blames that instruction.
+- **Should "drain it into the sauce" keep the sauce?** "It" brings its water along, and he then drains the
+  lot. "Drain the pasta into the sauce" keeps it.
 
 ## Rules that must always hold
 1. Everything I measured out is in a vessel, on the plate or in the bin, to the milligram.
@@ -29,8 +33,17 @@
   "boiled dry".
 - A burn is blamed on an instruction to cook that food, or just to wait. If the cook was busy elsewhere,
   it's the one that last put or left the food on that heat, and draining food on the heat counts as
-  leaving it there. Merely turning the heat down or off is never blamed.
-- Raw food is blamed on the instruction that plated it, and blandness on the one that served it.
+  leaving it there. So does making the oven hotter. Merely turning the heat down or off is never blamed.
+  Overcooking and curdled eggs go the same way. Where one pan has several culprits, he names the one that
+  ruined the most.
+- Lumps are blamed on the instruction that put the flour in that vessel, eggshell on the one that fetched
+  the egg, and soured milk or split cream on the one during which it happened.
+- Raw food and bathwater are blamed on the instruction that plated them, blandness on the one that served,
+  too much salt or chilli on the largest helping of it, and unserved food on the one that fetched it.
+- An empty plate is blamed on the serving if there's food left, and otherwise on whatever binned the last
+  of the dinner. Water, fat and seasoning only count if there was nothing else.
+- A step names the motion that he made, even on food that it does nothing to, as in "chop the milk". He
+  only says that he drained food, or took it off the heat, if there was liquid or heat.
 - Every sauce is accidental. He takes steps and not the names of dishes, so nobody can order one.
 - A line may hold several instructions, and each gets a number. An unknown word refuses the whole
   line. If one instruction can't be done, those before it stand and the rest are dropped.
@@ -44,7 +57,7 @@
   medium"). Anywhere else it's a heat.
 - In the oven, low, medium and high are 150, 180 and 220°C, unless I give degrees. "Bake it on low"
   means the oven too, and "roast it over low heat" the hob. "Bake it gently" is low, but "gently put it
-  in the oven" leaves the oven as it is.
+  in the oven" leaves the oven as it is. So do degrees for food on the hob.
 - A word that's the verb, as in "cream butter" or "butter bread", isn't a food name, and nor is "mixture".
 - "Clean" and "separate" only describe things, as in "a clean pan". As verbs they're unknown words.
 - Refusals, `look`, `help` and `pantry` get no number, take no time and don't anger him.
@@ -79,6 +92,8 @@
 - He refuses to throw out or pour off a liquid that's part of a batter, dough, sauce or foam. So he does if
   it has boiled away from the food, or is under a third of the liquid there, like the vinegar in a stew,
   though a plain "drain the vinegar" then means "drain it".
+- "Drain the pasta into a bowl" moves the pasta, and bins the liquid that it was in. With only part of
+  the pasta, the liquid stays.
 - Taking all the cooking liquid off food counts as draining it, in any words. Taking off fat doesn't,
   except that "drain the oil" answers for a later burn.
 - There's no end of vessels. Food in a bowl moves to a pan, pot or tin when it has to be heated.

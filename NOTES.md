@@ -3,10 +3,6 @@
 ## Open questions
 - **Should "turn it down to low" set the oven, if that's where the food is?** It was to work as before,
   so it moves the food to the hob. "Turn the oven down to low" sets the oven.
-- **Are "batter", "dough", "soup" and the names of dishes food names?** I took the one simple rule to cover
-  them, so he refuses "the pancake batter" and "the bread dough", and I have to say "the batter".
-- **Are "the sauce" and "the soup" names of liquids, for rule 12?** I took it to mean ingredients, so
-  "discard the sauce" still bins the whole dish, with any pieces in it.
 - **Should "serve it in a bowl" count as serving?** Only the plate does, so he finds the plate empty and
   blames that instruction.
 - **Should "drain it into the sauce" keep the sauce?** "It" brings its water along, and he then drains the
@@ -58,6 +54,9 @@
 - In the oven, low, medium and high are 150, 180 and 220°C, unless I give degrees. "Bake it on low"
   means the oven too, and "roast it over low heat" the hob. "Bake it gently" is low, but "gently put it
   in the oven" leaves the oven as it is. So do degrees for food on the hob.
+- "Batter", "dough", "soup" and the names of dishes are food names, so he refuses "the pancake batter".
+- "The sauce" and "the soup" aren't names of liquids, so "discard the sauce" bins the whole dish, with any
+  pieces in it.
 - A word that's the verb, as in "cream butter" or "butter bread", isn't a food name, and nor is "mixture".
 - "Clean" and "separate" only describe things, as in "a clean pan". As verbs they're unknown words.
 - Refusals, `look`, `help` and `pantry` get no number, take no time and don't anger him.

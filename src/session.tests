@@ -654,3 +654,51 @@ test "an empty plate isn't blamed on throwing out the water" {
   expect blame("burn an onion; bin it; boil water; discard the water; serve")
     == [(:burnt, 1), (:empty_plate, 2)]
 }
+
+// The dish, its stars and the number of complaints, once the last of `lines` has served it.
+fn outcome(lines: Str) -> (Text, Int, Int) {
+  session = cooked(lines)
+  expect session.is_over
+
+  plate = session.kitchen.ledger.at(:plate)
+  stars = review.stars(plate, session.chef.mood(), session.kitchen.step)
+  (review.title(plate), stars, session.chef.complaints.size)
+}
+
+test "gently folding in flour makes a batter, and lights no hob" {
+  lines = "cream 100 g butter and 100 g sugar; beat in 2 eggs; gently fold in 100 g flour"
+  expect look(lines)
+    == ["- In the bowl: the batter, made of 100 g butter, 100 g sugar, 2 eggs and 100 g flour."]
+  expect outcome("{lines}; bake in a medium oven for 25 minutes; serve") == ("cake", 5, 0)
+}
+
+test "pasta that's added gently goes in the boiling water" {
+  lines = "boil 2 litres of water; gently add 200 g pasta"
+  expect look(lines) == ["- In the pot, over high heat: 2000 ml water; 200 g pasta."]
+  expect look("{lines}; gently pour off the water")
+    == ["- In the pot, over high heat: 200 g pasta.", "- In the bin: 2000 ml water."]
+}
+
+test "cooking gently is low, unless I give a level or it's the stirring that's gentle" {
+  (line, heat) = each(
+    ("gently fry 2 chopped onions for 5 minutes", "over low heat"),
+    ("fry 2 chopped onions for 5 minutes, stirring gently", "over medium heat"),
+    ("fry 2 chopped onions over high heat for 1 minute gently", "over high heat"),
+    ("gently bake a potato", "at 150°C"),
+    ("gently bake a potato at 200", "at 200°C"),
+    ("cook a potato gently in the oven", "at 150°C"),
+    ("gently preheat the oven", "to 150°C"),
+    ("fry an onion gently, stirring", "over low heat"),
+    ("fry an onion gently while stirring", "over low heat"),
+    ("gently fry an onion, stirring gently", "over low heat"),
+    ("stirring constantly, gently fry an onion", "over low heat"),
+    ("while stirring fry an onion gently", "over low heat"),
+    ("add milk and very gently heat it", "over low heat"),
+    ("add milk; let it boil gently", "over low heat"),
+    ("add milk; gently reduce it", "over low heat"),
+    ("add milk; gently put it on the heat", "over low heat"),
+    ("put milk in a pan; return the pan to the heat gently", "over low heat"),
+    ("stir milk over a gentle heat", "over low heat"),
+  )
+  expect last_deed(line).contains(heat)
+}

@@ -210,3 +210,67 @@ test "an unknown pair of names is refused wherever it comes" {
   )
   expect parse(line.replace("*", name)) fails Refusal { .. }
 }
+
+// This goes by the words, since the code's own idea of cooking is what's being tested.
+const cooking_words = "heat, warm, reheat, preheat, melt, cook, fry, saute, soften, sweat, stir fry, brown, sear, toast,"
+  + " caramelise, caramelize, grill, burn, char, blacken, scramble, boil, bring, blanch, simmer,"
+  + " poach, stew, reduce, thicken, bake, roast"
+
+fn every_verb() -> List<Text> { verbs.meanings.keys() }
+
+fn check_only_careful(line: Str) {
+  expect (line, sense(line.replace("*", "gently"))) == (line, sense(line.replace("*", "carefully")))
+}
+
+test "with any verb that doesn't cook, gently means no more than carefully" {
+  verb = each(every_verb().filter(verb => not cooking_words.split_text(", ").has(verb)))
+  for object in [
+    "", "it", "in 100 g flour", "off the water", "the heat", "the oven", "2 medium eggs",
+  ] {
+    for ending in [
+      "",
+      "into a bowl",
+      "in the oven",
+      "down",
+      "until thick",
+      "to the pan on the hob",
+    ] {
+      for line in ["* # %", "# * %", "# % *", "add salt and * # %", "add salt and very * # %"] {
+        check_only_careful(line.replace("#", verb).replace("%", "{object} {ending}"))
+      }
+    }
+  }
+}
+
+test "adding gently on the heat, or gently reducing the heat, isn't cooking gently" {
+  check_only_careful("* {each("add", "pour", "tip", "stir", "whisk", "fold")} the milk on the heat")
+  check_only_careful("* reduce the heat")
+}
+
+test "beside a level, degrees or stirring, gently means no more than carefully with any verb" {
+  verb = each(every_verb())
+  for ending in [
+    "* on high",
+    "over medium heat *",
+    "* at 200",
+    "in a high oven, *",
+    "off the heat *",
+    "stirring *",
+    ", whisking *, for a minute",
+    ", stirring very *",
+    ", stirring constantly and *",
+    ", stirring it *",
+    "while * stirring",
+  ] {
+    check_only_careful("{verb} it {ending}")
+  }
+}
+
+test "with every verb that cooks, gently is low" {
+  verb = each(cooking_words.split_text(", ").map(verb => "{verb}"))
+  for rest in ["it", "2 onions in a pan for a minute", "the onions in the oven"] {
+    low = sense("{verb} {rest} on low")
+    expect low is not none
+    expect sense("gently {verb} {rest}") == low and sense("{verb} {rest} gently") == low
+  }
+}

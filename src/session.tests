@@ -702,3 +702,8 @@ test "cooking gently is low, unless I give a level or it's the stirring that's g
   )
   expect last_deed(line).contains(heat)
 }
+
+test "leaving food off the heat doesn't heat it" {
+  line = "{each("leave it", "let it sit", "wait")} {each("off", "away from")} the heat for an hour"
+  expect last_deed("fry an onion; {line}") == "leave the onion in the pan off the heat for 1 hour"
+}

@@ -275,7 +275,10 @@ fn Clause.read_verb(edit self, rest: [Text]) -> Size? {
   // "Let it simmer" and "bring it to a simmer" end with the verb that matters.
   if @verb is some(current) {
     (verb, size) = try verbs.find(rest)
-    if @preposition == :until { return none }
+    if @preposition == :until or (verb == :heat and @preposition is some(:off | :from)) {
+      return none
+    }
+
     if current == :boil and verb is :boil | :simmer {
       @order.goal = :hot
       @drop_description()

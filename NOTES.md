@@ -23,6 +23,7 @@
 10. "Medium", said of food or a vessel, never changes an amount, a vessel or the heat.
 11. Two food names with nothing between them never measure out two ingredients.
 12. When I have him throw out a liquid by its name, no solid pieces go in the bin with it.
+13. Mixing, adding or pouring "gently" never changes the vessel or the heat from what "carefully" would give.
 
 ## Other rules
 - Liquid that boils away stays on the books with the rest of its food, at its measured weight, as
@@ -52,8 +53,11 @@
 - "Medium" is a size, like "large", in front of food or a vessel or straight after it ("2 onions,
   medium"). Anywhere else it's a heat.
 - In the oven, low, medium and high are 150, 180 and 220°C, unless I give degrees. "Bake it on low"
-  means the oven too, and "roast it over low heat" the hob. "Bake it gently" is low, but "gently put it
-  in the oven" leaves the oven as it is. So do degrees for food on the hob.
+  means the oven too, and "roast it over low heat" the hob. Degrees for food on the hob leave the oven
+  as it is.
+- "Gently" is low heat with a verb of cooking, "preheat" or "put it on the heat", if I give no other level
+  or degrees. Anywhere else it means "carefully", as in "stirring gently", "gently stirring", "gently reduce
+  the heat" and "gently put it in the pot on the hob". "A gentle heat" is always low.
 - "Batter", "dough", "soup" and the names of dishes are food names, so he refuses "the pancake batter".
 - "The sauce" and "the soup" aren't names of liquids, so "discard the sauce" bins the whole dish, with any
   pieces in it.

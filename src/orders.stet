@@ -73,8 +73,10 @@ type Clause {
   is_oven_the_object: Bool = false,
   is_for_oven: Bool = false,  // The oven was named, and not as a place to leave.
   has_two_sides: Bool = false,
-  is_of_all: Bool = false,  // As in "an onion and a carrot, all chopped".
-  is_salted: Bool = false,  // As in "boil it in salted water".
+  is_of_all: Bool = false,          // As in "an onion and a carrot, all chopped".
+  is_salted: Bool = false,          // As in "boil it in salted water".
+  is_after_stirring: Bool = false,  // No comma or verb has come since the word "stirring".
+  is_gentle: Bool = false,          // "Gently" was said, and not of the stirring.
 }
 
 // Returns the line's orders, of which there may be several, as in "add the flour and stir".
@@ -161,6 +163,7 @@ fn Clause.read(edit self, rest: [Text]) -> Size {
   is_after_noun = replace(edit @is_after_noun, false)
   if @read_verb(rest) is some(size) {
     @previous = :lead_in
+    @is_after_stirring = false
     return size
   }
 
@@ -244,6 +247,7 @@ fn Clause.read_joiner(edit self, word: Str, previous: Role, rest: [Text]) {
     @refuse_stray_preparation()
   }
 
+  if word == "," { @is_after_stirring = false }
   @previous = match (word, previous) {
     (",", _) => :comma
     (_, :preparation) => :preparation  // As in "an onion, sliced and fried".
@@ -389,8 +393,15 @@ fn Clause.read_term(edit self, term: Term, previous: Role, spoken: [Text], rest:
     :salted => @is_salted = true
     :boiling => @read_boiling(previous, rest)
     :each_side => @has_two_sides = true
-    :stirring => @order.is_stirring = true
+    :stirring => {
+      @order.is_stirring = true
+      @is_after_stirring = true
+    }
     :overnight => @order.seconds = 8 * 3600
+    :filler if spoken.last() == "gently" => {
+      is_of_stirring = @is_after_stirring or terms.find(rest) is some((:stirring, _))
+      if not is_of_stirring { @is_gentle = true }
+    }
     :filler => if spoken[0] == "all" { @is_of_all = true }
   }
 
@@ -595,10 +606,9 @@ fn Clause.finish(self, said: Str) -> Order? {
   }
 
   if order.verb is :turn | :lift and @heard.has(:off) and order.source is none { order.heat = :off }
+  if @is_gentle and @leaves_level_open(order) { order.heat = :hob(:low) }
   if order.heat is some(:hob(level)) and @sets_oven(order) {
-    is_only_careful =
-      order.verb == :add and level == :low and order.says("gently") and not order.says("low")
-    if not is_only_careful { order.degrees = order.degrees else degrees_at(level) }
+    order.degrees = order.degrees else degrees_at(level)
     order.heat = none
   }
 
@@ -622,6 +632,21 @@ fn Clause.finish(self, said: Str) -> Order? {
   }
 
   order
+}
+
+// The order cooks food or puts it on the heat, and doesn't say how hot.
+fn Clause.leaves_level_open(self, order: Order) -> Bool {
+  if order.heat is not none or order.degrees is not none { return false }
+  if @verb_word is "put" | "place" | "set" | "return" | "move" | "transfer" {
+    return order.appliance == :hob and @heard.has(:onto) and order.target is none
+  }
+
+  // "Leave it on the heat" is carried out like "let it heat", but has no verb of cooking.
+  is_waiting = verbs.meanings.get(@verb_word) == :wait
+  if is_waiting and order.verb == :heat and order.said.contains("the heat") { return false }
+
+  is_cooking = methods.method_of(order.verb)?.heat is some(:hob(_) | :oven)
+  order.verb == :preheat or (is_cooking and @meaning(order) != :lower)
 }
 
 pub fn is_liquid(thing: Thing) -> Bool {

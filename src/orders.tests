@@ -245,6 +245,7 @@ test "with any verb that doesn't cook, gently means no more than carefully" {
 test "adding gently on the heat, or gently reducing the heat, isn't cooking gently" {
   check_only_careful("* {each("add", "pour", "tip", "stir", "whisk", "fold")} the milk on the heat")
   check_only_careful("* reduce the heat")
+  check_only_careful("leave it on the heat *")
 }
 
 test "beside a level, degrees or stirring, gently means no more than carefully with any verb" {

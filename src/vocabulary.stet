@@ -285,7 +285,7 @@ fn define_terms() -> Lexicon<Term> {
   lexicon.define("boiling", :boiling)
   lexicon.define("grated", :prepared(:grated))
   lexicon.define("cracked, beaten", :prepared(:cracked))
-  lexicon.define("low, gentle, gently, medium low", :flame(:low))
+  lexicon.define("low, gentle, medium low", :flame(:low))
   lexicon.define("medium", :medium)
   lexicon.define("moderate, medium high", :flame(:medium))
   lexicon.define("high, full, max, maximum", :flame(:high))
@@ -295,6 +295,9 @@ fn define_terms() -> Lexicon<Term> {
   lexicon.define("stirring, whisking", :stirring)
   lexicon.define("each side, on each side, per side, on both sides", :each_side)
   lexicon.define("overnight", :overnight)
+
+  // Only the whole instruction shows whether "gently" also asks for a low heat.
+  lexicon.define("gently, very gently, carefully, very carefully", :filler)
   lexicon.define(
     "hello, hi, um, uh, er, so, right, thanks, thank you, sorry, lets, start, begin",
     :filler,
@@ -306,7 +309,7 @@ fn define_terms() -> Lexicon<Term> {
   lexicon.define(
     "please, chef, now, next, first, finally, ok, okay, just, also, again, too, of, for, all,"
       + " about, together, well, back, away, is, are, its, theyre, while, very, slowly, quickly,"
-      + " gradually, carefully, thoroughly, finely, roughly, thinly, lightly, briefly, constantly,"
+      + " gradually, thoroughly, finely, roughly, thinly, lightly, briefly, constantly,"
       + " continuously, occasionally, vigorously, large, small, big, medium sized, whole, fresh,"
       + " plain, ripe, raw, ground, unsalted, cold, hot, warm,"
       + " drained, sit, stand, to taste, into pieces, into cubes,"

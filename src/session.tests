@@ -707,3 +707,28 @@ test "leaving food off the heat doesn't heat it" {
   line = "{each("leave it", "let it sit", "wait")} {each("off", "away from")} the heat for an hour"
   expect last_deed("fry an onion; {line}") == "leave the onion in the pan off the heat for 1 hour"
 }
+
+test "soup or porridge that's served in a bowl is on the plate" {
+  (lines, dish) = each(
+    ("simmer 2 chopped carrots in 500 ml stock; blend it; serve it in a bowl", "carrot soup"),
+    (
+      "simmer 50 g oats in 300 ml milk for 8 minutes; serve in a bowl with honey",
+      "porridge with honey",
+    ),
+  )
+  expect outcome(lines) == (dish, 4, 0)
+  expect cooked(lines).kitchen.ledger.portions.all(each => each.place == :plate)
+}
+
+test "he serves the food that I name from the vessel that I name, if it's there" {
+  start = "put 2 apples in a bowl; put 3 apples in a pan; chop a banana"
+  (line, served) = each(
+    ("serve the apples in the bowl", "2 apples"),
+    ("serve the apples in bowl 1 with the banana and honey", "2 apples, 1 banana and 20 g honey"),
+    ("serve the apples in a clean bowl", "3 apples"),
+    ("serve the apples on the board", "3 apples"),
+    ("serve the apples from the pan in the bowl", "3 apples"),
+    ("serve it in the bowl", "1 banana"),
+  )
+  expect food.measures(cooked("{start}; {line}").kitchen.ledger.at(:plate)) == served
+}

@@ -525,3 +525,60 @@ test "a liquid that's asked for as an ingredient still comes from the pantry" {
   expect after.portions.any(each => each.measured_by == 3)
   expect after.portions.all(each => each.came_from is none and each.place != :bin)
 }
+
+// He answers the two lines alike, but for quoting them, and they leave the same kitchen.
+fn check_same_answer(start: Session, line: Str, plain: Str) {
+  var session = copy start, model = copy start
+  answer = session.hear(line).map(each => unquoted(each))
+  expect (line, answer) == (line, model.hear(plain).map(each => unquoted(each)))
+  expect session.kitchen == model.kitchen and session.chef == model.chef
+}
+
+fn unquoted(line: Str) -> Text { "{line.cut('"').0}{line.cut_last('"').1 else ""}" }
+
+test "a vessel that I serve in makes no difference" (opening: Opening, lines: FewLines) {
+  var start = session_after([opening.line])
+  for line in lines { _ = start.hear(spoken(line)) }
+
+  for vessel in [
+    "in a bowl", "on a board", "in the dish", "in the pot", "in pan 1", "in an oven dish",
+  ] {
+    for line in [
+      "serve *",
+      "serve it *",
+      "* serve them",
+      "serve everything *",
+      "serve * with honey",
+      "serve half of it with honey *",
+      "serve * on toast",
+      "serve it * and an apple *",
+    ] {
+      check_same_answer(start, line.replace("*", vessel), line.replace("*", ""))
+    }
+  }
+}
+
+test "whatever I serve dinner in, on or with, all of it reaches the plate" {
+  start = ["fry 2 eggs", "turn off the heat"].map(line => "{line}")
+  place = each(
+    "in a bowl",
+    "in the pan",
+    "in the other pot",
+    "on a plate",
+    "on toast",
+    "in a bowl of stock",
+  )
+  line = each("serve *", "serve it *", "serve the eggs *", "serve * with salt")
+  portions = session_after(start + [line.replace("*", place)]).kitchen.ledger.portions
+  expect portions.all(each => each.place == :plate)
+}
+
+test "what I serve over \"it\" reaches the plate, and so does that" {
+  start = each("fry 2 eggs. put cream in a bowl", "put cream in a bowl. fry 2 eggs")
+  line = each(
+    "serve the cream over it",
+    "serve the cream on them in a bowl",
+    "serve everything with salt on it",
+  )
+  expect session_after([start, line]).kitchen.ledger.portions.all(each => each.place == :plate)
+}

@@ -3,8 +3,6 @@
 ## Open questions
 - **Should "turn it down to low" set the oven, if that's where the food is?** It was to work as before,
   so it moves the food to the hob. "Turn the oven down to low" sets the oven.
-- **Should "serve it in a bowl" count as serving?** Only the plate does, so he finds the plate empty and
-  blames that instruction.
 - **Should "drain it into the sauce" keep the sauce?** "It" brings its water along, and he then drains the
   lot. "Drain the pasta into the sauce" keeps it.
 
@@ -66,6 +64,8 @@
 - Refusals, `look`, `help` and `pantry` get no number, take no time and don't anger him.
 - "Done", "quit" and the end of the input all mean "serve". If the plate is empty, he serves the food
   that was handled last.
+- If I name food and a vessel to serve it in, he looks for it there first. "It", "them" and "everything"
+  name no food. "Serve the sauce over it" puts both on the plate.
 - With no amount, he takes a usual one and says what it was. With no time, he cooks until it's done.
 - If I boil, simmer, cook, heat or bake food in water and give no amount, he takes 500 ml if that lasts
   until the food has cooked through, and otherwise enough with some to spare. A time that I give adds

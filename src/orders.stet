@@ -43,6 +43,7 @@ pub data Order {
   things: List<Thing> = [],
   target: Thing? = none,
   source: Thing? = none,
+  served_in: Thing? = none,  // It stands for the plate, though the food may be in it now.
   appliance: Appliance? = none,
   heat: Heat? = none,
   degrees: OvenDegrees? = none,
@@ -72,6 +73,7 @@ type Clause {
   is_after_noun: Bool = false,  // Only words that could describe the last noun have followed it.
   is_oven_the_object: Bool = false,
   is_for_oven: Bool = false,  // The oven was named, and not as a place to leave.
+  is_ovenware: Bool = false,  // It was named as in "an oven dish".
   has_two_sides: Bool = false,
   is_of_all: Bool = false,          // As in "an onion and a carrot, all chopped".
   is_salted: Bool = false,          // As in "boil it in salted water".
@@ -311,6 +313,12 @@ fn Clause.read_verb(edit self, rest: [Text]) -> Size? {
   @verb = verb
   @verb_word = rest[0]
   @preposition = none
+
+  // As in "in a bowl, serve the soup".
+  if verb == :serve and @order.target?.noun is some(:ware(_)) {
+    @order.served_in = @order.target.take()
+  }
+
   size
 }
 
@@ -388,7 +396,10 @@ fn Clause.read_term(edit self, term: Term, previous: Role, spoken: [Text], rest:
     :flame(flame) => return @read_flame(flame, rest)
     :medium => return @read_flame(:medium, rest)
     :hob => @read_appliance(:hob)
-    :oven => @read_appliance(:oven)
+    :oven => {
+      @read_appliance(:oven)
+      @is_ovenware = terms.find(rest) is some((:noun(:ware(_)), _))
+    }
     :fridge => @read_appliance(:fridge)
     :salted => @is_salted = true
     :boiling => @read_boiling(previous, rest)
@@ -491,7 +502,9 @@ fn Clause.read_preposition(edit self, preposition: Preposition) {
   }
 
   // "Serve with parsley" leaves out an "it".
-  if preposition == :alongside and @order.things.is_empty() and @order.target is none {
+  if preposition == :alongside
+      and @order.things.is_empty()
+      and (@order.target is none or @verb == :serve) {
     @order.things.push(Thing {})
   }
 
@@ -552,6 +565,12 @@ fn Clause.read_noun(edit self, noun: Noun, spoken: [Text], rest: [Text]) -> Size
   if is_container and rest.first() == "of" { @thing.is_boiling = thing.is_boiling }
   if is_container and @preposition is none and @heard.has(:into) { @preposition = :into }
   match @preposition {
+    some(:into | :onto) if @verb == :serve and noun is :ware(_) => {
+      @order.served_in = @order.served_in else thing
+
+      // "In a bowl of milk" is "in milk".
+      if rest.first() != "of" { @preposition = none }
+    }
     // "Fry it in butter and oil" has two targets, which have to end up together anyway.
     some(:into | :onto) if @order.target is none => @order.target = thing
     some(:into | :onto) if is_container => {
@@ -606,6 +625,7 @@ fn Clause.finish(self, said: Str) -> Order? {
   }
 
   if order.verb is :turn | :lift and @heard.has(:off) and order.source is none { order.heat = :off }
+  if order.verb == :serve and @is_ovenware { order.appliance = none }
   if @is_gentle and @leaves_level_open(order) { order.heat = :hob(:low) }
   if order.heat is some(:hob(level)) and @sets_oven(order) {
     order.degrees = order.degrees else degrees_at(level)

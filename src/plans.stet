@@ -176,7 +176,12 @@ fn Planner.gather(edit self) {
   if target is some(thing) and is_vague {
     place = @other_places().first() else @memory.places.first() else fail nothing_like(thing)
     _ = @memory.find_as_described(@kitchen, thing, [place], :exact)  // This may refuse.
-    @plan.site = :at(place)
+    if @order.verb != :serve {
+      @plan.site = :at(place)
+    } else if not @order.things.any(each => orders.is_pronoun(each.noun)) {
+      ids = @memory.find_as_described(@kitchen, thing, @other_places(), :together)
+      @plan.scoops.append(@kitchen.all_of(ids))
+    }
   }
 }
 
@@ -351,9 +356,17 @@ fn Planner.look_for(self, thing: Thing) -> List<Id> {
       and @kind() is :adding | :mixing | :cooking
       and @order.source is none {
     places.retain(place => @is_waiting(thing, place))
+  } else if not orders.is_pronoun(thing.noun) and @serving_vessel() is some(vessel) {
+    places.sort_by(place => place != vessel)
   }
 
   @memory.find_as_described(@kitchen, thing, places, grip)
+}
+
+// The vessel that the cook would serve in, if it's out. He has no need of one that isn't.
+fn Planner.serving_vessel(self) -> Place? {
+  thing = try @order.served_in
+  @container(thing) catch orders.Refusal(_) { none }
 }
 
 // "Add the salt" asks for more salt, if the only salt that's out has vanished into something else.

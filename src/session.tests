@@ -650,7 +650,7 @@ test "a heat that's no higher than it was isn't to blame" {
 }
 
 test "an empty plate isn't blamed on throwing out the water" {
-  expect blame("{salted_pasta}; drain it; serve it in a bowl") == [(:empty_plate, 3)]
+  expect blame("{salted_pasta}; drain it; serve it in the fridge") == [(:empty_plate, 3)]
   expect blame("burn an onion; bin it; boil water; discard the water; serve")
     == [(:burnt, 1), (:empty_plate, 2)]
 }

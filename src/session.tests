@@ -732,3 +732,50 @@ test "he serves the food that I name from the vessel that I name, if it's there"
   )
   expect food.measures(cooked("{start}; {line}").kitchen.ledger.at(:plate)) == served
 }
+
+const roast = "roast 500 g chicken at 220 for 10 minutes"
+
+test "turning a roast down sets the oven" {
+  var session = cooked("{roast}; turn it down to 180; reduce the heat to 160; turn it down to low")
+  expect session.hear("lower the heat") == ["To what? An oven has numbers on it."]
+  expect session.hear("turn the hob down") == ["There's nothing on the hob."]
+  expect session.entries[1..].map(entry => entry.deed)
+    == ["set the oven to 180°C", "set the oven to 160°C", "set the oven to 150°C"]
+  expect session.chef.complaints.is_empty()
+  expect help.places(session.kitchen) == ["- In the tin, in the oven at 150°C: 500 g chicken."]
+}
+
+test "turning down the pan or the hob leaves the roast alone" {
+  line = each(
+    "turn it down",
+    "flip the chicken; turn the hob down",
+    "flip the chicken; reduce the flame to medium",
+    "flip the chicken; turn the gas to medium",
+    "flip the chicken; turn the heat down on the onion",
+  )
+  expect look("{roast}; fry an onion over high heat for 1 minute; {line}") == [
+    "- In the tin, in the oven at 220°C: 500 g chicken.",
+    "- In the pan, over medium heat: 1 onion.",
+  ]
+}
+
+test "the hob is the latest vessel on it, if I'm turning from a roast" {
+  expect last_deed("boil water; melt butter; {roast}; turn the hob up")
+    == "put the pan over medium heat"
+}
+
+test "turning a roast down for a time cooks it for that time" {
+  expect last_deed("{roast}; turn it down to {each("150", "low")} for 20 minutes")
+    == "put the tin in the oven at 150°C for 20 minutes"
+}
+
+test "reducing the oven is turning it down, wherever the food is" {
+  start = each("preheat the oven to 220", "chop an onion", "simmer stock", roast)
+  line = each(
+    "reduce the oven to 160",
+    "reduce the oven heat to 160",
+    "reduce the heat of the oven to 160",
+  )
+  expect last_deed("{start}; {line}") == "set the oven to 160°C"
+  expect last_deed("simmer stock; reduce in the oven at 160").starts_with("reduce the stock")
+}

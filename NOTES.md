@@ -1,8 +1,9 @@
 # Notes
 
 ## Open questions
-- **Should "turn it down to low" set the oven, if that's where the food is?** It was to work as before,
-  so it moves the food to the hob. "Turn the oven down to low" sets the oven.
+- **Should "reduce the heat to 160" set the oven when the latest food isn't in it?** That was to stay as it
+  is, so he reduces that food in the oven, or refuses if it has no liquid. "Reduce the oven to 160" and
+  "lower the heat to 160" always set the oven.
 - **Should "drain it into the sauce" keep the sauce?** "It" brings its water along, and he then drains the
   lot. "Drain the pasta into the sauce" keeps it.
 
@@ -22,6 +23,7 @@
 11. Two food names with nothing between them never measure out two ingredients.
 12. When I have him throw out a liquid by its name, no solid pieces go in the bin with it.
 13. Mixing, adding or pouring "gently" never changes the vessel or the heat from what "carefully" would give.
+14. Turning the heat up or down never takes food out of the oven.
 
 ## Other rules
 - Liquid that boils away stays on the books with the rest of its food, at its measured weight, as
@@ -53,6 +55,12 @@
 - In the oven, low, medium and high are 150, 180 and 220°C, unless I give degrees. "Bake it on low"
   means the oven too, and "roast it over low heat" the hob. Degrees for food on the hob leave the oven
   as it is.
+- If the food that he would act on is in the oven, turning it or the heat up or down sets the oven, and is
+  refused with no level or degrees. That includes "set it to low", "reduce to 160" and "drop the heat". If I
+  add a time or an "until", he also waits that long. "The hob", stove, flame, gas or burner is then the latest
+  vessel on the hob, and he refuses if there's none.
+- He refuses a turn of the heat that would also move food to or from a vessel in the oven, such as "turn
+  everything down" or "lower the chicken into the pot".
 - "Gently" is low heat with a verb of cooking, "preheat" or "put it on the heat", if I give no other level
   or degrees. Anywhere else it means "carefully", as in "stirring gently", "gently stirring", "gently reduce
   the heat" and "gently put it in the pot on the hob". "A gentle heat" is always low.

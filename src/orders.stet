@@ -14,6 +14,8 @@ pub data Refusal { reason: Text }
 
 pub fn refusal(reason: Str) -> Refusal { Refusal { reason } }
 
+pub fn no_degrees() -> Refusal { refusal("To what? An oven has numbers on it.") }
+
 // A noun, with the words that describe it.
 pub data Thing {
   noun: Noun = :it,
@@ -37,6 +39,9 @@ pub type Pouring =
   | out  // Take it off any pieces, and bin it. With none, "pour out 200 ml milk" is just measuring.
   | away  // Get rid of it, as in "pour off the oil". It goes in the bin, unless there's a target.
 
+// What an order to turn the heat up or down asks for, if its food turns out to be in the oven.
+pub data Turning { oven_degrees: OvenDegrees?, names_hob: Bool }
+
 pub data Order {
   said: Text = "",
   verb: Verb = :add,
@@ -52,9 +57,14 @@ pub data Order {
   is_stirring: Bool = false,
   is_adding: Bool = false,  // As in "stir in the flour".
   pouring: Pouring = :plain,
+  turning: Turning? = none,
 }
 
 pub fn Order.says(self, word: Str) -> Bool { words.split(@said).any(each => each == word) }
+
+fn Order.names_hob(self) -> Bool {
+  ["hob", "stove", "flame", "gas", "burner"].any(word => @says(word))
+}
 
 // The part that a phrase plays. A `lead_in`, such as a verb or a preposition, calls for a noun.
 type Role = lead_in | conjunction | comma | preparation | other
@@ -72,8 +82,9 @@ type Clause {
   previous: Role = :other,      // That of the last phrase, not counting filler.
   is_after_noun: Bool = false,  // Only words that could describe the last noun have followed it.
   is_oven_the_object: Bool = false,
-  is_for_oven: Bool = false,  // The oven was named, and not as a place to leave.
-  is_ovenware: Bool = false,  // It was named as in "an oven dish".
+  is_heat_the_object: Bool = false,  // As in "reduce the heat" or "turn down the hob".
+  is_for_oven: Bool = false,         // The oven was named, and not as a place to leave.
+  is_ovenware: Bool = false,         // It was named as in "an oven dish".
   has_two_sides: Bool = false,
   is_of_all: Bool = false,          // As in "an onion and a carrot, all chopped".
   is_salted: Bool = false,          // As in "boil it in salted water".
@@ -520,6 +531,10 @@ fn Clause.read_preposition(edit self, preposition: Preposition) {
 fn Clause.read_appliance(edit self, appliance: Appliance) {
   @order.appliance = appliance
   @is_oven_the_object = appliance == :oven and @preposition != :into
+  if appliance == :hob and @order.things.is_empty() and @preposition is none | some(:up | :down) {
+    @is_heat_the_object = true
+  }
+
   is_leaving = @preposition is some(:from | :off)
   if appliance == :oven and not is_leaving { @is_for_oven = true }
   if is_leaving { @order.heat = :off }
@@ -639,9 +654,15 @@ fn Clause.finish(self, said: Str) -> Order? {
     order.pouring = :plain
   }
 
-  is_nudge = @verb is some(:lower | :raise) or @heard.has(:up) or @heard.has(:down)
-  if order.verb == :preheat and is_nudge and order.degrees is none {
-    fail refusal("To what? An oven has numbers on it.")
+  is_nudge = @verb is some(:lower | :raise | :reduce) or @heard.has(:up) or @heard.has(:down)
+  if order.verb == :preheat and is_nudge and order.degrees is none { fail no_degrees() }
+
+  if @turns_heat(order) {
+    order.turning = Turning {
+      oven_degrees: order.degrees
+        else if order.heat is some(:hob(level)) { degrees_at(level) } else { none },
+      names_hob: order.names_hob(),
+    }
   }
 
   order.heat = order.heat else match order.appliance {
@@ -666,7 +687,25 @@ fn Clause.leaves_level_open(self, order: Order) -> Bool {
   if is_waiting and order.verb == :heat and order.said.contains("the heat") { return false }
 
   is_cooking = methods.method_of(order.verb)?.heat is some(:hob(_) | :oven)
-  order.verb == :preheat or (is_cooking and @meaning(order) != :lower)
+  is_turning = @is_heat_the_object or (order.verb == :reduce and @is_oven_the_object)
+  order.verb == :preheat or (is_cooking and not is_turning)
+}
+
+// The order turns up or down whichever heat its food is on, unlike "put it over low heat".
+fn Clause.turns_heat(self, order: Order) -> Bool {
+  if order.verb == :preheat or order.heat is some(:off | :fridge) { return false }
+
+  has_level = (order.heat is not none or order.degrees is not none) and order.target is none
+  is_to_level =
+    has_level and order.says("to") and not ["over", "on", "at"].any(word => order.says(word))
+  match @verb {
+    some(:lower | :raise) => true
+    some(:turn) => @is_heat_the_object or has_level or order.verb is :turn | :lower | :raise
+    some(:reduce) => @is_heat_the_object or is_to_level
+    some(:lift) => @is_heat_the_object or (is_to_level and @verb_word == "set")
+    some(:add | :boil) => @is_heat_the_object  // As in "drop the heat" or "bring the heat down".
+    else => false
+  }
 }
 
 pub fn is_liquid(thing: Thing) -> Bool {
@@ -709,7 +748,7 @@ fn Clause.pouring(self, order: Order) -> Pouring {
 // flame".
 fn Clause.sets_oven(self, order: Order) -> Bool {
   implies_oven = @verb == :bake or (@verb == :preheat and @order.things.is_empty())
-  names_hob = ["over", "hob", "stove", "flame", "gas", "burner"].any(word => order.says(word))
+  names_hob = order.names_hob() or order.says("over")
   @is_for_oven or (implies_oven and @order.appliance is none and not names_hob)
 }
 
@@ -729,6 +768,9 @@ fn Clause.meaning(self, order: Order) -> Verb {
     :turn | :lift if order.heat == :off => :stop
     :turn | :lift | :heat | :preheat | :lower | :raise if is_about_oven => :preheat
     :preheat => if has_no_food { :preheat } else { :heat }
+    // "Reduce in the oven" is about a sauce.
+    :reduce if is_about_oven and @is_for_oven and (@is_oven_the_object or @is_heat_the_object) =>
+      :preheat
     :reduce if order.appliance == :hob and has_no_food => :lower
     :turn if @heard.has(:down) => :lower
     :turn if @heard.has(:up) => :raise

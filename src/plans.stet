@@ -1,9 +1,9 @@
 // Turns an order into exact food and an exact place, or refuses it. This changes nothing, so a
 // refused order leaves the kitchen as it was.
-part pouring
+part dials, pouring
 
 import ./food { is_only_medium, is_runny, is_runny_water }
-import ./kitchen { Kitchen, Scoop, is_uncooked, water_lacking }
+import ./kitchen { Heat, Kitchen, Scoop, is_uncooked, water_lacking }
 import ./ledger { Change, Id, Ledger, Measure, Place, Portion, Ware, weight, weight_where }
 import ./liquids { Pool }
 import ./methods

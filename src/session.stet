@@ -80,11 +80,12 @@ pub fn Session.hear(edit self, line: Str) -> List<Text> {
   answer
 }
 
-fn Session.follow(edit self, order: Order) -> List<Text> {
+fn Session.follow(edit self, heard: Order) -> List<Text> {
   // A refused instruction changes nothing, not even his temper.
   claim if fails { identical(self, old self) }
   claim if succeeds { @entries.size == (old self).entries.size + 1 }
 
+  order = plans.aim_at_dial(@kitchen, @memory, heard)
   plan = plans.plan(@kitchen, @memory, order)
   mood = @chef.mood()
   deed = actions.perform(edit @kitchen, edit @memory, order, plan)

@@ -430,7 +430,8 @@ test "a flame is still the hob when the oven isn't where the food goes" {
     "heat it to 120 degrees on low",
     "roast it over a low flame",
     "preheat a pan on low",
-    "turn it down to low",
+    "put it over low heat",
+    "set over low heat",
   )
   expect last_deed("bake a potato for a minute; {line}").contains("over low heat")
 }

@@ -780,3 +780,11 @@ test "reducing the oven is turning it down, wherever the food is" {
   expect last_deed("{start}; {line}") == "set the oven to 160°C"
   expect last_deed("simmer stock; reduce in the oven at 160").starts_with("reduce the stock")
 }
+
+test "slicing my loaf is only wasted effort the second time" {
+  loaf = "mix 500 g flour, 7 g yeast, 10 g salt and 300 ml water; knead; leave to rise for 1 hour;"
+    + " bake at 220 for 30 minutes; take it out of the oven"
+  expect outcome("{loaf}; slice it; serve") == ("bread", 5, 0)
+  expect blame("{loaf}; slice it; slice it; serve") == [(:pointless, 7)]
+  expect blame("{loaf}; slice the loaf; serve the sliced bread").is_empty()
+}

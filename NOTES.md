@@ -41,6 +41,8 @@
   of the dinner. Water, fat and seasoning only count if there was nothing else.
 - A step names the motion that he made, even on food that it does nothing to, as in "chop the milk". He
   only says that he drained food, or took it off the heat, if there was liquid or heat.
+- The first cut of a cooked dough, batter, omelette or meringue isn't wasted effort, and the dish keeps its
+  name. A second cut is. "Slice it" means the whole dish if its topping came ready cut.
 - Every sauce is accidental. He takes steps and not the names of dishes, so nobody can order one.
 - A line may hold several instructions, and each gets a number. An unknown word refuses the whole
   line. If one instruction can't be done, those before it stand and the rest are dropped.

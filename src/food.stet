@@ -13,6 +13,19 @@ pub fn can_cut(portion: Portion) -> Bool {
   is_loose(portion) or (is_soft and not portion.has(:melted) and not portion.has(:bound))
 }
 
+// It's the flour or egg that holds a cooked dough, batter or omelette in one piece.
+pub fn can_slice(portion: Portion) -> Bool {
+  is_body = match portion.ingredient.group {
+    :flour => portion.has(:bound)
+    :egg => portion.has(:beaten)
+    else => false
+  }
+
+  is_spooned =
+    [Change.thickened, :emulsified, :scrambled, :curdled].any(change => portion.has(change))
+  is_body and portion.has(:cooked) and not is_spooned
+}
+
 // A cook could call it "chopped", "melted" or the like. Some food comes that way from the pantry.
 pub fn is_prepared(portion: Portion, change: Change) -> Bool {
   Portion { ingredient, progress, .. } = portion

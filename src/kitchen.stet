@@ -139,7 +139,7 @@ pub fn Kitchen.cut(edit self, ids: [Id], how: Change) {
     portion = @ledger.portions[id]
     if is_in_shell(portion) and not portion.has(:cooked) {
       @smash(id)
-    } else if food.can_cut(portion) {
+    } else if food.can_cut(portion) or (how == :chopped and food.can_slice(portion)) {
       if is_in_shell(portion) { @mark(id, :cracked, @step) }
       @mark(id, how, @step)
     }

@@ -360,7 +360,16 @@ fn Planner.look_for(self, thing: Thing) -> List<Id> {
     places.sort_by(place => place != vessel)
   }
 
-  @memory.find_as_described(@kitchen, thing, places, grip)
+  ids = @memory.find_as_described(@kitchen, thing, places, grip)
+  if is_pronoun and @order.verb == :chop { @dish_under(ids) else ids } else { ids }
+}
+
+// "Slice it" means the pizza, and not the mushrooms that were sliced before they went on it.
+fn Planner.dish_under(self, ids: [Id]) -> List<Id>? {
+  topping = @kitchen.ledger.get(ids)
+  dish = @kitchen.ledger.ids_at((try topping.first()).place)
+  came_cut = topping.all(each => each.marks.get(:chopped) is some(step) and step <= each.placed_by)
+  if came_cut and @kitchen.ledger.get(dish).any(food.can_slice) { dish } else { none }
 }
 
 // The vessel that the cook would serve in, if it's out. He has no need of one that isn't.

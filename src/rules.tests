@@ -678,10 +678,10 @@ table Bake  | lines: Str {
   pastry    | "mix 200 g flour and 100 g butter. bake it"
   pudding   | "whisk 100 g flour, 2 eggs and 300 ml milk. bake it"
   pancake   | "whisk 100 g flour, 2 eggs and 300 ml milk. fry it"
-  dumplings | "knead 100 g flour and 50 ml water. boil it in stock. drain it"
+  dumplings | "knead 100 g flour and 50 ml water. boil it in 2 litres of water. drain it"
   omelette  | "beat 3 eggs. fry them in butter"
   filled    | "beat 3 eggs. pour them into a pan. add chopped bacon. cook it"
-  frittata  | "beat 2 eggs and 250 g chopped potatoes. fry it"
+  frittata  | "beat 2 eggs and 250 g chopped spinach. fry it"
 }
 
 test "the first cut of anything cooked from a dough, a batter or eggs is the only one that counts" {

@@ -788,3 +788,25 @@ test "slicing my loaf is only wasted effort the second time" {
   expect blame("{loaf}; slice it; slice it; serve") == [(:pointless, 7)]
   expect blame("{loaf}; slice the loaf; serve the sliced bread").is_empty()
 }
+
+const bechamel = "melt 30 g butter in a pan; stir in 30 g flour;"
+  + " whisk in 400 ml milk and simmer until thick; take it off the heat"
+
+test "draining it into the sauce keeps the milk" {
+  lines = "{bechamel}; {salted_pasta}; drain it into the sauce; serve"
+  expect look(lines).last() == "- In the bin: 2 g salt; 2000 ml water."
+  expect outcome(lines) == ("pasta with béchamel", 5, 0)
+}
+
+test "what I drain into the sauce isn't the sauce, even if I stirred that last" {
+  line = "drain it into the {each("sauce", "pan")}"
+  var session = cooked("{bechamel}; {salted_pasta}; stir the sauce; {line}")
+  expect food.names(session.kitchen.ledger.at(:bin)) == "salt and water"
+  expect session.hear(line) == ["It's in there already."]
+}
+
+test "draining food where it is still bins its liquid" {
+  line =
+    each("drain it in the pot", "drain it back into the pot", "chop an onion; drain in the pot")
+  expect last_deed("{boiled_pasta}; {line}") == "drain the water from the pot into the bin"
+}

@@ -1,8 +1,8 @@
 // Tries the rules in NOTES.md on whole generated conversations.
 import ./conversations {
-  Boiling, FewLines, Jumble, Lines, Opening, converse, jumbled, session_after, spoken,
+  Boiling, FewLines, Food, Jumble, Lines, Opening, converse, jumbled, session_after, spoken,
 }
-import ./ledger { Change, Place, Portion, Vessel }
+import ./ledger { Change, Place, Portion, Vessel, Ware }
 import ./pantry { Ingredient }
 import ./session { Session }
 import ./vocabulary { Verb }
@@ -714,4 +714,69 @@ test "cutting what's raw, runny or in curds is still wasted effort" {
   expect session.chef.complaints.any(
     each => each.trouble == :pointless and each.cause == session.kitchen.step
   )
+}
+
+const first_tin = Place.vessel(Vessel { ware: :tin, number: 1 })
+
+test "whatever came before, draining food into a vessel bins nothing that was in it" (
+  bath: Bath,
+  lines: FewLines,
+) {
+  for ware in [Ware.bowl, :pan] {
+    var start = session_after([bath.line])
+    for line in lines { _ = start.hear(spoken(line)) }
+    _ = start.hear("put 200 ml wine, 5 g sugar, 2 g salt and 50 g peas in another {ware.name}")
+
+    number = start.kitchen.count(ware)
+    sauce = start.kitchen.ledger.ids_at(:vessel(Vessel { ware, number }))
+    expect sauce.size == 4
+
+    pieces = bath.pieces.label
+    things = Food.all.map(each => "{each.words}")
+      + ["the {pieces}", "the {pieces} and the peas", "the peas", "pot 1", "from pot 1"]
+    for lead in ["", "taste pot 1, then"] {
+      for thing in things {
+        for ending in ["", "over low heat"] {
+          var session = copy start
+          line = "{lead} drain {thing} into {ware.name} {number} {ending}"
+          _ = session.hear(line)
+          binned =
+            session.kitchen.ledger.at(:bin).filter(each => each.measured_by == start.kitchen.step)
+          expect (line, food.names(binned)) == (line, "")
+        }
+      }
+    }
+  }
+}
+
+test "draining it or them into something is like naming the food" {
+  bath = each(Bath.all)
+  start =
+    session_after(["put cream and sugar in a tin", bath.line, "{each("taste it", "stir it")}"])
+  for target in ["into the tin", "into the cream", "into a bowl", "in a bowl", "onto the plate"] {
+    for pronoun in ["it", "them"] {
+      check_same_answer(start, "drain {pronoun} {target}", "drain the {bath.pieces.label} {target}")
+    }
+  }
+}
+
+test "drained food arrives without its liquid, which goes in the bin" {
+  bath = each(Bath.all.filter(each => each.liquid.group.is_liquid))
+  thing = each("it", "them", "", "the pot", "everything")
+  after =
+    session_after(["put cream in a tin", bath.line, "drain {thing} into the tin"]).kitchen.ledger
+  for portion in after.portions {
+    if portion.ingredient == bath.liquid {
+      expect portion.place == :bin and portion.came_from == first_pot
+    }
+
+    if portion.ingredient == bath.pieces or portion.ingredient == :cream {
+      expect portion.place == first_tin
+    }
+  }
+}
+
+test "a liquid that's fetched for food to be drained into isn't binned" {
+  after = session_after([Bath.pasta.line, "drain {each("it", "the pasta")} into 200 ml cream"])
+  expect food.names(after.kitchen.ledger.at(:bin)) == "salt and water"
 }

@@ -4,8 +4,6 @@
 - **Should "reduce the heat to 160" set the oven when the latest food isn't in it?** That was to stay as it
   is, so he reduces that food in the oven, or refuses if it has no liquid. "Reduce the oven to 160" and
   "lower the heat to 160" always set the oven.
-- **Should "drain it into the sauce" keep the sauce?** "It" brings its water along, and he then drains the
-  lot. "Drain the pasta into the sauce" keeps it.
 
 ## Rules that must always hold
 1. Everything I measured out is in a vessel, on the plate or in the bin, to the milligram.
@@ -24,6 +22,7 @@
 12. When I have him throw out a liquid by its name, no solid pieces go in the bin with it.
 13. Mixing, adding or pouring "gently" never changes the vessel or the heat from what "carefully" would give.
 14. Turning the heat up or down never takes food out of the oven.
+15. Draining food into another vessel never bins anything that was in that vessel before.
 
 ## Other rules
 - Liquid that boils away stays on the books with the rest of its food, at its measured weight, as
@@ -106,7 +105,11 @@
   it has boiled away from the food, or is under a third of the liquid there, like the vinegar in a stew,
   though a plain "drain the vinegar" then means "drain it".
 - "Drain the pasta into a bowl" moves the pasta, and bins the liquid that it was in. With only part of
-  the pasta, the liquid stays.
+  the pasta, the liquid stays. "It", "them", "the pot" or no name at all does the same, and if "it" is only
+  liquid, he pours that across.
+- In "drain it into the sauce", "it" is food in cooking water rather than the sauce, and "the sauce" isn't that
+  water. He refuses to drain food into the liquid that it's in already, but "drain it back into the pot" bins
+  its water or stock.
 - Taking all the cooking liquid off food counts as draining it, in any words. Taking off fat doesn't,
   except that "drain the oil" answers for a later burn.
 - There's no end of vessels. Food in a bowl moves to a pan, pot or tin when it has to be heated.

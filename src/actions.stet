@@ -30,6 +30,7 @@ type Job {
   what: Text = "",
   has_gathered: Bool = false,  // Some food came to the site.
   to_drain: List<Place> = [],  // Where the named food's liquid is, now that the food has moved.
+  kept: Set<Id>,               // What draining mustn't bin.
   keeps_wet: Bool,
   is_straining: Bool,  // The liquid is drained to the site, and not from it.
   stops_source: Bool,  // As in "off the heat, pour off the oil".
@@ -60,6 +61,7 @@ pub fn perform(edit kitchen: Kitchen, edit memory: Memory, order: Order, plan: P
   var job = Job {
     order,
     site,
+    kept: plan.kept,
     keeps_wet: plan.keeps_wet,
     is_straining,
     stops_source,
@@ -186,6 +188,9 @@ fn Job.fetch(edit self, edit kitchen: Kitchen, edit memory: Memory, fresh: Fresh
 
   id = kitchen.add(fresh.measure, @site, fresh.is_boiling)
   if fresh.is_own_water() { memory.note_own_water(id) }
+
+  // As in "drain it into 200 ml cream".
+  if @order.target?.noun == :ingredient(fresh.measure.ingredient) { @kept.add(id) }
 
   var part = fresh.measure.ingredient.measure(fresh.measure.amount)
   if fresh.choice == :top_up { part = "another {part}" }
@@ -331,7 +336,7 @@ fn Job.drain(edit self, edit kitchen: Kitchen) -> Text {
   for place in copy @to_drain {
     invariant only_advances((old kitchen).ledger.portions, kitchen.ledger.portions)
 
-    binned = kitchen.drain(place)
+    binned = kitchen.drain(place, @kept)
     if binned.is_empty() { continue }
 
     parts.push("the {food.names(kitchen.ledger.get(binned))} from {kitchen.name(place)}")

@@ -99,6 +99,11 @@ pub fn can_drain(portion: Portion) -> Bool {
   is_runny(portion) and portion.ingredient.group.is_liquid
 }
 
+// It goes in the bin if there's liquid to drain.
+pub fn drains_away(portion: Portion) -> Bool {
+  can_drain(portion) or (portion.ingredient is :salt | :sugar and not portion.has(:bound))
+}
+
 pub fn is_runny_water(portion: Portion) -> Bool {
   portion.ingredient == :water and is_runny(portion)
 }

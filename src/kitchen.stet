@@ -159,8 +159,8 @@ fn Kitchen.smash(edit self, id: Id) {
 }
 
 // Pours any liquid into the bin, with what has dissolved in it, and leaves the rest on its heat.
-// Returns what was poured away.
-pub fn Kitchen.drain(edit self, place: Place) -> List<Id> {
+// Returns what was poured away. The food in `kept` takes no part.
+pub fn Kitchen.drain(edit self, place: Place, kept: Set<Id> = Set()) -> List<Id> {
   claim @answers_for(place)
 
   // Draining pours nothing solid away.
@@ -168,16 +168,16 @@ pub fn Kitchen.drain(edit self, place: Place) -> List<Id> {
     every scoop in scoops { not food.is_solid_by_name(kitchen.ledger.portions[scoop.id]) }
   }
 
+  claim before Kitchen.move(_, scoops, _) {
+    every scoop in scoops { not kept.has(scoop.id) }
+  }
+
   @leave_on_heat(place)
-  ids = @ledger.ids_at(place)
+  ids = @ledger.ids_at(place).filter(id => not kept.has(id))
   has_liquid = @ledger.get(ids).any(can_drain)
   if not has_liquid { return [] }
 
-  poured = ids.filter(id => {
-    portion = @ledger.portions[id]
-    can_drain(portion) or (portion.ingredient is :salt | :sugar and not portion.has(:bound))
-  })
-
+  poured = ids.filter(id => food.drains_away(@ledger.portions[id]))
   binned = @move(@all_of(poured), :bin)
   @leave_drained(place)
   binned

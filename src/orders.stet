@@ -400,6 +400,14 @@ fn Clause.read_term(edit self, term: Term, previous: Role, spoken: [Text], rest:
       @thing.article = :another
     }
     :preposition(preposition) => {
+      // In "drain the pasta in the pot into the sauce", the pot is where it comes from.
+      if @verb == :drain
+          and @preposition_words == "in"
+          and spoken[0] == "into"
+          and @order.source is none {
+        @order.source = @order.target.take()
+      }
+
       @preposition_words = spoken.join(" ")
       @read_preposition(preposition)
     }

@@ -1,6 +1,6 @@
 // Turns an order into exact food and an exact place, or refuses it. This changes nothing, so a
 // refused order leaves the kitchen as it was.
-part dials, pouring
+part dials, draining, pouring
 
 import ./food { is_only_medium, is_runny, is_runny_water }
 import ./kitchen { Heat, Kitchen, Scoop, is_uncooked, water_lacking }
@@ -36,8 +36,9 @@ pub data Plan {
   fresh: List<Fresh> = [],
   scoops: List<Scoop> = [],
   site: Site? = none,
-  keeps_wet: Bool = false,   // The water is his choice, so he won't wait until it runs out.
+  keeps_wet: Bool = false,  // The water is his choice, so he won't wait until it runs out.
   is_pouring: Bool = false,  // A liquid leaves its place without the food that's in it.
+  kept: Set<Id> = Set(),  // Draining bins none of these, even if they end up with the drained food.
 }
 
 // It takes nothing out of the bin.
@@ -72,7 +73,13 @@ pub fn kind_of(verb: Verb) -> Kind {
   }
 }
 
-type Planner { kitchen: read Kitchen, memory: read Memory, order: Order, plan: Plan = Plan {} }
+type Planner {
+  kitchen: read Kitchen,
+  memory: read Memory,
+  order: Order,
+  drains_into: Bool = false,
+  plan: Plan = Plan {},
+}
   claim @plan.spares_bin(@kitchen)
 
 pub fn plan(kitchen: Kitchen, memory: Memory, order: Order) -> Plan {
@@ -85,11 +92,12 @@ pub fn plan(kitchen: Kitchen, memory: Memory, order: Order) -> Plan {
     every scoop in result.scoops { not food.is_solid_by_name(kitchen.ledger.portions[scoop.id]) }
   }
 
-  var planner = Planner { kitchen, memory, order }
+  var planner = Planner { kitchen, memory, order, drains_into: drains_into(order) }
   if planner.needs_no_site() { return Plan {} }
 
   planner.rearrange()
   planner.gather()
+  planner.settle_draining(has_target: order.target is not none)
   planner.settle_site()
   planner.take_enough_water()
   refuse_to_bin_solids(order, planner.plan, kitchen.ledger)
@@ -145,6 +153,7 @@ fn Planner.rearrange(edit self) {
   is_about_vessel = @order.target is some(target)
     and is_container(target)
     and kind is not :adding | :plating | :binning
+    and not @drains_into
   if @order.things.is_empty() and not is_about_vessel and not @is_about_empty_vessel() {
     @order.things.push(Thing {})
   }
@@ -227,6 +236,11 @@ fn Planner.places_for(self, thing: Thing) -> List<Place> {
   is_any_fat =
     thing.article == :bare and thing.noun is :ingredient(ingredient) and ingredient.group == :fat
   if is_any_fat and @is_frying() { places.retain(place => not @holds_boiled_food(place)) }
+
+  // In "drain it into the sauce", the pasta's water isn't the sauce.
+  if @drains_into and thing.noun is :look(_) and @order.target == thing {
+    places.sort_by(place => @soaking(place) == :bathwater)
+  }
 
   places
 }
@@ -335,6 +349,7 @@ fn Planner.look_for(self, thing: Thing) -> List<Id> {
     :cutting => :exact
     :lifting => :picked
     :binning if thing.noun != :it => :picked
+    :tending if @order.verb == :drain and @order.target is not none => :drained
     else => :together
   }
 
@@ -344,7 +359,7 @@ fn Planner.look_for(self, thing: Thing) -> List<Id> {
     @places_for(thing)
   }
 
-  // Nobody adds food to where it already is, and "fry it" doesn't mean the oil.
+  // Nobody adds or drains food to where it already is, and "fry it" doesn't mean the oil.
   is_pronoun = thing.noun is :it | :them
   if @kind() == :adding
       and @plan.site is some(:at(site))
@@ -352,6 +367,10 @@ fn Planner.look_for(self, thing: Thing) -> List<Id> {
     places = places.filter(place => place != site) + places.filter(place => place == site)
   } else if is_pronoun and @order.verb is :fry | :boil | :scramble {
     places.sort_by(place => is_only_medium(@kitchen.ledger.at(place)))
+  } else if is_pronoun
+      and @drains_into
+      and @plan.site == places.first().map(place => Site.at(place)) {
+    places.sort_by(place => Int(@soaking(place)))
   } else if thing.noun is :ingredient(_)
       and @kind() is :adding | :mixing | :cooking
       and @order.source is none {

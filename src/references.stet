@@ -37,9 +37,10 @@ pub fn Memory.note_own_water(edit self, id: Id) { @own_water.add(id) }
 
 // How much comes along with food that's named:
 // - `together`: whatever it has been mixed with, as when "the eggs" are poured into a pan.
+// - `drained`: the same, but "it" stands for the pieces, and not for what they were cooked in.
 // - `picked`: only its seasoning, as when "the chicken" is lifted out of a stew.
 // - `exact`: nothing, as when it's chopped.
-pub type Grip = together | picked | exact
+pub type Grip = together | drained | picked | exact
 
 // Returns the food at the first of `places` that fits, which is empty if there's none.
 pub fn Memory.find(self, kitchen: Kitchen, noun: Noun, places: [Place], grip: Grip) -> List<Id> {
@@ -173,8 +174,10 @@ fn Memory.narrow(self, kitchen: Kitchen, noun: Noun, ids: [Id], grip: Grip) -> L
   on_board = is_board(portions[ids[0]].place)
   named = match noun {
     :ingredient(_) | :group(_) => ids.filter(id => is_named(noun, portions[id]))
-    :it if on_board or grip != :together =>
+    :it if on_board or grip is :picked | :exact =>
       ids.filter(id => @last_food.has(id) and is_loose(portions[id]))
+    :it | :them if grip == :drained =>
+      ids.filter(id => food.is_solid(portions[id]) and not is_only_medium([portions[id]]))
     :them if not on_board =>
       ids.filter(id => is_loose(portions[id]) and not portions[id].has(:mixed))
     else => []

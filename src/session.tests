@@ -805,6 +805,25 @@ test "what I drain into the sauce isn't the sauce, even if I stirred that last" 
   expect session.hear(line) == ["It's in there already."]
 }
 
+test "pasta in its water isn't the sauce or the soup that it's drained into" {
+  (start, name) = each(("fry mushrooms; add cream", "sauce"), ("simmer 2 carrots in stock", "soup"))
+  line = "drain {each("it", "the pasta", "the pasta in the pot")} into the {name}"
+  expect look("{start}; {boiled_pasta}; {line}")[1..] == [
+    "- In {if name == "soup" { "pot 2" } else { "the pot" }}, over high heat: nothing.",
+    "- In the bin: 2000 ml water.",
+  ]
+}
+
+test "he can't drain pasta into a sauce that isn't there" {
+  var session = cooked(boiled_pasta)
+  expect session.hear("drain it into the sauce") == ["What sauce? I see no sauce."]
+}
+
+test "draining it into a bowl strains it, if it's only liquid" {
+  expect last_deed("heat stock; drain {each("it", "the stock")} into a bowl")
+    == "drain the stock from the pot into the bowl"
+}
+
 test "draining food where it is still bins its liquid" {
   line =
     each("drain it in the pot", "drain it back into the pot", "chop an onion; drain in the pot")

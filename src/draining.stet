@@ -1,0 +1,68 @@
+// Settles what moves and what may be binned when food is drained.
+part of plans
+
+// The order says where drained food goes. "Drain it in the pot" may only say where it is.
+fn drains_into(order: Order) -> Bool {
+  order.verb == :drain
+    and order.target is not none
+    and ["into", "onto", "to"].any(word => order.says(word))
+}
+
+// How surely a place is waiting to be drained, with the surest first.
+type Soaking =
+  | bathwater  // It has one food in plain water.
+  | broth      // It has pieces in water or stock, which could be a soup.
+  | other
+
+fn Planner.soaking(self, place: Place) -> Soaking {
+  is_in_water = @pool_at(place, :water) is some(water) and is_bath(water)
+  is_in_stock = @pool_at(place, :stock) is some(stock) and is_bath(stock)
+  foods = food.totals(@kitchen.ledger.at(place).filter(each => not is_only_medium([each])))
+  if is_in_water and foods.size == 1 { return :bathwater }
+  if is_in_water or is_in_stock { :broth } else { :other }
+}
+
+// `has_target` is whether the cook named a place for the food.
+fn Planner.settle_draining(edit self, has_target: Bool) {
+  if @order.verb != :drain or @plan.is_pouring or @plan.site == Site.at(:bin) { return }
+
+  sources = @sources()
+  is_moving = sources.any(place => @plan.site != Site.at(place)) or not @plan.fresh.is_empty()
+  var drained = Set.of(sources)
+  if has_target and @plan.site is not none and is_moving {
+    drained.retain(place => @plan.site != Site.at(place))
+    @leave_liquid_behind(drained)
+  } else if @plan.site is some(:at(site)) {
+    @refuse_to_drain_target(site)
+    drained.add(site)
+  }
+
+  for id, portion in @kitchen.ledger.portions {
+    if not drained.has(portion.place) { @plan.kept.add(id) }
+  }
+}
+
+// Only the food from `drained` moves, and without its liquid. Mere liquid is poured across.
+fn Planner.leave_liquid_behind(edit self, drained: Set<Place>) {
+  portions = @kitchen.ledger.portions
+  moving = @plan.scoops.filter(scoop => drained.has(portions[scoop.id].place))
+  contents = moving.map(scoop => portions[scoop.id])
+  wet = Set.of(contents.filter(food.can_drain).map(each => each.place))
+  solid = moving.filter(scoop => {
+    not (wet.has(portions[scoop.id].place) and food.drains_away(portions[scoop.id]))
+  })
+
+  @plan.is_pouring = solid.is_empty() and @plan.fresh.is_empty()
+  @plan.scoops = if @plan.is_pouring { moving } else { solid }
+}
+
+// All the food that's named is at `site` already, and "drain it into the sauce" mustn't bin the
+// sauce. "Drain it back into the pot" does bin the cooking water.
+fn Planner.refuse_to_drain_target(self, site: Place) {
+  target = @order.target else return
+  if not @drains_into or not @kitchen.ledger.at(site).any(food.can_drain) { return }
+
+  soaking = @soaking(site)
+  if target.noun is :look(_) and soaking == :bathwater { fail nothing_like(target) }
+  if not is_container(target) or soaking == :other { fail refusal("It's in there already.") }
+}

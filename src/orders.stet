@@ -711,7 +711,8 @@ fn Clause.turns_heat(self, order: Order) -> Bool {
     some(:turn) => @is_heat_the_object or has_level or order.verb is :turn | :lower | :raise
     some(:reduce) => @is_heat_the_object or is_to_level
     some(:lift) => @is_heat_the_object or (is_to_level and @verb_word == "set")
-    some(:add | :boil) => @is_heat_the_object  // As in "drop the heat" or "bring the heat down".
+    // As in "drop the heat" or "bring the heat down".
+    some(:add | :boil) => @is_heat_the_object and not @heard.has(:off)
     else => false
   }
 }

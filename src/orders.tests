@@ -54,6 +54,8 @@ test "a verb depends on the words around it" {
   expect order(line).verb == verb
 }
 
+expect order("put the hob off").turning is none
+
 test "the object isn't always what moves" {
   expect nouns("stir in the flour") == [:ingredient(:flour)]
   expect nouns("top it with cheese") == [:ingredient(:cheese)]

@@ -829,3 +829,9 @@ test "draining food where it is still bins its liquid" {
     each("drain it in the pot", "drain it back into the pot", "chop an onion; drain in the pot")
   expect last_deed("{boiled_pasta}; {line}") == "drain the water from the pot into the bin"
 }
+
+test "a verb takes no food from the next sentence" {
+  expect deeds("take an apple. peel. {each("", "then")} fry an onion")[1]
+    == "peel the apple on the board"
+  expect deeds("take an apple. peel, then chop 2 potatoes")[1] == "peel 2 potatoes on the board"
+}

@@ -95,7 +95,7 @@ type Clause {
 // Returns the line's orders, of which there may be several, as in "add the flour and stir".
 pub fn parse(line: Str) -> List<Order> {
   all = words.split(line)
-  var orders = List<Order>(), clause = Clause {}, start = 0, at = 0
+  var orders = List<Order>(), clause = Clause {}, start = 0, at = 0, is_new_sentence = true
   while at <= all.size {
     if at < all.size and not clause.ends_before(all[at..]) {
       at += clause.read(all[at..]) catch BadNumber(_) {
@@ -107,13 +107,15 @@ pub fn parse(line: Str) -> List<Order> {
 
     said = all[start..at].join(" ").replace(" ,", ",").trim_chars(commas).trim_suffix(", and")
     if clause.finish(said) is some(order) {
-      push_sharing_object(edit orders, order)
+      if is_new_sentence { orders.push(order) } else { push_sharing_object(edit orders, order) }
+      is_new_sentence = false
       if clause.has_two_sides {
         orders.push(Order { said, verb: :flip })
         orders.push(Order { ..order, things: [], target: none, source: none })
       }
     }
 
+    if all.get(at) == "." { is_new_sentence = true }
     clause = Clause {}
     at += 1
     start = at

@@ -52,6 +52,8 @@ pub table Ending | words: Str {
   fridge         | "in the fridge"
   new_pot        | "into another pot"
   sink           | "into the sink"
+  sauce          | "into the sauce"
+  gently         | "gently"
 }
 
 // Every conversation starts with one of these, so that there's food for its words to refer to.

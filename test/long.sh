@@ -28,5 +28,19 @@ printf 'boil 100 kg of pasta in 100 litres of water\nreserve half the water\npou
   "$PROGRAM" > out
 grep -q '^- In the bin: 50000 ml water.$' out
 
+"$PROGRAM" > out <<'END'
+knead 100 kg flour and 60 litres of water
+bake it at 220 for 10 minutes
+turn it down to low until cooked
+take it out of the oven
+slice it
+gently put 100 litres of cream in a pan
+boil 100 kg of pasta in 100 litres of water
+drain it into the pan
+serve everything in a bowl
+END
+grep -q '^- In the bin: 100000 ml water.$' out
+if grep -q -e 'That did nothing' -e 'The plate is empty' out; then exit 1; fi
+
 head -c 1000000 /dev/zero | tr '\0' 'x' | "$PROGRAM" > out
 grep -q "I don't know what you mean" out

@@ -835,3 +835,57 @@ test "a verb takes no food from the next sentence" {
     == "peel the apple on the board"
   expect deeds("take an apple. peel, then chop 2 potatoes")[1] == "peel 2 potatoes on the board"
 }
+
+test "a textbook roast is neither raw nor burnt" {
+  (line, dish) = each(
+    ("roast 1.5 kg chicken with 10 g salt at 190 for 80 minutes", "baked chicken"),
+    ("roast 1.5 kg beef with 10 g salt at 180 for 90 minutes", "baked beef"),
+    ("roast 2 kg beef with 10 g salt at 150 for 3 hours", "baked beef"),
+    ("roast a chicken with 10 g salt at 200 for 1 hour", "baked chicken"),
+  )
+  expect outcome("{line}; serve") == (dish, 4, 0)
+}
+
+test "a joint can still be raw or burnt" {
+  start = "roast 1.5 kg chicken with 10 g salt at 190"
+  expect blame("{start} for 30 minutes; serve") == [(:raw, 2)]
+  expect blame("{start} for 3 hours; serve") == [(:burnt, 1)]
+  expect outcome("{start} for 3 hours; serve").0 == "burnt chicken"
+}
+
+test "a chicken is a whole bird" {
+  (words, grams) = each(
+    ("a chicken", 1400),
+    ("a whole chicken", 1400),
+    ("1 large chicken", 1400),
+    ("another chicken", 1400),
+    ("the whole chicken", 1400),
+    ("half a chicken", 700),
+    ("a whole 2 kg chicken", 2000),
+    ("chicken", 200),
+    ("the chicken", 200),
+    ("a whole onion and chicken", 200),
+    ("a whole chicken breast", 200),
+    ("a piece of chicken", 200),
+  )
+  expect last_deed("take {words}").contains(" {grams} g chicken")
+}
+
+test "with no time, he roasts a joint until it's done" {
+  (meat, minutes) = each(("a 1.5 kg chicken", 63), ("5 kg chicken", 210), ("20 kg chicken", 210))
+  kitchen = cooked("roast {meat}").kitchen
+  expect (kitchen.seconds - minutes * 60).abs() <= 60
+  expect kitchen.ledger.portions.all(each => each.has(:cooked) and not each.has(:burnt))
+}
+
+test "small or cut meat, and the hob, take their usual time" {
+  (line, minutes) = each(
+    ("roast 500 g chicken", 21),
+    ("roast 6 chicken breasts", 21),
+    ("roast 1 kg chicken breasts", 21),
+    ("roast 1 kg chopped chicken", 14),
+    ("roast 1 kg mince", 12),
+    ("fry 1 kg chicken", 7),
+  )
+  expect cooked(line).kitchen.seconds == minutes * 60 + 10
+}

@@ -1,0 +1,132 @@
+// Holds the times of every joint to those of 500 g of the same meat.
+import ./conversations { session_after }
+import ./ledger { Change }
+import ./pantry { Ingredient }
+
+type Meat = chicken | beef
+type JointGrams = Int where 501 <= it <= 8000
+type Degrees = Int where 150 <= it <= 250
+
+table Stage | word: Str | change: Change {
+  cooked    | "cooked"  | :cooked
+  browned   | "golden"  | :browned
+  burnt     | "burnt"   | :burnt
+}
+
+// The seconds that the last line takes.
+fn seconds_for(lines: [Text]) -> Int {
+  session_after(lines).kitchen.seconds - session_after(lines[..lines.size - 1]).kitchen.seconds
+}
+
+test "a joint's times in the oven are in proportion to its weight, up to 5 kg" (
+  meat: Meat,
+  grams: JointGrams,
+  degrees: Degrees,
+) {
+  for stage in Stage.all {
+    rest = "g {meat.name} at {degrees} until {stage.word}"
+    expected = seconds_for(["roast 500 {rest}"]) * min(grams, 5000) / 500
+
+    // The minute or so that the tin takes to warm up doesn't grow with the joint.
+    expect expected - 70 * min(grams, 5000) / 500
+      <= seconds_for(["roast {grams} {rest}"])
+      <= expected + 10
+  }
+}
+
+table Company | words: Str {
+  salt        | "10 g salt"
+  butter      | "200 g butter"
+  potatoes    | "500 g potatoes"
+  garlic      | "garlic and honey"
+  wine        | "200 ml wine"
+  stock       | "500 ml stock and 2 carrots"
+  bath        | "1500 ml water"
+}
+
+// Also checks that he doesn't give up on the joint, whatever becomes of its company.
+fn seconds_until(stage: Stage, grams: Int, meat: Meat, company: Company, degrees: Int) -> Int {
+  line = "roast {grams} g {meat.name} with {company.words} at {degrees} until {stage.word}"
+  session = session_after([line])
+  expect (line, session.kitchen.ledger.portions[0].has(stage.change)) == (line, true)
+  session.kitchen.seconds
+}
+
+test "a heavier joint never cooks through, browns or burns sooner" (
+  meat: Meat,
+  one: JointGrams,
+  other: JointGrams,
+  company: Company,
+  degrees: Degrees,
+) {
+  for stage in Stage.all {
+    expect seconds_until(stage, min(one, other), meat, company, degrees)
+      <= seconds_until(stage, max(one, other), meat, company, degrees)
+  }
+}
+
+test "a joint that's just too heavy for its liquid to cover is no quicker for it" {
+  (company, grams) = each((Company.wine, 800), (Company.stock, 1840), (Company.bath, 6000))
+  (stage, meat) = (each(Stage.all), each(Meat.all))
+  expect seconds_until(stage, grams - 10, meat, company, 200)
+    <= seconds_until(stage, grams + 10, meat, company, 200)
+}
+
+test "dry food in the tin doesn't hurry a joint, or hold it back" {
+  (stage, company) = (each(Stage.all), each(Company.butter, Company.potatoes, Company.garlic))
+  expect seconds_until(stage, 2000, :chicken, company, 200)
+    == seconds_until(stage, 2000, :chicken, :salt, 200)
+}
+
+test "other food cooks beside a joint just as it does beside steak" {
+  other = each(Ingredient.all.filter(each => not each.group.is_liquid)).label
+  line = "roast 2 kg * and 100 g {other} at 200 for 20 minutes"
+  expect session_after([line.replace("*", "beef")]).kitchen.ledger.portions[1]
+    == session_after([line.replace("*", "steak")]).kitchen.ledger.portions[1]
+}
+
+test "on the hob, a joint is like steak" (grams: JointGrams) {
+  for line in ["fry *", "brown *", "burn *", "simmer * in water"] {
+    expect seconds_for([line.replace("*", "{grams} g beef")])
+      == seconds_for([line.replace("*", "{grams} g steak")])
+  }
+}
+
+test "meat that's cut, divided, counted or named as a cut is no joint" {
+  start = each(
+    "take 2 kg steak",
+    "take 8 steaks",
+    "take 2 kg mince",
+    "take 2 kg ground beef",
+    "take 30 slices of beef",
+    "take 8 cups of beef",
+    "take 500 g beef and 500 g beef",
+    "take 2 kg beef. bin 1 g of it",
+    "take 4 kg beef. put half of it in a tin",
+    "take 2 kg beef. put half of it in a tin. put the rest in the tin",
+  )
+  expect seconds_for([start, "roast the beef"]) == seconds_for(["roast 500 g beef"])
+
+  cut = each("slice", "grate", "mash")
+  expect seconds_for(["{cut} 2 kg beef", "roast it"]) == seconds_for(["roast 500 g sliced beef"])
+}
+
+test "a joint stays one until it's cut or divided" {
+  start = each(
+    "take 4 lb beef",
+    "take ground pepper and 4 lb beef",
+    "take 4 lb beef. rub it with salt and oil",
+    "take 4 lb beef. put 1816 g of the beef in a bowl",
+    "take 4 lb beef. plate it",
+  )
+  expect seconds_for([start, "roast the beef"]) == 43 * 60 + 50
+}
+
+test "he takes enough water for a joint that's simmered in the oven" (
+  meat: Meat,
+  grams: JointGrams,
+) {
+  joint =
+    session_after(["simmer {grams} g {meat.name} in water in the oven"]).kitchen.ledger.portions[0]
+  expect joint.has(:boiled) and joint.progress.browning == 0
+}

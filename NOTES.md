@@ -4,6 +4,9 @@
 - **Should "reduce the heat to 160" set the oven when the latest food isn't in it?** That was to stay as it
   is, so he reduces that food in the oven, or refuses if it has no liquid. "Reduce the oven to 160" and
   "lower the heat to 160" always set the oven.
+- **Should a joint protect the food in its tin?** All other food was to stay as it is, so butter or potatoes
+  around a 1.5 kg chicken burn within an hour at 190, and I'm blamed.
+- **Is "2 chicken" two birds?** It's two pieces of 200 g, and he doesn't know the word "chickens".
 
 ## Rules that must always hold
 1. Everything I measured out is in a vessel, on the plate or in the bin, to the milligram.
@@ -23,6 +26,8 @@
 13. Mixing, adding or pouring "gently" never changes the vessel or the heat from what "carefully" would give.
 14. Turning the heat up or down never takes food out of the oven.
 15. Draining food into another vessel never bins anything that was in that vessel before.
+16. In the same oven, a heavier joint never cooks through, browns or burns sooner than a lighter one of the
+    same meat.
 
 ## Other rules
 - Liquid that boils away stays on the books with the rest of its food, at its measured weight, as
@@ -53,6 +58,10 @@
   the water that's out isn't. "Hot" and "warm" change nothing.
 - "Medium" is a size, like "large", in front of food or a vessel or straight after it ("2 onions,
   medium"). Anywhere else it's a heat.
+- "1 chicken", "another chicken" and "whole chicken" from the pantry are "a chicken", and "half a chicken" is
+  700 g and no joint. "Ground" meat is mince. Slices, cups and the like aren't weights, so they make no joint.
+- In the oven, a joint browns at its own pace, and liquid keeps its tin from browning for as long as it
+  would around 500 g. If other food burns while he waits for a joint to cook or brown, he carries on.
 - In the oven, low, medium and high are 150, 180 and 220°C, unless I give degrees. "Bake it on low"
   means the oven too, and "roast it over low heat" the hob. Degrees for food on the hob leave the oven
   as it is.

@@ -7,6 +7,8 @@ pub fn is_cut(portion: Portion) -> Bool {
   portion.has(:chopped) or portion.has(:grated) or portion.has(:mashed)
 }
 
+pub fn is_joint(portion: Portion) -> Bool { portion.is_whole and not is_cut(portion) }
+
 // It's solid enough to chop or grate.
 pub fn can_cut(portion: Portion) -> Bool {
   is_soft = portion.ingredient is :parsley | :basil | :thyme | :chilli | :butter

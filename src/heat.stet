@@ -8,6 +8,13 @@ const done = 1_000_000
 
 const cooking_degrees = 70
 
+// Browning takes this many times as long in the oven as in a pan.
+const oven_browning = 4
+
+// The pantry's times are for meat up to the first weight. A joint's grow until the second.
+pub const largest_cut = 500 * gram
+const largest_joint = 5000 * gram
+
 // No spell is longer than a week, which keeps the simulation quick.
 pub const week = 7 * 24 * 3600
 pub type Seconds = Int where 0 <= it <= week
@@ -27,7 +34,7 @@ data Climate {
   flour: Int,
   dairy: Int,
   bound: Int,
-  browning_seconds: Int,  // Food that shares a vessel browns at one pace.
+  browning_seconds: Int,  // Food that shares a vessel browns at one pace, except for a joint.
 }
 
 pub fn Kitchen.set_heat(edit self, place: Place, heat: Heat) {
@@ -96,14 +103,15 @@ pub fn Kitchen.pass_until(
   keeps_wet: Bool = false,
 ) -> (Seconds, Bool) {
   ids = @ledger.ids_at(place)
-  var seconds = 0
+  var seconds = 0, is_spoiled = false
   while seconds < week and not @has_reached(place, ids, goal) {
     if keeps_wet and not is_wet(@ledger.get(ids)) { break }
 
     earlier_events = @events.size
     if not @tick(place, ids, tick_seconds, is_stirred) { break }
     seconds += tick_seconds
-    if @events[earlier_events..].any(event => spoils(event.change, goal)) { break }
+    if @events[earlier_events..].any(event => spoils(event.change, goal)) { is_spoiled = true }
+    if is_spoiled and not @awaits_joint(place, ids, goal) { break }
   }
 
   @pass_except(place, seconds, none)
@@ -116,6 +124,15 @@ table spoils(change: Change, goal: Goal) -> Bool {
   :curdled | :thickened => true
   :dried   | :thickened => true
   _        | _          => false
+}
+
+// He sees a roast through, even if the food around it burns.
+fn Kitchen.awaits_joint(self, place: Place, ids: [Id], goal: Goal) -> Bool {
+  goal is :cooked | :browned and @ledger.get(ids).any(each => {
+    is_roasting(each, @station(place).heat)
+      and not each.has(:burnt)
+      and not each.has(if goal == :cooked { :cooked } else { :browned })
+  })
 }
 
 fn Kitchen.pass_except(edit self, skipped: Place?, seconds: Seconds, stirred: Place?) {
@@ -137,7 +154,7 @@ fn Kitchen.pass_except(edit self, skipped: Place?, seconds: Seconds, stirred: Pl
 fn Kitchen.has_reached(self, place: Place, ids: [Id], goal: Goal) -> Bool {
   contents = @ledger.get(ids)
   station = @station(place)
-  target = @target_degrees(station.heat, is_wet(contents))
+  target = @target_degrees(station.heat, is_steaming(contents, station.heat))
   is_hot = station.degrees >= target
   match goal {
     :hot => is_hot
@@ -202,9 +219,17 @@ fn cause_of(change: Change, portion: Portion, station: Station) -> Step {
   if change == :lumpy { portion.placed_by } else { max(portion.placed_by, station.heated_by) }
 }
 
-fn is_wet(contents: [Portion]) -> Bool {
+fn is_wet(contents: [Portion]) -> Bool { has_liquid_for(contents, each => each.amount) }
+
+// Its liquid holds the vessel's temperature down. All joints count alike, or a heavy one would
+// stand clear of the liquid and overtake a light one.
+fn is_steaming(contents: [Portion], heat: Heat) -> Bool {
+  has_liquid_for(contents, each => if is_roasting(each, heat) { largest_cut } else { each.amount })
+}
+
+fn has_liquid_for(contents: [Portion], bulk: fn(Portion) -> Int) -> Bool {
   left = contents.sum(liquid_left)
-  left > 0 and left * 4 >= weight_where(contents, each => not is_runny(each))
+  left > 0 and left * 4 >= contents.sum(each => if is_runny(each) { 0 } else { bulk(each) })
 }
 
 fn liquid_left(portion: Portion) -> Int {
@@ -247,7 +272,7 @@ fn Kitchen.target_degrees(self, heat: Heat, is_wet: Bool) -> Int {
 }
 
 fn Kitchen.next_degrees(self, station: Station, contents: [Portion], seconds: Int) -> Int {
-  has_liquid = is_wet(contents)
+  has_liquid = is_steaming(contents, station.heat)
   target = @target_degrees(station.heat, has_liquid)
   degrees = if has_liquid { min(station.degrees, 100) } else { station.degrees }
   if degrees >= target { return max(target, degrees - seconds.ceil_div(4)) }
@@ -299,19 +324,26 @@ fn melts(portion: Portion) -> Bool {
 // A batter cooks as one thing, so its time depends on the weight of all of it.
 fn seconds_to_cook(portion: Portion, heat: Heat, bound: Int) -> Int {
   grams = min(bound / gram, 3000)  // Beyond this it only spreads wider.
-  if portion.has(:bound) {
+  if portion.has(:bound) and not is_roasting(portion, heat) {
     return if heat == :oven { 300 + grams * 3 / 4 } else { 60 + grams / 5 }
   }
 
   if is_in_shell(portion) { return 420 }
 
   whole = portion.ingredient.cooks * if heat == :oven { 3 } else { 1 }
+  if is_roasting(portion, heat) { return joint_seconds(portion, whole) }
   if is_cut(portion) { whole * 2 / 3 } else { whole }
+}
+
+fn is_roasting(portion: Portion, heat: Heat) -> Bool { heat == :oven and food.is_joint(portion) }
+
+fn joint_seconds(joint: Portion, usual_seconds: Int) -> Int {
+  usual_seconds * min(joint.amount, largest_joint) / largest_cut
 }
 
 fn seconds_to_brown(portion: Portion, heat: Heat, bound: Int) -> Int {
   if portion.has(:bound) { return seconds_to_cook(portion, heat, bound) * 3 / 2 }
-  portion.ingredient.browns * if heat == :oven { 4 } else { 1 }
+  portion.ingredient.browns * if heat == :oven { oven_browning } else { 1 }
 }
 
 fn burning_point(portion: Portion) -> Int {
@@ -319,8 +351,15 @@ fn burning_point(portion: Portion) -> Int {
 }
 
 // Returns the degrees at the food's surface, and the seconds that it takes to brown. Cheese on top
-// of a wet dish catches some of the oven's heat, and goes at its own pace.
+// of a wet dish catches some of the oven's heat, and goes at its own pace. A joint has its own too.
 fn surface_of(portion: Portion, climate: Climate) -> (Int, Int) {
+  if is_roasting(portion, climate.station.heat) {
+    return (
+      climate.station.degrees,
+      joint_seconds(portion, portion.ingredient.browns * oven_browning),
+    )
+  }
+
   is_gratin = portion.ingredient == :cheese and climate.station.heat == :oven and climate.is_wet
   if not is_gratin { return (climate.station.degrees, climate.browning_seconds) }
   (120 + (climate.oven - 120) / 3, seconds_to_brown(portion, :oven, climate.bound))

@@ -68,11 +68,17 @@ pub data Portion {
   placed_by: Step,
   marks: Map<Change, Step> = Map(),  // Each change that it has been through, and its cause.
   progress: Progress = Progress {},
+  is_whole: Bool = false,  // It was measured out as a joint of meat, and hasn't been divided.
 }
 
 pub fn Portion.has(self, change: Change) -> Bool { @marks.has(change) }
 
-pub data Measure { ingredient: Ingredient, amount: Amount }
+// Some or all of it, as that would be by itself.
+pub fn Portion.share(self, amount: Amount) -> Portion {
+  Portion { ..self, amount, is_whole: @is_whole and amount == @amount }
+}
+
+pub data Measure { ingredient: Ingredient, amount: Amount, is_joint: Bool = false }
 
 pub type Ledger {
   pub readonly measured: List<Measure> = [],
@@ -133,9 +139,17 @@ pub fn Ledger.measure_out(edit self, measure: Measure, place: Place, step: Step)
   claim @measured == old @measured + [measure]
   claim result < @portions.size and @portions[result].place == place
 
-  Measure { ingredient, amount } = measure
+  Measure { ingredient, amount, is_joint } = measure
   @measured.push(measure)
-  @portions.push(Portion { ingredient, amount, place, measured_by: step, placed_by: step })
+  @portions.push(Portion {
+    ingredient,
+    amount,
+    place,
+    measured_by: step,
+    placed_by: step,
+    is_whole: is_joint,
+  })
+
   @portions.size - 1
 }
 
@@ -152,7 +166,7 @@ pub fn Ledger.move(edit self, id: Id, amount: Amount, to: Place, step: Step) -> 
   claim follows(old @portions[id], @portions[result])
 
   from = @portions[id].place
-  moved = Portion { ..@portions[id], amount, place: to, came_from: from, placed_by: step }
+  moved = Portion { ..@portions[id].share(amount), place: to, came_from: from, placed_by: step }
   if amount == @portions[id].amount {
     @portions[id] = moved
     return id
@@ -161,6 +175,7 @@ pub fn Ledger.move(edit self, id: Id, amount: Amount, to: Place, step: Step) -> 
   // Without this, passing half of a mixture back and forth would double its portions each time.
   twin = @portions.find_where(each => can_rejoin(moved, each))
   @portions[id].amount -= amount
+  @portions[id].is_whole = false
   if twin is some(other) {
     @portions[other] = rejoined(moved, @portions[other])
     return other
@@ -171,12 +186,13 @@ pub fn Ledger.move(edit self, id: Id, amount: Amount, to: Place, step: Step) -> 
 }
 
 // They were measured out together, and have been through the same changes. Helpings on the plate
-// are kept apart.
+// are kept apart, and so are joints.
 fn can_rejoin(moved: Portion, other: Portion) -> Bool {
   other.measured_by == moved.measured_by
     and other.ingredient == moved.ingredient
     and other.place == moved.place
     and moved.place != :plate
+    and not other.is_whole
     and other.marks == moved.marks
     and Amount.of(moved.amount + other.amount) is not none
 }

@@ -24,6 +24,8 @@ pub data Thing {
   unit: Unit? = none,
   prepared: List<Change> = [],
   is_boiling: Bool = false,
+  is_whole: Bool = false,
+  is_ground: Bool = false,
   is_rest: Bool = false,  // As in "the rest of the water".
   ordinal: Int? = none,   // As in "the second bowl" or "bowl 2".
   words: Text = "it",
@@ -77,7 +79,8 @@ type Clause {
   preposition: Preposition? = none,  // The one that governs the next noun.
   preposition_words: Text = "",
   heard: Set<Preposition> = Set(),
-  thing: Thing = Thing {},  // The description so far of the next noun.
+  thing: Thing = Thing {},     // The description so far of the next noun.
+  fillers: Set<Text> = Set(),  // The filler words since the last noun, comma or "and".
   last_food: Thing? = none,
   previous: Role = :other,      // That of the last phrase, not counting filler.
   is_after_noun: Bool = false,  // Only words that could describe the last noun have followed it.
@@ -262,6 +265,7 @@ fn Clause.read_joiner(edit self, word: Str, previous: Role, rest: [Text]) {
     @refuse_stray_preparation()
   }
 
+  @fillers.clear()
   if word == "," { @is_after_stirring = false }
   @previous = match (word, previous) {
     (",", _) => :comma
@@ -434,7 +438,10 @@ fn Clause.read_term(edit self, term: Term, previous: Role, spoken: [Text], rest:
       is_of_stirring = @is_after_stirring or terms.find(rest) is some((:stirring, _))
       if not is_of_stirring { @is_gentle = true }
     }
-    :filler => if spoken[0] == "all" { @is_of_all = true }
+    :filler => {
+      @fillers.add(spoken[0])
+      if spoken[0] == "all" { @is_of_all = true }
+    }
   }
 
   0
@@ -572,7 +579,15 @@ fn Clause.refuse_longer_name(self, spoken: [Text], rest: [Text]) {
 fn Clause.read_noun(edit self, noun: Noun, spoken: [Text], rest: [Text]) -> Size {
   if is_food_name(noun) { @refuse_longer_name(spoken, rest) }
 
-  var thing = Thing { ..replace(edit @thing, Thing {}), noun, words: spoken.join(" ") }
+  var thing = Thing {
+    ..replace(edit @thing, Thing {}),
+    noun,
+    is_whole: @fillers.has("whole"),
+    is_ground: @fillers.has("ground"),
+    words: spoken.join(" "),
+  }
+
+  @fillers.clear()
   if noun == :ingredient(:tomato) and thing.unit == :can { thing.noun = :ingredient(:passata) }
 
   var size = 0

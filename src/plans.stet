@@ -1,9 +1,9 @@
 // Turns an order into exact food and an exact place, or refuses it. This changes nothing, so a
 // refused order leaves the kitchen as it was.
-part dials, draining, pouring
+part dials, draining, meat, pouring
 
 import ./food { is_only_medium, is_runny, is_runny_water }
-import ./kitchen { Heat, Kitchen, Scoop, is_uncooked, water_lacking }
+import ./kitchen { Heat, Kitchen, Scoop, is_uncooked, largest_cut, water_lacking }
 import ./ledger { Change, Id, Ledger, Measure, Place, Portion, Ware, weight, weight_where }
 import ./liquids { Pool }
 import ./methods
@@ -25,9 +25,17 @@ pub fn Fresh.is_own_water(self) -> Bool { @measure.ingredient == :water and @cho
 
 // The food as it will be. It has no real place or history yet.
 fn Fresh.portion(self) -> Portion {
-  Measure { ingredient, amount } = @measure
+  Measure { ingredient, amount, is_joint } = @measure
   marks = Map.of(@prepared, change => (change, 0))
-  Portion { ingredient, amount, marks, place: :plate, measured_by: 0, placed_by: 0 }
+  Portion {
+    ingredient,
+    amount,
+    marks,
+    place: :plate,
+    measured_by: 0,
+    placed_by: 0,
+    is_whole: is_joint,
+  }
 }
 
 // Every order gathers some food at one site, and then does its work there. There's no site if the
@@ -313,7 +321,7 @@ fn Planner.gather_thing(edit self, thing: Thing) {
   // He only cracks an egg if he's told to, or if the verb could mean nothing else.
   needs_cracking = ingredient == :egg and @kind() is :mixing | :cooking and @order.verb != :boil
   var fresh = Fresh {
-    measure: Measure { ingredient, amount: amount_of(thing, ingredient) },
+    measure: measure_of(thing, ingredient),
     choice: if thing.number is none { :own } else { :given },
     prepared: if needs_cracking { [:cracked] } else { [] },
     is_boiling: is_boiling_liquid(thing),
@@ -547,7 +555,7 @@ fn Planner.take_enough_water(edit self) {
   contents = @kitchen.ledger.get(present)
     + @plan.scoops
       .filter(scoop => @kitchen.ledger.portions[scoop.id].place != place)
-      .map(scoop => Portion { ..@kitchen.ledger.portions[scoop.id], amount: scoop.amount })
+      .map(scoop => @kitchen.ledger.portions[scoop.id].share(scoop.amount))
     + @plan.fresh.map(fresh => fresh.portion())
   if contents.all(each => each.ingredient == :water) { return }
 

@@ -889,3 +889,25 @@ test "small or cut meat, and the hob, take their usual time" {
   )
   expect cooked(line).kitchen.seconds == minutes * 60 + 10
 }
+
+test "turning the oven down for a time, or until the roast is cooked, cooks it" {
+  (ending, seconds) = each(("for 20 minutes", 30 * 60), ("until cooked", 21 * 60 + 10))
+  lines = "roast 500 g chicken with salt at 220 for 10 minutes;"
+    + " turn the oven down to 180 {ending}; serve"
+  expect outcome(lines) == ("baked chicken", 4, 0)
+  expect cooked(lines).kitchen.seconds == seconds
+}
+
+test "he waits by an empty oven for the time that I give, and says so" {
+  line = "preheat the oven to 200 for 10 minutes"
+  expect cooked(line).kitchen.seconds == 600
+  expect last_deed(line) == "set the oven to 200°C and wait for 10 minutes"
+  expect blame("heat butter on high; {line}") == [(:burnt, 1)]
+}
+
+test "preheating the oven until hot only sets it" {
+  start = each("take a bowl", "bake 2 kg potatoes in 2 litres of stock for a minute")
+  line = "preheat the oven to 250 until hot"
+  expect last_deed("{start}; {line}") == "set the oven to 250°C"
+  expect cooked("{start}; {line}").kitchen.seconds == cooked(start).kitchen.seconds
+}

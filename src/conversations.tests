@@ -109,6 +109,16 @@ pub fn session_after(lines: [Text]) -> Session {
   session
 }
 
+// He answers the two lines alike, but for quoting them, and they leave the same kitchen.
+pub fn check_same_answer(start: Session, line: Str, plain: Str) {
+  var session = copy start, model = copy start
+  answer = session.hear(line).map(each => unquoted(each))
+  expect (line, answer) == (line, model.hear(plain).map(each => unquoted(each)))
+  expect session.kitchen == model.kitchen and session.chef == model.chef
+}
+
+fn unquoted(line: Str) -> Text { "{line.cut('"').0}{line.cut_last('"').1 else ""}" }
+
 const known_words = known()
 
 fn known() -> List<Text> {

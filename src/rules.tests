@@ -1,6 +1,7 @@
 // Tries the rules in NOTES.md on whole generated conversations.
 import ./conversations {
-  Boiling, FewLines, Food, Jumble, Lines, Opening, converse, jumbled, session_after, spoken,
+  Boiling, FewLines, Food, Jumble, Lines, Opening, check_same_answer, converse, jumbled,
+  session_after, spoken,
 }
 import ./ledger { Change, Place, Portion, Vessel, Ware }
 import ./pantry { Ingredient }
@@ -525,16 +526,6 @@ test "a liquid that's asked for as an ingredient still comes from the pantry" {
   expect after.portions.any(each => each.measured_by == 3)
   expect after.portions.all(each => each.came_from is none and each.place != :bin)
 }
-
-// He answers the two lines alike, but for quoting them, and they leave the same kitchen.
-fn check_same_answer(start: Session, line: Str, plain: Str) {
-  var session = copy start, model = copy start
-  answer = session.hear(line).map(each => unquoted(each))
-  expect (line, answer) == (line, model.hear(plain).map(each => unquoted(each)))
-  expect session.kitchen == model.kitchen and session.chef == model.chef
-}
-
-fn unquoted(line: Str) -> Text { "{line.cut('"').0}{line.cut_last('"').1 else ""}" }
 
 test "a vessel that I serve in makes no difference" (opening: Opening, lines: FewLines) {
   var start = session_after([opening.line])

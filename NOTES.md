@@ -28,6 +28,7 @@
 15. Draining food into another vessel never bins anything that was in that vessel before.
 16. In the same oven, a heavier joint never cooks through, browns or burns sooner than a lighter one of the
     same meat.
+17. If he sets the oven's temperature for a time that I give, that time passes.
 
 ## Other rules
 - Liquid that boils away stays on the books with the rest of its food, at its measured weight, as
@@ -69,6 +70,9 @@
   refused with no level or degrees. That includes "set it to low", "reduce to 160" and "drop the heat". If I
   add a time or an "until", he also waits that long. "The hob", stove, flame, gas or burner is then the latest
   vessel on the hob, and he refuses if there's none.
+- Setting the oven with a time or an "until" is like turning the latest food in it up or down. With no food
+  in it, he waits for a time and ignores an "until". "Preheat the oven until hot" always just sets it. For a
+  pan that burns on the hob meanwhile, I was busy elsewhere.
 - He refuses a turn of the heat that would also move food to or from a vessel in the oven, such as "turn
   everything down" or "lower the chicken into the pot".
 - "Gently" is low heat with a verb of cooking, "preheat" or "put it on the heat", if I give no other level

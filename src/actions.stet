@@ -81,7 +81,10 @@ fn perform_general(edit kitchen: Kitchen, order: Order) -> Deed {
   match order.verb {
     :preheat => {
       kitchen.set_oven(order.degrees else kitchen.oven)
-      Deed { text: "set the oven to {kitchen.oven}°C" }
+      text = "set the oven to {kitchen.oven}°C"
+      seconds = order.seconds else return Deed { text }
+      kitchen.pass(seconds)
+      Deed { text: "{text} and wait for {prose.duration(seconds)}" }
     }
     :wait => {
       seconds = order.seconds else 60

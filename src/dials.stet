@@ -3,6 +3,8 @@ part of plans
 
 // Returns the order to follow. That's the same one, unless it turns the heat on food in the oven.
 pub fn aim_at_dial(kitchen: Kitchen, memory: Memory, order: Order) -> Order {
+  if order.verb == :preheat { return setting_oven(kitchen, memory, order) }
+
   turning = order.turning else return order
   var planner = Planner { kitchen, memory, order }
   planner.rearrange()
@@ -32,6 +34,18 @@ pub fn aim_at_dial(kitchen: Kitchen, memory: Memory, order: Order) -> Order {
   }
 
   Order { ..turning_at(order, site), heat: :oven, degrees }
+}
+
+// With a time or an "until", setting the oven cooks the latest food that's in it.
+fn setting_oven(kitchen: Kitchen, memory: Memory, order: Order) -> Order {
+  is_warming_up = order.goal == :hot and order.says("preheat")
+  if order.seconds is none and (order.goal is none or is_warming_up) { return order }
+
+  latest = memory.places.first_where(place => {
+    kitchen.station(place).heat == :oven and not kitchen.ledger.ids_at(place).is_empty()
+  }) else return order
+
+  Order { ..turning_at(order, :at(latest)), heat: :oven }
 }
 
 fn heat_at(kitchen: Kitchen, site: Site) -> Heat {

@@ -359,7 +359,7 @@ fn Clause.read_quantity(edit self, number: Number, spoken: [Text], rest: [Text])
   scale = rest.find_where(word => word is not "degrees" | "c" | "celsius" | "f" | "fahrenheit")
     else rest.size
   counts_nothing = rest.is_empty()
-    or rest[0] is "." | "," | "for" | "and" | "then" | "until"
+    or rest[0] is "." | "," | "for" | "and" | "then" | "until" | "till" | "overnight"
     or ((@is_for_oven or @verb == :bake) and rest[0] is "in" | "on")
   if scale > 0 or (@preposition == :onto and counts_nothing) {
     @order.degrees = oven_degrees(number / one, rest[..scale])

@@ -911,3 +911,24 @@ test "preheating the oven until hot only sets it" {
   expect last_deed("{start}; {line}") == "set the oven to 250°C"
   expect cooked("{start}; {line}").kitchen.seconds == cooked(start).kitchen.seconds
 }
+
+test "reducing the heat to 160 leaves my soup on the hob" {
+  lines = "{roast}; simmer 2 chopped carrots in 500 ml stock;"
+    + " reduce the {each("heat", "temperature")} to 160"
+  expect last_deed(lines) == "set the oven to 160°C"
+  expect look(lines) == [
+    "- In the tin, in the oven at 160°C: 500 g chicken (browned).",
+    "- In the pot, over low heat: 2 carrots (chopped, cooked); 500 ml stock.",
+  ]
+}
+
+test "reducing the heat on food doesn't reduce the food" {
+  line = each("reduce the heat on the stock", "reduce the temperature of the pot")
+  expect last_deed("boil stock; {line}") == "put the pot over medium heat"
+}
+
+test "a temperature is only something to set" {
+  var session = cooked("chop an onion")
+  expect session.hear(each("take the temperature", "bring it to temperature"))
+    == ["I don't know what you mean by \"temperature\". Say \"help\" or \"pantry\"."]
+}

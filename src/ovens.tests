@@ -1,5 +1,6 @@
 // Tries every way of setting the oven, in generated kitchens.
 import ./conversations { FewLines, Opening, check_same_answer, session_after, spoken }
+import ./session { Session }
 import ./vocabulary { Verb }
 
 const settings: List<Text> = [
@@ -52,5 +53,55 @@ test "setting an empty oven for a time moves nothing into it" {
     kitchen = session_after([start, "{setting} for 20 minutes"]).kitchen
     expect (kitchen.ledger, kitchen.oven, kitchen.seconds) == (waited.ledger, 150, waited.seconds)
     check_same_answer(session_after([start]), "{setting} until cooked", setting)
+  }
+}
+
+// In each, * is "heat" or another word for it.
+const reductions: List<Text> = [
+  "reduce the * to 160",
+  "gently reduce * to 320 degrees f",
+  "reduce the * down to 160",
+  "reduce to 160",
+  "lower the * to 160",
+  "turn the * down to 160",
+  "drop the * to 160",
+  "bring the * down to 160",
+]
+
+fn check_reductions(start: Session) {
+  for line in reductions {
+    for dial in ["heat", "temperature", "oven", "oven temperature"] {
+      for ending in ["", "for 2 minutes", "until hot"] {
+        check_same_answer(
+          start,
+          "{line.replace("*", dial)} {ending}",
+          "lower the heat to 160 {ending}",
+        )
+      }
+    }
+  }
+}
+
+test "reducing the heat to some degrees needs no food" { check_reductions(Session.new()) }
+
+test "whatever came before, reducing the heat to some degrees is like lowering it" (
+  opening: Opening,
+  lines: FewLines,
+) {
+  var start = session_after([opening.line])
+  for line in lines { _ = start.hear(spoken(line)) }
+  check_reductions(start)
+}
+
+test "naming the food doesn't make reducing the heat move it to the oven" {
+  start = each("simmer stock", "roast chicken. simmer stock", "simmer stock. roast chicken")
+  verb = each("reduce", "lower", "turn down", "drop")
+  dial = each("the heat on the stock", "the temperature of the pot")
+  for ending in ["", "for 2 minutes"] {
+    check_same_answer(
+      session_after([start]),
+      "{verb} {dial} to 160 {ending}",
+      "lower the heat to 160 {ending}",
+    )
   }
 }

@@ -1,9 +1,6 @@
 # Notes
 
 ## Open questions
-- **Should "reduce the heat to 160" set the oven when the latest food isn't in it?** That was to stay as it
-  is, so he reduces that food in the oven, or refuses if it has no liquid. "Reduce the oven to 160" and
-  "lower the heat to 160" always set the oven.
 - **Should a joint protect the food in its tin?** All other food was to stay as it is, so butter or potatoes
   around a 1.5 kg chicken burn within an hour at 190, and I'm blamed.
 - **Is "2 chicken" two birds?** It's two pieces of 200 g, and he doesn't know the word "chickens".
@@ -70,6 +67,8 @@
   refused with no level or degrees. That includes "set it to low", "reduce to 160" and "drop the heat". If I
   add a time or an "until", he also waits that long. "The hob", stove, flame, gas or burner is then the latest
   vessel on the hob, and he refuses if there's none.
+- Reducing, dropping or otherwise turning the heat to some degrees sets the oven and moves no food, even food
+  that I name. So does "reduce to 160". "The temperature" is the heat, when I set it or turn it up or down.
 - Setting the oven with a time or an "until" is like turning the latest food in it up or down. With no food
   in it, he waits for a time and ignores an "until". "Preheat the oven until hot" always just sets it. For a
   pan that burns on the hob meanwhile, I was busy elsewhere.

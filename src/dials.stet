@@ -1,7 +1,8 @@
 // Settles which heat is to be turned up or down, so that it never takes food out of the oven.
 part of plans
 
-// Returns the order to follow. That's the same one, unless it turns the heat on food in the oven.
+// Returns the order to follow. That's the same one, unless it turns a heat and the oven is
+// involved.
 pub fn aim_at_dial(kitchen: Kitchen, memory: Memory, order: Order) -> Order {
   if order.verb == :preheat { return setting_oven(kitchen, memory, order) }
 
@@ -12,6 +13,10 @@ pub fn aim_at_dial(kitchen: Kitchen, memory: Memory, order: Order) -> Order {
 
   site = planner.plan.site else planner.usual_site()
   heat = heat_at(kitchen, site)
+  if turning.sets_oven and heat != :oven and planner.plan.fresh.is_empty() {
+    return setting_oven(kitchen, memory, Order { ..order, verb: :preheat })
+  }
+
   heats = planner.sources().map(place => kitchen.station(place).heat)
   if heat != :oven and not heats.has(:oven) { return order }
 

@@ -42,7 +42,11 @@ pub type Pouring =
   | away  // Get rid of it, as in "pour off the oil". It goes in the bin, unless there's a target.
 
 // What an order to turn the heat up or down asks for, if its food turns out to be in the oven.
-pub data Turning { oven_degrees: OvenDegrees?, names_hob: Bool }
+pub data Turning {
+  oven_degrees: OvenDegrees?,
+  names_hob: Bool,
+  sets_oven: Bool,  // "The heat" is given in degrees, so it's the oven's wherever the food is.
+}
 
 pub data Order {
   said: Text = "",
@@ -682,11 +686,16 @@ fn Clause.finish(self, said: Str) -> Order? {
   is_nudge = @verb is some(:lower | :raise | :reduce) or @heard.has(:up) or @heard.has(:down)
   if order.verb == :preheat and is_nudge and order.degrees is none { fail no_degrees() }
 
+  // "Take the temperature" mustn't light the hob.
+  is_setting = order.heat is not none or order.degrees is not none or is_nudge
+  if order.says("temperature") and not is_setting { fail refusal(complaint_about("temperature")) }
+
   if @turns_heat(order) {
     order.turning = Turning {
       oven_degrees: order.degrees
         else if order.heat is some(:hob(level)) { degrees_at(level) } else { none },
       names_hob: order.names_hob(),
+      sets_oven: @is_heat_the_object and order.degrees is not none,
     }
   }
 
@@ -720,18 +729,23 @@ fn Clause.leaves_level_open(self, order: Order) -> Bool {
 fn Clause.turns_heat(self, order: Order) -> Bool {
   if order.verb == :preheat or order.heat is some(:off | :fridge) { return false }
 
-  has_level = (order.heat is not none or order.degrees is not none) and order.target is none
-  is_to_level =
-    has_level and order.says("to") and not ["over", "on", "at"].any(word => order.says(word))
   match @verb {
     some(:lower | :raise) => true
-    some(:turn) => @is_heat_the_object or has_level or order.verb is :turn | :lower | :raise
-    some(:reduce) => @is_heat_the_object or is_to_level
-    some(:lift) => @is_heat_the_object or (is_to_level and @verb_word == "set")
+    some(:turn) => @is_heat_the_object or has_level(order) or order.verb is :turn | :lower | :raise
+    some(:reduce) => @is_heat_the_object or is_to_level(order)
+    some(:lift) => @is_heat_the_object or (is_to_level(order) and @verb_word == "set")
     // As in "drop the heat" or "bring the heat down".
     some(:add | :boil) => @is_heat_the_object and not @heard.has(:off)
     else => false
   }
+}
+
+fn has_level(order: Order) -> Bool {
+  (order.heat is not none or order.degrees is not none) and order.target is none
+}
+
+fn is_to_level(order: Order) -> Bool {
+  has_level(order) and order.says("to") and not ["over", "on", "at"].any(word => order.says(word))
 }
 
 pub fn is_liquid(thing: Thing) -> Bool {
@@ -790,6 +804,7 @@ fn Clause.meaning(self, order: Order) -> Verb {
   has_no_food = order.things.is_empty() and order.target is none
   is_about_oven =
     order.appliance == :oven and has_no_food and (@is_oven_the_object or order.verb != :heat)
+  drops_oven = @verb_word is "drop" | "bring" and @is_oven_the_object and is_to_level(order)
   match order.verb {
     :turn | :lift if order.heat == :off => :stop
     :turn | :lift | :heat | :preheat | :lower | :raise if is_about_oven => :preheat
@@ -797,7 +812,9 @@ fn Clause.meaning(self, order: Order) -> Verb {
     // "Reduce in the oven" is about a sauce.
     :reduce if is_about_oven and @is_for_oven and (@is_oven_the_object or @is_heat_the_object) =>
       :preheat
-    :reduce if order.appliance == :hob and has_no_food => :lower
+    :reduce if is_about_oven and is_to_level(order) and not @is_for_oven => :preheat
+    :reduce | :add | :boil if is_about_oven and (@is_heat_the_object or drops_oven) => :preheat
+    :reduce if @is_heat_the_object or (order.appliance == :hob and has_no_food) => :lower
     :turn if @heard.has(:down) => :lower
     :turn if @heard.has(:up) => :raise
     :turn if order.target is not none => :add

@@ -289,8 +289,8 @@ fn define_terms() -> Lexicon<Term> {
   lexicon.define("medium", :medium)
   lexicon.define("moderate, medium high", :flame(:medium))
   lexicon.define("high, full, max, maximum", :flame(:high))
-  lexicon.define("heat, hob, stove, flame, gas, burner", :hob)
-  lexicon.define("oven", :oven)
+  lexicon.define("heat, temperature, hob, stove, flame, gas, burner", :hob)
+  lexicon.define("oven, oven temperature", :oven)
   lexicon.define("fridge, refrigerator", :fridge)
   lexicon.define("stirring, whisking", :stirring)
   lexicon.define("each side, on each side, per side, on both sides", :each_side)

@@ -932,3 +932,36 @@ test "a temperature is only something to set" {
   expect session.hear(each("take the temperature", "bring it to temperature"))
     == ["I don't know what you mean by \"temperature\". Say \"help\" or \"pantry\"."]
 }
+
+const blended_soup = "simmer 2 chopped carrots in 500 ml stock; blend it"
+
+test "strained custard is custard, and strained soup is soup" {
+  custard = "whisk 3 eggs, 50 g sugar and 500 ml milk; cook over low heat until thick, stirring"
+  (lines, dish, stars) = each(
+    ("{custard}; strain the custard into a bowl; serve", "custard", 5),
+    ("{blended_soup}; strain the soup into a bowl; serve", "carrot soup", 4),
+  )
+  expect outcome(lines) == (dish, stars, 0)
+  expect cooked(lines).kitchen.ledger.at(:bin).is_empty()
+}
+
+test "he won't strain a sauce into nothing, or with pieces in it" {
+  var session = cooked(
+    "melt 30 g butter in a pan; stir in 30 g flour; whisk in 400 ml milk and simmer until thick"
+  )
+  expect session.hear("strain it") == ["I can't get the milk back out. Nobody can."]
+  expect session.hear("add a chopped onion")[0].starts_with("[5]")
+  expect session.hear("strain the sauce into a bowl")
+    == ["I can't get the milk back out. Nobody can."]
+  expect session.kitchen.ledger.portions.all(each => session.kitchen.name(each.place) == "the pan")
+}
+
+test "a soup is only poured across if it's smooth, and has somewhere to go" {
+  ending = each("drain it", "add peas; drain the soup into a bowl")
+  expect food.names(cooked("{blended_soup}; {ending}").kitchen.ledger.at(:bin)) == "stock"
+}
+
+test "a dusting of flour and a dash of vinegar don't make cooking water a sauce" {
+  lines = "stir beef, 10 g flour, vinegar and a litre of water in a pot; drain it"
+  expect last_deed(lines) == "drain the vinegar and water from the pot into the bin"
+}

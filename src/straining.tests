@@ -1,0 +1,110 @@
+// Strains every kind of sauce in every way.
+import ./conversations { FewLines, Food, session_after, spoken }
+import ./dishes
+import ./food
+import ./ledger { Place, Vessel }
+import ./pantry { Ingredient }
+
+// Each is made in the first pot, and has no pieces.
+table Smooth  | liquid: Ingredient | lines: Str {
+  bechamel    | :milk              | "melt butter in a pot. stir in 30 g flour. whisk in 400 ml milk. thicken it"
+  mornay      | :milk              | "melt butter in a pot. stir in 30 g flour. whisk in 400 ml milk and cheese. thicken it"
+  parsley     | :milk              | "mix butter and 30 g flour in a pot. melt it. whisk in 400 ml milk. thicken it. add parsley"
+  lumpy       | :milk              | "put 400 ml milk and 30 g flour in a pot. simmer until thick"
+  unthickened | :milk              | "melt butter in a pot. stir in 30 g flour. whisk in 400 ml milk"
+  gravy       | :stock             | "melt butter in a pot. stir in 30 g flour. stir in stock and salt. thicken it"
+  custard     | :milk              | "whisk 3 eggs, sugar and 500 ml milk in a pot. thicken it"
+  yolks_first | :milk              | "whisk 4 yolks and sugar in a pot. whisk in 400 ml milk. thicken it"
+  ganache     | :cream             | "melt chocolate in a pot. stir in cream"
+  caramel     | :cream             | "brown 100 g sugar in a pot. stir in cream"
+  hollandaise | :lemon             | "melt 100 g butter in a pot. whisk in 2 yolks and a lemon. cook it gently"
+  mayonnaise  | :oil               | "whisk a yolk and 150 ml oil in a pot"
+  vinaigrette | :vinegar           | "whisk 3 tbsp oil and 1 tbsp vinegar in a pot"
+  tomato      | :passata           | "fry an onion in oil in a pot. add passata. thicken it. blend it"
+  cream       | :cream             | "reduce 300 ml cream with salt in a pot"
+  pan         | :wine              | "brown butter in a pot. add wine. reduce it"
+}
+
+const first_pot = Place.vessel(Vessel { ware: :pot, number: 1 })
+const first_bowl = Place.vessel(Vessel { ware: :bowl, number: 1 })
+
+const blended: List<Text> = [
+  "simmer 2 carrots in salted stock. blend it",
+  "simmer 2 potatoes and an onion in a litre of water. blend it. add cream and parsley",
+]
+
+test "a smooth sauce or soup is all poured into the vessel that I name" {
+  lines = each(Smooth.all.map(each => "{each.lines}") + blended)
+  start = session_after([lines]).kitchen.ledger.at(first_pot)
+  for thing in ["", "it", "them", "the sauce", "the mixture", "the pot", "everything"] {
+    for (target, place) in [("into a bowl", first_bowl), ("onto the plate", Place.plate)] {
+      after = session_after([lines, "strain {thing} {target}"]).kitchen.ledger
+      expect food.totals(after.at(place)) == food.totals(start)
+    }
+  }
+
+  halved = session_after([lines, "drain half of it into a bowl"]).kitchen.ledger
+  expect food.totals(halved.at(first_bowl)) == food.totals(halved.at(first_pot))
+    and halved.at(:bin).is_empty()
+}
+
+test "he refuses to strain a sauce that has no other vessel to go to" {
+  start = session_after([each(Smooth.all).lines])
+  for thing in ["", "it", "the sauce", "the pot", "everything"] {
+    for target in ["", "into the sink", "back into the pot", "off the heat"] {
+      var session = copy start
+      _ = session.hear("strain {thing} {target}")
+      expect session == start
+    }
+  }
+}
+
+test "he refuses to strain a sauce with pieces in it" {
+  pieces = each(
+    "add peas",
+    "add an egg",
+    "knead 10 g flour and 5 ml water in a tin. add the dough to pot 1",
+  )
+  start = session_after([each(Smooth.all).lines, pieces])
+  for thing in ["it", "them", "the sauce", "the peas", "the egg", "the pot", "half of it"] {
+    var session = copy start
+    _ = session.hear("drain {thing} into a bowl")
+    expect session == start
+  }
+}
+
+test "food that's drained along with a sauce only loses its own water" {
+  line = "drain the pasta and {each("the sauce", "half the sauce")} into a bowl"
+  after = session_after([Smooth.custard.lines, "put pasta and water in a pan", line]).kitchen.ledger
+  expect food.names(after.at(:bin)) == "water"
+  expect food.names(after.at(first_bowl)) == "pasta, eggs, sugar and milk"
+}
+
+test "whatever came before, straining never parts a sauce from its own liquid" (
+  sauce: Smooth,
+  lines: FewLines,
+) {
+  var start = session_after([sauce.lines])
+  own = start.kitchen.ledger.ids_at(first_pot)
+  for line in lines { _ = start.hear(spoken(line)) }
+
+  // The lines may have moved it, binned it or boiled it dry.
+  liquid = start.kitchen.ledger.get(own).first_where(each => each.ingredient == sauce.liquid)
+    else panic("a sauce has its liquid")
+  name = start.kitchen.name(liquid.place)
+  contents = start.kitchen.ledger.at(liquid.place)
+  is_sauce = dishes.sauce_in(contents) is not none or food.has_change(contents, :thickened)
+  if liquid.place == :bin or liquid.has(:dried) or not is_sauce { return }
+
+  together = own.filter(id => start.kitchen.ledger.portions[id].place == liquid.place)
+  for thing in Food.all.map(each => "{each.words}")
+      + [name, "the sauce", "the {sauce.liquid.label}"] {
+    for ending in ["", "into a bowl", "into the sink", "in the pot", "over low heat"] {
+      var session = copy start
+      line = "strain {thing} {ending}"
+      _ = session.hear(line)
+      places = Set.of(session.kitchen.ledger.get(together).map(each => each.place))
+      expect (line, places.size, places.has(:bin)) == (line, 1, false)
+    }
+  }
+}

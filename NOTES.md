@@ -26,6 +26,7 @@
 16. In the same oven, a heavier joint never cooks through, browns or burns sooner than a lighter one of the
     same meat.
 17. If he sets the oven's temperature for a time that I give, that time passes.
+18. Straining or draining never parts a sauce from its own liquid.
 
 ## Other rules
 - Liquid that boils away stays on the books with the rest of its food, at its measured weight, as
@@ -122,7 +123,12 @@
 - In "drain it into the sauce", "it" is food in cooking water rather than the sauce, and "the sauce" isn't that
   water. He refuses to drain food into the liquid that it's in already, but "drain it back into the pot" bins
   its water or stock.
-- Taking all the cooking liquid off food counts as draining it, in any words. Taking off fat doesn't,
+- If I strain or drain a sauce with no pieces into another vessel or onto the plate, he pours it across.
+  Otherwise he refuses, as he does if I call it by its liquid ("strain the milk into a bowl"). A foam, a roux
+  or a thin batter counts as a sauce. Herbs and lumps aren't pieces, and tomatoes are until they're blended.
+- He also pours a blended soup or a smoothie across, if it has no pieces. "Strain the stock into a bowl" takes
+  only its stock, and with nowhere to go, "strain it" bins that.
+ liquid off food counts as draining it, in any words. Taking off fat doesn't,
   except that "drain the oil" answers for a later burn.
 - There's no end of vessels. Food in a bowl moves to a pan, pot or tin when it has to be heated.
 - Frying goes on in the pan or hot pot that's in use, but never with boiled, drained food unless I name

@@ -162,13 +162,16 @@ fn Job.take_from(
 
   is_all = scoops.sum(scoop => scoop.amount) == ledger.weight(portions)
   share = if is_all { "" } else { "{amount_in(kitchen, scoops, is_pouring)} of " }
-  @ids.append(kitchen.move(scoops, @site))
+  moved = kitchen.move(scoops, @site)
+  @ids.extend(moved)
   @has_gathered = true
 
   if @stops_source { kitchen.set_heat(source, :off) }
 
   left = kitchen.ledger.at(source)
-  if portions.any(can_drain) {
+  if scoops.all(scoop => @kept.has(scoop.id)) {
+    @kept.extend(moved)  // Half of a sauce is new portions.
+  } else if portions.any(can_drain) {
     @to_drain.push_unique(@site)
   } else if is_all and left.any(can_drain) {
     @to_drain.push_unique(source)

@@ -4,6 +4,7 @@ import ./chef { Complaint, Trouble }
 import ./conversations { Boiling, FewLines, Lines, Opening, converse, spoken }
 import ./food
 import ./ledger { Change, Place, Portion, Step, Vessel }
+import ./liquids
 import ./session { Session }
 import ./steps { Reading, heat_of, read_step }
 
@@ -230,9 +231,11 @@ test "a burn after draining is never blamed on an instruction before it" (
 ) {
   var session = Session.new(), witness = Witness {}
   for line in ["{boiling.line}"] + earlier.map(spoken) { _ = witness.dictate(edit session, line) }
-  unburnt = session.kitchen.ledger.ids_at(:vessel(Vessel { ware: :pot, number: 1 }))
-    .filter(id => not session.kitchen.ledger.portions[id].has(:burnt))
-  expect witness.dictate(edit session, "drain pot 1")
+  ids = session.kitchen.ledger.ids_at(:vessel(Vessel { ware: :pot, number: 1 }))
+  unburnt = ids.filter(id => not session.kitchen.ledger.portions[id].has(:burnt))
+  has_sauce = not liquids.sauce_liquid(session.kitchen.ledger, ids).is_empty()
+  expect witness.dictate(edit session, "drain pot 1") == not has_sauce
+  if has_sauce { return }
 
   draining = session.kitchen.step
   for line in later.map(spoken) + [long_absence] { _ = witness.dictate(edit session, line) }

@@ -31,10 +31,19 @@ fn Planner.settle_draining(edit self, has_target: Bool) {
   var drained = Set.of(sources)
   if has_target and @plan.site is not none and is_moving {
     drained.retain(place => @plan.site != Site.at(place))
-    @leave_liquid_behind(drained)
+    poured = drained.filter(place => @can_pour_across(place))
+    drained = drained.difference(poured)
+    @leave_liquid_behind(drained, poured)
   } else if @plan.site is some(:at(site)) {
     @refuse_to_drain_target(site)
     drained.add(site)
+  }
+
+  for place in drained {
+    held = liquids.sauce_liquid(@kitchen.ledger, @kitchen.ledger.ids_at(place))
+    if held.max_by(each => (food.can_drain(each), each.amount)) is some(most) {
+      fail references.inseparable(most.ingredient.label)
+    }
   }
 
   for id, portion in @kitchen.ledger.portions {
@@ -42,12 +51,21 @@ fn Planner.settle_draining(edit self, has_target: Bool) {
   }
 }
 
-// Only the food from `drained` moves, and without its liquid. Mere liquid is poured across.
-fn Planner.leave_liquid_behind(edit self, drained: Set<Place>) {
+// It's a smooth sauce or soup, and the cook hasn't picked out just one thing that's in it.
+fn Planner.can_pour_across(self, place: Place) -> Bool {
+  ids = @kitchen.ledger.ids_at(place)
+  named = Set.of(@plan.scoops.map(scoop => scoop.id))
+  ids.all(id => named.has(id)) and liquids.is_smooth(@kitchen.ledger, ids)
+}
+
+// Only the food from `drained` and `poured` moves, and the first without its liquid. Mere liquid is
+// poured across.
+fn Planner.leave_liquid_behind(edit self, drained: Set<Place>, poured: Set<Place>) {
   portions = @kitchen.ledger.portions
-  moving = @plan.scoops.filter(scoop => drained.has(portions[scoop.id].place))
+  sources = drained.union(poured)
+  moving = @plan.scoops.filter(scoop => sources.has(portions[scoop.id].place))
   contents = moving.map(scoop => portions[scoop.id])
-  wet = Set.of(contents.filter(food.can_drain).map(each => each.place))
+  wet = Set.of(contents.filter(food.can_drain).map(each => each.place)).difference(poured)
   solid = moving.filter(scoop => {
     not (wet.has(portions[scoop.id].place) and food.drains_away(portions[scoop.id]))
   })

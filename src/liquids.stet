@@ -100,3 +100,51 @@ fn has_pieces(contents: [Portion]) -> Bool {
     each.ingredient.group == :egg and (each.has(:cooked) or (is_setting and not each.has(:beaten)))
   })
 }
+
+// The liquid that's part of a sauce, a foam or a thin batter, where `ids` are all the food in one
+// place. What's bound in a dough or a batter is left out, since it can't drain.
+pub fn sauce_liquid(ledger: Ledger, ids: [Id]) -> List<Portion> {
+  contents = ledger.get(ids)
+  liquid = contents.filter(
+    each => can_pour(each.ingredient) and not each.has(:bound) and not each.has(:dried)
+  )
+  totals = food.totals(liquid)
+  states =
+    Map.of(totals.keys(), ingredient => (ingredient, pool_of(ledger, ids, ingredient)?.state))
+
+  // A little flour is enough to hold a dash of vinegar, but not the water around it.
+  least = if states.any((_, state) => state == :free) {
+    weight_where(contents, can_drain) / 3
+  } else {
+    0
+  }
+
+  combined =
+    totals.filter((ingredient, amount) => states.get(ingredient) == :combined and amount >= least)
+  liquid.filter(each => is_held(each) or combined.has(each.ingredient))
+}
+
+// All the food in one place is a sauce or a blended soup, with no pieces to strain out of it.
+pub fn is_smooth(ledger: Ledger, ids: [Id]) -> Bool {
+  contents = ledger.get(ids)
+  if contents.any(stays_in_sieve) { return false }
+
+  is_blended = has_change(contents, :mashed)
+    and contents.any(each => can_drain(each) and each.has(:mixed))
+    and form_of(contents) != :mash
+  is_blended or not sauce_liquid(ledger, ids).is_empty()
+}
+
+// Flour or egg that has thickened a sauce is part of it, unlike a dumpling or a poached egg.
+fn stays_in_sieve(portion: Portion) -> Bool {
+  group = portion.ingredient.group
+  if portion.has(:mashed) or portion.has(:melted) { return false }
+  if group.is_piece { return true }
+  if portion.has(:thickened) or portion.has(:emulsified) { return false }
+
+  match group {
+    :flour => portion.has(:bound)
+    :egg => portion.has(:cooked) or not portion.has(:beaten)
+    else => false
+  }
+}

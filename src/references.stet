@@ -4,6 +4,7 @@ import ./dishes { form_of, sauce_in }
 import ./food { has_change, has_group, is_loose, is_only_medium, is_runny }
 import ./kitchen { Kitchen }
 import ./ledger { Id, Place, Portion, Vessel, Ware, weight, weight_where }
+import ./liquids
 import ./orders { Refusal, Thing, is_pronoun, refusal }
 import ./vocabulary { Look, Noun }
 import ./words { one }
@@ -176,6 +177,7 @@ fn Memory.narrow(self, kitchen: Kitchen, noun: Noun, ids: [Id], grip: Grip) -> L
     :ingredient(_) | :group(_) => ids.filter(id => is_named(noun, portions[id]))
     :it if on_board or grip is :picked | :exact =>
       ids.filter(id => @last_food.has(id) and is_loose(portions[id]))
+    :it | :them if grip == :drained and liquids.is_smooth(kitchen.ledger, ids) => []
     :it | :them if grip == :drained =>
       ids.filter(id => food.is_solid(portions[id]) and not is_only_medium([portions[id]]))
     :them if not on_board =>

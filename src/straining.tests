@@ -65,7 +65,11 @@ test "he refuses to strain a sauce with pieces in it" {
     "add an egg",
     "knead 10 g flour and 5 ml water in a tin. add the dough to pot 1",
   )
-  start = session_after([each(Smooth.all).lines, pieces])
+
+  // Egg or flour stops these two from being sauces, and he then pours off their cream if he's
+  // asked.
+  sauce = each(Smooth.all.filter(each => pieces == "add peas" or each is not :ganache | :caramel))
+  start = session_after([sauce.lines, pieces])
   for thing in ["it", "them", "the sauce", "the peas", "the egg", "the pot", "half of it"] {
     var session = copy start
     _ = session.hear("drain {thing} into a bowl")
@@ -77,7 +81,8 @@ test "food that's drained along with a sauce only loses its own water" {
   line = "drain the pasta and {each("the sauce", "half the sauce")} into a bowl"
   after = session_after([Smooth.custard.lines, "put pasta and water in a pan", line]).kitchen.ledger
   expect food.names(after.at(:bin)) == "water"
-  expect food.names(after.at(first_bowl)) == "pasta, eggs, sugar and milk"
+  expect Set.of(after.at(first_bowl).map(each => each.ingredient))
+    == Set.of([Ingredient.pasta, :egg, :sugar, :milk])
 }
 
 test "whatever came before, straining never parts a sauce from its own liquid" (

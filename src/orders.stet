@@ -424,7 +424,14 @@ fn Clause.read_term(edit self, term: Term, previous: Role, spoken: [Text], rest:
     :prepared(change) => @read_preparation(change, previous, rest)
     :flame(flame) => return @read_flame(flame, rest)
     :medium => return @read_flame(:medium, rest)
-    :hob => @read_appliance(:hob)
+    :hob => {
+      // As in "reduce the soup temperature".
+      if spoken[0] == "temperature" and @preposition is none | some(:up | :down) {
+        @is_heat_the_object = true
+      }
+
+      @read_appliance(:hob)
+    }
     :oven => {
       @read_appliance(:oven)
       @is_ovenware = terms.find(rest) is some((:noun(:ware(_)), _))

@@ -96,7 +96,7 @@ test "whatever came before, reducing the heat to some degrees is like lowering i
 test "naming the food doesn't make reducing the heat move it to the oven" {
   start = each("simmer stock", "roast chicken. simmer stock", "simmer stock. roast chicken")
   verb = each("reduce", "lower", "turn down", "drop")
-  dial = each("the heat on the stock", "the temperature of the pot")
+  dial = each("the heat on the stock", "the temperature of the pot", "the stock temperature")
   for ending in ["", "for 2 minutes"] {
     check_same_answer(
       session_after([start]),

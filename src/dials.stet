@@ -4,6 +4,8 @@ part of plans
 // Returns the order to follow. That's the same one, unless it turns a heat and the oven is
 // involved.
 pub fn aim_at_dial(kitchen: Kitchen, memory: Memory, order: Order) -> Order {
+  claim if succeeds { result.seconds == order.seconds }
+
   if order.verb == :preheat { return setting_oven(kitchen, memory, order) }
 
   turning = order.turning else return order

@@ -90,6 +90,8 @@ pub fn Kitchen.is_boiling(self, place: Place) -> Bool {
 
 // Lets time pass everywhere.
 pub fn Kitchen.pass(edit self, seconds: Seconds, stirred: Place? = none) {
+  claim @seconds == old @seconds + seconds
+
   @pass_except(none, seconds, stirred)
 }
 
@@ -105,6 +107,8 @@ pub fn Kitchen.pass_until(
   ids = @ledger.ids_at(place)
   var seconds = 0, is_spoiled = false
   while seconds < week and not @has_reached(place, ids, goal) {
+    invariant ledger.only_advances((old self).ledger.portions, @ledger.portions)
+
     if keeps_wet and not is_wet(@ledger.get(ids)) { break }
 
     earlier_events = @events.size
@@ -136,6 +140,8 @@ fn Kitchen.awaits_joint(self, place: Place, ids: [Id], goal: Goal) -> Bool {
 }
 
 fn Kitchen.pass_except(edit self, skipped: Place?, seconds: Seconds, stirred: Place?) {
+  claim @seconds == old @seconds + seconds
+
   var ids_at = @ledger.ids_by_place()
   for vessel in @stations.keys() {
     place = Place.vessel(vessel)
@@ -339,6 +345,21 @@ fn is_roasting(portion: Portion, heat: Heat) -> Bool { heat == :oven and food.is
 
 fn joint_seconds(joint: Portion, usual_seconds: Int) -> Int {
   usual_seconds * min(joint.amount, largest_joint) / largest_cut
+}
+
+// In the oven, a heavier joint needs at least as long to cook and to brown, whatever is beside it.
+pub proof fn heavier_joint_is_no_quicker(
+  light: Portion,
+  heavy: Portion,
+  around_light: Climate,
+  around_heavy: Climate,
+) {
+  require food.is_joint(light) and food.is_joint(heavy) and light.ingredient.group == :meat
+  require light.ingredient == heavy.ingredient and light.amount <= heavy.amount
+  require around_light.station.heat == :oven and around_heavy.station.heat == :oven
+  claim seconds_to_cook(light, :oven, around_light.bound)
+    <= seconds_to_cook(heavy, :oven, around_heavy.bound)
+  claim surface_of(light, around_light).1 <= surface_of(heavy, around_heavy).1
 }
 
 fn seconds_to_brown(portion: Portion, heat: Heat, bound: Int) -> Int {

@@ -85,6 +85,11 @@ fn Session.follow(edit self, heard: Order) -> List<Text> {
   claim if fails { identical(self, old self) }
   claim if succeeds { @entries.size == (old self).entries.size + 1 }
 
+  // If he changes the oven's temperature for a time that the cook gave, just that time passes.
+  claim if heard.seconds is some(time) and @kitchen.oven != (old self).kitchen.oven {
+    @kitchen.seconds == (old self).kitchen.seconds + time
+  }
+
   order = plans.aim_at_dial(@kitchen, @memory, heard)
   plan = plans.plan(@kitchen, @memory, order)
   mood = @chef.mood()

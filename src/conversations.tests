@@ -30,6 +30,9 @@ pub table Food | words: Str {
   cream        | "cream"
   chilli       | "20 g chilli"
   nothing      | ""
+  joint        | "1.5 kg beef"
+  the_oven     | "the oven"
+  the_heat     | "the temperature to 160"
 }
 
 pub table Ending | words: Str {
@@ -65,6 +68,7 @@ pub table Opening | line: Str {
   fried           | "fry 2 chopped potatoes in 100 ml oil"
   baked           | "bake chicken for 10 minutes"
   custard         | "whisk 2 eggs and 300 ml milk in a pot"
+  sauce           | "thicken 30 g butter, 30 g flour and 400 ml milk"
 }
 
 // Each boils food in the first pot.

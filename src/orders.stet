@@ -365,6 +365,7 @@ fn Clause.read_quantity(edit self, number: Number, spoken: [Text], rest: [Text])
   counts_nothing = rest.is_empty()
     or rest[0] is "." | "," | "for" | "and" | "then" | "until" | "till" | "overnight"
     or ((@is_for_oven or @verb == :bake) and rest[0] is "in" | "on")
+    or (@is_heat_the_object and terms.find(rest) is some((:preposition(_), _)))
   if scale > 0 or (@preposition == :onto and counts_nothing) {
     @order.degrees = oven_degrees(number / one, rest[..scale])
     return scale

@@ -520,6 +520,11 @@ fn Planner.settle_site(edit self) {
       if not @sources().has(place) { @plan.scoops.append(@kitchen.all_of(ids)) }
     }
 
+    // The cookware's own contents aren't what he was told to drain.
+    if @order.verb == :drain and @plan.scoops.is_empty() and @plan.fresh.is_empty() {
+      fail refusal("There's nothing in it.")
+    }
+
     site = @cookware()
   }
 

@@ -965,3 +965,13 @@ test "a dusting of flour and a dash of vinegar don't make cooking water a sauce"
   lines = "stir beef, 10 g flour, vinegar and a litre of water in a pot; drain it"
   expect last_deed(lines) == "drain the vinegar and water from the pot into the bin"
 }
+
+test "the heat's degrees aren't a count of the food or the place after them" {
+  ending = each("on the stock", "in the oven", "into the soup")
+  expect last_deed("simmer stock; reduce the heat to 160 {ending}") == "set the oven to 160°C"
+}
+
+test "draining an empty plate in the oven isn't about the tin that's there" {
+  var session = cooked("put water in a tin in the oven")
+  expect session.hear("drain the plate in the oven") == ["There's nothing in it."]
+}

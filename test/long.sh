@@ -42,5 +42,15 @@ END
 grep -q '^- In the bin: 100000 ml water.$' out
 if grep -q -e 'That did nothing' -e 'The plate is empty' out; then exit 1; fi
 
+"$PROGRAM" > out <<'END'
+roast 100 kg chicken
+reduce the temperature to 100 for a week
+whisk 100 litres of oil and 30 litres of vinegar
+strain it into a pot
+serve everything
+END
+grep -q '^Time: 171 hours 30 minutes' out
+if grep -q -e 'In the bin' -e 'burnt' out; then exit 1; fi
+
 head -c 1000000 /dev/zero | tr '\0' 'x' | "$PROGRAM" > out
 grep -q "I don't know what you mean" out

@@ -4,6 +4,9 @@
 - **Should a joint protect the food in its tin?** All other food was to stay as it is, so butter or potatoes
   around a 1.5 kg chicken burn within an hour at 190, and I'm blamed.
 - **Is "2 chicken" two birds?** It's two pieces of 200 g, and he doesn't know the word "chickens".
+- **Should "turn it down to 160" or "reduce it to 160", said of a pot on the hob, set the oven?** They don't
+  name the heat, so he puts the pot in the oven.
+- **Is custard a sauce before it thickens?** He pours off its milk if I ask, so straining it bins the milk.
 
 ## Rules that must always hold
 1. Everything I measured out is in a vessel, on the plate or in the bin, to the milligram.

@@ -130,8 +130,8 @@
   Otherwise he refuses, as he does if I call it by its liquid ("strain the milk into a bowl"). A foam, a roux
   or a thin batter counts as a sauce. Herbs and lumps aren't pieces, and tomatoes are until they're blended.
 - He also pours a blended soup or a smoothie across, if it has no pieces. "Strain the stock into a bowl" takes
-  only its stock, and with nowhere to go, "strain it" bins that.
- liquid off food counts as draining it, in any words. Taking off fat doesn't,
+  only its stock, and with nowhere to go, "strain it" bins that. What he calls mash is drained as usual.
+- Taking all the cooking liquid off food counts as draining it, in any words. Taking off fat doesn't,
   except that "drain the oil" answers for a later burn.
 - There's no end of vessels. Food in a bowl moves to a pan, pot or tin when it has to be heated.
 - Frying goes on in the pan or hot pot that's in use, but never with boiled, drained food unless I name

@@ -975,3 +975,9 @@ test "draining an empty plate in the oven isn't about the tin that's there" {
   var session = cooked("put water in a tin in the oven")
   expect session.hear("drain the plate in the oven") == ["There's nothing in it."]
 }
+
+test "a preparation at the end of a draining is about the drained food" {
+  var session = cooked("boil 2 potatoes in water")
+  expect session.hear("drain the potatoes in the water into a bowl, chopped")
+    == ["I have no chopped potatoes. That takes an instruction of its own."]
+}

@@ -277,3 +277,20 @@ test "with every verb that cooks, gently is low" {
     expect sense("gently {verb} {rest}") == low and sense("{verb} {rest} gently") == low
   }
 }
+
+test "a closing preparation reaches some food or is refused, whatever roles the nouns have" {
+  verb = each(Verb.all).phrases.cut(',').0
+  links = ["in", "into", "to", "from", "off", "with", "and", "until"]
+  for start in ["{verb}", "{verb} the potatoes"] {
+    for first in links {
+      for second in links {
+        for last in ["a bowl", "the milk"] {
+          line = "{start} {first} the water {second} {last}, chopped"
+          parsed = order(line) catch Refusal(_) { continue }
+          things = parsed.things + [parsed.target else Thing {}]
+          expect (line, things.count(thing => thing.prepared == [:chopped])) == (line, 1)
+        }
+      }
+    }
+  }
+}

@@ -417,6 +417,7 @@ fn Clause.read_term(edit self, term: Term, previous: Role, spoken: [Text], rest:
           and spoken[0] == "into"
           and @order.source is none {
         @order.source = @order.target.take()
+        @last_food = @order.things.last_where(thing => thing.noun is not :ware(_) | :plate | :bin)
       }
 
       @preposition_words = spoken.join(" ")

@@ -60,3 +60,13 @@ test "he refuses what isn't there, or can't be measured" {
   )
   expect planned(line) fails Refusal { .. }
 }
+
+test "a 200 g bar of chocolate weighs 200 g" {
+  expect measured("add a 200 g bar of chocolate") == ["200 g chocolate"]
+  expect measured("roast 1 kg fillet of beef") == ["1000 g beef"]
+}
+
+test "he doesn't take just the last part of an amount" {
+  amount = each("1 lb 2 oz", "a cup and a half of", "1 and 1/2 cups of", "1,5 kg")
+  expect planned("add {amount} flour") fails Refusal { .. }
+}

@@ -1,0 +1,43 @@
+// Holds what he measures out to the amounts that were said.
+import ./food
+import ./session { Session }
+import ./vocabulary { Unit }
+
+// Returns none if he refuses the line.
+fn measured(line: Str) -> Text? {
+  var session = Session.new()
+  _ = session.hear(line)
+  if session.entries.is_empty() { none } else { food.measures(session.kitchen.ledger.portions) }
+}
+
+fn word_for(unit: Unit) -> Text { unit.phrases.cut(',').0 }
+
+test "the shape that food comes in doesn't change a weight or a volume" {
+  amount = each("900 mg", "200 g", "1 kg", "14 oz", "2 lb", "250 ml", "1 litre", "1 pint")
+  for shape in ["bar", "piece", "fillets", "can", "knob", "stick", "slice", "glass", "bunch"] {
+    for name in ["chocolate", "beef", "butter", "wine"] {
+      for article in ["", "a", "1"] {
+        line = "add {article} {amount} {shape} of {name}"
+        expect (line, measured(line)) == (line, measured("add {amount} {name}"))
+      }
+    }
+  }
+}
+
+expect measured("add a 400 g can of tomatoes") == "400 ml passata"
+
+test "an amount in two parts is refused, and never taken for one of them" {
+  (first, second) = (word_for(each(Unit.all)), word_for(each(Unit.all)))
+  for count in ["a", "1", "2"] {
+    for start in ["{count} {first} and", "{count} {first},", "{count} and", "{count} to"] {
+      line = "add salt and {start} 3 {second} of cheese"
+      expect (line, measured(line)) == (line, none)
+    }
+  }
+}
+
+test "only a more exact unit can restate an amount" {
+  expect measured("add 1 cup (250 ml) milk") == "250 ml milk"
+  expect measured("add 1 lb (450 g) flour") == "450 g flour"
+  expect measured("add {each("1 kg 200 g", "1 litre 200 ml", "1 cup 2 tbsp")} milk") is none
+}

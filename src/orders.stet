@@ -5,7 +5,7 @@ import ./liquids
 import ./methods
 import ./pantry { Ingredient }
 import ./vocabulary {
-  Article, Noun, Preposition, Term, Unit, Verb, goals, terms, times, units, verbs,
+  Article, Noun, Preposition, Term, Unit, Verb, exactness, goals, terms, times, units, verbs,
 }
 import ./words { BadNumber, Number, one }
 
@@ -94,6 +94,7 @@ type Clause {
   is_ovenware: Bool = false,         // It was named as in "an oven dish".
   has_two_sides: Bool = false,
   is_of_all: Bool = false,          // As in "an onion and a carrot, all chopped".
+  is_canned: Bool = false,          // The next noun comes in a can, whatever unit it's measured in.
   is_salted: Bool = false,          // As in "boil it in salted water".
   is_after_stirring: Bool = false,  // No comma or verb has come since the word "stirring".
   is_gentle: Bool = false,          // "Gently" was said, and not of the stirring.
@@ -197,7 +198,7 @@ fn Clause.read(edit self, rest: [Text]) -> Size {
   if @read_ordinal(rest) { return 1 }
   is_article = terms.find(rest) is some((:article(_), _))
   if not is_article and words.read_number(rest) is some((number, size)) {
-    return size + @read_quantity(number, rest[..size], rest[size..])
+    return size + @read_quantity(number, previous, rest[..size], rest[size..])
   }
 
   if terms.find(rest) is some((found, size)) {
@@ -214,7 +215,7 @@ fn Clause.read(edit self, rest: [Text]) -> Size {
 
   // As in "another minute" or "a generous pinch".
   if times.find(rest) is not none or units.find(rest) is not none {
-    size = @read_quantity(@thing.number else one, [], rest)
+    size = @read_quantity(@thing.number else one, previous, [], rest)
     if size > 0 { return size }
   }
 
@@ -351,7 +352,13 @@ fn Clause.read_ordinal(edit self, rest: [Text]) -> Bool {
 }
 
 // Reads what a number counts, and returns how many words of `rest` that took.
-fn Clause.read_quantity(edit self, number: Number, spoken: [Text], rest: [Text]) -> Size {
+fn Clause.read_quantity(
+  edit self,
+  number: Number,
+  previous: Role,
+  spoken: [Text],
+  rest: [Text],
+) -> Size {
   is_ordinal = rest.get(0) == "second" and terms.find(rest[1..]) is some((:noun(:ware(_)), _))
   if not is_ordinal and times.find(rest) is some((seconds, size)) {
     total = (@order.seconds else 0) + (number * seconds).ceil_div(one)
@@ -371,14 +378,37 @@ fn Clause.read_quantity(edit self, number: Number, spoken: [Text], rest: [Text])
     return scale
   }
 
-  if @thing.number is not none and not spoken.is_empty() and @thing.number != one {
-    fail refusal("One amount at a time. How much of what?")
+  found = units.find(rest)
+  if not spoken.is_empty() {
+    if not @can_take_amount(previous, found?.0) { fail two_amounts() }
+    @thing.unit = none
   }
 
   @thing.number = number
-  (unit, size) = units.find(rest) else return 0
-  @thing.unit = unit
+  (unit, size) = found else return 0
+  @read_unit(unit)
   size
+}
+
+fn two_amounts() -> Refusal { refusal("One amount at a time. How much of what?") }
+
+// A second amount can only say how big one thing is, as in "a 2 kg chicken" or "1 cup (250 ml)".
+fn Clause.can_take_amount(self, previous: Role, unit: Unit?) -> Bool {
+  count = @thing.number else return true
+  if count != one or previous is :comma | :conjunction { return false }
+
+  earlier = @thing.unit else return previous != :lead_in
+  unit is some(later) and exactness(later) > exactness(earlier)
+}
+
+fn Clause.read_unit(edit self, unit: Unit) {
+  if unit == :can { @is_canned = true }
+  match @thing.unit {
+    none => @thing.unit = unit
+    // The bar of "a 200 g bar" is only its shape.
+    some(earlier) if exactness(earlier) > 0 and exactness(unit) == 0 => {}
+    some(_) => fail two_amounts()
+  }
 }
 
 // No oven reaches 301 Celsius, so a bare number above that has to be Fahrenheit.
@@ -601,7 +631,8 @@ fn Clause.read_noun(edit self, noun: Noun, spoken: [Text], rest: [Text]) -> Size
   }
 
   @fillers.clear()
-  if noun == :ingredient(:tomato) and thing.unit == :can { thing.noun = :ingredient(:passata) }
+  is_canned = replace(edit @is_canned, false)
+  if noun == :ingredient(:tomato) and is_canned { thing.noun = :ingredient(:passata) }
 
   var size = 0
   if noun is :ware(_) and thing.article == :bare and thing.number is none {

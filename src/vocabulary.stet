@@ -94,6 +94,13 @@ pub table Unit | dimension: Dimension | size: Int   | phrases: Str {
   piece        | :count               | 1000        | "piece, pieces, clove, cloves, fillet, fillets, bar, bars"
 }
 
+// A rough unit, such as a knob or a glass, is 0.
+pub table exactness(unit: Unit) -> Int {
+  :milligram or :gram or :kilogram or :millilitre or :litre => 2
+  :ounce or :pound or :pint => 1
+  _                         => 0
+}
+
 pub type Preposition = into | onto | from | off | alongside | up | down | aside | until
 
 // `the` points at something that's out already, and `more` and `another` ask for something new.

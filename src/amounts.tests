@@ -41,3 +41,15 @@ test "only a more exact unit can restate an amount" {
   expect measured("add 1 lb (450 g) flour") == "450 g flour"
   expect measured("add {each("1 kg 200 g", "1 litre 200 ml", "1 cup 2 tbsp")} milk") is none
 }
+
+test "the flour's amount doesn't go to the sugar" {
+  expect measured("add flour 200 g, sugar 100 g and butter") is none
+}
+
+test "the bacon's rashers don't measure the onion" {
+  expect measured("fry 4 bacon rashers and onion") == "120 g bacon and 1 onion"
+}
+
+test "a chicken fillet isn't a whole bird" {
+  expect measured("fry a chicken fillet for 5 minutes") == "200 g chicken"
+}

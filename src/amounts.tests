@@ -53,3 +53,52 @@ test "the bacon's rashers don't measure the onion" {
 test "a chicken fillet isn't a whole bird" {
   expect measured("fry a chicken fillet for 5 minutes") == "200 g chicken"
 }
+
+const sequels: List<Text> = [
+  "",
+  "and onion",
+  ", onion",
+  ", chopped onion",
+  "with onion",
+  "in butter",
+  "to the milk",
+  "in a pan",
+  "for 2 minutes",
+  "for 2 to 3 minutes",
+  "over low heat",
+  "in the oven",
+  "at 200 degrees with onion",
+]
+
+test "an amount that has no food after it is refused, whatever comes next" {
+  start = each("add cheese", "fry cheese,", "add salt and cheese")
+  for amount in ["200 g", "3", "half", "a cup", "2 slices"] {
+    for sequel in sequels {
+      line = "{start} {amount} {sequel}"
+      expect (line, measured(line)) == (line, none)
+    }
+  }
+}
+
+test "pieces are counted alike on either side of their food" {
+  (name, pieces) =
+    each(("salmon", "fillets"), ("chicken", "pieces"), ("bacon", "rashers"), ("cheese", "slices"))
+  for sequel in sequels {
+    for count in ["a", "4"] {
+      line = "fry {count} {name} {pieces} {sequel}"
+      expected = measured("fry {count} {pieces} of {name} {sequel}") else panic("he refused")
+      expect (line, measured(line)) == (line, expected)
+    }
+
+    for amount in ["the", "300 g"] {
+      line = "fry {amount} {name} {pieces} {sequel}"
+      expect (line, measured(line)) == (line, measured("fry {amount} {name} {sequel}"))
+    }
+  }
+}
+
+test "an amount still reaches its food across a pause or a list of adjectives" {
+  expect measured("add 200 g, um, flour") == "200 g flour"
+  expect measured("add salt and 3 large, ripe tomatoes") == "2 g salt and 3 tomatoes"
+  expect measured("put salt in a small, clean pan") == "2 g salt"
+}

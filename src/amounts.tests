@@ -97,6 +97,8 @@ test "pieces are counted alike on either side of their food" {
   }
 }
 
+expect measured("add 2 apples and cloves") is none and measured("add 2 apples, cloves") is none
+
 test "an amount still reaches its food across a pause or a list of adjectives" {
   expect measured("add 200 g, um, flour") == "200 g flour"
   expect measured("add salt and 3 large, ripe tomatoes") == "2 g salt and 3 tomatoes"

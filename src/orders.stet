@@ -73,7 +73,7 @@ fn Order.names_hob(self) -> Bool {
 }
 
 // The part that a phrase plays. A `lead_in`, such as a verb or a preposition, calls for a noun.
-type Role = lead_in | conjunction | comma | preparation | other
+type Role = lead_in | conjunction | comma | preparation | amount | other
 
 // The state of one clause, partway through its words.
 type Clause {
@@ -213,6 +213,8 @@ fn Clause.read(edit self, rest: [Text]) -> Size {
     return size + @read_term(term, previous, rest[..size], rest[size..])
   }
 
+  if is_after_noun and @read_pieces(previous, rest) { return 1 }
+
   // As in "another minute" or "a generous pinch".
   if times.find(rest) is not none or units.find(rest) is not none {
     size = @read_quantity(@thing.number else one, previous, [], rest)
@@ -220,6 +222,16 @@ fn Clause.read(edit self, rest: [Text]) -> Size {
   }
 
   fail refusal(complaint_about(rest[0]))
+}
+
+// "2 salmon fillets" are 2 fillets of salmon, and "300 g salmon fillets" are 300 g.
+fn Clause.read_pieces(edit self, previous: Role, rest: [Text]) -> Bool {
+  (unit, _) = units.find(rest) else return false
+  is_piece = unit is :piece | :slice or rest[0] is "rasher" | "rashers"
+  if not is_piece or previous == :comma or not @is_after_food(previous, rest) { return false }
+
+  @amend_last_food(food => { food.unit = food.unit else unit })
+  true
 }
 
 // Tells the "medium" of "2 medium onions" or "2 onions, medium" from that of "fry it on medium".
@@ -266,9 +278,13 @@ fn is_adjective(term: Term) -> Bool {
 
 fn Clause.read_joiner(edit self, word: Str, previous: Role, rest: [Text]) {
   // Only a list of adjectives, as in "2 chopped, ripe tomatoes", carries on to its noun.
-  if not (terms.find(rest) is some((term, _)) and is_adjective(term)) {
-    @refuse_stray_preparation()
-  }
+  next = terms.find(rest)?.0
+  is_listing = next is some(term) and is_adjective(term)
+  if not is_listing { @refuse_stray_preparation() }
+
+  // In "flour 200 g, sugar", the amount isn't the sugar's.
+  carries_amount = previous != :amount and (is_listing or next == :unused)
+  if @last_food is not none and not carries_amount { @refuse_stray_amount() }
 
   @fillers.clear()
   if word == "," { @is_after_stirring = false }
@@ -285,9 +301,15 @@ fn Clause.refuse_stray_preparation(self) {
   }
 }
 
-// The words so far turned out not to describe any food.
+fn Clause.refuse_stray_amount(self) {
+  is_in_half = @verb == :chop and @thing.number == one / 2
+  if @thing.number is not none and not is_in_half { fail refusal("That much of what?") }
+}
+
+// The words so far turned out not to describe any food, like the "a" of "a low heat".
 fn Clause.drop_description(edit self) {
   @refuse_stray_preparation()
+  if @thing.number != one or @thing.unit is not none { @refuse_stray_amount() }
   @thing = Thing {}
 }
 
@@ -363,6 +385,7 @@ fn Clause.read_quantity(
   if not is_ordinal and times.find(rest) is some((seconds, size)) {
     total = (@order.seconds else 0) + (number * seconds).ceil_div(one)
     @order.seconds = Seconds.of(total) else fail refusal("I am not standing here for over a week.")
+    if spoken.is_empty() { @thing.number = none }  // It was the time's, as in "2 more hours".
     @drop_description()
     return size
   }
@@ -385,6 +408,7 @@ fn Clause.read_quantity(
   }
 
   @thing.number = number
+  @previous = :amount
   (unit, size) = found else return 0
   @read_unit(unit)
   size
@@ -425,8 +449,8 @@ fn Clause.read_term(edit self, term: Term, previous: Role, spoken: [Text], rest:
   @previous = match term {
     :article(_) | :unused | :preposition(_) => :lead_in
     :prepared(_) => :preparation
-    :salted | :boiling => previous
-    :filler => if spoken.last() is some("of" | "with") { :lead_in } else { previous }
+    :filler if spoken.last() is some("of" | "with") => :lead_in
+    :filler | :salted | :boiling if previous != :amount => previous
     else => :other
   }
 
@@ -441,6 +465,13 @@ fn Clause.read_term(edit self, term: Term, previous: Role, spoken: [Text], rest:
       @thing.article = :another
     }
     :preposition(preposition) => {
+      // Of "2 to 3 minutes", he takes the second.
+      if spoken[0] == "to" and @thing.unit is none and starts_with_time(rest) {
+        @thing.number = none
+      }
+
+      if preposition is :into | :onto | :alongside | :until { @refuse_stray_amount() }
+
       // In "drain the pasta in the pot into the sauce", the pot is where it comes from.
       if @verb == :drain
           and @preposition_words == "in"
@@ -488,6 +519,10 @@ fn Clause.read_term(edit self, term: Term, previous: Role, spoken: [Text], rest:
   }
 
   0
+}
+
+fn starts_with_time(rest: [Text]) -> Bool {
+  words.read_number(rest) is some((_, size)) and times.find(rest[size..]) is not none
 }
 
 fn Clause.read_flame(edit self, flame: Flame, rest: [Text]) -> Size {
@@ -693,8 +728,7 @@ fn Clause.read_noun(edit self, noun: Noun, spoken: [Text], rest: [Text]) -> Size
 // Returns none if the clause has nothing in it but politeness.
 fn Clause.finish(self, said: Str) -> Order? {
   @refuse_stray_preparation()
-  is_in_half = @verb == :chop and @thing.number == one / 2
-  if @thing.number is not none and not is_in_half { fail refusal("That much of what?") }
+  @refuse_stray_amount()
   if @verb is none and @order.things.is_empty() {
     if @order == Order {} { return none }
     fail refusal("And do what? I need a verb.")

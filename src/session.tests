@@ -981,3 +981,10 @@ test "a preparation at the end of a draining is about the drained food" {
   expect session.hear("drain the potatoes in the water into a bowl, chopped")
     == ["I have no chopped potatoes. That takes an instruction of its own."]
 }
+
+test "the rest of the milk is the half that I haven't used" {
+  lines = "take 500 ml milk; melt butter in a pot; add half the milk to the pot;"
+    + " add the rest of the milk to the pot"
+  expect look(lines) == ["- In the pot, over low heat: 500 ml milk; 30 g butter (melted)."]
+  expect blame(lines).is_empty()
+}

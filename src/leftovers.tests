@@ -1,0 +1,57 @@
+// Divides each kind of food, and asks for the rest of it in every way.
+import ./conversations { session_after }
+import ./food
+import ./ledger { Place, Vessel }
+
+const tin = Place.vessel(Vessel { ware: :tin, number: 1 })
+const pot = Place.vessel(Vessel { ware: :pot, number: 1 })
+
+table Divided | line: Str {
+  flour       | "take 200 g flour"
+  milk        | "take 500 ml milk"
+  oil         | "take 100 ml oil"
+  onions      | "chop 4 onions"
+  vegetables  | "chop 2 onions and 2 carrots"
+  eggs        | "whisk 4 eggs"
+  batter      | "mix 100 g flour, 2 eggs and 300 ml milk"
+  mixture     | "mix 100 g flour and 100 g sugar"
+  bread       | "knead 500 g flour and 300 ml water in a pan. bake it"
+  sauce       | "thicken 32 g butter, 32 g flour and 400 ml milk in a pan"
+}
+
+const rests: List<Text> = [
+  "the rest of the",
+  "rest of the",
+  "the remaining",
+  "the remainder of the",
+  "the other half of the",
+]
+
+fn check_rest_moves(lines: [Text], words: Str) {
+  before = session_after(lines).kitchen.ledger
+  left = before.at(before.portions[0].place)
+  for (name, place) in [("a pot", pot), ("the plate", Place.plate), ("the bin", Place.bin)] {
+    line = "put {words} in {name}"
+    after = session_after(lines + [line]).kitchen.ledger
+    expect (line, food.totals(after.at(place))) == (line, food.totals(left))
+    expect (line, after.at(tin)) == (line, before.at(tin))
+  }
+}
+
+test "the rest of some food is what stayed behind, whatever was handled or divided since" {
+  divided = each(Divided.all)
+  since = each("taste the tin", "put 9 g salt in another bowl. put 1 g of it in the tin")
+  lines = ["{divided.line}", "put half of the {divided.name} in a tin", "{since}"]
+  for rest in rests { check_rest_moves(lines, "{rest} {divided.name}") }
+}
+
+test "the rest of it is what stayed behind last" {
+  divided = each(Divided.all)
+  lines = ["{divided.line}", "put a quarter of the {divided.name} in a tin"]
+  for words in ["the rest", "the rest of it", "the rest of them"] { check_rest_moves(lines, words) }
+}
+
+test "the rest of them isn't the other food on their board" {
+  lines = "chop 2 onions. chop 2 carrots. put half the onions in a tin. plate the rest of them"
+  expect food.measures(session_after([lines]).kitchen.ledger.at(:plate)) == "1 onion"
+}

@@ -447,7 +447,7 @@ fn oven_degrees(degrees: Int, scale: [Text]) -> OvenDegrees {
 // Returns how many words of `rest` it took as well.
 fn Clause.read_term(edit self, term: Term, previous: Role, spoken: [Text], rest: [Text]) -> Size {
   @previous = match term {
-    :article(_) | :unused | :preposition(_) => :lead_in
+    :article(_) | :rest_of | :unused | :preposition(_) => :lead_in
     :prepared(_) => :preparation
     :filler if spoken.last() is some("of" | "with") => :lead_in
     :filler | :salted | :boiling if previous != :amount => previous
@@ -456,9 +456,10 @@ fn Clause.read_term(edit self, term: Term, previous: Role, spoken: [Text], rest:
 
   match term {
     :noun(noun) => return @read_noun(noun, spoken, rest)
-    :article(article) => {
-      if @thing.article != :the or article != :more { @thing.article = article }
-      if spoken.any(word => word is "rest" | "remaining") { @thing.is_rest = true }
+    :article(article) => if @thing.article != :the or article != :more { @thing.article = article }
+    :rest_of => {
+      @thing.article = :the
+      @thing.is_rest = true
     }
     :unused => {
       if not @is_before_noun(previous, rest) { fail refusal(complaint_about(spoken[0])) }

@@ -233,6 +233,12 @@ fn Planner.places_for(self, thing: Thing) -> List<Place> {
   var places = copy @memory.places
   if is_boiling_liquid(thing) { places.retain(place => @kitchen.is_boiling(place)) }
 
+  // "The rest of the milk" isn't the half that has just been used.
+  if thing.is_rest {
+    left = @memory.places_of_rest(@kitchen, thing.noun)
+    places.sort_by(place => not left.has(place))
+  }
+
   // Nothing cooks in water that has boiled away, or gone into a dough.
   if is_plain_water(thing) and @can_cook_in_water() {
     water = @kitchen.ledger.portions.filter(is_runny_water)
@@ -348,7 +354,9 @@ fn Planner.look_for(self, thing: Thing) -> List<Id> {
   claim if succeeds { @kitchen.ledger.are_outside_bin(result) }
 
   if is_container(thing) { return @kitchen.ledger.ids_at(@container(thing)) }
-  if thing.noun == :rest {
+
+  is_rest_of_it = thing.is_rest and thing.noun is :it | :them and not @memory.remainder.is_empty()
+  if thing.noun == :rest or is_rest_of_it {
     left = @memory.remainder.filter(id => @kitchen.ledger.portions[id].place != :bin)
     return references.all_as_described(@kitchen, thing, left)
   }

@@ -13,6 +13,7 @@ pub type Memory {
   pub readonly places: List<Place> = [],    // The one that was handled last comes first.
   pub readonly remainder: List<Id> = [],    // What stayed behind when food was last divided.
   pub readonly own_water: Set<Id> = Set(),  // The water whose amount was left to the chef.
+  divided: Set<Id> = Set(),                 // What stayed behind at any division.
   last_food: List<Id> = [],
 }
   // "It" is never in the bin.
@@ -31,7 +32,16 @@ pub fn Memory.mention(edit self, ids: [Id]) { @last_food = ids }
 // A cook who divides the water has chosen how much there is.
 pub fn Memory.leave_behind(edit self, ids: [Id]) {
   @remainder = ids
+  @divided.extend(ids)
   @own_water.retain(id => not ids.has(id))
+}
+
+// The places that hold what stayed behind when such food was divided.
+pub fn Memory.places_of_rest(self, kitchen: Kitchen, noun: Noun) -> Set<Place> {
+  // Bread may be a dish, which has no ingredient of that name.
+  is_by_name = noun is :ingredient(_) | :group(_) and noun != :ingredient(:bread)
+  left = kitchen.ledger.get(@divided.keys()).filter(each => not is_by_name or is_named(noun, each))
+  Set.of(left.map(each => each.place))
 }
 
 pub fn Memory.note_own_water(edit self, id: Id) { @own_water.add(id) }

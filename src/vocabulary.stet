@@ -110,6 +110,7 @@ pub type Article = bare | the | more | another | other
 pub type Term =
   | noun(Noun)
   | article(Article)
+  | rest_of
   | unused  // As in "a clean pan". These words are also verbs, for jobs that he can't do.
   | preposition(Preposition)
   | prepared(Change)
@@ -266,7 +267,8 @@ fn define_nouns(edit lexicon: Lexicon<Term>) {
 fn define_terms() -> Lexicon<Term> {
   var lexicon = Lexicon<Term> {}
   define_nouns(edit lexicon)
-  lexicon.define("the, my, your, the same, remaining, the rest of", :article(:the))
+  lexicon.define("the, my, your, the same", :article(:the))
+  lexicon.define("remaining, rest of, remainder of, other half of", :rest_of)
   lexicon.define("some, more, extra, a little, a bit of", :article(:more))
   lexicon.define("another, new", :article(:another))
   lexicon.define("clean, separate", :unused)

@@ -988,3 +988,18 @@ test "the rest of the milk is the half that I haven't used" {
   expect look(lines) == ["- In the pot, over low heat: 500 ml milk; 30 g butter (melted)."]
   expect blame(lines).is_empty()
 }
+
+test "turning off the heat isn't about the chopping board" {
+  lines = "fry an onion; chop a carrot; turn off the heat"
+  expect last_deed(lines) == "take the pan off the heat"
+  expect blame("{lines}; wait an hour").is_empty()
+}
+
+test "turning the heat down doesn't take dinner off the plate" {
+  expect look("fry an onion; plate it; turn the heat down")
+    == ["- In the pan, over low heat: nothing.", "- On the plate: 1 onion (cooked)."]
+}
+
+test "turning off the hob leaves the roast in the oven" {
+  expect last_deed("simmer stock; {roast}; turn off the hob") == "take the pot off the heat"
+}

@@ -1,0 +1,90 @@
+// Turns the heat in every way, after every kind of work away from it.
+import ./conversations { session_after }
+import ./session { Session }
+import ./ledger
+
+// None of these puts anything on a heat.
+const asides: List<Text> = [
+  "chop a carrot",
+  "whisk 2 eggs",
+  "plate an apple",
+  "put milk in a bowl in the fridge",
+]
+
+const stops: List<Text> = [
+  "turn off the heat",
+  "switch the hob off",
+  "turn it off",
+  "take it off the heat",
+  "remove from the heat",
+  "stop cooking",
+]
+
+const turns: List<Text> = [
+  "turn the heat down",
+  "turn the gas up",
+  "reduce the heat",
+  "increase the heat to high",
+  "turn the heat to low",
+  "drop the heat to low",
+  "turn it down",
+]
+
+// The line does to the heat what it would have done before `aside`, and moves no food.
+fn check_undistracted(start: Str, aside: Str, line: Str) {
+  direct = session_after([start, line])
+  before = session_after([start, aside])
+  after = session_after([start, aside, line])
+  for vessel, station in direct.kitchen.stations {
+    expect (line, after.kitchen.station(:vessel(vessel)).heat) == (line, station.heat)
+  }
+
+  expect (line, after.kitchen.oven) == (line, direct.kitchen.oven)
+  expect (line, places(after)) == (line, places(before))
+  expect after.chef.complaints.is_empty()
+}
+
+fn places(session: Session) -> List<ledger.Place> {
+  session.kitchen.ledger.portions.map(each => each.place)
+}
+
+test "work away from the heat doesn't change which heat he turns" {
+  start = each("fry an onion", "heat a pan", "roast beef for a minute. simmer stock. fry an onion")
+  aside = each(asides)
+  for line in stops + turns { check_undistracted(start, aside, line) }
+}
+
+test "nor does it hide the oven or the fridge" {
+  aside = each(asides)
+  for line in ["turn the heat down to low", "turn it down to 160", "take it out of the oven"] {
+    check_undistracted("roast beef for a minute", aside, line)
+  }
+
+  check_undistracted("chill an apple in a tin", "chop a carrot", "take it out of the fridge")
+}
+
+test "a cold pan isn't what's turned off or down" {
+  for line in stops + ["turn the heat down"] {
+    check_undistracted("fry an onion", "put butter in a pot", line)
+  }
+}
+
+test "he doesn't take the hob for the oven, or the oven for the hob" {
+  (hob, oven) = ("simmer stock", "roast beef for a minute")
+  check_undistracted(hob, oven, "turn off the hob")
+  check_undistracted(oven, hob, "take it out of the oven")
+
+  var session = session_after([oven])
+  expect session.hear("turn off the hob") == ["There's nothing on the hob."]
+  session = session_after([hob])
+  expect session.hear("take it out of the oven") == ["There's nothing in the oven."]
+}
+
+test "a cold pan can still be lit, and a second \"off\" spares the roast" {
+  line = each("turn the heat to medium", "turn on the heat", "turn the heat up")
+  expect session_after(["simmer stock", "put butter in a pan", line]).entries[2].deed
+    == "put the pan over medium heat"
+
+  lines = "roast beef for a minute. fry an onion. take it off the heat. turn off the heat"
+  expect session_after([lines]).entries[3].deed == "leave the pan off the heat"
+}

@@ -68,7 +68,7 @@ pub data Order {
 
 pub fn Order.says(self, word: Str) -> Bool { words.split(@said).any(each => each == word) }
 
-fn Order.names_hob(self) -> Bool {
+pub fn Order.names_hob(self) -> Bool {
   ["hob", "stove", "flame", "gas", "burner"].any(word => @says(word))
 }
 

@@ -7,7 +7,7 @@ import ./kitchen { Heat, Kitchen, Scoop, is_uncooked, largest_cut, water_lacking
 import ./ledger { Change, Id, Ledger, Measure, Place, Portion, Ware, weight, weight_where }
 import ./liquids { Pool }
 import ./methods
-import ./orders { Order, Thing, refusal }
+import ./orders { Appliance, Order, Thing, refusal }
 import ./pantry { Amount, Ingredient, gram }
 import ./references { Grip, Memory, is_board, is_bulk, unprepared }
 import ./vocabulary { Verb }

@@ -1003,3 +1003,9 @@ test "turning the heat down doesn't take dinner off the plate" {
 test "turning off the hob leaves the roast in the oven" {
   expect last_deed("simmer stock; {roast}; turn off the hob") == "take the pot off the heat"
 }
+
+test "turning the oven off for 20 minutes takes 20 minutes" {
+  lines = "{roast}; turn off the oven for 20 minutes"
+  expect cooked(lines).kitchen.seconds == 30 * 60
+  expect last_deed(lines) == "turn off the oven and wait for 20 minutes"
+}

@@ -40,7 +40,7 @@ type Job {
 pub fn perform(edit kitchen: Kitchen, edit memory: Memory, order: Order, plan: Plan) -> Deed {
   proved require plan.spares_bin(kitchen)
   claim only_advances((old kitchen).ledger.portions, kitchen.ledger.portions)
-  claim if order.seconds is some(time) and kitchen.oven != (old kitchen).oven {
+  claim if order.seconds is some(time) {
     kitchen.seconds == (old kitchen).seconds + time
   }
 

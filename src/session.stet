@@ -85,8 +85,8 @@ fn Session.follow(edit self, heard: Order) -> List<Text> {
   claim if fails { identical(self, old self) }
   claim if succeeds { @entries.size == (old self).entries.size + 1 }
 
-  // If he changes the oven's temperature for a time that the cook gave, just that time passes.
-  claim if heard.seconds is some(time) and @kitchen.oven != (old self).kitchen.oven {
+  // If he follows an instruction that has a time, just that time passes.
+  claim if succeeds and heard.seconds is some(time) {
     @kitchen.seconds == (old self).kitchen.seconds + time
   }
 

@@ -40,9 +40,7 @@ type Job {
 pub fn perform(edit kitchen: Kitchen, edit memory: Memory, order: Order, plan: Plan) -> Deed {
   proved require plan.spares_bin(kitchen)
   claim only_advances((old kitchen).ledger.portions, kitchen.ledger.portions)
-  claim if order.seconds is some(time) {
-    kitchen.seconds == (old kitchen).seconds + time
-  }
+  claim if order.seconds is some(time) { kitchen.seconds == (old kitchen).seconds + time }
 
   kitchen.begin()
   site = match plan.site {
@@ -81,19 +79,16 @@ pub fn perform(edit kitchen: Kitchen, edit memory: Memory, order: Order, plan: P
 }
 
 fn perform_general(edit kitchen: Kitchen, order: Order) -> Deed {
-  match order.verb {
+  deed = match order.verb {
     :preheat => {
       kitchen.set_oven(order.degrees else kitchen.oven)
-      text = "set the oven to {kitchen.oven}°C"
-      seconds = order.seconds else return Deed { text }
-      kitchen.pass(seconds)
-      Deed { text: "{text} and wait for {prose.duration(seconds)}" }
+      Deed { text: "set the oven to {kitchen.oven}°C" }
     }
     :wait => {
       seconds = order.seconds else 60
       for place in places(kitchen) { kitchen.leave_on_heat(place) }
       kitchen.pass(seconds)
-      Deed { text: "wait for {prose.duration(seconds)}" }
+      return Deed { text: "wait for {prose.duration(seconds)}" }
     }
     :stop => {
       is_oven = order.appliance == :oven
@@ -109,6 +104,10 @@ fn perform_general(edit kitchen: Kitchen, order: Order) -> Deed {
     :serve => Deed { text: "serve what is on the plate" }
     else => Deed { text: "stare at the food, which stays as it is", futility: :cannot_undo }
   }
+
+  seconds = order.seconds else return deed
+  kitchen.pass(seconds)
+  Deed { ..deed, text: "{deed.text} and wait for {prose.duration(seconds)}" }
 }
 
 fn places(kitchen: Kitchen) -> List<Place> {

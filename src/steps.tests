@@ -18,7 +18,7 @@ pub data Reading {
 }
 
 pub fn read_step(deed: Str) -> Reading {
-  (rest, duration) = deed.trim_suffix(", stirring").replace("°C and wait", "°C").cut_text(" for ")
+  (rest, duration) = deed.trim_suffix(", stirring").replace(" and wait", "").cut_text(" for ")
   (actions, heat) = cut_heat(rest)
   degrees = rest.words().last()?.strip_suffix("°C")?.to_int()
   Reading {

@@ -294,3 +294,9 @@ test "a closing preparation reaches some food or is refused, whatever roles the 
     }
   }
 }
+
+test "he doesn't run two stages of a roast together" {
+  expect parse("roast a chicken at 220 for 20 minutes and at 160 for 40 minutes") fails Refusal {
+    ..,
+  }
+}

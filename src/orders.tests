@@ -300,3 +300,29 @@ test "he doesn't run two stages of a roast together" {
     ..,
   }
 }
+
+test "an instruction with two stages is refused, unless they have one heat" {
+  (first, second) = each(
+    ("at 220 degrees", "at 160 degrees"),
+    ("on high", "on low"),
+    ("in a high oven", "in a low oven"),
+    ("over medium heat", "off the heat"),
+  )
+  for stages in [
+    "# for 2 minutes and % for 9 minutes",
+    "# for 2 minutes % for 9 minutes",
+    "for 2 minutes #, 9 minutes %",
+    "for 2 minutes # and % for 9 minutes",
+    "# until golden % until cooked",
+  ] {
+    line = "cook it {stages.replace("#", first)}"
+    expect parse(line.replace("%", second)) fails Refusal { .. }
+    expect verbs_in(line.replace("%", first)) == [:cook]
+  }
+}
+
+test "a range of heats, or one heat said twice, is one stage" {
+  expect order("fry it for 5 minutes over low to medium heat").heat == :hob(:medium)
+  expect order("turn the heat from high to low").heat == :hob(:low)
+  expect order("bake it for 20 minutes at 200°C (400°F)").degrees == 204
+}

@@ -92,6 +92,7 @@ type Clause {
   is_heat_the_object: Bool = false,  // As in "reduce the heat" or "turn down the hob".
   is_for_oven: Bool = false,         // The oven was named, and not as a place to leave.
   is_ovenware: Bool = false,         // It was named as in "an oven dish".
+  has_fixed_heat: Bool = false,      // A comma, an "and", a time or a goal has followed a heat.
   has_two_sides: Bool = false,
   is_of_all: Bool = false,          // As in "an onion and a carrot, all chopped".
   is_canned: Bool = false,          // The next noun comes in a can, whatever unit it's measured in.
@@ -106,10 +107,12 @@ pub fn parse(line: Str) -> List<Order> {
   var orders = List<Order>(), clause = Clause {}, start = 0, at = 0, is_new_sentence = true
   while at <= all.size {
     if at < all.size and not clause.ends_before(all[at..]) {
+      (heat, degrees) = (clause.order.heat, clause.order.degrees)
       at += clause.read(all[at..]) catch BadNumber(_) {
         fail refusal("That is not a number that I can cook with.")
       }
 
+      clause.refuse_second_heat(heat, degrees)
       continue
     }
 
@@ -192,6 +195,7 @@ fn Clause.read(edit self, rest: [Text]) -> Size {
 
   if @preposition == :until and goals.find(rest) is some((goal, size)) {
     @order.goal = goal else @order.goal
+    @fix_heat()
     return size
   }
 
@@ -286,12 +290,27 @@ fn Clause.read_joiner(edit self, word: Str, previous: Role, rest: [Text]) {
   carries_amount = previous != :amount and (is_listing or next == :unused)
   if @last_food is not none and not carries_amount { @refuse_stray_amount() }
 
+  @fix_heat()
   @fillers.clear()
   if word == "," { @is_after_stirring = false }
   @previous = match (word, previous) {
     (",", _) => :comma
     (_, :preparation) => :preparation  // As in "an onion, sliced and fried".
     else => :conjunction
+  }
+}
+
+// Until then, a heat can be amended, as in "low to medium" or "200 C (400 F)".
+fn Clause.fix_heat(edit self) {
+  @has_fixed_heat = @order.heat is not none or @order.degrees is not none
+}
+
+// `heat` and `degrees` are what the order had before the last phrase.
+fn Clause.refuse_second_heat(self, heat: Heat?, degrees: OvenDegrees?) {
+  is_changed = (heat is not none and heat != @order.heat)
+    or (degrees is not none and degrees != @order.degrees)
+  if @has_fixed_heat and is_changed {
+    fail refusal("One heat at a time. The second takes an instruction of its own.")
   }
 }
 
@@ -386,6 +405,7 @@ fn Clause.read_quantity(
     total = (@order.seconds else 0) + (number * seconds).ceil_div(one)
     @order.seconds = Seconds.of(total) else fail refusal("I am not standing here for over a week.")
     if spoken.is_empty() { @thing.number = none }  // It was the time's, as in "2 more hours".
+    @fix_heat()
     @drop_description()
     return size
   }

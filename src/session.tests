@@ -1009,3 +1009,8 @@ test "turning the oven off for 20 minutes takes 20 minutes" {
   expect cooked(lines).kitchen.seconds == 30 * 60
   expect last_deed(lines) == "turn off the oven and wait for 20 minutes"
 }
+
+test "custard that's strained before it's cooked keeps its milk" {
+  lines = "whisk 3 eggs, sugar and 500 ml milk; strain the custard into a pot; thicken it; serve"
+  expect outcome(lines) == ("custard", 5, 0)
+}

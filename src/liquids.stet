@@ -86,9 +86,15 @@ fn state_of(named: [Portion], poured: [Portion], contents: [Portion]) -> State {
   is_floury = has_change(left, :mixed)
     and flour * 40 >= weight(left)
     and not (is_fat and has_pieces(contents))
-  if is_sauce or is_floury { return :combined }
+  if is_sauce or is_floury or is_raw_custard(left, contents) { return :combined }
 
   if weight(left) * 3 < weight_where(poured, can_drain) { :diluted } else { :free }
+}
+
+// `liquid` is milk or cream that has been mixed with raw egg.
+fn is_raw_custard(liquid: [Portion], contents: [Portion]) -> Bool {
+  liquid.any(each => each.ingredient.group == :dairy and each.has(:mixed))
+    and contents.any(each => each.has(:beaten) and each.has(:mixed) and not each.has(:cooked))
 }
 
 // Dumplings and poached eggs are pieces too, and mashed food isn't.

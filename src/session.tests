@@ -1014,3 +1014,8 @@ test "custard that's strained before it's cooked keeps its milk" {
   lines = "whisk 3 eggs, sugar and 500 ml milk; strain the custard into a pot; thicken it; serve"
   expect outcome(lines) == ("custard", 5, 0)
 }
+
+test "yolks, sugar and flour whisked with milk are custard, and not dumplings" {
+  lines = "whisk 4 yolks, sugar and 30 g flour in a pot; whisk in 500 ml milk; thicken it"
+  expect outcome("{lines}; {each("serve", "strain it into a bowl; serve")}") == ("custard", 5, 0)
+}

@@ -1,3 +1,5 @@
+import ./conversations
+
 fn made(grams: Int, ingredient: Ingredient, changes: [Change]) -> Portion {
   marks = Map.of(changes, change => (change, 1))
   Portion {
@@ -53,4 +55,39 @@ test "food that's no dish is named by its parts" {
 test "anything on a plate has a name" (items: List<(u8, Ingredient, List<Change>)>) {
   portions = items.map(((grams, ingredient, changes)) => made(Int(grams) + 1, ingredient, changes))
   if not portions.is_empty() { expect not name_of(portions).is_blank() }
+}
+
+test "a batter that's thinned makes the same sauce as if it had all been mixed at once" {
+  (batter, liquid) = each(
+    ("4 yolks, sugar and 30 g flour", "500 ml milk"),
+    ("2 eggs, sugar and 20 g cornflour", "400 ml milk"),
+    ("30 g flour and 60 ml water", "500 ml stock"),
+    ("20 g cornflour and 40 ml water", "500 ml stock"),
+    ("30 g flour, oil and 100 ml milk", "300 ml milk"),
+  )
+  ending = each("thicken it", "simmer it for 8 minutes")
+  expected = dish_after("whisk {batter} and {liquid}. {ending}")
+  for thinning in ["whisk in {liquid}", "add {liquid} and stir"] {
+    for serving in ["", "strain it into a bowl"] {
+      expect dish_after("whisk {batter}. {thinning}. {ending}. {serving}") == expected
+    }
+  }
+}
+
+test "a dough, or a batter that has set, still makes dumplings" {
+  lines = each(
+    "knead 100 g flour and 50 ml water. stir in 500 ml stock",
+    "boil a litre of water. whisk 100 g flour and 3 eggs. boil it in the pot. whisk it",
+  )
+  expect dish_after("{lines}. simmer it") == "dumplings"
+}
+
+test "a whisk thins a dough, and a spoon thins a batter that's in the hot pot already" {
+  expect dish_after("whisk 100 g flour and 2 eggs. whisk in 500 ml milk. thicken it") == "custard"
+  expect dish_after("heat stock. mix 30 g flour and 60 ml water. add it to the pot. thicken it")
+    == "gravy"
+}
+
+fn dish_after(lines: Str) -> Text {
+  name_of(conversations.session_after(["{lines}. serve"]).kitchen.ledger.at(:plate))
 }

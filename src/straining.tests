@@ -19,6 +19,7 @@ table Smooth  | liquid: Ingredient | lines: Str {
   raw_yolks   | :milk              | "whisk 4 yolks and sugar in a pot. whisk in 400 ml milk"
   rich        | :cream             | "whisk 4 yolks, vanilla and 400 ml cream in a pot"
   warming     | :milk              | "whisk 3 eggs and 500 ml milk in a pot. simmer it for 3 minutes"
+  slurry      | :stock             | "whisk 30 g flour and 60 ml water in a pot. whisk in 500 ml stock"
   ganache     | :cream             | "melt chocolate in a pot. stir in cream"
   caramel     | :cream             | "brown 100 g sugar in a pot. stir in cream"
   hollandaise | :lemon             | "melt 100 g butter in a pot. whisk in 2 yolks and a lemon. cook it gently"

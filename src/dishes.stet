@@ -187,7 +187,10 @@ fn flour_form(portions: [Portion]) -> Form? {
   eggs = weight_of(body, :egg)
   liquid = weight_where(body, each => each.ingredient.group.is_liquid)
   is_batter = eggs + liquid + weight_of(body, :fat) / 2 > flour
-  if has_changed(body, :flour, :boiled) { return :dumplings }
+  if has_changed(body, :flour, :boiled) {
+    return if body.any(food.holds_together) { :dumplings } else { none }
+  }
+
   if has_changed(body, :flour, :fried) {
     return if is_batter { :pancake } else { :flatbread }
   }

@@ -49,6 +49,11 @@ fn is_whisked(portion: Portion) -> Bool {
   [Change.beaten, :whipped, :mixed].any(change => portion.has(change)) and not is_loose(portion)
 }
 
+// It's part of a dough, a batter or beaten eggs, and hasn't been stirred out into a liquid.
+pub fn holds_together(portion: Portion) -> Bool {
+  portion.has(:bound) and (not portion.has(:thinned) or portion.has(:fried) or portion.has(:baked))
+}
+
 pub fn is_in_shell(portion: Portion) -> Bool {
   portion.ingredient == :egg and not portion.has(:cracked)
 }

@@ -469,7 +469,7 @@ fn sauce_changes(portion: Portion, climate: Climate) -> List<Change> {
 
   if not climate.is_wet { return [] }
 
-  is_dumpling = ingredient == :flour and portion.has(:bound) and climate.has_dough
+  is_dumpling = ingredient == :flour and food.holds_together(portion) and climate.has_dough
   if ingredient.group == :flour and not portion.has(:baked) and not is_dumpling {
     var changes = List<Change>()
     if not portion.has(:mixed) { changes.push(:lumpy) }

@@ -1,6 +1,7 @@
 // The vessels, and what happens to food as it's moved, cut, mixed and heated.
 part mixing, heat
 
+import ./dishes
 import ./food {
   can_drain, has_change, has_group, has_ingredient, is_cut, is_in_shell, is_loose, is_runny,
   weight_of,

@@ -35,7 +35,8 @@ pub type Change =
   | emulsified
   | kneaded
   | risen
-  | bound  // It's part of a dough, a batter or beaten eggs, which cooks as one thing.
+  | bound    // It's part of a dough, a batter or beaten eggs, which cooks as one thing.
+  | thinned  // It was bound, and then mixed with more liquid than it could hold.
   | melted
   | thickened
   | reduced

@@ -1,6 +1,6 @@
 // Tells a liquid, and what has dissolved in it, from the food that's sitting in it.
 import ./dishes { form_of, sauce_in }
-import ./food { can_drain, has_change, is_loose, weight_of }
+import ./food { can_drain, has_change, holds_together, is_loose, weight_of }
 import ./ledger { Id, Ledger, Place, Portion, weight, weight_where }
 import ./pantry { Ingredient }
 
@@ -82,7 +82,7 @@ fn state_of(named: [Portion], poured: [Portion], contents: [Portion]) -> State {
 
   // A thin batter or a roux isn't bound. The flour on fried chicken makes neither.
   is_fat = left[0].ingredient.group == :fat
-  flour = weight_of(contents.filter(each => each.has(:mixed) and not each.has(:bound)), :flour)
+  flour = weight_of(contents.filter(each => each.has(:mixed) and not holds_together(each)), :flour)
   is_floury = has_change(left, :mixed)
     and flour * 40 >= weight(left)
     and not (is_fat and has_pieces(contents))
@@ -99,9 +99,9 @@ fn is_raw_custard(liquid: [Portion], contents: [Portion]) -> Bool {
 
 // Dumplings and poached eggs are pieces too, and mashed food isn't.
 fn has_pieces(contents: [Portion]) -> Bool {
-  form_of(contents.filter(each => each.has(:bound))) == :dough or contents.any(each => {
+  form_of(contents.filter(holds_together)) == :dough or contents.any(each => {
     is_setting = each.progress.cooking > 0
-    if each.has(:bound) { return is_setting }
+    if holds_together(each) { return is_setting }
     if is_loose(each) { return not each.has(:mashed) }
     each.ingredient.group == :egg and (each.has(:cooked) or (is_setting and not each.has(:beaten)))
   })
@@ -149,7 +149,7 @@ fn stays_in_sieve(portion: Portion) -> Bool {
   if portion.has(:thickened) or portion.has(:emulsified) { return false }
 
   match group {
-    :flour => portion.has(:bound)
+    :flour => holds_together(portion)
     :egg => portion.has(:cooked) or not portion.has(:beaten)
     else => false
   }

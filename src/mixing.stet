@@ -16,10 +16,23 @@ pub fn Kitchen.mix(edit self, place: Place, stroke: Stroke) {
     @station(place).is_heated(),
     has_new_food: @events.size > earlier_events,
   )
+  @thin_batter(ids, stroke)
   if stroke == :knead {
     @mark_where(ids, :kneaded, portion => portion.has(:bound) and is_raw_flour(portion))
   }
 }
+
+// Only a whisk breaks up a dough, so that dumplings can be stirred.
+fn Kitchen.thin_batter(edit self, ids: [Id], stroke: Stroke) {
+  contents = @ledger.get(ids)
+  if not contents.any(can_drain) { return }
+
+  if stroke == :whisk or dishes.form_of(contents.filter(is_raw_body)) == :batter {
+    @mark_where(ids, :thinned, is_raw_body)
+  }
+}
+
+fn is_raw_body(portion: Portion) -> Bool { portion.has(:bound) and not portion.has(:cooked) }
 
 fn Kitchen.change_texture(
   edit self,

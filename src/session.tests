@@ -1019,3 +1019,8 @@ test "yolks, sugar and flour whisked with milk are custard, and not dumplings" {
   lines = "whisk 4 yolks, sugar and 30 g flour in a pot; whisk in 500 ml milk; thicken it"
   expect outcome("{lines}; {each("serve", "strain it into a bowl; serve")}") == ("custard", 5, 0)
 }
+
+test "a stew is a stew, even if I fried its meat first" {
+  lines = "fry chicken and an onion in oil; add stock; simmer 20 minutes; serve"
+  expect outcome(lines).0 == "chicken and onion stew"
+}

@@ -91,3 +91,19 @@ test "a whisk thins a dough, and a spoon thins a batter that's in the hot pot al
 fn dish_after(lines: Str) -> Text {
   name_of(conversations.session_after(["{lines}. serve"]).kitchen.ledger.at(:plate))
 }
+
+test "cooking its pieces first doesn't change the name of a soup or a stew" {
+  pieces = each("2 onions", "mushrooms and garlic", "beef and a carrot", "fish and a potato")
+  for liquid in ["500 ml stock", "2 litres of water", "a litre of milk"] {
+    expected = dish_after("simmer {pieces} in {liquid}")
+    expect expected.ends_with("soup") or expected.ends_with("stew")
+    for verb in ["fry", "roast"] {
+      expect dish_after("{verb} {pieces}. add {liquid}. simmer for 20 minutes") == expected
+    }
+  }
+}
+
+test "cold stock, or a splash of it, makes no soup of fried food" {
+  ending = each("turn it off. add 500 ml stock", "add 200 ml stock. simmer for 2 minutes")
+  expect dish_after("fry 2 onions. {ending}") == "fried onions"
+}

@@ -245,7 +245,9 @@ fn wet_form(portions: [Portion]) -> Form? {
   }
 
   if liquid * 2 >= weight(solids) and liquid > 0 and has_change(solids, :cooked) {
-    if not has_sauce and has_change(solids, :boiled)
+    // Pieces that were fried first never count as boiled, but their liquid shows the simmering.
+    simmered = weight_where(portions, each => food.can_drain(each) and each.progress.drying > 0)
+    if not has_sauce and (has_change(solids, :boiled) or simmered >= weight(solids))
         or has_change(solids, :mashed) and liquid >= weight(solids) {
       return if has_group(solids, :meat) and liquid < 3 * weight(solids) { :stew } else { :soup }
     }

@@ -1024,3 +1024,7 @@ test "a stew is a stew, even if I fried its meat first" {
   lines = "fry chicken and an onion in oil; add stock; simmer 20 minutes; serve"
   expect outcome(lines).0 == "chicken and onion stew"
 }
+
+test "a burnt onion doesn't excuse binning good carrots" {
+  expect blame("burn an onion; chop 3 carrots; bin everything") == [(:burnt, 1), (:wasted, 3)]
+}

@@ -298,3 +298,14 @@ test "a mistake is picked out from among harmless instructions" (innocents: Inno
     expect (mistake, blamed.map(each => each.cause)) == (mistake, [culprit])
   }
 }
+
+test "binning two vessels at once is waste just if binning one of them is" {
+  fillings = ["put a carrot", "put water", "put milk and a lemon", "put milk, a lemon and an apple"]
+  start = "{each(fillings)} in a pan. {each(fillings)} in a pot"
+  expect is_waste("{start}. bin {each("everything", "the pan and the pot")}")
+    == (is_waste("{start}. bin the pan") or is_waste("{start}. bin the pot"))
+}
+
+fn is_waste(lines: Str) -> Bool {
+  conversations.session_after(["{lines}"]).chef.times_troubled(:wasted) > 0
+}

@@ -141,10 +141,12 @@ fn Session.notice_damage(edit self) -> List<Text> {
 
 fn Session.notice_waste(edit self, deed: Deed) -> List<Text> {
   now = @kitchen.step
+
+  // Ruined food excuses only what shared its vessel.
   binned = @kitchen.ledger.get(deed.binned)
-  if not food.is_only_medium(binned) and not binned.any(food.is_ruined) {
-    return @complain(:wasted, subject(binned).text, now)
-  }
+  spoiled = Set.of(binned.filter(food.is_ruined).map(each => each.came_from))
+  good = binned.filter(each => not spoiled.has(each.came_from))
+  if not food.is_only_medium(good) { return @complain(:wasted, subject(good).text, now) }
 
   match deed.futility {
     some(:no_effect) => @complain(:pointless, "", now)

@@ -92,7 +92,7 @@ type Clause {
   is_heat_the_object: Bool = false,  // As in "reduce the heat" or "turn down the hob".
   is_for_oven: Bool = false,         // The oven was named, and not as a place to leave.
   is_ovenware: Bool = false,         // It was named as in "an oven dish".
-  has_fixed_heat: Bool = false,      // A comma, an "and", a time or a goal has followed a heat.
+  has_fixed_heat: Bool = false,      // He has heard a whole stage: a heat, and how long it lasts.
   has_two_sides: Bool = false,
   is_of_all: Bool = false,          // As in "an onion and a carrot, all chopped".
   is_canned: Bool = false,          // The next noun comes in a can, whatever unit it's measured in.
@@ -300,9 +300,10 @@ fn Clause.read_joiner(edit self, word: Str, previous: Role, rest: [Text]) {
   }
 }
 
-// Until then, a heat can be amended, as in "low to medium" or "200 C (400 F)".
+// A heat can be amended, as in "low to medium" or "200 C (400 F)", until its stage is complete.
 fn Clause.fix_heat(edit self) {
-  @has_fixed_heat = @order.heat is not none or @order.degrees is not none
+  has_length = @order.seconds is not none or @heard.has(:until)
+  @has_fixed_heat = has_length and (@order.heat is not none or @order.degrees is not none)
 }
 
 // `heat` and `degrees` are what the order had before the last phrase.

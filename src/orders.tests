@@ -323,6 +323,8 @@ test "an instruction with two stages is refused, unless they have one heat" {
 
 test "a range of heats, or one heat said twice, is one stage" {
   expect order("fry it for 5 minutes over low to medium heat").heat == :hob(:medium)
+  expect order("bring it to a gentle simmer, over medium heat").heat == :hob(:medium)
+  expect order("bake it at 180°C, 350°F, for an hour").degrees == 176
   expect order("turn the heat from high to low").heat == :hob(:low)
   expect order("bake it for 20 minutes at 200°C (400°F)").degrees == 204
 }

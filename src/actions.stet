@@ -42,6 +42,9 @@ pub fn perform(edit kitchen: Kitchen, edit memory: Memory, order: Order, plan: P
   claim only_advances((old kitchen).ledger.portions, kitchen.ledger.portions)
   claim if order.seconds is some(time) { kitchen.seconds == (old kitchen).seconds + time }
 
+  // Every draining is told to keep all that the plan does.
+  claim before Kitchen.drain(_, _, kept) { kept.has_all(plan.kept) }
+
   kitchen.begin()
   site = match plan.site {
     none => return perform_general(edit kitchen, order)
@@ -117,6 +120,7 @@ fn places(kitchen: Kitchen) -> List<Place> {
 fn Job.gather(edit self, edit kitchen: Kitchen, edit memory: Memory, plan: Plan) {
   proved require plan.spares_bin(kitchen)
   claim only_advances((old kitchen).ledger.portions, kitchen.ledger.portions)
+  claim @kept.has_all(old @kept)
 
   var parts = List<Text>()
   for source, scoops in plan.scoops.group_by(scoop => kitchen.ledger.portions[scoop.id].place) {
@@ -153,6 +157,7 @@ fn Job.take_from(
   proved require @site == :bin or every scoop in scoops { kitchen.ledger.is_outside_bin(scoop.id) }
   claim only_advances((old kitchen).ledger.portions, kitchen.ledger.portions)
   claim @site == :bin or ledger.bins_nothing((old kitchen).ledger.portions, kitchen.ledger.portions)
+  claim @kept.has_all(old @kept)
 
   portions = kitchen.ledger.get(scoops.map(scoop => scoop.id))
   name = if @is_straining { "the {food.names(portions)}" } else { subject(portions).text }
@@ -193,6 +198,7 @@ fn Job.take_from(
 // Brings food from the pantry to the site, and returns the words for it.
 fn Job.fetch(edit self, edit kitchen: Kitchen, edit memory: Memory, fresh: Fresh) -> Text {
   claim only_advances((old kitchen).ledger.portions, kitchen.ledger.portions)
+  claim @kept.has_all(old @kept)
 
   id = kitchen.add(fresh.measure, @site, fresh.is_boiling)
   if fresh.is_own_water() { memory.note_own_water(id) }
@@ -239,6 +245,7 @@ fn Job.object(self, kitchen: Kitchen) -> Text {
 }
 
 fn Job.work(edit self, edit kitchen: Kitchen) {
+  claim before Kitchen.drain(_, _, kept) { kept.has_all(old @kept) }
   claim only_advances((old kitchen).ledger.portions, kitchen.ledger.portions)
 
   before = kitchen.station(@site).heat
@@ -300,6 +307,7 @@ fn Job.tell_heat(self, kitchen: Kitchen, before: Heat, heat: Heat?) -> Text {
 
 // Does the part of the job that takes no heat or time, and returns the start of the deed.
 fn Job.use_hands(edit self, edit kitchen: Kitchen, before: Heat) -> Text {
+  claim before Kitchen.drain(_, _, kept) { kept.has_all(old @kept) }
   claim only_advances((old kitchen).ledger.portions, kitchen.ledger.portions)
 
   verb = @order.verb
@@ -338,6 +346,7 @@ fn Job.use_hands(edit self, edit kitchen: Kitchen, before: Heat) -> Text {
 
 // Bins the liquid that the named food was in, and returns the start of the deed.
 fn Job.drain(edit self, edit kitchen: Kitchen) -> Text {
+  claim before Kitchen.drain(_, _, kept) { kept.has_all(old @kept) }
   claim only_advances((old kitchen).ledger.portions, kitchen.ledger.portions)
 
   var parts = List<Text>()

@@ -1028,3 +1028,8 @@ test "a stew is a stew, even if I fried its meat first" {
 test "a burnt onion doesn't excuse binning good carrots" {
   expect blame("burn an onion; chop 3 carrots; bin everything") == [(:burnt, 1), (:wasted, 3)]
 }
+
+test "\"stop stirring\" doesn't take the pan off the heat" {
+  var session = cooked("fry an onion")
+  expect session.hear("stop stirring") == ["I have stopped. I only stir when I'm told to."]
+}

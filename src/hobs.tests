@@ -1,5 +1,5 @@
 // Turns the heat in every way, after every kind of work away from it.
-import ./conversations { session_after }
+import ./conversations { FewLines, Food, Opening, session_after, spoken }
 import ./session { Session }
 import ./ledger
 
@@ -87,4 +87,17 @@ test "a cold pan can still be lit, and a second \"off\" spares the roast" {
 
   lines = "roast beef for a minute. fry an onion. take it off the heat. turn off the heat"
   expect session_after([lines]).entries[3].deed == "leave the pan off the heat"
+}
+
+test "stopping the spoon or the whisk changes no heat" (opening: Opening, lines: FewLines) {
+  var start = session_after([opening.line])
+  for line in lines { _ = start.hear(spoken(line)) }
+
+  for motion in ["stirring", "whisking"] {
+    for thing in Food.all {
+      var session = copy start
+      _ = session.hear("stop {motion} {thing.words}")
+      expect session.kitchen.stations == start.kitchen.stations
+    }
+  }
 }

@@ -46,7 +46,7 @@ pub fn aim_at_dial(kitchen: Kitchen, memory: Memory, heard: Order) -> Order {
 // "Turn off the heat" isn't about the carrot that he has just chopped. Returns none if the order
 // names its food, or the latest food will do.
 fn vessel_meant(kitchen: Kitchen, memory: Memory, order: Order) -> Place? {
-  is_stop = order.verb == :stop and not order.is_stirring
+  is_stop = order.verb == :stop
   is_vague = order.things.all(thing => thing.noun is :it | :them and thing.number is none)
     and order.things.all(thing => thing.prepared.is_empty() and not thing.is_rest)
     and order.target is none

@@ -756,6 +756,10 @@ fn Clause.finish(self, said: Str) -> Order? {
     fail refusal("And do what? I need a verb.")
   }
 
+  if @verb == :stop and @order.is_stirring {
+    fail refusal("I have stopped. I only stir when I'm told to.")
+  }
+
   var order = Order { ..@order, said, verb: @verb else :add }
   order.pouring = @pouring(order)
   is_salted_already = order.pouring != :plain and order.things.all(each => each.article == :the)

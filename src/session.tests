@@ -1033,3 +1033,8 @@ test "\"stop stirring\" doesn't take the pan off the heat" {
   var session = cooked("fry an onion")
   expect session.hear("stop stirring") == ["I have stopped. I only stir when I'm told to."]
 }
+
+test "a chicken doesn't soften with its potatoes" {
+  expect cooked("roast a chicken and 4 potatoes").entries[0].story
+    == ["The potatoes and chicken brown and cook through."]
+}

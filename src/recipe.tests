@@ -235,3 +235,15 @@ test "the method repeats what he said at each step, and marks just the steps tha
     }
   })
 }
+
+test "two foods are only said to soften or turn tender if each does by itself" {
+  foods = ["a carrot", "an apple", "beef", "fish", "an egg", "rice", "5 g flour"]
+  (first, second) = (each(foods), each(foods))
+  for word in ["soften", "tender", "raw taste"] {
+    expect is_told(word, "{first} and {second}") == (is_told(word, first) and is_told(word, second))
+  }
+}
+
+fn is_told(word: Str, foods: Str) -> Bool {
+  session_after(["simmer {foods} in water"]).entries[0].story.any(each => each.contains(word))
+}

@@ -3,6 +3,7 @@ import ./dishes { form_of, sauce_in }
 import ./food { has_group, is_runny }
 import ./kitchen { Event, Heat, Kitchen }
 import ./ledger { Change, Place, Portion }
+import ./pantry { Group }
 import ./prose
 
 // A short name for some food, and whether it takes a plural verb.
@@ -120,13 +121,15 @@ fn phrase_for(change: Change, portions: [Portion]) -> Text? {
     :reduced => if portions.all(each => each.ingredient == :water) { none } else { "reduce+s" }
     :dried => "boil+s dry"
     :set => "set+s"
-    :fried | :boiled | :baked => match portions[0].ingredient.group {
-      _ if portions.all(each => each.has(:burnt)) => none
-      _ if is_body => "cook+s through"
-      :vegetable | :fruit => "soften+s"
-      :grain => "turn+s tender"
-      :flour => "lose+s the raw taste"
-      else => "cook+s through"
+    :fried | :boiled | :baked => {
+      if portions.all(each => each.has(:burnt)) { return none }
+
+      phrases = portions.map(each => cooking_of(each.ingredient.group))
+      if not is_body and phrases.all(each => each == phrases[0]) {
+        phrases[0]
+      } else {
+        "cook+s through"
+      }
     }
     :scrambled => "break+s into soft curds"
     :browned => if is_body { "turn+s golden" } else { "brown+s" }
@@ -140,6 +143,13 @@ fn phrase_for(change: Change, portions: [Portion]) -> Text? {
     :lumpy => "seize+s into lumps"
     :gritty => "shatter+s, shell and all"
   }
+}
+
+table cooking_of(group: Group) -> Str {
+  :vegetable or :fruit => "soften+s"
+  :grain               => "turn+s tender"
+  :flour               => "lose+s the raw taste"
+  _                    => "cook+s through"
 }
 
 // Lists a place's food with its state, as in "30 g butter (melted, browned)". The parts of a batter

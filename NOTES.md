@@ -6,7 +6,12 @@
 - **Is "2 chicken" two birds?** It's two pieces of 200 g, and he doesn't know the word "chickens".
 - **Should "turn it down to 160" or "reduce it to 160", said of a pot on the hob, set the oven?** They don't
   name the heat, so he puts the pot in the oven.
-- **Is custard a sauce before it thickens?** He pours off its milk if I ask, so straining it bins the milk.
+- **Should "strain it", said of a blended soup with nowhere to go, be refused?** It is for a sauce. For a soup,
+  he bins the stock and blames me for the waste.
+- **Should food stay in an oven that's turned off?** It counts as taken out, so turning the oven on again
+  doesn't cook it.
+- **Should he refuse "turn the heat down" when nothing is on a heat?** He puts the latest food over low heat.
+- **Should "beef mince" and "beef steak" be names that he knows?** He refuses them, by rule 11.
 
 ## Rules that must always hold
 1. Everything I measured out is in a vessel, on the plate or in the bin, to the milligram.
@@ -28,7 +33,7 @@
 15. Draining food into another vessel never bins anything that was in that vessel before.
 16. In the same oven, a heavier joint never cooks through, browns or burns sooner than a lighter one of the
     same meat.
-17. If he sets the oven's temperature for a time that I give, that time passes.
+17. If he follows an instruction with a time, even one that only sets the oven, that time passes.
 18. Straining or draining never parts a sauce from its own liquid.
 
 ## Other rules
@@ -56,6 +61,11 @@
   food before it). He chops, grates or cracks food from the pantry if it can be, and "beaten" only means
   cracked. Food that's out must be in that state already. Salt, pepper, cinnamon and nutmeg come ground,
   and tinned tomatoes chopped.
+- An amount goes before its food, and he refuses one that has no food after it. Pieces, fillets, cloves, bars,
+  slices and rashers may follow it, as in "2 salmon fillets". Of "2 to 3 minutes", he takes the second.
+- "A 200 g bar" is 200 g. One cup, can or pound may be restated in a more exact unit, as in "1 cup (250 ml)".
+  He refuses any other amount in two parts, such as "1 lb 2 oz" or "a cup and a half".
+- He refuses an instruction that gives a heat and a time or an "until", and then another heat.
 - Water, or any liquid, that I ask for as "boiling" arrives boiling. He refuses "the boiling water" if
   the water that's out isn't. "Hot" and "warm" change nothing.
 - "Medium" is a size, like "large", in front of food or a vessel or straight after it ("2 onions,
@@ -71,6 +81,11 @@
   refused with no level or degrees. That includes "set it to low", "reduce to 160" and "drop the heat". If I
   add a time or an "until", he also waits that long. "The hob", stove, flame, gas or burner is then the latest
   vessel on the hob, and he refuses if there's none.
+- If I turn the heat or "it" up, down or off, and the latest food isn't on a heat, he turns the latest vessel on
+  the hob. With degrees, or for up or down with nothing on the hob, he turns the oven that's in use. A cold pan,
+  pot or tin is lit, unless I say down or off.
+- "Turn off the hob" and "take it out of the oven" or "the fridge" mean the latest vessel there. If there's
+  none, he won't take the latest food off some other heat. He refuses "stop stirring".
 - Reducing, dropping or otherwise turning the heat to some degrees sets the oven and moves no food, even food
   that I name. So does "reduce to 160". "The temperature" is the heat, when I set it or turn it up or down.
 - Setting the oven with a time or an "until" is like turning the latest food in it up or down. With no food
@@ -102,6 +117,8 @@
 - "It", "the mixture" and the like mean the latest food that fits. Naming an ingredient that has been
   mixed in moves the whole mixture. Only solid pieces, or the liquid around them, can be picked out, and
   nothing leaves the bin.
+- "The rest" or "the rest of it" is what stayed behind when food was last divided. "The rest of the milk" or
+  "the remaining milk" is the latest milk that stayed behind, or just "the milk" if none did.
 - If I name a liquid that solid pieces are sitting in, and have him move it or throw it out, he takes only
   the liquid and what's dissolved in it, or as much of it as I say. Dumplings and poached eggs are pieces,
   and mashed food isn't. Cooking, plating or serving a liquid by name brings the pieces along.
@@ -127,19 +144,23 @@
   water. He refuses to drain food into the liquid that it's in already, but "drain it back into the pot" bins
   its water or stock.
 - If I strain or drain a sauce with no pieces into another vessel or onto the plate, he pours it across.
-  Otherwise he refuses, as he does if I call it by its liquid ("strain the milk into a bowl"). A foam, a roux
-  or a thin batter counts as a sauce. Herbs and lumps aren't pieces, and tomatoes are until they're blended.
+  Otherwise he refuses, as he does if I call it by its liquid ("strain the milk into a bowl"). A foam, a roux,
+  a thin batter, or milk or cream that's mixed with raw egg counts as a sauce. Herbs and lumps aren't pieces,
+  and tomatoes are until they're blended.
 - He also pours a blended soup or a smoothie across, if it has no pieces. "Strain the stock into a bowl" takes
   only its stock, and with nowhere to go, "strain it" bins that. What he calls mash is drained as usual.
 - Taking all the cooking liquid off food counts as draining it, in any words. Taking off fat doesn't,
   except that "drain the oil" answers for a later burn.
+- A raw batter that's mixed with more liquid than it can hold thins out, and makes no dumplings. So does a raw
+  dough, but only under a whisk.
+- Pieces that were fried or roasted first make a soup or a stew in their own weight of liquid that has simmered.
 - There's no end of vessels. Food in a bowl moves to a pan, pot or tin when it has to be heated.
 - Frying goes on in the pan or hot pot that's in use, but never with boiled, drained food unless I name
   that food or its vessel. Plain "oil" or "butter" names neither. Once that food has been moved to a
   pan, it's the pan in use.
 - Every instruction takes some time, during which every vessel goes on cooking. Low heat never burns.
 - Throwing out good food is waste, and so is never serving something. Leftovers, cooking water, spare
-  fat and ruined food aren't.
+  fat and ruined food aren't, and nor is what's binned from the same vessel as ruined food.
 - He blames one instruction only once for one kind of trouble, and he never walks out.
 - He refuses over 100 kg of an ingredient at once, a time of over a week, and an oven outside 50 to
   300°C. A bare oven temperature above 300 is Fahrenheit.

@@ -1038,3 +1038,25 @@ test "a chicken doesn't soften with its potatoes" {
   expect cooked("roast a chicken and 4 potatoes").entries[0].story
     == ["The potatoes and chicken brown and cook through."]
 }
+
+test "the butter and the vegetables around a roast don't burn" {
+  (weight, time) = each(("1.5 kg", "for 80 minutes"), ("2 kg", ""))
+  lines = "put {weight} chicken, 25 g butter, 4 chopped potatoes, 2 chopped carrots and 10 g salt"
+    + " in a tin; roast at 190 {time}; serve"
+  expect outcome(lines) == ("baked chicken, potatoes and carrots", 4, 0)
+}
+
+test "nothing burns in a pot roast" {
+  lines = "put 1.5 kg beef, 3 chopped carrots and 500 ml stock in a pot; bake at 160 for 3 hours"
+  expect blame(lines).is_empty()
+}
+
+test "the potatoes go on from browned once the chicken has left them" {
+  lines = "put 1.5 kg chicken, 2 tbsp oil and 4 chopped potatoes in a tin;"
+    + " roast at 190 for 80 minutes; plate the chicken; wait 20 minutes"
+  expect look(lines)[0]
+    == "- In the tin, in the oven at 190°C: 30 ml oil; 4 potatoes (chopped, browned)."
+  expect cooked("{lines}; wait 1 hour").chef.complaints
+      .map(each => (each.trouble, each.cause, each.noticed))
+    == [(:burnt, 5, 5)]
+}

@@ -1,5 +1,6 @@
 // Holds the times of every joint to those of 500 g of the same meat.
-import ./conversations { session_after }
+import ./conversations { FewLines, session_after, spoken }
+import ./food
 import ./ledger { Change }
 import ./pantry { Ingredient }
 
@@ -129,4 +130,59 @@ test "he takes enough water for a joint that's simmered in the oven" (
   joint =
     session_after(["simmer {grams} g {meat.name} in water in the oven"]).kitchen.ledger.portions[0]
   expect joint.has(:boiled) and joint.progress.browning == 0
+}
+
+test "in the oven, nothing burns before the joint beside it does" (
+  other: Ingredient,
+  company: Company,
+  grams: JointGrams,
+  degrees: Degrees,
+) {
+  line = "roast {grams} g beef, 100 g {other.label} and {company.words} at {degrees} until burnt"
+  portions = session_after([line]).kitchen.ledger.portions
+  expect portions[0].has(:burnt) and not food.has_change(portions[1..], :burnt)
+}
+
+test "whatever came before, only a joint burns beside an unburnt joint in the oven" (
+  lines: FewLines,
+) {
+  var session = session_after(["roast 5 kg chicken, butter and garlic for 10 minutes"])
+  for line in lines { _ = session.hear(spoken(line)) }
+
+  before = copy session.kitchen
+  _ = session.hear("wait 90 minutes")
+  after = session.kitchen.ledger
+  for joint in after.portions.filter(each => food.is_joint(each) and not each.has(:burnt)) {
+    if before.station(joint.place).heat != :oven { continue }
+
+    for id in after.ids_at(joint.place).filter(id => not food.is_joint(after.portions[id])) {
+      expect after.portions[id].has(:burnt) == before.ledger.portions[id].has(:burnt)
+    }
+  }
+}
+
+test "once its joint has gone, food has as long left as if it had only just browned" {
+  other = each("butter", "potatoes", "bacon")
+  left = seconds_for(["roast {other} at 200 until golden", "roast it until burnt"])
+  start = "roast 2 kg chicken and {other} at 200 for 90 minutes. plate the chicken"
+  for (seconds, is_burnt) in [(left - 30, false), (left + 30, true)] {
+    portion = session_after([start, "wait {seconds} seconds"]).kitchen.ledger.portions[1]
+    expect portion.has(:browned) and portion.has(:burnt) == is_burnt
+  }
+}
+
+test "a joint that's cut or burnt shelters nothing" {
+  ending = each("slice the chicken", "roast it until burnt")
+  lines = "roast 2 kg chicken and potatoes at 200 for 90 minutes. {ending}. wait 1 hour"
+  expect session_after([lines]).kitchen.ledger.portions[1].marks.get(:burnt) == 3
+}
+
+test "a joint shelters no other joint, no other vessel and nothing on the hob" {
+  (lines, burnt) = each(
+    ("roast 5 kg chicken, 600 g beef and butter for 2 hours", "beef"),
+    ("roast a potato for a minute. roast 5 kg chicken for 2 hours", "potato"),
+    ("fry 2 kg chicken and butter until burnt", "chicken and butter"),
+  )
+  portions = session_after([lines]).kitchen.ledger.portions
+  expect food.names(portions.filter(each => each.has(:burnt))) == burnt
 }

@@ -1,8 +1,6 @@
 # Notes
 
 ## Open questions
-- **Should a joint protect the food in its tin?** All other food was to stay as it is, so butter or potatoes
-  around a 1.5 kg chicken burn within an hour at 190, and I'm blamed.
 - **Is "2 chicken" two birds?** It's two pieces of 200 g, and he doesn't know the word "chickens".
 - **Should "turn it down to 160" or "reduce it to 160", said of a pot on the hob, set the oven?** They don't
   name the heat, so he puts the pot in the oven.
@@ -35,6 +33,7 @@
     same meat.
 17. If he follows an instruction with a time, even one that only sets the oven, that time passes.
 18. Straining or draining never parts a sauce from its own liquid.
+19. In the oven, nothing but another joint ever burns while it shares a vessel with an unburnt joint.
 
 ## Other rules
 - Liquid that boils away stays on the books with the rest of its food, at its measured weight, as
@@ -73,7 +72,7 @@
 - "1 chicken", "another chicken" and "whole chicken" from the pantry are "a chicken", and "half a chicken" is
   700 g and no joint. "Ground" meat is mince. Slices, cups and the like aren't weights, so they make no joint.
 - In the oven, a joint browns at its own pace, and liquid keeps its tin from browning for as long as it
-  would around 500 g. If other food burns while he waits for a joint to cook or brown, he carries on.
+  would around 500 g. If a lighter joint burns while he waits for a joint to cook or brown, he carries on.
 - In the oven, low, medium and high are 150, 180 and 220°C, unless I give degrees. "Bake it on low"
   means the oven too, and "roast it over low heat" the hob. Degrees for food on the hob leave the oven
   as it is.

@@ -30,6 +30,7 @@ data Climate {
   is_wet: Bool,
   has_salt: Bool,
   has_dough: Bool,  // Its flour is bound with egg or liquid, and not just with fat.
+  has_roast: Bool,  // It's in the oven, and holds a joint that hasn't burnt.
   runny: Int,       // The weight of the liquid, as it was measured.
   flour: Int,
   dairy: Int,
@@ -130,7 +131,7 @@ table spoils(change: Change, goal: Goal) -> Bool {
   _        | _          => false
 }
 
-// He sees a roast through, even if the food around it burns.
+// He sees a roast through, even if a lighter joint beside it burns.
 fn Kitchen.awaits_joint(self, place: Place, ids: [Id], goal: Goal) -> Bool {
   goal is :cooked | :browned and @ledger.get(ids).any(each => {
     is_roasting(each, @station(place).heat)
@@ -309,6 +310,7 @@ fn Kitchen.climate_of(
       each => each.has(:bound)
         and (each.ingredient.group == :egg or each.ingredient.group.is_liquid)
     ),
+    has_roast: contents.any(each => is_roasting(each, station.heat) and not each.has(:burnt)),
     runny: runny_weight(contents),
     flour: weight_of(contents, :flour),
     dairy: weight_of(contents, :dairy),
@@ -406,6 +408,11 @@ fn gain_in(portion: Portion, climate: Climate) -> Progress {
   if station.is_heated() and surface > 120 and can_brown(portion) and not portion.has(:burnt) {
     needed = pace * 50 * if climate.is_stirred { 2 } else { 1 }
     gain.browning = (seconds * done * (surface - 120)).ceil_div(needed)
+  }
+
+  // The food around a roast browns, and then gets no nearer to burning.
+  if climate.has_roast and not food.is_joint(portion) {
+    gain.browning = min(gain.browning, max(done - so_far.browning, 0))
   }
 
   if station.is_heated() and station.degrees >= 85 and is_runny(portion) {

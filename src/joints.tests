@@ -79,11 +79,12 @@ test "dry food in the tin doesn't hurry a joint, or hold it back" {
     == seconds_until(stage, 2000, :chicken, :salt, 200)
 }
 
-test "other food cooks beside a joint just as it does beside steak" {
+test "other food cooks and browns beside a joint just as it does beside steak" {
   other = each(Ingredient.all.filter(each => not each.group.is_liquid)).label
   line = "roast 2 kg * and 100 g {other} at 200 for 20 minutes"
-  expect session_after([line.replace("*", "beef")]).kitchen.ledger.portions[1]
-    == session_after([line.replace("*", "steak")]).kitchen.ledger.portions[1]
+  var expected = copy session_after([line.replace("*", "steak")]).kitchen.ledger.portions[1]
+  if expected.has(:browned) { expected.progress.browning = 1_000_000 }  // It goes no further.
+  expect session_after([line.replace("*", "beef")]).kitchen.ledger.portions[1] == expected
 }
 
 test "on the hob, a joint is like steak" (grams: JointGrams) {

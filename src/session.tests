@@ -1060,3 +1060,24 @@ test "the potatoes go on from browned once the chicken has left them" {
       .map(each => (each.trouble, each.cause, each.noticed))
     == [(:burnt, 5, 5)]
 }
+
+test "a chicken that's left in the oven after I turn it off doesn't burn" {
+  lines = "bake a chicken at 190; turn off the oven and leave it in the oven for 2 hours"
+  expect last_deed(lines) == "leave the chicken in the tin in the oven, which is off, for 2 hours"
+  expect look(lines) == ["- In the tin, in the oven, which is off: 1400 g chicken (browned)."]
+  expect look("{lines}; take it out of the oven") == ["- In the tin: 1400 g chicken (browned)."]
+  expect blame("{lines}; take it out of the oven").is_empty()
+}
+
+test "a chicken goes on cooking when I turn the oven on again" {
+  lines = "roast a chicken at 190 for 20 minutes; turn the oven off; turn the oven on to 190;"
+    + " wait 60 minutes"
+  expect look(lines) == ["- In the tin, in the oven at 190°C: 1400 g chicken (browned)."]
+  expect cooked(lines).kitchen.ledger.portions[0].has(:cooked)
+}
+
+test "relighting the oven is to blame for the chicken that I forgot in it" {
+  lines = "bake a chicken at 190; turn off the oven; preheat the oven to 180;"
+    + " chill 100 ml milk for 3 hours"
+  expect blame(lines) == [(:burnt, 3)]
+}

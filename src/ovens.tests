@@ -1,5 +1,6 @@
 // Tries every way of setting the oven, in generated kitchens.
 import ./conversations { FewLines, Opening, check_same_answer, session_after, spoken }
+import ./help
 import ./session { Session }
 import ./vocabulary { Verb }
 
@@ -104,4 +105,123 @@ test "naming the food doesn't make reducing the heat move it to the oven" {
       "lower the heat to 160 {ending}",
     )
   }
+}
+
+// The vessels that `look` says are in the oven, where `state` is the words after that.
+fn in_oven(session: Session, state: Str) -> List<Text> {
+  help.places(session.kitchen)
+    .filter(line => line.contains("in the oven{state}"))
+    .map(line => "{line.cut(',').0.trim_prefix("- In ")}")
+}
+
+const lit = " at"
+const unlit = ", which is off"
+const two_roasts = "bake a potato in a pot for a minute. roast chicken for a minute"
+const both: List<Text> = ["the pot", "the tin"]
+
+const switchings: List<Text> = [
+  "turn off the oven",
+  "switch the oven off for 5 minutes",
+  "turn off the oven with the chicken in it",
+  "stop the oven",
+  "turn everything off",
+  "turn it off",
+  "turn off the heat",
+  "turn the tin off until cold",
+]
+
+test "every way of turning the oven off stops all that's in it" {
+  session = session_after([two_roasts, each(switchings), "wait a day"])
+  expect in_oven(session, unlit) == both and session.chef.complaints.is_empty()
+}
+
+test "whatever came before, turning something off takes nothing out of the oven" (
+  opening: Opening,
+  lines: FewLines,
+) {
+  var start = session_after([opening.line, two_roasts])
+  for line in lines { _ = start.hear(spoken(line)) }
+
+  for line in switchings + ["turn off the hob", "turn the mixture and the chicken off"] {
+    var session = copy start
+    _ = session.hear("{line}. {line}")
+    expect (line, in_oven(session, "")) == (line, in_oven(start, ""))
+  }
+}
+
+test "food cools in an oven that's off just as it does outside" (seconds: u8) {
+  wait = "wait {4 * Int(seconds)} seconds"
+  inside = session_after(["roast a chicken", "turn it off", wait]).kitchen
+  outside = session_after(["roast a chicken", "take it out of the oven", wait]).kitchen
+  expect inside.ledger == outside.ledger
+  expect inside.stations.values()[0].degrees == outside.stations.values()[0].degrees
+}
+
+const leavings: List<Text> = [
+  "leave it in the oven",
+  "leave in the oven",
+  "leave the chicken in the tin in the oven",
+  "leave everything in the oven",
+  "leave the roast in the oven",
+  "leave it in the warm oven",
+  "leave it in the oven to cool",
+  "let it sit in the oven",
+  "let the chicken rest in the oven",
+  "let the potato rise in the oven",
+  "rest them in the oven",
+  "cool the tin in the oven",
+]
+
+test "just leaving food in an oven that's off never lights it" {
+  since = each("taste it", "chop an onion", "simmer stock in another pot", "add salt")
+  start = session_after([two_roasts, "turn off the oven", since])
+  for leaving in leavings {
+    for ending in ["", "for 2 hours", "overnight", "until cold", "until golden"] {
+      var session = copy start
+      line = "{leaving} {ending}"
+      expect (line, session.hear(line)[0].contains("in the oven{unlit}")) == (line, true)
+      expect (line, in_oven(session, unlit).size, in_oven(session, lit).size) == (line, 2, 0)
+    }
+  }
+}
+
+test "lighting the oven again cooks all that's in it, and answers for it" {
+  lighting = each(
+    "turn the oven on",
+    "preheat to 150",
+    "turn the oven down to low for a minute",
+    "set the oven to 170 until cooked",
+    "turn it down to 160",
+    "turn the heat up to high",
+    "bake it for a minute",
+    "put it back in the oven",
+    "put salt in another tin in the oven",
+    "leave 5 g salt in the oven",
+    "leave it in the oven at 150",
+    "rest it in a low oven",
+  )
+  session =
+    session_after([two_roasts, "turn off the oven", lighting, "chill 100 ml milk for a day"])
+  expect in_oven(session, unlit).is_empty()
+  expect session.kitchen.ledger.portions[..2].all(each => each.marks.get(:burnt) == 4)
+}
+
+test "taking food out of the oven is the same, whether that's on or off" {
+  state = each(lit, unlit)
+  (line, left) = each(
+    ("take it out", "the pot"),
+    ("take the chicken out of the oven", "the pot"),
+    ("turn it out of the oven", "the pot"),
+    ("take it off the heat", "the pot"),
+    ("let it rest", "the pot"),
+    ("chop an onion. take it out of the oven", "the pot"),
+    ("remove the pot from the oven", "the tin"),
+    ("remove from the oven", ""),
+    ("take everything out of the oven", ""),
+    ("take everything off the heat", ""),
+  )
+  session =
+    session_after([two_roasts, if state == lit { "taste it" } else { "turn off the oven" }, line])
+  expect in_oven(session, "").join(", ") == left and in_oven(session, state).join(", ") == left
+  expect session.chef.complaints.is_empty()
 }

@@ -6,8 +6,6 @@
   name the heat, so he puts the pot in the oven.
 - **Should "strain it", said of a blended soup with nowhere to go, be refused?** It is for a sauce. For a soup,
   he bins the stock and blames me for the waste.
-- **Should food stay in an oven that's turned off?** It counts as taken out, so turning the oven on again
-  doesn't cook it.
 - **Should he refuse "turn the heat down" when nothing is on a heat?** He puts the latest food over low heat.
 - **Should "beef mince" and "beef steak" be names that he knows?** He refuses them, by rule 11.
 
@@ -34,15 +32,16 @@
 17. If he follows an instruction with a time, even one that only sets the oven, that time passes.
 18. Straining or draining never parts a sauce from its own liquid.
 19. In the oven, nothing but another joint ever burns while it shares a vessel with an unburnt joint.
+20. Turning the oven off never takes food out of it, and just leaving food there never lights it.
 
 ## Other rules
 - Liquid that boils away stays on the books with the rest of its food, at its measured weight, as
   "boiled dry".
 - A burn is blamed on an instruction to cook that food, or just to wait. If the cook was busy elsewhere,
   it's the one that last put or left the food on that heat, and draining food on the heat counts as
-  leaving it there. So does making the oven hotter. Merely turning the heat down or off is never blamed.
-  Overcooking and curdled eggs go the same way. Where one pan has several culprits, he names the one that
-  ruined the most.
+  leaving it there. So does relighting the oven or making it hotter. Merely turning the heat down or off is
+  never blamed. Overcooking and curdled eggs go the same way. Where one pan has several culprits, he names the
+  one that ruined the most.
 - Lumps are blamed on the instruction that put the flour in that vessel, eggshell on the one that fetched
   the egg, and soured milk or split cream on the one during which it happened.
 - Raw food and bathwater are blamed on the instruction that plated them, blandness on the one that served,
@@ -85,6 +84,13 @@
   pot or tin is lit, unless I say down or off.
 - "Turn off the hob" and "take it out of the oven" or "the fridge" mean the latest vessel there. If there's
   none, he won't take the latest food off some other heat. He refuses "stop stirring".
+- "Turn it off" and "turn off the heat", said of food in the oven, turn off the oven, and so does "turn everything
+  off". "Stop cooking" and "take it off the heat" take that food out, and a bare "remove from the oven" empties it.
+- Food in an oven that's off cools as it would outside. Leaving, resting, cooling or proving it "in the oven" only
+  lights that if I give a level or degrees. "It" is then the latest food in there, unless that's to rise and has no
+  yeast. Without "in the oven", resting, cooling or proving takes it out, as from a lit oven.
+- Setting the oven, or putting or cooking any food in it, lights it for all that's in it. Adding food to a vessel
+  that's there already doesn't.
 - Reducing, dropping or otherwise turning the heat to some degrees sets the oven and moves no food, even food
   that I name. So does "reduce to 160". "The temperature" is the heat, when I set it or turn it up or down.
 - Setting the oven with a time or an "until" is like turning the latest food in it up or down. With no food

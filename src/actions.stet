@@ -93,17 +93,7 @@ fn perform_general(edit kitchen: Kitchen, order: Order) -> Deed {
       kitchen.pass(seconds)
       return Deed { text: "wait for {prose.duration(seconds)}" }
     }
-    :stop => {
-      is_oven = order.appliance == :oven
-      for place in places(kitchen) {
-        station = kitchen.station(place)
-        if station.is_heated() and (station.heat == :oven or not is_oven) {
-          kitchen.set_heat(place, :off)
-        }
-      }
-
-      Deed { text: if is_oven { "turn off the oven" } else { "turn everything off" } }
-    }
+    :stop => Deed { text: stop_all(edit kitchen, order) }
     :serve => Deed { text: "serve what is on the plate" }
     else => Deed { text: "stare at the food, which stays as it is", futility: :cannot_undo }
   }
@@ -111,6 +101,25 @@ fn perform_general(edit kitchen: Kitchen, order: Order) -> Deed {
   seconds = order.seconds else return deed
   kitchen.pass(seconds)
   Deed { ..deed, text: "{deed.text} and wait for {prose.duration(seconds)}" }
+}
+
+// Stops the cooking in the oven, or else everywhere, and returns the words for that.
+fn stop_all(edit kitchen: Kitchen, order: Order) -> Text {
+  is_oven = order.appliance == :oven
+  var has_emptied_oven = false
+  for place in places(kitchen) {
+    heat = kitchen.station(place).heat
+    comes_out = heat.is_in_oven() and not order.is_switching_off
+    if comes_out { has_emptied_oven = true }
+    if comes_out or (heat is :hob(_) and not is_oven) { kitchen.set_heat(place, :off) }
+  }
+
+  if has_emptied_oven {
+    return "take everything {if is_oven { "" } else { "off the heat and " }}out of the oven"
+  }
+
+  kitchen.turn_off_oven()
+  if is_oven { "turn off the oven" } else { "turn everything off" }
 }
 
 fn places(kitchen: Kitchen) -> List<Place> {
@@ -249,8 +258,11 @@ fn Job.work(edit self, edit kitchen: Kitchen) {
   claim only_advances((old kitchen).ledger.portions, kitchen.ledger.portions)
 
   before = kitchen.station(@site).heat
-  if @order.heat == :oven and @order.degrees is some(degrees) { kitchen.set_oven(degrees) }
   heat = @heat_to_set(kitchen, before)
+
+  // The oven is on or off for all that's in it.
+  if heat == :oven { kitchen.set_oven(@order.degrees else kitchen.oven) }
+  if heat == :unlit_oven { kitchen.turn_off_oven() }
 
   // Turning down a flame that's that low already takes on no blame either.
   is_low_already = @order.verb == :lower and heat == before
@@ -296,10 +308,11 @@ fn Job.tell_heat(self, kitchen: Kitchen, before: Heat, heat: Heat?) -> Text {
     }
   }
 
-  deed = if chosen == :off {
-    "take {vessel} {away_from(before)}"
-  } else {
-    "put {vessel} {heat_phrase(kitchen, chosen)}"
+  deed = match chosen {
+    :off => "take {vessel} {away_from(before)}"
+    :unlit_oven if before == :oven => "turn off the oven"
+    :unlit_oven => "leave {vessel} {heat_phrase(kitchen, chosen)}"
+    else => "put {vessel} {heat_phrase(kitchen, chosen)}"
   }
 
   if @has_gathered { "put {@object(kitchen)}, then {deed}" } else { deed }
@@ -370,9 +383,9 @@ fn Job.drain(edit self, edit kitchen: Kitchen) -> Text {
 }
 
 table away_from(heat: Heat) -> Str {
-  :oven   => "out of the oven"
-  :fridge => "out of the fridge"
-  _       => "off the heat"
+  :oven or :unlit_oven => "out of the oven"
+  :fridge              => "out of the fridge"
+  _                    => "off the heat"
 }
 
 // Lets the kitchen's clock run. Returns the seconds that were spent on purpose, as against the few
@@ -401,7 +414,8 @@ fn Job.spend_time(edit self, edit kitchen: Kitchen) -> Int {
     if not has_reached { @deed.futility = :never_happens }
   }
 
-  if seconds > 0 { @deed.text += " for {prose.duration(seconds)}" }
+  pause = if @deed.text.ends_with(heat_phrase(kitchen, :unlit_oven)) { "," } else { "" }
+  if seconds > 0 { @deed.text += "{pause} for {prose.duration(seconds)}" }
   if @order.is_stirring { @deed.text += ", stirring" }
   seconds
 }

@@ -42,7 +42,8 @@ fn is_tended(place: Place, said: Str, reading: Reading, before: Session) -> Bool
   verb = reading.phrases[0].verb
   was = heat_of(before, place)
   is_oven_hotter = reading.degrees is some(degrees) and degrees > before.kitchen.oven
-  if verb == "wait" or (was == :oven and is_oven_hotter) { return true }
+  is_relit = was == :unlit_oven and reading.degrees is not none
+  if verb == "wait" or (was == :oven and is_oven_hotter) or is_relit { return true }
   if reading.phrases[0].place != place { return false }
 
   is_cooking = verb is "heat" | "melt" | "cook" | "fry" | "brown" | "burn" | "scramble" | "boil"

@@ -67,6 +67,7 @@ pub table Opening | line: Str {
   pasta           | "boil 200 g pasta in 2 litres of water"
   fried           | "fry 2 chopped potatoes in 100 ml oil"
   baked           | "bake chicken for 10 minutes"
+  oven_off        | "bake chicken for 10 minutes, then turn off the oven"
   custard         | "whisk 2 eggs and 300 ml milk in a pot"
   sauce           | "thicken 30 g butter, 30 g flour and 400 ml milk"
 }

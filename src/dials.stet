@@ -1,34 +1,28 @@
-// Settles which heat is to be turned up, down or off. Up or down never takes food out of the oven.
+// Settles which heat is to be turned up, down or off. No turn takes food out of the oven.
 part of plans
 
-// Returns the order to follow, which is the one that he heard unless that turns a heat.
+// Returns the order to follow, which is the one that he heard unless that is about a heat.
 pub fn aim_at_dial(kitchen: Kitchen, memory: Memory, heard: Order) -> Order {
   claim if succeeds { result.seconds == heard.seconds }
 
   if heard.verb == :preheat { return setting_oven(kitchen, memory, heard) }
+  if heard.leaves_in_oven { return leaving_in_oven(kitchen, memory, heard) }
 
   meant = vessel_meant(kitchen, memory, heard)
   order = if meant is some(place) { turning_at(heard, :at(place)) } else { copy heard }
+  if order.is_switching_off { return switching_off(kitchen, memory, order) }
+
   turning = order.turning else return order
   var planner = Planner { kitchen, memory, order }
-  planner.rearrange()
-  planner.gather()
-
-  site = planner.plan.site else planner.usual_site()
+  site = planner.locate()
   heat = heat_at(kitchen, site)
-  if turning.sets_oven and heat != :oven and planner.plan.fresh.is_empty() {
+  if turning.sets_oven and not heat.is_in_oven() and planner.plan.fresh.is_empty() {
     return setting_oven(kitchen, memory, Order { ..order, verb: :preheat })
   }
 
-  heats = planner.sources().map(place => kitchen.station(place).heat)
-  if heat != :oven and not heats.has(:oven) { return order }
+  if not planner.reaches_into_oven(site) { return order }
 
-  // "Turn the heat down on the onion" is about no food but the onion.
-  names_other_food = not order.things.is_empty() and heats.any(each => each != heat)
-  if names_other_food or not planner.plan.fresh.is_empty() or heat is :off | :fridge {
-    fail refusal("One thing at a time. Tell me which heat to turn, or what to put where.")
-  }
-
+  planner.refuse_to_move_food(heat, names_food: not order.things.is_empty())
   if heat is :hob(_) { return turning_at(order, site) }
   if turning.names_hob and order.degrees is none {
     latest = latest_in(kitchen, memory, :hob) else fail nothing_in(:hob)
@@ -43,16 +37,78 @@ pub fn aim_at_dial(kitchen: Kitchen, memory: Memory, heard: Order) -> Order {
   Order { ..turning_at(order, site), heat: :oven, degrees }
 }
 
+// Gathers the order's food, and returns where the work would be done.
+fn Planner.locate(edit self) -> Site {
+  @rearrange()
+  @gather()
+  @plan.site else @usual_site()
+}
+
+fn Planner.reaches_into_oven(self, site: Site) -> Bool {
+  heat_at(@kitchen, site).is_in_oven()
+    or @sources().any(place => @kitchen.station(place).heat.is_in_oven())
+}
+
+// `heat` is that of the site.
+fn Planner.refuse_to_move_food(self, heat: Heat, names_food: Bool) {
+  // "Turn the heat down on the onion" is about no food but the onion.
+  names_other_food = names_food and @sources().any(place => @kitchen.station(place).heat != heat)
+  if names_other_food or not @plan.fresh.is_empty() or heat is :off | :fridge {
+    fail refusal("One thing at a time. Tell me which heat to turn, or what to put where.")
+  }
+}
+
+// Turning off food that's in the oven turns off the oven.
+fn switching_off(kitchen: Kitchen, memory: Memory, order: Order) -> Order {
+  if order.appliance == :oven and order.says("oven") {
+    return Order { ..order, things: [], target: none, source: none }
+  }
+
+  var planner = Planner { kitchen, memory, order }
+  if planner.needs_no_site() { return order }
+
+  site = planner.locate()
+  if not planner.reaches_into_oven(site) { return order }
+
+  heat = heat_at(kitchen, site)
+  planner.refuse_to_move_food(heat, names_food: not order.things.is_empty())
+  Order { ..turning_at(order, site), heat: if heat.is_in_oven() { :unlit_oven } else { :off } }
+}
+
+// Leaving food in an oven that's off doesn't light it, though putting other food in does.
+fn leaving_in_oven(kitchen: Kitchen, memory: Memory, heard: Order) -> Order {
+  latest = latest_food_in_oven(kitchen, memory) else return heard
+  if kitchen.station(latest).is_heated() { return heard }
+
+  verb = if orders.is_idle(heard.verb) { heard.verb } else { :wait }
+  order = Order { ..heard, verb, heat: :unlit_oven }
+
+  // "It" isn't the onion that he has chopped since, though it may be dough that's to rise.
+  is_all = order.things is [thing] and thing.noun == :everything and order.target is none
+  fits = verb != :prove or food.has_ingredient(kitchen.ledger.at(latest), :yeast)
+  if (is_vague(order) or is_all) and fits {
+    return Order { ..turning_at(order, :at(latest)), verb }
+  }
+
+  var planner = Planner { kitchen, memory, order }
+  site = planner.locate()
+  if planner.reaches_into_oven(site) { order } else { heard }
+}
+
+// It names no food or vessel, other than as a plain "it" or "them".
+fn is_vague(order: Order) -> Bool {
+  order.things.all(thing => thing.noun is :it | :them and thing.number is none)
+    and order.things.all(thing => thing.prepared.is_empty() and not thing.is_rest)
+    and order.target is none
+    and order.source is none
+}
+
 // "Turn off the heat" isn't about the carrot that he has just chopped. Returns none if the order
 // names its food, or the latest food will do.
 fn vessel_meant(kitchen: Kitchen, memory: Memory, order: Order) -> Place? {
   is_stop = order.verb == :stop
-  is_vague = order.things.all(thing => thing.noun is :it | :them and thing.number is none)
-    and order.things.all(thing => thing.prepared.is_empty() and not thing.is_rest)
-    and order.target is none
-    and order.source is none
   var planner = Planner { kitchen, memory, order }
-  if not (is_stop or order.turning is not none) or not is_vague or planner.needs_no_site() {
+  if not (is_stop or order.turning is not none) or not is_vague(order) or planner.needs_no_site() {
     return none
   }
 
@@ -63,9 +119,10 @@ fn vessel_meant(kitchen: Kitchen, memory: Memory, order: Order) -> Place? {
   if is_stop { return vessel_to_stop(kitchen, memory, order, heat) }
 
   // He lights a pan that has just been filled.
-  if heat is :hob(_) | :oven or (is_heatproof(site) and order.verb != :lower) { return none }
+  can_light = is_heatproof(site) and heat != :unlit_oven and order.verb != :lower
+  if heat is :hob(_) | :oven or can_light { return none }
 
-  in_oven = latest_in(kitchen, memory, :oven)
+  in_oven = memory.places.first_where(place => kitchen.station(place).heat == :oven)
   if order.degrees is not none { return in_oven }
   latest_in(kitchen, memory, :hob) else if order.verb is :lower | :raise { in_oven } else { none }
 }
@@ -78,15 +135,19 @@ fn vessel_to_stop(kitchen: Kitchen, memory: Memory, order: Order, heat: Heat) ->
   if appliance_of(heat) == wanted or (is_cooking and is_any_heat) { return none }
 
   latest = latest_in(kitchen, memory, wanted)
-  if latest is none and is_cooking { fail nothing_in(wanted) }
+  is_taken_from_oven = heat == :unlit_oven and not order.is_switching_off
+  if latest is none and (is_cooking or (is_taken_from_oven and not is_any_heat)) {
+    fail nothing_in(wanted)
+  }
+
   latest
 }
 
 table appliance_of(heat: Heat) -> Appliance? {
-  :hob(_) => :hob
-  :oven   => :oven
-  :fridge => :fridge
-  :off    => none
+  :hob(_)              => :hob
+  :oven or :unlit_oven => :oven
+  :fridge              => :fridge
+  :off                 => none
 }
 
 fn latest_in(kitchen: Kitchen, memory: Memory, appliance: Appliance) -> Place? {
@@ -102,11 +163,14 @@ fn setting_oven(kitchen: Kitchen, memory: Memory, order: Order) -> Order {
   is_warming_up = order.goal == :hot and order.says("preheat")
   if order.seconds is none and (order.goal is none or is_warming_up) { return order }
 
-  latest = memory.places.first_where(place => {
-    kitchen.station(place).heat == :oven and not kitchen.ledger.ids_at(place).is_empty()
-  }) else return order
-
+  latest = latest_food_in_oven(kitchen, memory) else return order
   Order { ..turning_at(order, :at(latest)), heat: :oven }
+}
+
+fn latest_food_in_oven(kitchen: Kitchen, memory: Memory) -> Place? {
+  memory.places.first_where(place => {
+    kitchen.station(place).heat.is_in_oven() and not kitchen.ledger.ids_at(place).is_empty()
+  })
 }
 
 fn heat_at(kitchen: Kitchen, site: Site) -> Heat {

@@ -65,19 +65,40 @@ pub fn Kitchen.leave_on_heat(edit self, place: Place) {
 spec fn Kitchen.answers_for(self, place: Place) -> Bool {
   place is not :vessel(vessel)
     or @stations.get(vessel) is some(station)
-      and (station.heat is :off | :fridge or station.heated_by == @step)
+      and (station.heat is :off | :fridge | :unlit_oven or station.heated_by == @step)
 }
 
+// Also lights the oven, if it's off.
 pub fn Kitchen.set_oven(edit self, degrees: OvenDegrees) {
-  // Only a hotter oven makes this instruction answer for the food that was in it already.
-  claim if degrees <= old @oven { identical(@stations, old @stations) }
+  // Only a hotter or relit oven makes this instruction answer for the food that was in it already.
+  claim every vessel, was in old @stations {
+    @stations.get(vessel)
+      == if was.heat == :unlit_oven or (was.heat == :oven and degrees > old @oven) {
+        Station { ..was, heat: :oven, heated_by: @step }
+      } else {
+        was
+      }
+  }
 
   is_hotter = degrees > @oven
   @oven = degrees
-  if not is_hotter { return }
+  for _, edit station in @stations {
+    if station.heat == :unlit_oven or (station.heat == :oven and is_hotter) {
+      station.heat = :oven
+      station.heated_by = @step
+    }
+  }
+}
 
-  for vessel in @stations.keys() {
-    if @station(:vessel(vessel)).heat == :oven { @leave_on_heat(:vessel(vessel)) }
+pub fn Kitchen.turn_off_oven(edit self) {
+  // Nothing leaves the oven or goes on cooking in it, and nothing else changes.
+  claim every vessel, was in old @stations {
+    @stations.get(vessel)
+      == if was.heat == :oven { Station { ..was, heat: :unlit_oven } } else { was }
+  }
+
+  for _, edit station in @stations {
+    if station.heat == :oven { station.heat = :unlit_oven }
   }
 }
 
@@ -271,7 +292,7 @@ pub fn is_uncooked(portion: Portion) -> Bool { can_cook(portion) and not portion
 
 fn Kitchen.target_degrees(self, heat: Heat, is_wet: Bool) -> Int {
   match heat {
-    :off => room_degrees
+    :off | :unlit_oven => room_degrees
     :fridge => 4
     :hob(flame) => if is_wet { flame.wet } else { flame.dry }
     :oven => if is_wet { min(@oven, 90) } else { @oven }

@@ -25,7 +25,9 @@ pub table Flame | dry: Int | wet: Int | power: Int | steam: Int {
 }
 
 pub type OvenDegrees = Int where 50 <= it <= 300
-pub type Heat = off | fridge | hob(Flame) | oven
+pub type Heat = off | fridge | hob(Flame) | oven | unlit_oven
+
+pub fn Heat.is_in_oven(self) -> Bool { self is :oven | :unlit_oven }
 
 pub data Station {
   degrees: Int = room_degrees,

@@ -36,7 +36,7 @@ pub fn heat_for(
   needs_browning = order.goal is some(:browned | :burnt)
   match order.verb {
     :rest => :off
-    :lift if current is :oven | :fridge => :off
+    :lift if current is :oven | :unlit_oven | :fridge => :off
     :lower => if current == :hob(:high) { :hob(:medium) } else { :hob(:low) }
     :raise => if current is :hob(:medium | :high) { :hob(:high) } else { :hob(:medium) }
     :cook | :heat

@@ -40,6 +40,7 @@ pub fn heat_phrase(kitchen: Kitchen, heat: Heat) -> Text {
     :fridge => "in the fridge"
     :hob(flame) => "over {flame.name} heat"
     :oven => "in the oven at {kitchen.oven}°C"
+    :unlit_oven => "in the oven, which is off"
   }
 }
 

@@ -61,7 +61,9 @@ pub data Order {
   seconds: Seconds? = none,
   goal: Goal? = none,
   is_stirring: Bool = false,
-  is_adding: Bool = false,  // As in "stir in the flour".
+  is_adding: Bool = false,         // As in "stir in the flour".
+  is_switching_off: Bool = false,  // As in "turn it off", and not "take it out of the oven".
+  leaves_in_oven: Bool = false,    // As in "let it rest in the oven", with no level or degrees.
   pouring: Pouring = :plain,
   turning: Turning? = none,
 }
@@ -99,6 +101,7 @@ type Clause {
   is_salted: Bool = false,          // As in "boil it in salted water".
   is_after_stirring: Bool = false,  // No comma or verb has come since the word "stirring".
   is_gentle: Bool = false,          // "Gently" was said, and not of the stirring.
+  is_idle: Bool = false,            // The verb only lets the food be.
 }
 
 // Returns the line's orders, of which there may be several, as in "add the flour and stir".
@@ -358,6 +361,8 @@ fn Clause.read_verb(edit self, rest: [Text]) -> Size? {
       return none
     }
 
+    // "Leave the roast in a warm oven" asks for no roasting or warming.
+    if @thing == Thing {} { @is_idle = is_idle(verb) }
     @verb = verb
     return size
   }
@@ -376,6 +381,7 @@ fn Clause.read_verb(edit self, rest: [Text]) -> Size? {
   (verb, size) = try verb_at(rest)
   @verb = verb
   @verb_word = rest[0]
+  @is_idle = is_idle(verb)
   @preposition = none
 
   // As in "in a bowl, serve the soup".
@@ -385,6 +391,8 @@ fn Clause.read_verb(edit self, rest: [Text]) -> Size? {
 
   size
 }
+
+pub fn is_idle(verb: Verb) -> Bool { verb is :wait | :rest | :cool | :prove }
 
 fn Clause.read_ordinal(edit self, rest: [Text]) -> Bool {
   position = ["first", "second", "third", "fourth", "fifth"].find(rest[0]) else return false
@@ -781,7 +789,10 @@ fn Clause.finish(self, said: Str) -> Order? {
   if order.verb == :stop {
     order.heat = :off
     order.pouring = :plain
+    order.is_switching_off = @switches_off()
   }
+
+  order.leaves_in_oven = @is_idle and @is_for_oven and order.degrees is none
 
   is_nudge = @verb is some(:lower | :raise | :reduce) or @heard.has(:up) or @heard.has(:down)
   if order.verb == :preheat and is_nudge and order.degrees is none { fail no_degrees() }
@@ -807,6 +818,15 @@ fn Clause.finish(self, said: Str) -> Order? {
   }
 
   order
+}
+
+// It stops a heat, unlike "stop cooking it" or "remove from the oven", which move a vessel.
+fn Clause.switches_off(self) -> Bool {
+  if @heard.has(:from) { return false }
+
+  @verb == :turn
+    or (@is_for_oven and @is_oven_the_object)
+    or (@verb == :stop and @order.things.any(thing => thing.noun == :everything))
 }
 
 // The order cooks food or puts it on the heat, and doesn't say how hot.

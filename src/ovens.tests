@@ -185,6 +185,15 @@ test "just leaving food in an oven that's off never lights it" {
   }
 }
 
+test "what's left to rise in the oven is the dough" {
+  (dough, rising) = ("knead 500 g flour, yeast and 300 ml water", "let it rise in the oven")
+  session = session_after([dough, "put it in the oven. turn it off. chop an onion", rising])
+  expect session.entries[4].story == ["The dough rises."] and in_oven(session, unlit).size == 1
+
+  after_roast = session_after(["roast chicken. turn it off", dough, rising])
+  expect after_roast.entries[3].deed.starts_with("leave the dough")
+}
+
 test "lighting the oven again cooks all that's in it, and answers for it" {
   lighting = each(
     "turn the oven on",

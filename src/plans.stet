@@ -513,8 +513,9 @@ fn Planner.other_places(self) -> List<Place> {
 
 fn Planner.settle_site(edit self) {
   var site = @plan.site else @usual_site()
-  needs_heat =
-    @kind() == :cooking or @order.heat is some(:hob(_) | :oven) or @order.verb is :raise | :lower
+  needs_heat = @kind() == :cooking
+    or @order.heat is some(:hob(_) | :oven | :unlit_oven)
+    or @order.verb is :raise | :lower
   is_straining = @order.verb == :drain and @plan.is_pouring
   if site == :at(:bin)
       and (needs_heat or (@kind() is not :adding | :binning and not is_straining)) {
@@ -578,7 +579,7 @@ fn Planner.take_enough_water(edit self) {
   @plan.keeps_wet = @order.verb is :boil | :simmer
   before = place.map(at => @kitchen.station(at).heat) else :off
   heat = methods.heat_for(@order, before, contents) else before
-  if heat is :off | :fridge { return }
+  if heat is not :hob(_) | :oven { return }
 
   lacking = water_lacking(contents, heat, @order.goal, methods.usual_seconds(@order.verb) else 60)
   if lacking == 0 { return }
@@ -693,7 +694,7 @@ fn Planner.spare(self, ware: Ware) -> Site {
 }
 
 fn Planner.cookware(self) -> Site {
-  if @order.verb == :bake or @order.heat == :oven {
+  if @order.verb == :bake or @order.heat is some(:oven | :unlit_oven) {
     greased = @memory.of_ware(:tin).first_where(place => is_only_medium(@kitchen.ledger.at(place)))
     return if greased is some(place) { :at(place) } else { :clean(:tin) }
   }

@@ -45,7 +45,7 @@ fn Planner.pool_to_move(self, thing: Thing, liquid: Ingredient) -> Pool? {
   if @kind() == :lifting {
     // "Take the milk out" is about its vessel, if that's in the oven or the fridge.
     pool = try @find_pool(thing, liquid)
-    is_shut_in = @kitchen.station(pool.place).heat is :oven | :fridge
+    is_shut_in = @kitchen.station(pool.place).heat is :oven | :unlit_oven | :fridge
     return if is_shut_in and thing.number is none { none } else { pool }
   }
 

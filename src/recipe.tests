@@ -129,7 +129,7 @@ fn check_heat(reading: Reading, before: Session, after: Session) {
   }
 
   // Only a vessel can be on a heat, and it can only be taken off one that it was on.
-  expect reading.heat is none or not heats.is_empty()
+  expect reading.heat is none or not reading.sites().is_empty()
   expect heats.all((place, heat) => place is :vessel(_) or heat == :off)
   if reading.phrases.last() is some(last) and last.verb == "take" and last.place is some(place) {
     expect heat_of(before, place) != :off

@@ -36,7 +36,7 @@ pub fn heat_of(session: Session, place: Place) -> Heat {
 }
 
 // Where the work is done. That's never the bin, so it's where binned food came from.
-fn Reading.sites(self) -> List<Place> {
+pub fn Reading.sites(self) -> List<Place> {
   first = @phrases[0]
   site = first.place else return []
   if site == :bin { first.items.filter_map(item => item.source) } else { [site] }
@@ -44,16 +44,23 @@ fn Reading.sites(self) -> List<Place> {
 
 // The heat that the step says each place is put on.
 pub fn Reading.heats(self, before: Session) -> Map<Place, Heat> {
-  if @heat is some(heat) { return Map.of(@sites(), place => (place, heat)) }
+  var heats = Map<Place, Heat>()
+  for vessel, station in before.kitchen.stations {
+    heats[:vessel(vessel)] = match (@phrases[0].verb, station.heat) {
+      ("turn everything off" | "turn off the oven", :oven) => :unlit_oven
+      ("turn everything off", :hob(_)) => :off
+      ("take everything out of the oven", :oven | :unlit_oven) => :off
+      ("take everything off the heat and out of the oven", :hob(_) | :oven | :unlit_oven) => :off
+      (_, :unlit_oven) if @degrees is not none => :oven
+      else => continue
+    }
+  }
 
-  places = before.kitchen.stations.keys().map(vessel => Place.vessel(vessel))
-  turned_off = places.filter(place => match @phrases[0].verb {
-    "turn everything off" => heat_of(before, place) != :fridge
-    "turn off the oven" => heat_of(before, place) == :oven
-    else => false
-  })
+  if @heat is some(heat) {
+    for place in @sites() { heats[place] = heat }
+  }
 
-  Map.of(turned_off, place => (place, Heat.off))
+  heats
 }
 
 fn seconds_in(duration: Str) -> Int {
@@ -69,8 +76,11 @@ fn seconds_in(duration: Str) -> Int {
 }
 
 fn cut_heat(text: Str) -> (Text, Heat?) {
+  if text.starts_with("take everything") { return (text, none) }
+
   endings = Flame.all.map(flame => (" over {flame.name} heat", Heat.hob(flame))) + [
     (" in the oven at ", Heat.oven),
+    (" in the oven, which is off", Heat.unlit_oven),
     (" in the fridge", Heat.fridge),
     (" off the heat", Heat.off),
     (" out of the oven", Heat.off),

@@ -1081,3 +1081,12 @@ test "relighting the oven is to blame for the chicken that I forgot in it" {
     + " chill 100 ml milk for 3 hours"
   expect blame(lines) == [(:burnt, 3)]
 }
+
+test "lowering potatoes and eggs into the water leaves the flame alone" {
+  lines = "boil 2 litres of water; chop 2 potatoes; lower them in;"
+    + " gently lower 2 eggs into the water"
+  expect look(lines)
+    == ["- In the pot, over high heat: 2000 ml water; 2 potatoes (chopped); 2 eggs (in the shell)."]
+  expect last_deed("{lines}; lower the heat") == "put the pot over medium heat"
+  expect blame("{lines}; lower the heat").is_empty()
+}

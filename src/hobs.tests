@@ -1,5 +1,5 @@
 // Turns the heat in every way, after every kind of work away from it.
-import ./conversations { FewLines, Food, Opening, session_after, spoken }
+import ./conversations { FewLines, Food, Opening, check_same_answer, session_after, spoken }
 import ./session { Session }
 import ./ledger
 
@@ -100,4 +100,45 @@ test "stopping the spoon or the whisk changes no heat" (opening: Opening, lines:
       expect session.kitchen.stations == start.kitchen.stations
     }
   }
+}
+
+test "whatever came before, lowering food in or into something is putting it there" (
+  opening: Opening,
+  lines: FewLines,
+  thing: Food,
+) {
+  var start = session_after([opening.line])
+  for line in lines { _ = start.hear(spoken(line)) }
+
+  words = if thing is :the_oven | :the_heat { "the chicken" } else { thing.words }
+  for pattern in [
+    "# * in",
+    "# in *",
+    "gently # * into the water",
+    "# * down into another pot for a minute",
+    "# * with a carrot into the pan over low heat",
+    "# * into the oven",
+    "# * in a low oven",
+    "# * in to the oven at 200",
+    "# * into the bin",
+    "into a bowl, # *",
+  ] {
+    line = pattern.replace("*", words)
+    check_same_answer(start, line.replace("#", "lower"), line.replace("#", "put"))
+  }
+}
+
+test "lowering the heat is still that, wherever I say that the food is" {
+  line = each(
+    "lower the heat in the pot to low",
+    "in the pot, lower the flame to low",
+    "lower the stock temperature in the pot to low",
+    "lower the stock in the pot to low",
+  )
+  check_same_answer(session_after(["boil stock"]), line, "lower the heat to low")
+  check_same_answer(
+    session_after(["bake stock in a pot"]),
+    line.replace("flame", "heat"),
+    "lower the heat to low",
+  )
 }

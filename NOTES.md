@@ -97,7 +97,9 @@
   in it, he waits for a time and ignores an "until". "Preheat the oven until hot" always just sets it. For a
   pan that burns on the hob meanwhile, I was busy elsewhere.
 - He refuses a turn of the heat that would also move food to or from a vessel in the oven, such as "turn
-  everything down" or "lower the chicken into the pot".
+  everything down".
+- Lowering food "in" or "into" something is putting it there. With "to" and a level or degrees, as in "lower the
+  stock in the pot to low", it's still a turn of the heat.
 - "Gently" is low heat with a verb of cooking, "preheat" or "put it on the heat", if I give no other level
   or degrees. Anywhere else it means "carefully", as in "stirring gently", "gently stirring", "gently reduce
   the heat" and "gently put it in the pot on the hob". "A gentle heat" is always low.

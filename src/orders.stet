@@ -95,6 +95,8 @@ type Clause {
   is_for_oven: Bool = false,         // The oven was named, and not as a place to leave.
   is_ovenware: Bool = false,         // It was named as in "an oven dish".
   has_fixed_heat: Bool = false,      // He has heard a whole stage: a heat, and how long it lasts.
+  is_to_setting: Bool = false,       // A level or degrees came after "to".
+  is_lowering_food: Bool = false,    // "Lower" is read as "put".
   has_two_sides: Bool = false,
   is_of_all: Bool = false,          // As in "an onion and a carrot, all chopped".
   is_canned: Bool = false,          // The next noun comes in a can, whatever unit it's measured in.
@@ -119,6 +121,13 @@ pub fn parse(line: Str) -> List<Order> {
       continue
     }
 
+    // The verb decides how the other words are read, so they're all read again.
+    if clause.lowers_food(all[start..at]) {
+      clause = Clause { is_lowering_food: true }
+      at = start
+      continue
+    }
+
     said = all[start..at].join(" ").replace(" ,", ",").trim_chars(commas).trim_suffix(", and")
     if clause.finish(said) is some(order) {
       if is_new_sentence { orders.push(order) } else { push_sharing_object(edit orders, order) }
@@ -136,6 +145,12 @@ pub fn parse(line: Str) -> List<Order> {
   }
 
   orders
+}
+
+// Tells "lower them in" from "lower the heat in the pot" and "lower the stock in the pot to low".
+fn Clause.lowers_food(self, spoken: [Text]) -> Bool {
+  is_about_heat = @is_heat_the_object or (@is_for_oven and @is_oven_the_object) or @is_to_setting
+  @verb_word == "lower" and spoken.any(word => word is "in" | "into") and not is_about_heat
 }
 
 // In "peel and chop 2 potatoes", the potatoes belong to both verbs.
@@ -379,8 +394,8 @@ fn Clause.read_verb(edit self, rest: [Text]) -> Size? {
   }
 
   (verb, size) = try verb_at(rest)
-  @verb = verb
-  @verb_word = rest[0]
+  @verb = if @is_lowering_food { :add } else { verb }
+  @verb_word = if @is_lowering_food { "put" } else { rest[0] }
   @is_idle = is_idle(verb)
   @preposition = none
 
@@ -427,6 +442,7 @@ fn Clause.read_quantity(
     or (@is_heat_the_object and terms.find(rest) is some((:preposition(_), _)))
   if scale > 0 or (@preposition == :onto and counts_nothing) {
     @order.degrees = oven_degrees(number / one, rest[..scale])
+    @is_to_setting = @preposition_words == "to"
     return scale
   }
 
@@ -557,6 +573,7 @@ fn starts_with_time(rest: [Text]) -> Bool {
 
 fn Clause.read_flame(edit self, flame: Flame, rest: [Text]) -> Size {
   @order.heat = :hob(flame)
+  @is_to_setting = @preposition_words == "to"
   @drop_description()
   if terms.find(rest) is some((:hob, size)) { size } else { 0 }
 }

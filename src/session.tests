@@ -1090,3 +1090,15 @@ test "lowering potatoes and eggs into the water leaves the flame alone" {
   expect last_deed("{lines}; lower the heat") == "put the pot over medium heat"
   expect blame("{lines}; lower the heat").is_empty()
 }
+
+test "turning my soup down to 160 leaves it on the hob" {
+  turn = each("turn it down", "reduce it", "turn it up")
+  lines = "{roast}; simmer 2 chopped carrots in 500 ml stock; {turn} to 160"
+  expect last_deed(lines) == "set the oven to 160°C"
+  expect look(lines)[1] == "- In the pot, over low heat: 2 carrots (chopped, cooked); 500 ml stock."
+}
+
+test "turning the heat down doesn't light the hob under my onion" {
+  var session = cooked(each("chop an onion", "put 200 g flour in a bowl"))
+  expect session.hear("turn the heat down") == ["Turn what down? That isn't on any heat."]
+}

@@ -2,6 +2,7 @@
 import ./conversations { FewLines, Food, Opening, check_same_answer, session_after, spoken }
 import ./session { Session }
 import ./ledger
+import ./steps { heat_of }
 
 // None of these puts anything on a heat.
 const asides: List<Text> = [
@@ -141,4 +142,69 @@ test "lowering the heat is still that, wherever I say that the food is" {
     line.replace("flame", "heat"),
     "lower the heat to low",
   )
+}
+
+// In each, * is what's turned, and % is a level or degrees.
+const lowerings: List<Text> = [
+  "turn * down",
+  "turn * down in the oven",
+  "turn * down to %",
+  "turn * down to % for a minute",
+  "lower *",
+  "lower * to %",
+  "lower the heat on *",
+  "reduce * to %",
+  "drop the heat on *",
+  "drop * to %",
+  "bring * down to %",
+  "take * down to %",
+]
+
+fn check_nothing_is_lit(start: Session, line: Str) {
+  var session = copy start
+  _ = session.hear(line)
+  for vessel, station in session.kitchen.stations {
+    was = heat_of(start, :vessel(vessel))
+    expect (line, station.heat is :hob(_)) == (line, was is :hob(_))
+  }
+
+  expect (line, weight_in_oven(session)) == (line, weight_in_oven(start))
+}
+
+fn weight_in_oven(session: Session) -> Int {
+  portions = session.kitchen.ledger.portions
+  ledger.weight_where(portions, each => heat_of(session, each.place) is :oven | :unlit_oven)
+}
+
+test "whatever came before, turning down lights no hob and puts no food in the oven" (
+  opening: Opening,
+  lines: FewLines,
+) {
+  var start = session_after([opening.line])
+  for line in lines { _ = start.hear(spoken(line)) }
+
+  for line in lowerings {
+    for thing in [
+      "", "it", "the heat", "the hob", "the mixture", "the pan", "everything", "2 eggs",
+    ] {
+      for level in ["low", "160"] {
+        check_nothing_is_lit(start, line.replace("*", thing).replace("%", level))
+      }
+    }
+  }
+}
+
+test "with nothing on a heat and no degrees, he refuses to turn it down" {
+  start = session_after([
+    each(
+      asides + ["take a pan", "put stock in a pot", "boil stock. stop", "roast beef. turn it off"]
+    ),
+  ])
+  for verb in ["turn down", "lower", "reduce", "drop", "bring down"] {
+    for rest in ["the heat", "the gas", "the heat to low", "it to low", "the heat for a minute"] {
+      var session = copy start
+      _ = session.hear("{verb} {rest}")
+      expect (verb, rest, session == start) == (verb, rest, true)
+    }
+  }
 }

@@ -107,6 +107,18 @@ test "naming the food doesn't make reducing the heat move it to the oven" {
   }
 }
 
+test "turning any food up or down to some degrees is like reducing the heat" {
+  latest = each("simmer stock", "heat a pot", "put stock in a pot", "chop an onion", "plate it")
+  start = session_after([each("take an apple", "roast chicken for a minute"), latest])
+  for turn in [
+    "turn it down", "turn them up", "reduce it", "lower it", "raise it", "drop it", "bring it down",
+  ] {
+    for ending in ["", "for 2 minutes", "until hot"] {
+      check_same_answer(start, "{turn} to 160 {ending}", "reduce the heat to 160 {ending}")
+    }
+  }
+}
+
 // The vessels that `look` says are in the oven, where `state` is the words after that.
 fn in_oven(session: Session, state: Str) -> List<Text> {
   help.places(session.kitchen)

@@ -2,11 +2,8 @@
 
 ## Open questions
 - **Is "2 chicken" two birds?** It's two pieces of 200 g, and he doesn't know the word "chickens".
-- **Should "turn it down to 160" or "reduce it to 160", said of a pot on the hob, set the oven?** They don't
-  name the heat, so he puts the pot in the oven.
 - **Should "strain it", said of a blended soup with nowhere to go, be refused?** It is for a sauce. For a soup,
   he bins the stock and blames me for the waste.
-- **Should he refuse "turn the heat down" when nothing is on a heat?** He puts the latest food over low heat.
 - **Should "beef mince" and "beef steak" be names that he knows?** He refuses them, by rule 11.
 
 ## Rules that must always hold
@@ -33,6 +30,7 @@
 18. Straining or draining never parts a sauce from its own liquid.
 19. In the oven, nothing but another joint ever burns while it shares a vessel with an unburnt joint.
 20. Turning the oven off never takes food out of it, and just leaving food there never lights it.
+21. Turning the heat down never lights the hob or puts food in the oven.
 
 ## Other rules
 - Liquid that boils away stays on the books with the rest of its food, at its measured weight, as
@@ -92,7 +90,10 @@
 - Setting the oven, or putting or cooking any food in it, lights it for all that's in it. Adding food to a vessel
   that's there already doesn't.
 - Reducing, dropping or otherwise turning the heat to some degrees sets the oven and moves no food, even food
-  that I name. So does "reduce to 160". "The temperature" is the heat, when I set it or turn it up or down.
+  that I name. So do "reduce to 160" and turning food up or down to some degrees, in any words. A plain "set it to
+  160" puts the food in the oven. "The temperature" is the heat, when I set it or turn it up or down.
+- With no degrees, he refuses to turn down the heat if no vessel is on one, or if the food or vessel that I name
+  isn't. An oven that's off is no heat.
 - Setting the oven with a time or an "until" is like turning the latest food in it up or down. With no food
   in it, he waits for a time and ignores an "until". "Preheat the oven until hot" always just sets it. For a
   pan that burns on the hob meanwhile, I was busy elsewhere.

@@ -1,4 +1,5 @@
-// Settles which heat is to be turned up, down or off. No turn takes food out of the oven.
+// Settles which heat is to be turned up, down or off. No turn takes food out of the oven, and
+// turning down lights no hob and puts no food in the oven.
 part of plans
 
 // Returns the order to follow, which is the one that he heard unless that is about a heat.
@@ -16,8 +17,14 @@ pub fn aim_at_dial(kitchen: Kitchen, memory: Memory, heard: Order) -> Order {
   var planner = Planner { kitchen, memory, order }
   site = planner.locate()
   heat = heat_at(kitchen, site)
-  if turning.sets_oven and not heat.is_in_oven() and planner.plan.fresh.is_empty() {
+  if turning.sets_oven and not heat.is_in_oven() {
+    if not planner.plan.fresh.is_empty() { fail two_jobs() }
     return setting_oven(kitchen, memory, Order { ..order, verb: :preheat })
+  }
+
+  if turning.is_down and order.degrees is none {
+    if heat is not :hob(_) | :oven { fail refusal("Turn what down? That isn't on any heat.") }
+    if order.heat == :oven { fail orders.no_degrees() }
   }
 
   if not planner.reaches_into_oven(site) { return order }
@@ -53,9 +60,11 @@ fn Planner.reaches_into_oven(self, site: Site) -> Bool {
 fn Planner.refuse_to_move_food(self, heat: Heat, names_food: Bool) {
   // "Turn the heat down on the onion" is about no food but the onion.
   names_other_food = names_food and @sources().any(place => @kitchen.station(place).heat != heat)
-  if names_other_food or not @plan.fresh.is_empty() or heat is :off | :fridge {
-    fail refusal("One thing at a time. Tell me which heat to turn, or what to put where.")
-  }
+  if names_other_food or not @plan.fresh.is_empty() or heat is :off | :fridge { fail two_jobs() }
+}
+
+fn two_jobs() -> orders.Refusal {
+  refusal("One thing at a time. Tell me which heat to turn, or what to put where.")
 }
 
 // Turning off food that's in the oven turns off the oven.
@@ -118,13 +127,17 @@ fn vessel_meant(kitchen: Kitchen, memory: Memory, order: Order) -> Place? {
   heat = heat_at(kitchen, site)
   if is_stop { return vessel_to_stop(kitchen, memory, order, heat) }
 
+  turning = try order.turning
+  if turning.sets_oven { return none }
+
   // He lights a pan that has just been filled.
-  can_light = is_heatproof(site) and heat != :unlit_oven and order.verb != :lower
+  can_light = is_heatproof(site) and heat != :unlit_oven and not turning.is_down
   if heat is :hob(_) | :oven or can_light { return none }
 
   in_oven = memory.places.first_where(place => kitchen.station(place).heat == :oven)
   if order.degrees is not none { return in_oven }
-  latest_in(kitchen, memory, :hob) else if order.verb is :lower | :raise { in_oven } else { none }
+  latest_in(kitchen, memory, :hob)
+    else if turning.is_down or order.verb == :raise { in_oven } else { none }
 }
 
 // `heat` is that of the latest food.

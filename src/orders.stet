@@ -45,7 +45,8 @@ pub type Pouring =
 pub data Turning {
   oven_degrees: OvenDegrees?,
   names_hob: Bool,
-  sets_oven: Bool,  // "The heat" is given in degrees, so it's the oven's wherever the food is.
+  is_down: Bool,
+  sets_oven: Bool,  // Its degrees are for the oven, wherever the food is.
 }
 
 pub data Order {
@@ -823,7 +824,8 @@ fn Clause.finish(self, said: Str) -> Order? {
       oven_degrees: order.degrees
         else if order.heat is some(:hob(level)) { degrees_at(level) } else { none },
       names_hob: order.names_hob(),
-      sets_oven: @is_heat_the_object and order.degrees is not none,
+      is_down: @is_down(),
+      sets_oven: (@is_heat_the_object or is_nudge or @is_down()) and order.degrees is not none,
     }
   }
 
@@ -868,6 +870,7 @@ fn Clause.turns_heat(self, order: Order) -> Bool {
 
   match @verb {
     some(:lower | :raise) => true
+    _ if @is_down_to_setting() => true
     some(:turn) => @is_heat_the_object or has_level(order) or order.verb is :turn | :lower | :raise
     some(:reduce) => @is_heat_the_object or is_to_level(order)
     some(:lift) => @is_heat_the_object or (is_to_level(order) and @verb_word == "set")
@@ -875,6 +878,15 @@ fn Clause.turns_heat(self, order: Order) -> Bool {
     some(:add | :boil) => @is_heat_the_object and not @heard.has(:off)
     else => false
   }
+}
+
+fn Clause.is_down(self) -> Bool {
+  @verb is some(:lower | :reduce) or @verb_word == "drop" or @heard.has(:down)
+}
+
+// As in "bring it down to 160" or "drop it to low".
+fn Clause.is_down_to_setting(self) -> Bool {
+  @verb is some(:reduce | :lift | :add | :boil) and @is_down() and @is_to_setting
 }
 
 fn has_level(order: Order) -> Bool {
@@ -953,6 +965,7 @@ fn Clause.meaning(self, order: Order) -> Verb {
     :reduce | :add | :boil if is_about_oven and (@is_heat_the_object or drops_oven) => :preheat
     :reduce if @is_heat_the_object or (order.appliance == :hob and has_no_food) => :lower
     :turn if @heard.has(:down) => :lower
+    _ if @is_down_to_setting() and order.degrees is not none => :lower
     :turn if @heard.has(:up) => :raise
     :turn if order.target is not none => :add
     :turn | :lift if is_setting => if order.things.is_empty() { :turn } else { :add }

@@ -1102,3 +1102,13 @@ test "turning the heat down doesn't light the hob under my onion" {
   var session = cooked(each("chop an onion", "put 200 g flour in a bowl"))
   expect session.hear("turn the heat down") == ["Turn what down? That isn't on any heat."]
 }
+
+test "straining a blended soup into nothing doesn't bin its stock" {
+  var session =
+    cooked("{roast}; simmer 2 chopped carrots in 500 ml stock; turn it down to 160; blend the soup")
+  expect session.hear("strain it") == ["I can't get the stock back out. Nobody can."]
+  expect help.places(session.kitchen) == [
+    "- In the tin, in the oven at 160°C: 500 g chicken (browned).",
+    "- In the pot, over low heat: 2 carrots (mashed, cooked); 500 ml stock.",
+  ]
+}

@@ -118,3 +118,29 @@ test "whatever came before, straining never parts a sauce from its own liquid" (
     }
   }
 }
+
+test "he refuses to strain a blended soup or a smoothie that has nowhere to go" {
+  (lines, liquid) = each(
+    (blended[0], "stock"),
+    (blended[1], "water"),
+    ("blend a banana and 200 ml milk in a pot", "milk"),
+    ("blend strawberries and 100 ml water in a pot", "water"),
+  )
+  start = session_after([lines, each("taste it", "add peas", "put it in a bowl", "plate it")])
+  for thing in ["", "it", "them", "the soup", "the mixture", "the {liquid}", "half the {liquid}"] {
+    for target in ["", "into the sink", "off the heat", "for a minute"] {
+      var session = copy start
+      line = "strain {thing} {target}"
+      _ = session.hear(line)
+      expect (line, session == start) == (line, true)
+    }
+  }
+}
+
+test "mash, and pasta with a little crushed garlic, are drained as usual" {
+  lines = each(
+    "boil 1 kg potatoes in 400 ml water for 20 minutes on low. mash them",
+    "crush garlic in a pot. add pasta and a litre of water. boil it, stirring",
+  )
+  expect food.names(session_after([lines, "drain it"]).kitchen.ledger.at(:bin)) == "water"
+}

@@ -2,8 +2,6 @@
 
 ## Open questions
 - **Is "2 chicken" two birds?** It's two pieces of 200 g, and he doesn't know the word "chickens".
-- **Should "strain it", said of a blended soup with nowhere to go, be refused?** It is for a sauce. For a soup,
-  he bins the stock and blames me for the waste.
 - **Should "beef mince" and "beef steak" be names that he knows?** He refuses them, by rule 11.
 
 ## Rules that must always hold
@@ -156,7 +154,9 @@
   a thin batter, or milk or cream that's mixed with raw egg counts as a sauce. Herbs and lumps aren't pieces,
   and tomatoes are until they're blended.
 - He also pours a blended soup or a smoothie across, if it has no pieces. "Strain the stock into a bowl" takes
-  only its stock, and with nowhere to go, "strain it" bins that. What he calls mash is drained as usual.
+  only its stock, and "pour off the stock" bins that. With nowhere to go, he refuses to strain or drain it, even
+  by its liquid's name. Pieces of up to twice the weight of its blended food don't change that. What he calls
+  mash is drained as usual.
 - Taking all the cooking liquid off food counts as draining it, in any words. Taking off fat doesn't,
   except that "drain the oil" answers for a later burn.
 - A raw batter that's mixed with more liquid than it can hold thins out, and makes no dumplings. So does a raw

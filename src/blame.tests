@@ -234,9 +234,10 @@ test "a burn after draining is never blamed on an instruction before it" (
   for line in ["{boiling.line}"] + earlier.map(spoken) { _ = witness.dictate(edit session, line) }
   ids = session.kitchen.ledger.ids_at(:vessel(Vessel { ware: :pot, number: 1 }))
   unburnt = ids.filter(id => not session.kitchen.ledger.portions[id].has(:burnt))
-  has_sauce = not liquids.sauce_liquid(session.kitchen.ledger, ids).is_empty()
-  expect witness.dictate(edit session, "drain pot 1") == not has_sauce
-  if has_sauce { return }
+  holds_liquid = not liquids.sauce_liquid(session.kitchen.ledger, ids).is_empty()
+    or liquids.is_blended(session.kitchen.ledger.get(ids))
+  expect witness.dictate(edit session, "drain pot 1") == not holds_liquid
+  if holds_liquid { return }
 
   draining = session.kitchen.step
   for line in later.map(spoken) + [long_absence] { _ = witness.dictate(edit session, line) }

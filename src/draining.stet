@@ -24,12 +24,18 @@ fn Planner.soaking(self, place: Place) -> Soaking {
 
 // `has_target` is whether the cook named a place for the food.
 fn Planner.settle_draining(edit self, has_target: Bool) {
-  if @order.verb != :drain or @plan.is_pouring or @plan.site == Site.at(:bin) { return }
+  if @order.verb != :drain { return }
+  if @plan.is_pouring and @plan.site is none | some(:at(:bin)) {
+    @refuse_to_part_soup(@plan.scoops.map(scoop => scoop.id))
+  }
+
+  if @plan.is_pouring or @plan.site == Site.at(:bin) { return }
 
   sources = @sources()
   is_moving = sources.any(place => @plan.site != Site.at(place)) or not @plan.fresh.is_empty()
   var drained = Set.of(sources)
-  if has_target and @plan.site is not none and is_moving {
+  has_destination = has_target and @plan.site is not none and is_moving
+  if has_destination {
     drained.retain(place => @plan.site != Site.at(place))
     poured = drained.filter(place => @can_pour_across(place))
     drained = drained.difference(poured)
@@ -40,14 +46,28 @@ fn Planner.settle_draining(edit self, has_target: Bool) {
   }
 
   for place in drained {
-    held = liquids.sauce_liquid(@kitchen.ledger, @kitchen.ledger.ids_at(place))
+    ids = @kitchen.ledger.ids_at(place)
+    held = liquids.sauce_liquid(@kitchen.ledger, ids)
     if held.max_by(each => (food.can_drain(each), each.amount)) is some(most) {
       fail references.inseparable(most.ingredient.label)
     }
+
+    if not has_destination { @refuse_to_part_soup(ids) }
   }
 
   for id, portion in @kitchen.ledger.portions {
     if not drained.has(portion.place) { @plan.kept.add(id) }
+  }
+}
+
+// Any liquid among `ids` is about to be binned.
+fn Planner.refuse_to_part_soup(self, ids: [Id]) {
+  liquid = @kitchen.ledger.get(ids).filter(food.can_drain)
+  for place, portions in liquid.group_by(each => each.place) {
+    if liquids.is_blended(@kitchen.ledger.at(place))
+        and portions.max_by(each => each.amount) is some(most) {
+      fail references.inseparable(most.ingredient.label)
+    }
   }
 }
 

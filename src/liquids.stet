@@ -135,10 +135,17 @@ pub fn is_smooth(ledger: Ledger, ids: [Id]) -> Bool {
   contents = ledger.get(ids)
   if contents.any(stays_in_sieve) { return false }
 
-  is_blended = has_change(contents, :mashed)
+  is_blended(contents) or not sauce_liquid(ledger, ids).is_empty()
+}
+
+// It's a blended soup or a smoothie. Peas don't stop it being one, and crushed garlic doesn't make
+// one of a pot of pasta.
+pub fn is_blended(contents: [Portion]) -> Bool {
+  mashed = weight_where(contents, each => each.has(:mashed))
+  mashed > 0
+    and mashed * 2 >= weight_where(contents, stays_in_sieve)
     and contents.any(each => can_drain(each) and each.has(:mixed))
     and form_of(contents) != :mash
-  is_blended or not sauce_liquid(ledger, ids).is_empty()
 }
 
 // Flour or egg that has thickened a sauce is part of it, unlike a dumpling or a poached egg.

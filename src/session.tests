@@ -956,8 +956,8 @@ test "he won't strain a sauce into nothing, or with pieces in it" {
   expect session.kitchen.ledger.portions.all(each => session.kitchen.name(each.place) == "the pan")
 }
 
-test "a soup is only poured across if it's smooth, and has somewhere to go" {
-  ending = each("drain it", "add peas; drain the soup into a bowl")
+test "a blended soup loses its stock if I pour that off, or strain its pieces into a bowl" {
+  ending = each("pour off the stock", "add peas; drain the soup into a bowl")
   expect food.names(cooked("{blended_soup}; {ending}").kitchen.ledger.at(:bin)) == "stock"
 }
 

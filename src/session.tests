@@ -1112,3 +1112,10 @@ test "straining a blended soup into nothing doesn't bin its stock" {
     "- In the pot, over low heat: 2 carrots (mashed, cooked); 500 ml stock.",
   ]
 }
+
+test "he doesn't drop the second of two amounts of the flour" {
+  var session = cooked("put 200 g flour in a bowl")
+  expect session.hear("put 50 g of the flour and 100 g of the flour in a pan")
+    == ["That is the same food twice. Give me one amount."]
+  expect help.places(session.kitchen) == ["- In the bowl: 200 g flour."]
+}

@@ -55,3 +55,29 @@ test "the rest of them isn't the other food on their board" {
   lines = "chop 2 onions. chop 2 carrots. put half the onions in a tin. plate the rest of them"
   expect food.measures(session_after([lines]).kitchen.ledger.at(:plate)) == "1 onion"
 }
+
+test "he refuses two amounts of the same food, by whatever names" {
+  divided = each(Divided.all)
+  start = session_after([divided.line])
+  amounts = ["10 g of the *", "20 g of the *", "half the *", "a quarter of it"]
+  pairs = amounts.flat_map(first => amounts.map(second => "{first} and {second}"))
+  for pair in pairs + ["the * and half the *", "half the * and the rest of the *"] {
+    both = pair.replace("*", divided.name)
+    for line in ["put {both} in a tin", "plate {both}", "bin {both}", "fry {both} in a pot"] {
+      var session = copy start
+      _ = session.hear(line)
+      expect (line, session == start) == (line, true)
+    }
+  }
+}
+
+test "he follows a list that drops no amount, even if its foods are together" {
+  (start, words, plated) = each(
+    (Divided.flour.line, "50 g of the flour and 100 g flour", "150 g flour"),
+    (Divided.vegetables.line, "1 of the onions and 2 of the carrots", "2 carrots and 1 onion"),
+    (Divided.mixture.line, "the flour and the sugar", "100 g flour and 100 g sugar"),
+    (Divided.mixture.line, "half the flour and half the sugar", "50 g flour and 50 g sugar"),
+    ("fry chicken. add cream", "half the chicken and the sauce", "150 ml cream and 100 g chicken"),
+  )
+  expect food.measures(session_after([start, "plate {words}"]).kitchen.ledger.at(:plate)) == plated
+}

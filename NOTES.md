@@ -59,6 +59,8 @@
   slices and rashers may follow it, as in "2 salmon fillets". Of "2 to 3 minutes", he takes the second.
 - "A 200 g bar" is 200 g. One cup, can or pound may be restated in a more exact unit, as in "1 cup (250 ml)".
   He refuses any other amount in two parts, such as "1 lb 2 oz" or "a cup and a half".
+- He refuses an instruction that takes two amounts of the same food that's out, or of one mixture. Equal shares
+  of its parts, as in "half the flour and half the sugar", are one amount.
 - He refuses an instruction that gives a heat and a time or an "until", and then another heat.
 - Water, or any liquid, that I ask for as "boiling" arrives boiling. He refuses "the boiling water" if
   the water that's out isn't. "Hot" and "warm" change nothing.

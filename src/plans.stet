@@ -81,11 +81,15 @@ pub fn kind_of(verb: Verb) -> Kind {
   }
 }
 
+// What one name in an order asks for, of the food that's out.
+data Share { thing: Thing, scoops: List<Scoop> }
+
 type Planner {
   kitchen: read Kitchen,
   memory: read Memory,
   order: Order,
   drains_into: Bool = false,
+  shares: List<Share> = [],
   plan: Plan = Plan {},
 }
   claim @plan.spares_bin(@kitchen)
@@ -307,9 +311,14 @@ fn Planner.gather_thing(edit self, thing: Thing) {
   if liquid is not none { @plan.is_pouring = true }
   ids = liquid else if asks_for_fresh(thing) { List<Id>() } else { @look_for(thing) }
   if not ids.is_empty() {
-    taken = Set.of(@plan.scoops.map(scoop => scoop.id))
-    @plan.scoops.append(@share_of(thing, ids).filter(scoop => not taken.has(scoop.id)))
+    share = Share { thing, scoops: @share_of(thing, ids) }
+    if @shares.any(earlier => share.repeats(earlier)) {
+      fail refusal("That is the same food twice. Give me one amount.")
+    }
 
+    taken = Set.of(@plan.scoops.map(scoop => scoop.id))
+    @plan.scoops.append(share.scoops.filter(scoop => not taken.has(scoop.id)))
+    @shares.push_unique(share)
     return
   }
 
@@ -339,6 +348,21 @@ fn Planner.gather_thing(edit self, thing: Thing) {
   }
 
   @plan.fresh.push(fresh)
+}
+
+// It's a second amount of food that `earlier` has taken some or all of.
+fn Share.repeats(self, earlier: Share) -> Bool {
+  taken = Map.of(earlier.scoops, scoop => (scoop.id, scoop.amount))
+  common = @scoops.filter(scoop => taken.has(scoop.id))
+  if common.is_empty() { return false }
+
+  agrees = common.all(scoop => taken.get(scoop.id) == scoop.amount)
+  is_same_name = @thing.noun == earlier.thing.noun or orders.is_pronoun(@thing.noun)
+  if @thing.number is none { return is_same_name and not agrees }
+
+  // "Half the flour and half the sugar" is one amount, if they're together.
+  names_parts = not is_same_name and earlier.thing.noun is :ingredient(_) and common.size > 1
+  not (agrees and names_parts)
 }
 
 // He can cut or crack food on its way from the pantry, but do nothing that needs a vessel.

@@ -1119,3 +1119,7 @@ test "he doesn't drop the second of two amounts of the flour" {
     == ["That is the same food twice. Give me one amount."]
   expect help.places(session.kitchen) == ["- In the bowl: 200 g flour."]
 }
+
+test "20 to about 25 minutes is 25 minutes" {
+  expect cooked("simmer 500 ml stock for 20 to about 25 minutes").kitchen.seconds == 25 * 60
+}

@@ -328,3 +328,14 @@ test "a range of heats, or one heat said twice, is one stage" {
   expect order("turn the heat from high to low").heat == :hob(:low)
   expect order("bake it for 20 minutes at 200°C (400°F)").degrees == 204
 }
+
+test "a range of times is its second, however either end is hedged" {
+  hedges = ["", "about", "roughly", "just about", "um"]
+  range = "for {each(hedges)} 2 to {each(hedges)}"
+  for time in ["3 minutes", "two and a half hours", "90 seconds"] {
+    for line in ["simmer it *", "bake it at 200 *", "fry it * on high", "wait *"] {
+      expected = sense(line.replace("*", "for {time}")) else panic("he refused")
+      expect sense(line.replace("*", "{range} {time}")) == expected
+    }
+  }
+}

@@ -56,7 +56,7 @@
   cracked. Food that's out must be in that state already. Salt, pepper, cinnamon and nutmeg come ground,
   and tinned tomatoes chopped.
 - An amount goes before its food, and he refuses one that has no food after it. Pieces, fillets, cloves, bars,
-  slices and rashers may follow it, as in "2 salmon fillets". Of "2 to 3 minutes", he takes the second.
+  slices and rashers may follow it, as in "2 salmon fillets". Of "2 to about 3 minutes", he takes the second.
 - "A 200 g bar" is 200 g. One cup, can or pound may be restated in a more exact unit, as in "1 cup (250 ml)".
   He refuses any other amount in two parts, such as "1 lb 2 oz" or "a cup and a half".
 - He refuses an instruction that takes two amounts of the same food that's out, or of one mixture. Equal shares

@@ -513,7 +513,7 @@ fn Clause.read_term(edit self, term: Term, previous: Role, spoken: [Text], rest:
     }
     :preposition(preposition) => {
       // Of "2 to 3 minutes", he takes the second.
-      if spoken[0] == "to" and @thing.unit is none and starts_with_time(rest) {
+      if spoken[0] == "to" and @thing.unit is none and starts_with_time(after_filler(rest)) {
         @thing.number = none
       }
 

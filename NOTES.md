@@ -1,9 +1,5 @@
 # Notes
 
-## Open questions
-- **Is "2 chicken" two birds?** It's two pieces of 200 g, and he doesn't know the word "chickens".
-- **Should "beef mince" and "beef steak" be names that he knows?** He refuses them, by rule 11.
-
 ## Rules that must always hold
 1. Everything I measured out is in a vessel, on the plate or in the bin, to the milligram.
 2. What has happened to food stays happened: nothing unburns, unmelts or uncurdles.
@@ -68,6 +64,7 @@
   medium"). Anywhere else it's a heat.
 - "1 chicken", "another chicken" and "whole chicken" from the pantry are "a chicken", and "half a chicken" is
   700 g and no joint. "Ground" meat is mince. Slices, cups and the like aren't weights, so they make no joint.
+  "2 chicken" is two pieces of 200 g. "Beef mince" and "beef steak" are "mince" and "steak".
 - In the oven, a joint browns at its own pace, and liquid keeps its tin from browning for as long as it
   would around 500 g. If a lighter joint burns while he waits for a joint to cook or brown, he carries on.
 - In the oven, low, medium and high are 150, 180 and 220°C, unless I give degrees. "Bake it on low"

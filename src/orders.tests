@@ -196,7 +196,7 @@ test "an unknown pair of names is refused wherever it comes" {
     "cream cheese",
     "garlic butter",
     "pasta water",
-    "beef mince",
+    "chicken mince",
     "flour eggs milk",
     "cream cheese mixture",
   )

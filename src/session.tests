@@ -1123,3 +1123,10 @@ test "he doesn't drop the second of two amounts of the flour" {
 test "20 to about 25 minutes is 25 minutes" {
   expect cooked("simmer 500 ml stock for 20 to about 25 minutes").kitchen.seconds == 25 * 60
 }
+
+test "beef mince is mince, and beef steak is steak" {
+  expect last_deed(each("fry 500 g beef mince", "fry 2 beef steaks"))
+    == "fry 500 g beef in the pan over medium heat for 4 minutes 10 seconds"
+  expect cooked("roast 1 kg beef {each("mince", "steak", "steaks")}").kitchen.seconds
+    == 12 * 60 + 10
+}

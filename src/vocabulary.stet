@@ -201,7 +201,7 @@ table Synonym | phrases: Str                                   | means: Ingredie
   pasta       | "spaghetti, macaroni, penne, noodles"          | :pasta
   bread       | "toast, loaf"                                  | :bread
   chicken     | "chicken breast, chicken breasts"              | :chicken
-  beef        | "steak, steaks, mince"                         | :beef
+  beef        | "steak, steaks, mince, beef steak, beef steaks, beef mince" | :beef
   fish        | "salmon, cod"                                  | :fish
   garlic      | "garlic clove, garlic cloves"                  | :garlic
   peppers     | "peppers, bell pepper, bell peppers"           | :red_pepper

@@ -317,6 +317,10 @@ fn Kitchen.climate_of(
   seconds: Int,
   is_stirred: Bool,
 ) -> Climate {
+  claim result.has_roast
+    == (station.heat == :oven
+      and contents.any(each => food.is_joint(each) and not each.has(:burnt)))
+
   bound = weight_where(contents, each => each.has(:bound))
   browning = contents.filter(can_brown)
   total_seconds = browning.sum(each => each.amount * seconds_to_brown(each, station.heat, bound))
@@ -411,6 +415,11 @@ fn surface_of(portion: Portion, climate: Climate) -> (Int, Int) {
 
 // Each kind of progress stops at its last change, so that every vessel settles in the end.
 fn gain_in(portion: Portion, climate: Climate) -> Progress {
+  // Beside a roast, other food never gets further than just browned.
+  claim if climate.has_roast and not food.is_joint(portion) {
+    portion.progress.browning + result.browning <= max(portion.progress.browning, done)
+  }
+
   Climate { station, seconds, .. } = climate
   so_far = portion.progress
   var gain = Progress {}
@@ -431,7 +440,6 @@ fn gain_in(portion: Portion, climate: Climate) -> Progress {
     gain.browning = (seconds * done * (surface - 120)).ceil_div(needed)
   }
 
-  // The food around a roast browns, and then gets no nearer to burning.
   if climate.has_roast and not food.is_joint(portion) {
     gain.browning = min(gain.browning, max(done - so_far.browning, 0))
   }
@@ -453,6 +461,9 @@ fn gain_in(portion: Portion, climate: Climate) -> Progress {
 fn changes_due(portion: Portion, climate: Climate) -> List<Change> {
   // Food only stops being raw once it has had its full time.
   claim if result.has(:cooked) { portion.progress.cooking >= done }
+
+  // Food that has only just browned doesn't burn.
+  claim if result.has(:burnt) { portion.progress.browning > done }
 
   Portion { ingredient, progress, .. } = portion
   Station { degrees, heat, .. } = climate.station

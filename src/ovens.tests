@@ -209,6 +209,8 @@ test "what's left to rise in the oven is the dough" {
 test "lighting the oven again cooks all that's in it, and answers for it" {
   lighting = each(
     "turn the oven on",
+    "turn it back on",
+    "switch it on again",
     "preheat to 150",
     "turn the oven down to low for a minute",
     "set the oven to 170 until cooked",
@@ -225,6 +227,11 @@ test "lighting the oven again cooks all that's in it, and answers for it" {
     session_after([two_roasts, "turn off the oven", lighting, "chill 100 ml milk for a day"])
   expect in_oven(session, unlit).is_empty()
   expect session.kitchen.ledger.portions[..2].all(each => each.marks.get(:burnt) == 4)
+}
+
+test "turning food over in an oven that's off doesn't light it" {
+  turn = each("turn it", "turn it over", "turn it on both sides", "turn the chicken on the tray")
+  expect in_oven(session_after([two_roasts, "turn it off", turn]), unlit) == both
 }
 
 test "taking food out of the oven is the same, whether that's on or off" {

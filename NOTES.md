@@ -84,8 +84,8 @@
 - Food in an oven that's off cools as it would outside. Leaving, resting, cooling or proving it "in the oven" only
   lights that if I give a level or degrees. "It" is then the latest food in there, unless that's to rise and has no
   yeast. Without "in the oven", resting, cooling or proving takes it out, as from a lit oven.
-- Setting the oven, or putting or cooking any food in it, lights it for all that's in it. Adding food to a vessel
-  that's there already doesn't.
+- Setting the oven, or putting or cooking any food in it, lights it for all that's in it. So does "turn it back
+  on", said of food in it. Adding food to a vessel that's there already doesn't.
 - Reducing, dropping or otherwise turning the heat to some degrees sets the oven and moves no food, even food
   that I name. So do "reduce to 160" and turning food up or down to some degrees, in any words. A plain "set it to
   160" puts the food in the oven. "The temperature" is the heat, when I set it or turn it up or down.

@@ -9,6 +9,12 @@ pub fn aim_at_dial(kitchen: Kitchen, memory: Memory, heard: Order) -> Order {
   if heard.verb == :preheat { return setting_oven(kitchen, memory, heard) }
   if heard.leaves_in_oven { return leaving_in_oven(kitchen, memory, heard) }
 
+  is_latest_unlit =
+    memory.places.first() is some(place) and kitchen.station(place).heat == :unlit_oven
+  if heard.is_switching_on and is_vague(heard) and is_latest_unlit {
+    return setting_oven(kitchen, memory, Order { ..heard, verb: :preheat })
+  }
+
   meant = vessel_meant(kitchen, memory, heard)
   order = if meant is some(place) { turning_at(heard, :at(place)) } else { copy heard }
   if order.is_switching_off { return switching_off(kitchen, memory, order) }

@@ -64,6 +64,7 @@ pub data Order {
   is_stirring: Bool = false,
   is_adding: Bool = false,         // As in "stir in the flour".
   is_switching_off: Bool = false,  // As in "turn it off", and not "take it out of the oven".
+  is_switching_on: Bool = false,   // As in "turn it back on".
   leaves_in_oven: Bool = false,    // As in "let it rest in the oven", with no level or degrees.
   pouring: Pouring = :plain,
   turning: Turning? = none,
@@ -810,6 +811,7 @@ fn Clause.finish(self, said: Str) -> Order? {
     order.is_switching_off = @switches_off()
   }
 
+  order.is_switching_on = @verb == :turn and order.verb == :flip and @preposition_words == "on"
   order.leaves_in_oven = @is_idle and @is_for_oven and order.degrees is none
 
   is_nudge = @verb is some(:lower | :raise | :reduce) or @heard.has(:up) or @heard.has(:down)

@@ -53,7 +53,8 @@ fn is_tended(place: Place, said: Str, reading: Reading, before: Session) -> Bool
 
   heat = reading.heat else return false
   is_lower = was is :hob(old_flame) and heat is :hob(flame) and Int(flame) < Int(old_flame)
-  says_lower = said.starts_with("lower") or (said.starts_with("turn") and said.ends_with("down"))
+  says_lower = (said.starts_with("lower") and not said.words().any(word => word is "in" | "into"))
+    or (said.starts_with("turn") and said.ends_with("down"))
   not is_lower and not (says_lower and heat == was)
 }
 
@@ -310,4 +311,18 @@ test "binning two vessels at once is waste just if binning one of them is" {
 
 fn is_waste(lines: Str) -> Bool {
   conversations.session_after(["{lines}"]).chef.times_troubled(:wasted) > 0
+}
+
+test "lowering food into the oven answers for it, as putting it there does" {
+  var session = Session.new(), witness = Witness {}
+  for line in [
+    "bake a potato for a minute",
+    "{each("lower", "put")} it in the oven",
+    long_absence,
+  ] {
+    expect witness.dictate(edit session, line)
+  }
+
+  expect session.chef.complaints.map(each => (each.trouble, each.cause))
+    == [(:pointless, 2), (:burnt, 2)]
 }

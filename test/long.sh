@@ -52,5 +52,18 @@ END
 grep -q '^Time: 171 hours 30 minutes' out
 if grep -q -e 'In the bin' -e 'burnt' out; then exit 1; fi
 
+"$PROGRAM" > out <<'END'
+roast 100 kg chicken, 100 kg potatoes and 100 kg butter
+turn off the oven and leave it in the oven for a week
+boil 100 litres of stock
+lower 100 kg carrots into the pot
+turn it down to 100 for 20 minutes
+blend the pot
+strain it
+serve everything
+END
+grep -q "I can't get the stock back out" out
+if grep -q -e 'In the bin' -e 'burnt' out; then exit 1; fi
+
 head -c 1000000 /dev/zero | tr '\0' 'x' | "$PROGRAM" > out
 grep -q "I don't know what you mean" out

@@ -11,7 +11,8 @@
 8. A preparation such as "chopped" is applied to the food that I said it of, or he refuses.
 9. When he chooses both the water and the time, food that I boil or simmer never browns or burns during
    that instruction. "Until golden" or "until burnt" is my choice of time, so he takes the usual 500 ml
-   and does as he's told. Cheese on top of a dish that's simmered in the oven browns too.
+   and does as he's told. Cheese on top of a dish that's simmered in the oven browns too. Boiling over is
+   no excuse.
 10. "Medium", said of food or a vessel, never changes an amount, a vessel or the heat.
 11. Two food names with nothing between them never measure out two ingredients.
 12. When I have him throw out a liquid by its name, no solid pieces go in the bin with it.
@@ -19,21 +20,24 @@
 14. Turning the heat up or down never takes food out of the oven.
 15. Draining food into another vessel never bins anything that was in that vessel before.
 16. In the same oven, a heavier joint never cooks through, browns or burns sooner than a lighter one of the
-    same meat.
+    same meat that's covered alike.
 17. If he follows an instruction with a time, even one that only sets the oven, that time passes.
 18. Straining or draining never parts a sauce from its own liquid.
 19. In the oven, nothing but another joint ever burns while it shares a vessel with an unburnt joint.
 20. Turning the oven off never takes food out of it, and just leaving food there never lights it.
 21. Turning the heat down never lights the hob or puts food in the oven.
+22. Covered food never dries out or burns sooner than it would uncovered, unless it boils over.
+23. Only a covered vessel over medium or high heat ever boils over, and nothing solid goes with it.
+24. Merely covering or uncovering never moves food or changes a heat.
 
 ## Other rules
 - Liquid that boils away stays on the books with the rest of its food, at its measured weight, as
   "boiled dry".
 - A burn is blamed on an instruction to cook that food, or just to wait. If the cook was busy elsewhere,
-  it's the one that last put or left the food on that heat, and draining food on the heat counts as
-  leaving it there. So does relighting the oven or making it hotter. Merely turning the heat down or off is
-  never blamed. Overcooking and curdled eggs go the same way. Where one pan has several culprits, he names the
-  one that ruined the most.
+  it's the one that last put or left the food on that heat, and draining or uncovering food on the heat
+  counts as leaving it there. So does relighting the oven or making it hotter. Merely covering it, turning the
+  heat down or off, or uncovering what wasn't covered is never blamed. Overcooking and curdled eggs go the same
+  way. Where one pan has several culprits, he names the one that ruined the most.
 - Lumps are blamed on the instruction that put the flour in that vessel, eggshell on the one that fetched
   the egg, and soured milk or split cream on the one during which it happened.
 - Raw food and bathwater are blamed on the instruction that plated them, blandness on the one that served,
@@ -161,6 +165,40 @@
 - A raw batter that's mixed with more liquid than it can hold thins out, and makes no dumplings. So does a raw
   dough, but only under a whisk.
 - Pieces that were fried or roasted first make a soup or a stew in their own weight of liquid that has simmered.
+- "Cover", "put a lid on" and "cover with" a lid, foil, cling film or a tea towel cover a vessel, the board or the
+  plate, and every cover acts alike. "Cover with water", or with or in any food, adds it.
+- "Uncover", "take the lid off" and "remove the foil" uncover what I name, or else the covered thing that was handled
+  last. So does "uncover it", and "the pot" is then a covered pot if there is one. Covering what's covered, or
+  uncovering what isn't, is wasted effort. If I add a time or an "until", he also leaves that food for that long.
+- He refuses to cover or uncover the bin, two places at once, part of some food or food that isn't out, or if I give
+  a heat. "In the oven" only says where it is. "Cover a pot" fetches one, and "cover the pot" only if nothing is out.
+- "Covered", "uncovered" and "with the lid on" or "off" go with cooking, leaving, resting, cooling, chilling or
+  proving food. That includes setting it aside, putting it on a heat or in the fridge, and turning its hob up or
+  down. He sees to the cover first, in the same step, and that's never wasted effort. He refuses them with any other
+  job, both in one instruction, and "covered with" or "in" some food. "The covered pot" only says which pot.
+- A cover stays on until I take it off or its vessel is emptied, and the plate's comes off when it's served. Adding,
+  stirring, tasting, draining and taking food out don't disturb it.
+- If my very next instruction after covering has him move all that food to a vessel of his choosing, to cook or
+  chill it, he covers that one. He doesn't after a "covered" in passing, or if I say "uncovered".
+- Steps say when a cover goes on or off. They say that food cooks under one, unless that's only for a moment in
+  which nothing happens to it. `look` says "covered".
+- Under a cover, liquid boils away at a quarter of the rate, and food browns and burns at half the pace. It heats,
+  cools, rises and cooks through as it does without.
+- A vessel boils over once its liquid has boiled under a cover for 2 minutes on end, over medium or high heat, with
+  milk, cream, pasta, rice or oats in it. Any amount of watery liquid will do. Fat, tomatoes, and whatever is part of
+  a batter or a dough don't count.
+- A quarter of that liquid then goes in the bin, with what would pour with it. He snatches off the cover, and cooking
+  goes on at the same heat. The step tells all this, even if I was busy elsewhere. It angers him as lumps do, doesn't
+  spoil the food, and isn't also waste.
+- Boiling over is blamed on whichever came last: covering it, taking its heat above low, or bringing that food and
+  liquid together there. Stirring, waiting, cooking on at such a heat, going from medium to high, covering it again
+  and adding more of either are never blamed.
+- To steam pieces of food, he simmers them covered, in a clean pot, in water that he chooses. Then he uncovers them
+  and drains them off the heat, all in one step. A time or an "until" works as for simmering. Food that cooks through
+  this way is named "steamed" in place of "boiled". If it has become a sauce, as tomatoes can, he doesn't drain it.
+- He refuses to steam what isn't in pieces, or if I give a liquid, a level, degrees, the oven or "uncovered". Eggs in
+  the shell, dumplings and shaped dough are pieces, and seasoning or fat that's on pieces comes along. "Gently" is no
+  level here, and a vessel that I name only says where the food is.
 - There's no end of vessels. Food in a bowl moves to a pan, pot or tin when it has to be heated.
 - Frying goes on in the pan or hot pot that's in use, but never with boiled, drained food unless I name
   that food or its vessel. Plain "oil" or "butter" names neither. Once that food has been moved to a

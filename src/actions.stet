@@ -46,6 +46,8 @@ pub fn perform(edit kitchen: Kitchen, edit memory: Memory, order: Order, plan: P
   claim before Kitchen.drain(_, _, kept) { kept.has_all(plan.kept) }
 
   kitchen.begin()
+  if order.verb == :serve { kitchen.shed_cover(:plate) }
+
   site = match plan.site {
     none => return perform_general(edit kitchen, order)
     some(:at(place)) => place
@@ -77,7 +79,12 @@ pub fn perform(edit kitchen: Kitchen, edit memory: Memory, order: Order, plan: P
     memory.mention(job.ids)
   }
 
-  job.work(edit kitchen)
+  if kind_of(order.verb) == :covering {
+    job.work_on_cover(edit kitchen)
+  } else {
+    job.work(edit kitchen)
+  }
+
   job.deed
 }
 
@@ -289,6 +296,27 @@ fn Job.work(edit self, edit kitchen: Kitchen) {
   if not (has_worked or seconds > 0 or is_tending_heat or is_harmless) and @deed.futility is none {
     @deed.futility = :no_effect
   }
+}
+
+fn Job.work_on_cover(edit self, edit kitchen: Kitchen) {
+  claim only_advances((old kitchen).ledger.portions, kitchen.ledger.portions)
+
+  change = @set_cover(edit kitchen, is_on: @order.verb == :cover)
+  @deed.text = change else "try to {@order.verb.name} {kitchen.name(@site)}"
+  is_waiting = @order.seconds is not none or @order.goal is not none
+  if is_waiting { @deed.text += " and wait" }
+  if change is none and not is_waiting { @deed.futility = :no_effect }
+  _ = @spend_time(edit kitchen)
+}
+
+// Returns the words for what he did, or none if the site was that way already.
+fn Job.set_cover(self, edit kitchen: Kitchen, is_on: Bool) -> Text? {
+  claim only_advances((old kitchen).ledger.portions, kitchen.ledger.portions)
+
+  if kitchen.is_covered(@site) == is_on { return none }
+
+  if is_on { kitchen.cover(@site) } else { kitchen.uncover(@site) }
+  "{if is_on { "cover" } else { "uncover" }} {kitchen.name(@site)}"
 }
 
 // Returns none if there's nothing to set. Only a vessel has a heat.

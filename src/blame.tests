@@ -37,7 +37,8 @@ fn Witness.watch(edit self, before: Session, after: Session) {
   }
 }
 
-// The step cooked at `place`, waited, or put it on a heat without merely turning that down.
+// The step cooked at `place`, uncovered it, waited, or put it on a heat without merely turning that
+// down.
 fn is_tended(place: Place, said: Str, reading: Reading, before: Session) -> Bool {
   verb = reading.phrases[0].verb
   was = heat_of(before, place)
@@ -49,7 +50,7 @@ fn is_tended(place: Place, said: Str, reading: Reading, before: Session) -> Bool
   is_cooking = verb is "heat" | "melt" | "cook" | "fry" | "brown" | "burn" | "scramble" | "boil"
     | "simmer" | "reduce" | "thicken" | "bake"
   is_waiting = said.contains("until") or said.cut(' ').0 is "cool" | "chill" | "rise"
-  if is_cooking or is_waiting or reading.seconds is not none { return true }
+  if is_cooking or is_waiting or verb == "uncover" or reading.seconds is not none { return true }
 
   heat = reading.heat else return false
   is_lower = was is :hob(old_flame) and heat is :hob(flame) and Int(flame) < Int(old_flame)

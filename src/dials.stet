@@ -112,10 +112,14 @@ fn leaving_in_oven(kitchen: Kitchen, memory: Memory, heard: Order) -> Order {
 
 // It names no food or vessel, other than as a plain "it" or "them".
 fn is_vague(order: Order) -> Bool {
-  order.things.all(thing => thing.noun is :it | :them and thing.number is none)
-    and order.things.all(thing => thing.prepared.is_empty() and not thing.is_rest)
-    and order.target is none
-    and order.source is none
+  order.things.all(is_plain_pronoun) and order.target is none and order.source is none
+}
+
+fn is_plain_pronoun(thing: Thing) -> Bool {
+  thing.noun is :it | :them
+    and thing.number is none
+    and thing.prepared.is_empty()
+    and not thing.is_rest
 }
 
 // "Turn off the heat" isn't about the carrot that he has just chopped. Returns none if the order

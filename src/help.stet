@@ -41,11 +41,14 @@ pub fn places(kitchen: Kitchen) -> List<Text> {
   for place in kitchen.stations.keys().map(vessel => Place.vessel(vessel)) + [:plate, :bin] {
     contents = kitchen.ledger.at(place)
     station = kitchen.station(place)
-    if contents.is_empty() and not (station.heat is :hob(_)) { continue }
+    if contents.is_empty() and not (station.heat is :hob(_) or kitchen.is_covered(place)) {
+      continue
+    }
 
     heat = if station.heat == :off { "" } else { ", {heat_phrase(kitchen, station.heat)}" }
+    cover = if kitchen.is_covered(place) { ", covered" } else { "" }
     listing = if contents.is_empty() { "nothing" } else { inventory(contents) }
-    lines.push("- {prose.capitalized(kitchen.within(place))}{heat}: {listing}.")
+    lines.push("- {prose.capitalized(kitchen.within(place))}{heat}{cover}: {listing}.")
   }
 
   lines

@@ -1,5 +1,5 @@
 // The vessels, and what happens to food as it's moved, cut, mixed and heated.
-part mixing, heat
+part covers, mixing, heat
 
 import ./dishes
 import ./food {
@@ -47,10 +47,12 @@ pub data Scoop { id: Id, amount: Amount }
 pub type Kitchen {
   pub readonly ledger: Ledger = Ledger.new(),
   pub readonly stations: Map<Vessel, Station> = Map(),
+  pub readonly covers: Set<Place> = Set(),
   pub readonly oven: OvenDegrees = 180,
   pub readonly seconds: Int = 0,
   pub readonly step: Step = 0,
   pub readonly events: List<Event> = [],
+  pub readonly shed_covers: List<Place> = [],  // Those that came off unasked in this instruction.
 }
   // No work in the kitchen undoes a change, as swapping in an older ledger would.
   claim every method {
@@ -63,6 +65,7 @@ pub fn Kitchen.new() -> Kitchen { Kitchen {} }
 pub fn Kitchen.begin(edit self) {
   @step += 1
   @events.clear()
+  @shed_covers.clear()
 }
 
 pub fn Kitchen.count(self, ware: Ware) -> Int {
@@ -117,7 +120,8 @@ pub fn Kitchen.move(edit self, scoops: [Scoop], to: Place) -> List<Id> {
   claim to == :bin or ledger.bins_nothing((old self).ledger.portions, @ledger.portions)
 
   first = scoops.first() else return []
-  degrees = @station(@ledger.portions[first.id].place).degrees
+  source = @ledger.portions[first.id].place
+  degrees = @station(source).degrees
   @share_heat(to, scoops.sum(scoop => scoop.amount), degrees)
 
   var ids = Set<Id>()
@@ -128,6 +132,7 @@ pub fn Kitchen.move(edit self, scoops: [Scoop], to: Place) -> List<Id> {
     ids.add(@ledger.move(scoop.id, scoop.amount, to, @step))
   }
 
+  if @is_covered(source) and @ledger.ids_at(source).is_empty() { @shed_cover(source) }
   @react(to)
   ids.keys()
 }

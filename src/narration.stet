@@ -59,7 +59,8 @@ pub fn tell(kitchen: Kitchen, site: Place?) -> List<Text> {
       .push_unique(conjugated(phrase, who.is_plural))
   }
 
-  var sentences = List<Text>(), last_place = site
+  var sentences = kitchen.shed_covers.map(place => "The cover comes off {kitchen.name(place)}.")
+  var last_place = site
   for (place, who), phrases in stories {
     story = "{who} {prose.listed(phrases)}."
     lead = if site is none or place == site { "" } else { "meanwhile, " }

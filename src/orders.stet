@@ -1,4 +1,6 @@
 // Reads a line of dictation into orders. What its nouns refer to is settled later, in plans.stet.
+part lids
+
 import ./kitchen { Flame, Goal, Heat, OvenDegrees, Seconds }
 import ./ledger { Change }
 import ./liquids
@@ -15,6 +17,10 @@ pub data Refusal { reason: Text }
 pub fn refusal(reason: Str) -> Refusal { Refusal { reason } }
 
 pub fn no_degrees() -> Refusal { refusal("To what? An oven has numbers on it.") }
+
+pub fn cover_and_heat() -> Refusal {
+  refusal("One thing at a time. The cover is one instruction, and the heat is another.")
+}
 
 // A noun, with the words that describe it.
 pub data Thing {
@@ -71,6 +77,9 @@ pub data Order {
 }
 
 pub fn Order.says(self, word: Str) -> Bool { words.split(@said).any(each => each == word) }
+
+// All the food and vessels that it names, in any role.
+pub fn Order.named(self) -> List<Thing> { @things + [@target, @source].filter_map(each => each) }
 
 pub fn Order.names_hob(self) -> Bool {
   ["hob", "stove", "flame", "gas", "burner"].any(word => @says(word))
@@ -372,7 +381,7 @@ fn Clause.read_verb(edit self, rest: [Text]) -> Size? {
     if current == :boil and verb is :boil | :simmer {
       @order.goal = :hot
       @drop_description()
-    } else if current != :wait or verb is :add | :lift | :plate | :bin {
+    } else if current != :wait or verb is :add | :cover | :uncover | :lift | :plate | :bin {
       return none
     } else if terms.find(rest) is some((:noun(:ingredient(_)), _)) {
       return none
@@ -396,7 +405,9 @@ fn Clause.read_verb(edit self, rest: [Text]) -> Size? {
   }
 
   (verb, size) = try verb_at(rest)
-  @verb = if @is_lowering_food { :add } else { verb }
+
+  // Only the end of the clause shows that "cover" has no food to add.
+  @verb = if @is_lowering_food or verb == :cover { :add } else { verb }
   @verb_word = if @is_lowering_food { "put" } else { rest[0] }
   @is_idle = is_idle(verb)
   @preposition = none
@@ -785,6 +796,11 @@ fn Clause.finish(self, said: Str) -> Order? {
 
   if @verb == :stop and @order.is_stirring {
     fail refusal("I have stopped. I only stir when I'm told to.")
+  }
+
+  if @covering_verb() is some(verb) {
+    if @order.heat is not none or @order.degrees is not none { fail cover_and_heat() }
+    return Order { ..@order, said, verb }
   }
 
   var order = Order { ..@order, said, verb: @verb else :add }

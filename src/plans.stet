@@ -1,6 +1,6 @@
 // Turns an order into exact food and an exact place, or refuses it. This changes nothing, so a
 // refused order leaves the kitchen as it was.
-part dials, draining, meat, pouring
+part covering, dials, draining, meat, pouring
 
 import ./food { is_only_medium, is_runny, is_runny_water }
 import ./kitchen { Heat, Kitchen, Scoop, is_uncooked, largest_cut, water_lacking }
@@ -61,6 +61,7 @@ pub type Kind =
   | mixing
   | cooking
   | tending
+  | covering
   | plating
   | binning
   | general
@@ -75,6 +76,7 @@ pub fn kind_of(verb: Verb) -> Kind {
     :boil | :simmer | :reduce | :thicken | :bake => :cooking
     :flip | :shape | :rest | :turn | :lower | :raise | :stop | :wait | :prove | :cool | :chill
       | :drain | :taste => :tending
+    :cover | :uncover => :covering
     :plate | :serve => :plating
     :bin => :binning
     :preheat | :undo => :general
@@ -107,11 +109,16 @@ pub fn plan(kitchen: Kitchen, memory: Memory, order: Order) -> Plan {
   var planner = Planner { kitchen, memory, order, drains_into: drains_into(order) }
   if planner.needs_no_site() { return Plan {} }
 
-  planner.rearrange()
-  planner.gather()
-  planner.settle_draining(has_target: order.target is not none)
-  planner.settle_site()
-  planner.take_enough_water()
+  if planner.kind() == :covering {
+    planner.settle_covering()
+  } else {
+    planner.rearrange()
+    planner.gather()
+    planner.settle_draining(has_target: order.target is not none)
+    planner.settle_site()
+    planner.take_enough_water()
+  }
+
   refuse_to_bin_solids(order, planner.plan, kitchen.ledger)
   planner.plan
 }
@@ -562,13 +569,7 @@ fn Planner.settle_site(edit self) {
   }
 
   @plan.site = site
-  for scoop in @plan.scoops {
-    portion = @kitchen.ledger.portions[scoop.id]
-    if scoop.amount < portion.amount and site == :at(portion.place) {
-      fail refusal("To only part of it? Then tell me where to put that part first.")
-    }
-  }
-
+  @refuse_to_work_on_part()
   if @order.verb is :boil | :simmer | :reduce and not @has_liquid(site) {
     fail refusal("In what? There's no liquid. Give me water, stock, milk, anything.")
   }
@@ -582,6 +583,15 @@ fn Planner.settle_site(edit self) {
 
   is_for_fridge = @order.verb == :chill or @order.heat == :fridge
   if is_for_fridge and site == :at(:plate) { @plan.site = :clean(:bowl) }
+}
+
+fn Planner.refuse_to_work_on_part(self) {
+  for scoop in @plan.scoops {
+    portion = @kitchen.ledger.portions[scoop.id]
+    if scoop.amount < portion.amount and @plan.site == Site.at(portion.place) {
+      fail refusal("To only part of it? Then tell me where to put that part first.")
+    }
+  }
 }
 
 // If the amount of water is up to him, he makes sure that it's enough for the food.
@@ -699,7 +709,7 @@ fn Planner.usual_site(self) -> Site {
     }
     :plating => :at(:plate)
     :binning => :at(:bin)
-    :cooking | :tending | :general => stays else @spare(:bowl)
+    :cooking | :tending | :covering | :general => stays else @spare(:bowl)
   }
 }
 

@@ -136,6 +136,31 @@ fn check_heat(reading: Reading, before: Session, after: Session) {
   }
 }
 
+// Covers go on and come off just where the words say.
+fn check_covers(reading: Reading, entry: Entry, before: Session, after: Session) {
+  var covered = Set.of(before.kitchen.covers.keys())
+  if reading.phrases[0].place is some(place) {
+    match reading.phrases[0].verb {
+      "cover" => expect covered.add(place)
+      "uncover" => expect covered.swap_remove(place)
+      "try to cover" => expect covered.has(place)
+      "try to uncover" => expect not covered.has(place)
+      else => {}
+    }
+  }
+
+  for place in steps.places_after("The cover comes off ", entry.story) {
+    expect covered.swap_remove(place)
+    expect after.kitchen.ledger.at(place).is_empty() or (place == :plate and after.is_over)
+  }
+
+  expect covered == Set.of(after.kitchen.covers.keys())
+  for place in covered {
+    expect before.kitchen.ledger.at(place).is_empty()
+      or not after.kitchen.ledger.at(place).is_empty()
+  }
+}
+
 // A step with no time in it takes a moment.
 fn check_time(reading: Reading, before: Session, after: Session) {
   taken = after.kitchen.seconds - before.kitchen.seconds
@@ -188,6 +213,7 @@ fn check_step(before: Session, after: Session) {
   reading = read_step(entry.deed)
   check_moves(reading, before, after)
   check_heat(reading, before, after)
+  check_covers(reading, entry, before, after)
   check_time(reading, before, after)
   check_story(entry, before, after)
   for phrase in reading.phrases { check_draining(phrase, after) }

@@ -96,11 +96,20 @@ fn cut_heat(text: Str) -> (Text, Heat?) {
 fn read_phrase(text: Str) -> Phrase {
   if text == "serve what is on the plate" { return Phrase { verb: text, items: [], place: none } }
 
-  verb =
-    ["set out", "try to drain"].first_where(each => text.starts_with(each)) else text.cut(' ').0
+  verb = ["set out", "try to drain", "try to cover", "try to uncover"].first_where(
+    each => text.starts_with(each)
+  ) else text.cut(' ').0
   words = text.trim_prefix(verb).words().map(word => "{word}")
   place = place_named(words.last_items(2)) else return Phrase { verb: text, items: [], place: none }
   Phrase { verb, items: read_items(words.first_items(max(words.size - 3, 0)).join(" ")), place }
+}
+
+// The places that a story names straight after `lead`.
+pub fn places_after(lead: Str, story: [Text]) -> List<Place> {
+  story.filter_map(sentence => {
+    rest = (try sentence.cut_text(lead).1).replace(".", "").replace(",", "")
+    place_named(rest.words().map(word => "{word}").first_items(2))
+  })
 }
 
 fn place_named(words: [Text]) -> Place? {

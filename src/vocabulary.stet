@@ -6,7 +6,7 @@ import ./pantry { Group, Ingredient, gram }
 import ./words { Lexicon }
 
 pub table Verb | phrases: Str {
-  add          | "add, put, pour, place, tip, drop, transfer, move, return, spoon, sprinkle, scatter, drizzle, spread, top, cover, coat, garnish, dress, sift, squeeze, measure, weigh, fill, lay, dip"
+  add          | "add, put, pour, place, tip, drop, transfer, move, return, spoon, sprinkle, scatter, drizzle, spread, top, coat, garnish, dress, sift, squeeze, measure, weigh, fill, lay, dip"
   season       | "season"
   lift         | "take, get, fetch, grab, remove, lift, pull, set, reserve, fish out"
   crack        | "crack, break, shell"
@@ -41,6 +41,8 @@ pub table Verb | phrases: Str {
   prove        | "rise, prove, proof"
   cool         | "cool"
   chill        | "chill, refrigerate"
+  cover        | "cover"
+  uncover      | "uncover"
   drain        | "drain, strain"
   taste        | "taste, try"
   undo         | "undo, unburn, unmix, unmelt, uncook, uncurdle, unchop, take that back"

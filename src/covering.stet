@@ -1,0 +1,62 @@
+// Settles what's to be covered or uncovered.
+part of plans
+
+// He goes to the food, so none of it moves.
+fn Planner.settle_covering(edit self) {
+  named = @order.named().filter(thing => not is_plain_pronoun(thing))
+  containers = named.filter(is_container)
+  if containers.size > 1 { fail two_covers() }
+  if named is [thing] and @ware_to_fetch(thing) is some(ware) {
+    @plan.site = :clean(ware)
+    return
+  }
+
+  places = @places_to_cover(containers.first())
+  for thing in named.filter(each => not is_container(each)) {
+    ids = @memory.find_as_described(@kitchen, thing, places, :together)
+    if ids.is_empty() or asks_for_fresh(thing) { fail nothing_like(thing) }
+    for scoop in @share_of(thing, ids) { @plan.scoops.push_unique(scoop) }
+  }
+
+  sources = @sources()
+  if sources.size > 1 { fail two_covers() }
+  @plan.site = :at(sources.first() else places.first() else fail nothing_like(Thing {}))
+  @refuse_to_work_on_part()
+}
+
+fn two_covers() -> orders.Refusal { refusal("One cover at a time. Which is it?") }
+
+// With other things out, "the pot" is likelier to be a slip for the pan than a call for a clean
+// pot.
+fn Planner.ware_to_fetch(self, thing: Thing) -> Ware? {
+  :ware(ware) = thing.noun else return none
+  may_fetch = @order.verb == :cover and (thing.article != :the or @memory.places.is_empty())
+  if may_fetch and @memory.find_vessel(@kitchen, thing, ware) is none { ware } else { none }
+}
+
+// The places that the cook could mean, with the likeliest first.
+fn Planner.places_to_cover(self, container: Thing?) -> List<Place> {
+  var places = if container is some(thing) { @places_called(thing) } else { @places_in_use() }
+  if @order.appliance is some(appliance) {
+    places.retain(place => appliance_of(@kitchen.station(place).heat) == appliance)
+    if places.is_empty() { fail orders.cover_and_heat() }
+  }
+
+  if @order.verb == :uncover { places.sort_by(place => not @kitchen.is_covered(place)) }
+  places
+}
+
+fn Planner.places_called(self, container: Thing) -> List<Place> {
+  usual = @container(container)
+  :ware(ware) = container.noun else return [usual]
+  is_any = container.article is :the | :bare and container.ordinal is none
+  if is_any and container.number is none { @memory.of_ware(ware) } else { [usual] }
+}
+
+// "It" may be a vessel that has only just been set out, but not one that has just been emptied.
+fn Planner.places_in_use(self) -> List<Place> {
+  latest = @memory.places.first() else return []
+  is_unused = not @kitchen.ledger.portions.any(each => each.came_from == latest)
+  filled = @kitchen.ledger.ids_by_place()
+  @memory.places.sorted_by(place => not (filled.has(place) or (place == latest and is_unused)))
+}

@@ -1,0 +1,172 @@
+// Tries covering and uncovering, in whole conversations.
+import ./chef { Trouble }
+import ./conversations { FewLines, Food, Opening, check_same_answer, session_after, spoken }
+import ./help
+import ./session { Session }
+
+// A slash separates the lines, and he has to follow each.
+pub fn after(lines: Str) -> Session { session_after(lines.split_text(" / ").map(line => "{line}")) }
+
+pub fn look(session: Session) -> List<Text> { help.places(session.kitchen) }
+
+pub fn blame(session: Session) -> List<(Trouble, Step)> {
+  session.chef.complaints.map(each => (each.trouble, each.cause))
+}
+
+pub fn check_refused(start: Session, line: Str) {
+  var session = copy start
+  _ = session.hear(line)
+  expect (line, session == start) == (line, true)
+}
+
+// Names all that's covered.
+pub fn covered(session: Session) -> Text {
+  session.kitchen.covers.keys().map(place => session.kitchen.name(place)).sorted().join(", ")
+}
+
+test "he covers what I name, or else the latest food" {
+  (line, expected) = each(
+    ("cover", "the bowl"),
+    ("cover it", "the bowl"),
+    ("cover it up", "the bowl"),
+    ("cover the pot", "the pot"),
+    ("cover the rice", "the pot"),
+    ("cover the water", "the pot"),
+    ("cover the pot of rice", "the pot"),
+    ("cover the rice in the pot", "the pot"),
+    ("cover it on the hob", "the pot"),
+    ("cover the onion", "the board"),
+    ("cover the board", "the board"),
+    ("cover the plate", "the plate"),
+    ("cover a tin", "the tin"),
+    ("take a pan / cover it", "the pan"),
+    ("bin it / cover it", "the board"),
+  )
+  session = after("simmer rice in water for a minute / chop an onion / take milk / {line}")
+  expect covered(session) == expected and session.entries.last()?.deed == "cover {expected}"
+  expect session.chef.times_troubled(:pointless) == 0
+}
+
+test "he uncovers what I name, or else the latest thing that's covered" {
+  start = "put rice in a pot / cover / put peas in a pan / cover / put milk in another pot"
+  expect covered(after("{start} / uncover {each("", "it", "them", "the peas")}")) == "pot 1"
+  expect covered(after("{start} / uncover {each("the rice", "the pot", "pot 1")}")) == "the pan"
+}
+
+test "covering what's covered, or uncovering what isn't, is wasted effort" {
+  (line, deed) =
+    each(("cover the pot", "try to cover the pot"), ("uncover the milk", "try to uncover the bowl"))
+  session = after("put rice in a pot / cover / take milk / {line}")
+  expect blame(session) == [(:pointless, 4)] and session.entries[3].deed == deed
+  expect covered(session) == "the pot"
+}
+
+test "he refuses to cover the bin, or to move or heat food to cover it" {
+  start = after("put rice in a pot / chop an onion / bin 5 g salt")
+  verb = each("cover", "uncover")
+  for rest in [
+    "the bin",
+    "the pan",
+    "the peas",
+    "200 g rice",
+    "half the rice",
+    "everything",
+    "the pot and the board",
+    "the rice and the onion",
+    "the onion in the pot",
+    "the pot on low",
+    "the pot at 180",
+    "it in the oven",
+    "it in the fridge",
+    "the pot off the heat",
+  ] {
+    check_refused(start, "{verb} {rest}")
+  }
+
+  check_refused(Session.new(), verb)
+}
+
+test "covering with food still adds it" {
+  start = after("grate cheese / put 2 chopped potatoes in a pot")
+  for rest in [
+    "with water",
+    "it with the cheese",
+    "the pot with 100 ml milk",
+    "the potatoes in flour",
+    "in oil",
+    "2 carrots with water",
+    "the cheese in a pan of water",
+  ] {
+    check_same_answer(start, "cover {rest}", "coat {rest}")
+  }
+}
+
+test "merely covering or uncovering moves no food and changes no heat" (
+  opening: Opening,
+  lines: FewLines,
+  food: Food,
+) {
+  var start = session_after([opening.line])
+  for line in lines { _ = start.hear(spoken(line)) }
+
+  for ending in ["", "in the oven", "on the hob", "from the pot", "off the heat", "on high"] {
+    var session = copy start
+    for verb in ["cover", "uncover"] {
+      _ = session.hear("{verb} {food.words} {ending}")
+      expect whereabouts(session) == whereabouts(start)
+    }
+  }
+}
+
+fn whereabouts(session: Session) -> (List<(Place, Int)>, List<Heat>, Int) {
+  kitchen = session.kitchen
+  (
+    kitchen.ledger.portions.map(each => (each.place, Int(each.amount))),
+    kitchen.stations.map((_, station) => station.heat),
+    kitchen.oven,
+  )
+}
+
+test "a cover stays on while he works on the food" {
+  line = each(
+    "add salt",
+    "stir it",
+    "taste it",
+    "drain it",
+    "plate the carrots",
+    "put half of it in a bowl",
+    "put it in the oven",
+    "serve half of it",
+  )
+  expect covered(after("put 2 carrots and water in a pot / cover / {line}")) == "the pot"
+}
+
+test "a cover comes off when its vessel is emptied or it's served, and the step says so" {
+  (lines, place) = each(
+    ("cover / pour it into a pan", "the pot"),
+    ("cover / bin it", "the pot"),
+    ("cover / drain it", "the pot"),
+    ("cover / serve", "the pot"),
+    ("plate it / cover / put it in a bowl", "the plate"),
+    ("plate it / cover / serve", "the plate"),
+    ("cover the plate / serve the stock", "the plate"),
+  )
+  session = after("put stock in a pot / {lines}")
+  expect covered(session) == ""
+  expect session.entries.last()?.story.join(" ") == "The cover comes off {place}."
+}
+
+test "look says what's covered" {
+  expect look(after("plate an apple / cover / put rice in a pot on low / cover / take milk")) == [
+    "- In the pot, over low heat, covered: 150 g rice.",
+    "- In the bowl: 250 ml milk.",
+    "- On the plate, covered: 1 apple.",
+  ]
+}
+
+test "uncovering food on a heat answers for a burn, and merely covering it doesn't" {
+  (lines, culprit) = each(("cover", 1), ("cover / uncover", 3), ("cover it for a minute", 2))
+  session =
+    after("{each("fry", "bake")} a potato for a minute / {lines} / chill 100 ml milk for 6 hours")
+  expect blame(session) == [(:burnt, culprit)]
+}

@@ -86,6 +86,59 @@ test "he refuses to cover the bin, or to move or heat food to cover it" {
   check_refused(Session.new(), verb)
 }
 
+const lids = [
+  "a lid", "the lid", "foil", "the tin foil", "cling film", "a clean tea towel", "a cover",
+]
+
+test "every cover acts alike, however it's put on" {
+  start = after("roast a chicken for a minute / simmer rice in water for a minute")
+  lid = each(lids)
+  for wording in ["cover with *", "cover loosely with *", "put * on", "put on *", "put * back"] {
+    check_same_answer(start, wording.replace("*", lid), "cover")
+  }
+
+  for name in ["it", "the chicken", "the tin", "the chicken in the oven", "the plate", "the bin"] {
+    for wording in ["cover # with *", "cover # in *", "put * on #", "place * over #"] {
+      check_same_answer(start, wording.replace("*", lid).replace("#", name), "cover {name}")
+    }
+  }
+}
+
+test "every cover acts alike, however it's taken off" {
+  start = after("roast a chicken for a minute / cover / simmer rice in water for a minute / cover")
+  lid = each(lids)
+  for wording in ["take * off", "take off *", "remove *", "carefully lift *"] {
+    check_same_answer(start, wording.replace("*", lid), "uncover the pot")
+  }
+
+  for name in ["it", "the chicken", "the water", "the tin", "the pot of rice", "the plate"] {
+    for wording in ["take * off #", "remove * from #", "remove * on #"] {
+      check_same_answer(start, wording.replace("*", lid).replace("#", name), "uncover {name}")
+    }
+  }
+}
+
+test "he refuses any other use of a cover, and never does it to the food" {
+  start = after("grate cheese / simmer rice in water for a minute / cover")
+  for line in [
+    "bin the foil",
+    "put the foil in the bin",
+    "put the lid away",
+    "put foil in the pot",
+    "put it on foil",
+    "place on a tea towel",
+    "chop the lid",
+    "take a lid",
+    "add water to cover",
+    "cover with foil and the cheese",
+    "cover with water and a lid",
+    "cover it in oil with foil",
+    "remove the lid and the rice",
+  ] {
+    check_refused(start, line)
+  }
+}
+
 test "covering with food still adds it" {
   start = after("grate cheese / put 2 chopped potatoes in a pot")
   for rest in [

@@ -1,10 +1,61 @@
 // Reads the words about lids and other covers.
 part of orders
 
+// Reads the cover that the verb handles, and returns how many words that took.
+fn Clause.read_lid(edit self, rest: [Text]) -> Size? {
+  is_covering = @verb_word == "cover" or @names_lid
+  if is_covering and lids.find(rest) is some((:manner, size)) { return size }
+
+  is_means = @verb_word is "cover" | "top" and rest[0] is "with" | "in"
+  if not is_means and not @awaits_lid() { return none }
+
+  start = if is_means { 1 } else { 0 }
+  size = try lid_size(rest[start..])
+  @names_lid = true
+  start + size
+}
+
+// A cover could be the verb's object here, as it isn't in "put it on foil" or "add water to cover".
+fn Clause.awaits_lid(self) -> Bool {
+  if @thing != Thing {} or not @order.things.is_empty() { return false }
+
+  match @verb_word {
+    "put" => @preposition is none or @preposition_words == "on"
+    "place" | "lay" | "add" | "return" => @preposition is none
+    "take" | "remove" | "lift" | "pull" => @preposition is none | some(:off)
+    else => false
+  }
+}
+
+// The count of words in the cover that `rest` begins with, as in "a clean tea towel".
+fn lid_size(rest: [Text]) -> Size? {
+  var at = 0
+  loop {
+    (word, size) = try lids.find(rest[at..])
+    at += size
+    if word == :name { return at }
+  }
+}
+
 // Returns none unless the clause is just about a cover.
 fn Clause.covering_verb(self) -> Verb? {
   if @verb == :uncover { return @verb }
-  if @verb_word == "cover" and not @covers_with_food() { :cover } else { none }
+  if @verb_word == "cover" and not @covers_with_food() { return :cover }
+  if not @names_lid { return none }
+  if @heard.has(:alongside) or @verb_word == "cover" { fail lid_and_food() }
+
+  is_off = @heard.has(:off) or @heard.has(:from)
+  if @verb == :lift and (is_off or @verb_word is "remove" | "lift") { return :uncover }
+
+  is_on = @heard.has(:onto)
+    or (not @order.is_adding and (@verb_word is "add" | "top" | "return" or @fillers.has("back")))
+  if @verb == :add and is_on and not is_off { return :cover }
+
+  fail refusal("A cover goes on or comes off. Which is it?")
+}
+
+fn lid_and_food() -> Refusal {
+  refusal("One thing at a time. The cover is one instruction, and the food is another.")
 }
 
 // As in "cover with water" or "cover the chicken in flour", unlike "cover the rice in the pot".

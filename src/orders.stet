@@ -7,7 +7,7 @@ import ./liquids
 import ./methods
 import ./pantry { Ingredient }
 import ./vocabulary {
-  Article, Noun, Preposition, Term, Unit, Verb, exactness, goals, terms, times, units, verbs,
+  Article, Noun, Preposition, Term, Unit, Verb, exactness, goals, lids, terms, times, units, verbs,
 }
 import ./words { BadNumber, Number, one }
 
@@ -115,6 +115,8 @@ type Clause {
   is_after_stirring: Bool = false,  // No comma or verb has come since the word "stirring".
   is_gentle: Bool = false,          // "Gently" was said, and not of the stirring.
   is_idle: Bool = false,            // The verb only lets the food be.
+  names_lid: Bool = false,          // The verb handles a cover, as in "remove the foil".
+  is_past_lid: Bool = false,        // A comma or an "and" has come since.
 }
 
 // Returns the line's orders, of which there may be several, as in "add the flour and stir".
@@ -216,6 +218,7 @@ fn Clause.read(edit self, rest: [Text]) -> Size {
   }
 
   is_after_noun = replace(edit @is_after_noun, false)
+  if @read_lid(rest) is some(size) { return size }
   if @read_verb(rest) is some(size) {
     @previous = :lead_in
     @is_after_stirring = false
@@ -321,6 +324,7 @@ fn Clause.read_joiner(edit self, word: Str, previous: Role, rest: [Text]) {
 
   @fix_heat()
   @fillers.clear()
+  @is_past_lid = @names_lid
   if word == "," { @is_after_stirring = false }
   @previous = match (word, previous) {
     (",", _) => :comma
@@ -716,6 +720,7 @@ fn Clause.refuse_longer_name(self, spoken: [Text], rest: [Text]) {
 
 fn Clause.read_noun(edit self, noun: Noun, spoken: [Text], rest: [Text]) -> Size {
   if is_food_name(noun) { @refuse_longer_name(spoken, rest) }
+  if @is_past_lid { fail lid_and_food() }
 
   var thing = Thing {
     ..replace(edit @thing, Thing {}),

@@ -132,6 +132,7 @@ pub const verbs = define_verbs()
 pub const units = define_units()
 pub const times = define_times()
 pub const goals = define_goals()
+pub const lids = define_lids()
 pub const terms = define_terms()
 
 fn define_verbs() -> Lexicon<Verb> {
@@ -177,6 +178,21 @@ fn define_goals() -> Lexicon<Goal?> {
   lexicon.define("set, sets, firm", :set)
   lexicon.define("smooth, combined, mixed, fluffy, stiff, stiff peaks, soft peaks, pale", none)
   lexicon.define("creamy, elastic, frothy, dissolved", none)
+  lexicon
+}
+
+// The names of covers, and the words that can go with them. They mean nothing anywhere else.
+pub type LidWord = name | description | manner
+
+fn define_lids() -> Lexicon<LidWord> {
+  var lexicon = Lexicon<LidWord> {}
+  lexicon.define("lid, cover, foil, tinfoil, cling film, clingfilm, plastic wrap, tea towel", :name)
+  lexicon.define(
+    "a, an, the, its, some, sheet of, piece of, tin, aluminium, aluminum",
+    :description,
+  )
+  lexicon.define("clean, damp, tight, tight fitting", :description)
+  lexicon.define("tightly, loosely", :manner)
   lexicon
 }
 

@@ -181,7 +181,7 @@
 - If my very next instruction after covering has him move all that food to a vessel of his choosing, to cook or
   chill it, he covers that one. He doesn't after a "covered" in passing, or if I say "uncovered".
 - Steps say when a cover goes on or off. They say that food cooks under one, unless that's only for a moment in
-  which nothing happens to it. `look` says "covered".
+  which it doesn't cook through, brown or burn. `look` says "covered".
 - Under a cover, liquid boils away at a quarter of the rate, and food browns and burns at half the pace. It heats,
   cools, rises and cooks through as it does without.
 - A vessel boils over once its liquid has boiled under a cover for 2 minutes on end, over medium or high heat, with

@@ -20,6 +20,7 @@ pub data Deed {
   asides: List<Text> = [],
   futility: Futility? = none,
   binned: List<Id> = [],
+  has_waited: Bool = false,  // He let time pass on purpose.
 }
 
 // One instruction, while it's being carried out at its site.
@@ -98,7 +99,7 @@ fn perform_general(edit kitchen: Kitchen, order: Order) -> Deed {
       seconds = order.seconds else 60
       for place in places(kitchen) { kitchen.leave_on_heat(place) }
       kitchen.pass(seconds)
-      return Deed { text: "wait for {prose.duration(seconds)}" }
+      return Deed { text: "wait for {prose.duration(seconds)}", has_waited: seconds > 0 }
     }
     :stop => Deed { text: stop_all(edit kitchen, order) }
     :serve => Deed { text: "serve what is on the plate" }
@@ -107,7 +108,11 @@ fn perform_general(edit kitchen: Kitchen, order: Order) -> Deed {
 
   seconds = order.seconds else return deed
   kitchen.pass(seconds)
-  Deed { ..deed, text: "{deed.text} and wait for {prose.duration(seconds)}" }
+  Deed {
+    ..deed,
+    text: "{deed.text} and wait for {prose.duration(seconds)}",
+    has_waited: seconds > 0,
+  }
 }
 
 // Stops the cooking in the oven, or else everywhere, and returns the words for that.
@@ -445,6 +450,8 @@ fn Job.spend_time(edit self, edit kitchen: Kitchen) -> Int {
   pause = if @deed.text.ends_with(heat_phrase(kitchen, :unlit_oven)) { "," } else { "" }
   if seconds > 0 { @deed.text += "{pause} for {prose.duration(seconds)}" }
   if @order.is_stirring { @deed.text += ", stirring" }
+  @deed.has_waited = seconds > 0
+  if @deed.has_waited and kitchen.is_covered(@site) { @deed.text += ", covered" }
   seconds
 }
 

@@ -70,6 +70,7 @@ pub table Opening | line: Str {
   oven_off        | "bake chicken for 10 minutes, then turn off the oven"
   custard         | "whisk 2 eggs and 300 ml milk in a pot"
   sauce           | "thicken 30 g butter, 30 g flour and 400 ml milk"
+  covered         | "fry chicken for a minute, then cover it"
 }
 
 // Each boils food in the first pot.

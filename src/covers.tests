@@ -2,6 +2,7 @@
 import ./chef { Trouble }
 import ./conversations { FewLines, Food, Opening, check_same_answer, session_after, spoken }
 import ./help
+import ./pantry { Ingredient }
 import ./session { Session }
 
 // A slash separates the lines, and he has to follow each.
@@ -17,6 +18,12 @@ pub fn check_refused(start: Session, line: Str) {
   var session = copy start
   _ = session.hear(line)
   expect (line, session == start) == (line, true)
+}
+
+// All that he says as he serves.
+pub fn verdict(start: Session) -> Text {
+  var session = copy start
+  session.hear("serve").join("\n")
 }
 
 // Names all that's covered.
@@ -222,4 +229,97 @@ test "uncovering food on a heat answers for a burn, and merely covering it doesn
   session =
     after("{each("fry", "bake")} a potato for a minute / {lines} / chill 100 ml milk for 6 hours")
   expect blame(session) == [(:burnt, culprit)]
+}
+
+const stew = "put 500 g chopped beef, 2 chopped carrots and 500 ml stock in a pot"
+
+test "a covered stew doesn't dry out in two hours" {
+  (cooking, steps) = ("cover and simmer for 2 hours", 4)
+  session = after("{stew} / {cooking}")
+  expect look(session) == [
+    "- In the pot, over low heat, covered: 500 g beef (chopped, cooked);"
+      + " 2 carrots (chopped, cooked); 500 ml stock.",
+  ]
+  expect session.entries.size + 1 == steps
+  for words in ["this is: BEEF AND CARROT STEW.", "(4 of 5)", "After 0 complaints"] {
+    expect verdict(session).contains(words)
+  }
+}
+
+test "a chicken cooks through under foil, and browns once that's off" {
+  start = "put a chicken in a tin / cover with foil / roast at 190 for 1 hour"
+  expect look(after(start))
+    == ["- In the tin, in the oven at 190°C, covered: 1400 g chicken (cooked)."]
+  expect look(after("{start} / remove the foil / roast for 25 minutes"))
+    == ["- In the tin, in the oven at 190°C: 1400 g chicken (browned)."]
+  expect blame(after("{start} / remove the foil / chill 100 ml milk for 3 hours")) == [(:burnt, 4)]
+}
+
+test "dough rises under a tea towel, and water is no cover" {
+  session = after(
+    "mix 500 g flour, 7 g yeast, 10 g salt and 300 ml water / put it in a tin"
+      + " / cover with a tea towel and leave to rise for an hour"
+      + " / put 2 chopped potatoes in a pot / cover with water"
+  )
+  check_refused(session, "cover the bin")
+  expect session.entries[3].story == ["The dough rises."] and blame(session).is_empty()
+  expect look(session)[0].starts_with("- In the tin, covered: the dough")
+  expect look(session)[1] == "- In the pot: 2 potatoes (chopped); 500 ml water."
+}
+
+test "steps say when food cooks under a cover" {
+  session = after("{stew} / cover / simmer for a minute / add salt / wait a minute")
+  expect session.entries[2].deed.ends_with("over low heat for 1 minute, covered")
+  expect session.entries[3].story.is_empty()
+  expect session.entries[4].story == ["The food in the pot cooks on, covered."]
+}
+
+// The seconds that the last line takes, after `start`.
+fn seconds_for(start: Str, line: Str) -> Int {
+  after("{start} / {line}").kitchen.seconds - after(start).kitchen.seconds
+}
+
+// A taste takes as long as covering does, and a gram of beef doesn't cool the pan.
+test "under a cover, drying takes four times as long, browning twice, and all else no longer" {
+  (start, line, open, closed) = each(
+    ("put 960 ml boiling stock in a pot", "reduce it", 1200, 4800),
+    ("heat a pan / add 1 g beef", "brown it", 230, 470),
+    ("heat a pan / add 1 g beef", "fry it until burnt", 710, 1430),
+    ("heat a pan / add 1 g beef", "fry it", 230, 230),
+    ("put a litre of water in a pot", "boil it", 140, 140),
+    ("put a litre of boiling water in a pot", "cool it", 260, 260),
+    ("mix 500 g flour, yeast and 300 ml water", "let it rise", 1780, 1780),
+  )
+  expect (seconds_for("{start} / taste", line), seconds_for("{start} / cover", line))
+    == (open, closed)
+}
+
+table Setting | words: Str {
+  low         | "on low"
+  medium      | "on medium"
+  high        | "on high"
+  slow_oven   | "in the oven at 130"
+  hot_oven    | "in the oven at 240"
+}
+
+type Grams = Int where 1 <= it <= 2000
+type Filling = List<(Ingredient, Grams)> where 1 <= it.size <= 4
+
+test "covered food never dries out or burns sooner" (
+  filling: Filling,
+  setting: Setting,
+  is_mixed: Bool,
+) {
+  listing = filling.map(((ingredient, grams)) => "{grams} g {ingredient.label}").join(" and ")
+  start = "{if is_mixed { "mix" } else { "put" }} {listing} in a pot / put it {setting.words}"
+  var open = after("{start} / taste"), closed = after("{start} / cover")
+  for minutes in [1, 2, 3, 5, 10, 20, 40, 80, 160] {
+    _ = open.hear("wait {minutes} minutes")
+    _ = closed.hear("wait {minutes} minutes")
+    for id, portion in closed.kitchen.ledger.portions {
+      twin = open.kitchen.ledger.portions[id]
+      expect portion.progress.drying <= twin.progress.drying
+      expect twin.has(:burnt) or not portion.has(:burnt)
+    }
+  }
 }

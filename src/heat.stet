@@ -11,6 +11,10 @@ const cooking_degrees = 70
 // Browning takes this many times as long in the oven as in a pan.
 const oven_browning = 4
 
+// Under a cover, browning and boiling dry take this many times as long.
+const covered_browning = 2
+const covered_drying = 4
+
 // The pantry's times are for meat up to the first weight. A joint's grow until the second.
 pub const largest_cut = 500 * gram
 const largest_joint = 5000 * gram
@@ -27,6 +31,7 @@ data Climate {
   oven: OvenDegrees,
   seconds: Int,
   is_stirred: Bool,
+  is_covered: Bool,
   is_wet: Bool,
   has_salt: Bool,
   has_dough: Bool,  // Its flour is bound with egg or liquid, and not just with fat.
@@ -215,7 +220,7 @@ fn Kitchen.tick(edit self, place: Place, ids: [Id], seconds: Int, is_stirred: Bo
   station = Station { ..before, degrees: @next_degrees(before, contents, seconds) }
   @stations[vessel] = station
 
-  climate = @climate_of(contents, station, seconds, is_stirred)
+  climate = @climate_of(contents, station, seconds, is_stirred, @is_covered(place))
   var is_changing = station.degrees != before.degrees
   for id in ids {
     invariant ledger.only_advances((old self).ledger.portions, @ledger.portions)
@@ -316,6 +321,7 @@ fn Kitchen.climate_of(
   station: Station,
   seconds: Int,
   is_stirred: Bool,
+  is_covered: Bool,
 ) -> Climate {
   claim result.has_roast
     == (station.heat == :oven
@@ -329,6 +335,7 @@ fn Kitchen.climate_of(
     oven: @oven,
     seconds,
     is_stirred,
+    is_covered,
     is_wet: is_wet(contents),
     has_salt: has_ingredient(contents, :salt),
     has_dough: contents.any(
@@ -438,6 +445,7 @@ fn gain_in(portion: Portion, climate: Climate) -> Progress {
   if station.is_heated() and surface > 120 and can_brown(portion) and not portion.has(:burnt) {
     needed = pace * 50 * if climate.is_stirred { 2 } else { 1 }
     gain.browning = (seconds * done * (surface - 120)).ceil_div(needed)
+    if climate.is_covered { gain.browning = gain.browning.ceil_div(covered_browning) }
   }
 
   if climate.has_roast and not food.is_joint(portion) {
@@ -445,7 +453,8 @@ fn gain_in(portion: Portion, climate: Climate) -> Progress {
   }
 
   if station.is_heated() and station.degrees >= 85 and is_runny(portion) {
-    lost = (seconds * steam_per_minute(station.heat) * done / 60).ceil_div(climate.runny)
+    var lost = (seconds * steam_per_minute(station.heat) * done / 60).ceil_div(climate.runny)
+    if climate.is_covered { lost = lost.ceil_div(covered_drying) }
     gain.drying = min(lost, done - so_far.drying)
   }
 

@@ -66,6 +66,21 @@ test "a heavier joint never cooks through, browns or burns sooner" (
   }
 }
 
+test "a heavier joint is no quicker when both are covered" (
+  meat: Meat,
+  one: JointGrams,
+  other: JointGrams,
+  company: Company,
+  degrees: Degrees,
+) {
+  start = "put * g {meat.name} and {company.words} in a tin. cover it"
+  for stage in Stage.all {
+    roasting = "roast at {degrees} until {stage.word}"
+    expect seconds_for([start.replace("*", "{min(one, other)}"), roasting])
+      <= seconds_for([start.replace("*", "{max(one, other)}"), roasting])
+  }
+}
+
 test "a joint that's just too heavy for its liquid to cover is no quicker for it" {
   (company, grams) = each((Company.wine, 800), (Company.stock, 1840), (Company.bath, 6000))
   (stage, meat) = (each(Stage.all), each(Meat.all))

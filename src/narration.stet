@@ -75,6 +75,21 @@ pub fn tell(kitchen: Kitchen, site: Place?) -> List<Text> {
   sentences
 }
 
+// Says where food has cooked under a cover, if he waited or something came of it. A deed that waits
+// says that of its own site.
+pub fn tell_covered_cooking(kitchen: Kitchen, site: Place?, has_waited: Bool) -> List<Text> {
+  kitchen.covers.keys()
+    .filter(place => kitchen.station(place).is_heated())
+    .filter(place => if has_waited {
+      place != site and not kitchen.ledger.ids_at(place).is_empty()
+    } else {
+      kitchen.events.any(
+        event => event.place == place and event.change is :cooked | :browned | :burnt
+      )
+    })
+    .map(place => "The food {kitchen.within(place)} cooks on, covered.")
+}
+
 // The first of the water has boiled away, but there's more.
 fn was_topped_up(dried: [Portion], contents: [Portion]) -> Bool {
   dried.all(each => each.ingredient == :water) and contents.any(food.is_runny_water)

@@ -161,6 +161,19 @@ fn check_covers(reading: Reading, entry: Entry, before: Session, after: Session)
   }
 }
 
+// A step that takes time tells of all the food that cooks under a cover, and no step invents any.
+fn check_covered_cooking(reading: Reading, entry: Entry, after: Session) {
+  var told = steps.places_after("The food in ", entry.story)
+  if reading.is_covered { told.extend(reading.sites()) }
+  expect told.all(place => after.kitchen.is_covered(place))
+
+  for place in after.kitchen.covers.keys() {
+    is_cooking =
+      after.kitchen.station(place).is_heated() and not after.kitchen.ledger.at(place).is_empty()
+    if is_cooking and reading.seconds is not none { expect told.has(place) }
+  }
+}
+
 // A step with no time in it takes a moment.
 fn check_time(reading: Reading, before: Session, after: Session) {
   taken = after.kitchen.seconds - before.kitchen.seconds
@@ -214,6 +227,7 @@ fn check_step(before: Session, after: Session) {
   check_moves(reading, before, after)
   check_heat(reading, before, after)
   check_covers(reading, entry, before, after)
+  check_covered_cooking(reading, entry, after)
   check_time(reading, before, after)
   check_story(entry, before, after)
   for phrase in reading.phrases { check_draining(phrase, after) }

@@ -95,6 +95,7 @@ fn Session.follow(edit self, heard: Order) -> List<Text> {
   mood = @chef.mood()
   deed = actions.perform(edit @kitchen, edit @memory, order, plan)
   story = narration.tell(@kitchen, deed.site)
+    + narration.tell_covered_cooking(@kitchen, deed.site, deed.has_waited)
   @entries.push(Entry { said: order.said, deed: deed.text, story })
 
   mutter = voice.mutter(mood, @kitchen.step).map(text => "{text} ") else ""

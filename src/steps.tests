@@ -15,9 +15,11 @@ pub data Reading {
   degrees: Int?,
   seconds: Int?,
   is_stirred: Bool,
+  is_covered: Bool,
 }
 
-pub fn read_step(deed: Str) -> Reading {
+pub fn read_step(step: Str) -> Reading {
+  deed = step.trim_suffix(", covered")
   (rest, duration) = deed.trim_suffix(", stirring").replace(" and wait", "").cut_text(" for ")
   (actions, heat) = cut_heat(rest)
   degrees = rest.words().last()?.strip_suffix("°C")?.to_int()
@@ -27,6 +29,7 @@ pub fn read_step(deed: Str) -> Reading {
     degrees,
     seconds: duration.map(seconds_in),
     is_stirred: deed.ends_with(", stirring"),
+    is_covered: deed != step,
   }
 }
 

@@ -34,6 +34,7 @@ type Job {
   kept: Set<Id>,               // What draining mustn't bin.
   keeps_wet: Bool,
   is_straining: Bool,  // The liquid is drained to the site, and not from it.
+  covered: Bool?,
   stops_source: Bool,  // As in "off the heat, pour off the oil".
   deed: Deed,
 }
@@ -71,6 +72,7 @@ pub fn perform(edit kitchen: Kitchen, edit memory: Memory, order: Order, plan: P
     kept: plan.kept,
     keeps_wet: plan.keeps_wet,
     is_straining,
+    covered: plan.covered,
     stops_source,
     deed: Deed { site },
   }
@@ -269,6 +271,7 @@ fn Job.work(edit self, edit kitchen: Kitchen) {
   claim before Kitchen.drain(_, _, kept) { kept.has_all(old @kept) }
   claim only_advances((old kitchen).ledger.portions, kitchen.ledger.portions)
 
+  covering: Text? = if @covered is some(is_on) { @set_cover(edit kitchen, is_on) } else { none }
   before = kitchen.station(@site).heat
   heat = @heat_to_set(kitchen, before)
 
@@ -291,8 +294,12 @@ fn Job.work(edit self, edit kitchen: Kitchen) {
     if @stops_source { @deed.text += " {heat_phrase(kitchen, :off)}" }
   }
 
-  has_worked =
-    kitchen.events.size > earlier_events or @has_gathered or kitchen.station(@site).heat != before
+  if covering is some(words) { @deed.text = "{words}, then {@deed.text}" }
+
+  has_worked = covering is not none
+    or kitchen.events.size > earlier_events
+    or @has_gathered
+    or kitchen.station(@site).heat != before
   seconds = @spend_time(edit kitchen)
   is_tending_heat = @order.verb is :stir | :whisk | :flip and kitchen.station(@site).is_heated()
   is_harmless = @order.verb is :taste | :serve | :lift | :cool

@@ -50,7 +50,12 @@ fn is_tended(place: Place, said: Str, reading: Reading, before: Session) -> Bool
   is_cooking = verb is "heat" | "melt" | "cook" | "fry" | "brown" | "burn" | "scramble" | "boil"
     | "simmer" | "reduce" | "thicken" | "bake"
   is_waiting = said.contains("until") or said.cut(' ').0 is "cool" | "chill" | "rise"
-  if is_cooking or is_waiting or verb == "uncover" or reading.seconds is not none { return true }
+  if is_cooking
+      or is_waiting
+      or reading.covering?.verb == "uncover"
+      or reading.seconds is not none {
+    return true
+  }
 
   heat = reading.heat else return false
   is_lower = was is :hob(old_flame) and heat is :hob(flame) and Int(flame) < Int(old_flame)

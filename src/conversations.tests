@@ -57,6 +57,8 @@ pub table Ending | words: Str {
   sink           | "into the sink"
   sauce          | "into the sauce"
   gently         | "gently"
+  covered        | "covered"
+  uncovered      | "with the lid off"
 }
 
 // Every conversation starts with one of these, so that there's food for its words to refer to.

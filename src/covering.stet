@@ -50,7 +50,11 @@ fn Planner.places_called(self, container: Thing) -> List<Place> {
   usual = @container(container)
   :ware(ware) = container.noun else return [usual]
   is_any = container.article is :the | :bare and container.ordinal is none
-  if is_any and container.number is none { @memory.of_ware(ware) } else { [usual] }
+  if is_any and container.number is none and container.covered is none {
+    @memory.of_ware(ware)
+  } else {
+    [usual]
+  }
 }
 
 // "It" may be a vessel that has only just been set out, but not one that has just been emptied.
@@ -59,4 +63,12 @@ fn Planner.places_in_use(self) -> List<Place> {
   is_unused = not @kitchen.ledger.portions.any(each => each.came_from == latest)
   filled = @kitchen.ledger.ids_by_place()
   @memory.places.sorted_by(place => not (filled.has(place) or (place == latest and is_unused)))
+}
+
+// Settles the cover for any other job, once its site is known.
+fn Planner.settle_cover(edit self) {
+  @plan.covered = @order.covered
+  if @plan.covered is not none and @plan.site == Site.at(:bin) {
+    fail refusal("I don't cook in the bin.")
+  }
 }

@@ -1,35 +1,8 @@
 // Tries covering and uncovering, in whole conversations.
-import ./chef { Trouble }
 import ./conversations { FewLines, Food, Opening, check_same_answer, session_after, spoken }
-import ./help
+import ./meals { after, blame, check_refused, covered, look, verdict }
 import ./pantry { Ingredient }
 import ./session { Session }
-
-// A slash separates the lines, and he has to follow each.
-pub fn after(lines: Str) -> Session { session_after(lines.split_text(" / ").map(line => "{line}")) }
-
-pub fn look(session: Session) -> List<Text> { help.places(session.kitchen) }
-
-pub fn blame(session: Session) -> List<(Trouble, Step)> {
-  session.chef.complaints.map(each => (each.trouble, each.cause))
-}
-
-pub fn check_refused(start: Session, line: Str) {
-  var session = copy start
-  _ = session.hear(line)
-  expect (line, session == start) == (line, true)
-}
-
-// All that he says as he serves.
-pub fn verdict(start: Session) -> Text {
-  var session = copy start
-  session.hear("serve").join("\n")
-}
-
-// Names all that's covered.
-pub fn covered(session: Session) -> Text {
-  session.kitchen.covers.keys().map(place => session.kitchen.name(place)).sorted().join(", ")
-}
 
 test "he covers what I name, or else the latest food" {
   (line, expected) = each(
@@ -234,7 +207,11 @@ test "uncovering food on a heat answers for a burn, and merely covering it doesn
 const stew = "put 500 g chopped beef, 2 chopped carrots and 500 ml stock in a pot"
 
 test "a covered stew doesn't dry out in two hours" {
-  (cooking, steps) = ("cover and simmer for 2 hours", 4)
+  (cooking, steps) = each(
+    ("cover and simmer for 2 hours", 4),
+    ("simmer, covered, for 2 hours", 3),
+    ("simmer for 2 hours with the lid on", 3),
+  )
   session = after("{stew} / {cooking}")
   expect look(session) == [
     "- In the pot, over low heat, covered: 500 g beef (chopped, cooked);"

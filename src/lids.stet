@@ -51,8 +51,10 @@ fn Clause.covering_verb(self) -> Verb? {
     or (not @order.is_adding and (@verb_word is "add" | "top" | "return" or @fillers.has("back")))
   if @verb == :add and is_on and not is_off { return :cover }
 
-  fail refusal("A cover goes on or comes off. Which is it?")
+  fail on_or_off()
 }
+
+fn on_or_off() -> Refusal { refusal("A cover goes on or comes off. Which is it?") }
 
 fn lid_and_food() -> Refusal {
   refusal("One thing at a time. The cover is one instruction, and the food is another.")
@@ -64,4 +66,67 @@ fn Clause.covers_with_food(self) -> Bool {
   is_in_food = @order.target is some(target)
     and (target.noun is not :ware(_) | :plate | :bin or things.size > 1 and @order.is_adding)
   @heard.has(:alongside) or (not things.is_empty() and (is_in_food or @heard.has(:into)))
+}
+
+// Reads "covered", "with the lid off" or the like, and returns how many words that took.
+fn Clause.read_covered(edit self, rest: [Text]) -> Size? {
+  is_left = @verb_word == "leave"
+    and @order.things.is_empty()
+    and @preposition is none
+    and @thing == Thing {}
+  (is_on, size) = try (in_passing(rest) else if is_left { lid_position(rest) } else { none })
+  if @thing.article == :the and noun_ahead(rest[size..]) is some(:ware(_)) {
+    @thing.covered = is_on
+    return size
+  }
+
+  if @order.covered is some(was_on) and was_on != is_on { fail on_or_off() }
+  @order.covered = is_on
+  @lid_words = rest[..size].join(" ")
+  size
+}
+
+// Returns whether the words that `rest` begins with ask for a cover, and how many they are.
+fn in_passing(rest: [Text]) -> (Bool, Size)? {
+  match rest {
+    ["uncovered", ..] => (false, 1)
+    ["covered", "with" | "in", ..] if lid_size(rest[2..]) is some(size) => (true, 2 + size)
+    // "Covered with cheese" isn't about a lid, but "covered in the oven" is.
+    ["covered", "with" | "in", ..] if names_food_first(rest[2..]) => none
+    ["covered", ..] => (true, 1)
+    ["tightly" | "loosely", "covered", ..] =>
+      in_passing(rest[1..]).map(((is_on, size)) => (is_on, 1 + size))
+    ["with", ..] => lid_position(rest[1..]).map(((is_on, size)) => (is_on, 1 + size))
+    else => none
+  }
+}
+
+// As in "the lid off". A cover is on unless the words say otherwise.
+fn lid_position(rest: [Text]) -> (Bool, Size)? {
+  size = try lid_size(rest)
+  (is_on, more) = lid_positions.find(rest[size..]) else (true, 0)
+  (is_on, size + more)
+}
+
+fn names_food_first(rest: [Text]) -> Bool {
+  for at in 0..rest.size {
+    match terms.find(rest[at..])?.0 {
+      some(:noun(:ware(_) | :plate | :bin) | :hob | :oven | :fridge | :preposition(_)) =>
+        return false
+      some(:noun(_)) => return true
+      else => {}
+    }
+  }
+
+  false
+}
+
+// The order cooks, leaves, rests, cools, chills or proves food, in whatever words.
+fn Clause.can_be_covered(self, order: Order) -> Bool {
+  match order.verb {
+    :wait | :rest | :lower | :raise => true
+    :add | :turn => order.heat is some(:hob(_) | :oven | :fridge)
+    :lift => @heard.has(:aside)
+    else => methods.method_of(order.verb) is not none
+  }
 }

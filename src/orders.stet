@@ -7,7 +7,8 @@ import ./liquids
 import ./methods
 import ./pantry { Ingredient }
 import ./vocabulary {
-  Article, Noun, Preposition, Term, Unit, Verb, exactness, goals, lids, terms, times, units, verbs,
+  Article, Noun, Preposition, Term, Unit, Verb, exactness, goals, lid_positions, lids, terms, times,
+  units, verbs,
 }
 import ./words { BadNumber, Number, one }
 
@@ -34,6 +35,7 @@ pub data Thing {
   is_ground: Bool = false,
   is_rest: Bool = false,  // As in "the rest of the water".
   ordinal: Int? = none,   // As in "the second bowl" or "bowl 2".
+  covered: Bool? = none,  // As in "the covered pot".
   words: Text = "it",
 }
 
@@ -72,6 +74,7 @@ pub data Order {
   is_switching_off: Bool = false,  // As in "turn it off", and not "take it out of the oven".
   is_switching_on: Bool = false,   // As in "turn it back on".
   leaves_in_oven: Bool = false,    // As in "let it rest in the oven", with no level or degrees.
+  covered: Bool? = none,           // As in "simmer, covered" or "with the lid off".
   pouring: Pouring = :plain,
   turning: Turning? = none,
 }
@@ -117,6 +120,7 @@ type Clause {
   is_idle: Bool = false,            // The verb only lets the food be.
   names_lid: Bool = false,          // The verb handles a cover, as in "remove the foil".
   is_past_lid: Bool = false,        // A comma or an "and" has come since.
+  lid_words: Text = "",             // Those that were said in passing, as in "with the lid on".
 }
 
 // Returns the line's orders, of which there may be several, as in "add the flour and stir".
@@ -219,6 +223,11 @@ fn Clause.read(edit self, rest: [Text]) -> Size {
 
   is_after_noun = replace(edit @is_after_noun, false)
   if @read_lid(rest) is some(size) { return size }
+  if @read_covered(rest) is some(size) {
+    @previous = previous
+    return size
+  }
+
   if @read_verb(rest) is some(size) {
     @previous = :lead_in
     @is_after_stirring = false
@@ -455,6 +464,7 @@ fn Clause.read_quantity(
     else rest.size
   counts_nothing = rest.is_empty()
     or rest[0] is "." | "," | "for" | "and" | "then" | "until" | "till" | "overnight"
+    or in_passing(rest) is not none
     or ((@is_for_oven or @verb == :bake) and rest[0] is "in" | "on")
     or (@is_heat_the_object and terms.find(rest) is some((:preposition(_), _)))
   if scale > 0 or (@preposition == :onto and counts_nothing) {
@@ -805,10 +815,14 @@ fn Clause.finish(self, said: Str) -> Order? {
 
   if @covering_verb() is some(verb) {
     if @order.heat is not none or @order.degrees is not none { fail cover_and_heat() }
+    if @order.covered is not none { fail on_or_off() }
     return Order { ..@order, said, verb }
   }
 
-  var order = Order { ..@order, said, verb: @verb else :add }
+  // The "on" or "off" of a lid says nothing about a heat or a liquid, so it's left out until the
+  // end.
+  plain = if @lid_words.is_empty() { "{said}" } else { said.replace(@lid_words, "") }
+  var order = Order { ..@order, said: plain, verb: @verb else :add }
   order.pouring = @pouring(order)
   is_salted_already = order.pouring != :plain and order.things.all(each => each.article == :the)
   if @is_salted and not is_salted_already {
@@ -859,7 +873,8 @@ fn Clause.finish(self, said: Str) -> Order? {
     else => none
   }
 
-  order
+  if order.covered is not none and not @can_be_covered(order) { fail lid_and_food() }
+  Order { ..order, said }
 }
 
 // It stops a heat, unlike "stop cooking it" or "remove from the oven", which move a vessel.

@@ -47,6 +47,7 @@ pub data Plan {
   keeps_wet: Bool = false,  // The water is his choice, so he won't wait until it runs out.
   is_pouring: Bool = false,  // A liquid leaves its place without the food that's in it.
   kept: Set<Id> = Set(),  // Draining bins none of these, even if they end up with the drained food.
+  covered: Bool? = none,  // Whether he first covers or uncovers the site.
 }
 
 // It takes nothing out of the bin.
@@ -107,7 +108,10 @@ pub fn plan(kitchen: Kitchen, memory: Memory, order: Order) -> Plan {
   }
 
   var planner = Planner { kitchen, memory, order, drains_into: drains_into(order) }
-  if planner.needs_no_site() { return Plan {} }
+  if planner.needs_no_site() {
+    if order.covered is not none { fail orders.cover_and_heat() }
+    return Plan {}
+  }
 
   if planner.kind() == :covering {
     planner.settle_covering()
@@ -116,6 +120,7 @@ pub fn plan(kitchen: Kitchen, memory: Memory, order: Order) -> Plan {
     planner.gather()
     planner.settle_draining(has_target: order.target is not none)
     planner.settle_site()
+    planner.settle_cover()
     planner.take_enough_water()
   }
 
@@ -132,7 +137,7 @@ fn Planner.needs_no_site(self) -> Bool {
   is_bare = @order.things.is_empty() and @order.target is none and @order.source is none
   match @order.verb {
     :preheat | :undo => true
-    :wait => is_bare and @order.goal is none and @order.heat is none
+    :wait => is_bare and @order.goal is none and @order.heat is none and @order.covered is none
     :stop =>
       (is_bare and @order.appliance == :oven) or @order.things.any(each => each.noun == :everything)
     :serve => is_bare and not @memory.places.any(place => place != :plate and @holds_food(place))

@@ -139,8 +139,8 @@ fn check_heat(reading: Reading, before: Session, after: Session) {
 // Covers go on and come off just where the words say.
 fn check_covers(reading: Reading, entry: Entry, before: Session, after: Session) {
   var covered = Set.of(before.kitchen.covers.keys())
-  if reading.phrases[0].place is some(place) {
-    match reading.phrases[0].verb {
+  if reading.covering is some(phrase) and phrase.place is some(place) {
+    match phrase.verb {
       "cover" => expect covered.add(place)
       "uncover" => expect covered.swap_remove(place)
       "try to cover" => expect covered.has(place)

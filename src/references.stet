@@ -234,7 +234,14 @@ pub fn Memory.find_vessel(self, kitchen: Kitchen, thing: Thing, ware: Ware) -> P
     fail refusal("One {ware.name} at a time.")
   }
 
-  candidates = @of_ware(ware)
+  var candidates = @of_ware(ware)
+  if thing.covered is some(is_on) {
+    candidates.retain(place => kitchen.is_covered(place) == is_on)
+    if candidates.is_empty() {
+      fail refusal("I have no {if is_on { "covered" } else { "uncovered" }} {thing.words}.")
+    }
+  }
+
   match thing.article {
     :another | :more => none
     :other => candidates.get(1) else fail refusal("What other {ware.name}?")

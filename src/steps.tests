@@ -10,6 +10,7 @@ pub data Item { words: Text, is_fresh: Bool, share: (Int, Text)? = none, source:
 pub data Phrase { verb: Text, items: List<Item>, place: Place? }
 
 pub data Reading {
+  covering: Phrase?,  // What he does to a cover before anything else.
   phrases: List<Phrase>,
   heat: Heat?,
   degrees: Int?,
@@ -23,8 +24,13 @@ pub fn read_step(step: Str) -> Reading {
   (rest, duration) = deed.trim_suffix(", stirring").replace(" and wait", "").cut_text(" for ")
   (actions, heat) = cut_heat(rest)
   degrees = rest.words().last()?.strip_suffix("°C")?.to_int()
+  var phrases = actions.split_text(", then ").map(read_phrase)
+  covering: Phrase? = if phrases[0].verb.ends_with("cover") { phrases[0] } else { none }
+  if covering is not none and phrases.size > 1 { _ = phrases.remove(0) }
+
   Reading {
-    phrases: actions.split_text(", then ").map(read_phrase),
+    covering,
+    phrases,
     heat,
     degrees,
     seconds: duration.map(seconds_in),

@@ -133,6 +133,7 @@ pub const units = define_units()
 pub const times = define_times()
 pub const goals = define_goals()
 pub const lids = define_lids()
+pub const lid_positions = define_lid_positions()
 pub const terms = define_terms()
 
 fn define_verbs() -> Lexicon<Verb> {
@@ -193,6 +194,14 @@ fn define_lids() -> Lexicon<LidWord> {
   )
   lexicon.define("clean, damp, tight, tight fitting", :description)
   lexicon.define("tightly, loosely", :manner)
+  lexicon
+}
+
+// What may follow "with the lid", and whether it's then on.
+fn define_lid_positions() -> Lexicon<Bool> {
+  var lexicon = Lexicon<Bool> {}
+  lexicon.define("on, on it, on them, on top, over it, over them, still on, back on", true)
+  lexicon.define("off, off it, off them, still off", false)
   lexicon
 }
 

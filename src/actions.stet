@@ -61,6 +61,8 @@ pub fn perform(edit kitchen: Kitchen, edit memory: Memory, order: Order, plan: P
   }
 
   memory.touch(site)
+  if order.verb == :cover { memory.note_covering(site, kitchen.step) }
+
   divided = plan.scoops.filter(scoop => scoop.amount < kitchen.ledger.portions[scoop.id].amount)
   if not divided.is_empty() { memory.leave_behind(divided.map(scoop => scoop.id)) }
 

@@ -66,9 +66,21 @@ fn Planner.places_in_use(self) -> List<Place> {
 }
 
 // Settles the cover for any other job, once its site is known.
-fn Planner.settle_cover(edit self) {
-  @plan.covered = @order.covered
+fn Planner.settle_cover(edit self, chose_site: Bool) {
+  @plan.covered = @order.covered else if chose_site and @brings_cover() { true } else { none }
   if @plan.covered is not none and @plan.site == Site.at(:bin) {
     fail refusal("I don't cook in the bin.")
   }
+}
+
+// The order cooks or chills all the food that the last instruction covered.
+fn Planner.brings_cover(self) -> Bool {
+  (place, step) = @memory.covering else return false
+  cooks_or_chills = @kind() == :cooking
+    or @order.verb is :chill | :raise
+    or @order.heat is some(:hob(_) | :oven | :fridge)
+  if step != @kitchen.step or not cooks_or_chills or not @kitchen.is_covered(place) { return false }
+
+  moved = @plan.scoops.filter(scoop => @kitchen.ledger.portions[scoop.id].place == place)
+  not moved.is_empty() and moved.sum(scoop => scoop.amount) == weight(@kitchen.ledger.at(place))
 }

@@ -300,3 +300,43 @@ test "covered food never dries out or burns sooner" (
     }
   }
 }
+
+const soup = "put 2 chopped carrots and 500 ml stock in a bowl"
+
+test "a covered bowl is simmered in a covered pot" {
+  start = "{soup} / cover and simmer for 10 minutes / add salt"
+  expect look(after(start)) == [
+    "- In the pot, over low heat, covered: 2 carrots (chopped, cooked); 500 ml stock; 2 g salt.",
+  ]
+
+  session = after("{start} / cover it / pour the soup into a pan / uncover it")
+  expect blame(session) == [(:pointless, 5), (:pointless, 7)] and covered(session) == ""
+}
+
+test "a cover only follows all its food, at once, to a vessel that he chooses to cook or chill it in" {
+  (lines, expected) = each(
+    ("cover / bake for a minute", "the tin"),
+    ("cover / put it in the oven", "the tin"),
+    ("cover / put it on low heat", "the pot"),
+    ("cover / simmer the bowl", "the pot"),
+    ("cover / cover / simmer it with peas", "the pot"),
+    ("plate it / cover / chill it", "bowl 2"),
+    ("heat oil / chop an onion / cover / fry it", "the pan"),
+    ("cover / add salt / simmer", ""),
+    ("cover / simmer uncovered", ""),
+    ("rest it covered / simmer", ""),
+    ("cover / simmer it in a pot", ""),
+    ("heat oil / chop an onion / cover / fry it in the oil", ""),
+    ("cover / simmer half of it", "the bowl"),
+    ("cover / fry the carrots", "the bowl"),
+    ("cover / simmer 100 ml milk", "the bowl"),
+    ("fry beef / cover / set it aside", ""),
+  )
+  expect covered(after("{soup} / {lines}")) == expected
+}
+
+test "a look or a refusal doesn't come between covering and cooking" {
+  var session = after("{soup} / cover")
+  for line in ["look", "stir pot 9", "simmer"] { _ = session.hear(line) }
+  expect covered(session) == "the pot"
+}

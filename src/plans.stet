@@ -119,8 +119,9 @@ pub fn plan(kitchen: Kitchen, memory: Memory, order: Order) -> Plan {
     planner.rearrange()
     planner.gather()
     planner.settle_draining(has_target: order.target is not none)
+    named_site = planner.plan.site
     planner.settle_site()
-    planner.settle_cover()
+    planner.settle_cover(chose_site: planner.plan.site != named_site)
     planner.take_enough_water()
   }
 

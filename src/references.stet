@@ -3,17 +3,18 @@
 import ./dishes { form_of, sauce_in }
 import ./food { has_change, has_group, is_loose, is_only_medium, is_runny }
 import ./kitchen { Kitchen }
-import ./ledger { Id, Place, Portion, Vessel, Ware, weight, weight_where }
+import ./ledger { Id, Place, Portion, Step, Vessel, Ware, weight, weight_where }
 import ./liquids
 import ./orders { Refusal, Thing, is_pronoun, refusal }
 import ./vocabulary { Look, Noun }
 import ./words { one }
 
 pub type Memory {
-  pub readonly places: List<Place> = [],    // The one that was handled last comes first.
-  pub readonly remainder: List<Id> = [],    // What stayed behind when food was last divided.
-  pub readonly own_water: Set<Id> = Set(),  // The water whose amount was left to the chef.
-  divided: Set<Id> = Set(),                 // What stayed behind at any division.
+  pub readonly places: List<Place> = [],         // The one that was handled last comes first.
+  pub readonly remainder: List<Id> = [],         // What stayed behind when food was last divided.
+  pub readonly own_water: Set<Id> = Set(),       // The water whose amount was left to the chef.
+  pub readonly covering: (Place, Step)? = none,  // The last instruction that was just to cover.
+  divided: Set<Id> = Set(),                      // What stayed behind at any division.
   last_food: List<Id> = [],
 }
   // "It" is never in the bin.
@@ -45,6 +46,8 @@ pub fn Memory.places_of_rest(self, kitchen: Kitchen, noun: Noun) -> Set<Place> {
 }
 
 pub fn Memory.note_own_water(edit self, id: Id) { @own_water.add(id) }
+
+pub fn Memory.note_covering(edit self, place: Place, step: Step) { @covering = (place, step) }
 
 // How much comes along with food that's named:
 // - `together`: whatever it has been mixed with, as when "the eggs" are poured into a pan.

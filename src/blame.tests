@@ -12,6 +12,7 @@ import ./steps { Reading, heat_of, read_step }
 type Witness {
   arrived: List<Step> = [],  // When each portion came to where it is, by its id.
   left_on_heat: Map<Place, Step> = Map(),
+  at_risk_since: Map<Place, Step> = Map(),  // When each place last came to be fit to boil over.
 }
 
 fn Witness.watch(edit self, before: Session, after: Session) {
@@ -34,7 +35,17 @@ fn Witness.watch(edit self, before: Session, after: Session) {
           or is_drained(place, entry.said, reading, before, after)) {
       @left_on_heat[place] = now
     }
+
+    if not is_at_risk(place, before) { @at_risk_since[place] = now }
   }
+}
+
+fn is_at_risk(place: Place, session: Session) -> Bool {
+  free = session.kitchen.ledger.at(place).filter(each => not (each.has(:bound) or each.has(:dried)))
+  session.kitchen.is_covered(place)
+    and heat_of(session, place) is :hob(:medium | :high)
+    and free.any(each => each.ingredient is :milk | :cream | :pasta | :rice | :oats)
+    and free.any(each => each.ingredient.group.is_liquid)
 }
 
 // The step cooked at `place`, uncovered it, waited, or put it on a heat without merely turning that
@@ -141,12 +152,21 @@ fn is_heaviest(step: Step, weights: Map<Step, Int>) -> Bool {
   weights.get(step) is some(weight) and weights.all((_, other) => other <= weight)
 }
 
-// Judges a complaint about anything but damage. With a tie, either instruction will do.
+// Each place that boils over gets one complaint, against the step that left it fit to.
+fn Witness.check_spills(self, after: Session) {
+  now = after.entries.size
+  culprits = steps.spills_in(after.entries[now - 1].story)
+    .filter_map((place, _) => @at_risk_since.get(place).map(step => Int(step)))
+  made = after.chef.complaints.filter(each => each.trouble == :boiled_over and each.noticed == now)
+  expect made.map(each => each.cause) == culprits
+}
+
+// Judges a complaint about anything but damage or a spill. With a tie, either instruction will do.
 fn Witness.is_fair(self, made: Complaint, before: Session, after: Session) -> Bool {
   is_now = made.cause == after.entries.size
   (earlier, later) = (before.kitchen.ledger, after.kitchen.ledger)
   match made.trouble {
-    :burnt | :overcooked | :curdled | :lumpy | :shell => true
+    :burnt | :overcooked | :curdled | :lumpy | :shell | :boiled_over => true
     :wasted => is_now and ledger.weight(later.at(:bin)) > ledger.weight(earlier.at(:bin))
     :pointless =>
       is_now and later.portions.map(each => each.place) == earlier.portions.map(each => each.place)
@@ -194,6 +214,7 @@ fn Witness.check(edit self, before: Session, after: Session, answer: [Text]) {
 
   @watch(before, after)
   for damage in Damage.all { @check_damage(damage, before, after) }
+  @check_spills(after)
   for made in after.chef.complaints[before.chef.complaints.size..] {
     expect (made.trouble, @is_fair(made, before, after)) == (made.trouble, true)
 

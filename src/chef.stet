@@ -7,6 +7,7 @@ pub table Trouble | cost: Int | charge: Str {
   burnt           | 3         | "the burning"
   curdled         | 3         | "the curdling"
   lumpy           | 2         | "the lumps"
+  boiled_over     | 2         | "the boiling over"
   shell           | 2         | "the eggshell"
   overcooked      | 2         | "the overcooking"
   wasted          | 2         | "wasted food"

@@ -73,6 +73,7 @@ pub table Opening | line: Str {
   custard         | "whisk 2 eggs and 300 ml milk in a pot"
   sauce           | "thicken 30 g butter, 30 g flour and 400 ml milk"
   covered         | "fry chicken for a minute, then cover it"
+  foaming         | "boil 200 g rice and 8 g salt in 2 litres of water for 6 minutes, covered"
 }
 
 // Each boils food in the first pot.

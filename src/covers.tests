@@ -282,7 +282,7 @@ table Setting | words: Str {
 type Grams = Int where 1 <= it <= 2000
 type Filling = List<(Ingredient, Grams)> where 1 <= it.size <= 4
 
-test "covered food never dries out or burns sooner" (
+test "covered food never dries out or burns sooner, unless it boils over" (
   filling: Filling,
   setting: Setting,
   is_mixed: Bool,
@@ -293,6 +293,8 @@ test "covered food never dries out or burns sooner" (
   for minutes in [1, 2, 3, 5, 10, 20, 40, 80, 160] {
     _ = open.hear("wait {minutes} minutes")
     _ = closed.hear("wait {minutes} minutes")
+    if closed.chef.times_troubled(:boiled_over) > 0 { return }
+
     for id, portion in closed.kitchen.ledger.portions {
       twin = open.kitchen.ledger.portions[id]
       expect portion.progress.drying <= twin.progress.drying

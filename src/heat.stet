@@ -55,6 +55,7 @@ pub fn Kitchen.set_heat(edit self, place: Place, heat: Heat) {
 
   // Turning the heat down or off is never to blame for what the heat has done.
   is_lower = station.heat is :hob(before) and heat is :hob(after) and after.dry < before.dry
+  if heat.is_above_low() and not station.heat.is_above_low() { station.raised_by = @step }
   station.heat = heat
   if station.is_heated() and not is_lower { station.heated_by = @step }
 }
@@ -235,6 +236,7 @@ fn Kitchen.tick(edit self, place: Place, ids: [Id], seconds: Int, is_stirred: Bo
     if gain != Progress {} or not changes.is_empty() { is_changing = true }
   }
 
+  @foam(place, ids, before.degrees, seconds)
   is_changing
 }
 

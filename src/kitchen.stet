@@ -9,6 +9,7 @@ import ./food {
 import ./ledger {
   Change, Id, Ledger, Measure, Place, Portion, Progress, Step, Vessel, Ware, weight, weight_where,
 }
+import ./liquids
 import ./pantry { Amount, gram }
 
 const room_degrees = 20
@@ -34,6 +35,8 @@ pub data Station {
   heat: Heat = :off,
   // The instruction that last put it on this heat, or chose to leave it there.
   heated_by: Step = 0,
+  raised_by: Step = 0,    // The one that last took its heat above low.
+  combined_by: Step = 0,  // The one that last added to food that couldn't foam yet.
 }
 
 pub fn Station.is_heated(self) -> Bool { @heat is :hob(_) | :oven }
@@ -47,12 +50,13 @@ pub data Scoop { id: Id, amount: Amount }
 pub type Kitchen {
   pub readonly ledger: Ledger = Ledger.new(),
   pub readonly stations: Map<Vessel, Station> = Map(),
-  pub readonly covers: Set<Place> = Set(),
+  pub readonly covers: Map<Place, Cover> = Map(),
   pub readonly oven: OvenDegrees = 180,
   pub readonly seconds: Int = 0,
   pub readonly step: Step = 0,
   pub readonly events: List<Event> = [],
   pub readonly shed_covers: List<Place> = [],  // Those that came off unasked in this instruction.
+  pub readonly spills: List<Spill> = [],
 }
   // No work in the kitchen undoes a change, as swapping in an older ledger would.
   claim every method {
@@ -66,6 +70,7 @@ pub fn Kitchen.begin(edit self) {
   @step += 1
   @events.clear()
   @shed_covers.clear()
+  @spills.clear()
 }
 
 pub fn Kitchen.count(self, ware: Ware) -> Int {
@@ -104,9 +109,9 @@ pub fn Kitchen.within(self, place: Place) -> Text {
 // boil.
 pub fn Kitchen.add(edit self, measure: Measure, to: Place, is_boiling: Bool = false) -> Id {
   if is_boiling {
-    @share_heat(to, measure.amount, 100, warmed: min(measure.amount, vessel_weight))
+    @receive(to, measure.amount, 100, warmed: min(measure.amount, vessel_weight))
   } else {
-    @share_heat(to, measure.amount, room_degrees)
+    @receive(to, measure.amount, room_degrees)
   }
 
   id = @ledger.measure_out(measure, to, @step)
@@ -122,7 +127,7 @@ pub fn Kitchen.move(edit self, scoops: [Scoop], to: Place) -> List<Id> {
   first = scoops.first() else return []
   source = @ledger.portions[first.id].place
   degrees = @station(source).degrees
-  @share_heat(to, scoops.sum(scoop => scoop.amount), degrees)
+  @receive(to, scoops.sum(scoop => scoop.amount), degrees)
 
   var ids = Set<Id>()
   for scoop in scoops {
@@ -199,12 +204,15 @@ pub fn Kitchen.leave_drained(edit self, place: Place) {
   @mark_where(@ledger.ids_at(place), :drained, _ => true)
 }
 
-// Brings a vessel to the average temperature of what it holds and what is arriving. `warmed` is how
-// much of the vessel's own weight counts as being at `degrees` already.
-fn Kitchen.share_heat(edit self, place: Place, amount: Int, degrees: Int, warmed: Int = 0) {
+// Readies a vessel for food that's arriving, which brings it to the average temperature of that and
+// what it holds. `warmed` is how much of the vessel's own weight counts as being at `degrees`
+// already.
+fn Kitchen.receive(edit self, place: Place, amount: Int, degrees: Int, warmed: Int = 0) {
   :vessel(vessel) = place else return
-  held = vessel_weight + weight(@ledger.at(place))
+  contents = @ledger.at(place)
+  held = vessel_weight + weight(contents)
   edit station = @stations.get(vessel) else panic("a vessel comes from fetch")
+  if not can_foam(contents) { station.combined_by = @step }
   station.degrees =
     (station.degrees * (held - warmed) + degrees * (amount + warmed)) / (held + amount)
 }

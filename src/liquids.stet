@@ -66,6 +66,9 @@ fn pours_with(portion: Portion, liquid: Ingredient) -> Bool {
   }
 }
 
+// It's watery liquid, even if that's whipped, or is dissolved in some.
+pub fn boils_over(portion: Portion) -> Bool { can_drain(portion) or pours_with(portion, :water) }
+
 fn is_held(portion: Portion) -> Bool {
   portion.has(:bound) or portion.has(:emulsified) or portion.has(:whipped)
 }

@@ -1,7 +1,7 @@
 // Describes food, and what happens to it, in the present tense.
 import ./dishes { form_of, sauce_in }
 import ./food { has_group, is_runny }
-import ./kitchen { Event, Heat, Kitchen }
+import ./kitchen { Event, Heat, Kitchen, Spill }
 import ./ledger { Change, Place, Portion }
 import ./pantry { Group }
 import ./prose
@@ -60,10 +60,12 @@ pub fn tell(kitchen: Kitchen, site: Place?) -> List<Text> {
   }
 
   var sentences = kitchen.shed_covers.map(place => "The cover comes off {kitchen.name(place)}.")
-  var last_place = site
+  for spill in kitchen.spills { sentences.append(tell_spill(kitchen, spill, site)) }
+
+  var last_place = kitchen.spills.last()?.place else site
   for (place, who), phrases in stories {
     story = "{who} {prose.listed(phrases)}."
-    lead = if site is none or place == site { "" } else { "meanwhile, " }
+    lead = lead_for(place, site)
     sentences.push(
       prose.capitalized(
         if place == last_place { story } else { "{lead}{kitchen.within(place)}, {story}" }
@@ -73,6 +75,25 @@ pub fn tell(kitchen: Kitchen, site: Place?) -> List<Text> {
   }
 
   sentences
+}
+
+fn lead_for(place: Place, site: Place?) -> Str {
+  if site is none or place == site { "" } else { "meanwhile, " }
+}
+
+fn tell_spill(kitchen: Kitchen, spill: Spill, site: Place?) -> List<Text> {
+  vessel = kitchen.name(spill.place)
+  loss = if spill.lost.is_empty() {
+    ""
+  } else {
+    ", which sends {food.measures(spill.lost)} to the bin"
+  }
+
+  heat = heat_phrase(kitchen, kitchen.station(spill.place).heat)
+  [
+    prose.capitalized("{lead_for(spill.place, site)}{vessel} boils over under its cover{loss}."),
+    "I snatch the cover off {vessel}, and cooking goes on {heat}.",
+  ]
 }
 
 // Says where food has cooked under a cover, if he waited or something came of it. A deed that waits

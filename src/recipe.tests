@@ -61,8 +61,9 @@ fn has_right_share(item: Item, moved: Map<Ingredient, Int>) -> Bool {
 }
 
 // Makes just the moves that the words tell of, and expects to end up with the real kitchen.
-fn check_moves(reading: Reading, before: Session, after: Session) {
+fn check_moves(reading: Reading, story: [Text], before: Session, after: Session) {
   var stocks = stocks_of(before), goal = stocks_of(after)
+  for place, lost in steps.spills_in(story) { shift(edit goal, lost, :bin, place) }
 
   // Liquid may be drained from food that has only just arrived, so that is undone first.
   if reading.phrases is [_, last] {
@@ -85,7 +86,8 @@ fn check_moves(reading: Reading, before: Session, after: Session) {
     } else if item.source is some(source) {
       moved = surplus(stocks, goal, source)
       expect not moved.is_empty() and describes(item, moved) and has_right_share(item, moved)
-      expect item.share is not none or not was_divided(source, before, after)
+      spilt = steps.spills_in(story).get(source) else Map<Ingredient, Int>()
+      expect item.share is not none or divided_off(source, before, after) == spilt.values().sum()
       shift(edit stocks, moved, source, site)
     } else {
       expect stocks_of(before).any(((place, _), _) => place == site)
@@ -102,10 +104,12 @@ fn drained_from(source: Place, before: Session, after: Session) -> Map<Ingredien
   )
 }
 
-fn was_divided(place: Place, before: Session, after: Session) -> Bool {
-  any id, earlier in before.kitchen.ledger.portions {
-    earlier.place == place and after.kitchen.ledger.portions[id].amount < earlier.amount
-  }
+// The weight that has left `place` from portions that are still partly there.
+fn divided_off(place: Place, before: Session, after: Session) -> Int {
+  before.kitchen.ledger.ids_at(place).sum(id => {
+    later = after.kitchen.ledger.portions[id]
+    if later.place == place { before.kitchen.ledger.portions[id].amount - later.amount } else { 0 }
+  })
 }
 
 // "Drain" is only said if liquid left, and "try to drain" if there was none.
@@ -152,6 +156,10 @@ fn check_covers(reading: Reading, entry: Entry, before: Session, after: Session)
   for place in steps.places_after("The cover comes off ", entry.story) {
     expect covered.swap_remove(place)
     expect after.kitchen.ledger.at(place).is_empty() or (place == :plate and after.is_over)
+  }
+
+  for place, _ in steps.spills_in(entry.story) {
+    expect covered.swap_remove(place) and heat_of(after, place) is :hob(:medium | :high)
   }
 
   expect covered == Set.of(after.kitchen.covers.keys())
@@ -224,7 +232,7 @@ fn check_step(before: Session, after: Session) {
   }
 
   reading = read_step(entry.deed)
-  check_moves(reading, before, after)
+  check_moves(reading, entry.story, before, after)
   check_heat(reading, before, after)
   check_covers(reading, entry, before, after)
   check_covered_cooking(reading, entry, after)

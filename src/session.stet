@@ -129,6 +129,10 @@ fn Session.complain(edit self, trouble: Trouble, about: Str, cause: Step) -> Lis
 // One ruined pan is one complaint, which goes to the instruction that ruined the most of it.
 fn Session.notice_damage(edit self) -> List<Text> {
   var said = List<Text>()
+  for spill in copy @kitchen.spills {
+    said.append(@complain(:boiled_over, @kitchen.name(spill.place), spill.cause))
+  }
+
   for (_, change), events in @kitchen.events.group_by(event => (event.place, event.change)) {
     trouble = trouble_from(change) else continue
     worst = events.max_by(event => weight(@kitchen.ledger.get(event.ids))) else continue

@@ -1,6 +1,7 @@
 // Reads a step of the method as a cook would, from its words alone.
 import ./kitchen { Flame, Heat }
 import ./ledger { Place, Vessel, Ware }
+import ./pantry { Ingredient }
 import ./session { Session }
 
 // Some food in a step, as in "2 eggs", "the onion" or "50 g of the batter from the bowl".
@@ -119,6 +120,30 @@ pub fn places_after(lead: Str, story: [Text]) -> List<Place> {
     rest = (try sentence.cut_text(lead).1).replace(".", "").replace(",", "")
     place_named(rest.words().map(word => "{word}").first_items(2))
   })
+}
+
+// The weight of each ingredient that a story says has boiled over, from each place.
+pub fn spills_in(story: [Text]) -> Map<Place, Map<Ingredient, Int>> {
+  var spills = Map<Place, Map<Ingredient, Int>>()
+  losses = story.filter_map(sentence => sentence.cut_text(" boils over under its cover").1)
+  for at, place in places_after("I snatch the cover off ", story) {
+    listing = losses[at].cut_text(", which sends ").1?.trim_suffix(" to the bin.") else ""
+    measures = listing.replace(" and ", ", ").split_text(", ").filter(each => not each.is_empty())
+    spills[place] = Map.of(measures, each => read_measure(each))
+  }
+
+  spills
+}
+
+// Reads "2 eggs" or "62.5 ml milk".
+fn read_measure(text: Str) -> (Ingredient, Int) {
+  (number, some(words)) = text.cut(' ') else panic("not a measure")
+  name = words.trim_prefix("g ").trim_prefix("ml ")
+  ingredient = Ingredient.all.first_where(each => name == each.label or name == each.plural)
+    else panic("not an ingredient")
+  milligrams = ((number.to_float() else panic("not a number")) * 1000.0).round().to_int()
+    else panic("not a weight")
+  (ingredient, if name == words { milligrams * ingredient.piece } else { milligrams })
 }
 
 fn place_named(words: [Text]) -> Place? {

@@ -23,6 +23,7 @@ fn grievance(trouble: Trouble, about: Str) -> Text {
     :burnt => "You have burnt {about}."
     :curdled => "You have curdled {about}, and there's no way back."
     :lumpy => "Lumps! Flour gets stirred in BEFORE it meets hot liquid."
+    :boiled_over => "You have let {about} boil over, all across my stove."
     :shell => "Eggshell, all through it. One cracks an egg first."
     :overcooked => "You have cooked {about} to death."
     :wasted => "Into the bin with {about}. There was nothing wrong with it."

@@ -118,7 +118,7 @@
 - With no amount, he takes a usual one and says what it was. With no time, he cooks until it's done.
 - If I boil, simmer, cook, heat or bake food in water and give no amount, he takes 500 ml if that lasts
   until the food has cooked through, and otherwise enough with some to spare. A time that I give adds
-  none. If that comes to over 100 litres, he refuses.
+  none. He allows for a cover, and for boiling over. If that comes to over 100 litres, he refuses.
 - Except when baking, he also tops up water that he chose earlier, and says by how much. So he does if I
   wait or stir "until tender". He only adds to water that I measured or divided if it has food in it,
   and I have him cook other food "in water".

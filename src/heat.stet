@@ -277,7 +277,13 @@ fn steam_per_minute(heat: Heat) -> Int {
 
 // The weight of water to add so that the food stays wet until it has cooked through, or for
 // `usual_seconds` if it has already. That's 0 if the liquid will last, and otherwise plenty.
-pub fn water_lacking(contents: [Portion], heat: Heat, goal: Goal?, usual_seconds: Seconds) -> Int {
+pub fn water_lacking(
+  contents: [Portion],
+  heat: Heat,
+  goal: Goal?,
+  usual_seconds: Seconds,
+  is_covered: Bool,
+) -> Int {
   bound = weight_where(contents, each => each.has(:bound))
   seconds = contents.filter(is_uncooked)
       .map(
@@ -286,13 +292,18 @@ pub fn water_lacking(contents: [Portion], heat: Heat, goal: Goal?, usual_seconds
       .max()
     else usual_seconds
   reduction = if goal is some(:reduced | :thickened) { runny_weight(contents) / 4 } else { 0 }
-  steam = max(steam_per_minute(heat) * seconds.round_up(tick_seconds) / 60, reduction)
+
+  // If it boils over, he's left with no cover and three quarters of the liquid.
+  may_boil_over = is_covered and heat.is_above_low() and can_foam(contents)
+  quarters = if may_boil_over { 3 } else { 4 }
+  slowing = if is_covered and not may_boil_over { covered_drying } else { 1 }
+  steam = max(steam_per_minute(heat) * seconds.round_up(tick_seconds) / 60 / slowing, reduction)
 
   // A liquid that boils dry counts as a solid from then on.
-  solids = weight_where(contents, each => liquid_left(each) <= steam)
+  solids = weight_where(contents, each => liquid_left(each) * quarters / 4 <= steam)
   left = contents.sum(liquid_left)
-  if (left - steam) * 4 >= solids { return 0 }
-  (solids / 3 + 2 * steam - left).round_up(100 * gram)
+  if (left * quarters / 4 - steam) * 4 >= solids { return 0 }
+  ((solids / 3 + 2 * steam) * 4 / quarters - left).round_up(100 * gram)
 }
 
 pub fn is_uncooked(portion: Portion) -> Bool { can_cook(portion) and not portion.has(:cooked) }

@@ -621,7 +621,9 @@ fn Planner.take_enough_water(edit self) {
   heat = methods.heat_for(@order, before, contents) else before
   if heat is not :hob(_) | :oven { return }
 
-  lacking = water_lacking(contents, heat, @order.goal, methods.usual_seconds(@order.verb) else 60)
+  is_covered = @plan.covered else (place is some(at) and @kitchen.is_covered(at))
+  usual_seconds = methods.usual_seconds(@order.verb) else 60
+  lacking = water_lacking(contents, heat, @order.goal, usual_seconds, is_covered)
   if lacking == 0 { return }
 
   if own is some(at) {

@@ -282,6 +282,11 @@ table Watering | lines: Str {
   hot_pot      | "heat a pot on high; # * in water in the pot %"
   boiled_dry   | "boil water for an hour; # * in water %"
   shared       | "simmer 200 g rice in 400 ml water; # * in water %"
+  lidded       | "# * in water, covered, %"
+  lid_first    | "boil water; cover it; # * in the water %"
+  lid_brought  | "put * in a bowl; cover it; # everything in water %"
+  lid_off      | "boil water, covered; # * in the water, uncovered, %"
+  foaming      | "# * and 10 g oats in water with the lid on, %"
 }
 
 table Finish | words: Str {

@@ -133,3 +133,14 @@ test "he blames the last of covering, raising the heat and bringing the food and
     expect blame(session).filter(each => each.0 != :pointless) == [(:boiled_over, culprit)]
   }
 }
+
+test "he takes 500 ml of water if that lasts under a cover, and more if it may boil over" {
+  (line, open, closed) = each(
+    ("boil 1 kg potatoes", 1100, 500),
+    ("boil 200 g pasta", 500, 500),
+    ("boil 600 g rice", 500, 1100),
+  )
+  for (cover, millilitres) in [("uncovered", open), ("covered", closed)] {
+    expect after("{line} in water, {cover}").kitchen.ledger.measured[1].amount == millilitres * 1000
+  }
+}

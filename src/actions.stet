@@ -2,6 +2,7 @@
 import ./food { can_drain, has_change, is_in_shell, is_runny }
 import ./kitchen { Goal, Heat, Kitchen, Scoop, Seconds }
 import ./ledger { Id, Place, only_advances }
+import ./liquids
 import ./narration { heat_phrase, subject }
 import ./orders { Order }
 import ./pantry
@@ -303,6 +304,8 @@ fn Job.work(edit self, edit kitchen: Kitchen) {
     or @has_gathered
     or kitchen.station(@site).heat != before
   seconds = @spend_time(edit kitchen)
+  if @order.verb == :steam { @finish_steaming(edit kitchen) }
+
   is_tending_heat = @order.verb is :stir | :whisk | :flip and kitchen.station(@site).is_heated()
   is_harmless = @order.verb is :taste | :serve | :lift | :cool
     or @order.goal is not none
@@ -422,6 +425,25 @@ fn Job.drain(edit self, edit kitchen: Kitchen) -> Text {
 
   draining = "drain {prose.listed(parts)} into the bin"
   if replace(edit @has_gathered, true) { "put {object}, then {draining}" } else { draining }
+}
+
+fn Job.finish_steaming(edit self, edit kitchen: Kitchen) {
+  claim before Kitchen.drain(_, _, kept) { kept.has_all(old @kept) }
+  claim only_advances((old kitchen).ledger.portions, kitchen.ledger.portions)
+
+  kitchen.mark_steamed(@site)
+  kitchen.uncover(@site)
+  kitchen.set_heat(@site, :off)
+  var parts: List<Text> = ["uncover {kitchen.name(@site)}", "take it off the heat"]
+
+  // Tomatoes can cook down to a sauce, which no draining may part from its liquid.
+  is_sauce = not liquids.sauce_liquid(kitchen.ledger, kitchen.ledger.ids_at(@site)).is_empty()
+  if not is_sauce { @deed.binned = kitchen.drain(@site, @kept) }
+  if not @deed.binned.is_empty() {
+    parts.push("drain the {food.names(kitchen.ledger.get(@deed.binned))} into the bin")
+  }
+
+  @deed.text = "{@deed.text.trim_suffix(", covered")}, then {prose.listed(parts)}"
 }
 
 table away_from(heat: Heat) -> Str {

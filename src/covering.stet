@@ -68,9 +68,7 @@ fn Planner.places_in_use(self) -> List<Place> {
 // Settles the cover for any other job, once its site is known.
 fn Planner.settle_cover(edit self, chose_site: Bool) {
   @plan.covered = @order.covered else if chose_site and @brings_cover() { true } else { none }
-  if @plan.covered is not none and @plan.site == Site.at(:bin) {
-    fail refusal("I don't cook in the bin.")
-  }
+  if @plan.covered is not none and @plan.site == Site.at(:bin) { fail not_in_bin() }
 }
 
 // The order cooks or chills all the food that the last instruction covered.

@@ -394,6 +394,7 @@ fn state_word(portions: [Portion]) -> Str {
     :melted,
     :whipped,
     :baked,
+    :steamed,
     :boiled,
     :fried,
     :browned,

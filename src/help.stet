@@ -18,6 +18,7 @@ pub fn instructions() -> List<Text> {
     "- pour half the mixture into the pan / flip it / turn the heat down",
     "- simmer for 10 minutes, stirring / drain it / bake at 200 until golden",
     "- take it off the heat / let it rest for an hour / chill it / bin it",
+    "- cover and simmer for an hour / take the lid off / steam 2 chopped carrots",
     "I also grate, knead, mash, boil, scramble, reduce, season and taste. A pan stays on the heat"
       + " until you say otherwise, and goes on cooking while we do other things.",
     "\"Plate it\" puts food on the plate, and \"serve\" ends the meal. \"Look\" shows every bowl and"

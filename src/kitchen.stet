@@ -204,6 +204,12 @@ pub fn Kitchen.leave_drained(edit self, place: Place) {
   @mark_where(@ledger.ids_at(place), :drained, _ => true)
 }
 
+// Records that what has just cooked through in liquid at `place` was steamed.
+pub fn Kitchen.mark_steamed(edit self, place: Place) {
+  boiled = @events.filter(event => event.place == place and event.change == :boiled)
+  @mark_where(boiled.flat_map(event => event.ids), :steamed, _ => true)
+}
+
 // Readies a vessel for food that's arriving, which brings it to the average temperature of that and
 // what it holds. `warmed` is how much of the vessel's own weight counts as being at `degrees`
 // already.

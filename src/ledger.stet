@@ -46,6 +46,7 @@ pub type Change =
   | cooked
   | fried
   | boiled
+  | steamed  // It's boiled too, in all but its name.
   | baked
   | scrambled
   | browned

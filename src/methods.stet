@@ -8,21 +8,21 @@ import ./vocabulary
 pub data Method { heat: kitchen.Heat, goal: kitchen.Goal, is_stirred: Bool = false }
 
 pub table method_of(verb: vocabulary.Verb) -> Method? {
-  :heat         => Method { heat: :hob(:medium), goal: :hot }
-  :melt         => Method { heat: :hob(:low), goal: :melted }
-  :cook or :fry => Method { heat: :hob(:medium), goal: :cooked }
-  :brown        => Method { heat: :hob(:medium), goal: :browned }
-  :burn         => Method { heat: :hob(:high), goal: :burnt }
-  :scramble     => Method { heat: :hob(:low), goal: :cooked, is_stirred: true }
-  :boil         => Method { heat: :hob(:high), goal: :cooked }
-  :simmer       => Method { heat: :hob(:low), goal: :cooked }
-  :reduce       => Method { heat: :hob(:medium), goal: :reduced }
-  :thicken      => Method { heat: :hob(:low), goal: :thickened, is_stirred: true }
-  :bake         => Method { heat: :oven, goal: :cooked }
-  :prove        => Method { heat: :off, goal: :risen }
-  :cool         => Method { heat: :off, goal: :cold }
-  :chill        => Method { heat: :fridge, goal: :cold }
-  _             => none
+  :heat             => Method { heat: :hob(:medium), goal: :hot }
+  :melt             => Method { heat: :hob(:low), goal: :melted }
+  :cook or :fry     => Method { heat: :hob(:medium), goal: :cooked }
+  :brown            => Method { heat: :hob(:medium), goal: :browned }
+  :burn             => Method { heat: :hob(:high), goal: :burnt }
+  :scramble         => Method { heat: :hob(:low), goal: :cooked, is_stirred: true }
+  :boil             => Method { heat: :hob(:high), goal: :cooked }
+  :simmer or :steam => Method { heat: :hob(:low), goal: :cooked }
+  :reduce           => Method { heat: :hob(:medium), goal: :reduced }
+  :thicken          => Method { heat: :hob(:low), goal: :thickened, is_stirred: true }
+  :bake             => Method { heat: :oven, goal: :cooked }
+  :prove            => Method { heat: :off, goal: :risen }
+  :cool             => Method { heat: :off, goal: :cold }
+  :chill            => Method { heat: :fridge, goal: :cold }
+  _                 => none
 }
 
 // Returns none to leave the heat alone.
@@ -52,7 +52,7 @@ pub fn heat_for(
 
 pub fn usual_seconds(verb: vocabulary.Verb) -> kitchen.Seconds? {
   match verb {
-    :simmer | :bake | :knead | :wait | :rest => 5 * 60
+    :simmer | :steam | :bake | :knead | :wait | :rest => 5 * 60
     :cook | :fry | :scramble => 60
     else => none
   }

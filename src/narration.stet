@@ -143,7 +143,7 @@ fn phrase_for(change: Change, portions: [Portion]) -> Text? {
   is_body = portions.all(each => each.has(:bound))
   match change {
     :cracked | :peeled | :shaped | :chopped | :grated | :mashed | :flipped | :mixed | :beaten
-      | :cooked | :salted | :drained | :thinned => none
+      | :cooked | :steamed | :salted | :drained | :thinned => none
     :bound if not has_group(portions, :flour) => "go+es smooth and yellow"
     :bound => if form_of(portions) == :batter {
       "turn+s into a batter"

@@ -172,7 +172,7 @@ fn Clause.lowers_food(self, spoken: [Text]) -> Bool {
 
 // In "peel and chop 2 potatoes", the potatoes belong to both verbs.
 fn push_sharing_object(edit orders: List<Order>, take order: Order) {
-  is_preparation = order.verb is :chop | :grate | :mash | :whisk | :boil | :fry | :bake
+  is_preparation = order.verb is :chop | :grate | :mash | :whisk | :boil | :steam | :fry | :bake
   if is_preparation
       and edit orders.last() is some(first)
       and first.verb is :peel | :crack | :chop
@@ -398,6 +398,8 @@ fn Clause.read_verb(edit self, rest: [Text]) -> Size? {
       return none
     } else if terms.find(rest) is some((:noun(:ingredient(_)), _)) {
       return none
+    } else if verb == :steam and @thing != Thing {} {
+      return none  // As in "let the steam out".
     }
 
     // "Leave the roast in a warm oven" asks for no roasting or warming.
@@ -888,7 +890,7 @@ fn Clause.switches_off(self) -> Bool {
 
 // The order cooks food or puts it on the heat, and doesn't say how hot.
 fn Clause.leaves_level_open(self, order: Order) -> Bool {
-  if order.heat is not none or order.degrees is not none { return false }
+  if order.heat is not none or order.degrees is not none or order.verb == :steam { return false }
   if @verb_word is "put" | "place" | "set" | "return" | "move" | "transfer" {
     return order.appliance == :hob and @heard.has(:onto) and order.target is none
   }

@@ -1,7 +1,8 @@
 // Turns an order into exact food and an exact place, or refuses it. This changes nothing, so a
 // refused order leaves the kitchen as it was.
-part covering, dials, draining, meat, pouring
+part covering, dials, draining, meat, pouring, steaming
 
+import ./dishes
 import ./food { is_only_medium, is_runny, is_runny_water }
 import ./kitchen { Heat, Kitchen, Scoop, is_uncooked, largest_cut, water_lacking }
 import ./ledger { Change, Id, Ledger, Measure, Place, Portion, Ware, weight, weight_where }
@@ -74,7 +75,7 @@ pub fn kind_of(verb: Verb) -> Kind {
     :crack | :peel | :chop | :grate => :cutting
     :stir | :whisk | :knead | :mash => :mixing
     :heat | :melt | :cook | :fry | :brown | :burn | :scramble => :cooking
-    :boil | :simmer | :reduce | :thicken | :bake => :cooking
+    :boil | :simmer | :steam | :reduce | :thicken | :bake => :cooking
     :flip | :shape | :rest | :turn | :lower | :raise | :stop | :wait | :prove | :cool | :chill
       | :drain | :taste => :tending
     :cover | :uncover => :covering
@@ -115,6 +116,8 @@ pub fn plan(kitchen: Kitchen, memory: Memory, order: Order) -> Plan {
 
   if planner.kind() == :covering {
     planner.settle_covering()
+  } else if order.verb == :steam {
+    planner.settle_steaming()
   } else {
     planner.rearrange()
     planner.gather()
@@ -281,7 +284,7 @@ fn is_plain_water(thing: Thing) -> Bool {
 }
 
 fn Planner.can_cook_in_water(self) -> Bool {
-  @order.verb is :boil | :simmer | :cook | :heat | :bake
+  @order.verb is :boil | :simmer | :steam | :cook | :heat | :bake
     or (@order.verb is :wait | :stir and @order.goal == :cooked)
 }
 
@@ -347,7 +350,8 @@ fn Planner.gather_thing(edit self, thing: Thing) {
   }
 
   // He only cracks an egg if he's told to, or if the verb could mean nothing else.
-  needs_cracking = ingredient == :egg and @kind() is :mixing | :cooking and @order.verb != :boil
+  needs_cracking =
+    ingredient == :egg and @kind() is :mixing | :cooking and @order.verb is not :boil | :steam
   var fresh = Fresh {
     measure: measure_of(thing, ingredient),
     choice: if thing.number is none { :own } else { :given },
@@ -556,7 +560,7 @@ fn Planner.settle_site(edit self) {
   is_straining = @order.verb == :drain and @plan.is_pouring
   if site == :at(:bin)
       and (needs_heat or (@kind() is not :adding | :binning and not is_straining)) {
-    fail refusal("I don't cook in the bin.")
+    fail not_in_bin()
   }
 
   // A bowl can't go on the stove, so all that's in it moves to something that can.
@@ -591,6 +595,8 @@ fn Planner.settle_site(edit self) {
   if is_for_fridge and site == :at(:plate) { @plan.site = :clean(:bowl) }
 }
 
+fn not_in_bin() -> orders.Refusal { refusal("I don't cook in the bin.") }
+
 fn Planner.refuse_to_work_on_part(self) {
   for scoop in @plan.scoops {
     portion = @kitchen.ledger.portions[scoop.id]
@@ -616,7 +622,7 @@ fn Planner.take_enough_water(edit self) {
   own = @plan.fresh.find_where(fresh => fresh.is_own_water())
   if own is none and not @may_top_up(present, contents) { return }
 
-  @plan.keeps_wet = @order.verb is :boil | :simmer
+  @plan.keeps_wet = @order.verb is :boil | :simmer | :steam
   before = place.map(at => @kitchen.station(at).heat) else :off
   heat = methods.heat_for(@order, before, contents) else before
   if heat is not :hob(_) | :oven { return }

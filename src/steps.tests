@@ -21,6 +21,10 @@ pub data Reading {
 }
 
 pub fn read_step(step: Str) -> Reading {
+  if step.cut_text(", then uncover ") is (cooking, some(ending)) {
+    return read_steaming(read_step(cooking), ending)
+  }
+
   deed = step.trim_suffix(", covered")
   (rest, duration) = deed.trim_suffix(", stirring").replace(" and wait", "").cut_text(" for ")
   (actions, heat) = cut_heat(rest)
@@ -38,6 +42,20 @@ pub fn read_step(step: Str) -> Reading {
     is_stirred: deed.ends_with(", stirring"),
     is_covered: deed != step,
   }
+}
+
+// The cover goes on and comes off again. `ending` starts with the vessel's name.
+fn read_steaming(cooking: Reading, ending: Str) -> Reading {
+  vessel = ending.replace(",", "").words().map(word => "{word}").first_items(2).join(" ")
+  expect cooking.covering == read_phrase("cover {vessel}")
+    and ending.contains("take it off the heat")
+
+  var phrases = copy cooking.phrases
+  if ending.cut_text(" and drain ").1?.strip_suffix(" into the bin") is some(liquid) {
+    phrases.push(read_phrase("drain {liquid} from {vessel} into the bin"))
+  }
+
+  Reading { ..cooking, covering: none, phrases, heat: :off }
 }
 
 pub fn heat_of(session: Session, place: Place) -> Heat {

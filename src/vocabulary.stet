@@ -29,6 +29,7 @@ pub table Verb | phrases: Str {
   scramble     | "scramble"
   boil         | "boil, bring, blanch"
   simmer       | "simmer, poach, stew"
+  steam        | "steam"
   reduce       | "reduce"
   thicken      | "thicken"
   bake         | "bake, roast"
@@ -314,7 +315,7 @@ fn define_terms() -> Lexicon<Term> {
   lexicon.define("whipped", :prepared(:whipped))
   lexicon.define("mashed", :prepared(:mashed))
   lexicon.define(
-    "cooked, fried, boiled, baked, roasted, browned, toasted, scrambled, burnt",
+    "cooked, fried, boiled, steamed, baked, roasted, browned, toasted, scrambled, burnt",
     :prepared(:cooked),
   )
   lexicon.define("salted", :salted)

@@ -26,11 +26,19 @@ fn Planner.settle_covering(edit self) {
 
 fn two_covers() -> orders.Refusal { refusal("One cover at a time. Which is it?") }
 
+// As in "the pot", and unlike "a pot", "pot 2", "the other pot" or "the covered pot".
+fn is_plain_ware(thing: Thing) -> Bool {
+  thing.article is :the | :bare
+    and thing.number is none
+    and thing.ordinal is none
+    and thing.covered is none
+}
+
 // With other things out, "the pot" is likelier to be a slip for the pan than a call for a clean
 // pot.
 fn Planner.ware_to_fetch(self, thing: Thing) -> Ware? {
   :ware(ware) = thing.noun else return none
-  may_fetch = @order.verb == :cover and (thing.article != :the or @memory.places.is_empty())
+  may_fetch = @order.verb == :cover and (not is_plain_ware(thing) or @memory.places.is_empty())
   if may_fetch and @memory.find_vessel(@kitchen, thing, ware) is none { ware } else { none }
 }
 
@@ -49,12 +57,7 @@ fn Planner.places_to_cover(self, container: Thing?) -> List<Place> {
 fn Planner.places_called(self, container: Thing) -> List<Place> {
   usual = @container(container)
   :ware(ware) = container.noun else return [usual]
-  is_any = container.article is :the | :bare and container.ordinal is none
-  if is_any and container.number is none and container.covered is none {
-    @memory.of_ware(ware)
-  } else {
-    [usual]
-  }
+  if is_plain_ware(container) { @memory.of_ware(ware) } else { [usual] }
 }
 
 // "It" may be a vessel that has only just been set out, but not one that has just been emptied.

@@ -47,6 +47,7 @@ test "he refuses to cover the bin, or to move or heat food to cover it" {
   for rest in [
     "the bin",
     "the pan",
+    "pan",
     "the peas",
     "200 g rice",
     "half the rice",

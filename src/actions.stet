@@ -273,6 +273,9 @@ fn Job.object(self, kitchen: Kitchen) -> Text {
 fn Job.work(edit self, edit kitchen: Kitchen) {
   claim before Kitchen.drain(_, _, kept) { kept.has_all(old @kept) }
   claim only_advances((old kitchen).ledger.portions, kitchen.ledger.portions)
+  claim if (old self).order.seconds is some(time) {
+    kitchen.seconds == (old kitchen).seconds + time
+  }
 
   covering: Text? = if @covered is some(is_on) { @set_cover(edit kitchen, is_on) } else { none }
   before = kitchen.station(@site).heat
@@ -317,6 +320,9 @@ fn Job.work(edit self, edit kitchen: Kitchen) {
 
 fn Job.work_on_cover(edit self, edit kitchen: Kitchen) {
   claim only_advances((old kitchen).ledger.portions, kitchen.ledger.portions)
+  claim if (old self).order.seconds is some(time) {
+    kitchen.seconds == (old kitchen).seconds + time
+  }
 
   change = @set_cover(edit kitchen, is_on: @order.verb == :cover)
   @deed.text = change else "try to {@order.verb.name} {kitchen.name(@site)}"
@@ -456,6 +462,9 @@ table away_from(heat: Heat) -> Str {
 // that any job takes.
 fn Job.spend_time(edit self, edit kitchen: Kitchen) -> Int {
   claim only_advances((old kitchen).ledger.portions, kitchen.ledger.portions)
+  claim if (old self).order.seconds is some(time) {
+    kitchen.seconds == (old kitchen).seconds + time
+  }
 
   is_stirred = @order.is_stirring
     or kind_of(@order.verb) == :mixing

@@ -3,6 +3,11 @@ part of plans
 
 // He goes to the food, so none of it moves.
 fn Planner.settle_covering(edit self) {
+  proved require @plan.scoops.is_empty() and @plan.fresh.is_empty()
+  claim if succeeds {
+    @plan.moves_nothing(@kitchen) and @plan.site != Site.at(:bin)
+  }
+
   named = @order.named().filter(thing => not is_plain_pronoun(thing))
   containers = named.filter(is_container)
   if containers.size > 1 { fail two_covers() }
@@ -15,7 +20,7 @@ fn Planner.settle_covering(edit self) {
   for thing in named.filter(each => not is_container(each)) {
     ids = @memory.find_as_described(@kitchen, thing, places, :together)
     if ids.is_empty() or asks_for_fresh(thing) { fail nothing_like(thing) }
-    for scoop in @share_of(thing, ids) { @plan.scoops.push_unique(scoop) }
+    @plan.scoops.append(@share_of(thing, ids).filter(scoop => not @plan.scoops.has(scoop)))
   }
 
   sources = @sources()
@@ -44,6 +49,8 @@ fn Planner.ware_to_fetch(self, thing: Thing) -> Ware? {
 
 // The places that the cook could mean, with the likeliest first.
 fn Planner.places_to_cover(self, container: Thing?) -> List<Place> {
+  claim if succeeds { not result.has(:bin) }
+
   var places = if container is some(thing) { @places_called(thing) } else { @places_in_use() }
   if @order.appliance is some(appliance) {
     places.retain(place => appliance_of(@kitchen.station(place).heat) == appliance)

@@ -16,12 +16,23 @@ pub fn Kitchen.is_covered(self, place: Place) -> Bool { @covers.has(place) }
 
 pub fn Kitchen.cover(edit self, place: Place) {
   require place != :bin
+  claim @is_covered(place)
+
+  // It moves no food, changes no heat and takes on no blame for a burn.
+  claim identical(self, Kitchen { ..old self, covers: @covers })
 
   if not @is_covered(place) { @covers[place] = Cover { put_on_by: @step } }
 }
 
 // Uncovering food on a heat counts as leaving it there.
 pub fn Kitchen.uncover(edit self, place: Place) {
+  claim not @is_covered(place)
+  claim if (old self).is_covered(place) { @answers_for(place) }
+
+  // It moves no food and changes no heat.
+  claim identical(@ledger, old @ledger) and @oven == old @oven
+  claim every vessel, was in old @stations { @stations.get(vessel)?.heat == was.heat }
+
   if @covers.swap_remove(place) is not none { @leave_on_heat(place) }
 }
 
@@ -62,6 +73,20 @@ fn Kitchen.foam(edit self, place: Place, ids: [Id], earlier_degrees: Int, second
 }
 
 fn Kitchen.boil_over(edit self, place: Place, cause: Step) {
+  // Only a covered vessel over medium or high heat boils over.
+  proved require @is_covered(place) and @station(place).heat is :hob(:medium | :high)
+
+  // Nothing solid goes with it, and nothing from anywhere else.
+  claim before Kitchen.move(kitchen, scoops, to) {
+    to == :bin and every scoop in scoops {
+      not food.is_solid_by_name(kitchen.ledger.portions[scoop.id])
+        and kitchen.ledger.portions[scoop.id].place == place
+        and scoop.amount == kitchen.ledger.portions[scoop.id].amount / 4
+    }
+  }
+
+  claim not @is_covered(place)
+
   scoops = @ledger.ids_at(place)
     .filter(id => liquids.boils_over(@ledger.portions[id]))
     .filter_map(id => Scoop { id, amount: try Amount.of(@ledger.portions[id].amount / 4) })

@@ -458,17 +458,10 @@ fn gain_in(portion: Portion, climate: Climate) -> Progress {
   if station.is_heated() and surface > 120 and can_brown(portion) and not portion.has(:burnt) {
     needed = pace * 50 * if climate.is_stirred { 2 } else { 1 }
     gain.browning = (seconds * done * (surface - 120)).ceil_div(needed)
-    if climate.is_covered { gain.browning = gain.browning.ceil_div(covered_browning) }
-  }
-
-  if climate.has_roast and not food.is_joint(portion) {
-    gain.browning = min(gain.browning, max(done - so_far.browning, 0))
   }
 
   if station.is_heated() and station.degrees >= 85 and is_runny(portion) {
-    var lost = (seconds * steam_per_minute(station.heat) * done / 60).ceil_div(climate.runny)
-    if climate.is_covered { lost = lost.ceil_div(covered_drying) }
-    gain.drying = min(lost, done - so_far.drying)
+    gain.drying = (seconds * steam_per_minute(station.heat) * done / 60).ceil_div(climate.runny)
   }
 
   is_proving = portion.ingredient == :yeast and portion.has(:bound) and not portion.has(:cooked)
@@ -476,7 +469,26 @@ fn gain_in(portion: Portion, climate: Climate) -> Progress {
     gain.rising = (seconds * done).ceil_div(30 * 60)
   }
 
+  if climate.is_covered { gain = under_cover(gain) }
+
+  if climate.has_roast and not food.is_joint(portion) {
+    gain.browning = min(gain.browning, max(done - so_far.browning, 0))
+  }
+
+  gain.drying = min(gain.drying, done - so_far.drying)
   gain
+}
+
+fn under_cover(open: Progress) -> Progress {
+  // A cover never hurries drying or browning, and makes no difference to cooking or rising.
+  claim result.drying <= open.drying and result.browning <= open.browning
+  claim result.cooking == open.cooking and result.rising == open.rising
+
+  Progress {
+    ..open,
+    browning: open.browning.ceil_div(covered_browning),
+    drying: open.drying.ceil_div(covered_drying),
+  }
 }
 
 // The changes that the portion has earned by now, in the order that a cook would see them.

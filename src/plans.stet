@@ -56,6 +56,13 @@ pub spec fn Plan.spares_bin(self, kitchen: Kitchen) -> Bool {
   every scoop in @scoops { kitchen.ledger.is_outside_bin(scoop.id) }
 }
 
+// All of its food is at its site already.
+spec fn Plan.moves_nothing(self, kitchen: Kitchen) -> Bool {
+  @fresh.is_empty() and every scoop in @scoops {
+    kitchen.ledger.portions.get(scoop.id) is some(portion) and @site == Site.at(portion.place)
+  }
+}
+
 pub type Kind =
   | adding
   | lifting
@@ -106,6 +113,11 @@ pub fn plan(kitchen: Kitchen, memory: Memory, order: Order) -> Plan {
       and result.site == Site.at(:bin)
       and is_only_for_liquids(order, result, kitchen.ledger.portions) {
     every scoop in result.scoops { not food.is_solid_by_name(kitchen.ledger.portions[scoop.id]) }
+  }
+
+  // An order to cover or uncover fetches and moves no food, and is never for the bin.
+  claim if succeeds and order.verb is :cover | :uncover {
+    result.moves_nothing(kitchen) and result.site != Site.at(:bin)
   }
 
   var planner = Planner { kitchen, memory, order, drains_into: drains_into(order) }

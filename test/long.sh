@@ -65,5 +65,16 @@ END
 grep -q "I can't get the stock back out" out
 if grep -q -e 'In the bin' -e 'burnt' out; then exit 1; fi
 
+"$PROGRAM" > out <<'END'
+steam 100 kg potatoes and 100 kg carrots for a week
+put 100 litres of milk and 100 kg rice in a bowl
+cover with foil and boil for 12 hours
+simmer it with the lid on for a week
+remove the foil
+serve everything
+END
+grep -q 'STEAMED POTATOES' out
+tr -s '\n ' ' ' < out | grep -q 'In the bin: [0-9]* ml water; 25000 ml milk\.'
+
 head -c 1000000 /dev/zero | tr '\0' 'x' | "$PROGRAM" > out
 grep -q "I don't know what you mean" out

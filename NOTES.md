@@ -1,7 +1,14 @@
 # Notes
 
+## Open questions
+- Should he separate a hard-boiled egg? Separated yolks and whites are meant to be just like fresh ones, which
+  rule 2 forbids for egg that's beaten or cooked. For now he refuses all such egg.
+- With eggs in two vessels, should "separate the eggs" take both lots? For now it takes the latest, as "the eggs"
+  does with any other verb.
+
 ## Rules that must always hold
-1. Everything I measured out is in a vessel, on the plate or in the bin, to the milligram.
+1. Everything I measured out is in a vessel, on the plate or in the bin, to the milligram. A separated egg is there
+   as its yolk and its white.
 2. What has happened to food stays happened: nothing unburns, unmelts or uncurdles.
 3. Each complaint points to the instruction of mine that caused the trouble.
 4. The same mistake angers the chef more each time, and only a new sauce calms him.
@@ -29,6 +36,8 @@
 22. Covered food never dries out or burns sooner than it would uncovered, unless it boils over.
 23. Only a covered vessel over medium or high heat ever boils over, and nothing solid goes with it.
 24. Merely covering or uncovering never moves food or changes a heat.
+25. Separating moves nothing but egg.
+26. The recipe's ingredients list separated eggs once, as eggs.
 
 ## Other rules
 - Liquid that boils away stays on the books with the rest of its food, at its measured weight, as
@@ -109,7 +118,7 @@
 - "The sauce" and "the soup" aren't names of liquids, so "discard the sauce" bins the whole dish, with any
   pieces in it.
 - A word that's the verb, as in "cream butter" or "butter bread", isn't a food name, and nor is "mixture".
-- "Clean" and "separate" only describe things, as in "a clean pan". As verbs they're unknown words.
+- "Clean" and "separate" describe things, as in "a clean pan" or "a separate bowl". As a verb, "clean" is unknown.
 - Refusals, `look`, `help` and `pantry` get no number, take no time and don't anger him.
 - "Done", "quit" and the end of the input all mean "serve". If the plate is empty, he serves the food
   that was handled last.
@@ -199,6 +208,18 @@
 - He refuses to steam what isn't in pieces, or if I give a liquid, a level, degrees, the oven or "uncovered". Eggs in
   the shell, dumplings and shaped dough are pieces, and seasoning or fat that's on pieces comes along. "Gently" is no
   level here, and a vessel that I name only says where the food is.
+- Separating eggs is one step, which takes as long as cracking them and leaves no shell. Two fifths of the weight,
+  rounded down to the milligram, is yolk and goes in a bowl that hasn't been used. The rest is white, and goes in
+  another. They then act like yolks and whites from the pantry, but keep any cooking that they've had.
+- "Separate 4 eggs" fetches them. "The eggs" are the latest that can be separated, in the shell or not, and whatever
+  they're lying in. With none out, he fetches two. "It" or "them" takes the eggs that are with the food it would
+  usually mean. "2 of the eggs" or "2 of them" takes whole eggs, the oldest first. "The yolks from the whites", either
+  way round and with no amount, means "the eggs".
+- He refuses to separate any other food, egg that's beaten, smashed, browned or cooked through, or too little to have
+  a yolk. So he does if I give a heat, or say where to put them. "In the bowl" only says where they are, if they're
+  in it.
+- Straight after separating, "it" or "them" is the yolks, even if there's only one. If I add the yolks or the whites
+  and don't say where, he only puts them back with their unbeaten other half if there's nowhere else.
 - There's no end of vessels. Food in a bowl moves to a pan, pot or tin when it has to be heated.
 - Frying goes on in the pan or hot pot that's in use, but never with boiled, drained food unless I name
   that food or its vessel. Plain "oil" or "butter" names neither. Once that food has been moved to a
@@ -206,6 +227,8 @@
 - Every instruction takes some time, during which every vessel goes on cooking. Low heat never burns.
 - Throwing out good food is waste, and so is never serving something. Leftovers, cooking water, spare
   fat and ruined food aren't, and nor is what's binned from the same vessel as ruined food.
+- If any yolk or white from one separating is served, all the rest from it is a leftover. So are the other eggs that
+  were fetched with those, and so are yolks and whites if one of those other eggs is served. Binning any is waste.
 - He blames one instruction only once for one kind of trouble, and he never walks out.
 - He refuses over 100 kg of an ingredient at once, a time of over a week, and an oven outside 50 to
   300°C. A bare oven temperature above 300 is Fahrenheit.

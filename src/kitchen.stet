@@ -165,6 +165,27 @@ pub fn Kitchen.crack(edit self, ids: [Id]) {
   }
 }
 
+// Leaves the yolks of the eggs in `bowl`, which holds nothing else, and moves the whites.
+pub fn Kitchen.separate(edit self, bowl: Place, whites_to: Place) {
+  whites = @move(whites_of(@all_of(@ledger.ids_at(bowl))), whites_to)
+  for id in whites { @ledger.separate(id, :white, @step) }
+  for id in @ledger.ids_at(bowl) { @ledger.separate(id, :yolk, @step) }
+}
+
+pub fn yolk_in(egg: Int) -> Int { egg * 2 / 5 }
+
+// Only the total is rounded, so whole eggs give whole whites however they've been divided.
+fn whites_of(eggs: [Scoop]) -> List<Scoop> {
+  var whites = List<Scoop>(), total = 0
+  for egg in eggs {
+    yolk = yolk_in(total + egg.amount) - yolk_in(total)
+    if Amount.of(egg.amount - yolk) is some(amount) { whites.push(Scoop { id: egg.id, amount }) }
+    total += egg.amount
+  }
+
+  whites
+}
+
 // Breaks an egg with its shell still on. That's the fault of whoever left it uncracked.
 fn Kitchen.smash(edit self, id: Id) {
   @mark(id, :cracked, @step)

@@ -175,3 +175,21 @@ test "cheese browns on a wet dish in the oven" {
   (seconds, has_reached) = kitchen.pass_until(tin, :browned, false)
   expect has_reached and kitchen.cause(1, :dried) is none and seconds <= 30 * 60
 }
+
+type Crumb = Int where 1 <= it <= 12
+
+test "two fifths of all the egg is yolk, however it's divided" (
+  amounts: List<Amount>,
+  crumbs: List<Crumb>,
+) {
+  var kitchen = Kitchen.new()
+  (first, second) = (kitchen.fetch(:bowl), kitchen.fetch(:bowl))
+  for amount in amounts { _ = kitchen.add(Measure { ingredient: :egg, amount }, first) }
+  for amount in crumbs { _ = kitchen.add(Measure { ingredient: :egg, amount }, first) }
+  total = weight(kitchen.ledger.portions)
+
+  kitchen.separate(first, second)
+  (yolks, whites) = (kitchen.ledger.at(first), kitchen.ledger.at(second))
+  expect yolks.all(each => each.ingredient == :yolk) and weight(yolks) == total * 2 / 5
+  expect whites.all(each => each.ingredient == :white) and weight(whites) == total - weight(yolks)
+}

@@ -70,10 +70,15 @@ pub data Portion {
   placed_by: Step,
   marks: Map<Change, Step> = Map(),  // Each change that it has been through, and its cause.
   progress: Progress = Progress {},
-  is_whole: Bool = false,  // It was measured out as a joint of meat, and hasn't been divided.
+  is_whole: Bool = false,      // It was measured out as a joint of meat, and hasn't been divided.
+  separated_by: Step? = none,  // It's a yolk or a white that was measured out as egg.
 }
 
 pub fn Portion.has(self, change: Change) -> Bool { @marks.has(change) }
+
+pub fn Portion.measured_as(self) -> Ingredient {
+  if @separated_by is none { @ingredient } else { :egg }
+}
 
 // Some or all of it, as that would be by itself.
 pub fn Portion.share(self, amount: Amount) -> Portion {
@@ -91,11 +96,15 @@ pub type Ledger {
     weight_of(@portions, ingredient)
       == @measured.sum(each => if each.ingredient == ingredient { each.amount } else { 0 })
   }
+  // Only a yolk or a white is ever counted as something else.
+  claim every portion in @portions {
+    portion.separated_by is none or portion.ingredient is :yolk | :white
+  }
   // No portion disappears, loses a change, gets less cooked or leaves the bin.
   claim every method { only_advances((old self).portions, @portions) }
 
 spec fn weight_of(portions: [Portion], ingredient: Ingredient) -> Int {
-  portions.sum(each => if each.ingredient == ingredient { each.amount } else { 0 })
+  portions.sum(each => if each.measured_as() == ingredient { each.amount } else { 0 })
 }
 
 pub spec fn only_advances(before: [Portion], after: [Portion]) -> Bool {
@@ -119,9 +128,11 @@ pub spec fn Ledger.is_outside_bin(self, id: Int) -> Bool {
   0 <= id < @portions.size and @portions[id].place != :bin
 }
 
-// `later` is the same food as `earlier`, with all of its history and perhaps more.
+// `later` is the same food as `earlier`, with all of its history and perhaps more. Only egg
+// ever changes its name.
 pub spec fn follows(earlier: Portion, later: Portion) -> Bool {
-  later.ingredient == earlier.ingredient
+  is_separated = earlier.ingredient == :egg and later.ingredient is :yolk | :white
+  (later.ingredient == earlier.ingredient or is_separated)
     and later.measured_by == earlier.measured_by
     and (every change, cause in earlier.marks { later.marks.get(change) == cause })
     and later.progress.cooking >= earlier.progress.cooking
@@ -192,6 +203,7 @@ pub fn Ledger.move(edit self, id: Id, amount: Amount, to: Place, step: Step) -> 
 fn can_rejoin(moved: Portion, other: Portion) -> Bool {
   other.measured_by == moved.measured_by
     and other.ingredient == moved.ingredient
+    and other.separated_by == moved.separated_by
     and other.place == moved.place
     and moved.place != :plate
     and not other.is_whole
@@ -208,6 +220,15 @@ fn rejoined(moved: Portion, other: Portion) -> Portion {
   }
 
   Portion { ..moved, amount: moved.amount + other.amount, progress }
+}
+
+// Records that some egg is just the yolk or just the white. It keeps its history.
+pub fn Ledger.separate(edit self, id: Id, part: Ingredient, step: Step) {
+  require id < @portions.size and @portions[id].ingredient == :egg and part is :yolk | :white
+  claim @measured == old @measured
+
+  @portions[id].ingredient = part
+  @portions[id].separated_by = step
 }
 
 // Records a change, and returns whether it's new. A repeat keeps the first cause.

@@ -18,3 +18,12 @@ test "a change keeps its first cause" {
   expect not ledger.mark(milk, :curdled, 5)
   expect ledger.portions[milk].marks.get(:curdled) == 2
 }
+
+test "a separated yolk doesn't merge with one that was fetched with its egg" {
+  var ledger = Ledger.new()
+  egg = ledger.measure_out(Measure { ingredient: :egg, amount: 20_000 }, :plate, 1)
+  _ = ledger.measure_out(Measure { ingredient: :yolk, amount: 20_000 }, pan, 1)
+  ledger.separate(egg, :yolk, 2)
+  _ = ledger.move(egg, 10_000, pan, 3)
+  expect ledger.at(pan).map(each => each.measured_as()) == [:yolk, :egg]
+}

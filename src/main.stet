@@ -10,13 +10,15 @@ import ./kitchen
 import ./ledger
 import ./session { Session }
 
-// Food only moves, to the bin or anywhere else, as a plan says, by draining or by boiling over.
+// Food only moves, to the bin or anywhere else, as a plan says, or by draining, boiling over or
+// separating.
 claim never uses ledger.Ledger.move except [kitchen.Kitchen.move]
 
 claim never uses kitchen.Kitchen.move except [
   actions.Job.take_from,
   kitchen.Kitchen.drain,
   kitchen.Kitchen.boil_over,
+  kitchen.Kitchen.separate,
 ]
 
 const line_width = 78

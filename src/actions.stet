@@ -37,6 +37,7 @@ type Job {
   is_straining: Bool,  // The liquid is drained to the site, and not from it.
   covered: Bool?,
   stops_source: Bool,  // As in "off the heat, pour off the oil".
+  whites_to: Place?,   // The site keeps the yolks of eggs that he separates.
   deed: Deed,
 }
 
@@ -61,11 +62,15 @@ pub fn perform(edit kitchen: Kitchen, edit memory: Memory, order: Order, plan: P
     memory.touch(source)
   }
 
+  whites_to: Place? = if order.verb == :separate { kitchen.fetch(:bowl) } else { none }
+  if whites_to is some(bowl) { memory.touch(bowl) }
+
   memory.touch(site)
   if order.verb == :cover { memory.note_covering(site, kitchen.step) }
 
   divided = plan.scoops.filter(scoop => scoop.amount < kitchen.ledger.portions[scoop.id].amount)
-  if not divided.is_empty() { memory.leave_behind(divided.map(scoop => scoop.id)) }
+  rest = divided.map(scoop => scoop.id) + plan.passed_over
+  if not rest.is_empty() { memory.leave_behind(rest) }
 
   is_straining = order.verb == :drain and plan.is_pouring
   stops_source = plan.is_pouring and site == :bin and order.heat == :off
@@ -77,6 +82,7 @@ pub fn perform(edit kitchen: Kitchen, edit memory: Memory, order: Order, plan: P
     is_straining,
     covered: plan.covered,
     stops_source,
+    whites_to,
     deed: Deed { site },
   }
 
@@ -378,6 +384,7 @@ fn Job.use_hands(edit self, edit kitchen: Kitchen, before: Heat) -> Text {
   object = @object(kitchen)
   match verb {
     :crack => kitchen.crack(@ids)
+    :separate => return @separate(edit kitchen)
     :chop => kitchen.cut(@ids, :chopped)
     :grate => kitchen.cut(@ids, :grated)
     :stir => kitchen.mix(@site, :stir)
@@ -406,6 +413,20 @@ fn Job.use_hands(edit self, edit kitchen: Kitchen, before: Heat) -> Text {
         and @site != :plate => "{verb.name} {@what} into {kitchen.name(@site)}"
     else => "{verb.name} {object}"
   }
+}
+
+// Returns the start of the deed.
+fn Job.separate(self, edit kitchen: Kitchen) -> Text {
+  whites_to = @whites_to else panic("he fetches a bowl for the whites")
+  eggs = kitchen.ledger.at(@site).group_by(each => each.came_from).map((source, portions) => {
+    origin = source.map(place => " from {kitchen.name(place)}") else ""
+    "{food.measures(portions)}{origin}"
+  })
+
+  kitchen.separate(@site, whites_to)
+  parts =
+    [@site, whites_to].map(bowl => "{subject(kitchen.ledger.at(bowl)).text} {kitchen.within(bowl)}")
+  "separate {prose.listed(eggs)}, putting {prose.listed(parts)}"
 }
 
 // Bins the liquid that the named food was in, and returns the start of the deed.

@@ -33,6 +33,8 @@ pub table Food | words: Str {
   joint        | "1.5 kg beef"
   the_oven     | "the oven"
   the_heat     | "the temperature to 160"
+  the_yolks    | "the yolks"
+  the_whites   | "the whites"
 }
 
 pub table Ending | words: Str {
@@ -74,6 +76,7 @@ pub table Opening | line: Str {
   sauce           | "thicken 30 g butter, 30 g flour and 400 ml milk"
   covered         | "fry chicken for a minute, then cover it"
   foaming         | "boil 200 g rice and 8 g salt in 2 litres of water for 6 minutes, covered"
+  separated       | "put 100 g flour and 3 eggs in a bowl, then separate 2 of the eggs"
 }
 
 // Each boils food in the first pot.

@@ -410,7 +410,8 @@ fn state_word(portions: [Portion]) -> Str {
 // boiled.
 fn is_poached(portion: Portion) -> Bool {
   history = portion.marks.keys()
-  history.find(:cracked) is some(cracked)
+  portion.ingredient == :egg
+    and history.find(:cracked) is some(cracked)
     and history.find(:boiled) is some(boiled)
     and cracked < boiled
 }

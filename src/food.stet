@@ -58,6 +58,12 @@ pub fn is_in_shell(portion: Portion) -> Bool {
   portion.ingredient == :egg and not portion.has(:cracked)
 }
 
+// It's egg whose yolk is still raw and whole.
+pub fn can_separate(portion: Portion) -> Bool {
+  portion.ingredient == :egg
+    and portion.marks.all((change, _) => change is :cracked | :mixed | :flipped | :drained)
+}
+
 // It's still a lump of its own, which could be lifted out of whatever it's in.
 pub fn is_loose(portion: Portion) -> Bool {
   if portion.has(:bound) or portion.has(:melted) { return false }

@@ -195,9 +195,15 @@ fn Clause.ends_before(self, rest: [Text]) -> Bool {
   if @preposition == :until and goals.find(next) is not none { return false }
   match terms.find(next) {
     some((:filler | :boiling | :flame(_) | :medium, size)) if next[0] != "warm" =>
-      verb_at(next[size..]) is not none
-    else => verb_at(next) is not none
+      @is_at_verb(:comma, next[size..])
+    else => @is_at_verb(:comma, next)
   }
+}
+
+// There's no verb in "a large, separate pan" or "in separate water".
+fn Clause.is_at_verb(self, previous: Role, rest: [Text]) -> Bool {
+  (verb, size) = verb_at(rest) else return false
+  verb != :separate or not (leads_to_noun(rest[size..]) and @is_before_noun(previous, rest[size..]))
 }
 
 // Words such as "cream" and "toast" are food, unless an object follows them.
@@ -228,7 +234,7 @@ fn Clause.read(edit self, rest: [Text]) -> Size {
     return size
   }
 
-  if @read_verb(rest) is some(size) {
+  if @read_verb(previous, rest) is some(size) {
     @previous = :lead_in
     @is_after_stirring = false
     return size
@@ -291,7 +297,7 @@ fn Clause.is_size(self, previous: Role, is_after_noun: Bool, rest: [Text]) -> Bo
   turns_heat = @verb is some(:turn | :lower | :raise)
   if @preposition == :onto and previous == :lead_in and @thing == Thing {} {
     noun = noun_ahead(rest) else return false
-    verb = @verb else return verb_at(next) is none
+    verb = @verb else return not @is_at_verb(previous, next)
 
     // In "fry on medium onions and garlic", the verb is still waiting for its food.
     lacks_food = @order.things.is_empty() and (turns_heat or methods.method_of(verb) is not none)
@@ -383,7 +389,7 @@ fn complaint_about(word: Str) -> Text {
   }
 }
 
-fn Clause.read_verb(edit self, rest: [Text]) -> Size? {
+fn Clause.read_verb(edit self, previous: Role, rest: [Text]) -> Size? {
   // "Let it simmer" and "bring it to a simmer" end with the verb that matters.
   if @verb is some(current) {
     (verb, size) = try verbs.find(rest)
@@ -394,7 +400,8 @@ fn Clause.read_verb(edit self, rest: [Text]) -> Size? {
     if current == :boil and verb is :boil | :simmer {
       @order.goal = :hot
       @drop_description()
-    } else if current != :wait or verb is :add | :cover | :uncover | :lift | :plate | :bin {
+    } else if current != :wait
+        or verb is :add | :cover | :uncover | :lift | :separate | :plate | :bin {
       return none
     } else if terms.find(rest) is some((:noun(:ingredient(_)), _)) {
       return none
@@ -420,6 +427,7 @@ fn Clause.read_verb(edit self, rest: [Text]) -> Size? {
   }
 
   (verb, size) = try verb_at(rest)
+  if not @is_at_verb(previous, rest) { return none }
 
   // Only the end of the clause shows that "cover" has no food to add.
   @verb = if @is_lowering_food or verb == :cover { :add } else { verb }

@@ -83,7 +83,7 @@ test "any text is read or refused" (line: Text) {
   _ = parse(line) catch _ { [] }
 }
 
-test "a job that he can't do is refused, wherever it comes and whatever its object" {
+test "cleaning is refused and separating is heard, wherever they come and whatever their object" {
   lead = each(
     "",
     "now carefully",
@@ -95,7 +95,12 @@ test "a job that he can't do is refused, wherever it comes and whatever its obje
     "let it",
   )
   object = each("", "it", "the eggs", "3 eggs", "an egg", "eggs", "pan 1", "a pan", "into bowl 2")
-  expect parse("{lead} {each("clean", "separate")} {object}") fails Refusal { .. }
+  expect parse("{lead} clean {object}") fails Refusal { .. }
+  if lead == "let it" or (lead == "in a bowl" and object == "into bowl 2") {
+    expect parse("{lead} separate {object}") fails Refusal { .. }
+  } else {
+    expect verbs_in("{lead} separate {object}").last() == :separate
+  }
 }
 
 test "the same words can describe a vessel" {
@@ -107,6 +112,9 @@ test "the same words can describe a vessel" {
     "put it in {word} pan",
     "heat {word} pan",
     "in a {word} pan, melt butter",
+    "in {word} pan, melt butter",
+    "leave it in a {word} pan",
+    "put it in a large and {word} pan",
     "take 2 eggs and a {word} frying pan",
   )
   parsed = order(line)

@@ -1,10 +1,10 @@
 // Turns an order into exact food and an exact place, or refuses it. This changes nothing, so a
 // refused order leaves the kitchen as it was.
-part covering, dials, draining, meat, pouring, steaming
+part covering, dials, draining, meat, pouring, separating, steaming
 
 import ./dishes
 import ./food { is_only_medium, is_runny, is_runny_water }
-import ./kitchen { Heat, Kitchen, Scoop, is_uncooked, largest_cut, water_lacking }
+import ./kitchen { Heat, Kitchen, Scoop, is_uncooked, largest_cut, water_lacking, yolk_in }
 import ./ledger { Change, Id, Ledger, Measure, Place, Portion, Ware, weight, weight_where }
 import ./liquids { Pool }
 import ./methods
@@ -49,6 +49,7 @@ pub data Plan {
   is_pouring: Bool = false,  // A liquid leaves its place without the food that's in it.
   kept: Set<Id> = Set(),  // Draining bins none of these, even if they end up with the drained food.
   covered: Bool? = none,  // Whether he first covers or uncovers the site.
+  passed_over: List<Id> = [],  // Whole portions that stay behind when he counts out eggs.
 }
 
 // It takes nothing out of the bin.
@@ -79,7 +80,7 @@ pub fn kind_of(verb: Verb) -> Kind {
   match verb {
     :add | :season => :adding
     :lift => :lifting
-    :crack | :peel | :chop | :grate => :cutting
+    :crack | :separate | :peel | :chop | :grate => :cutting
     :stir | :whisk | :knead | :mash => :mixing
     :heat | :melt | :cook | :fry | :brown | :burn | :scramble => :cooking
     :boil | :simmer | :steam | :reduce | :thicken | :bake => :cooking
@@ -130,6 +131,8 @@ pub fn plan(kitchen: Kitchen, memory: Memory, order: Order) -> Plan {
     planner.settle_covering()
   } else if order.verb == :steam {
     planner.settle_steaming()
+  } else if order.verb == :separate {
+    planner.settle_separating()
   } else {
     planner.rearrange()
     planner.gather()
@@ -334,15 +337,21 @@ fn nothing_like(thing: Thing) -> orders.Refusal {
   refusal("What {thing.words}? I see no {thing.words}.")
 }
 
+fn same_food_twice() -> orders.Refusal {
+  refusal("That is the same food twice. Give me one amount.")
+}
+
+fn not_that_much(portions: [Portion]) -> orders.Refusal {
+  refusal("There isn't that much. I have {food.measures(portions)}.")
+}
+
 fn Planner.gather_thing(edit self, thing: Thing) {
   liquid = @liquid_for(thing)
   if liquid is not none { @plan.is_pouring = true }
   ids = liquid else if asks_for_fresh(thing) { List<Id>() } else { @look_for(thing) }
   if not ids.is_empty() {
     share = Share { thing, scoops: @share_of(thing, ids) }
-    if @shares.any(earlier => share.repeats(earlier)) {
-      fail refusal("That is the same food twice. Give me one amount.")
-    }
+    if @shares.any(earlier => share.repeats(earlier)) { fail same_food_twice() }
 
     taken = Set.of(@plan.scoops.map(scoop => scoop.id))
     @plan.scoops.append(share.scoops.filter(scoop => not taken.has(scoop.id)))
@@ -361,6 +370,10 @@ fn Planner.gather_thing(edit self, thing: Thing) {
     fail refusal("The {thing.words} isn't boiling. That takes an instruction of its own.")
   }
 
+  @plan.fresh.push(@fresh_for(thing, ingredient))
+}
+
+fn Planner.fresh_for(self, thing: Thing, ingredient: Ingredient) -> Fresh {
   // He only cracks an egg if he's told to, or if the verb could mean nothing else.
   needs_cracking =
     ingredient == :egg and @kind() is :mixing | :cooking and @order.verb is not :boil | :steam
@@ -376,7 +389,7 @@ fn Planner.gather_thing(edit self, thing: Thing) {
     fresh.prepared.push_unique(change)
   }
 
-  @plan.fresh.push(fresh)
+  fresh
 }
 
 // It's a second amount of food that `earlier` has taken some or all of.
@@ -446,6 +459,9 @@ fn Planner.look_for(self, thing: Thing) -> List<Id> {
     places.retain(place => @is_waiting(thing, place))
   } else if not orders.is_pronoun(thing.noun) and @serving_vessel() is some(vessel) {
     places.sort_by(place => place != vessel)
+  } else if not is_pronoun and @order.verb == :separate {
+    apt = Set.of(@kitchen.ledger.portions.filter(food.can_separate).map(each => each.place))
+    places.sort_by(place => not apt.has(place))
   }
 
   ids = @memory.find_as_described(@kitchen, thing, places, grip)
@@ -541,9 +557,7 @@ fn Planner.share_of(self, thing: Thing, ids: [Id]) -> List<Scoop> {
     else => fail refusal("I can't count that. Give me a weight, or a half or a quarter of it.")
   }
 
-  if part > whole {
-    fail refusal("There isn't that much. I have {food.measures(portions)}.")
-  }
+  if part > whole { fail not_that_much(portions) }
 
   scoops = ids.filter_map(id => {
     amount = Int(i128(@kitchen.ledger.portions[id].amount) * part / whole)

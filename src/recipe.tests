@@ -83,6 +83,8 @@ fn check_moves(reading: Reading, story: [Text], before: Session, after: Session)
       measure = fresh.remove(0)
       expect item.words.cut_text(" (").0 == measure.ingredient.measure(measure.amount)
       stocks.get_or_insert((site, measure.ingredient), 0) += measure.amount
+    } else if first.verb == "separate" and item.source is some(source) {
+      shift(edit stocks, Map.of_pairs([steps.read_measure(item.words)]), source, site)
     } else if item.source is some(source) {
       moved = surplus(stocks, goal, source)
       expect not moved.is_empty() and describes(item, moved) and has_right_share(item, moved)
@@ -92,6 +94,12 @@ fn check_moves(reading: Reading, story: [Text], before: Session, after: Session)
     } else {
       expect stocks_of(before).any(((place, _), _) => place == site)
     }
+  }
+
+  if reading.whites_to is some(bowl) and first.place is some(site) {
+    egg = stocks.swap_remove((site, :egg)) else panic("there's no egg to separate")
+    stocks[(site, :yolk)] = egg * 2 / 5
+    stocks[(bowl, :white)] = egg - egg * 2 / 5
   }
 
   expect fresh.is_empty() and stocks == goal

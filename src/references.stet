@@ -115,7 +115,7 @@ pub fn all_as_described(kitchen: Kitchen, thing: Thing, ids: [Id]) -> List<Id> {
   ids
 }
 
-fn is_as_described(thing: Thing, portion: Portion) -> Bool {
+pub fn is_as_described(thing: Thing, portion: Portion) -> Bool {
   thing.prepared.all(change => food.is_prepared(portion, change))
 }
 

@@ -9,6 +9,7 @@ import ./session { Session }
 import ./vocabulary { Verb }
 import ./food
 import ./orders
+import ./steps
 
 fn section(answer: [Text], heading: Str) -> List<Text> {
   start = answer.find_where(line => line == heading) else panic("a section is missing")
@@ -25,10 +26,7 @@ fn printed_weights(lines: [Text]) -> Map<Ingredient, Int> {
     for at, part in parts {
       number = part.to_float() else continue
       is_weighed = parts[at + 1] is "g" | "ml"
-      name = parts[at + if is_weighed { 2 } else { 1 }]
-      ingredient = Ingredient.all.first_where(
-        each => name == each.label.cut(' ').0 or name == each.plural
-      ) else panic("not an ingredient")
+      ingredient = ingredient_at(parts[at + if is_weighed { 2 } else { 1 }..])
       grams = if is_weighed { number } else { number * F64(ingredient.piece) }
       weights.get_or_insert(ingredient, 0) += (grams * 1000.0).round().to_int()
         else panic("not a weight")
@@ -36,6 +34,35 @@ fn printed_weights(lines: [Text]) -> Map<Ingredient, Int> {
   }
 
   weights
+}
+
+// The longer name comes first, so that "egg yolk" isn't read as "egg".
+fn ingredient_at(words: [Str]) -> Ingredient {
+  for size in [2, 1] {
+    name = words.first_items(size).join(" ")
+    found = Ingredient.all.first_where(each => name == each.label or name == each.plural)
+    if found is some(ingredient) { return ingredient }
+  }
+
+  panic("not an ingredient")
+}
+
+// What the ingredients come to, once the eggs that the method separates are yolks and whites.
+fn after_separating(measured: Map<Ingredient, Int>, method: [Text]) -> Map<Ingredient, Int> {
+  var weights = copy measured
+  for step in method {
+    deed = step.cut_text(". Separate ").1 else continue
+    egg = deed.cut_text(", putting").0
+      .replace(" and ", ", ")
+      .split_text(", ")
+      .list()
+      .sum(item => steps.read_measure(item.cut_text(" from ").0).1)
+    weights.get_or_insert(:egg, 0) -= egg
+    weights.get_or_insert(:yolk, 0) += egg * 2 / 5
+    weights.get_or_insert(:white, 0) += egg - egg * 2 / 5
+  }
+
+  weights.filter((_, amount) => amount != 0)
 }
 
 test "the printed recipe has every step, and accounts for every ingredient" (
@@ -46,10 +73,11 @@ test "the printed recipe has every step, and accounts for every ingredient" (
     if not after.is_over { return }
 
     measured = printed_weights(section(answer, "Ingredients"))
-    expect not measured.is_empty()
-      and printed_weights(section(answer, "Where it all went")) == measured
-
     method = section(answer, "Method")
+    expect not measured.is_empty()
+      and printed_weights(section(answer, "Where it all went"))
+        == after_separating(measured, method)
+
     expect method.size == after.kitchen.step
     for at, step in method { expect step.starts_with("{at + 1}. ") }
   })
@@ -381,7 +409,7 @@ fn is_pourable(portion: Portion) -> Bool {
     :salt | :pepper | :sugar => true
     :butter => portion.has(:melted)
     :flour => portion.has(:mixed)
-    :egg => portion.has(:beaten) and not portion.has(:cooked)
+    :egg | :yolk | :white => portion.has(:beaten) and not portion.has(:cooked)
     else => false
   }
 }

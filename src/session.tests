@@ -263,9 +263,9 @@ test "he fries in a pot that was named, or that he's frying in already" {
     .starts_with("fry 1 egg in the pan")
 }
 
-test "he refuses to separate or to clean" {
+test "he refuses to clean" {
   var session = cooked("crack 3 eggs into a pan")
-  for line in ["separate the eggs", "separate 3 eggs", "clean the pan", "wash the pan"] {
+  for line in ["clean the pan", "wash the pan"] {
     expect session.hear(line)
       == ["I don't know what you mean by \"{line.cut(' ').0}\". Say \"help\" or \"pantry\"."]
   }

@@ -18,11 +18,16 @@ pub data Reading {
   seconds: Int?,
   is_stirred: Bool,
   is_covered: Bool,
+  whites_to: Place? = none,  // The yolks of separated eggs go to the phrase's own place.
 }
 
 pub fn read_step(step: Str) -> Reading {
   if step.cut_text(", then uncover ") is (cooking, some(ending)) {
     return read_steaming(read_step(cooking), ending)
+  }
+
+  if step.cut_text(", putting the egg ") is (eggs, some(ending)) {
+    return read_separating(eggs, ending)
   }
 
   deed = step.trim_suffix(", covered")
@@ -56,6 +61,20 @@ fn read_steaming(cooking: Reading, ending: Str) -> Reading {
   }
 
   Reading { ..cooking, covering: none, phrases, heat: :off }
+}
+
+// `ending` is like "yolks in bowl 1 and the egg whites in bowl 2 for 1 minute".
+fn read_separating(eggs: Str, ending: Str) -> Reading {
+  (yolks, some(whites)) = ending.cut_text(" and the egg ") else panic("the whites have no bowl")
+  expect yolks.starts_with("yolk") and whites.starts_with("white")
+
+  bowls =
+    [yolks, whites].map(part => part.replace(",", "").words().map(word => "{word}")[2..4].join(" "))
+  rest = whites.cut_text(bowls[1]).1 else ""
+  Reading {
+    ..read_step("{eggs} in {bowls[0]}{rest}"),
+    whites_to: place_named(bowls[1].words().map(word => "{word}")),
+  }
 }
 
 pub fn heat_of(session: Session, place: Place) -> Heat {
@@ -154,7 +173,7 @@ pub fn spills_in(story: [Text]) -> Map<Place, Map<Ingredient, Int>> {
 }
 
 // Reads "2 eggs" or "62.5 ml milk".
-fn read_measure(text: Str) -> (Ingredient, Int) {
+pub fn read_measure(text: Str) -> (Ingredient, Int) {
   (number, some(words)) = text.cut(' ') else panic("not a measure")
   name = words.trim_prefix("g ").trim_prefix("ml ")
   ingredient = Ingredient.all.first_where(each => name == each.label or name == each.plural)
@@ -192,16 +211,16 @@ fn read_items(text: Str) -> List<Item> {
 
 fn read_item(text: Str) -> Item {
   (some_food, origin) = text.cut_text(" from ")
+  source =
+    origin.map(name => place_named(name.words().map(word => "{word}")) else panic("not a place"))
   (amount, some(words)) = some_food.cut_text("the ")
-    else return Item { words: text.trim_prefix("another "), is_fresh: true }
+    else return Item { words: some_food.trim_prefix("another "), is_fresh: source is none, source }
 
   share: (Int, Text)? = match amount.words().list() {
     [count, unit, "of"] => (count.to_int() else panic("not an amount"), unit)
     else => none
   }
 
-  source =
-    origin.map(name => place_named(name.words().map(word => "{word}")) else panic("not a place"))
   Item { words, is_fresh: false, share, source }
 }
 

@@ -10,6 +10,7 @@ pub table Verb | phrases: Str {
   season       | "season"
   lift         | "take, get, fetch, grab, remove, lift, pull, set, reserve, fish out"
   crack        | "crack, break, shell"
+  separate     | "separate"
   peel         | "peel"
   chop         | "chop, dice, slice, mince, cut, cube, shred, tear, halve"
   grate        | "grate"
@@ -114,7 +115,7 @@ pub type Term =
   | noun(Noun)
   | article(Article)
   | rest_of
-  | unused  // As in "a clean pan". These words are also verbs, for jobs that he can't do.
+  | unused  // As in "a clean pan". These words are also verbs, though he can't clean.
   | preposition(Preposition)
   | prepared(Change)
   | flame(Flame)

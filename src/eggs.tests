@@ -1,0 +1,142 @@
+// Tries separating eggs.
+import ./meals { after, blame, check_refused, look, verdict }
+import ./session { Session }
+import ./review
+import ./narration
+
+fn ingredients(session: Session) -> List<Text> {
+  recipe = verdict(session)
+  listing = recipe.cut_text("\nIngredients\n").1 else panic("the recipe has no ingredients")
+  listing.cut_text("\n\n").0.lines().map(line => "{line.trim_prefix("- ")}")
+}
+
+test "he fetches and separates eggs in one step, which takes as long as cracking them" {
+  session = after("separate 4 eggs")
+  expect session.entries.map(entry => entry.deed)
+    == ["separate 4 eggs, putting the egg yolks in bowl 1 and the egg whites in bowl 2"]
+  expect look(session) == ["- In bowl 1: 4 egg yolks.", "- In bowl 2: 4 egg whites."]
+  expect session.kitchen.seconds == after("crack 4 eggs").kitchen.seconds
+  expect blame(session).is_empty() and ingredients(session) == ["4 eggs"]
+}
+
+test "he separates some of the eggs that are out, and the rest stay behind" {
+  start = each(
+    "crack 3 eggs into a bowl",
+    "crack an egg / crack an egg / crack an egg",
+    "take an egg / crack 2 eggs",
+  )
+  lines = "{start} / separate {each("2 of the eggs", "2 of them", "two thirds of it")}"
+  expect look(after(lines))
+    == ["- In bowl 1: 1 egg.", "- In bowl 2: 2 egg yolks.", "- In bowl 3: 2 egg whites."]
+  expect ingredients(after(lines)) == ["3 eggs"]
+  expect after("{lines} / separate the rest").entries.last()?.deed
+    == "separate 1 egg from bowl 1, putting the egg yolk in bowl 4 and the egg white in bowl 5"
+}
+
+test "he takes the eggs from wherever they are, and leaves what they were in" {
+  (start, left) = each(
+    ("put 100 g flour in a bowl / crack in 3 eggs", "- In bowl 1: 100 g flour."),
+    ("put 3 eggs and salt on a board", "- On the board: 2 g salt."),
+    ("put milk in a pot / crack in 3 eggs", "- In the pot: 250 ml milk."),
+    ("put 3 eggs and water in a pot / stir", "- In the pot: 500 ml water."),
+    ("crack 3 eggs into a pan / add 2 onions", "- In the pan: 2 onions."),
+    ("plate 3 eggs and an apple", "- On the plate: 1 apple."),
+    ("beat 2 eggs in a pan / crack in 3 eggs", "- In the pan: 2 eggs."),
+  )
+  session = after("{start} / separate {each("the eggs", "eggs", "them", "")}")
+  places = look(session)
+  expect places.size == 3 and places.has(left) and blame(session).is_empty()
+  expect [": 3 egg yolks.", ": 3 egg whites."].all(part => places.any(each => each.ends_with(part)))
+}
+
+test "with no eggs out, he fetches his usual two" {
+  start = each("take a pan", "take 3 yolks", "take 3 eggs / bin them", "separate 3 eggs")
+  expect after("{start} / separate the eggs").entries.last() is some(last)
+    and last.deed.starts_with("separate 2 eggs, putting")
+}
+
+test "whole eggs come before beaten ones that were handled since" {
+  session = after("put 3 eggs in a tin / beat 2 eggs in a pan / separate the eggs")
+  expect session.entries[2].deed.starts_with("separate 3 eggs from the tin,")
+}
+
+test "separating undoes no beating, smashing or cooking" {
+  start = each(
+    "beat 2 eggs",
+    "mix 100 g flour, 2 eggs and 300 ml milk",
+    "take 2 eggs / chop them",
+    "fry 2 eggs",
+    "boil 2 eggs in water",
+    "burn 2 eggs",
+  )
+  check_refused(after(start), "separate {each("the eggs", "them", "1 of the eggs")}")
+}
+
+test "eggs that have begun to cook are no less cooked for being separated" {
+  start = "boil 2 eggs in boiling water for a minute"
+  progress = after(start).kitchen.ledger.portions[0].progress
+  parts = after("{start} / separate them").kitchen.ledger.portions
+    .filter(each => each.ingredient is :yolk | :white)
+  expect progress.cooking > 0 and parts.map(each => each.progress) == [progress, progress]
+}
+
+test "he refuses other food, or a place to put them" {
+  start = after(each("take a pan", "put 3 eggs and 100 g flour in a bowl"))
+  for rest in [
+    "200 ml milk",
+    "2 eggs and 100 g flour",
+    "2 eggs into a pan",
+    "the flour",
+    "2 yolks",
+    "the mixture",
+    "everything",
+    "the bowl",
+    "2 chopped eggs",
+    "the boiled eggs",
+    "2 mg egg",
+    "the eggs into the bowl",
+    "the eggs in a bowl",
+    "2 eggs in the bowl",
+    "the eggs over the bowl",
+    "the eggs into the flour",
+    "the eggs into the bin",
+    "the eggs from the bin",
+    "the eggs from the flour",
+    "the eggs in the fridge",
+    "the eggs on the hob",
+    "the eggs over low heat",
+    "the eggs, covered",
+  ] {
+    check_refused(Session.new(), "separate {rest}")
+    check_refused(start, "separate {rest}")
+  }
+}
+
+test "he refuses eggs that aren't there" {
+  check_refused(after("take 3 eggs"), "separate {each("4 of the eggs", "the eggs and 1 of them")}")
+  check_refused(after(each("chop 2 onions", "take a pan", "separate 2 eggs")), "separate them")
+}
+
+expect look(after("put 100 g flour in a separate bowl")) == ["- In the bowl: 100 g flour."]
+
+test "yolks from the pantry are listed apart from separated ones" {
+  start = "put 2 egg yolks in a pan / separate an egg / add it to the pan"
+  expect look(after(start)) == ["- In the pan: 3 egg yolks.", "- In bowl 2: 1 egg white."]
+  expect ingredients(after(start)) == ["2 egg yolks", "1 egg"]
+}
+
+test "they cook and are named like yolks and whites from the pantry" {
+  start = each("separate 4 eggs", "crack 4 eggs into a tin / separate them")
+  job = each(
+    "whisk *",
+    "fry *",
+    "simmer * in water",
+    "whisk * with 200 ml oil",
+    "whisk * with 50 g sugar / bake it at 120",
+  ).replace("*", each("the yolks", "the whites"))
+  plates = [start, "take 4 whites / take 4 yolks"].map(
+    lines => after("{lines} / {job} / serve").kitchen.ledger.at(:plate)
+  )
+  expect review.title(plates[0]) == review.title(plates[1])
+  expect narration.inventory(plates[0]) == narration.inventory(plates[1])
+}

@@ -1,0 +1,72 @@
+// Settles which eggs are to be separated, and gives them a clean bowl.
+part of plans
+
+fn Planner.settle_separating(edit self) {
+  if @order.things.is_empty() { @order.things.push(Thing {}) }
+  if @order.target is not none or @order.heat is not none or @order.appliance is not none {
+    fail refusal("I separate eggs into two clean bowls of my own. Just tell me which eggs.")
+  }
+
+  if @order.source is some(source) and not is_container(source) { fail only_eggs() }
+
+  for thing in copy @order.things {
+    if thing.noun is not :ingredient(:egg) | :it | :them | :rest { fail only_eggs() }
+
+    ids = if asks_for_fresh(thing) { List<Id>() } else { @look_for_eggs(thing) }
+    if ids.is_empty() { @fetch_eggs(thing) } else { @count_out_eggs(thing, ids) }
+  }
+
+  total = @plan.scoops.sum(scoop => scoop.amount) + @plan.fresh.sum(fresh => fresh.measure.amount)
+  if yolk_in(total) == 0 { fail refusal("That is too little egg to have a yolk.") }
+
+  @plan.site = :clean(:bowl)
+}
+
+fn only_eggs() -> orders.Refusal { refusal("Separate that? I only separate eggs.") }
+
+// Returns the food to pick the eggs from, which is empty if nothing that's out fits the words.
+fn Planner.look_for_eggs(self, thing: Thing) -> List<Id> {
+  first = @look_for(thing).first() else return []
+  @kitchen.ledger.ids_at(@kitchen.ledger.portions[first].place)
+}
+
+fn Planner.fetch_eggs(edit self, thing: Thing) {
+  if orders.is_pronoun(thing.noun) or @order.source is not none { fail nothing_like(thing) }
+
+  fresh = @fresh_for(thing, :egg)
+  if not food.can_separate(fresh.portion()) { fail past_separating() }
+  @plan.fresh.push(fresh)
+}
+
+fn past_separating() -> orders.Refusal {
+  refusal("Nobody can separate an egg once it's beaten, smashed or cooked.")
+}
+
+// Takes one egg after another from among `ids`, and not a share of each.
+fn Planner.count_out_eggs(edit self, thing: Thing, ids: [Id]) {
+  if not @plan.scoops.is_empty() { fail same_food_twice() }
+
+  portions = @kitchen.ledger.portions
+  if not ids.any(id => portions[id].ingredient == :egg) { fail only_eggs() }
+
+  eggs = ids.filter(
+    id => food.can_separate(portions[id]) and references.is_as_described(thing, portions[id])
+  )
+  if eggs.is_empty() { fail past_separating() }
+
+  var wanted = weight_wanted(thing, @kitchen.ledger.get(eggs))
+  for id in eggs {
+    amount = min(wanted, portions[id].amount)
+    if amount > 0 { @plan.scoops.push(Scoop { id, amount }) } else { @plan.passed_over.push(id) }
+    wanted -= amount
+  }
+}
+
+fn weight_wanted(thing: Thing, eggs: [Portion]) -> Int {
+  number = thing.number else return weight(eggs)
+  if thing.unit is none and number < one { return Int(i128(weight(eggs)) * number / one) }
+
+  amount = amount_of(thing, :egg)
+  if amount > weight(eggs) { fail not_that_much(eggs) }
+  amount
+}

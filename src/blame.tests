@@ -185,11 +185,21 @@ fn Witness.is_fair(self, made: Complaint, before: Session, after: Session) -> Bo
     }).any(id => later.portions[id].measured_by == made.cause)
     :unserved => {
       own = later.portions.filter(each => each.measured_by == made.cause)
-      served = food.totals(own.filter(each => each.place == :plate))
-      own.any(each => each.place is :vessel(_) and not served.has(each.ingredient))
+      own.any(each => each.place is :vessel(_) and not is_leftover(each, later.at(:plate)))
     }
     :empty_plate => made.cause == @emptier(after)
   }
+}
+
+fn is_leftover(portion: Portion, plate: [Portion]) -> Bool {
+  plate.any(served => {
+    were_eggs =
+      [served, portion].all(each => each.ingredient == :egg or each.separated_by is not none)
+    is_alike =
+      served.ingredient == portion.ingredient and served.separated_by == portion.separated_by
+    (served.measured_by == portion.measured_by and (is_alike or were_eggs))
+      or (served.separated_by is not none and served.separated_by == portion.separated_by)
+  })
 }
 
 fn most_on_plate(session: Session, strength: fn(Portion) -> Int) -> List<Size> {

@@ -123,6 +123,7 @@ test "yolks from the pantry are listed apart from separated ones" {
   start = "put 2 egg yolks in a pan / separate an egg / add it to the pan"
   expect look(after(start)) == ["- In the pan: 3 egg yolks.", "- In bowl 2: 1 egg white."]
   expect ingredients(after(start)) == ["2 egg yolks", "1 egg"]
+  expect blame(after("{start} / serve")) == [(:raw, 4)]
 }
 
 test "they cook and are named like yolks and whites from the pantry" {
@@ -139,4 +140,53 @@ test "they cook and are named like yolks and whites from the pantry" {
   )
   expect review.title(plates[0]) == review.title(plates[1])
   expect narration.inventory(plates[0]) == narration.inventory(plates[1])
+}
+
+test "the yolks make custard, and the whites are left over" {
+  session = after(
+    "separate 4 eggs / whisk the yolks with 50 g sugar / whisk in 500 ml milk"
+      + " / stir over low heat until thick"
+  )
+  expect ingredients(session) == ["4 eggs", "50 g sugar", "500 ml milk"]
+  for words in [
+    "this is: CUSTARD.",
+    "(5 of 5)",
+    "After 0 complaints",
+    "\n5. Serve",
+    "- In bowl 2: 4 egg whites.",
+  ] {
+    expect verdict(session).contains(words)
+  }
+}
+
+test "the whites make meringue, and only binning the yolks is waste" {
+  meringue = "whisk the whites until stiff / whisk in 150 g sugar / bake at 120 for 90 minutes"
+  for words in ["this is: MERINGUE.", "(4 of 5)", "After 0 complaints", "the plate: 3 egg whites"] {
+    expect verdict(after("separate 3 eggs / {meringue}")).contains(words)
+  }
+
+  expect blame(after("separate 3 eggs / discard the yolks / {meringue} / serve")) == [(:wasted, 2)]
+}
+
+test "if neither part is served, he blames the instruction that fetched the eggs" {
+  expect ingredients(after("separate the eggs / fry 100 g bacon")) == ["2 eggs", "100 g bacon"]
+
+  start = each("separate the eggs", "take 2 eggs / separate them")
+  expect blame(after("{start} / fry 100 g bacon / serve")) == [(:unserved, 1)]
+}
+
+test "other yolks on the plate excuse no separating" {
+  other = each("take 2 yolks", "separate 2 eggs")
+  expect blame(after("separate 3 eggs / {other} / fry the yolks / serve")) == [(:unserved, 1)]
+}
+
+test "eggs that were fetched together are leftovers, whichever of them he separated" {
+  start = "crack 3 eggs / separate 2 of the eggs"
+  expect blame(after("{start} / fry the {each("yolks", "whites", "egg")} / serve")).is_empty()
+}
+
+test "any yolk excuses all the white from its separating, whoever fetched it" {
+  first = each("an egg", "1 mg egg")
+  expect blame(after("crack {first} / crack 2 eggs / separate them / fry half the yolks / serve"))
+    .is_empty()
 }

@@ -119,13 +119,17 @@ pub fn final_faults(ledger: Ledger, now: Step) -> List<Fault> {
   }
 
   // Leftovers are fine. It's waste if none of what an instruction measured out was served.
-  served = Set.of(plate.map(each => (each.measured_by, each.ingredient)))
+  served = Set.of(plate.map(each => (each.measured_by, each.measured_as())))
+
+  // The eggs of one separating may have been measured out by several instructions.
+  separatings = Set.of(plate.filter_map(each => each.separated_by))
   var faults = faults_in(plate, now)
   for place, ids in ledger.ids_by_place() {
     if place is not :vessel(_) { continue }
 
     unused = ledger.get(ids).filter(each => {
-      not served.has((each.measured_by, each.ingredient))
+      not served.has((each.measured_by, each.measured_as()))
+        and not (each.separated_by is some(step) and separatings.has(step))
         and not is_ruined(each)
         and not is_only_medium([each])
     })

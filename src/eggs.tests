@@ -1,4 +1,6 @@
 // Tries separating eggs.
+import ./conversations { check_same_answer }
+import ./help
 import ./meals { after, blame, check_refused, look, verdict }
 import ./session { Session }
 import ./review
@@ -88,6 +90,11 @@ test "he refuses other food, or a place to put them" {
     "2 eggs into a pan",
     "the flour",
     "2 yolks",
+    "the yolks",
+    "the yolks from the yolks",
+    "the yolks from the flour",
+    "3 yolks from the whites",
+    "the yolks from the whites into a bowl",
     "the mixture",
     "everything",
     "the bowl",
@@ -189,4 +196,39 @@ test "any yolk excuses all the white from its separating, whoever fetched it" {
   first = each("an egg", "1 mg egg")
   expect blame(after("crack {first} / crack 2 eggs / separate them / fry half the yolks / serve"))
     .is_empty()
+}
+
+test "he separates the whites from the yolks of eggs that lie in flour" {
+  session = after("put 100 g flour in a bowl / add 3 eggs / separate the whites from the yolks")
+  expect look(session)
+    == ["- In bowl 1: 100 g flour.", "- In bowl 2: 3 egg yolks.", "- In bowl 3: 3 egg whites."]
+  expect blame(session).is_empty()
+}
+
+test "the yolks from the whites are the eggs, whatever is out" {
+  start = after(each("take a pan", "take 3 eggs", "beat 3 eggs", "take 3 yolks and 3 whites"))
+  for rest in [
+    "the yolks from the whites",
+    "the whites from the yolks",
+    "egg whites from yolks",
+    "the yolk from the white",
+    "the white from the yolk",
+  ] {
+    check_same_answer(start, "separate {rest}", "separate the eggs")
+  }
+}
+
+test "a vessel that the eggs are in only says which eggs" {
+  start = "put 3 eggs in a pan / put 2 eggs in a pot"
+  rest = each("the eggs in the pan", "them in pan 1", "the eggs from the pan")
+  expect after("{start} / separate {rest}").entries[2].deed
+    .starts_with("separate 3 eggs from the pan,")
+}
+
+expect ingredients(after("crack and separate 3 eggs")) == ["3 eggs"]
+
+test "he follows the example that help gives" {
+  example =
+    help.instructions().first_where(line => line.contains("separate")) else panic("no example")
+  expect blame(after(example.trim_prefix("- "))).is_empty()
 }

@@ -14,6 +14,7 @@ pub fn instructions() -> List<Text> {
   [
     "Talk as a recipe does. For example:",
     "- crack 2 eggs into a bowl, add 100 g flour and a cup of milk, then whisk",
+    "- separate 4 eggs / whisk the yolks with 50 g sugar / whip the whites",
     "- chop an onion / melt a knob of butter / fry the onion until golden",
     "- pour half the mixture into the pan / flip it / turn the heat down",
     "- simmer for 10 minutes, stirring / drain it / bake at 200 until golden",

@@ -172,7 +172,8 @@ fn Clause.lowers_food(self, spoken: [Text]) -> Bool {
 
 // In "peel and chop 2 potatoes", the potatoes belong to both verbs.
 fn push_sharing_object(edit orders: List<Order>, take order: Order) {
-  is_preparation = order.verb is :chop | :grate | :mash | :whisk | :boil | :steam | :fry | :bake
+  is_preparation =
+    order.verb is :separate | :chop | :grate | :mash | :whisk | :boil | :steam | :fry | :bake
   if is_preparation
       and edit orders.last() is some(first)
       and first.verb is :peel | :crack | :chop
@@ -265,6 +266,11 @@ fn Clause.read(edit self, rest: [Text]) -> Size {
   }
 
   if is_after_noun and @read_pieces(previous, rest) { return 1 }
+
+  // With any other verb, "white" is likelier to start a name such as "white chocolate".
+  if @verb == :separate and rest[0] == "white" {
+    return 1 + @read_noun(:ingredient(:white), rest[..1], rest[1..])
+  }
 
   // As in "another minute" or "a generous pinch".
   if times.find(rest) is not none or units.find(rest) is not none {

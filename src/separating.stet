@@ -2,7 +2,7 @@
 part of plans
 
 fn Planner.settle_separating(edit self) {
-  if @order.things.is_empty() { @order.things.push(Thing {}) }
+  @rearrange_separating()
   if @order.target is not none or @order.heat is not none or @order.appliance is not none {
     fail refusal("I separate eggs into two clean bowls of my own. Just tell me which eggs.")
   }
@@ -20,6 +20,31 @@ fn Planner.settle_separating(edit self) {
   if yolk_in(total) == 0 { fail refusal("That is too little egg to have a yolk.") }
 
   @plan.site = :clean(:bowl)
+}
+
+// Puts the other ways of asking into the form "separate the eggs from the bowl".
+fn Planner.rearrange_separating(edit self) {
+  if @order.things.is_empty() { @order.things.push(Thing {}) }
+  if @order.things is [thing] and @order.source is some(source) and are_both_parts(thing, source) {
+    @order.things = [Thing { noun: :ingredient(:egg), article: :the, words: "eggs" }]
+    @order.source = none
+  }
+
+  is_moving = ["into", "onto", "to", "over"].any(word => @order.says(word))
+  if @order.target is some(target)
+      and is_container(target)
+      and @order.source is none
+      and not is_moving
+      and @is_all_in(target) {
+    @order.source = @order.target.take()
+  }
+}
+
+// They're the yolks and the whites, either way round, with no amount or preparation.
+fn are_both_parts(first: Thing, second: Thing) -> Bool {
+  first.noun != second.noun and [first, second].all(thing => {
+    thing.noun is :ingredient(:yolk | :white) and thing.number is none and thing.prepared.is_empty()
+  })
 }
 
 fn only_eggs() -> orders.Refusal { refusal("Separate that? I only separate eggs.") }

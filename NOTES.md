@@ -219,7 +219,7 @@
   a yolk. So he does if I give a heat, or say where to put them. "In the bowl" only says where they are, if they're
   in it.
 - Straight after separating, "it" or "them" is the yolks, even if there's only one. If I add the yolks or the whites
-  and don't say where, he only puts them back with their unbeaten other half if there's nowhere else.
+  and don't say where, he only puts them back with their other half, as he left it, if there's nowhere else.
 - There's no end of vessels. Food in a bowl moves to a pan, pot or tin when it has to be heated.
 - Frying goes on in the pan or hot pot that's in use, but never with boiled, drained food unless I name
   that food or its vessel. Plain "oil" or "butter" names neither. Once that food has been moved to a

@@ -232,3 +232,36 @@ test "he follows the example that help gives" {
     help.instructions().first_where(line => line.contains("separate")) else panic("no example")
   expect blame(after(example.trim_prefix("- "))).is_empty()
 }
+
+test "it or them is the yolks straight afterwards, however few they are" {
+  start = after(
+    each("separate 3 eggs", "take 2 apples / separate an egg", "take 3 eggs / separate 1 of them")
+  )
+  for line in [
+    "whisk *", "put * in a pan", "fry *", "bin *", "add sugar to *", "cover *", "serve *",
+  ] {
+    for pronoun in ["it", "them"] {
+      check_same_answer(start, line.replace("*", pronoun), line.replace("*", "the yolks"))
+    }
+  }
+}
+
+test "he stirs each part into the mousse, and not back into the other" {
+  steps = each(
+    "stir in the yolks / whisk the whites / fold in the whites",
+    "whisk the whites / fold in the whites / add the yolks",
+  )
+  session = after("melt 200 g chocolate / let it cool / separate 3 eggs / {steps}")
+  expect session.kitchen.ledger.ids_by_place().keys().map(place => session.kitchen.name(place))
+    == ["the pan"]
+}
+
+test "he does put them together if I've worked on the other part, say so, or have nothing else out" {
+  lines = each(
+    "take a pan / separate 3 eggs / whisk the whites / fold in the yolks",
+    "take a pan / separate 3 eggs / add sugar / add the whites",
+    "take a pan / separate 3 eggs / add the yolks to the whites",
+    "separate 3 eggs / add the whites",
+  )
+  expect after(lines).kitchen.ledger.ids_by_place().size == 1
+}

@@ -719,7 +719,11 @@ fn Planner.usual_site(self) -> Site {
   sources = @sources()
   home = sources.first_where(place => not is_board(place))
   stays = (home else sources.first()).map(place => Site.at(place))
-  current = @other_places().first_where(place => not is_board(place)).map(place => Site.at(place))
+  halves = @other_halves()
+  current = @other_places()
+    .sorted_by(place => halves.has(place))
+    .first_where(place => not is_board(place))
+    .map(place => Site.at(place))
   if @kind() == :cooking or (@kind() == :adding and @order.heat is some(:hob(_) | :oven)) {
     heated = sources.first_where(place => is_heatproof(:at(place)))
     return if heated is some(place) { :at(place) } else { @cookware() }

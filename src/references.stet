@@ -68,7 +68,7 @@ pub fn Memory.find(self, kitchen: Kitchen, noun: Noun, places: [Place], grip: Gr
   for is_strict in [true, false] {
     for place in places {
       ids = ids_at.get(place) else continue
-      if fits(noun, kitchen.ledger.get(ids), place, is_strict) {
+      if fits(noun, kitchen.ledger.get(ids), place, kitchen.step, is_strict) {
         return @narrow(kitchen, noun, ids, grip)
       }
     }
@@ -128,11 +128,13 @@ pub fn unprepared(thing: Thing) -> Refusal {
 pub fn inseparable(name: Str) -> Refusal { refusal("I can't get the {name} back out. Nobody can.") }
 
 // A strict fit anywhere is better than a loose one close at hand.
-fn fits(noun: Noun, contents: [Portion], place: Place, is_strict: Bool) -> Bool {
+fn fits(noun: Noun, contents: [Portion], place: Place, last_step: Step, is_strict: Bool) -> Bool {
   is_several = food.totals(contents).size > 1
   match noun {
     :it | :rest | :everything | :ware(_) | :plate | :bin => true
-    :them => not is_strict or food.is_plural(contents)
+    :them => not is_strict
+      or food.is_plural(contents)
+      or contents.any(each => each.separated_by == last_step)
     :ingredient(:bread) if form_of(contents) is :bread | :flatbread => true
     :ingredient(_) | :group(_) => contents.any(each => is_named(noun, each))
     :mixture(some(ingredient)) =>

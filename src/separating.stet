@@ -95,3 +95,24 @@ fn weight_wanted(thing: Thing, eggs: [Portion]) -> Int {
   if amount > weight(eggs) { fail not_that_much(eggs) }
   amount
 }
+
+// Where the whites of the yolks that he's moving are waiting by themselves, or the other way round.
+// "Stir in the yolks" isn't meant to put the eggs back together.
+fn Planner.other_halves(self) -> Set<Place> {
+  portions = @kitchen.ledger.portions
+  moving = Set.of(
+    @plan.scoops.filter_map(
+      scoop => (try portions[scoop.id].separated_by, portions[scoop.id].ingredient)
+    )
+  )
+  if moving.is_empty() { return Set() }
+
+  waiting = @kitchen.ledger.ids_by_place().filter((_, ids) => ids.all(id => {
+    other: Ingredient = if portions[id].ingredient == :yolk { :white } else { :yolk }
+    portions[id].separated_by == portions[id].placed_by
+      and moving.has((portions[id].placed_by, other))
+      and not portions[id].has(:beaten)
+  }))
+
+  Set.of(waiting.keys())
+}

@@ -201,10 +201,14 @@ fn Clause.ends_before(self, rest: [Text]) -> Bool {
   }
 }
 
-// There's no verb in "a large, separate pan" or "in separate water".
+// There's no verb in "separate bowl", "2 large, separate eggs" or "in separate water".
 fn Clause.is_at_verb(self, previous: Role, rest: [Text]) -> Bool {
   (verb, size) = verb_at(rest) else return false
-  verb != :separate or not (leads_to_noun(rest[size..]) and @is_before_noun(previous, rest[size..]))
+  if verb != :separate { return true }
+
+  next = rest[size..]
+  noun_ahead(next) is not some(:ware(_))
+    and not (leads_to_noun(next) and @is_before_noun(previous, next))
 }
 
 // Words such as "cream" and "toast" are food, unless an object follows them.

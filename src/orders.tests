@@ -96,7 +96,7 @@ test "cleaning is refused and separating is heard, wherever they come and whatev
   )
   object = each("", "it", "the eggs", "3 eggs", "an egg", "eggs", "pan 1", "a pan", "into bowl 2")
   expect parse("{lead} clean {object}") fails Refusal { .. }
-  if lead == "let it" or (lead == "in a bowl" and object == "into bowl 2") {
+  if lead == "let it" or object == "pan 1" or (lead == "in a bowl" and object == "into bowl 2") {
     expect parse("{lead} separate {object}") fails Refusal { .. }
   } else {
     expect verbs_in("{lead} separate {object}").last() == :separate
@@ -120,6 +120,10 @@ test "the same words can describe a vessel" {
   parsed = order(line)
   expect (parsed.target else parsed.things.last())?.article == :another
 }
+
+expect verbs_in("add 2 large, separate eggs") == [:add]
+expect verbs_in("in separate water, boil an egg") == [:boil]
+expect verbs_in("cut it in half and separate 2 eggs") == [:chop, :separate]
 
 // What a line asks for, whatever its words were. It's none if he refuses it.
 fn sense(line: Str) -> List<Order>? {

@@ -211,10 +211,10 @@
 - Separating eggs is one step, which takes as long as cracking them and leaves no shell. Two fifths of the weight,
   rounded down to the milligram, is yolk and goes in a bowl that hasn't been used. The rest is white, and goes in
   another. They then act like yolks and whites from the pantry, but keep any cooking that they've had.
-- "Separate 4 eggs" fetches them. "The eggs" are the latest that can be separated, in the shell or not, and whatever
-  they're lying in. With none out, he fetches two. "It" or "them" takes the eggs that are with the food it would
-  usually mean. "2 of the eggs" or "2 of them" takes whole eggs, the oldest first. "The yolks from the whites", either
-  way round and with no amount, means "the eggs". Only with this verb is a plain "white" an egg white.
+- "Separate 4 eggs" fetches them. "The eggs" or "them" are the latest that can be separated, in the shell or not,
+  and whatever they're lying in. With none out, "the eggs" fetches two. "It" only takes eggs that are with the latest
+  food. "2 of the eggs" takes one egg after another, and goes on to other vessels if it has to. "The yolks from the
+  whites", either way round and with no amount, means "the eggs". Only with this verb is a plain "white" an egg white.
 - He refuses to separate any other food, egg that's beaten, smashed, browned or cooked through, or too little to have
   a yolk. So he does if I give a heat, or say where to put them. "In the bowl" only says where they are, if they're
   in it.

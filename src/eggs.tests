@@ -265,3 +265,27 @@ test "he does put them together if I've worked on the other part, say so, or hav
   )
   expect after(lines).kitchen.ledger.ids_by_place().size == 1
 }
+
+test "them is the eggs, whatever I've handled since, unless he has only just separated some" {
+  start = after("crack 3 eggs / put flour and sugar in a pan")
+  check_same_answer(start, "separate them", "separate the eggs")
+  check_refused(start, "separate it")
+  check_refused(after("crack 4 eggs / separate 2 of them"), "separate them")
+}
+
+test "he takes the latest eggs, and makes up a count from the others" {
+  start = "take 6 eggs / bin them / put 3 eggs in a pan / put 2 eggs in a pot"
+  for (rest, taken) in [
+    ("the eggs", "2 eggs from the pot"),
+    ("half the eggs", "1 egg from the pot"),
+    ("1 of the eggs / separate the rest", "1 egg from the pot"),
+    ("3 of the eggs", "1 egg from the pan and 2 eggs from the pot"),
+    ("3 of the eggs / separate the rest", "2 eggs from the pan"),
+  ] {
+    deed = after("{start} / separate {rest}").entries.last()?.deed else ""
+    listed = deed.trim_prefix("separate ").cut(',').0
+    expect listed.split_text(" and ").list().sorted().join(" and ") == taken
+  }
+
+  check_refused(after(start), "separate 6 of the eggs")
+}

@@ -459,8 +459,8 @@ fn Planner.look_for(self, thing: Thing) -> List<Id> {
     places.retain(place => @is_waiting(thing, place))
   } else if not orders.is_pronoun(thing.noun) and @serving_vessel() is some(vessel) {
     places.sort_by(place => place != vessel)
-  } else if not is_pronoun and @order.verb == :separate {
-    apt = Set.of(@kitchen.ledger.portions.filter(food.can_separate).map(each => each.place))
+  } else if thing.noun != :it and @order.verb == :separate {
+    apt = @egg_places()
     places.sort_by(place => not apt.has(place))
   }
 

@@ -52,7 +52,31 @@ fn only_eggs() -> orders.Refusal { refusal("Separate that? I only separate eggs.
 // Returns the food to pick the eggs from, which is empty if nothing that's out fits the words.
 fn Planner.look_for_eggs(self, thing: Thing) -> List<Id> {
   first = @look_for(thing).first() else return []
-  @kitchen.ledger.ids_at(@kitchen.ledger.portions[first].place)
+  home = @kitchen.ledger.portions[first].place
+  var ids = @kitchen.ledger.ids_at(home)
+
+  // He makes up a count from any other eggs that are out.
+  is_counting =
+    thing.noun == :ingredient(:egg) and thing.number is not none and not is_fraction(thing)
+  if is_counting and @order.source is none {
+    for id, portion in @kitchen.ledger.portions {
+      if portion.place != home and portion.place != :bin { ids.push(id) }
+    }
+  }
+
+  ids
+}
+
+fn is_fraction(thing: Thing) -> Bool {
+  thing.unit is none and thing.number is some(number) and number < one
+}
+
+// Those with eggs to separate. Straight after separating, "them" has to stay the yolks.
+fn Planner.egg_places(self) -> Set<Place> {
+  eggs = @kitchen.ledger.portions.filter(
+    each => food.can_separate(each) or each.separated_by == @kitchen.step
+  )
+  Set.of(eggs.map(each => each.place))
 }
 
 fn Planner.fetch_eggs(edit self, thing: Thing) {
@@ -82,14 +106,19 @@ fn Planner.count_out_eggs(edit self, thing: Thing, ids: [Id]) {
   var wanted = weight_wanted(thing, @kitchen.ledger.get(eggs))
   for id in eggs {
     amount = min(wanted, portions[id].amount)
-    if amount > 0 { @plan.scoops.push(Scoop { id, amount }) } else { @plan.passed_over.push(id) }
+    if amount > 0 {
+      @plan.scoops.push(Scoop { id, amount })
+    } else if @plan.scoops.last() is some(last) and portions[last.id].place == portions[id].place {
+      @plan.passed_over.push(id)
+    }
+
     wanted -= amount
   }
 }
 
 fn weight_wanted(thing: Thing, eggs: [Portion]) -> Int {
   number = thing.number else return weight(eggs)
-  if thing.unit is none and number < one { return Int(i128(weight(eggs)) * number / one) }
+  if is_fraction(thing) { return Int(i128(weight(eggs)) * number / one) }
 
   amount = amount_of(thing, :egg)
   if amount > weight(eggs) { fail not_that_much(eggs) }

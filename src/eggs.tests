@@ -1,10 +1,13 @@
 // Tries separating eggs.
-import ./conversations { check_same_answer }
+import ./conversations { FewLines, Food, Opening, check_same_answer, session_after, spoken }
 import ./help
 import ./meals { after, blame, check_refused, look, verdict }
 import ./session { Session }
 import ./review
 import ./narration
+import ./kitchen
+import ./ledger
+import ./pantry
 
 fn ingredients(session: Session) -> List<Text> {
   recipe = verdict(session)
@@ -288,4 +291,42 @@ test "he takes the latest eggs, and makes up a count from the others" {
   }
 
   check_refused(after(start), "separate 6 of the eggs")
+}
+
+// The weight in each place of all but egg, counting what has just boiled over as still in its pot.
+fn other_food(
+  session: Session,
+  spills: [kitchen.Spill],
+) -> Map<(ledger.Place, pantry.Ingredient), Int> {
+  var weights = Map<(ledger.Place, pantry.Ingredient), Int>()
+  for each in session.kitchen.ledger.portions {
+    weights.get_or_insert((each.place, each.ingredient), 0) += each.amount
+  }
+
+  for each in spills.flat_map(spill => spill.lost) {
+    weights.get_or_insert((each.place, each.ingredient), 0) += each.amount
+    weights.get_or_insert((:bin, each.ingredient), 0) -= each.amount
+  }
+
+  weights.filter(((_, ingredient), amount) => amount != 0 and ingredient.group != :egg)
+}
+
+test "whatever came before, separating moves only egg and lists it once" (
+  opening: Opening,
+  lines: FewLines,
+) {
+  var start = session_after([opening.line, "add 3 eggs"])
+  for line in lines { _ = start.hear(spoken(line)) }
+
+  for named in Food.all {
+    var session = copy start
+    if not session.hear("separate {named.words}")[0].starts_with("[") { continue }
+
+    expect other_food(session, session.kitchen.spills) == other_food(start, [])
+    fetched = session.kitchen.ledger.measured[start.kitchen.ledger.measured.size..]
+    is_out =
+      start.kitchen.ledger.portions.any(each => each.ingredient == :egg and each.place != :bin)
+    expect fetched.map(each => each.ingredient.measure(each.amount)).join(", ")
+      == if named == :eggs or not is_out { "2 eggs" } else { "" }
+  }
 }

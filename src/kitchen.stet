@@ -167,6 +167,16 @@ pub fn Kitchen.crack(edit self, ids: [Id]) {
 
 // Leaves the yolks of the eggs in `bowl`, which holds nothing else, and moves the whites.
 pub fn Kitchen.separate(edit self, bowl: Place, whites_to: Place) {
+  require bowl != :bin
+
+  // It adds nothing to the recipe's ingredients, and takes nothing off them.
+  claim @ledger.measured == old @ledger.measured
+
+  // Nothing moves but from the one bowl to the other.
+  claim before Kitchen.move(kitchen, scoops, to) {
+    to == whites_to and every scoop in scoops { kitchen.ledger.portions[scoop.id].place == bowl }
+  }
+
   whites = @move(whites_of(@all_of(@ledger.ids_at(bowl))), whites_to)
   for id in whites { @ledger.separate(id, :white, @step) }
   for id in @ledger.ids_at(bowl) { @ledger.separate(id, :yolk, @step) }
@@ -176,6 +186,10 @@ pub fn yolk_in(egg: Int) -> Int { egg * 2 / 5 }
 
 // Only the total is rounded, so whole eggs give whole whites however they've been divided.
 fn whites_of(eggs: [Scoop]) -> List<Scoop> {
+  claim result.sum(each => each.amount)
+    == eggs.sum(each => each.amount) - eggs.sum(each => each.amount) * 2 / 5
+  claim every white in result { eggs.any(egg => egg.id == white.id) }
+
   var whites = List<Scoop>(), total = 0
   for egg in eggs {
     yolk = yolk_in(total + egg.amount) - yolk_in(total)

@@ -121,6 +121,11 @@ pub fn plan(kitchen: Kitchen, memory: Memory, order: Order) -> Plan {
     result.moves_nothing(kitchen) and result.site != Site.at(:bin)
   }
 
+  // An order to separate fetches and moves nothing but egg, and takes it to a clean bowl.
+  claim if succeeds and order.verb == :separate {
+    result.has_only_whole_eggs(kitchen) and result.site == Site.clean(:bowl)
+  }
+
   var planner = Planner { kitchen, memory, order, drains_into: drains_into(order) }
   if planner.needs_no_site() {
     if order.covered is not none { fail orders.cover_and_heat() }

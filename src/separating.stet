@@ -1,7 +1,24 @@
 // Settles which eggs are to be separated, and gives them a clean bowl.
 part of plans
 
+// All of its food is egg, and what's out hasn't been beaten, smashed or cooked.
+spec fn Plan.has_only_whole_eggs(self, kitchen: Kitchen) -> Bool {
+  (every fresh in @fresh { fresh.measure.ingredient == :egg }) and every scoop in @scoops {
+    kitchen.ledger.portions.get(scoop.id) is some(portion)
+      and portion.ingredient == :egg
+      and not (portion.marks.has(:beaten)
+        or portion.marks.has(:bound)
+        or portion.marks.has(:gritty))
+      and not (portion.marks.has(:cooked) or portion.marks.has(:burnt))
+  }
+}
+
 fn Planner.settle_separating(edit self) {
+  proved require @plan.scoops.is_empty() and @plan.fresh.is_empty()
+  claim if succeeds {
+    @plan.has_only_whole_eggs(@kitchen) and @plan.site == Site.clean(:bowl)
+  }
+
   @rearrange_separating()
   if @order.target is not none or @order.heat is not none or @order.appliance is not none {
     fail refusal("I separate eggs into two clean bowls of my own. Just tell me which eggs.")
@@ -10,6 +27,8 @@ fn Planner.settle_separating(edit self) {
   if @order.source is some(source) and not is_container(source) { fail only_eggs() }
 
   for thing in copy @order.things {
+    invariant @plan.has_only_whole_eggs(@kitchen)
+
     if thing.noun is not :ingredient(:egg) | :it | :them | :rest { fail only_eggs() }
 
     ids = if asks_for_fresh(thing) { List<Id>() } else { @look_for_eggs(thing) }
@@ -51,6 +70,8 @@ fn only_eggs() -> orders.Refusal { refusal("Separate that? I only separate eggs.
 
 // Returns the food to pick the eggs from, which is empty if nothing that's out fits the words.
 fn Planner.look_for_eggs(self, thing: Thing) -> List<Id> {
+  claim if succeeds { @kitchen.ledger.are_outside_bin(result) }
+
   first = @look_for(thing).first() else return []
   home = @kitchen.ledger.portions[first].place
   var ids = @kitchen.ledger.ids_at(home)
@@ -80,6 +101,8 @@ fn Planner.egg_places(self) -> Set<Place> {
 }
 
 fn Planner.fetch_eggs(edit self, thing: Thing) {
+  claim if (old self).plan.has_only_whole_eggs(@kitchen) { @plan.has_only_whole_eggs(@kitchen) }
+
   if orders.is_pronoun(thing.noun) or @order.source is not none { fail nothing_like(thing) }
 
   fresh = @fresh_for(thing, :egg)
@@ -93,6 +116,9 @@ fn past_separating() -> orders.Refusal {
 
 // Takes one egg after another from among `ids`, and not a share of each.
 fn Planner.count_out_eggs(edit self, thing: Thing, ids: [Id]) {
+  proved require @kitchen.ledger.are_outside_bin(ids)
+  claim if (old self).plan.has_only_whole_eggs(@kitchen) { @plan.has_only_whole_eggs(@kitchen) }
+
   if not @plan.scoops.is_empty() { fail same_food_twice() }
 
   portions = @kitchen.ledger.portions

@@ -76,5 +76,15 @@ END
 grep -q 'STEAMED POTATOES' out
 tr -s '\n ' ' ' < out | grep -q 'In the bin: [0-9]* ml water; 25000 ml milk\.'
 
+round=0
+while [ "$round" -lt 100 ]; do
+  printf 'crack 100 kg eggs into bowl 1\nseparate 1999 of the eggs\n'
+  round=$((round + 1))
+done > in
+printf 'separate the eggs and 100 kg eggs\nserve everything\n' >> in
+"$PROGRAM" < in > out
+grep -q '^- 202000 eggs$' out
+grep -q '^- On the plate: 202000 egg yolks; 202000 egg whites.$' out
+
 head -c 1000000 /dev/zero | tr '\0' 'x' | "$PROGRAM" > out
 grep -q "I don't know what you mean" out

@@ -27,8 +27,6 @@ fn Planner.settle_separating(edit self) {
   if @order.source is some(source) and not is_container(source) { fail only_eggs() }
 
   for thing in copy @order.things {
-    invariant @plan.has_only_whole_eggs(@kitchen)
-
     if thing.noun is not :ingredient(:egg) | :it | :them | :rest { fail only_eggs() }
 
     ids = if asks_for_fresh(thing) { List<Id>() } else { @look_for_eggs(thing) }

@@ -85,6 +85,11 @@ test "eggs that have begun to cook are no less cooked for being separated" {
   expect progress.cooking > 0 and parts.map(each => each.progress) == [progress, progress]
 }
 
+test "both parts of a cracked egg keep its history" {
+  parts = after("peel an egg / separate it").kitchen.ledger.portions
+  expect parts.size == 2 and parts.all(each => each.marks.get(:cracked) == 1)
+}
+
 test "he refuses other food, or a place to put them" {
   start = after(each("take a pan", "put 3 eggs and 100 g flour in a bowl"))
   for rest in [

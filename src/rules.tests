@@ -96,7 +96,7 @@ fn weights_changed(session: Session) -> Map<(Ingredient, Change), Int> {
   var weights = Map<(Ingredient, Change), Int>()
   for portion in session.kitchen.ledger.portions {
     for change, _ in portion.marks {
-      weights.get_or_insert((portion.ingredient, change), 0) += portion.amount
+      weights.get_or_insert((portion.measured_as(), change), 0) += portion.amount
     }
   }
 

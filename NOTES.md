@@ -1,10 +1,7 @@
 # Notes
 
 ## Open questions
-- Should he separate a hard-boiled egg? Separated yolks and whites are meant to be just like fresh ones, which
-  rule 2 forbids for egg that's beaten or cooked. For now he refuses all such egg.
-- With eggs in two vessels, should "separate the eggs" take both lots? For now it takes the latest, as "the eggs"
-  does with any other verb.
+None.
 
 ## Rules that must always hold
 1. Everything I measured out is in a vessel, on the plate or in the bin, to the milligram. A separated egg is there
@@ -211,7 +208,7 @@
 - Separating eggs is one step, which takes as long as cracking them and leaves no shell. Two fifths of the weight,
   rounded down to the milligram, is yolk and goes in a bowl that hasn't been used. The rest is white, and goes in
   another. They then act like yolks and whites from the pantry, but keep any cooking that they've had.
-- "Separate 4 eggs" fetches them. "The eggs" or "them" are the latest that can be separated, in the shell or not,
+- "Separate 4 eggs" fetches them. "The eggs" or "them" are the latest lot that can be separated, in the shell or not,
   and whatever they're lying in. With none out, "the eggs" fetches two. "It" only takes eggs that are with the latest
   food. "2 of the eggs" takes one egg after another, and goes on to other vessels if it has to. "The yolks from the
   whites", either way round and with no amount, means "the eggs". Only with this verb is a plain "white" an egg white.

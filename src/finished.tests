@@ -1,5 +1,8 @@
 // "Finish", "finished" and "done", and when they end the meal.
-import ./meals { after, blame, check_refused, look }
+import ./conversations {
+  FewLines, Food, Jumble, Opening, check_same_answer, jumbled, session_after, spoken,
+}
+import ./meals { after, blame, check_refused }
 
 test "finishing in the oven, or with butter, doesn't end the meal" {
   var session =
@@ -23,4 +26,117 @@ test "asking whether it's done doesn't end the meal" {
   answer = session.hear("done").join("\n")
   expect answer.starts_with("[3]") and answer.contains(": FRIED CHICKEN.")
   expect answer.contains("(4 of 5)") and blame(session).is_empty()
+}
+
+const ending_words: List<Text> = ["finish", "finished", "done"]
+const frying = "fry 200 g chicken with salt for 1 minute"
+
+test "as a whole instruction, each word serves, unless it's in a question" {
+  sign_off = "{each("", "I'm", "we’re", "It's", "all")} {each(ending_words)}"
+  start = after(frying)
+  for line in ["*", "*!", "plate it, then *", "plate it and *", "taste it? *.", "*. Taste it?"] {
+    check_same_answer(start, line.replace("*", sign_off), line.replace("*", "serve"))
+  }
+
+  for line in ["*?", "* ?", "*!?", "*...?", "*, then?", "plate it and *?", "* and cool?"] {
+    check_refused(start, line.replace("*", sign_off))
+  }
+}
+
+test "with any other words, they never end the meal" (opening: Opening, jumble: Jumble) {
+  start = session_after([opening.line])
+  others = jumbled(jumble).words().map(word => "{word}")
+  if others.any(word => word is "serve" | "quit" | "exit" | "thats") { return }
+
+  for word in ending_words {
+    for first in 0..others.size {
+      for at in first..=others.size {
+        line = (others[first..at] + [word] + others[at..]).join(" ")
+        var session = copy start
+        _ = session.hear(line)
+        has_sign_off = line.split_text("and").any(each => {
+          each.words().list() is [only] | ["im" | "were" | "its" | "all", only]
+            and ending_words.has(only)
+        })
+
+        expect (line, session.is_over and not has_sign_off) == (line, false)
+      }
+    }
+  }
+}
+
+test "finishing food in the oven is putting it there, and with food is adding it" (
+  opening: Opening,
+  lines: FewLines,
+  food: Food,
+) {
+  var start = session_after([opening.line])
+  for line in lines { _ = start.hear(spoken(line)) }
+
+  for place in ["in the oven", "in a low oven, covered", "in the oven at 200 for 10 minutes"] {
+    if food is :the_oven | :the_heat { break }
+    check_same_answer(start, "finish {food.words} {place}", "put {food.words} {place}")
+  }
+
+  if food is :nothing | :the_pan | :the_oven | :the_heat {
+    check_refused(start, "finish with {food.words}")
+  } else {
+    check_same_answer(start, "finish with {food.words}", "add {food.words}")
+    check_same_answer(start, "finish the pasta with {food.words}", "add {food.words} to the pasta")
+  }
+}
+
+test "finishing with food on a heat takes the dish along" {
+  line = each("finish in the oven with butter", "finish it off with butter over low heat")
+  expect after("{frying} / {line}").kitchen.ledger.ids_by_place().size == 1
+}
+
+test "he refuses any other use of them" {
+  start = after(frying)
+  for word in ending_words {
+    for line in [
+      "* it",
+      "* the chicken",
+      "well *",
+      "ok, *",
+      "is it *",
+      "let it *",
+      "fry 2 steaks, well *",
+      "* in the pan",
+      "* on the hob",
+      "* in the fridge",
+      "* at 200",
+      "* for 5 minutes",
+      "* the oven",
+      "* out of the oven",
+      "* in an oven dish",
+      "* with a whisk",
+      "* with the lid on",
+      "* it with",
+      "I'm * with the chicken",
+      "to *, add parsley",
+    ] {
+      check_refused(start, line.replace("*", word))
+    }
+  }
+
+  check_refused(start, "{each("done", "finished")} {each("with the butter", "in the oven")}")
+}
+
+test "after until, they never end the meal" {
+  start = after(frying)
+  for line in [
+    "fry until *",
+    "fry until it's *?",
+    "fry until the chicken is well *",
+    "until *, fry",
+  ] {
+    check_same_answer(start, line.replace("*", "done"), line.replace("*", "cooked"))
+    check_refused(start, line.replace("*", "finished"))
+  }
+
+  var session = copy start
+  goal = each("golden", "golden on top", "cooked through")
+  _ = session.hear("fry until {goal} and {each("", "it's", "all")} {each("done", "finished")}")
+  expect not session.is_over
 }

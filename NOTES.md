@@ -35,6 +35,7 @@ None.
 24. Merely covering or uncovering never moves food or changes a heat.
 25. Separating moves nothing but egg.
 26. The recipe's ingredients list separated eggs once, as eggs.
+27. "Finish" and "done" never end the meal as part of a cooking step or a question.
 
 ## Other rules
 - Liquid that boils away stays on the books with the rest of its food, at its measured weight, as
@@ -117,8 +118,11 @@ None.
 - A word that's the verb, as in "cream butter" or "butter bread", isn't a food name, and nor is "mixture".
 - "Clean" and "separate" describe things, as in "a clean pan" or "a separate bowl". As a verb, "clean" is unknown.
 - Refusals, `look`, `help` and `pantry` get no number, take no time and don't anger him.
-- "Done", "quit" and the end of the input all mean "serve". If the plate is empty, he serves the food
-  that was handled last.
+- "Quit" and the end of the input mean "serve". If the plate is empty, he serves the food that was handled last.
+- "Finish", "finished" and "done" mean "serve" only as a whole instruction, alone or after "I'm", "we're", "it's" or
+  "all", in a sentence with no question mark. After an "until", "and it's done" isn't an instruction.
+- "Finish in the oven" is putting food there, and "finish with" some food is adding it. With a heat as well, he adds it
+  to the latest food. Apart from "until done", he refuses any other use of the three words, even "OK, done".
 - If I name food and a vessel to serve it in, he looks for it there first. "It", "them" and "everything"
   name no food. "Serve the sauce over it" puts both on the plate.
 - With no amount, he takes a usual one and says what it was. With no time, he cooks until it's done.

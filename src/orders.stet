@@ -1,5 +1,5 @@
 // Reads a line of dictation into orders. What its nouns refer to is settled later, in plans.stet.
-part lids
+part finishing, lids
 
 import ./kitchen { Flame, Goal, Heat, OvenDegrees, Seconds }
 import ./ledger { Change }
@@ -111,6 +111,7 @@ type Clause {
   has_fixed_heat: Bool = false,      // He has heard a whole stage: a heat, and how long it lasts.
   is_to_setting: Bool = false,       // A level or degrees came after "to".
   is_lowering_food: Bool = false,    // "Lower" is read as "put".
+  has_ending_verb: Bool = false,     // The verb is "finish", "finished" or "done".
   has_two_sides: Bool = false,
   is_of_all: Bool = false,          // As in "an onion and a carrot, all chopped".
   is_canned: Bool = false,          // The next noun comes in a can, whatever unit it's measured in.
@@ -127,6 +128,7 @@ type Clause {
 pub fn parse(line: Str) -> List<Order> {
   all = words.split(line)
   var orders = List<Order>(), clause = Clause {}, start = 0, at = 0, is_new_sentence = true
+  var has_signed_off = false  // The latest sentence has an instruction such as "I'm done".
   while at <= all.size {
     if at < all.size and not clause.ends_before(all[at..]) {
       (heat, degrees) = (clause.order.heat, clause.order.degrees)
@@ -147,6 +149,7 @@ pub fn parse(line: Str) -> List<Order> {
 
     said = all[start..at].join(" ").replace(" ,", ",").trim_chars(commas).trim_suffix(", and")
     if clause.finish(said) is some(order) {
+      has_signed_off = is_sign_off(said) or (has_signed_off and not is_new_sentence)
       if is_new_sentence { orders.push(order) } else { push_sharing_object(edit orders, order) }
       is_new_sentence = false
       if clause.has_two_sides {
@@ -155,7 +158,8 @@ pub fn parse(line: Str) -> List<Order> {
       }
     }
 
-    if all.get(at) == "." { is_new_sentence = true }
+    if all.get(at) == "?" and has_signed_off { fail stray_ending() }
+    if all.get(at) is some(word) and words.is_stop(word) { is_new_sentence = true }
     clause = Clause {}
     at += 1
     start = at
@@ -189,16 +193,21 @@ fn push_sharing_object(edit orders: List<Order>, take order: Order) {
 const commas = ascii_set(", ")
 
 fn Clause.ends_before(self, rest: [Text]) -> Bool {
-  if rest[0] is "." | "then" { return true }
+  if words.is_stop(rest[0]) or rest[0] == "then" { return true }
   if rest[0] is not "and" | "," or @verb is none { return false }
 
   next = rest[1..]
   if @preposition == :until and goals.find(next) is not none { return false }
-  match terms.find(next) {
-    some((:filler | :boiling | :flame(_) | :medium, size)) if next[0] != "warm" =>
-      @is_at_verb(:comma, next[size..])
-    else => @is_at_verb(:comma, next)
+
+  ahead = match terms.find(next) {
+    some((:filler | :boiling | :flame(_) | :medium, size)) if next[0] != "warm" => next[size..]
+    else => next
   }
+
+  // As in "until it's golden on top and it's done".
+  is_awaited =
+    @heard.has(:until) and rest[0] == "and" and ahead.first() is some("done" | "finished")
+  not is_awaited and @is_at_verb(:comma, ahead)
 }
 
 // There's no verb in "separate bowl", "2 large, separate eggs" or "in separate water".
@@ -411,7 +420,8 @@ fn Clause.read_verb(edit self, previous: Role, rest: [Text]) -> Size? {
       @order.goal = :hot
       @drop_description()
     } else if current != :wait
-        or verb is :add | :cover | :uncover | :lift | :separate | :plate | :bin {
+        or verb is :add | :cover | :uncover | :lift | :separate | :plate | :bin
+        or is_ending_word(rest[size - 1]) {
       return none
     } else if terms.find(rest) is some((:noun(:ingredient(_)), _)) {
       return none
@@ -438,15 +448,17 @@ fn Clause.read_verb(edit self, previous: Role, rest: [Text]) -> Size? {
 
   (verb, size) = try verb_at(rest)
   if not @is_at_verb(previous, rest) { return none }
+  if @preposition == :until and rest[0] is "done" | "finished" { return none }
 
-  // Only the end of the clause shows that "cover" has no food to add.
-  @verb = if @is_lowering_food or verb == :cover { :add } else { verb }
+  // Only the end of the clause shows that "cover" or "finish" has no food to add.
+  @verb = if @is_lowering_food or rest[0] is "cover" | "finish" { :add } else { verb }
+  @has_ending_verb = is_ending_word(rest[size - 1])
   @verb_word = if @is_lowering_food { "put" } else { rest[0] }
   @is_idle = is_idle(verb)
   @preposition = none
 
   // As in "in a bowl, serve the soup".
-  if verb == :serve and @order.target?.noun is some(:ware(_)) {
+  if @verb == :serve and @order.target?.noun is some(:ware(_)) {
     @order.served_in = @order.target.take()
   }
 
@@ -483,7 +495,8 @@ fn Clause.read_quantity(
   scale = rest.find_where(word => word is not "degrees" | "c" | "celsius" | "f" | "fahrenheit")
     else rest.size
   counts_nothing = rest.is_empty()
-    or rest[0] is "." | "," | "for" | "and" | "then" | "until" | "till" | "overnight"
+    or words.is_stop(rest[0])
+    or rest[0] is "," | "for" | "and" | "then" | "until" | "till" | "overnight"
     or in_passing(rest) is not none
     or ((@is_for_oven or @verb == :bake) and rest[0] is "in" | "on")
     or (@is_heat_the_object and terms.find(rest) is some((:preposition(_), _)))
@@ -696,15 +709,16 @@ fn noun_ahead(rest: [Text]) -> Noun? {
 }
 
 fn Clause.read_preposition(edit self, preposition: Preposition) {
+  // "Finish with butter" is just "add butter".
+  is_with = preposition == :alongside and not (@verb_word == "finish" and @order.things.is_empty())
+
   // In "top it with cheese", the object is where the cheese goes.
-  if preposition == :alongside and @verb is some(:add | :season) and @order.target is none {
+  if is_with and @verb is some(:add | :season) and @order.target is none {
     @order.target = @order.things.pop() else Thing {}
   }
 
   // "Serve with parsley" leaves out an "it".
-  if preposition == :alongside
-      and @order.things.is_empty()
-      and (@order.target is none or @verb == :serve) {
+  if is_with and @order.things.is_empty() and (@order.target is none or @verb == :serve) {
     @order.things.push(Thing {})
   }
 
@@ -822,6 +836,9 @@ fn Clause.read_noun(edit self, noun: Noun, spoken: [Text], rest: [Text]) -> Size
 
 // Returns none if the clause has nothing in it but politeness.
 fn Clause.finish(self, said: Str) -> Order? {
+  if is_sign_off(said) { return Order { said, verb: :serve } }
+
+  @refuse_stray_ending()
   @refuse_stray_preparation()
   @refuse_stray_amount()
   if @verb is none and @order.things.is_empty() {
@@ -892,6 +909,9 @@ fn Clause.finish(self, said: Str) -> Order? {
     some(:hob) if order.verb is :add | :turn => :hob(:medium)
     else => none
   }
+
+  // "Finish in the oven with butter" leaves out an "it".
+  if @finishes_with_food() and order.heat is not none { order.target = order.target else Thing {} }
 
   if order.covered is not none and not @can_be_covered(order) { fail lid_and_food() }
   Order { ..order, said }

@@ -57,7 +57,7 @@ pub fn Session.hear(edit self, line: Str) -> List<Text> {
     result.last() is some(last) and last.ends_with(refusal.reason)
   }
 
-  match words.split(line).filter(word => word != ".").join(" ") {
+  match words.split(line).filter(word => not words.is_stop(word)).join(" ") {
     "help" => return help.instructions()
     "pantry" => return help.pantry()
     "look" | "look around" => return help.look(@kitchen, @chef)

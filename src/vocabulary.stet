@@ -50,7 +50,7 @@ pub table Verb | phrases: Str {
   undo         | "undo, unburn, unmix, unmelt, uncook, uncurdle, unchop, take that back"
   bin          | "bin, discard, dump, scrap, chuck, throw, empty"
   plate        | "plate, dish up"
-  serve        | "serve, done, finish, finished, im done, were done, thats it, thats all, quit, exit"
+  serve        | "serve, done, finish, finished, im done, im finish, im finished, were done, were finish, were finished, thats it, thats all, quit, exit"
 }
 
 // What the cook may call a mixture, going by its look.

@@ -7,7 +7,7 @@ pub type Number = Int where 0 <= it <= 1_000_000 * one
 
 pub data BadNumber {}
 
-// Lowers the case, and separates numbers from their units. A comma or a full stop is a word.
+// Lowers the case, and separates numbers from their units. A comma or a stop is a word.
 pub fn split(line: Str) -> List<Text> {
   chars = line.lower_ascii().char_list()
   var spaced = ""
@@ -19,7 +19,8 @@ pub fn split(line: Str) -> List<Text> {
       ',' if follows_digit and starts_with_thousands(chars[at + 1..]) => {}
       '.' | '-' if precedes_digit and not follows_letter => spaced.push_char(char)
       ',' => spaced.add(" , ")
-      '.' | ';' | '!' | '?' => spaced.add(" . ")
+      '.' | ';' | '!' => spaced.add(" . ")
+      '?' => spaced.add(" ? ")
       '-' | '"' | '(' | ')' | ':' | '°' => spaced.add(" ")
       '\'' | '’' => {}
       '&' => spaced.add(" and ")
@@ -38,6 +39,8 @@ pub fn split(line: Str) -> List<Text> {
 
   spaced.words().map(word => "{word}")
 }
+
+pub fn is_stop(word: Str) -> Bool { word is "." | "?" }
 
 fn starts_with_thousands(chars: [Char]) -> Bool {
   (chars.first_items(4).find_where(char => not char.is_digit()) else min(chars.size, 4)) == 3

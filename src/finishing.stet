@@ -1,0 +1,32 @@
+// Reads "finish", "finished" and "done", which may end the meal or be part of a cooking step.
+part of orders
+
+fn is_ending_word(word: Str) -> Bool { word is "finish" | "finished" | "done" }
+
+// `said` is a whole instruction.
+fn is_sign_off(said: Str) -> Bool {
+  match said.cut(' ') {
+    (word, none) => is_ending_word(word)
+    (lead, some(word)) => lead is "im" | "were" | "its" | "all" and is_ending_word(word)
+  }
+}
+
+fn stray_ending() -> Refusal {
+  refusal("If that's the end, say \"serve\". If not, give me a step.")
+}
+
+// Short of a sign-off, he only finishes food in the oven or with other food.
+fn Clause.refuse_stray_ending(self) {
+  if @has_ending_verb and not (@finishes_in_oven() or @finishes_with_food()) { fail stray_ending() }
+}
+
+fn Clause.finishes_in_oven(self) -> Bool {
+  is_after_in = @heard.has(:into) or not @is_oven_the_object
+  @verb_word == "finish" and @is_for_oven and is_after_in and not @is_ovenware
+}
+
+fn Clause.finishes_with_food(self) -> Bool {
+  @verb_word == "finish"
+    and @heard.has(:alongside)
+    and @order.things.any(thing => thing.noun is not :ware(_) | :plate | :bin)
+}

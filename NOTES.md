@@ -1,7 +1,8 @@
 # Notes
 
 ## Open questions
-None.
+- Should a plain "wait 5 minutes, stirring" stir? The ticket leaves waiting as it was, when he only waited, but
+  rule 28 forbids that. For now he stirs the latest food, as for "leave it for 5 minutes, stirring".
 
 ## Rules that must always hold
 1. Everything I measured out is in a vessel, on the plate or in the bin, to the milligram. A separated egg is there
@@ -36,6 +37,7 @@ None.
 25. Separating moves nothing but egg.
 26. The recipe's ingredients list separated eggs once, as eggs.
 27. "Finish" and "done" never end the meal as part of a cooking step or a question.
+28. If I say "stirring" or "whisking", he stirs or whisks, or else refuses.
 
 ## Other rules
 - Liquid that boils away stays on the books with the rest of its food, at its measured weight, as
@@ -112,6 +114,10 @@ None.
 - "Gently" is low heat with a verb of cooking, "preheat" or "put it on the heat", if I give no other level
   or degrees. Anywhere else it means "carefully", as in "stirring gently", "gently stirring", "gently reduce
   the heat" and "gently put it in the pot on the hob". "A gentle heat" is always low.
+- Adding, pouring or seasoning while "stirring" or "whisking" is stirring or whisking that food in, so he cracks an egg.
+  It goes where it would without the word. In "melt it and, stirring, add flour", the word belongs to the adding.
+- With a verb of mixing, those words change nothing. As he cooks, waits or does any other job for a time or until a goal,
+  either word means stirring. Otherwise he refuses them, as he does for food that's going in the bin.
 - "Batter", "dough", "soup" and the names of dishes are food names, so he refuses "the pancake batter".
 - "The sauce" and "the soup" aren't names of liquids, so "discard the sauce" bins the whole dish, with any
   pieces in it.

@@ -75,7 +75,7 @@ pub fn perform(edit kitchen: Kitchen, edit memory: Memory, order: Order, plan: P
   is_straining = order.verb == :drain and plan.is_pouring
   stops_source = plan.is_pouring and site == :bin and order.heat == :off
   var job = Job {
-    order,
+    order: if plan.stirs_in { stirring_in(order) } else { order },
     site,
     kept: plan.kept,
     keeps_wet: plan.keeps_wet,
@@ -98,6 +98,11 @@ pub fn perform(edit kitchen: Kitchen, edit memory: Memory, order: Order, plan: P
   }
 
   job.deed
+}
+
+// Once its food has a place, "add the flour, stirring" is "stir in the flour".
+fn stirring_in(order: Order) -> Order {
+  Order { ..order, verb: order.stirring else order.verb, stirring: none, is_adding: true }
 }
 
 fn perform_general(edit kitchen: Kitchen, order: Order) -> Deed {
@@ -487,7 +492,7 @@ fn Job.spend_time(edit self, edit kitchen: Kitchen) -> Int {
     kitchen.seconds == (old kitchen).seconds + time
   }
 
-  is_stirred = @order.is_stirring
+  is_stirred = @order.stirring is not none
     or kind_of(@order.verb) == :mixing
     or methods.method_of(@order.verb)?.is_stirred == true
   goal = @goal(kitchen)
@@ -510,7 +515,13 @@ fn Job.spend_time(edit self, edit kitchen: Kitchen) -> Int {
 
   pause = if @deed.text.ends_with(heat_phrase(kitchen, :unlit_oven)) { "," } else { "" }
   if seconds > 0 { @deed.text += "{pause} for {prose.duration(seconds)}" }
-  if @order.is_stirring { @deed.text += ", stirring" }
+  if @order.stirring is not none {
+    // The kitchen only stirs a vessel, and only as time passes.
+    has_stirred = kind_of(@order.verb) == :mixing or (seconds > 0 and @site is :vessel(_))
+    if not has_stirred { kitchen.mix(@site, :stir) }
+    @deed.text += ", stirring"
+  }
+
   @deed.has_waited = seconds > 0
   if @deed.has_waited and kitchen.is_covered(@site) { @deed.text += ", covered" }
   seconds

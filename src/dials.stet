@@ -44,7 +44,13 @@ pub fn aim_at_dial(kitchen: Kitchen, memory: Memory, heard: Order) -> Order {
 
   degrees = turning.oven_degrees else fail orders.no_degrees()
   if order.seconds is none and order.goal is none {
-    return Order { said: order.said, verb: :preheat, degrees, covered: order.covered }
+    return Order {
+      said: order.said,
+      verb: :preheat,
+      degrees,
+      covered: order.covered,
+      stirring: order.stirring,
+    }
   }
 
   Order { ..turning_at(order, site), heat: :oven, degrees }

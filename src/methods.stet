@@ -57,3 +57,11 @@ pub fn usual_seconds(verb: vocabulary.Verb) -> kitchen.Seconds? {
     else => none
   }
 }
+
+// He lets time pass on purpose, as he does to cook food or to wait.
+pub fn takes_time(order: orders.Order) -> Bool {
+  order.seconds is not none
+    or order.goal is not none
+    or method_of(order.verb) is not none
+    or usual_seconds(order.verb) is not none
+}

@@ -69,7 +69,7 @@ pub data Order {
   degrees: OvenDegrees? = none,
   seconds: Seconds? = none,
   goal: Goal? = none,
-  is_stirring: Bool = false,
+  stirring: Verb? = none,          // To stir or to whisk, as in "add the oil, whisking".
   is_adding: Bool = false,         // As in "stir in the flour".
   is_switching_off: Bool = false,  // As in "turn it off", and not "take it out of the oven".
   is_switching_on: Bool = false,   // As in "turn it back on".
@@ -198,6 +198,7 @@ fn Clause.ends_before(self, rest: [Text]) -> Bool {
 
   next = rest[1..]
   if @preposition == :until and goals.find(next) is not none { return false }
+  if rest[0] == "and" and adds_while_stirring(next) { return true }
 
   ahead = match terms.find(next) {
     some((:filler | :boiling | :flame(_) | :medium, size)) if next[0] != "warm" => next[size..]
@@ -208,6 +209,18 @@ fn Clause.ends_before(self, rest: [Text]) -> Bool {
   is_awaited =
     @heard.has(:until) and rest[0] == "and" and ahead.first() is some("done" | "finished")
   not is_awaited and @is_at_verb(:comma, ahead)
+}
+
+// As in "stirring constantly, add the flour".
+fn adds_while_stirring(rest: [Text]) -> Bool {
+  next = after_pause(rest)
+  terms.find(next) is some((:stirring, size)) and verb_at(after_pause(next[size..]))?.0 == :add
+}
+
+// Skips a comma, and any filler around it.
+fn after_pause(rest: [Text]) -> [Text] {
+  next = after_filler(rest)
+  if next.first() == "," { after_filler(next[1..]) } else { next }
 }
 
 // There's no verb in "separate bowl", "2 large, separate eggs" or "in separate water".
@@ -610,7 +623,7 @@ fn Clause.read_term(edit self, term: Term, previous: Role, spoken: [Text], rest:
     :boiling => @read_boiling(previous, rest)
     :each_side => @has_two_sides = true
     :stirring => {
-      @order.is_stirring = true
+      @order.stirring = if spoken[0] == "whisking" { :whisk } else { @order.stirring else :stir }
       @is_after_stirring = true
     }
     :overnight => @order.seconds = 8 * 3600
@@ -846,7 +859,7 @@ fn Clause.finish(self, said: Str) -> Order? {
     fail refusal("And do what? I need a verb.")
   }
 
-  if @verb == :stop and @order.is_stirring {
+  if @verb == :stop and @order.stirring is not none {
     fail refusal("I have stopped. I only stir when I'm told to.")
   }
 

@@ -1,6 +1,6 @@
 // Turns an order into exact food and an exact place, or refuses it. This changes nothing, so a
 // refused order leaves the kitchen as it was.
-part covering, dials, draining, meat, pouring, separating, steaming
+part covering, dials, draining, meat, pouring, separating, steaming, stirring
 
 import ./dishes
 import ./food { is_only_medium, is_runny, is_runny_water }
@@ -50,6 +50,7 @@ pub data Plan {
   kept: Set<Id> = Set(),  // Draining bins none of these, even if they end up with the drained food.
   covered: Bool? = none,  // Whether he first covers or uncovers the site.
   passed_over: List<Id> = [],  // Whole portions that stay behind when he counts out eggs.
+  stirs_in: Bool = false,  // He stirs or whisks in the food that the order adds.
 }
 
 // It takes nothing out of the bin.
@@ -129,6 +130,7 @@ pub fn plan(kitchen: Kitchen, memory: Memory, order: Order) -> Plan {
   var planner = Planner { kitchen, memory, order, drains_into: drains_into(order) }
   if planner.needs_no_site() {
     if order.covered is not none { fail orders.cover_and_heat() }
+    if order.stirring is not none { fail cannot_stir() }
     return Plan {}
   }
 
@@ -148,6 +150,7 @@ pub fn plan(kitchen: Kitchen, memory: Memory, order: Order) -> Plan {
     planner.take_enough_water()
   }
 
+  planner.settle_stirring()
   refuse_to_bin_solids(order, planner.plan, kitchen.ledger)
   planner.plan
 }
@@ -161,7 +164,11 @@ fn Planner.needs_no_site(self) -> Bool {
   is_bare = @order.things.is_empty() and @order.target is none and @order.source is none
   match @order.verb {
     :preheat | :undo => true
-    :wait => is_bare and @order.goal is none and @order.heat is none and @order.covered is none
+    :wait => is_bare
+      and @order.goal is none
+      and @order.heat is none
+      and @order.covered is none
+      and @order.stirring is none
     :stop =>
       (is_bare and @order.appliance == :oven) or @order.things.any(each => each.noun == :everything)
     :serve => is_bare and not @memory.places.any(place => place != :plate and @holds_food(place))
@@ -380,8 +387,10 @@ fn Planner.gather_thing(edit self, thing: Thing) {
 
 fn Planner.fresh_for(self, thing: Thing, ingredient: Ingredient) -> Fresh {
   // He only cracks an egg if he's told to, or if the verb could mean nothing else.
-  needs_cracking =
-    ingredient == :egg and @kind() is :mixing | :cooking and @order.verb is not :boil | :steam
+  is_stirred_in = @kind() == :adding and @order.stirring is not none
+  needs_cracking = ingredient == :egg
+    and (is_stirred_in or @kind() is :mixing | :cooking)
+    and @order.verb is not :boil | :steam
   var fresh = Fresh {
     measure: measure_of(thing, ingredient),
     choice: if thing.number is none { :own } else { :given },

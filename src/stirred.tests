@@ -99,7 +99,7 @@ test "adding while stirring is stirring in, wherever the word comes" {
     "add, * gently, %",
     "pour % into the pot, *",
     "pour %, *, into the pot",
-    "throw in % while *",
+    "tip in % while *",
     "finish with %, *",
     "%, *",
   ] {

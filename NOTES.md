@@ -132,6 +132,8 @@
 - If I name food and a vessel to serve it in, he looks for it there first. "It", "them" and "everything"
   name no food. "Serve the sauce over it" puts both on the plate.
 - With no amount, he takes a usual one and says what it was. With no time, he cooks until it's done.
+- With several goals, he goes on until each has come, or until he'd first give up on one. If one is to brown or burn,
+  he chooses the heat and the water for that one. "Until cooked through and cool" or "and set aside" is two instructions.
 - If I boil, simmer, cook, heat or bake food in water and give no amount, he takes 500 ml if that lasts
   until the food has cooked through, and otherwise enough with some to spare. A time that I give adds
   none. He allows for a cover, and for boiling over. If that comes to over 100 litres, he refuses.

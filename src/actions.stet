@@ -322,7 +322,7 @@ fn Job.work(edit self, edit kitchen: Kitchen) {
 
   is_tending_heat = @order.verb is :stir | :whisk | :flip and kitchen.station(@site).is_heated()
   is_harmless = @order.verb is :taste | :serve | :lift | :cool
-    or @order.goal is not none
+    or not @order.goals.is_empty()
     or @what.is_empty() and @order.verb == :add
   if not (has_worked or seconds > 0 or is_tending_heat or is_harmless) and @deed.futility is none {
     @deed.futility = :no_effect
@@ -337,7 +337,7 @@ fn Job.work_on_cover(edit self, edit kitchen: Kitchen) {
 
   change = @set_cover(edit kitchen, is_on: @order.verb == :cover)
   @deed.text = change else "try to {@order.verb.name} {kitchen.name(@site)}"
-  is_waiting = @order.seconds is not none or @order.goal is not none
+  is_waiting = @order.seconds is not none or not @order.goals.is_empty()
   if is_waiting { @deed.text += " and wait" }
   if change is none and not is_waiting { @deed.futility = :no_effect }
   _ = @spend_time(edit kitchen)
@@ -495,10 +495,10 @@ fn Job.spend_time(edit self, edit kitchen: Kitchen) -> Int {
   is_stirred = @order.stirring is not none
     or kind_of(@order.verb) == :mixing
     or methods.method_of(@order.verb)?.is_stirred == true
-  goal = @goal(kitchen)
+  goals = @goals(kitchen)
   fixed: Seconds? = @order.seconds
-    else if goal is none { methods.usual_seconds(@order.verb) } else { none }
-  if fixed is none and goal is none {
+    else if goals.is_empty() { methods.usual_seconds(@order.verb) } else { none }
+  if fixed is none and goals.is_empty() {
     kitchen.pass(handling_seconds(@order.verb))
     return 0
   }
@@ -507,8 +507,8 @@ fn Job.spend_time(edit self, edit kitchen: Kitchen) -> Int {
   var seconds = fixed else 0
   if fixed is some(length) {
     kitchen.pass(length, if is_stirred { @site } else { none })
-  } else if goal is some(wanted) {
-    (taken, has_reached) = kitchen.pass_until(@site, wanted, is_stirred, @keeps_wet)
+  } else {
+    (taken, has_reached) = kitchen.pass_until(@site, goals, is_stirred, @keeps_wet)
     seconds = taken
     if not has_reached { @deed.futility = :never_happens }
   }
@@ -527,11 +527,15 @@ fn Job.spend_time(edit self, edit kitchen: Kitchen) -> Int {
   seconds
 }
 
-// Food that has cooked through already is fried or baked until it browns, or simmered for a while.
-fn Job.goal(self, kitchen: Kitchen) -> Goal? {
-  if @order.goal == :set and kitchen.station(@site).is_heated() { return :cooked }
-  if @order.goal is not none { return @order.goal }
+fn Job.goals(self, kitchen: Kitchen) -> List<Goal> {
+  if @order.goals.is_empty() and @usual_goal(kitchen) is some(usual) { return [usual] }
 
+  is_heated = kitchen.station(@site).is_heated()
+  @order.goals.map(goal => if goal == :set and is_heated { Goal.cooked } else { goal })
+}
+
+// Food that has cooked through already is fried or baked until it browns, or simmered for a while.
+fn Job.usual_goal(self, kitchen: Kitchen) -> Goal? {
   usual = try methods.method_of(@order.verb)?.goal
   contents = kitchen.ledger.at(@site)
   is_all_cooked =

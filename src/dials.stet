@@ -43,7 +43,7 @@ pub fn aim_at_dial(kitchen: Kitchen, memory: Memory, heard: Order) -> Order {
   }
 
   degrees = turning.oven_degrees else fail orders.no_degrees()
-  if order.seconds is none and order.goal is none {
+  if order.seconds is none and order.goals.is_empty() {
     return Order {
       said: order.said,
       verb: :preheat,
@@ -189,8 +189,8 @@ fn nothing_in(appliance: Appliance) -> orders.Refusal {
 
 // With a time or an "until", setting the oven cooks the latest food that's in it.
 fn setting_oven(kitchen: Kitchen, memory: Memory, order: Order) -> Order {
-  is_warming_up = order.goal == :hot and order.says("preheat")
-  if order.seconds is none and (order.goal is none or is_warming_up) { return order }
+  is_warming_up = order.goals.all(goal => goal == :hot) and order.says("preheat")
+  if order.seconds is none and (order.goals.is_empty() or is_warming_up) { return order }
 
   latest = latest_food_in_oven(kitchen, memory) else return order
   Order { ..turning_at(order, :at(latest)), heat: :oven }

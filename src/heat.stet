@@ -123,31 +123,37 @@ pub fn Kitchen.pass(edit self, seconds: Seconds, stirred: Place? = none) {
   @pass_except(none, seconds, stirred)
 }
 
-// Lets time pass until the food at `place` reaches the goal, or plainly never will. Returns how
-// long that took, and whether it got there. With `keeps_wet`, he gives up before it can brown.
+// Lets time pass until the food at `place` has reached each goal, or plainly never will reach one.
+// Returns how long that took, and whether it got there. With `keeps_wet`, he gives up before it can
+// brown.
 pub fn Kitchen.pass_until(
   edit self,
   place: Place,
-  goal: Goal,
+  goals: [Goal],
   is_stirred: Bool,
   keeps_wet: Bool = false,
 ) -> (Seconds, Bool) {
   ids = @ledger.ids_at(place)
-  var seconds = 0, is_spoiled = false
-  while seconds < week and not @has_reached(place, ids, goal) {
+  earlier_events = @events.size
+  var seconds = 0, pending = Set.of(goals).filter(goal => not @has_reached(place, ids, goal))
+  while seconds < week and not pending.is_empty() {
     invariant ledger.only_advances((old self).ledger.portions, @ledger.portions)
 
     if keeps_wet and not is_wet(@ledger.get(ids)) { break }
 
-    earlier_events = @events.size
     if not @tick(place, ids, tick_seconds, is_stirred) { break }
     seconds += tick_seconds
-    if @events[earlier_events..].any(event => spoils(event.change, goal)) { is_spoiled = true }
-    if is_spoiled and not @awaits_joint(place, ids, goal) { break }
+    pending.retain(goal => not @has_reached(place, ids, goal))
+    is_hopeless = pending.any(goal => {
+      @events[earlier_events..].any(event => spoils(event.change, goal))
+        and not @awaits_joint(place, ids, goal)
+    })
+
+    if is_hopeless { break }
   }
 
   @pass_except(place, seconds, none)
-  (seconds, @has_reached(place, ids, goal))
+  (seconds, pending.all(goal => @has_reached(place, ids, goal)))
 }
 
 table spoils(change: Change, goal: Goal) -> Bool {
@@ -280,7 +286,7 @@ fn steam_per_minute(heat: Heat) -> Int {
 pub fn water_lacking(
   contents: [Portion],
   heat: Heat,
-  goal: Goal?,
+  goals: [Goal],
   usual_seconds: Seconds,
   is_covered: Bool,
 ) -> Int {
@@ -291,7 +297,11 @@ pub fn water_lacking(
       )
       .max()
     else usual_seconds
-  reduction = if goal is some(:reduced | :thickened) { runny_weight(contents) / 4 } else { 0 }
+  reduction = if goals.has(:reduced) or goals.has(:thickened) {
+    runny_weight(contents) / 4
+  } else {
+    0
+  }
 
   // If it boils over, he's left with no cover and three quarters of the liquid.
   may_boil_over = is_covered and heat.is_above_low() and can_foam(contents)

@@ -152,27 +152,27 @@ test "flour thickens milk, with lumps unless it was stirred in" {
   var (kitchen, pot) = holding(:pot, [(500, :milk), (30, :flour)])
   is_stirred = each(false, true)
   kitchen.set_heat(pot, :hob(:medium))
-  expect kitchen.pass_until(pot, :thickened, is_stirred).1
+  expect kitchen.pass_until(pot, [:thickened], is_stirred).1
   expect kitchen.cause(1, :lumpy) == if is_stirred { none } else { 2 }
 }
 
 test "he stops waiting for what will never happen" {
   var (kitchen, pan) = holding(:pan, [(30, :butter)])
   kitchen.set_heat(pan, :hob(:low))
-  (seconds, has_reached) = kitchen.pass_until(pan, :browned, false)
+  (seconds, has_reached) = kitchen.pass_until(pan, [:browned], false)
   expect seconds < 120 and not has_reached
 }
 
 test "a yeast dough rises in half an hour" {
   var (kitchen, bowl) = holding(:bowl, [(500, :flour), (300, :water), (7, :yeast)])
   kitchen.mix(bowl, :knead)
-  expect kitchen.pass_until(bowl, :risen, false) == (1800, true)
+  expect kitchen.pass_until(bowl, [:risen], false) == (1800, true)
 }
 
 test "cheese browns on a wet dish in the oven" {
   var (kitchen, tin) = holding(:tin, [(400, :potato), (400, :cream), (100, :cheese)])
   kitchen.set_heat(tin, :oven)
-  (seconds, has_reached) = kitchen.pass_until(tin, :browned, false)
+  (seconds, has_reached) = kitchen.pass_until(tin, [:browned], false)
   expect has_reached and kitchen.cause(1, :dried) is none and seconds <= 30 * 60
 }
 

@@ -33,7 +33,6 @@ pub fn heat_for(
 ) -> kitchen.Heat? {
   if order.heat is not none { return order.heat }
 
-  needs_browning = order.goal is some(:browned | :burnt)
   match order.verb {
     :rest => :off
     :lift if current is :oven | :unlit_oven | :fridge => :off
@@ -41,7 +40,7 @@ pub fn heat_for(
     :raise => if current is :hob(:medium | :high) { :hob(:high) } else { :hob(:medium) }
     :cook | :heat
       if current is :oven | :hob(:medium | :high)
-        or (current == :hob(:low) and not needs_browning) => current
+        or (current == :hob(:low) and not order.needs_browning()) => current
     :fry | :brown if current == :hob(:high) => current
     :melt
       if contents.any(each => each.ingredient == :sugar)
@@ -61,7 +60,7 @@ pub fn usual_seconds(verb: vocabulary.Verb) -> kitchen.Seconds? {
 // He lets time pass on purpose, as he does to cook food or to wait.
 pub fn takes_time(order: orders.Order) -> Bool {
   order.seconds is not none
-    or order.goal is not none
+    or not order.goals.is_empty()
     or method_of(order.verb) is not none
     or usual_seconds(order.verb) is not none
 }

@@ -1,5 +1,5 @@
 // Reads a line of dictation into orders. What its nouns refer to is settled later, in plans.stet.
-part finishing, lids
+part finishing, lids, timing
 
 import ./kitchen { Flame, Goal, Heat, OvenDegrees, Seconds }
 import ./ledger { Change }
@@ -68,7 +68,7 @@ pub data Order {
   heat: Heat? = none,
   degrees: OvenDegrees? = none,
   seconds: Seconds? = none,
-  goal: Goal? = none,
+  goals: List<Goal> = [],
   stirring: Verb? = none,          // To stir or to whisk, as in "add the oil, whisking".
   is_adding: Bool = false,         // As in "stir in the flour".
   is_switching_off: Bool = false,  // As in "turn it off", and not "take it out of the oven".
@@ -83,6 +83,8 @@ pub fn Order.says(self, word: Str) -> Bool { words.split(@said).any(each => each
 
 // All the food and vessels that it names, in any role.
 pub fn Order.named(self) -> List<Thing> { @things + [@target, @source].filter_map(each => each) }
+
+pub fn Order.needs_browning(self) -> Bool { @goals.any(goal => goal is :browned | :burnt) }
 
 pub fn Order.names_hob(self) -> Bool {
   ["hob", "stove", "flame", "gas", "burner"].any(word => @says(word))
@@ -106,12 +108,13 @@ type Clause {
   is_after_noun: Bool = false,  // Only words that could describe the last noun have followed it.
   is_oven_the_object: Bool = false,
   is_heat_the_object: Bool = false,  // As in "reduce the heat" or "turn down the hob".
-  is_for_oven: Bool = false,         // The oven was named, and not as a place to leave.
-  is_ovenware: Bool = false,         // It was named as in "an oven dish".
-  has_fixed_heat: Bool = false,      // He has heard a whole stage: a heat, and how long it lasts.
-  is_to_setting: Bool = false,       // A level or degrees came after "to".
-  is_lowering_food: Bool = false,    // "Lower" is read as "put".
-  has_ending_verb: Bool = false,     // The verb is "finish", "finished" or "done".
+  is_for_oven: Bool = false,  // The oven was named, and not as a place to leave.
+  is_ovenware: Bool = false,  // It was named as in "an oven dish".
+  has_fixed_heat: Bool = false,  // He has heard a whole stage: a heat, and how long it lasts.
+  is_to_setting: Bool = false,  // A level or degrees came after "to".
+  is_lowering_food: Bool = false,  // "Lower" is read as "put".
+  has_ending_verb: Bool = false,  // The verb is "finish", "finished" or "done".
+  is_goal_adjective: Bool = false,  // The last goal was like that of "until the brown sugar melts".
   has_two_sides: Bool = false,
   is_of_all: Bool = false,          // As in "an onion and a carrot, all chopped".
   is_canned: Bool = false,          // The next noun comes in a can, whatever unit it's measured in.
@@ -197,7 +200,6 @@ fn Clause.ends_before(self, rest: [Text]) -> Bool {
   if rest[0] is not "and" | "," or @verb is none { return false }
 
   next = rest[1..]
-  if @preposition == :until and goals.find(next) is not none { return false }
   if rest[0] == "and" and adds_while_stirring(next) { return true }
 
   ahead = match terms.find(next) {
@@ -208,7 +210,7 @@ fn Clause.ends_before(self, rest: [Text]) -> Bool {
   // As in "until it's golden on top and it's done".
   is_awaited =
     @heard.has(:until) and rest[0] == "and" and ahead.first() is some("done" | "finished")
-  not is_awaited and @is_at_verb(:comma, ahead)
+  not is_awaited and not @is_at_goal(next, ahead) and @is_at_verb(:comma, ahead)
 }
 
 // As in "stirring constantly, add the flour".
@@ -267,12 +269,7 @@ fn Clause.read(edit self, rest: [Text]) -> Size {
     return size
   }
 
-  if @preposition == :until and goals.find(rest) is some((goal, size)) {
-    @order.goal = goal else @order.goal
-    @fix_heat()
-    return size
-  }
-
+  if @read_goal(rest) is some(size) { return size }
   if @read_ordinal(rest) { return 1 }
   is_article = terms.find(rest) is some((:article(_), _))
   if not is_article and words.read_number(rest) is some((number, size)) {
@@ -430,7 +427,7 @@ fn Clause.read_verb(edit self, previous: Role, rest: [Text]) -> Size? {
     }
 
     if current == :boil and verb is :boil | :simmer {
-      @order.goal = :hot
+      @order.goals.push(:hot)
       @drop_description()
     } else if current != :wait
         or verb is :add | :cover | :uncover | :lift | :separate | :plate | :bin

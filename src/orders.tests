@@ -19,11 +19,11 @@ test "amounts, food and a place" {
 
 test "heat, time and goals" {
   expect order("fry it over high heat for 1 hour and 30 minutes").seconds == 5400
-  expect order("fry it on low, stirring, until golden and crisp").goal == :browned
+  expect order("fry it on low, stirring, until golden and crisp").goals == [:browned, :browned]
   expect order("over low heat, melt the butter").heat == :hob(:low)
   expect order("bake at 200 for half an hour").degrees == 200
   expect order("bake at 350").degrees == 176 and order("bake at 212°F").degrees == 100
-  expect order("bring the water to a boil").goal == :hot
+  expect order("bring the water to a boil").goals == [:hot]
   expect order("take it off the heat").heat == :off
 }
 

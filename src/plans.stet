@@ -165,7 +165,7 @@ fn Planner.needs_no_site(self) -> Bool {
   match @order.verb {
     :preheat | :undo => true
     :wait => is_bare
-      and @order.goal is none
+      and @order.goals.is_empty()
       and @order.heat is none
       and @order.covered is none
       and @order.stirring is none
@@ -312,7 +312,7 @@ fn is_plain_water(thing: Thing) -> Bool {
 
 fn Planner.can_cook_in_water(self) -> Bool {
   @order.verb is :boil | :simmer | :steam | :cook | :heat | :bake
-    or (@order.verb is :wait | :stir and @order.goal == :cooked)
+    or (@order.verb is :wait | :stir and @order.goals.has(:cooked))
 }
 
 fn is_boiling_liquid(thing: Thing) -> Bool {
@@ -648,7 +648,7 @@ fn Planner.refuse_to_work_on_part(self) {
 
 // If the amount of water is up to him, he makes sure that it's enough for the food.
 fn Planner.take_enough_water(edit self) {
-  if not @can_cook_in_water() or @order.goal is some(:browned | :burnt) { return }
+  if not @can_cook_in_water() or @order.needs_browning() { return }
 
   place: Place? = if @plan.site is some(:at(at)) { at } else { none }
   present = place.map(at => @kitchen.ledger.ids_at(at)) else List<Id>()
@@ -669,7 +669,7 @@ fn Planner.take_enough_water(edit self) {
 
   is_covered = @plan.covered else (place is some(at) and @kitchen.is_covered(at))
   usual_seconds = methods.usual_seconds(@order.verb) else 60
-  lacking = water_lacking(contents, heat, @order.goal, usual_seconds, is_covered)
+  lacking = water_lacking(contents, heat, @order.goals, usual_seconds, is_covered)
   if lacking == 0 { return }
 
   if own is some(at) {

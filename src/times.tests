@@ -1,5 +1,7 @@
 // Ranges of times, times in several parts, and two times in one instruction.
 import ./meals { after, check_refused, verdict }
+import ./orders
+import ./prose
 import ./session { Session }
 
 test "potatoes that bake for 45 minutes to 1 hour don't burn" {
@@ -26,3 +28,62 @@ test "he refuses a time that's said twice" {
   )
   check_refused(Session.new(), line)
 }
+
+// It's none if he refuses.
+fn seconds_for(time: Str) -> Int? {
+  all = orders.parse("simmer it for {time}") catch _ { return none }
+  try all[0].seconds
+}
+
+type Length = Int where 0 <= it <= 7 * 24 * 3600
+
+test "he reads any time as he writes it, and takes the second of a range" (
+  first: Length,
+  second: Length,
+) {
+  (start, end) = (prose.duration(first), prose.duration(second))
+  expect seconds_for(end) == second
+  for link in ["to", "to about", "up to"] { expect seconds_for("{start} {link} {end}") == second }
+
+  for line in [
+    "# (%)", "# (% per side)", "#, % on each side", "# for %", "# on low and %", "#, stirring %",
+  ] {
+    time = line.replace("#", start).replace("%", end)
+    expect (time, seconds_for(time)) == (time, none)
+  }
+}
+
+test "two parts are one time only as whole hours, minutes and seconds, in order and under 60" {
+  units = [("days", 86_400), ("hours", 3600), ("minutes", 60), ("seconds", 1)]
+  (first_unit, first_size) = each(units)
+  (second_unit, second_size) = each(units)
+  for first in ["1", "6", "90", "1.5"] {
+    for second in ["0", "1", "59", "60", "1/2"] {
+      var expected: Int? = none
+      if first.to_int() is some(larger)
+          and second.to_int() is some(smaller)
+          and smaller < 60
+          and second_size < first_size <= 3600 {
+        expected = larger * first_size + smaller * second_size
+      }
+
+      for link in [" ", " and ", ", ", ", and about "] {
+        time = "{first} {first_unit}{link}{second} {second_unit}"
+        expect (time, seconds_for(time)) == (time, expected)
+      }
+    }
+  }
+}
+
+test "a time needs no digits to count as one" {
+  (time, seconds) = each(("overnight", 28_800), ("half an hour", 1800), ("another hour", 3600))
+  expect seconds_for("5 minutes to {time}") == seconds
+    and seconds_for("{time} to 9 hours") == 32_400
+  expect seconds_for("8 hours, {time}") is none and seconds_for("{time}, 8 hours") is none
+}
+
+expect seconds_for("1 hour 10 to 15 minutes") == 4500
+expect seconds_for("1 minute 30 seconds per side") == 90
+expect seconds_for("6 minutes, 2 to 3 minutes per side") is none
+expect seconds_for("overnight and 5 minutes") is none
+expect seconds_for("1 minute to 2 minutes to 3 minutes") is none

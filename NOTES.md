@@ -65,7 +65,11 @@
   cracked. Food that's out must be in that state already. Salt, pepper, cinnamon and nutmeg come ground,
   and tinned tomatoes chopped.
 - An amount goes before its food, and he refuses one that has no food after it. Pieces, fillets, cloves, bars,
-  slices and rashers may follow it, as in "2 salmon fillets". Of "2 to about 3 minutes", he takes the second.
+  slices and rashers may follow it, as in "2 salmon fillets".
+- Of a range with "to", such as "2 to about 3 minutes" or "45 minutes to 1 hour", he takes the second time.
+- Whole hours, minutes and seconds make one time if they come together, in that order, and the later parts are under 60.
+  He refuses any other instruction with two times. That includes "1 hour (30 minutes per side)" and "1 minute, 30
+  seconds per side".
 - "A 200 g bar" is 200 g. One cup, can or pound may be restated in a more exact unit, as in "1 cup (250 ml)".
   He refuses any other amount in two parts, such as "1 lb 2 oz" or "a cup and a half".
 - He refuses an instruction that takes two amounts of the same food that's out, or of one mixture. Equal shares

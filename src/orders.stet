@@ -104,6 +104,7 @@ type Clause {
   thing: Thing = Thing {},     // The description so far of the next noun.
   fillers: Set<Text> = Set(),  // The filler words since the last noun, comma or "and".
   last_food: Thing? = none,
+  timing: Timing = Timing {},
   previous: Role = :other,      // That of the last phrase, not counting filler.
   is_after_noun: Bool = false,  // Only words that could describe the last noun have followed it.
   is_oven_the_object: Bool = false,
@@ -130,10 +131,14 @@ type Clause {
 // Returns the line's orders, of which there may be several, as in "add the flour and stir".
 pub fn parse(line: Str) -> List<Order> {
   all = words.split(line)
+  brackets = words.bracket_starts(line)
   var orders = List<Order>(), clause = Clause {}, start = 0, at = 0, is_new_sentence = true
   var has_signed_off = false  // The latest sentence has an instruction such as "I'm done".
   while at <= all.size {
     if at < all.size and not clause.ends_before(all[at..]) {
+      // "1 hour (30 minutes per side)" isn't an hour and a half.
+      if brackets.has(at) and clause.timing.link is :joined(_) { clause.timing.link = :apart }
+
       (heat, degrees) = (clause.order.heat, clause.order.degrees)
       at += clause.read(all[at..]) catch BadNumber(_) {
         fail refusal("That is not a number that I can cook with.")
@@ -492,10 +497,8 @@ fn Clause.read_quantity(
   spoken: [Text],
   rest: [Text],
 ) -> Size {
-  is_ordinal = rest.get(0) == "second" and terms.find(rest[1..]) is some((:noun(:ware(_)), _))
-  if not is_ordinal and times.find(rest) is some((seconds, size)) {
-    total = (@order.seconds else 0) + (number * seconds).ceil_div(one)
-    @order.seconds = Seconds.of(total) else fail refusal("I am not standing here for over a week.")
+  if time_unit(rest) is some((seconds, size)) {
+    @read_time(number, seconds, rest[size..])
     if spoken.is_empty() { @thing.number = none }  // It was the time's, as in "2 more hours".
     @fix_heat()
     @drop_description()
@@ -623,7 +626,7 @@ fn Clause.read_term(edit self, term: Term, previous: Role, spoken: [Text], rest:
       @order.stirring = if spoken[0] == "whisking" { :whisk } else { @order.stirring else :stir }
       @is_after_stirring = true
     }
-    :overnight => @order.seconds = 8 * 3600
+    :overnight => @read_time(one, 8 * 3600, rest)
     :filler if spoken.last() == "gently" => {
       is_of_stirring = @is_after_stirring or terms.find(rest) is some((:stirring, _))
       if not is_of_stirring { @is_gentle = true }
@@ -856,6 +859,7 @@ fn Clause.finish(self, said: Str) -> Order? {
     fail refusal("And do what? I need a verb.")
   }
 
+  @refuse_two_times()
   if @verb == :stop and @order.stirring is not none {
     fail refusal("I have stopped. I only stir when I'm told to.")
   }

@@ -313,7 +313,7 @@ test "he doesn't run two stages of a roast together" {
   }
 }
 
-test "an instruction with two stages is refused, unless they have one heat" {
+test "an instruction with two stages is refused, unless they have one heat and no times" {
   (first, second) = each(
     ("at 220 degrees", "at 160 degrees"),
     ("on high", "on low"),
@@ -329,7 +329,11 @@ test "an instruction with two stages is refused, unless they have one heat" {
   ] {
     line = "cook it {stages.replace("#", first)}"
     expect parse(line.replace("%", second)) fails Refusal { .. }
-    expect verbs_in(line.replace("%", first)) == [:cook]
+    if stages.contains("minutes") {
+      expect parse(line.replace("%", first)) fails Refusal { .. }
+    } else {
+      expect verbs_in(line.replace("%", first)) == [:cook]
+    }
   }
 }
 

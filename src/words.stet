@@ -40,6 +40,18 @@ pub fn split(line: Str) -> List<Text> {
   spaced.words().map(word => "{word}")
 }
 
+// The positions in `split(line)` of the words that come straight after an opening bracket.
+pub fn bracket_starts(line: Str) -> Set<Int> {
+  (opening, some(_)) = line.cut_last('(') else return Set()
+  var starts = Set<Int>(), count = 0
+  for piece in opening.split('(') {
+    count += split(piece).size
+    starts.add(count)
+  }
+
+  starts
+}
+
 pub fn is_stop(word: Str) -> Bool { word is "." | "?" }
 
 fn starts_with_thousands(chars: [Char]) -> Bool {

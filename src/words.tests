@@ -3,6 +3,7 @@ fn number(text: Str) -> (Number, Size)? { read_number(split(text)) }
 expect split("Add 200g flour, then STIR.") == ["add", "200", "g", "flour", ",", "then", "stir", "."]
 expect split("1,000ml at 180°C") == ["1000", "ml", "at", "180", "c"]
 expect split("don't sauté\u{1b}1½") == ["dont", "saute", "1", "1/2"]
+expect bracket_starts("(a) 200g(b, (c").keys() == [0, 3, 5] and bracket_starts("a").is_empty()
 
 expect number("1.5 cups") == (one * 3 / 2, 1) and number(".25") == (one / 4, 1)
 expect number("1 1/2 cups") == (one * 3 / 2, 2)

@@ -1,5 +1,7 @@
 // Mashing some of the food in a vessel.
+import ./conversations { FewLines, Ending, Food, Opening, session_after, spoken }
 import ./meals { after, look, verdict }
+import ./pantry { Ingredient }
 
 const roast = "roast a chicken with 4 potatoes and salt"
 
@@ -23,4 +25,76 @@ test "crushing the garlic leaves the chicken whole, even if they've been stirred
   expect session.entries[1].deed == "mash the garlic in the pan"
   expect look(session)[0].contains("200 g chicken (cooked); 5 g garlic (mashed, cooked)")
   expect not verdict(session).contains("MASH")
+}
+
+test "the other pieces stay as they were, whatever they are" (other: Ingredient) {
+  if other == :potato or not (other.group.is_piece or other == :egg) { return }
+
+  for stirring in ["", " / stir"] {
+    start =
+      after("put 100 g {other.label}, 2 potatoes and 50 ml water in a bowl{stirring} / add flour")
+    for line in [
+      "mash the potatoes",
+      "crush potatoes",
+      "blend the potatoes with butter and milk",
+      "mash the potatoes with the flour",
+      "mash the potatoes for 2 minutes",
+      "mash the potatoes until thick, stirring",
+      "mash the potatoes in the bowl",
+      "mash half the potatoes in a pot",
+      "mash in 2 potatoes",
+      "mash butter into the potatoes",
+      "crush a potato into the {other.label}",
+      "mash a potato in the bowl over low heat for 1 second",
+    ] {
+      var session = copy start
+      _ = session.hear(line)
+      portions = session.kitchen.ledger.portions
+      expect (line, portions[0].marks) == (line, start.kitchen.ledger.portions[0].marks)
+      expect line.contains("heat") or portions[0] == start.kitchen.ledger.portions[0]
+      expect (line, portions.any(each => each.has(:mashed))) == (line, true)
+    }
+  }
+}
+
+// Each of these names a dish that's made of all its pieces.
+const whole_dishes: List<Text> = ["soup", "stew", "curry", "salad", "stir-fry", "tomato sauce"]
+
+test "he never mashes a piece that his step doesn't name" (
+  opening: Opening,
+  lines: FewLines,
+  ending: Ending,
+) {
+  var start = session_after([opening.line, "stir in a carrot", "add an apple and an egg"])
+  for line in lines { _ = start.hear(spoken(line)) }
+
+  for food in Food.all {
+    var session = copy start
+    _ = session.hear("mash {food.words} {ending.words}")
+    [entry] = session.entries[start.entries.size..] else continue
+    if whole_dishes.any(dish => entry.deed.contains(dish)) { continue }
+
+    for event in session.kitchen.events.filter(each => each.change is :mashed | :gritty) {
+      for piece in session.kitchen.ledger.get(event.ids) {
+        expect entry.deed.contains(piece.ingredient.label)
+      }
+    }
+  }
+}
+
+test "butter, milk and the like are worked in as if the other pieces weren't there" {
+  extras = each("butter, 50 ml milk and salt", "flour and a beaten egg", "oil and parsley")
+  alone = after("put 2 potatoes, {extras} in a bowl / mash the potatoes").kitchen.ledger.portions
+  beside =
+    after("put 2 potatoes, {extras} and beef in a bowl / mash the potatoes").kitchen.ledger.portions
+  expect beside[..alone.size] == alone and alone.all(each => each.has(:mixed))
+}
+
+test "a dish isn't called a mash of the pieces that he left whole" {
+  (lines, title) = each(
+    ("bake a steak, 4 potatoes and salt / mash the potatoes", "POTATO MASH WITH BAKED BEEF"),
+    ("{roast} / mash the potatoes / mash butter into the mash", "BAKED CHICKEN WITH POTATO MASH"),
+    ("steam 4 potatoes / mash the potatoes / add grated cheese", "POTATO AND CHEESE MASH"),
+  )
+  expect verdict(after(lines)).contains(": {title}.")
 }

@@ -3,6 +3,8 @@
 ## Open questions
 - Should a plain "wait 5 minutes, stirring" stir? The ticket leaves waiting as it was, when he only waited, but
   rule 28 forbids that. For now he stirs the latest food, as for "leave it for 5 minutes, stirring".
+- Should "mash in the butter" mash the potatoes that it goes into? It names food, so for now he leaves every piece
+  whole. "Mash them with butter" and "mash butter into the potatoes" do mash them.
 
 ## Rules that must always hold
 1. Everything I measured out is in a vessel, on the plate or in the bin, to the milligram. A separated egg is there
@@ -38,6 +40,7 @@
 26. The recipe's ingredients list separated eggs once, as eggs.
 27. "Finish" and "done" never end the meal as part of a cooking step or a question.
 28. If I say "stirring" or "whisking", he stirs or whisks, or else refuses.
+29. He never mashes pieces that his step doesn't name.
 
 ## Other rules
 - Liquid that boils away stays on the books with the rest of its food, at its measured weight, as
@@ -184,6 +187,10 @@
   mash is drained as usual.
 - Taking all the cooking liquid off food counts as draining it, in any words. Taking off fat doesn't,
   except that "drain the oil" answers for a later burn.
+- Mashing, crushing or blending food that I name leaves the other pieces there as they were, even if they've been stirred
+  with it. Eggs in the shell and unmelted cheese are pieces. All that isn't a piece is worked in. With no food named, he
+  mashes all that's in the vessel. His step lists the pieces, unless it calls them a soup, stew, curry, salad,
+  stir-fry or tomato sauce.
 - A raw batter that's mixed with more liquid than it can hold thins out, and makes no dumplings. So does a raw
   dough, but only under a whisk.
 - Pieces that were fried or roasted first make a soup or a stew in their own weight of liquid that has simmered.

@@ -33,6 +33,7 @@ type Job {
   has_gathered: Bool = false,  // Some food came to the site.
   to_drain: List<Place> = [],  // Where the named food's liquid is, now that the food has moved.
   kept: Set<Id>,               // What draining mustn't bin.
+  spared: Set<Id>,             // What mashing mustn't touch.
   keeps_wet: Bool,
   is_straining: Bool,  // The liquid is drained to the site, and not from it.
   covered: Bool?,
@@ -78,6 +79,7 @@ pub fn perform(edit kitchen: Kitchen, edit memory: Memory, order: Order, plan: P
     order: if plan.stirs_in { stirring_in(order) } else { order },
     site,
     kept: plan.kept,
+    spared: plan.spared,
     keeps_wet: plan.keeps_wet,
     is_straining,
     covered: plan.covered,
@@ -176,11 +178,15 @@ fn Job.gather(edit self, edit kitchen: Kitchen, edit memory: Memory, plan: Plan)
   if @ids.is_empty() {
     @ids = kitchen.ledger.ids_at(@site)
     @to_drain.push(@site)
-    if not @ids.is_empty() { parts.push(subject(kitchen.ledger.get(@ids)).text) }
+    if not @ids.is_empty() { parts.push(@name_of(kitchen.ledger.get(@ids))) }
   }
 
   @what = prose.listed(parts)
   if @site == :bin { @deed.binned = @ids }
+}
+
+fn Job.name_of(self, portions: [ledger.Portion]) -> Text {
+  if @order.verb == :mash { narration.name_with_pieces(portions) } else { subject(portions).text }
 }
 
 // Brings food to the site, unless it's there already, and returns the words for it.
@@ -197,7 +203,7 @@ fn Job.take_from(
   claim @kept.has_all(old @kept)
 
   portions = kitchen.ledger.get(scoops.map(scoop => scoop.id))
-  name = if @is_straining { "the {food.names(portions)}" } else { subject(portions).text }
+  name = if @is_straining { "the {food.names(portions)}" } else { @name_of(portions) }
   if source == @site {
     @ids.extend(scoops.map(scoop => scoop.id))
     @to_drain.push_unique(@site)
@@ -209,6 +215,9 @@ fn Job.take_from(
   moved = kitchen.move(scoops, @site)
   @ids.extend(moved)
   @has_gathered = true
+
+  // A share that rejoins its other half can't be told from it.
+  if not is_all { @spared.retain(id => not moved.has(id)) }
 
   if @stops_source { kitchen.set_heat(source, :off) }
 
@@ -395,7 +404,7 @@ fn Job.use_hands(edit self, edit kitchen: Kitchen, before: Heat) -> Text {
     :stir => kitchen.mix(@site, :stir)
     :whisk => kitchen.mix(@site, :whisk)
     :knead => kitchen.mix(@site, :knead)
-    :mash => kitchen.mix(@site, :mash)
+    :mash => kitchen.mix(@site, :mash, @spared)
     :flip => kitchen.flip(@ids)
     :peel => kitchen.peel(@ids)
     :shape => kitchen.shape(@ids)
@@ -506,9 +515,9 @@ fn Job.spend_time(edit self, edit kitchen: Kitchen) -> Int {
   kitchen.leave_on_heat(@site)
   var seconds = fixed else 0
   if fixed is some(length) {
-    kitchen.pass(length, if is_stirred { @site } else { none })
+    kitchen.pass(length, if is_stirred { @site } else { none }, @spared)
   } else {
-    (taken, has_reached) = kitchen.pass_until(@site, goals, is_stirred, @keeps_wet)
+    (taken, has_reached) = kitchen.pass_until(@site, goals, is_stirred, @keeps_wet, @spared)
     seconds = taken
     if not has_reached { @deed.futility = :never_happens }
   }

@@ -71,6 +71,8 @@ pub fn is_loose(portion: Portion) -> Bool {
   portion.ingredient.group.is_piece
 }
 
+pub fn is_piece(portion: Portion) -> Bool { is_loose(portion) and not portion.has(:mashed) }
+
 // What must never go in the bin with a liquid: a piece of food, a sprig, a lump of butter, an egg
 // that's whole or has set, a dough or a batter. This goes by name, and shares nothing with the
 // code, so a new ingredient is solid until it's listed.

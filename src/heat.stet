@@ -116,11 +116,11 @@ pub fn Kitchen.is_boiling(self, place: Place) -> Bool {
       and @ledger.at(place).any(each => is_runny(each) and each.progress.drying > 0)
 }
 
-// Lets time pass everywhere.
-pub fn Kitchen.pass(edit self, seconds: Seconds, stirred: Place? = none) {
+// Lets time pass everywhere. His stirring leaves the food in `spared` alone.
+pub fn Kitchen.pass(edit self, seconds: Seconds, stirred: Place? = none, spared: Set<Id> = Set()) {
   claim @seconds == old @seconds + seconds
 
-  @pass_except(none, seconds, stirred)
+  @pass_except(none, seconds, stirred, spared)
 }
 
 // Lets time pass until the food at `place` has reached each goal, or plainly never will reach one.
@@ -132,6 +132,7 @@ pub fn Kitchen.pass_until(
   goals: [Goal],
   is_stirred: Bool,
   keeps_wet: Bool = false,
+  spared: Set<Id> = Set(),
 ) -> (Seconds, Bool) {
   ids = @ledger.ids_at(place)
   earlier_events = @events.size
@@ -141,7 +142,7 @@ pub fn Kitchen.pass_until(
 
     if keeps_wet and not is_wet(@ledger.get(ids)) { break }
 
-    if not @tick(place, ids, tick_seconds, is_stirred) { break }
+    if not @tick(place, ids, tick_seconds, is_stirred, spared) { break }
     seconds += tick_seconds
     pending.retain(goal => not @has_reached(place, ids, goal))
     is_hopeless = pending.any(goal => {
@@ -152,7 +153,7 @@ pub fn Kitchen.pass_until(
     if is_hopeless { break }
   }
 
-  @pass_except(place, seconds, none)
+  @pass_except(place, seconds, none, Set())
   (seconds, pending.all(goal => @has_reached(place, ids, goal)))
 }
 
@@ -173,7 +174,13 @@ fn Kitchen.awaits_joint(self, place: Place, ids: [Id], goal: Goal) -> Bool {
   })
 }
 
-fn Kitchen.pass_except(edit self, skipped: Place?, seconds: Seconds, stirred: Place?) {
+fn Kitchen.pass_except(
+  edit self,
+  skipped: Place?,
+  seconds: Seconds,
+  stirred: Place?,
+  spared: Set<Id>,
+) {
   claim @seconds == old @seconds + seconds
 
   var ids_at = @ledger.ids_by_place()
@@ -183,7 +190,7 @@ fn Kitchen.pass_except(edit self, skipped: Place?, seconds: Seconds, stirred: Pl
 
     ids = ids_at.get_or_insert(place, [])
     var left: Int = seconds
-    while left > 0 and @tick(place, ids, min(left, tick_seconds), place == stirred) {
+    while left > 0 and @tick(place, ids, min(left, tick_seconds), place == stirred, spared) {
       left -= tick_seconds
     }
   }
@@ -218,9 +225,16 @@ fn Kitchen.has_reached(self, place: Place, ids: [Id], goal: Goal) -> Bool {
 }
 
 // Returns false once the vessel has settled, so that no more time would change anything.
-fn Kitchen.tick(edit self, place: Place, ids: [Id], seconds: Int, is_stirred: Bool) -> Bool {
+fn Kitchen.tick(
+  edit self,
+  place: Place,
+  ids: [Id],
+  seconds: Int,
+  is_stirred: Bool,
+  spared: Set<Id>,
+) -> Bool {
   :vessel(vessel) = place else return false
-  if is_stirred { @mix(place, :stir) }
+  if is_stirred { @mix(place, :stir, spared) }
 
   contents = @ledger.get(ids)
   before = @station(place)

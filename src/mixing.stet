@@ -3,8 +3,9 @@ part of kitchen
 
 pub type Stroke = stir | whisk | knead | mash
 
-pub fn Kitchen.mix(edit self, place: Place, stroke: Stroke) {
-  ids = @ledger.ids_at(place)
+// The food in `spared` takes no part.
+pub fn Kitchen.mix(edit self, place: Place, stroke: Stroke, spared: Set<Id> = Set()) {
+  ids = @ledger.ids_at(place).filter(id => not spared.has(id))
   earlier_events = @events.size
   @break_eggs(ids, stroke)
   if stroke == :mash { @mark_where(ids, :mashed, is_loose) }

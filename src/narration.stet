@@ -34,6 +34,20 @@ pub fn subject(portions: [Portion]) -> Subject {
   Subject { text: "the {food.names(named)}", is_plural: food.is_plural(named) }
 }
 
+// A name that covers every piece, as "the soup" does and "the rice" or "the beef mixture" may not.
+pub fn name_with_pieces(portions: [Portion]) -> Text {
+  name = subject(portions).text
+  is_made_of_pieces =
+    form_of(portions) is :soup | :stew | :curry | :salad | :stir_fry or name == "the tomato sauce"
+  covers_all = portions.filter(food.is_piece).all(each => {
+    name.contains(each.ingredient.label) or (is_made_of_pieces and not food.is_in_shell(each))
+  })
+
+  if covers_all { return name }
+
+  "the {food.names(portions.filter(each => each.ingredient.group != :seasoning))}"
+}
+
 pub fn heat_phrase(kitchen: Kitchen, heat: Heat) -> Text {
   match heat {
     :off => "off the heat"

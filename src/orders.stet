@@ -70,6 +70,7 @@ pub data Order {
   seconds: Seconds? = none,
   goals: List<Goal> = [],
   stirring: Verb? = none,          // To stir or to whisk, as in "add the oil, whisking".
+  names_food: Bool = false,        // As in "mash the potatoes", and not "mash them with butter".
   is_adding: Bool = false,         // As in "stir in the flour".
   is_switching_off: Bool = false,  // As in "turn it off", and not "take it out of the oven".
   is_switching_on: Bool = false,   // As in "turn it back on".
@@ -842,6 +843,8 @@ fn Clause.read_noun(edit self, noun: Noun, spoken: [Text], rest: [Text]) -> Size
   if not is_container and (@order.target == thing or @order.things.last() == thing) {
     @last_food = thing
     @is_of_all = false
+    is_object = @order.target != thing and @preposition != :alongside
+    if is_object and not is_pronoun(noun) { @order.names_food = true }
   }
 
   size

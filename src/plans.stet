@@ -1,6 +1,6 @@
 // Turns an order into exact food and an exact place, or refuses it. This changes nothing, so a
 // refused order leaves the kitchen as it was.
-part covering, dials, draining, meat, pouring, separating, steaming, stirring
+part covering, dials, draining, mashing, meat, pouring, separating, steaming, stirring
 
 import ./dishes
 import ./food { is_only_medium, is_runny, is_runny_water }
@@ -50,6 +50,7 @@ pub data Plan {
   kept: Set<Id> = Set(),  // Draining bins none of these, even if they end up with the drained food.
   covered: Bool? = none,  // Whether he first covers or uncovers the site.
   passed_over: List<Id> = [],  // Whole portions that stay behind when he counts out eggs.
+  spared: Set<Id> = Set(),  // Mashing leaves these pieces as they are.
   stirs_in: Bool = false,  // He stirs or whisks in the food that the order adds.
 }
 
@@ -146,6 +147,7 @@ pub fn plan(kitchen: Kitchen, memory: Memory, order: Order) -> Plan {
     planner.settle_draining(has_target: order.target is not none)
     named_site = planner.plan.site
     planner.settle_site()
+    planner.settle_mashing()
     planner.settle_cover(chose_site: planner.plan.site != named_site)
     planner.take_enough_water()
   }
@@ -479,6 +481,7 @@ fn Planner.look_for(self, thing: Thing) -> List<Id> {
   }
 
   ids = @memory.find_as_described(@kitchen, thing, places, grip)
+  if @order.verb == :mash { return @without_other_pieces(thing, ids) }
   if is_pronoun and @order.verb == :chop { @dish_under(ids) else ids } else { ids }
 }
 

@@ -151,7 +151,7 @@ fn fits(noun: Noun, contents: [Portion], place: Place, last_step: Step, is_stric
 
 pub fn is_board(place: Place) -> Bool { place is :vessel(Vessel { ware: :board, .. }) }
 
-fn is_named(noun: Noun, portion: Portion) -> Bool {
+pub fn is_named(noun: Noun, portion: Portion) -> Bool {
   noun == :ingredient(portion.ingredient) or noun == :group(portion.ingredient.group)
 }
 

@@ -49,10 +49,6 @@ fn is_in_pieces(contents: [Portion]) -> Bool {
   solids =
     contents.filter(each => each.ingredient.group is not :fat | :seasoning and not each.has(:dried))
   not solids.is_empty() and solids.all(each => {
-    if food.holds_together(each) {
-      is_dumplings
-    } else {
-      food.is_loose(each) and not each.has(:mashed)
-    }
+    if food.holds_together(each) { is_dumplings } else { food.is_piece(each) }
   })
 }

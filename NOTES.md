@@ -191,6 +191,8 @@
   with it. Eggs in the shell and unmelted cheese are pieces. All that isn't a piece is worked in. With no food named, he
   mashes all that's in the vessel. His step lists the pieces, unless it calls them a soup, stew, curry, salad,
   stir-fry or tomato sauce.
+- A mash that he makes beside other pieces is "the mash", and moves without them unless they've been stirred. It has its
+  own name on the plate, as in "baked chicken with potato mash". Crushed garlic makes no such mash.
 - A raw batter that's mixed with more liquid than it can hold thins out, and makes no dumplings. So does a raw
   dough, but only under a whisk.
 - Pieces that were fried or roasted first make a soup or a stew in their own weight of liquid that has simmered.

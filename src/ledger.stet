@@ -28,6 +28,7 @@ pub type Change =
   | chopped
   | grated
   | mashed
+  | mashed_apart  // It became a mash of its own, beside pieces that were left whole.
   | flipped
   | mixed
   | beaten

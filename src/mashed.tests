@@ -87,7 +87,7 @@ test "butter, milk and the like are worked in as if the other pieces weren't the
   alone = after("put 2 potatoes, {extras} in a bowl / mash the potatoes").kitchen.ledger.portions
   beside =
     after("put 2 potatoes, {extras} and beef in a bowl / mash the potatoes").kitchen.ledger.portions
-  expect beside[..alone.size] == alone and alone.all(each => each.has(:mixed))
+  expect beside[1..alone.size] == alone[1..] and beside[..alone.size].all(each => each.has(:mixed))
 }
 
 test "a dish isn't called a mash of the pieces that he left whole" {
@@ -97,4 +97,9 @@ test "a dish isn't called a mash of the pieces that he left whole" {
     ("steam 4 potatoes / mash the potatoes / add grated cheese", "POTATO AND CHEESE MASH"),
   )
   expect verdict(after(lines)).contains(": {title}.")
+}
+
+test "the mash can leave without the chicken" {
+  session = after("{roast} / mash the potatoes / plate {each("the potatoes", "the mash")}")
+  expect look(session)[1] == "- On the plate: 4 potatoes (mashed, browned); 2 g salt."
 }

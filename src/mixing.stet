@@ -8,7 +8,7 @@ pub fn Kitchen.mix(edit self, place: Place, stroke: Stroke, spared: Set<Id> = Se
   ids = @ledger.ids_at(place).filter(id => not spared.has(id))
   earlier_events = @events.size
   @break_eggs(ids, stroke)
-  if stroke == :mash { @mark_where(ids, :mashed, is_loose) }
+  if stroke == :mash { @mash(ids, is_apart: not spared.is_empty()) }
   if food.totals(@ledger.get(ids)).size > 1 { @mark_where(ids, :mixed, _ => true) }
 
   @change_texture(
@@ -21,6 +21,19 @@ pub fn Kitchen.mix(edit self, place: Place, stroke: Stroke, spared: Set<Id> = Se
   if stroke == :knead {
     @mark_where(ids, :kneaded, portion => portion.has(:bound) and is_raw_flour(portion))
   }
+}
+
+// Crushed garlic is a flavour, and never a mash of its own.
+fn Kitchen.mash(edit self, ids: [Id], is_apart: Bool) {
+  if is_apart {
+    @mark_where(
+      ids,
+      :mashed_apart,
+      portion => food.is_piece(portion) and portion.ingredient != :garlic,
+    )
+  }
+
+  @mark_where(ids, :mashed, is_loose)
 }
 
 // Only a whisk breaks up a dough, so that dumplings can be stirred.

@@ -156,8 +156,8 @@ fn conjugated(phrase: Str, is_plural: Bool) -> Text {
 fn phrase_for(change: Change, portions: [Portion]) -> Text? {
   is_body = portions.all(each => each.has(:bound))
   match change {
-    :cracked | :peeled | :shaped | :chopped | :grated | :mashed | :flipped | :mixed | :beaten
-      | :cooked | :steamed | :salted | :drained | :thinned => none
+    :cracked | :peeled | :shaped | :chopped | :grated | :mashed | :mashed_apart | :flipped | :mixed
+      | :beaten | :cooked | :steamed | :salted | :drained | :thinned => none
     :bound if not has_group(portions, :flour) => "go+es smooth and yellow"
     :bound => if form_of(portions) == :batter {
       "turn+s into a batter"

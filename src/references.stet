@@ -141,6 +141,7 @@ fn fits(noun: Noun, contents: [Portion], place: Place, last_step: Step, is_stric
       food.has_ingredient(contents, ingredient) and (is_several or not is_strict)
     :mixture(none) =>
       is_several and (not is_strict or has_change(contents, :mixed) and not is_board(place))
+    :dish(:mash) if has_change(contents, :mashed_apart) => true
     :dish(form) => form_of(contents) == form
     :look(look) => looks_like(contents, look, is_strict)
     :dry => contents.all(is_powder)
@@ -152,7 +153,9 @@ fn fits(noun: Noun, contents: [Portion], place: Place, last_step: Step, is_stric
 pub fn is_board(place: Place) -> Bool { place is :vessel(Vessel { ware: :board, .. }) }
 
 pub fn is_named(noun: Noun, portion: Portion) -> Bool {
-  noun == :ingredient(portion.ingredient) or noun == :group(portion.ingredient.group)
+  noun == :ingredient(portion.ingredient)
+    or noun == :group(portion.ingredient.group)
+    or (noun == :dish(:mash) and portion.has(:mashed_apart))
 }
 
 fn is_powder(portion: Portion) -> Bool {
@@ -189,7 +192,7 @@ fn Memory.narrow(self, kitchen: Kitchen, noun: Noun, ids: [Id], grip: Grip) -> L
   portions = kitchen.ledger.portions
   on_board = is_board(portions[ids[0]].place)
   named = match noun {
-    :ingredient(_) | :group(_) => ids.filter(id => is_named(noun, portions[id]))
+    :ingredient(_) | :group(_) | :dish(:mash) => ids.filter(id => is_named(noun, portions[id]))
     :it if on_board or grip is :picked | :exact =>
       ids.filter(id => @last_food.has(id) and is_loose(portions[id]))
     :it | :them if grip == :drained and liquids.is_smooth(kitchen.ledger, ids) => []
@@ -214,7 +217,11 @@ fn Memory.narrow(self, kitchen: Kitchen, noun: Noun, ids: [Id], grip: Grip) -> L
       fail inseparable(food.names(kitchen.ledger.get(named)))
     }
 
-    return ids
+    // A mash isn't mixed with the pieces that were left whole beside it.
+    is_apart = named.all(id => portions[id].has(:mashed_apart))
+    return ids.filter(
+      id => not is_apart or not food.is_piece(portions[id]) or portions[id].has(:mixed)
+    )
   }
 
   // Seasoning clings to the food, unless there's other food or liquid for it to stay with.

@@ -21,6 +21,7 @@ fn helpings(plate: [Portion]) -> List<List<Portion>> {
       }
     })
     .values()
+    .flat_map(helping => part_mash(helping))
     .sorted_by(
       helping => (
         is_only_medium(helping),
@@ -29,6 +30,16 @@ fn helpings(plate: [Portion]) -> List<List<Portion>> {
         -weight(helping),
       )
     )
+}
+
+// A mash that was made beside other pieces is a helping of its own.
+fn part_mash(helping: [Portion]) -> List<List<Portion>> {
+  pieces = helping.filter(food.is_piece)
+  mash = helping.filter(each => not food.is_piece(each))
+  is_apart = has_change(mash, :mashed_apart)
+    and not pieces.is_empty()
+    and (form_of(mash) == :mash or form_of(helping) == :mash)
+  if is_apart { [pieces, mash] } else { [helping] }
 }
 
 pub fn title(plate: [Portion]) -> Text {

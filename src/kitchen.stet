@@ -202,6 +202,8 @@ fn whites_of(eggs: [Scoop]) -> List<Scoop> {
 
 // Breaks an egg with its shell still on. That's the fault of whoever left it uncracked.
 fn Kitchen.smash(edit self, id: Id) {
+  claim changes_only([id], (old self).ledger.portions, @ledger.portions)
+
   @mark(id, :cracked, @step)
   @mark(id, :gritty, @ledger.portions[id].measured_by)
 }

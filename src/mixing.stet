@@ -3,13 +3,20 @@ part of kitchen
 
 pub type Stroke = stir | whisk | knead | mash
 
-// The food in `spared` takes no part.
 pub fn Kitchen.mix(edit self, place: Place, stroke: Stroke, spared: Set<Id> = Set()) {
+  // The food in `spared` isn't mashed, smashed, mixed in or changed in any other way.
+  claim every id in 0..(old self).ledger.portions.size {
+    if spared.has(id) {
+      identical(@ledger.portions[id], (old self).ledger.portions[id])
+    }
+  }
+
   ids = @ledger.ids_at(place).filter(id => not spared.has(id))
   earlier_events = @events.size
   @break_eggs(ids, stroke)
   if stroke == :mash { @mash(ids, is_apart: not spared.is_empty()) }
   if food.totals(@ledger.get(ids)).size > 1 { @mark_where(ids, :mixed, _ => true) }
+  prove ledger.only_advances((old self).ledger.portions, @ledger.portions)
 
   @change_texture(
     ids,
@@ -18,13 +25,22 @@ pub fn Kitchen.mix(edit self, place: Place, stroke: Stroke, spared: Set<Id> = Se
     has_new_food: @events.size > earlier_events,
   )
   @thin_batter(ids, stroke)
+  prove ledger.only_advances((old self).ledger.portions, @ledger.portions)
   if stroke == :knead {
     @mark_where(ids, :kneaded, portion => portion.has(:bound) and is_raw_flour(portion))
   }
 }
 
+spec fn changes_only(ids: [Id], before: [Portion], after: [Portion]) -> Bool {
+  after.size == before.size
+    and every id in 0..before.size { ids.has(id) or identical(after[id], before[id]) }
+}
+
 // Crushed garlic is a flavour, and never a mash of its own.
 fn Kitchen.mash(edit self, ids: [Id], is_apart: Bool) {
+  claim ledger.only_advances((old self).ledger.portions, @ledger.portions)
+  claim changes_only(ids, (old self).ledger.portions, @ledger.portions)
+
   if is_apart {
     @mark_where(
       ids,
@@ -38,6 +54,9 @@ fn Kitchen.mash(edit self, ids: [Id], is_apart: Bool) {
 
 // Only a whisk breaks up a dough, so that dumplings can be stirred.
 fn Kitchen.thin_batter(edit self, ids: [Id], stroke: Stroke) {
+  claim ledger.only_advances((old self).ledger.portions, @ledger.portions)
+  claim changes_only(ids, (old self).ledger.portions, @ledger.portions)
+
   contents = @ledger.get(ids)
   if not contents.any(can_drain) { return }
 
@@ -55,6 +74,9 @@ fn Kitchen.change_texture(
   is_cooking: Bool,
   has_new_food: Bool,
 ) {
+  claim ledger.only_advances((old self).ledger.portions, @ledger.portions)
+  claim changes_only(ids, (old self).ledger.portions, @ledger.portions)
+
   contents = @ledger.get(ids)
   if stroke == :whisk and can_emulsify(contents) {
     @mark_where(ids, :emulsified, portion => not is_loose(portion))
@@ -90,12 +112,16 @@ pub fn Kitchen.shape(edit self, ids: [Id]) {
 }
 
 fn Kitchen.break_eggs(edit self, ids: [Id], stroke: Stroke) {
+  claim ledger.only_advances((old self).ledger.portions, @ledger.portions)
+  claim changes_only(ids, (old self).ledger.portions, @ledger.portions)
+
   contents = @ledger.get(ids)
   is_afloat =
     stroke == :stir and has_ingredient(contents, :water) and not has_group(contents, :flour)
   if not is_afloat {
     for id in ids {
       invariant ledger.only_advances((old self).ledger.portions, @ledger.portions)
+      invariant changes_only(ids, (old self).ledger.portions, @ledger.portions)
 
       if is_in_shell(@ledger.portions[id]) { @smash(id) }
     }
@@ -114,7 +140,12 @@ fn Kitchen.whip(edit self, ids: [Id], has_new_food: Bool) {
 }
 
 fn Kitchen.mark_where(edit self, ids: [Id], change: Change, test: fn(Portion) -> Bool) {
+  claim ledger.only_advances((old self).ledger.portions, @ledger.portions)
+  claim changes_only(ids, (old self).ledger.portions, @ledger.portions)
+
   for id in ids {
+    invariant changes_only(ids, (old self).ledger.portions, @ledger.portions)
+
     if test(@ledger.portions[id]) { @mark(id, change, @step) }
   }
 }

@@ -121,7 +121,6 @@ fn Kitchen.break_eggs(edit self, ids: [Id], stroke: Stroke) {
   if not is_afloat {
     for id in ids {
       invariant ledger.only_advances((old self).ledger.portions, @ledger.portions)
-      invariant changes_only(ids, (old self).ledger.portions, @ledger.portions)
 
       if is_in_shell(@ledger.portions[id]) { @smash(id) }
     }

@@ -86,5 +86,15 @@ printf 'separate the eggs and 100 kg eggs\nserve everything\n' >> in
 grep -q '^- 202000 eggs$' out
 grep -q '^- On the plate: 202000 egg yolks; 202000 egg whites.$' out
 
+"$PROGRAM" > out <<'END'
+roast 100 kg chicken and 100 kg potatoes until cooked through and golden
+mash the potatoes off the heat for 1 day to 1 week
+finish with 100 litres of milk, whisking
+finish in the oven at 50 for 167 hours, 59 minutes and 59 seconds
+all done
+END
+grep -q '^Time: 339 hours 30 minutes' out
+if grep -q -e 'chicken (mashed' -e 'burnt' out; then exit 1; fi
+
 head -c 1000000 /dev/zero | tr '\0' 'x' | "$PROGRAM" > out
 grep -q "I don't know what you mean" out

@@ -110,13 +110,13 @@ type Clause {
   is_after_noun: Bool = false,  // Only words that could describe the last noun have followed it.
   is_oven_the_object: Bool = false,
   is_heat_the_object: Bool = false,  // As in "reduce the heat" or "turn down the hob".
-  is_for_oven: Bool = false,  // The oven was named, and not as a place to leave.
-  is_ovenware: Bool = false,  // It was named as in "an oven dish".
-  has_fixed_heat: Bool = false,  // He has heard a whole stage: a heat, and how long it lasts.
-  is_to_setting: Bool = false,  // A level or degrees came after "to".
-  is_lowering_food: Bool = false,  // "Lower" is read as "put".
-  has_ending_verb: Bool = false,  // The verb is "finish", "finished" or "done".
-  is_goal_adjective: Bool = false,  // The last goal was like that of "until the brown sugar melts".
+  is_for_oven: Bool = false,         // The oven was named, and not as a place to leave.
+  is_ovenware: Bool = false,         // It was named as in "an oven dish".
+  has_fixed_heat: Bool = false,      // He has heard a whole stage: a heat, and how long it lasts.
+  is_to_setting: Bool = false,       // A level or degrees came after "to".
+  is_lowering_food: Bool = false,    // "Lower" is read as "put".
+  has_ending_verb: Bool = false,     // The verb is "finish", "finished" or "done".
+  is_goal_adjective: Bool = false,   // As in "until the brown sugar melts".
   has_two_sides: Bool = false,
   is_of_all: Bool = false,          // As in "an onion and a carrot, all chopped".
   is_canned: Bool = false,          // The next noun comes in a can, whatever unit it's measured in.

@@ -52,8 +52,11 @@ test "whatever the job, he stirs or whisks, or else refuses" (
     [entry] = session.entries[start.entries.size..] else continue
     reading = read_step(entry.deed)
     says_so = reading.is_stirred or reading.phrases[0].verb is "stir" | "whisk"
-    has_stirred =
-      reading.phrases[0].place is some(site) and site != :bin and is_stirred(session, site)
+
+    // A draining ends with the bin, though the food that he stirs stays behind.
+    phrase = reading.phrases[0]
+    place = if phrase.verb == "drain" { reading.sites().first() } else { phrase.place }
+    has_stirred = place is some(site) and site != :bin and is_stirred(session, site)
     expect (line, says_so, has_stirred) == (line, true, true)
   }
 }

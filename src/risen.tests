@@ -1,6 +1,9 @@
 // "Until risen", for food that's cooking and for dough that's proving.
-import ./meals { after, verdict }
+import ./conversations { FewLines, Food, Opening, check_same_answer, session_after, spoken }
+import ./kitchen { Goal }
+import ./meals { after, blame, verdict }
 import ./session { Session }
+import ./vocabulary { Verb }
 
 const sponge =
   "beat 100 g butter with 100 g sugar / beat in 2 eggs / fold in 100 g self raising flour"
@@ -40,4 +43,65 @@ test "dough rises as it proves, and cooks through as it bakes" {
   session = after("{dough} / {proving} / bake at 220 until risen and golden")
   expect session.entries[2].deed.ends_with(" for 24 minutes 40 seconds")
   check_dish(session, "15 minutes 30 seconds", "BREAD", 5)
+}
+
+table Cooking | words: Str {
+  low         | "over low heat"
+  high        | "over high heat"
+  coolest     | "in the oven at 70"
+  hot         | "in the oven at 220"
+}
+
+test "whatever he's cooking, until risen is until cooked through" (
+  opening: Opening,
+  lines: FewLines,
+  food: Food,
+  cooking: Cooking,
+  other: Goal?,
+) {
+  var start = session_after([opening.line])
+  for line in lines { _ = start.hear(spoken(line)) }
+
+  first = other.map(goal => "{goal.name} and ") else ""
+  for verb in Verb.all.filter(each => each != :stop) {
+    job = "{verb.phrases.cut(',').0} {food.words} {cooking.words} until {first}"
+    check_same_answer(start, "{job}risen", "{job}cooked through")
+  }
+}
+
+test "so it is if the heat is on already, down to the water that he tops up" {
+  start = after(
+    each(
+      "{sponge} / bake at 70 for 1 minute",
+      "{dough} / fry for 1 minute",
+      "boil 2 kg potatoes in water for 1 second / add 3 kg potatoes",
+    )
+  )
+  for job in ["wait", "leave it", "stir", "cook", "cover it", "turn it down to low"] {
+    for word in ["risen", "it rises", "doubled"] {
+      check_same_answer(start, "{job} until {word}", "{job} until cooked through")
+    }
+  }
+}
+
+test "anywhere else, he waits for the yeast" {
+  place = each(
+    "leave it",
+    "prove it",
+    "put it in the oven at 69",
+    "put it in a tin in the oven. turn off the oven. leave it in the oven",
+  )
+  risen = after("{dough} / {place} until risen")
+  expect risen.kitchen.ledger.portions.all(each => not each.has(:cooked))
+  expect risen.kitchen.ledger.portions.any(each => each.has(:risen)) == not place.ends_with("69")
+
+  flat = after("{sponge} / {place} until risen")
+  expect blame(flat) == [(:impossible, flat.entries.size)]
+}
+
+test "a sponge with no leaven still doesn't rise" {
+  for (leaven, rises) in [("salt", false), ("baking powder", true)] {
+    session = after("{sponge} / fold in {leaven} / bake until risen")
+    expect session.kitchen.ledger.portions.any(each => each.has(:risen)) == rises
+  }
 }

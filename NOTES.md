@@ -41,6 +41,7 @@
 27. "Finish" and "done" never end the meal as part of a cooking step or a question.
 28. If I say "stirring" or "whisking", he stirs or whisks, or else refuses.
 29. He never mashes pieces that his step doesn't name.
+30. On the hob, or in an oven at 70°C or more, "until risen" never takes longer than "until cooked through".
 
 ## Other rules
 - Liquid that boils away stays on the books with the rest of its food, at its measured weight, as
@@ -141,6 +142,8 @@
 - With no amount, he takes a usual one and says what it was. With no time, he cooks until it's done.
 - With several goals, he goes on until each has come, or until he'd first give up on one. If one is to brown or burn,
   he chooses the heat and the water for that one. "Until cooked through and cool" or "and set aside" is two instructions.
+- On the hob, or in an oven at 70°C or more, "risen", "rises" and "doubled" after an "until" mean "cooked through".
+  Anywhere else he waits for yeast to raise the dough, as he does for "prove" or "let it rise" with no "until".
 - If I boil, simmer, cook, heat or bake food in water and give no amount, he takes 500 ml if that lasts
   until the food has cooked through, and otherwise enough with some to spare. A time that I give adds
   none. He allows for a cover, and for boiling over. If that comes to over 100 litres, he refuses.

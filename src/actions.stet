@@ -539,8 +539,12 @@ fn Job.spend_time(edit self, edit kitchen: Kitchen) -> Int {
 fn Job.goals(self, kitchen: Kitchen) -> List<Goal> {
   if @order.goals.is_empty() and @usual_goal(kitchen) is some(usual) { return [usual] }
 
-  is_heated = kitchen.station(@site).is_heated()
-  @order.goals.map(goal => if goal == :set and is_heated { Goal.cooked } else { goal })
+  station = kitchen.station(@site)
+  @order.goals.map(goal => match goal {
+    :set if station.is_heated() => Goal.cooked
+    :risen if station.heat.can_cook(kitchen.oven) => Goal.cooked
+    else => goal
+  })
 }
 
 // Food that has cooked through already is fried or baked until it browns, or simmered for a while.

@@ -25,6 +25,11 @@ pub type Seconds = Int where 0 <= it <= week
 
 pub type Goal = hot | cold | melted | cooked | browned | thickened | reduced | burnt | risen | set
 
+// Food on this heat gets hot enough to cook, so it has risen once it has cooked through.
+pub fn Heat.can_cook(self, oven: OvenDegrees) -> Bool {
+  self is :hob(_) or (self == :oven and oven >= cooking_degrees)
+}
+
 // What all the food in one vessel is exposed to during one tick.
 data Climate {
   station: Station,

@@ -314,7 +314,13 @@ fn is_plain_water(thing: Thing) -> Bool {
 
 fn Planner.can_cook_in_water(self) -> Bool {
   @order.verb is :boil | :simmer | :steam | :cook | :heat | :bake
-    or (@order.verb is :wait | :stir and @order.goals.has(:cooked))
+    or (@order.verb is :wait | :stir and @awaits_cooking())
+}
+
+fn Planner.awaits_cooking(self) -> Bool {
+  heat = @order.heat else @plan.site.map(site => heat_at(@kitchen, site)) else :off
+  @order.goals.has(:cooked)
+    or (@order.goals.has(:risen) and heat.can_cook(@order.degrees else @kitchen.oven))
 }
 
 fn is_boiling_liquid(thing: Thing) -> Bool {

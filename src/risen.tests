@@ -39,10 +39,13 @@ test "nor does a pancake" {
 }
 
 test "dough rises as it proves, and cooks through as it bakes" {
-  proving = each("leave until risen", "put it in the oven at 50 until risen")
+  (proving, baking) = each(
+    ("leave until risen", "15 minutes 30 seconds"),
+    ("put it in the oven at 50 until risen", "15 minutes 20 seconds"),
+  )
   session = after("{dough} / {proving} / bake at 220 until risen and golden")
   expect session.entries[2].deed.ends_with(" for 24 minutes 40 seconds")
-  check_dish(session, "15 minutes 30 seconds", "BREAD", 5)
+  check_dish(session, baking, "BREAD", 5)
 }
 
 table Cooking | words: Str {

@@ -3,8 +3,8 @@
 ## Open questions
 - Should a plain "wait 5 minutes, stirring" stir? The ticket leaves waiting as it was, when he only waited, but
   rule 28 forbids that. For now he stirs the latest food, as for "leave it for 5 minutes, stirring".
-- Should "mash in the butter" mash the potatoes that it goes into? It names food, so for now he leaves every piece
-  whole. "Mash them with butter" and "mash butter into the potatoes" do mash them.
+- Should "mash butter into the chicken" mash the potatoes beside it? It names no vegetable or fruit, so for now he
+  mashes all of those in that vessel.
 
 ## Rules that must always hold
 1. Everything I measured out is in a vessel, on the plate or in the bin, to the milligram. A separated egg is there
@@ -42,6 +42,7 @@
 28. If I say "stirring" or "whisking", he stirs or whisks, or else refuses.
 29. He never mashes pieces that his step doesn't name.
 30. On the hob, or in an oven at 70°C or more, "until risen" never takes longer than "until cooked through".
+31. Mashing in some food by name never mashes meat or fish that I didn't name.
 
 ## Other rules
 - Liquid that boils away stays on the books with the rest of its food, at its measured weight, as
@@ -190,9 +191,15 @@
   mash is drained as usual.
 - Taking all the cooking liquid off food counts as draining it, in any words. Taking off fat doesn't,
   except that "drain the oil" answers for a later burn.
-- Mashing, crushing or blending food that I name leaves the other pieces there as they were, even if they've been stirred
-  with it. Eggs in the shell and unmelted cheese are pieces. All that isn't a piece is worked in. With no food named, he
-  mashes all that's in the vessel. His step lists the pieces, unless it calls them a soup, stew, curry, salad,
+- If I name food to "mash" in, into or through other food, he also mashes the vegetables and fruit that it goes into, and
+  his step lists them. They're the ones that I name after that word or a "with", or else all in that vessel. If I name
+  none, and any food there but garlic has been mashed, he mashes none. Meat or fish that's only part of "the sauce", "the
+  stew", "the mixture" or "them" goes where that does, but stays whole.
+- "Mash the potatoes in the pot" or "in the milk" only says where they are, if they're there, and so does "mash through
+  the potatoes". "Mash a banana in the bowl" only says where to work, but "mash butter in the pot" mashes it in.
+- Otherwise, mashing, crushing or blending food that I name leaves the other pieces there as they were, even if they've
+  been stirred with it. Eggs in the shell and unmelted cheese are pieces. All that isn't a piece is worked in. With no food
+  named, he mashes all that's in the vessel. His step lists the pieces, unless it calls them a soup, stew, curry, salad,
   stir-fry or tomato sauce.
 - A mash that he makes beside other pieces is "the mash", and moves without them unless they've been stirred. It has its
   own name on the plate, as in "baked chicken with potato mash". Crushed garlic makes no such mash.

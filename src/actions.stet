@@ -34,6 +34,7 @@ type Job {
   to_drain: List<Place> = [],  // Where the named food's liquid is, now that the food has moved.
   kept: Set<Id>,               // What draining mustn't bin.
   spared: Set<Id>,             // What mashing mustn't touch.
+  lists_pieces: Bool,
   keeps_wet: Bool,
   is_straining: Bool,  // The liquid is drained to the site, and not from it.
   covered: Bool?,
@@ -80,6 +81,7 @@ pub fn perform(edit kitchen: Kitchen, edit memory: Memory, order: Order, plan: P
     site,
     kept: plan.kept,
     spared: plan.spared,
+    lists_pieces: plan.lists_pieces,
     keeps_wet: plan.keeps_wet,
     is_straining,
     covered: plan.covered,
@@ -186,7 +188,11 @@ fn Job.gather(edit self, edit kitchen: Kitchen, edit memory: Memory, plan: Plan)
 }
 
 fn Job.name_of(self, portions: [ledger.Portion]) -> Text {
-  if @order.verb == :mash { narration.name_with_pieces(portions) } else { subject(portions).text }
+  if @order.verb == :mash {
+    narration.name_with_pieces(portions, @lists_pieces)
+  } else {
+    subject(portions).text
+  }
 }
 
 // Brings food to the site, unless it's there already, and returns the words for it.
@@ -216,8 +222,14 @@ fn Job.take_from(
   @ids.extend(moved)
   @has_gathered = true
 
-  // A share that rejoins its other half can't be told from it.
-  if not is_all { @spared.retain(id => not moved.has(id)) }
+  // A share is spared if its food was, and can't be told from another half that it rejoins.
+  if not is_all {
+    whole = kitchen.ledger.get(scoops.map(scoop => scoop.id).filter(id => @spared.has(id)))
+    @spared.retain(id => not moved.has(id))
+    @spared.extend(
+      moved.filter(id => food.has_ingredient(whole, kitchen.ledger.portions[id].ingredient))
+    )
+  }
 
   if @stops_source { kitchen.set_heat(source, :off) }
 

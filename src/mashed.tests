@@ -47,6 +47,9 @@ test "the other pieces stay as they were, whatever they are" (other: Ingredient)
       "crush a potato into the {other.label}",
       "mash a potato in the bowl over low heat for 1 second",
     ] {
+      // Mashing food in takes the vegetables and fruit too, which mashed_in.tests tries.
+      if line == "mash in 2 potatoes" and other.group is :vegetable | :fruit { continue }
+
       var session = copy start
       _ = session.hear(line)
       portions = session.kitchen.ledger.portions

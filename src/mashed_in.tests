@@ -29,7 +29,7 @@ test "it leaves the chicken whole" {
   session =
     after("roast a chicken with 4 potatoes and salt / mash in 30 g butter / plate everything")
   expect session.entries[1].deed == "mash the potatoes and 30 g butter in the tin"
-  expect look(session)[1].contains("1400 g chicken (browned)")
+  expect look(session)[0].contains("1400 g chicken (browned)")
   for words in [": BAKED CHICKEN WITH POTATO MASH.", "(4 of 5)", "After 0 complaints"] {
     expect verdict(session).contains(words)
   }

@@ -35,10 +35,12 @@ pub fn subject(portions: [Portion]) -> Subject {
 }
 
 // A name that covers every piece, as "the soup" does and "the rice" or "the beef mixture" may not.
-pub fn name_with_pieces(portions: [Portion]) -> Text {
+// With `lists_pieces`, even "the soup" doesn't.
+pub fn name_with_pieces(portions: [Portion], lists_pieces: Bool) -> Text {
   name = subject(portions).text
-  is_made_of_pieces =
-    form_of(portions) is :soup | :stew | :curry | :salad | :stir_fry or name == "the tomato sauce"
+  is_made_of_pieces = not lists_pieces
+    and (form_of(portions) is :soup | :stew | :curry | :salad | :stir_fry
+      or name == "the tomato sauce")
   covers_all = portions.filter(food.is_piece).all(each => {
     name.contains(each.ingredient.label) or (is_made_of_pieces and not food.is_in_shell(each))
   })

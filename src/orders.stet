@@ -1,5 +1,5 @@
 // Reads a line of dictation into orders. What its nouns refer to is settled later, in plans.stet.
-part finishing, lids, timing
+part finishing, lids, mashing_in, timing
 
 import ./kitchen { Flame, Goal, Heat, OvenDegrees, Seconds }
 import ./ledger { Change }
@@ -33,9 +33,10 @@ pub data Thing {
   is_boiling: Bool = false,
   is_whole: Bool = false,
   is_ground: Bool = false,
-  is_rest: Bool = false,  // As in "the rest of the water".
-  ordinal: Int? = none,   // As in "the second bowl" or "bowl 2".
-  covered: Bool? = none,  // As in "the covered pot".
+  is_rest: Bool = false,       // As in "the rest of the water".
+  ordinal: Int? = none,        // As in "the second bowl" or "bowl 2".
+  covered: Bool? = none,       // As in "the covered pot".
+  is_receiving: Bool = false,  // Other food is to be mashed into it, or with it.
   words: Text = "it",
 }
 
@@ -48,6 +49,12 @@ pub type Pouring =
   | aside  // Take it off any pieces that are in it, and keep it.
   | out  // Take it off any pieces, and bin it. With none, "pour out 200 ml milk" is just measuring.
   | away  // Get rid of it, as in "pour off the oil". It goes in the bin, unless there's a target.
+
+// Whether the wording has him "mash" its food into other food.
+pub type Mashing =
+  | plain
+  | into     // As in "mash in the butter" or "mash it through the potatoes".
+  | perhaps  // The words may only say where the food is, as in "mash the potatoes in the pot".
 
 // What an order to turn the heat up or down asks for, if its food turns out to be in the oven.
 pub data Turning {
@@ -77,6 +84,7 @@ pub data Order {
   leaves_in_oven: Bool = false,    // As in "let it rest in the oven", with no level or degrees.
   covered: Bool? = none,           // As in "simmer, covered" or "with the lid off".
   pouring: Pouring = :plain,
+  mashing: Mashing = :plain,
   turning: Turning? = none,
 }
 
@@ -121,6 +129,7 @@ type Clause {
   is_of_all: Bool = false,          // As in "an onion and a carrot, all chopped".
   is_canned: Bool = false,          // The next noun comes in a can, whatever unit it's measured in.
   is_salted: Bool = false,          // As in "boil it in salted water".
+  mashing: Mashing = :plain,        // What its prepositions would say, if the verb is "mash".
   is_after_stirring: Bool = false,  // No comma or verb has come since the word "stirring".
   is_gentle: Bool = false,          // "Gently" was said, and not of the stirring.
   is_idle: Bool = false,            // The verb only lets the food be.
@@ -602,6 +611,7 @@ fn Clause.read_term(edit self, term: Term, previous: Role, spoken: [Text], rest:
       }
 
       @preposition_words = spoken.join(" ")
+      if preposition == :into { @read_mashing(rest) }
       @read_preposition(preposition)
     }
     :prepared(change) => @read_preparation(change, previous, rest)
@@ -639,6 +649,16 @@ fn Clause.read_term(edit self, term: Term, previous: Role, spoken: [Text], rest:
   }
 
   0
+}
+
+// `rest` follows an "in" or a "through" that leads to no noun, as in "mash it in for a minute".
+fn names_no_place(rest: [Text]) -> Bool {
+  next = after_filler(rest)
+  word = next.first() else return true
+  words.is_stop(word)
+    or word is "," | "and" | "then"
+    or terms.find(next) is some((:preposition(_) | :stirring, _))
+    or leads_to_time(next)
 }
 
 fn starts_with_time(rest: [Text]) -> Bool {
@@ -785,6 +805,7 @@ fn Clause.read_noun(edit self, noun: Noun, spoken: [Text], rest: [Text]) -> Size
     noun,
     is_whole: @fillers.has("whole"),
     is_ground: @fillers.has("ground"),
+    is_receiving: @is_before_receiver(),
     words: spoken.join(" "),
   }
 
@@ -878,6 +899,7 @@ fn Clause.finish(self, said: Str) -> Order? {
   plain = if @lid_words.is_empty() { "{said}" } else { said.replace(@lid_words, "") }
   var order = Order { ..@order, said: plain, verb: @verb else :add }
   order.pouring = @pouring(order)
+  order.mashing = @way_of_mashing()
   is_salted_already = order.pouring != :plain and order.things.all(each => each.article == :the)
   if @is_salted and not is_salted_already {
     if order.things.is_empty() { order.things.push(Thing {}) }

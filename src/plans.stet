@@ -51,6 +51,7 @@ pub data Plan {
   covered: Bool? = none,  // Whether he first covers or uncovers the site.
   passed_over: List<Id> = [],  // Whole portions that stay behind when he counts out eggs.
   spared: Set<Id> = Set(),  // Mashing leaves these pieces as they are.
+  lists_pieces: Bool = false,  // The step names each piece that he mashes other food into.
   stirs_in: Bool = false,  // He stirs or whisks in the food that the order adds.
 }
 
@@ -146,8 +147,9 @@ pub fn plan(kitchen: Kitchen, memory: Memory, order: Order) -> Plan {
     planner.gather()
     planner.settle_draining(has_target: order.target is not none)
     named_site = planner.plan.site
+    mashed_into = planner.site_to_mash_into()
     planner.settle_site()
-    planner.settle_mashing()
+    planner.settle_mashing(mashed_into)
     planner.settle_cover(chose_site: planner.plan.site != named_site)
     planner.take_enough_water()
   }

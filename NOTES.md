@@ -1,10 +1,12 @@
 # Notes
 
 ## Open questions
-- Should a plain "wait 5 minutes, stirring" stir? The ticket leaves waiting as it was, when he only waited, but
-  rule 28 forbids that. For now he stirs the latest food, as for "leave it for 5 minutes, stirring".
+- Should a plain "wait 5 minutes, stirring" stir? The owner has left this open. For now he stirs the latest food, as for
+  "leave it for 5 minutes, stirring", which keeps rule 28.
 - Should "mash butter into the chicken" mash the potatoes beside it? It names no vegetable or fruit, so for now he
   mashes all of those in that vessel.
+- Should "stir it in" move food that I've just added to on the board or the plate? The ticket lists only a bowl, pan,
+  pot or tin, but also says that it moves nothing after I add food to other food. For now he moves it from those two.
 
 ## Rules that must always hold
 1. Everything I measured out is in a vessel, on the plate or in the bin, to the milligram. A separated egg is there
@@ -43,6 +45,7 @@
 29. He never mashes pieces that his step doesn't name.
 30. On the hob, or in an oven at 70°C or more, "until risen" never takes longer than "until cooked through".
 31. Mashing in some food by name never mashes meat or fish that I didn't name.
+32. Straight after I add food to other food in a bowl, pan, pot or tin, a plain "stir it in" moves nothing.
 
 ## Other rules
 - Liquid that boils away stays on the books with the rest of its food, at its measured weight, as
@@ -125,8 +128,13 @@
   the heat" and "gently put it in the pot on the hob". "A gentle heat" is always low.
 - Adding, pouring or seasoning while "stirring" or "whisking" is stirring or whisking that food in, so he cracks an egg.
   It goes where it would without the word. In "melt it and, stirring, add flour", the word belongs to the adding.
-- With a verb of mixing, those words change nothing. As he cooks, waits or does any other job for a time or until a goal,
-  either word means stirring. Otherwise he refuses them, as he does for food that's going in the bin.
+  "Stirring it in", "whisking them through" and the like are then just that word, unless a place follows the "in".
+- If my last instruction brought food to a bowl, pan, pot or tin that had some already, "stir it in" is "stir". Any verb
+  may have brought it, even "crack", "drain" or "fry", but water that he only tops up doesn't count. That goes for every
+  verb of mixing, with "it", "them" or no object, and "in" or "through". After any other instruction, or if I say where,
+  he moves the food.
+- With a verb of mixing, "stirring" and "whisking" change nothing. As he cooks, waits or does any other job for a time or
+  until a goal, either word means stirring. Otherwise he refuses them, as he does for food that's going in the bin.
 - "Batter", "dough", "soup" and the names of dishes are food names, so he refuses "the pancake batter".
 - "The sauce" and "the soup" aren't names of liquids, so "discard the sauce" bins the whole dish, with any
   pieces in it.

@@ -69,6 +69,7 @@ pub fn perform(edit kitchen: Kitchen, edit memory: Memory, order: Order, plan: P
 
   memory.touch(site)
   if order.verb == :cover { memory.note_covering(site, kitchen.step) }
+  if plan.joins_food { memory.note_adding(kitchen.step) }
 
   divided = plan.scoops.filter(scoop => scoop.amount < kitchen.ledger.portions[scoop.id].amount)
   rest = divided.map(scoop => scoop.id) + plan.passed_over

@@ -135,6 +135,7 @@ type Clause {
   is_idle: Bool = false,            // The verb only lets the food be.
   names_lid: Bool = false,          // The verb handles a cover, as in "remove the foil".
   is_past_lid: Bool = false,        // A comma or an "and" has come since.
+  stirring_words: Text = "",        // The "stirring it in" of "add flour, stirring it in".
   lid_words: Text = "",             // Those that were said in passing, as in "with the lid on".
 }
 
@@ -231,7 +232,24 @@ fn Clause.ends_before(self, rest: [Text]) -> Bool {
 // As in "stirring constantly, add the flour".
 fn adds_while_stirring(rest: [Text]) -> Bool {
   next = after_pause(rest)
-  terms.find(next) is some((:stirring, size)) and verb_at(after_pause(next[size..]))?.0 == :add
+  (:stirring, size) = terms.find(next) else return false
+  after = next[size..]
+  verb_at(after_pause(after[it_in_size(after)..]))?.0 == :add
+}
+
+// The size of the "it in" or "them through" that `rest` begins with, or 0 if there's none or it
+// leads to a place.
+fn it_in_size(rest: [Text]) -> Size {
+  if terms.find(rest) is not some((:noun(:it | :them), 1)) { return 0 }
+
+  next = after_filler(rest[1..])
+  is_in = terms.find(next) == (:preposition(:into), 1) and next[0] != "into"
+  if is_in and names_no_place(next[1..]) { rest.size - next.size + 1 } else { 0 }
+}
+
+// So far, the clause adds food, or has no verb.
+fn Clause.may_add(self) -> Bool {
+  @meaning(Order { ..@order, verb: @verb else :add }) is :add | :season
 }
 
 // Skips a comma, and any filler around it.
@@ -636,6 +654,9 @@ fn Clause.read_term(edit self, term: Term, previous: Role, spoken: [Text], rest:
     :stirring => {
       @order.stirring = if spoken[0] == "whisking" { :whisk } else { @order.stirring else :stir }
       @is_after_stirring = true
+      size = if @may_add() { it_in_size(rest) } else { 0 }
+      if size > 0 { @stirring_words = (spoken + rest[..size]).join(" ") }
+      return size
     }
     :overnight => @read_time(one, 8 * 3600, rest)
     :filler if spoken.last() == "gently" => {
@@ -658,7 +679,8 @@ fn names_no_place(rest: [Text]) -> Bool {
   words.is_stop(word)
     or word is "," | "and" | "then"
     or terms.find(next) is some((:preposition(_) | :stirring, _))
-    or leads_to_time(next)
+    or (leads_to_time(next) catch BadNumber(_) { false })
+    or in_passing(next) is not none
 }
 
 fn starts_with_time(rest: [Text]) -> Bool {
@@ -894,9 +916,13 @@ fn Clause.finish(self, said: Str) -> Order? {
     return Order { ..@order, said, verb }
   }
 
-  // The "on" or "off" of a lid says nothing about a heat or a liquid, so it's left out until the
-  // end.
-  plain = if @lid_words.is_empty() { "{said}" } else { said.replace(@lid_words, "") }
+  // The "on" or "off" of a lid, or the "in" of "stirring it in", says nothing about a heat or a
+  // liquid, so it's left out until the end.
+  var plain = "{said}"
+  for aside in [@lid_words, @stirring_words] {
+    if not aside.is_empty() { plain = plain.replace(aside, "") }
+  }
+
   var order = Order { ..@order, said: plain, verb: @verb else :add }
   order.pouring = @pouring(order)
   order.mashing = @way_of_mashing()

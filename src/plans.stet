@@ -52,6 +52,7 @@ pub data Plan {
   passed_over: List<Id> = [],  // Whole portions that stay behind when he counts out eggs.
   spared: Set<Id> = Set(),  // Mashing leaves these pieces as they are.
   lists_pieces: Bool = false,  // The step names each piece that he mashes other food into.
+  joins_food: Bool = false,  // It adds food to a bowl, pan, pot or tin that has some already.
   stirs_in: Bool = false,  // He stirs or whisks in the food that the order adds.
 }
 
@@ -151,6 +152,8 @@ pub fn plan(kitchen: Kitchen, memory: Memory, order: Order) -> Plan {
     planner.settle_site()
     planner.settle_mashing(mashed_into)
     planner.settle_cover(chose_site: planner.plan.site != named_site)
+    planner.plan.joins_food =
+      planner.joins_food(named_site) or planner.joins_food(planner.plan.site)
     planner.take_enough_water()
   }
 

@@ -14,6 +14,7 @@ pub type Memory {
   pub readonly remainder: List<Id> = [],         // What stayed behind when food was last divided.
   pub readonly own_water: Set<Id> = Set(),       // The water whose amount was left to the chef.
   pub readonly covering: (Place, Step)? = none,  // The last instruction that was just to cover.
+  pub readonly adding: Step? = none,             // The last one that added food to other food.
   divided: Set<Id> = Set(),                      // What stayed behind at any division.
   last_food: List<Id> = [],
 }
@@ -48,6 +49,8 @@ pub fn Memory.places_of_rest(self, kitchen: Kitchen, noun: Noun) -> Set<Place> {
 pub fn Memory.note_own_water(edit self, id: Id) { @own_water.add(id) }
 
 pub fn Memory.note_covering(edit self, place: Place, step: Step) { @covering = (place, step) }
+
+pub fn Memory.note_adding(edit self, step: Step) { @adding = step }
 
 // How much comes along with food that's named:
 // - `together`: whatever it has been mixed with, as when "the eggs" are poured into a pan.

@@ -90,7 +90,7 @@ fn Session.follow(edit self, heard: Order) -> List<Text> {
     @kitchen.seconds == (old self).kitchen.seconds + time
   }
 
-  order = plans.aim_at_dial(@kitchen, @memory, heard)
+  order = plans.aim_at_dial(@kitchen, @memory, plans.stir_in_place(@kitchen, @memory, heard))
   plan = plans.plan(@kitchen, @memory, order)
   mood = @chef.mood()
   deed = actions.perform(edit @kitchen, edit @memory, order, plan)

@@ -146,6 +146,7 @@ test "each way to name what it goes into, and each mash that may be there" {
     ("", "mash butter in the bowl", [:potato, :carrot, :apple]),
     ("", "mash butter into the chicken", [:potato, :carrot, :apple, :chicken]),
     ("", "mash butter into 2 potatoes", []),
+    (" / melt butter", "mash the pan into the potatoes", [:potato, :carrot, :apple, :chicken]),
     (" / crush garlic into the bowl", "mash in butter", [:potato, :carrot, :apple]),
     (" / mash the potatoes", "mash butter into them", []),
     (" / mash the potatoes", "mash in a banana", []),

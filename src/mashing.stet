@@ -54,8 +54,10 @@ fn Planner.settle_mashing(edit self, into: Site?) {
 // Returns none unless the order names some food to mash in, into or through other food. This is
 // where that food is, before any heat moves it out of a bowl.
 fn Planner.site_to_mash_into(self) -> Site? {
-  names_object =
-    @order.things.any(each => not each.is_receiving and not orders.is_pronoun(each.noun))
+  names_object = @order.things.any(each => {
+    not (each.is_receiving or orders.is_pronoun(each.noun) or is_container(each))
+  })
+
   if @order.mashing == :plain or not names_object { return none }
 
   site = @plan.site else @usual_site()

@@ -96,5 +96,18 @@ END
 grep -q '^Time: 339 hours 30 minutes' out
 if grep -q -e 'chicken (mashed' -e 'burnt' out; then exit 1; fi
 
+"$PROGRAM" > out <<'END'
+roast 100 kg chicken and 100 kg potatoes until risen and golden
+mash in 100 kg butter off the heat for a week
+whisk 100 kg flour and 100 kg eggs in a bowl
+add 100 litres of milk, whisking it in
+add 100 kg sugar and fold it through
+bake until doubled
+look
+END
+tr -s '\n ' ' ' < out > joined
+grep -q 'In tin 1: 100000 g chicken (browned); 500 potatoes (mashed, browned); 100000 g butter (melted)\.' joined
+if grep -q -e 'burnt' -e 'never going to happen' joined; then exit 1; fi
+
 head -c 1000000 /dev/zero | tr '\0' 'x' | "$PROGRAM" > out
 grep -q "I don't know what you mean" out

@@ -2,6 +2,7 @@
 // him to name that very one. It doesn't read the kitchen's records of who moved or heated what.
 import ./chef { Complaint, Trouble }
 import ./conversations { Boiling, FewLines, Lines, Opening, converse, spoken }
+import ./meals { after }
 import ./food
 import ./ledger { Change, Place, Portion, Step, Vessel }
 import ./liquids
@@ -287,23 +288,23 @@ test "a burn after draining is never blamed on an instruction before it" (
 // In each, the instruction with a star is the mistake. These cases need no witness, so they don't
 // share any slip in its rules.
 table Mistake | trouble: Trouble | lines: Str {
-  heating     | :burnt           | "put an onion in a pan; *put pan 1 on medium"
-  raising     | :burnt           | "simmer an onion in 1 ml water in a pan for 1 second; *turn pan 1 up"
-  lowering    | :burnt           | "*put a potato in a pan on high; lower pan 1"
-  moving      | :burnt           | "heat a pan; put an onion in a tin; *put the onion in pan 1"
-  waiting     | :burnt           | "fry a potato for 1 second; *wait 1 second"
-  baking      | :burnt           | "bake a potato in a pan for 1 second; *set the oven to 250"
-  draining    | :burnt           | "boil a potato in 2 litres of water in a pan; *drain pan 1"
-  pouring     | :burnt           | "boil a potato in stock in a pan; *pour the stock into a bowl"
-  boiling     | :overcooked      | "put fish and 20 litres of stock in a pan; *put pan 1 on medium"
-  scalding    | :curdled         | "whisk 2 eggs and 20 litres of milk in a pan; *put pan 1 on high"
-  souring     | :curdled         | "put milk in a pan; *add a lemon to pan 1"
-  tipping     | :lumpy           | "put 2 litres of milk in a pan; *add 10 g flour to pan 1; put pan 1 on low"
-  dropping    | :shell           | "put milk in a pan; *add an egg to pan 1; whisk pan 1"
-  oversalting | :salty           | "put an apple in a pan; *add 50 g salt to pan 1; plate pan 1; serve"
-  plating     | :raw             | "put chicken in a pan; *plate pan 1; serve"
-  forgetting  | :unserved        | "take a pan; *put a banana in a tin; plate 5 g cheese; serve"
-  binning     | :wasted          | "put a banana in a pan; *bin pan 1"
+  heating     | :burnt           | "put an onion in a pan / *put pan 1 on medium"
+  raising     | :burnt           | "simmer an onion in 1 ml water in a pan for 1 second / *turn pan 1 up"
+  lowering    | :burnt           | "*put a potato in a pan on high / lower pan 1"
+  moving      | :burnt           | "heat a pan / put an onion in a tin / *put the onion in pan 1"
+  waiting     | :burnt           | "fry a potato for 1 second / *wait 1 second"
+  baking      | :burnt           | "bake a potato in a pan for 1 second / *set the oven to 250"
+  draining    | :burnt           | "boil a potato in 2 litres of water in a pan / *drain pan 1"
+  pouring     | :burnt           | "boil a potato in stock in a pan / *pour the stock into a bowl"
+  boiling     | :overcooked      | "put fish and 20 litres of stock in a pan / *put pan 1 on medium"
+  scalding    | :curdled         | "whisk 2 eggs and 20 litres of milk in a pan / *put pan 1 on high"
+  souring     | :curdled         | "put milk in a pan / *add a lemon to pan 1"
+  tipping     | :lumpy           | "put 2 litres of milk in a pan / *add 10 g flour to pan 1 / put pan 1 on low"
+  dropping    | :shell           | "put milk in a pan / *add an egg to pan 1 / whisk pan 1"
+  oversalting | :salty           | "put an apple in a pan / *add 50 g salt to pan 1 / plate pan 1 / serve"
+  plating     | :raw             | "put chicken in a pan / *plate pan 1 / serve"
+  forgetting  | :unserved        | "take a pan / *put a banana in a tin / plate 5 g cheese / serve"
+  binning     | :wasted          | "put a banana in a pan / *bin pan 1"
 }
 
 // These have pans, heats and salt in them, and some even touch the food, but none does harm.
@@ -321,7 +322,7 @@ type Innocents = List<(u8, Innocent)> where it.size <= 6
 
 test "a mistake is picked out from among harmless instructions" (innocents: Innocents) {
   for mistake in Mistake.all {
-    lines = mistake.lines.split_text("; ").list()
+    lines = mistake.lines.split_text(" / ").list()
     var session = Session.new(), culprit = 0
     for at, line in lines {
       expect session.hear(line.trim_prefix("*"))[0].starts_with("[")
@@ -341,14 +342,12 @@ test "a mistake is picked out from among harmless instructions" (innocents: Inno
 
 test "binning two vessels at once is waste just if binning one of them is" {
   fillings = ["put a carrot", "put water", "put milk and a lemon", "put milk, a lemon and an apple"]
-  start = "{each(fillings)} in a pan. {each(fillings)} in a pot"
-  expect is_waste("{start}. bin {each("everything", "the pan and the pot")}")
-    == (is_waste("{start}. bin the pan") or is_waste("{start}. bin the pot"))
+  start = "{each(fillings)} in a pan / {each(fillings)} in a pot"
+  expect is_waste("{start} / bin {each("everything", "the pan and the pot")}")
+    == (is_waste("{start} / bin the pan") or is_waste("{start} / bin the pot"))
 }
 
-fn is_waste(lines: Str) -> Bool {
-  conversations.session_after(["{lines}"]).chef.times_troubled(:wasted) > 0
-}
+fn is_waste(lines: Str) -> Bool { after(lines).chef.times_troubled(:wasted) > 0 }
 
 test "lowering food into the oven answers for it, as putting it there does" {
   var session = Session.new(), witness = Witness {}

@@ -1,4 +1,5 @@
 // Generates conversations for the tests of the rules.
+import ./meals
 import ./session { Session }
 import ./vocabulary { Verb }
 
@@ -66,17 +67,17 @@ pub table Ending | words: Str {
 // Every conversation starts with one of these, so that there's food for its words to refer to.
 pub table Opening | line: Str {
   cold            | "mix 100 g flour, 2 eggs and 300 ml milk"
-  hot             | "chop an onion, then heat butter over high heat"
+  hot             | "chop an onion / heat butter over high heat"
   wet             | "simmer 500 ml milk"
   pasta           | "boil 200 g pasta in 2 litres of water"
   fried           | "fry 2 chopped potatoes in 100 ml oil"
   baked           | "bake chicken for 10 minutes"
-  oven_off        | "bake chicken for 10 minutes, then turn off the oven"
+  oven_off        | "bake chicken for 10 minutes / turn off the oven"
   custard         | "whisk 2 eggs and 300 ml milk in a pot"
   sauce           | "thicken 30 g butter, 30 g flour and 400 ml milk"
-  covered         | "fry chicken for a minute, then cover it"
+  covered         | "fry chicken for a minute / cover it"
   foaming         | "boil 200 g rice and 8 g salt in 2 litres of water for 6 minutes, covered"
-  separated       | "put 100 g flour and 3 eggs in a bowl, then separate 2 of the eggs"
+  separated       | "put 100 g flour and 3 eggs in a bowl / separate 2 of the eggs"
 }
 
 // Each boils food in the first pot.
@@ -100,12 +101,17 @@ pub fn spoken(line: Line) -> Text {
   "{verb} {line.food.words} {line.ending.words}"
 }
 
+// He has to follow `start`, and may follow or refuse each of the generated `lines` after it.
+pub fn after_any(start: Str, lines: [Line]) -> Session {
+  var session = meals.after(start)
+  for line in lines { _ = session.hear(spoken(line)) }
+  session
+}
+
 // Calls `check` with the session before and after each instruction, and with the answer.
 pub fn converse(opening: Opening, lines: [Line], check: fn(Session, Session, [Text])) {
   var session = Session.new()
-  for line in opening.line.split_text(", then ").map(line => "{line}")
-      + lines.map(spoken)
-      + ["serve"] {
+  for line in opening.line.split_text(" / ").map(line => "{line}") + lines.map(spoken) + ["serve"] {
     before = copy session
     answer = session.hear(line)
     check(before, session, answer)
@@ -113,23 +119,6 @@ pub fn converse(opening: Opening, lines: [Line], check: fn(Session, Session, [Te
 
   expect session.is_over
 }
-
-// He has to follow every line.
-pub fn session_after(lines: [Text]) -> Session {
-  var session = Session.new()
-  for line in lines { expect session.hear(line)[0].starts_with("[") }
-  session
-}
-
-// He answers the two lines alike, but for quoting them, and they leave the same kitchen.
-pub fn check_same_answer(start: Session, line: Str, plain: Str) {
-  var session = copy start, model = copy start
-  answer = session.hear(line).map(each => unquoted(each))
-  expect (line, answer) == (line, model.hear(plain).map(each => unquoted(each)))
-  expect session.kitchen == model.kitchen and session.chef == model.chef
-}
-
-fn unquoted(line: Str) -> Text { "{line.cut('"').0}{line.cut_last('"').1 else ""}" }
 
 const known_words = known()
 

@@ -1,6 +1,8 @@
 // Tries covering and uncovering, in whole conversations.
-import ./conversations { FewLines, Food, Opening, check_same_answer, session_after, spoken }
-import ./meals { after, blame, check_refused, covered, look, verdict }
+import ./conversations { FewLines, Food, Opening, after_any }
+import ./meals {
+  after, blame, check_refused, check_same_answer, covered, look, seconds_for, verdict,
+}
 import ./pantry { Ingredient }
 import ./session { Session }
 
@@ -140,8 +142,7 @@ test "merely covering or uncovering moves no food and changes no heat" (
   lines: FewLines,
   food: Food,
 ) {
-  var start = session_after([opening.line])
-  for line in lines { _ = start.hear(spoken(line)) }
+  var start = after_any(opening.line, lines)
 
   for ending in ["", "in the oven", "on the hob", "from the pot", "off the heat", "on high"] {
     var session = copy start
@@ -252,11 +253,6 @@ test "steps say when food cooks under a cover" {
   expect session.entries[4].story == ["The food in the pot cooks on, covered."]
 }
 
-// The seconds that the last line takes, after `start`.
-fn seconds_for(start: Str, line: Str) -> Int {
-  after("{start} / {line}").kitchen.seconds - after(start).kitchen.seconds
-}
-
 // A taste takes as long as covering does, and a gram of beef doesn't cool the pan.
 test "under a cover, drying takes four times as long, browning twice, and all else no longer" {
   (start, line, open, closed) = each(
@@ -268,7 +264,7 @@ test "under a cover, drying takes four times as long, browning twice, and all el
     ("put a litre of boiling water in a pot", "cool it", 260, 260),
     ("mix 500 g flour, yeast and 300 ml water", "let it rise", 1780, 1780),
   )
-  expect (seconds_for("{start} / taste", line), seconds_for("{start} / cover", line))
+  expect (seconds_for("{start} / taste / {line}"), seconds_for("{start} / cover / {line}"))
     == (open, closed)
 }
 

@@ -1,4 +1,4 @@
-import ./conversations
+import ./meals { after }
 
 fn made(grams: Int, ingredient: Ingredient, changes: [Change]) -> Portion {
   marks = Map.of(changes, change => (change, 1))
@@ -66,31 +66,29 @@ test "a batter that's thinned makes the same sauce as if it had all been mixed a
     ("30 g flour, oil and 100 ml milk", "300 ml milk"),
   )
   ending = each("thicken it", "simmer it for 8 minutes")
-  expected = dish_after("whisk {batter} and {liquid}. {ending}")
+  expected = dish_after("whisk {batter} and {liquid} / {ending}")
   for thinning in ["whisk in {liquid}", "add {liquid} and stir"] {
-    for serving in ["", "strain it into a bowl"] {
-      expect dish_after("whisk {batter}. {thinning}. {ending}. {serving}") == expected
+    for straining in ["", " / strain it into a bowl"] {
+      expect dish_after("whisk {batter} / {thinning} / {ending}{straining}") == expected
     }
   }
 }
 
 test "a dough, or a batter that has set, still makes dumplings" {
   lines = each(
-    "knead 100 g flour and 50 ml water. stir in 500 ml stock",
-    "boil a litre of water. whisk 100 g flour and 3 eggs. boil it in the pot. whisk it",
+    "knead 100 g flour and 50 ml water / stir in 500 ml stock",
+    "boil a litre of water / whisk 100 g flour and 3 eggs / boil it in the pot / whisk it",
   )
-  expect dish_after("{lines}. simmer it") == "dumplings"
+  expect dish_after("{lines} / simmer it") == "dumplings"
 }
 
 test "a whisk thins a dough, and a spoon thins a batter that's in the hot pot already" {
-  expect dish_after("whisk 100 g flour and 2 eggs. whisk in 500 ml milk. thicken it") == "custard"
-  expect dish_after("heat stock. mix 30 g flour and 60 ml water. add it to the pot. thicken it")
+  expect dish_after("whisk 100 g flour and 2 eggs / whisk in 500 ml milk / thicken it") == "custard"
+  expect dish_after("heat stock / mix 30 g flour and 60 ml water / add it to the pot / thicken it")
     == "gravy"
 }
 
-fn dish_after(lines: Str) -> Text {
-  name_of(conversations.session_after(["{lines}. serve"]).kitchen.ledger.at(:plate))
-}
+fn dish_after(lines: Str) -> Text { name_of(after("{lines} / serve").kitchen.ledger.at(:plate)) }
 
 test "cooking its pieces first doesn't change the name of a soup or a stew" {
   pieces = each("2 onions", "mushrooms and garlic", "beef and a carrot", "fish and a potato")
@@ -98,12 +96,12 @@ test "cooking its pieces first doesn't change the name of a soup or a stew" {
     expected = dish_after("simmer {pieces} in {liquid}")
     expect expected.ends_with("soup") or expected.ends_with("stew")
     for verb in ["fry", "roast"] {
-      expect dish_after("{verb} {pieces}. add {liquid}. simmer for 20 minutes") == expected
+      expect dish_after("{verb} {pieces} / add {liquid} / simmer for 20 minutes") == expected
     }
   }
 }
 
 test "cold stock, or a splash of it, makes no soup of fried food" {
-  ending = each("turn it off. add 500 ml stock", "add 200 ml stock. simmer for 2 minutes")
-  expect dish_after("fry 2 onions. {ending}") == "fried onions"
+  ending = each("turn it off / add 500 ml stock", "add 200 ml stock / simmer for 2 minutes")
+  expect dish_after("fry 2 onions / {ending}") == "fried onions"
 }

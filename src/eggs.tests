@@ -1,7 +1,7 @@
 // Tries separating eggs.
-import ./conversations { FewLines, Food, Opening, check_same_answer, session_after, spoken }
+import ./conversations { FewLines, Food, Opening, after_any }
 import ./help
-import ./meals { after, blame, check_refused, look, verdict }
+import ./meals { after, blame, check_refused, check_same_answer, look, verdict }
 import ./session { Session }
 import ./review
 import ./narration
@@ -320,8 +320,7 @@ test "whatever came before, separating moves only egg and lists it once" (
   opening: Opening,
   lines: FewLines,
 ) {
-  var start = session_after([opening.line, "add 3 eggs"])
-  for line in lines { _ = start.hear(spoken(line)) }
+  var start = after_any("{opening.line} / add 3 eggs", lines)
 
   for named in Food.all {
     var session = copy start

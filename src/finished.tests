@@ -1,8 +1,6 @@
 // "Finish", "finished" and "done", and when they end the meal.
-import ./conversations {
-  FewLines, Food, Jumble, Opening, check_same_answer, jumbled, session_after, spoken,
-}
-import ./meals { after, blame, check_refused }
+import ./conversations { FewLines, Food, Jumble, Opening, after_any, jumbled }
+import ./meals { after, blame, check_refused, check_same_answer }
 
 test "finishing in the oven, or with butter, doesn't end the meal" {
   var session =
@@ -44,7 +42,7 @@ test "as a whole instruction, each word serves, unless it's in a question" {
 }
 
 test "with any other words, they never end the meal" (opening: Opening, jumble: Jumble) {
-  start = session_after([opening.line])
+  start = after(opening.line)
   others = jumbled(jumble).words().map(word => "{word}")
   if others.any(word => word is "serve" | "quit" | "exit" | "thats") { return }
 
@@ -70,8 +68,7 @@ test "finishing food in the oven is putting it there, and with food is adding it
   lines: FewLines,
   food: Food,
 ) {
-  var start = session_after([opening.line])
-  for line in lines { _ = start.hear(spoken(line)) }
+  var start = after_any(opening.line, lines)
 
   for place in ["in the oven", "in a low oven, covered", "in the oven at 200 for 10 minutes"] {
     if food is :the_oven | :the_heat { break }

@@ -1,11 +1,7 @@
 // Several goals after one "until".
 import ./actions
-import ./conversations { check_same_answer }
-import ./kitchen { Goal, Kitchen }
-import ./meals { after, verdict }
-import ./orders
-import ./plans
-import ./references { Memory }
+import ./kitchen { Goal }
+import ./meals { after, check_same_answer, verdict }
 
 test "he roasts until it's both cooked and golden" {
   (line, time) = each(
@@ -33,20 +29,15 @@ const jobs: List<Text> = [
   "roast 2 potatoes and cheese at 200",
   "roast a chicken and 600 g beef at 250",
   "simmer 2 carrots in 200 ml passata",
-  "whisk 2 eggs and 300 ml milk. boil it",
-  "melt chocolate. chill it",
-  "knead 100 g flour, yeast and 60 ml water. leave it",
+  "whisk 2 eggs and 300 ml milk / boil it",
+  "melt chocolate / chill it",
+  "knead 100 g flour, yeast and 60 ml water / leave it",
 ]
 
-// Returns how long all the orders take, and whether the last one's goals came.
-fn outcome(line: Str) -> (Int, Bool) {
-  var kitchen = Kitchen.new(), memory = Memory.new(), has_come = true
-  for order in orders.parse(line) {
-    plan = plans.plan(kitchen, memory, order)
-    has_come = actions.perform(edit kitchen, edit memory, order, plan).futility != :never_happens
-  }
-
-  (kitchen.seconds, has_come)
+// Returns how long all the lines take, and whether the last one's goals came.
+fn outcome(lines: Str) -> (Int, Bool) {
+  (kitchen, done) = actions.carry_out(lines)
+  (kitchen.seconds, done.last()?.futility != :never_happens)
 }
 
 type Goals = List<Goal> where 2 <= it.size <= 4

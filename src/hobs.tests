@@ -1,5 +1,6 @@
 // Turns the heat in every way, after every kind of work away from it.
-import ./conversations { FewLines, Food, Opening, check_same_answer, session_after, spoken }
+import ./conversations { FewLines, Food, Opening, after_any }
+import ./meals { after, check_same_answer }
 import ./session { Session }
 import ./ledger
 import ./steps { heat_of }
@@ -33,9 +34,9 @@ const turns: List<Text> = [
 
 // The line does to the heat what it would have done before `aside`, and moves no food.
 fn check_undistracted(start: Str, aside: Str, line: Str) {
-  direct = session_after([start, line])
-  before = session_after([start, aside])
-  after = session_after([start, aside, line])
+  direct = after("{start} / {line}")
+  before = after("{start} / {aside}")
+  after = after("{start} / {aside} / {line}")
   for vessel, station in direct.kitchen.stations {
     expect (line, after.kitchen.station(:vessel(vessel)).heat) == (line, station.heat)
   }
@@ -50,7 +51,8 @@ fn places(session: Session) -> List<ledger.Place> {
 }
 
 test "work away from the heat doesn't change which heat he turns" {
-  start = each("fry an onion", "heat a pan", "roast beef for a minute. simmer stock. fry an onion")
+  start =
+    each("fry an onion", "heat a pan", "roast beef for a minute / simmer stock / fry an onion")
   aside = each(asides)
   for line in stops + turns { check_undistracted(start, aside, line) }
 }
@@ -75,24 +77,23 @@ test "he doesn't take the hob for the oven, or the oven for the hob" {
   check_undistracted(hob, oven, "turn off the hob")
   check_undistracted(oven, hob, "take it out of the oven")
 
-  var session = session_after([oven])
+  var session = after(oven)
   expect session.hear("turn off the hob") == ["There's nothing on the hob."]
-  session = session_after([hob])
+  session = after(hob)
   expect session.hear("take it out of the oven") == ["There's nothing in the oven."]
 }
 
 test "a cold pan can still be lit, and a second \"off\" spares the roast" {
   line = each("turn the heat to medium", "turn on the heat", "turn the heat up")
-  expect session_after(["simmer stock", "put butter in a pan", line]).entries[2].deed
+  expect after("simmer stock / put butter in a pan / {line}").entries[2].deed
     == "put the pan over medium heat"
 
-  lines = "roast beef for a minute. fry an onion. take it off the heat. turn off the heat"
-  expect session_after([lines]).entries[3].deed == "leave the pan off the heat"
+  lines = "roast beef for a minute / fry an onion / take it off the heat / turn off the heat"
+  expect after(lines).entries[3].deed == "leave the pan off the heat"
 }
 
 test "stopping the spoon or the whisk changes no heat" (opening: Opening, lines: FewLines) {
-  var start = session_after([opening.line])
-  for line in lines { _ = start.hear(spoken(line)) }
+  var start = after_any(opening.line, lines)
 
   for motion in ["stirring", "whisking"] {
     for thing in Food.all {
@@ -108,8 +109,7 @@ test "whatever came before, lowering food in or into something is putting it the
   lines: FewLines,
   thing: Food,
 ) {
-  var start = session_after([opening.line])
-  for line in lines { _ = start.hear(spoken(line)) }
+  var start = after_any(opening.line, lines)
 
   words = if thing is :the_oven | :the_heat { "the chicken" } else { thing.words }
   for pattern in [
@@ -136,9 +136,9 @@ test "lowering the heat is still that, wherever I say that the food is" {
     "lower the stock temperature in the pot to low",
     "lower the stock in the pot to low",
   )
-  check_same_answer(session_after(["boil stock"]), line, "lower the heat to low")
+  check_same_answer(after("boil stock"), line, "lower the heat to low")
   check_same_answer(
-    session_after(["bake stock in a pot"]),
+    after("bake stock in a pot"),
     line.replace("flame", "heat"),
     "lower the heat to low",
   )
@@ -180,8 +180,7 @@ test "whatever came before, turning down lights no hob and puts no food in the o
   opening: Opening,
   lines: FewLines,
 ) {
-  var start = session_after([opening.line])
-  for line in lines { _ = start.hear(spoken(line)) }
+  var start = after_any(opening.line, lines)
 
   for line in lowerings {
     for thing in [
@@ -195,11 +194,11 @@ test "whatever came before, turning down lights no hob and puts no food in the o
 }
 
 test "with nothing on a heat and no degrees, he refuses to turn it down" {
-  start = session_after([
+  start = after(
     each(
-      asides + ["take a pan", "put stock in a pot", "boil stock. stop", "roast beef. turn it off"]
-    ),
-  ])
+      asides + ["take a pan", "put stock in a pot", "boil stock / stop", "roast beef / turn it off"]
+    )
+  )
   for verb in ["turn down", "lower", "reduce", "drop", "bring down"] {
     for rest in ["the heat", "the gas", "the heat to low", "it to low", "the heat for a minute"] {
       var session = copy start

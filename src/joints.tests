@@ -1,5 +1,6 @@
 // Holds the times of every joint to those of 500 g of the same meat.
-import ./conversations { FewLines, session_after, spoken }
+import ./conversations { FewLines, after_any }
+import ./meals { after, seconds_for }
 import ./food
 import ./ledger { Change }
 import ./pantry { Ingredient }
@@ -14,11 +15,6 @@ table Stage | word: Str | change: Change {
   burnt     | "burnt"   | :burnt
 }
 
-// The seconds that the last line takes.
-fn seconds_for(lines: [Text]) -> Int {
-  session_after(lines).kitchen.seconds - session_after(lines[..lines.size - 1]).kitchen.seconds
-}
-
 test "a joint's times in the oven are in proportion to its weight, up to 5 kg" (
   meat: Meat,
   grams: JointGrams,
@@ -26,11 +22,11 @@ test "a joint's times in the oven are in proportion to its weight, up to 5 kg" (
 ) {
   for stage in Stage.all {
     rest = "g {meat.name} at {degrees} until {stage.word}"
-    expected = seconds_for(["roast 500 {rest}"]) * min(grams, 5000) / 500
+    expected = seconds_for("roast 500 {rest}") * min(grams, 5000) / 500
 
     // The minute or so that the tin takes to warm up doesn't grow with the joint.
     expect expected - 70 * min(grams, 5000) / 500
-      <= seconds_for(["roast {grams} {rest}"])
+      <= seconds_for("roast {grams} {rest}")
       <= expected + 10
   }
 }
@@ -48,7 +44,7 @@ table Company | words: Str {
 // Also checks that he doesn't give up on the joint, whatever becomes of its company.
 fn seconds_until(stage: Stage, grams: Int, meat: Meat, company: Company, degrees: Int) -> Int {
   line = "roast {grams} g {meat.name} with {company.words} at {degrees} until {stage.word}"
-  session = session_after([line])
+  session = after(line)
   expect (line, session.kitchen.ledger.portions[0].has(stage.change)) == (line, true)
   session.kitchen.seconds
 }
@@ -73,11 +69,11 @@ test "a heavier joint is no quicker when both are covered" (
   company: Company,
   degrees: Degrees,
 ) {
-  start = "put * g {meat.name} and {company.words} in a tin. cover it"
+  start = "put * g {meat.name} and {company.words} in a tin / cover it"
   for stage in Stage.all {
     roasting = "roast at {degrees} until {stage.word}"
-    expect seconds_for([start.replace("*", "{min(one, other)}"), roasting])
-      <= seconds_for([start.replace("*", "{max(one, other)}"), roasting])
+    expect seconds_for("{start.replace("*", "{min(one, other)}")} / {roasting}")
+      <= seconds_for("{start.replace("*", "{max(one, other)}")} / {roasting}")
   }
 }
 
@@ -97,15 +93,15 @@ test "dry food in the tin doesn't hurry a joint, or hold it back" {
 test "other food cooks and browns beside a joint just as it does beside steak" {
   other = each(Ingredient.all.filter(each => not each.group.is_liquid)).label
   line = "roast 2 kg * and 100 g {other} at 200 for 20 minutes"
-  var expected = copy session_after([line.replace("*", "steak")]).kitchen.ledger.portions[1]
+  var expected = copy after(line.replace("*", "steak")).kitchen.ledger.portions[1]
   if expected.has(:browned) { expected.progress.browning = 1_000_000 }  // It goes no further.
-  expect session_after([line.replace("*", "beef")]).kitchen.ledger.portions[1] == expected
+  expect after(line.replace("*", "beef")).kitchen.ledger.portions[1] == expected
 }
 
 test "on the hob, a joint is like steak" (grams: JointGrams) {
   for line in ["fry *", "brown *", "burn *", "simmer * in water"] {
-    expect seconds_for([line.replace("*", "{grams} g beef")])
-      == seconds_for([line.replace("*", "{grams} g steak")])
+    expect seconds_for(line.replace("*", "{grams} g beef"))
+      == seconds_for(line.replace("*", "{grams} g steak"))
   }
 }
 
@@ -118,33 +114,32 @@ test "meat that's cut, divided, counted or named as a cut is no joint" {
     "take 30 slices of beef",
     "take 8 cups of beef",
     "take 500 g beef and 500 g beef",
-    "take 2 kg beef. bin 1 g of it",
-    "take 4 kg beef. put half of it in a tin",
-    "take 2 kg beef. put half of it in a tin. put the rest in the tin",
+    "take 2 kg beef / bin 1 g of it",
+    "take 4 kg beef / put half of it in a tin",
+    "take 2 kg beef / put half of it in a tin / put the rest in the tin",
   )
-  expect seconds_for([start, "roast the beef"]) == seconds_for(["roast 500 g beef"])
+  expect seconds_for("{start} / roast the beef") == seconds_for("roast 500 g beef")
 
   cut = each("slice", "grate", "mash")
-  expect seconds_for(["{cut} 2 kg beef", "roast it"]) == seconds_for(["roast 500 g sliced beef"])
+  expect seconds_for("{cut} 2 kg beef / roast it") == seconds_for("roast 500 g sliced beef")
 }
 
 test "a joint stays one until it's cut or divided" {
   start = each(
     "take 4 lb beef",
     "take ground pepper and 4 lb beef",
-    "take 4 lb beef. rub it with salt and oil",
-    "take 4 lb beef. put 1816 g of the beef in a bowl",
-    "take 4 lb beef. plate it",
+    "take 4 lb beef / rub it with salt and oil",
+    "take 4 lb beef / put 1816 g of the beef in a bowl",
+    "take 4 lb beef / plate it",
   )
-  expect seconds_for([start, "roast the beef"]) == 43 * 60 + 50
+  expect seconds_for("{start} / roast the beef") == 43 * 60 + 50
 }
 
 test "he takes enough water for a joint that's simmered in the oven" (
   meat: Meat,
   grams: JointGrams,
 ) {
-  joint =
-    session_after(["simmer {grams} g {meat.name} in water in the oven"]).kitchen.ledger.portions[0]
+  joint = after("simmer {grams} g {meat.name} in water in the oven").kitchen.ledger.portions[0]
   expect joint.has(:boiled) and joint.progress.browning == 0
 }
 
@@ -155,15 +150,14 @@ test "in the oven, nothing burns before the joint beside it does" (
   degrees: Degrees,
 ) {
   line = "roast {grams} g beef, 100 g {other.label} and {company.words} at {degrees} until burnt"
-  portions = session_after([line]).kitchen.ledger.portions
+  portions = after(line).kitchen.ledger.portions
   expect portions[0].has(:burnt) and not food.has_change(portions[1..], :burnt)
 }
 
 test "whatever came before, only a joint burns beside an unburnt joint in the oven" (
   lines: FewLines,
 ) {
-  var session = session_after(["roast 5 kg chicken, butter and garlic for 10 minutes"])
-  for line in lines { _ = session.hear(spoken(line)) }
+  var session = after_any("roast 5 kg chicken, butter and garlic for 10 minutes", lines)
 
   before = copy session.kitchen
   _ = session.hear("wait 90 minutes")
@@ -179,26 +173,26 @@ test "whatever came before, only a joint burns beside an unburnt joint in the ov
 
 test "once its joint has gone, food has as long left as if it had only just browned" {
   other = each("butter", "potatoes", "bacon")
-  left = seconds_for(["roast {other} at 200 until golden", "roast it until burnt"])
-  start = "roast 2 kg chicken and {other} at 200 for 90 minutes. plate the chicken"
+  left = seconds_for("roast {other} at 200 until golden / roast it until burnt")
+  start = "roast 2 kg chicken and {other} at 200 for 90 minutes / plate the chicken"
   for (seconds, is_burnt) in [(left - 30, false), (left + 30, true)] {
-    portion = session_after([start, "wait {seconds} seconds"]).kitchen.ledger.portions[1]
+    portion = after("{start} / wait {seconds} seconds").kitchen.ledger.portions[1]
     expect portion.has(:browned) and portion.has(:burnt) == is_burnt
   }
 }
 
 test "a joint that's cut or burnt shelters nothing" {
   ending = each("slice the chicken", "roast it until burnt")
-  lines = "roast 2 kg chicken and potatoes at 200 for 90 minutes. {ending}. wait 1 hour"
-  expect session_after([lines]).kitchen.ledger.portions[1].marks.get(:burnt) == 3
+  lines = "roast 2 kg chicken and potatoes at 200 for 90 minutes / {ending} / wait 1 hour"
+  expect after(lines).kitchen.ledger.portions[1].marks.get(:burnt) == 3
 }
 
 test "a joint shelters no other joint, no other vessel and nothing on the hob" {
   (lines, burnt) = each(
     ("roast 5 kg chicken, 600 g beef and butter for 2 hours", "beef"),
-    ("roast a potato for a minute. roast 5 kg chicken for 2 hours", "potato"),
+    ("roast a potato for a minute / roast 5 kg chicken for 2 hours", "potato"),
     ("fry 2 kg chicken and butter until burnt", "chicken and butter"),
   )
-  portions = session_after([lines]).kitchen.ledger.portions
+  portions = after(lines).kitchen.ledger.portions
   expect food.names(portions.filter(each => each.has(:burnt))) == burnt
 }

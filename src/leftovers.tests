@@ -1,5 +1,5 @@
 // Divides each kind of food, and asks for the rest of it in every way.
-import ./conversations { session_after }
+import ./meals { after }
 import ./food
 import ./ledger { Place, Vessel }
 
@@ -15,7 +15,7 @@ table Divided | line: Str {
   eggs        | "whisk 4 eggs"
   batter      | "mix 100 g flour, 2 eggs and 300 ml milk"
   mixture     | "mix 100 g flour and 100 g sugar"
-  bread       | "knead 500 g flour and 300 ml water in a pan. bake it"
+  bread       | "knead 500 g flour and 300 ml water in a pan / bake it"
   sauce       | "thicken 32 g butter, 32 g flour and 400 ml milk in a pan"
 }
 
@@ -27,38 +27,38 @@ const rests: List<Text> = [
   "the other half of the",
 ]
 
-fn check_rest_moves(lines: [Text], words: Str) {
-  before = session_after(lines).kitchen.ledger
+fn check_rest_moves(lines: Str, words: Str) {
+  before = after(lines).kitchen.ledger
   left = before.at(before.portions[0].place)
   for (name, place) in [("a pot", pot), ("the plate", Place.plate), ("the bin", Place.bin)] {
     line = "put {words} in {name}"
-    after = session_after(lines + [line]).kitchen.ledger
-    expect (line, food.totals(after.at(place))) == (line, food.totals(left))
-    expect (line, after.at(tin)) == (line, before.at(tin))
+    moved = after("{lines} / {line}").kitchen.ledger
+    expect (line, food.totals(moved.at(place))) == (line, food.totals(left))
+    expect (line, moved.at(tin)) == (line, before.at(tin))
   }
 }
 
 test "the rest of some food is what stayed behind, whatever was handled or divided since" {
   divided = each(Divided.all)
-  since = each("taste the tin", "put 9 g salt in another bowl. put 1 g of it in the tin")
-  lines = ["{divided.line}", "put half of the {divided.name} in a tin", "{since}"]
+  since = each("taste the tin", "put 9 g salt in another bowl / put 1 g of it in the tin")
+  lines = "{divided.line} / put half of the {divided.name} in a tin / {since}"
   for rest in rests { check_rest_moves(lines, "{rest} {divided.name}") }
 }
 
 test "the rest of it is what stayed behind last" {
   divided = each(Divided.all)
-  lines = ["{divided.line}", "put a quarter of the {divided.name} in a tin"]
+  lines = "{divided.line} / put a quarter of the {divided.name} in a tin"
   for words in ["the rest", "the rest of it", "the rest of them"] { check_rest_moves(lines, words) }
 }
 
 test "the rest of them isn't the other food on their board" {
-  lines = "chop 2 onions. chop 2 carrots. put half the onions in a tin. plate the rest of them"
-  expect food.measures(session_after([lines]).kitchen.ledger.at(:plate)) == "1 onion"
+  lines = "chop 2 onions / chop 2 carrots / put half the onions in a tin / plate the rest of them"
+  expect food.measures(after(lines).kitchen.ledger.at(:plate)) == "1 onion"
 }
 
 test "he refuses two amounts of the same food, by whatever names" {
   divided = each(Divided.all)
-  start = session_after([divided.line])
+  start = after(divided.line)
   amounts = ["10 g of the *", "20 g of the *", "half the *", "a quarter of it"]
   pairs = amounts.flat_map(first => amounts.map(second => "{first} and {second}"))
   for pair in pairs + ["the * and half the *", "half the * and the rest of the *"] {
@@ -77,7 +77,7 @@ test "he follows a list that drops no amount, even if its foods are together" {
     (Divided.vegetables.line, "1 of the onions and 2 of the carrots", "2 carrots and 1 onion"),
     (Divided.mixture.line, "the flour and the sugar", "100 g flour and 100 g sugar"),
     (Divided.mixture.line, "half the flour and half the sugar", "50 g flour and 50 g sugar"),
-    ("fry chicken. add cream", "half the chicken and the sauce", "150 ml cream and 100 g chicken"),
+    ("fry chicken / add cream", "half the chicken and the sauce", "150 ml cream and 100 g chicken"),
   )
-  expect food.measures(session_after([start, "plate {words}"]).kitchen.ledger.at(:plate)) == plated
+  expect food.measures(after("{start} / plate {words}").kitchen.ledger.at(:plate)) == plated
 }

@@ -1,6 +1,5 @@
 // Tries the covers that are only mentioned in passing.
-import ./conversations { check_same_answer }
-import ./meals { after, blame, check_refused, covered, look }
+import ./meals { after, blame, check_refused, check_same_answer, covered, look }
 
 test "passata only reduces once its lid is off" {
   start = "put 400 ml passata in a pot / put a lid on / simmer for 1 hour"

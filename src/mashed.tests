@@ -1,5 +1,5 @@
 // Mashing some of the food in a vessel.
-import ./conversations { FewLines, Ending, Food, Opening, session_after, spoken }
+import ./conversations { Ending, FewLines, Food, Opening, after_any }
 import ./meals { after, look, verdict }
 import ./pantry { Ingredient }
 
@@ -68,8 +68,7 @@ test "he never mashes a piece that his step doesn't name" (
   lines: FewLines,
   ending: Ending,
 ) {
-  var start = session_after([opening.line, "stir in a carrot", "add an apple and an egg"])
-  for line in lines { _ = start.hear(spoken(line)) }
+  var start = after_any("{opening.line} / stir in a carrot / add an apple and an egg", lines)
 
   for food in Food.all {
     var session = copy start

@@ -1,5 +1,5 @@
 // Mashing some food into other food.
-import ./conversations { Ending, FewLines, Food, Opening, session_after, spoken }
+import ./conversations { Ending, FewLines, Food, Opening, after_any }
 import ./meals { after, look, verdict }
 import ./pantry { Ingredient }
 import ./session { Session }
@@ -162,8 +162,7 @@ test "he never mashes meat or fish that I didn't name" (
   food: Food,
   ending: Ending,
 ) {
-  var start = session_after([opening.line, "stir in bacon and a carrot", "add fish and cream"])
-  for line in lines { _ = start.hear(spoken(line)) }
+  var start = after_any("{opening.line} / stir in bacon and a carrot / add fish and cream", lines)
 
   for name in ["butter", "the cream", "the carrot", "the sauce", "half the mixture", "the soup"] {
     for words in ["in {name}", "{name} into {food.words}", "{name} in with {food.words}"] {

@@ -1,5 +1,6 @@
 // Tries every way of setting the oven, in generated kitchens.
-import ./conversations { FewLines, Opening, check_same_answer, session_after, spoken }
+import ./conversations { FewLines, Opening, after_any }
+import ./meals { after, check_same_answer }
 import ./help
 import ./session { Session }
 import ./vocabulary { Verb }
@@ -22,8 +23,7 @@ test "whenever he sets the oven for a time that I give, that time passes" (
   opening: Opening,
   lines: FewLines,
 ) {
-  var start = session_after([opening.line])
-  for line in lines { _ = start.hear(spoken(line)) }
+  var start = after_any(opening.line, lines)
 
   for verb in Verb.all {
     for rest in ["the oven to", "the heat to", "it down to", "to", "an apple at", "the tin at"] {
@@ -39,7 +39,7 @@ test "whenever he sets the oven for a time that I give, that time passes" (
 
 test "setting the oven with a time or an until is like turning the latest food in it" {
   since = each("taste it", "chop an onion", "simmer stock", "put another tin in the oven")
-  start = session_after(["bake a potato for a minute", "roast chicken for a minute", since])
+  start = after("bake a potato for a minute / roast chicken for a minute / {since}")
   for setting in settings {
     for ending in ["for 20 minutes", "overnight", "until cooked", "until golden", "until thick"] {
       check_same_answer(start, "{setting} {ending}", "turn the chicken down to 150 {ending}")
@@ -50,10 +50,10 @@ test "setting the oven with a time or an until is like turning the latest food i
 test "setting an empty oven for a time moves nothing into it" {
   start = each("take a bowl", "chop an onion", "simmer stock", "put a tin in the oven")
   for setting in settings {
-    waited = session_after([start, setting, "wait 20 minutes"]).kitchen
-    kitchen = session_after([start, "{setting} for 20 minutes"]).kitchen
+    waited = after("{start} / {setting} / wait 20 minutes").kitchen
+    kitchen = after("{start} / {setting} for 20 minutes").kitchen
     expect (kitchen.ledger, kitchen.oven, kitchen.seconds) == (waited.ledger, 150, waited.seconds)
-    check_same_answer(session_after([start]), "{setting} until cooked", setting)
+    check_same_answer(after(start), "{setting} until cooked", setting)
   }
 }
 
@@ -89,18 +89,17 @@ test "whatever came before, reducing the heat to some degrees is like lowering i
   opening: Opening,
   lines: FewLines,
 ) {
-  var start = session_after([opening.line])
-  for line in lines { _ = start.hear(spoken(line)) }
+  var start = after_any(opening.line, lines)
   check_reductions(start)
 }
 
 test "naming the food doesn't make reducing the heat move it to the oven" {
-  start = each("simmer stock", "roast chicken. simmer stock", "simmer stock. roast chicken")
+  start = each("simmer stock", "roast chicken / simmer stock", "simmer stock / roast chicken")
   verb = each("reduce", "lower", "turn down", "drop")
   dial = each("the heat on the stock", "the temperature of the pot", "the stock temperature")
   for ending in ["", "for 2 minutes"] {
     check_same_answer(
-      session_after([start]),
+      after(start),
       "{verb} {dial} to 160 {ending}",
       "lower the heat to 160 {ending}",
     )
@@ -109,7 +108,7 @@ test "naming the food doesn't make reducing the heat move it to the oven" {
 
 test "turning any food up or down to some degrees is like reducing the heat" {
   latest = each("simmer stock", "heat a pot", "put stock in a pot", "chop an onion", "plate it")
-  start = session_after([each("take an apple", "roast chicken for a minute"), latest])
+  start = after("{each("take an apple", "roast chicken for a minute")} / {latest}")
   for turn in [
     "turn it down", "turn them up", "reduce it", "lower it", "raise it", "drop it", "bring it down",
   ] {
@@ -128,7 +127,7 @@ fn in_oven(session: Session, state: Str) -> List<Text> {
 
 const lit = " at"
 const unlit = ", which is off"
-const two_roasts = "bake a potato in a pot for a minute. roast chicken for a minute"
+const two_roasts = "bake a potato in a pot for a minute / roast chicken for a minute"
 const both: List<Text> = ["the pot", "the tin"]
 
 const switchings: List<Text> = [
@@ -143,7 +142,7 @@ const switchings: List<Text> = [
 ]
 
 test "every way of turning the oven off stops all that's in it" {
-  session = session_after([two_roasts, each(switchings), "wait a day"])
+  session = after("{two_roasts} / {each(switchings)} / wait a day")
   expect in_oven(session, unlit) == both and session.chef.complaints.is_empty()
 }
 
@@ -151,8 +150,7 @@ test "whatever came before, turning something off takes nothing out of the oven"
   opening: Opening,
   lines: FewLines,
 ) {
-  var start = session_after([opening.line, two_roasts])
-  for line in lines { _ = start.hear(spoken(line)) }
+  var start = after_any("{opening.line} / {two_roasts}", lines)
 
   for line in switchings + ["turn off the hob", "turn the mixture and the chicken off"] {
     var session = copy start
@@ -163,8 +161,8 @@ test "whatever came before, turning something off takes nothing out of the oven"
 
 test "food cools in an oven that's off just as it does outside" (seconds: u8) {
   wait = "wait {4 * Int(seconds)} seconds"
-  inside = session_after(["roast a chicken", "turn it off", wait]).kitchen
-  outside = session_after(["roast a chicken", "take it out of the oven", wait]).kitchen
+  inside = after("roast a chicken / turn it off / {wait}").kitchen
+  outside = after("roast a chicken / take it out of the oven / {wait}").kitchen
   expect inside.ledger == outside.ledger
   expect inside.stations.values()[0].degrees == outside.stations.values()[0].degrees
 }
@@ -186,7 +184,7 @@ const leavings: List<Text> = [
 
 test "just leaving food in an oven that's off never lights it" {
   since = each("taste it", "chop an onion", "simmer stock in another pot", "add salt")
-  start = session_after([two_roasts, "turn off the oven", since])
+  start = after("{two_roasts} / turn off the oven / {since}")
   for leaving in leavings {
     for ending in ["", "for 2 hours", "overnight", "until cold", "until golden"] {
       var session = copy start
@@ -199,10 +197,10 @@ test "just leaving food in an oven that's off never lights it" {
 
 test "what's left to rise in the oven is the dough" {
   (dough, rising) = ("knead 500 g flour, yeast and 300 ml water", "let it rise in the oven")
-  session = session_after([dough, "put it in the oven. turn it off. chop an onion", rising])
+  session = after("{dough} / put it in the oven / turn it off / chop an onion / {rising}")
   expect session.entries[4].story == ["The dough rises."] and in_oven(session, unlit).size == 1
 
-  after_roast = session_after(["roast chicken. turn it off", dough, rising])
+  after_roast = after("roast chicken / turn it off / {dough} / {rising}")
   expect after_roast.entries[3].deed.starts_with("leave the dough")
 }
 
@@ -223,15 +221,14 @@ test "lighting the oven again cooks all that's in it, and answers for it" {
     "leave it in the oven at 150",
     "rest it in a low oven",
   )
-  session =
-    session_after([two_roasts, "turn off the oven", lighting, "chill 100 ml milk for a day"])
+  session = after("{two_roasts} / turn off the oven / {lighting} / chill 100 ml milk for a day")
   expect in_oven(session, unlit).is_empty()
   expect session.kitchen.ledger.portions[..2].all(each => each.marks.get(:burnt) == 4)
 }
 
 test "turning food over in an oven that's off doesn't light it" {
   turn = each("turn it", "turn it over", "turn it on both sides", "turn the chicken on the tray")
-  expect in_oven(session_after([two_roasts, "turn it off", turn]), unlit) == both
+  expect in_oven(after("{two_roasts} / turn it off / {turn}"), unlit) == both
 }
 
 test "taking food out of the oven is the same, whether that's on or off" {
@@ -242,14 +239,14 @@ test "taking food out of the oven is the same, whether that's on or off" {
     ("turn it out of the oven", "the pot"),
     ("take it off the heat", "the pot"),
     ("let it rest", "the pot"),
-    ("chop an onion. take it out of the oven", "the pot"),
+    ("chop an onion / take it out of the oven", "the pot"),
     ("remove the pot from the oven", "the tin"),
     ("remove from the oven", ""),
     ("take everything out of the oven", ""),
     ("take everything off the heat", ""),
   )
   session =
-    session_after([two_roasts, if state == lit { "taste it" } else { "turn off the oven" }, line])
+    after("{two_roasts} / {if state == lit { "taste it" } else { "turn off the oven" }} / {line}")
   expect in_oven(session, "").join(", ") == left and in_oven(session, state).join(", ") == left
   expect session.chef.complaints.is_empty()
 }

@@ -1,6 +1,7 @@
 // Holds the words of each step to what really happened in the kitchen.
 import ./chef { Trouble }
-import ./conversations { Jumble, Lines, Opening, converse, jumbled, session_after }
+import ./conversations { Jumble, Lines, Opening, converse, jumbled }
+import ./meals { after }
 import ./dishes { Form, Sauce }
 import ./food
 import ./ledger { Change, Place }
@@ -257,7 +258,7 @@ test "the words of a step are true, whatever jumble he followed" (
   opening: Opening,
   lines: List<Jumble>,
 ) {
-  var session = session_after([opening.line])
+  var session = after(opening.line)
   for line in lines {
     before = copy session
     _ = session.hear(jumbled(line))
@@ -301,5 +302,5 @@ test "two foods are only said to soften or turn tender if each does by itself" {
 }
 
 fn is_told(word: Str, foods: Str) -> Bool {
-  session_after(["simmer {foods} in water"]).entries[0].story.any(each => each.contains(word))
+  after("simmer {foods} in water").entries[0].story.any(each => each.contains(word))
 }

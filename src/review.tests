@@ -1,14 +1,13 @@
-import ./session { Session }
+import ./meals
 
 // The stars that he prints for a meal.
 fn stars_for(lines: Str) -> Int {
-  var session = Session.new()
-  expect session.hear(lines).count(line => line.starts_with("[")) == lines.count(".") + 1
+  var session = meals.after(lines)
   session.hear("serve").sum(line => line.count("★"))
 }
 
-const good_meal = "melt butter. stir in 30 g flour. whisk in 400 ml milk. simmer until thick."
-  + " plate it. sear a steak with salt in a pan. plate it"
+const good_meal = "melt butter / stir in 30 g flour / whisk in 400 ml milk / simmer until thick /"
+  + " plate it / sear a steak with salt in a pan / plate it"
 
 test "one bite of raw or burnt food takes a five-star meal down to one" {
   raw = [
@@ -17,17 +16,17 @@ test "one bite of raw or burnt food takes a five-star meal down to one" {
   ]
   spoiling = each(
     raw.map(name => "put 1 g {name} on the plate")
-      + ["fry 1 g chicken in a pot for 6 minutes. plate it", "burn 1 g onion in a pot. plate it"]
+      + ["fry 1 g chicken in a pot for 6 minutes / plate it", "burn 1 g onion in a pot / plate it"]
   )
-  expect stars_for("{good_meal}. {spoiling}") == 1
+  expect stars_for("{good_meal} / {spoiling}") == 1
 }
 
 test "food that's eaten raw costs no stars" {
   extra = each(
     "put 1 g carrot on the plate",
     "put 1 g cheese on the plate",
-    "whisk a yolk and 150 ml oil. plate it",
-    "whisk 1 g egg white. plate it",
+    "whisk a yolk and 150 ml oil / plate it",
+    "whisk 1 g egg white / plate it",
   )
-  expect stars_for("{good_meal}. {extra}") == 5
+  expect stars_for("{good_meal} / {extra}") == 5
 }

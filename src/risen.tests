@@ -1,7 +1,7 @@
 // "Until risen", for food that's cooking and for dough that's proving.
-import ./conversations { FewLines, Food, Opening, check_same_answer, session_after, spoken }
+import ./conversations { FewLines, Food, Opening, after_any }
 import ./kitchen { Goal }
-import ./meals { after, blame, verdict }
+import ./meals { after, blame, check_same_answer, verdict }
 import ./session { Session }
 import ./vocabulary { Verb }
 
@@ -62,8 +62,7 @@ test "whatever he's cooking, until risen is until cooked through" (
   cooking: Cooking,
   other: Goal?,
 ) {
-  var start = session_after([opening.line])
-  for line in lines { _ = start.hear(spoken(line)) }
+  var start = after_any(opening.line, lines)
 
   first = other.map(goal => "{goal.name} and ") else ""
   for verb in Verb.all.filter(each => each != :stop) {
@@ -92,7 +91,7 @@ test "anywhere else, he waits for the yeast" {
     "leave it",
     "prove it",
     "put it in the oven at 69",
-    "put it in a tin in the oven. turn off the oven. leave it in the oven",
+    "put it in a tin in the oven / turn off the oven / leave it in the oven",
   )
   risen = after("{dough} / {place} until risen")
   expect risen.kitchen.ledger.portions.all(each => not each.has(:cooked))

@@ -1,8 +1,8 @@
 // Tries the rules in NOTES.md on whole generated conversations.
 import ./conversations {
-  Boiling, FewLines, Food, Jumble, Lines, Opening, check_same_answer, converse, jumbled,
-  session_after, spoken,
+  Boiling, FewLines, Food, Jumble, Lines, Opening, after_any, converse, jumbled, spoken,
 }
+import ./meals { after, check_same_answer }
 import ./ledger { Change, Place, Portion, Vessel, Ware }
 import ./pantry { Ingredient }
 import ./session { Session }
@@ -121,7 +121,7 @@ test "there's never less burnt, melted or binned food than before" (
 }
 
 test "no wording gets food back out of the bin" {
-  var session = session_after(["mix an onion and oil", "bin half of it", "bin the rest"])
+  var session = after("mix an onion and oil / bin half of it / bin the rest")
   binned = session.kitchen.ledger.at(:bin)
   verb = each(Verb.all).phrases.cut(',').0
   for thing in ["it", "the rest", "the onion", "the oil", "everything", "the bin"] {
@@ -146,7 +146,7 @@ test "a line of several instructions ends as if I had stopped before the one tha
   opening: Opening,
   lines: FewLines,
 ) {
-  var together = session_after([opening.line]), apart = copy together
+  var together = after(opening.line), apart = copy together
   all = lines.map(spoken) + ["stir pot 99", "add salt"]
   answer = together.hear(all.join(". "))
 
@@ -167,7 +167,7 @@ fn is_readable(line: Str) -> Bool {
 }
 
 test "an unknown word or a question changes nothing, and doesn't move \"it\"" {
-  start = session_after(["melt butter", "chop an onion", "chop it"])
+  start = after("melt butter / chop an onion / chop it")
   var session = copy start
   _ = session.hear(
     each(
@@ -187,8 +187,7 @@ test "an unknown word or a question changes nothing, and doesn't move \"it\"" {
 }
 
 test "no jumble of words that he knows makes him panic" (opening: Opening, lines: List<Jumble>) {
-  var session = Session.new()
-  _ = session.hear(opening.line)
+  var session = after(opening.line)
   for line in lines {
     if not session.is_over { _ = session.hear(jumbled(line)) }
   }
@@ -222,9 +221,9 @@ table Preparation | leaves: Change {
 }
 
 // Returns all the food once he has heard the lines, or none if he refuses the last.
-fn food_after(lines: [Text]) -> List<Portion>? {
+fn food_after(lines: Str) -> List<Portion>? {
   var session = Session.new(), is_followed = false
-  for line in lines { is_followed = session.hear(line)[0].starts_with("[") }
+  for line in lines.split_text(" / ") { is_followed = session.hear(line)[0].starts_with("[") }
   if is_followed { session.kitchen.ledger.portions } else { none }
 }
 
@@ -240,9 +239,9 @@ test "a preparation is applied to its own food or refused, whichever side it's o
   preparation = each(Preparation.all)
   ingredient = each(Ingredient.all)
   (word, name) = (preparation.name, ingredient.label)
-  in_front = food_after(["add an apple, 100 g {word} {name} and 2 carrots"])
+  in_front = food_after("add an apple, 100 g {word} {name} and 2 carrots")
   for phrase in ["{name}, {word},", "{name} {word}", "{name} (very finely {word})"] {
-    expect food_after(["add an apple, 100 g {phrase} and 2 carrots"]) == in_front
+    expect food_after("add an apple, 100 g {phrase} and 2 carrots") == in_front
   }
 
   if in_front is some(portions) {
@@ -269,7 +268,7 @@ test "no wording makes him drop a preparation, or give it to other food" {
     "add a carrot, * up onion",
     "add 2 onions, one *, and carrots",
   )
-  if food_after(["{start}", line.replace("*", preparation.name)]) is some(portions) {
+  if food_after("{start} / {line.replace("*", preparation.name)}") is some(portions) {
     changed = portions.filter(each => each.has(preparation.leaves))
     expect changed.map(each => each.ingredient) == [:onion]
   }
@@ -295,7 +294,7 @@ test "food in boiling liquid starts to cook at once, whatever else is out" {
   )
 
   // Pasta needs all of these 8 minutes.
-  portions = food_after(["{start}", "cook 200 g pasta in {liquid} for 8 minutes"]) else []
+  portions = food_after("{start} / cook 200 g pasta in {liquid} for 8 minutes") else []
   expect portions.any(each => each.ingredient == :pasta and each.has(:boiled))
 }
 
@@ -304,16 +303,16 @@ table Watering | lines: Str {
   plain        | "# * in water %"
   salted       | "# * in a pan of boiling salted water %"
   with_stock   | "# * with 100 ml stock and some water %"
-  food_first   | "put * in a bowl; # everything in water %"
-  covered      | "put * in a pot; cover with water; # the pot %"
-  water_first  | "boil water; # * in the water %"
-  hot_pot      | "heat a pot on high; # * in water in the pot %"
-  boiled_dry   | "boil water for an hour; # * in water %"
-  shared       | "simmer 200 g rice in 400 ml water; # * in water %"
+  food_first   | "put * in a bowl / # everything in water %"
+  covered      | "put * in a pot / cover with water / # the pot %"
+  water_first  | "boil water / # * in the water %"
+  hot_pot      | "heat a pot on high / # * in water in the pot %"
+  boiled_dry   | "boil water for an hour / # * in water %"
+  shared       | "simmer 200 g rice in 400 ml water / # * in water %"
   lidded       | "# * in water, covered, %"
-  lid_first    | "boil water; cover it; # * in the water %"
-  lid_brought  | "put * in a bowl; cover it; # everything in water %"
-  lid_off      | "boil water, covered; # * in the water, uncovered, %"
+  lid_first    | "boil water / cover it / # * in the water %"
+  lid_brought  | "put * in a bowl / cover it / # everything in water %"
+  lid_off      | "boil water, covered / # * in the water, uncovered, %"
   foaming      | "# * and 10 g oats in water with the lid on, %"
 }
 
@@ -341,7 +340,7 @@ test "if he chooses the water and the time, boiled food cooks through and never 
   verb = if is_simmered { "simmer" } else { "boil" }
   for watering in Watering.all {
     lines = watering.lines.replace("#", verb).replace("*", listing).replace("%", finish.words)
-    portions = food_after(lines.split(';').map(line => "{line}")) else panic("he refused")
+    portions = food_after(lines) else panic("he refused")
     expect portions.all(each => each.progress.browning == 0)
     if finish is :usual | :high | :stirred | :tender {
       expect portions.all(each => each.has(:boiled) or each.ingredient.cooks == 0)
@@ -366,11 +365,11 @@ table Bath  | liquid: Ingredient | pieces: Ingredient | line: Str {
 
 // Checks that `line` moves this much of the liquid to `to`, fetches nothing and moves no pieces.
 fn check_pouring(bath: Bath, line: Str, to: Place) {
-  before = food.totals(session_after([bath.line]).kitchen.ledger.at(first_pot))
+  before = food.totals(after(bath.line).kitchen.ledger.at(first_pot))
   all = before.get(bath.liquid) else panic("the liquid is in the pot")
   for (share, amount) in [("the", all), ("half the", all / 2), ("10 ml of the", 10_000)] {
     said = line.replace("*", "{share} {bath.liquid.label}").replace("#", bath.pieces.label)
-    after = session_after([bath.line, said]).kitchen.ledger
+    after = after("{bath.line} / {said}").kitchen.ledger
     poured = food.totals(after.at(to))
     expect (said, poured.get(bath.liquid)) == (said, amount)
     expect poured.all((ingredient, _) => ingredient == bath.liquid or ingredient is :salt | :sugar)
@@ -426,8 +425,7 @@ test "whatever came before, throwing out a liquid bins nothing solid" (
   bath: Bath,
   lines: FewLines,
 ) {
-  var start = session_after([bath.line])
-  for line in lines { _ = start.hear(spoken(line)) }
+  var start = after_any(bath.line, lines)
 
   for liquid in [bath.liquid, :water, :milk, :lemon] {
     name = if liquid == :butter { "melted butter" } else { liquid.label }
@@ -448,7 +446,7 @@ test "whatever came before, throwing out a liquid bins nothing solid" (
 
 test "no verb sends pieces to the bin with a liquid, wherever I say that it is" {
   bath = each(Bath.all)
-  start = session_after([bath.line, "mix 100 g flour and 200 ml cream in a bowl", "chop an apple"])
+  start = after("{bath.line} / mix 100 g flour and 200 ml cream in a bowl / chop an apple")
   for verb in Verb.all.flat_map(verb => verb.phrases.split(',').map(phrase => "{phrase}")) {
     for rest in [
       "the * into the bin",
@@ -467,15 +465,18 @@ test "he won't throw out a liquid that's part of something, or isn't there" {
     ("mix 50 g flour, an egg and 300 ml milk", "milk"),
     ("knead 500 g flour, 300 ml water and oil", "water"),
     ("knead 500 g flour, 300 ml water and oil", "oil"),
-    ("melt butter. stir in 30 g flour. whisk in 400 ml milk. simmer until thick. add peas", "milk"),
-    ("fry mushrooms. add 300 ml cream. reduce it", "cream"),
-    ("melt chocolate. stir in cream", "cream"),
+    (
+      "melt butter / stir in 30 g flour / whisk in 400 ml milk / simmer until thick / add peas",
+      "milk",
+    ),
+    ("fry mushrooms / add 300 ml cream / reduce it", "cream"),
+    ("melt chocolate / stir in cream", "cream"),
     ("whisk a yolk and 150 ml oil", "oil"),
     ("boil a carrot in 500 ml water for an hour", "water"),
     ("simmer a carrot in stock and vinegar", "vinegar"),
     ("fry bacon", "oil"),
   )
-  var session = session_after([start])
+  var session = after(start)
   line = each("discard the *", "pour off the *", "tip out half the *", "strain the * into the sink")
   expect not session.hear(line.replace("*", liquid))[0].starts_with("[")
 }
@@ -483,7 +484,7 @@ test "he won't throw out a liquid that's part of something, or isn't there" {
 // Checks that what follows `lines` is just what follows "drain it".
 fn check_draining(lines: Str) {
   start = "boil 200 g pasta in 2 litres of salted water"
-  var session = session_after([start, lines])
+  var session = after("{start} / {lines}")
   draining = session.kitchen.step
   expect session.hear("fry an onion for 10 minutes")[0].contains("1 onion in the pan")
   expect session.chef.complaints.map(each => (each.trouble, each.cause)) == [(:burnt, draining)]
@@ -536,11 +537,11 @@ test "every way of moving all the water counts as draining" {
 }
 
 test "taking off some of the water, or all of the fat, isn't draining" {
-  some_water = session_after([Bath.pasta.line, "pour off half the water"])
+  some_water = after("{Bath.pasta.line} / pour off half the water")
   expect not food.has_change(some_water.kitchen.ledger.portions, :drained)
 
   line = "{each("pour off", "drain", "reserve")} the oil"
-  expect session_after(["fry bacon in oil", line, "fry an egg"]).kitchen.count(:pan) == 1
+  expect after("fry bacon in oil / {line} / fry an egg").kitchen.count(:pan) == 1
 }
 
 test "a liquid that's asked for as an ingredient still comes from the pantry" {
@@ -555,14 +556,13 @@ test "a liquid that's asked for as an ingredient still comes from the pantry" {
     "take 100 ml water",
     "pour out 100 ml milk",
   )
-  after = session_after([Bath.pasta.line, "fry bacon in oil", line]).kitchen.ledger
+  after = after("{Bath.pasta.line} / fry bacon in oil / {line}").kitchen.ledger
   expect after.portions.any(each => each.measured_by == 3)
   expect after.portions.all(each => each.came_from is none and each.place != :bin)
 }
 
 test "a vessel that I serve in makes no difference" (opening: Opening, lines: FewLines) {
-  var start = session_after([opening.line])
-  for line in lines { _ = start.hear(spoken(line)) }
+  var start = after_any(opening.line, lines)
 
   for vessel in [
     "in a bowl", "on a board", "in the dish", "in the pot", "in pan 1", "in an oven dish",
@@ -583,7 +583,6 @@ test "a vessel that I serve in makes no difference" (opening: Opening, lines: Fe
 }
 
 test "whatever I serve dinner in, on or with, all of it reaches the plate" {
-  start = ["fry 2 eggs", "turn off the heat"].map(line => "{line}")
   place = each(
     "in a bowl",
     "in the pan",
@@ -593,18 +592,19 @@ test "whatever I serve dinner in, on or with, all of it reaches the plate" {
     "in a bowl of stock",
   )
   line = each("serve *", "serve it *", "serve the eggs *", "serve * with salt")
-  portions = session_after(start + [line.replace("*", place)]).kitchen.ledger.portions
+  portions =
+    after("fry 2 eggs / turn off the heat / {line.replace("*", place)}").kitchen.ledger.portions
   expect portions.all(each => each.place == :plate)
 }
 
 test "what I serve over \"it\" reaches the plate, and so does that" {
-  start = each("fry 2 eggs. put cream in a bowl", "put cream in a bowl. fry 2 eggs")
+  start = each("fry 2 eggs / put cream in a bowl", "put cream in a bowl / fry 2 eggs")
   line = each(
     "serve the cream over it",
     "serve the cream on them in a bowl",
     "serve everything with salt on it",
   )
-  expect session_after([start, line]).kitchen.ledger.portions.all(each => each.place == :plate)
+  expect after("{start} / {line}").kitchen.ledger.portions.all(each => each.place == :plate)
 }
 
 // In each, * is a level or degrees.
@@ -634,8 +634,7 @@ const turnings: List<Text> = [
 const casserole = "bake chicken and a litre of stock in another pot at 200 for a minute"
 
 test "every way of turning food in the oven up or down is like turning the oven" {
-  start =
-    session_after(["{each("take a bowl", "melt butter", "bake a potato for a minute")}", casserole])
+  start = after("{each("take a bowl", "melt butter", "bake a potato for a minute")} / {casserole}")
   for line in turnings {
     for level in ["low", "medium", "high heat", "160", "200", "450 degrees f"] {
       check_same_answer(start, line.replace("*", level), "turn the oven down to {level}")
@@ -667,8 +666,7 @@ test "whatever came before, turning the heat up or down takes nothing out of the
   opening: Opening,
   lines: FewLines,
 ) {
-  var start = session_after([opening.line, casserole])
-  for line in lines { _ = start.hear(spoken(line)) }
+  var start = after_any("{opening.line} / {casserole}", lines)
 
   others: List<Text> = [
     "turn the hob down to *",
@@ -692,26 +690,26 @@ test "whatever came before, turning the heat up or down takes nothing out of the
 }
 
 table Bake  | lines: Str {
-  bread     | "knead 500 g flour, yeast and 300 ml water. let it rise. bake it"
-  flatbread | "knead 200 g flour and 120 ml water. fry it"
-  pizza     | "knead 200 g flour and 120 ml water. add passata and cheese. add sliced mushrooms. bake it"
-  cake      | "beat 100 g butter, 100 g sugar, 2 eggs and 100 g flour. bake it"
-  topped    | "beat 100 g sugar, 3 eggs and 100 g flour. bake it. top it with sliced strawberries"
-  brownies  | "melt 200 g chocolate. cool it. stir in 100 g sugar, 3 eggs and 100 g flour. bake it"
-  biscuits  | "mix 200 g flour, 100 g butter and 80 g sugar. bake it"
-  pastry    | "mix 200 g flour and 100 g butter. bake it"
-  pudding   | "whisk 100 g flour, 2 eggs and 300 ml milk. bake it"
-  pancake   | "whisk 100 g flour, 2 eggs and 300 ml milk. fry it"
-  dumplings | "knead 100 g flour and 50 ml water. boil it in 2 litres of water. drain it"
-  omelette  | "beat 3 eggs. fry them in butter"
-  filled    | "beat 3 eggs. pour them into a pan. add chopped bacon. cook it"
-  frittata  | "beat 2 eggs and 250 g chopped spinach. fry it"
+  bread     | "knead 500 g flour, yeast and 300 ml water / let it rise / bake it"
+  flatbread | "knead 200 g flour and 120 ml water / fry it"
+  pizza     | "knead 200 g flour and 120 ml water / add passata and cheese / add sliced mushrooms / bake it"
+  cake      | "beat 100 g butter, 100 g sugar, 2 eggs and 100 g flour / bake it"
+  topped    | "beat 100 g sugar, 3 eggs and 100 g flour / bake it / top it with sliced strawberries"
+  brownies  | "melt 200 g chocolate / cool it / stir in 100 g sugar, 3 eggs and 100 g flour / bake it"
+  biscuits  | "mix 200 g flour, 100 g butter and 80 g sugar / bake it"
+  pastry    | "mix 200 g flour and 100 g butter / bake it"
+  pudding   | "whisk 100 g flour, 2 eggs and 300 ml milk / bake it"
+  pancake   | "whisk 100 g flour, 2 eggs and 300 ml milk / fry it"
+  dumplings | "knead 100 g flour and 50 ml water / boil it in 2 litres of water / drain it"
+  omelette  | "beat 3 eggs / fry them in butter"
+  filled    | "beat 3 eggs / pour them into a pan / add chopped bacon / cook it"
+  frittata  | "beat 2 eggs and 250 g chopped spinach / fry it"
 }
 
 test "the first cut of anything cooked from a dough, a batter or eggs is the only one that counts" {
   bake = each(Bake.all)
   for place in ["taste the mixture", "put the mixture on a board", "plate the mixture"] {
-    start = session_after([bake.lines, "turn everything off", place])
+    start = after("{bake.lines} / turn everything off / {place}")
     for cut in ["slice it", "cut it in half", "cut them into pieces"] {
       var session = copy start, uncut = copy start
       expect session.hear(cut)[0].starts_with("[") and session.chef == start.chef
@@ -728,13 +726,13 @@ test "the first cut of anything cooked from a dough, a batter or eggs is the onl
 test "cutting what's raw, runny or in curds is still wasted effort" {
   start = each(
     "knead 200 g flour and 120 ml water",
-    "whisk 100 g flour, 2 eggs and 300 ml milk. bake it for 1 minute",
-    "beat 3 eggs. scramble them",
-    "whisk 3 yolks, sugar and milk. cook it gently until thick",
-    "whisk 2 yolks and 150 ml oil. cook it gently",
-    "mix 30 g butter and 30 g flour. melt it. whisk in 400 ml milk. simmer until thick",
+    "whisk 100 g flour, 2 eggs and 300 ml milk / bake it for 1 minute",
+    "beat 3 eggs / scramble them",
+    "whisk 3 yolks, sugar and milk / cook it gently until thick",
+    "whisk 2 yolks and 150 ml oil / cook it gently",
+    "mix 30 g butter and 30 g flour / melt it / whisk in 400 ml milk / simmer until thick",
   )
-  session = session_after([start, "slice it"])
+  session = after("{start} / slice it")
   expect session.chef.complaints.any(
     each => each.trouble == :pointless and each.cause == session.kitchen.step
   )
@@ -747,8 +745,7 @@ test "whatever came before, draining food into a vessel bins nothing that was in
   lines: FewLines,
 ) {
   for ware in [Ware.bowl, :pan] {
-    var start = session_after([bath.line])
-    for line in lines { _ = start.hear(spoken(line)) }
+    var start = after_any(bath.line, lines)
     _ = start.hear("put 200 ml wine, 5 g sugar, 2 g salt and 50 g peas in another {ware.name}")
 
     number = start.kitchen.count(ware)
@@ -775,8 +772,7 @@ test "whatever came before, draining food into a vessel bins nothing that was in
 
 test "draining it or them into something is like naming the food" {
   bath = each(Bath.all)
-  start =
-    session_after(["put cream and sugar in a tin", bath.line, "{each("taste it", "stir it")}"])
+  start = after("put cream and sugar in a tin / {bath.line} / {each("taste it", "stir it")}")
   for target in ["into the tin", "into the cream", "into a bowl", "in a bowl", "onto the plate"] {
     for pronoun in ["it", "them"] {
       check_same_answer(start, "drain {pronoun} {target}", "drain the {bath.pieces.label} {target}")
@@ -787,8 +783,7 @@ test "draining it or them into something is like naming the food" {
 test "drained food arrives without its liquid, which goes in the bin" {
   bath = each(Bath.all.filter(each => each.liquid.group.is_liquid))
   thing = each("it", "them", "", "the pot", "everything")
-  after =
-    session_after(["put cream in a tin", bath.line, "drain {thing} into the tin"]).kitchen.ledger
+  after = after("put cream in a tin / {bath.line} / drain {thing} into the tin").kitchen.ledger
   for portion in after.portions {
     if portion.ingredient == bath.liquid {
       expect portion.place == :bin and portion.came_from == first_pot
@@ -801,6 +796,6 @@ test "drained food arrives without its liquid, which goes in the bin" {
 }
 
 test "a liquid that's fetched for food to be drained into isn't binned" {
-  after = session_after([Bath.pasta.line, "drain {each("it", "the pasta")} into 200 ml cream"])
+  after = after("{Bath.pasta.line} / drain {each("it", "the pasta")} into 200 ml cream")
   expect food.names(after.kitchen.ledger.at(:bin)) == "salt and water"
 }

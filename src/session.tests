@@ -1,21 +1,8 @@
-// `lines` are separated by semicolons or line breaks. None of them may be refused.
-fn cooked(lines: Str) -> Session {
-  var session = Session.new()
-  for line in lines.replace(";", "\n").lines() {
-    answer = session.hear(line)
-    expect answer[0].starts_with("[")
-  }
-
-  session
-}
-
-fn blame(lines: Str) -> List<(Trouble, Step)> {
-  cooked(lines).chef.complaints.map(each => (each.trouble, each.cause))
-}
+import ./meals { after, blame, deeds, last_deed, look }
 
 test "a forgotten pan is blamed on the instruction that left it on the heat" {
   var session =
-    cooked("put butter in a pan; turn the heat to high; mix 500 g flour and 300 ml water")
+    after("put butter in a pan / turn the heat to high / mix 500 g flour and 300 ml water")
   expect session.hear("knead it for 10 minutes") == [
     "[4] I knead the dough in the bowl for 10 minutes. It turns springy."
       + " Meanwhile, in the pan, the butter browns and burns black.",
@@ -25,45 +12,48 @@ test "a forgotten pan is blamed on the instruction that left it on the heat" {
 }
 
 test "each kind of trouble points to its cause" {
-  expect blame("fry an onion; add salt; cook it for an hour") == [(:burnt, 3)]
-  expect blame("fry an onion; wait an hour") == [(:burnt, 2)]
-  expect blame("add 2 eggs; add milk; whisk") == [(:shell, 1)]
-  expect blame("add milk; add sugar; add lemon juice") == [(:curdled, 3)]
-  expect blame("whisk 2 eggs and 300 ml milk; boil it") == [(:curdled, 2)]
-  expect blame("put 30 g flour in a pot; add 500 ml milk; heat it") == [(:lumpy, 1)]
-  expect blame("boil 200 g pasta in 3 litres of water for 30 minutes") == [(:overcooked, 1)]
-  expect blame("chop an onion; throw it away") == [(:wasted, 2)]
-  expect blame("chop an onion; chop it; chop it") == [(:pointless, 2), (:pointless, 3)]
+  expect blame(after("fry an onion / add salt / cook it for an hour")) == [(:burnt, 3)]
+  expect blame(after("fry an onion / wait an hour")) == [(:burnt, 2)]
+  expect blame(after("add 2 eggs / add milk / whisk")) == [(:shell, 1)]
+  expect blame(after("add milk / add sugar / add lemon juice")) == [(:curdled, 3)]
+  expect blame(after("whisk 2 eggs and 300 ml milk / boil it")) == [(:curdled, 2)]
+  expect blame(after("put 30 g flour in a pot / add 500 ml milk / heat it")) == [(:lumpy, 1)]
+  expect blame(after("boil 200 g pasta in 3 litres of water for 30 minutes")) == [(:overcooked, 1)]
+  expect blame(after("chop an onion / throw it away")) == [(:wasted, 2)]
+  expect blame(after("chop an onion / chop it / chop it")) == [(:pointless, 2), (:pointless, 3)]
 }
 
 test "binning what's ruined, or the cooking water, isn't waste" {
-  expect blame("burn an onion; bin it") == [(:burnt, 1)]
-  expect blame("boil 200 g pasta in 2 litres of water; drain it").is_empty()
+  expect blame(after("burn an onion / bin it")) == [(:burnt, 1)]
+  expect blame(after("boil 200 g pasta in 2 litres of water / drain it")).is_empty()
 }
 
 test "each sauce can be stumbled on" {
   (lines, sauce) = each(
     (
-      "melt butter; stir in 30 g flour; whisk in 400 ml milk; simmer until thick",
+      "melt butter / stir in 30 g flour / whisk in 400 ml milk / simmer until thick",
       dishes.Sauce.bechamel,
     ),
     (
-      "melt butter; stir in 30 g flour; whisk in 400 ml milk and cheese; thicken it",
+      "melt butter / stir in 30 g flour / whisk in 400 ml milk and cheese / thicken it",
       dishes.Sauce.mornay,
     ),
-    ("melt butter; stir in 30 g flour; stir in stock; simmer until thick", dishes.Sauce.gravy),
-    ("whisk 3 yolks, sugar and milk; cook it gently until thick", dishes.Sauce.custard),
-    ("melt chocolate; stir in cream", dishes.Sauce.ganache),
-    ("brown 100 g sugar; stir in cream", dishes.Sauce.caramel),
-    ("whisk 2 yolks; melt 100 g butter; whisk it into the yolks", dishes.Sauce.hollandaise),
+    ("melt butter / stir in 30 g flour / stir in stock / simmer until thick", dishes.Sauce.gravy),
+    ("whisk 3 yolks, sugar and milk / cook it gently until thick", dishes.Sauce.custard),
+    ("melt chocolate / stir in cream", dishes.Sauce.ganache),
+    ("brown 100 g sugar / stir in cream", dishes.Sauce.caramel),
+    ("whisk 2 yolks / melt 100 g butter / whisk it into the yolks", dishes.Sauce.hollandaise),
     ("whisk a yolk and 150 ml oil", dishes.Sauce.mayonnaise),
-    ("melt 100 g butter; whisk in 1 tbsp vinegar", dishes.Sauce.beurre_blanc),
+    ("melt 100 g butter / whisk in 1 tbsp vinegar", dishes.Sauce.beurre_blanc),
     ("whisk 3 tbsp oil and 1 tbsp vinegar", dishes.Sauce.vinaigrette),
-    ("fry an onion in oil; add 4 chopped tomatoes; cook until thick", dishes.Sauce.tomato),
-    ("fry mushrooms; add cream; reduce it", dishes.Sauce.cream),
-    ("sear a steak in butter; remove the steak; add wine to the pan; reduce it", dishes.Sauce.pan),
+    ("fry an onion in oil / add 4 chopped tomatoes / cook until thick", dishes.Sauce.tomato),
+    ("fry mushrooms / add cream / reduce it", dishes.Sauce.cream),
+    (
+      "sear a steak in butter / remove the steak / add wine to the pan / reduce it",
+      dishes.Sauce.pan,
+    ),
   )
-  chef = cooked(lines).chef
+  chef = after(lines).chef
   expect chef.sauces == [sauce] and chef.mood() == :won_over
 }
 
@@ -79,12 +69,12 @@ test "a line stops at the first order that he can't follow" {
 
 // All that he says once the lines have been followed and the cook goes quiet.
 fn ending(lines: Str) -> Text {
-  var session = cooked(lines)
+  var session = after(lines)
   session.hear_silence().join("\n")
 }
 
 test "the ending names the dish and reviews it" {
-  expect ending("beat 3 eggs with salt; melt butter; pour in the eggs; fry for 20 minutes")
+  expect ending("beat 3 eggs with salt / melt butter / pour in the eggs / fry for 20 minutes")
       .lines()[..5]
     == [
       "[5] I serve the omelette from the pan on the plate.",
@@ -97,7 +87,7 @@ test "the ending names the dish and reviews it" {
 
 test "the recipe tells what really happened" {
   lines = ending(
-    "burn an onion; bin it; fry a steak on medium for 5 minutes; turn off the heat; salt it"
+    "burn an onion / bin it / fry a steak on medium for 5 minutes / turn off the heat / salt it"
   ).lines()
   expect lines[(lines.find("Ingredients") else panic("no ingredients"))..][..8] == [
     "Ingredients",
@@ -114,37 +104,33 @@ test "the recipe tells what really happened" {
 }
 
 test "each fault on the plate points to its cause" {
-  expect blame("fry a steak; add 30 g salt; add a pinch of salt; serve") == [(:salty, 2)]
-  expect blame("fry a steak with salt; add 50 g chilli; serve") == [(:fiery, 2)]
-  expect blame("fry chicken with salt for 1 minute; plate it; serve") == [(:raw, 2)]
-  expect blame("fry a steak; serve") == [(:bland, 2)]
-  expect blame("chop an apple; fry a steak with salt; serve") == [(:unserved, 1)]
-  expect blame("boil 2 eggs in water; plate everything; serve") == [(:watery, 2)]
-  expect blame("burn an onion; bin it; wait; serve") == [(:burnt, 1), (:empty_plate, 2)]
+  expect blame(after("fry a steak / add 30 g salt / add a pinch of salt / serve")) == [(:salty, 2)]
+  expect blame(after("fry a steak with salt / add 50 g chilli / serve")) == [(:fiery, 2)]
+  expect blame(after("fry chicken with salt for 1 minute / plate it / serve")) == [(:raw, 2)]
+  expect blame(after("fry a steak / serve")) == [(:bland, 2)]
+  expect blame(after("chop an apple / fry a steak with salt / serve")) == [(:unserved, 1)]
+  expect blame(after("boil 2 eggs in water / plate everything / serve")) == [(:watery, 2)]
+  expect blame(after("burn an onion / bin it / wait / serve")) == [(:burnt, 1), (:empty_plate, 2)]
 }
 
 test "tasting gives advice, and no complaint" {
-  var session = cooked("fry chicken for 1 minute")
+  var session = after("fry chicken for 1 minute")
   expect session.hear("taste it")[1] == "It is still raw and in need of salt."
   expect session.chef.complaints.is_empty()
 }
 
-fn last_deed(lines: Str) -> Text {
-  cooked(lines).entries.last()?.deed else panic("no instructions")
-}
-
 test "half the batter, and then the rest" {
-  start = "mix 100 g flour and 200 ml milk; heat a pan; pour in half the batter"
-  expect last_deed(start) == "put 150 g of the batter from the bowl in the pan"
-  expect last_deed("{start}; cook it; plate it; pour the rest into the pan")
+  start = "mix 100 g flour and 200 ml milk / heat a pan / pour in half the batter"
+  expect last_deed(after(start)) == "put 150 g of the batter from the bowl in the pan"
+  expect last_deed(after("{start} / cook it / plate it / pour the rest into the pan"))
     == "put the batter from the bowl in the pan"
 }
 
 test "he heeds the words that describe an ingredient" {
-  expect last_deed("add a can of tomatoes") == "put 400 ml passata in the bowl"
-  expect last_deed("boil pasta in salted water")
+  expect last_deed(after("add a can of tomatoes")) == "put 400 ml passata in the bowl"
+  expect last_deed(after("boil pasta in salted water"))
     .starts_with("boil 200 g pasta, 2 g salt and 500 ml water")
-  expect last_deed("cut an apple in half") == "chop 1 apple on the board"
+  expect last_deed(after("cut an apple in half")) == "chop 1 apple on the board"
 
   var session = Session.new()
   expect session.hear("add 50 g melted butter")
@@ -152,86 +138,87 @@ test "he heeds the words that describe an ingredient" {
 }
 
 test "passing half of the food back and forth doesn't multiply its portions" {
-  swaps = "put half of it in the pan; put half of it in the bowl;".repeat(40)
-  session = cooked("mix 1 kg flour and 1 kg sugar;{swaps}")
+  swaps = " / put half of it in the pan / put half of it in the bowl".repeat(40)
+  session = after("mix 1 kg flour and 1 kg sugar{swaps}")
   expect session.kitchen.ledger.portions.size == 4
 }
 
 test "turning the heat off is never blamed for overcooking" {
-  expect blame("bake 200 g pasta in 2 litres of water for 2 hours; turn off the oven; wait")
-    .is_empty()
+  expect blame(
+    after("bake 200 g pasta in 2 litres of water for 2 hours / turn off the oven / wait")
+  ).is_empty()
 }
 
 test "a step that's about the heat still says what food it brought" {
-  expect last_deed("drain 200 g pasta and a litre of water")
+  expect last_deed(after("drain 200 g pasta and a litre of water"))
     .starts_with("put 200 g pasta and 1000 ml water in")
 }
 
 test "turning the heat down too late isn't what did the damage" {
-  lines = "heat butter over high heat; wait 80 seconds; turn it down; mix flour and water; knead"
-  expect blame(lines) == [(:burnt, 2)]
+  lines =
+    "heat butter over high heat / wait 80 seconds / turn it down / mix flour and water / knead"
+  expect blame(after(lines)) == [(:burnt, 2)]
 }
 
 test "food that burns before its goal is one complaint, not two" {
-  expect blame("fry butter until thick") == [(:burnt, 1)]
+  expect blame(after("fry butter until thick")) == [(:burnt, 1)]
 }
 
 test "everyday recipes come out as the dishes they're meant to be" {
   (lines, name) = each(
     (
-      "whisk 100 g flour, 2 eggs and 300 ml milk; melt butter; pour in the batter; cook until golden",
+      "whisk 100 g flour, 2 eggs and 300 ml milk / melt butter / pour in the batter / cook until golden",
       "pancake",
     ),
     (
-      "knead 500 g flour, yeast, salt and 320 ml water; let it rise; bake at 220 for 30 minutes",
+      "knead 500 g flour, yeast, salt and 320 ml water / let it rise / bake at 220 for 30 minutes",
       "bread",
     ),
     (
-      "cream 200 g butter and 200 g sugar; beat in 4 eggs; fold in 200 g flour and cocoa; bake for 35 minutes",
+      "cream 200 g butter and 200 g sugar / beat in 4 eggs / fold in 200 g flour and cocoa / bake for 35 minutes",
       "chocolate cake",
     ),
-    ("mix 200 g flour, 100 g butter and 80 g sugar; bake for 15 minutes", "biscuits"),
+    ("mix 200 g flour, 100 g butter and 80 g sugar / bake for 15 minutes", "biscuits"),
     (
-      "knead 100 g flour and 2 eggs; boil water; add the dough; cook for 3 minutes; drain",
+      "knead 100 g flour and 2 eggs / boil water / add the dough / cook for 3 minutes / drain",
       "dumplings",
     ),
-    ("whisk 3 egg whites; whisk in 150 g sugar; bake at 120 for an hour", "meringue"),
-    ("scramble 3 eggs in butter; season", "scrambled eggs"),
-    ("chop 2 carrots; simmer them in stock; blend it", "carrot soup"),
-    ("fry an onion; stir in rice and stock; simmer for 20 minutes, stirring", "onion risotto"),
+    ("whisk 3 egg whites / whisk in 150 g sugar / bake at 120 for an hour", "meringue"),
+    ("scramble 3 eggs in butter / season", "scrambled eggs"),
+    ("chop 2 carrots / simmer them in stock / blend it", "carrot soup"),
+    ("fry an onion / stir in rice and stock / simmer for 20 minutes, stirring", "onion risotto"),
     (
-      "boil 3 potatoes in 2 litres of salted water; drain them; mash them with butter",
+      "boil 3 potatoes in 2 litres of salted water / drain them / mash them with butter",
       "potato mash",
     ),
     (
-      "fry a can of tomatoes in oil until thick; turn it off; boil pasta in 2 litres of salted water; drain it; toss it with the sauce",
+      "fry a can of tomatoes in oil until thick / turn it off / boil pasta in 2 litres of salted water / drain it / toss it with the sauce",
       "pasta with tomato sauce",
     ),
   )
-  session = cooked("{lines}; serve")
+  session = after("{lines} / serve")
   expect review.title(session.kitchen.ledger.at(:plate)) == name
   expect session.chef.complaints.all(each => each.trouble == :bland)
 }
 
-fn deeds(lines: Str) -> List<Text> { cooked(lines).entries.map(entry => entry.deed) }
-
 test "he follows a cook's turns of phrase" {
-  expect deeds("peel and chop 2 potatoes")
+  expect deeds(after("peel and chop 2 potatoes"))
     == ["peel 2 potatoes on the board", "chop the potatoes on the board"]
-  expect deeds("fry a steak for 2 minutes on each side; let it rest") == [
+  expect deeds(after("fry a steak for 2 minutes on each side / let it rest")) == [
     "fry 250 g beef in the pan over medium heat for 2 minutes",
     "flip the beef in the pan",
     "fry the beef in the pan over medium heat for 2 minutes",
     "rest the beef in the pan off the heat for 5 minutes",
   ]
-  expect last_deed("roast a carrot; take it out") == "take the tin out of the oven"
-  expect last_deed("Okay, um, let's start with 2 cups of flour.") == "put 240 g flour in the bowl"
-  expect blame("mix 200 g flour and 100 g butter; roll it out").is_empty()
+  expect last_deed(after("roast a carrot / take it out")) == "take the tin out of the oven"
+  expect last_deed(after("Okay, um, let's start with 2 cups of flour."))
+    == "put 240 g flour in the bowl"
+  expect blame(after("mix 200 g flour and 100 g butter / roll it out")).is_empty()
 }
 
 test "draining food on the heat counts as leaving it there" {
-  drained = "boil 200 g pasta in 2 litres of water for 10 minutes; drain it"
-  var session = cooked(drained)
+  drained = "boil 200 g pasta in 2 litres of water for 10 minutes / drain it"
+  var session = after(drained)
   expect session.hear("fry an onion in oil in a pan for 10 minutes")[1]
     == "You have burnt the pasta. I blame instruction 2, \"drain it\"."
 
@@ -239,16 +226,14 @@ test "draining food on the heat counts as leaving it there" {
   expect end.has("I can still taste the burning from instruction 2, \"drain it\".")
   expect end.filter(line => line.contains("To blame for the burning"))
     == ["2. Drain the water from the pot into the bin. [To blame for the burning.]"]
-  expect blame("{drained}; {each("wait 10 minutes", "cook it for 10 minutes")}") == [(:burnt, 3)]
+  expect blame(after("{drained} / {each("wait 10 minutes", "cook it for 10 minutes")}"))
+    == [(:burnt, 3)]
 }
 
-// The lines of "look", without the one about his mood.
-fn look(lines: Str) -> List<Text> { help.places(cooked(lines).kitchen) }
-
-const drained_rice = "boil 200 g rice in 1 litre of water; drain it"
+const drained_rice = "boil 200 g rice in 1 litre of water / drain it"
 
 test "he doesn't fry a steak in the drained rice" {
-  expect look("{drained_rice}; fry a steak for 1 minute")[..2] == [
+  expect look(after("{drained_rice} / fry a steak for 1 minute"))[..2] == [
     "- In the pot, over high heat: 200 g rice (cooked).",
     "- In the pan, over medium heat: 250 g beef.",
   ]
@@ -256,15 +241,15 @@ test "he doesn't fry a steak in the drained rice" {
 
 test "he fries in a pot that was named, or that he's frying in already" {
   site = each("in the pot", "with the rice", "in the rice", "in it")
-  expect look("{drained_rice}; fry a steak {site} for 1 minute")[0]
+  expect look(after("{drained_rice} / fry a steak {site} for 1 minute"))[0]
     == "- In the pot, over high heat: 200 g rice (cooked); 250 g beef."
-  expect look("melt butter in a pot; fry an onion; fry 2 cloves of garlic").size == 1
-  expect last_deed("{drained_rice}; fry it in a pan for 1 minute; fry an egg")
+  expect look(after("melt butter in a pot / fry an onion / fry 2 cloves of garlic")).size == 1
+  expect last_deed(after("{drained_rice} / fry it in a pan for 1 minute / fry an egg"))
     .starts_with("fry 1 egg in the pan")
 }
 
 test "he refuses to clean" {
-  var session = cooked("crack 3 eggs into a pan")
+  var session = after("crack 3 eggs into a pan")
   for line in ["clean the pan", "wash the pan"] {
     expect session.hear(line)
       == ["I don't know what you mean by \"{line.cut(' ').0}\". Say \"help\" or \"pantry\"."]
@@ -274,42 +259,43 @@ test "he refuses to clean" {
     == ["[2] I put 100 g flour in the bowl."]
   expect session.hear("look")
     == ["- In the pan: 3 eggs.", "- In the bowl: 100 g flour.", "(The chef is calm, for him.)"]
-  expect last_deed("100 g flour") == "put 100 g flour in the bowl"
+  expect last_deed(after("100 g flour")) == "put 100 g flour in the bowl"
 }
 
 test "a preparation can follow its food" {
-  var session = cooked("add 2 eggs, beaten; add 1 onion, chopped, and 2 carrots")
+  var session = after("add 2 eggs, beaten / add 1 onion, chopped, and 2 carrots")
   expect session.hear("add 50 g butter, melted")
     == ["I have no melted butter. That takes an instruction of its own."]
-  expect help.places(session.kitchen) == ["- In the bowl: 2 eggs; 1 onion (chopped); 2 carrots."]
-  expect look("add 1 onion, chopped carrots and 50 g cheese, grated")
+  expect look(session) == ["- In the bowl: 2 eggs; 1 onion (chopped); 2 carrots."]
+  expect look(after("add 1 onion, chopped carrots and 50 g cheese, grated"))
     == ["- In the bowl: 1 onion; 1 carrot (chopped); 50 g cheese (grated)."]
 }
 
 test "a preparation picks out food that has had it" {
-  expect last_deed("chop an onion; take an onion; put the chopped onion in a pan; bin the board")
-    == "put the onion from the board in the bin"
-  expect last_deed("melt butter; put 50 g butter in a bowl; plate the melted butter")
+  expect last_deed(
+    after("chop an onion / take an onion / put the chopped onion in a pan / bin the board")
+  ) == "put the onion from the board in the bin"
+  expect last_deed(after("melt butter / put 50 g butter in a bowl / plate the melted butter"))
     == "put the butter from the pan on the plate"
-  _ = cooked(
+  _ = after(
     each(
-      "toast bread; plate the toasted bread",
-      "burn butter; bin the burnt butter",
-      "beat 2 eggs; fry the beaten eggs",
-      "crush garlic; fry the crushed garlic",
-      "whisk cream until whipped; plate the whipped cream",
+      "toast bread / plate the toasted bread",
+      "burn butter / bin the burnt butter",
+      "beat 2 eggs / fry the beaten eggs",
+      "crush garlic / fry the crushed garlic",
+      "whisk cream until whipped / plate the whipped cream",
       "add a can of chopped tomatoes, cracked pepper, grated nutmeg and 2 yolks, beaten",
     )
   )
 }
 
-expect look("add an onion and a carrot, all finely chopped")
+expect look(after("add an onion and a carrot, all finely chopped"))
   == ["- In the bowl: 1 onion (chopped); 1 carrot (chopped)."]
 
-expect last_deed("fry an onion until soft, chopped").starts_with("fry 1 onion (chopped)")
+expect last_deed(after("fry an onion until soft, chopped")).starts_with("fry 1 onion (chopped)")
 
 test "he refuses a preparation that he hasn't done and can't do" {
-  var session = cooked("chop a carrot; take an onion; bin half of it")
+  var session = after("chop a carrot / take an onion / bin half of it")
   line = each(
     "fry them, chopped",
     "add salt to it, grated",
@@ -322,17 +308,18 @@ test "he refuses a preparation that he hasn't done and can't do" {
 }
 
 test "pasta cooks in boiling water" {
-  session = cooked("cook 200 g pasta in 2 litres of boiling water for 10 minutes; drain it; serve")
-  expect help.places(session.kitchen).last_items(2)
+  session = after("cook 200 g pasta in 2 litres of boiling water for 10 minutes / drain it / serve")
+  expect look(session).last_items(2)
     == ["- On the plate: 200 g pasta (cooked).", "- In the bin: 2000 ml water."]
   expect session.chef.complaints.all(each => each.trouble == :bland)
 }
 
 test "the boiling water is the water that's out, and it has to be boiling" {
-  expect last_deed("boil a litre of water; add 1 kg potatoes; add salt to the boiling water")
-    == "put 2 g salt in the pot"
+  expect last_deed(
+    after("boil a litre of water / add 1 kg potatoes / add salt to the boiling water")
+  ) == "put 2 g salt in the pot"
 
-  var session = cooked("put a litre of water in a pot")
+  var session = after("put a litre of water in a pot")
   expect session.hear("cook pasta in the boiling water")
     == ["The water isn't boiling. That takes an instruction of its own."]
   expect session.hear("bring the water to boiling")[0]
@@ -341,7 +328,7 @@ test "the boiling water is the water that's out, and it has to be boiling" {
 
 test "boiled potatoes come out boiled" {
   line = each("boil 1 kg potatoes in water", "boil 2 kg potatoes in water until tender")
-  var session = cooked("{line}; drain them")
+  var session = after("{line} / drain them")
   water = food.measures(session.kitchen.ledger.at(:bin))
   end = session.hear("serve")
   expect end.has("Whatever you meant to make, this is: BOILED POTATOES.")
@@ -349,60 +336,61 @@ test "boiled potatoes come out boiled" {
   expect end.any(each => each.starts_with("1. ") and each.contains(" and {water} in the pot"))
 }
 
-expect last_deed("boil 500 g potatoes in water").contains(" 500 ml water")
+expect last_deed(after("boil 500 g potatoes in water")).contains(" 500 ml water")
 
 test "my amount of water stands, and a pot that's left boils dry" {
-  session = cooked("boil 2 kg potatoes in 100 ml water for 30 minutes")
+  session = after("boil 2 kg potatoes in 100 ml water for 30 minutes")
   expect food.measures(session.kitchen.ledger.portions) == "10 potatoes and 100 ml water"
   expect session.chef.complaints.map(each => (each.trouble, each.cause)) == [(:burnt, 1)]
-  expect blame("put 100 ml water in a pot; boil 2 kg potatoes in water") == [(:burnt, 2)]
-  expect blame("boil water; bin half the water; boil 2 kg potatoes") == [(:burnt, 3)]
-  expect blame("boil 2 kg potatoes in water for 3 hours") == [(:burnt, 1)]
-  expect blame("boil 2 kg potatoes in water; {each("wait", "boil")} for 3 hours") == [(:burnt, 2)]
+  expect blame(after("put 100 ml water in a pot / boil 2 kg potatoes in water")) == [(:burnt, 2)]
+  expect blame(after("boil water / bin half the water / boil 2 kg potatoes")) == [(:burnt, 3)]
+  expect blame(after("boil 2 kg potatoes in water for 3 hours")) == [(:burnt, 1)]
+  expect blame(after("boil 2 kg potatoes in water / {each("wait", "boil")} for 3 hours"))
+    == [(:burnt, 2)]
 }
 
 test "he tops up water that he chose, and says so" {
-  expect last_deed("boil water; add 2 kg potatoes; boil them")
+  expect last_deed(after("boil water / add 2 kg potatoes / boil them"))
     .starts_with("boil the potatoes and another 1000 ml water in the pot")
-  expect blame("boil water; add 2 kg potatoes; wait until tender").is_empty()
-  expect last_deed("boil water; boil 2 potatoes").starts_with("boil 2 potatoes in the pot")
-  expect cooked("boil rice in water; boil 2 kg potatoes").entries[1].story
+  expect blame(after("boil water / add 2 kg potatoes / wait until tender")).is_empty()
+  expect last_deed(after("boil water / boil 2 potatoes")).starts_with("boil 2 potatoes in the pot")
+  expect after("boil rice in water / boil 2 kg potatoes").entries[1].story
     .all(each => not each.contains("dry"))
 }
 
-expect cooked("boil water; boil 5 kg butter").kitchen.ledger.portions
+expect after("boil water / boil 5 kg butter").kitchen.ledger.portions
   .all(each => each.progress.browning == 0)
 
 test "he doesn't boil his own water away for a goal that never comes, unless it's browning" {
-  expect blame("boil potatoes in water until thick") == [(:impossible, 1)]
-  expect blame("boil potatoes in water until burnt") == [(:burnt, 1)]
+  expect blame(after("boil potatoes in water until thick")) == [(:impossible, 1)]
+  expect blame(after("boil potatoes in water until burnt")) == [(:burnt, 1)]
 }
 
 test "medium food and vessels light no hob" {
-  lines = "chop 2 medium onions; crack 3 medium eggs into a medium bowl"
-  expect look("{lines}; put 500 ml milk in a medium saucepan") == [
+  lines = "chop 2 medium onions / crack 3 medium eggs into a medium bowl"
+  expect look(after("{lines} / put 500 ml milk in a medium saucepan")) == [
     "- On the board: 2 onions (chopped).",
     "- In the bowl: 3 eggs.",
     "- In the pot: 500 ml milk.",
   ]
-  expect look("whisk 2 eggs in a medium bowl") == ["- In the bowl: 2 eggs."]
+  expect look(after("whisk 2 eggs in a medium bowl")) == ["- In the bowl: 2 eggs."]
   expect deeds(
-    "fry 3 medium onions in a medium pan over low heat for 5 minutes; turn it up to medium"
+    after("fry 3 medium onions in a medium pan over low heat for 5 minutes / turn it up to medium")
   ) == ["fry 3 onions in the pan over low heat for 5 minutes", "put the pan over medium heat"]
 }
 
 test "a medium oven is the oven, and not the hob" {
-  expect look("bake a potato in a medium oven for 10 minutes")
+  expect look(after("bake a potato in a medium oven for 10 minutes"))
     == ["- In the tin, in the oven at 180°C: 1 potato."]
-  expect look("put a potato in the oven on low")
+  expect look(after("put a potato in the oven on low"))
     == ["- In the tin, in the oven at 150°C: 1 potato."]
-  expect deeds("preheat the oven to high") == ["set the oven to 220°C"]
-  expect look("preheat the oven to high").is_empty()
+  expect deeds(after("preheat the oven to high")) == ["set the oven to 220°C"]
+  expect look(after("preheat the oven to high")).is_empty()
 }
 
 test "low, medium and high do in the oven just what their degrees do" {
   (level, degrees) = each(("low", "150"), ("medium", "180"), ("high", "220"))
-  start = "preheat the oven to 100; {each("chop a potato", "fry a potato for a minute")}"
+  start = "preheat the oven to 100 / {each("chop a potato", "fry a potato for a minute")}"
   (line, plain) = each(
     ("bake it in a * oven", "bake it at *"),
     ("in a * oven, roast it until golden", "roast it at * until golden"),
@@ -419,7 +407,7 @@ test "low, medium and high do in the oven just what their degrees do" {
     ("bake it at 200 in a * oven", "bake it at 200"),
     ("put it in the oven at 200 on *", "put it in the oven at 200"),
   )
-  var session = cooked(start), model = cooked(start)
+  var session = after(start), model = after(start)
   expect session.hear(line.replace("*", level)) == model.hear(plain.replace("*", degrees))
   expect session.hear("look") == model.hear("look")
 }
@@ -433,7 +421,7 @@ test "a flame is still the hob when the oven isn't where the food goes" {
     "put it over low heat",
     "set over low heat",
   )
-  expect last_deed("bake a potato for a minute; {line}").contains("over low heat")
+  expect last_deed(after("bake a potato for a minute / {line}")).contains("over low heat")
 }
 
 test "cream cheese isn't cream and cheese" {
@@ -456,11 +444,11 @@ test "cream cheese isn't cream and cheese" {
 }
 
 test "an amount parts two foods, and a mixture or a verb is no second name" {
-  expect last_deed("100 g flour 2 eggs") == "put 100 g flour and 2 eggs in the bowl"
-  expect look("mix an onion and oil; put the {each("onion", "veg")} mixture in a pan")
+  expect last_deed(after("100 g flour 2 eggs")) == "put 100 g flour and 2 eggs in the bowl"
+  expect look(after("mix an onion and oil / put the {each("onion", "veg")} mixture in a pan"))
     == ["- In the pan: 1 onion; 15 ml oil."]
-  _ = cooked(
-    each("cream butter and sugar", "butter bread", "melt butter; in the butter toast bread")
+  _ = after(
+    each("cream butter and sugar", "butter bread", "melt butter / in the butter toast bread")
   )
 }
 
@@ -476,95 +464,96 @@ test "the water goes in the bin, and the pasta stays" {
     "pour the water into the sink",
     "pour off the salted water",
   )
-  expect look("{salted_pasta}; {line}") == [
+  expect look(after("{salted_pasta} / {line}")) == [
     "- In the pot, over high heat: 200 g pasta (cooked).",
     "- In the bin: 2 g salt; 2000 ml water.",
   ]
-  expect blame("{salted_pasta}; {line}").is_empty()
+  expect blame(after("{salted_pasta} / {line}")).is_empty()
 }
 
 test "binning it, draining it and serving are as they were" {
-  expect look("{salted_pasta}; bin it")[1]
+  expect look(after("{salted_pasta} / bin it"))[1]
     == "- In the bin: 200 g pasta (cooked); 2 g salt; 2000 ml water."
-  expect blame("{salted_pasta}; bin it") == [(:wasted, 2)]
-  expect last_deed("{salted_pasta}; drain {each("it", "the pasta", "the water")}")
+  expect blame(after("{salted_pasta} / bin it")) == [(:wasted, 2)]
+  expect last_deed(after("{salted_pasta} / drain {each("it", "the pasta", "the water")}"))
     == "drain the salt and water from the pot into the bin"
-  expect look("simmer 2 carrots in stock; serve the stock")[1]
+  expect look(after("simmer 2 carrots in stock / serve the stock"))[1]
     == "- On the plate: 2 carrots (cooked); 500 ml stock."
 }
 
 test "pouring off the water counts as draining" {
-  lines = "{boiled_pasta}; pour off the water; fry an onion for 10 minutes"
-  expect last_deed(lines).starts_with("fry 1 onion in the pan") and blame(lines) == [(:burnt, 2)]
+  lines = "{boiled_pasta} / pour off the water / fry an onion for 10 minutes"
+  expect last_deed(after(lines)).starts_with("fry 1 onion in the pan")
+    and blame(after(lines)) == [(:burnt, 2)]
 }
 
 test "strained stock goes where I say" {
-  lines = "simmer 2 carrots in 1 litre of stock; strain the stock into a bowl"
-  expect look(lines)
+  lines = "simmer 2 carrots in 1 litre of stock / strain the stock into a bowl"
+  expect look(after(lines))
     == ["- In the pot, over low heat: 2 carrots (cooked).", "- In the bowl: 1000 ml stock."]
-  expect blame(lines).is_empty()
+  expect blame(after(lines)).is_empty()
 }
 
 test "the oil goes in the bin, and the potatoes stay" {
-  lines = "fry 2 chopped potatoes in 500 ml oil; {each("pour off", "discard", "drain")} the oil"
-  expect look(lines) == [
+  lines = "fry 2 chopped potatoes in 500 ml oil / {each("pour off", "discard", "drain")} the oil"
+  expect look(after(lines)) == [
     "- In the pan, over medium heat: 2 potatoes (chopped, browned).",
     "- In the bin: 500 ml oil.",
   ]
-  expect blame(lines).is_empty()
+  expect blame(after(lines)).is_empty()
 }
 
 test "milk that's in a batter can't be thrown out, and moves with the batter" {
-  var session = cooked("mix 100 g flour, 2 beaten eggs and 300 ml milk")
+  var session = after("mix 100 g flour, 2 beaten eggs and 300 ml milk")
   expect session.hear("discard the milk") == ["I can't get the milk back out. Nobody can."]
   expect session.hear("add the milk to the pan")
     == ["[2] I put the batter from the bowl in the pan."]
-  expect help.places(session.kitchen)
-    == ["- In the pan: the batter, made of 100 g flour, 2 eggs and 300 ml milk."]
+  expect look(session) == ["- In the pan: the batter, made of 100 g flour, 2 eggs and 300 ml milk."]
 }
 
 test "reserved water has no pasta in it" {
-  lines = "{boiled_pasta}; reserve 100 ml of the water"
-  expect look(lines) == [
+  lines = "{boiled_pasta} / reserve 100 ml of the water"
+  expect look(after(lines)) == [
     "- In the pot, over high heat: 200 g pasta (cooked); 1900 ml water.",
     "- In the bowl: 100 ml water.",
   ]
-  expect last_deed("{salted_pasta}; reserve 100 ml of the water")
+  expect last_deed(after("{salted_pasta} / reserve 100 ml of the water"))
     == "put 100 ml of the water from the pot in the bowl"
 }
 
 test "reserved water is what's added back, and not what's poured off" {
-  lines = "{boiled_pasta}; reserve 100 ml of the water"
+  lines = "{boiled_pasta} / reserve 100 ml of the water"
   expect look(
-    "{lines}; {each("discard", "drain", "pour off")} the water; add the water to the pasta"
+    after("{lines} / {each("discard", "drain", "pour off")} the water / add the water to the pasta")
   )
     == [
       "- In the pot, over high heat: 200 g pasta (cooked); 100 ml water.",
       "- In the bin: 1900 ml water.",
     ]
-  expect look("{lines}; pour the rest of the water into a pan")[2] == "- In the pan: 1900 ml water."
+  expect look(after("{lines} / pour the rest of the water into a pan"))[2]
+    == "- In the pan: 1900 ml water."
 }
 
 test "a liquid stays on its food when the words are about the heat" {
   line = each(
     "remove the stock from the heat",
     "take the stock off",
-    "put the stock in the oven; take the stock out",
-    "put the stock in the fridge; remove the stock from the fridge",
+    "put the stock in the oven / take the stock out",
+    "put the stock in the fridge / remove the stock from the fridge",
   )
-  expect look("simmer 2 carrots in stock; {line}; pour in the cream off the heat")
+  expect look(after("simmer 2 carrots in stock / {line} / pour in the cream off the heat"))
     == ["- In the pot: 2 carrots (cooked); 500 ml stock; 150 ml cream."]
 }
 
 test "a medium oven dish, or a gentle hand, leaves the oven as it is" {
   line = each("put a potato in a medium oven dish", "gently put a potato in the oven")
-  expect look("preheat the oven to 200; {line}")
+  expect look(after("preheat the oven to 200 / {line}"))
     == ["- In the tin, in the oven at 200°C: 1 potato."]
 }
 
 test "a liquid that isn't on the food that I name doesn't take other food to the bin" {
   (start, liquid) = each((boiled_pasta, "water"), ("fry mushrooms in 200 g butter", "butter"))
-  var session = cooked("{start}; chop an onion")
+  var session = after("{start} / chop an onion")
   expect session.hear("discard the {liquid} from the onion")
     == ["What {liquid}? I see no {liquid}."]
   expect session.hear("discard the {liquid} from the onion and the onion")[0].starts_with("What")
@@ -572,93 +561,98 @@ test "a liquid that isn't on the food that I name doesn't take other food to the
 
 test "degrees for something that isn't going in the oven leave the oven as it is" {
   line = each("heat oil to 250 degrees on low", "stop 100 g flour at 220")
-  expect look("bake a potato for a minute; {line}")[0]
+  expect look(after("bake a potato for a minute / {line}"))[0]
     == "- In the tin, in the oven at 180°C: 1 potato."
 }
 
 test "dry flour stays behind when its milk is poured out in a list" {
-  lines = "put 50 g flour and 100 ml milk in a bowl; {boiled_pasta}"
-  expect look("{lines}; pour out 100 ml water and the milk")[0] == "- In the bowl: 50 g flour."
+  lines = "put 50 g flour and 100 ml milk in a bowl / {boiled_pasta}"
+  expect look(after("{lines} / pour out 100 ml water and the milk"))[0]
+    == "- In the bowl: 50 g flour."
 }
 
 test "a batter or a lumpy sauce doesn't go down the sink in a list of liquids" {
   start = each("mix 100 g flour and 300 ml milk", "heat 50 g flour and 300 ml milk until thick")
-  var session = cooked("{start}; {boiled_pasta} in another pot")
+  var session = after("{start} / {boiled_pasta} in another pot")
   expect session.hear("pour out 100 ml water and the milk")
     == ["I can't get the milk back out. Nobody can."]
 }
 
 test "a batter doesn't go in the bin by its liquid's name, even with a verb for keeping it" {
-  var session = cooked("mix 100 g flour and 300 ml milk")
+  var session = after("mix 100 g flour and 300 ml milk")
   expect session.hear("season the bin with the milk")
     == ["Not without the flour and milk. If that's for the bin too, say so."]
 }
 
-expect look("chop an onion and butter; discard the butter from the onion")
+expect look(after("chop an onion and butter / discard the butter from the onion"))
   == ["- On the board: 1 onion (chopped).", "- In the bin: 30 g butter (chopped)."]
 
 test "he can pour off the oil off the heat" {
-  lines = "fry bacon in oil; off the heat, pour off the oil"
-  expect last_deed(lines) == "put the oil from the pan in the bin off the heat"
-  expect look(lines) == ["- In the pan: 60 g bacon (cooked).", "- In the bin: 15 ml oil."]
+  lines = "fry bacon in oil / off the heat, pour off the oil"
+  expect last_deed(after(lines)) == "put the oil from the pan in the bin off the heat"
+  expect look(after(lines)) == ["- In the pan: 60 g bacon (cooked).", "- In the bin: 15 ml oil."]
 }
 
 test "pasta that's drained into a bowl leaves no water in the pot" {
-  lines = "{boiled_pasta}; drain the pasta into a bowl"
-  expect last_deed(lines)
+  lines = "{boiled_pasta} / drain the pasta into a bowl"
+  expect last_deed(after(lines))
     == "put the pasta from the pot in the bowl, then drain the water from the pot into the bin"
-  expect look(lines) == [
+  expect look(after(lines)) == [
     "- In the pot, over high heat: nothing.",
     "- In the bowl: 200 g pasta (cooked).",
     "- In the bin: 2000 ml water.",
   ]
-  expect blame(lines).is_empty()
+  expect blame(after(lines)).is_empty()
 }
 
 test "draining pasta into a sauce keeps the sauce" {
-  expect look("put cream in a bowl; {boiled_pasta}; drain the pasta into the bowl")[0]
+  expect look(after("put cream in a bowl / {boiled_pasta} / drain the pasta into the bowl"))[0]
     == "- In the bowl: 150 ml cream; 200 g pasta (cooked)."
 }
 
 test "he only says that he drained what he did" {
-  expect last_deed("{boiled_pasta}; drain half the pasta into a bowl")
+  expect last_deed(after("{boiled_pasta} / drain half the pasta into a bowl"))
     == "put 100 g of the pasta from the pot in the bowl"
-  expect last_deed("fry an onion; drain it into a bowl") == "put the onion from the pan in the bowl"
-  expect last_deed("plate cream; drain the cream on the plate") == "leave the cream on the plate"
-  expect last_deed("fry bacon in oil; drain it") == "try to drain the bacon and oil in the pan"
+  expect last_deed(after("fry an onion / drain it into a bowl"))
+    == "put the onion from the pan in the bowl"
+  expect last_deed(after("plate cream / drain the cream on the plate"))
+    == "leave the cream on the plate"
+  expect last_deed(after("fry bacon in oil / drain it"))
+    == "try to drain the bacon and oil in the pan"
   expect last_deed(
-    "{boiled_pasta}; boil peas in stock in a pan; drain the pasta and peas into a bowl"
+    after("{boiled_pasta} / boil peas in stock in a pan / drain the pasta and peas into a bowl")
   ).ends_with("then drain the water from the pot and the stock from the pan into the bin")
 }
 
 test "he only tells of a heat that's there, and of every one that he changes" {
-  expect last_deed("fry an onion; put it in the bin in the fridge")
+  expect last_deed(after("fry an onion / put it in the bin in the fridge"))
     == "put the onion from the pan in the bin"
-  expect last_deed("fry an onion; take it off the heat; take it off the heat")
+  expect last_deed(after("fry an onion / take it off the heat / take it off the heat"))
     == "leave the pan off the heat"
-  expect last_deed("fry an onion; take it off the heat in a bowl")
+  expect last_deed(after("fry an onion / take it off the heat in a bowl"))
     == "put the onion from the pan in the bowl"
-  expect last_deed("chill 200 ml milk; plate it; take 100 g flour")
+  expect last_deed(after("chill 200 ml milk / plate it / take 100 g flour"))
     == "put 100 g flour in the bowl, then take the bowl out of the fridge"
 }
 
 test "a heat that's no higher than it was isn't to blame" {
   busy = "knead 100 g flour in a bowl for 3 hours"
   oven = each("turn the oven down to 180", "put salt in another tin in the oven at 180")
-  expect blame("bake a potato at 180 for a minute; {oven}; {busy}").has((:burnt, 1))
-  expect blame("fry an onion; turn it down to medium; {busy}").has((:burnt, 1))
-  expect blame("bake a potato for a minute; turn the oven up to 200; {busy}").has((:burnt, 2))
+  expect blame(after("bake a potato at 180 for a minute / {oven} / {busy}")).has((:burnt, 1))
+  expect blame(after("fry an onion / turn it down to medium / {busy}")).has((:burnt, 1))
+  expect blame(after("bake a potato for a minute / turn the oven up to 200 / {busy}"))
+    .has((:burnt, 2))
 }
 
 test "an empty plate isn't blamed on throwing out the water" {
-  expect blame("{salted_pasta}; drain it; serve it in the fridge") == [(:empty_plate, 3)]
-  expect blame("burn an onion; bin it; boil water; discard the water; serve")
+  expect blame(after("{salted_pasta} / drain it / serve it in the fridge")) == [(:empty_plate, 3)]
+  expect blame(after("burn an onion / bin it / boil water / discard the water / serve"))
     == [(:burnt, 1), (:empty_plate, 2)]
 }
 
 // The dish, its stars and the number of complaints, once the last of `lines` has served it.
 fn outcome(lines: Str) -> (Text, Int, Int) {
-  session = cooked(lines)
+  session = after(lines)
   expect session.is_over
 
   plate = session.kitchen.ledger.at(:plate)
@@ -667,16 +661,16 @@ fn outcome(lines: Str) -> (Text, Int, Int) {
 }
 
 test "gently folding in flour makes a batter, and lights no hob" {
-  lines = "cream 100 g butter and 100 g sugar; beat in 2 eggs; gently fold in 100 g flour"
-  expect look(lines)
+  lines = "cream 100 g butter and 100 g sugar / beat in 2 eggs / gently fold in 100 g flour"
+  expect look(after(lines))
     == ["- In the bowl: the batter, made of 100 g butter, 100 g sugar, 2 eggs and 100 g flour."]
-  expect outcome("{lines}; bake in a medium oven for 25 minutes; serve") == ("cake", 5, 0)
+  expect outcome("{lines} / bake in a medium oven for 25 minutes / serve") == ("cake", 5, 0)
 }
 
 test "pasta that's added gently goes in the boiling water" {
-  lines = "boil 2 litres of water; gently add 200 g pasta"
-  expect look(lines) == ["- In the pot, over high heat: 2000 ml water; 200 g pasta."]
-  expect look("{lines}; gently pour off the water")
+  lines = "boil 2 litres of water / gently add 200 g pasta"
+  expect look(after(lines)) == ["- In the pot, over high heat: 2000 ml water; 200 g pasta."]
+  expect look(after("{lines} / gently pour off the water"))
     == ["- In the pot, over high heat: 200 g pasta.", "- In the bin: 2000 ml water."]
 }
 
@@ -695,34 +689,35 @@ test "cooking gently is low, unless I give a level or it's the stirring that's g
     ("stirring constantly, gently fry an onion", "over low heat"),
     ("while stirring fry an onion gently", "over low heat"),
     ("add milk and very gently heat it", "over low heat"),
-    ("add milk; let it boil gently", "over low heat"),
-    ("add milk; gently reduce it", "over low heat"),
-    ("add milk; gently put it on the heat", "over low heat"),
-    ("put milk in a pan; return the pan to the heat gently", "over low heat"),
+    ("add milk / let it boil gently", "over low heat"),
+    ("add milk / gently reduce it", "over low heat"),
+    ("add milk / gently put it on the heat", "over low heat"),
+    ("put milk in a pan / return the pan to the heat gently", "over low heat"),
     ("stir milk over a gentle heat", "over low heat"),
   )
-  expect last_deed(line).contains(heat)
+  expect last_deed(after(line)).contains(heat)
 }
 
 test "leaving food off the heat doesn't heat it" {
   line = "{each("leave it", "let it sit", "wait")} {each("off", "away from")} the heat for an hour"
-  expect last_deed("fry an onion; {line}") == "leave the onion in the pan off the heat for 1 hour"
+  expect last_deed(after("fry an onion / {line}"))
+    == "leave the onion in the pan off the heat for 1 hour"
 }
 
 test "soup or porridge that's served in a bowl is on the plate" {
   (lines, dish) = each(
-    ("simmer 2 chopped carrots in 500 ml stock; blend it; serve it in a bowl", "carrot soup"),
+    ("simmer 2 chopped carrots in 500 ml stock / blend it / serve it in a bowl", "carrot soup"),
     (
-      "simmer 50 g oats in 300 ml milk for 8 minutes; serve in a bowl with honey",
+      "simmer 50 g oats in 300 ml milk for 8 minutes / serve in a bowl with honey",
       "porridge with honey",
     ),
   )
   expect outcome(lines) == (dish, 4, 0)
-  expect cooked(lines).kitchen.ledger.portions.all(each => each.place == :plate)
+  expect after(lines).kitchen.ledger.portions.all(each => each.place == :plate)
 }
 
 test "he serves the food that I name from the vessel that I name, if it's there" {
-  start = "put 2 apples in a bowl; put 3 apples in a pan; chop a banana"
+  start = "put 2 apples in a bowl / put 3 apples in a pan / chop a banana"
   (line, served) = each(
     ("serve the apples in the bowl", "2 apples"),
     ("serve the apples in bowl 1 with the banana and honey", "2 apples, 1 banana and 20 g honey"),
@@ -731,42 +726,43 @@ test "he serves the food that I name from the vessel that I name, if it's there"
     ("serve the apples from the pan in the bowl", "3 apples"),
     ("serve it in the bowl", "1 banana"),
   )
-  expect food.measures(cooked("{start}; {line}").kitchen.ledger.at(:plate)) == served
+  expect food.measures(after("{start} / {line}").kitchen.ledger.at(:plate)) == served
 }
 
 const roast = "roast 500 g chicken at 220 for 10 minutes"
 
 test "turning a roast down sets the oven" {
-  var session = cooked("{roast}; turn it down to 180; reduce the heat to 160; turn it down to low")
+  var session =
+    after("{roast} / turn it down to 180 / reduce the heat to 160 / turn it down to low")
   expect session.hear("lower the heat") == ["To what? An oven has numbers on it."]
   expect session.hear("turn the hob down") == ["There's nothing on the hob."]
   expect session.entries[1..].map(entry => entry.deed)
     == ["set the oven to 180°C", "set the oven to 160°C", "set the oven to 150°C"]
   expect session.chef.complaints.is_empty()
-  expect help.places(session.kitchen) == ["- In the tin, in the oven at 150°C: 500 g chicken."]
+  expect look(session) == ["- In the tin, in the oven at 150°C: 500 g chicken."]
 }
 
 test "turning down the pan or the hob leaves the roast alone" {
   line = each(
     "turn it down",
-    "flip the chicken; turn the hob down",
-    "flip the chicken; reduce the flame to medium",
-    "flip the chicken; turn the gas to medium",
-    "flip the chicken; turn the heat down on the onion",
+    "flip the chicken / turn the hob down",
+    "flip the chicken / reduce the flame to medium",
+    "flip the chicken / turn the gas to medium",
+    "flip the chicken / turn the heat down on the onion",
   )
-  expect look("{roast}; fry an onion over high heat for 1 minute; {line}") == [
+  expect look(after("{roast} / fry an onion over high heat for 1 minute / {line}")) == [
     "- In the tin, in the oven at 220°C: 500 g chicken.",
     "- In the pan, over medium heat: 1 onion.",
   ]
 }
 
 test "the hob is the latest vessel on it, if I'm turning from a roast" {
-  expect last_deed("boil water; melt butter; {roast}; turn the hob up")
+  expect last_deed(after("boil water / melt butter / {roast} / turn the hob up"))
     == "put the pan over medium heat"
 }
 
 test "turning a roast down for a time cooks it for that time" {
-  expect last_deed("{roast}; turn it down to {each("150", "low")} for 20 minutes")
+  expect last_deed(after("{roast} / turn it down to {each("150", "low")} for 20 minutes"))
     == "put the tin in the oven at 150°C for 20 minutes"
 }
 
@@ -777,63 +773,67 @@ test "reducing the oven is turning it down, wherever the food is" {
     "reduce the oven heat to 160",
     "reduce the heat of the oven to 160",
   )
-  expect last_deed("{start}; {line}") == "set the oven to 160°C"
-  expect last_deed("simmer stock; reduce in the oven at 160").starts_with("reduce the stock")
+  expect last_deed(after("{start} / {line}")) == "set the oven to 160°C"
+  expect last_deed(after("simmer stock / reduce in the oven at 160"))
+    .starts_with("reduce the stock")
 }
 
 test "slicing my loaf is only wasted effort the second time" {
-  loaf = "mix 500 g flour, 7 g yeast, 10 g salt and 300 ml water; knead; leave to rise for 1 hour;"
-    + " bake at 220 for 30 minutes; take it out of the oven"
-  expect outcome("{loaf}; slice it; serve") == ("bread", 5, 0)
-  expect blame("{loaf}; slice it; slice it; serve") == [(:pointless, 7)]
-  expect blame("{loaf}; slice the loaf; serve the sliced bread").is_empty()
+  loaf =
+    "mix 500 g flour, 7 g yeast, 10 g salt and 300 ml water / knead / leave to rise for 1 hour /"
+      + " bake at 220 for 30 minutes / take it out of the oven"
+  expect outcome("{loaf} / slice it / serve") == ("bread", 5, 0)
+  expect blame(after("{loaf} / slice it / slice it / serve")) == [(:pointless, 7)]
+  expect blame(after("{loaf} / slice the loaf / serve the sliced bread")).is_empty()
 }
 
-const bechamel = "melt 30 g butter in a pan; stir in 30 g flour;"
-  + " whisk in 400 ml milk and simmer until thick; take it off the heat"
+const bechamel = "melt 30 g butter in a pan / stir in 30 g flour /"
+  + " whisk in 400 ml milk and simmer until thick / take it off the heat"
 
 test "draining it into the sauce keeps the milk" {
-  lines = "{bechamel}; {salted_pasta}; drain it into the sauce; serve"
-  expect look(lines).last() == "- In the bin: 2 g salt; 2000 ml water."
+  lines = "{bechamel} / {salted_pasta} / drain it into the sauce / serve"
+  expect look(after(lines)).last() == "- In the bin: 2 g salt; 2000 ml water."
   expect outcome(lines) == ("pasta with béchamel", 5, 0)
 }
 
 test "what I drain into the sauce isn't the sauce, even if I stirred that last" {
   line = "drain it into the {each("sauce", "pan")}"
-  var session = cooked("{bechamel}; {salted_pasta}; stir the sauce; {line}")
+  var session = after("{bechamel} / {salted_pasta} / stir the sauce / {line}")
   expect food.names(session.kitchen.ledger.at(:bin)) == "salt and water"
   expect session.hear(line) == ["It's in there already."]
 }
 
 test "pasta in its water isn't the sauce or the soup that it's drained into" {
-  (start, name) = each(("fry mushrooms; add cream", "sauce"), ("simmer 2 carrots in stock", "soup"))
+  (start, name) =
+    each(("fry mushrooms / add cream", "sauce"), ("simmer 2 carrots in stock", "soup"))
   line = "drain {each("it", "the pasta", "the pasta in the pot")} into the {name}"
-  expect look("{start}; {boiled_pasta}; {line}")[1..] == [
+  expect look(after("{start} / {boiled_pasta} / {line}"))[1..] == [
     "- In {if name == "soup" { "pot 2" } else { "the pot" }}, over high heat: nothing.",
     "- In the bin: 2000 ml water.",
   ]
 }
 
 test "he can't drain pasta into a sauce that isn't there" {
-  var session = cooked(boiled_pasta)
+  var session = after(boiled_pasta)
   expect session.hear("drain it into the sauce") == ["What sauce? I see no sauce."]
 }
 
 test "draining it into a bowl strains it, if it's only liquid" {
-  expect last_deed("heat stock; drain {each("it", "the stock")} into a bowl")
+  expect last_deed(after("heat stock / drain {each("it", "the stock")} into a bowl"))
     == "drain the stock from the pot into the bowl"
 }
 
 test "draining food where it is still bins its liquid" {
   line =
-    each("drain it in the pot", "drain it back into the pot", "chop an onion; drain in the pot")
-  expect last_deed("{boiled_pasta}; {line}") == "drain the water from the pot into the bin"
+    each("drain it in the pot", "drain it back into the pot", "chop an onion / drain in the pot")
+  expect last_deed(after("{boiled_pasta} / {line}")) == "drain the water from the pot into the bin"
 }
 
 test "a verb takes no food from the next sentence" {
-  expect deeds("take an apple. peel. {each("", "then")} fry an onion")[1]
+  expect deeds(after("take an apple. peel. {each("", "then")} fry an onion"))[1]
     == "peel the apple on the board"
-  expect deeds("take an apple. peel, then chop 2 potatoes")[1] == "peel 2 potatoes on the board"
+  expect deeds(after("take an apple. peel, then chop 2 potatoes"))[1]
+    == "peel 2 potatoes on the board"
 }
 
 test "a textbook roast is neither raw nor burnt" {
@@ -843,14 +843,14 @@ test "a textbook roast is neither raw nor burnt" {
     ("roast 2 kg beef with 10 g salt at 150 for 3 hours", "baked beef"),
     ("roast a chicken with 10 g salt at 200 for 1 hour", "baked chicken"),
   )
-  expect outcome("{line}; serve") == (dish, 4, 0)
+  expect outcome("{line} / serve") == (dish, 4, 0)
 }
 
 test "a joint can still be raw or burnt" {
   start = "roast 1.5 kg chicken with 10 g salt at 190"
-  expect blame("{start} for 30 minutes; serve") == [(:raw, 2)]
-  expect blame("{start} for 3 hours; serve") == [(:burnt, 1)]
-  expect outcome("{start} for 3 hours; serve").0 == "burnt chicken"
+  expect blame(after("{start} for 30 minutes / serve")) == [(:raw, 2)]
+  expect blame(after("{start} for 3 hours / serve")) == [(:burnt, 1)]
+  expect outcome("{start} for 3 hours / serve").0 == "burnt chicken"
 }
 
 test "a chicken is a whole bird" {
@@ -868,12 +868,12 @@ test "a chicken is a whole bird" {
     ("a whole chicken breast", 200),
     ("a piece of chicken", 200),
   )
-  expect last_deed("take {words}").contains(" {grams} g chicken")
+  expect last_deed(after("take {words}")).contains(" {grams} g chicken")
 }
 
 test "with no time, he roasts a joint until it's done" {
   (meat, minutes) = each(("a 1.5 kg chicken", 63), ("5 kg chicken", 210), ("20 kg chicken", 210))
-  kitchen = cooked("roast {meat}").kitchen
+  kitchen = after("roast {meat}").kitchen
   expect (kitchen.seconds - minutes * 60).abs() <= 60
   expect kitchen.ledger.portions.all(each => each.has(:cooked) and not each.has(:burnt))
 }
@@ -887,36 +887,36 @@ test "small or cut meat, and the hob, take their usual time" {
     ("roast 1 kg mince", 12),
     ("fry 1 kg chicken", 7),
   )
-  expect cooked(line).kitchen.seconds == minutes * 60 + 10
+  expect after(line).kitchen.seconds == minutes * 60 + 10
 }
 
 test "turning the oven down for a time, or until the roast is cooked, cooks it" {
   (ending, seconds) = each(("for 20 minutes", 30 * 60), ("until cooked", 21 * 60 + 10))
-  lines = "roast 500 g chicken with salt at 220 for 10 minutes;"
-    + " turn the oven down to 180 {ending}; serve"
+  lines = "roast 500 g chicken with salt at 220 for 10 minutes /"
+    + " turn the oven down to 180 {ending} / serve"
   expect outcome(lines) == ("baked chicken", 4, 0)
-  expect cooked(lines).kitchen.seconds == seconds
+  expect after(lines).kitchen.seconds == seconds
 }
 
 test "he waits by an empty oven for the time that I give, and says so" {
   line = "preheat the oven to 200 for 10 minutes"
-  expect cooked(line).kitchen.seconds == 600
-  expect last_deed(line) == "set the oven to 200°C and wait for 10 minutes"
-  expect blame("heat butter on high; {line}") == [(:burnt, 1)]
+  expect after(line).kitchen.seconds == 600
+  expect last_deed(after(line)) == "set the oven to 200°C and wait for 10 minutes"
+  expect blame(after("heat butter on high / {line}")) == [(:burnt, 1)]
 }
 
 test "preheating the oven until hot only sets it" {
   start = each("take a bowl", "bake 2 kg potatoes in 2 litres of stock for a minute")
   line = "preheat the oven to 250 until hot"
-  expect last_deed("{start}; {line}") == "set the oven to 250°C"
-  expect cooked("{start}; {line}").kitchen.seconds == cooked(start).kitchen.seconds
+  expect last_deed(after("{start} / {line}")) == "set the oven to 250°C"
+  expect after("{start} / {line}").kitchen.seconds == after(start).kitchen.seconds
 }
 
 test "reducing the heat to 160 leaves my soup on the hob" {
-  lines = "{roast}; simmer 2 chopped carrots in 500 ml stock;"
+  lines = "{roast} / simmer 2 chopped carrots in 500 ml stock /"
     + " reduce the {each("heat", "temperature")} to 160"
-  expect last_deed(lines) == "set the oven to 160°C"
-  expect look(lines) == [
+  expect last_deed(after(lines)) == "set the oven to 160°C"
+  expect look(after(lines)) == [
     "- In the tin, in the oven at 160°C: 500 g chicken (browned).",
     "- In the pot, over low heat: 2 carrots (chopped, cooked); 500 ml stock.",
   ]
@@ -924,30 +924,30 @@ test "reducing the heat to 160 leaves my soup on the hob" {
 
 test "reducing the heat on food doesn't reduce the food" {
   line = each("reduce the heat on the stock", "reduce the temperature of the pot")
-  expect last_deed("boil stock; {line}") == "put the pot over medium heat"
+  expect last_deed(after("boil stock / {line}")) == "put the pot over medium heat"
 }
 
 test "a temperature is only something to set" {
-  var session = cooked("chop an onion")
+  var session = after("chop an onion")
   expect session.hear(each("take the temperature", "bring it to temperature"))
     == ["I don't know what you mean by \"temperature\". Say \"help\" or \"pantry\"."]
 }
 
-const blended_soup = "simmer 2 chopped carrots in 500 ml stock; blend it"
+const blended_soup = "simmer 2 chopped carrots in 500 ml stock / blend it"
 
 test "strained custard is custard, and strained soup is soup" {
-  custard = "whisk 3 eggs, 50 g sugar and 500 ml milk; cook over low heat until thick, stirring"
+  custard = "whisk 3 eggs, 50 g sugar and 500 ml milk / cook over low heat until thick, stirring"
   (lines, dish, stars) = each(
-    ("{custard}; strain the custard into a bowl; serve", "custard", 5),
-    ("{blended_soup}; strain the soup into a bowl; serve", "carrot soup", 4),
+    ("{custard} / strain the custard into a bowl / serve", "custard", 5),
+    ("{blended_soup} / strain the soup into a bowl / serve", "carrot soup", 4),
   )
   expect outcome(lines) == (dish, stars, 0)
-  expect cooked(lines).kitchen.ledger.at(:bin).is_empty()
+  expect after(lines).kitchen.ledger.at(:bin).is_empty()
 }
 
 test "he won't strain a sauce into nothing, or with pieces in it" {
-  var session = cooked(
-    "melt 30 g butter in a pan; stir in 30 g flour; whisk in 400 ml milk and simmer until thick"
+  var session = after(
+    "melt 30 g butter in a pan / stir in 30 g flour / whisk in 400 ml milk and simmer until thick"
   )
   expect session.hear("strain it") == ["I can't get the milk back out. Nobody can."]
   expect session.hear("add a chopped onion")[0].starts_with("[5]")
@@ -957,176 +957,183 @@ test "he won't strain a sauce into nothing, or with pieces in it" {
 }
 
 test "a blended soup loses its stock if I pour that off, or strain its pieces into a bowl" {
-  ending = each("pour off the stock", "add peas; drain the soup into a bowl")
-  expect food.names(cooked("{blended_soup}; {ending}").kitchen.ledger.at(:bin)) == "stock"
+  ending = each("pour off the stock", "add peas / drain the soup into a bowl")
+  expect food.names(after("{blended_soup} / {ending}").kitchen.ledger.at(:bin)) == "stock"
 }
 
 test "a dusting of flour and a dash of vinegar don't make cooking water a sauce" {
-  lines = "stir beef, 10 g flour, vinegar and a litre of water in a pot; drain it"
-  expect last_deed(lines) == "drain the vinegar and water from the pot into the bin"
+  lines = "stir beef, 10 g flour, vinegar and a litre of water in a pot / drain it"
+  expect last_deed(after(lines)) == "drain the vinegar and water from the pot into the bin"
 }
 
 test "the heat's degrees aren't a count of the food or the place after them" {
   ending = each("on the stock", "in the oven", "into the soup")
-  expect last_deed("simmer stock; reduce the heat to 160 {ending}") == "set the oven to 160°C"
+  expect last_deed(after("simmer stock / reduce the heat to 160 {ending}"))
+    == "set the oven to 160°C"
 }
 
 test "draining an empty plate in the oven isn't about the tin that's there" {
-  var session = cooked("put water in a tin in the oven")
+  var session = after("put water in a tin in the oven")
   expect session.hear("drain the plate in the oven") == ["There's nothing in it."]
 }
 
 test "a preparation at the end of a draining is about the drained food" {
-  var session = cooked("boil 2 potatoes in water")
+  var session = after("boil 2 potatoes in water")
   expect session.hear("drain the potatoes in the water into a bowl, chopped")
     == ["I have no chopped potatoes. That takes an instruction of its own."]
 }
 
 test "the rest of the milk is the half that I haven't used" {
-  lines = "take 500 ml milk; melt butter in a pot; add half the milk to the pot;"
+  lines = "take 500 ml milk / melt butter in a pot / add half the milk to the pot /"
     + " add the rest of the milk to the pot"
-  expect look(lines) == ["- In the pot, over low heat: 500 ml milk; 30 g butter (melted)."]
-  expect blame(lines).is_empty()
+  expect look(after(lines)) == ["- In the pot, over low heat: 500 ml milk; 30 g butter (melted)."]
+  expect blame(after(lines)).is_empty()
 }
 
 test "turning off the heat isn't about the chopping board" {
-  lines = "fry an onion; chop a carrot; turn off the heat"
-  expect last_deed(lines) == "take the pan off the heat"
-  expect blame("{lines}; wait an hour").is_empty()
+  lines = "fry an onion / chop a carrot / turn off the heat"
+  expect last_deed(after(lines)) == "take the pan off the heat"
+  expect blame(after("{lines} / wait an hour")).is_empty()
 }
 
 test "turning the heat down doesn't take dinner off the plate" {
-  expect look("fry an onion; plate it; turn the heat down")
+  expect look(after("fry an onion / plate it / turn the heat down"))
     == ["- In the pan, over low heat: nothing.", "- On the plate: 1 onion (cooked)."]
 }
 
 test "turning off the hob leaves the roast in the oven" {
-  expect last_deed("simmer stock; {roast}; turn off the hob") == "take the pot off the heat"
+  expect last_deed(after("simmer stock / {roast} / turn off the hob"))
+    == "take the pot off the heat"
 }
 
 test "turning the oven off for 20 minutes takes 20 minutes" {
-  lines = "{roast}; turn off the oven for 20 minutes"
-  expect cooked(lines).kitchen.seconds == 30 * 60
-  expect last_deed(lines) == "turn off the oven and wait for 20 minutes"
+  lines = "{roast} / turn off the oven for 20 minutes"
+  expect after(lines).kitchen.seconds == 30 * 60
+  expect last_deed(after(lines)) == "turn off the oven and wait for 20 minutes"
 }
 
 test "custard that's strained before it's cooked keeps its milk" {
-  lines = "whisk 3 eggs, sugar and 500 ml milk; strain the custard into a pot; thicken it; serve"
+  lines = "whisk 3 eggs, sugar and 500 ml milk / strain the custard into a pot / thicken it / serve"
   expect outcome(lines) == ("custard", 5, 0)
 }
 
 test "yolks, sugar and flour whisked with milk are custard, and not dumplings" {
-  lines = "whisk 4 yolks, sugar and 30 g flour in a pot; whisk in 500 ml milk; thicken it"
-  expect outcome("{lines}; {each("serve", "strain it into a bowl; serve")}") == ("custard", 5, 0)
+  lines = "whisk 4 yolks, sugar and 30 g flour in a pot / whisk in 500 ml milk / thicken it"
+  expect outcome("{lines} / {each("serve", "strain it into a bowl / serve")}") == ("custard", 5, 0)
 }
 
 test "a stew is a stew, even if I fried its meat first" {
-  lines = "fry chicken and an onion in oil; add stock; simmer 20 minutes; serve"
+  lines = "fry chicken and an onion in oil / add stock / simmer 20 minutes / serve"
   expect outcome(lines).0 == "chicken and onion stew"
 }
 
 test "a burnt onion doesn't excuse binning good carrots" {
-  expect blame("burn an onion; chop 3 carrots; bin everything") == [(:burnt, 1), (:wasted, 3)]
+  expect blame(after("burn an onion / chop 3 carrots / bin everything"))
+    == [(:burnt, 1), (:wasted, 3)]
 }
 
 test "\"stop stirring\" doesn't take the pan off the heat" {
-  var session = cooked("fry an onion")
+  var session = after("fry an onion")
   expect session.hear("stop stirring") == ["I have stopped. I only stir when I'm told to."]
 }
 
 test "a chicken doesn't soften with its potatoes" {
-  expect cooked("roast a chicken and 4 potatoes").entries[0].story
+  expect after("roast a chicken and 4 potatoes").entries[0].story
     == ["The potatoes and chicken brown and cook through."]
 }
 
 test "the butter and the vegetables around a roast don't burn" {
   (weight, time) = each(("1.5 kg", "for 80 minutes"), ("2 kg", ""))
   lines = "put {weight} chicken, 25 g butter, 4 chopped potatoes, 2 chopped carrots and 10 g salt"
-    + " in a tin; roast at 190 {time}; serve"
+    + " in a tin / roast at 190 {time} / serve"
   expect outcome(lines) == ("baked chicken, potatoes and carrots", 4, 0)
 }
 
 test "nothing burns in a pot roast" {
-  lines = "put 1.5 kg beef, 3 chopped carrots and 500 ml stock in a pot; bake at 160 for 3 hours"
-  expect blame(lines).is_empty()
+  lines = "put 1.5 kg beef, 3 chopped carrots and 500 ml stock in a pot / bake at 160 for 3 hours"
+  expect blame(after(lines)).is_empty()
 }
 
 test "the potatoes go on from browned once the chicken has left them" {
-  lines = "put 1.5 kg chicken, 2 tbsp oil and 4 chopped potatoes in a tin;"
-    + " roast at 190 for 80 minutes; plate the chicken; wait 20 minutes"
-  expect look(lines)[0]
+  lines = "put 1.5 kg chicken, 2 tbsp oil and 4 chopped potatoes in a tin /"
+    + " roast at 190 for 80 minutes / plate the chicken / wait 20 minutes"
+  expect look(after(lines))[0]
     == "- In the tin, in the oven at 190°C: 30 ml oil; 4 potatoes (chopped, browned)."
-  expect cooked("{lines}; wait 1 hour").chef.complaints
+  expect after("{lines} / wait 1 hour").chef.complaints
       .map(each => (each.trouble, each.cause, each.noticed))
     == [(:burnt, 5, 5)]
 }
 
 test "a chicken that's left in the oven after I turn it off doesn't burn" {
-  lines = "bake a chicken at 190; turn off the oven and leave it in the oven for 2 hours"
-  expect last_deed(lines) == "leave the chicken in the tin in the oven, which is off, for 2 hours"
-  expect look(lines) == ["- In the tin, in the oven, which is off: 1400 g chicken (browned)."]
-  expect look("{lines}; take it out of the oven") == ["- In the tin: 1400 g chicken (browned)."]
-  expect blame("{lines}; take it out of the oven").is_empty()
+  lines = "bake a chicken at 190 / turn off the oven and leave it in the oven for 2 hours"
+  expect last_deed(after(lines))
+    == "leave the chicken in the tin in the oven, which is off, for 2 hours"
+  expect look(after(lines))
+    == ["- In the tin, in the oven, which is off: 1400 g chicken (browned)."]
+  expect look(after("{lines} / take it out of the oven"))
+    == ["- In the tin: 1400 g chicken (browned)."]
+  expect blame(after("{lines} / take it out of the oven")).is_empty()
 }
 
 test "a chicken goes on cooking when I turn the oven on again" {
-  lines = "roast a chicken at 190 for 20 minutes; turn the oven off; turn the oven on to 190;"
+  lines = "roast a chicken at 190 for 20 minutes / turn the oven off / turn the oven on to 190 /"
     + " wait 60 minutes"
-  expect look(lines) == ["- In the tin, in the oven at 190°C: 1400 g chicken (browned)."]
-  expect cooked(lines).kitchen.ledger.portions[0].has(:cooked)
+  expect look(after(lines)) == ["- In the tin, in the oven at 190°C: 1400 g chicken (browned)."]
+  expect after(lines).kitchen.ledger.portions[0].has(:cooked)
 }
 
 test "relighting the oven is to blame for the chicken that I forgot in it" {
-  lines = "bake a chicken at 190; turn off the oven; preheat the oven to 180;"
+  lines = "bake a chicken at 190 / turn off the oven / preheat the oven to 180 /"
     + " chill 100 ml milk for 3 hours"
-  expect blame(lines) == [(:burnt, 3)]
+  expect blame(after(lines)) == [(:burnt, 3)]
 }
 
 test "lowering potatoes and eggs into the water leaves the flame alone" {
-  lines = "boil 2 litres of water; chop 2 potatoes; lower them in;"
+  lines = "boil 2 litres of water / chop 2 potatoes / lower them in /"
     + " gently lower 2 eggs into the water"
-  expect look(lines)
+  expect look(after(lines))
     == ["- In the pot, over high heat: 2000 ml water; 2 potatoes (chopped); 2 eggs (in the shell)."]
-  expect last_deed("{lines}; lower the heat") == "put the pot over medium heat"
-  expect blame("{lines}; lower the heat").is_empty()
+  expect last_deed(after("{lines} / lower the heat")) == "put the pot over medium heat"
+  expect blame(after("{lines} / lower the heat")).is_empty()
 }
 
 test "turning my soup down to 160 leaves it on the hob" {
   turn = each("turn it down", "reduce it", "turn it up")
-  lines = "{roast}; simmer 2 chopped carrots in 500 ml stock; {turn} to 160"
-  expect last_deed(lines) == "set the oven to 160°C"
-  expect look(lines)[1] == "- In the pot, over low heat: 2 carrots (chopped, cooked); 500 ml stock."
+  lines = "{roast} / simmer 2 chopped carrots in 500 ml stock / {turn} to 160"
+  expect last_deed(after(lines)) == "set the oven to 160°C"
+  expect look(after(lines))[1]
+    == "- In the pot, over low heat: 2 carrots (chopped, cooked); 500 ml stock."
 }
 
 test "turning the heat down doesn't light the hob under my onion" {
-  var session = cooked(each("chop an onion", "put 200 g flour in a bowl"))
+  var session = after(each("chop an onion", "put 200 g flour in a bowl"))
   expect session.hear("turn the heat down") == ["Turn what down? That isn't on any heat."]
 }
 
 test "straining a blended soup into nothing doesn't bin its stock" {
-  var session =
-    cooked("{roast}; simmer 2 chopped carrots in 500 ml stock; turn it down to 160; blend the soup")
+  var session = after(
+    "{roast} / simmer 2 chopped carrots in 500 ml stock / turn it down to 160 / blend the soup"
+  )
   expect session.hear("strain it") == ["I can't get the stock back out. Nobody can."]
-  expect help.places(session.kitchen) == [
+  expect look(session) == [
     "- In the tin, in the oven at 160°C: 500 g chicken (browned).",
     "- In the pot, over low heat: 2 carrots (mashed, cooked); 500 ml stock.",
   ]
 }
 
 test "he doesn't drop the second of two amounts of the flour" {
-  var session = cooked("put 200 g flour in a bowl")
+  var session = after("put 200 g flour in a bowl")
   expect session.hear("put 50 g of the flour and 100 g of the flour in a pan")
     == ["That is the same food twice. Give me one amount."]
-  expect help.places(session.kitchen) == ["- In the bowl: 200 g flour."]
+  expect look(session) == ["- In the bowl: 200 g flour."]
 }
 
 test "20 to about 25 minutes is 25 minutes" {
-  expect cooked("simmer 500 ml stock for 20 to about 25 minutes").kitchen.seconds == 25 * 60
+  expect after("simmer 500 ml stock for 20 to about 25 minutes").kitchen.seconds == 25 * 60
 }
 
 test "beef mince is mince, and beef steak is steak" {
-  expect last_deed(each("fry 500 g beef mince", "fry 2 beef steaks"))
+  expect last_deed(after(each("fry 500 g beef mince", "fry 2 beef steaks")))
     == "fry 500 g beef in the pan over medium heat for 4 minutes 10 seconds"
-  expect cooked("roast 1 kg beef {each("mince", "steak", "steaks")}").kitchen.seconds
-    == 12 * 60 + 10
+  expect after("roast 1 kg beef {each("mince", "steak", "steaks")}").kitchen.seconds == 12 * 60 + 10
 }

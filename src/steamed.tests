@@ -1,6 +1,5 @@
 // Tries steaming.
-import ./conversations { check_same_answer }
-import ./meals { after, blame, check_refused, covered, look, verdict }
+import ./meals { after, blame, check_refused, check_same_answer, covered, look, verdict }
 import ./pantry { Ingredient }
 import ./session { Session }
 import ./help

@@ -1,11 +1,9 @@
 // "Stirring" and "whisking", said in passing.
-import ./conversations {
-  Ending, FewLines, Food, Line, Opening, check_same_answer, session_after, spoken,
-}
+import ./conversations { Ending, FewLines, Food, Line, Opening, after_any }
 import ./ledger { Place }
 import ./steps { read_step }
 import ./vocabulary { Verb }
-import ./meals { after, blame, check_refused, verdict }
+import ./meals { after, blame, check_refused, check_same_answer, verdict }
 import ./session { Session }
 
 test "flour and milk that are added while stirring make béchamel" {
@@ -41,8 +39,7 @@ test "whatever the job, he stirs or whisks, or else refuses" (
   food: Food,
   ending: Ending,
 ) {
-  var start = session_after([opening.line, "add pepper"])
-  for line in lines { _ = start.hear(spoken(line)) }
+  var start = after_any("{opening.line} / add pepper", lines)
 
   // Mashing and kneading are ways of stirring already.
   for verb in Verb.all.filter(each => each is not :mash | :knead) {
@@ -70,8 +67,7 @@ test "food that's stirred in goes where it would have without the stirring" (
   lines: FewLines,
   food: Food,
 ) {
-  var start = session_after([opening.line])
-  for line in lines { _ = start.hear(spoken(line)) }
+  var start = after_any(opening.line, lines)
 
   for verb in ["add", "pour", "pour in", "put"] {
     for place in ["", "in the pan", "into a bowl", "onto the plate", "over low heat"] {

@@ -1,6 +1,6 @@
 // "Stir it in", straight after food is added.
-import ./conversations { Ending, FewLines, Food, Opening, check_same_answer, session_after, spoken }
-import ./meals { after, look, verdict }
+import ./conversations { Ending, FewLines, Food, Opening, after_any }
+import ./meals { after, check_same_answer, look, verdict }
 import ./session { Session }
 import ./vocabulary { Verb }
 
@@ -61,8 +61,7 @@ test "however food was added to other food, stirring it in is just stirring" (
   food: Food,
   ending: Ending,
 ) {
-  var start = session_after(["put rice in a bowl", opening.line])
-  for line in lines { _ = start.hear(spoken(line)) }
+  var start = after_any("put rice in a bowl / {opening.line}", lines)
 
   for verb in Verb.all {
     var session = copy start
@@ -130,8 +129,7 @@ test "adding food, stirring it in, is adding it, stirring" (
   food: Food,
   ending: Ending,
 ) {
-  var start = session_after(["put rice in a bowl", opening.line])
-  for line in lines { _ = start.hear(spoken(line)) }
+  var start = after_any("put rice in a bowl / {opening.line}", lines)
 
   for line in [
     "add % @, *",

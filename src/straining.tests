@@ -1,5 +1,6 @@
 // Strains every kind of sauce in every way.
-import ./conversations { FewLines, Food, session_after, spoken }
+import ./conversations { FewLines, Food, spoken }
+import ./meals { after }
 import ./dishes
 import ./food
 import ./ledger { Place, Vessel }
@@ -7,54 +8,54 @@ import ./pantry { Ingredient }
 
 // Each is made in the first pot, and has no pieces.
 table Smooth  | liquid: Ingredient | lines: Str {
-  bechamel    | :milk              | "melt butter in a pot. stir in 30 g flour. whisk in 400 ml milk. thicken it"
-  mornay      | :milk              | "melt butter in a pot. stir in 30 g flour. whisk in 400 ml milk and cheese. thicken it"
-  parsley     | :milk              | "mix butter and 30 g flour in a pot. melt it. whisk in 400 ml milk. thicken it. add parsley"
-  lumpy       | :milk              | "put 400 ml milk and 30 g flour in a pot. simmer until thick"
-  unthickened | :milk              | "melt butter in a pot. stir in 30 g flour. whisk in 400 ml milk"
-  gravy       | :stock             | "melt butter in a pot. stir in 30 g flour. stir in stock and salt. thicken it"
-  custard     | :milk              | "whisk 3 eggs, sugar and 500 ml milk in a pot. thicken it"
-  yolks_first | :milk              | "whisk 4 yolks and sugar in a pot. whisk in 400 ml milk. thicken it"
+  bechamel    | :milk              | "melt butter in a pot / stir in 30 g flour / whisk in 400 ml milk / thicken it"
+  mornay      | :milk              | "melt butter in a pot / stir in 30 g flour / whisk in 400 ml milk and cheese / thicken it"
+  parsley     | :milk              | "mix butter and 30 g flour in a pot / melt it / whisk in 400 ml milk / thicken it / add parsley"
+  lumpy       | :milk              | "put 400 ml milk and 30 g flour in a pot / simmer until thick"
+  unthickened | :milk              | "melt butter in a pot / stir in 30 g flour / whisk in 400 ml milk"
+  gravy       | :stock             | "melt butter in a pot / stir in 30 g flour / stir in stock and salt / thicken it"
+  custard     | :milk              | "whisk 3 eggs, sugar and 500 ml milk in a pot / thicken it"
+  yolks_first | :milk              | "whisk 4 yolks and sugar in a pot / whisk in 400 ml milk / thicken it"
   raw_custard | :milk              | "whisk 3 eggs, sugar and 500 ml milk in a pot"
-  raw_yolks   | :milk              | "whisk 4 yolks and sugar in a pot. whisk in 400 ml milk"
+  raw_yolks   | :milk              | "whisk 4 yolks and sugar in a pot / whisk in 400 ml milk"
   rich        | :cream             | "whisk 4 yolks, vanilla and 400 ml cream in a pot"
-  warming     | :milk              | "whisk 3 eggs and 500 ml milk in a pot. simmer it for 3 minutes"
-  slurry      | :stock             | "whisk 30 g flour and 60 ml water in a pot. whisk in 500 ml stock"
-  ganache     | :cream             | "melt chocolate in a pot. stir in cream"
-  caramel     | :cream             | "brown 100 g sugar in a pot. stir in cream"
-  hollandaise | :lemon             | "melt 100 g butter in a pot. whisk in 2 yolks and a lemon. cook it gently"
+  warming     | :milk              | "whisk 3 eggs and 500 ml milk in a pot / simmer it for 3 minutes"
+  slurry      | :stock             | "whisk 30 g flour and 60 ml water in a pot / whisk in 500 ml stock"
+  ganache     | :cream             | "melt chocolate in a pot / stir in cream"
+  caramel     | :cream             | "brown 100 g sugar in a pot / stir in cream"
+  hollandaise | :lemon             | "melt 100 g butter in a pot / whisk in 2 yolks and a lemon / cook it gently"
   mayonnaise  | :oil               | "whisk a yolk and 150 ml oil in a pot"
   vinaigrette | :vinegar           | "whisk 3 tbsp oil and 1 tbsp vinegar in a pot"
-  tomato      | :passata           | "fry an onion in oil in a pot. add passata. thicken it. blend it"
+  tomato      | :passata           | "fry an onion in oil in a pot / add passata / thicken it / blend it"
   cream       | :cream             | "reduce 300 ml cream with salt in a pot"
-  pan         | :wine              | "brown butter in a pot. add wine. reduce it"
+  pan         | :wine              | "brown butter in a pot / add wine / reduce it"
 }
 
 const first_pot = Place.vessel(Vessel { ware: :pot, number: 1 })
 const first_bowl = Place.vessel(Vessel { ware: :bowl, number: 1 })
 
 const blended: List<Text> = [
-  "simmer 2 carrots in salted stock. blend it",
-  "simmer 2 potatoes and an onion in a litre of water. blend it. add cream and parsley",
+  "simmer 2 carrots in salted stock / blend it",
+  "simmer 2 potatoes and an onion in a litre of water / blend it / add cream and parsley",
 ]
 
 test "a smooth sauce or soup is all poured into the vessel that I name" {
   lines = each(Smooth.all.map(each => "{each.lines}") + blended)
-  start = session_after([lines]).kitchen.ledger.at(first_pot)
+  start = after(lines).kitchen.ledger.at(first_pot)
   for thing in ["", "it", "them", "the sauce", "the mixture", "the pot", "everything"] {
     for (target, place) in [("into a bowl", first_bowl), ("onto the plate", Place.plate)] {
-      after = session_after([lines, "strain {thing} {target}"]).kitchen.ledger
+      after = after("{lines} / strain {thing} {target}").kitchen.ledger
       expect food.totals(after.at(place)) == food.totals(start)
     }
   }
 
-  halved = session_after([lines, "drain half of it into a bowl"]).kitchen.ledger
+  halved = after("{lines} / drain half of it into a bowl").kitchen.ledger
   expect food.totals(halved.at(first_bowl)) == food.totals(halved.at(first_pot))
     and halved.at(:bin).is_empty()
 }
 
 test "he refuses to strain a sauce that has no other vessel to go to" {
-  start = session_after([each(Smooth.all).lines])
+  start = after(each(Smooth.all).lines)
   for thing in ["", "it", "the sauce", "the pot", "everything"] {
     for target in ["", "into the sink", "back into the pot", "off the heat"] {
       var session = copy start
@@ -68,13 +69,13 @@ test "he refuses to strain a sauce with pieces in it" {
   pieces = each(
     "add peas",
     "add an egg",
-    "knead 10 g flour and 5 ml water in a tin. add the dough to pot 1",
+    "knead 10 g flour and 5 ml water in a tin / add the dough to pot 1",
   )
 
   // Egg or flour stops these two from being sauces, and he then pours off their cream if he's
   // asked.
   sauce = each(Smooth.all.filter(each => pieces == "add peas" or each is not :ganache | :caramel))
-  start = session_after([sauce.lines, pieces])
+  start = after("{sauce.lines} / {pieces}")
   for thing in ["it", "them", "the sauce", "the peas", "the egg", "the pot", "half of it"] {
     var session = copy start
     _ = session.hear("drain {thing} into a bowl")
@@ -84,7 +85,7 @@ test "he refuses to strain a sauce with pieces in it" {
 
 test "food that's drained along with a sauce only loses its own water" {
   line = "drain the pasta and {each("the sauce", "half the sauce")} into a bowl"
-  after = session_after([Smooth.custard.lines, "put pasta and water in a pan", line]).kitchen.ledger
+  after = after("{Smooth.custard.lines} / put pasta and water in a pan / {line}").kitchen.ledger
   expect food.names(after.at(:bin)) == "water"
   expect Set.of(after.at(first_bowl).map(each => each.ingredient))
     == Set.of([Ingredient.pasta, :egg, :sugar, :milk])
@@ -94,7 +95,7 @@ test "whatever came before, straining never parts a sauce from its own liquid" (
   sauce: Smooth,
   lines: FewLines,
 ) {
-  var start = session_after([sauce.lines])
+  var start = after(sauce.lines)
   own = start.kitchen.ledger.ids_at(first_pot)
   for line in lines { _ = start.hear(spoken(line)) }
 
@@ -126,7 +127,7 @@ test "he refuses to strain a blended soup or a smoothie that has nowhere to go" 
     ("blend a banana and 200 ml milk in a pot", "milk"),
     ("blend strawberries and 100 ml water in a pot", "water"),
   )
-  start = session_after([lines, each("taste it", "add peas", "put it in a bowl", "plate it")])
+  start = after("{lines} / {each("taste it", "add peas", "put it in a bowl", "plate it")}")
   for thing in ["", "it", "them", "the soup", "the mixture", "the {liquid}", "half the {liquid}"] {
     for target in ["", "into the sink", "off the heat", "for a minute"] {
       var session = copy start
@@ -139,8 +140,8 @@ test "he refuses to strain a blended soup or a smoothie that has nowhere to go" 
 
 test "mash, and pasta with a little crushed garlic, are drained as usual" {
   lines = each(
-    "boil 1 kg potatoes in 400 ml water for 20 minutes on low. mash them",
-    "crush garlic in a pot. add pasta and a litre of water. boil it, stirring",
+    "boil 1 kg potatoes in 400 ml water for 20 minutes on low / mash them",
+    "crush garlic in a pot / add pasta and a litre of water / boil it, stirring",
   )
-  expect food.names(session_after([lines, "drain it"]).kitchen.ledger.at(:bin)) == "water"
+  expect food.names(after("{lines} / drain it").kitchen.ledger.at(:bin)) == "water"
 }

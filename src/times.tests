@@ -30,7 +30,7 @@ test "he refuses a time that's said twice" {
 }
 
 // It's none if he refuses.
-fn seconds_for(time: Str) -> Int? {
+fn seconds_read(time: Str) -> Int? {
   all = orders.parse("simmer it for {time}") catch _ { return none }
   try all[0].seconds
 }
@@ -42,14 +42,14 @@ test "he reads any time as he writes it, and takes the second of a range" (
   second: Length,
 ) {
   (start, end) = (prose.duration(first), prose.duration(second))
-  expect seconds_for(end) == second
-  for link in ["to", "to about", "up to"] { expect seconds_for("{start} {link} {end}") == second }
+  expect seconds_read(end) == second
+  for link in ["to", "to about", "up to"] { expect seconds_read("{start} {link} {end}") == second }
 
   for line in [
     "# (%)", "# (% per side)", "#, % on each side", "# for %", "# on low and %", "#, stirring %",
   ] {
     time = line.replace("#", start).replace("%", end)
-    expect (time, seconds_for(time)) == (time, none)
+    expect (time, seconds_read(time)) == (time, none)
   }
 }
 
@@ -69,7 +69,7 @@ test "two parts are one time only as whole hours, minutes and seconds, in order 
 
       for link in [" ", " and ", ", ", ", and about "] {
         time = "{first} {first_unit}{link}{second} {second_unit}"
-        expect (time, seconds_for(time)) == (time, expected)
+        expect (time, seconds_read(time)) == (time, expected)
       }
     }
   }
@@ -77,13 +77,13 @@ test "two parts are one time only as whole hours, minutes and seconds, in order 
 
 test "a time needs no digits to count as one" {
   (time, seconds) = each(("overnight", 28_800), ("half an hour", 1800), ("another hour", 3600))
-  expect seconds_for("5 minutes to {time}") == seconds
-    and seconds_for("{time} to 9 hours") == 32_400
-  expect seconds_for("8 hours, {time}") is none and seconds_for("{time}, 8 hours") is none
+  expect seconds_read("5 minutes to {time}") == seconds
+    and seconds_read("{time} to 9 hours") == 32_400
+  expect seconds_read("8 hours, {time}") is none and seconds_read("{time}, 8 hours") is none
 }
 
-expect seconds_for("1 hour 10 to 15 minutes") == 4500
-expect seconds_for("1 minute 30 seconds per side") == 90
-expect seconds_for("6 minutes, 2 to 3 minutes per side") is none
-expect seconds_for("overnight and 5 minutes") is none
-expect seconds_for("1 minute to 2 minutes to 3 minutes") is none
+expect seconds_read("1 hour 10 to 15 minutes") == 4500
+expect seconds_read("1 minute 30 seconds per side") == 90
+expect seconds_read("6 minutes, 2 to 3 minutes per side") is none
+expect seconds_read("overnight and 5 minutes") is none
+expect seconds_read("1 minute to 2 minutes to 3 minutes") is none

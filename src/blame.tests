@@ -2,7 +2,7 @@
 // him to name that very one. It doesn't read the kitchen's records of who moved or heated what.
 import ./chef { Complaint, Trouble }
 import ./conversations { Boiling, FewLines, Lines, Opening, converse, spoken }
-import ./meals { after }
+import ./meals { after, first_pot }
 import ./food
 import ./ledger { Change, Place, Portion, Step, Vessel }
 import ./liquids
@@ -271,7 +271,7 @@ test "a burn after draining is never blamed on an instruction before it" (
 ) {
   var session = Session.new(), witness = Witness {}
   for line in ["{boiling.line}"] + earlier.map(spoken) { _ = witness.dictate(edit session, line) }
-  ids = session.kitchen.ledger.ids_at(:vessel(Vessel { ware: :pot, number: 1 }))
+  ids = session.kitchen.ledger.ids_at(first_pot)
   unburnt = ids.filter(id => not session.kitchen.ledger.portions[id].has(:burnt))
   holds_liquid = not liquids.sauce_liquid(session.kitchen.ledger, ids).is_empty()
     or liquids.is_blended(session.kitchen.ledger.get(ids))

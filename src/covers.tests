@@ -1,7 +1,7 @@
 // Tries covering and uncovering, in whole conversations.
 import ./conversations { FewLines, Food, Opening, after_any }
 import ./meals {
-  after, blame, check_refused, check_same_answer, covered, look, seconds_for, verdict,
+  Verdict, after, blame, check_refused, check_same_answer, covered, look, seconds_for, verdict,
 }
 import ./pantry { Ingredient }
 import ./session { Session }
@@ -220,9 +220,7 @@ test "a covered stew doesn't dry out in two hours" {
       + " 2 carrots (chopped, cooked); 500 ml stock.",
   ]
   expect session.entries.size + 1 == steps
-  for words in ["this is: BEEF AND CARROT STEW.", "(4 of 5)", "After 0 complaints"] {
-    expect verdict(session).contains(words)
-  }
+  expect verdict(session) == Verdict { dish: "BEEF AND CARROT STEW", stars: 4, complaints: 0 }
 }
 
 test "a chicken cooks through under foil, and browns once that's off" {

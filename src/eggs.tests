@@ -1,19 +1,15 @@
 // Tries separating eggs.
 import ./conversations { FewLines, Food, Opening, after_any }
 import ./help
-import ./meals { after, blame, check_refused, check_same_answer, look, verdict }
+import ./meals {
+  Verdict, after, blame, check_refused, check_same_answer, ending, ingredients, look, verdict,
+}
 import ./session { Session }
 import ./review
 import ./narration
 import ./kitchen
 import ./ledger
 import ./pantry
-
-fn ingredients(session: Session) -> List<Text> {
-  recipe = verdict(session)
-  listing = recipe.cut_text("\nIngredients\n").1 else panic("the recipe has no ingredients")
-  listing.cut_text("\n\n").0.lines().map(line => "{line.trim_prefix("- ")}")
-}
 
 test "he fetches and separates eggs in one step, which takes as long as cracking them" {
   session = after("separate 4 eggs")
@@ -163,22 +159,16 @@ test "the yolks make custard, and the whites are left over" {
       + " / stir over low heat until thick"
   )
   expect ingredients(session) == ["4 eggs", "50 g sugar", "500 ml milk"]
-  for words in [
-    "this is: CUSTARD.",
-    "(5 of 5)",
-    "After 0 complaints",
-    "\n5. Serve",
-    "- In bowl 2: 4 egg whites.",
-  ] {
-    expect verdict(session).contains(words)
-  }
+  expect verdict(session) == Verdict { dish: "CUSTARD", stars: 5, complaints: 0 }
+  expect ending(session).contains("\n5. Serve")
+  expect ending(session).contains("- In bowl 2: 4 egg whites.")
 }
 
 test "the whites make meringue, and only binning the yolks is waste" {
   meringue = "whisk the whites until stiff / whisk in 150 g sugar / bake at 120 for 90 minutes"
-  for words in ["this is: MERINGUE.", "(4 of 5)", "After 0 complaints", "the plate: 3 egg whites"] {
-    expect verdict(after("separate 3 eggs / {meringue}")).contains(words)
-  }
+  session = after("separate 3 eggs / {meringue}")
+  expect verdict(session) == Verdict { dish: "MERINGUE", stars: 4, complaints: 0 }
+  expect ending(session).contains("the plate: 3 egg whites")
 
   expect blame(after("separate 3 eggs / discard the yolks / {meringue} / serve")) == [(:wasted, 2)]
 }

@@ -1,7 +1,7 @@
 // Several goals after one "until".
 import ./actions
 import ./kitchen { Goal }
-import ./meals { after, check_same_answer, verdict }
+import ./meals { Verdict, after, check_same_answer, verdict }
 
 test "he roasts until it's both cooked and golden" {
   (line, time) = each(
@@ -13,7 +13,7 @@ test "he roasts until it's both cooked and golden" {
   )
   session = after(line)
   expect session.entries[0].deed.ends_with(" for {time}")
-  expect verdict(session).contains("(4 of 5)") and verdict(session).contains("After 0 complaints")
+  expect verdict(session) is Verdict { stars: 4, complaints: 0, .. }
 }
 
 test "he fries an onion until it's both golden and soft" {

@@ -1,10 +1,7 @@
 // Divides each kind of food, and asks for the rest of it in every way.
-import ./meals { after }
+import ./meals { after, first_pot, first_tin }
 import ./food
 import ./ledger { Place, Vessel }
-
-const tin = Place.vessel(Vessel { ware: :tin, number: 1 })
-const pot = Place.vessel(Vessel { ware: :pot, number: 1 })
 
 table Divided | line: Str {
   flour       | "take 200 g flour"
@@ -30,11 +27,11 @@ const rests: List<Text> = [
 fn check_rest_moves(lines: Str, words: Str) {
   before = after(lines).kitchen.ledger
   left = before.at(before.portions[0].place)
-  for (name, place) in [("a pot", pot), ("the plate", Place.plate), ("the bin", Place.bin)] {
+  for (name, place) in [("a pot", first_pot), ("the plate", Place.plate), ("the bin", Place.bin)] {
     line = "put {words} in {name}"
     moved = after("{lines} / {line}").kitchen.ledger
     expect (line, food.totals(moved.at(place))) == (line, food.totals(left))
-    expect (line, moved.at(tin)) == (line, before.at(tin))
+    expect (line, moved.at(first_tin)) == (line, before.at(first_tin))
   }
 }
 

@@ -1,6 +1,6 @@
 // Mashing some of the food in a vessel.
 import ./conversations { Ending, FewLines, Food, Opening, after_any }
-import ./meals { after, look, verdict }
+import ./meals { Verdict, after, ending, look, verdict }
 import ./pantry { Ingredient }
 
 const roast = "roast a chicken with 4 potatoes and salt"
@@ -8,15 +8,14 @@ const roast = "roast a chicken with 4 potatoes and salt"
 test "mashing the potatoes leaves the chicken whole" {
   expect look(after("{roast} / mash the potatoes"))[0]
     .ends_with(": 1400 g chicken (browned); 4 potatoes (mashed, browned); 2 g salt.")
-  for words in [": BAKED CHICKEN WITH POTATO MASH.", "(4 of 5)", "After 0 complaints"] {
-    expect verdict(after("{roast} / mash the potatoes / plate everything")).contains(words)
-  }
+  expect verdict(after("{roast} / mash the potatoes / plate everything"))
+    == Verdict { dish: "BAKED CHICKEN WITH POTATO MASH", stars: 4, complaints: 0 }
 }
 
 test "with no food named, he mashes and names both" {
   session = after("{roast} / mash {each("everything", "them", "it", "the tin")} / plate everything")
   expect session.entries[1].deed == "mash the chicken and potatoes in the tin"
-  expect verdict(session).contains(": CHICKEN AND POTATO MASH.")
+  expect verdict(session).dish == "CHICKEN AND POTATO MASH"
 }
 
 test "crushing the garlic leaves the chicken whole, even if they've been stirred" {
@@ -24,7 +23,7 @@ test "crushing the garlic leaves the chicken whole, even if they've been stirred
     after("fry chicken with garlic and salt{each("", ", stirring")} on low / crush the garlic")
   expect session.entries[1].deed == "mash the garlic in the pan"
   expect look(session)[0].contains("200 g chicken (cooked); 5 g garlic (mashed, cooked)")
-  expect not verdict(session).contains("MASH")
+  expect not ending(session).contains("MASH")
 }
 
 test "the other pieces stay as they were, whatever they are" (other: Ingredient) {
@@ -98,7 +97,7 @@ test "a dish isn't called a mash of the pieces that he left whole" {
     ("{roast} / mash the potatoes / mash butter into the mash", "BAKED CHICKEN WITH POTATO MASH"),
     ("steam 4 potatoes / mash the potatoes / add grated cheese", "POTATO AND CHEESE MASH"),
   )
-  expect verdict(after(lines)).contains(": {title}.")
+  expect verdict(after(lines)).dish == title
 }
 
 test "the mash can leave without the chicken" {

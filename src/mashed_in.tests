@@ -1,6 +1,6 @@
 // Mashing some food into other food.
 import ./conversations { Ending, FewLines, Food, Opening, after_any }
-import ./meals { after, look, verdict }
+import ./meals { Verdict, after, look, verdict }
 import ./pantry { Ingredient }
 import ./session { Session }
 
@@ -16,13 +16,11 @@ test "mashing in butter mashes the potatoes" {
   )
   session = after("{potatoes} / {line}")
   expect session.entries[3].deed.starts_with("mash the potatoes")
-  for words in [": POTATO MASH.", "(3 of 5)", "After 0 complaints"] {
-    expect verdict(session).contains(words)
-  }
+  expect verdict(session) == Verdict { dish: "POTATO MASH", stars: 3, complaints: 0 }
 }
 
 test "so does mashing in cheese" {
-  expect verdict(after("{potatoes} / mash in 50 g cheese")).contains(": POTATO AND CHEESE MASH.")
+  expect verdict(after("{potatoes} / mash in 50 g cheese")).dish == "POTATO AND CHEESE MASH"
 }
 
 test "it leaves the chicken whole" {
@@ -30,9 +28,8 @@ test "it leaves the chicken whole" {
     after("roast a chicken with 4 potatoes and salt / mash in 30 g butter / plate everything")
   expect session.entries[1].deed == "mash the potatoes and 30 g butter in the tin"
   expect look(session)[0].contains("1400 g chicken (browned)")
-  for words in [": BAKED CHICKEN WITH POTATO MASH.", "(4 of 5)", "After 0 complaints"] {
-    expect verdict(session).contains(words)
-  }
+  expect verdict(session)
+    == Verdict { dish: "BAKED CHICKEN WITH POTATO MASH", stars: 4, complaints: 0 }
 }
 
 test "crushing garlic into a pan leaves the onion alone" {
@@ -46,7 +43,7 @@ test "he mashes what I name, and nothing else beside a mash" {
     ("mash the carrots into the potatoes", "POTATO AND CARROT MASH"),
     ("mash the potatoes / mash in 30 g butter", "POTATO MASH WITH BOILED CARROTS"),
   )
-  expect verdict(after("{roots} / {lines}")).contains(": {title}.")
+  expect verdict(after("{roots} / {lines}")).dish == title
 }
 
 // `line` mashes just these of the ingredients that were out, and its step names them.

@@ -1,8 +1,13 @@
 // Dictates a meal, and reads back how it went.
 import ./chef { Trouble }
 import ./help
-import ./ledger
+import ./ledger { Place, Vessel }
 import ./session { Session }
+
+pub const first_bowl = Place.vessel(Vessel { ware: :bowl, number: 1 })
+pub const first_pan = Place.vessel(Vessel { ware: :pan, number: 1 })
+pub const first_pot = Place.vessel(Vessel { ware: :pot, number: 1 })
+pub const first_tin = Place.vessel(Vessel { ware: :tin, number: 1 })
 
 // A slash separates the lines, and he has to follow each.
 pub fn after(lines: Str) -> Session {
@@ -51,9 +56,35 @@ pub fn check_same_answer(start: Session, line: Str, plain: Str) {
 fn unquoted(line: Str) -> Text { "{line.cut('"').0}{line.cut_last('"').1 else ""}" }
 
 // All that he says as he serves.
-pub fn verdict(start: Session) -> Text {
+pub fn ending(start: Session, serving: Str = "serve") -> Text {
   var session = copy start
-  session.hear("serve").join("\n")
+  answer = session.hear(serving).join("\n")
+  expect session.is_over
+  answer
+}
+
+pub data Verdict { dish: Text, stars: Int, complaints: Int }
+
+// Reads the verdict from what he says as he serves.
+pub fn verdict(start: Session, serving: Str = "serve") -> Verdict {
+  said = ending(start, serving)
+  stars = said.count("★")
+  expect said.contains("({stars} of 5)")
+  Verdict {
+    dish: between(said, "this is: ", "."),
+    stars,
+    complaints: between(said, "(After ", " complaint").to_int() else panic("not a count"),
+  }
+}
+
+// The ingredients that the recipe lists.
+pub fn ingredients(start: Session) -> List<Text> {
+  between(ending(start), "\nIngredients\n", "\n\n").lines().map(line => "{line.trim_prefix("- ")}")
+}
+
+fn between(text: Str, lead: Str, end: Str) -> Text {
+  rest = text.cut_text(lead).1 else panic("he never says that")
+  rest.cut_text(end).0
 }
 
 // Names all that's covered.

@@ -1,17 +1,14 @@
-import ./ledger { Vessel }
+import ./meals { first_bowl, first_pan }
 import ./orders { Refusal }
-
-const bowl = Place.vessel(Vessel { ware: :bowl, number: 1 })
-const pan = Place.vessel(Vessel { ware: :pan, number: 1 })
 
 // There's butter in the pan, and after that flour and salt went in the bowl.
 fn planned(line: Str) -> Plan {
   var kitchen = Kitchen.new(), memory = Memory.new()
   memory.touch(kitchen.fetch(:pan))
-  _ = kitchen.add(Measure { ingredient: :butter, amount: 30 * gram }, pan)
+  _ = kitchen.add(Measure { ingredient: :butter, amount: 30 * gram }, first_pan)
   memory.touch(kitchen.fetch(:bowl))
-  _ = kitchen.add(Measure { ingredient: :flour, amount: 100 * gram }, bowl)
-  _ = kitchen.add(Measure { ingredient: :salt, amount: 2 * gram }, bowl)
+  _ = kitchen.add(Measure { ingredient: :flour, amount: 100 * gram }, first_bowl)
+  _ = kitchen.add(Measure { ingredient: :salt, amount: 2 * gram }, first_bowl)
   plan(kitchen, memory, orders.parse(line)[0])
 }
 
@@ -30,13 +27,13 @@ expect scooped("put 10 g of the butter in the bowl") == [10_000]
 
 test "each verb has a usual place" {
   (line, site) = each(
-    ("add milk", Site.at(bowl)),
-    ("add the butter", Site.at(bowl)),
+    ("add milk", Site.at(first_bowl)),
+    ("add the butter", Site.at(first_bowl)),
     ("chop an onion", Site.clean(:board)),
-    ("fry an onion", Site.at(pan)),
-    ("melt the butter", Site.at(pan)),
+    ("fry an onion", Site.at(first_pan)),
+    ("melt the butter", Site.at(first_pan)),
     ("beat 2 eggs", Site.clean(:bowl)),
-    ("beat in 2 eggs", Site.at(bowl)),
+    ("beat in 2 eggs", Site.at(first_bowl)),
     ("boil a litre of water", Site.clean(:pot)),
     ("bake it", Site.clean(:tin)),
     ("serve", Site.at(:plate)),

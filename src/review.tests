@@ -1,10 +1,4 @@
-import ./meals
-
-// The stars that he prints for a meal.
-fn stars_for(lines: Str) -> Int {
-  var session = meals.after(lines)
-  session.hear("serve").sum(line => line.count("★"))
-}
+import ./meals { after, verdict }
 
 const good_meal = "melt butter / stir in 30 g flour / whisk in 400 ml milk / simmer until thick /"
   + " plate it / sear a steak with salt in a pan / plate it"
@@ -18,7 +12,7 @@ test "one bite of raw or burnt food takes a five-star meal down to one" {
     raw.map(name => "put 1 g {name} on the plate")
       + ["fry 1 g chicken in a pot for 6 minutes / plate it", "burn 1 g onion in a pot / plate it"]
   )
-  expect stars_for("{good_meal} / {spoiling}") == 1
+  expect verdict(after("{good_meal} / {spoiling}")).stars == 1
 }
 
 test "food that's eaten raw costs no stars" {
@@ -28,5 +22,5 @@ test "food that's eaten raw costs no stars" {
     "whisk a yolk and 150 ml oil / plate it",
     "whisk 1 g egg white / plate it",
   )
-  expect stars_for("{good_meal} / {extra}") == 5
+  expect verdict(after("{good_meal} / {extra}")).stars == 5
 }

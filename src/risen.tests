@@ -1,8 +1,7 @@
 // "Until risen", for food that's cooking and for dough that's proving.
 import ./conversations { FewLines, Food, Opening, after_any }
 import ./kitchen { Goal }
-import ./meals { after, blame, check_same_answer, verdict }
-import ./session { Session }
+import ./meals { Verdict, after, blame, check_same_answer, last_deed, verdict }
 import ./vocabulary { Verb }
 
 const sponge =
@@ -10,32 +9,29 @@ const sponge =
 
 const dough = "mix 500 g flour, 7 g yeast, 10 g salt and 300 ml water / knead"
 
-fn check_dish(session: Session, time: Str, title: Str, stars: Int) {
-  expect session.entries[session.entries.size - 1].deed.ends_with(" for {time}")
-  for words in [": {title}.", "({stars} of 5)", "After 0 complaints"] {
-    expect verdict(session).contains(words)
-  }
-}
-
 test "a sponge that's baked until risen doesn't burn" {
   (goals, time, stars) = each(
     ("risen and golden", "13 minutes 10 seconds", 5),
     ("golden and risen", "13 minutes 10 seconds", 5),
     ("risen", "10 minutes 10 seconds", 4),
   )
-  check_dish(after("{sponge} / bake at 180 until {goals}"), time, "CAKE", stars)
+  session = after("{sponge} / bake at 180 until {goals}")
+  expect last_deed(session).ends_with(" for {time}")
+  expect verdict(session) == Verdict { dish: "CAKE", stars, complaints: 0 }
 }
 
 test "nor does a Yorkshire pudding" {
   session =
     after("whisk 100 g flour, 2 eggs, 200 ml milk and salt / bake at 220 until risen and golden")
-  check_dish(session, "10 minutes 20 seconds", "YORKSHIRE PUDDING", 5)
+  expect last_deed(session).ends_with(" for 10 minutes 20 seconds")
+  expect verdict(session) == Verdict { dish: "YORKSHIRE PUDDING", stars: 5, complaints: 0 }
 }
 
 test "nor does a pancake" {
   session =
     after("whisk 100 g self raising flour, 1 egg and 150 ml milk / fry until risen and golden")
-  check_dish(session, "3 minutes 40 seconds", "PANCAKE", 5)
+  expect last_deed(session).ends_with(" for 3 minutes 40 seconds")
+  expect verdict(session) == Verdict { dish: "PANCAKE", stars: 5, complaints: 0 }
 }
 
 test "dough rises as it proves, and cooks through as it bakes" {
@@ -45,7 +41,8 @@ test "dough rises as it proves, and cooks through as it bakes" {
   )
   session = after("{dough} / {proving} / bake at 220 until risen and golden")
   expect session.entries[2].deed.ends_with(" for 24 minutes 40 seconds")
-  check_dish(session, baking, "BREAD", 5)
+  expect last_deed(session).ends_with(" for {baking}")
+  expect verdict(session) == Verdict { dish: "BREAD", stars: 5, complaints: 0 }
 }
 
 table Cooking | words: Str {

@@ -2,7 +2,7 @@
 import ./conversations {
   Boiling, FewLines, Food, Jumble, Lines, Opening, after_any, converse, jumbled, spoken,
 }
-import ./meals { after, check_same_answer }
+import ./meals { after, check_same_answer, first_bowl, first_pot, first_tin }
 import ./ledger { Change, Place, Portion, Vessel, Ware }
 import ./pantry { Ingredient }
 import ./session { Session }
@@ -194,8 +194,6 @@ test "no jumble of words that he knows makes him panic" (opening: Opening, lines
 
   _ = session.hear_silence()
 }
-
-const first_pot = Place.vessel(Vessel { ware: :pot, number: 1 })
 
 test "frying something else leaves boiled, drained food to itself" {
   boiling = each(Boiling.all.map(each => "{each.line}") + ["boil rice and water in a pan"])
@@ -521,7 +519,7 @@ test "a liquid that's moved by name takes no pieces with it" {
     "stir * from the pot into a bowl",
     "drain * into a bowl",
   )
-  check_pouring(each(Bath.all), line, :vessel(Vessel { ware: :bowl, number: 1 }))
+  check_pouring(each(Bath.all), line, first_bowl)
 }
 
 test "every way of moving all the water counts as draining" {
@@ -737,8 +735,6 @@ test "cutting what's raw, runny or in curds is still wasted effort" {
     each => each.trouble == :pointless and each.cause == session.kitchen.step
   )
 }
-
-const first_tin = Place.vessel(Vessel { ware: :tin, number: 1 })
 
 test "whatever came before, draining food into a vessel bins nothing that was in it" (
   bath: Bath,

@@ -1,4 +1,4 @@
-import ./meals { after, blame, deeds, last_deed, look }
+import ./meals { Verdict, after, blame, deeds, last_deed, look, verdict }
 
 test "a forgotten pan is blamed on the instruction that left it on the heat" {
   var session =
@@ -68,14 +68,15 @@ test "a line stops at the first order that he can't follow" {
 }
 
 // All that he says once the lines have been followed and the cook goes quiet.
-fn ending(lines: Str) -> Text {
+fn after_silence(lines: Str) -> Text {
   var session = after(lines)
   session.hear_silence().join("\n")
 }
 
 test "the ending names the dish and reviews it" {
-  expect ending("beat 3 eggs with salt / melt butter / pour in the eggs / fry for 20 minutes")
-      .lines()[..5]
+  expect after_silence(
+    "beat 3 eggs with salt / melt butter / pour in the eggs / fry for 20 minutes"
+  ).lines()[..5]
     == [
       "[5] I serve the omelette from the pan on the plate.",
       "",
@@ -86,7 +87,7 @@ test "the ending names the dish and reviews it" {
 }
 
 test "the recipe tells what really happened" {
-  lines = ending(
+  lines = after_silence(
     "burn an onion / bin it / fry a steak on medium for 5 minutes / turn off the heat / salt it"
   ).lines()
   expect lines[(lines.find("Ingredients") else panic("no ingredients"))..][..8] == [
@@ -650,21 +651,12 @@ test "an empty plate isn't blamed on throwing out the water" {
     == [(:burnt, 1), (:empty_plate, 2)]
 }
 
-// The dish, its stars and the number of complaints, once the last of `lines` has served it.
-fn outcome(lines: Str) -> (Text, Int, Int) {
-  session = after(lines)
-  expect session.is_over
-
-  plate = session.kitchen.ledger.at(:plate)
-  stars = review.stars(plate, session.chef.mood(), session.kitchen.step)
-  (review.title(plate), stars, session.chef.complaints.size)
-}
-
 test "gently folding in flour makes a batter, and lights no hob" {
   lines = "cream 100 g butter and 100 g sugar / beat in 2 eggs / gently fold in 100 g flour"
   expect look(after(lines))
     == ["- In the bowl: the batter, made of 100 g butter, 100 g sugar, 2 eggs and 100 g flour."]
-  expect outcome("{lines} / bake in a medium oven for 25 minutes / serve") == ("cake", 5, 0)
+  expect verdict(after("{lines} / bake in a medium oven for 25 minutes"))
+    == Verdict { dish: "CAKE", stars: 5, complaints: 0 }
 }
 
 test "pasta that's added gently goes in the boiling water" {
@@ -705,15 +697,16 @@ test "leaving food off the heat doesn't heat it" {
 }
 
 test "soup or porridge that's served in a bowl is on the plate" {
-  (lines, dish) = each(
-    ("simmer 2 chopped carrots in 500 ml stock / blend it / serve it in a bowl", "carrot soup"),
+  (lines, serving, dish) = each(
+    ("simmer 2 chopped carrots in 500 ml stock / blend it", "serve it in a bowl", "CARROT SOUP"),
     (
-      "simmer 50 g oats in 300 ml milk for 8 minutes / serve in a bowl with honey",
-      "porridge with honey",
+      "simmer 50 g oats in 300 ml milk for 8 minutes",
+      "serve in a bowl with honey",
+      "PORRIDGE WITH HONEY",
     ),
   )
-  expect outcome(lines) == (dish, 4, 0)
-  expect after(lines).kitchen.ledger.portions.all(each => each.place == :plate)
+  expect verdict(after(lines), serving) == Verdict { dish, stars: 4, complaints: 0 }
+  expect after("{lines} / {serving}").kitchen.ledger.portions.all(each => each.place == :plate)
 }
 
 test "he serves the food that I name from the vessel that I name, if it's there" {
@@ -782,7 +775,7 @@ test "slicing my loaf is only wasted effort the second time" {
   loaf =
     "mix 500 g flour, 7 g yeast, 10 g salt and 300 ml water / knead / leave to rise for 1 hour /"
       + " bake at 220 for 30 minutes / take it out of the oven"
-  expect outcome("{loaf} / slice it / serve") == ("bread", 5, 0)
+  expect verdict(after("{loaf} / slice it")) == Verdict { dish: "BREAD", stars: 5, complaints: 0 }
   expect blame(after("{loaf} / slice it / slice it / serve")) == [(:pointless, 7)]
   expect blame(after("{loaf} / slice the loaf / serve the sliced bread")).is_empty()
 }
@@ -791,9 +784,9 @@ const bechamel = "melt 30 g butter in a pan / stir in 30 g flour /"
   + " whisk in 400 ml milk and simmer until thick / take it off the heat"
 
 test "draining it into the sauce keeps the milk" {
-  lines = "{bechamel} / {salted_pasta} / drain it into the sauce / serve"
-  expect look(after(lines)).last() == "- In the bin: 2 g salt; 2000 ml water."
-  expect outcome(lines) == ("pasta with béchamel", 5, 0)
+  lines = "{bechamel} / {salted_pasta} / drain it into the sauce"
+  expect look(after("{lines} / serve")).last() == "- In the bin: 2 g salt; 2000 ml water."
+  expect verdict(after(lines)) == Verdict { dish: "PASTA WITH BÉCHAMEL", stars: 5, complaints: 0 }
 }
 
 test "what I drain into the sauce isn't the sauce, even if I stirred that last" {
@@ -838,19 +831,19 @@ test "a verb takes no food from the next sentence" {
 
 test "a textbook roast is neither raw nor burnt" {
   (line, dish) = each(
-    ("roast 1.5 kg chicken with 10 g salt at 190 for 80 minutes", "baked chicken"),
-    ("roast 1.5 kg beef with 10 g salt at 180 for 90 minutes", "baked beef"),
-    ("roast 2 kg beef with 10 g salt at 150 for 3 hours", "baked beef"),
-    ("roast a chicken with 10 g salt at 200 for 1 hour", "baked chicken"),
+    ("roast 1.5 kg chicken with 10 g salt at 190 for 80 minutes", "BAKED CHICKEN"),
+    ("roast 1.5 kg beef with 10 g salt at 180 for 90 minutes", "BAKED BEEF"),
+    ("roast 2 kg beef with 10 g salt at 150 for 3 hours", "BAKED BEEF"),
+    ("roast a chicken with 10 g salt at 200 for 1 hour", "BAKED CHICKEN"),
   )
-  expect outcome("{line} / serve") == (dish, 4, 0)
+  expect verdict(after(line)) == Verdict { dish, stars: 4, complaints: 0 }
 }
 
 test "a joint can still be raw or burnt" {
   start = "roast 1.5 kg chicken with 10 g salt at 190"
   expect blame(after("{start} for 30 minutes / serve")) == [(:raw, 2)]
   expect blame(after("{start} for 3 hours / serve")) == [(:burnt, 1)]
-  expect outcome("{start} for 3 hours / serve").0 == "burnt chicken"
+  expect verdict(after("{start} for 3 hours")).dish == "BURNT CHICKEN"
 }
 
 test "a chicken is a whole bird" {
@@ -891,11 +884,11 @@ test "small or cut meat, and the hob, take their usual time" {
 }
 
 test "turning the oven down for a time, or until the roast is cooked, cooks it" {
-  (ending, seconds) = each(("for 20 minutes", 30 * 60), ("until cooked", 21 * 60 + 10))
-  lines = "roast 500 g chicken with salt at 220 for 10 minutes /"
-    + " turn the oven down to 180 {ending} / serve"
-  expect outcome(lines) == ("baked chicken", 4, 0)
-  expect after(lines).kitchen.seconds == seconds
+  (length, seconds) = each(("for 20 minutes", 30 * 60), ("until cooked", 21 * 60 + 10))
+  lines =
+    "roast 500 g chicken with salt at 220 for 10 minutes /" + " turn the oven down to 180 {length}"
+  expect verdict(after(lines)) == Verdict { dish: "BAKED CHICKEN", stars: 4, complaints: 0 }
+  expect after("{lines} / serve").kitchen.seconds == seconds
 }
 
 test "he waits by an empty oven for the time that I give, and says so" {
@@ -938,11 +931,11 @@ const blended_soup = "simmer 2 chopped carrots in 500 ml stock / blend it"
 test "strained custard is custard, and strained soup is soup" {
   custard = "whisk 3 eggs, 50 g sugar and 500 ml milk / cook over low heat until thick, stirring"
   (lines, dish, stars) = each(
-    ("{custard} / strain the custard into a bowl / serve", "custard", 5),
-    ("{blended_soup} / strain the soup into a bowl / serve", "carrot soup", 4),
+    ("{custard} / strain the custard into a bowl", "CUSTARD", 5),
+    ("{blended_soup} / strain the soup into a bowl", "CARROT SOUP", 4),
   )
-  expect outcome(lines) == (dish, stars, 0)
-  expect after(lines).kitchen.ledger.at(:bin).is_empty()
+  expect verdict(after(lines)) == Verdict { dish, stars, complaints: 0 }
+  expect after("{lines} / serve").kitchen.ledger.at(:bin).is_empty()
 }
 
 test "he won't strain a sauce into nothing, or with pieces in it" {
@@ -1013,18 +1006,19 @@ test "turning the oven off for 20 minutes takes 20 minutes" {
 }
 
 test "custard that's strained before it's cooked keeps its milk" {
-  lines = "whisk 3 eggs, sugar and 500 ml milk / strain the custard into a pot / thicken it / serve"
-  expect outcome(lines) == ("custard", 5, 0)
+  lines = "whisk 3 eggs, sugar and 500 ml milk / strain the custard into a pot / thicken it"
+  expect verdict(after(lines)) == Verdict { dish: "CUSTARD", stars: 5, complaints: 0 }
 }
 
 test "yolks, sugar and flour whisked with milk are custard, and not dumplings" {
   lines = "whisk 4 yolks, sugar and 30 g flour in a pot / whisk in 500 ml milk / thicken it"
-  expect outcome("{lines} / {each("serve", "strain it into a bowl / serve")}") == ("custard", 5, 0)
+  expect verdict(after("{lines}{each("", " / strain it into a bowl")}"))
+    == Verdict { dish: "CUSTARD", stars: 5, complaints: 0 }
 }
 
 test "a stew is a stew, even if I fried its meat first" {
-  lines = "fry chicken and an onion in oil / add stock / simmer 20 minutes / serve"
-  expect outcome(lines).0 == "chicken and onion stew"
+  lines = "fry chicken and an onion in oil / add stock / simmer 20 minutes"
+  expect verdict(after(lines)).dish == "CHICKEN AND ONION STEW"
 }
 
 test "a burnt onion doesn't excuse binning good carrots" {
@@ -1045,8 +1039,9 @@ test "a chicken doesn't soften with its potatoes" {
 test "the butter and the vegetables around a roast don't burn" {
   (weight, time) = each(("1.5 kg", "for 80 minutes"), ("2 kg", ""))
   lines = "put {weight} chicken, 25 g butter, 4 chopped potatoes, 2 chopped carrots and 10 g salt"
-    + " in a tin / roast at 190 {time} / serve"
-  expect outcome(lines) == ("baked chicken, potatoes and carrots", 4, 0)
+    + " in a tin / roast at 190 {time}"
+  expect verdict(after(lines))
+    == Verdict { dish: "BAKED CHICKEN, POTATOES AND CARROTS", stars: 4, complaints: 0 }
 }
 
 test "nothing burns in a pot roast" {

@@ -1,6 +1,6 @@
 // Tries boiling over.
 import ./food
-import ./meals { after, blame, covered, look, verdict }
+import ./meals { Verdict, after, blame, covered, ending, look, verdict }
 import ./pantry { Ingredient }
 
 const pasta = "boil 2 litres of water / add 200 g pasta and 8 g salt / cover the pot / stir it"
@@ -95,9 +95,10 @@ test "it angers him as lumps do, and doesn't spoil the food" {
   expect after(once).chef.temper == after("heat 30 g flour and 500 ml milk").chef.temper
   expect after("{once} / boil it covered for 3 minutes").chef.temper == 6
 
-  words = verdict(after(once))
-  expect words.contains("(2 of 5)") and words.contains("[To blame for the boiling over.]")
-  expect words.contains("After 1 complaint") and not words.contains("I can still taste")
+  expect verdict(after(once)) is Verdict { stars: 2, complaints: 1, .. }
+  words = ending(after(once))
+  expect words.contains("[To blame for the boiling over.]")
+    and not words.contains("I can still taste")
 }
 
 // In each, the instruction with a star is the mistake.

@@ -1,5 +1,5 @@
 // Tries steaming.
-import ./meals { after, blame, check_refused, check_same_answer, covered, look, verdict }
+import ./meals { Verdict, after, blame, check_refused, check_same_answer, covered, look, verdict }
 import ./pantry { Ingredient }
 import ./session { Session }
 import ./help
@@ -13,9 +13,7 @@ test "he steams carrots in one step" {
       + " 8 minutes 40 seconds, then uncover the pot, take it off the heat and drain the water into the bin"
   expect look(session)
     == ["- In the pot: 2 carrots (chopped, cooked); 2 g salt.", "- In the bin: 500 ml water."]
-  for words in ["this is: STEAMED CARROTS.", "(3 of 5)", "After 0 complaints"] {
-    expect verdict(session).contains(words)
-  }
+  expect verdict(session) == Verdict { dish: "STEAMED CARROTS", stars: 3, complaints: 0 }
 }
 
 type Grams = Int where 1 <= it <= 10_000
@@ -55,7 +53,7 @@ test "only food that cooks through in the steam is named for it" {
     ("simmer peas in water for 1 second / steam fish / plate the peas", "BOILED PEAS"),
     ("knead 200 g flour and 100 ml water / roll it into balls / steam them", "DUMPLINGS"),
   )
-  expect verdict(after(lines)).contains("this is: {name}.")
+  expect verdict(after(lines)).dish == name
 }
 
 test "he refuses to steam what isn't in pieces" {

@@ -3,7 +3,7 @@ import ./conversations { Ending, FewLines, Food, Line, Opening, after_any }
 import ./ledger { Place }
 import ./steps { read_step }
 import ./vocabulary { Verb }
-import ./meals { after, blame, check_refused, check_same_answer, verdict }
+import ./meals { Verdict, after, check_refused, check_same_answer, ending, verdict }
 import ./session { Session }
 
 test "flour and milk that are added while stirring make béchamel" {
@@ -13,18 +13,16 @@ test "flour and milk that are added while stirring make béchamel" {
   )
   expect session.entries[1..3].map(entry => entry.deed)
     == ["stir 30 g flour into the pot", "whisk 400 ml milk into the pot"]
-  for words in ["[5]", ": BÉCHAMEL.", "(5 of 5)", "After 0 complaints"] {
-    expect verdict(session).contains(words)
-  }
+  expect verdict(session) == Verdict { dish: "BÉCHAMEL", stars: 5, complaints: 0 }
+  expect ending(session).contains("[5]")
 }
 
 test "oil that's poured in while whisking makes mayonnaise, but he can't chop while stirring" {
   check_refused(Session.new(), "chop an onion, stirring")
 
   session = after("put 2 egg yolks in a bowl / slowly pour in 200 ml oil, whisking constantly")
-  for words in ["[3]", ": MAYONNAISE.", "(5 of 5)", "After 0 complaints"] {
-    expect verdict(session).contains(words)
-  }
+  expect verdict(session) == Verdict { dish: "MAYONNAISE", stars: 5, complaints: 0 }
+  expect ending(session).contains("[3]")
 }
 
 // Whatever is at `place` has been mixed together.

@@ -1,6 +1,6 @@
 // "Stir it in", straight after food is added.
 import ./conversations { Ending, FewLines, Food, Opening, after_any }
-import ./meals { after, check_same_answer, look, verdict }
+import ./meals { Verdict, after, check_same_answer, ending, look, verdict }
 import ./session { Session }
 import ./vocabulary { Verb }
 
@@ -18,9 +18,8 @@ test "a sauce stays in its pan as the flour and the milk are stirred in" {
   ]
 
   _ = session.hear("pour it over the pasta")
-  for words in ["[10]", ": PASTA WITH BÉCHAMEL.", "(5 of 5)", "After 0 complaints"] {
-    expect verdict(session).contains(words)
-  }
+  expect verdict(session) == Verdict { dish: "PASTA WITH BÉCHAMEL", stars: 5, complaints: 0 }
+  expect ending(session).contains("[10]")
 }
 
 test "eggs stay in their bowl as the sugar is whisked in" {

@@ -1,6 +1,6 @@
 // Strains every kind of sauce in every way.
 import ./conversations { FewLines, Food, spoken }
-import ./meals { after }
+import ./meals { after, first_bowl, first_pot }
 import ./dishes
 import ./food
 import ./ledger { Place, Vessel }
@@ -30,9 +30,6 @@ table Smooth  | liquid: Ingredient | lines: Str {
   cream       | :cream             | "reduce 300 ml cream with salt in a pot"
   pan         | :wine              | "brown butter in a pot / add wine / reduce it"
 }
-
-const first_pot = Place.vessel(Vessel { ware: :pot, number: 1 })
-const first_bowl = Place.vessel(Vessel { ware: :bowl, number: 1 })
 
 const blended: List<Text> = [
   "simmer 2 carrots in salted stock / blend it",

@@ -1,5 +1,5 @@
 // Ranges of times, times in several parts, and two times in one instruction.
-import ./meals { after, check_refused, verdict }
+import ./meals { Verdict, after, check_refused, verdict }
 import ./orders
 import ./prose
 import ./session { Session }
@@ -7,7 +7,7 @@ import ./session { Session }
 test "potatoes that bake for 45 minutes to 1 hour don't burn" {
   session = after("bake 2 potatoes with salt for 45 minutes to 1 hour")
   expect session.entries[0].deed.ends_with(" for 1 hour")
-  expect verdict(session).contains("(4 of 5)") and verdict(session).contains("After 0 complaints")
+  expect verdict(session) is Verdict { stars: 4, complaints: 0, .. }
 }
 
 test "stock simmers for one time" {

@@ -1,4 +1,4 @@
-import ./meals { after }
+import ./helpers/meals { after }
 
 fn made(grams: Int, ingredient: Ingredient, changes: [Change]) -> Portion {
   marks = Map.of(changes, change => (change, 1))

@@ -1,4 +1,4 @@
-import ./meals { first_bowl, first_pan }
+import ./helpers/meals { first_bowl, first_pan }
 import ./orders { Refusal }
 
 // There's butter in the pan, and after that flour and salt went in the bowl.

@@ -1,12 +1,12 @@
 // Holds the words of each step to what really happened in the kitchen.
 import ./chef { Trouble }
-import ./conversations { Jumble, Lines, Opening, converse, jumbled }
-import ./meals { after }
+import ./helpers/conversations { Jumble, Lines, Opening, converse, jumbled }
+import ./helpers/meals { after }
 import ./dishes { Form, Sauce }
 import ./food
 import ./ledger { Change, Place }
 import ./session { Session }
-import ./steps { Item, Phrase, Reading, heat_of, read_step }
+import ./helpers/steps { Item, Phrase, Reading, heat_of, read_step }
 
 // The weight of each ingredient in each place.
 type Stocks = Map<(Place, Ingredient), Int>

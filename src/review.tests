@@ -1,4 +1,4 @@
-import ./meals { after, verdict }
+import ./helpers/meals { after, verdict }
 
 const good_meal = "melt butter / stir in 30 g flour / whisk in 400 ml milk / simmer until thick /"
   + " plate it / sear a steak with salt in a pan / plate it"

@@ -1,15 +1,15 @@
 // Tries the rules in NOTES.md on whole generated conversations.
-import ./conversations {
+import ./helpers/conversations {
   Boiling, FewLines, Food, Jumble, Lines, Opening, after_any, converse, jumbled, spoken,
 }
-import ./meals { after, check_same_answer, first_bowl, first_pot, first_tin }
+import ./helpers/meals { after, check_same_answer, first_bowl, first_pot, first_tin }
 import ./ledger { Change, Place, Portion, Vessel, Ware }
 import ./pantry { Ingredient }
 import ./session { Session }
 import ./vocabulary { Verb }
 import ./food
 import ./orders
-import ./steps
+import ./helpers/steps
 
 fn section(answer: [Text], heading: Str) -> List<Text> {
   start = answer.find_where(line => line == heading) else panic("a section is missing")

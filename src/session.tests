@@ -1,4 +1,4 @@
-import ./meals { Verdict, after, blame, deeds, last_deed, look, verdict }
+import ./helpers/meals { Verdict, after, blame, deeds, last_deed, look, verdict }
 
 test "a forgotten pan is blamed on the instruction that left it on the heat" {
   var session =

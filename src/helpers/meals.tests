@@ -1,8 +1,8 @@
 // Dictates a meal, and reads back how it went.
-import ./chef { Trouble }
-import ./help
-import ./ledger { Place, Vessel }
-import ./session { Session }
+import ../chef { Trouble }
+import ../help
+import ../ledger { Place, Vessel }
+import ../session { Session }
 
 pub const first_bowl = Place.vessel(Vessel { ware: :bowl, number: 1 })
 pub const first_pan = Place.vessel(Vessel { ware: :pan, number: 1 })

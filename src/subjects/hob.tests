@@ -1,9 +1,9 @@
 // Turns the heat in every way, after every kind of work away from it.
-import ./conversations { FewLines, Food, Opening, after_any }
-import ./meals { after, check_same_answer }
-import ./session { Session }
-import ./ledger
-import ./steps { heat_of }
+import ../helpers/conversations { FewLines, Food, Opening, after_any }
+import ../helpers/meals { after, check_same_answer }
+import ../helpers/steps { heat_of }
+import ../ledger
+import ../session { Session }
 
 // None of these puts anything on a heat.
 const asides: List<Text> = [

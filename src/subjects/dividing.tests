@@ -1,7 +1,7 @@
 // Divides each kind of food, and asks for the rest of it in every way.
-import ./meals { after, first_pot, first_tin }
-import ./food
-import ./ledger { Place, Vessel }
+import ../food
+import ../helpers/meals { after, first_pot, first_tin }
+import ../ledger { Place }
 
 table Divided | line: Str {
   flour       | "take 200 g flour"

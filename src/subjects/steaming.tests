@@ -1,8 +1,10 @@
 // Tries steaming.
-import ./meals { Verdict, after, blame, check_refused, check_same_answer, covered, look, verdict }
-import ./pantry { Ingredient }
-import ./session { Session }
-import ./help
+import ../help
+import ../helpers/meals {
+  Verdict, after, blame, check_refused, check_same_answer, covered, look, verdict,
+}
+import ../pantry { Ingredient }
+import ../session { Session }
 
 test "he steams carrots in one step" {
   check_refused(Session.new(), "steam 200 ml milk")

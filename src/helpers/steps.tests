@@ -1,8 +1,8 @@
 // Reads a step of the method as a cook would, from its words alone.
-import ./kitchen { Flame, Heat }
-import ./ledger { Place, Vessel, Ware }
-import ./pantry { Ingredient }
-import ./session { Session }
+import ../kitchen { Flame, Heat }
+import ../ledger { Place, Vessel, Ware }
+import ../pantry { Ingredient }
+import ../session { Session }
 
 // Some food in a step, as in "2 eggs", "the onion" or "50 g of the batter from the bowl".
 pub data Item { words: Text, is_fresh: Bool, share: (Int, Text)? = none, source: Place? = none }

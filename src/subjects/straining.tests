@@ -1,10 +1,10 @@
 // Strains every kind of sauce in every way.
-import ./conversations { FewLines, Food, spoken }
-import ./meals { after, first_bowl, first_pot }
-import ./dishes
-import ./food
-import ./ledger { Place, Vessel }
-import ./pantry { Ingredient }
+import ../dishes
+import ../food
+import ../helpers/conversations { FewLines, Food, spoken }
+import ../helpers/meals { after, first_bowl, first_pot }
+import ../ledger { Place }
+import ../pantry { Ingredient }
 
 // Each is made in the first pot, and has no pieces.
 table Smooth  | liquid: Ingredient | lines: Str {

@@ -1,7 +1,7 @@
 // Generates conversations for the tests of the rules.
 import ./meals
-import ./session { Session }
-import ./vocabulary { Verb }
+import ../session { Session }
+import ../vocabulary { Verb }
 
 pub table Food | words: Str {
   it           | "it"

@@ -1,8 +1,8 @@
 // Ranges of times, times in several parts, and two times in one instruction.
-import ./meals { Verdict, after, check_refused, verdict }
-import ./orders
-import ./prose
-import ./session { Session }
+import ../helpers/meals { Verdict, after, check_refused, verdict }
+import ../orders
+import ../prose
+import ../session { Session }
 
 test "potatoes that bake for 45 minutes to 1 hour don't burn" {
   session = after("bake 2 potatoes with salt for 45 minutes to 1 hour")

@@ -1,6 +1,6 @@
 // "Finish", "finished" and "done", and when they end the meal.
-import ./conversations { FewLines, Food, Jumble, Opening, after_any, jumbled }
-import ./meals { after, blame, check_refused, check_same_answer }
+import ../helpers/conversations { FewLines, Food, Jumble, Opening, after_any, jumbled }
+import ../helpers/meals { after, blame, check_refused, check_same_answer }
 
 test "finishing in the oven, or with butter, doesn't end the meal" {
   var session =

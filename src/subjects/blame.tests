@@ -1,13 +1,13 @@
 // Works out which instruction is to blame for each trouble, by the rules in NOTES.md, and expects
 // him to name that very one. It doesn't read the kitchen's records of who moved or heated what.
-import ./chef { Complaint, Trouble }
-import ./conversations { Boiling, FewLines, Lines, Opening, converse, spoken }
-import ./meals { after, first_pot }
-import ./food
-import ./ledger { Change, Place, Portion, Step, Vessel }
-import ./liquids
-import ./session { Session }
-import ./steps { Reading, heat_of, read_step }
+import ../chef { Complaint, Trouble }
+import ../food
+import ../helpers/conversations { Boiling, FewLines, Lines, Opening, converse, spoken }
+import ../helpers/meals { after, first_pot }
+import ../helpers/steps { Reading, heat_of, read_step }
+import ../ledger { Change, Place, Portion, Step }
+import ../liquids
+import ../session { Session }
 
 // What someone who watched the kitchen and heard each step would know.
 type Witness {

@@ -1,7 +1,7 @@
 // Tries boiling over.
-import ./food
-import ./meals { Verdict, after, blame, covered, ending, look, verdict }
-import ./pantry { Ingredient }
+import ../food
+import ../helpers/meals { Verdict, after, blame, covered, ending, look, verdict }
+import ../pantry { Ingredient }
 
 const pasta = "boil 2 litres of water / add 200 g pasta and 8 g salt / cover the pot / stir it"
 

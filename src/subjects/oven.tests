@@ -1,9 +1,9 @@
 // Tries every way of setting the oven, in generated kitchens.
-import ./conversations { FewLines, Opening, after_any }
-import ./meals { after, check_same_answer }
-import ./help
-import ./session { Session }
-import ./vocabulary { Verb }
+import ../help
+import ../helpers/conversations { FewLines, Opening, after_any }
+import ../helpers/meals { after, check_same_answer }
+import ../session { Session }
+import ../vocabulary { Verb }
 
 const settings: List<Text> = [
   "turn the oven down to 150",

@@ -1,15 +1,15 @@
 // Tries separating eggs.
-import ./conversations { FewLines, Food, Opening, after_any }
-import ./help
-import ./meals {
+import ../help
+import ../helpers/conversations { FewLines, Food, Opening, after_any }
+import ../helpers/meals {
   Verdict, after, blame, check_refused, check_same_answer, ending, ingredients, look, verdict,
 }
-import ./session { Session }
-import ./review
-import ./narration
-import ./kitchen
-import ./ledger
-import ./pantry
+import ../kitchen
+import ../ledger
+import ../narration
+import ../pantry
+import ../review
+import ../session { Session }
 
 test "he fetches and separates eggs in one step, which takes as long as cracking them" {
   session = after("separate 4 eggs")

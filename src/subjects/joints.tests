@@ -1,9 +1,9 @@
 // Holds the times of every joint to those of 500 g of the same meat.
-import ./conversations { FewLines, after_any }
-import ./meals { after, seconds_for }
-import ./food
-import ./ledger { Change }
-import ./pantry { Ingredient }
+import ../food
+import ../helpers/conversations { FewLines, after_any }
+import ../helpers/meals { after, seconds_for }
+import ../ledger { Change }
+import ../pantry { Ingredient }
 
 type Meat = chicken | beef
 type JointGrams = Int where 501 <= it <= 8000

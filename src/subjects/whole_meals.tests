@@ -1,5 +1,7 @@
 // Whole meals in which several rules meet.
-import ./meals { Verdict, after, blame, check_refused, deeds, ending, ingredients, look, verdict }
+import ../helpers/meals {
+  Verdict, after, blame, check_refused, deeds, ending, ingredients, look, verdict,
+}
 
 test "potatoes are steamed, mashed, seasoned and finished" {
   session = after(

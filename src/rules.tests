@@ -1,15 +1,15 @@
 // Tries the rules in NOTES.md on whole generated conversations.
+import ./food
 import ./helpers/conversations {
-  Boiling, FewLines, Food, Jumble, Lines, Opening, after_any, converse, jumbled, spoken,
+  FewLines, Jumble, Lines, Opening, after_any, converse, jumbled, spoken,
 }
-import ./helpers/meals { after, check_same_answer, first_bowl, first_pot, first_tin }
-import ./ledger { Change, Place, Portion, Vessel, Ware }
+import ./helpers/meals { after, check_same_answer }
+import ./helpers/steps
+import ./ledger { Change, Portion }
+import ./orders
 import ./pantry { Ingredient }
 import ./session { Session }
 import ./vocabulary { Verb }
-import ./food
-import ./orders
-import ./helpers/steps
 
 fn section(answer: [Text], heading: Str) -> List<Text> {
   start = answer.find_where(line => line == heading) else panic("a section is missing")
@@ -195,19 +195,6 @@ test "no jumble of words that he knows makes him panic" (opening: Opening, lines
   _ = session.hear_silence()
 }
 
-test "frying something else leaves boiled, drained food to itself" {
-  boiling = each(Boiling.all.map(each => "{each.line}") + ["boil rice and water in a pan"])
-  between = each("look", "stir in oil", "turn it down", "put it in a bowl, then return it to a pot")
-  frying = each("fry a steak", "sear an onion in oil", "scramble 2 eggs", "toast bread")
-  var session = Session.new()
-  for line in ["{boiling}", "drain it", "{between}"] { _ = session.hear(line) }
-
-  expect session.hear(frying)[0].starts_with("[")
-  portions = session.kitchen.ledger.portions
-  fried = portions.filter(each => each.measured_by == session.kitchen.step)
-  expect not fried.is_empty() and fried.all(each => each.place != portions[0].place)
-}
-
 table Preparation | leaves: Change {
   chopped         | :chopped
   grated          | :grated
@@ -344,219 +331,6 @@ test "if he chooses the water and the time, boiled food cooks through and never 
       expect portions.all(each => each.has(:boiled) or each.ingredient.cooks == 0)
     }
   }
-}
-
-// Each leaves `pieces` sitting in `liquid`, in the first pot.
-table Bath  | liquid: Ingredient | pieces: Ingredient | line: Str {
-  pasta     | :water             | :pasta             | "boil 200 g pasta in 2 litres of salted water"
-  eggs      | :water             | :egg               | "boil 6 eggs in 400 ml water"
-  poached   | :water             | :egg               | "boil 400 ml water, then crack in 2 eggs"
-  dumplings | :stock             | :flour             | "knead 100 g flour and an egg, then simmer it in a litre of stock"
-  stew      | :stock             | :beef              | "simmer 1 kg beef and 2 tomatoes in 400 ml stock, stirring"
-  soaking   | :milk              | :bread             | "put bread, sugar and 400 ml milk in a pot, then stir"
-  marinade  | :soy_sauce         | :chicken           | "put chicken and 400 g soy sauce in a pot"
-  chips     | :oil               | :potato            | "fry 2 chopped potatoes with salt in 500 ml oil in a pot"
-  bacon     | :oil               | :bacon             | "fry bacon in 20 ml oil in a pot, stirring"
-  scrambled | :oil               | :egg               | "scramble 3 eggs in 200 ml oil in a pot"
-  buttery   | :butter            | :mushroom          | "fry mushrooms in 200 g butter in a pot on low"
-}
-
-// Checks that `line` moves this much of the liquid to `to`, fetches nothing and moves no pieces.
-fn check_pouring(bath: Bath, line: Str, to: Place) {
-  before = food.totals(after(bath.line).kitchen.ledger.at(first_pot))
-  all = before.get(bath.liquid) else panic("the liquid is in the pot")
-  for (share, amount) in [("the", all), ("half the", all / 2), ("10 ml of the", 10_000)] {
-    said = line.replace("*", "{share} {bath.liquid.label}").replace("#", bath.pieces.label)
-    after = after("{bath.line} / {said}").kitchen.ledger
-    poured = food.totals(after.at(to))
-    expect (said, poured.get(bath.liquid)) == (said, amount)
-    expect poured.all((ingredient, _) => ingredient == bath.liquid or ingredient is :salt | :sugar)
-    expect food.totals(after.at(to) + after.at(first_pot)) == before
-    expect food.totals(after.portions) == before
-  }
-}
-
-test "a liquid that's thrown out by name takes no pieces with it" {
-  line = each(
-    "discard *",
-    "throw * away",
-    "throw out * in the pot",
-    "dump * from the pot",
-    "empty * into the sink",
-    "put * in the bin",
-    "pour * down the sink",
-    "throw * down the sink",
-    "pour off *",
-    "pour * off the #",
-    "pour * out of the pot",
-    "tip * out",
-    "spoon off *",
-    "drain *",
-    "drain off * from the #",
-    "strain * into the sink",
-  )
-  check_pouring(each(Bath.all), line, :bin)
-}
-
-// Of all that these tests measure out, this is what can go down the sink. It goes by name, since
-// the code's own idea of a solid is what's being tested.
-fn is_pourable(portion: Portion) -> Bool {
-  not portion.has(:bound) and match portion.ingredient {
-    :water | :stock | :milk | :cream | :lemon | :vinegar | :soy_sauce | :oil => true
-    :salt | :pepper | :sugar => true
-    :butter => portion.has(:melted)
-    :flour => portion.has(:mixed)
-    :egg | :yolk | :white => portion.has(:beaten) and not portion.has(:cooked)
-    else => false
-  }
-}
-
-// He may refuse the line, but nothing solid may reach the bin.
-fn check_nothing_solid_is_binned(start: Session, line: Str) {
-  var session = copy start
-  _ = session.hear(line)
-  binned = session.kitchen.ledger.at(:bin).filter(each => each.placed_by > start.kitchen.step)
-  expect (line, food.names(binned.filter(each => not is_pourable(each)))) == (line, "")
-}
-
-test "whatever came before, throwing out a liquid bins nothing solid" (
-  bath: Bath,
-  lines: FewLines,
-) {
-  var start = after_any(bath.line, lines)
-
-  for liquid in [bath.liquid, :water, :milk, :lemon] {
-    name = if liquid == :butter { "melted butter" } else { liquid.label }
-    for line in [
-      "discard the *",
-      "pour off the *",
-      "pour the * into the sink",
-      "drain half the *",
-      "drain the *",
-      "discard the * from it",
-      "throw out the * and the milk",
-      "pour out 10 ml * and the milk",
-    ] {
-      check_nothing_solid_is_binned(start, line.replace("*", name))
-    }
-  }
-}
-
-test "no verb sends pieces to the bin with a liquid, wherever I say that it is" {
-  bath = each(Bath.all)
-  start = after("{bath.line} / mix 100 g flour and 200 ml cream in a bowl / chop an apple")
-  for verb in Verb.all.flat_map(verb => verb.phrases.split(',').map(phrase => "{phrase}")) {
-    for rest in [
-      "the * into the bin",
-      "the bin with the *",
-      "away the * from the apple",
-      "out 10 ml * and the cream",
-    ] {
-      check_nothing_solid_is_binned(start, "{verb} {rest.replace("*", bath.liquid.label)}")
-    }
-  }
-}
-
-test "he won't throw out a liquid that's part of something, or isn't there" {
-  (start, liquid) = each(
-    ("mix 100 g flour, 2 eggs and 300 ml milk, then add an apple", "milk"),
-    ("mix 50 g flour, an egg and 300 ml milk", "milk"),
-    ("knead 500 g flour, 300 ml water and oil", "water"),
-    ("knead 500 g flour, 300 ml water and oil", "oil"),
-    (
-      "melt butter / stir in 30 g flour / whisk in 400 ml milk / simmer until thick / add peas",
-      "milk",
-    ),
-    ("fry mushrooms / add 300 ml cream / reduce it", "cream"),
-    ("melt chocolate / stir in cream", "cream"),
-    ("whisk a yolk and 150 ml oil", "oil"),
-    ("boil a carrot in 500 ml water for an hour", "water"),
-    ("simmer a carrot in stock and vinegar", "vinegar"),
-    ("fry bacon", "oil"),
-  )
-  var session = after(start)
-  line = each("discard the *", "pour off the *", "tip out half the *", "strain the * into the sink")
-  expect not session.hear(line.replace("*", liquid))[0].starts_with("[")
-}
-
-// Checks that what follows `lines` is just what follows "drain it".
-fn check_draining(lines: Str) {
-  start = "boil 200 g pasta in 2 litres of salted water"
-  var session = after("{start} / {lines}")
-  draining = session.kitchen.step
-  expect session.hear("fry an onion for 10 minutes")[0].contains("1 onion in the pan")
-  expect session.chef.complaints.map(each => (each.trouble, each.cause)) == [(:burnt, draining)]
-}
-
-test "every way of throwing out all the water counts as draining" {
-  check_draining(
-    each(
-      "discard the water",
-      "drain the water",
-      "tip the water into the sink",
-      "pour off 2 litres of water",
-      "pour off half the water, then discard the rest",
-    )
-  )
-}
-
-test "a liquid that's moved by name takes no pieces with it" {
-  line = each(
-    "remove *",
-    "reserve *",
-    "set * aside",
-    "put * aside",
-    "take * out of the pot",
-    "take * off the #",
-    "remove * in the pot",
-    "reserve * in a bowl",
-    "pour * into a bowl",
-    "pour off * into a jug",
-    "tip * out into a bowl",
-    "transfer * to a bowl",
-    "empty * into a bowl",
-    "add * from the pot to a bowl",
-    "stir * from the pot into a bowl",
-    "drain * into a bowl",
-  )
-  check_pouring(each(Bath.all), line, first_bowl)
-}
-
-test "every way of moving all the water counts as draining" {
-  check_draining(
-    each(
-      "remove the water",
-      "pour the water into a bowl",
-      "add the water to another pot",
-      "strain the water into a bowl",
-      "reserve a cup of water, then pour off the water",
-    )
-  )
-}
-
-test "taking off some of the water, or all of the fat, isn't draining" {
-  some_water = after("{Bath.pasta.line} / pour off half the water")
-  expect not food.has_change(some_water.kitchen.ledger.portions, :drained)
-
-  line = "{each("pour off", "drain", "reserve")} the oil"
-  expect after("fry bacon in oil / {line} / fry an egg").kitchen.count(:pan) == 1
-}
-
-test "a liquid that's asked for as an ingredient still comes from the pantry" {
-  line = each(
-    "add the oil",
-    "add the oil to a bowl",
-    "pour in the oil",
-    "pour the oil into the pan",
-    "put the oil and the vinegar in a bowl",
-    "pour 100 ml water into a bowl",
-    "measure out 100 ml water",
-    "take 100 ml water",
-    "pour out 100 ml milk",
-  )
-  after = after("{Bath.pasta.line} / fry bacon in oil / {line}").kitchen.ledger
-  expect after.portions.any(each => each.measured_by == 3)
-  expect after.portions.all(each => each.came_from is none and each.place != :bin)
 }
 
 test "a vessel that I serve in makes no difference" (opening: Opening, lines: FewLines) {
@@ -734,64 +508,4 @@ test "cutting what's raw, runny or in curds is still wasted effort" {
   expect session.chef.complaints.any(
     each => each.trouble == :pointless and each.cause == session.kitchen.step
   )
-}
-
-test "whatever came before, draining food into a vessel bins nothing that was in it" (
-  bath: Bath,
-  lines: FewLines,
-) {
-  for ware in [Ware.bowl, :pan] {
-    var start = after_any(bath.line, lines)
-    _ = start.hear("put 200 ml wine, 5 g sugar, 2 g salt and 50 g peas in another {ware.name}")
-
-    number = start.kitchen.count(ware)
-    sauce = start.kitchen.ledger.ids_at(:vessel(Vessel { ware, number }))
-    expect sauce.size == 4
-
-    pieces = bath.pieces.label
-    things = Food.all.map(each => "{each.words}")
-      + ["the {pieces}", "the {pieces} and the peas", "the peas", "pot 1", "from pot 1"]
-    for lead in ["", "taste pot 1, then"] {
-      for thing in things {
-        for ending in ["", "over low heat"] {
-          var session = copy start
-          line = "{lead} drain {thing} into {ware.name} {number} {ending}"
-          _ = session.hear(line)
-          binned =
-            session.kitchen.ledger.at(:bin).filter(each => each.measured_by == start.kitchen.step)
-          expect (line, food.names(binned)) == (line, "")
-        }
-      }
-    }
-  }
-}
-
-test "draining it or them into something is like naming the food" {
-  bath = each(Bath.all)
-  start = after("put cream and sugar in a tin / {bath.line} / {each("taste it", "stir it")}")
-  for target in ["into the tin", "into the cream", "into a bowl", "in a bowl", "onto the plate"] {
-    for pronoun in ["it", "them"] {
-      check_same_answer(start, "drain {pronoun} {target}", "drain the {bath.pieces.label} {target}")
-    }
-  }
-}
-
-test "drained food arrives without its liquid, which goes in the bin" {
-  bath = each(Bath.all.filter(each => each.liquid.group.is_liquid))
-  thing = each("it", "them", "", "the pot", "everything")
-  after = after("put cream in a tin / {bath.line} / drain {thing} into the tin").kitchen.ledger
-  for portion in after.portions {
-    if portion.ingredient == bath.liquid {
-      expect portion.place == :bin and portion.came_from == first_pot
-    }
-
-    if portion.ingredient == bath.pieces or portion.ingredient == :cream {
-      expect portion.place == first_tin
-    }
-  }
-}
-
-test "a liquid that's fetched for food to be drained into isn't binned" {
-  after = after("{Bath.pasta.line} / drain {each("it", "the pasta")} into 200 ml cream")
-  expect food.names(after.kitchen.ledger.at(:bin)) == "salt and water"
 }

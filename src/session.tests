@@ -1,4 +1,6 @@
-import ./helpers/meals { Verdict, after, blame, deeds, last_deed, look, verdict }
+import ./helpers/meals {
+  Verdict, after, blame, deeds, last_deed, look, roast, salted_pasta, verdict,
+}
 
 test "a forgotten pan is blamed on the instruction that left it on the heat" {
   var session =
@@ -217,38 +219,6 @@ test "he follows a cook's turns of phrase" {
   expect blame(after("mix 200 g flour and 100 g butter / roll it out")).is_empty()
 }
 
-test "draining food on the heat counts as leaving it there" {
-  drained = "boil 200 g pasta in 2 litres of water for 10 minutes / drain it"
-  var session = after(drained)
-  expect session.hear("fry an onion in oil in a pan for 10 minutes")[1]
-    == "You have burnt the pasta. I blame instruction 2, \"drain it\"."
-
-  end = session.hear("serve the pasta")
-  expect end.has("I can still taste the burning from instruction 2, \"drain it\".")
-  expect end.filter(line => line.contains("To blame for the burning"))
-    == ["2. Drain the water from the pot into the bin. [To blame for the burning.]"]
-  expect blame(after("{drained} / {each("wait 10 minutes", "cook it for 10 minutes")}"))
-    == [(:burnt, 3)]
-}
-
-const drained_rice = "boil 200 g rice in 1 litre of water / drain it"
-
-test "he doesn't fry a steak in the drained rice" {
-  expect look(after("{drained_rice} / fry a steak for 1 minute"))[..2] == [
-    "- In the pot, over high heat: 200 g rice (cooked).",
-    "- In the pan, over medium heat: 250 g beef.",
-  ]
-}
-
-test "he fries in a pot that was named, or that he's frying in already" {
-  site = each("in the pot", "with the rice", "in the rice", "in it")
-  expect look(after("{drained_rice} / fry a steak {site} for 1 minute"))[0]
-    == "- In the pot, over high heat: 200 g rice (cooked); 250 g beef."
-  expect look(after("melt butter in a pot / fry an onion / fry 2 cloves of garlic")).size == 1
-  expect last_deed(after("{drained_rice} / fry it in a pan for 1 minute / fry an egg"))
-    .starts_with("fry 1 egg in the pan")
-}
-
 test "he refuses to clean" {
   var session = after("crack 3 eggs into a pan")
   for line in ["clean the pan", "wash the pan"] {
@@ -453,176 +423,16 @@ test "an amount parts two foods, and a mixture or a verb is no second name" {
   )
 }
 
-const boiled_pasta = "boil 200 g pasta in 2 litres of water"
-const salted_pasta = "boil 200 g pasta in 2 litres of salted water"
-
-test "the water goes in the bin, and the pasta stays" {
-  line = each(
-    "discard the water",
-    "pour off the water",
-    "pour the water away",
-    "tip out the water",
-    "pour the water into the sink",
-    "pour off the salted water",
-  )
-  expect look(after("{salted_pasta} / {line}")) == [
-    "- In the pot, over high heat: 200 g pasta (cooked).",
-    "- In the bin: 2 g salt; 2000 ml water.",
-  ]
-  expect blame(after("{salted_pasta} / {line}")).is_empty()
-}
-
-test "binning it, draining it and serving are as they were" {
-  expect look(after("{salted_pasta} / bin it"))[1]
-    == "- In the bin: 200 g pasta (cooked); 2 g salt; 2000 ml water."
-  expect blame(after("{salted_pasta} / bin it")) == [(:wasted, 2)]
-  expect last_deed(after("{salted_pasta} / drain {each("it", "the pasta", "the water")}"))
-    == "drain the salt and water from the pot into the bin"
-  expect look(after("simmer 2 carrots in stock / serve the stock"))[1]
-    == "- On the plate: 2 carrots (cooked); 500 ml stock."
-}
-
-test "pouring off the water counts as draining" {
-  lines = "{boiled_pasta} / pour off the water / fry an onion for 10 minutes"
-  expect last_deed(after(lines)).starts_with("fry 1 onion in the pan")
-    and blame(after(lines)) == [(:burnt, 2)]
-}
-
-test "strained stock goes where I say" {
-  lines = "simmer 2 carrots in 1 litre of stock / strain the stock into a bowl"
-  expect look(after(lines))
-    == ["- In the pot, over low heat: 2 carrots (cooked).", "- In the bowl: 1000 ml stock."]
-  expect blame(after(lines)).is_empty()
-}
-
-test "the oil goes in the bin, and the potatoes stay" {
-  lines = "fry 2 chopped potatoes in 500 ml oil / {each("pour off", "discard", "drain")} the oil"
-  expect look(after(lines)) == [
-    "- In the pan, over medium heat: 2 potatoes (chopped, browned).",
-    "- In the bin: 500 ml oil.",
-  ]
-  expect blame(after(lines)).is_empty()
-}
-
-test "milk that's in a batter can't be thrown out, and moves with the batter" {
-  var session = after("mix 100 g flour, 2 beaten eggs and 300 ml milk")
-  expect session.hear("discard the milk") == ["I can't get the milk back out. Nobody can."]
-  expect session.hear("add the milk to the pan")
-    == ["[2] I put the batter from the bowl in the pan."]
-  expect look(session) == ["- In the pan: the batter, made of 100 g flour, 2 eggs and 300 ml milk."]
-}
-
-test "reserved water has no pasta in it" {
-  lines = "{boiled_pasta} / reserve 100 ml of the water"
-  expect look(after(lines)) == [
-    "- In the pot, over high heat: 200 g pasta (cooked); 1900 ml water.",
-    "- In the bowl: 100 ml water.",
-  ]
-  expect last_deed(after("{salted_pasta} / reserve 100 ml of the water"))
-    == "put 100 ml of the water from the pot in the bowl"
-}
-
-test "reserved water is what's added back, and not what's poured off" {
-  lines = "{boiled_pasta} / reserve 100 ml of the water"
-  expect look(
-    after("{lines} / {each("discard", "drain", "pour off")} the water / add the water to the pasta")
-  )
-    == [
-      "- In the pot, over high heat: 200 g pasta (cooked); 100 ml water.",
-      "- In the bin: 1900 ml water.",
-    ]
-  expect look(after("{lines} / pour the rest of the water into a pan"))[2]
-    == "- In the pan: 1900 ml water."
-}
-
-test "a liquid stays on its food when the words are about the heat" {
-  line = each(
-    "remove the stock from the heat",
-    "take the stock off",
-    "put the stock in the oven / take the stock out",
-    "put the stock in the fridge / remove the stock from the fridge",
-  )
-  expect look(after("simmer 2 carrots in stock / {line} / pour in the cream off the heat"))
-    == ["- In the pot: 2 carrots (cooked); 500 ml stock; 150 ml cream."]
-}
-
 test "a medium oven dish, or a gentle hand, leaves the oven as it is" {
   line = each("put a potato in a medium oven dish", "gently put a potato in the oven")
   expect look(after("preheat the oven to 200 / {line}"))
     == ["- In the tin, in the oven at 200°C: 1 potato."]
 }
 
-test "a liquid that isn't on the food that I name doesn't take other food to the bin" {
-  (start, liquid) = each((boiled_pasta, "water"), ("fry mushrooms in 200 g butter", "butter"))
-  var session = after("{start} / chop an onion")
-  expect session.hear("discard the {liquid} from the onion")
-    == ["What {liquid}? I see no {liquid}."]
-  expect session.hear("discard the {liquid} from the onion and the onion")[0].starts_with("What")
-}
-
 test "degrees for something that isn't going in the oven leave the oven as it is" {
   line = each("heat oil to 250 degrees on low", "stop 100 g flour at 220")
   expect look(after("bake a potato for a minute / {line}"))[0]
     == "- In the tin, in the oven at 180°C: 1 potato."
-}
-
-test "dry flour stays behind when its milk is poured out in a list" {
-  lines = "put 50 g flour and 100 ml milk in a bowl / {boiled_pasta}"
-  expect look(after("{lines} / pour out 100 ml water and the milk"))[0]
-    == "- In the bowl: 50 g flour."
-}
-
-test "a batter or a lumpy sauce doesn't go down the sink in a list of liquids" {
-  start = each("mix 100 g flour and 300 ml milk", "heat 50 g flour and 300 ml milk until thick")
-  var session = after("{start} / {boiled_pasta} in another pot")
-  expect session.hear("pour out 100 ml water and the milk")
-    == ["I can't get the milk back out. Nobody can."]
-}
-
-test "a batter doesn't go in the bin by its liquid's name, even with a verb for keeping it" {
-  var session = after("mix 100 g flour and 300 ml milk")
-  expect session.hear("season the bin with the milk")
-    == ["Not without the flour and milk. If that's for the bin too, say so."]
-}
-
-expect look(after("chop an onion and butter / discard the butter from the onion"))
-  == ["- On the board: 1 onion (chopped).", "- In the bin: 30 g butter (chopped)."]
-
-test "he can pour off the oil off the heat" {
-  lines = "fry bacon in oil / off the heat, pour off the oil"
-  expect last_deed(after(lines)) == "put the oil from the pan in the bin off the heat"
-  expect look(after(lines)) == ["- In the pan: 60 g bacon (cooked).", "- In the bin: 15 ml oil."]
-}
-
-test "pasta that's drained into a bowl leaves no water in the pot" {
-  lines = "{boiled_pasta} / drain the pasta into a bowl"
-  expect last_deed(after(lines))
-    == "put the pasta from the pot in the bowl, then drain the water from the pot into the bin"
-  expect look(after(lines)) == [
-    "- In the pot, over high heat: nothing.",
-    "- In the bowl: 200 g pasta (cooked).",
-    "- In the bin: 2000 ml water.",
-  ]
-  expect blame(after(lines)).is_empty()
-}
-
-test "draining pasta into a sauce keeps the sauce" {
-  expect look(after("put cream in a bowl / {boiled_pasta} / drain the pasta into the bowl"))[0]
-    == "- In the bowl: 150 ml cream; 200 g pasta (cooked)."
-}
-
-test "he only says that he drained what he did" {
-  expect last_deed(after("{boiled_pasta} / drain half the pasta into a bowl"))
-    == "put 100 g of the pasta from the pot in the bowl"
-  expect last_deed(after("fry an onion / drain it into a bowl"))
-    == "put the onion from the pan in the bowl"
-  expect last_deed(after("plate cream / drain the cream on the plate"))
-    == "leave the cream on the plate"
-  expect last_deed(after("fry bacon in oil / drain it"))
-    == "try to drain the bacon and oil in the pan"
-  expect last_deed(
-    after("{boiled_pasta} / boil peas in stock in a pan / drain the pasta and peas into a bowl")
-  ).ends_with("then drain the water from the pot and the stock from the pan into the bin")
 }
 
 test "he only tells of a heat that's there, and of every one that he changes" {
@@ -722,8 +532,6 @@ test "he serves the food that I name from the vessel that I name, if it's there"
   expect food.measures(after("{start} / {line}").kitchen.ledger.at(:plate)) == served
 }
 
-const roast = "roast 500 g chicken at 220 for 10 minutes"
-
 test "turning a roast down sets the oven" {
   var session =
     after("{roast} / turn it down to 180 / reduce the heat to 160 / turn it down to low")
@@ -778,48 +586,6 @@ test "slicing my loaf is only wasted effort the second time" {
   expect verdict(after("{loaf} / slice it")) == Verdict { dish: "BREAD", stars: 5, complaints: 0 }
   expect blame(after("{loaf} / slice it / slice it / serve")) == [(:pointless, 7)]
   expect blame(after("{loaf} / slice the loaf / serve the sliced bread")).is_empty()
-}
-
-const bechamel = "melt 30 g butter in a pan / stir in 30 g flour /"
-  + " whisk in 400 ml milk and simmer until thick / take it off the heat"
-
-test "draining it into the sauce keeps the milk" {
-  lines = "{bechamel} / {salted_pasta} / drain it into the sauce"
-  expect look(after("{lines} / serve")).last() == "- In the bin: 2 g salt; 2000 ml water."
-  expect verdict(after(lines)) == Verdict { dish: "PASTA WITH BÉCHAMEL", stars: 5, complaints: 0 }
-}
-
-test "what I drain into the sauce isn't the sauce, even if I stirred that last" {
-  line = "drain it into the {each("sauce", "pan")}"
-  var session = after("{bechamel} / {salted_pasta} / stir the sauce / {line}")
-  expect food.names(session.kitchen.ledger.at(:bin)) == "salt and water"
-  expect session.hear(line) == ["It's in there already."]
-}
-
-test "pasta in its water isn't the sauce or the soup that it's drained into" {
-  (start, name) =
-    each(("fry mushrooms / add cream", "sauce"), ("simmer 2 carrots in stock", "soup"))
-  line = "drain {each("it", "the pasta", "the pasta in the pot")} into the {name}"
-  expect look(after("{start} / {boiled_pasta} / {line}"))[1..] == [
-    "- In {if name == "soup" { "pot 2" } else { "the pot" }}, over high heat: nothing.",
-    "- In the bin: 2000 ml water.",
-  ]
-}
-
-test "he can't drain pasta into a sauce that isn't there" {
-  var session = after(boiled_pasta)
-  expect session.hear("drain it into the sauce") == ["What sauce? I see no sauce."]
-}
-
-test "draining it into a bowl strains it, if it's only liquid" {
-  expect last_deed(after("heat stock / drain {each("it", "the stock")} into a bowl"))
-    == "drain the stock from the pot into the bowl"
-}
-
-test "draining food where it is still bins its liquid" {
-  line =
-    each("drain it in the pot", "drain it back into the pot", "chop an onion / drain in the pot")
-  expect last_deed(after("{boiled_pasta} / {line}")) == "drain the water from the pot into the bin"
 }
 
 test "a verb takes no food from the next sentence" {
@@ -926,48 +692,10 @@ test "a temperature is only something to set" {
     == ["I don't know what you mean by \"temperature\". Say \"help\" or \"pantry\"."]
 }
 
-const blended_soup = "simmer 2 chopped carrots in 500 ml stock / blend it"
-
-test "strained custard is custard, and strained soup is soup" {
-  custard = "whisk 3 eggs, 50 g sugar and 500 ml milk / cook over low heat until thick, stirring"
-  (lines, dish, stars) = each(
-    ("{custard} / strain the custard into a bowl", "CUSTARD", 5),
-    ("{blended_soup} / strain the soup into a bowl", "CARROT SOUP", 4),
-  )
-  expect verdict(after(lines)) == Verdict { dish, stars, complaints: 0 }
-  expect after("{lines} / serve").kitchen.ledger.at(:bin).is_empty()
-}
-
-test "he won't strain a sauce into nothing, or with pieces in it" {
-  var session = after(
-    "melt 30 g butter in a pan / stir in 30 g flour / whisk in 400 ml milk and simmer until thick"
-  )
-  expect session.hear("strain it") == ["I can't get the milk back out. Nobody can."]
-  expect session.hear("add a chopped onion")[0].starts_with("[5]")
-  expect session.hear("strain the sauce into a bowl")
-    == ["I can't get the milk back out. Nobody can."]
-  expect session.kitchen.ledger.portions.all(each => session.kitchen.name(each.place) == "the pan")
-}
-
-test "a blended soup loses its stock if I pour that off, or strain its pieces into a bowl" {
-  ending = each("pour off the stock", "add peas / drain the soup into a bowl")
-  expect food.names(after("{blended_soup} / {ending}").kitchen.ledger.at(:bin)) == "stock"
-}
-
-test "a dusting of flour and a dash of vinegar don't make cooking water a sauce" {
-  lines = "stir beef, 10 g flour, vinegar and a litre of water in a pot / drain it"
-  expect last_deed(after(lines)) == "drain the vinegar and water from the pot into the bin"
-}
-
 test "the heat's degrees aren't a count of the food or the place after them" {
   ending = each("on the stock", "in the oven", "into the soup")
   expect last_deed(after("simmer stock / reduce the heat to 160 {ending}"))
     == "set the oven to 160°C"
-}
-
-test "draining an empty plate in the oven isn't about the tin that's there" {
-  var session = after("put water in a tin in the oven")
-  expect session.hear("drain the plate in the oven") == ["There's nothing in it."]
 }
 
 test "a preparation at the end of a draining is about the drained food" {
@@ -1003,11 +731,6 @@ test "turning the oven off for 20 minutes takes 20 minutes" {
   lines = "{roast} / turn off the oven for 20 minutes"
   expect after(lines).kitchen.seconds == 30 * 60
   expect last_deed(after(lines)) == "turn off the oven and wait for 20 minutes"
-}
-
-test "custard that's strained before it's cooked keeps its milk" {
-  lines = "whisk 3 eggs, sugar and 500 ml milk / strain the custard into a pot / thicken it"
-  expect verdict(after(lines)) == Verdict { dish: "CUSTARD", stars: 5, complaints: 0 }
 }
 
 test "yolks, sugar and flour whisked with milk are custard, and not dumplings" {
@@ -1103,17 +826,6 @@ test "turning my soup down to 160 leaves it on the hob" {
 test "turning the heat down doesn't light the hob under my onion" {
   var session = after(each("chop an onion", "put 200 g flour in a bowl"))
   expect session.hear("turn the heat down") == ["Turn what down? That isn't on any heat."]
-}
-
-test "straining a blended soup into nothing doesn't bin its stock" {
-  var session = after(
-    "{roast} / simmer 2 chopped carrots in 500 ml stock / turn it down to 160 / blend the soup"
-  )
-  expect session.hear("strain it") == ["I can't get the stock back out. Nobody can."]
-  expect look(session) == [
-    "- In the tin, in the oven at 160°C: 500 g chicken (browned).",
-    "- In the pot, over low heat: 2 carrots (mashed, cooked); 500 ml stock.",
-  ]
 }
 
 test "he doesn't drop the second of two amounts of the flour" {

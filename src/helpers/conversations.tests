@@ -1,5 +1,6 @@
 // Generates conversations for the tests of the rules.
 import ./meals
+import ../pantry { Ingredient }
 import ../session { Session }
 import ../vocabulary { Verb }
 
@@ -147,4 +148,19 @@ pub fn jumbled(jumble: Jumble) -> Text {
   })
 
   "{verb.phrases.cut(',').0} {words.join(" ")}"
+}
+
+// Each leaves `pieces` sitting in `liquid`, in the first pot.
+pub table Bath | liquid: Ingredient | pieces: Ingredient | line: Str {
+  pasta        | :water             | :pasta             | "boil 200 g pasta in 2 litres of salted water"
+  eggs         | :water             | :egg               | "boil 6 eggs in 400 ml water"
+  poached      | :water             | :egg               | "boil 400 ml water, then crack in 2 eggs"
+  dumplings    | :stock             | :flour             | "knead 100 g flour and an egg, then simmer it in a litre of stock"
+  stew         | :stock             | :beef              | "simmer 1 kg beef and 2 tomatoes in 400 ml stock, stirring"
+  soaking      | :milk              | :bread             | "put bread, sugar and 400 ml milk in a pot, then stir"
+  marinade     | :soy_sauce         | :chicken           | "put chicken and 400 g soy sauce in a pot"
+  chips        | :oil               | :potato            | "fry 2 chopped potatoes with salt in 500 ml oil in a pot"
+  bacon        | :oil               | :bacon             | "fry bacon in 20 ml oil in a pot, stirring"
+  scrambled    | :oil               | :egg               | "scramble 3 eggs in 200 ml oil in a pot"
+  buttery      | :butter            | :mushroom          | "fry mushrooms in 200 g butter in a pot on low"
 }

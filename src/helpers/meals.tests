@@ -91,3 +91,9 @@ fn between(text: Str, lead: Str, end: Str) -> Text {
 pub fn covered(session: Session) -> Text {
   session.kitchen.covers.keys().map(place => session.kitchen.name(place)).sorted().join(", ")
 }
+
+pub const boiled_pasta = "boil 200 g pasta in 2 litres of water"
+
+pub const salted_pasta = "boil 200 g pasta in 2 litres of salted water"
+
+pub const roast = "roast 500 g chicken at 220 for 10 minutes"

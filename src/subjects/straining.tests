@@ -2,7 +2,7 @@
 import ../dishes
 import ../food
 import ../helpers/conversations { FewLines, Food, spoken }
-import ../helpers/meals { after, first_bowl, first_pot }
+import ../helpers/meals { Verdict, after, first_bowl, first_pot, look, roast, verdict }
 import ../ledger { Place }
 import ../pantry { Ingredient }
 
@@ -141,4 +141,48 @@ test "mash, and pasta with a little crushed garlic, are drained as usual" {
     "crush garlic in a pot / add pasta and a litre of water / boil it, stirring",
   )
   expect food.names(after("{lines} / drain it").kitchen.ledger.at(:bin)) == "water"
+}
+
+const blended_soup = "simmer 2 chopped carrots in 500 ml stock / blend it"
+
+test "strained custard is custard, and strained soup is soup" {
+  custard = "whisk 3 eggs, 50 g sugar and 500 ml milk / cook over low heat until thick, stirring"
+  (lines, dish, stars) = each(
+    ("{custard} / strain the custard into a bowl", "CUSTARD", 5),
+    ("{blended_soup} / strain the soup into a bowl", "CARROT SOUP", 4),
+  )
+  expect verdict(after(lines)) == Verdict { dish, stars, complaints: 0 }
+  expect after("{lines} / serve").kitchen.ledger.at(:bin).is_empty()
+}
+
+test "he won't strain a sauce into nothing, or with pieces in it" {
+  var session = after(
+    "melt 30 g butter in a pan / stir in 30 g flour / whisk in 400 ml milk and simmer until thick"
+  )
+  expect session.hear("strain it") == ["I can't get the milk back out. Nobody can."]
+  expect session.hear("add a chopped onion")[0].starts_with("[5]")
+  expect session.hear("strain the sauce into a bowl")
+    == ["I can't get the milk back out. Nobody can."]
+  expect session.kitchen.ledger.portions.all(each => session.kitchen.name(each.place) == "the pan")
+}
+
+test "a blended soup loses its stock if I pour that off, or strain its pieces into a bowl" {
+  ending = each("pour off the stock", "add peas / drain the soup into a bowl")
+  expect food.names(after("{blended_soup} / {ending}").kitchen.ledger.at(:bin)) == "stock"
+}
+
+test "custard that's strained before it's cooked keeps its milk" {
+  lines = "whisk 3 eggs, sugar and 500 ml milk / strain the custard into a pot / thicken it"
+  expect verdict(after(lines)) == Verdict { dish: "CUSTARD", stars: 5, complaints: 0 }
+}
+
+test "straining a blended soup into nothing doesn't bin its stock" {
+  var session = after(
+    "{roast} / simmer 2 chopped carrots in 500 ml stock / turn it down to 160 / blend the soup"
+  )
+  expect session.hear("strain it") == ["I can't get the stock back out. Nobody can."]
+  expect look(session) == [
+    "- In the tin, in the oven at 160°C: 500 g chicken (browned).",
+    "- In the pot, over low heat: 2 carrots (mashed, cooked); 500 ml stock.",
+  ]
 }

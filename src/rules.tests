@@ -379,88 +379,6 @@ test "what I serve over \"it\" reaches the plate, and so does that" {
   expect after("{start} / {line}").kitchen.ledger.portions.all(each => each.place == :plate)
 }
 
-// In each, * is a level or degrees.
-const turnings: List<Text> = [
-  "turn it down to *",
-  "turn them up to *",
-  "turn it to *",
-  "turn down to *",
-  "turn the heat to *",
-  "turn up the heat to *",
-  "turn the chicken down to *",
-  "turn the pot down to *",
-  "turn the heat down on the chicken to *",
-  "lower the heat to *",
-  "lower it to *",
-  "raise the heat to *",
-  "increase heat to *",
-  "gently reduce the heat to *",
-  "reduce to *",
-  "reduce the oven to *",
-  "set the heat to *",
-  "set it to *",
-  "drop the heat to *",
-  "bring the heat down to *",
-]
-
-const casserole = "bake chicken and a litre of stock in another pot at 200 for a minute"
-
-test "every way of turning food in the oven up or down is like turning the oven" {
-  start = after("{each("take a bowl", "melt butter", "bake a potato for a minute")} / {casserole}")
-  for line in turnings {
-    for level in ["low", "medium", "high heat", "160", "200", "450 degrees f"] {
-      check_same_answer(start, line.replace("*", level), "turn the oven down to {level}")
-    }
-  }
-
-  for line in [
-    "turn it down",
-    "turn it up",
-    "lower the heat",
-    "raise it",
-    "reduce the heat gently",
-    "gently reduce the oven",
-  ] {
-    check_same_answer(start, line, "turn the oven down")
-  }
-}
-
-fn oven_contents(session: Session) -> List<(Size, Int)> {
-  var contents = List<(Size, Int)>()
-  for id, portion in session.kitchen.ledger.portions {
-    if session.kitchen.station(portion.place).heat == :oven { contents.push((id, portion.amount)) }
-  }
-
-  contents
-}
-
-test "whatever came before, turning the heat up or down takes nothing out of the oven" (
-  opening: Opening,
-  lines: FewLines,
-) {
-  var start = after_any("{opening.line} / {casserole}", lines)
-
-  others: List<Text> = [
-    "turn the hob down to *",
-    "raise the flame to *",
-    "turn everything down to *",
-    "turn the mixture and the chicken up to *",
-    "turn it down in the pan to *",
-    "lower a potato into the pot to *",
-  ]
-  for line in turnings + others {
-    for level in ["", " to low", " to 160"] {
-      said = line.replace(" to *", level)
-      if said is "reduce" | "set it" { continue }  // These say nothing of the heat.
-
-      var session = copy start
-      _ = session.hear(said)
-      left = oven_contents(session)
-      expect (said, oven_contents(start).all(each => left.has(each))) == (said, true)
-    }
-  }
-}
-
 table Bake  | lines: Str {
   bread     | "knead 500 g flour, yeast and 300 ml water / let it rise / bake it"
   flatbread | "knead 200 g flour and 120 ml water / fry it"

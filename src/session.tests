@@ -1,6 +1,4 @@
-import ./helpers/meals {
-  Verdict, after, blame, deeds, last_deed, look, roast, salted_pasta, verdict,
-}
+import ./helpers/meals { Verdict, after, blame, deeds, last_deed, look, salted_pasta, verdict }
 
 test "a forgotten pan is blamed on the instruction that left it on the heat" {
   var session =
@@ -161,10 +159,6 @@ test "turning the heat down too late isn't what did the damage" {
   lines =
     "heat butter over high heat / wait 80 seconds / turn it down / mix flour and water / knead"
   expect blame(after(lines)) == [(:burnt, 2)]
-}
-
-test "food that burns before its goal is one complaint, not two" {
-  expect blame(after("fry butter until thick")) == [(:burnt, 1)]
 }
 
 test "everyday recipes come out as the dishes they're meant to be" {
@@ -337,64 +331,6 @@ test "he doesn't boil his own water away for a goal that never comes, unless it'
   expect blame(after("boil potatoes in water until burnt")) == [(:burnt, 1)]
 }
 
-test "medium food and vessels light no hob" {
-  lines = "chop 2 medium onions / crack 3 medium eggs into a medium bowl"
-  expect look(after("{lines} / put 500 ml milk in a medium saucepan")) == [
-    "- On the board: 2 onions (chopped).",
-    "- In the bowl: 3 eggs.",
-    "- In the pot: 500 ml milk.",
-  ]
-  expect look(after("whisk 2 eggs in a medium bowl")) == ["- In the bowl: 2 eggs."]
-  expect deeds(
-    after("fry 3 medium onions in a medium pan over low heat for 5 minutes / turn it up to medium")
-  ) == ["fry 3 onions in the pan over low heat for 5 minutes", "put the pan over medium heat"]
-}
-
-test "a medium oven is the oven, and not the hob" {
-  expect look(after("bake a potato in a medium oven for 10 minutes"))
-    == ["- In the tin, in the oven at 180°C: 1 potato."]
-  expect look(after("put a potato in the oven on low"))
-    == ["- In the tin, in the oven at 150°C: 1 potato."]
-  expect deeds(after("preheat the oven to high")) == ["set the oven to 220°C"]
-  expect look(after("preheat the oven to high")).is_empty()
-}
-
-test "low, medium and high do in the oven just what their degrees do" {
-  (level, degrees) = each(("low", "150"), ("medium", "180"), ("high", "220"))
-  start = "preheat the oven to 100 / {each("chop a potato", "fry a potato for a minute")}"
-  (line, plain) = each(
-    ("bake it in a * oven", "bake it at *"),
-    ("in a * oven, roast it until golden", "roast it at * until golden"),
-    ("bake it on *", "bake it at *"),
-    ("bake it at * heat", "bake it at *"),
-    ("cook it in the oven over * heat", "cook it in the oven at *"),
-    ("put it in the oven on *", "put it in the oven at *"),
-    ("put it on * in the oven", "put it in the oven at *"),
-    ("move it from the pan to a * hot oven", "move it from the pan to the oven at *"),
-    ("preheat the oven to *", "preheat the oven to *"),
-    ("preheat to *", "preheat the oven to *"),
-    ("turn the oven up to *", "preheat the oven to *"),
-    ("bake it in a * oven at 200", "bake it at 200"),
-    ("bake it at 200 in a * oven", "bake it at 200"),
-    ("put it in the oven at 200 on *", "put it in the oven at 200"),
-  )
-  var session = after(start), model = after(start)
-  expect session.hear(line.replace("*", level)) == model.hear(plain.replace("*", degrees))
-  expect session.hear("look") == model.hear("look")
-}
-
-test "a flame is still the hob when the oven isn't where the food goes" {
-  line = each(
-    "move it from the oven to low heat",
-    "heat it to 120 degrees on low",
-    "roast it over a low flame",
-    "preheat a pan on low",
-    "put it over low heat",
-    "set over low heat",
-  )
-  expect last_deed(after("bake a potato for a minute / {line}")).contains("over low heat")
-}
-
 test "cream cheese isn't cream and cheese" {
   var session = Session.new()
   for (amount, name) in [
@@ -423,18 +359,6 @@ test "an amount parts two foods, and a mixture or a verb is no second name" {
   )
 }
 
-test "a medium oven dish, or a gentle hand, leaves the oven as it is" {
-  line = each("put a potato in a medium oven dish", "gently put a potato in the oven")
-  expect look(after("preheat the oven to 200 / {line}"))
-    == ["- In the tin, in the oven at 200°C: 1 potato."]
-}
-
-test "degrees for something that isn't going in the oven leave the oven as it is" {
-  line = each("heat oil to 250 degrees on low", "stop 100 g flour at 220")
-  expect look(after("bake a potato for a minute / {line}"))[0]
-    == "- In the tin, in the oven at 180°C: 1 potato."
-}
-
 test "he only tells of a heat that's there, and of every one that he changes" {
   expect last_deed(after("fry an onion / put it in the bin in the fridge"))
     == "put the onion from the pan in the bin"
@@ -459,51 +383,6 @@ test "an empty plate isn't blamed on throwing out the water" {
   expect blame(after("{salted_pasta} / drain it / serve it in the fridge")) == [(:empty_plate, 3)]
   expect blame(after("burn an onion / bin it / boil water / discard the water / serve"))
     == [(:burnt, 1), (:empty_plate, 2)]
-}
-
-test "gently folding in flour makes a batter, and lights no hob" {
-  lines = "cream 100 g butter and 100 g sugar / beat in 2 eggs / gently fold in 100 g flour"
-  expect look(after(lines))
-    == ["- In the bowl: the batter, made of 100 g butter, 100 g sugar, 2 eggs and 100 g flour."]
-  expect verdict(after("{lines} / bake in a medium oven for 25 minutes"))
-    == Verdict { dish: "CAKE", stars: 5, complaints: 0 }
-}
-
-test "pasta that's added gently goes in the boiling water" {
-  lines = "boil 2 litres of water / gently add 200 g pasta"
-  expect look(after(lines)) == ["- In the pot, over high heat: 2000 ml water; 200 g pasta."]
-  expect look(after("{lines} / gently pour off the water"))
-    == ["- In the pot, over high heat: 200 g pasta.", "- In the bin: 2000 ml water."]
-}
-
-test "cooking gently is low, unless I give a level or it's the stirring that's gentle" {
-  (line, heat) = each(
-    ("gently fry 2 chopped onions for 5 minutes", "over low heat"),
-    ("fry 2 chopped onions for 5 minutes, stirring gently", "over medium heat"),
-    ("fry 2 chopped onions over high heat for 1 minute gently", "over high heat"),
-    ("gently bake a potato", "at 150°C"),
-    ("gently bake a potato at 200", "at 200°C"),
-    ("cook a potato gently in the oven", "at 150°C"),
-    ("gently preheat the oven", "to 150°C"),
-    ("fry an onion gently, stirring", "over low heat"),
-    ("fry an onion gently while stirring", "over low heat"),
-    ("gently fry an onion, stirring gently", "over low heat"),
-    ("stirring constantly, gently fry an onion", "over low heat"),
-    ("while stirring fry an onion gently", "over low heat"),
-    ("add milk and very gently heat it", "over low heat"),
-    ("add milk / let it boil gently", "over low heat"),
-    ("add milk / gently reduce it", "over low heat"),
-    ("add milk / gently put it on the heat", "over low heat"),
-    ("put milk in a pan / return the pan to the heat gently", "over low heat"),
-    ("stir milk over a gentle heat", "over low heat"),
-  )
-  expect last_deed(after(line)).contains(heat)
-}
-
-test "leaving food off the heat doesn't heat it" {
-  line = "{each("leave it", "let it sit", "wait")} {each("off", "away from")} the heat for an hour"
-  expect last_deed(after("fry an onion / {line}"))
-    == "leave the onion in the pan off the heat for 1 hour"
 }
 
 test "soup or porridge that's served in a bowl is on the plate" {
@@ -532,53 +411,6 @@ test "he serves the food that I name from the vessel that I name, if it's there"
   expect food.measures(after("{start} / {line}").kitchen.ledger.at(:plate)) == served
 }
 
-test "turning a roast down sets the oven" {
-  var session =
-    after("{roast} / turn it down to 180 / reduce the heat to 160 / turn it down to low")
-  expect session.hear("lower the heat") == ["To what? An oven has numbers on it."]
-  expect session.hear("turn the hob down") == ["There's nothing on the hob."]
-  expect session.entries[1..].map(entry => entry.deed)
-    == ["set the oven to 180°C", "set the oven to 160°C", "set the oven to 150°C"]
-  expect session.chef.complaints.is_empty()
-  expect look(session) == ["- In the tin, in the oven at 150°C: 500 g chicken."]
-}
-
-test "turning down the pan or the hob leaves the roast alone" {
-  line = each(
-    "turn it down",
-    "flip the chicken / turn the hob down",
-    "flip the chicken / reduce the flame to medium",
-    "flip the chicken / turn the gas to medium",
-    "flip the chicken / turn the heat down on the onion",
-  )
-  expect look(after("{roast} / fry an onion over high heat for 1 minute / {line}")) == [
-    "- In the tin, in the oven at 220°C: 500 g chicken.",
-    "- In the pan, over medium heat: 1 onion.",
-  ]
-}
-
-test "the hob is the latest vessel on it, if I'm turning from a roast" {
-  expect last_deed(after("boil water / melt butter / {roast} / turn the hob up"))
-    == "put the pan over medium heat"
-}
-
-test "turning a roast down for a time cooks it for that time" {
-  expect last_deed(after("{roast} / turn it down to {each("150", "low")} for 20 minutes"))
-    == "put the tin in the oven at 150°C for 20 minutes"
-}
-
-test "reducing the oven is turning it down, wherever the food is" {
-  start = each("preheat the oven to 220", "chop an onion", "simmer stock", roast)
-  line = each(
-    "reduce the oven to 160",
-    "reduce the oven heat to 160",
-    "reduce the heat of the oven to 160",
-  )
-  expect last_deed(after("{start} / {line}")) == "set the oven to 160°C"
-  expect last_deed(after("simmer stock / reduce in the oven at 160"))
-    .starts_with("reduce the stock")
-}
-
 test "slicing my loaf is only wasted effort the second time" {
   loaf =
     "mix 500 g flour, 7 g yeast, 10 g salt and 300 ml water / knead / leave to rise for 1 hour /"
@@ -595,109 +427,6 @@ test "a verb takes no food from the next sentence" {
     == "peel 2 potatoes on the board"
 }
 
-test "a textbook roast is neither raw nor burnt" {
-  (line, dish) = each(
-    ("roast 1.5 kg chicken with 10 g salt at 190 for 80 minutes", "BAKED CHICKEN"),
-    ("roast 1.5 kg beef with 10 g salt at 180 for 90 minutes", "BAKED BEEF"),
-    ("roast 2 kg beef with 10 g salt at 150 for 3 hours", "BAKED BEEF"),
-    ("roast a chicken with 10 g salt at 200 for 1 hour", "BAKED CHICKEN"),
-  )
-  expect verdict(after(line)) == Verdict { dish, stars: 4, complaints: 0 }
-}
-
-test "a joint can still be raw or burnt" {
-  start = "roast 1.5 kg chicken with 10 g salt at 190"
-  expect blame(after("{start} for 30 minutes / serve")) == [(:raw, 2)]
-  expect blame(after("{start} for 3 hours / serve")) == [(:burnt, 1)]
-  expect verdict(after("{start} for 3 hours")).dish == "BURNT CHICKEN"
-}
-
-test "a chicken is a whole bird" {
-  (words, grams) = each(
-    ("a chicken", 1400),
-    ("a whole chicken", 1400),
-    ("1 large chicken", 1400),
-    ("another chicken", 1400),
-    ("the whole chicken", 1400),
-    ("half a chicken", 700),
-    ("a whole 2 kg chicken", 2000),
-    ("chicken", 200),
-    ("the chicken", 200),
-    ("a whole onion and chicken", 200),
-    ("a whole chicken breast", 200),
-    ("a piece of chicken", 200),
-  )
-  expect last_deed(after("take {words}")).contains(" {grams} g chicken")
-}
-
-test "with no time, he roasts a joint until it's done" {
-  (meat, minutes) = each(("a 1.5 kg chicken", 63), ("5 kg chicken", 210), ("20 kg chicken", 210))
-  kitchen = after("roast {meat}").kitchen
-  expect (kitchen.seconds - minutes * 60).abs() <= 60
-  expect kitchen.ledger.portions.all(each => each.has(:cooked) and not each.has(:burnt))
-}
-
-test "small or cut meat, and the hob, take their usual time" {
-  (line, minutes) = each(
-    ("roast 500 g chicken", 21),
-    ("roast 6 chicken breasts", 21),
-    ("roast 1 kg chicken breasts", 21),
-    ("roast 1 kg chopped chicken", 14),
-    ("roast 1 kg mince", 12),
-    ("fry 1 kg chicken", 7),
-  )
-  expect after(line).kitchen.seconds == minutes * 60 + 10
-}
-
-test "turning the oven down for a time, or until the roast is cooked, cooks it" {
-  (length, seconds) = each(("for 20 minutes", 30 * 60), ("until cooked", 21 * 60 + 10))
-  lines =
-    "roast 500 g chicken with salt at 220 for 10 minutes /" + " turn the oven down to 180 {length}"
-  expect verdict(after(lines)) == Verdict { dish: "BAKED CHICKEN", stars: 4, complaints: 0 }
-  expect after("{lines} / serve").kitchen.seconds == seconds
-}
-
-test "he waits by an empty oven for the time that I give, and says so" {
-  line = "preheat the oven to 200 for 10 minutes"
-  expect after(line).kitchen.seconds == 600
-  expect last_deed(after(line)) == "set the oven to 200°C and wait for 10 minutes"
-  expect blame(after("heat butter on high / {line}")) == [(:burnt, 1)]
-}
-
-test "preheating the oven until hot only sets it" {
-  start = each("take a bowl", "bake 2 kg potatoes in 2 litres of stock for a minute")
-  line = "preheat the oven to 250 until hot"
-  expect last_deed(after("{start} / {line}")) == "set the oven to 250°C"
-  expect after("{start} / {line}").kitchen.seconds == after(start).kitchen.seconds
-}
-
-test "reducing the heat to 160 leaves my soup on the hob" {
-  lines = "{roast} / simmer 2 chopped carrots in 500 ml stock /"
-    + " reduce the {each("heat", "temperature")} to 160"
-  expect last_deed(after(lines)) == "set the oven to 160°C"
-  expect look(after(lines)) == [
-    "- In the tin, in the oven at 160°C: 500 g chicken (browned).",
-    "- In the pot, over low heat: 2 carrots (chopped, cooked); 500 ml stock.",
-  ]
-}
-
-test "reducing the heat on food doesn't reduce the food" {
-  line = each("reduce the heat on the stock", "reduce the temperature of the pot")
-  expect last_deed(after("boil stock / {line}")) == "put the pot over medium heat"
-}
-
-test "a temperature is only something to set" {
-  var session = after("chop an onion")
-  expect session.hear(each("take the temperature", "bring it to temperature"))
-    == ["I don't know what you mean by \"temperature\". Say \"help\" or \"pantry\"."]
-}
-
-test "the heat's degrees aren't a count of the food or the place after them" {
-  ending = each("on the stock", "in the oven", "into the soup")
-  expect last_deed(after("simmer stock / reduce the heat to 160 {ending}"))
-    == "set the oven to 160°C"
-}
-
 test "a preparation at the end of a draining is about the drained food" {
   var session = after("boil 2 potatoes in water")
   expect session.hear("drain the potatoes in the water into a bowl, chopped")
@@ -709,28 +438,6 @@ test "the rest of the milk is the half that I haven't used" {
     + " add the rest of the milk to the pot"
   expect look(after(lines)) == ["- In the pot, over low heat: 500 ml milk; 30 g butter (melted)."]
   expect blame(after(lines)).is_empty()
-}
-
-test "turning off the heat isn't about the chopping board" {
-  lines = "fry an onion / chop a carrot / turn off the heat"
-  expect last_deed(after(lines)) == "take the pan off the heat"
-  expect blame(after("{lines} / wait an hour")).is_empty()
-}
-
-test "turning the heat down doesn't take dinner off the plate" {
-  expect look(after("fry an onion / plate it / turn the heat down"))
-    == ["- In the pan, over low heat: nothing.", "- On the plate: 1 onion (cooked)."]
-}
-
-test "turning off the hob leaves the roast in the oven" {
-  expect last_deed(after("simmer stock / {roast} / turn off the hob"))
-    == "take the pot off the heat"
-}
-
-test "turning the oven off for 20 minutes takes 20 minutes" {
-  lines = "{roast} / turn off the oven for 20 minutes"
-  expect after(lines).kitchen.seconds == 30 * 60
-  expect last_deed(after(lines)) == "turn off the oven and wait for 20 minutes"
 }
 
 test "yolks, sugar and flour whisked with milk are custard, and not dumplings" {
@@ -759,88 +466,9 @@ test "a chicken doesn't soften with its potatoes" {
     == ["The potatoes and chicken brown and cook through."]
 }
 
-test "the butter and the vegetables around a roast don't burn" {
-  (weight, time) = each(("1.5 kg", "for 80 minutes"), ("2 kg", ""))
-  lines = "put {weight} chicken, 25 g butter, 4 chopped potatoes, 2 chopped carrots and 10 g salt"
-    + " in a tin / roast at 190 {time}"
-  expect verdict(after(lines))
-    == Verdict { dish: "BAKED CHICKEN, POTATOES AND CARROTS", stars: 4, complaints: 0 }
-}
-
-test "nothing burns in a pot roast" {
-  lines = "put 1.5 kg beef, 3 chopped carrots and 500 ml stock in a pot / bake at 160 for 3 hours"
-  expect blame(after(lines)).is_empty()
-}
-
-test "the potatoes go on from browned once the chicken has left them" {
-  lines = "put 1.5 kg chicken, 2 tbsp oil and 4 chopped potatoes in a tin /"
-    + " roast at 190 for 80 minutes / plate the chicken / wait 20 minutes"
-  expect look(after(lines))[0]
-    == "- In the tin, in the oven at 190°C: 30 ml oil; 4 potatoes (chopped, browned)."
-  expect after("{lines} / wait 1 hour").chef.complaints
-      .map(each => (each.trouble, each.cause, each.noticed))
-    == [(:burnt, 5, 5)]
-}
-
-test "a chicken that's left in the oven after I turn it off doesn't burn" {
-  lines = "bake a chicken at 190 / turn off the oven and leave it in the oven for 2 hours"
-  expect last_deed(after(lines))
-    == "leave the chicken in the tin in the oven, which is off, for 2 hours"
-  expect look(after(lines))
-    == ["- In the tin, in the oven, which is off: 1400 g chicken (browned)."]
-  expect look(after("{lines} / take it out of the oven"))
-    == ["- In the tin: 1400 g chicken (browned)."]
-  expect blame(after("{lines} / take it out of the oven")).is_empty()
-}
-
-test "a chicken goes on cooking when I turn the oven on again" {
-  lines = "roast a chicken at 190 for 20 minutes / turn the oven off / turn the oven on to 190 /"
-    + " wait 60 minutes"
-  expect look(after(lines)) == ["- In the tin, in the oven at 190°C: 1400 g chicken (browned)."]
-  expect after(lines).kitchen.ledger.portions[0].has(:cooked)
-}
-
-test "relighting the oven is to blame for the chicken that I forgot in it" {
-  lines = "bake a chicken at 190 / turn off the oven / preheat the oven to 180 /"
-    + " chill 100 ml milk for 3 hours"
-  expect blame(after(lines)) == [(:burnt, 3)]
-}
-
-test "lowering potatoes and eggs into the water leaves the flame alone" {
-  lines = "boil 2 litres of water / chop 2 potatoes / lower them in /"
-    + " gently lower 2 eggs into the water"
-  expect look(after(lines))
-    == ["- In the pot, over high heat: 2000 ml water; 2 potatoes (chopped); 2 eggs (in the shell)."]
-  expect last_deed(after("{lines} / lower the heat")) == "put the pot over medium heat"
-  expect blame(after("{lines} / lower the heat")).is_empty()
-}
-
-test "turning my soup down to 160 leaves it on the hob" {
-  turn = each("turn it down", "reduce it", "turn it up")
-  lines = "{roast} / simmer 2 chopped carrots in 500 ml stock / {turn} to 160"
-  expect last_deed(after(lines)) == "set the oven to 160°C"
-  expect look(after(lines))[1]
-    == "- In the pot, over low heat: 2 carrots (chopped, cooked); 500 ml stock."
-}
-
-test "turning the heat down doesn't light the hob under my onion" {
-  var session = after(each("chop an onion", "put 200 g flour in a bowl"))
-  expect session.hear("turn the heat down") == ["Turn what down? That isn't on any heat."]
-}
-
 test "he doesn't drop the second of two amounts of the flour" {
   var session = after("put 200 g flour in a bowl")
   expect session.hear("put 50 g of the flour and 100 g of the flour in a pan")
     == ["That is the same food twice. Give me one amount."]
   expect look(session) == ["- In the bowl: 200 g flour."]
-}
-
-test "20 to about 25 minutes is 25 minutes" {
-  expect after("simmer 500 ml stock for 20 to about 25 minutes").kitchen.seconds == 25 * 60
-}
-
-test "beef mince is mince, and beef steak is steak" {
-  expect last_deed(after(each("fry 500 g beef mince", "fry 2 beef steaks")))
-    == "fry 500 g beef in the pan over medium heat for 4 minutes 10 seconds"
-  expect after("roast 1 kg beef {each("mince", "steak", "steaks")}").kitchen.seconds == 12 * 60 + 10
 }

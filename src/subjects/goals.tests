@@ -200,3 +200,7 @@ test "a sponge with no leaven still doesn't rise" {
     expect session.kitchen.ledger.portions.any(each => each.has(:risen)) == rises
   }
 }
+
+test "food that burns before its goal is one complaint, not two" {
+  expect blame(after("fry butter until thick")) == [(:burnt, 1)]
+}

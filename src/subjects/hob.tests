@@ -1,6 +1,6 @@
-// Turns the heat in every way, after every kind of work away from it.
+// Which heat he turns up, down or off, and the words that leave the hob alone.
 import ../helpers/conversations { FewLines, Food, Opening, after_any }
-import ../helpers/meals { after, check_same_answer }
+import ../helpers/meals { after, blame, check_same_answer, last_deed, look, roast }
 import ../helpers/steps { heat_of }
 import ../ledger
 import ../session { Session }
@@ -206,4 +206,82 @@ test "with nothing on a heat and no degrees, he refuses to turn it down" {
       expect (verb, rest, session == start) == (verb, rest, true)
     }
   }
+}
+
+test "a flame is still the hob when the oven isn't where the food goes" {
+  line = each(
+    "move it from the oven to low heat",
+    "heat it to 120 degrees on low",
+    "roast it over a low flame",
+    "preheat a pan on low",
+    "put it over low heat",
+    "set over low heat",
+  )
+  expect last_deed(after("bake a potato for a minute / {line}")).contains("over low heat")
+}
+
+test "leaving food off the heat doesn't heat it" {
+  line = "{each("leave it", "let it sit", "wait")} {each("off", "away from")} the heat for an hour"
+  expect last_deed(after("fry an onion / {line}"))
+    == "leave the onion in the pan off the heat for 1 hour"
+}
+
+test "turning down the pan or the hob leaves the roast alone" {
+  line = each(
+    "turn it down",
+    "flip the chicken / turn the hob down",
+    "flip the chicken / reduce the flame to medium",
+    "flip the chicken / turn the gas to medium",
+    "flip the chicken / turn the heat down on the onion",
+  )
+  expect look(after("{roast} / fry an onion over high heat for 1 minute / {line}")) == [
+    "- In the tin, in the oven at 220°C: 500 g chicken.",
+    "- In the pan, over medium heat: 1 onion.",
+  ]
+}
+
+test "the hob is the latest vessel on it, if I'm turning from a roast" {
+  expect last_deed(after("boil water / melt butter / {roast} / turn the hob up"))
+    == "put the pan over medium heat"
+}
+
+test "reducing the heat on food doesn't reduce the food" {
+  line = each("reduce the heat on the stock", "reduce the temperature of the pot")
+  expect last_deed(after("boil stock / {line}")) == "put the pot over medium heat"
+}
+
+test "a temperature is only something to set" {
+  var session = after("chop an onion")
+  expect session.hear(each("take the temperature", "bring it to temperature"))
+    == ["I don't know what you mean by \"temperature\". Say \"help\" or \"pantry\"."]
+}
+
+test "turning off the heat isn't about the chopping board" {
+  lines = "fry an onion / chop a carrot / turn off the heat"
+  expect last_deed(after(lines)) == "take the pan off the heat"
+  expect blame(after("{lines} / wait an hour")).is_empty()
+}
+
+test "turning the heat down doesn't take dinner off the plate" {
+  expect look(after("fry an onion / plate it / turn the heat down"))
+    == ["- In the pan, over low heat: nothing.", "- On the plate: 1 onion (cooked)."]
+}
+
+test "turning off the hob leaves the roast in the oven" {
+  expect last_deed(after("simmer stock / {roast} / turn off the hob"))
+    == "take the pot off the heat"
+}
+
+test "lowering potatoes and eggs into the water leaves the flame alone" {
+  lines = "boil 2 litres of water / chop 2 potatoes / lower them in /"
+    + " gently lower 2 eggs into the water"
+  expect look(after(lines))
+    == ["- In the pot, over high heat: 2000 ml water; 2 potatoes (chopped); 2 eggs (in the shell)."]
+  expect last_deed(after("{lines} / lower the heat")) == "put the pot over medium heat"
+  expect blame(after("{lines} / lower the heat")).is_empty()
+}
+
+test "turning the heat down doesn't light the hob under my onion" {
+  var session = after(each("chop an onion", "put 200 g flour in a bowl"))
+  expect session.hear("turn the heat down") == ["Turn what down? That isn't on any heat."]
 }

@@ -1,7 +1,7 @@
 // Holds the times of every joint to those of 500 g of the same meat.
 import ../food
 import ../helpers/conversations { FewLines, after_any }
-import ../helpers/meals { after, seconds_for }
+import ../helpers/meals { Verdict, after, blame, last_deed, look, seconds_for, verdict }
 import ../ledger { Change }
 import ../pantry { Ingredient }
 
@@ -195,4 +195,87 @@ test "a joint shelters no other joint, no other vessel and nothing on the hob" {
   )
   portions = after(lines).kitchen.ledger.portions
   expect food.names(portions.filter(each => each.has(:burnt))) == burnt
+}
+
+test "a textbook roast is neither raw nor burnt" {
+  (line, dish) = each(
+    ("roast 1.5 kg chicken with 10 g salt at 190 for 80 minutes", "BAKED CHICKEN"),
+    ("roast 1.5 kg beef with 10 g salt at 180 for 90 minutes", "BAKED BEEF"),
+    ("roast 2 kg beef with 10 g salt at 150 for 3 hours", "BAKED BEEF"),
+    ("roast a chicken with 10 g salt at 200 for 1 hour", "BAKED CHICKEN"),
+  )
+  expect verdict(after(line)) == Verdict { dish, stars: 4, complaints: 0 }
+}
+
+test "a joint can still be raw or burnt" {
+  start = "roast 1.5 kg chicken with 10 g salt at 190"
+  expect blame(after("{start} for 30 minutes / serve")) == [(:raw, 2)]
+  expect blame(after("{start} for 3 hours / serve")) == [(:burnt, 1)]
+  expect verdict(after("{start} for 3 hours")).dish == "BURNT CHICKEN"
+}
+
+test "a chicken is a whole bird" {
+  (words, grams) = each(
+    ("a chicken", 1400),
+    ("a whole chicken", 1400),
+    ("1 large chicken", 1400),
+    ("another chicken", 1400),
+    ("the whole chicken", 1400),
+    ("half a chicken", 700),
+    ("a whole 2 kg chicken", 2000),
+    ("chicken", 200),
+    ("the chicken", 200),
+    ("a whole onion and chicken", 200),
+    ("a whole chicken breast", 200),
+    ("a piece of chicken", 200),
+  )
+  expect last_deed(after("take {words}")).contains(" {grams} g chicken")
+}
+
+test "with no time, he roasts a joint until it's done" {
+  (meat, minutes) = each(("a 1.5 kg chicken", 63), ("5 kg chicken", 210), ("20 kg chicken", 210))
+  kitchen = after("roast {meat}").kitchen
+  expect (kitchen.seconds - minutes * 60).abs() <= 60
+  expect kitchen.ledger.portions.all(each => each.has(:cooked) and not each.has(:burnt))
+}
+
+test "small or cut meat, and the hob, take their usual time" {
+  (line, minutes) = each(
+    ("roast 500 g chicken", 21),
+    ("roast 6 chicken breasts", 21),
+    ("roast 1 kg chicken breasts", 21),
+    ("roast 1 kg chopped chicken", 14),
+    ("roast 1 kg mince", 12),
+    ("fry 1 kg chicken", 7),
+  )
+  expect after(line).kitchen.seconds == minutes * 60 + 10
+}
+
+test "beef mince is mince, and beef steak is steak" {
+  expect last_deed(after(each("fry 500 g beef mince", "fry 2 beef steaks")))
+    == "fry 500 g beef in the pan over medium heat for 4 minutes 10 seconds"
+  expect after("roast 1 kg beef {each("mince", "steak", "steaks")}").kitchen.seconds == 12 * 60 + 10
+}
+
+test "the butter and the vegetables around a roast don't burn" {
+  (weight, time) = each(("1.5 kg", "for 80 minutes"), ("2 kg", ""))
+  lines = "put {weight} chicken, 25 g butter, 4 chopped potatoes, 2 chopped carrots and 10 g salt"
+    + " in a tin / roast at 190 {time}"
+  expect verdict(after(lines))
+    == Verdict { dish: "BAKED CHICKEN, POTATOES AND CARROTS", stars: 4, complaints: 0 }
+}
+
+test "nothing burns in a pot roast" {
+  lines = "put 1.5 kg beef, 3 chopped carrots and 500 ml stock in a pot / bake at 160 for 3 hours"
+  expect blame(after(lines)).is_empty()
+}
+
+test "the potatoes go on from browned once the chicken has left them" {
+  lines = "put 1.5 kg chicken, 2 tbsp oil and 4 chopped potatoes in a tin /"
+    + " roast at 190 for 80 minutes / plate the chicken / wait 20 minutes"
+  expect look(after(lines))[0]
+    == "- In the tin, in the oven at 190°C: 30 ml oil; 4 potatoes (chopped, browned)."
+  expect after("{lines} / wait 1 hour").chef.complaints
+      .map(each => (each.trouble, each.cause, each.noticed))
+    == [(:burnt, 5, 5)]
 }

@@ -1,7 +1,9 @@
-// Tries every way of setting the oven, in generated kitchens.
+// Setting the oven, turning it up, down and off, and leaving food in it.
 import ../help
 import ../helpers/conversations { FewLines, Opening, after_any }
-import ../helpers/meals { after, check_same_answer }
+import ../helpers/meals {
+  Verdict, after, blame, check_same_answer, deeds, last_deed, look, roast, verdict,
+}
 import ../session { Session }
 import ../vocabulary { Verb }
 
@@ -249,4 +251,235 @@ test "taking food out of the oven is the same, whether that's on or off" {
     after("{two_roasts} / {if state == lit { "taste it" } else { "turn off the oven" }} / {line}")
   expect in_oven(session, "").join(", ") == left and in_oven(session, state).join(", ") == left
   expect session.chef.complaints.is_empty()
+}
+
+test "a medium oven is the oven, and not the hob" {
+  expect look(after("bake a potato in a medium oven for 10 minutes"))
+    == ["- In the tin, in the oven at 180°C: 1 potato."]
+  expect look(after("put a potato in the oven on low"))
+    == ["- In the tin, in the oven at 150°C: 1 potato."]
+  expect deeds(after("preheat the oven to high")) == ["set the oven to 220°C"]
+  expect look(after("preheat the oven to high")).is_empty()
+}
+
+test "low, medium and high do in the oven just what their degrees do" {
+  (level, degrees) = each(("low", "150"), ("medium", "180"), ("high", "220"))
+  start = "preheat the oven to 100 / {each("chop a potato", "fry a potato for a minute")}"
+  (line, plain) = each(
+    ("bake it in a * oven", "bake it at *"),
+    ("in a * oven, roast it until golden", "roast it at * until golden"),
+    ("bake it on *", "bake it at *"),
+    ("bake it at * heat", "bake it at *"),
+    ("cook it in the oven over * heat", "cook it in the oven at *"),
+    ("put it in the oven on *", "put it in the oven at *"),
+    ("put it on * in the oven", "put it in the oven at *"),
+    ("move it from the pan to a * hot oven", "move it from the pan to the oven at *"),
+    ("preheat the oven to *", "preheat the oven to *"),
+    ("preheat to *", "preheat the oven to *"),
+    ("turn the oven up to *", "preheat the oven to *"),
+    ("bake it in a * oven at 200", "bake it at 200"),
+    ("bake it at 200 in a * oven", "bake it at 200"),
+    ("put it in the oven at 200 on *", "put it in the oven at 200"),
+  )
+  var session = after(start), model = after(start)
+  expect session.hear(line.replace("*", level)) == model.hear(plain.replace("*", degrees))
+  expect session.hear("look") == model.hear("look")
+}
+
+test "a medium oven dish, or a gentle hand, leaves the oven as it is" {
+  line = each("put a potato in a medium oven dish", "gently put a potato in the oven")
+  expect look(after("preheat the oven to 200 / {line}"))
+    == ["- In the tin, in the oven at 200°C: 1 potato."]
+}
+
+test "degrees for something that isn't going in the oven leave the oven as it is" {
+  line = each("heat oil to 250 degrees on low", "stop 100 g flour at 220")
+  expect look(after("bake a potato for a minute / {line}"))[0]
+    == "- In the tin, in the oven at 180°C: 1 potato."
+}
+
+test "turning a roast down sets the oven" {
+  var session =
+    after("{roast} / turn it down to 180 / reduce the heat to 160 / turn it down to low")
+  expect session.hear("lower the heat") == ["To what? An oven has numbers on it."]
+  expect session.hear("turn the hob down") == ["There's nothing on the hob."]
+  expect session.entries[1..].map(entry => entry.deed)
+    == ["set the oven to 180°C", "set the oven to 160°C", "set the oven to 150°C"]
+  expect session.chef.complaints.is_empty()
+  expect look(session) == ["- In the tin, in the oven at 150°C: 500 g chicken."]
+}
+
+test "turning a roast down for a time cooks it for that time" {
+  expect last_deed(after("{roast} / turn it down to {each("150", "low")} for 20 minutes"))
+    == "put the tin in the oven at 150°C for 20 minutes"
+}
+
+test "reducing the oven is turning it down, wherever the food is" {
+  start = each("preheat the oven to 220", "chop an onion", "simmer stock", roast)
+  line = each(
+    "reduce the oven to 160",
+    "reduce the oven heat to 160",
+    "reduce the heat of the oven to 160",
+  )
+  expect last_deed(after("{start} / {line}")) == "set the oven to 160°C"
+  expect last_deed(after("simmer stock / reduce in the oven at 160"))
+    .starts_with("reduce the stock")
+}
+
+test "turning the oven down for a time, or until the roast is cooked, cooks it" {
+  (length, seconds) = each(("for 20 minutes", 30 * 60), ("until cooked", 21 * 60 + 10))
+  lines =
+    "roast 500 g chicken with salt at 220 for 10 minutes /" + " turn the oven down to 180 {length}"
+  expect verdict(after(lines)) == Verdict { dish: "BAKED CHICKEN", stars: 4, complaints: 0 }
+  expect after("{lines} / serve").kitchen.seconds == seconds
+}
+
+test "he waits by an empty oven for the time that I give, and says so" {
+  line = "preheat the oven to 200 for 10 minutes"
+  expect after(line).kitchen.seconds == 600
+  expect last_deed(after(line)) == "set the oven to 200°C and wait for 10 minutes"
+  expect blame(after("heat butter on high / {line}")) == [(:burnt, 1)]
+}
+
+test "preheating the oven until hot only sets it" {
+  start = each("take a bowl", "bake 2 kg potatoes in 2 litres of stock for a minute")
+  line = "preheat the oven to 250 until hot"
+  expect last_deed(after("{start} / {line}")) == "set the oven to 250°C"
+  expect after("{start} / {line}").kitchen.seconds == after(start).kitchen.seconds
+}
+
+test "reducing the heat to 160 leaves my soup on the hob" {
+  lines = "{roast} / simmer 2 chopped carrots in 500 ml stock /"
+    + " reduce the {each("heat", "temperature")} to 160"
+  expect last_deed(after(lines)) == "set the oven to 160°C"
+  expect look(after(lines)) == [
+    "- In the tin, in the oven at 160°C: 500 g chicken (browned).",
+    "- In the pot, over low heat: 2 carrots (chopped, cooked); 500 ml stock.",
+  ]
+}
+
+test "the heat's degrees aren't a count of the food or the place after them" {
+  ending = each("on the stock", "in the oven", "into the soup")
+  expect last_deed(after("simmer stock / reduce the heat to 160 {ending}"))
+    == "set the oven to 160°C"
+}
+
+test "turning my soup down to 160 leaves it on the hob" {
+  turn = each("turn it down", "reduce it", "turn it up")
+  lines = "{roast} / simmer 2 chopped carrots in 500 ml stock / {turn} to 160"
+  expect last_deed(after(lines)) == "set the oven to 160°C"
+  expect look(after(lines))[1]
+    == "- In the pot, over low heat: 2 carrots (chopped, cooked); 500 ml stock."
+}
+
+// In each, * is a level or degrees.
+const turnings: List<Text> = [
+  "turn it down to *",
+  "turn them up to *",
+  "turn it to *",
+  "turn down to *",
+  "turn the heat to *",
+  "turn up the heat to *",
+  "turn the chicken down to *",
+  "turn the pot down to *",
+  "turn the heat down on the chicken to *",
+  "lower the heat to *",
+  "lower it to *",
+  "raise the heat to *",
+  "increase heat to *",
+  "gently reduce the heat to *",
+  "reduce to *",
+  "reduce the oven to *",
+  "set the heat to *",
+  "set it to *",
+  "drop the heat to *",
+  "bring the heat down to *",
+]
+
+const casserole = "bake chicken and a litre of stock in another pot at 200 for a minute"
+
+test "every way of turning food in the oven up or down is like turning the oven" {
+  start = after("{each("take a bowl", "melt butter", "bake a potato for a minute")} / {casserole}")
+  for line in turnings {
+    for level in ["low", "medium", "high heat", "160", "200", "450 degrees f"] {
+      check_same_answer(start, line.replace("*", level), "turn the oven down to {level}")
+    }
+  }
+
+  for line in [
+    "turn it down",
+    "turn it up",
+    "lower the heat",
+    "raise it",
+    "reduce the heat gently",
+    "gently reduce the oven",
+  ] {
+    check_same_answer(start, line, "turn the oven down")
+  }
+}
+
+fn oven_contents(session: Session) -> List<(Size, Int)> {
+  var contents = List<(Size, Int)>()
+  for id, portion in session.kitchen.ledger.portions {
+    if session.kitchen.station(portion.place).heat == :oven { contents.push((id, portion.amount)) }
+  }
+
+  contents
+}
+
+test "whatever came before, turning the heat up or down takes nothing out of the oven" (
+  opening: Opening,
+  lines: FewLines,
+) {
+  var start = after_any("{opening.line} / {casserole}", lines)
+
+  others: List<Text> = [
+    "turn the hob down to *",
+    "raise the flame to *",
+    "turn everything down to *",
+    "turn the mixture and the chicken up to *",
+    "turn it down in the pan to *",
+    "lower a potato into the pot to *",
+  ]
+  for line in turnings + others {
+    for level in ["", " to low", " to 160"] {
+      said = line.replace(" to *", level)
+      if said is "reduce" | "set it" { continue }  // These say nothing of the heat.
+
+      var session = copy start
+      _ = session.hear(said)
+      left = oven_contents(session)
+      expect (said, oven_contents(start).all(each => left.has(each))) == (said, true)
+    }
+  }
+}
+
+test "turning the oven off for 20 minutes takes 20 minutes" {
+  lines = "{roast} / turn off the oven for 20 minutes"
+  expect after(lines).kitchen.seconds == 30 * 60
+  expect last_deed(after(lines)) == "turn off the oven and wait for 20 minutes"
+}
+
+test "a chicken that's left in the oven after I turn it off doesn't burn" {
+  lines = "bake a chicken at 190 / turn off the oven and leave it in the oven for 2 hours"
+  expect last_deed(after(lines))
+    == "leave the chicken in the tin in the oven, which is off, for 2 hours"
+  expect look(after(lines))
+    == ["- In the tin, in the oven, which is off: 1400 g chicken (browned)."]
+  expect look(after("{lines} / take it out of the oven"))
+    == ["- In the tin: 1400 g chicken (browned)."]
+  expect blame(after("{lines} / take it out of the oven")).is_empty()
+}
+
+test "a chicken goes on cooking when I turn the oven on again" {
+  lines = "roast a chicken at 190 for 20 minutes / turn the oven off / turn the oven on to 190 /"
+    + " wait 60 minutes"
+  expect look(after(lines)) == ["- In the tin, in the oven at 190°C: 1400 g chicken (browned)."]
+  expect after(lines).kitchen.ledger.portions[0].has(:cooked)
+}
+
+test "relighting the oven is to blame for the chicken that I forgot in it" {
+  lines = "bake a chicken at 190 / turn off the oven / preheat the oven to 180 /"
+    + " chill 100 ml milk for 3 hours"
+  expect blame(after(lines)) == [(:burnt, 3)]
 }

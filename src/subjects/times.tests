@@ -1,5 +1,6 @@
 // Ranges of times, times in several parts, and two times in one instruction.
 import ../helpers/meals { Verdict, after, check_refused, verdict }
+import ../helpers/readings { sense }
 import ../orders
 import ../prose
 import ../session { Session }
@@ -87,3 +88,18 @@ expect seconds_read("1 minute 30 seconds per side") == 90
 expect seconds_read("6 minutes, 2 to 3 minutes per side") is none
 expect seconds_read("overnight and 5 minutes") is none
 expect seconds_read("1 minute to 2 minutes to 3 minutes") is none
+
+test "20 to about 25 minutes is 25 minutes" {
+  expect after("simmer 500 ml stock for 20 to about 25 minutes").kitchen.seconds == 25 * 60
+}
+
+test "a range of times is its second, however either end is hedged" {
+  hedges = ["", "about", "roughly", "just about", "um"]
+  range = "for {each(hedges)} 2 to {each(hedges)}"
+  for time in ["3 minutes", "two and a half hours", "90 seconds"] {
+    for line in ["simmer it *", "bake it at 200 *", "fry it * on high", "wait *"] {
+      expected = sense(line.replace("*", "for {time}")) else panic("he refused")
+      expect sense(line.replace("*", "{range} {time}")) == expected
+    }
+  }
+}

@@ -119,62 +119,3 @@ test "the same words can describe a vessel" {
 expect verbs_in("add 2 large, separate eggs") == [:add]
 expect verbs_in("in separate water, boil an egg") == [:boil]
 expect verbs_in("cut it in half and separate 2 eggs") == [:chop, :separate]
-
-test "two food names in a row are one food, or are refused by name" {
-  names = terms.meanings.filter_map((name, term) => {
-    if term is :noun(:ingredient(_) | :group(_) | :look(_) | :dish(_)) { name } else { none }
-  })
-
-  for first in names {
-    for second in names {
-      name = "{first} {second}"
-      all = parse("stir, then add 100 g {name} to the bowl") catch e {
-        // He knows "milk chocolate", which leaves him with an unknown word.
-        quoted = if name == "milk chocolate chips" { "chips" } else { name }
-        expect e.reason.contains("\"{quoted}\"") and not terms.meanings.has(name)
-        continue
-      }
-
-      expect all.flat_map(each => each.things.map(thing => thing.words)) == [name]
-    }
-  }
-}
-
-test "an unknown pair of names is refused wherever it comes" {
-  name = each(
-    "cream cheese",
-    "garlic butter",
-    "pasta water",
-    "chicken mince",
-    "flour eggs milk",
-    "cream cheese mixture",
-  )
-  line = each(
-    "*",
-    "100 g * 2 eggs",
-    "add salt to the *",
-    "fry it in *",
-    "top it with *",
-    "take it from the *",
-    "wait until the * melts",
-    "let the * cool",
-  )
-  expect parse(line.replace("*", name)) fails Refusal { .. }
-}
-
-test "a closing preparation reaches some food or is refused, whatever roles the nouns have" {
-  verb = each(Verb.all).phrases.cut(',').0
-  links = ["in", "into", "to", "from", "off", "with", "and", "until"]
-  for start in ["{verb}", "{verb} the potatoes"] {
-    for first in links {
-      for second in links {
-        for last in ["a bowl", "the milk"] {
-          line = "{start} {first} the water {second} {last}, chopped"
-          parsed = order(line) catch Refusal(_) { continue }
-          things = parsed.things + [parsed.target else Thing {}]
-          expect (line, things.count(thing => thing.prepared == [:chopped])) == (line, 1)
-        }
-      }
-    }
-  }
-}

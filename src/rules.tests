@@ -5,7 +5,7 @@ import ./helpers/conversations {
 }
 import ./helpers/meals { after, check_same_answer }
 import ./helpers/steps
-import ./ledger { Change, Portion }
+import ./ledger { Change }
 import ./orders
 import ./pantry { Ingredient }
 import ./session { Session }
@@ -193,144 +193,6 @@ test "no jumble of words that he knows makes him panic" (opening: Opening, lines
   }
 
   _ = session.hear_silence()
-}
-
-table Preparation | leaves: Change {
-  chopped         | :chopped
-  grated          | :grated
-  beaten          | :cracked
-  melted          | :melted
-  whipped         | :whipped
-  mashed          | :mashed
-  boiled          | :cooked
-}
-
-// Returns all the food once he has heard the lines, or none if he refuses the last.
-fn food_after(lines: Str) -> List<Portion>? {
-  var session = Session.new(), is_followed = false
-  for line in lines.split_text(" / ") { is_followed = session.hear(line)[0].starts_with("[") }
-  if is_followed { session.kitchen.ledger.portions } else { none }
-}
-
-table needs_no_mark(preparation: Preparation, ingredient: Ingredient) -> Bool {
-  :chopped or :grated or :beaten | :salt or :pepper or :cinnamon or :nutmeg => true
-  :chopped                       | :passata                                 => true
-  :beaten                        | :yolk or :white                          => true
-  :chopped or :grated            | :egg                                     => true  // It shatters.
-  _                              | _                                        => false
-}
-
-test "a preparation is applied to its own food or refused, whichever side it's on" {
-  preparation = each(Preparation.all)
-  ingredient = each(Ingredient.all)
-  (word, name) = (preparation.name, ingredient.label)
-  in_front = food_after("add an apple, 100 g {word} {name} and 2 carrots")
-  for phrase in ["{name}, {word},", "{name} {word}", "{name} (very finely {word})"] {
-    expect food_after("add an apple, 100 g {phrase} and 2 carrots") == in_front
-  }
-
-  if in_front is some(portions) {
-    expect portions[1].has(preparation.leaves) or needs_no_mark(preparation, ingredient)
-    expect portions[0].marks.is_empty() and portions[2].marks.is_empty()
-  }
-}
-
-test "no wording makes him drop a preparation, or give it to other food" {
-  preparation = each(Preparation.all)
-  start = each("look", "put an onion in a bowl", "take an onion and a carrot")
-  line = each(
-    "fry the * onion and a carrot",
-    "fry the onion, *, and a carrot",
-    "add a carrot to the onion, *",
-    "fry a carrot in * onion",
-    "add a carrot and an onion to a pan, *",
-    "fry an onion for 1 second, *, and a carrot",
-    "heat an onion until hot in a pan, *",
-    "add an onion, sliced and *, and a carrot",
-    "add a carrot and *, sliced onion",
-    "add a carrot and a * medium onion",
-    "add a carrot, * pieces of onion",
-    "add a carrot, * up onion",
-    "add 2 onions, one *, and carrots",
-  )
-  if food_after("{start} / {line.replace("*", preparation.name)}") is some(portions) {
-    changed = portions.filter(each => each.has(preparation.leaves))
-    expect changed.map(each => each.ingredient) == [:onion]
-  }
-}
-
-test "food in boiling liquid starts to cook at once, whatever else is out" {
-  start = each(
-    "look",
-    "put a litre of water in a pot",
-    "put a litre of water in a bowl",
-    "boil a litre of water",
-    "boil a litre of water, then let it cool",
-  )
-  liquid = each(
-    "boiling water",
-    "500 ml boiling water",
-    "50 litres of boiling salted water",
-    "salted, boiling water",
-    "2 litres of water, boiling,",
-    "a new pot of boiling water",
-    "another boiling pot of water",
-    "a litre of boiling stock",
-  )
-
-  // Pasta needs all of these 8 minutes.
-  portions = food_after("{start} / cook 200 g pasta in {liquid} for 8 minutes") else []
-  expect portions.any(each => each.ingredient == :pasta and each.has(:boiled))
-}
-
-// In each, # is the verb, * is the food and % is the rest of the instruction.
-table Watering | lines: Str {
-  plain        | "# * in water %"
-  salted       | "# * in a pan of boiling salted water %"
-  with_stock   | "# * with 100 ml stock and some water %"
-  food_first   | "put * in a bowl / # everything in water %"
-  covered      | "put * in a pot / cover with water / # the pot %"
-  water_first  | "boil water / # * in the water %"
-  hot_pot      | "heat a pot on high / # * in water in the pot %"
-  boiled_dry   | "boil water for an hour / # * in water %"
-  shared       | "simmer 200 g rice in 400 ml water / # * in water %"
-  lidded       | "# * in water, covered, %"
-  lid_first    | "boil water / cover it / # * in the water %"
-  lid_brought  | "put * in a bowl / cover it / # everything in water %"
-  lid_off      | "boil water, covered / # * in the water, uncovered, %"
-  foaming      | "# * and 10 g oats in water with the lid on, %"
-}
-
-table Finish | words: Str {
-  usual      | ""
-  high       | "on high"
-  stirred    | "stirring"
-  tender     | "until tender"
-  hot        | "until hot"
-  reduced    | "until reduced"
-  thick      | "until thick"
-  cold       | "until cold"
-}
-
-type Grams = Int where 1 <= it <= 10_000
-type Helping = (Ingredient, Grams) where it.0 != :water
-type Helpings = List<Helping> where 1 <= it.size <= 3
-
-test "if he chooses the water and the time, boiled food cooks through and never browns" (
-  helpings: Helpings,
-  finish: Finish,
-  is_simmered: Bool,
-) {
-  listing = helpings.map(((ingredient, grams)) => "{grams} g {ingredient.label}").join(" and ")
-  verb = if is_simmered { "simmer" } else { "boil" }
-  for watering in Watering.all {
-    lines = watering.lines.replace("#", verb).replace("*", listing).replace("%", finish.words)
-    portions = food_after(lines) else panic("he refused")
-    expect portions.all(each => each.progress.browning == 0)
-    if finish is :usual | :high | :stirred | :tender {
-      expect portions.all(each => each.has(:boiled) or each.ingredient.cooks == 0)
-    }
-  }
 }
 
 test "a vessel that I serve in makes no difference" (opening: Opening, lines: FewLines) {

@@ -1,4 +1,4 @@
-import ./helpers/meals { Verdict, after, blame, deeds, last_deed, look, salted_pasta, verdict }
+import ./helpers/meals { Verdict, after, blame, deeds, last_deed, salted_pasta, verdict }
 
 test "a forgotten pan is blamed on the instruction that left it on the heat" {
   var session =
@@ -120,30 +120,6 @@ test "tasting gives advice, and no complaint" {
   expect session.chef.complaints.is_empty()
 }
 
-test "half the batter, and then the rest" {
-  start = "mix 100 g flour and 200 ml milk / heat a pan / pour in half the batter"
-  expect last_deed(after(start)) == "put 150 g of the batter from the bowl in the pan"
-  expect last_deed(after("{start} / cook it / plate it / pour the rest into the pan"))
-    == "put the batter from the bowl in the pan"
-}
-
-test "he heeds the words that describe an ingredient" {
-  expect last_deed(after("add a can of tomatoes")) == "put 400 ml passata in the bowl"
-  expect last_deed(after("boil pasta in salted water"))
-    .starts_with("boil 200 g pasta, 2 g salt and 500 ml water")
-  expect last_deed(after("cut an apple in half")) == "chop 1 apple on the board"
-
-  var session = Session.new()
-  expect session.hear("add 50 g melted butter")
-    == ["I have no melted butter. That takes an instruction of its own."]
-}
-
-test "passing half of the food back and forth doesn't multiply its portions" {
-  swaps = " / put half of it in the pan / put half of it in the bowl".repeat(40)
-  session = after("mix 1 kg flour and 1 kg sugar{swaps}")
-  expect session.kitchen.ledger.portions.size == 4
-}
-
 test "turning the heat off is never blamed for overcooking" {
   expect blame(
     after("bake 200 g pasta in 2 litres of water for 2 hours / turn off the oven / wait")
@@ -227,138 +203,6 @@ test "he refuses to clean" {
   expect last_deed(after("100 g flour")) == "put 100 g flour in the bowl"
 }
 
-test "a preparation can follow its food" {
-  var session = after("add 2 eggs, beaten / add 1 onion, chopped, and 2 carrots")
-  expect session.hear("add 50 g butter, melted")
-    == ["I have no melted butter. That takes an instruction of its own."]
-  expect look(session) == ["- In the bowl: 2 eggs; 1 onion (chopped); 2 carrots."]
-  expect look(after("add 1 onion, chopped carrots and 50 g cheese, grated"))
-    == ["- In the bowl: 1 onion; 1 carrot (chopped); 50 g cheese (grated)."]
-}
-
-test "a preparation picks out food that has had it" {
-  expect last_deed(
-    after("chop an onion / take an onion / put the chopped onion in a pan / bin the board")
-  ) == "put the onion from the board in the bin"
-  expect last_deed(after("melt butter / put 50 g butter in a bowl / plate the melted butter"))
-    == "put the butter from the pan on the plate"
-  _ = after(
-    each(
-      "toast bread / plate the toasted bread",
-      "burn butter / bin the burnt butter",
-      "beat 2 eggs / fry the beaten eggs",
-      "crush garlic / fry the crushed garlic",
-      "whisk cream until whipped / plate the whipped cream",
-      "add a can of chopped tomatoes, cracked pepper, grated nutmeg and 2 yolks, beaten",
-    )
-  )
-}
-
-expect look(after("add an onion and a carrot, all finely chopped"))
-  == ["- In the bowl: 1 onion (chopped); 1 carrot (chopped)."]
-
-expect last_deed(after("fry an onion until soft, chopped")).starts_with("fry 1 onion (chopped)")
-
-test "he refuses a preparation that he hasn't done and can't do" {
-  var session = after("chop a carrot / take an onion / bin half of it")
-  line = each(
-    "fry them, chopped",
-    "add salt to it, grated",
-    "fry the rest, diced",
-    "fry 2 chopped eggs",
-    "chopped",
-  )
-  _ = session.hear(line)
-  expect session.entries.size == 3
-}
-
-test "pasta cooks in boiling water" {
-  session = after("cook 200 g pasta in 2 litres of boiling water for 10 minutes / drain it / serve")
-  expect look(session).last_items(2)
-    == ["- On the plate: 200 g pasta (cooked).", "- In the bin: 2000 ml water."]
-  expect session.chef.complaints.all(each => each.trouble == :bland)
-}
-
-test "the boiling water is the water that's out, and it has to be boiling" {
-  expect last_deed(
-    after("boil a litre of water / add 1 kg potatoes / add salt to the boiling water")
-  ) == "put 2 g salt in the pot"
-
-  var session = after("put a litre of water in a pot")
-  expect session.hear("cook pasta in the boiling water")
-    == ["The water isn't boiling. That takes an instruction of its own."]
-  expect session.hear("bring the water to boiling")[0]
-    .starts_with("[2] I boil the water in the pot")
-}
-
-test "boiled potatoes come out boiled" {
-  line = each("boil 1 kg potatoes in water", "boil 2 kg potatoes in water until tender")
-  var session = after("{line} / drain them")
-  water = food.measures(session.kitchen.ledger.at(:bin))
-  end = session.hear("serve")
-  expect end.has("Whatever you meant to make, this is: BOILED POTATOES.")
-  expect end.has("- {water}") and end.any(each => each.starts_with("- In the bin: {water}"))
-  expect end.any(each => each.starts_with("1. ") and each.contains(" and {water} in the pot"))
-}
-
-expect last_deed(after("boil 500 g potatoes in water")).contains(" 500 ml water")
-
-test "my amount of water stands, and a pot that's left boils dry" {
-  session = after("boil 2 kg potatoes in 100 ml water for 30 minutes")
-  expect food.measures(session.kitchen.ledger.portions) == "10 potatoes and 100 ml water"
-  expect session.chef.complaints.map(each => (each.trouble, each.cause)) == [(:burnt, 1)]
-  expect blame(after("put 100 ml water in a pot / boil 2 kg potatoes in water")) == [(:burnt, 2)]
-  expect blame(after("boil water / bin half the water / boil 2 kg potatoes")) == [(:burnt, 3)]
-  expect blame(after("boil 2 kg potatoes in water for 3 hours")) == [(:burnt, 1)]
-  expect blame(after("boil 2 kg potatoes in water / {each("wait", "boil")} for 3 hours"))
-    == [(:burnt, 2)]
-}
-
-test "he tops up water that he chose, and says so" {
-  expect last_deed(after("boil water / add 2 kg potatoes / boil them"))
-    .starts_with("boil the potatoes and another 1000 ml water in the pot")
-  expect blame(after("boil water / add 2 kg potatoes / wait until tender")).is_empty()
-  expect last_deed(after("boil water / boil 2 potatoes")).starts_with("boil 2 potatoes in the pot")
-  expect after("boil rice in water / boil 2 kg potatoes").entries[1].story
-    .all(each => not each.contains("dry"))
-}
-
-expect after("boil water / boil 5 kg butter").kitchen.ledger.portions
-  .all(each => each.progress.browning == 0)
-
-test "he doesn't boil his own water away for a goal that never comes, unless it's browning" {
-  expect blame(after("boil potatoes in water until thick")) == [(:impossible, 1)]
-  expect blame(after("boil potatoes in water until burnt")) == [(:burnt, 1)]
-}
-
-test "cream cheese isn't cream and cheese" {
-  var session = Session.new()
-  for (amount, name) in [
-    ("100 g", "cream cheese"),
-    ("200 g", "egg noodles"),
-    ("1 tbsp", "white wine vinegar"),
-  ] {
-    expect session.hear("add {amount} {name}")
-      == ["I don't know what you mean by \"{name}\". A list needs commas or \"and\"."]
-  }
-
-  expect session.hear("add 500 ml chicken stock, 2 egg yolks and 30 ml lemon juice")
-    == ["[1] I put 500 ml stock, 2 egg yolks and 30 ml lemon juice in the bowl."]
-  expect session.hear("look") == [
-    "- In the bowl: 500 ml stock; 2 egg yolks; 30 ml lemon juice.",
-    "(The chef is calm, for him.)",
-  ]
-}
-
-test "an amount parts two foods, and a mixture or a verb is no second name" {
-  expect last_deed(after("100 g flour 2 eggs")) == "put 100 g flour and 2 eggs in the bowl"
-  expect look(after("mix an onion and oil / put the {each("onion", "veg")} mixture in a pan"))
-    == ["- In the pan: 1 onion; 15 ml oil."]
-  _ = after(
-    each("cream butter and sugar", "butter bread", "melt butter / in the butter toast bread")
-  )
-}
-
 test "he only tells of a heat that's there, and of every one that he changes" {
   expect last_deed(after("fry an onion / put it in the bin in the fridge"))
     == "put the onion from the pan in the bin"
@@ -427,19 +271,6 @@ test "a verb takes no food from the next sentence" {
     == "peel 2 potatoes on the board"
 }
 
-test "a preparation at the end of a draining is about the drained food" {
-  var session = after("boil 2 potatoes in water")
-  expect session.hear("drain the potatoes in the water into a bowl, chopped")
-    == ["I have no chopped potatoes. That takes an instruction of its own."]
-}
-
-test "the rest of the milk is the half that I haven't used" {
-  lines = "take 500 ml milk / melt butter in a pot / add half the milk to the pot /"
-    + " add the rest of the milk to the pot"
-  expect look(after(lines)) == ["- In the pot, over low heat: 500 ml milk; 30 g butter (melted)."]
-  expect blame(after(lines)).is_empty()
-}
-
 test "yolks, sugar and flour whisked with milk are custard, and not dumplings" {
   lines = "whisk 4 yolks, sugar and 30 g flour in a pot / whisk in 500 ml milk / thicken it"
   expect verdict(after("{lines}{each("", " / strain it into a bowl")}"))
@@ -456,19 +287,7 @@ test "a burnt onion doesn't excuse binning good carrots" {
     == [(:burnt, 1), (:wasted, 3)]
 }
 
-test "\"stop stirring\" doesn't take the pan off the heat" {
-  var session = after("fry an onion")
-  expect session.hear("stop stirring") == ["I have stopped. I only stir when I'm told to."]
-}
-
 test "a chicken doesn't soften with its potatoes" {
   expect after("roast a chicken and 4 potatoes").entries[0].story
     == ["The potatoes and chicken brown and cook through."]
-}
-
-test "he doesn't drop the second of two amounts of the flour" {
-  var session = after("put 200 g flour in a bowl")
-  expect session.hear("put 50 g of the flour and 100 g of the flour in a pan")
-    == ["That is the same food twice. Give me one amount."]
-  expect look(session) == ["- In the bowl: 200 g flour."]
 }

@@ -1,7 +1,7 @@
 // Dictates a meal, and reads back how it went.
 import ../chef { Trouble }
 import ../help
-import ../ledger { Place, Vessel }
+import ../ledger { Place, Portion, Vessel }
 import ../session { Session }
 
 pub const first_bowl = Place.vessel(Vessel { ware: :bowl, number: 1 })
@@ -97,3 +97,10 @@ pub const boiled_pasta = "boil 200 g pasta in 2 litres of water"
 pub const salted_pasta = "boil 200 g pasta in 2 litres of salted water"
 
 pub const roast = "roast 500 g chicken at 220 for 10 minutes"
+
+// Returns all the food once he has heard the lines, or none if he refuses the last.
+pub fn food_after(lines: Str) -> List<Portion>? {
+  var session = Session.new(), is_followed = false
+  for line in lines.split_text(" / ") { is_followed = session.hear(line)[0].starts_with("[") }
+  if is_followed { session.kitchen.ledger.portions } else { none }
+}

@@ -1,6 +1,6 @@
-// Divides each kind of food, and asks for the rest of it in every way.
+// Taking part of some food, and then the rest of it.
 import ../food
-import ../helpers/meals { after, first_pot, first_tin }
+import ../helpers/meals { after, blame, first_pot, first_tin, last_deed, look }
 import ../ledger { Place }
 
 table Divided | line: Str {
@@ -77,4 +77,31 @@ test "he follows a list that drops no amount, even if its foods are together" {
     ("fry chicken / add cream", "half the chicken and the sauce", "150 ml cream and 100 g chicken"),
   )
   expect food.measures(after("{start} / plate {words}").kitchen.ledger.at(:plate)) == plated
+}
+
+test "half the batter, and then the rest" {
+  start = "mix 100 g flour and 200 ml milk / heat a pan / pour in half the batter"
+  expect last_deed(after(start)) == "put 150 g of the batter from the bowl in the pan"
+  expect last_deed(after("{start} / cook it / plate it / pour the rest into the pan"))
+    == "put the batter from the bowl in the pan"
+}
+
+test "the rest of the milk is the half that I haven't used" {
+  lines = "take 500 ml milk / melt butter in a pot / add half the milk to the pot /"
+    + " add the rest of the milk to the pot"
+  expect look(after(lines)) == ["- In the pot, over low heat: 500 ml milk; 30 g butter (melted)."]
+  expect blame(after(lines)).is_empty()
+}
+
+test "he doesn't drop the second of two amounts of the flour" {
+  var session = after("put 200 g flour in a bowl")
+  expect session.hear("put 50 g of the flour and 100 g of the flour in a pan")
+    == ["That is the same food twice. Give me one amount."]
+  expect look(session) == ["- In the bowl: 200 g flour."]
+}
+
+test "passing half of the food back and forth doesn't multiply its portions" {
+  swaps = " / put half of it in the pan / put half of it in the bowl".repeat(40)
+  session = after("mix 1 kg flour and 1 kg sugar{swaps}")
+  expect session.kitchen.ledger.portions.size == 4
 }

@@ -278,3 +278,8 @@ test "adding food, stirring it in, is adding it, stirring" (
     }
   }
 }
+
+test "\"stop stirring\" doesn't take the pan off the heat" {
+  var session = after("fry an onion")
+  expect session.hear("stop stirring") == ["I have stopped. I only stir when I'm told to."]
+}

@@ -1,4 +1,5 @@
-import ./helpers/meals { after }
+import ./helpers/meals { Verdict, after, verdict }
+import ./review
 
 fn made(grams: Int, ingredient: Ingredient, changes: [Change]) -> Portion {
   marks = Map.of(changes, change => (change, 1))
@@ -104,4 +105,78 @@ test "cooking its pieces first doesn't change the name of a soup or a stew" {
 test "cold stock, or a splash of it, makes no soup of fried food" {
   ending = each("turn it off / add 500 ml stock", "add 200 ml stock / simmer for 2 minutes")
   expect dish_after("fry 2 onions / {ending}") == "fried onions"
+}
+
+test "each sauce can be stumbled on" {
+  (lines, sauce) = each(
+    (
+      "melt butter / stir in 30 g flour / whisk in 400 ml milk / simmer until thick",
+      Sauce.bechamel,
+    ),
+    (
+      "melt butter / stir in 30 g flour / whisk in 400 ml milk and cheese / thicken it",
+      Sauce.mornay,
+    ),
+    ("melt butter / stir in 30 g flour / stir in stock / simmer until thick", Sauce.gravy),
+    ("whisk 3 yolks, sugar and milk / cook it gently until thick", Sauce.custard),
+    ("melt chocolate / stir in cream", Sauce.ganache),
+    ("brown 100 g sugar / stir in cream", Sauce.caramel),
+    ("whisk 2 yolks / melt 100 g butter / whisk it into the yolks", Sauce.hollandaise),
+    ("whisk a yolk and 150 ml oil", Sauce.mayonnaise),
+    ("melt 100 g butter / whisk in 1 tbsp vinegar", Sauce.beurre_blanc),
+    ("whisk 3 tbsp oil and 1 tbsp vinegar", Sauce.vinaigrette),
+    ("fry an onion in oil / add 4 chopped tomatoes / cook until thick", Sauce.tomato),
+    ("fry mushrooms / add cream / reduce it", Sauce.cream),
+    ("sear a steak in butter / remove the steak / add wine to the pan / reduce it", Sauce.pan),
+  )
+  chef = after(lines).chef
+  expect chef.sauces == [sauce] and chef.mood() == :won_over
+}
+
+test "everyday recipes come out as the dishes they're meant to be" {
+  (lines, name) = each(
+    (
+      "whisk 100 g flour, 2 eggs and 300 ml milk / melt butter / pour in the batter / cook until golden",
+      "pancake",
+    ),
+    (
+      "knead 500 g flour, yeast, salt and 320 ml water / let it rise / bake at 220 for 30 minutes",
+      "bread",
+    ),
+    (
+      "cream 200 g butter and 200 g sugar / beat in 4 eggs / fold in 200 g flour and cocoa / bake for 35 minutes",
+      "chocolate cake",
+    ),
+    ("mix 200 g flour, 100 g butter and 80 g sugar / bake for 15 minutes", "biscuits"),
+    (
+      "knead 100 g flour and 2 eggs / boil water / add the dough / cook for 3 minutes / drain",
+      "dumplings",
+    ),
+    ("whisk 3 egg whites / whisk in 150 g sugar / bake at 120 for an hour", "meringue"),
+    ("scramble 3 eggs in butter / season", "scrambled eggs"),
+    ("chop 2 carrots / simmer them in stock / blend it", "carrot soup"),
+    ("fry an onion / stir in rice and stock / simmer for 20 minutes, stirring", "onion risotto"),
+    (
+      "boil 3 potatoes in 2 litres of salted water / drain them / mash them with butter",
+      "potato mash",
+    ),
+    (
+      "fry a can of tomatoes in oil until thick / turn it off / boil pasta in 2 litres of salted water / drain it / toss it with the sauce",
+      "pasta with tomato sauce",
+    ),
+  )
+  session = after("{lines} / serve")
+  expect review.title(session.kitchen.ledger.at(:plate)) == name
+  expect session.chef.complaints.all(each => each.trouble == :bland)
+}
+
+test "yolks, sugar and flour whisked with milk are custard, and not dumplings" {
+  lines = "whisk 4 yolks, sugar and 30 g flour in a pot / whisk in 500 ml milk / thicken it"
+  expect verdict(after("{lines}{each("", " / strain it into a bowl")}"))
+    == Verdict { dish: "CUSTARD", stars: 5, complaints: 0 }
+}
+
+test "a stew is a stew, even if I fried its meat first" {
+  lines = "fry chicken and an onion in oil / add stock / simmer 20 minutes"
+  expect verdict(after(lines)).dish == "CHICKEN AND ONION STEW"
 }

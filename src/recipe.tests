@@ -1,12 +1,12 @@
-// Holds the words of each step to what really happened in the kitchen.
+// Holds the recipe, and the words of each step, to what really happened in the kitchen.
 import ./chef { Trouble }
-import ./helpers/conversations { Jumble, Lines, Opening, converse, jumbled }
-import ./helpers/meals { after }
 import ./dishes { Form, Sauce }
 import ./food
+import ./helpers/conversations { Jumble, Lines, Opening, converse, jumbled }
+import ./helpers/meals { after, after_silence, last_deed }
+import ./helpers/steps { Item, Phrase, Reading, heat_of, read_step }
 import ./ledger { Change, Place }
 import ./session { Session }
-import ./helpers/steps { Item, Phrase, Reading, heat_of, read_step }
 
 // The weight of each ingredient in each place.
 type Stocks = Map<(Place, Ingredient), Int>
@@ -303,4 +303,124 @@ test "two foods are only said to soften or turn tender if each does by itself" {
 
 fn is_told(word: Str, foods: Str) -> Bool {
   after("simmer {foods} in water").entries[0].story.any(each => each.contains(word))
+}
+
+test "the recipe tells what really happened" {
+  lines = after_silence(
+    "burn an onion / bin it / fry a steak on medium for 5 minutes / turn off the heat / salt it"
+  ).lines()
+  expect lines[(lines.find("Ingredients") else panic("no ingredients"))..][..8] == [
+    "Ingredients",
+    "- 1 onion",
+    "- 250 g beef",
+    "- 2 g salt",
+    "",
+    "Method",
+    "1. Burn 1 onion in the pan over high heat for 10 minutes 20 seconds. The onion browns and burns black. [To blame for the burning.]",
+    "2. Put the onion from the pan in the bin.",
+  ]
+  expect lines.last_items(2)
+    == ["- On the plate: 250 g beef (browned); 2 g salt.", "- In the bin: 1 onion (burnt)."]
+}
+
+test "a step that's about the heat still says what food it brought" {
+  expect last_deed(after("drain 200 g pasta and a litre of water"))
+    .starts_with("put 200 g pasta and 1000 ml water in")
+}
+
+test "he only tells of a heat that's there, and of every one that he changes" {
+  expect last_deed(after("fry an onion / put it in the bin in the fridge"))
+    == "put the onion from the pan in the bin"
+  expect last_deed(after("fry an onion / take it off the heat / take it off the heat"))
+    == "leave the pan off the heat"
+  expect last_deed(after("fry an onion / take it off the heat in a bowl"))
+    == "put the onion from the pan in the bowl"
+  expect last_deed(after("chill 200 ml milk / plate it / take 100 g flour"))
+    == "put 100 g flour in the bowl, then take the bowl out of the fridge"
+}
+
+test "a chicken doesn't soften with its potatoes" {
+  expect after("roast a chicken and 4 potatoes").entries[0].story
+    == ["The potatoes and chicken brown and cook through."]
+}
+
+fn printed_section(answer: [Text], heading: Str) -> List<Text> {
+  start = answer.find_where(line => line == heading) else panic("a section is missing")
+  rest = answer[start + 1..]
+  rest[..rest.find_where(line => line.is_empty()) else rest.size]
+}
+
+// Adds up the amounts that are printed in some lines, such as "2 eggs" and "33.3 g butter".
+fn printed_weights(lines: [Text]) -> Map<Ingredient, Int> {
+  var weights = Map<Ingredient, Int>()
+  for line in lines {
+    listing = line.cut(':').1 else line
+    parts = listing.replace(",", " ").replace(";", " ").trim_suffix(".").words().list()
+    for at, part in parts {
+      number = part.to_float() else continue
+      is_weighed = parts[at + 1] is "g" | "ml"
+      ingredient = ingredient_at(parts[at + if is_weighed { 2 } else { 1 }..])
+      grams = if is_weighed { number } else { number * F64(ingredient.piece) }
+      weights.get_or_insert(ingredient, 0) += (grams * 1000.0).round().to_int()
+        else panic("not a weight")
+    }
+  }
+
+  weights
+}
+
+// The longer name comes first, so that "egg yolk" isn't read as "egg".
+fn ingredient_at(words: [Str]) -> Ingredient {
+  for size in [2, 1] {
+    name = words.first_items(size).join(" ")
+    found = Ingredient.all.first_where(each => name == each.label or name == each.plural)
+    if found is some(ingredient) { return ingredient }
+  }
+
+  panic("not an ingredient")
+}
+
+// What the ingredients come to, once the eggs that the method separates are yolks and whites.
+fn after_separating(measured: Map<Ingredient, Int>, method: [Text]) -> Map<Ingredient, Int> {
+  var weights = copy measured
+  for step in method {
+    deed = step.cut_text(". Separate ").1 else continue
+    egg = deed.cut_text(", putting").0
+      .replace(" and ", ", ")
+      .split_text(", ")
+      .list()
+      .sum(item => steps.read_measure(item.cut_text(" from ").0).1)
+    weights.get_or_insert(:egg, 0) -= egg
+    weights.get_or_insert(:yolk, 0) += egg * 2 / 5
+    weights.get_or_insert(:white, 0) += egg - egg * 2 / 5
+  }
+
+  weights.filter((_, amount) => amount != 0)
+}
+
+test "the printed recipe has every step, and accounts for every ingredient" (
+  opening: Opening,
+  lines: Lines,
+) {
+  converse(opening, lines, (_, after, answer) => {
+    if not after.is_over { return }
+
+    measured = printed_weights(printed_section(answer, "Ingredients"))
+    method = printed_section(answer, "Method")
+    expect not measured.is_empty()
+      and printed_weights(printed_section(answer, "Where it all went"))
+        == after_separating(measured, method)
+
+    expect method.size == after.kitchen.step
+    for at, step in method { expect step.starts_with("{at + 1}. ") }
+  })
+}
+
+test "each step of the method names all that it measured out" (opening: Opening, lines: Lines) {
+  converse(opening, lines, (before, after, _) => {
+    deeds = after.entries[before.entries.size..].map(entry => entry.deed)
+    for measure in after.kitchen.ledger.measured[before.kitchen.ledger.measured.size..] {
+      expect deeds.any(deed => deed.contains(measure.ingredient.measure(measure.amount)))
+    }
+  })
 }

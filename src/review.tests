@@ -1,4 +1,4 @@
-import ./helpers/meals { after, verdict }
+import ./helpers/meals { after, after_silence, verdict }
 
 const good_meal = "melt butter / stir in 30 g flour / whisk in 400 ml milk / simmer until thick /"
   + " plate it / sear a steak with salt in a pan / plate it"
@@ -23,4 +23,23 @@ test "food that's eaten raw costs no stars" {
     "whisk 1 g egg white / plate it",
   )
   expect verdict(after("{good_meal} / {extra}")).stars == 5
+}
+
+test "the ending names the dish and reviews it" {
+  expect after_silence(
+    "beat 3 eggs with salt / melt butter / pour in the eggs / fry for 20 minutes"
+  ).lines()[..5]
+    == [
+      "[5] I serve the omelette from the pan on the plate.",
+      "",
+      "Whatever you meant to make, this is: BURNT OMELETTE.",
+      "I can still taste the burning from instruction 4, \"fry for 20 minutes\".",
+      "★☆☆☆☆ (1 of 5) It is, in a legal sense, food. (After 1 complaint, the chef is irritable.)",
+    ]
+}
+
+test "tasting gives advice, and no complaint" {
+  var session = after("fry chicken for 1 minute")
+  expect session.hear("taste it")[1] == "It is still raw and in need of salt."
+  expect session.chef.complaints.is_empty()
 }

@@ -104,3 +104,9 @@ pub fn food_after(lines: Str) -> List<Portion>? {
   for line in lines.split_text(" / ") { is_followed = session.hear(line)[0].starts_with("[") }
   if is_followed { session.kitchen.ledger.portions } else { none }
 }
+
+// All that he says once the lines have been followed and the cook goes quiet.
+pub fn after_silence(lines: Str) -> Text {
+  var session = after(lines)
+  session.hear_silence().join("\n")
+}

@@ -1,7 +1,7 @@
 // Which instruction he blames. Blame for draining and for boiling over is with those subjects.
 import ../chef { Trouble }
 import ../helpers/conversations { Lines, Opening, converse }
-import ../helpers/meals { after }
+import ../helpers/meals { after, blame, salted_pasta }
 import ../helpers/witness { Witness, long_absence }
 import ../session { Session }
 
@@ -65,15 +65,6 @@ test "a mistake is picked out from among harmless instructions" (innocents: Inno
   }
 }
 
-test "binning two vessels at once is waste just if binning one of them is" {
-  fillings = ["put a carrot", "put water", "put milk and a lemon", "put milk, a lemon and an apple"]
-  start = "{each(fillings)} in a pan / {each(fillings)} in a pot"
-  expect is_waste("{start} / bin {each("everything", "the pan and the pot")}")
-    == (is_waste("{start} / bin the pan") or is_waste("{start} / bin the pot"))
-}
-
-fn is_waste(lines: Str) -> Bool { after(lines).chef.times_troubled(:wasted) > 0 }
-
 test "lowering food into the oven answers for it, as putting it there does" {
   var session = Session.new(), witness = Witness.new()
   for line in [
@@ -86,4 +77,64 @@ test "lowering food into the oven answers for it, as putting it there does" {
 
   expect session.chef.complaints.map(each => (each.trouble, each.cause))
     == [(:pointless, 2), (:burnt, 2)]
+}
+
+test "a forgotten pan is blamed on the instruction that left it on the heat" {
+  var session =
+    after("put butter in a pan / turn the heat to high / mix 500 g flour and 300 ml water")
+  expect session.hear("knead it for 10 minutes") == [
+    "[4] I knead the dough in the bowl for 10 minutes. It turns springy."
+      + " Meanwhile, in the pan, the butter browns and burns black.",
+    "You have burnt the butter. I blame instruction 2, \"turn the heat to high\".",
+    "(A muscle starts up in his jaw. The chef is irritable.)",
+  ]
+}
+
+test "each kind of trouble points to its cause" {
+  expect blame(after("fry an onion / add salt / cook it for an hour")) == [(:burnt, 3)]
+  expect blame(after("fry an onion / wait an hour")) == [(:burnt, 2)]
+  expect blame(after("add 2 eggs / add milk / whisk")) == [(:shell, 1)]
+  expect blame(after("add milk / add sugar / add lemon juice")) == [(:curdled, 3)]
+  expect blame(after("whisk 2 eggs and 300 ml milk / boil it")) == [(:curdled, 2)]
+  expect blame(after("put 30 g flour in a pot / add 500 ml milk / heat it")) == [(:lumpy, 1)]
+  expect blame(after("boil 200 g pasta in 3 litres of water for 30 minutes")) == [(:overcooked, 1)]
+  expect blame(after("chop an onion / throw it away")) == [(:wasted, 2)]
+  expect blame(after("chop an onion / chop it / chop it")) == [(:pointless, 2), (:pointless, 3)]
+}
+
+test "each fault on the plate points to its cause" {
+  expect blame(after("fry a steak / add 30 g salt / add a pinch of salt / serve")) == [(:salty, 2)]
+  expect blame(after("fry a steak with salt / add 50 g chilli / serve")) == [(:fiery, 2)]
+  expect blame(after("fry chicken with salt for 1 minute / plate it / serve")) == [(:raw, 2)]
+  expect blame(after("fry a steak / serve")) == [(:bland, 2)]
+  expect blame(after("chop an apple / fry a steak with salt / serve")) == [(:unserved, 1)]
+  expect blame(after("boil 2 eggs in water / plate everything / serve")) == [(:watery, 2)]
+  expect blame(after("burn an onion / bin it / wait / serve")) == [(:burnt, 1), (:empty_plate, 2)]
+}
+
+test "turning the heat off is never blamed for overcooking" {
+  expect blame(
+    after("bake 200 g pasta in 2 litres of water for 2 hours / turn off the oven / wait")
+  ).is_empty()
+}
+
+test "turning the heat down too late isn't what did the damage" {
+  lines =
+    "heat butter over high heat / wait 80 seconds / turn it down / mix flour and water / knead"
+  expect blame(after(lines)) == [(:burnt, 2)]
+}
+
+test "a heat that's no higher than it was isn't to blame" {
+  busy = "knead 100 g flour in a bowl for 3 hours"
+  oven = each("turn the oven down to 180", "put salt in another tin in the oven at 180")
+  expect blame(after("bake a potato at 180 for a minute / {oven} / {busy}")).has((:burnt, 1))
+  expect blame(after("fry an onion / turn it down to medium / {busy}")).has((:burnt, 1))
+  expect blame(after("bake a potato for a minute / turn the oven up to 200 / {busy}"))
+    .has((:burnt, 2))
+}
+
+test "an empty plate isn't blamed on throwing out the water" {
+  expect blame(after("{salted_pasta} / drain it / serve it in the fridge")) == [(:empty_plate, 3)]
+  expect blame(after("burn an onion / bin it / boil water / discard the water / serve"))
+    == [(:burnt, 1), (:empty_plate, 2)]
 }

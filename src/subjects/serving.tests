@@ -1,6 +1,7 @@
-// "Finish", "finished" and "done", and when they end the meal.
+// Which words end the meal, and what then reaches the plate.
+import ../food
 import ../helpers/conversations { FewLines, Food, Jumble, Opening, after_any, jumbled }
-import ../helpers/meals { after, blame, check_refused, check_same_answer }
+import ../helpers/meals { Verdict, after, blame, check_refused, check_same_answer, verdict }
 
 test "finishing in the oven, or with butter, doesn't end the meal" {
   var session =
@@ -136,4 +137,76 @@ test "after until, they never end the meal" {
   goal = each("golden", "golden on top", "cooked through")
   _ = session.hear("fry until {goal} and {each("", "it's", "all")} {each("done", "finished")}")
   expect not session.is_over
+}
+
+test "soup or porridge that's served in a bowl is on the plate" {
+  (lines, serving, dish) = each(
+    ("simmer 2 chopped carrots in 500 ml stock / blend it", "serve it in a bowl", "CARROT SOUP"),
+    (
+      "simmer 50 g oats in 300 ml milk for 8 minutes",
+      "serve in a bowl with honey",
+      "PORRIDGE WITH HONEY",
+    ),
+  )
+  expect verdict(after(lines), serving) == Verdict { dish, stars: 4, complaints: 0 }
+  expect after("{lines} / {serving}").kitchen.ledger.portions.all(each => each.place == :plate)
+}
+
+test "he serves the food that I name from the vessel that I name, if it's there" {
+  start = "put 2 apples in a bowl / put 3 apples in a pan / chop a banana"
+  (line, served) = each(
+    ("serve the apples in the bowl", "2 apples"),
+    ("serve the apples in bowl 1 with the banana and honey", "2 apples, 1 banana and 20 g honey"),
+    ("serve the apples in a clean bowl", "3 apples"),
+    ("serve the apples on the board", "3 apples"),
+    ("serve the apples from the pan in the bowl", "3 apples"),
+    ("serve it in the bowl", "1 banana"),
+  )
+  expect food.measures(after("{start} / {line}").kitchen.ledger.at(:plate)) == served
+}
+
+test "a vessel that I serve in makes no difference" (opening: Opening, lines: FewLines) {
+  var start = after_any(opening.line, lines)
+
+  for vessel in [
+    "in a bowl", "on a board", "in the dish", "in the pot", "in pan 1", "in an oven dish",
+  ] {
+    for line in [
+      "serve *",
+      "serve it *",
+      "* serve them",
+      "serve everything *",
+      "serve * with honey",
+      "serve half of it with honey *",
+      "serve * on toast",
+      "serve it * and an apple *",
+    ] {
+      check_same_answer(start, line.replace("*", vessel), line.replace("*", ""))
+    }
+  }
+}
+
+test "whatever I serve dinner in, on or with, all of it reaches the plate" {
+  place = each(
+    "in a bowl",
+    "in the pan",
+    "in the other pot",
+    "on a plate",
+    "on toast",
+    "in a bowl of stock",
+  )
+  line = each("serve *", "serve it *", "serve the eggs *", "serve * with salt")
+  portions =
+    after("fry 2 eggs / turn off the heat / {line.replace("*", place)}").kitchen.ledger.portions
+  expect portions.all(each => each.place == :plate)
+}
+
+test "what I serve over \"it\" reaches the plate, and so does that" {
+  start = each("fry 2 eggs / put cream in a bowl", "put cream in a bowl / fry 2 eggs")
+  line = each(
+    "serve the cream over it",
+    "serve the cream on them in a bowl",
+    "serve everything with salt on it",
+  )
+  expect after("{start} / {line}").kitchen.ledger.portions.all(each => each.place == :plate)
 }

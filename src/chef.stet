@@ -1,6 +1,6 @@
 // The chef's temper, and the complaints and sauces that move it.
 import ./dishes { Sauce }
-import ./ledger { Change, Step }
+import ./doing/ledger { Change, Step }
 
 // `cost` is what the first such mistake adds to his temper, and `charge` is its name in the recipe.
 pub table Trouble | cost: Int | charge: Str {

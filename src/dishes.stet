@@ -1,6 +1,6 @@
 // Recognizes a sauce or a dish from what's in it and what has been done to it.
+import ./doing/ledger { Change, Portion, weight, weight_where }
 import ./food { has_change, has_group, has_ingredient, is_cut, is_runny, weight_of }
-import ./ledger { Change, Portion, weight, weight_where }
 import ./pantry { Group, Ingredient }
 import ./prose
 

@@ -1,5 +1,5 @@
 // Questions about portions of food that the kitchen, the chef and the recipe all ask.
-import ./ledger { Change, Id, Portion, weight_where }
+import ./doing/ledger { Change, Id, Portion, weight_where }
 import ./pantry { Group, Ingredient }
 import ./prose
 

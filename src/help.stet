@@ -1,7 +1,7 @@
 // Answers to questions. They take no time, and don't count as instructions.
 import ./chef { Chef }
-import ./kitchen { Kitchen }
-import ./ledger { Place }
+import ./doing/kitchen { Kitchen }
+import ./doing/ledger { Place }
 import ./narration { heat_phrase, inventory }
 import ./pantry { Ingredient }
 import ./prose

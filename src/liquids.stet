@@ -1,7 +1,7 @@
 // Tells a liquid, and what has dissolved in it, from the food that's sitting in it.
 import ./dishes { form_of, sauce_in }
+import ./doing/ledger { Id, Ledger, Place, Portion, weight, weight_where }
 import ./food { can_drain, has_change, holds_together, is_loose, weight_of }
-import ./ledger { Id, Ledger, Place, Portion, weight, weight_where }
 import ./pantry { Ingredient }
 
 // Only a `free` liquid can be taken off the other food.

@@ -4,10 +4,10 @@ import io
 import printf
 import unix { Terminal }
 import unicode/wrapping
-import ./actions
+import ./doing/actions
+import ./doing/kitchen
+import ./doing/ledger
 import ./help
-import ./kitchen
-import ./ledger
 import ./session { Session }
 
 // Food only moves, to the bin or anywhere else, as a plan says, or by draining, boiling over or

@@ -1,8 +1,8 @@
 // The heat, the goal and the time that each verb implies.
-import ./kitchen
-import ./ledger
-import ./orders
-import ./vocabulary
+import ./doing/kitchen
+import ./doing/ledger
+import ./reading/orders
+import ./reading/vocabulary
 
 // How a way of cooking goes when the cook gives no details.
 pub data Method { heat: kitchen.Heat, goal: kitchen.Goal, is_stirred: Bool = false }

@@ -1,8 +1,8 @@
 // Describes food, and what happens to it, in the present tense.
 import ./dishes { form_of, sauce_in }
+import ./doing/kitchen { Event, Heat, Kitchen, Spill }
+import ./doing/ledger { Change, Place, Portion }
 import ./food { has_group, is_runny }
-import ./kitchen { Event, Heat, Kitchen, Spill }
-import ./ledger { Change, Place, Portion }
 import ./pantry { Group }
 import ./prose
 

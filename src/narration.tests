@@ -1,4 +1,4 @@
-import ./ledger { Measure }
+import ./doing/ledger { Measure }
 import ./pantry { gram }
 
 expect conjugated("go+es smooth", true) == "go smooth" and conjugated("melt+s", false) == "melts"

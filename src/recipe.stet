@@ -1,7 +1,7 @@
 // Writes out the recipe as it really happened.
 import ./chef { Complaint }
+import ./doing/kitchen { Kitchen }
 import ./help
-import ./kitchen { Kitchen }
 import ./pantry { Ingredient }
 import ./prose
 

@@ -1,11 +1,11 @@
 // Holds the recipe, and the words of each step, to what really happened in the kitchen.
 import ./chef { Trouble }
 import ./dishes { Form, Sauce }
+import ./doing/ledger { Change, Place }
 import ./food
 import ./helpers/conversations { Jumble, Lines, Opening, converse, jumbled }
 import ./helpers/meals { after, after_silence, last_deed }
 import ./helpers/steps { Item, Phrase, Reading, heat_of, read_step }
-import ./ledger { Change, Place }
 import ./session { Session }
 
 // The weight of each ingredient in each place.

@@ -1,11 +1,11 @@
 // Names what's on the plate, finds its faults and gives it stars.
 import ./chef { Mood, Trouble, trouble_from }
 import ./dishes { form_of, name_of, sauce_in }
+import ./doing/ledger { Change, Ledger, Place, Portion, Step, weight, weight_where }
 import ./food { has_change, has_group, is_only_medium, is_raw, is_ruined, is_runny }
-import ./ledger { Change, Ledger, Place, Portion, Step, weight, weight_where }
 import ./narration { subject }
+import ./planning/references { is_board }
 import ./prose
-import ./references { is_board }
 
 pub data Fault { trouble: Trouble, about: Text, cause: Step }
 

@@ -1,19 +1,19 @@
 // One conversation with the chef. It takes a line, and returns the lines of his answer.
-import ./actions { Deed }
 import ./chef { Chef, Trouble, trouble_from }
 import ./dishes
+import ./doing/actions { Deed }
+import ./doing/kitchen { Kitchen }
+import ./doing/ledger { Step, weight }
 import ./food
 import ./help
-import ./kitchen { Kitchen }
-import ./ledger { Step, weight }
 import ./narration { subject }
-import ./orders { Order }
-import ./plans
+import ./planning/plans
+import ./planning/references { Memory }
+import ./reading/orders { Order }
+import ./reading/words
 import ./recipe { Entry }
 import ./review
-import ./references { Memory }
 import ./voice
-import ./words
 
 pub type Session {
   pub readonly kitchen: Kitchen = Kitchen.new(),

@@ -1,10 +1,10 @@
 // What the chef says when he's annoyed or pleased.
 import ./chef { Chef, Complaint, Mood, Trouble }
 import ./dishes { Sauce }
+import ./doing/ledger { Portion, Step }
 import ./food
-import ./ledger { Portion, Step }
-import ./review { Stars }
 import ./prose
+import ./review { Stars }
 
 // `said` is the instruction that the complaint points to.
 pub fn complaint(made: Complaint, said: Str) -> Text {

@@ -1,8 +1,8 @@
 // Generates conversations for the tests of the rules.
-import ./meals
 import ../pantry { Ingredient }
+import ../reading/vocabulary { Verb }
 import ../session { Session }
-import ../vocabulary { Verb }
+import ./meals
 
 pub table Food | words: Str {
   it           | "it"

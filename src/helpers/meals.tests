@@ -1,7 +1,7 @@
 // Dictates a meal, and reads back how it went.
 import ../chef { Trouble }
+import ../doing/ledger { Place, Portion, Vessel }
 import ../help
-import ../ledger { Place, Portion, Vessel }
 import ../session { Session }
 
 pub const first_bowl = Place.vessel(Vessel { ware: :bowl, number: 1 })

@@ -1,6 +1,6 @@
 // Reads a line into its orders, with no kitchen to follow them in.
-import ../orders { Order }
-import ../vocabulary { Verb }
+import ../reading/orders { Order }
+import ../reading/vocabulary { Verb }
 
 pub fn order(line: Str) -> Order {
   [only] = orders.parse(line) else panic("expected one order")

@@ -1,6 +1,6 @@
 // Reads a step of the method as a cook would, from its words alone.
-import ../kitchen { Flame, Heat }
-import ../ledger { Place, Vessel, Ware }
+import ../doing/kitchen { Flame, Heat }
+import ../doing/ledger { Place, Vessel, Ware }
 import ../pantry { Ingredient }
 import ../session { Session }
 

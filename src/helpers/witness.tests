@@ -1,10 +1,10 @@
 // Works out which instruction is to blame for each trouble, by the rules in NOTES.md, and expects
 // him to name that very one. It doesn't read the kitchen's records of who moved or heated what.
 import ../chef { Complaint, Trouble }
+import ../doing/ledger { Change, Place, Portion, Step }
 import ../food
-import ./steps { Reading, heat_of, read_step }
-import ../ledger { Change, Place, Portion, Step }
 import ../session { Session }
+import ./steps { Reading, heat_of, read_step }
 
 // What someone who watched the kitchen and heard each step would know.
 pub type Witness {

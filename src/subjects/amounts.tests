@@ -1,7 +1,7 @@
 // Holds what he measures out to the amounts that were said.
 import ../food
+import ../reading/vocabulary { Unit }
 import ../session { Session }
-import ../vocabulary { Unit }
 
 // Returns none if he refuses the line.
 fn measured(line: Str) -> Text? {

@@ -1,10 +1,10 @@
 // Covering and uncovering, as instructions and in passing.
+import ../doing/kitchen { Heat }
+import ../doing/ledger { Place }
 import ../helpers/conversations { FewLines, Food, Opening, after_any }
 import ../helpers/meals {
   Verdict, after, blame, check_refused, check_same_answer, covered, look, seconds_for, verdict,
 }
-import ../kitchen { Heat }
-import ../ledger { Place }
 import ../pantry { Ingredient }
 import ../session { Session }
 

@@ -1,7 +1,7 @@
 // Taking part of some food, and then the rest of it.
+import ../doing/ledger { Place }
 import ../food
 import ../helpers/meals { after, blame, first_pot, first_tin, last_deed, look }
-import ../ledger { Place }
 
 table Divided | line: Str {
   flour       | "take 200 g flour"

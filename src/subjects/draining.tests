@@ -1,4 +1,5 @@
 // Draining food: where it and its liquid go, what counts as draining, and what follows from it.
+import ../doing/ledger { Vessel, Ware }
 import ../food
 import ../helpers/conversations { Bath, Boiling, FewLines, Food, after_any, spoken }
 import ../helpers/meals {
@@ -6,7 +7,6 @@ import ../helpers/meals {
   salted_pasta, verdict,
 }
 import ../helpers/witness { Witness, long_absence }
-import ../ledger { Vessel, Ware }
 import ../liquids
 import ../session { Session }
 

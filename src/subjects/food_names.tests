@@ -1,8 +1,8 @@
 // Two names of food with nothing between them.
 import ../helpers/meals { after, last_deed, look }
-import ../orders { Refusal }
+import ../reading/orders { Refusal }
+import ../reading/vocabulary { terms }
 import ../session { Session }
-import ../vocabulary { terms }
 
 test "cream cheese isn't cream and cheese" {
   var session = Session.new()

@@ -1,9 +1,9 @@
 // What follows an "until": one goal, several, and "risen".
-import ../actions
+import ../doing/actions
+import ../doing/kitchen { Goal }
 import ../helpers/conversations { FewLines, Food, Opening, after_any }
 import ../helpers/meals { Verdict, after, blame, check_same_answer, last_deed, verdict }
-import ../kitchen { Goal }
-import ../vocabulary { Verb }
+import ../reading/vocabulary { Verb }
 
 test "he roasts until it's both cooked and golden" {
   (line, time) = each(

@@ -1,8 +1,8 @@
 // When "medium" and "gently" ask for a heat, and how many heats an instruction may give.
 import ../helpers/meals { Verdict, after, deeds, last_deed, look, verdict }
 import ../helpers/readings { order, sense, verbs_in }
-import ../orders { Refusal }
-import ../vocabulary { Verb, verbs }
+import ../reading/orders { Refusal }
+import ../reading/vocabulary { Verb, verbs }
 
 test "medium food and vessels light no hob" {
   lines = "chop 2 medium onions / crack 3 medium eggs into a medium bowl"

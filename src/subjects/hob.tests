@@ -1,8 +1,8 @@
 // Which heat he turns up, down or off, and the words that leave the hob alone.
+import ../doing/ledger
 import ../helpers/conversations { FewLines, Food, Opening, after_any }
 import ../helpers/meals { after, blame, check_same_answer, last_deed, look, roast }
 import ../helpers/steps { heat_of }
-import ../ledger
 import ../session { Session }
 
 // None of these puts anything on a heat.

@@ -1,8 +1,8 @@
 // Holds the times of every joint to those of 500 g of the same meat.
+import ../doing/ledger { Change }
 import ../food
 import ../helpers/conversations { FewLines, after_any }
 import ../helpers/meals { Verdict, after, blame, last_deed, look, seconds_for, verdict }
-import ../ledger { Change }
 import ../pantry { Ingredient }
 
 type Meat = chicken | beef

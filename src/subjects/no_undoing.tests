@@ -1,11 +1,11 @@
 // What has happened to food stays happened, and what's in the bin stays there.
+import ../doing/ledger { Change }
 import ../food
 import ../helpers/conversations { Lines, Opening, converse }
 import ../helpers/meals { after }
-import ../ledger { Change }
 import ../pantry { Ingredient }
+import ../reading/vocabulary { Verb }
 import ../session { Session }
-import ../vocabulary { Verb }
 
 fn weights_changed(session: Session) -> Map<(Ingredient, Change), Int> {
   var weights = Map<(Ingredient, Change), Int>()

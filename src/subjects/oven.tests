@@ -4,8 +4,8 @@ import ../helpers/conversations { FewLines, Opening, after_any }
 import ../helpers/meals {
   Verdict, after, blame, check_same_answer, deeds, last_deed, look, roast, verdict,
 }
+import ../reading/vocabulary { Verb }
 import ../session { Session }
-import ../vocabulary { Verb }
 
 const settings: List<Text> = [
   "turn the oven down to 150",

@@ -1,12 +1,12 @@
 // Throwing out, keeping or moving a liquid by its name, without the food that's in it.
+import ../doing/ledger { Place, Portion }
 import ../food
 import ../helpers/conversations { Bath, FewLines, after_any }
 import ../helpers/meals {
   after, blame, boiled_pasta, first_bowl, first_pot, last_deed, look, salted_pasta,
 }
-import ../ledger { Place, Portion }
+import ../reading/vocabulary { Verb }
 import ../session { Session }
-import ../vocabulary { Verb }
 
 test "the water goes in the bin, and the pasta stays" {
   line = each(

@@ -1,11 +1,11 @@
 // Words such as "chopped", and which food they describe.
+import ../doing/ledger { Change }
 import ../helpers/meals { after, food_after, last_deed, look }
 import ../helpers/readings { order }
-import ../ledger { Change }
-import ../orders { Refusal, Thing }
 import ../pantry { Ingredient }
+import ../reading/orders { Refusal, Thing }
+import ../reading/vocabulary { Verb }
 import ../session { Session }
-import ../vocabulary { Verb }
 
 test "he heeds the words that describe an ingredient" {
   expect last_deed(after("add a can of tomatoes")) == "put 400 ml passata in the bowl"

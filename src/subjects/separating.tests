@@ -1,11 +1,11 @@
 // Tries separating eggs.
+import ../doing/kitchen
+import ../doing/ledger
 import ../help
 import ../helpers/conversations { FewLines, Food, Opening, after_any }
 import ../helpers/meals {
   Verdict, after, blame, check_refused, check_same_answer, ending, ingredients, look, verdict,
 }
-import ../kitchen
-import ../ledger
 import ../narration
 import ../pantry
 import ../review

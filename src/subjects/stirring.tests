@@ -1,10 +1,10 @@
 // "Stirring" and "whisking", said in passing, and "stir it in".
+import ../doing/ledger { Place }
 import ../helpers/conversations { Ending, FewLines, Food, Opening, after_any }
 import ../helpers/meals { Verdict, after, check_refused, check_same_answer, ending, look, verdict }
 import ../helpers/steps { read_step }
-import ../ledger { Place }
+import ../reading/vocabulary { Verb }
 import ../session { Session }
-import ../vocabulary { Verb }
 
 test "flour and milk that are added while stirring make béchamel" {
   session = after(

@@ -1,9 +1,9 @@
 // Strains every kind of sauce in every way.
 import ../dishes
+import ../doing/ledger { Place }
 import ../food
 import ../helpers/conversations { FewLines, Food, spoken }
 import ../helpers/meals { Verdict, after, first_bowl, first_pot, look, roast, verdict }
-import ../ledger { Place }
 import ../pantry { Ingredient }
 
 // Each is made in the first pot, and has no pieces.

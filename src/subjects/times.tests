@@ -1,8 +1,8 @@
 // Ranges of times, times in several parts, and two times in one instruction.
 import ../helpers/meals { Verdict, after, check_refused, verdict }
 import ../helpers/readings { sense }
-import ../orders
 import ../prose
+import ../reading/orders
 import ../session { Session }
 
 test "potatoes that bake for 45 minutes to 1 hour don't burn" {

@@ -1,11 +1,11 @@
 // Reads a line of dictation into orders. What its nouns refer to is settled later, in plans.stet.
-part finishing, lids, mashing_in, timing
+part endings, covers, mashing, times
 
-import ./kitchen { Flame, Goal, Heat, OvenDegrees, Seconds }
-import ./ledger { Change }
-import ./liquids
-import ./methods
-import ./pantry { Ingredient }
+import ../doing/kitchen { Flame, Goal, Heat, OvenDegrees, Seconds }
+import ../doing/ledger { Change }
+import ../liquids
+import ../methods
+import ../pantry { Ingredient }
 import ./vocabulary {
   Article, Noun, Preposition, Term, Unit, Verb, exactness, goals, lid_positions, lids, terms, times,
   units, verbs,

@@ -1,8 +1,8 @@
 // The words that the chef knows.
-import ./dishes { Form, Sauce }
-import ./kitchen { Flame, Goal }
-import ./ledger { Change, Ware }
-import ./pantry { Group, Ingredient, gram }
+import ../dishes { Form, Sauce }
+import ../doing/kitchen { Flame, Goal }
+import ../doing/ledger { Change, Ware }
+import ../pantry { Group, Ingredient, gram }
 import ./words { Lexicon }
 
 pub table Verb | phrases: Str {
@@ -72,9 +72,9 @@ pub type Noun =
   | plate
   | bin
 
-// `size` is in thousandths of a gram, a millilitre or a piece.
 pub type Dimension = weight | volume | count
 
+// `size` is in thousandths of a gram, a millilitre or a piece.
 pub table Unit | dimension: Dimension | size: Int   | phrases: Str {
   milligram    | :weight              | 1           | "mg"
   gram         | :weight              | gram        | "g, gram, grams, grammes"

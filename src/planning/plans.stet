@@ -1,18 +1,18 @@
 // Turns an order into exact food and an exact place, or refuses it. This changes nothing, so a
 // refused order leaves the kitchen as it was.
-part covering, dials, draining, mashing, meat, pouring, separating, steaming, stirring
+part covers, dials, draining, mashing, meat, pouring, separating, steaming, stirring
 
-import ./dishes
-import ./food { is_only_medium, is_runny, is_runny_water }
-import ./kitchen { Heat, Kitchen, Scoop, is_uncooked, largest_cut, water_lacking, yolk_in }
-import ./ledger { Change, Id, Ledger, Measure, Place, Portion, Ware, weight, weight_where }
-import ./liquids { Pool }
-import ./methods
-import ./orders { Appliance, Order, Thing, refusal }
-import ./pantry { Amount, Ingredient, gram }
+import ../dishes
+import ../doing/kitchen { Heat, Kitchen, Scoop, is_uncooked, largest_cut, water_lacking, yolk_in }
+import ../doing/ledger { Change, Id, Ledger, Measure, Place, Portion, Ware, weight, weight_where }
+import ../food { is_only_medium, is_runny, is_runny_water }
+import ../liquids { Pool }
+import ../methods
+import ../pantry { Amount, Ingredient, gram }
+import ../reading/orders { Appliance, Order, Thing, refusal }
+import ../reading/vocabulary { Verb }
+import ../reading/words { one }
 import ./references { Grip, Memory, is_board, is_bulk, unprepared }
-import ./vocabulary { Verb }
-import ./words { one }
 
 pub type Site = at(Place) | clean(Ware)
 
@@ -56,8 +56,7 @@ pub data Plan {
   stirs_in: Bool = false,  // He stirs or whisks in the food that the order adds.
 }
 
-// It takes nothing out of the bin.
-pub spec fn Plan.spares_bin(self, kitchen: Kitchen) -> Bool {
+pub spec fn Plan.takes_nothing_from_bin(self, kitchen: Kitchen) -> Bool {
   every scoop in @scoops { kitchen.ledger.is_outside_bin(scoop.id) }
 }
 
@@ -108,10 +107,10 @@ type Planner {
   shares: List<Share> = [],
   plan: Plan = Plan {},
 }
-  claim @plan.spares_bin(@kitchen)
+  claim @plan.takes_nothing_from_bin(@kitchen)
 
 pub fn plan(kitchen: Kitchen, memory: Memory, order: Order) -> Plan {
-  claim if succeeds { result.spares_bin(kitchen) }
+  claim if succeeds { result.takes_nothing_from_bin(kitchen) }
 
   // Whatever the verb, an order that names only liquids sends nothing solid to the bin.
   claim if succeeds

@@ -1,16 +1,16 @@
 // Carries out a plan, and says exactly what was done. Nothing here can be refused.
-import ./food { can_drain, has_change, is_in_shell, is_runny }
+import ../food { can_drain, has_change, is_in_shell, is_runny }
+import ../liquids
+import ../methods
+import ../narration { heat_phrase, subject }
+import ../pantry
+import ../planning/plans { Fresh, Plan, kind_of }
+import ../planning/references { Memory }
+import ../prose
+import ../reading/orders { Order }
+import ../reading/vocabulary { Verb }
 import ./kitchen { Goal, Heat, Kitchen, Scoop, Seconds }
 import ./ledger { Id, Place, only_advances }
-import ./liquids
-import ./narration { heat_phrase, subject }
-import ./orders { Order }
-import ./pantry
-import ./plans { Fresh, Plan, kind_of }
-import ./prose
-import ./references { Memory }
-import ./vocabulary { Verb }
-import ./methods
 
 // Why an instruction achieved nothing.
 pub type Futility = no_effect | never_happens | cannot_undo
@@ -44,7 +44,7 @@ type Job {
 }
 
 pub fn perform(edit kitchen: Kitchen, edit memory: Memory, order: Order, plan: Plan) -> Deed {
-  proved require plan.spares_bin(kitchen)
+  proved require plan.takes_nothing_from_bin(kitchen)
   claim only_advances((old kitchen).ledger.portions, kitchen.ledger.portions)
   claim if order.seconds is some(time) { kitchen.seconds == (old kitchen).seconds + time }
 
@@ -160,13 +160,13 @@ fn places(kitchen: Kitchen) -> List<Place> {
 }
 
 fn Job.gather(edit self, edit kitchen: Kitchen, edit memory: Memory, plan: Plan) {
-  proved require plan.spares_bin(kitchen)
+  proved require plan.takes_nothing_from_bin(kitchen)
   claim only_advances((old kitchen).ledger.portions, kitchen.ledger.portions)
   claim @kept.has_all(old @kept)
 
   var parts = List<Text>()
   for source, scoops in plan.scoops.group_by(scoop => kitchen.ledger.portions[scoop.id].place) {
-    invariant @site == :bin or plan.spares_bin(kitchen)
+    invariant @site == :bin or plan.takes_nothing_from_bin(kitchen)
     invariant only_advances((old kitchen).ledger.portions, kitchen.ledger.portions)
 
     parts.push(@take_from(edit kitchen, source, scoops, plan.is_pouring))

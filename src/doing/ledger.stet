@@ -1,6 +1,6 @@
 // Where every measured ingredient is, and what has happened to it. The rest of the kitchen can only
 // alter food through this module, which has no way to lose any or to undo a change.
-import ./pantry { Amount, Ingredient }
+import ../pantry { Amount, Ingredient }
 
 // The number of one of the cook's instructions. The first is 1.
 pub type Step = Int

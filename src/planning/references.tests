@@ -1,6 +1,6 @@
-import ./ledger { Measure }
-import ./orders { Refusal }
-import ./pantry { Ingredient, gram }
+import ../doing/ledger { Measure }
+import ../pantry { Ingredient, gram }
+import ../reading/orders { Refusal }
 
 type Scene { kitchen: Kitchen = Kitchen.new(), memory: Memory = Memory.new() }
 

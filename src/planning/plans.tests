@@ -1,5 +1,5 @@
-import ./helpers/meals { first_bowl, first_pan }
-import ./orders { Refusal }
+import ../helpers/meals { first_bowl, first_pan }
+import ../reading/orders { Refusal }
 
 // There's butter in the pan, and after that flour and salt went in the bowl.
 fn planned(line: Str) -> Plan {

@@ -1,4 +1,4 @@
-import ./helpers/meals { first_pan }
+import ../helpers/meals { first_pan }
 
 test "both halves of burnt butter are burnt, and they add up" {
   var ledger = Ledger.new()

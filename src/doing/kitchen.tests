@@ -1,4 +1,4 @@
-import ./pantry { Ingredient }
+import ../pantry { Ingredient }
 
 // Adds food as an instruction of its own.
 fn Kitchen.put(edit self, grams: Int, ingredient: Ingredient, to: Place) -> Id {

@@ -1,4 +1,4 @@
-import ./helpers/readings { order, verbs_in }
+import ../helpers/readings { order, verbs_in }
 
 fn nouns(line: Str) -> List<Noun> { order(line).things.map(thing => thing.noun) }
 

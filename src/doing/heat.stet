@@ -206,7 +206,7 @@ fn Kitchen.pass_except(
 fn Kitchen.has_reached(self, place: Place, ids: [Id], goal: Goal) -> Bool {
   contents = @ledger.get(ids)
   station = @station(place)
-  target = @target_degrees(station.heat, is_steaming(contents, station.heat))
+  target = @target_degrees(station.heat, is_cooled_by_liquid(contents, station.heat))
   is_hot = station.degrees >= target
   match goal {
     :hot => is_hot
@@ -283,7 +283,7 @@ fn is_wet(contents: [Portion]) -> Bool { has_liquid_for(contents, each => each.a
 
 // Its liquid holds the vessel's temperature down. All joints count alike, or a heavy one would
 // stand clear of the liquid and overtake a light one.
-fn is_steaming(contents: [Portion], heat: Heat) -> Bool {
+fn is_cooled_by_liquid(contents: [Portion], heat: Heat) -> Bool {
   has_liquid_for(contents, each => if is_roasting(each, heat) { largest_cut } else { each.amount })
 }
 
@@ -347,7 +347,7 @@ fn Kitchen.target_degrees(self, heat: Heat, is_wet: Bool) -> Int {
 }
 
 fn Kitchen.next_degrees(self, station: Station, contents: [Portion], seconds: Int) -> Int {
-  has_liquid = is_steaming(contents, station.heat)
+  has_liquid = is_cooled_by_liquid(contents, station.heat)
   target = @target_degrees(station.heat, has_liquid)
   degrees = if has_liquid { min(station.degrees, 100) } else { station.degrees }
   if degrees >= target { return max(target, degrees - seconds.ceil_div(4)) }

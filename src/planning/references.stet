@@ -1,13 +1,13 @@
 // Works out what words like "it", "the mixture" and "the other bowl" refer to. In general it's the
 // food that fits the words and was handled most recently. Nothing in the bin can be referred to.
-import ./dishes { form_of, sauce_in }
-import ./food { has_change, has_group, is_loose, is_only_medium, is_runny }
-import ./kitchen { Kitchen }
-import ./ledger { Id, Place, Portion, Step, Vessel, Ware, weight, weight_where }
-import ./liquids
-import ./orders { Refusal, Thing, is_pronoun, refusal }
-import ./vocabulary { Look, Noun }
-import ./words { one }
+import ../dishes { form_of, sauce_in }
+import ../doing/kitchen { Kitchen }
+import ../doing/ledger { Id, Place, Portion, Step, Vessel, Ware, weight, weight_where }
+import ../food { has_change, has_group, is_loose, is_only_medium, is_runny }
+import ../liquids
+import ../reading/orders { Refusal, Thing, is_pronoun, refusal }
+import ../reading/vocabulary { Look, Noun }
+import ../reading/words { one }
 
 pub type Memory {
   pub readonly places: List<Place> = [],         // The one that was handled last comes first.

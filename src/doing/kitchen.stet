@@ -1,16 +1,16 @@
 // The vessels, and what happens to food as it's moved, cut, mixed and heated.
 part covers, mixing, heat
 
-import ./dishes
-import ./food {
+import ../dishes
+import ../food {
   can_drain, has_change, has_group, has_ingredient, is_cut, is_in_shell, is_loose, is_runny,
   weight_of,
 }
+import ../liquids
+import ../pantry { Amount, gram }
 import ./ledger {
   Change, Id, Ledger, Measure, Place, Portion, Progress, Step, Vessel, Ware, weight, weight_where,
 }
-import ./liquids
-import ./pantry { Amount, gram }
 
 const room_degrees = 20
 

@@ -2,7 +2,7 @@
 import ./chef { Mood, Trouble, trouble_from }
 import ./dishes { form_of, name_of, sauce_in }
 import ./doing/ledger { Change, Ledger, Place, Portion, Step, weight, weight_where }
-import ./food { has_change, has_group, is_only_medium, is_raw, is_ruined, is_runny }
+import ./food { has_change, has_group, is_only_medium, is_raw, is_ruined }
 import ./narration { subject }
 import ./planning/references { is_board }
 import ./prose
@@ -113,7 +113,7 @@ fn is_bland(portions: [Portion]) -> Bool {
 
 // One thing afloat in plain water isn't a soup. Returns the water.
 fn bathwater(helping: [Portion]) -> Portion? {
-  water = helping.filter(each => each.ingredient == :water and is_runny(each))
+  water = helping.filter(food.is_runny_water)
   solids = helping.filter(each => not is_only_medium([each]))
   is_afloat =
     food.totals(solids).size == 1 and solids.all(food.is_loose) and not has_change(solids, :mashed)

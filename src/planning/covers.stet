@@ -9,7 +9,7 @@ fn Planner.settle_covering(edit self) {
   }
 
   named = @order.named().filter(thing => not is_plain_pronoun(thing))
-  containers = named.filter(is_container)
+  containers = named.filter(each => each.noun.is_container())
   if containers.size > 1 { fail two_covers() }
   if named is [thing] and @ware_to_fetch(thing) is some(ware) {
     @plan.site = :clean(ware)
@@ -17,7 +17,7 @@ fn Planner.settle_covering(edit self) {
   }
 
   places = @places_to_cover(containers.first())
-  for thing in named.filter(each => not is_container(each)) {
+  for thing in named.filter(each => not each.noun.is_container()) {
     ids = @memory.find_as_described(@kitchen, thing, places, :together)
     if ids.is_empty() or asks_for_fresh(thing) { fail nothing_like(thing) }
     @plan.scoops.append(@share_of(thing, ids).filter(scoop => not @plan.scoops.has(scoop)))

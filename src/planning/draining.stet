@@ -102,5 +102,5 @@ fn Planner.refuse_to_drain_target(self, site: Place) {
 
   soaking = @soaking(site)
   if target.noun is :look(_) and soaking == :bathwater { fail nothing_like(target) }
-  if not is_container(target) or soaking == :other { fail refusal("It's in there already.") }
+  if not target.noun.is_container() or soaking == :other { fail refusal("It's in there already.") }
 }

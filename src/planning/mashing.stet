@@ -55,7 +55,7 @@ fn Planner.settle_mashing(edit self, into: Site?) {
 // where that food is, before any heat moves it out of a bowl.
 fn Planner.site_to_mash_into(self) -> Site? {
   names_object = @order.things.any(each => {
-    not (each.is_receiving or orders.is_pronoun(each.noun) or is_container(each))
+    not (each.is_receiving or orders.is_pronoun(each.noun) or each.noun.is_container())
   })
 
   if @order.mashing == :plain or not names_object { return none }
@@ -71,7 +71,7 @@ fn Planner.only_says_where(self, site: Site) -> Bool {
   target = @order.target else return is_there
   if names_produce(target) { return false }
 
-  is_there or @plan.site is none or (is_container(target) and @has_pieces())
+  is_there or @plan.site is none or (target.noun.is_container() and @has_pieces())
 }
 
 // The vegetables and fruit at `place` that other food is to be mashed into.

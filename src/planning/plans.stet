@@ -185,8 +185,6 @@ fn Planner.needs_no_site(self) -> Bool {
 
 fn Planner.holds_food(self, place: Place) -> Bool { not @kitchen.ledger.ids_at(place).is_empty() }
 
-fn is_container(thing: Thing) -> Bool { thing.noun is :ware(_) | :plate | :bin }
-
 // Fills in what a speaker leaves out, and puts each noun in the role that it really has.
 fn Planner.rearrange(edit self) {
   kind = @kind()
@@ -195,7 +193,7 @@ fn Planner.rearrange(edit self) {
 
   // "Heat a pan" and "stir the pot" say where to work.
   if @order.target is none and kind is not :plating | :binning {
-    if @order.things.find_where(is_container) is some(at) {
+    if @order.things.find_where(each => each.noun.is_container()) is some(at) {
       @order.target = @order.things.remove(at)
       return
     }
@@ -212,7 +210,7 @@ fn Planner.rearrange(edit self) {
 
   // "Pour into the pan" and "fry in butter" leave out an "it".
   is_about_vessel = @order.target is some(target)
-    and is_container(target)
+    and target.noun.is_container()
     and kind is not :adding | :plating | :binning
     and not @drains_into
   if @order.things.is_empty() and not is_about_vessel and not @is_about_empty_vessel() {
@@ -445,7 +443,7 @@ fn can_prepare(portion: Portion, change: Change) -> Bool {
 fn Planner.look_for(self, thing: Thing) -> List<Id> {
   claim if succeeds { @kitchen.ledger.are_outside_bin(result) }
 
-  if is_container(thing) { return @kitchen.ledger.ids_at(@container(thing)) }
+  if thing.noun.is_container() { return @kitchen.ledger.ids_at(@container(thing)) }
 
   is_rest_of_it = thing.is_rest and thing.noun is :it | :them and not @memory.remainder.is_empty()
   if thing.noun == :rest or is_rest_of_it {
@@ -461,7 +459,7 @@ fn Planner.look_for(self, thing: Thing) -> List<Id> {
     else => :together
   }
 
-  var places = if @order.source is some(source) and is_container(source) {
+  var places = if @order.source is some(source) and source.noun.is_container() {
     [@container(source)]
   } else {
     @places_for(thing)

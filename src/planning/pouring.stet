@@ -156,7 +156,7 @@ fn Planner.find_pool(self, thing: Thing, liquid: Ingredient) -> Pool? {
   var places = @places_for(thing)
   if @order.source is some(source) {
     places = [
-      if is_container(source) {
+      if source.noun.is_container() {
         @container(source)
       } else {
         @place_of(source, @memory.places) else fail nothing_like(source)

@@ -24,7 +24,7 @@ fn Planner.settle_separating(edit self) {
     fail refusal("I separate eggs into two clean bowls of my own. Just tell me which eggs.")
   }
 
-  if @order.source is some(source) and not is_container(source) { fail only_eggs() }
+  if @order.source is some(source) and not source.noun.is_container() { fail only_eggs() }
 
   for thing in copy @order.things {
     if thing.noun is not :ingredient(:egg) | :it | :them | :rest { fail only_eggs() }
@@ -49,7 +49,7 @@ fn Planner.rearrange_separating(edit self) {
 
   is_moving = ["into", "onto", "to", "over"].any(word => @order.says(word))
   if @order.target is some(target)
-      and is_container(target)
+      and target.noun.is_container()
       and @order.source is none
       and not is_moving
       and @is_all_in(target) {

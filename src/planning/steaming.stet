@@ -8,7 +8,7 @@ fn Planner.settle_steaming(edit self) {
 
   if @order.things.is_empty() { @order.things.push(@order.source else Thing {}) }
   if @order.target.take() is some(target) {
-    if not is_container(target) {
+    if not target.noun.is_container() {
       @order.things.push(target)
     } else if @is_all_in(target) {
       @order.source = target

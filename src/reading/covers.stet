@@ -64,7 +64,7 @@ fn lid_and_food() -> Refusal {
 fn Clause.covers_with_food(self) -> Bool {
   things = @order.things
   is_in_food = @order.target is some(target)
-    and (target.noun is not :ware(_) | :plate | :bin or things.size > 1 and @order.is_adding)
+    and (not target.noun.is_container() or things.size > 1 and @order.is_adding)
   @heard.has(:alongside) or (not things.is_empty() and (is_in_food or @heard.has(:into)))
 }
 
@@ -111,9 +111,8 @@ fn lid_position(rest: [Text]) -> (Bool, Size)? {
 fn names_food_first(rest: [Text]) -> Bool {
   for at in 0..rest.size {
     match terms.find(rest[at..])?.0 {
-      some(:noun(:ware(_) | :plate | :bin) | :hob | :oven | :fridge | :preposition(_)) =>
-        return false
-      some(:noun(_)) => return true
+      some(:noun(noun)) => return not noun.is_container()
+      some(:hob | :oven | :fridge | :preposition(_)) => return false
       else => {}
     }
   }

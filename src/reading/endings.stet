@@ -28,5 +28,5 @@ fn Clause.finishes_in_oven(self) -> Bool {
 fn Clause.finishes_with_food(self) -> Bool {
   @verb_word == "finish"
     and @heard.has(:alongside)
-    and @order.things.any(thing => thing.noun is not :ware(_) | :plate | :bin)
+    and @order.things.any(thing => not thing.noun.is_container())
 }

@@ -625,7 +625,7 @@ fn Clause.read_term(edit self, term: Term, previous: Role, spoken: [Text], rest:
           and spoken[0] == "into"
           and @order.source is none {
         @order.source = @order.target.take()
-        @last_food = @order.things.last_where(thing => thing.noun is not :ware(_) | :plate | :bin)
+        @last_food = @order.things.last_where(thing => not thing.noun.is_container())
       }
 
       @preposition_words = spoken.join(" ")
@@ -841,7 +841,7 @@ fn Clause.read_noun(edit self, noun: Noun, spoken: [Text], rest: [Text]) -> Size
     if rest.first()?.to_int() is not none { size = 1 }
   }
 
-  is_container = noun is :ware(_) | :plate | :bin
+  is_container = noun.is_container()
   if is_container and thing.prepared.first() is some(change) {
     fail refusal("I have no {change.name} {thing.words}.")
   }
@@ -859,7 +859,7 @@ fn Clause.read_noun(edit self, noun: Noun, spoken: [Text], rest: [Text]) -> Size
     // "Fry it in butter and oil" has two targets, which have to end up together anyway.
     some(:into | :onto) if @order.target is none => @order.target = thing
     some(:into | :onto) if is_container => {
-      if @order.target is some(earlier) and earlier.noun is :ware(_) | :plate | :bin {
+      if @order.target is some(earlier) and earlier.noun.is_container() {
         fail refusal("One place at a time. Where does it go?")
       }
 

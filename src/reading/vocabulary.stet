@@ -72,6 +72,9 @@ pub type Noun =
   | plate
   | bin
 
+// It names a place for food, and not food.
+pub fn Noun.is_container(self) -> Bool { self is :ware(_) | :plate | :bin }
+
 pub type Dimension = weight | volume | count
 
 // `size` is in thousandths of a gram, a millilitre or a piece.

@@ -1,16 +1,6 @@
 // Reads "finish", "finished" and "done", which may end the meal or be part of a cooking step.
 part of orders
 
-fn is_ending_word(word: Str) -> Bool { word is "finish" | "finished" | "done" }
-
-// `said` is a whole instruction.
-fn is_sign_off(said: Str) -> Bool {
-  match said.cut(' ') {
-    (word, none) => is_ending_word(word)
-    (lead, some(word)) => lead is "im" | "were" | "its" | "all" and is_ending_word(word)
-  }
-}
-
 fn stray_ending() -> Refusal {
   refusal("If that's the end, say \"serve\". If not, give me a step.")
 }

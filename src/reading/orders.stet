@@ -7,8 +7,8 @@ import ../liquids
 import ../methods
 import ../pantry { Ingredient }
 import ./vocabulary {
-  Article, Noun, Preposition, Term, Unit, Verb, exactness, goals, lid_positions, lids, terms, times,
-  units, verbs,
+  Article, Noun, Preposition, Term, Unit, Verb, ending_words, exactness, goals, lid_positions, lids,
+  sign_offs, terms, times, units, verbs,
 }
 import ./words { BadNumber, Number, one }
 
@@ -168,7 +168,7 @@ pub fn parse(line: Str) -> List<Order> {
 
     said = all[start..at].join(" ").replace(" ,", ",").trim_chars(commas).trim_suffix(", and")
     if clause.finish(said) is some(order) {
-      has_signed_off = is_sign_off(said) or (has_signed_off and not is_new_sentence)
+      has_signed_off = sign_offs.has(said) or (has_signed_off and not is_new_sentence)
       if is_new_sentence { orders.push(order) } else { push_sharing_object(edit orders, order) }
       is_new_sentence = false
       if clause.has_two_sides {
@@ -464,7 +464,7 @@ fn Clause.read_verb(edit self, previous: Role, rest: [Text]) -> Size? {
       @drop_description()
     } else if current != :wait
         or verb is :add | :cover | :uncover | :lift | :separate | :plate | :bin
-        or is_ending_word(rest[size - 1]) {
+        or ending_words.has(rest[size - 1]) {
       return none
     } else if terms.find(rest) is some((:noun(:ingredient(_)), _)) {
       return none
@@ -495,7 +495,7 @@ fn Clause.read_verb(edit self, previous: Role, rest: [Text]) -> Size? {
 
   // Only the end of the clause shows that "cover" or "finish" has no food to add.
   @verb = if @is_lowering_food or rest[0] is "cover" | "finish" { :add } else { verb }
-  @has_ending_verb = is_ending_word(rest[size - 1])
+  @has_ending_verb = ending_words.has(rest[size - 1])
   @verb_word = if @is_lowering_food { "put" } else { rest[0] }
   @is_idle = is_idle(verb)
   @preposition = none
@@ -895,7 +895,7 @@ fn Clause.read_noun(edit self, noun: Noun, spoken: [Text], rest: [Text]) -> Size
 
 // Returns none if the clause has nothing in it but politeness.
 fn Clause.finish(self, said: Str) -> Order? {
-  if is_sign_off(said) { return Order { said, verb: :serve } }
+  if sign_offs.has(said) { return Order { said, verb: :serve } }
 
   @refuse_stray_ending()
   @refuse_stray_preparation()

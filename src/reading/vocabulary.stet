@@ -50,8 +50,12 @@ pub table Verb | phrases: Str {
   undo         | "undo, unburn, unmix, unmelt, uncook, uncurdle, unchop, take that back"
   bin          | "bin, discard, dump, scrap, chuck, throw, empty"
   plate        | "plate, dish up"
-  serve        | "serve, done, finish, finished, im done, im finish, im finished, were done, were finish, were finished, thats it, thats all, quit, exit"
+  serve        | "serve, thats it, thats all, quit, exit"
 }
+
+// These also mean "serve", but only as a whole instruction, alone or after one of the leads.
+pub const ending_words: List<Text> = ["finish", "finished", "done"]
+const ending_leads: List<Text> = ["im", "were", "its", "all"]
 
 // What the cook may call a mixture, going by its look.
 pub type Look = batter | dough | roux | sauce | soup | pancake | omelette | cake | salad
@@ -133,6 +137,7 @@ pub type Term =
   | overnight
   | filler
 
+pub const sign_offs = define_sign_offs()
 pub const verbs = define_verbs()
 pub const units = define_units()
 pub const times = define_times()
@@ -141,9 +146,19 @@ pub const lids = define_lids()
 pub const lid_positions = define_lid_positions()
 pub const terms = define_terms()
 
+fn define_sign_offs() -> List<Text> {
+  ending_words + ending_leads.flat_map(lead => ending_words.map(word => "{lead} {word}"))
+}
+
 fn define_verbs() -> Lexicon<Verb> {
   var lexicon = Lexicon<Verb> {}
   for verb in Verb.all { lexicon.define(verb.phrases, verb) }
+
+  // A lead that's filler anyway, like the "all" of "all done", is no part of the verb.
+  for phrase in sign_offs {
+    if terms.meanings.get(phrase.cut(' ').0) != :filler { lexicon.define(phrase, :serve) }
+  }
+
   lexicon
 }
 
@@ -361,6 +376,7 @@ fn define_terms() -> Lexicon<Term> {
 }
 
 expect verbs.find(["stir", "fry", "it"]) == (:fry, 2)
+expect verbs.find(["im", "done"]) == (:serve, 2) and verbs.find(["all", "done"]) is none
 expect terms.find(["brown", "sugar"]) == (:noun(:ingredient(:sugar)), 2)
 expect terms.find(["egg", "mixture"]) == (:noun(:mixture(:egg)), 2)
 expect terms.find(["quinoa"]) is none

@@ -5,7 +5,7 @@ import ../helpers/conversations { Bath, FewLines, after_any }
 import ../helpers/meals {
   after, blame, boiled_pasta, first_bowl, first_pot, last_deed, look, salted_pasta,
 }
-import ../reading/vocabulary { Verb }
+import ../reading/vocabulary { verbs }
 import ../session { Session }
 
 test "the water goes in the bin, and the pasta stays" {
@@ -123,7 +123,7 @@ test "whatever came before, throwing out a liquid bins nothing solid" (
 test "no verb sends pieces to the bin with a liquid, wherever I say that it is" {
   bath = each(Bath.all)
   start = after("{bath.line} / mix 100 g flour and 200 ml cream in a bowl / chop an apple")
-  for verb in Verb.all.flat_map(verb => verb.phrases.split(',').map(phrase => "{phrase}")) {
+  for verb in verbs.meanings.keys() {
     for rest in [
       "the * into the bin",
       "the bin with the *",

@@ -37,7 +37,7 @@ pub fn aim_at_dial(kitchen: Kitchen, memory: Memory, heard: Order) -> Order {
 
   planner.refuse_to_move_food(heat, names_food: not order.things.is_empty())
   if heat is :hob(_) { return turning_at(order, site) }
-  if turning.names_hob and order.degrees is none {
+  if order.names_hob and order.degrees is none {
     latest = latest_in(kitchen, memory, :hob) else fail nothing_in(:hob)
     return turning_at(order, :at(latest))
   }
@@ -81,7 +81,7 @@ fn two_jobs() -> orders.Refusal {
 
 // Turning off food that's in the oven turns off the oven.
 fn switching_off(kitchen: Kitchen, memory: Memory, order: Order) -> Order {
-  if order.appliance == :oven and order.says("oven") {
+  if order.appliance == :oven and order.names_oven {
     return Order { ..order, things: [], target: none, source: none }
   }
 
@@ -160,7 +160,7 @@ fn vessel_meant(kitchen: Kitchen, memory: Memory, order: Order) -> Place? {
 fn vessel_to_stop(kitchen: Kitchen, memory: Memory, order: Order, heat: Heat) -> Place? {
   wanted = order.appliance else :hob
   is_cooking = heat is :hob(_) | :oven
-  is_any_heat = wanted == :hob and not order.names_hob()
+  is_any_heat = wanted == :hob and not order.names_hob
   if appliance_of(heat) == wanted or (is_cooking and is_any_heat) { return none }
 
   latest = latest_in(kitchen, memory, wanted)
@@ -189,7 +189,7 @@ fn nothing_in(appliance: Appliance) -> orders.Refusal {
 
 // With a time or an "until", setting the oven cooks the latest food that's in it.
 fn setting_oven(kitchen: Kitchen, memory: Memory, order: Order) -> Order {
-  is_warming_up = order.goals.all(goal => goal == :hot) and order.says("preheat")
+  is_warming_up = order.goals.all(goal => goal == :hot) and order.is_preheating
   if order.seconds is none and (order.goals.is_empty() or is_warming_up) { return order }
 
   latest = latest_food_in_oven(kitchen, memory) else return order

@@ -2,11 +2,7 @@
 part of plans
 
 // The order says where drained food goes. "Drain it in the pot" may only say where it is.
-fn drains_into(order: Order) -> Bool {
-  order.verb == :drain
-    and order.target is not none
-    and ["into", "onto", "to"].any(word => order.says(word))
-}
+fn drains_into(order: Order) -> Bool { order.verb == :drain and order.heading is :to | :into }
 
 // How surely a place is waiting to be drained, with the surest first.
 type Soaking =

@@ -113,7 +113,7 @@ fn Planner.is_unnamed_meat(self, portion: Portion) -> Bool {
 // but in "crush garlic into the chicken", the chicken is only a place.
 fn Planner.names_to_mash(self) -> List<Thing> {
   var names = @order.things.filter(thing => thing.number is none and not asks_for_fresh(thing))
-  if @order.target is some(target) and @order.says("into") and not @has_pieces() {
+  if @order.target is some(target) and @order.heading == :into and not @has_pieces() {
     names.push(target)
   }
 

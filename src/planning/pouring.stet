@@ -205,7 +205,7 @@ fn Planner.is_target_the_source(self) -> Bool {
   target = @order.target else return false
   :ware(ware) = target.noun else return false
   if not @is_taking_off()
-      or not @order.says("in")
+      or not @order.may_say_where
       or @order.source is not none
       or target.number is not none {
     return false

@@ -47,11 +47,10 @@ fn Planner.rearrange_separating(edit self) {
     @order.source = none
   }
 
-  is_moving = ["into", "onto", "to", "over"].any(word => @order.says(word))
   if @order.target is some(target)
       and target.noun.is_container()
       and @order.source is none
-      and not is_moving
+      and @order.heading == :unsaid
       and @is_all_in(target) {
     @order.source = @order.target.take()
   }

@@ -82,7 +82,7 @@ fn Clause.read_covered(edit self, rest: [Text]) -> Size? {
 
   if @order.covered is some(was_on) and was_on != is_on { fail on_or_off() }
   @order.covered = is_on
-  @lid_words = rest[..size].join(" ")
+  @cover_aside = rest[..size]
   size
 }
 

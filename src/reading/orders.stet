@@ -6,6 +6,7 @@ import ../doing/ledger { Change }
 import ../liquids
 import ../methods
 import ../pantry { Ingredient }
+import ./cues { Cue, cues_in }
 import ./vocabulary {
   Article, Noun, Preposition, Term, Unit, Verb, ending_words, exactness, goals, lid_positions, lids,
   sign_offs, terms, times, units, verbs,
@@ -56,22 +57,30 @@ pub type Mashing =
   | into     // As in "mash in the butter" or "mash it through the potatoes".
   | perhaps  // The words may only say where the food is, as in "mash the potatoes in the pot".
 
+// The plainest word that sends food to the target. With none, the food may be there already.
+pub type Heading = unsaid | over | to | into
+
 // What an order to turn the heat up or down asks for, if its food turns out to be in the oven.
 pub data Turning {
   oven_degrees: OvenDegrees?,
-  names_hob: Bool,
   is_down: Bool,
   sets_oven: Bool,  // Its degrees are for the oven, wherever the food is.
 }
 
 pub data Order {
-  said: Text = "",
+  said: Text = "",  // It's only for quoting. All that the words mean is in the other fields.
   verb: Verb = :add,
   things: List<Thing> = [],
   target: Thing? = none,
+  heading: Heading = :unsaid,
+  // As in "discard the oil in the pan", where the oil is in the target.
+  may_say_where: Bool = false,
   source: Thing? = none,
   served_in: Thing? = none,  // It stands for the plate, though the food may be in it now.
   appliance: Appliance? = none,
+  names_hob: Bool = false,      // As in "turn off the gas", and not "turn off the heat".
+  names_oven: Bool = false,     // As in "turn off the oven", and not "turn it off at 180".
+  is_preheating: Bool = false,  // As in "preheat the oven", and not "set the oven".
   heat: Heat? = none,
   degrees: OvenDegrees? = none,
   seconds: Seconds? = none,
@@ -88,16 +97,10 @@ pub data Order {
   turning: Turning? = none,
 }
 
-pub fn Order.says(self, word: Str) -> Bool { words.split(@said).any(each => each == word) }
-
 // All the food and vessels that it names, in any role.
 pub fn Order.named(self) -> List<Thing> { @things + [@target, @source].filter_map(each => each) }
 
 pub fn Order.needs_browning(self) -> Bool { @goals.any(goal => goal is :browned | :burnt) }
-
-pub fn Order.names_hob(self) -> Bool {
-  ["hob", "stove", "flame", "gas", "burner"].any(word => @says(word))
-}
 
 // The part that a phrase plays. A `lead_in`, such as a verb or a preposition, calls for a noun.
 type Role = lead_in | conjunction | comma | preparation | amount | other
@@ -135,8 +138,9 @@ type Clause {
   is_idle: Bool = false,            // The verb only lets the food be.
   names_lid: Bool = false,          // The verb handles a cover, as in "remove the foil".
   is_past_lid: Bool = false,        // A comma or an "and" has come since.
-  stirring_words: Text = "",        // The "stirring it in" of "add flour, stirring it in".
-  lid_words: Text = "",             // Those that were said in passing, as in "with the lid on".
+  stirring_aside: List<Text> = [],  // The "stirring it in" of "add flour, stirring it in".
+  cover_aside: List<Text> = [],     // As in "with the lid on".
+  cues: List<Cue> = [],             // It's empty until the clause has ended.
 }
 
 // Returns the line's orders, of which there may be several, as in "add the flour and stir".
@@ -166,13 +170,12 @@ pub fn parse(line: Str) -> List<Order> {
       continue
     }
 
-    said = all[start..at].join(" ").replace(" ,", ",").trim_chars(commas).trim_suffix(", and")
-    if clause.finish(said) is some(order) {
-      has_signed_off = sign_offs.has(said) or (has_signed_off and not is_new_sentence)
+    if clause.finish(all[start..at]) is some(order) {
+      has_signed_off = sign_offs.has(order.said) or (has_signed_off and not is_new_sentence)
       if is_new_sentence { orders.push(order) } else { push_sharing_object(edit orders, order) }
       is_new_sentence = false
       if clause.has_two_sides {
-        orders.push(Order { said, verb: :flip })
+        orders.push(Order { said: order.said, verb: :flip })
         orders.push(Order { ..order, things: [], target: none, source: none })
       }
     }
@@ -655,7 +658,7 @@ fn Clause.read_term(edit self, term: Term, previous: Role, spoken: [Text], rest:
       @order.stirring = if spoken[0] == "whisking" { :whisk } else { @order.stirring else :stir }
       @is_after_stirring = true
       size = if @may_add() { it_in_size(rest) } else { 0 }
-      if size > 0 { @stirring_words = (spoken + rest[..size]).join(" ") }
+      if size > 0 { @stirring_aside = spoken + rest[..size] }
       return size
     }
     :overnight => @read_time(one, 8 * 3600, rest)
@@ -894,7 +897,8 @@ fn Clause.read_noun(edit self, noun: Noun, spoken: [Text], rest: [Text]) -> Size
 }
 
 // Returns none if the clause has nothing in it but politeness.
-fn Clause.finish(self, said: Str) -> Order? {
+fn Clause.finish(edit self, spoken: [Text]) -> Order? {
+  said = spoken.join(" ").replace(" ,", ",").trim_chars(commas).trim_suffix(", and")
   if sign_offs.has(said) { return Order { said, verb: :serve } }
 
   @refuse_stray_ending()
@@ -916,14 +920,8 @@ fn Clause.finish(self, said: Str) -> Order? {
     return Order { ..@order, said, verb }
   }
 
-  // The "on" or "off" of a lid, or the "in" of "stirring it in", says nothing about a heat or a
-  // liquid, so it's left out until the end.
-  var plain = "{said}"
-  for aside in [@lid_words, @stirring_words] {
-    if not aside.is_empty() { plain = plain.replace(aside, "") }
-  }
-
-  var order = Order { ..@order, said: plain, verb: @verb else :add }
+  var order = Order { ..@order, said, verb: @verb else :add }
+  @read_cues(edit order, spoken)
   order.pouring = @pouring(order)
   order.mashing = @way_of_mashing()
   is_salted_already = order.pouring != :plain and order.things.all(each => each.article == :the)
@@ -956,13 +954,12 @@ fn Clause.finish(self, said: Str) -> Order? {
 
   // "Take the temperature" mustn't light the hob.
   is_setting = order.heat is not none or order.degrees is not none or is_nudge
-  if order.says("temperature") and not is_setting { fail refusal(complaint_about("temperature")) }
+  if @cues.has(:temperature) and not is_setting { fail refusal(complaint_about("temperature")) }
 
   if @turns_heat(order) {
     order.turning = Turning {
       oven_degrees: order.degrees
         else if order.heat is some(:hob(level)) { degrees_at(level) } else { none },
-      names_hob: order.names_hob(),
       is_down: @is_down(),
       sets_oven: (@is_heat_the_object or is_nudge or @is_down()) and order.degrees is not none,
     }
@@ -979,7 +976,26 @@ fn Clause.finish(self, said: Str) -> Order? {
   if @finishes_with_food() and order.heat is not none { order.target = order.target else Thing {} }
 
   if order.covered is not none and not @can_be_covered(order) { fail lid_and_food() }
-  Order { ..order, said }
+  order
+}
+
+fn Clause.read_cues(edit self, edit order: Order, spoken: [Text]) {
+  all = cues_in(spoken, [])
+  order.names_hob = all.has(:hob)
+  order.names_oven = all.has(:oven)
+  order.is_preheating = all.has(:preheat)
+  order.may_say_where = all.has(:inside)
+  if order.target is not none { order.heading = heading_in(all) }
+
+  // The "on" or "off" of a lid, or the "in" of "stirring it in", says nothing about a level of heat
+  // or a way of pouring.
+  @cues = cues_in(spoken, [@cover_aside, @stirring_aside])
+}
+
+fn heading_in(all: [Cue]) -> Heading {
+  if all.has(:into) { return :into }
+  if all.has(:to) or all.has(:onto) { return :to }
+  if all.has(:over) { :over } else { :unsaid }
 }
 
 // It stops a heat, unlike "stop cooking it" or "remove from the oven", which move a vessel.
@@ -1000,7 +1016,7 @@ fn Clause.leaves_level_open(self, order: Order) -> Bool {
 
   // "Leave it on the heat" is carried out like "let it heat", but has no verb of cooking.
   is_waiting = verbs.meanings.get(@verb_word) == :wait
-  if is_waiting and order.verb == :heat and order.said.contains("the heat") { return false }
+  if is_waiting and order.verb == :heat and @cues.has(:the_heat) { return false }
 
   is_cooking = methods.method_of(order.verb)?.heat is some(:hob(_) | :oven)
   is_turning = @is_heat_the_object or (order.verb == :reduce and @is_oven_the_object)
@@ -1015,8 +1031,8 @@ fn Clause.turns_heat(self, order: Order) -> Bool {
     some(:lower | :raise) => true
     _ if @is_down_to_setting() => true
     some(:turn) => @is_heat_the_object or has_level(order) or order.verb is :turn | :lower | :raise
-    some(:reduce) => @is_heat_the_object or is_to_level(order)
-    some(:lift) => @is_heat_the_object or (is_to_level(order) and @verb_word == "set")
+    some(:reduce) => @is_heat_the_object or @is_to_level(order)
+    some(:lift) => @is_heat_the_object or (@is_to_level(order) and @verb_word == "set")
     // As in "drop the heat" or "bring the heat down".
     some(:add | :boil) => @is_heat_the_object and not @heard.has(:off)
     else => false
@@ -1036,8 +1052,8 @@ fn has_level(order: Order) -> Bool {
   (order.heat is not none or order.degrees is not none) and order.target is none
 }
 
-fn is_to_level(order: Order) -> Bool {
-  has_level(order) and order.says("to") and not ["over", "on", "at"].any(word => order.says(word))
+fn Clause.is_to_level(self, order: Order) -> Bool {
+  has_level(order) and @cues.has(:to) and not @cues.any(cue => cue is :over | :on | :at)
 }
 
 pub fn is_liquid(thing: Thing) -> Bool {
@@ -1056,19 +1072,19 @@ fn Clause.pouring(self, order: Order) -> Pouring {
   if not order.things.all(each => is_liquid(each) or each.noun == :bin) { return :plain }
 
   // "Tip it out into a pan" only moves it.
-  is_out = order.says("out") and (not has_target or order.says("in"))
+  is_out = @cues.has(:out) and (not has_target or @cues.has(:inside))
   moving: Pouring = if has_target and order.things.size == 1 { :across } else { :plain }
   match @verb_word {
     "remove" | "reserve" => :aside
-    "set" | "put" if order.says("aside") => :aside
+    "set" | "put" if @cues.has(:aside) => :aside
     "transfer" | "move" | "put" | "place" | "take" | "lift" => moving
     "drain" | "strain" if has_target or order.heat is none => :away
     _ if order.appliance is some(:oven | :fridge) => moving
     "bin" | "discard" | "scrap" => :away
     "pour" | "tip" | "spoon" | "throw" | "chuck" | "dump" | "empty" => {
       // "Pour in the cream off the heat" pours nothing off.
-      offs = words.split(order.said).count(word => word == "off")
-      if offs > (if order.heat == :off { 1 } else { 0 }) or order.says("away") { return :away }
+      offs = @cues.count(cue => cue == :off)
+      if offs > (if order.heat == :off { 1 } else { 0 }) or @cues.has(:away) { return :away }
       if not is_out { return moving }
       if order.things.any(each => each.article == :the) { :away } else { :out }
     }
@@ -1080,7 +1096,7 @@ fn Clause.pouring(self, order: Order) -> Pouring {
 // flame".
 fn Clause.sets_oven(self, order: Order) -> Bool {
   implies_oven = @verb == :bake or (@verb == :preheat and @order.things.is_empty())
-  names_hob = order.names_hob() or order.says("over")
+  names_hob = order.names_hob or @cues.has(:over)
   @is_for_oven or (implies_oven and @order.appliance is none and not names_hob)
 }
 
@@ -1096,7 +1112,7 @@ fn Clause.meaning(self, order: Order) -> Verb {
   has_no_food = order.things.is_empty() and order.target is none
   is_about_oven =
     order.appliance == :oven and has_no_food and (@is_oven_the_object or order.verb != :heat)
-  drops_oven = @verb_word is "drop" | "bring" and @is_oven_the_object and is_to_level(order)
+  drops_oven = @verb_word is "drop" | "bring" and @is_oven_the_object and @is_to_level(order)
   match order.verb {
     :turn | :lift if order.heat == :off => :stop
     :turn | :lift | :heat | :preheat | :lower | :raise if is_about_oven => :preheat
@@ -1104,7 +1120,7 @@ fn Clause.meaning(self, order: Order) -> Verb {
     // "Reduce in the oven" is about a sauce.
     :reduce if is_about_oven and @is_for_oven and (@is_oven_the_object or @is_heat_the_object) =>
       :preheat
-    :reduce if is_about_oven and is_to_level(order) and not @is_for_oven => :preheat
+    :reduce if is_about_oven and @is_to_level(order) and not @is_for_oven => :preheat
     :reduce | :add | :boil if is_about_oven and (@is_heat_the_object or drops_oven) => :preheat
     :reduce if @is_heat_the_object or (order.appliance == :hob and has_no_food) => :lower
     :turn if @heard.has(:down) => :lower

@@ -9,6 +9,7 @@ import ./help
 import ./narration { subject }
 import ./planning/plans
 import ./planning/references { Memory }
+import ./reading/clauses
 import ./reading/orders { Order }
 import ./reading/words
 import ./recipe { Entry }
@@ -52,7 +53,7 @@ pub fn Session.hear(edit self, line: Str) -> List<Text> {
   claim every Session.follow(left, _) failed _ { identical(self, left) }
 
   // He says why.
-  claim every orders.parse(_) failed refusal { result == [refusal.reason] }
+  claim every clauses.parse(_) failed refusal { result == [refusal.reason] }
   claim every Session.follow(_, _) failed refusal {
     result.last() is some(last) and last.ends_with(refusal.reason)
   }
@@ -65,7 +66,7 @@ pub fn Session.hear(edit self, line: Str) -> List<Text> {
   }
 
   var answer = List<Text>()
-  all = orders.parse(line) catch e { return [e.reason] }
+  all = clauses.parse(line) catch e { return [e.reason] }
   if all.is_empty() and not line.is_blank() { return ["Yes, yes. An instruction, please."] }
 
   for order in all {

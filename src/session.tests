@@ -77,7 +77,7 @@ test "a line of several instructions ends as if I had stopped before the one tha
 }
 
 fn is_readable(line: Str) -> Bool {
-  (orders.parse(line) catch _ { List<orders.Order>() }).size > 0
+  (clauses.parse(line) catch _ { List<orders.Order>() }).size > 0
 }
 
 test "an unknown word or a question changes nothing, and doesn't move \"it\"" {

@@ -1,7 +1,9 @@
+import ../reading/clauses
+
 // Follows each line with no chef to comment, and returns the kitchen and what was done.
 pub fn carry_out(lines: Str) -> (Kitchen, List<Deed>) {
   var kitchen = Kitchen.new(), memory = Memory.new(), done = List<Deed>()
-  for order in lines.split_text(" / ").list().flat_map(line => orders.parse(line)) {
+  for order in lines.split_text(" / ").list().flat_map(line => clauses.parse(line)) {
     plan = plans.plan(kitchen, memory, order)
     done.push(perform(edit kitchen, edit memory, order, plan))
   }

@@ -1,4 +1,5 @@
 import ../helpers/meals { first_bowl, first_pan }
+import ../reading/clauses
 import ../reading/orders { Refusal }
 
 // There's butter in the pan, and after that flour and salt went in the bowl.
@@ -9,7 +10,7 @@ fn planned(line: Str) -> Plan {
   memory.touch(kitchen.fetch(:bowl))
   _ = kitchen.add(Measure { ingredient: :flour, amount: 100 * gram }, first_bowl)
   _ = kitchen.add(Measure { ingredient: :salt, amount: 2 * gram }, first_bowl)
-  plan(kitchen, memory, orders.parse(line)[0])
+  plan(kitchen, memory, clauses.parse(line)[0])
 }
 
 fn measured(line: Str) -> List<Text> {

@@ -1,5 +1,5 @@
 // Reads the words about lids and other covers.
-part of orders
+part of clauses
 
 // Reads the cover that the verb handles, and returns how many words that took.
 fn Clause.read_lid(edit self, rest: [Text]) -> Size? {

@@ -1,5 +1,5 @@
 // Reads "finish", "finished" and "done", which may end the meal or be part of a cooking step.
-part of orders
+part of clauses
 
 fn stray_ending() -> Refusal {
   refusal("If that's the end, say \"serve\". If not, give me a step.")

@@ -1,5 +1,5 @@
 // Reads whether "mash" has food go in, into or through other food.
-part of orders
+part of clauses
 
 // Reads the latest preposition, which is "in", "into" or "through".
 fn Clause.read_mashing(edit self, rest: [Text]) {

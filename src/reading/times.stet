@@ -1,5 +1,5 @@
 // Reads how long a job lasts.
-part of orders
+part of clauses
 
 // What the words after a time make of the next one.
 type Link =
@@ -101,4 +101,8 @@ fn Clause.is_at_goal(self, next: [Text], ahead: [Text]) -> Bool {
   is_alone =
     ahead.get(size) is not some(word) or words.is_stop(word) or word is "," | "and" | "then"
   is_alone and ahead[0] != "cool"
+}
+
+fn starts_with_time(rest: [Text]) -> Bool {
+  words.read_number(rest) is some((_, size)) and times.find(rest[size..]) is not none
 }

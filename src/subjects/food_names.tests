@@ -1,5 +1,6 @@
 // Two names of food with nothing between them.
 import ../helpers/meals { after, last_deed, look }
+import ../reading/clauses
 import ../reading/orders { Refusal }
 import ../reading/vocabulary { terms }
 import ../session { Session }
@@ -40,7 +41,7 @@ test "two food names in a row are one food, or are refused by name" {
   for first in names {
     for second in names {
       name = "{first} {second}"
-      all = orders.parse("stir, then add 100 g {name} to the bowl") catch e {
+      all = clauses.parse("stir, then add 100 g {name} to the bowl") catch e {
         // He knows "milk chocolate", which leaves him with an unknown word.
         quoted = if name == "milk chocolate chips" { "chips" } else { name }
         expect e.reason.contains("\"{quoted}\"") and not terms.meanings.has(name)
@@ -71,5 +72,5 @@ test "an unknown pair of names is refused wherever it comes" {
     "wait until the * melts",
     "let the * cool",
   )
-  expect orders.parse(line.replace("*", name)) fails Refusal { .. }
+  expect clauses.parse(line.replace("*", name)) fails Refusal { .. }
 }

@@ -1,6 +1,7 @@
 // When "medium" and "gently" ask for a heat, and how many heats an instruction may give.
 import ../helpers/meals { Verdict, after, deeds, last_deed, look, verdict }
 import ../helpers/readings { order, sense, verbs_in }
+import ../reading/clauses
 import ../reading/orders { Refusal }
 import ../reading/vocabulary { Verb, verbs }
 
@@ -174,7 +175,7 @@ test "with every verb that cooks, gently is low" {
 }
 
 test "he doesn't run two stages of a roast together" {
-  expect orders.parse(
+  expect clauses.parse(
     "roast a chicken at 220 for 20 minutes and at 160 for 40 minutes"
   ) fails Refusal { .. }
 }
@@ -194,9 +195,9 @@ test "an instruction with two stages is refused, unless they have one heat and n
     "# until golden % until cooked",
   ] {
     line = "cook it {stages.replace("#", first)}"
-    expect orders.parse(line.replace("%", second)) fails Refusal { .. }
+    expect clauses.parse(line.replace("%", second)) fails Refusal { .. }
     if stages.contains("minutes") {
-      expect orders.parse(line.replace("%", first)) fails Refusal { .. }
+      expect clauses.parse(line.replace("%", first)) fails Refusal { .. }
     } else {
       expect verbs_in(line.replace("%", first)) == [:cook]
     }

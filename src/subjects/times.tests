@@ -2,7 +2,7 @@
 import ../helpers/meals { Verdict, after, check_refused, verdict }
 import ../helpers/readings { sense }
 import ../prose
-import ../reading/orders
+import ../reading/clauses
 import ../session { Session }
 
 test "potatoes that bake for 45 minutes to 1 hour don't burn" {
@@ -32,7 +32,7 @@ test "he refuses a time that's said twice" {
 
 // It's none if he refuses.
 fn seconds_read(time: Str) -> Int? {
-  all = orders.parse("simmer it for {time}") catch _ { return none }
+  all = clauses.parse("simmer it for {time}") catch _ { return none }
   try all[0].seconds
 }
 

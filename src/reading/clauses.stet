@@ -1,0 +1,416 @@
+// Reads a line of dictation into orders, a clause at a time. Each part reads one subject.
+part amounts, covers, endings, heats, mashing, nouns, pouring, prepositions, stirring, times, verbs
+
+import ../doing/kitchen { Flame, Heat, OvenDegrees, Seconds }
+import ../doing/ledger { Change }
+import ../methods
+import ../pantry { Ingredient }
+import ./cues { Cue, cues_in }
+import ./orders {
+  Appliance, Heading, Mashing, Order, Pouring, Refusal, Thing, Turning, cover_and_heat, is_idle,
+  is_liquid, is_pronoun, no_degrees, refusal,
+}
+import ./vocabulary {
+  Noun, Preposition, Term, Unit, Verb, ending_words, exactness, goals, lid_positions, lids,
+  sign_offs, terms, times, units, verbs,
+}
+import ./words { BadNumber, Number, one }
+
+// The part that a phrase plays. A `lead_in`, such as a verb or a preposition, calls for a noun.
+type Role = lead_in | conjunction | comma | preparation | amount | other
+
+// The state of one clause, partway through its words.
+type Clause {
+  order: Order = Order {},
+  verb: Verb? = none,
+  verb_word: Text = "",
+  preposition: Preposition? = none,  // The one that governs the next noun.
+  preposition_words: Text = "",
+  heard: Set<Preposition> = Set(),
+  thing: Thing = Thing {},     // The description so far of the next noun.
+  fillers: Set<Text> = Set(),  // The filler words since the last noun, comma or "and".
+  last_food: Thing? = none,
+  timing: Timing = Timing {},
+  previous: Role = :other,      // That of the last phrase, not counting filler.
+  is_after_noun: Bool = false,  // Only words that could describe the last noun have followed it.
+  is_oven_the_object: Bool = false,
+  is_heat_the_object: Bool = false,  // As in "reduce the heat" or "turn down the hob".
+  is_for_oven: Bool = false,         // The oven was named, and not as a place to leave.
+  is_ovenware: Bool = false,         // It was named as in "an oven dish".
+  has_fixed_heat: Bool = false,      // He has heard a whole stage: a heat, and how long it lasts.
+  is_to_setting: Bool = false,       // A level or degrees came after "to".
+  is_lowering_food: Bool = false,    // "Lower" is read as "put".
+  has_ending_verb: Bool = false,     // The verb is "finish", "finished" or "done".
+  is_goal_adjective: Bool = false,   // As in "until the brown sugar melts".
+  has_two_sides: Bool = false,
+  is_of_all: Bool = false,          // As in "an onion and a carrot, all chopped".
+  is_canned: Bool = false,          // The next noun comes in a can, whatever unit it's measured in.
+  is_salted: Bool = false,          // As in "boil it in salted water".
+  mashing: Mashing = :plain,        // What its prepositions would say, if the verb is "mash".
+  is_after_stirring: Bool = false,  // No comma or verb has come since the word "stirring".
+  is_gentle: Bool = false,          // "Gently" was said, and not of the stirring.
+  is_idle: Bool = false,            // The verb only lets the food be.
+  names_lid: Bool = false,          // The verb handles a cover, as in "remove the foil".
+  is_past_lid: Bool = false,        // A comma or an "and" has come since.
+  stirring_aside: List<Text> = [],  // The "stirring it in" of "add flour, stirring it in".
+  cover_aside: List<Text> = [],     // As in "with the lid on".
+  cues: List<Cue> = [],             // It's empty until the clause has ended.
+}
+
+// Returns the line's orders, of which there may be several, as in "add the flour and stir".
+pub fn parse(line: Str) -> List<Order> {
+  all = words.split(line)
+  brackets = words.bracket_starts(line)
+  var orders = List<Order>(), clause = Clause {}, start = 0, at = 0, is_new_sentence = true
+  var has_signed_off = false  // The latest sentence has an instruction such as "I'm done".
+  while at <= all.size {
+    if at < all.size and not clause.ends_before(all[at..]) {
+      // "1 hour (30 minutes per side)" isn't an hour and a half.
+      if brackets.has(at) and clause.timing.link is :joined(_) { clause.timing.link = :apart }
+
+      (heat, degrees) = (clause.order.heat, clause.order.degrees)
+      at += clause.read(all[at..]) catch BadNumber(_) {
+        fail refusal("That is not a number that I can cook with.")
+      }
+
+      clause.refuse_second_heat(heat, degrees)
+      continue
+    }
+
+    // The verb decides how the other words are read, so they're all read again.
+    if clause.lowers_food(all[start..at]) {
+      clause = Clause { is_lowering_food: true }
+      at = start
+      continue
+    }
+
+    if clause.finish(all[start..at]) is some(order) {
+      has_signed_off = sign_offs.has(order.said) or (has_signed_off and not is_new_sentence)
+      if is_new_sentence { orders.push(order) } else { push_sharing_object(edit orders, order) }
+      is_new_sentence = false
+      if clause.has_two_sides {
+        orders.push(Order { said: order.said, verb: :flip })
+        orders.push(Order { ..order, things: [], target: none, source: none })
+      }
+    }
+
+    if all.get(at) == "?" and has_signed_off { fail stray_ending() }
+    if all.get(at) is some(word) and words.is_stop(word) { is_new_sentence = true }
+    clause = Clause {}
+    at += 1
+    start = at
+  }
+
+  orders
+}
+
+// In "peel and chop 2 potatoes", the potatoes belong to both verbs.
+fn push_sharing_object(edit orders: List<Order>, take order: Order) {
+  is_preparation =
+    order.verb is :separate | :chop | :grate | :mash | :whisk | :boil | :steam | :fry | :bake
+  if is_preparation
+      and edit orders.last() is some(first)
+      and first.verb is :peel | :crack | :chop
+      and first.said == first.verb.name {
+    first.things = order.things
+    order.things =
+      order.things.map(thing => Thing { noun: thing.noun, article: :the, words: thing.words })
+  }
+
+  orders.push(order)
+}
+
+fn Clause.ends_before(self, rest: [Text]) -> Bool {
+  if words.is_stop(rest[0]) or rest[0] == "then" { return true }
+  if rest[0] is not "and" | "," or @verb is none { return false }
+
+  next = rest[1..]
+  if rest[0] == "and" and adds_while_stirring(next) { return true }
+
+  ahead = match terms.find(next) {
+    some((:filler | :boiling | :flame(_) | :medium, size)) if next[0] != "warm" => next[size..]
+    else => next
+  }
+
+  // As in "until it's golden on top and it's done".
+  is_awaited =
+    @heard.has(:until) and rest[0] == "and" and ahead.first() is some("done" | "finished")
+  not is_awaited and not @is_at_goal(next, ahead) and @is_at_verb(:comma, ahead)
+}
+
+// Reads the next phrase, and returns how many words it took.
+fn Clause.read(edit self, rest: [Text]) -> Size {
+  previous = replace(edit @previous, :other)
+  if rest[0] is "and" | "," {
+    @read_joiner(rest[0], previous, rest[1..])
+    return 1
+  }
+
+  is_after_noun = replace(edit @is_after_noun, false)
+  if @read_lid(rest) is some(size) { return size }
+  if @read_covered(rest) is some(size) {
+    @previous = previous
+    return size
+  }
+
+  if @read_verb(previous, rest) is some(size) {
+    @previous = :lead_in
+    @is_after_stirring = false
+    return size
+  }
+
+  if @read_goal(rest) is some(size) { return size }
+  if @read_ordinal(rest) { return 1 }
+  is_article = terms.find(rest) is some((:article(_), _))
+  if not is_article and words.read_number(rest) is some((number, size)) {
+    return size + @read_quantity(number, previous, rest[..size], rest[size..])
+  }
+
+  if terms.find(rest) is some((found, size)) {
+    is_size = found == :medium and @is_size(previous, is_after_noun, rest[size..])
+    term: Term = if is_size { :filler } else { found }
+    @is_after_noun = if term is :noun(noun) {
+      not is_pronoun(noun)
+    } else {
+      is_after_noun and is_adjective(term)
+    }
+
+    return size + @read_term(term, previous, rest[..size], rest[size..])
+  }
+
+  if is_after_noun and @read_pieces(previous, rest) { return 1 }
+
+  // With any other verb, "white" is likelier to start a name such as "white chocolate".
+  if @verb == :separate and rest[0] == "white" {
+    return 1 + @read_noun(:ingredient(:white), rest[..1], rest[1..])
+  }
+
+  // As in "another minute" or "a generous pinch".
+  if times.find(rest) is not none or units.find(rest) is not none {
+    size = @read_quantity(@thing.number else one, previous, [], rest)
+    if size > 0 { return size }
+  }
+
+  fail refusal(complaint_about(rest[0]))
+}
+
+fn Clause.read_joiner(edit self, word: Str, previous: Role, rest: [Text]) {
+  // Only a list of adjectives, as in "2 chopped, ripe tomatoes", carries on to its noun.
+  next = terms.find(rest)?.0
+  is_listing = next is some(term) and is_adjective(term)
+  if not is_listing { @refuse_stray_preparation() }
+
+  // In "flour 200 g, sugar", the amount isn't the sugar's.
+  carries_amount = previous != :amount and (is_listing or next == :unused)
+  if @last_food is not none and not carries_amount { @refuse_stray_amount() }
+
+  @fix_heat()
+  @fillers.clear()
+  @is_past_lid = @names_lid
+  if word == "," { @is_after_stirring = false }
+  @previous = match (word, previous) {
+    (",", _) => :comma
+    (_, :preparation) => :preparation  // As in "an onion, sliced and fried".
+    else => :conjunction
+  }
+}
+
+// Returns how many words of `rest` it took as well.
+fn Clause.read_term(edit self, term: Term, previous: Role, spoken: [Text], rest: [Text]) -> Size {
+  @previous = match term {
+    :article(_) | :rest_of | :unused | :preposition(_) => :lead_in
+    :prepared(_) => :preparation
+    :filler if spoken.last() is some("of" | "with") => :lead_in
+    :filler | :salted | :boiling if previous != :amount => previous
+    else => :other
+  }
+
+  match term {
+    :noun(noun) => return @read_noun(noun, spoken, rest)
+    :article(article) => if @thing.article != :the or article != :more { @thing.article = article }
+    :rest_of => {
+      @thing.article = :the
+      @thing.is_rest = true
+    }
+    :unused => {
+      if not @is_before_noun(previous, rest) { fail refusal(complaint_about(spoken[0])) }
+      @thing.article = :another
+    }
+    :preposition(preposition) => {
+      // Of "2 to 3 minutes", he takes the second.
+      if spoken[0] == "to" and @thing.unit is none and starts_with_time(after_filler(rest)) {
+        @thing.number = none
+      }
+
+      if preposition is :into | :onto | :alongside | :until { @refuse_stray_amount() }
+
+      // In "drain the pasta in the pot into the sauce", the pot is where it comes from.
+      if @verb == :drain
+          and @preposition_words == "in"
+          and spoken[0] == "into"
+          and @order.source is none {
+        @order.source = @order.target.take()
+        @last_food = @order.things.last_where(thing => not thing.noun.is_container())
+      }
+
+      @preposition_words = spoken.join(" ")
+      if preposition == :into { @read_mashing(rest) }
+      @read_preposition(preposition)
+    }
+    :prepared(change) => @read_preparation(change, previous, rest)
+    :flame(flame) => return @read_flame(flame, rest)
+    :medium => return @read_flame(:medium, rest)
+    :hob => {
+      // As in "reduce the soup temperature".
+      if spoken[0] == "temperature" and @preposition is none | some(:up | :down) {
+        @is_heat_the_object = true
+      }
+
+      @read_appliance(:hob)
+    }
+    :oven => {
+      @read_appliance(:oven)
+      @is_ovenware = terms.find(rest) is some((:noun(:ware(_)), _))
+    }
+    :fridge => @read_appliance(:fridge)
+    :salted => @is_salted = true
+    :boiling => @read_boiling(previous, rest)
+    :each_side => @has_two_sides = true
+    :stirring => {
+      @order.stirring = if spoken[0] == "whisking" { :whisk } else { @order.stirring else :stir }
+      @is_after_stirring = true
+      size = if @may_add() { it_in_size(rest) } else { 0 }
+      if size > 0 { @stirring_aside = spoken + rest[..size] }
+      return size
+    }
+    :overnight => @read_time(one, 8 * 3600, rest)
+    :filler if spoken.last() == "gently" => {
+      is_of_stirring = @is_after_stirring or terms.find(rest) is some((:stirring, _))
+      if not is_of_stirring { @is_gentle = true }
+    }
+    :filler => {
+      @fillers.add(spoken[0])
+      if spoken[0] == "all" { @is_of_all = true }
+    }
+  }
+
+  0
+}
+
+fn after_filler(rest: [Text]) -> [Text] {
+  var at = 0
+  while terms.find(rest[at..]) is some((:filler, size)) { at += size }
+  rest[at..]
+}
+
+fn complaint_about(word: Str) -> Text {
+  match word {
+    "dont" | "not" | "no" | "never" | "without" => "Tell me what to do, not what to leave undone."
+    "make" | "prepare" => "I take steps, not wishes. Tell me what goes where."
+    else => "I don't know what you mean by \"{word}\". Say \"help\" or \"pantry\"."
+  }
+}
+
+const commas = ascii_set(", ")
+
+// Returns none if the clause has nothing in it but politeness.
+fn Clause.finish(edit self, spoken: [Text]) -> Order? {
+  said = spoken.join(" ").replace(" ,", ",").trim_chars(commas).trim_suffix(", and")
+  if sign_offs.has(said) { return Order { said, verb: :serve } }
+
+  @refuse_stray_ending()
+  @refuse_stray_preparation()
+  @refuse_stray_amount()
+  if @verb is none and @order.things.is_empty() {
+    if @order == Order {} { return none }
+    fail refusal("And do what? I need a verb.")
+  }
+
+  @refuse_two_times()
+  if @verb == :stop and @order.stirring is not none {
+    fail refusal("I have stopped. I only stir when I'm told to.")
+  }
+
+  if @covering_verb() is some(verb) {
+    if @order.heat is not none or @order.degrees is not none { fail cover_and_heat() }
+    if @order.covered is not none { fail on_or_off() }
+    return Order { ..@order, said, verb }
+  }
+
+  var order = Order { ..@order, said, verb: @verb else :add }
+  @read_cues(edit order, spoken)
+  order.pouring = @pouring(order)
+  order.mashing = @way_of_mashing()
+  is_salted_already = order.pouring != :plain and order.things.all(each => each.article == :the)
+  if @is_salted and not is_salted_already {
+    if order.things.is_empty() { order.things.push(Thing {}) }
+    order.things.push(Thing { noun: :ingredient(:salt), article: :more })
+  }
+
+  if order.verb is :turn | :lift and @heard.has(:off) and order.source is none { order.heat = :off }
+  if order.verb == :serve and @is_ovenware { order.appliance = none }
+  if @is_gentle and @leaves_level_open(order) { order.heat = :hob(:low) }
+  if order.heat is some(:hob(level)) and @sets_oven(order) {
+    order.degrees = order.degrees else degrees_at(level)
+    order.heat = none
+  }
+
+  if order.degrees is not none { order.appliance = :oven }
+  order.verb = @meaning(order)
+  if order.verb == :stop {
+    order.heat = :off
+    order.pouring = :plain
+    order.is_switching_off = @switches_off()
+  }
+
+  order.is_switching_on = @verb == :turn and order.verb == :flip and @preposition_words == "on"
+  order.leaves_in_oven = @is_idle and @is_for_oven and order.degrees is none
+
+  is_nudge = @verb is some(:lower | :raise | :reduce) or @heard.has(:up) or @heard.has(:down)
+  if order.verb == :preheat and is_nudge and order.degrees is none { fail no_degrees() }
+
+  // "Take the temperature" mustn't light the hob.
+  is_setting = order.heat is not none or order.degrees is not none or is_nudge
+  if @cues.has(:temperature) and not is_setting { fail refusal(complaint_about("temperature")) }
+
+  if @turns_heat(order) {
+    order.turning = Turning {
+      oven_degrees: order.degrees
+        else if order.heat is some(:hob(level)) { degrees_at(level) } else { none },
+      is_down: @is_down(),
+      sets_oven: (@is_heat_the_object or is_nudge or @is_down()) and order.degrees is not none,
+    }
+  }
+
+  order.heat = order.heat else match order.appliance {
+    some(:oven) => :oven
+    some(:fridge) => :fridge
+    some(:hob) if order.verb is :add | :turn => :hob(:medium)
+    else => none
+  }
+
+  // "Finish in the oven with butter" leaves out an "it".
+  if @finishes_with_food() and order.heat is not none { order.target = order.target else Thing {} }
+
+  if order.covered is not none and not @can_be_covered(order) { fail lid_and_food() }
+  order
+}
+
+fn Clause.read_cues(edit self, edit order: Order, spoken: [Text]) {
+  all = cues_in(spoken, [])
+  order.names_hob = all.has(:hob)
+  order.names_oven = all.has(:oven)
+  order.is_preheating = all.has(:preheat)
+  order.may_say_where = all.has(:inside)
+  if order.target is not none { order.heading = heading_in(all) }
+
+  // The "on" or "off" of a lid, or the "in" of "stirring it in", says nothing about a level of heat
+  // or a way of pouring.
+  @cues = cues_in(spoken, [@cover_aside, @stirring_aside])
+}
+
+fn heading_in(all: [Cue]) -> Heading {
+  if all.has(:into) { return :into }
+  if all.has(:to) or all.has(:onto) { return :to }
+  if all.has(:over) { :over } else { :unsaid }
+}

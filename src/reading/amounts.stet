@@ -17,19 +17,7 @@ fn Clause.read_quantity(
     return size
   }
 
-  scale = rest.find_where(word => word is not "degrees" | "c" | "celsius" | "f" | "fahrenheit")
-    else rest.size
-  counts_nothing = rest.is_empty()
-    or words.is_stop(rest[0])
-    or rest[0] is "," | "for" | "and" | "then" | "until" | "till" | "overnight"
-    or in_passing(rest) is not none
-    or ((@is_for_oven or @verb == :bake) and rest[0] is "in" | "on")
-    or (@is_heat_the_object and terms.find(rest) is some((:preposition(_), _)))
-  if scale > 0 or (@preposition == :onto and counts_nothing) {
-    @order.degrees = oven_degrees(number / one, rest[..scale])
-    @is_to_setting = @preposition_words == "to"
-    return scale
-  }
+  if @read_degrees(number, rest) is some(size) { return size }
 
   found = units.find(rest)
   if not spoken.is_empty() {

@@ -30,25 +30,19 @@ type Clause {
   thing: Thing = Thing {},     // The description so far of the next noun.
   fillers: Set<Text> = Set(),  // The filler words since the last noun, comma or "and".
   last_food: Thing? = none,
+  heat: HeatWords = HeatWords {},
   timing: Timing = Timing {},
-  previous: Role = :other,      // That of the last phrase, not counting filler.
+  previous: Role = :other,  // That of the last phrase, not counting filler.
   is_after_noun: Bool = false,  // Only words that could describe the last noun have followed it.
-  is_oven_the_object: Bool = false,
-  is_heat_the_object: Bool = false,  // As in "reduce the heat" or "turn down the hob".
-  is_for_oven: Bool = false,         // The oven was named, and not as a place to leave.
-  is_ovenware: Bool = false,         // It was named as in "an oven dish".
-  has_fixed_heat: Bool = false,      // He has heard a whole stage: a heat, and how long it lasts.
-  is_to_setting: Bool = false,       // A level or degrees came after "to".
-  is_lowering_food: Bool = false,    // "Lower" is read as "put".
-  has_ending_verb: Bool = false,     // The verb is "finish", "finished" or "done".
-  is_goal_adjective: Bool = false,   // As in "until the brown sugar melts".
+  is_lowering_food: Bool = false,  // "Lower" is read as "put".
+  has_ending_verb: Bool = false,  // The verb is "finish", "finished" or "done".
+  is_goal_adjective: Bool = false,  // As in "until the brown sugar melts".
   has_two_sides: Bool = false,
   is_of_all: Bool = false,          // As in "an onion and a carrot, all chopped".
   is_canned: Bool = false,          // The next noun comes in a can, whatever unit it's measured in.
   is_salted: Bool = false,          // As in "boil it in salted water".
   mashing: Mashing = :plain,        // What its prepositions would say, if the verb is "mash".
   is_after_stirring: Bool = false,  // No comma or verb has come since the word "stirring".
-  is_gentle: Bool = false,          // "Gently" was said, and not of the stirring.
   is_idle: Bool = false,            // The verb only lets the food be.
   names_lid: Bool = false,          // The verb handles a cover, as in "remove the foil".
   is_past_lid: Bool = false,        // A comma or an "and" has come since.
@@ -260,18 +254,8 @@ fn Clause.read_term(edit self, term: Term, previous: Role, spoken: [Text], rest:
     :prepared(change) => @read_preparation(change, previous, rest)
     :flame(flame) => return @read_flame(flame, rest)
     :medium => return @read_flame(:medium, rest)
-    :hob => {
-      // As in "reduce the soup temperature".
-      if spoken[0] == "temperature" and @preposition is none | some(:up | :down) {
-        @is_heat_the_object = true
-      }
-
-      @read_appliance(:hob)
-    }
-    :oven => {
-      @read_appliance(:oven)
-      @is_ovenware = terms.find(rest) is some((:noun(:ware(_)), _))
-    }
+    :hob => @read_hob(spoken)
+    :oven => @read_oven(rest)
     :fridge => @read_appliance(:fridge)
     :salted => @is_salted = true
     :boiling => @read_boiling(previous, rest)
@@ -284,10 +268,7 @@ fn Clause.read_term(edit self, term: Term, previous: Role, spoken: [Text], rest:
       return size
     }
     :overnight => @read_time(one, 8 * 3600, rest)
-    :filler if spoken.last() == "gently" => {
-      is_of_stirring = @is_after_stirring or terms.find(rest) is some((:stirring, _))
-      if not is_of_stirring { @is_gentle = true }
-    }
+    :filler if spoken.last() == "gently" => @read_gently(rest)
     :filler => {
       @fillers.add(spoken[0])
       if spoken[0] == "all" { @is_of_all = true }
@@ -347,47 +328,10 @@ fn Clause.finish(edit self, spoken: [Text]) -> Order? {
     order.things.push(Thing { noun: :ingredient(:salt), article: :more })
   }
 
-  if order.verb is :turn | :lift and @heard.has(:off) and order.source is none { order.heat = :off }
-  if order.verb == :serve and @is_ovenware { order.appliance = none }
-  if @is_gentle and @leaves_level_open(order) { order.heat = :hob(:low) }
-  if order.heat is some(:hob(level)) and @sets_oven(order) {
-    order.degrees = order.degrees else degrees_at(level)
-    order.heat = none
-  }
-
-  if order.degrees is not none { order.appliance = :oven }
+  @settle_level(edit order)
   order.verb = @meaning(order)
-  if order.verb == :stop {
-    order.heat = :off
-    order.pouring = :plain
-    order.is_switching_off = @switches_off()
-  }
-
-  order.is_switching_on = @verb == :turn and order.verb == :flip and @preposition_words == "on"
-  order.leaves_in_oven = @is_idle and @is_for_oven and order.degrees is none
-
-  is_nudge = @verb is some(:lower | :raise | :reduce) or @heard.has(:up) or @heard.has(:down)
-  if order.verb == :preheat and is_nudge and order.degrees is none { fail no_degrees() }
-
-  // "Take the temperature" mustn't light the hob.
-  is_setting = order.heat is not none or order.degrees is not none or is_nudge
-  if @cues.has(:temperature) and not is_setting { fail refusal(complaint_about("temperature")) }
-
-  if @turns_heat(order) {
-    order.turning = Turning {
-      oven_degrees: order.degrees
-        else if order.heat is some(:hob(level)) { degrees_at(level) } else { none },
-      is_down: @is_down(),
-      sets_oven: (@is_heat_the_object or is_nudge or @is_down()) and order.degrees is not none,
-    }
-  }
-
-  order.heat = order.heat else match order.appliance {
-    some(:oven) => :oven
-    some(:fridge) => :fridge
-    some(:hob) if order.verb is :add | :turn => :hob(:medium)
-    else => none
-  }
+  if order.verb == :stop { order.pouring = :plain }
+  @settle_dial(edit order)
 
   // "Finish in the oven with butter" leaves out an "it".
   if @finishes_with_food() and order.heat is not none { order.target = order.target else Thing {} }

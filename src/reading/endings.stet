@@ -11,8 +11,8 @@ fn Clause.refuse_stray_ending(self) {
 }
 
 fn Clause.finishes_in_oven(self) -> Bool {
-  is_after_in = @heard.has(:into) or not @is_oven_the_object
-  @verb_word == "finish" and @is_for_oven and is_after_in and not @is_ovenware
+  is_after_in = @heard.has(:into) or not @heat.is_oven_the_object
+  @verb_word == "finish" and @heat.is_for_oven and is_after_in and not @heat.is_ovenware
 }
 
 fn Clause.finishes_with_food(self) -> Bool {

@@ -83,30 +83,16 @@ fn has_object(rest: [Text]) -> Bool {
 
 // Tells "lower them in" from "lower the heat in the pot" and "lower the stock in the pot to low".
 fn Clause.lowers_food(self, spoken: [Text]) -> Bool {
-  is_about_heat = @is_heat_the_object or (@is_for_oven and @is_oven_the_object) or @is_to_setting
+  is_about_heat = @heat.is_heat_the_object or @heat.is_about_oven_itself() or @heat.is_to_setting
   @verb_word == "lower" and spoken.any(word => word is "in" | "into") and not is_about_heat
 }
 
 // Some verbs only mean something with the words around them.
 fn Clause.meaning(self, order: Order) -> Verb {
+  if @verb_for_heat(order) is some(verb) { return verb }
+
   is_setting = order.heat is not none or order.appliance is not none
-  has_no_food = order.things.is_empty() and order.target is none
-  is_about_oven =
-    order.appliance == :oven and has_no_food and (@is_oven_the_object or order.verb != :heat)
-  drops_oven = @verb_word is "drop" | "bring" and @is_oven_the_object and @is_to_level(order)
   match order.verb {
-    :turn | :lift if order.heat == :off => :stop
-    :turn | :lift | :heat | :preheat | :lower | :raise if is_about_oven => :preheat
-    :preheat => if has_no_food { :preheat } else { :heat }
-    // "Reduce in the oven" is about a sauce.
-    :reduce if is_about_oven and @is_for_oven and (@is_oven_the_object or @is_heat_the_object) =>
-      :preheat
-    :reduce if is_about_oven and @is_to_level(order) and not @is_for_oven => :preheat
-    :reduce | :add | :boil if is_about_oven and (@is_heat_the_object or drops_oven) => :preheat
-    :reduce if @is_heat_the_object or (order.appliance == :hob and has_no_food) => :lower
-    :turn if @heard.has(:down) => :lower
-    _ if @is_down_to_setting() and order.degrees is not none => :lower
-    :turn if @heard.has(:up) => :raise
     :turn if order.target is not none => :add
     :turn | :lift if is_setting => if order.things.is_empty() { :turn } else { :add }
     :turn => :flip

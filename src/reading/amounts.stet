@@ -44,7 +44,7 @@ fn Clause.can_take_amount(self, previous: Role, unit: Unit?) -> Bool {
 }
 
 fn Clause.read_unit(edit self, unit: Unit) {
-  if unit == :can { @is_canned = true }
+  if unit == :can { @nouns.is_canned = true }
   match @thing.unit {
     none => @thing.unit = unit
     // The bar of "a 200 g bar" is only its shape.

@@ -11,7 +11,7 @@ import ./orders {
   is_liquid, is_pronoun, no_degrees, refusal,
 }
 import ./vocabulary {
-  Noun, Preposition, Term, Unit, Verb, ending_words, exactness, goals, lid_positions, lids,
+  Article, Noun, Preposition, Term, Unit, Verb, ending_words, exactness, goals, lid_positions, lids,
   sign_offs, terms, times, units, verbs,
 }
 import ./words { BadNumber, Number, one }
@@ -27,20 +27,15 @@ type Clause {
   preposition: Preposition? = none,  // The one that governs the next noun.
   preposition_words: Text = "",
   heard: Set<Preposition> = Set(),
-  thing: Thing = Thing {},     // The description so far of the next noun.
-  fillers: Set<Text> = Set(),  // The filler words since the last noun, comma or "and".
-  last_food: Thing? = none,
+  thing: Thing = Thing {},  // The description so far of the next noun.
+  nouns: NounWords = NounWords {},
   heat: HeatWords = HeatWords {},
   timing: Timing = Timing {},
-  previous: Role = :other,  // That of the last phrase, not counting filler.
-  is_after_noun: Bool = false,  // Only words that could describe the last noun have followed it.
-  is_lowering_food: Bool = false,  // "Lower" is read as "put".
-  has_ending_verb: Bool = false,  // The verb is "finish", "finished" or "done".
+  previous: Role = :other,          // That of the last phrase, not counting filler.
+  is_lowering_food: Bool = false,   // "Lower" is read as "put".
+  has_ending_verb: Bool = false,    // The verb is "finish", "finished" or "done".
   is_goal_adjective: Bool = false,  // As in "until the brown sugar melts".
   has_two_sides: Bool = false,
-  is_of_all: Bool = false,          // As in "an onion and a carrot, all chopped".
-  is_canned: Bool = false,          // The next noun comes in a can, whatever unit it's measured in.
-  is_salted: Bool = false,          // As in "boil it in salted water".
   mashing: Mashing = :plain,        // What its prepositions would say, if the verb is "mash".
   is_after_stirring: Bool = false,  // No comma or verb has come since the word "stirring".
   is_idle: Bool = false,            // The verb only lets the food be.
@@ -140,7 +135,7 @@ fn Clause.read(edit self, rest: [Text]) -> Size {
     return 1
   }
 
-  is_after_noun = replace(edit @is_after_noun, false)
+  is_after_noun = replace(edit @nouns.is_after_noun, false)
   if @read_lid(rest) is some(size) { return size }
   if @read_covered(rest) is some(size) {
     @previous = previous
@@ -163,7 +158,7 @@ fn Clause.read(edit self, rest: [Text]) -> Size {
   if terms.find(rest) is some((found, size)) {
     is_size = found == :medium and @is_size(previous, is_after_noun, rest[size..])
     term: Term = if is_size { :filler } else { found }
-    @is_after_noun = if term is :noun(noun) {
+    @nouns.is_after_noun = if term is :noun(noun) {
       not is_pronoun(noun)
     } else {
       is_after_noun and is_adjective(term)
@@ -196,10 +191,10 @@ fn Clause.read_joiner(edit self, word: Str, previous: Role, rest: [Text]) {
 
   // In "flour 200 g, sugar", the amount isn't the sugar's.
   carries_amount = previous != :amount and (is_listing or next == :unused)
-  if @last_food is not none and not carries_amount { @refuse_stray_amount() }
+  if @nouns.last_food is not none and not carries_amount { @refuse_stray_amount() }
 
   @fix_heat()
-  @fillers.clear()
+  @nouns.fillers.clear()
   @is_past_lid = @names_lid
   if word == "," { @is_after_stirring = false }
   @previous = match (word, previous) {
@@ -211,71 +206,39 @@ fn Clause.read_joiner(edit self, word: Str, previous: Role, rest: [Text]) {
 
 // Returns how many words of `rest` it took as well.
 fn Clause.read_term(edit self, term: Term, previous: Role, spoken: [Text], rest: [Text]) -> Size {
-  @previous = match term {
+  @previous = role_of(term, previous, spoken)
+  match term {
+    :noun(noun) => return @read_noun(noun, spoken, rest)
+    :flame(flame) => return @read_flame(flame, rest)
+    :medium => return @read_flame(:medium, rest)
+    :stirring => return @read_stirring(spoken, rest)
+    :article(article) => @read_article(article)
+    :rest_of => @read_rest_of()
+    :unused => @read_unused(previous, spoken, rest)
+    :prepared(change) => @read_preparation(change, previous, rest)
+    :boiling => @read_boiling(previous, rest)
+    :salted => @nouns.is_salted = true
+    :preposition(preposition) => @read_preposition(preposition, spoken, rest)
+    :hob => @read_hob(spoken)
+    :oven => @read_oven(rest)
+    :fridge => @read_appliance(:fridge)
+    :each_side => @has_two_sides = true
+    :overnight => @read_time(one, 8 * 3600, rest)
+    :filler if spoken.last() == "gently" => @read_gently(rest)
+    :filler => @read_filler(spoken[0])
+  }
+
+  0
+}
+
+fn role_of(term: Term, previous: Role, spoken: [Text]) -> Role {
+  match term {
     :article(_) | :rest_of | :unused | :preposition(_) => :lead_in
     :prepared(_) => :preparation
     :filler if spoken.last() is some("of" | "with") => :lead_in
     :filler | :salted | :boiling if previous != :amount => previous
     else => :other
   }
-
-  match term {
-    :noun(noun) => return @read_noun(noun, spoken, rest)
-    :article(article) => if @thing.article != :the or article != :more { @thing.article = article }
-    :rest_of => {
-      @thing.article = :the
-      @thing.is_rest = true
-    }
-    :unused => {
-      if not @is_before_noun(previous, rest) { fail refusal(complaint_about(spoken[0])) }
-      @thing.article = :another
-    }
-    :preposition(preposition) => {
-      // Of "2 to 3 minutes", he takes the second.
-      if spoken[0] == "to" and @thing.unit is none and starts_with_time(after_filler(rest)) {
-        @thing.number = none
-      }
-
-      if preposition is :into | :onto | :alongside | :until { @refuse_stray_amount() }
-
-      // In "drain the pasta in the pot into the sauce", the pot is where it comes from.
-      if @verb == :drain
-          and @preposition_words == "in"
-          and spoken[0] == "into"
-          and @order.source is none {
-        @order.source = @order.target.take()
-        @last_food = @order.things.last_where(thing => not thing.noun.is_container())
-      }
-
-      @preposition_words = spoken.join(" ")
-      if preposition == :into { @read_mashing(rest) }
-      @read_preposition(preposition)
-    }
-    :prepared(change) => @read_preparation(change, previous, rest)
-    :flame(flame) => return @read_flame(flame, rest)
-    :medium => return @read_flame(:medium, rest)
-    :hob => @read_hob(spoken)
-    :oven => @read_oven(rest)
-    :fridge => @read_appliance(:fridge)
-    :salted => @is_salted = true
-    :boiling => @read_boiling(previous, rest)
-    :each_side => @has_two_sides = true
-    :stirring => {
-      @order.stirring = if spoken[0] == "whisking" { :whisk } else { @order.stirring else :stir }
-      @is_after_stirring = true
-      size = if @may_add() { it_in_size(rest) } else { 0 }
-      if size > 0 { @stirring_aside = spoken + rest[..size] }
-      return size
-    }
-    :overnight => @read_time(one, 8 * 3600, rest)
-    :filler if spoken.last() == "gently" => @read_gently(rest)
-    :filler => {
-      @fillers.add(spoken[0])
-      if spoken[0] == "all" { @is_of_all = true }
-    }
-  }
-
-  0
 }
 
 fn after_filler(rest: [Text]) -> [Text] {
@@ -323,7 +286,7 @@ fn Clause.finish(edit self, spoken: [Text]) -> Order? {
   order.pouring = @pouring(order)
   order.mashing = @way_of_mashing()
   is_salted_already = order.pouring != :plain and order.things.all(each => each.article == :the)
-  if @is_salted and not is_salted_already {
+  if @nouns.is_salted and not is_salted_already {
     if order.things.is_empty() { order.things.push(Thing {}) }
     order.things.push(Thing { noun: :ingredient(:salt), article: :more })
   }

@@ -48,7 +48,8 @@ fn Clause.covering_verb(self) -> Verb? {
   if @verb == :lift and (is_off or @verb_word is "remove" | "lift") { return :uncover }
 
   is_on = @heard.has(:onto)
-    or (not @order.is_adding and (@verb_word is "add" | "top" | "return" or @fillers.has("back")))
+    or (not @order.is_adding
+      and (@verb_word is "add" | "top" | "return" or @nouns.fillers.has("back")))
   if @verb == :add and is_on and not is_off { return :cover }
 
   fail on_or_off()

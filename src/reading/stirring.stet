@@ -29,3 +29,12 @@ fn after_pause(rest: [Text]) -> [Text] {
   next = after_filler(rest)
   if next.first() == "," { after_filler(next[1..]) } else { next }
 }
+
+// Returns how many words of `rest` it took as well.
+fn Clause.read_stirring(edit self, spoken: [Text], rest: [Text]) -> Size {
+  @order.stirring = if spoken[0] == "whisking" { :whisk } else { @order.stirring else :stir }
+  @is_after_stirring = true
+  size = if @may_add() { it_in_size(rest) } else { 0 }
+  if size > 0 { @stirring_aside = spoken + rest[..size] }
+  size
+}

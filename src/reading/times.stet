@@ -103,6 +103,11 @@ fn Clause.is_at_goal(self, next: [Text], ahead: [Text]) -> Bool {
   is_alone and ahead[0] != "cool"
 }
 
+// Of "2 to 3 minutes", he takes the second. `rest` follows the "to".
+fn Clause.drop_start_of_range(edit self, rest: [Text]) {
+  if @thing.unit is none and starts_with_time(after_filler(rest)) { @thing.number = none }
+}
+
 fn starts_with_time(rest: [Text]) -> Bool {
   words.read_number(rest) is some((_, size)) and times.find(rest[size..]) is not none
 }

@@ -22,28 +22,25 @@ type Role = lead_in | conjunction | comma | preparation | amount | other
 // The state of one clause, partway through its words.
 type Clause {
   order: Order = Order {},
+
+  // Its grammar, which every part goes by.
+  previous: Role = :other,  // That of the last phrase, not counting filler.
   verb: Verb? = none,
   verb_word: Text = "",
+  verb_sense: VerbSense = :plain,
   preposition: Preposition? = none,  // The one that governs the next noun.
   preposition_words: Text = "",
-  heard: Set<Preposition> = Set(),
-  thing: Thing = Thing {},  // The description so far of the next noun.
+  heard: Set<Preposition> = Set(),  // It only has `into` as the "in" of a verb such as "stir in".
+  thing: Thing = Thing {},          // The description so far of the next noun.
+  cues: List<Cue> = [],             // It's empty until the clause has ended.
+
+  // What each part has made of its own subject so far.
   nouns: NounWords = NounWords {},
   heat: HeatWords = HeatWords {},
   timing: Timing = Timing {},
-  previous: Role = :other,          // That of the last phrase, not counting filler.
-  is_lowering_food: Bool = false,   // "Lower" is read as "put".
-  has_ending_verb: Bool = false,    // The verb is "finish", "finished" or "done".
-  is_goal_adjective: Bool = false,  // As in "until the brown sugar melts".
-  has_two_sides: Bool = false,
-  mashing: Mashing = :plain,        // What its prepositions would say, if the verb is "mash".
-  is_after_stirring: Bool = false,  // No comma or verb has come since the word "stirring".
-  is_idle: Bool = false,            // The verb only lets the food be.
-  names_lid: Bool = false,          // The verb handles a cover, as in "remove the foil".
-  is_past_lid: Bool = false,        // A comma or an "and" has come since.
-  stirring_aside: List<Text> = [],  // The "stirring it in" of "add flour, stirring it in".
-  cover_aside: List<Text> = [],     // As in "with the lid on".
-  cues: List<Cue> = [],             // It's empty until the clause has ended.
+  cover: CoverWords = CoverWords {},
+  stirring: StirringWords = StirringWords {},
+  mashing: Mashing = :plain,  // What its prepositions would say, if the verb is "mash".
 }
 
 // Returns the line's orders, of which there may be several, as in "add the flour and stir".
@@ -68,7 +65,7 @@ pub fn parse(line: Str) -> List<Order> {
 
     // The verb decides how the other words are read, so they're all read again.
     if clause.lowers_food(all[start..at]) {
-      clause = Clause { is_lowering_food: true }
+      clause = Clause { verb_sense: :putting }
       at = start
       continue
     }
@@ -77,7 +74,7 @@ pub fn parse(line: Str) -> List<Order> {
       has_signed_off = sign_offs.has(order.said) or (has_signed_off and not is_new_sentence)
       if is_new_sentence { orders.push(order) } else { push_sharing_object(edit orders, order) }
       is_new_sentence = false
-      if clause.has_two_sides {
+      if clause.timing.has_two_sides {
         orders.push(Order { said: order.said, verb: :flip })
         orders.push(Order { ..order, things: [], target: none, source: none })
       }
@@ -144,7 +141,7 @@ fn Clause.read(edit self, rest: [Text]) -> Size {
 
   if @read_verb(previous, rest) is some(size) {
     @previous = :lead_in
-    @is_after_stirring = false
+    @stirring.is_recent = false
     return size
   }
 
@@ -195,8 +192,8 @@ fn Clause.read_joiner(edit self, word: Str, previous: Role, rest: [Text]) {
 
   @fix_heat()
   @nouns.fillers.clear()
-  @is_past_lid = @names_lid
-  if word == "," { @is_after_stirring = false }
+  if @cover.lid == :named { @cover.lid = :passed }
+  if word == "," { @stirring.is_recent = false }
   @previous = match (word, previous) {
     (",", _) => :comma
     (_, :preparation) => :preparation  // As in "an onion, sliced and fried".
@@ -222,7 +219,7 @@ fn Clause.read_term(edit self, term: Term, previous: Role, spoken: [Text], rest:
     :hob => @read_hob(spoken)
     :oven => @read_oven(rest)
     :fridge => @read_appliance(:fridge)
-    :each_side => @has_two_sides = true
+    :each_side => @timing.has_two_sides = true
     :overnight => @read_time(one, 8 * 3600, rest)
     :filler if spoken.last() == "gently" => @read_gently(rest)
     :filler => @read_filler(spoken[0])
@@ -262,6 +259,7 @@ fn Clause.finish(edit self, spoken: [Text]) -> Order? {
   said = spoken.join(" ").replace(" ,", ",").trim_chars(commas).trim_suffix(", and")
   if sign_offs.has(said) { return Order { said, verb: :serve } }
 
+  // If several things are wrong, he names the first of them.
   @refuse_stray_ending()
   @refuse_stray_preparation()
   @refuse_stray_amount()
@@ -271,36 +269,38 @@ fn Clause.finish(edit self, spoken: [Text]) -> Order? {
   }
 
   @refuse_two_times()
-  if @verb == :stop and @order.stirring is not none {
-    fail refusal("I have stopped. I only stir when I'm told to.")
-  }
+  @refuse_to_stop_stirring()
 
+  // "Take the lid off" is about no food or heat, so it's kept from the stages that read those.
   if @covering_verb() is some(verb) {
-    if @order.heat is not none or @order.degrees is not none { fail cover_and_heat() }
-    if @order.covered is not none { fail on_or_off() }
+    @refuse_more_than_cover()
     return Order { ..@order, said, verb }
   }
 
   var order = Order { ..@order, said, verb: @verb else :add }
   @read_cues(edit order, spoken)
+  @settle(edit order)
+  order
+}
+
+// Works out what only the whole clause shows. Each stage needs the ones before it.
+fn Clause.settle(self, edit order: Order) {
+  // The food, while the verb and the heat are still just what the cook said.
   order.pouring = @pouring(order)
   order.mashing = @way_of_mashing()
-  is_salted_already = order.pouring != :plain and order.things.all(each => each.article == :the)
-  if @nouns.is_salted and not is_salted_already {
-    if order.things.is_empty() { order.things.push(Thing {}) }
-    order.things.push(Thing { noun: :ingredient(:salt), article: :more })
-  }
+  @add_salt(edit order)
 
+  // The verb depends on the level: "turn it" is a flip, but "turn it to 160" isn't.
   @settle_level(edit order)
   order.verb = @meaning(order)
-  if order.verb == :stop { order.pouring = :plain }
+
+  // Switching and turning go by that verb, and "remove the stock from the heat" pours nothing.
   @settle_dial(edit order)
+  if order.verb == :stop { order.pouring = :plain }
 
-  // "Finish in the oven with butter" leaves out an "it".
-  if @finishes_with_food() and order.heat is not none { order.target = order.target else Thing {} }
-
-  if order.covered is not none and not @can_be_covered(order) { fail lid_and_food() }
-  order
+  // These depend on the heat that the order has ended up with.
+  @aim_finish_at_dish(edit order)
+  @refuse_stray_cover(order)
 }
 
 fn Clause.read_cues(edit self, edit order: Order, spoken: [Text]) {
@@ -313,7 +313,7 @@ fn Clause.read_cues(edit self, edit order: Order, spoken: [Text]) {
 
   // The "on" or "off" of a lid, or the "in" of "stirring it in", says nothing about a level of heat
   // or a way of pouring.
-  @cues = cues_in(spoken, [@cover_aside, @stirring_aside])
+  @cues = cues_in(spoken, [@cover.aside, @stirring.aside])
 }
 
 fn heading_in(all: [Cue]) -> Heading {

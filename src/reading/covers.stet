@@ -1,9 +1,21 @@
 // Reads the words about lids and other covers.
 part of clauses
 
+// How far the clause has come with a cover that its verb handles, as in "remove the foil".
+type Lid =
+  | unnamed
+  | named
+  | passed  // A comma or an "and" has come since, so a noun now would be a second job.
+
+type CoverWords {
+  lid: Lid = :unnamed,
+  // The latest cover that was mentioned in passing, as in "with the lid on".
+  aside: List<Text> = [],
+}
+
 // Reads the cover that the verb handles, and returns how many words that took.
 fn Clause.read_lid(edit self, rest: [Text]) -> Size? {
-  is_covering = @verb_word == "cover" or @names_lid
+  is_covering = @verb_word == "cover" or @cover.lid != :unnamed
   if is_covering and lids.find(rest) is some((:manner, size)) { return size }
 
   is_means = @verb_word is "cover" | "top" and rest[0] is "with" | "in"
@@ -11,7 +23,7 @@ fn Clause.read_lid(edit self, rest: [Text]) -> Size? {
 
   start = if is_means { 1 } else { 0 }
   size = try lid_size(rest[start..])
-  @names_lid = true
+  if @cover.lid == :unnamed { @cover.lid = :named }
   start + size
 }
 
@@ -37,11 +49,16 @@ fn lid_size(rest: [Text]) -> Size? {
   }
 }
 
+fn Clause.refuse_more_than_cover(self) {
+  if @order.heat is not none or @order.degrees is not none { fail cover_and_heat() }
+  if @order.covered is not none { fail on_or_off() }
+}
+
 // Returns none unless the clause is just about a cover.
 fn Clause.covering_verb(self) -> Verb? {
   if @verb == :uncover { return @verb }
   if @verb_word == "cover" and not @covers_with_food() { return :cover }
-  if not @names_lid { return none }
+  if @cover.lid == :unnamed { return none }
   if @heard.has(:alongside) or @verb_word == "cover" { fail lid_and_food() }
 
   is_off = @heard.has(:off) or @heard.has(:from)
@@ -83,7 +100,7 @@ fn Clause.read_covered(edit self, rest: [Text]) -> Size? {
 
   if @order.covered is some(was_on) and was_on != is_on { fail on_or_off() }
   @order.covered = is_on
-  @cover_aside = rest[..size]
+  @cover.aside = rest[..size]
   size
 }
 
@@ -119,6 +136,10 @@ fn names_food_first(rest: [Text]) -> Bool {
   }
 
   false
+}
+
+fn Clause.refuse_stray_cover(self, order: Order) {
+  if order.covered is not none and not @can_be_covered(order) { fail lid_and_food() }
 }
 
 // The order cooks, leaves, rests, cools, chills or proves food, in whatever words.

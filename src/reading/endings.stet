@@ -7,7 +7,9 @@ fn stray_ending() -> Refusal {
 
 // Short of a sign-off, he only finishes food in the oven or with other food.
 fn Clause.refuse_stray_ending(self) {
-  if @has_ending_verb and not (@finishes_in_oven() or @finishes_with_food()) { fail stray_ending() }
+  if @verb_sense == :ending and not (@finishes_in_oven() or @finishes_with_food()) {
+    fail stray_ending()
+  }
 }
 
 fn Clause.finishes_in_oven(self) -> Bool {
@@ -19,4 +21,9 @@ fn Clause.finishes_with_food(self) -> Bool {
   @verb_word == "finish"
     and @heard.has(:alongside)
     and @order.things.any(thing => not thing.noun.is_container())
+}
+
+// "Finish in the oven with butter" leaves out an "it".
+fn Clause.aim_finish_at_dish(self, edit order: Order) {
+  if @finishes_with_food() and order.heat is not none { order.target = order.target else Thing {} }
 }

@@ -49,7 +49,7 @@ fn Clause.read_flame(edit self, flame: Flame, rest: [Text]) -> Size {
 }
 
 fn Clause.read_gently(edit self, rest: [Text]) {
-  is_of_stirring = @is_after_stirring or terms.find(rest) is some((:stirring, _))
+  is_of_stirring = @stirring.is_recent or terms.find(rest) is some((:stirring, _))
   if not is_of_stirring { @heat.is_gentle = true }
 }
 
@@ -198,7 +198,7 @@ fn Clause.settle_dial(self, edit order: Order) {
   }
 
   order.is_switching_on = @verb == :turn and order.verb == :flip and @preposition_words == "on"
-  order.leaves_in_oven = @is_idle and @heat.is_for_oven and order.degrees is none
+  order.leaves_in_oven = @verb_sense == :idle and @heat.is_for_oven and order.degrees is none
   @refuse_missing_setting(order)
   order.turning = @turning(order)
 

@@ -14,7 +14,7 @@ type NounWords {
 // Returns how many words of `rest` it took as well.
 fn Clause.read_noun(edit self, noun: Noun, spoken: [Text], rest: [Text]) -> Size {
   if is_food_name(noun) { @refuse_longer_name(spoken, rest) }
-  if @is_past_lid { fail lid_and_food() }
+  if @cover.lid == :passed { fail lid_and_food() }
 
   thing = @take_description(noun, spoken)
   if noun.is_container() { return @read_container(thing, rest) }
@@ -262,4 +262,13 @@ fn leads_to_noun(rest: [Text]) -> Bool {
 
 fn is_adjective(term: Term) -> Bool {
   term is :prepared(_) | :filler | :medium | :salted | :boiling
+}
+
+// "Boil it in salted water" calls for salt, but "pour off the salted water" doesn't.
+fn Clause.add_salt(self, edit order: Order) {
+  is_salted_already = order.pouring != :plain and order.things.all(each => each.article == :the)
+  if not @nouns.is_salted or is_salted_already { return }
+
+  if order.things.is_empty() { order.things.push(Thing {}) }
+  order.things.push(Thing { noun: :ingredient(:salt), article: :more })
 }

@@ -1,6 +1,21 @@
 // Reads a "stirring" or "whisking" that's said in passing.
 part of clauses
 
+type StirringWords {
+  is_recent: Bool = false,  // No comma or verb has come since the word.
+  // The latest phrase like the "stirring it in" of "add flour, stirring it in".
+  aside: List<Text> = [],
+}
+
+// Returns how many words of `rest` it took as well.
+fn Clause.read_stirring(edit self, spoken: [Text], rest: [Text]) -> Size {
+  @order.stirring = if spoken[0] == "whisking" { :whisk } else { @order.stirring else :stir }
+  @stirring.is_recent = true
+  size = if @may_add() { it_in_size(rest) } else { 0 }
+  if size > 0 { @stirring.aside = spoken + rest[..size] }
+  size
+}
+
 // As in "stirring constantly, add the flour".
 fn adds_while_stirring(rest: [Text]) -> Bool {
   next = after_pause(rest)
@@ -30,11 +45,8 @@ fn after_pause(rest: [Text]) -> [Text] {
   if next.first() == "," { after_filler(next[1..]) } else { next }
 }
 
-// Returns how many words of `rest` it took as well.
-fn Clause.read_stirring(edit self, spoken: [Text], rest: [Text]) -> Size {
-  @order.stirring = if spoken[0] == "whisking" { :whisk } else { @order.stirring else :stir }
-  @is_after_stirring = true
-  size = if @may_add() { it_in_size(rest) } else { 0 }
-  if size > 0 { @stirring_aside = spoken + rest[..size] }
-  size
+fn Clause.refuse_to_stop_stirring(self) {
+  if @verb == :stop and @order.stirring is not none {
+    fail refusal("I have stopped. I only stir when I'm told to.")
+  }
 }

@@ -7,12 +7,15 @@ type Link =
   | range              // As in "45 minutes to 1 hour".
   | joined(unit: Int)  // As in "1 hour and 15 minutes", where the unit is an hour's seconds.
 
-// What he has made of a clause's times so far.
+// What he has made of a clause's times and goals so far.
 type Timing {
   link: Link = :apart,
   has_range: Bool = false,
   has_comma: Bool = false,  // One came between the parts of a time.
   has_two_times: Bool = false,
+  has_two_sides: Bool = false,  // As in "3 minutes per side".
+  // The latest goal may be the "brown" of "until the brown sugar melts".
+  is_goal_adjective: Bool = false,
 }
 
 // Returns the seconds in the unit that `rest` begins with, and how many words that took.
@@ -65,7 +68,7 @@ fn leads_to_time(rest: [Text]) -> Bool {
 
 // "1 minute, 30 seconds per side" says one time in two ways.
 fn Clause.refuse_two_times(self) {
-  if @timing.has_two_times or (@timing.has_comma and @has_two_sides) {
+  if @timing.has_two_times or (@timing.has_comma and @timing.has_two_sides) {
     fail refusal("That is two times, and I have one clock. Give me just the one.")
   }
 }
@@ -82,9 +85,9 @@ fn Clause.read_goal(edit self, rest: [Text]) -> Size? {
 
   (found, size) = try goals.find(rest)
   if found is some(goal) {
-    if @is_goal_adjective { _ = @order.goals.pop() }
+    if @timing.is_goal_adjective { _ = @order.goals.pop() }
     @order.goals.push(goal)
-    @is_goal_adjective = noun_ahead(rest[size..]) is some(noun) and not is_pronoun(noun)
+    @timing.is_goal_adjective = noun_ahead(rest[size..]) is some(noun) and not is_pronoun(noun)
   }
 
   @fix_heat()

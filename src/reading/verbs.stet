@@ -1,41 +1,22 @@
 // Reads the verb, and settles what it means with the words around it.
 part of clauses
 
+// What the verb's own words say, which its `Verb` may have lost.
+type VerbSense =
+  | plain
+  | idle     // It only lets the food be.
+  | ending   // It's "finish", "finished" or "done".
+  | putting  // It's "lower", and the clause is being read again as if it were "put".
+
+// Returns how many words the verb took, or none if `rest` doesn't begin with one.
 fn Clause.read_verb(edit self, previous: Role, rest: [Text]) -> Size? {
-  // "Let it simmer" and "bring it to a simmer" end with the verb that matters.
-  if @verb is some(current) {
-    (verb, size) = try verbs.find(rest)
-    if @preposition == :until or (verb == :heat and @preposition is some(:off | :from)) {
-      return none
-    }
-
-    if current == :boil and verb is :boil | :simmer {
-      @order.goals.push(:hot)
-      @drop_description()
-    } else if current != :wait
-        or verb is :add | :cover | :uncover | :lift | :separate | :plate | :bin
-        or ending_words.has(rest[size - 1]) {
-      return none
-    } else if terms.find(rest) is some((:noun(:ingredient(_)), _)) {
-      return none
-    } else if verb == :steam and @thing != Thing {} {
-      return none  // As in "let the steam out".
-    }
-
-    // "Leave the roast in a warm oven" asks for no roasting or warming.
-    if @thing == Thing {} { @is_idle = is_idle(verb) }
-    @verb = verb
-    return size
-  }
+  if @verb is some(current) { return @read_second_verb(current, rest) }
 
   // After "the" or a number, "plate" and "slice" are nouns.
   if @thing != Thing {} { return none }
 
   if rest[0] is "salt" | "pepper" | "butter" | "oil" | "grease" and has_object(rest) {
-    ingredient = Ingredient.from_name(rest[0]) else :butter
-    @order.things.push(Thing { noun: :ingredient(ingredient), article: :more })
-    @verb = :season
-    @preposition = :onto
+    @read_seasoning_verb(rest[0])
     return 1
   }
 
@@ -43,19 +24,68 @@ fn Clause.read_verb(edit self, previous: Role, rest: [Text]) -> Size? {
   if not @is_at_verb(previous, rest) { return none }
   if @preposition == :until and rest[0] is "done" | "finished" { return none }
 
-  // Only the end of the clause shows that "cover" or "finish" has no food to add.
-  @verb = if @is_lowering_food or rest[0] is "cover" | "finish" { :add } else { verb }
-  @has_ending_verb = ending_words.has(rest[size - 1])
-  @verb_word = if @is_lowering_food { "put" } else { rest[0] }
-  @is_idle = is_idle(verb)
+  @begin_verb(verb, rest[..size])
+  size
+}
+
+fn Clause.begin_verb(edit self, verb: Verb, spoken: [Text]) {
+  if @verb_sense == :putting {
+    @verb = :add
+    @verb_word = "put"
+  } else {
+    // Only the end of the clause shows that "cover" or "finish" has no food to add.
+    @verb = if spoken[0] is "cover" | "finish" { :add } else { verb }
+    @verb_word = spoken[0]
+    @verb_sense = if ending_words.has(spoken[spoken.size - 1]) { :ending } else { sense_of(verb) }
+  }
+
   @preposition = none
 
   // As in "in a bowl, serve the soup".
   if @verb == :serve and @order.target?.noun is some(:ware(_)) {
     @order.served_in = @order.target.take()
   }
+}
 
+fn sense_of(verb: Verb) -> VerbSense {
+  if is_idle(verb) { :idle } else { :plain }
+}
+
+// "Salt the water" is "season the water with salt".
+fn Clause.read_seasoning_verb(edit self, word: Str) {
+  ingredient = Ingredient.from_name(word) else :butter
+  @order.things.push(Thing { noun: :ingredient(ingredient), article: :more })
+  @verb = :season
+  @preposition = :onto
+}
+
+// "Let it simmer" and "bring it to a simmer" end with the verb that matters.
+fn Clause.read_second_verb(edit self, current: Verb, rest: [Text]) -> Size? {
+  (verb, size) = try verbs.find(rest)
+  if @preposition == :until or (verb == :heat and @preposition is some(:off | :from)) {
+    return none
+  }
+
+  if current == :boil and verb is :boil | :simmer {
+    @order.goals.push(:hot)
+    @drop_description()
+  } else if current != :wait or not @can_be_let(verb, size, rest) {
+    return none
+  }
+
+  // "Leave the roast in a warm oven" asks for no roasting or warming.
+  if @thing == Thing {} { @verb_sense = sense_of(verb) }
+  @verb = verb
   size
+}
+
+// The first `size` words of `rest` can be the verb of "let it simmer", unlike the noun of "let the
+// steam out" or "leave the cream".
+fn Clause.can_be_let(self, verb: Verb, size: Size, rest: [Text]) -> Bool {
+  verb is not :add | :cover | :uncover | :lift | :separate | :plate | :bin
+    and not ending_words.has(rest[size - 1])
+    and terms.find(rest) is not some((:noun(:ingredient(_)), _))
+    and not (verb == :steam and @thing != Thing {})
 }
 
 // There's no verb in "separate bowl", "2 large, separate eggs" or "in separate water".

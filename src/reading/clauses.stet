@@ -76,7 +76,7 @@ pub fn parse(line: Str) -> List<Order> {
       is_new_sentence = false
       if clause.timing.has_two_sides {
         orders.push(Order { said: order.said, verb: :flip })
-        orders.push(Order { ..order, things: [], target: none, source: none })
+        orders.push(Order { ..order, things: [], target: none, heading: :unsaid, source: none })
       }
     }
 

@@ -2,7 +2,7 @@
 part of plans
 
 // The order says where drained food goes. "Drain it in the pot" may only say where it is.
-fn drains_into(order: Order) -> Bool { order.verb == :drain and order.heading is :to | :into }
+fn Planner.drains_into(self) -> Bool { @order.verb == :drain and @order.heading is :to | :into }
 
 // How surely a place is waiting to be drained, with the surest first.
 type Soaking =
@@ -94,7 +94,7 @@ fn Planner.leave_liquid_behind(edit self, drained: Set<Place>, poured: Set<Place
 // sauce. "Drain it back into the pot" does bin the cooking water.
 fn Planner.refuse_to_drain_target(self, site: Place) {
   target = @order.target else return
-  if not @drains_into or not @kitchen.ledger.at(site).any(food.can_drain) { return }
+  if not @drains_into() or not @kitchen.ledger.at(site).any(food.can_drain) { return }
 
   soaking = @soaking(site)
   if target.noun is :look(_) and soaking == :bathwater { fail nothing_like(target) }

@@ -79,46 +79,70 @@ fn Planner.gather_thing(edit self, thing: Thing) {
   @plan.fresh.push(@fresh_for(thing, ingredient))
 }
 
+// Returns the food that's out and fits the words, which is empty if there's none.
 fn Planner.look_for(self, thing: Thing) -> List<Id> {
   claim if succeeds { @kitchen.ledger.are_outside_bin(result) }
 
   if thing.noun.is_container() { return @kitchen.ledger.ids_at(@container(thing)) }
+  if @means_remainder(thing) { return @remainder(thing) }
 
-  is_rest_of_it = thing.is_rest and thing.noun is :it | :them and not @memory.remainder.is_empty()
-  if thing.noun == :rest or is_rest_of_it {
-    left = @memory.remainder.filter(id => @kitchen.ledger.portions[id].place != :bin)
-    return references.all_as_described(@kitchen, thing, left)
+  places = @likeliest_first(thing, @places_to_search(thing))
+  ids = @memory.find_as_described(@kitchen, thing, places, @grip_for(thing))
+  match @order.verb {
+    :mash => @without_other_pieces(thing, ids)
+    :chop if thing.noun is :it | :them => @dish_under(ids) else ids
+    else => ids
   }
+}
 
-  grip: Grip = match @kind() {
+fn Planner.means_remainder(self, thing: Thing) -> Bool {
+  is_rest_of_it = thing.is_rest and thing.noun is :it | :them and not @memory.remainder.is_empty()
+  thing.noun == :rest or is_rest_of_it
+}
+
+// What stayed behind when food was last divided, and hasn't been binned since.
+fn Planner.remainder(self, thing: Thing) -> List<Id> {
+  claim if succeeds { @kitchen.ledger.are_outside_bin(result) }
+
+  left = @memory.remainder.filter(id => @kitchen.ledger.portions[id].place != :bin)
+  references.all_as_described(@kitchen, thing, left)
+}
+
+fn Planner.grip_for(self, thing: Thing) -> Grip {
+  match @kind() {
     :cutting => :exact
     :lifting => :picked
     :binning if thing.noun != :it => :picked
     :tending if @order.verb == :drain and @order.target is not none => :drained
     else => :together
   }
+}
 
-  var places = if @order.source is some(source) and source.noun.is_container() {
-    [@container(source)]
-  } else {
-    @places_for(thing)
-  }
+fn Planner.places_to_search(self, thing: Thing) -> List<Place> {
+  claim if succeeds { not result.has(:bin) }
 
-  // Nobody adds or drains food to where it already is, and "fry it" doesn't mean the oil.
+  if @order.source is some(source) and source.noun.is_container() { return [@container(source)] }
+  @places_for(thing)
+}
+
+// Puts `places` in the order that suits the job, and leaves out any that it can't mean.
+fn Planner.likeliest_first(self, thing: Thing, take places: List<Place>) -> List<Place> {
+  claim if not (old places).has(:bin) { not result.has(:bin) }
+
   is_pronoun = thing.noun is :it | :them
-  if @kind() == :adding
-      and @plan.site is some(:at(site))
-      and (is_pronoun or thing.noun is not :ingredient(_)) {
-    places = places.filter(place => place != site) + places.filter(place => place == site)
+  is_ingredient = thing.noun is :ingredient(_)
+  if @kind() == :adding and @plan.site is some(:at(site)) and not is_ingredient {
+    // Nobody adds food to where it already is.
+    places.sort_by(place => place == site)
   } else if is_pronoun and @order.verb is :fry | :boil | :scramble {
+    // "Fry it" doesn't mean the oil.
     places.sort_by(place => is_only_medium(@kitchen.ledger.at(place)))
   } else if is_pronoun
-      and @drains_into
+      and @drains_into()
       and @plan.site == places.first().map(place => Site.at(place)) {
+    // "Drain it into the sauce" doesn't mean the sauce.
     places.sort_by(place => Int(@soaking(place)))
-  } else if thing.noun is :ingredient(_)
-      and @kind() is :adding | :mixing | :cooking
-      and @order.source is none {
+  } else if is_ingredient and @kind() is :adding | :mixing | :cooking and @order.source is none {
     places.retain(place => @is_waiting(thing, place))
   } else if not orders.is_pronoun(thing.noun) and @serving_vessel() is some(vessel) {
     places.sort_by(place => place != vessel)
@@ -127,9 +151,7 @@ fn Planner.look_for(self, thing: Thing) -> List<Id> {
     places.sort_by(place => not apt.has(place))
   }
 
-  ids = @memory.find_as_described(@kitchen, thing, places, grip)
-  if @order.verb == :mash { return @without_other_pieces(thing, ids) }
-  if is_pronoun and @order.verb == :chop { @dish_under(ids) else ids } else { ids }
+  places
 }
 
 // The places where the cook could mean him to find some food, with the latest first.
@@ -158,7 +180,7 @@ fn Planner.places_for(self, thing: Thing) -> List<Place> {
   if is_any_fat and @is_frying() { places.retain(place => not @holds_boiled_food(place)) }
 
   // In "drain it into the sauce", the pasta's water isn't the sauce.
-  if @drains_into and thing.noun is :look(_) and @order.target == thing {
+  if @drains_into() and thing.noun is :look(_) and @order.target == thing {
     places.sort_by(place => @soaking(place) == :bathwater)
   }
 

@@ -111,7 +111,6 @@ type Planner {
   kitchen: read Kitchen,
   memory: read Memory,
   order: Order,
-  drains_into: Bool = false,
   shares: List<Share> = [],
   plan: Plan = Plan {},
 }
@@ -137,7 +136,7 @@ pub fn plan(kitchen: Kitchen, memory: Memory, order: Order) -> Plan {
     result.has_only_whole_eggs(kitchen) and result.site == Site.clean(:bowl)
   }
 
-  var planner = Planner { kitchen, memory, order, drains_into: drains_into(order) }
+  var planner = Planner { kitchen, memory, order }
   if planner.needs_no_site() {
     if order.covered is not none { fail orders.cover_and_heat() }
     if order.stirring is not none { fail cannot_stir() }
@@ -220,7 +219,7 @@ fn Planner.rearrange(edit self) {
   is_about_vessel = @order.target is some(target)
     and target.noun.is_container()
     and kind is not :adding | :plating | :binning
-    and not @drains_into
+    and not @drains_into()
   if @order.things.is_empty() and not is_about_vessel and not @is_about_empty_vessel() {
     @order.things.push(Thing {})
   }

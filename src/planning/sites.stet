@@ -71,50 +71,80 @@ fn Planner.has_liquid(self, site: Site) -> Bool {
 
 // Where the work is done when the cook doesn't say.
 fn Planner.usual_site(self) -> Site {
-  if @plan.is_pouring and (@is_taking_off() or @kind() == :lifting) {
-    is_unwanted = @order.pouring is :out | :away and @order.target is none
-    return if is_unwanted { :at(:bin) } else { @spare(:bowl) }
-  }
+  if @plan.is_pouring and (@is_taking_off() or @kind() == :lifting) { return @site_for_liquid() }
 
-  sources = @sources()
-  home = sources.first_where(place => not is_board(place))
-  stays = (home else sources.first()).map(place => Site.at(place))
+  match @kind() {
+    :cooking => @site_to_heat()
+    :adding => @site_to_add()
+    :mixing => @site_to_mix()
+    :cutting => @site_to_cut()
+    :lifting => @site_to_lift()
+    :plating => :at(:plate)
+    :binning => :at(:bin)
+    :tending | :covering | :general => @own_site() else @spare(:bowl)
+  }
+}
+
+// The first place that the food comes from, other than a board.
+fn Planner.home(self) -> Place? { @sources().first_where(place => not is_board(place)) }
+
+// Where the food is now, unless it all comes from the pantry.
+fn Planner.own_site(self) -> Site? { Site.at(try (@home() else @sources().first())) }
+
+// The latest place that the food could join, other than a board.
+fn Planner.current_site(self) -> Site? {
   halves = @other_halves()
-  current = @other_places()
+  @other_places()
     .sorted_by(place => halves.has(place))
     .first_where(place => not is_board(place))
     .map(place => Site.at(place))
-  if @kind() == :cooking or (@kind() == :adding and @order.heat is some(:hob(_) | :oven)) {
-    heated = sources.first_where(place => is_heatproof(:at(place)))
-    return if heated is some(place) { :at(place) } else { @cookware() }
+}
+
+fn Planner.site_for_liquid(self) -> Site {
+  is_unwanted = @order.pouring is :out | :away and @order.target is none
+  if is_unwanted { :at(:bin) } else { @spare(:bowl) }
+}
+
+fn Planner.site_to_heat(self) -> Site {
+  heated = @sources().first_where(place => is_heatproof(:at(place)))
+  if heated is some(place) { :at(place) } else { @cookware() }
+}
+
+fn Planner.site_to_add(self) -> Site {
+  match @order.heat {
+    some(:hob(_) | :oven) => @site_to_heat()
+    // "Put it in the fridge" adds it to nothing.
+    some(_) => @own_site() else @current_site() else @spare(:bowl)
+    none => @current_site()
+      else @own_site()
+      else @memory.places.first().map(place => Site.at(place))
+      else :clean(:bowl)
+  }
+}
+
+fn Planner.site_to_mix(self) -> Site {
+  if @order.is_adding and @current_site() is some(current) { return current }
+  if @home() is some(place) { :at(place) } else { @spare(:bowl) }
+}
+
+fn Planner.site_to_cut(self) -> Site {
+  // As in "grate in some cheese".
+  if @order.is_adding and @plan.scoops.is_empty() and @current_site() is some(current) {
+    return current
   }
 
-  match @kind() {
-    :adding if @order.heat is not none => stays else current else @spare(:bowl)
-    :adding =>
-      current else stays else @memory.places.first().map(place => Site.at(place)) else :clean(:bowl)
-    :mixing | :cutting
-      if @order.is_adding and current is not none and (@kind() == :mixing or sources.is_empty()) =>
-        current else @spare(:bowl)
-    :mixing => if home is some(place) { :at(place) } else { @spare(:bowl) }
-    :cutting if @order.verb == :crack => stays else current else @spare(:bowl)
-    :cutting => stays else @board()
-    :lifting if sources.is_empty() => if @plan.fresh.all(
-      each => each.measure.ingredient.group.is_piece
-    ) {
-      @board()
-    } else {
-      @spare(:bowl)
-    }
-    :lifting => if home is some(place) and @must_leave(place) {
-      @spare(:bowl)
-    } else {
-      stays else @board()
-    }
-    :plating => :at(:plate)
-    :binning => :at(:bin)
-    :cooking | :tending | :covering | :general => stays else @spare(:bowl)
+  if @order.verb == :crack { return @own_site() else @current_site() else @spare(:bowl) }
+  @own_site() else @board()
+}
+
+fn Planner.site_to_lift(self) -> Site {
+  if @plan.scoops.is_empty() {
+    are_pieces = @plan.fresh.all(each => each.measure.ingredient.group.is_piece)
+    return if are_pieces { @board() } else { @spare(:bowl) }
   }
+
+  if @home() is some(place) and @must_leave(place) { return @spare(:bowl) }
+  @own_site() else @board()
 }
 
 // Food that's set aside leaves its vessel if that's on the hob, or holds other food.

@@ -8,18 +8,28 @@ pub fn aim_at_dial(kitchen: Kitchen, memory: Memory, heard: Order) -> Order {
 
   if heard.verb == :preheat { return setting_oven(kitchen, memory, heard) }
   if heard.leaves_in_oven { return leaving_in_oven(kitchen, memory, heard) }
-
-  is_latest_unlit =
-    memory.places.first() is some(place) and kitchen.station(place).heat == :unlit_oven
-  if heard.is_switching_on and is_vague(heard) and is_latest_unlit {
+  if relights_oven(kitchen, memory, heard) {
     return setting_oven(kitchen, memory, Order { ..heard, verb: :preheat })
   }
 
   meant = vessel_meant(kitchen, memory, heard)
   order = if meant is some(place) { turning_at(heard, :at(place)) } else { copy heard }
   if order.is_switching_off { return switching_off(kitchen, memory, order) }
+  if order.turning is some(turning) { turning_heat(kitchen, memory, order, turning) } else { order }
+}
 
-  turning = order.turning else return order
+// As in "turn it back on", said of food in an oven that's off.
+fn relights_oven(kitchen: Kitchen, memory: Memory, order: Order) -> Bool {
+  order.is_switching_on
+    and is_vague(order)
+    and memory.places.first() is some(place)
+    and kitchen.station(place).heat == :unlit_oven
+}
+
+// Which heat is turned up or down depends on where the order's food is.
+fn turning_heat(kitchen: Kitchen, memory: Memory, order: Order, turning: Turning) -> Order {
+  claim if succeeds { result.seconds == order.seconds }
+
   var planner = Planner { kitchen, memory, order }
   site = planner.locate()
   heat = heat_at(kitchen, site)
@@ -28,11 +38,7 @@ pub fn aim_at_dial(kitchen: Kitchen, memory: Memory, heard: Order) -> Order {
     return setting_oven(kitchen, memory, Order { ..order, verb: :preheat })
   }
 
-  if turning.is_down and order.degrees is none {
-    if heat is not :hob(_) | :oven { fail refusal("Turn what down? That isn't on any heat.") }
-    if order.heat == :oven { fail orders.no_degrees() }
-  }
-
+  if turning.is_down { refuse_to_turn_down(order, heat) }
   if not planner.reaches_into_oven(site) { return order }
 
   planner.refuse_to_move_food(heat, names_food: not order.things.is_empty())
@@ -42,18 +48,31 @@ pub fn aim_at_dial(kitchen: Kitchen, memory: Memory, heard: Order) -> Order {
     return turning_at(order, :at(latest))
   }
 
-  degrees = turning.oven_degrees else fail orders.no_degrees()
-  if order.seconds is none and order.goals.is_empty() {
-    return Order {
-      said: order.said,
-      verb: :preheat,
-      degrees,
-      covered: order.covered,
-      stirring: order.stirring,
-    }
+  turning_oven(order, site, turning.oven_degrees else fail orders.no_degrees())
+}
+
+// With no degrees, there has to be a heat to turn down, and "the oven" isn't enough to go by.
+fn refuse_to_turn_down(order: Order, heat: Heat) {
+  if order.degrees is not none { return }
+  if heat is not :hob(_) | :oven { fail refusal("Turn what down? That isn't on any heat.") }
+  if order.heat == :oven { fail orders.no_degrees() }
+}
+
+// `site` is in the oven. He only goes to it if he's to wait there.
+fn turning_oven(order: Order, site: Site, degrees: OvenDegrees) -> Order {
+  claim result.seconds == order.seconds
+
+  if order.seconds is not none or not order.goals.is_empty() {
+    return Order { ..turning_at(order, site), heat: :oven, degrees }
   }
 
-  Order { ..turning_at(order, site), heat: :oven, degrees }
+  Order {
+    said: order.said,
+    verb: :preheat,
+    degrees,
+    covered: order.covered,
+    stirring: order.stirring,
+  }
 }
 
 // Gathers the order's food, and returns where the work would be done.

@@ -14,13 +14,15 @@ part stirring
 part water
 
 import ../dishes
-import ../doing/kitchen { Heat, Kitchen, Scoop, is_uncooked, largest_cut, water_lacking, yolk_in }
+import ../doing/kitchen {
+  Heat, Kitchen, OvenDegrees, Scoop, is_uncooked, largest_cut, water_lacking, yolk_in,
+}
 import ../doing/ledger { Change, Id, Ledger, Measure, Place, Portion, Ware, weight, weight_where }
 import ../food { is_only_medium, is_runny, is_runny_water }
 import ../liquids { Pool }
 import ../methods
 import ../pantry { Amount, Ingredient, gram }
-import ../reading/orders { Appliance, Order, Thing, refusal }
+import ../reading/orders { Appliance, Order, Thing, Turning, refusal }
 import ../reading/vocabulary { Verb }
 import ../reading/words { one }
 import ./references { Grip, Memory, is_board, is_bulk, unprepared }
@@ -137,35 +139,46 @@ pub fn plan(kitchen: Kitchen, memory: Memory, order: Order) -> Plan {
   }
 
   var planner = Planner { kitchen, memory, order }
-  if planner.needs_no_site() {
-    if order.covered is not none { fail orders.cover_and_heat() }
-    if order.stirring is not none { fail cannot_stir() }
-    return Plan {}
-  }
+  if planner.needs_no_site() { return plan_without_site(order) }
 
-  if planner.kind() == :covering {
-    planner.settle_covering()
-  } else if order.verb == :steam {
-    planner.settle_steaming()
-  } else if order.verb == :separate {
-    planner.settle_separating()
-  } else {
-    planner.rearrange()
-    planner.gather()
-    planner.settle_draining(has_target: order.target is not none)
-    named_site = planner.plan.site
-    mashed_into = planner.site_to_mash_into()
-    planner.settle_site()
-    planner.settle_mashing(mashed_into)
-    planner.settle_cover(chose_site: planner.plan.site != named_site)
-    planner.plan.joins_food =
-      planner.joins_food(named_site) or planner.joins_food(planner.plan.site)
-    planner.take_enough_water()
+  match order.verb {
+    :cover | :uncover => planner.settle_covering()
+    :steam => planner.settle_steaming()
+    :separate => planner.settle_separating()
+    else => planner.settle_usual_job()
   }
 
   planner.settle_stirring()
   refuse_to_bin_solids(order, planner.plan, kitchen.ledger)
   planner.plan
+}
+
+// With no site, he has nothing to cover or to stir.
+fn plan_without_site(order: Order) -> Plan {
+  if order.covered is not none { fail orders.cover_and_heat() }
+  if order.stirring is not none { fail cannot_stir() }
+
+  Plan {}
+}
+
+// He finds the food, then its site, and then all that depends on the site.
+fn Planner.settle_usual_job(edit self) {
+  has_target = @order.target is not none
+  @rearrange()
+  @gather()
+  @settle_draining(has_target)
+
+  // Heat may move the food out of the bowl that the cook named, and these two go by that bowl.
+  named_site = @plan.site
+  mashed_into = @site_to_mash_into()
+  @settle_site()
+
+  @settle_mashing(mashed_into)
+  @settle_cover(chose_site: @plan.site != named_site)
+  @plan.joins_food = @joins_food(named_site) or @joins_food(@plan.site)
+
+  // This comes last, since water that he only tops up doesn't count as joining the food.
+  @take_enough_water()
 }
 
 fn Planner.kind(self) -> Kind {

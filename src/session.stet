@@ -91,19 +91,19 @@ fn Session.follow(edit self, heard: Order) -> List<Text> {
     @kitchen.seconds == (old self).kitchen.seconds + time
   }
 
-  order = plans.aim_at_dial(@kitchen, @memory, plans.stir_in_place(@kitchen, @memory, heard))
-  plan = plans.plan(@kitchen, @memory, order)
+  plan = plans.plan(@kitchen, @memory, heard)
+  verb = plan.order.verb
   mood = @chef.mood()
-  deed = actions.perform(edit @kitchen, edit @memory, order, plan)
+  deed = actions.perform(edit @kitchen, edit @memory, plan)
   story = narration.tell(@kitchen, deed.site)
     + narration.tell_covered_cooking(@kitchen, deed.site, deed.has_waited)
-  @entries.push(Entry { said: order.said, deed: deed.text, story })
+  @entries.push(Entry { said: heard.said, deed: deed.text, story })
 
   mutter = voice.mutter(mood, @kitchen.step).map(text => "{text} ") else ""
   var answer: List<Text> = [
     (["[{@kitchen.step}] {mutter}I {deed.text}."] + deed.asides + story).join(" "),
   ]
-  if order.verb == :taste and deed.site is some(site) {
+  if verb == :taste and deed.site is some(site) {
     faults = review.faults_in(@kitchen.ledger.at(site), @kitchen.step)
       + review.scars(@kitchen.ledger.at(site))
     answer.push(voice.taste(faults.map(fault => fault.trouble)))
@@ -113,7 +113,7 @@ fn Session.follow(edit self, heard: Order) -> List<Text> {
   answer.append(@notice_waste(deed))
   answer.append(@notice_sauces())
   if @chef.mood() != mood { answer.push(voice.gesture(@chef.mood())) }
-  if order.verb == :serve {
+  if verb == :serve {
     @is_over = true
     answer.append(@judge())
   }

@@ -24,90 +24,68 @@ pub data Deed {
   has_waited: Bool = false,  // He let time pass on purpose.
 }
 
-// One instruction, while it's being carried out at its site.
+// One plan, while it's being carried out at its site.
 type Job {
-  order: Order,
+  plan: Plan,  // He adds to its `kept` and `spared` as that food is fetched or divided.
   site: Place,
+  whites_to: Place?,   // The site keeps the yolks of eggs that he separates.
   ids: List<Id> = [],  // The food that was named, all now at the site.
   what: Text = "",
   has_gathered: Bool = false,  // Some food came to the site.
   to_drain: List<Place> = [],  // Where the named food's liquid is, now that the food has moved.
-  kept: Set<Id>,               // What draining mustn't bin.
-  spared: Set<Id>,             // What mashing mustn't touch.
-  lists_pieces: Bool,
-  keeps_wet: Bool,
-  is_straining: Bool,  // The liquid is drained to the site, and not from it.
-  covered: Bool?,
-  stops_source: Bool,  // As in "off the heat, pour off the oil".
-  whites_to: Place?,   // The site keeps the yolks of eggs that he separates.
   deed: Deed,
 }
 
-pub fn perform(edit kitchen: Kitchen, edit memory: Memory, order: Order, plan: Plan) -> Deed {
+// The liquid is drained to the site, and not from it.
+fn Job.is_straining(self) -> Bool { @plan.order.verb == :drain and @plan.is_pouring }
+
+// As in "off the heat, pour off the oil".
+fn Job.stops_source(self) -> Bool {
+  @plan.is_pouring and @site == :bin and @plan.order.heat == :off
+}
+
+pub fn perform(edit kitchen: Kitchen, edit memory: Memory, take plan: Plan) -> Deed {
   proved require plan.takes_nothing_from_bin(kitchen)
   claim only_advances((old kitchen).ledger.portions, kitchen.ledger.portions)
-  claim if order.seconds is some(time) { kitchen.seconds == (old kitchen).seconds + time }
+  claim if (old plan).order.seconds is some(time) {
+    kitchen.seconds == (old kitchen).seconds + time
+  }
 
   // Every draining is told to keep all that the plan does.
-  claim before Kitchen.drain(_, _, kept) { kept.has_all(plan.kept) }
+  claim before Kitchen.drain(_, _, kept) { kept.has_all((old plan).kept) }
 
+  verb = plan.order.verb
   kitchen.begin()
-  if order.verb == :serve { kitchen.shed_cover(:plate) }
+  if verb == :serve { kitchen.shed_cover(:plate) }
 
   site = match plan.site {
-    none => return perform_general(edit kitchen, order)
+    none => return perform_general(edit kitchen, plan.order)
     some(:at(place)) => place
     some(:clean(ware)) => kitchen.fetch(ware)
   }
 
-  for source in Set.of(plan.scoops.map(scoop => kitchen.ledger.portions[scoop.id].place)) {
-    memory.touch(source)
-  }
-
-  whites_to: Place? = if order.verb == :separate { kitchen.fetch(:bowl) } else { none }
-  if whites_to is some(bowl) { memory.touch(bowl) }
-
-  memory.touch(site)
-  if order.verb == :cover { memory.note_covering(site, kitchen.step) }
-  if plan.joins_food { memory.note_adding(kitchen.step) }
-
-  divided = plan.scoops.filter(scoop => scoop.amount < kitchen.ledger.portions[scoop.id].amount)
-  rest = divided.map(scoop => scoop.id) + plan.passed_over
-  if not rest.is_empty() { memory.leave_behind(rest) }
-
-  is_straining = order.verb == :drain and plan.is_pouring
-  stops_source = plan.is_pouring and site == :bin and order.heat == :off
-  var job = Job {
-    order: if plan.stirs_in { stirring_in(order) } else { order },
-    site,
-    kept: plan.kept,
-    spared: plan.spared,
-    lists_pieces: plan.lists_pieces,
-    keeps_wet: plan.keeps_wet,
-    is_straining,
-    covered: plan.covered,
-    stops_source,
-    whites_to,
-    deed: Deed { site },
-  }
-
-  job.gather(edit kitchen, edit memory, plan)
-  if not plan.fresh.is_empty() or job.ids.size < kitchen.ledger.ids_at(site).size {
-    memory.mention(job.ids)
-  }
-
-  if kind_of(order.verb) == :covering {
-    job.work_on_cover(edit kitchen)
-  } else {
-    job.work(edit kitchen)
-  }
+  whites_to: Place? = if verb == :separate { kitchen.fetch(:bowl) } else { none }
+  var job = Job { plan, site, whites_to, deed: Deed { site } }
+  job.remember(kitchen, edit memory)
+  job.gather(edit kitchen, edit memory)
+  if kind_of(verb) == :covering { job.work_on_cover(edit kitchen) } else { job.work(edit kitchen) }
 
   job.deed
 }
 
-// Once its food has a place, "add the flour, stirring" is "stir in the flour".
-fn stirring_in(order: Order) -> Order {
-  Order { ..order, verb: order.stirring else order.verb, stirring: none, is_adding: true }
+// Notes what later words such as "it" and "the rest" will mean. No food has moved yet.
+fn Job.remember(self, kitchen: Kitchen, edit memory: Memory) {
+  portions = kitchen.ledger.portions
+  for source in Set.of(@plan.scoops.map(scoop => portions[scoop.id].place)) { memory.touch(source) }
+  if @whites_to is some(bowl) { memory.touch(bowl) }
+
+  memory.touch(@site)
+  if @plan.order.verb == :cover { memory.note_covering(@site, kitchen.step) }
+  if @plan.joins_food { memory.note_adding(kitchen.step) }
+
+  divided = @plan.scoops.filter(scoop => scoop.amount < portions[scoop.id].amount)
+  rest = divided.map(scoop => scoop.id) + @plan.passed_over
+  if not rest.is_empty() { memory.leave_behind(rest) }
 }
 
 fn perform_general(edit kitchen: Kitchen, order: Order) -> Deed {
@@ -159,20 +137,20 @@ fn places(kitchen: Kitchen) -> List<Place> {
   kitchen.stations.keys().map(vessel => Place.vessel(vessel))
 }
 
-fn Job.gather(edit self, edit kitchen: Kitchen, edit memory: Memory, plan: Plan) {
-  proved require plan.takes_nothing_from_bin(kitchen)
+fn Job.gather(edit self, edit kitchen: Kitchen, edit memory: Memory) {
+  proved require @plan.takes_nothing_from_bin(kitchen)
   claim only_advances((old kitchen).ledger.portions, kitchen.ledger.portions)
-  claim @kept.has_all(old @kept)
+  claim @plan.kept.has_all(old @plan.kept)
 
   var parts = List<Text>()
-  for source, scoops in plan.scoops.group_by(scoop => kitchen.ledger.portions[scoop.id].place) {
-    invariant @site == :bin or plan.takes_nothing_from_bin(kitchen)
+  for source, scoops in @plan.scoops.group_by(scoop => kitchen.ledger.portions[scoop.id].place) {
+    invariant @site == :bin or @plan.takes_nothing_from_bin(kitchen)
     invariant only_advances((old kitchen).ledger.portions, kitchen.ledger.portions)
 
-    parts.push(@take_from(edit kitchen, source, scoops, plan.is_pouring))
+    parts.push(@take_from(edit kitchen, source, scoops))
   }
 
-  for fresh in plan.fresh {
+  for fresh in copy @plan.fresh {
     invariant only_advances((old kitchen).ledger.portions, kitchen.ledger.portions)
 
     parts.push(@fetch(edit kitchen, edit memory, fresh))
@@ -186,31 +164,28 @@ fn Job.gather(edit self, edit kitchen: Kitchen, edit memory: Memory, plan: Plan)
 
   @what = prose.listed(parts)
   if @site == :bin { @deed.binned = @ids }
+  if not @plan.fresh.is_empty() or @ids.size < kitchen.ledger.ids_at(@site).size {
+    memory.mention(@ids)
+  }
 }
 
 fn Job.name_of(self, portions: [ledger.Portion]) -> Text {
-  if @order.verb == :mash {
-    narration.name_with_pieces(portions, @lists_pieces)
+  if @plan.order.verb == :mash {
+    narration.name_with_pieces(portions, @plan.lists_pieces)
   } else {
     subject(portions).text
   }
 }
 
 // Brings food to the site, unless it's there already, and returns the words for it.
-fn Job.take_from(
-  edit self,
-  edit kitchen: Kitchen,
-  source: Place,
-  scoops: [Scoop],
-  is_pouring: Bool,
-) -> Text {
+fn Job.take_from(edit self, edit kitchen: Kitchen, source: Place, scoops: [Scoop]) -> Text {
   proved require @site == :bin or every scoop in scoops { kitchen.ledger.is_outside_bin(scoop.id) }
   claim only_advances((old kitchen).ledger.portions, kitchen.ledger.portions)
   claim @site == :bin or ledger.bins_nothing((old kitchen).ledger.portions, kitchen.ledger.portions)
-  claim @kept.has_all(old @kept)
+  claim @plan.kept.has_all(old @plan.kept)
 
   portions = kitchen.ledger.get(scoops.map(scoop => scoop.id))
-  name = if @is_straining { "the {food.names(portions)}" } else { @name_of(portions) }
+  name = if @is_straining() { "the {food.names(portions)}" } else { @name_of(portions) }
   if source == @site {
     @ids.extend(scoops.map(scoop => scoop.id))
     @to_drain.push_unique(@site)
@@ -218,25 +193,25 @@ fn Job.take_from(
   }
 
   is_all = scoops.sum(scoop => scoop.amount) == ledger.weight(portions)
-  share = if is_all { "" } else { "{amount_in(kitchen, scoops, is_pouring)} of " }
+  share = if is_all { "" } else { "{amount_in(kitchen, scoops, @plan.is_pouring)} of " }
   moved = kitchen.move(scoops, @site)
   @ids.extend(moved)
   @has_gathered = true
 
   // A share is spared if its food was, and can't be told from another half that it rejoins.
   if not is_all {
-    whole = kitchen.ledger.get(scoops.map(scoop => scoop.id).filter(id => @spared.has(id)))
-    @spared.retain(id => not moved.has(id))
-    @spared.extend(
+    whole = kitchen.ledger.get(scoops.map(scoop => scoop.id).filter(id => @plan.spared.has(id)))
+    @plan.spared.retain(id => not moved.has(id))
+    @plan.spared.extend(
       moved.filter(id => food.has_ingredient(whole, kitchen.ledger.portions[id].ingredient))
     )
   }
 
-  if @stops_source { kitchen.set_heat(source, :off) }
+  if @stops_source() { kitchen.set_heat(source, :off) }
 
   left = kitchen.ledger.at(source)
-  if scoops.all(scoop => @kept.has(scoop.id)) {
-    @kept.extend(moved)  // Half of a sauce is new portions.
+  if scoops.all(scoop => @plan.kept.has(scoop.id)) {
+    @plan.kept.extend(moved)  // Half of a sauce is new portions.
   } else if portions.any(can_drain) {
     @to_drain.push_unique(@site)
   } else if is_all and left.any(can_drain) {
@@ -247,7 +222,7 @@ fn Job.take_from(
   // drained of oil is still the one to fry in.
   if portions.any(can_drain) and not left.is_empty() and not left.any(can_drain) {
     kitchen.leave_drained(source)
-  } else if @is_straining and is_all {
+  } else if @is_straining() and is_all {
     kitchen.leave_on_heat(source)
   }
 
@@ -257,13 +232,13 @@ fn Job.take_from(
 // Brings food from the pantry to the site, and returns the words for it.
 fn Job.fetch(edit self, edit kitchen: Kitchen, edit memory: Memory, fresh: Fresh) -> Text {
   claim only_advances((old kitchen).ledger.portions, kitchen.ledger.portions)
-  claim @kept.has_all(old @kept)
+  claim @plan.kept.has_all(old @plan.kept)
 
   id = kitchen.add(fresh.measure, @site, fresh.is_boiling)
   if fresh.is_own_water() { memory.note_own_water(id) }
 
   // As in "drain it into 200 ml cream".
-  if @order.target?.noun == :ingredient(fresh.measure.ingredient) { @kept.add(id) }
+  if @plan.order.target?.noun == :ingredient(fresh.measure.ingredient) { @plan.kept.add(id) }
 
   var part = fresh.measure.ingredient.measure(fresh.measure.amount)
   if fresh.choice == :top_up { part = "another {part}" }
@@ -276,7 +251,7 @@ fn Job.fetch(edit self, edit kitchen: Kitchen, edit memory: Memory, fresh: Fresh
   }
 
   if is_in_shell(kitchen.ledger.portions[id])
-      and @order.verb == :add
+      and @plan.order.verb == :add
       and not kitchen.ledger.at(@site).any(each => each.ingredient == :water) {
     @deed.asides.push("In the shell. You didn't say crack.")
   }
@@ -304,33 +279,38 @@ fn Job.object(self, kitchen: Kitchen) -> Text {
 }
 
 fn Job.work(edit self, edit kitchen: Kitchen) {
-  claim before Kitchen.drain(_, _, kept) { kept.has_all(old @kept) }
+  claim before Kitchen.drain(_, _, kept) { kept.has_all(old @plan.kept) }
   claim only_advances((old kitchen).ledger.portions, kitchen.ledger.portions)
-  claim if (old self).order.seconds is some(time) {
+  claim if (old self).plan.order.seconds is some(time) {
     kitchen.seconds == (old kitchen).seconds + time
   }
 
-  covering: Text? = if @covered is some(is_on) { @set_cover(edit kitchen, is_on) } else { none }
+  covering: Text? = if @plan.covered is some(is_on) {
+    @set_cover(edit kitchen, is_on)
+  } else {
+    none
+  }
+
   before = kitchen.station(@site).heat
   heat = @heat_to_set(kitchen, before)
 
   // The oven is on or off for all that's in it.
-  if heat == :oven { kitchen.set_oven(@order.degrees else kitchen.oven) }
+  if heat == :oven { kitchen.set_oven(@plan.order.degrees else kitchen.oven) }
   if heat == :unlit_oven { kitchen.turn_off_oven() }
 
   // Turning down a flame that's that low already takes on no blame either.
-  is_low_already = @order.verb == :lower and heat == before
+  is_low_already = @plan.order.verb == :lower and heat == before
   if heat is some(chosen) and not is_low_already { kitchen.set_heat(@site, chosen) }
 
   earlier_events = kitchen.events.size
-  is_about_vessel =
-    @order.verb is :stop | :turn | :lower | :raise or (@order.verb == :lift and heat == Heat.off)
+  is_about_vessel = @plan.order.verb is :stop | :turn | :lower | :raise
+    or (@plan.order.verb == :lift and heat == Heat.off)
   if is_about_vessel {
     @deed.text = @tell_heat(kitchen, before, heat)
   } else {
     @deed.text = @use_hands(edit kitchen, before)
     if heat is some(chosen) { @deed.text += " {heat_phrase(kitchen, chosen)}" }
-    if @stops_source { @deed.text += " {heat_phrase(kitchen, :off)}" }
+    if @stops_source() { @deed.text += " {heat_phrase(kitchen, :off)}" }
   }
 
   if covering is some(words) { @deed.text = "{words}, then {@deed.text}" }
@@ -340,12 +320,13 @@ fn Job.work(edit self, edit kitchen: Kitchen) {
     or @has_gathered
     or kitchen.station(@site).heat != before
   seconds = @spend_time(edit kitchen)
-  if @order.verb == :steam { @finish_steaming(edit kitchen) }
+  if @plan.order.verb == :steam { @finish_steaming(edit kitchen) }
 
-  is_tending_heat = @order.verb is :stir | :whisk | :flip and kitchen.station(@site).is_heated()
-  is_harmless = @order.verb is :taste | :serve | :lift | :cool
-    or not @order.goals.is_empty()
-    or @what.is_empty() and @order.verb == :add
+  is_tending_heat =
+    @plan.order.verb is :stir | :whisk | :flip and kitchen.station(@site).is_heated()
+  is_harmless = @plan.order.verb is :taste | :serve | :lift | :cool
+    or not @plan.order.goals.is_empty()
+    or @what.is_empty() and @plan.order.verb == :add
   if not (has_worked or seconds > 0 or is_tending_heat or is_harmless) and @deed.futility is none {
     @deed.futility = :no_effect
   }
@@ -353,13 +334,13 @@ fn Job.work(edit self, edit kitchen: Kitchen) {
 
 fn Job.work_on_cover(edit self, edit kitchen: Kitchen) {
   claim only_advances((old kitchen).ledger.portions, kitchen.ledger.portions)
-  claim if (old self).order.seconds is some(time) {
+  claim if (old self).plan.order.seconds is some(time) {
     kitchen.seconds == (old kitchen).seconds + time
   }
 
-  change = @set_cover(edit kitchen, is_on: @order.verb == :cover)
-  @deed.text = change else "try to {@order.verb.name} {kitchen.name(@site)}"
-  is_waiting = @order.seconds is not none or not @order.goals.is_empty()
+  change = @set_cover(edit kitchen, is_on: @plan.order.verb == :cover)
+  @deed.text = change else "try to {@plan.order.verb.name} {kitchen.name(@site)}"
+  is_waiting = @plan.order.seconds is not none or not @plan.order.goals.is_empty()
   if is_waiting { @deed.text += " and wait" }
   if change is none and not is_waiting { @deed.futility = :no_effect }
   _ = @spend_time(edit kitchen)
@@ -377,7 +358,7 @@ fn Job.set_cover(self, edit kitchen: Kitchen, is_on: Bool) -> Text? {
 
 // Returns none if there's nothing to set. Only a vessel has a heat.
 fn Job.heat_to_set(self, kitchen: Kitchen, before: Heat) -> Heat? {
-  heat = try methods.heat_for(@order, before, kitchen.ledger.at(@site))
+  heat = try methods.heat_for(@plan.order, before, kitchen.ledger.at(@site))
   if @site is not :vessel(_) or (heat == :off and before == :off) { none } else { heat }
 }
 
@@ -404,10 +385,10 @@ fn Job.tell_heat(self, kitchen: Kitchen, before: Heat, heat: Heat?) -> Text {
 
 // Does the part of the job that takes no heat or time, and returns the start of the deed.
 fn Job.use_hands(edit self, edit kitchen: Kitchen, before: Heat) -> Text {
-  claim before Kitchen.drain(_, _, kept) { kept.has_all(old @kept) }
+  claim before Kitchen.drain(_, _, kept) { kept.has_all(old @plan.kept) }
   claim only_advances((old kitchen).ledger.portions, kitchen.ledger.portions)
 
-  verb = @order.verb
+  verb = @plan.order.verb
   object = @object(kitchen)
   match verb {
     :crack => kitchen.crack(@ids)
@@ -417,12 +398,12 @@ fn Job.use_hands(edit self, edit kitchen: Kitchen, before: Heat) -> Text {
     :stir => kitchen.mix(@site, :stir)
     :whisk => kitchen.mix(@site, :whisk)
     :knead => kitchen.mix(@site, :knead)
-    :mash => kitchen.mix(@site, :mash, @spared)
+    :mash => kitchen.mix(@site, :mash, @plan.spared)
     :flip => kitchen.flip(@ids)
     :peel => kitchen.peel(@ids)
     :shape => kitchen.shape(@ids)
-    :drain if @is_straining and not @has_gathered => return "leave {object}"
-    :drain if @is_straining => return "drain {@what} into {kitchen.name(@site)}"
+    :drain if @is_straining() and not @has_gathered => return "leave {object}"
+    :drain if @is_straining() => return "drain {@what} into {kitchen.name(@site)}"
     :drain => return @drain(edit kitchen)
     else => {}
   }
@@ -434,7 +415,7 @@ fn Job.use_hands(edit self, edit kitchen: Kitchen, before: Heat) -> Text {
     :add | :season | :lift | :plate | :bin | :wait | :prove | :cool | :chill => "leave {object}"
     :crack | :stir | :whisk
       if @has_gathered
-        and (@order.is_adding or verb == :crack)
+        and (@plan.order.is_adding or verb == :crack)
         and @what.size > 0
         and not references.is_board(@site)
         and @site != :plate => "{verb.name} {@what} into {kitchen.name(@site)}"
@@ -458,14 +439,14 @@ fn Job.separate(self, edit kitchen: Kitchen) -> Text {
 
 // Bins the liquid that the named food was in, and returns the start of the deed.
 fn Job.drain(edit self, edit kitchen: Kitchen) -> Text {
-  claim before Kitchen.drain(_, _, kept) { kept.has_all(old @kept) }
+  claim before Kitchen.drain(_, _, kept) { kept.has_all(old @plan.kept) }
   claim only_advances((old kitchen).ledger.portions, kitchen.ledger.portions)
 
   var parts = List<Text>()
   for place in copy @to_drain {
     invariant only_advances((old kitchen).ledger.portions, kitchen.ledger.portions)
 
-    binned = kitchen.drain(place, @kept)
+    binned = kitchen.drain(place, @plan.kept)
     if binned.is_empty() { continue }
 
     parts.push("the {food.names(kitchen.ledger.get(binned))} from {kitchen.name(place)}")
@@ -482,7 +463,7 @@ fn Job.drain(edit self, edit kitchen: Kitchen) -> Text {
 }
 
 fn Job.finish_steaming(edit self, edit kitchen: Kitchen) {
-  claim before Kitchen.drain(_, _, kept) { kept.has_all(old @kept) }
+  claim before Kitchen.drain(_, _, kept) { kept.has_all(old @plan.kept) }
   claim only_advances((old kitchen).ledger.portions, kitchen.ledger.portions)
 
   kitchen.mark_steamed(@site)
@@ -492,7 +473,7 @@ fn Job.finish_steaming(edit self, edit kitchen: Kitchen) {
 
   // Tomatoes can cook down to a sauce, which no draining may part from its liquid.
   is_sauce = not liquids.sauce_liquid(kitchen.ledger, kitchen.ledger.ids_at(@site)).is_empty()
-  if not is_sauce { @deed.binned = kitchen.drain(@site, @kept) }
+  if not is_sauce { @deed.binned = kitchen.drain(@site, @plan.kept) }
   if not @deed.binned.is_empty() {
     parts.push("drain the {food.names(kitchen.ledger.get(@deed.binned))} into the bin")
   }
@@ -510,36 +491,37 @@ table away_from(heat: Heat) -> Str {
 // that any job takes.
 fn Job.spend_time(edit self, edit kitchen: Kitchen) -> Int {
   claim only_advances((old kitchen).ledger.portions, kitchen.ledger.portions)
-  claim if (old self).order.seconds is some(time) {
+  claim if (old self).plan.order.seconds is some(time) {
     kitchen.seconds == (old kitchen).seconds + time
   }
 
-  is_stirred = @order.stirring is not none
-    or kind_of(@order.verb) == :mixing
-    or methods.method_of(@order.verb)?.is_stirred == true
+  is_stirred = @plan.order.stirring is not none
+    or kind_of(@plan.order.verb) == :mixing
+    or methods.method_of(@plan.order.verb)?.is_stirred == true
   goals = @goals(kitchen)
-  fixed: Seconds? = @order.seconds
-    else if goals.is_empty() { methods.usual_seconds(@order.verb) } else { none }
+  fixed: Seconds? = @plan.order.seconds
+    else if goals.is_empty() { methods.usual_seconds(@plan.order.verb) } else { none }
   if fixed is none and goals.is_empty() {
-    kitchen.pass(handling_seconds(@order.verb))
+    kitchen.pass(handling_seconds(@plan.order.verb))
     return 0
   }
 
   kitchen.leave_on_heat(@site)
   var seconds = fixed else 0
   if fixed is some(length) {
-    kitchen.pass(length, if is_stirred { @site } else { none }, @spared)
+    kitchen.pass(length, if is_stirred { @site } else { none }, @plan.spared)
   } else {
-    (taken, has_reached) = kitchen.pass_until(@site, goals, is_stirred, @keeps_wet, @spared)
+    (taken, has_reached) =
+      kitchen.pass_until(@site, goals, is_stirred, @plan.keeps_wet, @plan.spared)
     seconds = taken
     if not has_reached { @deed.futility = :never_happens }
   }
 
   pause = if @deed.text.ends_with(heat_phrase(kitchen, :unlit_oven)) { "," } else { "" }
   if seconds > 0 { @deed.text += "{pause} for {prose.duration(seconds)}" }
-  if @order.stirring is not none {
+  if @plan.order.stirring is not none {
     // The kitchen only stirs a vessel, and only as time passes.
-    has_stirred = kind_of(@order.verb) == :mixing or (seconds > 0 and @site is :vessel(_))
+    has_stirred = kind_of(@plan.order.verb) == :mixing or (seconds > 0 and @site is :vessel(_))
     if not has_stirred { kitchen.mix(@site, :stir) }
     @deed.text += ", stirring"
   }
@@ -550,10 +532,10 @@ fn Job.spend_time(edit self, edit kitchen: Kitchen) -> Int {
 }
 
 fn Job.goals(self, kitchen: Kitchen) -> List<Goal> {
-  if @order.goals.is_empty() and @usual_goal(kitchen) is some(usual) { return [usual] }
+  if @plan.order.goals.is_empty() and @usual_goal(kitchen) is some(usual) { return [usual] }
 
   station = kitchen.station(@site)
-  @order.goals.map(goal => match goal {
+  @plan.order.goals.map(goal => match goal {
     :set if station.is_heated() => Goal.cooked
     :risen if station.heat.can_cook(kitchen.oven) => Goal.cooked
     else => goal
@@ -562,12 +544,12 @@ fn Job.goals(self, kitchen: Kitchen) -> List<Goal> {
 
 // Food that has cooked through already is fried or baked until it browns, or simmered for a while.
 fn Job.usual_goal(self, kitchen: Kitchen) -> Goal? {
-  usual = try methods.method_of(@order.verb)?.goal
+  usual = try methods.method_of(@plan.order.verb)?.goal
   contents = kitchen.ledger.at(@site)
   is_all_cooked =
     contents.all(each => each.has(:cooked) or (each.ingredient.cooks == 0 and not each.has(:bound)))
   if usual != :cooked or not is_all_cooked { return usual }
-  if @order.verb == :boil { return :hot }
+  if @plan.order.verb == :boil { return :hot }
   if contents.any(is_runny) or has_change(contents, :browned) { none } else { :browned }
 }
 

@@ -5,7 +5,7 @@ pub fn carry_out(lines: Str) -> (Kitchen, List<Deed>) {
   var kitchen = Kitchen.new(), memory = Memory.new(), done = List<Deed>()
   for order in lines.split_text(" / ").list().flat_map(line => clauses.parse(line)) {
     plan = plans.plan(kitchen, memory, order)
-    done.push(perform(edit kitchen, edit memory, order, plan))
+    done.push(perform(edit kitchen, edit memory, plan))
   }
 
   (kitchen, done)

@@ -3,7 +3,7 @@
 part of plans
 
 // Returns the order to follow, which is the one that he heard unless that is about a heat.
-pub fn aim_at_dial(kitchen: Kitchen, memory: Memory, heard: Order) -> Order {
+fn aim_at_dial(kitchen: Kitchen, memory: Memory, heard: Order) -> Order {
   claim if succeeds { result.seconds == heard.seconds }
 
   if heard.verb == :preheat { return setting_oven(kitchen, memory, heard) }

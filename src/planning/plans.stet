@@ -55,6 +55,7 @@ fn Fresh.portion(self) -> Portion {
 // Every order gathers some food at one site, and then does its work there. There's no site if the
 // order isn't about any food in particular.
 pub data Plan {
+  order: Order = Order {},  // As he'll carry it out, which may not be as he heard it.
   fresh: List<Fresh> = [],
   scoops: List<Scoop> = [],
   site: Site? = none,
@@ -66,7 +67,6 @@ pub data Plan {
   spared: Set<Id> = Set(),  // Mashing leaves these pieces as they are.
   lists_pieces: Bool = false,  // The step names each piece that he mashes other food into.
   joins_food: Bool = false,  // It adds food to a bowl, pan, pot or tin that has some already.
-  stirs_in: Bool = false,  // He stirs or whisks in the food that the order adds.
 }
 
 pub spec fn Plan.takes_nothing_from_bin(self, kitchen: Kitchen) -> Bool {
@@ -118,8 +118,23 @@ type Planner {
 }
   claim @plan.takes_nothing_from_bin(@kitchen)
 
-pub fn plan(kitchen: Kitchen, memory: Memory, order: Order) -> Plan {
+pub fn plan(kitchen: Kitchen, memory: Memory, heard: Order) -> Plan {
   claim if succeeds { result.takes_nothing_from_bin(kitchen) }
+  claim if succeeds { result.order.seconds == heard.seconds }
+
+  plan_as_given(kitchen, memory, order_meant(kitchen, memory, heard))
+}
+
+// Some orders mean another job in this kitchen, as "turn it down to low" does for food in the oven.
+fn order_meant(kitchen: Kitchen, memory: Memory, heard: Order) -> Order {
+  claim if succeeds { result.seconds == heard.seconds }
+
+  aim_at_dial(kitchen, memory, stir_in_place(kitchen, memory, heard))
+}
+
+fn plan_as_given(kitchen: Kitchen, memory: Memory, order: Order) -> Plan {
+  claim if succeeds { result.takes_nothing_from_bin(kitchen) }
+  claim if succeeds { result.order.seconds == order.seconds }
 
   // Whatever the verb, an order that names only liquids sends nothing solid to the bin.
   claim if succeeds
@@ -148,7 +163,7 @@ pub fn plan(kitchen: Kitchen, memory: Memory, order: Order) -> Plan {
     else => planner.settle_usual_job()
   }
 
-  planner.settle_stirring()
+  planner.plan.order = if planner.stirs_in() { stirring_in(order) } else { order }
   refuse_to_bin_solids(order, planner.plan, kitchen.ledger)
   planner.plan
 }
@@ -158,7 +173,7 @@ fn plan_without_site(order: Order) -> Plan {
   if order.covered is not none { fail orders.cover_and_heat() }
   if order.stirring is not none { fail cannot_stir() }
 
-  Plan {}
+  Plan { order }
 }
 
 // He finds the food, then its site, and then all that depends on the site.

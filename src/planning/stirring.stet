@@ -5,13 +5,19 @@ fn cannot_stir() -> orders.Refusal {
   refusal("I have two hands. That is one instruction, and the stirring is another.")
 }
 
-// He stirs in food that he adds, or stirs while time passes. With any other job, he refuses.
-fn Planner.settle_stirring(edit self) {
-  if @order.stirring is none or @kind() == :mixing { return }
+// He stirs in food that he adds, or else stirs while time passes. With any other job, he refuses.
+fn Planner.stirs_in(self) -> Bool {
+  if @order.stirring is none or @kind() == :mixing { return false }
   if @plan.site == Site.at(:bin) { fail cannot_stir() }
+  if @adds_food() { return true }
+  if not methods.takes_time(@order) { fail cannot_stir() }
 
-  @plan.stirs_in = @adds_food()
-  if not @plan.stirs_in and not methods.takes_time(@order) { fail cannot_stir() }
+  false
+}
+
+// Once its food has a place, "add the flour, stirring" is "stir in the flour".
+fn stirring_in(order: Order) -> Order {
+  Order { ..order, verb: order.stirring else order.verb, stirring: none, is_adding: true }
 }
 
 // "Put it on the heat" and "put out a pan" add nothing.
@@ -22,7 +28,7 @@ fn Planner.adds_food(self) -> Bool {
 }
 
 // Returns the order to follow. Straight after food has joined other food, "stir it in" is "stir".
-pub fn stir_in_place(kitchen: Kitchen, memory: Memory, heard: Order) -> Order {
+fn stir_in_place(kitchen: Kitchen, memory: Memory, heard: Order) -> Order {
   claim result.seconds == heard.seconds
 
   is_stirring_in = kind_of(heard.verb) == :mixing and heard.is_adding

@@ -278,6 +278,7 @@ fn Job.object(self, kitchen: Kitchen) -> Text {
   if @what.is_empty() { kitchen.name(@site) } else { "{@what} {kitchen.within(@site)}" }
 }
 
+// He sees to the cover, then the heat, then the work of his hands, and then lets time pass.
 fn Job.work(edit self, edit kitchen: Kitchen) {
   claim before Kitchen.drain(_, _, kept) { kept.has_all(old @plan.kept) }
   claim only_advances((old kitchen).ledger.portions, kitchen.ledger.portions)
@@ -293,6 +294,29 @@ fn Job.work(edit self, edit kitchen: Kitchen) {
 
   before = kitchen.station(@site).heat
   heat = @heat_to_set(kitchen, before)
+  if heat is some(chosen) { @set_heat(edit kitchen, before, chosen) }
+
+  earlier_events = kitchen.events.size
+  deed = if @is_about_vessel(heat) {
+    @tell_heat(kitchen, before, heat)
+  } else {
+    @use_hands(edit kitchen, before) + @heat_words(kitchen, heat)
+  }
+
+  @deed.text = if covering is some(words) { "{words}, then {deed}" } else { deed }
+  has_worked = covering is not none
+    or kitchen.events.size > earlier_events
+    or @has_gathered
+    or kitchen.station(@site).heat != before
+  seconds = @spend_time(edit kitchen)
+  if @plan.order.verb == :steam { @finish_steaming(edit kitchen) }
+  if not (has_worked or seconds > 0 or @needs_no_effect(kitchen)) and @deed.futility is none {
+    @deed.futility = :no_effect
+  }
+}
+
+fn Job.set_heat(self, edit kitchen: Kitchen, before: Heat, heat: Heat) {
+  claim only_advances((old kitchen).ledger.portions, kitchen.ledger.portions)
 
   // The oven is on or off for all that's in it.
   if heat == :oven { kitchen.set_oven(@plan.order.degrees else kitchen.oven) }
@@ -300,36 +324,30 @@ fn Job.work(edit self, edit kitchen: Kitchen) {
 
   // Turning down a flame that's that low already takes on no blame either.
   is_low_already = @plan.order.verb == :lower and heat == before
-  if heat is some(chosen) and not is_low_already { kitchen.set_heat(@site, chosen) }
+  if not is_low_already { kitchen.set_heat(@site, heat) }
+}
 
-  earlier_events = kitchen.events.size
-  is_about_vessel = @plan.order.verb is :stop | :turn | :lower | :raise
-    or (@plan.order.verb == :lift and heat == Heat.off)
-  if is_about_vessel {
-    @deed.text = @tell_heat(kitchen, before, heat)
-  } else {
-    @deed.text = @use_hands(edit kitchen, before)
-    if heat is some(chosen) { @deed.text += " {heat_phrase(kitchen, chosen)}" }
-    if @stops_source() { @deed.text += " {heat_phrase(kitchen, :off)}" }
-  }
+// All that he does is to change the vessel's heat to `heat`.
+fn Job.is_about_vessel(self, heat: Heat?) -> Bool {
+  verb = @plan.order.verb
+  verb is :stop | :turn | :lower | :raise or (verb == :lift and heat == Heat.off)
+}
 
-  if covering is some(words) { @deed.text = "{words}, then {@deed.text}" }
+// The words that end a deed of his hands, for each heat that he has set.
+fn Job.heat_words(self, kitchen: Kitchen, heat: Heat?) -> Text {
+  own = heat.map(chosen => " {heat_phrase(kitchen, chosen)}") else ""
+  if @stops_source() { "{own} {heat_phrase(kitchen, :off)}" } else { own }
+}
 
-  has_worked = covering is not none
-    or kitchen.events.size > earlier_events
-    or @has_gathered
-    or kitchen.station(@site).heat != before
-  seconds = @spend_time(edit kitchen)
-  if @plan.order.verb == :steam { @finish_steaming(edit kitchen) }
-
-  is_tending_heat =
-    @plan.order.verb is :stir | :whisk | :flip and kitchen.station(@site).is_heated()
-  is_harmless = @plan.order.verb is :taste | :serve | :lift | :cool
+// It isn't wasted effort even if it changes nothing, like tasting, or stirring a hot pan.
+fn Job.needs_no_effect(self, kitchen: Kitchen) -> Bool {
+  verb = @plan.order.verb
+  is_tending_heat = verb is :stir | :whisk | :flip and kitchen.station(@site).is_heated()
+  is_setting_out = verb == :add and @what.is_empty()
+  is_tending_heat
+    or is_setting_out
+    or verb is :taste | :serve | :lift | :cool
     or not @plan.order.goals.is_empty()
-    or @what.is_empty() and @plan.order.verb == :add
-  if not (has_worked or seconds > 0 or is_tending_heat or is_harmless) and @deed.futility is none {
-    @deed.futility = :no_effect
-  }
 }
 
 fn Job.work_on_cover(edit self, edit kitchen: Kitchen) {

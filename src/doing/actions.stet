@@ -308,6 +308,8 @@ fn Job.work(edit self, edit kitchen: Kitchen) {
     or kitchen.events.size > earlier_events
     or @has_gathered
     or kitchen.station(@site).heat != before
+  prove only_advances((old kitchen).ledger.portions, kitchen.ledger.portions)
+
   seconds = @spend_time(edit kitchen)
   if @plan.order.verb == :steam { @finish_steaming(edit kitchen) }
   if not (has_worked or seconds > 0 or @needs_no_effect(kitchen)) and @deed.futility is none {
@@ -316,8 +318,6 @@ fn Job.work(edit self, edit kitchen: Kitchen) {
 }
 
 fn Job.set_heat(self, edit kitchen: Kitchen, before: Heat, heat: Heat) {
-  claim only_advances((old kitchen).ledger.portions, kitchen.ledger.portions)
-
   // The oven is on or off for all that's in it.
   if heat == :oven { kitchen.set_oven(@plan.order.degrees else kitchen.oven) }
   if heat == :unlit_oven { kitchen.turn_off_oven() }

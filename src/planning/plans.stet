@@ -122,37 +122,24 @@ pub fn plan(kitchen: Kitchen, memory: Memory, heard: Order) -> Plan {
   claim if succeeds { result.takes_nothing_from_bin(kitchen) }
   claim if succeeds { result.order.seconds == heard.seconds }
 
-  plan_as_given(kitchen, memory, order_meant(kitchen, memory, heard))
-}
-
-// Some orders mean another job in this kitchen, as "turn it down to low" does for food in the oven.
-fn order_meant(kitchen: Kitchen, memory: Memory, heard: Order) -> Order {
-  claim if succeeds { result.seconds == heard.seconds }
-
-  aim_at_dial(kitchen, memory, stir_in_place(kitchen, memory, heard))
-}
-
-fn plan_as_given(kitchen: Kitchen, memory: Memory, order: Order) -> Plan {
-  claim if succeeds { result.takes_nothing_from_bin(kitchen) }
-  claim if succeeds { result.order.seconds == order.seconds }
-
   // Whatever the verb, an order that names only liquids sends nothing solid to the bin.
   claim if succeeds
       and result.site == Site.at(:bin)
-      and is_only_for_liquids(order, result, kitchen.ledger.portions) {
+      and is_only_for_liquids(result.order, result, kitchen.ledger.portions) {
     every scoop in result.scoops { not food.is_solid_by_name(kitchen.ledger.portions[scoop.id]) }
   }
 
   // An order to cover or uncover fetches and moves no food, and is never for the bin.
-  claim if succeeds and order.verb is :cover | :uncover {
+  claim if succeeds and result.order.verb is :cover | :uncover {
     result.moves_nothing(kitchen) and result.site != Site.at(:bin)
   }
 
   // An order to separate fetches and moves nothing but egg, and takes it to a clean bowl.
-  claim if succeeds and order.verb == :separate {
+  claim if succeeds and result.order.verb == :separate {
     result.has_only_whole_eggs(kitchen) and result.site == Site.clean(:bowl)
   }
 
+  order = order_meant(kitchen, memory, heard)
   var planner = Planner { kitchen, memory, order }
   if planner.needs_no_site() { return plan_without_site(order) }
 
@@ -164,8 +151,15 @@ fn plan_as_given(kitchen: Kitchen, memory: Memory, order: Order) -> Plan {
   }
 
   planner.plan.order = if planner.stirs_in() { stirring_in(order) } else { order }
-  refuse_to_bin_solids(order, planner.plan, kitchen.ledger)
+  refuse_to_bin_solids(planner.plan.order, planner.plan, kitchen.ledger)
   planner.plan
+}
+
+// Some orders mean another job in this kitchen, as "turn it down to low" does for food in the oven.
+fn order_meant(kitchen: Kitchen, memory: Memory, heard: Order) -> Order {
+  claim if succeeds { result.seconds == heard.seconds }
+
+  aim_at_dial(kitchen, memory, stir_in_place(kitchen, memory, heard))
 }
 
 // With no site, he has nothing to cover or to stir.

@@ -17,7 +17,8 @@ fn Planner.stirs_in(self) -> Bool {
 
 // Once its food has a place, "add the flour, stirring" is "stir in the flour".
 fn stirring_in(order: Order) -> Order {
-  Order { ..order, verb: order.stirring else order.verb, stirring: none, is_adding: true }
+  verb: Verb = if order.stirring == :whisk { :whisk } else { :stir }
+  Order { ..order, verb, stirring: none, is_adding: true }
 }
 
 // "Put it on the heat" and "put out a pan" add nothing.

@@ -246,6 +246,7 @@ test "after anything else, or if I say where, he moves the food" {
     ("{butter} / add flour, stirring it in the pot", "the pot"),
     ("{butter} / put flour and salt in a bowl / stir it in", "the pan"),
     ("{butter} / chop an onion / add salt to the onion / stir it in", "the pan"),
+    ("{butter} / plate an onion / add salt to the plate / stir it in", "the pan"),
   )
   session = after("{pasta} / {lines}")
   moved = session.kitchen.ledger.portions.filter(

@@ -75,8 +75,7 @@ test "lowering food into the oven answers for it, as putting it there does" {
     expect witness.dictate(edit session, line)
   }
 
-  expect session.chef.complaints.map(each => (each.trouble, each.cause))
-    == [(:pointless, 2), (:burnt, 2)]
+  expect blame(session) == [(:pointless, 2), (:burnt, 2)]
 }
 
 test "a forgotten pan is blamed on the instruction that left it on the heat" {

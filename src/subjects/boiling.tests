@@ -61,7 +61,7 @@ expect last_deed(after("boil 500 g potatoes in water")).contains(" 500 ml water"
 test "my amount of water stands, and a pot that's left boils dry" {
   session = after("boil 2 kg potatoes in 100 ml water for 30 minutes")
   expect food.measures(session.kitchen.ledger.portions) == "10 potatoes and 100 ml water"
-  expect session.chef.complaints.map(each => (each.trouble, each.cause)) == [(:burnt, 1)]
+  expect blame(session) == [(:burnt, 1)]
   expect blame(after("put 100 ml water in a pot / boil 2 kg potatoes in water")) == [(:burnt, 2)]
   expect blame(after("boil water / bin half the water / boil 2 kg potatoes")) == [(:burnt, 3)]
   expect blame(after("boil 2 kg potatoes in water for 3 hours")) == [(:burnt, 1)]

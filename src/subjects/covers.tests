@@ -3,7 +3,8 @@ import ../doing/kitchen { Heat }
 import ../doing/ledger { Place }
 import ../helpers/conversations { FewLines, Food, Opening, after_any }
 import ../helpers/meals {
-  Verdict, after, blame, check_refused, check_same_answer, covered, look, seconds_for, verdict,
+  Verdict, after, blame, check_refused, check_same_answer, covered, deeds, last_deed, look,
+  seconds_for, verdict,
 }
 import ../pantry { Ingredient }
 import ../session { Session }
@@ -27,7 +28,7 @@ test "he covers what I name, or else the latest food" {
     ("bin it / cover it", "the board"),
   )
   session = after("simmer rice in water for a minute / chop an onion / take milk / {line}")
-  expect covered(session) == expected and session.entries.last()?.deed == "cover {expected}"
+  expect covered(session) == expected and last_deed(session) == "cover {expected}"
   expect session.chef.times_troubled(:pointless) == 0
 }
 
@@ -394,7 +395,7 @@ test "the step only tells of covering or uncovering if he did it" {
     "simmer stock, covered, for 1 minute / simmer it covered for 1 minute / rest it uncovered"
       + " / rest it uncovered"
   )
-  expect session.entries.map(entry => entry.deed) == [
+  expect deeds(session) == [
     "cover the pot, then simmer 500 ml stock in the pot over low heat for 1 minute, covered",
     "simmer the stock in the pot over low heat for 1 minute, covered",
     "uncover the pot, then rest the stock in the pot off the heat for 5 minutes",

@@ -189,7 +189,7 @@ fn check_draining(lines: Str) {
   var session = after("{start} / {lines}")
   draining = session.kitchen.step
   expect session.hear("fry an onion for 10 minutes")[0].contains("1 onion in the pan")
-  expect session.chef.complaints.map(each => (each.trouble, each.cause)) == [(:burnt, draining)]
+  expect blame(session) == [(:burnt, draining)]
 }
 
 test "every way of throwing out all the water counts as draining" {

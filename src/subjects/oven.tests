@@ -1,5 +1,4 @@
 // Setting the oven, turning it up, down and off, and leaving food in it.
-import ../help
 import ../helpers/conversations { FewLines, Opening, after_any }
 import ../helpers/meals {
   Verdict, after, blame, check_same_answer, deeds, last_deed, look, roast, verdict,
@@ -122,7 +121,7 @@ test "turning any food up or down to some degrees is like reducing the heat" {
 
 // The vessels that `look` says are in the oven, where `state` is the words after that.
 fn in_oven(session: Session, state: Str) -> List<Text> {
-  help.places(session.kitchen)
+  look(session)
     .filter(line => line.contains("in the oven{state}"))
     .map(line => "{line.cut(',').0.trim_prefix("- In ")}")
 }

@@ -4,7 +4,8 @@ import ../doing/ledger
 import ../help
 import ../helpers/conversations { FewLines, Food, Opening, after_any }
 import ../helpers/meals {
-  Verdict, after, blame, check_refused, check_same_answer, ending, ingredients, look, verdict,
+  Verdict, after, blame, check_refused, check_same_answer, deeds, ending, ingredients, look,
+  verdict,
 }
 import ../narration
 import ../pantry
@@ -13,7 +14,7 @@ import ../session { Session }
 
 test "he fetches and separates eggs in one step, which takes as long as cracking them" {
   session = after("separate 4 eggs")
-  expect session.entries.map(entry => entry.deed)
+  expect deeds(session)
     == ["separate 4 eggs, putting the egg yolks in bowl 1 and the egg whites in bowl 2"]
   expect look(session) == ["- In bowl 1: 4 egg yolks.", "- In bowl 2: 4 egg whites."]
   expect session.kitchen.seconds == after("crack 4 eggs").kitchen.seconds

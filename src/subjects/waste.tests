@@ -55,8 +55,7 @@ test "the first cut of anything cooked from a dough, a batter or eggs is the onl
       expect session.hear(cut)[0].starts_with("[") and session.chef == start.chef
 
       _ = session.hear(cut)
-      expect session.chef.complaints.map(each => (each.trouble, each.cause))
-        == [(:pointless, start.kitchen.step + 2)]
+      expect blame(session) == [(:pointless, start.kitchen.step + 2)]
       expect session.hear("serve the mixture").first_where(line => line.starts_with("Whatever"))
         == uncut.hear("serve the mixture").first_where(line => line.starts_with("Whatever"))
     }

@@ -211,7 +211,8 @@ fn Planner.is_target_the_source(self) -> Bool {
     return false
   }
 
-  :ingredient(liquid) = @order.things[0].noun else return false
+  // An order that has become a turn of the oven names no food.
+  some(:ingredient(liquid)) = @order.things.first()?.noun else return false
   pool = @pool_at(@memory.find_vessel(@kitchen, target, ware), liquid) else return false
   @order.pouring == :away or pool.has_pieces
 }

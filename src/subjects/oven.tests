@@ -482,3 +482,15 @@ test "relighting the oven is to blame for the chicken that I forgot in it" {
     + " chill 100 ml milk for 3 hours"
   expect blame(after(lines)) == [(:burnt, 3)]
 }
+
+test "setting a liquid aside while turning down its oven only turns the oven" {
+  line = each(
+    "set the stock aside to 160 for a minute in the oven",
+    "put the stock in the pot aside down to 160 for a minute",
+  )
+  check_same_answer(
+    after("put stock in a pot in the oven"),
+    line,
+    "turn it down to 160 for a minute",
+  )
+}
